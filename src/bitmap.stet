@@ -1,0 +1,99 @@
+// A set of a frame's pixels, with a bit for each. The lowest bit of a byte is its leftmost pixel.
+import ./grid { Grid }
+
+// A cell is a square of pixels that's one byte wide. Figures are tracked by the cell, and strokes
+// by the pixel.
+pub const cell_size = 8
+
+// `columns` is the number of bytes in a row.
+pub data Bitmap { columns: Size, height: Size, bytes: List<u8> }
+  where bytes.size == columns * height
+
+pub fn Bitmap.empty(width: Size, height: Size) -> Bitmap {
+  columns = width.ceil_div(cell_size)
+  Bitmap { columns, height, bytes: List.filled(columns * height, 0) }
+}
+
+pub fn Bitmap.row(self, y: Int) -> edit [u8] { @bytes[y * @columns..(y + 1) * @columns] }
+
+pub fn Bitmap.has(self, x: Int, y: Int) -> Bool { ((@row(y)[x / 8] >> (x % 8)) & 1) == 1 }
+
+pub fn Bitmap.add(edit self, x: Int, y: Int) { @row(y)[x / 8] |= u8(1) << (x % 8) }
+
+pub fn Bitmap.is_empty(self) -> Bool { @count() == 0 }
+
+pub simd fn Bitmap.count(self) -> Int {
+  var count = 0
+  words = @bytes.size / 8
+  for word in 0..words { count += @bytes.load_le64(8 * word).count_ones() }
+  for byte in @bytes[8 * words..] { count += byte.count_ones() }
+  count
+}
+
+pub simd fn Bitmap.union(take self, other: Bitmap) -> Bitmap {
+  require other.bytes.size == @bytes.size
+
+  for i in 0..@bytes.size { @bytes[i] |= other.bytes[i] }
+  self
+}
+
+pub simd fn Bitmap.intersection(take self, other: Bitmap) -> Bitmap {
+  require other.bytes.size == @bytes.size
+
+  for i in 0..@bytes.size { @bytes[i] &= other.bytes[i] }
+  self
+}
+
+pub simd fn Bitmap.without(take self, other: Bitmap) -> Bitmap {
+  require other.bytes.size == @bytes.size
+
+  for i in 0..@bytes.size { @bytes[i] &= ~other.bytes[i] }
+  self
+}
+
+// Adds the eight neighbors of each pixel. It may set the spare bits at the end of a row.
+pub fn Bitmap.spread(self) -> Bitmap {
+  var spread = Bitmap.empty(@columns * cell_size, @height)
+  var joined = List.filled(@columns + 2, u8(0))
+  for y in 0..@height {
+    above = @row(max(y - 1, 0))
+    below = @row(min(y + 1, @height - 1))
+    spread_row(above, @row(y), below, edit joined, edit spread.row(y))
+  }
+
+  spread
+}
+
+// `joined` is scratch space, with a zero at each end.
+simd fn spread_row(above: [u8], row: [u8], below: [u8], edit joined: [u8], edit out: [u8]) {
+  require above.size == row.size, below.size == row.size, out.size == row.size
+  require joined.size == row.size + 2
+
+  for x in 0..row.size { joined[x + 1] = above[x] | row[x] | below[x] }
+  for x in 0..row.size {
+    here = joined[x + 1]
+    out[x] = (joined[x] >> 7) | (here <<% 1) | here | (here >> 1) | (joined[x + 2] <<% 7)
+  }
+}
+
+// Returns how many of the pixels are in each cell.
+pub fn Bitmap.count_by_cell(self) -> Grid {
+  var counts = Grid.filled(@columns, @height.ceil_div(cell_size), 0)
+  for y in 0..@height { add_counts(@row(y), edit counts.row(y / cell_size)) }
+  counts
+}
+
+// A cell has 64 pixels, so the sum never wraps.
+simd fn add_counts(row: [u8], edit counts: [u8]) {
+  require counts.size == row.size
+
+  for x in 0..row.size { counts[x] = counts[x] +% u8(row[x].count_ones()) }
+}
+
+// Returns every pixel of the cells that hold 255, in a grid whose other cells hold 0.
+pub fn Bitmap.of_cells(cells: Grid, height: Size) -> Bitmap {
+  var bytes = List<u8>()
+  bytes.reserve(cells.width * height)
+  for y in 0..height { bytes.extend(cells.row(y / cell_size)) }
+  Bitmap { columns: cells.width, height, bytes }
+}

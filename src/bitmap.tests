@@ -1,0 +1,52 @@
+import random
+
+type Width = Int where 1 <= it <= 40
+type Height = Int where 1 <= it <= 20
+type Rarity = Int where 1 <= it <= 20
+
+fn random_bitmap(width: Size, height: Size, rarity: Rarity, seed: Int) -> Bitmap {
+  var rng = random.new(seed), bitmap = Bitmap.empty(width, height)
+  for y in 0..height {
+    for x in 0..width {
+      if rng.below(rarity) == 0 { bitmap.add(x, y) }
+    }
+  }
+
+  bitmap
+}
+
+fn Bitmap.plain_count(self, left: Int, top: Int, side: Int) -> Int {
+  var count = 0
+  for y in max(top, 0)..min(top + side, @height) {
+    for x in max(left, 0)..min(left + side, @columns * 8) { count += Int(@has(x, y)) }
+  }
+
+  count
+}
+
+test "each operation agrees with a look at single pixels" (
+  width: Width,
+  height: Height,
+  rarity: Rarity,
+  seed: u32,
+) {
+  a = random_bitmap(width, height, rarity, seed)
+  b = random_bitmap(width, height, 2, Int(seed) + 1)
+  (either, both, only_a) = (a.union(b), a.intersection(b), a.without(b))
+  (spread, counts) = (a.spread(), a.count_by_cell())
+  expect a.count() == a.plain_count(0, 0, 40)
+  for y in 0..height {
+    for x in 0..width {
+      expect either.has(x, y) == (a.has(x, y) or b.has(x, y))
+      expect both.has(x, y) == (a.has(x, y) and b.has(x, y))
+      expect only_a.has(x, y) == (a.has(x, y) and not b.has(x, y))
+      expect spread.has(x, y) == (a.plain_count(x - 1, y - 1, 3) > 0)
+      if x % 8 == 0 and y % 8 == 0 { expect counts.row(y / 8)[x / 8] == a.plain_count(x, y, 8) }
+    }
+  }
+}
+
+test "a cell stands for its pixels" {
+  bitmap = Bitmap.of_cells(Grid { width: 2, height: 2, items: [0, 255, 255, 0] }, 11)
+  expect bitmap.count_by_cell().items == [0, 64, 24, 0]
+}

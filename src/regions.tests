@@ -1,0 +1,45 @@
+import random
+
+type Side = Int where 1 <= it <= 10
+
+// Labels each item with the first position in its region, by passing labels on until none changes.
+fn plain_labels(mask: Grid) -> List<Int?> {
+  size = mask.items.size
+  var labels = List.filled_by(size, i => i)
+  for _ in 0..size {
+    for i in 0..size {
+      left = if i % mask.width > 0 { i - 1 } else { i }
+      for other in [left, i - mask.width] {
+        if other >= 0 and mask.items[i] == 255 and mask.items[other] == 255 {
+          labels[i] = min(labels[i], labels[other])
+          labels[other] = labels[i]
+        }
+      }
+    }
+  }
+
+  List.filled_by(size, i => if mask.items[i] == 255 { labels[i] } else { none })
+}
+
+test "regions agree with labels that are passed from item to item" (
+  width: Side,
+  height: Side,
+  seed: u32,
+) {
+  var rng = random.new(seed)
+  items = List.filled_by(width * height, _ => if rng.below(5) < 3 { u8(255) } else { 0 })
+  mask = Grid { width, height, items }
+
+  var labels = List<Int?>(), painted = Grid.filled(width, height, 0)
+  labels.grow_to(items.size, none)
+  for region in regions_of(mask) {
+    expect region.total(mask) == 255 * region.size()
+    region.paint(edit painted)
+    for run in region.runs {
+      for i in run.start..run.end { labels[i] = region.runs[0].start }
+    }
+  }
+
+  expect labels == plain_labels(mask)
+  expect painted == mask
+}

@@ -118,3 +118,25 @@ simd fn blur_rows(upper: [u8], lower: [u8], edit out: [u8]) {
 }
 
 inline fn mean(a: u8, b: u8, c: u8, d: u8) -> u8 { u8((u16(a) + b + c + d + 2) >> 2) }
+
+// Combines two grids of the same size, item by item.
+pub simd fn Grid.combined(take self, other: Grid, f: fn(u8, u8) -> u8) -> Grid {
+  require other.items.size == @items.size
+
+  for i in 0..@items.size { @items[i] = f(@items[i], other.items[i]) }
+  self
+}
+
+pub simd fn Grid.mapped(take self, f: fn(u8) -> u8) -> Grid {
+  for i in 0..@items.size { @items[i] = f(@items[i]) }
+  self
+}
+
+// In a mask, 255 is yes and 0 is no. So `window_max` grows a mask, and `window_min` shrinks it.
+pub inline fn mask_if(condition: Bool) -> u8 {
+  if condition { 255 } else { 0 }
+}
+
+pub fn Grid.intersection(take self, mask: Grid) -> Grid { @combined(mask, (a, b) => a & b) }
+
+pub fn Grid.without(take self, mask: Grid) -> Grid { @combined(mask, (a, b) => a & ~b) }

@@ -1,0 +1,50 @@
+import random
+
+type Width = Int where 1 <= it <= 150
+type Height = Int where 1 <= it <= 10
+
+test "levels agree with a look at every item in and around the cell" (
+  width: Width,
+  height: Height,
+  seed: u32,
+) {
+  var rng = random.new(seed)
+  backdrop = Grid { width, height, items: List.filled_by(width * height, _ => u8(rng.below(256))) }
+  levels = Levels.of(backdrop)
+  for row in 0..height.ceil_div(4) {
+    for column in 0..width.ceil_div(4) {
+      var near = List<u8>()
+      for y in max(4 * row - 1, 0)..min(4 * row + 5, height) {
+        near.extend(backdrop.row(y)[max(4 * column - 1, 0)..min(4 * column + 5, width)])
+      }
+
+      expect levels.low.row(row)[column] == near.min()
+      expect levels.high.row(row)[column] == near.max()
+    }
+  }
+}
+
+// Returns the levels of one row of 8 cells.
+fn levels_of(level_at: fn(Int) -> Int) -> Levels {
+  Levels.of(Grid { width: 32, height: 1, items: List.filled_by(32, x => u8(level_at(x))) })
+}
+
+fn drawn(mask: Grid) -> Text {
+  mask.items.map(item => if item == 255 { "#" } else { "." }).join("")
+}
+
+test "a dark coat has a plain edge" {
+  expect drawn(levels_of(x => if x < 14 { 200 } else { 70 }).far_from_edges()) == "##...###"
+}
+
+test "a white shirt has only a faint edge, even if that's between two cells" {
+  levels = levels_of(x => if x < 16 { 200 } else { 212 })
+  expect drawn(levels.far_from_edges()) == "########"
+  expect drawn(levels.near_faint_edges()) == "..####.."
+}
+
+test "a soft shadow has no edge" {
+  levels = levels_of(x => 200 - 2 * x)
+  expect drawn(levels.far_from_edges()) == "########"
+  expect drawn(levels.near_faint_edges()) == "........"
+}

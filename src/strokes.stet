@@ -77,3 +77,6 @@ simd fn mark_below(row: [u8], limits: [u8], edit bits: [u8]) {
     if row[x] < limits[x] { bits[x / 8] |= u8(1) << (x % 8) }
   }
 }
+
+// About as many pixels as one small letter has. Less than this is too little to act on.
+pub fn letter_size(width: Size, height: Size) -> Int { max(width * height / 8000, 8) }

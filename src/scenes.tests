@@ -1,0 +1,82 @@
+// Draws small frames of a board, for the tests of other modules.
+import random
+import ./bitmap { Bitmap }
+
+pub const width = 192
+pub const height = 96
+pub const pen = 8
+
+pub data Patch { left: Int, top: Int, width: Int, height: Int }
+
+pub fn Patch.has(self, x: Int, y: Int) -> Bool {
+  @left <= x < @left + @width and @top <= y < @top + @height
+}
+
+// The board has six places for a stroke, in three columns.
+pub type Place = Int where 0 <= it < 6
+
+// Each stroke has 72 pixels.
+pub fn stroke_at(place: Place) -> Patch {
+  Patch { left: 19 + 64 * (place / 2), top: 26 + 40 * (place % 2), width: 24, height: 3 }
+}
+
+pub fn bitmap_of(patches: [Patch]) -> Bitmap {
+  var bitmap = Bitmap.empty(width, height)
+  for patch in patches {
+    for y in patch.top..patch.top + patch.height {
+      for x in patch.left..patch.left + patch.width { bitmap.add(x, y) }
+    }
+  }
+
+  bitmap
+}
+
+// Each has the brightness of its cloth and of its stripes, as a percentage of the board's.
+pub table Clothes | cloth: Int | stripes: Int {
+  black           | 10         | 10
+  gray            | 65         | 65
+  pale            | 92         | 92
+  white           | 108        | 108
+  checked         | 50         | 20
+  sailor          | 100        | 25
+}
+
+pub data Teacher { body: Patch, clothes: Clothes }
+
+// A teacher who is as tall as the frame, and covers a column of strokes if `left` is 64 times it.
+pub fn teacher_at(left: Int, clothes: Clothes) -> Teacher {
+  Teacher { body: Patch { left, top: 0, width: 60, height }, clothes }
+}
+
+pub data Scene {
+  strokes: List<Patch> = [],
+  teacher: Teacher? = none,
+  exposure: Int = 100,  // A percentage.
+  noise_seed: Int = 0,
+}
+
+// The board is lit from the right, and the camera adds noise of up to 3 levels.
+pub fn Scene.pixels(self) -> List<u8> {
+  var percents = List.filled(width * height, 100)
+  for stroke in @strokes { paint(edit percents, stroke, _ => 35) }
+  if @teacher is some(teacher) {
+    paint(edit percents, teacher.body, x => {
+      if (x - teacher.body.left) % 8 < 4 { teacher.clothes.cloth } else { teacher.clothes.stripes }
+    })
+  }
+
+  var rng = random.new(@noise_seed)
+  noise = List.filled_by(1009, _ => rng.below(7) - 3)
+  List.filled_by(width * height, i => {
+    level = (180 + i % width / 8) * percents[i] * @exposure / 10_000
+    u8((level + noise[i % noise.size]).clamp(0, 255))
+  })
+}
+
+fn paint(edit percents: [Int], patch: Patch, percent_at: fn(Int) -> Int) {
+  for y in max(patch.top, 0)..min(patch.top + patch.height, height) {
+    for x in max(patch.left, 0)..min(patch.left + patch.width, width) {
+      percents[y * width + x] = percent_at(x)
+    }
+  }
+}

@@ -1,0 +1,163 @@
+// Decides which parts of the board are clearly visible in a frame.
+//
+// Edges cut the backdrop into regions, and each large region is judged to be the board or not. That
+// is done twice. To accept new writing, only plain edges count, since a missed stroke is the worse
+// mistake. To accept an erasure, faint edges count too, since they may be someone in white.
+import ./bitmap { Bitmap, cell_size }
+import ./grid { Grid, mask_if }
+import ./levels { Levels }
+import ./regions { Region, regions_of }
+import ./strokes { Layers, Pen, letter_size }
+
+// What one frame shows for certain. A pixel that's covered is in neither.
+pub data Sight { marked: Bitmap, bare: Bitmap }
+
+pub type Viewer {
+  // The brightness of each cell when it was last seen to be board, or 0 if it never has been.
+  remembered: Grid,
+  // The dark pixels that were in clear view in the last frame.
+  last_marks: Bitmap,
+  // How many cells around a figure count as covered too, for its fingers, pen and hair.
+  margin: Size,
+  letter: Int,
+}
+
+pub fn Viewer.new(width: Size, height: Size, pen: Pen) -> Viewer {
+  Viewer {
+    remembered: Grid.filled(width.ceil_div(cell_size), height.ceil_div(cell_size), 0),
+    last_marks: Bitmap.empty(width, height),
+    margin: (2 * pen).ceil_div(cell_size),
+    letter: letter_size(width, height),
+  }
+}
+
+// `ink` is the writing that's known to be on the board.
+pub fn Viewer.look(edit self, layers: Layers, ink: Bitmap) -> Sight {
+  near_marks = layers.faint.spread()
+  smooth = Levels.of(layers.smooth_backdrop)
+  moving = @near_movement(near_marks, ink)
+  cells = @cell_facts(layers, smooth.high, moving, ink)
+
+  open =
+    Levels.of(layers.backdrop).far_from_edges().without(moving).without(@patterned(cells.marks))
+  board = board_in(open, cells, facts => facts.accepts_writing(@letter))
+  sure_board =
+    board_in(open.without(smooth.near_faint_edges()), cells, facts => facts.is_board(@letter))
+
+  clear = board.without(@near_figures(board))
+  surely_clear = sure_board.intersection(clear)
+  @remembered = @remembered.without(surely_clear)
+    .combined(smooth.high.intersection(surely_clear), (kept, seen) => kept | seen)
+
+  in_view = Bitmap.of_cells(clear, ink.height)
+  @last_marks = layers.dark.intersection(in_view)
+  Sight {
+    marked: in_view.intersection(layers.faint),
+    bare: Bitmap.of_cells(surely_clear, ink.height).without(near_marks),
+  }
+}
+
+// A mark that goes before it has settled wasn't writing, but a crease or a stripe that moved.
+fn Viewer.near_movement(self, near_marks: Bitmap, ink: Bitmap) -> Grid {
+  gone = @last_marks.without(near_marks).without(ink)
+  gone.count_by_cell().mapped(count => mask_if(count >= 4)).window_max(1)
+}
+
+// Handwriting has gaps, so a wide patch in which every cell is a third dark is someone's clothes.
+fn Viewer.patterned(self, marks: Grid) -> Grid {
+  marks.mapped(count => mask_if(count > 21)).window_min(@margin).window_max(@margin + 1)
+}
+
+// A figure is anything at least 3 cells across that hides known board. So neither a magnet nor the
+// wall gets a margin.
+fn Viewer.near_figures(self, board: Grid) -> Grid {
+  hidden = @remembered.mapped(level => mask_if(level > 0)).without(board)
+  hidden.window_min(1).window_max(1 + @margin)
+}
+
+// A number for each cell, which is added up to judge a region.
+data CellFacts {
+  level: Grid,
+  remembered_level: Grid,
+  familiar: Grid,  // 1 if the level is within a 24th of the remembered one.
+  beside_movement: Grid,
+  marks: Grid,
+  ink: Grid,
+  ink_in_sight: Grid,
+}
+
+fn Viewer.cell_facts(self, layers: Layers, level: Grid, moving: Grid, ink: Bitmap) -> CellFacts {
+  CellFacts {
+    level,
+    remembered_level: @remembered,
+    familiar: level.combined(@remembered, (now, was) => {
+      if u16(max(now, was) -% min(now, was)) * 24 < was { 1 } else { 0 }
+    }),
+    beside_movement: moving.window_max(1),
+    marks: layers.dark.count_by_cell(),
+    ink: ink.count_by_cell(),
+    ink_in_sight: ink.intersection(layers.faint).count_by_cell(),
+  }
+}
+
+// Returns the cells of the large regions of `open` that `is_accepted`. Those stop a cell short of
+// any edge, which keeps a gap in an outline from joining two regions. That cell is put back here.
+fn board_in(open: Grid, cells: CellFacts, is_accepted: fn(RegionFacts) -> Bool) -> Grid {
+  var board = Grid.filled(open.width, open.height, 0), regions = regions_of(open)
+  regions.retain(region => region.size() * 20 >= open.items.size)
+  largest = regions.max_by(region => region.size()) else return board
+  usual_level = largest.total(cells.level) / largest.size()
+  for region in regions {
+    if is_accepted(RegionFacts.of(region, cells, usual_level)) { region.paint(edit board) }
+  }
+
+  board.window_max(1)
+}
+
+data RegionFacts {
+  is_lit: Bool,       // It isn't nearly black, as in a fade or with the lights off.
+  is_bright: Bool,    // It's about as bright as the largest region.
+  is_vast: Bool,      // It's a third of the frame.
+  is_familiar: Bool,  // Most of it is as bright as it was.
+  has_dimmed: Bool,   // It's less than half as bright as it was.
+  touches_movement: Bool,
+  marks: Int,
+  ink: Int,
+  ink_in_sight: Int,
+}
+
+fn RegionFacts.of(region: Region, cells: CellFacts, usual_level: Int) -> RegionFacts {
+  size = region.size()
+  light = region.total(cells.level)
+  RegionFacts {
+    is_lit: light >= 40 * size,
+    is_bright: 4 * light >= 3 * usual_level * size,
+    is_vast: 3 * size >= cells.level.items.size,
+    is_familiar: 2 * region.total(cells.familiar) > size,
+    has_dimmed: 2 * light < region.total(cells.remembered_level),
+    touches_movement: region.total(cells.beside_movement) > 0,
+    marks: region.total(cells.marks),
+    ink: region.total(cells.ink),
+    ink_in_sight: region.total(cells.ink_in_sight),
+  }
+}
+
+fn RegionFacts.is_board(self, letter: Int) -> Bool {
+  if not @is_lit { return false }
+
+  // A shirt can be just as bright as the board, and then only its moving outline gives it away.
+  if @is_familiar and (@is_vast or not @touches_movement) { return true }
+  if @ink < letter { return @is_vast and @is_bright }
+
+  // The light has changed, but the writing is still there.
+  if 4 * @ink_in_sight >= 3 * @ink { return true }
+
+  // The light and the writing have both changed, as after a cut in the recording.
+  @is_vast and @is_bright and not @has_dimmed and @marks >= letter
+}
+
+// A smaller region that's blank may be a second board, or a pale shirt. It isn't remembered as
+// board until writing has settled on it.
+fn RegionFacts.accepts_writing(self, letter: Int) -> Bool {
+  @is_board(letter) or (@is_lit and @is_bright and @ink < letter)
+}

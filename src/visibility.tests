@@ -1,0 +1,69 @@
+import ./scenes { Clothes, Patch, Scene, Teacher, bitmap_of, stroke_at, teacher_at }
+import ./strokes { separate }
+
+const writing: List<Patch> = [stroke_at(0), stroke_at(2), stroke_at(3), stroke_at(5)]
+
+// Shows the scenes to a viewer that knows of `writing`, and returns what it makes of the last.
+fn sight_of(shown: [Scene]) -> Sight {
+  var viewer = Viewer.new(scenes.width, scenes.height, scenes.pen)
+  sights = ([Scene { strokes: writing }] + shown).map(scene => {
+    layers = separate(scene.pixels(), scenes.width, scenes.height, scenes.pen)
+    viewer.look(layers, bitmap_of(writing))
+  })
+
+  sights[shown.size]
+}
+
+fn Sight.erased(self) -> Bitmap { @bare.intersection(bitmap_of(writing)) }
+
+test "writing is seen under any exposure" {
+  sight = sight_of([Scene { strokes: writing, exposure: each(45, 100, 120) }])
+  expect sight.marked == bitmap_of(writing)
+  expect sight.erased().is_empty()
+}
+
+test "a wiped stroke is bare" {
+  sight = sight_of([Scene { strokes: writing[1..], exposure: each(80, 100) }])
+  expect sight.erased() == bitmap_of(writing[..1])
+}
+
+test "a board that's all wiped is bare" {
+  expect sight_of([Scene {}]).erased() == bitmap_of(writing)
+}
+
+test "covered writing is neither marked nor bare, on whichever side the rest is" {
+  teacher = teacher_at(each(61, 64, 68), each(Clothes.all))
+  sight = sight_of([Scene { strokes: writing, teacher }, Scene { strokes: writing, teacher }])
+  expect sight.erased().is_empty()
+  expect sight.marked.intersection(bitmap_of(writing[1..3])).is_empty()
+  expect sight.marked.without(bitmap_of(writing)).is_empty()
+  expect sight.marked.has(20, 26) and sight.marked.has(170, 66)
+}
+
+test "nothing is bare when the whole view is blocked, or the lights are off" {
+  body = Patch { left: 0, top: 0, width: scenes.width, height: scenes.height }
+  blocked = Scene { strokes: writing, teacher: Teacher { body, clothes: each(Clothes.all) } }
+  expect sight_of([blocked, blocked]).bare.is_empty()
+  expect sight_of([Scene { exposure: 3 }]).bare.is_empty()
+}
+
+test "the board is found again after a cut to other writing in other light" {
+  sight = sight_of([Scene { strokes: [stroke_at(1)], exposure: 80 }])
+  expect sight.marked == bitmap_of([stroke_at(1)])
+  expect sight.erased() == bitmap_of(writing)
+}
+
+test "a pen in the teacher's hand isn't a mark" {
+  held = Patch { left: 124, top: 45, width: 14, height: 3 }
+  sight = sight_of([Scene { strokes: writing + [held], teacher: teacher_at(64, :gray) }])
+  expect sight.marked.intersection(bitmap_of([held])).is_empty()
+}
+
+test "a figure that shows only as a moving outline covers the writing" {
+  outlined = [60, 65].map(left => {
+    sides = [left, left + 56].map(x => Patch { left: x, top: 0, width: 2, height: scenes.height })
+    Scene { strokes: [stroke_at(0), stroke_at(5)] + sides }
+  })
+
+  expect sight_of(outlined).erased().is_empty()
+}

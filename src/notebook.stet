@@ -1,0 +1,99 @@
+// Keeps the picture of the board, and decides when it becomes a page.
+import ./bitmap { Bitmap }
+import ./strokes { letter_size }
+
+pub type Percent = Int where 1 <= it <= 100
+
+pub data Page {
+  // When the erasure began, or the recording ended, as a count of the frames before that.
+  frame: Size,
+  writing: Bitmap,
+  // What small corrections removed since the last page, and so would otherwise be on none.
+  corrected: Bitmap,
+}
+
+// A run of wiping, with no writing and no long pause in it.
+data Erasure { began: Size, latest: Size, wiped: Bitmap }
+
+pub type Notebook {
+  // The picture of the board.
+  pub readonly ink: Bitmap,
+  // The part of `ink` that has been there since the last page.
+  saved: Bitmap,
+  // The pixels that the next page has to show, whether or not they're still on the board.
+  owed: Bitmap,
+  erasure: Erasure? = none,
+  last_page_frame: Size? = none,
+  letter: Int,
+  substantial: Percent,
+  pause_frames: Size,
+}
+
+pub fn Notebook.new(
+  width: Size,
+  height: Size,
+  substantial: Percent,
+  pause_frames: Size,
+) -> Notebook {
+  blank = Bitmap.empty(width, height)
+  letter = letter_size(width, height)
+  Notebook { ink: blank, saved: blank, owed: blank, letter, substantial, pause_frames }
+}
+
+// Takes the pixels that have been bare since `frame`. Returns a page if an erasure has just become
+// substantial.
+pub fn Notebook.erase(edit self, bare: Bitmap, frame: Size) -> Page? {
+  gone = @ink.intersection(bare)
+  if gone.is_empty() { return none }
+  @ink = @ink.without(bare)
+  @saved = @saved.without(bare)
+
+  // If the last page has all but a speck of this board, the wipe that it was saved for is going on.
+  if @owed.count() < @letter { return none }
+
+  erasure = match @erasure.take() {
+    some(earlier) if frame - earlier.latest <= @pause_frames => {
+      Erasure { began: earlier.began, latest: frame, wiped: gone.union(earlier.wiped) }
+    }
+    else => Erasure { began: frame, latest: frame, wiped: gone }
+  }
+
+  if not @is_substantial(erasure) {
+    @erasure = erasure
+    return none
+  }
+
+  @turn_page(erasure.began, erasure.wiped.union(@ink))
+}
+
+// Earlier corrections count too, or enough of them would make the page unreadable.
+fn Notebook.is_substantial(self, erasure: Erasure) -> Bool {
+  lost = @owed.without(@ink).union(erasure.wiped).count()
+  lost >= @letter and 100 * lost >= @substantial * (lost + @ink.count())
+}
+
+// Takes the pixels of the strokes that have settled.
+pub fn Notebook.write(edit self, settled: Bitmap) {
+  added = settled.without(@ink)
+  if added.is_empty() { return }
+
+  // A pixel that touches a stroke is only its blurred edge, and isn't new writing.
+  if @erasure is not none and not added.without(@ink.spread()).is_empty() { @erasure = none }
+  @owed = added.without(@saved.spread()).union(@owed)
+  @ink = added.union(@ink)
+}
+
+// Returns the last page, unless it would show nothing new.
+pub fn Notebook.finish(edit self, frame: Size) -> Page? {
+  if @last_page_frame is not none and @owed.is_empty() { return none }
+  @turn_page(frame, copy @ink)
+}
+
+fn Notebook.turn_page(edit self, frame: Size, take writing: Bitmap) -> Page {
+  corrected = @owed.without(writing)
+  @owed.bytes.fill(0)
+  @saved = @ink
+  @erasure = none
+  @last_page_frame = frame
+  Page { frame, writing, corrected }
+}

@@ -1,0 +1,130 @@
+// The rules in NOTES.md, tried on whole lessons.
+import ./scenes { Clothes, Patch, Place, Scene, bitmap_of, stroke_at, teacher_at }
+
+// Unless another rate is given, the settling time is three frames.
+fn pages_of(shown: [Scene], frames_per_second: u32 = 1) -> List<Page> {
+  rate = Rate { frames: frames_per_second, seconds: 1 }
+  settings = Settings { rate, settling_time: 3s, substantial: 15, pen: scenes.pen }
+  var lesson = Lesson.new(scenes.width, scenes.height, settings), pages = List<Page>()
+  for frame, scene in shown {
+    pixels = Scene { ..scene, noise_seed: frame }.pixels()
+    if lesson.add_frame(pixels) is some(page) { pages.push(page) }
+  }
+
+  if lesson.finish() is some(page) { pages.push(page) }
+  pages
+}
+
+fn board(places: [Place]) -> Scene { Scene { strokes: places.map(place => stroke_at(place)) } }
+
+fn lasting(frames: Size, scene: Scene) -> List<Scene> { List.filled(frames, scene) }
+
+fn page(frame: Size, places: [Place]) -> Page {
+  Page { frame, writing: bitmap_of(board(places).strokes), corrected: bitmap_of([]) }
+}
+
+test "an unchanging board gives one page, however short the recording" {
+  frames = each(1, 2, 3, 9)
+  expect pages_of(lasting(frames, board([0, 3]))) == [page(frames, [0, 3])]
+  expect pages_of(lasting(frames, board([]))) == [page(frames, [])]
+}
+
+test "a teacher who stands in front of the writing for a long time hasn't erased it" {
+  covered = Scene { ..board([0, 2, 3]), teacher: teacher_at(64, each(Clothes.all)) }
+  expect pages_of(lasting(3, board([0, 2, 3])) + lasting(20, covered)) == [page(23, [0, 2, 3])]
+}
+
+test "a teacher who is there from the first frame is on no page" {
+  covered = Scene { ..board([0, 2]), teacher: teacher_at(64, each(Clothes.all)) }
+  expect pages_of(lasting(5, covered) + lasting(3, board([0, 2]))) == [page(8, [0, 2])]
+}
+
+test "a teacher who walks across is on no page" {
+  clothes = each(Clothes.all)
+  walk =
+    List.filled_by(20, i => Scene { ..board([0, 3]), teacher: teacher_at(13 * i - 50, clothes) })
+  expect pages_of(walk) == [page(20, [0, 3])]
+}
+
+test "a board that's replaced behind the teacher's back isn't mixed with the next" {
+  covered = Scene { teacher: teacher_at(64, :gray) }
+  shown = lasting(3, board([2])) + lasting(4, covered) + lasting(3, board([3]))
+  expect pages_of(shown) == [page(7, [2]), page(10, [3])]
+}
+
+test "the lights going off and on make no page" {
+  lit = lasting(4, board([1, 4]))
+  shown = lit + lasting(4, Scene { ..board([1, 4]), exposure: each(0, 10, 50) }) + lit
+  expect pages_of(shown) == [page(12, [1, 4])]
+}
+
+test "a mark that doesn't last for the settling time is on no page" {
+  shown = lasting(3, board([0])) + lasting(2, board([0, 4])) + lasting(3, board([0]))
+  expect pages_of(shown) == [page(8, [0])]
+}
+
+test "a stroke that lasts for just the settling time is kept, even if frames are passed over" {
+  before = lasting(each(0..3), board([]))
+  shown = before + lasting(21, board([4])) + lasting(24, board([]))
+  expect pages_of(shown, frames_per_second: 7).map(kept => kept.writing) == [page(0, [4]).writing]
+}
+
+type Column = Int where 0 <= it < 3
+type Exposure = Int where 70 <= it <= 110
+type Frames = Int where 1 <= it <= 4
+
+// What changes between two stretches of a lesson.
+type Change = flip(Place) | wipe_all | stand(Column, Clothes) | leave | expose(Exposure)
+type Script = List<(Change, Frames)> where it.size <= 10
+
+fn acted_out(script: Script) -> List<Scene> {
+  var shown = lasting(3, board([0, 3, 4])), scene = board([0, 3, 4])
+  for (change, frames) in script {
+    match change {
+      :flip(place) => match scene.strokes.find(stroke_at(place)) {
+        some(at) => _ = scene.strokes.remove(at)
+        none => scene.strokes.push(stroke_at(place))
+      }
+      :wipe_all => scene.strokes.clear()
+      :stand(column, clothes) => scene.teacher = teacher_at(64 * column, clothes)
+      :leave => scene.teacher = none
+      :expose(percent) => scene.exposure = percent
+    }
+
+    shown.append(lasting(frames, scene))
+  }
+
+  shown
+}
+
+fn Scene.shows(self, stroke: Patch) -> Bool {
+  @strokes.has(stroke)
+    and not (@teacher is some(teacher) and teacher.body.has(stroke.left, stroke.top))
+}
+
+test "any lesson keeps the rules" (script: Script) {
+  set_time_limit(120s)
+  shown = acted_out(script)
+  pages = pages_of(shown)
+  for i in 1..pages.size { expect pages[i - 1].frame < pages[i].frame }
+
+  // Only an erasure ends a page early.
+  is_erased = any i in 1..shown.size { shown[i - 1].strokes.size > shown[i].strokes.size }
+  if not is_erased { expect pages.size == 1 }
+
+  // Whatever is on a page was a stroke.
+  written = bitmap_of(shown.flat_map(scene => copy scene.strokes))
+  for kept in pages {
+    expect kept.writing.union(kept.corrected).without(written).is_empty()
+  }
+
+  // Every stroke that settled is on a page.
+  for last in 2..shown.size {
+    for stroke in shown[last].strokes {
+      if shown[last - 2..last + 1].all(scene => scene.shows(stroke)) {
+        pixels = bitmap_of([stroke])
+        expect pages.any(kept => pixels.without(kept.writing).without(kept.corrected).is_empty())
+      }
+    }
+  }
+}

@@ -1,0 +1,44 @@
+// A recording's frame rate, which turns a count of frames into a time and back.
+
+type Term = u32 where it >= 1
+
+// So many frames in so many seconds.
+pub data Rate { frames: Term, seconds: Term }
+
+// A stretch of one lesson.
+pub type Span = Duration where 0s < it <= 24h, "must be above 0s, and at most 24h"
+
+pub fn Rate.of_digits(frames: [u8], seconds: [u8]) -> Rate? {
+  Rate { frames: try term(frames), seconds: try term(seconds) }
+}
+
+fn term(digits: [u8]) -> Term? { Term.of(try digits.parse_digits(10)) }
+
+Rate is Shown {
+  fn text(self) -> Text {
+    if @seconds == 1 { "{@frames}" } else { "{@frames}/{@seconds}" }
+  }
+}
+
+pub Rate is FromText {
+  misfit = "must be a number above 0, such as 2, 0.5 or 30000/1001"
+
+  fn read(text: Str) -> Rate? {
+    if text.cut('/') is (frames, some(seconds)) { return Rate.of_digits(frames, seconds) }
+    (whole, after_point) = text.cut('.')
+    places = after_point else ""
+    Rate.of_digits("{whole}{places}", "1" + "0".repeat(places.size))
+  }
+}
+
+// Any stretch of the recording that's this long has at least this many frames.
+pub fn Rate.frames_in(self, span: Span) -> Size {
+  span.micros().mul_div(@frames, 1_000_000 * Int(@seconds), :floor)
+    else panic("a day has fewer than 2^49 frames at any rate")
+}
+
+// Returns the time of a frame as hours, minutes and seconds, such as 00:12:05.
+pub fn Rate.clock(self, frame: Size) -> Text {
+  seconds = frame * @seconds / @frames
+  [seconds / 3600, seconds / 60 % 60, seconds % 60].map(part => part.zero_pad(2)).join(":")
+}

@@ -19,7 +19,7 @@ pub type Lesson {
   height: Size,
   pen: Pen,
   frames_per_look: Int where it >= 1,
-  frames: Size = 0,
+  pub readonly frames: Size = 0,
   // The dark pixels of the last frame that was looked at.
   dark: Bitmap,
   viewer: Viewer,

@@ -12,6 +12,8 @@ pub data Page {
   corrected: Bitmap,
 }
 
+pub fn Page.is_blank(self) -> Bool { @writing.is_empty() and @corrected.is_empty() }
+
 // A run of wiping, with no writing and no long pause in it.
 data Erasure { began: Size, latest: Size, wiped: Bitmap }
 

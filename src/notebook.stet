@@ -24,6 +24,9 @@ pub type Notebook {
   saved: Bitmap,
   // The pixels that the next page has to show, whether or not they're still on the board.
   owed: Bitmap,
+  // The ink that has been seen beside the new writing. The rest may have gone in the last wipe,
+  // behind the teacher's back.
+  current: Bitmap,
   erasure: Erasure? = none,
   last_page_frame: Size? = none,
   letter: Int,
@@ -39,19 +42,27 @@ pub fn Notebook.new(
 ) -> Notebook {
   blank = Bitmap.empty(width, height)
   letter = letter_size(width, height)
-  Notebook { ink: blank, saved: blank, owed: blank, letter, substantial, pause_frames }
+  Notebook {
+    ink: blank,
+    saved: blank,
+    owed: blank,
+    current: blank,
+    letter,
+    substantial,
+    pause_frames,
+  }
 }
 
 // Takes the pixels that have been bare since `frame`. Returns a page if an erasure has just become
 // substantial.
 pub fn Notebook.erase(edit self, bare: Bitmap, frame: Size) -> Page? {
-  gone = @ink.intersection(bare)
-  if gone.is_empty() { return none }
+  if @ink.intersection(bare).is_empty() { return none }
+  gone = @current.union(@owed).intersection(@ink).intersection(bare)
   @ink = @ink.without(bare)
   @saved = @saved.without(bare)
 
-  // If the last page has all but a speck of this board, the wipe that it was saved for is going on.
-  if @owed.count() < @letter { return none }
+  // The rest of a wipe that already has its page doesn't start another.
+  if gone.is_empty() or not @has_new_writing() { return none }
 
   erasure = match @erasure.take() {
     some(earlier) if frame - earlier.latest <= @pause_frames => {
@@ -68,6 +79,8 @@ pub fn Notebook.erase(edit self, bare: Bitmap, frame: Size) -> Page? {
   @turn_page(erasure.began, erasure.wiped.union(@ink))
 }
 
+fn Notebook.has_new_writing(self) -> Bool { @owed.count() >= @letter }
+
 // Earlier corrections count too, or enough of them would make the page unreadable.
 fn Notebook.is_substantial(self, erasure: Erasure) -> Bool {
   lost = @owed.without(@ink).union(erasure.wiped).count()
@@ -77,8 +90,11 @@ fn Notebook.is_substantial(self, erasure: Erasure) -> Bool {
 // Takes the pixels of the strokes that have settled.
 pub fn Notebook.write(edit self, settled: Bitmap) {
   added = settled.without(@ink)
-  if added.is_empty() { return }
+  if not added.is_empty() { @add(added) }
+  if @has_new_writing() { @current = settled.union(@current) }
+}
 
+fn Notebook.add(edit self, added: Bitmap) {
   // A pixel that touches a stroke is only its blurred edge, and isn't new writing.
   if @erasure is not none and not added.without(@ink.spread()).is_empty() { @erasure = none }
   @owed = added.without(@saved.spread()).union(@owed)
@@ -94,6 +110,7 @@ pub fn Notebook.finish(edit self, frame: Size) -> Page? {
 fn Notebook.turn_page(edit self, frame: Size, take writing: Bitmap) -> Page {
   corrected = @owed.without(writing)
   @owed.bytes.fill(0)
+  @current.bytes.fill(0)
   @saved = @ink
   @erasure = none
   @last_page_frame = frame

@@ -49,6 +49,22 @@ test "what isn't wiped is on the next page too" {
   expect notebook.finish(9) == page(9, [1, 2])
 }
 
+test "the end of a wipe that's only seen after new writing gets no page" {
+  var notebook = notebook_with([0, 1])
+  expect notebook.erase(strokes([0]), 5) == page(5, [0, 1])
+  notebook.write(strokes([1]))
+  notebook.write(strokes([2]))
+  expect notebook.erase(strokes([1]), 8) is none
+  expect notebook.finish(9) == page(9, [2])
+}
+
+test "but old writing that was seen beside the new does" {
+  var notebook = notebook_with([0, 1])
+  expect notebook.erase(strokes([0]), 5) == page(5, [0, 1])
+  notebook.write(strokes([1, 2]))
+  expect notebook.erase(strokes([1]), 8) == page(8, [1, 2])
+}
+
 test "the same stroke, written again, is a new page" {
   var notebook = notebook_with([0])
   expect notebook.erase(strokes([0]), 5) == page(5, [0])

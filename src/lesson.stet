@@ -14,6 +14,9 @@ const most_looks = 8
 // Wiping that starts again after this long is another erasure.
 const longest_pause = 10s
 
+// Whatever hides part of the board for this many settling times is taken for a fixture.
+const patience = 20
+
 pub type Lesson {
   width: Size,
   height: Size,
@@ -30,6 +33,9 @@ pub type Lesson {
 pub fn Lesson.new(width: Size, height: Size, settings: Settings) -> Lesson {
   settling_frames = max(settings.rate.frames_in(settings.settling_time), 1)
   frames_per_look = settling_frames.ceil_div(most_looks)
+
+  // This rounds down, so that a settling time holds a whole window wherever it starts.
+  looks = settling_frames / frames_per_look
   pause_frames = max(settings.rate.frames_in(longest_pause), frames_per_look)
   Lesson {
     width,
@@ -37,9 +43,8 @@ pub fn Lesson.new(width: Size, height: Size, settings: Settings) -> Lesson {
     pen: settings.pen,
     frames_per_look,
     dark: Bitmap.empty(width, height),
-    viewer: Viewer.new(width, height, settings.pen),
-    // This rounds down, so that a settling time holds a whole window wherever it starts.
-    window: Window.new(settling_frames / frames_per_look),
+    viewer: Viewer.new(width, height, settings.pen, u8(patience * looks)),
+    window: Window.new(looks),
     notebook: Notebook.new(width, height, settings.substantial, pause_frames),
   }
 }

@@ -9,6 +9,11 @@ pub data Region { runs: List<Run> }
 
 pub fn Region.size(self) -> Int { @runs.sum(run => run.end - run.start) }
 
+// Returns how many rows it spans, in a grid of that width. Its runs are in order.
+pub fn Region.height(self, width: Size) -> Int {
+  @runs[@runs.size - 1].start / width - @runs[0].start / width + 1
+}
+
 // Adds up the items of `values` that are in this region.
 pub simd fn Region.total(self, values: Grid) -> Int {
   var total = 0

@@ -4,6 +4,7 @@
 // is done twice. To accept new writing, only plain edges count, since a missed stroke is the worse
 // mistake. To accept an erasure, faint edges count too, since they may be someone in white.
 import ./bitmap { Bitmap, cell_size }
+import ./figures { Figures }
 import ./grid { Grid, mask_if }
 import ./levels { Levels }
 import ./regions { Region, regions_of }
@@ -17,16 +18,20 @@ pub type Viewer {
   remembered: Grid,
   // The dark pixels that were in clear view in the last frame.
   last_marks: Bitmap,
-  // How many cells around a figure count as covered too, for its fingers, pen and hair.
-  margin: Size,
+  figures: Figures,
+  // About how many cells a letter reaches from its middle.
+  letter_radius: Size,
   letter: Int,
 }
 
-pub fn Viewer.new(width: Size, height: Size, pen: Pen) -> Viewer {
+// Whatever hides a cell for more than `patience` looks is taken for a fixture.
+pub fn Viewer.new(width: Size, height: Size, pen: Pen, patience: u8) -> Viewer {
+  (columns, rows) = (width.ceil_div(cell_size), height.ceil_div(cell_size))
   Viewer {
-    remembered: Grid.filled(width.ceil_div(cell_size), height.ceil_div(cell_size), 0),
+    remembered: Grid.filled(columns, rows, 0),
     last_marks: Bitmap.empty(width, height),
-    margin: (2 * pen).ceil_div(cell_size),
+    figures: Figures.new(columns, rows, pen, patience),
+    letter_radius: (2 * pen).ceil_div(cell_size),
     letter: letter_size(width, height),
   }
 }
@@ -44,8 +49,11 @@ pub fn Viewer.look(edit self, layers: Layers, ink: Bitmap) -> Sight {
   sure_board =
     board_in(open.without(smooth.near_faint_edges()), cells, facts => facts.is_board(@letter))
 
-  clear = board.without(@near_figures(board))
-  surely_clear = sure_board.intersection(clear)
+  known = @remembered.mapped(level => mask_if(level > 0))
+  cover = @figures.follow(known.without(board), known.without(sure_board), cells.marks)
+  clear = board.without(cover.attached)
+  shade = cover.shade.without(@near_new_marks(layers, ink, clear))
+  surely_clear = sure_board.intersection(clear).without(shade)
   @remembered = @remembered.without(surely_clear)
     .combined(smooth.high.intersection(surely_clear), (kept, seen) => kept | seen)
 
@@ -65,14 +73,17 @@ fn Viewer.near_movement(self, near_marks: Bitmap, ink: Bitmap) -> Grid {
 
 // Handwriting has gaps, so a wide patch in which every cell is a third dark is someone's clothes.
 fn Viewer.patterned(self, marks: Grid) -> Grid {
-  marks.mapped(count => mask_if(count > 21)).window_min(@margin).window_max(@margin + 1)
+  marks
+    .mapped(count => mask_if(count > 21))
+    .window_min(@letter_radius)
+    .window_max(@letter_radius + 1)
 }
 
-// A figure is anything at least 3 cells across that hides known board. So neither a magnet nor the
-// wall gets a margin.
-fn Viewer.near_figures(self, board: Grid) -> Grid {
-  hidden = @remembered.mapped(level => mask_if(level > 0)).without(board)
-  hidden.window_min(1).window_max(1 + @margin)
+// New writing shows that the board is in view there. So what it replaced is seen to be erased by
+// the time that it settles, and the two don't end up on top of each other.
+fn Viewer.near_new_marks(self, layers: Layers, ink: Bitmap, clear: Grid) -> Grid {
+  counts = layers.dark.without(ink).count_by_cell().intersection(clear)
+  counts.mapped(count => mask_if(count >= 8)).window_max(@letter_radius)
 }
 
 // A number for each cell, which is added up to judge a region.

@@ -5,7 +5,7 @@ const writing: List<Patch> = [stroke_at(0), stroke_at(2), stroke_at(3), stroke_a
 
 // Shows the scenes to a viewer that knows of `writing`, and returns what it makes of the last.
 fn sight_of(shown: [Scene]) -> Sight {
-  var viewer = Viewer.new(scenes.width, scenes.height, scenes.pen)
+  var viewer = Viewer.new(scenes.width, scenes.height, scenes.pen, 60)
   sights = ([Scene { strokes: writing }] + shown).map(scene => {
     layers = separate(scene.pixels(), scenes.width, scenes.height, scenes.pen)
     viewer.look(layers, bitmap_of(writing))
@@ -66,4 +66,24 @@ test "a figure that shows only as a moving outline covers the writing" {
   })
 
   expect sight_of(outlined).erased().is_empty()
+}
+
+test "a shirt that can't be told from the board hasn't erased what's below the head" {
+  head = Teacher { body: Patch { left: 84, top: 0, width: 24, height: 20 }, clothes: :gray }
+  expect sight_of([Scene { strokes: [stroke_at(0), stroke_at(5)], teacher: head }])
+    .erased()
+    .is_empty()
+}
+
+test "but new writing there shows what it replaced to be erased" {
+  head = Teacher { body: Patch { left: 84, top: 0, width: 24, height: 20 }, clothes: :gray }
+  replacement = Patch { ..stroke_at(3), top: 72 }
+  sight = sight_of([Scene { strokes: [stroke_at(0), stroke_at(5), replacement], teacher: head }])
+  expect sight.erased() == bitmap_of([stroke_at(3)])
+}
+
+test "a stroke that's near the teacher, but doesn't touch her, is seen" {
+  near = Patch { left: 138, top: 45, width: 14, height: 3 }
+  sight = sight_of([Scene { strokes: writing + [near], teacher: teacher_at(64, :gray) }])
+  expect bitmap_of([near]).without(sight.marked).is_empty()
 }

@@ -1,0 +1,42 @@
+fn mask_of(rows: [Str], symbol: u8) -> Grid {
+  items = rows.flat_map(row => row.bytes.map(byte => mask_if(byte == symbol)))
+  Grid { width: rows[0].size, height: rows.size, items }
+}
+
+// A hand holds a pen, with a word further left and a magnet on the right.
+const picture: [Str; 7] = [
+  "............",
+  "............",
+  "............",
+  "-.--###...#.",
+  "....###.....",
+  "....###.....",
+  "............",
+]
+
+fn cover_after(looks: Int) -> Cover {
+  var figures = Figures.new(12, 7, 16, 5)
+  hidden = mask_of(picture, '#')
+  covers = List.filled_by(looks, _ => figures.follow(hidden, hidden, mask_of(picture, '-')))
+  covers[looks - 1]
+}
+
+test "a figure takes in the marks that touch it, and shades what's below it" {
+  cover = cover_after(5)
+  expect cover.attached.row(3) == mask_of(["..#####....."], '#').items
+  expect cover.shade.row(2).all(cell => cell == 0)
+  expect cover.shade.row(6) == mask_of(["....###....."], '#').items
+}
+
+test "a figure whose body shows, even faintly, shades nothing" {
+  var figures = Figures.new(12, 7, 16, 5)
+  body = mask_of(List.filled(7, "....###....."), '#')
+  cover = figures.follow(mask_of(picture, '#'), body, mask_of(picture, '-'))
+  expect cover.shade.items.all(cell => cell == 0)
+}
+
+test "what has hidden the same cells for a long time isn't a figure" {
+  cover = cover_after(each(6, 300))
+  expect cover.attached.items.all(cell => cell == 0)
+  expect cover.shade.items.all(cell => cell == 0)
+}

@@ -1,0 +1,67 @@
+#!/usr/bin/env python3
+"""Runs the demo's lesson through the built program, and compares the pages with what was written."""
+import os
+import struct
+import subprocess
+import sys
+import zlib
+from pathlib import Path
+
+sys.dont_write_bytecode = True
+sys.path.insert(0, str(Path(__file__).resolve().parent.parent / "demo"))
+from classroom import HEIGHT, WIDTH, Film, lesson, pgm
+
+
+def read_page(path):
+    """Returns the black pixels and the gray ones, of the part that shows the board."""
+    data, chunks, at = path.read_bytes(), {}, 8
+    assert data[:8] == b"\x89PNG\r\n\x1a\n" and len(data) < 6000, path
+    while at < len(data):
+        end = at + 8 + int.from_bytes(data[at : at + 4], "big")
+        assert zlib.crc32(data[at + 4 : end]) == int.from_bytes(data[end : end + 4], "big")
+        chunks[data[at + 4 : at + 8]], at = data[at + 8 : end], end + 4
+    width, height, depth = struct.unpack(">IIB", chunks[b"IHDR"][:9])
+    rows, size = zlib.decompress(chunks[b"IDAT"]), 1 + width * depth // 8
+    assert width == WIDTH and len(rows) == size * height
+    colors = [set(), set(), set()]
+    for at, byte in enumerate(rows[: size * HEIGHT]):
+        for bit in range(0, 8 if byte else 0, depth):
+            x = (8 * (at % size - 1) + bit) // depth
+            colors[byte >> (8 - depth - bit) & (2**depth - 1)].add((x, at // size))
+    return colors[1], colors[2]
+
+
+def around(points, radius):
+    steps = range(-radius, radius + 1)
+    return {(x + dx, y + dy) for x, y in points for dx in steps for dy in steps}
+
+
+def check(shirt):
+    folder, film, boards = Path(f"shirt-{shirt}"), Film(shirt), []
+    command = [os.environ["PROGRAM"], "--fps", "2", "--out", folder]
+    with subprocess.Popen(command, stdin=subprocess.PIPE, stdout=subprocess.PIPE) as program:
+        for pixels in lesson(film):
+            if pixels is None:
+                boards.append((film.frames // 2, set(film.cores)))
+            else:
+                program.stdin.write(pgm(pixels))
+        lines = program.communicate()[0].decode().splitlines()
+    assert program.returncode == 0 and len(lines) == len(boards) == 3, (shirt, lines)
+    assert [line.split()[1] for line in lines] == sorted(os.listdir(folder))
+
+    for number, (line, (wiped_at, strokes)) in enumerate(zip(lines, boards)):
+        time, name = line.split()
+        # She walks to the board, and hides the first of the wipe.
+        assert 0 <= int(time[3:5]) * 60 + int(time[6:]) - wiped_at <= 8, (shirt, line, wiped_at)
+        black, gray = read_page(folder / name)
+        assert not strokes - black, (shirt, name, "missing", sorted(strokes - black)[:9])
+        extra = black - around(strokes, 4)
+        assert not extra, (shirt, name, "extra", sorted(extra)[:9])
+        # The only correction is the 6 on the first page.
+        assert bool(gray) == (number == 0), (shirt, name)
+        assert all(234 <= x < 284 and 260 <= y < 330 for x, y in gray), (shirt, name, sorted(gray)[:9])
+
+
+# The second shirt is as bright as the board is in the teacher's shadow.
+for shirt in map(int, sys.argv[1:] or [80, 185, 225]):
+    check(shirt)

@@ -5,6 +5,7 @@ import struct
 import subprocess
 import sys
 import zlib
+from concurrent.futures import ProcessPoolExecutor
 from pathlib import Path
 
 sys.dont_write_bytecode = True
@@ -62,6 +63,7 @@ def check(shirt):
         assert all(234 <= x < 284 and 260 <= y < 330 for x, y in gray), (shirt, name, sorted(gray)[:9])
 
 
-# The second shirt is as bright as the board is in the teacher's shadow.
-for shirt in map(int, sys.argv[1:] or [80, 185, 225]):
-    check(shirt)
+if __name__ == "__main__":
+    with ProcessPoolExecutor() as pool:
+        # The second shirt is as bright as the board is in the teacher's shadow.
+        list(pool.map(check, map(int, sys.argv[1:] or [80, 185, 225])))

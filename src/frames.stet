@@ -1,11 +1,14 @@
-// Reads a recording, which is binary PGM or PPM pictures, one straight after another.
+// Reads a recording. It's a Y4M video, or binary PGM or PPM pictures, one straight after another.
 import io
+import ./rate { Rate }
 
 pub table Problem | message: Str {
   empty           | "the input is empty"
-  unknown_format  | "it isn't binary PGM or PPM"
+  unknown_format  | "it isn't Y4M, or binary PGM or PPM"
   bad_header      | "its header is damaged"
   bad_size        | "its width and height must be from 1 to 65535"
+  bad_colors      | "its colors must be 8-bit mono, 420, 422 or 444"
+  no_rate         | "it has no frame rate"
   not_8_bit       | "it must have 8 bits for each sample"
   changed_format  | "its size or format isn't the first frame's"
   cut_short       | "it's cut short"
@@ -13,10 +16,12 @@ pub table Problem | message: Str {
 
 type Side = u16 where it >= 1
 
-// How a frame's bytes are laid out.
-type Samples = gray | red_green_blue
+// How a frame's bytes are laid out. A video has its colors after its brightness, and they're
+// unused.
+type Samples = gray | red_green_blue | video(color_bytes: Size)
 
-pub data Format { width: Side, height: Side, samples: Samples }
+// Only a video has a rate.
+pub data Format { width: Side, height: Side, samples: Samples, rate: Rate? = none }
 
 fn Format.pixel_count(self) -> Size { Int(@width) * @height }
 
@@ -24,6 +29,7 @@ fn Format.frame_size(self) -> Size {
   match @samples {
     :gray => @pixel_count()
     :red_green_blue => 3 * @pixel_count()
+    :video(color_bytes) => @pixel_count() + color_bytes
   }
 }
 
@@ -32,7 +38,15 @@ pub type Frames { reader: io.Reader, pub readonly format: Format }
 
 // This reads the whole first frame, so a header alone can't make anyone allocate for its size.
 pub fn Frames.open(take reader: io.Reader) -> Frames {
-  format = read_picture_header(edit reader) else fail Problem.empty
+  is_video = reader.fill(video_start.size) > 0 and reader.buffered().starts_with(video_start)
+  format = if is_video {
+    video = video_format(read_line(edit reader))
+    skip_frame_header(edit reader)
+    video
+  } else {
+    read_picture_header(edit reader) else fail Problem.empty
+  }
+
   fill_frame(edit reader, format)
   Frames { reader, format }
 }
@@ -40,8 +54,14 @@ pub fn Frames.open(take reader: io.Reader) -> Frames {
 // Moves to the next frame, or returns false at the end of the recording.
 pub fn Frames.advance(edit self) -> Bool {
   @reader.skip(@format.frame_size())
-  format = read_picture_header(edit @reader) else return false
-  if format != @format { fail Problem.changed_format }
+  if @format.samples is :video(_) {
+    if peek(edit @reader) is none { return false }
+    skip_frame_header(edit @reader)
+  } else {
+    format = read_picture_header(edit @reader) else return false
+    if format != @format { fail Problem.changed_format }
+  }
+
   fill_frame(edit @reader, @format)
   true
 }
@@ -49,7 +69,10 @@ pub fn Frames.advance(edit self) -> Bool {
 // Calls `f` with a byte of brightness for each pixel of the current frame.
 pub fn Frames.with_pixels<T: Owned>(self, f: fn([u8]) -> T) -> T {
   bytes = @reader.buffered()[..@format.frame_size()]
-  if @format.samples is :red_green_blue { f(darkest_channels(bytes)) } else { f(bytes) }
+  match @format.samples {
+    :gray | :video(_) => f(bytes[..@format.pixel_count()])
+    :red_green_blue => f(darkest_channels(bytes))
+  }
 }
 
 // A pen of any color is dark in at least one channel.
@@ -64,6 +87,48 @@ simd fn darkest_channels(colors: [u8]) -> List<u8> {
 
 fn fill_frame(edit reader: io.Reader, format: Format) {
   if reader.fill(format.frame_size()) < format.frame_size() { fail Problem.cut_short }
+}
+
+const video_start = "YUV4MPEG2 "
+
+// Reads a header such as "YUV4MPEG2 W1280 H720 F25:1 Ip C420jpeg".
+fn video_format(header: [u8]) -> Format {
+  width = video_side(header, "W")
+  height = video_side(header, "H")
+  (frames, some(seconds)) = (field(header, "F") else []).cut(':') else fail Problem.no_rate
+  rate = Rate.of_digits(frames, seconds) else fail Problem.no_rate
+  (half_width, half_height) = (Int(width).ceil_div(2), Int(height).ceil_div(2))
+  colors = (field(header, "C") else "420".bytes).utf8() else fail Problem.bad_colors
+  plane_size = match colors {
+    "mono" => 0
+    "420" | "420jpeg" | "420mpeg2" | "420paldv" => half_width * half_height
+    "422" => half_width * height
+    "444" => Int(width) * height
+    else => fail Problem.bad_colors
+  }
+
+  Format { width, height, samples: :video(2 * plane_size), rate }
+}
+
+fn video_side(header: [u8], letter: Str) -> Side {
+  number = field(header, letter)?.parse_digits(10) else fail Problem.bad_header
+  Side.of(number) else fail Problem.bad_size
+}
+
+fn field(header: [u8], letter: Str) -> [u8]? {
+  (try header.words().first_where(word => word.starts_with(letter)))[1..]
+}
+
+fn skip_frame_header(edit reader: io.Reader) {
+  for expected in "FRAME".bytes {
+    if next_byte(edit reader) != expected { fail Problem.bad_header }
+  }
+
+  _ = read_line(edit reader)
+}
+
+fn read_line(edit reader: io.Reader) -> List<u8> {
+  reader.read_until('\n') else fail Problem.cut_short
 }
 
 // Returns none at the end of the input.

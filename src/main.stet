@@ -11,9 +11,9 @@ import ./strokes { Pen, usual_pen }
 
 // Turns frames of a filmed whiteboard into a few clean pages, without the teacher.
 data Options {
-  file: cli.FileOrDash?,  // binary PGM or PPM frames (default: standard input)
+  file: cli.FileOrDash?,  // a Y4M video, or binary PGM or PPM frames (default: standard input)
   out: cli.File,          // the folder for the pages
-  fps: Rate?,             // frames in each second (default: 1)
+  fps: Rate?,             // frames in each second (default: the video's own, or else 1)
   settle: Span = 3s,      // how long a stroke has to stay in view
   erasure: Percent = 15,  // how much of the writing has to go for a page to be saved
   pen: Pen?,              // the widest stroke (default: a 48th of the height, or at least 8)
@@ -53,7 +53,7 @@ fn run(options: Options) {
   var frames = reading(1, () => Frames.open(io.reader_or_stdin(options.file?.path())))
   var folder = saving(() => Folder.claim_empty(options.out.path()))
   (width, height) = (frames.format.width, frames.format.height)
-  rate = options.fps else Rate { frames: 1, seconds: 1 }
+  rate = options.fps else frames.format.rate else Rate { frames: 1, seconds: 1 }
   pen = options.pen else usual_pen(width, height)
   settings = Settings { rate, settling_time: options.settle, substantial: options.erasure, pen }
 

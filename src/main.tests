@@ -57,14 +57,46 @@ test "a yellow pen is seen in a PPM, whose header may have comments" with scenar
   })
 }
 
-table Unusable | input: Str                      | message: Str {
-  empty        | ""                              | "the input is empty"
-  jpeg         | "JFIF"                          | "it isn't binary PGM or PPM"
-  letters      | "P5 3x 1 255 abc"               | "its header is damaged"
-  vast         | "P5 99999999999999999999 1 255" | "its header is damaged"
-  no_width     | "P5 0 1 255 "                   | "its width and height must be from 1 to 65535"
-  deep         | "P5 1 1 65535 ab"               | "it must have 8 bits for each sample"
-  no_pixels    | "P6 65535 65535 255 a"          | "it's cut short"
+table Colors | tag: Str     | size: Size {
+  usual      | ""           | 256
+  mono       | " Cmono"     | 0
+  quarter    | " C420mpeg2" | 256
+  half       | " C422"      | 512
+  full       | " C444"      | 1024
+}
+
+test "a video gives the same pages, and has its own rate" with scenarios {
+  colors = each(Colors.all)
+  frames = [4, 11].flat_map(row => concat(["FRAME Ip\n", board(row), List.filled(colors.size, 9)]))
+  video = concat(["YUV4MPEG2 W32 H16 F1:3 Ip A1:1{colors.tag} XCOLORRANGE=FULL\n", frames])
+  with_tool(() => {
+    expect run_command("-o a", input: video) == CommandResult { stdout: two_pages }
+    expect run_command("-o b", input: pgm(two_boards)) == CommandResult { stdout: two_pages }
+    expect read_file_bytes("a/page-001-00.00.03.png") == read_file_bytes("b/page-001-00.00.03.png")
+    expect run_command("-o c --fps 0.1", input: video).stdout.starts_with("00:00:10")
+  })
+}
+
+test "the colors of a video with odd sides are rounded up" with scenarios {
+  with_tool(() => {
+    ran = run_command("-o a", input: "YUV4MPEG2 W3 H1 F1:1\nFRAME\nzzzuuvvFRAME\nzzzuuvv")
+    expect (ran.exit_code, ran.stdout) == (0, "00:00:02 page-001-00.00.02.png\n")
+  })
+}
+
+table Unusable | input: Str                       | message: Str {
+  empty        | ""                               | "the input is empty"
+  jpeg         | "JFIF"                           | "it isn't Y4M, or binary PGM or PPM"
+  letters      | "P5 3x 1 255 abc"                | "its header is damaged"
+  vast         | "P5 99999999999999999999 1 255"  | "its header is damaged"
+  no_width     | "P5 0 1 255 "                    | "its width and height must be from 1 to 65535"
+  deep         | "P5 1 1 65535 ab"                | "it must have 8 bits for each sample"
+  no_height    | "YUV4MPEG2 W1 F1:1\nFRAME\nabc"  | "its header is damaged"
+  no_rate      | "YUV4MPEG2 W1 H1 F0:0\n"         | "it has no frame rate"
+  ten_bits     | "YUV4MPEG2 W1 H1 F1:1 C420p10\n" | "its colors must be 8-bit mono, 420, 422 or 444"
+  no_frames    | "YUV4MPEG2 W1 H1 F1:1\n"         | "it's cut short"
+  out_of_step  | "YUV4MPEG2 W1 H1 F1:1\nabcFRAME" | "its header is damaged"
+  no_pixels    | "P6 65535 65535 255 a"           | "it's cut short"
 }
 
 test "input with no usable frame is refused" with scenarios {

@@ -1,5 +1,6 @@
 // The folder that one lesson's pages are saved in.
 import io
+import ./caption { with_caption }
 import ./notebook { Page }
 import ./png
 import ./rate { Rate }
@@ -25,6 +26,7 @@ pub fn Folder.add(edit self, page: Page, width: u16, rate: Rate) {
   @pages += 1
   time = rate.clock(page.frame)
   name = "page-{@pages.zero_pad(3)}-{time.replace(":", ".")}.png"
-  io.save_new("{@path}/{name}", png.encode(width, page.writing, page.corrected))
+  picture = png.encode(width, with_caption(page.writing, time), with_caption(page.corrected, ""))
+  io.save_new("{@path}/{name}", picture)
   Console.print("{time} {name}")
 }

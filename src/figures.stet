@@ -5,7 +5,7 @@ import ./regions { regions_of }
 import ./strokes { Pen }
 
 pub type Figures {
-  // For each cell, how many looks in a row it has been hidden for.
+  // For each cell, how many looks in a row it has been hidden for, even by something faint.
   hidden_for: Grid,
   // After this many, it's a poster or a filled shape, and not a person.
   patience: u8,
@@ -21,6 +21,9 @@ pub fn Figures.new(columns: Size, rows: Size, pen: Pen, patience: u8) -> Figures
   }
 }
 
+// The cells that have been hidden for too long for it to be by a person.
+pub fn Figures.fixtures(self) -> Grid { @hidden_for.mapped(looks => mask_if(looks > @patience)) }
+
 // Both are masks of cells.
 pub data Cover {
   // Each figure, and the marks that lead up to it, which may be its fingers, pen or hair.
@@ -33,11 +36,10 @@ pub data Cover {
 // `hidden` is the cells that were once seen to be board, and plainly aren't now. `doubtful` also
 // has those behind a faint edge. `marks` counts each cell's dark pixels.
 pub fn Figures.follow(edit self, hidden: Grid, doubtful: Grid, marks: Grid) -> Cover {
-  patience = @patience
-  @hidden_for = @hidden_for.mapped(looks => looks.saturating_add(1)).intersection(hidden)
+  @hidden_for = @hidden_for.mapped(looks => looks.saturating_add(1)).intersection(doubtful)
 
   // A figure is at least 3 cells across, which leaves out a magnet.
-  recent = @hidden_for.mapped(looks => mask_if(0 < looks <= patience))
+  recent = @hidden_for.mapped(looks => mask_if(0 < looks <= @patience))
   cores = hidden.window_min(1).intersection(recent)
 
   leads = marks.combined(hidden, (count, is_hidden) => mask_if(count > 0) | is_hidden)

@@ -41,7 +41,7 @@ pub table Clothes | cloth: Int | stripes: Int {
   sailor          | 100        | 25
 }
 
-pub data Teacher { body: Patch, clothes: Clothes }
+pub data Teacher { body: Patch, clothes: Clothes, has_button: Bool = false }
 
 // A teacher who is as tall as the frame, and covers a column of strokes if `left` is 64 times it.
 pub fn teacher_at(left: Int, clothes: Clothes) -> Teacher {
@@ -63,6 +63,9 @@ pub fn Scene.pixels(self) -> List<u8> {
     paint(edit percents, teacher.body, x => {
       if (x - teacher.body.left) % 8 < 4 { teacher.clothes.cloth } else { teacher.clothes.stripes }
     })
+
+    button = Patch { left: teacher.body.left + 28, top: 44, width: 5, height: 5 }
+    if teacher.has_button { paint(edit percents, button, _ => 5) }
   }
 
   var rng = random.new(@noise_seed)

@@ -92,6 +92,7 @@ data CellFacts {
   remembered_level: Grid,
   familiar: Grid,  // 1 if the level is within a 24th of the remembered one.
   beside_movement: Grid,
+  fixtures: Grid,
   marks: Grid,
   ink: Grid,
   ink_in_sight: Grid,
@@ -105,6 +106,7 @@ fn Viewer.cell_facts(self, layers: Layers, level: Grid, moving: Grid, ink: Bitma
       if u16(max(now, was) -% min(now, was)) * 24 < was { 1 } else { 0 }
     }),
     beside_movement: moving.window_max(1),
+    fixtures: @figures.fixtures(),
     marks: layers.dark.count_by_cell(),
     ink: ink.count_by_cell(),
     ink_in_sight: ink.intersection(layers.faint).count_by_cell(),
@@ -117,18 +119,32 @@ fn board_in(open: Grid, cells: CellFacts, is_accepted: fn(RegionFacts) -> Bool) 
   var board = Grid.filled(open.width, open.height, 0), regions = regions_of(open)
   regions.retain(region => region.size() * 20 >= open.items.size)
   largest = regions.max_by(region => region.size()) else return board
-  usual_level = largest.total(cells.level) / largest.size()
+
+  // The largest region may be the teacher, and a small one may be a window.
+  var usual_level = mean_level(largest, cells)
   for region in regions {
-    if is_accepted(RegionFacts.of(region, cells, usual_level)) { region.paint(edit board) }
+    if is_vast(region, cells) { usual_level = max(usual_level, mean_level(region, cells)) }
+  }
+
+  open_size = regions.sum(region => region.size())
+  for region in regions {
+    facts = RegionFacts.of(region, cells, usual_level, open_size)
+    if is_accepted(facts) { region.paint(edit board) }
   }
 
   board.window_max(1)
 }
 
+fn mean_level(region: Region, cells: CellFacts) -> Int { region.total(cells.level) / region.size() }
+
+fn is_vast(region: Region, cells: CellFacts) -> Bool { 3 * region.size() >= cells.level.items.size }
+
 data RegionFacts {
   is_lit: Bool,       // It isn't nearly black, as in a fade or with the lights off.
-  is_bright: Bool,    // It's about as bright as the largest region.
+  is_bright: Bool,    // It's about as bright as the board seems to be.
   is_vast: Bool,      // It's a third of the frame.
+  is_alone: Bool,     // It's three quarters of all the large regions.
+  is_fixed: Bool,     // Most of it has been hidden for too long for it to be a person.
   is_familiar: Bool,  // Most of it is as bright as it was.
   has_dimmed: Bool,   // It's less than half as bright as it was.
   touches_movement: Bool,
@@ -137,13 +153,20 @@ data RegionFacts {
   ink_in_sight: Int,
 }
 
-fn RegionFacts.of(region: Region, cells: CellFacts, usual_level: Int) -> RegionFacts {
+fn RegionFacts.of(
+  region: Region,
+  cells: CellFacts,
+  usual_level: Int,
+  open_size: Int,
+) -> RegionFacts {
   size = region.size()
   light = region.total(cells.level)
   RegionFacts {
     is_lit: light >= 40 * size,
     is_bright: 4 * light >= 3 * usual_level * size,
-    is_vast: 3 * size >= cells.level.items.size,
+    is_vast: is_vast(region, cells),
+    is_alone: 4 * size >= 3 * open_size,
+    is_fixed: 2 * region.total(cells.fixtures) > 255 * size,
     is_familiar: 2 * region.total(cells.familiar) > size,
     has_dimmed: 2 * light < region.total(cells.remembered_level),
     touches_movement: region.total(cells.beside_movement) > 0,
@@ -164,7 +187,7 @@ fn RegionFacts.is_board(self, letter: Int) -> Bool {
   if 4 * @ink_in_sight >= 3 * @ink { return true }
 
   // The light and the writing have both changed, as after a cut in the recording.
-  @is_vast and @is_bright and not @has_dimmed and @marks >= letter
+  @is_vast and @is_bright and not @has_dimmed and @marks >= letter and (@is_alone or @is_fixed)
 }
 
 // A smaller region that's blank may be a second board, or a pale shirt. It isn't remembered as

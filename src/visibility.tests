@@ -87,3 +87,25 @@ test "a stroke that's near the teacher, but doesn't touch her, is seen" {
   sight = sight_of([Scene { strokes: writing + [near], teacher: teacher_at(64, :gray) }])
   expect bitmap_of([near]).without(sight.marked).is_empty()
 }
+
+// Her shirt has a button, which looks like new writing.
+fn close_up(clothes: Clothes, width: Int) -> Scene {
+  body = Patch { left: 0, top: 0, width, height: scenes.height }
+  Scene { strokes: writing, teacher: Teacher { body, clothes, has_button: true } }
+}
+
+test "a teacher who fills half the frame isn't a new board" {
+  expect sight_of(List.filled(4, close_up(each(Clothes.all), 120))).erased().is_empty()
+}
+
+test "nor is she the board in the first frame" {
+  var viewer = Viewer.new(scenes.width, scenes.height, scenes.pen, 60)
+  layers = separate(close_up(:gray, 104).pixels(), scenes.width, scenes.height, scenes.pen)
+  sight = viewer.look(layers, bitmap_of([]))
+  expect sight.marked == bitmap_of([stroke_at(5)])
+  expect not sight.bare.has(50, 5)
+}
+
+test "but a panel that was wiped as its light changed is found again in the end" {
+  expect not sight_of(List.filled(63, close_up(:white, 120))).erased().is_empty()
+}

@@ -20,7 +20,27 @@ pub fn Bitmap.has(self, x: Int, y: Int) -> Bool { ((@row(y)[x / 8] >> (x % 8)) &
 
 pub fn Bitmap.add(edit self, x: Int, y: Int) { @row(y)[x / 8] |= u8(1) << (x % 8) }
 
-pub fn Bitmap.is_empty(self) -> Bool { @count() == 0 }
+pub simd fn Bitmap.is_empty(self) -> Bool {
+  claim result == every byte in @bytes { byte == 0 }
+
+  var bits: u8 = 0
+  for at, byte in @bytes {
+    invariant (bits == 0) == every i in 0..at { @bytes[i] == 0 }
+
+    bits |= byte
+  }
+
+  bits == 0
+}
+
+pub spec fn Bitmap.is_part_of(self, other: Bitmap) -> Bool { @is_within(other, other) }
+
+// Whether each of its pixels is in `a` or in `b`.
+pub spec fn Bitmap.is_within(self, a: Bitmap, b: Bitmap) -> Bool {
+  a.bytes.size == @bytes.size
+    and b.bytes.size == @bytes.size
+    and every i in 0..@bytes.size { (@bytes[i] & ~(a.bytes[i] | b.bytes[i])) == 0 }
+}
 
 pub simd fn Bitmap.count(self) -> Int {
   var count = 0
@@ -32,6 +52,8 @@ pub simd fn Bitmap.count(self) -> Int {
 
 pub simd fn Bitmap.union(take self, other: Bitmap) -> Bitmap {
   require other.bytes.size == @bytes.size
+  claim result.bytes.size == other.bytes.size
+  claim every i in 0..other.bytes.size { result.bytes[i] == ((old @bytes)[i] | other.bytes[i]) }
 
   for i in 0..@bytes.size { @bytes[i] |= other.bytes[i] }
   self
@@ -39,6 +61,8 @@ pub simd fn Bitmap.union(take self, other: Bitmap) -> Bitmap {
 
 pub simd fn Bitmap.intersection(take self, other: Bitmap) -> Bitmap {
   require other.bytes.size == @bytes.size
+  claim result.bytes.size == other.bytes.size
+  claim every i in 0..other.bytes.size { result.bytes[i] == ((old @bytes)[i] & other.bytes[i]) }
 
   for i in 0..@bytes.size { @bytes[i] &= other.bytes[i] }
   self
@@ -46,6 +70,8 @@ pub simd fn Bitmap.intersection(take self, other: Bitmap) -> Bitmap {
 
 pub simd fn Bitmap.without(take self, other: Bitmap) -> Bitmap {
   require other.bytes.size == @bytes.size
+  claim result.bytes.size == other.bytes.size
+  claim every i in 0..other.bytes.size { result.bytes[i] == ((old @bytes)[i] & ~other.bytes[i]) }
 
   for i in 0..@bytes.size { @bytes[i] &= ~other.bytes[i] }
   self
@@ -53,6 +79,8 @@ pub simd fn Bitmap.without(take self, other: Bitmap) -> Bitmap {
 
 // Adds the eight neighbors of each pixel. It may set the spare bits at the end of a row.
 pub fn Bitmap.spread(self) -> Bitmap {
+  claim result.bytes.size == @bytes.size
+
   var spread = Bitmap.empty(@columns * cell_size, @height)
   var joined = List.filled(@columns + 2, u8(0))
   for y in 0..@height {

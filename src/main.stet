@@ -9,6 +9,9 @@ import ./notebook { Percent }
 import ./rate { Rate, Span }
 import ./strokes { Pen, usual_pen }
 
+// Nothing is overwritten or removed, since `save_new` only takes a name that's free.
+claim never uses files except [files.read, io.make_folders, io.lock, io.save_new]
+
 // Turns frames of a filmed whiteboard into a few clean pages, without the teacher.
 data Options {
   file: cli.FileOrDash?,  // a Y4M video, or binary PGM or PPM frames (default: standard input)

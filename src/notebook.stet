@@ -29,9 +29,29 @@ pub type Notebook {
   current: Bitmap,
   erasure: Erasure? = none,
   last_page_frame: Size? = none,
+  // No frame before this one may be passed in.
+  next_frame: Size = 0,
   letter: Int,
   substantial: Percent,
   pause_frames: Size,
+}
+  claim @owed.bytes.size == @ink.bytes.size and @saved.bytes.size == @ink.bytes.size
+  claim if @last_page_frame is some(last) { last < @next_frame }
+  claim if @erasure is some(open) { open.began < @next_frame }
+  claim if @erasure is some(open) and @last_page_frame is some(last) { last < open.began }
+
+// A page comes after the one before it, and shows all that was owed. Without one, nothing is lost.
+spec fn accounts_for(page: Page?, before: Notebook, after: Notebook) -> Bool {
+  if page is some(made) {
+    (if before.last_page_frame is some(last) { last < made.frame })
+      and after.last_page_frame == made.frame
+      and before.owed.is_within(made.writing, made.corrected)
+      and after.saved.is_part_of(made.writing)
+  } else {
+    after.last_page_frame == before.last_page_frame
+      and after.owed == before.owed
+      and after.saved.is_part_of(before.saved)
+  }
 }
 
 pub fn Notebook.new(
@@ -56,6 +76,16 @@ pub fn Notebook.new(
 // Takes the pixels that have been bare since `frame`. Returns a page if an erasure has just become
 // substantial.
 pub fn Notebook.erase(edit self, bare: Bitmap, frame: Size) -> Page? {
+  require frame >= @next_frame
+  claim accounts_for(result, old self, self)
+
+  // Only what was seen bare leaves the picture, and there's no page unless some has.
+  claim (old @ink).is_within(@ink, bare)
+  claim if result is not none {
+    any i in 0..bare.bytes.size { ((old @ink).bytes[i] & bare.bytes[i]) != 0 }
+  }
+
+  @next_frame = frame + 1
   if @ink.intersection(bare).is_empty() { return none }
   gone = @current.union(@owed).intersection(@ink).intersection(bare)
   @ink = @ink.without(bare)
@@ -89,6 +119,13 @@ fn Notebook.is_substantial(self, erasure: Erasure) -> Bool {
 
 // Takes the pixels of the strokes that have settled.
 pub fn Notebook.write(edit self, settled: Bitmap) {
+  claim @last_page_frame == old @last_page_frame and @saved == old @saved
+  claim settled.is_part_of(@ink) and (old @ink).is_part_of(@ink)
+  claim (old @owed).is_part_of(@owed)
+
+  // Each new pixel is owed, unless it touches one that's on the last page.
+  claim settled.is_part_of(old @ink) or settled.without(old @ink).is_within(@owed, @saved.spread())
+
   added = settled.without(@ink)
   if not added.is_empty() { @add(added) }
   if @has_new_writing() { @current = settled.union(@current) }
@@ -103,11 +140,18 @@ fn Notebook.add(edit self, added: Bitmap) {
 
 // Returns the last page, unless it would show nothing new.
 pub fn Notebook.finish(edit self, frame: Size) -> Page? {
+  require frame >= @next_frame
+  claim accounts_for(result, old self, self)
+  claim @last_page_frame is not none and @owed.is_empty()
+
+  @next_frame = frame + 1
   if @last_page_frame is not none and @owed.is_empty() { return none }
   @turn_page(frame, copy @ink)
 }
 
 fn Notebook.turn_page(edit self, frame: Size, take writing: Bitmap) -> Page {
+  proved require frame < @next_frame
+
   corrected = @owed.without(writing)
   @owed.bytes.fill(0)
   @current.bytes.fill(0)

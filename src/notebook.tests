@@ -78,7 +78,7 @@ test "the edge of a saved stroke isn't worth a page, but a dot beside it is" {
   notebook.write(bitmap_of([Patch { ..stroke_at(1), height: 4 }]))
   expect notebook.finish(9) is none
   notebook.write(bitmap_of([Patch { ..stroke_at(1), width: 1, height: 5 }]))
-  expect notebook.finish(9) is not none
+  expect notebook.finish(10) is not none
 }
 
 test "a blank board gives one page" {

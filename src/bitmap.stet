@@ -24,11 +24,7 @@ pub simd fn Bitmap.is_empty(self) -> Bool {
   claim result == every byte in @bytes { byte == 0 }
 
   var bits: u8 = 0
-  for at, byte in @bytes {
-    invariant (bits == 0) == every i in 0..at { @bytes[i] == 0 }
-
-    bits |= byte
-  }
+  for byte in @bytes { bits |= byte }
 
   bits == 0
 }

@@ -1,6 +1,6 @@
 // These tests run the real main on a simulated machine.
 import server/scenarios {
-  CommandResult, check_concurrent, read_file_bytes, run_command, write_file,
+  CommandResult, check_concurrent, read_file_bytes, run_command, set_disk_fault, write_file,
 }
 
 fn with_tool(scene: fn()) { scenarios.run(main, autostart: false, scene) }
@@ -122,6 +122,15 @@ test "another lesson's pages are left alone" with scenarios {
     expect run_command("-o a", input: pgm([4]))
       == refused(3, "the folder already has pages, so choose another")
     expect read_file_bytes("a/page-001-00.00.01.png") == "earlier".bytes
+  })
+}
+
+test "a full disk is reported, and no page is listed" with scenarios {
+  with_tool(() => {
+    write_file("a/readme", "")
+    set_disk_fault(:full)
+    ran = run_command("-o a", input: pgm(two_boards))
+    expect (ran.exit_code, ran.stdout) == (3, "")
   })
 }
 

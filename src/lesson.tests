@@ -102,6 +102,11 @@ fn Scene.shows(self, stroke: Patch) -> Bool {
     and not (@teacher is some(teacher) and teacher.body.has(stroke.left, stroke.top))
 }
 
+test "a change of exposure that makes a shirt as bright as the board was erases nothing" {
+  shown = acted_out([(:stand(0, :pale), 1), (:expose(105), 3), (:stand(1, :black), 3)])
+  expect pages_of(shown) == [page(10, [0, 3, 4])]
+}
+
 test "any lesson keeps the rules" (script: Script) {
   set_time_limit(120s)
   shown = acted_out(script)

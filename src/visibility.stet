@@ -178,9 +178,7 @@ fn RegionFacts.of(
 
 fn RegionFacts.is_board(self, letter: Int) -> Bool {
   if not @is_lit { return false }
-
-  // A shirt can be just as bright as the board, and then only its moving outline gives it away.
-  if @is_familiar and (@is_vast or not @touches_movement) { return true }
+  if @is_familiar and not @may_be_a_shirt(letter) { return true }
   if @ink < letter { return @is_vast and @is_bright }
 
   // The light has changed, but the writing is still there.
@@ -190,8 +188,15 @@ fn RegionFacts.is_board(self, letter: Int) -> Bool {
   @is_vast and @is_bright and not @has_dimmed and @marks >= letter and (@is_alone or @is_fixed)
 }
 
+// A shirt can be just as bright as the board was, above all once the exposure has changed. What
+// gives it away is an outline that moves, or that it shows no writing where there used to be some.
+fn RegionFacts.may_be_a_shirt(self, letter: Int) -> Bool {
+  not @is_vast and (@touches_movement or (@marks < letter <= @ink and not @is_fixed))
+}
+
 // A smaller region that's blank may be a second board, or a pale shirt. It isn't remembered as
 // board until writing has settled on it.
 fn RegionFacts.accepts_writing(self, letter: Int) -> Bool {
-  @is_board(letter) or (@is_lit and @is_bright and @ink < letter)
+  if @is_board(letter) { return true }
+  @is_lit and ((@is_bright and @ink < letter) or (@is_familiar and not @touches_movement))
 }

@@ -107,6 +107,12 @@ test "a change of exposure that makes a shirt as bright as the board was erases 
   expect pages_of(shown) == [page(10, [0, 3, 4])]
 }
 
+test "writing is kept on a corner of the board that was wiped as the exposure changed" {
+  script: Script = [(:stand(1, :sailor), 1), (:wipe_all, 1), (:expose(105), 1), (:flip(5), 3)]
+  pages = pages_of(acted_out(script))
+  expect pages.any(kept => bitmap_of([stroke_at(5)]).without(kept.writing).is_empty())
+}
+
 test "any lesson keeps the rules" (script: Script) {
   set_time_limit(120s)
   shown = acted_out(script)

@@ -194,9 +194,8 @@ fn RegionFacts.may_be_a_shirt(self, letter: Int) -> Bool {
   not @is_vast and (@touches_movement or (@marks < letter <= @ink and not @is_fixed))
 }
 
-// A smaller region that's blank may be a second board, or a pale shirt. It isn't remembered as
-// board until writing has settled on it.
+// Any bright region may be written on, though it may only be a pale shirt. What's on a shirt seldom
+// keeps still for long enough to settle.
 fn RegionFacts.accepts_writing(self, letter: Int) -> Bool {
-  if @is_board(letter) { return true }
-  @is_lit and ((@is_bright and @ink < letter) or (@is_familiar and not @touches_movement))
+  @is_board(letter) or (@is_lit and (@is_bright or @is_familiar))
 }

@@ -19,7 +19,7 @@ data Options {
   fps: Rate?,             // frames in each second (default: the video's own, or else 1)
   settle: Span = 3s,      // how long a stroke has to stay in view
   erasure: Percent = 15,  // how much of the writing has to go for a page to be saved
-  pen: Pen?,              // the widest stroke (default: a 48th of the height, or at least 8)
+  pen: Pen?,              // the widest stroke (default: a 48th of the shorter side, at least 8)
 }
 
 Options is cli.Cli {

@@ -60,6 +60,8 @@ pub fn Notebook.new(
   substantial: Percent,
   pause_frames: Size,
 ) -> Notebook {
+  claim result.ink.is_empty() and result.saved.is_empty() and result.last_page_frame is none
+
   blank = Bitmap.empty(width, height)
   letter = letter_size(width, height)
   Notebook {
@@ -80,7 +82,7 @@ pub fn Notebook.erase(edit self, bare: Bitmap, frame: Size) -> Page? {
   claim accounts_for(result, old self, self)
 
   // Only what was seen bare leaves the picture, and there's no page unless some has.
-  claim (old @ink).is_within(@ink, bare)
+  claim (old @ink).is_within(@ink, bare) and @ink.is_part_of(old @ink)
   claim if result is not none {
     any i in 0..bare.bytes.size { ((old @ink).bytes[i] & bare.bytes[i]) != 0 }
   }

@@ -4,6 +4,9 @@
 - SPEC.md saves a page at a *substantial* erasure, and also wants *every* settled stroke on a page.
   A small correction falls between the two. It gets no page of its own, and what it removed is drawn
   in pale gray on the next page. Is that what a teacher would want?
+- Is a stroke "visible" while it touches the teacher's outline? It looks just like her pen, so up to
+  about three pen widths of it count as covered (40 pixels at 720p). If it's wiped before she moves
+  away, that part is on no page.
 - SPEC.md gives no settling time, and no size for a substantial erasure. They're options, and their
   defaults (3 seconds, and 15% of the writing) haven't been tried on a real recording.
 
@@ -15,3 +18,21 @@
 5. The teacher isn't on the pages.
 6. A board is saved as it was before it was wiped, and one wipe gives one page.
 7. A page that's already in the folder is never overwritten.
+
+## Other rules
+- A page's time is when its erasure was first seen, which can be some seconds after it began. The
+  last page has the time at which the recording ends.
+- The last page is left out if it would show nothing new. A board with no writing gives one blank
+  page, and a warning.
+- Wiping a board that's already on a page gives no other, unless a letter's worth has been added.
+- An erasure has to take a letter's worth to be substantial. That's an 8,000th of the frame.
+- Corrections add up, and give a page once they're substantial together.
+- Wiping is one erasure until the teacher writes, or stops for 10 seconds.
+- A stroke has to be about 16% darker than the board around it.
+- In a recording that's shorter than the settling time, a stroke only has to last to the end.
+- At most 8 frames are looked at in each settling time.
+- A patch of board that's cut off from the rest, and is under a 20th of the frame, counts as covered.
+- Whatever hides the same place for 20 settling times is taken for a fixture, such as a poster, and
+  writing that touches it is then accepted.
+- A frame's sides are at most 65,535 pixels, and the settling time is at most 24 hours.
+- A second run into a folder that's in use is refused.

@@ -1,5 +1,5 @@
 // The rules in NOTES.md, tried on whole lessons.
-import ./scenes { Clothes, Patch, Place, Scene, bitmap_of, stroke_at, teacher_at }
+import ./scenes { Clothes, Patch, Place, Scene, Teacher, bitmap_of, squares, stroke_at, teacher_at }
 
 // Unless another rate is given, the settling time is three frames.
 fn pages_of(shown: [Scene], frames_per_second: u32 = 1) -> List<Page> {
@@ -19,9 +19,11 @@ fn board(places: [Place]) -> Scene { Scene { strokes: places.map(place => stroke
 
 fn lasting(frames: Size, scene: Scene) -> List<Scene> { List.filled(frames, scene) }
 
-fn page(frame: Size, places: [Place]) -> Page {
-  Page { frame, writing: bitmap_of(board(places).strokes), corrected: bitmap_of([]) }
+fn page_showing(frame: Size, strokes: [Patch]) -> Page {
+  Page { frame, writing: bitmap_of(strokes), corrected: bitmap_of([]) }
 }
+
+fn page(frame: Size, places: [Place]) -> Page { page_showing(frame, board(places).strokes) }
 
 test "an unchanging board gives one page, however short the recording" {
   frames = each(1, 2, 3, 9)
@@ -32,6 +34,13 @@ test "an unchanging board gives one page, however short the recording" {
 test "a teacher who stands in front of the writing for a long time hasn't erased it" {
   covered = Scene { ..board([0, 2, 3]), teacher: teacher_at(64, each(Clothes.all)) }
   expect pages_of(lasting(3, board([0, 2, 3])) + lasting(20, covered)) == [page(23, [0, 2, 3])]
+}
+
+test "a pale shirt whose outline runs beside a ruled line hasn't erased the ruling" {
+  ruled = Scene { strokes: squares(16) }
+  teacher = Teacher { body: Patch { left: 66, top: 20, width: 60, height: 76 }, clothes: :pale }
+  shown = lasting(3, ruled) + lasting(3, Scene { ..ruled, teacher }) + lasting(3, ruled)
+  expect pages_of(shown) == [page_showing(9, ruled.strokes)]
 }
 
 test "a teacher who is there from the first frame is on no page" {

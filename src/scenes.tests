@@ -20,6 +20,20 @@ pub fn stroke_at(place: Place) -> Patch {
   Patch { left: 19 + 64 * (place / 2), top: 26 + 40 * (place % 2), width: 24, height: 3 }
 }
 
+// Lines across the whole board, and down it.
+pub fn squares(side: Int, first: Int = 0, thickness: Int = 1) -> List<Patch> {
+  var lines = List<Patch>()
+  for top in first..height - thickness by side {
+    lines.push(Patch { left: 0, top, width, height: thickness })
+  }
+
+  for left in first..width - thickness by side {
+    lines.push(Patch { left, top: 0, width: thickness, height })
+  }
+
+  lines
+}
+
 pub fn bitmap_of(patches: [Patch]) -> Bitmap {
   var bitmap = Bitmap.empty(width, height)
   for patch in patches {

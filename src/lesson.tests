@@ -1,5 +1,7 @@
 // The rules in NOTES.md, tried on whole lessons.
-import ./scenes { Clothes, Patch, Place, Scene, Teacher, bitmap_of, squares, stroke_at, teacher_at }
+import ./scenes {
+  Clothes, Patch, Place, Ruling, Scene, Teacher, bitmap_of, squares, stroke_at, teacher_at,
+}
 
 // Unless another rate is given, the settling time is three frames.
 fn pages_of(shown: [Scene], frames_per_second: u32 = 1) -> List<Page> {
@@ -147,4 +149,28 @@ test "any lesson keeps the rules" (script: Script) {
       }
     }
   }
+}
+
+// At least 24 pixels of her are in view, since a still sliver of anything looks like a stroke.
+type Left = Int where -36 <= it <= 168
+type Top = Int where 0 <= it <= 40
+
+fn standing(left: Left, top: Top, clothes: Clothes) -> Teacher {
+  Teacher { body: Patch { left, top, width: 60, height: scenes.height - top }, clothes }
+}
+
+test "a board that doesn't change gives one page, ruled or not, wherever the teacher stands" (
+  ruling: Ruling,
+  left: Left,
+  top: Top,
+) {
+  set_time_limit(120s)
+  clear = Scene { strokes: ruling.lines() + board([0, 3, 4]).strokes }
+  var shown = lasting(3, clear)
+  for clothes in Clothes.all {
+    shown += lasting(3, Scene { ..clear, teacher: standing(left, top, clothes) })
+      + lasting(3, clear)
+  }
+
+  expect pages_of(shown) == [page_showing(shown.size, clear.strokes)]
 }

@@ -34,6 +34,24 @@ pub fn squares(side: Int, first: Int = 0, thickness: Int = 1) -> List<Patch> {
   lines
 }
 
+// What can be on a board before the lesson starts.
+pub type Ruling = plain | squared | boldly_squared | lined | framed
+
+pub fn Ruling.lines(self) -> List<Patch> {
+  match self {
+    :plain => []
+    :squared => squares(16)
+    :boldly_squared => squares(32, first: 14, thickness: 2)
+    :lined => squares(16).filter(line => line.width == width)
+    :framed => [
+      Patch { left: 1, top: 1, width: width - 2, height: 3 },
+      Patch { left: 1, top: height - 4, width: width - 2, height: 3 },
+      Patch { left: 1, top: 1, width: 3, height: height - 2 },
+      Patch { left: width - 4, top: 1, width: 3, height: height - 2 },
+    ]
+  }
+}
+
 pub fn bitmap_of(patches: [Patch]) -> Bitmap {
   var bitmap = Bitmap.empty(width, height)
   for patch in patches {

@@ -33,6 +33,7 @@
 - At most 8 frames are looked at in each settling time.
 - A patch of board that's cut off from the rest, and is under a 20th of the frame, counts as covered.
 - Whatever hides the same place for 20 settling times is taken for a fixture, such as a poster, and
-  writing that touches it is then accepted.
+  writing that touches it is then accepted. Until then, the edge of a shadow that has writing or
+  ruling beside it counts as covered, since a pale shirt's outline looks the same there.
 - A frame's sides are at most 65,535 pixels, and the settling time is at most 24 hours.
 - A second run into a folder that's in use is refused.

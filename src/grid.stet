@@ -137,6 +137,8 @@ pub inline fn mask_if(condition: Bool) -> u8 {
   if condition { 255 } else { 0 }
 }
 
+pub fn Grid.union(take self, mask: Grid) -> Grid { @combined(mask, (a, b) => a | b) }
+
 pub fn Grid.intersection(take self, mask: Grid) -> Grid { @combined(mask, (a, b) => a & b) }
 
 pub fn Grid.without(take self, mask: Grid) -> Grid { @combined(mask, (a, b) => a & ~b) }

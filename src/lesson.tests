@@ -1,6 +1,6 @@
 // The rules in NOTES.md, tried on whole lessons.
 import ./scenes {
-  Clothes, Patch, Place, Ruling, Scene, Teacher, bitmap_of, squares, stroke_at, teacher_at,
+  Clothes, Patch, Place, Ruling, Scene, Teacher, bitmap_of, dashes, squares, stroke_at, teacher_at,
 }
 
 // Unless another rate is given, the settling time is three frames.
@@ -43,6 +43,14 @@ test "a pale shirt whose outline runs beside a ruled line hasn't erased the ruli
   teacher = Teacher { body: Patch { left: 66, top: 20, width: 60, height: 76 }, clothes: :pale }
   shown = lasting(3, ruled) + lasting(3, Scene { ..ruled, teacher }) + lasting(3, ruled)
   expect pages_of(shown) == [page_showing(9, ruled.strokes)]
+}
+
+test "but the soft edge of a shadow that stays doesn't keep what's wiped from it" {
+  lines = Ruling.lined.lines()
+  (first, second) = (lines + dashes(40), lines + dashes(40, drop: 4))
+  shown = lasting(66, Scene { strokes: first, has_shadow: true })
+    + lasting(3, Scene { strokes: second, has_shadow: true })
+  expect pages_of(shown) == [page_showing(66, first), page_showing(69, second)]
 }
 
 test "a teacher who is there from the first frame is on no page" {

@@ -69,9 +69,23 @@ pub fn Levels.far_from_edges(self) -> Grid {
 // The cells at or beside a sudden change of even a 24th, such as the outline of a white shirt. A
 // slope that's as steep doesn't count, and it goes on changing in the cells around.
 pub fn Levels.near_faint_edges(self) -> Grid {
-  ranges = @ranges()
-  steep = ranges.combined(@high, (range, high) => mask_if(u16(range) * 24 > high))
-  sudden =
-    ranges.combined(@widened().ranges(), (own, wide) => mask_if(u16(own) * 3 >= u16(wide) * 2))
-  steep.intersection(sudden).window_max(1)
+  @steep().intersection(@with_share_of(@widened(), sixths: 4)).window_max(1)
+}
+
+// A line beside an outline is filled in with a level between the two sides, which splits the edge
+// into two steps. These cells have a step of a change that's all within three cells.
+pub fn Levels.split_edges(self) -> Grid {
+  wide = @widened()
+  wide.steep()
+    .intersection(@with_share_of(wide, sixths: 2))
+    .intersection(wide.with_share_of(wide.widened(), sixths: 5))
+}
+
+fn Levels.steep(self) -> Grid {
+  @ranges().combined(@high, (range, high) => mask_if(u16(range) * 24 > high))
+}
+
+// The cells that have at least that much of the change that's `around` them.
+fn Levels.with_share_of(self, around: Levels, sixths: u8) -> Grid {
+  @ranges().combined(around.ranges(), (own, all) => mask_if(u16(own) * 6 >= u16(all) * sixths))
 }

@@ -47,4 +47,11 @@ test "a soft shadow has no edge" {
   levels = levels_of(x => 200 - 2 * x)
   expect drawn(levels.far_from_edges()) == "########"
   expect drawn(levels.near_faint_edges()) == "........"
+  expect drawn(levels.split_edges()) == "........"
+}
+
+test "two steps close together are a split edge" {
+  levels = levels_of(x => if x < 14 { 200 } else if x < 18 { 192 } else { 184 })
+  expect drawn(levels.near_faint_edges()) == "........"
+  expect drawn(levels.split_edges()) == "...##..."
 }

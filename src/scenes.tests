@@ -20,6 +20,13 @@ pub fn stroke_at(place: Place) -> Patch {
   Patch { left: 19 + 64 * (place / 2), top: 26 + 40 * (place % 2), width: 24, height: 3 }
 }
 
+// A dash has 20 pixels, where a letter's worth is 8. There's room for 40, which touch no ruling.
+pub fn dashes(count: Size, drop: Int = 0) -> List<Patch> {
+  List.filled_by(count, i => {
+    Patch { left: 19 + 16 * (i % 10), top: 19 + 16 * (i / 10) + drop, width: 10, height: 2 }
+  })
+}
+
 // Lines across the whole board, and down it.
 pub fn squares(side: Int, first: Int = 0, thickness: Int = 1) -> List<Patch> {
   var lines = List<Patch>()
@@ -83,7 +90,8 @@ pub fn teacher_at(left: Int, clothes: Clothes) -> Teacher {
 pub data Scene {
   strokes: List<Patch> = [],
   teacher: Teacher? = none,
-  exposure: Int = 100,  // A percentage.
+  exposure: Int = 100,       // A percentage.
+  has_shadow: Bool = false,  // It dims the right half by 16%, and its edge is 24 pixels wide.
   noise_seed: Int = 0,
 }
 
@@ -103,7 +111,8 @@ pub fn Scene.pixels(self) -> List<u8> {
   var rng = random.new(@noise_seed)
   noise = List.filled_by(1009, _ => rng.below(7) - 3)
   List.filled_by(width * height, i => {
-    level = (180 + i % width / 8) * percents[i] * @exposure / 10_000
+    shade = if @has_shadow { (i % width - 84).clamp(0, 24) * 2 / 3 } else { 0 }
+    level = (180 + i % width / 8) * percents[i] * @exposure * (100 - shade) / 1_000_000
     u8((level + noise[i % noise.size]).clamp(0, 255))
   })
 }

@@ -46,11 +46,12 @@ pub fn Viewer.look(edit self, layers: Layers, ink: Bitmap) -> Sight {
   open =
     Levels.of(layers.backdrop).far_from_edges().without(moving).without(@patterned(cells.marks))
   board = board_in(open, cells, facts => facts.accepts_writing(@letter))
-  sure_board =
-    board_in(open.without(smooth.near_faint_edges()), cells, facts => facts.is_board(@letter))
+  split = split_outlines(smooth, cells)
+  surely_open = open.without(smooth.near_faint_edges()).without(split.window_max(1))
+  sure_board = board_in(surely_open, cells, facts => facts.is_board(@letter))
 
   known = @remembered.mapped(level => mask_if(level > 0))
-  cover = @figures.follow(known.without(board), known.without(sure_board), cells.marks)
+  cover = @figures.follow(known.without(board), known.union(split).without(sure_board), cells.marks)
   clear = board.without(cover.attached)
   shade = cover.shade.without(@near_new_marks(layers, ink, clear))
   surely_clear = sure_board.intersection(clear).without(shade)
@@ -111,6 +112,14 @@ fn Viewer.cell_facts(self, layers: Layers, level: Grid, moving: Grid, ink: Bitma
     ink: ink.count_by_cell(),
     ink_in_sight: ink.intersection(layers.faint).count_by_cell(),
   }
+}
+
+// The faint outlines that run beside a line. A shadow's edge looks the same, and one that stays
+// mustn't keep wiped writing for good. So the light there has to have changed lately.
+fn split_outlines(smooth: Levels, cells: CellFacts) -> Grid {
+  near_marks = cells.marks.mapped(count => mask_if(count > 0)).window_max(1)
+  near_change = cells.familiar.mapped(familiar => mask_if(familiar == 0)).window_max(1)
+  smooth.split_edges().intersection(near_marks).intersection(near_change).without(cells.fixtures)
 }
 
 // Returns the cells of the large regions of `open` that `is_accepted`. Those stop a cell short of

@@ -2,6 +2,10 @@
 import server/scenarios {
   CommandResult, check_concurrent, read_file_bytes, run_command, set_disk_fault, write_file,
 }
+import ./bitmap { Bitmap }
+import ./caption { with_caption }
+import ./png
+import ./scenes { Patch }
 
 fn with_tool(scene: fn()) { scenarios.run(main, autostart: false, scene) }
 
@@ -155,4 +159,93 @@ test "a still frame of any size and contents gives one page" (
     ran = run_command("-o a", input: List.filled(5, frame).join([]))
     expect (ran.exit_code, ran.stdout) == (0, "00:00:05 page-001-00.00.05.png\n")
   })
+}
+
+// The boards below are 96 by 64 pixels, so a letter's worth is 8.
+fn film(boards: [List<Patch>]) -> List<u8> {
+  boards.flat_map(strokes => {
+    marks = marks_of(strokes)
+    pixels = List.filled_by(96 * 64, i => u8(if marks.has(i % 96, i / 96) { 48 } else { 122 }))
+    concat(["P5 96 64 255\n", pixels])
+  })
+}
+
+fn marks_of(strokes: [Patch]) -> Bitmap {
+  var marks = Bitmap.empty(96, 64)
+  for stroke in strokes { stroke.draw(edit marks) }
+  marks
+}
+
+// A line has room for six words, of 20 pixels each.
+fn words(top: Int, first: Int = 0, end: Int = 6) -> List<Patch> {
+  List.filled_by(end - first, i => Patch { left: 3 + 16 * (first + i), top, width: 10, height: 2 })
+}
+
+fn ruled(writing: [Patch]) -> List<Patch> {
+  across = List.filled_by(4, i => Patch { left: 0, top: 16 * i, width: 96, height: 1 })
+  down = List.filled_by(6, i => Patch { left: 16 * i, top: 0, width: 1, height: 64 })
+  across + down + writing
+}
+
+data Saved { second: Int, black: List<Patch>, gray: List<Patch> = [] }
+
+fn expect_pages(options: Str, boards: [List<Patch>], pages: [Saved]) {
+  with_tool(() => {
+    ran = run_command("--out pages {options}".trim(), input: film(boards))
+    times = pages.map(page => "00:00:{page.second.zero_pad(2)}")
+    names = List.filled_by(pages.size, i => "page-00{i + 1}-{times[i].replace(":", ".")}.png")
+    listing = List.filled_by(pages.size, i => "{times[i]} {names[i]}\n").join("")
+    expect ran == CommandResult { stdout: listing }
+    for i, page in pages {
+      black = with_caption(marks_of(page.black), times[i])
+      gray = with_caption(marks_of(page.gray), "")
+      expect read_file_bytes("pages/{names[i]}") == png.encode(96, black, gray)
+    }
+  })
+}
+
+test "a squared board is saved before it's wiped" with scenarios {
+  (first, second) = (ruled(words(19)), ruled(words(23)))
+  boards = [ruled([]), first, ruled([]), second].flat_map(board => List.filled(4, board))
+  expect_pages("", boards, [Saved { second: 8, black: first }, Saved { second: 16, black: second }])
+}
+
+test "so is one short line in a dark frame" with scenarios {
+  frame: List<Patch> = [
+    Patch { left: 1, top: 1, width: 94, height: 3 },
+    Patch { left: 1, top: 60, width: 94, height: 3 },
+    Patch { left: 1, top: 1, width: 3, height: 62 },
+    Patch { left: 92, top: 1, width: 3, height: 62 },
+  ]
+
+  written = frame + words(19, 1, 5) + words(35, 2, 3)
+  expect_pages("--settle 1s", [frame, written, frame, frame], [Saved { second: 2, black: written }])
+}
+
+test "a word that's mended on a squared board is a correction" with scenarios {
+  rest = ruled(words(19, 1) + words(35))
+  (slip, mended) = (words(19, 0, 1), rest + words(23, 0, 1))
+  boards = [ruled([]), rest + slip, rest, mended]
+  expect_pages("--settle 1s", boards, [Saved { second: 4, black: mended, gray: slip }])
+}
+
+test "so is less than ten letters' worth, on a board that was filled beforehand" with scenarios {
+  rest = words(3, 3) + words(19) + words(35) + words(51)
+  (slip, mended) = (words(3, 0, 3), rest + words(7, 0, 3))
+  boards = [rest + slip, rest, mended]
+  expect_pages("--settle 1s", boards, [Saved { second: 3, black: mended, gray: slip }])
+}
+
+test "but ten letters' worth of it costs a page" with scenarios {
+  rest = ruled(words(19, 4) + words(35))
+  (first, second) = (rest + words(19, 0, 4), rest + words(23, 0, 4))
+  pages = [Saved { second: 1, black: first }, Saved { second: 3, black: second }]
+  expect_pages("--settle 1s", [first, rest, second], pages)
+}
+
+test "ten letters' worth is a correction if enough new marks remain" with scenarios {
+  rest = ruled(words(3, 4) + words(19) + words(35))
+  (slip, mended) = (words(3, 0, 4), rest + words(7, 0, 4))
+  boards = [ruled([]), rest + slip, rest, mended]
+  expect_pages("--settle 1s --erasure 25", boards, [Saved { second: 4, black: mended, gray: slip }])
 }

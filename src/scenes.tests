@@ -12,6 +12,12 @@ pub fn Patch.has(self, x: Int, y: Int) -> Bool {
   @left <= x < @left + @width and @top <= y < @top + @height
 }
 
+pub fn Patch.draw(self, edit bitmap: Bitmap) {
+  for y in @top..@top + @height {
+    for x in @left..@left + @width { bitmap.add(x, y) }
+  }
+}
+
 // The board has six places for a stroke, in three columns.
 pub type Place = Int where 0 <= it < 6
 
@@ -61,12 +67,7 @@ pub fn Ruling.lines(self) -> List<Patch> {
 
 pub fn bitmap_of(patches: [Patch]) -> Bitmap {
   var bitmap = Bitmap.empty(width, height)
-  for patch in patches {
-    for y in patch.top..patch.top + patch.height {
-      for x in patch.left..patch.left + patch.width { bitmap.add(x, y) }
-    }
-  }
-
+  for patch in patches { patch.draw(edit bitmap) }
   bitmap
 }
 

@@ -4,9 +4,9 @@ import ./scenes {
 }
 
 // Unless another rate is given, the settling time is three frames.
-fn pages_of(shown: [Scene], frames_per_second: u32 = 1) -> List<Page> {
+fn pages_of(shown: [Scene], frames_per_second: u32 = 1, substantial: Percent = 15) -> List<Page> {
   rate = Rate { frames: frames_per_second, seconds: 1 }
-  settings = Settings { rate, settling_time: 3s, substantial: 15, pen: scenes.pen }
+  settings = Settings { rate, settling_time: 3s, substantial, pen: scenes.pen }
   var lesson = Lesson.new(scenes.width, scenes.height, settings), pages = List<Page>()
   for frame, scene in shown {
     pixels = Scene { ..scene, noise_seed: frame }.pixels()
@@ -181,4 +181,61 @@ test "a board that doesn't change gives one page, ruled or not, wherever the tea
   }
 
   expect pages_of(shown) == [page_showing(shown.size, clear.strokes)]
+}
+
+// Four dashes are ten letters' worth.
+type Written = Int where 4 <= it <= 12
+
+// Stripes on cloth as bright as the board are writing, if they keep still from the first frame.
+type Shirt = Clothes where it is not :sailor
+
+test "no ruling stops a wipe of all the writing from giving its page" (
+  ruling: Ruling,
+  at_start: (Left, Top)?,
+  clothes: Shirt,
+  written: Written,
+  is_slow: Bool,
+  substantial: Percent,
+) {
+  set_time_limit(120s)
+  lines = ruling.lines()
+  teacher = at_start.map(((left, top)) => standing(left, top, clothes))
+  (first, second) = (lines + dashes(written), lines + dashes(written, drop: 4))
+  var shown = lasting(3, Scene { strokes: lines, teacher }) + lasting(3, Scene { strokes: lines })
+  shown += lasting(3, Scene { strokes: first })
+  if is_slow {
+    for left in reverse 1..written { shown.push(Scene { strokes: lines + dashes(left) }) }
+  }
+
+  shown += lasting(3, Scene { strokes: lines }) + lasting(3, Scene { strokes: second })
+  expect pages_of(shown, substantial: substantial)
+    == [page_showing(9, first), page_showing(shown.size, second)]
+}
+
+type Dashes = Int where 0 <= it <= 20
+
+test "an erasure is weighed against all the marks, and from ten letters against the new ones" (
+  ruling: Ruling,
+  before: Dashes,
+  during: Dashes,
+  skipped: Dashes,
+  rubbed: Dashes,
+  substantial: Percent,
+) {
+  set_time_limit(120s)
+  lines = ruling.lines()
+  written = dashes(before + during)
+  gone = written.last_items(max(written.size - skipped, 0)).first_items(rubbed)
+  kept = written.filter(dash => not gone.has(dash))
+  shown =
+    [dashes(before), written, kept].flat_map(marks => lasting(3, Scene { strokes: lines + marks }))
+
+  lost = 20 * gone.size
+  all_left = bitmap_of(lines + kept).count()
+  new_left = 20 * kept.count(dash => not dashes(before).has(dash))
+  is_substantial = (lost >= 8 and 100 * lost >= substantial * (lost + all_left))
+    or (lost >= 80 and 100 * lost >= substantial * (lost + new_left))
+  corrected = Page { ..page_showing(9, lines + kept), corrected: bitmap_of(gone) }
+  expect pages_of(shown, substantial: substantial)
+    == [if is_substantial { page_showing(6, lines + written) } else { corrected }]
 }

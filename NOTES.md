@@ -1,23 +1,18 @@
 # Notes
 
 ## Open questions
-- SPEC.md saves a page at a *substantial* erasure, and also wants *every* settled stroke on a page.
-  A small correction falls between the two. It gets no page of its own, and what it removed is drawn
-  in pale gray on the next page. Is that what a teacher would want?
-- Is a stroke "visible" while it touches the teacher's outline? It looks just like her pen, so up to
-  about three pen widths of it count as covered (40 pixels at 720p). If it's wiped before she moves
-  away, that part is on no page.
-- SPEC.md gives no settling time, and no size for a substantial erasure. They're options, and their
-  defaults (3 seconds, and 15% of the writing) haven't been tried on a real recording.
+None.
 
 ## Rules that must always hold
 1. Writing that the teacher only stands in front of is never treated as erased.
 2. Every stroke that stays in clear view for the settling time is on at least one page.
-3. A board that doesn't change gives exactly one page.
+3. A board that doesn't change gives exactly one page, ruled or not, wherever the teacher stands.
 4. Pages are in time order.
 5. The teacher isn't on the pages.
 6. A board is saved as it was before it was wiped, and one wipe gives one page.
 7. A page that's already in the folder is never overwritten.
+8. Ruling or a frame that's there throughout never stops a wipe of ten letters' worth, which takes
+   all the writing, from giving its page.
 
 ## Other rules
 - A page's time is when its erasure was first seen, which can be some seconds after it began. The
@@ -25,7 +20,7 @@
 - The last page is left out if it would show nothing new. A board with no writing gives one blank
   page, and a warning.
 - Wiping a board that's already on a page gives no other, unless a letter's worth has been added.
-- An erasure has to take a letter's worth to be substantial. That's an 8,000th of the frame.
+- A spot has been seen bare once it has been in clear view, with no mark, for the settling time.
 - Corrections add up, and give a page once they're substantial together.
 - Wiping is one erasure until the teacher writes, or stops for 10 seconds.
 - A stroke has to be about 16% darker than the board around it.

@@ -27,6 +27,8 @@ pub type Notebook {
   // The ink that has been seen beside the new writing. The rest may have gone in the last wipe,
   // behind the teacher's back.
   current: Bitmap,
+  // Where the board has been bare at some time. Ink there is new, and the rest may be ruling.
+  once_bare: Bitmap,
   erasure: Erasure? = none,
   last_page_frame: Size? = none,
   // No frame before this one may be passed in.
@@ -69,6 +71,7 @@ pub fn Notebook.new(
     saved: blank,
     owed: blank,
     current: blank,
+    once_bare: blank,
     letter,
     substantial,
     pause_frames,
@@ -88,6 +91,7 @@ pub fn Notebook.erase(edit self, bare: Bitmap, frame: Size) -> Page? {
   }
 
   @next_frame = frame + 1
+  @once_bare = @once_bare.union(bare)
   if @ink.intersection(bare).is_empty() { return none }
   gone = @current.union(@owed).intersection(@ink).intersection(bare)
   @ink = @ink.without(bare)
@@ -113,10 +117,16 @@ pub fn Notebook.erase(edit self, bare: Bitmap, frame: Size) -> Page? {
 
 fn Notebook.has_new_writing(self) -> Bool { @owed.count() >= @letter }
 
-// Earlier corrections count too, or enough of them would make the page unreadable.
+// Earlier corrections count too, or enough of them would make the page unreadable. A large loss is
+// weighed against just the new marks, since ruling can outweigh a whole board of writing.
 fn Notebook.is_substantial(self, erasure: Erasure) -> Bool {
   lost = @owed.without(@ink).union(erasure.wiped).count()
-  lost >= @letter and 100 * lost >= @substantial * (lost + @ink.count())
+  (lost >= @letter and @is_enough(lost, @ink))
+    or (lost >= 10 * @letter and @is_enough(lost, @ink.intersection(@once_bare)))
+}
+
+fn Notebook.is_enough(self, lost: Int, remaining: Bitmap) -> Bool {
+  100 * lost >= @substantial * (lost + remaining.count())
 }
 
 // Takes the pixels of the strokes that have settled.

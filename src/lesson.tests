@@ -212,6 +212,15 @@ test "no ruling stops a wipe of all the writing from giving its page" (
     == [page_showing(9, first), page_showing(shown.size, second)]
 }
 
+test "ruling isn't new because the teacher hid it from close to the camera" {
+  lines = squares(16)
+  teacher = Teacher { body: Patch { left: 0, top: 0, width: 150, height: 96 }, clothes: :gray }
+  (first, second) = (lines + dashes(4), lines + dashes(4, drop: 4))
+  shown = lasting(3, Scene { strokes: lines, teacher })
+    + [lines, first, lines, second].flat_map(strokes => lasting(3, Scene { strokes }))
+  expect pages_of(shown) == [page_showing(9, first), page_showing(15, second)]
+}
+
 type Dashes = Int where 0 <= it <= 20
 
 test "an erasure is weighed against all the marks, and from ten letters against the new ones" (

@@ -163,8 +163,8 @@ test "any lesson keeps the rules" (script: Script) {
 type Left = Int where -36 <= it <= 168
 type Top = Int where 0 <= it <= 40
 
-fn standing(left: Left, top: Top, clothes: Clothes) -> Teacher {
-  Teacher { body: Patch { left, top, width: 60, height: scenes.height - top }, clothes }
+fn standing(left: Left, top: Top, clothes: Clothes, width: Int = 60) -> Teacher {
+  Teacher { body: Patch { left, top, width, height: scenes.height - top }, clothes }
 }
 
 test "a board that doesn't change gives one page, ruled or not, wherever the teacher stands" (
@@ -188,10 +188,11 @@ type Written = Int where 4 <= it <= 12
 
 // Stripes on cloth as bright as the board are writing, if they keep still from the first frame.
 type Shirt = Clothes where it is not :sailor
+type Girth = Int where 60 <= it <= 228
 
 test "no ruling stops a wipe of all the writing from giving its page" (
   ruling: Ruling,
-  at_start: (Left, Top)?,
+  at_start: (Left, Top, Girth)?,
   clothes: Shirt,
   written: Written,
   is_slow: Bool,
@@ -199,7 +200,12 @@ test "no ruling stops a wipe of all the writing from giving its page" (
 ) {
   set_time_limit(120s)
   lines = ruling.lines()
-  teacher = at_start.map(((left, top)) => standing(left, top, clothes))
+
+  // A pale shirt that fills a third of the first frames can't be told from a bare board.
+  teacher = at_start.map(((left, top, girth)) => {
+    standing(left, top, clothes, if clothes is :pale | :white { 60 } else { girth })
+  })
+
   (first, second) = (lines + dashes(written), lines + dashes(written, drop: 4))
   var shown = lasting(3, Scene { strokes: lines, teacher }) + lasting(3, Scene { strokes: lines })
   shown += lasting(3, Scene { strokes: first })

@@ -21,6 +21,8 @@ None.
   page, and a warning.
 - Wiping a board that's already on a page gives no other, unless a letter's worth has been added.
 - A spot has been seen bare once it has been in clear view, with no mark, for the settling time.
+  If it turns a third brighter before it's written on, it has to be seen bare again, since it may
+  have been the teacher's clothes.
 - Corrections add up, and give a page once they're substantial together.
 - Wiping is one erasure until the teacher writes, or stops for 10 seconds.
 - A stroke has to be about 16% darker than the board around it.

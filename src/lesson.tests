@@ -227,6 +227,14 @@ test "ruling isn't new because the teacher hid it from close to the camera" {
   expect pages_of(shown) == [page_showing(9, first), page_showing(15, second)]
 }
 
+test "but writing is still new after the lights have been dimmed" {
+  rest = dashes(40)[4..]
+  shown = lasting(3, Scene {})
+    + [100, 50, 100].flat_map(exposure => lasting(3, Scene { strokes: dashes(40), exposure }))
+    + lasting(3, Scene { strokes: rest })
+  expect pages_of(shown) == [Page { ..page_showing(15, rest), corrected: bitmap_of(dashes(4)) }]
+}
+
 type Dashes = Int where 0 <= it <= 20
 
 test "an erasure is weighed against all the marks, and from ten letters against the new ones" (

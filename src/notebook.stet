@@ -129,6 +129,13 @@ fn Notebook.is_enough(self, lost: Int, remaining: Bitmap) -> Bool {
   100 * lost >= @substantial * (lost + remaining.count())
 }
 
+// Takes pixels that may only have been hidden when they seemed bare. Ink that's new stays new.
+pub fn Notebook.doubt_was_bare(edit self, doubtful: Bitmap) {
+  claim identical(self, Notebook { ..old self, once_bare: @once_bare })
+
+  @once_bare = @once_bare.without(doubtful.without(@ink))
+}
+
 // Takes the pixels of the strokes that have settled.
 pub fn Notebook.write(edit self, settled: Bitmap) {
   claim @last_page_frame == old @last_page_frame and @saved == old @saved

@@ -16,6 +16,9 @@ pub data Sight { marked: Bitmap, bare: Bitmap }
 pub type Viewer {
   // The brightness of each cell when it was last seen to be board, or 0 if it never has been.
   remembered: Grid,
+  // The cells that were far brighter in the last frame than they were remembered. What was taken
+  // for the board there may have been someone close to the camera.
+  pub readonly uncovered: Grid,
   // The dark pixels that were in clear view in the last frame.
   last_marks: Bitmap,
   figures: Figures,
@@ -29,6 +32,7 @@ pub fn Viewer.new(width: Size, height: Size, pen: Pen, patience: u8) -> Viewer {
   (columns, rows) = (width.ceil_div(cell_size), height.ceil_div(cell_size))
   Viewer {
     remembered: Grid.filled(columns, rows, 0),
+    uncovered: Grid.filled(columns, rows, 0),
     last_marks: Bitmap.empty(width, height),
     figures: Figures.new(columns, rows, pen, patience),
     letter_radius: (2 * pen).ceil_div(cell_size),
@@ -55,6 +59,11 @@ pub fn Viewer.look(edit self, layers: Layers, ink: Bitmap) -> Sight {
   clear = board.without(cover.attached)
   shade = cover.shade.without(@near_new_marks(layers, ink, clear))
   surely_clear = sure_board.intersection(clear).without(shade)
+  @uncovered = known
+    .intersection(clear)
+    .intersection(
+      smooth.high.combined(@remembered, (now, was) => mask_if(4 * u16(was) < 3 * u16(now)))
+    )
   @remembered = @remembered.without(surely_clear)
     .combined(smooth.high.intersection(surely_clear), (kept, seen) => kept | seen)
 

@@ -249,3 +249,23 @@ test "ten letters' worth is a correction if enough new marks remain" with scenar
   boards = [ruled([]), rest + slip, rest, mended]
   expect_pages("--settle 1s --erasure 25", boards, [Saved { second: 4, black: mended, gray: slip }])
 }
+
+test "answers that follow each other in one place get pages" with scenarios {
+  exercise = words(3) + words(19)
+  (upper, lower) = (exercise + words(51, 2, 3), exercise + words(55, 2, 3))
+  boards = [[], exercise, upper, exercise, lower, exercise, upper, exercise, lower]
+  expect_pages("--settle 1s", boards, [
+    Saved { second: 5, black: lower, gray: words(51, 2, 3) },
+    Saved { second: 7, black: upper },
+    Saved { second: 9, black: lower },
+  ])
+}
+
+test "corrections in two places get none" with scenarios {
+  rest = words(3, 1) + words(19) + words(35) + words(51, 0, 5)
+  (first, second) = (words(3, 0, 1), words(51, 5))
+  half_mended = rest + words(7, 0, 1)
+  mended = half_mended + words(55, 5)
+  boards = [[], rest + first + second, rest + second, half_mended + second, half_mended, mended]
+  expect_pages("--settle 1s", boards, [Saved { second: 6, black: mended, gray: first + second }])
+}

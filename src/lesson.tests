@@ -262,3 +262,46 @@ test "an erasure is weighed against all the marks, and from ten letters against 
   expect pages_of(shown, substantial: substantial)
     == [if is_substantial { page_showing(6, lines + written) } else { corrected }]
 }
+
+type Length = Int where 8 <= it <= 12
+type Rubbing = at_once | slowly | with_pauses | between_writing
+type Answers = List<(Length, Rubbing)> where it.size <= 7
+
+// Each answer has a row of pixels to itself, so that a page shows which ones it has.
+fn answer(number: Int, length: Int) -> Patch {
+  Patch { left: 18, top: 82 + number, width: length, height: 1 }
+}
+
+test "no page has more than two of the answers that follow each other in one place" (
+  ruling: Ruling,
+  answers: Answers,
+) {
+  set_time_limit(120s)
+  var exercise = 19, shown = lasting(3, Scene { strokes: ruling.lines() })
+  for number, (length, rubbing) in answers {
+    // Unless it goes at once, it goes half a letter at a time.
+    var left = length, frames = 3
+    while left > 0 {
+      strokes = ruling.lines() + dashes(exercise) + [answer(number, left)]
+      shown += lasting(frames, Scene { strokes })
+      left -= if rubbing is :at_once { length } else { 4 }
+      frames = match rubbing {
+        :slowly => 1
+        :with_pauses => 11
+        else => 3
+      }
+
+      if rubbing is :between_writing { exercise += 1 }
+    }
+
+    shown += lasting(3, Scene { strokes: ruling.lines() + dashes(exercise) })
+  }
+
+  drawn = pages_of(shown).map(kept => kept.writing.union(kept.corrected))
+  written = List.filled_by(answers.size, number => bitmap_of([answer(number, answers[number].0)]))
+  for marks in drawn {
+    expect written.count(pixels => not pixels.intersection(marks).is_empty()) <= 2
+  }
+
+  for pixels in written { expect drawn.any(marks => pixels.without(marks).is_empty()) }
+}

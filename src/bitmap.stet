@@ -73,31 +73,54 @@ pub simd fn Bitmap.without(take self, other: Bitmap) -> Bitmap {
   self
 }
 
-// Adds the eight neighbors of each pixel. It may set the spare bits at the end of a row.
-pub fn Bitmap.spread(self) -> Bitmap {
+// Adds the eight neighbors of each pixel, or the eight that are `step` away in their directions. It
+// may set the spare bits at the end of a row.
+pub fn Bitmap.spread(self, step: Size = 1) -> Bitmap {
   claim result.bytes.size == @bytes.size
 
   var spread = Bitmap.empty(@columns * cell_size, @height)
-  var joined = List.filled(@columns + 2, u8(0))
+  var joined = List.filled(@columns + 2 * (step / 8 + 1), u8(0))
   for y in 0..@height {
-    above = @row(max(y - 1, 0))
-    below = @row(min(y + 1, @height - 1))
-    spread_row(above, @row(y), below, edit joined, edit spread.row(y))
+    above = @row(max(y - step, 0))
+    below = @row(min(y + step, @height - 1))
+    spread_row(above, @row(y), below, step, edit joined, edit spread.row(y))
   }
 
   spread
 }
 
-// `joined` is scratch space, with a zero at each end.
-simd fn spread_row(above: [u8], row: [u8], below: [u8], edit joined: [u8], edit out: [u8]) {
+// `joined` is scratch space, with more than a step of zeros at each end.
+simd fn spread_row(
+  above: [u8],
+  row: [u8],
+  below: [u8],
+  step: Size,
+  edit joined: [u8],
+  edit out: [u8],
+) {
   require above.size == row.size, below.size == row.size, out.size == row.size
-  require joined.size == row.size + 2
+  require joined.size == row.size + 2 * (step / 8 + 1)
 
-  for x in 0..row.size { joined[x + 1] = above[x] | row[x] | below[x] }
+  (margin, bits) = (step / 8 + 1, step % 8)
+  for x in 0..row.size { joined[x + margin] = above[x] | row[x] | below[x] }
   for x in 0..row.size {
-    here = joined[x + 1]
-    out[x] = (joined[x] >> 7) | (here <<% 1) | here | (here >> 1) | (joined[x + 2] <<% 7)
+    left = u16(joined[x]) | (u16(joined[x + 1]) << 8)
+    right = u16(joined[x + 2 * margin - 1]) | (u16(joined[x + 2 * margin]) << 8)
+    out[x] = u8.wrap(left >> (8 - bits)) | joined[x + margin] | u8.wrap(right >> bits)
   }
+}
+
+// Adds every pixel that's within `reach` of one, across and down. Each step doubles how far that
+// has got.
+pub fn Bitmap.around(self, reach: Size) -> Bitmap {
+  var around = copy self, reached = 0
+  while reached < reach {
+    step = min(reached + 1, reach - reached)
+    around = around.spread(step)
+    reached += step
+  }
+
+  around
 }
 
 // Returns how many of the pixels are in each cell.

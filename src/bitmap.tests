@@ -4,7 +4,7 @@ type Width = Int where 1 <= it <= 40
 type Height = Int where 1 <= it <= 20
 type Rarity = Int where 1 <= it <= 20
 
-fn random_bitmap(width: Size, height: Size, rarity: Rarity, seed: Int) -> Bitmap {
+fn random_bitmap(width: Size, height: Size, rarity: Size, seed: Int) -> Bitmap {
   var rng = random.new(seed), bitmap = Bitmap.empty(width, height)
   for y in 0..height {
     for x in 0..width {
@@ -42,6 +42,23 @@ test "each operation agrees with a look at single pixels" (
       expect only_a.has(x, y) == (a.has(x, y) and not b.has(x, y))
       expect spread.has(x, y) == (a.plain_count(x - 1, y - 1, 3) > 0)
       if x % 8 == 0 and y % 8 == 0 { expect counts.row(y / 8)[x / 8] == a.plain_count(x, y, 8) }
+    }
+  }
+}
+
+type Reach = Int where 0 <= it <= 45
+
+test "the pixels around one are a square, which stops at the edges" (
+  width: Width,
+  height: Height,
+  reach: Reach,
+  seed: u32,
+) {
+  sparse = random_bitmap(width, height, width * height, seed)
+  around = sparse.around(reach)
+  for y in 0..height {
+    for x in 0..width {
+      expect around.has(x, y) == (sparse.plain_count(x - reach, y - reach, 2 * reach + 1) > 0)
     }
   }
 }

@@ -13,6 +13,8 @@ None.
 7. A page that's already in the folder is never overwritten.
 8. Ruling or a frame that's there throughout never stops a wipe of ten letters' worth, which takes
    all the writing, from giving its page.
+9. However many answers of a letter's worth or more follow each other in one place, no page has more
+   than two of them.
 
 ## Other rules
 - A page's time is when its erasure was first seen, which can be some seconds after it began. The
@@ -24,6 +26,11 @@ None.
   If it turns a third brighter before it's written on, it has to be seen bare again, since it may
   have been the teacher's clothes.
 - Corrections add up, and give a page once they're substantial together.
+- A correction's place reaches `--pen` pixels across and down from what it removed.
+- An answer that's rubbed out in parts of less than a letter's worth counts as one, even across a
+  pause or other writing. Small marks that were written one after another don't add up in that way.
+- Rubbing out what's already on a page, with less than a letter's worth added since, is taken for
+  the rest of that wipe, and marks no place.
 - Wiping is one erasure until the teacher writes, or stops for 10 seconds.
 - A stroke has to be about 16% darker than the board around it.
 - In a recording that's shorter than the settling time, a stroke only has to last to the end.

@@ -45,7 +45,7 @@ pub fn Lesson.new(width: Size, height: Size, settings: Settings) -> Lesson {
     dark: Bitmap.empty(width, height),
     viewer: Viewer.new(width, height, settings.pen, u8(patience * looks)),
     window: Window.new(looks),
-    notebook: Notebook.new(width, height, settings.substantial, pause_frames),
+    notebook: Notebook.new(width, height, settings.pen, settings.substantial, pause_frames),
   }
 }
 

@@ -1,6 +1,7 @@
 // Keeps the picture of the board, and decides when it becomes a page.
 import ./bitmap { Bitmap }
-import ./strokes { letter_size }
+import ./places { Places }
+import ./strokes { Pen, letter_size }
 
 pub type Percent = Int where 1 <= it <= 100
 
@@ -29,6 +30,7 @@ pub type Notebook {
   current: Bitmap,
   // Where the board has been bare at some time. Ink there is new, and the rest may be ruling.
   once_bare: Bitmap,
+  places: Places,
   erasure: Erasure? = none,
   last_page_frame: Size? = none,
   // No frame before this one may be passed in.
@@ -59,6 +61,7 @@ spec fn accounts_for(page: Page?, before: Notebook, after: Notebook) -> Bool {
 pub fn Notebook.new(
   width: Size,
   height: Size,
+  pen: Pen,
   substantial: Percent,
   pause_frames: Size,
 ) -> Notebook {
@@ -72,6 +75,7 @@ pub fn Notebook.new(
     owed: blank,
     current: blank,
     once_bare: blank,
+    places: Places.new(width, height, pen),
     letter,
     substantial,
     pause_frames,
@@ -92,6 +96,7 @@ pub fn Notebook.erase(edit self, bare: Bitmap, frame: Size) -> Page? {
 
   @next_frame = frame + 1
   @once_bare = @once_bare.union(bare)
+  if @erasure is some(open) and frame - open.latest > @pause_frames { @end_correction() }
   if @ink.intersection(bare).is_empty() { return none }
   gone = @current.union(@owed).intersection(@ink).intersection(bare)
   @ink = @ink.without(bare)
@@ -101,10 +106,12 @@ pub fn Notebook.erase(edit self, bare: Bitmap, frame: Size) -> Page? {
   if gone.is_empty() or not @has_new_writing() { return none }
 
   erasure = match @erasure.take() {
-    some(earlier) if frame - earlier.latest <= @pause_frames => {
-      Erasure { began: earlier.began, latest: frame, wiped: gone.union(earlier.wiped) }
+    some(earlier) => Erasure {
+      began: earlier.began,
+      latest: frame,
+      wiped: gone.union(earlier.wiped),
     }
-    else => Erasure { began: frame, latest: frame, wiped: gone }
+    none => Erasure { began: frame, latest: frame, wiped: gone }
   }
 
   if not @is_substantial(erasure) {
@@ -115,6 +122,11 @@ pub fn Notebook.erase(edit self, bare: Bitmap, frame: Size) -> Page? {
   @turn_page(erasure.began, erasure.wiped.union(@ink))
 }
 
+// An erasure is only known to be a correction once it has ended.
+fn Notebook.end_correction(edit self) {
+  if @erasure.take() is some(ended) { @places.add_correction(ended.wiped, @ink) }
+}
+
 fn Notebook.has_new_writing(self) -> Bool { @owed.count() >= @letter }
 
 // Earlier corrections count too, or enough of them would make the page unreadable. A large loss is
@@ -123,6 +135,7 @@ fn Notebook.is_substantial(self, erasure: Erasure) -> Bool {
   lost = @owed.without(@ink).union(erasure.wiped).count()
   (lost >= @letter and @is_enough(lost, @ink))
     or (lost >= 10 * @letter and @is_enough(lost, @ink.intersection(@once_bare)))
+    or @places.loses_an_answer(erasure.wiped)
 }
 
 fn Notebook.is_enough(self, lost: Int, remaining: Bitmap) -> Bool {
@@ -152,7 +165,12 @@ pub fn Notebook.write(edit self, settled: Bitmap) {
 
 fn Notebook.add(edit self, added: Bitmap) {
   // A pixel that touches a stroke is only its blurred edge, and isn't new writing.
-  if @erasure is not none and not added.without(@ink.spread()).is_empty() { @erasure = none }
+  strokes = added.without(@ink.spread())
+  if not strokes.is_empty() {
+    @end_correction()
+    @places.add_strokes(strokes)
+  }
+
   @owed = added.without(@saved.spread()).union(@owed)
   @ink = added.union(@ink)
 }
@@ -176,6 +194,7 @@ fn Notebook.turn_page(edit self, frame: Size, take writing: Bitmap) -> Page {
   @current.bytes.fill(0)
   @saved = @ink
   @erasure = none
+  @places.forget_scrap()
   @last_page_frame = frame
   Page { frame, writing, corrected }
 }

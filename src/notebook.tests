@@ -4,7 +4,7 @@ fn strokes(places: [Place]) -> Bitmap { bitmap_of(places.map(place => stroke_at(
 
 // With all six strokes on the board, wiping one is a correction, and wiping two is substantial.
 fn notebook_with(places: [Place]) -> Notebook {
-  var notebook = Notebook.new(scenes.width, scenes.height, 30, 10)
+  var notebook = Notebook.new(scenes.width, scenes.height, scenes.pen, 30, 10)
   notebook.write(strokes(places))
   notebook
 }
@@ -84,4 +84,102 @@ test "the edge of a saved stroke isn't worth a page, but a dot beside it is" {
 test "a blank board gives one page" {
   var notebook = notebook_with([])
   expect notebook.finish(9) == page(9, [])
+}
+
+// A line of pixels between the strokes, where a letter's worth is 8.
+fn line(top: Int, length: Int = 8, left: Int = 50) -> Bitmap {
+  bitmap_of([Patch { left, top, width: length, height: 1 }])
+}
+
+// Writes it, and returns whether rubbing it out gives a page.
+fn Notebook.pages_for(edit self, answer: Bitmap) -> Bool {
+  @write(answer)
+  @erase(answer, @next_frame) is not none
+}
+
+test "a correction's place reaches a pen's width" {
+  (across, down) = (each(-9, -8, 0, 8, 9), each(-9, -8, 0, 8, 9))
+  var notebook = notebook_with(all)
+  expect not notebook.pages_for(line(46))
+  expect notebook.pages_for(line(46 + down, left: 50 + across))
+    == (across.abs() <= 8 and down.abs() <= 8)
+}
+
+test "less than a letter's worth marks no place, and gets no page in one, however often" {
+  var notebook = notebook_with(all)
+  for top in 43..46 { expect not notebook.pages_for(line(top, 7)) }
+  expect not notebook.pages_for(line(46))
+  for top in 47..50 { expect not notebook.pages_for(line(top, 7)) }
+  expect notebook.pages_for(line(50))
+}
+
+test "nor do two slips that are far apart add up to a place" {
+  var notebook = notebook_with(all)
+  notebook.write(line(46, 7).union(line(46, 7, left: 120)))
+  expect notebook.erase(line(46, 7), 0) is none
+  expect notebook.erase(line(46, 7, left: 120), 20) is none
+  expect not notebook.pages_for(line(48, left: each(50, 120)))
+}
+
+test "writing that was beside a correction already isn't an answer" {
+  var notebook = notebook_with(all)
+  notebook.write(line(50))
+  expect not notebook.pages_for(line(46))
+  notebook.write(line(10))
+  expect notebook.erase(line(50), 20) is none
+}
+
+test "a wipe marks no place, at its small start or at its end" {
+  var notebook = notebook_with(all)
+  notebook.write(line(46).union(line(10)))
+  expect notebook.erase(line(46), 0) is none
+  expect notebook.erase(strokes(all), 1) is not none
+  expect notebook.erase(line(10), 2) is none
+  notebook.write(strokes(all))
+  expect not notebook.pages_for(line(each(46, 10)))
+}
+
+test "but a correction's place outlasts a wipe that follows it after a pause" {
+  var notebook = notebook_with(all)
+  expect not notebook.pages_for(line(46))
+  expect notebook.erase(strokes(all), 20) is not none
+  notebook.write(strokes(all))
+  expect notebook.pages_for(line(46))
+}
+
+test "an answer that's rubbed out slowly gives one page, from when that began" {
+  var notebook = notebook_with(all)
+  expect not notebook.pages_for(line(46))
+  notebook.write(line(48, 16))
+  expect notebook.erase(line(48, 4), 5) is none
+  expect notebook.erase(line(48, 8), 6)
+    == Page { frame: 5, writing: strokes(all).union(line(48, 16)), corrected: line(46) }
+  expect notebook.erase(line(48, 16), 7) is none
+  expect notebook.finish(9) is none
+}
+
+test "an answer counts in full, even where it lies on the one before" {
+  var notebook = notebook_with(all)
+  notebook.write(line(46, 12))
+  expect notebook.erase(line(46, 8), 0) is none
+  notebook.write(line(46, 10, left: 58))
+  expect notebook.erase(line(46, 10, left: 58), 1) is not none
+}
+
+test "but older writing that's rubbed out with a later dot doesn't" {
+  var notebook = notebook_with(all)
+  notebook.write(line(50))
+  expect not notebook.pages_for(line(46))
+  notebook.write(line(46, 4))
+  expect notebook.erase(line(50).union(line(46, 4)), 1) is none
+}
+
+test "the parts of an answer add up across a pause, but not across its page" {
+  var notebook = notebook_with(all)
+  expect not notebook.pages_for(line(46))
+  notebook.write(line(48, 12))
+  expect notebook.erase(line(48, 7), 5) is none
+  expect notebook.erase(line(48, 8), 20) is not none
+  notebook.write(line(10).union(line(48, 4, left: 58)))
+  expect notebook.erase(line(48, 12), 21) is none
 }

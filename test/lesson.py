@@ -63,7 +63,34 @@ def check(shirt):
         assert all(234 <= x < 284 and 260 <= y < 330 for x, y in gray), (shirt, name, sorted(gray)[:9])
 
 
+def check_answers():
+    """She changes an answer four times, and each time hides its place until the next is there."""
+    folder, film, frames, answers = Path("answers"), Film(80), [], []
+    frames += film.talk(1500, 3)
+    for line in range(2):
+        frames += film.write("3x+7=22-x+(4-y)", 110, 60 + 80 * line)
+    frames += film.talk(1100, 3)
+    for answer in ["15", "27", "54", "90", "42"]:
+        frames += film.wipe(180, 340, 280, 430)
+        frames += film.write(answer, 200, 360)
+        frames += film.talk(900, 8)
+        answers.append(set(film.cores))
+    command = [os.environ["PROGRAM"], "--fps", "2", "--out", folder]
+    subprocess.run(command, input=b"".join(map(pgm, frames)), stdout=subprocess.DEVNULL, check=True)
+
+    pages = [read_page(path) for path in sorted(folder.iterdir())]
+    assert len(pages) == 4, len(pages)
+    assert not answers[0] - pages[0][0] - pages[0][1]
+    for number, (black, gray) in enumerate(pages, 1):
+        assert not answers[number] - black, (number, "missing")
+        # The edge of the next answer can settle as she steps away, before this one is seen to be gone.
+        extra = (black | gray) - around(answers[number - 1] | answers[number], 4)
+        assert len(extra) < WIDTH * HEIGHT // 8000, (number, "a letter's worth of a third answer")
+
+
 if __name__ == "__main__":
     with ProcessPoolExecutor() as pool:
+        answers = pool.submit(check_answers)
         # The second shirt is as bright as the board is in the teacher's shadow.
         list(pool.map(check, map(int, sys.argv[1:] or [80, 185, 225])))
+        answers.result()

@@ -73,11 +73,16 @@ pub simd fn Bitmap.without(take self, other: Bitmap) -> Bitmap {
   self
 }
 
-// Adds the eight neighbors of each pixel, or the eight that are `step` away in their directions. It
-// may set the spare bits at the end of a row.
-pub fn Bitmap.spread(self, step: Size = 1) -> Bitmap {
+// Adds the eight neighbors of each pixel. It may set the spare bits at the end of a row.
+pub simd fn Bitmap.spread(self) -> Bitmap {
   claim result.bytes.size == @bytes.size
 
+  @spread_by(1)
+}
+
+// Adds the eight pixels that are `step` away from each. It's inline so that `spread`, which runs on
+// every frame, shifts by a constant.
+inline fn Bitmap.spread_by(self, step: Size) -> Bitmap {
   var spread = Bitmap.empty(@columns * cell_size, @height)
   var joined = List.filled(@columns + 2 * (step / 8 + 1), u8(0))
   for y in 0..@height {
@@ -90,7 +95,7 @@ pub fn Bitmap.spread(self, step: Size = 1) -> Bitmap {
 }
 
 // `joined` is scratch space, with more than a step of zeros at each end.
-simd fn spread_row(
+inline fn spread_row(
   above: [u8],
   row: [u8],
   below: [u8],
@@ -104,19 +109,21 @@ simd fn spread_row(
   (margin, bits) = (step / 8 + 1, step % 8)
   for x in 0..row.size { joined[x + margin] = above[x] | row[x] | below[x] }
   for x in 0..row.size {
-    left = u16(joined[x]) | (u16(joined[x + 1]) << 8)
-    right = u16(joined[x + 2 * margin - 1]) | (u16(joined[x + 2 * margin]) << 8)
-    out[x] = u8.wrap(left >> (8 - bits)) | joined[x + margin] | u8.wrap(right >> bits)
+    // A byte can't be shifted by all 8 bits at once.
+    far = x + 2 * margin
+    left = ((joined[x] >> 1) >> (7 - bits)) | (joined[x + 1] <<% bits)
+    right = ((joined[far] <<% 1) <<% (7 - bits)) | (joined[far - 1] >> bits)
+    out[x] = left | joined[x + margin] | right
   }
 }
 
 // Adds every pixel that's within `reach` of one, across and down. Each step doubles how far that
 // has got.
-pub fn Bitmap.around(self, reach: Size) -> Bitmap {
+pub simd fn Bitmap.around(self, reach: Size) -> Bitmap {
   var around = copy self, reached = 0
   while reached < reach {
     step = min(reached + 1, reach - reached)
-    around = around.spread(step)
+    around = around.spread_by(step)
     reached += step
   }
 

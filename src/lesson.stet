@@ -57,7 +57,10 @@ pub fn Lesson.add_frame(edit self, pixels: [u8]) -> Page? {
 
   layers = separate(pixels, @width, @height, @pen)
   @window.push(frame, @viewer.look(layers, @notebook.ink))
-  @notebook.doubt_was_bare(Bitmap.of_cells(@viewer.uncovered, @height))
+  if @viewer.uncovered.items.has(255) {
+    @notebook.doubt_was_bare(Bitmap.of_cells(@viewer.uncovered, @height))
+  }
+
   @dark = take layers.dark
   if not @window.is_full() { return none }
 

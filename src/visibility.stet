@@ -59,11 +59,8 @@ pub fn Viewer.look(edit self, layers: Layers, ink: Bitmap) -> Sight {
   clear = board.without(cover.attached)
   shade = cover.shade.without(@near_new_marks(layers, ink, clear))
   surely_clear = sure_board.intersection(clear).without(shade)
-  @uncovered = known
-    .intersection(clear)
-    .intersection(
-      smooth.high.combined(@remembered, (now, was) => mask_if(4 * u16(was) < 3 * u16(now)))
-    )
+  brighter = smooth.high.combined(@remembered, (now, was) => mask_if(4 * u16(was) < 3 * u16(now)))
+  @uncovered = brighter.intersection(known).intersection(clear)
   @remembered = @remembered.without(surely_clear)
     .combined(smooth.high.intersection(surely_clear), (kept, seen) => kept | seen)
 

@@ -1,7 +1,11 @@
 # Notes
 
 ## Open questions
-None.
+- Rule 3 fails where the film mistakes the teacher for writing or for bare board: still stripes, or a
+  sliver of her or a pale shirt at the frame's edge. On a full or ruled board, that gives an extra
+  page once it's ten letters' worth. Is that an acceptable price for rule 8?
+- Rule 9 fails if lone digits are changed behind the teacher's back, and overlap so much that less
+  than a letter's worth is seen to go. Should less be enough, in a correction's place?
 
 ## Rules that must always hold
 1. Writing that the teacher only stands in front of is never treated as erased.

@@ -1,6 +1,8 @@
 // The rules in NOTES.md, tried on whole lessons.
+import random
 import ./scenes {
-  Clothes, Patch, Place, Ruling, Scene, Teacher, bitmap_of, dashes, squares, stroke_at, teacher_at,
+  Clothes, Patch, Place, Ruling, Scene, Teacher, bitmap_of, dashes, digits, shifted, squares,
+  stroke_at, teacher_at,
 }
 
 // Unless another rate is given, the settling time is three frames.
@@ -304,4 +306,66 @@ test "no page has more than two of the answers that follow each other in one pla
   }
 
   for pixels in written { expect drawn.any(marks => pixels.without(marks).is_empty()) }
+}
+
+fn any_digits(count: Size, edit rng: random.Rng) -> Text {
+  var text = ""
+  for _ in 0..count { text.add_int(rng.below(10)) }
+  text
+}
+
+// Three lines of 20 digits, which cross any ruling.
+fn any_writing(edit rng: random.Rng) -> List<Patch> {
+  var writing = List<Patch>()
+  for line in 0..3 {
+    text = any_digits(20, edit rng)
+    writing += digits(text, 2 + rng.below(7), 20 + 24 * line + rng.below(4))
+  }
+
+  writing
+}
+
+type Nudge = Int where -1 <= it <= 1
+type Wobble = shake(Nudge, Nudge) | flicker
+
+// Films each board for a few frames, in about half of which it wobbles.
+fn wobbling(boards: [List<Patch>], wobble: Wobble, edit rng: random.Rng) -> List<Scene> {
+  var shown = List<Scene>()
+  for strokes in boards {
+    var seen = copy strokes
+    if rng.below(2) == 0 {
+      match wobble {
+        :shake(across, down) => seen = shifted(strokes, across, down)
+        :flicker => for stroke in strokes {
+          if stroke.width * stroke.height == 1 and rng.below(12) == 0 {
+            seen += shifted([stroke], rng.below(3) - 1, rng.below(3) - 1)
+          }
+        }
+      }
+    }
+
+    shown += lasting(1 + rng.below(4), Scene { strokes: seen })
+  }
+
+  shown
+}
+
+test "a flicker or a shake is no erasure, and no new writing even during a wipe or after it" (
+  wobble: Wobble,
+  is_squared: Bool,
+  is_wiped: Bool,
+  seed: u32,
+) {
+  set_time_limit(120s)
+  var rng = random.new(seed)
+  lines = if is_squared { squares(16, first: 3) } else { List<Patch>() }
+  writing = any_writing(edit rng)
+  boards = [0, 0, 30, 60, 90, 90, 90].map(wiped_to => {
+    lines + writing.filter(mark => not is_wiped or mark.left >= wiped_to)
+  })
+
+  shown = lasting(3, Scene { strokes: lines }) + lasting(3, Scene { strokes: lines + writing })
+  [only] = pages_of(shown + wobbling(boards, wobble, edit rng)) else panic("it isn't one page")
+  expect bitmap_of(lines + writing).without(only.writing).is_empty()
+  expect only.corrected.is_empty()
 }

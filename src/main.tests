@@ -5,7 +5,7 @@ import server/scenarios {
 import ./bitmap { Bitmap }
 import ./caption { with_caption }
 import ./png
-import ./scenes { Patch }
+import ./scenes { Patch, digits, dot, shifted }
 
 fn with_tool(scene: fn()) { scenarios.run(main, autostart: false, scene) }
 
@@ -268,4 +268,43 @@ test "corrections in two places get none" with scenarios {
   mended = half_mended + words(55, 5)
   boards = [[], rest + first + second, rest + second, half_mended + second, half_mended, mended]
   expect_pages("--settle 1s", boards, [Saved { second: 6, black: mended, gray: first + second }])
+}
+
+const sums: List<Patch> =
+  digits("238 569 8023", 4, 4) + digits("8906 53 2868", 4, 15) + digits("5082 6389 36", 4, 26)
+
+// The pixels at the edges of `sums` that are dark in each of four frames, counted row by row.
+const flickers: List<List<Int>> = [
+  [
+    394, 546, 678, 706, 801, 842, 870, 929, 938, 963, 1045, 1074, 1088, 1095, 1407, 1542, 1609,
+    1637, 1698, 1840, 1894, 1903, 1933, 2046, 2075, 2126, 2176, 2446, 2482, 2536, 2554, 2737, 2768,
+    2841, 2883, 2885, 2908, 3005, 3053, 3102,
+  ],
+  [
+    444, 503, 525, 653, 657, 838, 840, 901, 1004, 1062, 1071, 1117, 1136, 1358, 1392, 1407, 1412,
+    1419, 1505, 1541, 1579, 1694, 1897, 2041, 2187, 2462, 2520, 2646, 2666, 2667, 2700, 2709, 2730,
+    2772, 2896, 2954, 2982, 3031, 3124, 3252,
+  ],
+  [
+    320, 322, 363, 457, 521, 732, 748, 868, 915, 1032, 1039, 1040, 1124, 1131, 1371, 1372, 1405,
+    1406, 1420, 1462, 1545, 1563, 1694, 1813, 1923, 2161, 2422, 2483, 2513, 2541, 2577, 2644, 2675,
+    2751, 2770, 3034, 3052, 3056, 3122, 3175,
+  ],
+  [
+    329, 359, 513, 582, 623, 655, 816, 836, 854, 867, 982, 1027, 1069, 1095, 1130, 1135, 1365, 1366,
+    1548, 1620, 1655, 1675, 1732, 1769, 1770, 1795, 1808, 1904, 1935, 1944, 1958, 2118, 2449, 2807,
+    2884, 2890, 2929, 3053, 3082, 3211,
+  ],
+]
+
+test "strokes that flicker at their edges give one page" with scenarios {
+  flickering = flickers.map(pixels => sums + pixels.map(at => dot(at % 96, at / 96)))
+  boards = List.filled(2, sums) + flickering
+  expect_pages("--settle 1s", boards, [Saved { second: 6, black: flickering.join([]) }])
+}
+
+test "so do strokes that shake by one pixel" with scenarios {
+  shaken = shifted(sums, 1, 0)
+  boards = [sums, sums, shaken, shaken, sums, sums]
+  expect_pages("--settle 1s", boards, [Saved { second: 6, black: sums + shaken }])
 }

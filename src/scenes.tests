@@ -33,6 +33,39 @@ pub fn dashes(count: Size, drop: Int = 0) -> List<Patch> {
   })
 }
 
+// Each digit is seven rows of five pixels.
+const font: List<Text> = [
+  ".###. #...# #...# #...# #...# #...# .###.",
+  "..#.. .##.. ..#.. ..#.. ..#.. ..#.. .###.",
+  ".###. #...# ....# ...#. ..#.. .#... #####",
+  "####. ....# ....# .###. ....# ....# ####.",
+  "...#. ..##. .#.#. #..#. ##### ...#. ...#.",
+  "##### #.... ####. ....# ....# #...# .###.",
+  "..##. .#... #.... ####. #...# #...# .###.",
+  "##### ....# ...#. ..#.. .#... .#... .#...",
+  ".###. #...# #...# .###. #...# #...# .###.",
+  ".###. #...# #...# .#### ....# ...#. .##..",
+]
+
+pub fn dot(left: Int, top: Int) -> Patch { Patch { left, top, width: 1, height: 1 } }
+
+// Digits and spaces, 7 pixels apart, in strokes that are one pixel wide.
+pub fn digits(text: Str, left: Int, top: Int) -> List<Patch> {
+  var dots = List<Patch>()
+  for i, symbol in text.bytes {
+    digit = symbol.to_digit(10) else continue
+    for at, mark in font[digit].bytes {
+      if mark == '#' { dots.push(dot(left + 7 * i + at % 6, top + at / 6)) }
+    }
+  }
+
+  dots
+}
+
+pub fn shifted(patches: [Patch], across: Int, down: Int) -> List<Patch> {
+  patches.map(patch => Patch { ..patch, left: patch.left + across, top: patch.top + down })
+}
+
 // Lines across the whole board, and down it.
 pub fn squares(side: Int, first: Int = 0, thickness: Int = 1) -> List<Patch> {
   var lines = List<Patch>()

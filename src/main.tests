@@ -308,3 +308,22 @@ test "so do strokes that shake by one pixel" with scenarios {
   boards = [sums, sums, shaken, shaken, sums, sums]
   expect_pages("--settle 1s", boards, [Saved { second: 6, black: sums + shaken }])
 }
+
+test "a wipe leaves no specks along the ruling" with scenarios {
+  (lines, first, second) = (ruled([]), ruled(sums), ruled(digits("4197 0452", 10, 52)))
+  expect_pages(
+    "--settle 1s",
+    [lines, first, first, lines, lines, second, second],
+    [Saved { second: 3, black: first }, Saved { second: 7, black: second }],
+  )
+}
+
+test "a board that's replaced between two frames leaves nothing on the next" with scenarios {
+  next =
+    digits("741 250 9367", 5, 5) + digits("35 4197 0452", 3, 16) + digits("947 12 70514", 5, 25)
+  expect_pages(
+    "--settle 1s",
+    [sums, sums, next, next],
+    [Saved { second: 2, black: sums }, Saved { second: 4, black: next }],
+  )
+}

@@ -369,3 +369,35 @@ test "a flicker or a shake is no erasure, and no new writing even during a wipe 
   expect bitmap_of(lines + writing).without(only.writing).is_empty()
   expect only.corrected.is_empty()
 }
+
+type Wipe = unseen | at_once | slowly
+type Wipes = List<Wipe> where it.size <= 3
+
+test "each page has exactly the marks of its own board, whatever they touch" (
+  ruling: Ruling,
+  wipes: Wipes,
+  seed: u32,
+) {
+  set_time_limit(120s)
+  lines = ruling.lines()
+  var rng = random.new(seed), writing = any_writing(edit rng)
+  var boards: List<List<Patch>> = [lines + writing]
+  var shown = lasting(3, Scene { strokes: lines + writing })
+  for wipe in wipes {
+    if wipe is :slowly {
+      for left in 20..160 by 20 {
+        shown.push(Scene { strokes: lines + writing.filter(mark => mark.left >= left) })
+      }
+    }
+
+    if wipe is not :unseen { shown += lasting(3, Scene { strokes: lines }) }
+    writing = any_writing(edit rng)
+    boards.push(lines + writing)
+    shown += lasting(3, Scene { strokes: lines + writing })
+  }
+
+  // At 1%, a board gets its page however little of it is seen to go.
+  pages = pages_of(shown, substantial: 1)
+  expect pages.map(kept => kept.writing) == boards.map(strokes => bitmap_of(strokes))
+  expect pages.all(kept => kept.corrected.is_empty())
+}

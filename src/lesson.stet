@@ -66,6 +66,7 @@ pub fn Lesson.add_frame(edit self, pixels: [u8]) -> Page? {
 
   // Erasing comes first, so that what was written in a stroke's place isn't on the same page.
   (since, steady) = @window.steady()
+  @notebook.fade(steady.bright)
   page = @notebook.erase(steady.bare, since)
   @write(steady.marked)
   page

@@ -30,6 +30,9 @@ pub type Notebook {
   current: Bitmap,
   // Where the board has been bare at some time. Ink there is new, and the rest may be ruling.
   once_bare: Bitmap,
+  // Where the board has been bright since a mark last settled there. Ink stays there until it's
+  // bare, since it may be the edge of a stroke that flickers or shakes.
+  faded: Bitmap,
   places: Places,
   erasure: Erasure? = none,
   last_page_frame: Size? = none,
@@ -51,11 +54,19 @@ spec fn accounts_for(page: Page?, before: Notebook, after: Notebook) -> Bool {
       and after.last_page_frame == made.frame
       and before.owed.is_within(made.writing, made.corrected)
       and after.saved.is_part_of(made.writing)
+      and starts_afresh(made, before, after)
   } else {
     after.last_page_frame == before.last_page_frame
       and after.owed == before.owed
       and after.saved.is_part_of(before.saved)
   }
+}
+
+// What has faded is only black on a page if it has settled since the page before.
+spec fn starts_afresh(page: Page, before: Notebook, after: Notebook) -> Bool {
+  page.writing.intersection(before.faded).is_within(before.owed, before.current)
+    and after.owed.is_empty()
+    and after.current.is_empty()
 }
 
 pub fn Notebook.new(
@@ -75,11 +86,20 @@ pub fn Notebook.new(
     owed: blank,
     current: blank,
     once_bare: blank,
+    faded: blank,
     places: Places.new(width, height, pen),
     letter,
     substantial,
     pause_frames,
   }
+}
+
+// Takes the pixels that have been bright for the settling time.
+pub fn Notebook.fade(edit self, bright: Bitmap) {
+  claim identical(self, Notebook { ..old self, faded: @faded })
+  claim bright.is_part_of(@faded) and (old @faded).is_part_of(@faded)
+
+  @faded = @faded.union(bright)
 }
 
 // Takes the pixels that have been bare since `frame`. Returns a page if an erasure has just become
@@ -158,6 +178,11 @@ pub fn Notebook.write(edit self, settled: Bitmap) {
   // Each new pixel is owed, unless it touches one that's on the last page.
   claim settled.is_part_of(old @ink) or settled.without(old @ink).is_within(@owed, @saved.spread())
 
+  // Only what has settled is put down for the next page, or stops being faded.
+  claim @owed.is_within(old @owed, settled) and @current.is_within(old @current, settled)
+  claim (old @faded).is_within(@faded, settled)
+
+  @faded = @faded.without(settled)
   added = settled.without(@ink)
   if not added.is_empty() { @add(added) }
   if @has_new_writing() { @current = settled.union(@current) }
@@ -186,13 +211,16 @@ pub fn Notebook.finish(edit self, frame: Size) -> Page? {
   @turn_page(frame, copy @ink)
 }
 
-fn Notebook.turn_page(edit self, frame: Size, take writing: Bitmap) -> Page {
+fn Notebook.turn_page(edit self, frame: Size, take board: Bitmap) -> Page {
   proved require frame < @next_frame
 
+  // What an earlier board left beside another mark isn't part of this one.
+  stale = @faded.without(@owed).without(@current)
+  writing = board.without(stale)
   corrected = @owed.without(writing)
   @owed.bytes.fill(0)
   @current.bytes.fill(0)
-  @saved = @ink
+  @saved = @ink.without(stale)
   @erasure = none
   @places.forget_scrap()
   @last_page_frame = frame

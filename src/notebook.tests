@@ -81,6 +81,15 @@ test "the edge of a saved stroke isn't worth a page, but a dot beside it is" {
   expect notebook.finish(10) is not none
 }
 
+test "what has faded is on its own board's page, and on no later one unless it's back" {
+  var notebook = notebook_with([0, 1])
+  notebook.fade(strokes([1]))
+  expect notebook.erase(strokes([0]), 5) == page(5, [0, 1])
+  next: List<Place> = if each(false, true) { [1, 2] } else { [2] }
+  notebook.write(strokes(next))
+  expect notebook.finish(9) == page(9, next)
+}
+
 test "a blank board gives one page" {
   var notebook = notebook_with([])
   expect notebook.finish(9) == page(9, [])

@@ -20,11 +20,13 @@ pub fn Window.is_full(self) -> Bool { @entries.size >= @length }
 // Returns the window's first frame, and what every sight since then has shown.
 pub fn Window.steady(self) -> (Size, Sight) {
   first = @entries.first() else panic("a sight is pushed before the window is read")
-  var marked = copy first.sight.marked, bare = copy first.sight.bare
+  var steady = copy first.sight
   for i in 1..@entries.size {
-    marked = marked.intersection(@entries[i].sight.marked)
-    bare = bare.intersection(@entries[i].sight.bare)
+    sight = @entries[i].sight
+    steady.marked = steady.marked.intersection(sight.marked)
+    steady.bright = steady.bright.intersection(sight.bright)
+    steady.bare = steady.bare.intersection(sight.bare)
   }
 
-  (first.frame, Sight { marked, bare })
+  (first.frame, steady)
 }

@@ -1,6 +1,6 @@
 import ./bitmap { Bitmap }
 
-type Seen = marked | bare | covered
+type Seen = marked | beside_a_mark | bare | covered
 type ShortLength = Int where 1 <= it <= 4
 
 fn pixel_if(condition: Bool) -> Bitmap {
@@ -13,12 +13,18 @@ test "a pixel is steady once it has looked the same for the whole window" (
 ) {
   var window = Window.new(length)
   for frame, seen in history {
-    window.push(frame, Sight { marked: pixel_if(seen is :marked), bare: pixel_if(seen is :bare) })
+    window.push(frame, Sight {
+      marked: pixel_if(seen is :marked),
+      bright: pixel_if(seen is :beside_a_mark | :bare),
+      bare: pixel_if(seen is :bare),
+    })
+
     recent = history[..frame + 1].last_items(length)
     (since, steady) = window.steady()
     expect window.is_full() == (recent.size == length)
     expect since == frame + 1 - recent.size
     expect steady.marked.has(0, 0) == recent.all(earlier => earlier is :marked)
+    expect steady.bright.has(0, 0) == recent.all(earlier => earlier is :beside_a_mark | :bare)
     expect steady.bare.has(0, 0) == recent.all(earlier => earlier is :bare)
   }
 }

@@ -10,8 +10,14 @@ import ./levels { Levels }
 import ./regions { Region, regions_of }
 import ./strokes { Layers, Pen, letter_size }
 
-// What one frame shows for certain. A pixel that's covered is in neither.
-pub data Sight { marked: Bitmap, bare: Bitmap }
+// What one frame shows for certain. A pixel that's covered is in none of these.
+pub data Sight {
+  marked: Bitmap,
+  // As bright as the board.
+  bright: Bitmap,
+  // Bright, and not beside a mark, so it can't be the edge of one that flickers or shakes.
+  bare: Bitmap,
+}
 
 pub type Viewer {
   // The brightness of each cell when it was last seen to be board, or 0 if it never has been.
@@ -66,10 +72,8 @@ pub fn Viewer.look(edit self, layers: Layers, ink: Bitmap) -> Sight {
 
   in_view = Bitmap.of_cells(clear, ink.height)
   @last_marks = layers.dark.intersection(in_view)
-  Sight {
-    marked: in_view.intersection(layers.faint),
-    bare: Bitmap.of_cells(surely_clear, ink.height).without(near_marks),
-  }
+  bright = Bitmap.of_cells(surely_clear, ink.height).without(layers.faint)
+  Sight { marked: in_view.intersection(layers.faint), bright, bare: bright.without(near_marks) }
 }
 
 // A mark that goes before it has settled wasn't writing, but a crease or a stripe that moved.

@@ -327,3 +327,12 @@ test "a board that's replaced between two frames leaves nothing on the next" wit
     [Saved { second: 2, black: sums }, Saved { second: 4, black: next }],
   )
 }
+
+test "nor does it if the next board's lines are close together" with scenarios {
+  next = [5, 14, 23].flat_map(top => digits("238 569 8023", 5, top))
+  expect_pages(
+    "--settle 1s",
+    [sums, sums, next, next],
+    [Saved { second: 2, black: sums }, Saved { second: 4, black: next }],
+  )
+}

@@ -314,12 +314,16 @@ fn any_digits(count: Size, edit rng: random.Rng) -> Text {
   text
 }
 
+// Digits are 7 pixels high, so the closest lines touch.
+type Spacing = Int where 7 <= it <= 24
+
 // Three lines of 20 digits, which cross any ruling.
-fn any_writing(edit rng: random.Rng) -> List<Patch> {
+fn any_writing(edit rng: random.Rng, spacing: Spacing = 24) -> List<Patch> {
+  top = 20 + rng.below(4)
   var writing = List<Patch>()
   for line in 0..3 {
     text = any_digits(20, edit rng)
-    writing += digits(text, 2 + rng.below(7), 20 + 24 * line + rng.below(4))
+    writing += digits(text, 2 + rng.below(7), top + spacing * line)
   }
 
   writing
@@ -376,11 +380,12 @@ type Wipes = List<Wipe> where it.size <= 3
 test "each page has exactly the marks of its own board, whatever they touch" (
   ruling: Ruling,
   wipes: Wipes,
+  spacing: Spacing,
   seed: u32,
 ) {
   set_time_limit(120s)
   lines = ruling.lines()
-  var rng = random.new(seed), writing = any_writing(edit rng)
+  var rng = random.new(seed), writing = any_writing(edit rng, spacing)
   var boards: List<List<Patch>> = [lines + writing]
   var shown = lasting(3, Scene { strokes: lines + writing })
   for wipe in wipes {
@@ -391,7 +396,7 @@ test "each page has exactly the marks of its own board, whatever they touch" (
     }
 
     if wipe is not :unseen { shown += lasting(3, Scene { strokes: lines }) }
-    writing = any_writing(edit rng)
+    writing = any_writing(edit rng, spacing)
     boards.push(lines + writing)
     shown += lasting(3, Scene { strokes: lines + writing })
   }

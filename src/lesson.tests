@@ -314,8 +314,8 @@ fn any_digits(count: Size, edit rng: random.Rng) -> Text {
   text
 }
 
-// Digits are 7 pixels high, so the closest lines touch.
-type Spacing = Int where 7 <= it <= 24
+// Digits are 7 pixels high. Lines that are any closer can merge into a filled shape.
+type Spacing = Int where 10 <= it <= 24
 
 // Three lines of 20 digits, which cross any ruling.
 fn any_writing(edit rng: random.Rng, spacing: Spacing = 24) -> List<Patch> {
@@ -377,6 +377,11 @@ test "a flicker or a shake is no erasure, and no new writing even during a wipe 
 type Wipe = unseen | at_once | slowly
 type Wipes = List<Wipe> where it.size <= 3
 
+// Each board has a stroke in a place of its own, so that at least 1% of it is seen to go.
+fn bookmark(number: Int) -> List<Patch> {
+  [Patch { left: 162, top: 20 + 16 * number, width: 24, height: 3 }]
+}
+
 test "each page has exactly the marks of its own board, whatever they touch" (
   ruling: Ruling,
   wipes: Wipes,
@@ -385,7 +390,7 @@ test "each page has exactly the marks of its own board, whatever they touch" (
 ) {
   set_time_limit(120s)
   lines = ruling.lines()
-  var rng = random.new(seed), writing = any_writing(edit rng, spacing)
+  var rng = random.new(seed), writing = any_writing(edit rng, spacing) + bookmark(0)
   var boards: List<List<Patch>> = [lines + writing]
   var shown = lasting(3, Scene { strokes: lines + writing })
   for wipe in wipes {
@@ -396,12 +401,11 @@ test "each page has exactly the marks of its own board, whatever they touch" (
     }
 
     if wipe is not :unseen { shown += lasting(3, Scene { strokes: lines }) }
-    writing = any_writing(edit rng, spacing)
+    writing = any_writing(edit rng, spacing) + bookmark(boards.size)
     boards.push(lines + writing)
     shown += lasting(3, Scene { strokes: lines + writing })
   }
 
-  // At 1%, a board gets its page however little of it is seen to go.
   pages = pages_of(shown, substantial: 1)
   expect pages.map(kept => kept.writing) == boards.map(strokes => bitmap_of(strokes))
   expect pages.all(kept => kept.corrected.is_empty())

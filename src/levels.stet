@@ -81,7 +81,8 @@ pub fn Levels.split_edges(self) -> Grid {
     .intersection(wide.with_share_of(wide.widened(), sixths: 5))
 }
 
-fn Levels.steep(self) -> Grid {
+// The cells that change by more than a 24th.
+pub fn Levels.steep(self) -> Grid {
   @ranges().combined(@high, (range, high) => mask_if(u16(range) * 24 > high))
 }
 

@@ -15,7 +15,7 @@ pub data Sight {
   marked: Bitmap,
   // As bright as the board.
   bright: Bitmap,
-  // Bright, and not beside a mark, so it can't be the edge of one that flickers or shakes.
+  // Bright, and far enough from any mark not to be the edge of one that flickers or shakes.
   bare: Bitmap,
 }
 
@@ -49,12 +49,11 @@ pub fn Viewer.new(width: Size, height: Size, pen: Pen, patience: u8) -> Viewer {
 // `ink` is the writing that's known to be on the board.
 pub fn Viewer.look(edit self, layers: Layers, ink: Bitmap) -> Sight {
   near_marks = layers.faint.spread()
-  smooth = Levels.of(layers.smooth_backdrop)
+  (plain, smooth) = (Levels.of(layers.backdrop), Levels.of(layers.smooth_backdrop))
   moving = @near_movement(near_marks, ink)
   cells = @cell_facts(layers, smooth.high, moving, ink)
 
-  open =
-    Levels.of(layers.backdrop).far_from_edges().without(moving).without(@patterned(cells.marks))
+  open = plain.far_from_edges().without(moving).without(@patterned(cells.marks))
   board = board_in(open, cells, facts => facts.accepts_writing(@letter))
   split = split_outlines(smooth, cells)
   surely_open = open.without(smooth.near_faint_edges()).without(split.window_max(1))
@@ -72,8 +71,13 @@ pub fn Viewer.look(edit self, layers: Layers, ink: Bitmap) -> Sight {
 
   in_view = Bitmap.of_cells(clear, ink.height)
   @last_marks = layers.dark.intersection(in_view)
-  bright = Bitmap.of_cells(surely_clear, ink.height).without(layers.faint)
-  Sight { marked: in_view.intersection(layers.faint), bright, bare: bright.without(near_marks) }
+
+  written_over = among_writing(plain, cells).intersection(clear).without(shade)
+  Sight {
+    marked: in_view.intersection(layers.faint),
+    bright: Bitmap.of_cells(surely_clear.union(written_over), ink.height).without(layers.faint),
+    bare: Bitmap.of_cells(surely_clear, ink.height).without(near_marks),
+  }
 }
 
 // A mark that goes before it has settled wasn't writing, but a crease or a stripe that moved.
@@ -124,12 +128,22 @@ fn Viewer.cell_facts(self, layers: Layers, level: Grid, moving: Grid, ink: Bitma
   }
 }
 
+// Close writing has faint edges in the smooth backdrop, so no erasure is accepted under it. But it
+// has none in the `plain` one, as a shirt would, and shows well enough what's no longer there.
+fn among_writing(plain: Levels, cells: CellFacts) -> Grid {
+  cells.near_marks().without(plain.steep().window_max(1))
+}
+
+fn CellFacts.near_marks(self) -> Grid { @marks.mapped(count => mask_if(count > 0)).window_max(1) }
+
 // The faint outlines that run beside a line. A shadow's edge looks the same, and one that stays
 // mustn't keep wiped writing for good. So the light there has to have changed lately.
 fn split_outlines(smooth: Levels, cells: CellFacts) -> Grid {
-  near_marks = cells.marks.mapped(count => mask_if(count > 0)).window_max(1)
   near_change = cells.familiar.mapped(familiar => mask_if(familiar == 0)).window_max(1)
-  smooth.split_edges().intersection(near_marks).intersection(near_change).without(cells.fixtures)
+  smooth.split_edges()
+    .intersection(cells.near_marks())
+    .intersection(near_change)
+    .without(cells.fixtures)
 }
 
 // Returns the cells of the large regions of `open` that `is_accepted`. Those stop a cell short of

@@ -31,10 +31,11 @@ test "a board that's all wiped is bare" {
   expect sight_of([Scene {}]).erased() == bitmap_of(writing)
 }
 
-test "covered writing is neither marked nor bare, on whichever side the rest is" {
+test "covered writing is not marked, bright or bare, on whichever side the rest is" {
   teacher = teacher_at(each(61, 64, 68), each(Clothes.all))
   sight = sight_of([Scene { strokes: writing, teacher }, Scene { strokes: writing, teacher }])
   expect sight.erased().is_empty()
+  expect sight.bright.intersection(bitmap_of(writing)).is_empty()
   expect sight.marked.intersection(bitmap_of(writing[1..3])).is_empty()
   expect sight.marked.without(bitmap_of(writing)).is_empty()
   expect sight.marked.has(20, 26) and sight.marked.has(170, 66)

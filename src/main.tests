@@ -336,3 +336,16 @@ test "nor does it if the next board's lines are close together" with scenarios {
     [Saved { second: 2, black: sums }, Saved { second: 4, black: next }],
   )
 }
+
+test "a correction is whole in gray where it crossed writing from the last page" with scenarios {
+  (older, later) = (digits("7", 20, 44), digits("4", 20, 45))
+  rest = sums.filter(mark => mark.top >= 15)
+  expect_pages(
+    "--settle 1s",
+    [sums + older, rest + older, rest + older + later, rest],
+    [
+      Saved { second: 1, black: sums + older },
+      Saved { second: 4, black: rest, gray: older + later },
+    ],
+  )
+}

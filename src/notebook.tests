@@ -192,3 +192,40 @@ test "the parts of an answer add up across a pause, but not across its page" {
   notebook.write(line(10).union(line(48, 4, left: 58)))
   expect notebook.erase(line(48, 12), 21) is none
 }
+
+type Offset = Int where 0 <= it <= 8
+type Extent = Int where 1 <= it <= 20
+type Step = across(Offset, Offset, Extent) | down(Offset, Offset, Extent) | rub(Offset) | turn
+type Steps = List<Step> where it.size <= 12
+
+test "each stroke is whole on one page, whatever it lies on or beside" (steps: Steps) {
+  var notebook = notebook_with(all), pages = List<Page>()
+  var standing = List<Patch>(), expected = List<Patch>()
+
+  // It starts with a line that's on a page already, and ends by rubbing out what's left.
+  opening: List<Step> = [:across(0, 4, 20), :turn]
+  for step in opening + steps + List.filled(steps.size + 1, Step.rub(0)) {
+    before = bitmap_of(standing).union(strokes(all))
+    match step {
+      :across(x, y, width) => standing.push(Patch { left: 50 + x, top: 40 + y, width, height: 1 })
+      :down(x, y, height) => standing.push(Patch { left: 50 + x, top: 40 + y, width: 1, height })
+      :rub(at) => if at < standing.size { _ = standing.remove(at) }
+      :turn => {}
+    }
+
+    // To turn the page, the six large strokes are wiped and written again.
+    board = bitmap_of(standing).union(strokes(all))
+    wiped = if step is :turn { strokes(all) } else { before.without(board) }
+    if notebook.erase(wiped, notebook.next_frame) is some(made) { pages.push(made) }
+    notebook.write(board)
+
+    // A stroke that touches other marks all the way along may be just their edge.
+    if not board.without(before.spread()).is_empty() { expected.push(standing[standing.size - 1]) }
+  }
+
+  if notebook.finish(notebook.next_frame) is some(made) { pages.push(made) }
+  for stroke in expected {
+    pixels = bitmap_of([stroke])
+    expect pages.any(kept => pixels.without(kept.writing).without(kept.corrected).is_empty())
+  }
+}

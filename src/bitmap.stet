@@ -130,6 +130,48 @@ pub simd fn Bitmap.around(self, reach: Size) -> Bitmap {
   around
 }
 
+// Whether each pixel passes. They're tried row by row, until one fails.
+pub fn Bitmap.all(self, passes: fn(Int, Int) -> Bool) -> Bool {
+  for at, byte in @bytes {
+    if byte == 0 { continue }
+    (left, y) = (8 * (at % @columns), at / @columns)
+    for x in left..left + 8 {
+      if @has(x, y) and not passes(x, y) { return false }
+    }
+  }
+
+  true
+}
+
+// Returns its pixels that are in `seeds`, and all that are joined to those, side by side or corner
+// to corner.
+pub fn Bitmap.joined_to(self, seeds: Bitmap) -> Bitmap {
+  var joined = seeds.intersection(self)
+  next = joined.spread().intersection(self).without(joined)
+  if next.is_empty() { return joined }
+  _ = next.all((x, y) => {
+    @fill_from(x, y, edit joined)
+    true
+  })
+
+  joined
+}
+
+fn Bitmap.fill_from(self, first_x: Int, first_y: Int, edit filled: Bitmap) {
+  var pending = Deque<(Int, Int)>()
+  pending.push_back((first_x, first_y))
+  while pending.pop_front() is some((middle_x, middle_y)) {
+    for y in max(middle_y - 1, 0)..min(middle_y + 2, @height) {
+      for x in max(middle_x - 1, 0)..min(middle_x + 2, 8 * @columns) {
+        if @has(x, y) and not filled.has(x, y) {
+          filled.add(x, y)
+          pending.push_back((x, y))
+        }
+      }
+    }
+  }
+}
+
 // Returns how many of the pixels are in each cell.
 pub fn Bitmap.count_by_cell(self) -> Grid {
   var counts = Grid.filled(@columns, @height.ceil_div(cell_size), 0)

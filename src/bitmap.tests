@@ -63,6 +63,20 @@ test "the pixels around one are a square, which stops at the edges" (
   }
 }
 
+test "the pixels that are joined to seeds are those that repeated spreading reaches" (
+  width: Width,
+  height: Height,
+  rarity: Rarity,
+  seed: u32,
+) {
+  marks = random_bitmap(width, height, 1 + rarity % 4, seed)
+  seeds = random_bitmap(width, height, 5 * rarity, Int(seed) + 1)
+  var reached = seeds.intersection(marks)
+  for _ in 0..marks.count() { reached = reached.spread().intersection(marks) }
+  expect marks.joined_to(seeds) == reached
+  expect marks.all((x, y) => reached.has(x, y)) == (reached == marks)
+}
+
 test "a cell stands for its pixels" {
   bitmap = Bitmap.of_cells(Grid { width: 2, height: 2, items: [0, 255, 255, 0] }, 11)
   expect bitmap.count_by_cell().items == [0, 64, 24, 0]

@@ -9,7 +9,7 @@ pub data Page {
   // When the erasure began, or the recording ended, as a count of the frames before that.
   frame: Size,
   writing: Bitmap,
-  // What small corrections removed since the last page, and so would otherwise be on none.
+  // What small corrections removed since the last page, and so would otherwise be whole on none.
   corrected: Bitmap,
 }
 
@@ -23,7 +23,9 @@ pub type Notebook {
   pub readonly ink: Bitmap,
   // The part of `ink` that has been there since the last page.
   saved: Bitmap,
-  // The pixels that the next page has to show, whether or not they're still on the board.
+  // The writing that has been added since the last page, whether or not it's still on the board.
+  written: Bitmap,
+  // The pixels that the next page has to show. That's the same, with whatever it was joined to.
   owed: Bitmap,
   // The ink that has been seen beside the new writing. The rest may have gone in the last wipe,
   // behind the teacher's back.
@@ -38,11 +40,12 @@ pub type Notebook {
   last_page_frame: Size? = none,
   // No frame before this one may be passed in.
   next_frame: Size = 0,
+  pen: Pen,
   letter: Int,
   substantial: Percent,
   pause_frames: Size,
 }
-  claim @owed.bytes.size == @ink.bytes.size and @saved.bytes.size == @ink.bytes.size
+  claim @owed.bytes.size == @ink.bytes.size and @saved.is_part_of(@ink)
   claim if @last_page_frame is some(last) { last < @next_frame }
   claim if @erasure is some(open) { open.began < @next_frame }
   claim if @erasure is some(open) and @last_page_frame is some(last) { last < open.began }
@@ -83,11 +86,13 @@ pub fn Notebook.new(
   Notebook {
     ink: blank,
     saved: blank,
+    written: blank,
     owed: blank,
     current: blank,
     once_bare: blank,
     faded: blank,
     places: Places.new(width, height, pen),
+    pen,
     letter,
     substantial,
     pause_frames,
@@ -147,12 +152,12 @@ fn Notebook.end_correction(edit self) {
   if @erasure.take() is some(ended) { @places.add_correction(ended.wiped, @ink) }
 }
 
-fn Notebook.has_new_writing(self) -> Bool { @owed.count() >= @letter }
+fn Notebook.has_new_writing(self) -> Bool { @written.count() >= @letter }
 
 // Earlier corrections count too, or enough of them would make the page unreadable. A large loss is
 // weighed against just the new marks, since ruling can outweigh a whole board of writing.
 fn Notebook.is_substantial(self, erasure: Erasure) -> Bool {
-  lost = @owed.without(@ink).union(erasure.wiped).count()
+  lost = @written.without(@ink).union(erasure.wiped).count()
   (lost >= @letter and @is_enough(lost, @ink))
     or (lost >= 10 * @letter and @is_enough(lost, @ink.intersection(@once_bare)))
     or @places.loses_an_answer(erasure.wiped)
@@ -175,8 +180,8 @@ pub fn Notebook.write(edit self, settled: Bitmap) {
   claim settled.is_part_of(@ink) and (old @ink).is_part_of(@ink)
   claim (old @owed).is_part_of(@owed)
 
-  // Each new pixel is owed, unless it touches one that's on the last page.
-  claim settled.is_part_of(old @ink) or settled.without(old @ink).is_within(@owed, @saved.spread())
+  // Each pixel is owed, unless it touches one that's on the last page and is still in the picture.
+  claim settled.is_within(@owed, @saved.spread())
 
   // Only what has settled is put down for the next page, or stops being faded.
   claim @owed.is_within(old @owed, settled) and @current.is_within(old @current, settled)
@@ -185,7 +190,17 @@ pub fn Notebook.write(edit self, settled: Bitmap) {
   @faded = @faded.without(settled)
   added = settled.without(@ink)
   if not added.is_empty() { @add(added) }
-  if @has_new_writing() { @current = settled.union(@current) }
+
+  new = settled.without(@saved.spread())
+  @written = @written.union(new)
+  @owed = @owed.union(new)
+  if not @has_new_writing() and not new.is_empty() { @add_small_strokes(new, settled) }
+
+  // A stroke can't be told from the marks that it lies on or touches, so they're owed with it.
+  if @has_new_writing() {
+    @current = @current.union(settled)
+    @owed = settled.joined_to(settled.without(@saved).union(@owed)).union(@owed)
+  }
 }
 
 fn Notebook.add(edit self, added: Bitmap) {
@@ -196,8 +211,15 @@ fn Notebook.add(edit self, added: Bitmap) {
     @places.add_strokes(strokes)
   }
 
-  @owed = added.without(@saved.spread()).union(@owed)
   @ink = added.union(@ink)
+}
+
+// Finds the rest of the strokes that `new` is part of. What may be ruling is only followed for the
+// height of a letter, or one speck during a wipe would put the rest of that board on the next page.
+fn Notebook.add_small_strokes(edit self, new: Bitmap, settled: Bitmap) {
+  strokes = new.around(4 * @pen).union(@once_bare).intersection(settled).joined_to(new)
+  @owed = @owed.union(strokes)
+  @written = strokes.without(@saved).union(@written)
 }
 
 // Returns the last page, unless it would show nothing new.
@@ -218,6 +240,7 @@ fn Notebook.turn_page(edit self, frame: Size, take board: Bitmap) -> Page {
   stale = @faded.without(@owed).without(@current)
   writing = board.without(stale)
   corrected = @owed.without(writing)
+  @written.bytes.fill(0)
   @owed.bytes.fill(0)
   @current.bytes.fill(0)
   @saved = @ink.without(stale)

@@ -90,6 +90,16 @@ test "what has faded is on its own board's page, and on no later one unless it's
   expect notebook.finish(9) == page(9, next)
 }
 
+test "a stroke that's beside saved writing is new once that has gone" {
+  edge = bitmap_of([Patch { ..stroke_at(1), top: stroke_at(1).top + 3, height: 1 }])
+  var notebook = notebook_with([0, 1])
+  expect notebook.erase(strokes([0]), 5) is not none
+  notebook.write(strokes([1]).union(edge))
+  expect notebook.erase(strokes([1]), 6) is none
+  notebook.write(edge)
+  expect notebook.finish(9) == Page { ..page(9, []), writing: edge }
+}
+
 test "a blank board gives one page" {
   var notebook = notebook_with([])
   expect notebook.finish(9) == page(9, [])
@@ -228,4 +238,15 @@ test "each stroke is whole on one page, whatever it lies on or beside" (steps: S
     pixels = bitmap_of([stroke])
     expect pages.any(kept => pixels.without(kept.writing).without(kept.corrected).is_empty())
   }
+}
+
+test "a speck on the ruling doesn't put the rest of a wipe on the next page" {
+  (ruling, speck) =
+    (line(25, 192, left: 0), bitmap_of([Patch { left: 2, top: 22, width: 1, height: 3 }]))
+  var notebook = notebook_with([0, 1, 3, 4])
+  notebook.write(ruling)
+  expect notebook.erase(strokes([0, 1, 3]), 5) is not none
+  notebook.write(ruling.union(speck).union(strokes([4])))
+  expect notebook.erase(strokes([4]), 6) is none
+  expect notebook.finish(9) == Page { ..page(9, []), writing: ruling.union(speck) }
 }

@@ -349,3 +349,35 @@ test "a correction is whole in gray where it crossed writing from the last page"
     ],
   )
 }
+
+// Each number is written straight over the one before it, and stays for two frames.
+fn expect_answers(numbers: [(Str, Int, Int)]) {
+  answers = numbers.map(((text, left, top)) => digits(text, left, top))
+  boards = answers.map(answer => sums + answer)
+  rest_of_first = answers[0].filter(mark => not answers[1].has(mark))
+  expect_pages(
+    "--settle 1s",
+    [List<Patch>(), sums] + boards.flat_map(board => List.filled(2, board)),
+    [
+      Saved { second: 6, black: boards[1], gray: rest_of_first },
+      Saved { second: 8, black: boards[2] },
+      Saved { second: 10, black: boards[3] },
+    ],
+  )
+}
+
+test "an answer that lies along the one before it gets its page" with scenarios {
+  expect_answers([("641", 21, 42), ("320", 19, 46), ("604", 21, 46), ("987", 19, 42)])
+}
+
+test "so does the last" with scenarios {
+  expect_answers([("157", 22, 44), ("988", 18, 46), ("592", 18, 42), ("47", 20, 42)])
+}
+
+test "so does the second" with scenarios {
+  expect_answers([("239", 18, 45), ("33", 19, 44), ("741", 18, 46), ("20", 21, 45)])
+}
+
+test "so does one whose every pixel touches those that the two share" with scenarios {
+  expect_answers([("28", 21, 43), ("39", 18, 45), ("394", 19, 43), ("31", 18, 43)])
+}

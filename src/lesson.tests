@@ -410,3 +410,37 @@ test "each page has exactly the marks of its own board, whatever they touch" (
   expect pages.map(kept => kept.writing) == boards.map(strokes => bitmap_of(strokes))
   expect pages.all(kept => kept.corrected.is_empty())
 }
+
+// Whether a letter's worth of one board is plainly seen to go, and the next has a pixel that can't
+// be the edge of a mark that stayed.
+fn is_plainly_replaced(before: Bitmap, after: Bitmap) -> Bool {
+  before.without(after.spread()).count() >= 8
+    and not after.without(before.intersection(after).spread()).is_empty()
+}
+
+test "answers that are written straight over each other are each whole on a page, with no blots" (
+  ruling: Ruling,
+  seed: u32,
+) {
+  set_time_limit(120s)
+  exercise = ruling.lines() + dashes(30)
+  var rng = random.new(seed), answers = List<List<Patch>>(), boards = List<Bitmap>()
+  var shown =
+    lasting(3, Scene { strokes: ruling.lines() }) + lasting(3, Scene { strokes: exercise })
+  for _ in 0..12 {
+    text = any_digits(1 + rng.below(3), edit rng)
+    answer = digits(text, 18 + rng.below(5), 74 + rng.below(5))
+    marks = bitmap_of(exercise + answer)
+    if boards.last() is some(last) and not is_plainly_replaced(last, marks) { continue }
+    shown += lasting(3, Scene { strokes: exercise + answer })
+    answers.push(answer)
+    boards.push(marks)
+  }
+
+  pages = pages_of(shown)
+  for kept in pages { expect boards.has(kept.writing) }
+  for answer in answers {
+    pixels = bitmap_of(answer)
+    expect pages.any(kept => pixels.without(kept.writing).without(kept.corrected).is_empty())
+  }
+}

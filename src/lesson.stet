@@ -2,9 +2,10 @@
 import ./bitmap { Bitmap }
 import ./notebook { Notebook, Page, Percent }
 import ./rate { Rate, Span }
+import ./remnants { Remnants }
 import ./settling { Window }
 import ./strokes { Pen, separate }
-import ./visibility { Viewer }
+import ./visibility { Sight, Viewer }
 
 pub data Settings { rate: Rate, settling_time: Span, substantial: Percent, pen: Pen }
 
@@ -27,6 +28,7 @@ pub type Lesson {
   dark: Bitmap,
   viewer: Viewer,
   window: Window,
+  remnants: Remnants,
   notebook: Notebook,
 }
 
@@ -45,6 +47,7 @@ pub fn Lesson.new(width: Size, height: Size, settings: Settings) -> Lesson {
     dark: Bitmap.empty(width, height),
     viewer: Viewer.new(width, height, settings.pen, u8(patience * looks)),
     window: Window.new(looks),
+    remnants: Remnants.new(width, height, settings.pen),
     notebook: Notebook.new(width, height, settings.pen, settings.substantial, pause_frames),
   }
 }
@@ -65,20 +68,26 @@ pub fn Lesson.add_frame(edit self, pixels: [u8]) -> Page? {
   if not @window.is_full() { return none }
 
   // Erasing comes first, so that what was written in a stroke's place isn't on the same page.
-  (since, steady) = @window.steady()
+  (since, steady) = @steady()
+  remnants = @remnants.find(@notebook.ink, steady)
   @notebook.fade(steady.bright)
   page = @notebook.erase(steady.bare, since)
-  @write(steady.marked)
+  @notebook.remove_remnants(remnants)
+  @notebook.write(steady.marked)
   page
 }
 
 // Returns the last page, unless it would show nothing new.
 pub fn Lesson.finish(take self) -> Page? {
   // If the recording is shorter than the settling time, a stroke only has to last through it.
-  if @frames > 0 and not @window.is_full() { @write(@window.steady().1.marked) }
+  if @frames > 0 and not @window.is_full() { @notebook.write(@steady().1.marked) }
   @notebook.finish(@frames)
 }
 
 // A stroke has to be marked throughout the window, but only has to be dark at its end. So noise
 // can't keep off one that's only just dark enough.
-fn Lesson.write(edit self, marked: Bitmap) { @notebook.write(marked.intersection(@dark)) }
+fn Lesson.steady(self) -> (Size, Sight) {
+  var steady = @window.steady()
+  steady.1.marked = steady.1.marked.intersection(@dark)
+  steady
+}

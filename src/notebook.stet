@@ -1,7 +1,7 @@
 // Keeps the picture of the board, and decides when it becomes a page.
 import ./bitmap { Bitmap }
 import ./places { Places }
-import ./strokes { Pen, letter_size }
+import ./strokes { Pen, letter_size, letter_span }
 
 pub type Percent = Int where 1 <= it <= 100
 
@@ -16,7 +16,14 @@ pub data Page {
 pub fn Page.is_blank(self) -> Bool { @writing.is_empty() and @corrected.is_empty() }
 
 // A run of wiping, with no writing and no long pause in it.
-data Erasure { began: Size, latest: Size, wiped: Bitmap }
+data Erasure {
+  began: Size,
+  latest: Size,
+  // What it left bare, which is all that counts toward a page.
+  wiped: Bitmap,
+  // What it took out of the picture, whether bare or beside another mark.
+  removed: Bitmap,
+}
 
 pub type Notebook {
   // The picture of the board.
@@ -33,8 +40,10 @@ pub type Notebook {
   // Where the board has been bare at some time. Ink there is new, and the rest may be ruling.
   once_bare: Bitmap,
   // Where the board has been bright since a mark last settled there. Ink stays there until it's
-  // bare, since it may be the edge of a stroke that flickers or shakes.
+  // bare or is found to be a remnant, since it may be the edge of a stroke that flickers or shakes.
   faded: Bitmap,
+  // Writing that has left the picture, but isn't counted as lost until it's bare.
+  remnants: Bitmap,
   places: Places,
   erasure: Erasure? = none,
   last_page_frame: Size? = none,
@@ -91,6 +100,7 @@ pub fn Notebook.new(
     current: blank,
     once_bare: blank,
     faded: blank,
+    remnants: blank,
     places: Places.new(width, height, pen),
     pen,
     letter,
@@ -116,15 +126,20 @@ pub fn Notebook.erase(edit self, bare: Bitmap, frame: Size) -> Page? {
   // Only what was seen bare leaves the picture, and there's no page unless some has.
   claim (old @ink).is_within(@ink, bare) and @ink.is_part_of(old @ink)
   claim if result is not none {
-    any i in 0..bare.bytes.size { ((old @ink).bytes[i] & bare.bytes[i]) != 0 }
+    any i in 0..bare.bytes.size {
+      (((old @ink).bytes[i] | (old @remnants).bytes[i]) & bare.bytes[i]) != 0
+    }
   }
 
   @next_frame = frame + 1
   @once_bare = @once_bare.union(bare)
   if @erasure is some(open) and frame - open.latest > @pause_frames { @end_correction() }
-  if @ink.intersection(bare).is_empty() { return none }
-  gone = @current.union(@owed).intersection(@ink).intersection(bare)
+  bared = @ink.union(@remnants).intersection(bare)
+  if bared.is_empty() { return none }
+  gone = @current.union(@owed).intersection(bared)
+  removed = gone.intersection(@ink)
   @ink = @ink.without(bare)
+  @remnants = @remnants.without(bare)
   @saved = @saved.without(bare)
 
   // The rest of a wipe that already has its page doesn't start another.
@@ -135,8 +150,9 @@ pub fn Notebook.erase(edit self, bare: Bitmap, frame: Size) -> Page? {
       began: earlier.began,
       latest: frame,
       wiped: gone.union(earlier.wiped),
+      removed: removed.union(earlier.removed),
     }
-    none => Erasure { began: frame, latest: frame, wiped: gone }
+    none => Erasure { began: frame, latest: frame, wiped: gone, removed }
   }
 
   if not @is_substantial(erasure) {
@@ -144,12 +160,26 @@ pub fn Notebook.erase(edit self, bare: Bitmap, frame: Size) -> Page? {
     return none
   }
 
-  @turn_page(erasure.began, erasure.wiped.union(@ink))
+  @turn_page(erasure.began, erasure.removed.union(@ink))
+}
+
+// Takes ink that's left of writing that has gone. It's drawn with the rest of that writing.
+pub fn Notebook.remove_remnants(edit self, remnants: Bitmap) {
+  claim @last_page_frame == old @last_page_frame and @saved.is_part_of(old @saved)
+  claim @owed == old @owed and @current == old @current and @faded == old @faded
+  claim (old @ink).is_within(@ink, remnants) and @ink.is_part_of(old @ink)
+  claim remnants.intersection(@ink).is_empty() and @remnants.is_within(old @remnants, old @ink)
+
+  if remnants.is_empty() { return }
+  @remnants = @ink.intersection(remnants).union(@remnants)
+  @ink = @ink.without(remnants)
+  @saved = @saved.without(remnants)
+  if edit @erasure is some(open) { open.removed = open.removed.union(remnants) }
 }
 
 // An erasure is only known to be a correction once it has ended.
 fn Notebook.end_correction(edit self) {
-  if @erasure.take() is some(ended) { @places.add_correction(ended.wiped, @ink) }
+  if @erasure.take() is some(ended) { @places.add_correction(ended.wiped, ended.removed, @ink) }
 }
 
 fn Notebook.has_new_writing(self) -> Bool { @written.count() >= @letter }
@@ -157,7 +187,7 @@ fn Notebook.has_new_writing(self) -> Bool { @written.count() >= @letter }
 // Earlier corrections count too, or enough of them would make the page unreadable. A large loss is
 // weighed against just the new marks, since ruling can outweigh a whole board of writing.
 fn Notebook.is_substantial(self, erasure: Erasure) -> Bool {
-  lost = @written.without(@ink).union(erasure.wiped).count()
+  lost = @written.without(@ink).without(@remnants).union(erasure.wiped).count()
   (lost >= @letter and @is_enough(lost, @ink))
     or (lost >= 10 * @letter and @is_enough(lost, @ink.intersection(@once_bare)))
     or @places.loses_an_answer(erasure.wiped)
@@ -208,7 +238,7 @@ fn Notebook.add(edit self, added: Bitmap) {
   strokes = added.without(@ink.spread())
   if not strokes.is_empty() {
     @end_correction()
-    @places.add_strokes(strokes)
+    @places.add_strokes(added.joined_to(strokes))
   }
 
   @ink = added.union(@ink)
@@ -217,7 +247,7 @@ fn Notebook.add(edit self, added: Bitmap) {
 // Finds the rest of the strokes that `new` is part of. What may be ruling is only followed for the
 // height of a letter, or one speck during a wipe would put the rest of that board on the next page.
 fn Notebook.add_small_strokes(edit self, new: Bitmap, settled: Bitmap) {
-  strokes = new.around(4 * @pen).union(@once_bare).intersection(settled).joined_to(new)
+  strokes = new.around(letter_span(@pen)).union(@once_bare).intersection(settled).joined_to(new)
   @owed = @owed.union(strokes)
   @written = strokes.without(@saved).union(@written)
 }

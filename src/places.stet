@@ -21,10 +21,10 @@ pub fn Places.new(width: Size, height: Size, pen: Pen) -> Places {
   Places { marked: blank, answers: blank, pen, letter: letter_size(width, height) }
 }
 
-// Takes what a correction removed, and the ink that it left.
-pub fn Places.add_correction(edit self, wiped: Bitmap, ink: Bitmap) {
+// Takes what a correction left bare, all that it took out of the picture, and the ink that it left.
+pub fn Places.add_correction(edit self, wiped: Bitmap, taken: Bitmap, ink: Bitmap) {
   removed = @with_earlier_parts(wiped)
-  place = removed.around(@pen)
+  place = removed.union(taken).around(@pen)
   if removed.count() >= @letter {
     @marked = @marked.union(place)
     @last_scrap = none

@@ -126,24 +126,21 @@ pub fn Notebook.erase(edit self, bare: Bitmap, frame: Size) -> Page? {
   // Only what was seen bare leaves the picture, and there's no page unless some has.
   claim (old @ink).is_within(@ink, bare) and @ink.is_part_of(old @ink)
   claim if result is not none {
-    any i in 0..bare.bytes.size {
-      (((old @ink).bytes[i] | (old @remnants).bytes[i]) & bare.bytes[i]) != 0
-    }
+    any i in 0..bare.bytes.size { ((old @ink).bytes[i] & bare.bytes[i]) != 0 }
   }
 
   @next_frame = frame + 1
   @once_bare = @once_bare.union(bare)
   if @erasure is some(open) and frame - open.latest > @pause_frames { @end_correction() }
-  bared = @ink.union(@remnants).intersection(bare)
-  if bared.is_empty() { return none }
-  gone = @current.union(@owed).intersection(bared)
+  if @ink.intersection(bare).is_empty() { return none }
+  gone = @current.union(@owed).intersection(@ink.union(@remnants)).intersection(bare)
   removed = gone.intersection(@ink)
   @ink = @ink.without(bare)
   @remnants = @remnants.without(bare)
   @saved = @saved.without(bare)
 
   // The rest of a wipe that already has its page doesn't start another.
-  if gone.is_empty() or not @has_new_writing() { return none }
+  if removed.is_empty() or not @has_new_writing() { return none }
 
   erasure = match @erasure.take() {
     some(earlier) => Erasure {
@@ -168,10 +165,10 @@ pub fn Notebook.remove_remnants(edit self, remnants: Bitmap) {
   claim @last_page_frame == old @last_page_frame and @saved.is_part_of(old @saved)
   claim @owed == old @owed and @current == old @current and @faded == old @faded
   claim (old @ink).is_within(@ink, remnants) and @ink.is_part_of(old @ink)
-  claim remnants.intersection(@ink).is_empty() and @remnants.is_within(old @remnants, old @ink)
+  claim remnants.intersection(@ink).is_empty()
 
   if remnants.is_empty() { return }
-  @remnants = @ink.intersection(remnants).union(@remnants)
+  @remnants = @remnants.union(remnants)
   @ink = @ink.without(remnants)
   @saved = @saved.without(remnants)
   if edit @erasure is some(open) { open.removed = open.removed.union(remnants) }

@@ -250,3 +250,12 @@ test "a speck on the ruling doesn't put the rest of a wipe on the next page" {
   expect notebook.erase(strokes([4]), 6) is none
   expect notebook.finish(9) == Page { ..page(9, []), writing: ruling.union(speck) }
 }
+
+test "a remnant that turns bare by itself doesn't start the next erasure early" {
+  var notebook = notebook_with(all)
+  notebook.write(line(46))
+  notebook.remove_remnants(line(46))
+  expect notebook.erase(line(46), 15) is none
+  expect notebook.erase(strokes(all), 20)
+    == Page { frame: 20, writing: strokes(all), corrected: line(46) }
+}

@@ -218,16 +218,11 @@ pub fn Notebook.write(edit self, settled: Bitmap) {
   added = settled.without(@ink)
   if not added.is_empty() { @add(added) }
 
-  new = settled.without(@saved.spread())
+  new = if @saved.is_empty() { settled } else { settled.without(@saved.spread()) }
   @written = @written.union(new)
   @owed = @owed.union(new)
-  if not @has_new_writing() and not new.is_empty() { @add_small_strokes(new, settled) }
-
-  // A stroke can't be told from the marks that it lies on or touches, so they're owed with it.
-  if @has_new_writing() {
-    @current = @current.union(settled)
-    @owed = settled.joined_to(settled.without(@saved).union(@owed)).union(@owed)
-  }
+  if not settled.without(@owed).is_empty() { @owe_joined_marks(new, settled) }
+  if @has_new_writing() { @current = @current.union(settled) }
 }
 
 fn Notebook.add(edit self, added: Bitmap) {
@@ -241,12 +236,19 @@ fn Notebook.add(edit self, added: Bitmap) {
   @ink = added.union(@ink)
 }
 
-// Finds the rest of the strokes that `new` is part of. What may be ruling is only followed for the
-// height of a letter, or one speck during a wipe would put the rest of that board on the next page.
-fn Notebook.add_small_strokes(edit self, new: Bitmap, settled: Bitmap) {
-  strokes = new.around(letter_span(@pen)).union(@once_bare).intersection(settled).joined_to(new)
-  @owed = @owed.union(strokes)
-  @written = strokes.without(@saved).union(@written)
+// A new stroke can't be told from the marks that it lies on or touches, so they're owed with it.
+fn Notebook.owe_joined_marks(edit self, new: Bitmap, settled: Bitmap) {
+  // Until there's a letter's worth, what may be ruling is only followed a short way. Or else one
+  // speck during a wipe would put the rest of that board on the next page.
+  if not @has_new_writing() and not new.is_empty() {
+    strokes = new.around(letter_span(@pen)).union(@once_bare).intersection(settled).joined_to(new)
+    @owed = @owed.union(strokes)
+    @written = strokes.without(@saved).union(@written)
+  }
+
+  if @has_new_writing() {
+    @owed = settled.joined_to(settled.without(@saved).union(@owed)).union(@owed)
+  }
 }
 
 // Returns the last page, unless it would show nothing new.

@@ -146,27 +146,29 @@ pub fn Bitmap.all(self, passes: fn(Int, Int) -> Bool) -> Bool {
 // Returns its pixels that are in `seeds`, and all that are joined to those, side by side or corner
 // to corner.
 pub fn Bitmap.joined_to(self, seeds: Bitmap) -> Bitmap {
-  var joined = seeds.intersection(self)
-  next = joined.spread().intersection(self).without(joined)
-  if next.is_empty() { return joined }
-  _ = next.all((x, y) => {
-    @fill_from(x, y, edit joined)
-    true
-  })
+  claim result.is_part_of(self)
 
-  joined
+  var apart = @without(seeds)
+  next = @intersection(seeds).spread().intersection(apart)
+  if not next.is_empty() {
+    _ = next.all((x, y) => {
+      apart.remove_joined(x, y)
+      true
+    })
+  }
+
+  @without(apart)
 }
 
-fn Bitmap.fill_from(self, first_x: Int, first_y: Int, edit filled: Bitmap) {
+fn Bitmap.remove_joined(edit self, first_x: Int, first_y: Int) {
   var pending = Deque<(Int, Int)>()
   pending.push_back((first_x, first_y))
   while pending.pop_front() is some((middle_x, middle_y)) {
     for y in max(middle_y - 1, 0)..min(middle_y + 2, @height) {
       for x in max(middle_x - 1, 0)..min(middle_x + 2, 8 * @columns) {
-        if @has(x, y) and not filled.has(x, y) {
-          filled.add(x, y)
-          pending.push_back((x, y))
-        }
+        if not @has(x, y) { continue }
+        @row(y)[x / 8] &= ~(u8(1) << (x % 8))
+        pending.push_back((x, y))
       }
     }
   }

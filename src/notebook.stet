@@ -54,7 +54,8 @@ pub type Notebook {
   substantial: Percent,
   pause_frames: Size,
 }
-  claim @owed.bytes.size == @ink.bytes.size and @saved.is_part_of(@ink)
+  claim @owed.bytes.size == @ink.bytes.size and @current.bytes.size == @ink.bytes.size
+  claim @saved.is_part_of(@ink)
   claim if @last_page_frame is some(last) { last < @next_frame }
   claim if @erasure is some(open) { open.began < @next_frame }
   claim if @erasure is some(open) and @last_page_frame is some(last) { last < open.began }
@@ -70,6 +71,8 @@ spec fn accounts_for(page: Page?, before: Notebook, after: Notebook) -> Bool {
   } else {
     after.last_page_frame == before.last_page_frame
       and after.owed == before.owed
+      and after.current == before.current
+      and after.faded == before.faded
       and after.saved.is_part_of(before.saved)
   }
 }
@@ -77,6 +80,7 @@ spec fn accounts_for(page: Page?, before: Notebook, after: Notebook) -> Bool {
 // What has faded is only black on a page if it has settled since the page before.
 spec fn starts_afresh(page: Page, before: Notebook, after: Notebook) -> Bool {
   page.writing.intersection(before.faded).is_within(before.owed, before.current)
+    and after.faded == before.faded
     and after.owed.is_empty()
     and after.current.is_empty()
 }
@@ -162,6 +166,7 @@ pub fn Notebook.erase(edit self, bare: Bitmap, frame: Size) -> Page? {
 
 // Takes ink that's left of writing that has gone. It's drawn with the rest of that writing.
 pub fn Notebook.remove_remnants(edit self, remnants: Bitmap) {
+  require remnants.bytes.size == @ink.bytes.size
   claim @last_page_frame == old @last_page_frame and @saved.is_part_of(old @saved)
   claim @owed == old @owed and @current == old @current and @faded == old @faded
   claim (old @ink).is_within(@ink, remnants) and @ink.is_part_of(old @ink)
@@ -215,17 +220,18 @@ pub fn Notebook.write(edit self, settled: Bitmap) {
   claim (old @faded).is_within(@faded, settled)
 
   @faded = @faded.without(settled)
-  added = settled.without(@ink)
-  if not added.is_empty() { @add(added) }
-
-  new = if @saved.is_empty() { settled } else { settled.without(@saved.spread()) }
-  @written = @written.union(new)
-  @owed = @owed.union(new)
-  if not settled.without(@owed).is_empty() { @owe_joined_marks(new, settled) }
+  @add(settled)
+  @owe(settled)
   if @has_new_writing() { @current = @current.union(settled) }
 }
 
-fn Notebook.add(edit self, added: Bitmap) {
+fn Notebook.add(edit self, settled: Bitmap) {
+  claim identical(self, Notebook { ..old self, ink: @ink, places: @places, erasure: @erasure })
+  claim settled.is_part_of(@ink) and (old @ink).is_part_of(@ink)
+
+  added = settled.without(@ink)
+  if added.is_empty() { return }
+
   // A pixel that touches a stroke is only its blurred edge, and isn't new writing.
   strokes = added.without(@ink.spread())
   if not strokes.is_empty() {
@@ -236,8 +242,23 @@ fn Notebook.add(edit self, added: Bitmap) {
   @ink = added.union(@ink)
 }
 
+fn Notebook.owe(edit self, settled: Bitmap) {
+  claim identical(self, Notebook { ..old self, written: @written, owed: @owed })
+  claim (old @owed).is_part_of(@owed) and @owed.is_within(old @owed, settled)
+  claim settled.is_within(@owed, @saved.spread())
+
+  new = settled.without(@saved.spread())
+  @written = @written.union(new)
+  @owed = @owed.union(new)
+  if not settled.without(@owed).is_empty() { @owe_joined_marks(new, settled) }
+}
+
 // A new stroke can't be told from the marks that it lies on or touches, so they're owed with it.
 fn Notebook.owe_joined_marks(edit self, new: Bitmap, settled: Bitmap) {
+  require settled.bytes.size == @ink.bytes.size
+  claim identical(self, Notebook { ..old self, written: @written, owed: @owed })
+  claim (old @owed).is_part_of(@owed) and @owed.is_within(old @owed, settled)
+
   // Until there's a letter's worth, what may be ruling is only followed a short way. Or else one
   // speck during a wipe would put the rest of that board on the next page.
   if not @has_new_writing() and not new.is_empty() {

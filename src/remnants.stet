@@ -21,6 +21,8 @@ pub fn Remnants.new(width: Size, height: Size, pen: Pen) -> Remnants {
 // Takes the picture of the board, and what has been seen for the settling time. Returns the ink
 // that isn't bare, but belonged to writing that has gone.
 pub fn Remnants.find(edit self, ink: Bitmap, steady: Sight) -> Bitmap {
+  require steady.marked.bytes.size == ink.bytes.size
+
   // None of it is covered.
   claim result.is_within(steady.bright, steady.marked)
 
@@ -34,12 +36,11 @@ pub fn Remnants.find(edit self, ink: Bitmap, steady: Sight) -> Bitmap {
     @suspect = changed.around(letter_span(@pen)).without(settled).union(@suspect)
   }
 
-  rubbed = faded.without(steady.bare).intersection(@suspect)
-  if rubbed.is_empty() or has_shaken(settled, ink, @width) {
-    return Bitmap.empty(@width, ink.height)
-  }
-
-  @with_shared_pixels(rubbed, ink, settled)
+  var rubbed = faded.without(steady.bare).intersection(@suspect)
+  prove rubbed.is_part_of(steady.bright)
+  if not rubbed.is_empty() and has_shaken(settled, ink, @width) { rubbed.bytes.fill(0) }
+  prove rubbed.is_part_of(steady.bright)
+  if rubbed.is_empty() { rubbed } else { @with_shared_pixels(rubbed, ink, settled) }
 }
 
 const shakes: List<(Int, Int)> = [
@@ -71,6 +72,8 @@ fn fits(marks: Bitmap, onto: Bitmap, shake: (Int, Int), width: Size) -> Bool {
 // their edge. So they go too, to be written again as part of it, if the marks around the remnants
 // have grown by more than flicker would add.
 fn Remnants.with_shared_pixels(self, rubbed: Bitmap, ink: Bitmap, settled: Bitmap) -> Bitmap {
+  claim result.is_within(rubbed, settled)
+
   near = rubbed.around(2).intersection(settled)
   added = near.without(ink).count()
   if 2 * added < @letter or 3 * added <= near.count() { return rubbed }

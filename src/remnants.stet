@@ -36,7 +36,9 @@ pub fn Remnants.find(edit self, ink: Bitmap, steady: Sight) -> Bitmap {
     @suspect = changed.around(letter_span(@pen)).without(settled).union(@suspect)
   }
 
-  var rubbed = faded.without(steady.bare).intersection(@suspect)
+  // An unsure cell may be bare in a moment, and its writing then belongs to that erasure.
+  unsure = Bitmap.of_cells(steady.unsure, ink.height)
+  var rubbed = faded.without(steady.bare).without(unsure).intersection(@suspect)
   prove rubbed.is_part_of(steady.bright)
   if not rubbed.is_empty() and has_shaken(settled, ink, @width) { rubbed.bytes.fill(0) }
   prove rubbed.is_part_of(steady.bright)

@@ -26,6 +26,7 @@ pub fn Window.steady(self) -> (Size, Sight) {
     steady.marked = steady.marked.intersection(sight.marked)
     steady.bright = steady.bright.intersection(sight.bright)
     steady.bare = steady.bare.intersection(sight.bare)
+    steady.unsure = steady.unsure.union(sight.unsure)
   }
 
   (first.frame, steady)

@@ -1,6 +1,7 @@
 import ./bitmap { Bitmap }
+import ./grid { Grid, mask_if }
 
-type Seen = marked | beside_a_mark | bare | covered
+type Seen = marked | beside_a_mark | among_writing | bare | covered
 type ShortLength = Int where 1 <= it <= 4
 
 fn pixel_if(condition: Bool) -> Bitmap {
@@ -15,8 +16,9 @@ test "a pixel is steady once it has looked the same for the whole window" (
   for frame, seen in history {
     window.push(frame, Sight {
       marked: pixel_if(seen is :marked),
-      bright: pixel_if(seen is :beside_a_mark | :bare),
+      bright: pixel_if(seen is :beside_a_mark | :among_writing | :bare),
       bare: pixel_if(seen is :bare),
+      unsure: Grid.filled(1, 1, mask_if(seen is :among_writing)),
     })
 
     recent = history[..frame + 1].last_items(length)
@@ -24,7 +26,8 @@ test "a pixel is steady once it has looked the same for the whole window" (
     expect window.is_full() == (recent.size == length)
     expect since == frame + 1 - recent.size
     expect steady.marked.has(0, 0) == recent.all(earlier => earlier is :marked)
-    expect steady.bright.has(0, 0) == recent.all(earlier => earlier is :beside_a_mark | :bare)
+    expect steady.bright.has(0, 0) == recent.all(earlier => earlier is not :marked | :covered)
     expect steady.bare.has(0, 0) == recent.all(earlier => earlier is :bare)
+    expect steady.unsure.items.has(255) == recent.any(earlier => earlier is :among_writing)
   }
 }

@@ -17,6 +17,8 @@ pub data Sight {
   bright: Bitmap,
   // Bright, and far enough from any mark not to be the edge of one that flickers or shakes.
   bare: Bitmap,
+  // The cells that are only taken to be in view for the writing around them. None of them is bare.
+  unsure: Grid,
 }
 
 pub type Viewer {
@@ -77,6 +79,7 @@ pub fn Viewer.look(edit self, layers: Layers, ink: Bitmap) -> Sight {
     marked: in_view.intersection(layers.faint),
     bright: Bitmap.of_cells(surely_clear.union(written_over), ink.height).without(layers.faint),
     bare: Bitmap.of_cells(surely_clear, ink.height).without(near_marks),
+    unsure: written_over.without(surely_clear),
   }
 }
 

@@ -235,11 +235,18 @@ fn Notebook.add(edit self, settled: Bitmap) {
   // A pixel that touches a stroke is only its blurred edge, and isn't new writing.
   strokes = added.without(@ink.spread())
   if not strokes.is_empty() {
-    @end_correction()
+    if @erasure is not none and not @is_early(strokes, settled) { @end_correction() }
     @places.add_strokes(added.joined_to(strokes))
   }
 
   @ink = added.union(@ink)
+}
+
+// As the teacher steps away, a speck of the next answer can settle while most of the last is still
+// hidden. The rubbing out hasn't all been seen then, so the speck doesn't end it.
+fn Notebook.is_early(self, strokes: Bitmap, settled: Bitmap) -> Bool {
+  size = strokes.count()
+  size < @letter and size < strokes.around(@pen).intersection(@ink).without(settled).count()
 }
 
 fn Notebook.owe(edit self, settled: Bitmap) {

@@ -259,3 +259,16 @@ test "a remnant that turns bare by itself doesn't start the next erasure early" 
   expect notebook.erase(strokes(all), 20)
     == Page { frame: 20, writing: strokes(all), corrected: line(46) }
 }
+
+test "a speck beside writing that's still hidden doesn't part an answer in two" {
+  var notebook = notebook_with(all)
+  expect not notebook.pages_for(line(46))
+  notebook.write(line(48, 12))
+  expect notebook.erase(line(48, 4), 5) is none
+  notebook.write(line(51, 2))
+  expect notebook.erase(line(48, 12), 6) == Page {
+    frame: 5,
+    writing: strokes(all).union(line(48, 12)).union(line(51, 2)),
+    corrected: line(46),
+  }
+}

@@ -63,22 +63,29 @@ def check(shirt):
         assert all(234 <= x < 284 and 260 <= y < 330 for x, y in gray), (shirt, name, sorted(gray)[:9])
 
 
-def check_answers():
-    """She changes an answer four times, and each time hides its place until the next is there."""
-    folder, film, frames, answers = Path("answers"), Film(80), [], []
+def film_answers(folder, written):
+    """She changes an answer four times, and each time hides its place until the next is there.
+
+    Returns the middles of the strokes that were on the board with each answer, and the pages.
+    """
+    film, frames, answers = Film(80), [], []
     frames += film.talk(1500, 3)
     for line in range(2):
         frames += film.write("3x+7=22-x+(4-y)", 110, 60 + 80 * line)
     frames += film.talk(1100, 3)
-    for answer in ["15", "27", "54", "90", "42"]:
-        frames += film.wipe(180, 340, 280, 430)
-        frames += film.write(answer, 200, 360)
+    for answer, left, top in written:
+        frames += film.wipe(180, 340, 180 + 50 * max(len(text) for text, _, _ in written), 430)
+        frames += film.write(answer, left, top)
         frames += film.talk(900, 8)
         answers.append(set(film.cores))
     command = [os.environ["PROGRAM"], "--fps", "2", "--out", folder]
     subprocess.run(command, input=b"".join(map(pgm, frames)), stdout=subprocess.DEVNULL, check=True)
+    return answers, [read_page(path) for path in sorted(folder.iterdir())]
 
-    pages = [read_page(path) for path in sorted(folder.iterdir())]
+
+def check_answers():
+    written = [(answer, 200, 360) for answer in ["15", "27", "54", "90", "42"]]
+    answers, pages = film_answers(Path("answers"), written)
     assert len(pages) == 4, len(pages)
     assert not answers[0] - pages[0][0] - pages[0][1]
     for number, (black, gray) in enumerate(pages, 1):
@@ -88,9 +95,18 @@ def check_answers():
         assert len(extra) < WIDTH * HEIGHT // 8000, (number, "a letter's worth of a third answer")
 
 
+def check_overlapping_answers():
+    written = [("23", 197, 356), ("221", 204, 362), ("6", 199, 359), ("21", 203, 357), ("624", 200, 363)]
+    answers, pages = film_answers(Path("overlapping"), written)
+    for number, strokes in enumerate(answers):
+        assert any(strokes <= black | gray for black, gray in pages), (number, "whole on no page")
+    assert pages[-1][0] <= around(answers[-1], 2), "the last answer is blotted"
+
+
 if __name__ == "__main__":
     with ProcessPoolExecutor() as pool:
-        answers = pool.submit(check_answers)
+        others = [pool.submit(check_answers), pool.submit(check_overlapping_answers)]
         # The second shirt is as bright as the board is in the teacher's shadow.
         list(pool.map(check, map(int, sys.argv[1:] or [80, 185, 225])))
-        answers.result()
+        for other in others:
+            other.result()

@@ -1,16 +1,19 @@
 # Notes
 
 ## Open questions
-- Rule 3 fails where the film mistakes the teacher for writing or for bare board: still stripes, or a
-  sliver of her or a pale shirt at the frame's edge. On a full or ruled board, that gives an extra
-  page once it's ten letters' worth. Is that an acceptable price for rule 8?
-- Rule 9 fails if lone digits are changed behind the teacher's back, and overlap so much that less
-  than a letter's worth is seen to go. Should less be enough, in a correction's place?
+- Rules 2 and 11 clash if a change stays within a pixel of marks that are still there, as when a lone
+  8 becomes a 6 in thin strokes. Rule 11 wins: the old pixels stay black on that board's page, and
+  the new ones aren't worth a page of their own. Is that right?
+- What's rubbed out beside another mark doesn't count as lost until it's bare, since no threshold was
+  to change. So a crowded board that's replaced unseen can lie in gray under the next. Should it
+  count, at the risk of an extra page when a grainy film shakes?
 
 ## Rules that must always hold
 1. Writing that the teacher only stands in front of is never treated as erased.
-2. Every stroke that stays in clear view for the settling time is on at least one page.
-3. A board that doesn't change gives exactly one page, ruled or not, wherever the teacher stands.
+2. Every stroke that stays in clear view for the settling time is whole on at least one page, in
+   black or gray, whatever was in its place before. In grainy film its blurred edge may be missing.
+3. A board that doesn't change gives exactly one page, ruled or not, wherever the teacher stands,
+   and with grain or a shake of one pixel. Stripes or a sliver of her may cost an extra page.
 4. Pages are in time order.
 5. The teacher isn't on the pages.
 6. A board is saved as it was before it was wiped, and one wipe gives one page.
@@ -18,7 +21,11 @@
 8. Ruling or a frame that's there throughout never stops a wipe of ten letters' worth, which takes
    all the writing, from giving its page.
 9. However many answers of a letter's worth or more follow each other in one place, no page has more
-   than two of them.
+   than two of them, so long as a letter's worth of each is seen to go.
+10. Once a spot of rubbed-out writing has been in clear view and as bright as the board for the
+    settling time, it isn't black on a later board's page, whatever is next to it.
+11. A stroke that only flickers at its edge, or shakes by one pixel, is neither new writing nor an
+    erasure.
 
 ## Other rules
 - A page's time is when its erasure was first seen, which can be some seconds after it began. The
@@ -26,16 +33,21 @@
 - The last page is left out if it would show nothing new. A board with no writing gives one blank
   page, and a warning.
 - Wiping a board that's already on a page gives no other, unless a letter's worth has been added.
-- A spot has been seen bare once it has been in clear view, with no mark, for the settling time.
-  If it turns a third brighter before it's written on, it has to be seen bare again, since it may
-  have been the teacher's clothes.
+- A spot has been seen bare once it has been in clear view, with no mark on it or beside it, for
+  the settling time. If it turns a third brighter before it's written on, it has to be seen bare
+  again, since it may have been the teacher's clothes.
+- Writing that has gone from beside another mark is drawn as rubbed out if something was plainly
+  rubbed out or written within four pen widths. Otherwise it's black on its own board's page.
+- A correction to writing that's on a page already is only drawn in gray if that writing had been
+  added to, or was joined to new writing, even by the ruling.
 - Corrections add up, and give a page once they're substantial together.
 - A correction's place reaches `--pen` pixels across and down from what it removed.
 - An answer that's rubbed out in parts of less than a letter's worth counts as one, even across a
   pause or other writing. Small marks that were written one after another don't add up in that way.
 - Rubbing out what's already on a page, with less than a letter's worth added since, is taken for
   the rest of that wipe, and marks no place.
-- Wiping is one erasure until the teacher writes, or stops for 10 seconds.
+- Wiping is one erasure until the teacher writes, or stops for 10 seconds. Less than a letter's
+  worth, beside more writing that's still hidden, doesn't end it.
 - A stroke has to be about 16% darker than the board around it.
 - In a recording that's shorter than the settling time, a stroke only has to last to the end.
 - At most 8 frames are looked at in each settling time.

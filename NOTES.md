@@ -1,11 +1,11 @@
 # Notes
 
 ## Open questions
-- Rules 2 and 11 clash if a change stays within a pixel of marks that are still there, as when a lone
-  8 becomes a 6 in thin strokes. Rule 11 wins: the old pixels stay black on that board's page, and
-  the new ones aren't worth a page of their own. Is that right?
-- What's rubbed out beside another mark doesn't count as lost until it's bare, since no threshold was
-  to change. So a crowded board that's replaced unseen can lie in gray under the next. Should it
+- Rules 2 and 11 clash if a change stays within a pixel of marks that are still there, as when a
+  lone 8 becomes a 6 in thin strokes. Rule 11 wins: the old pixels stay black on that board's page,
+  and the new ones aren't worth a page of their own. Is that right?
+- What's rubbed out beside another mark doesn't count as lost until it's bare, since no threshold
+  was to change. So a crowded board that's replaced unseen can lie in gray under the next. Should it
   count, at the risk of an extra page when a grainy film shakes?
 
 ## Rules that must always hold

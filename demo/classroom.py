@@ -22,12 +22,15 @@ GLYPHS = {
 
 
 class Film:
-    def __init__(self, shirt):
-        self.shirt = shirt
+    def __init__(self, shirt, zoom=1):
+        """Places are given as on a frame of WIDTH by HEIGHT, and are filmed `zoom` times as large."""
+        self.shirt, self.zoom = shirt, zoom
+        self.width, self.height = int(WIDTH * zoom), int(HEIGHT * zoom)
         self.random = random.Random(1)
-        self.bare = bytes(self.light(x, y) for y in range(HEIGHT) for x in range(WIDTH))
+        self.bare = bytes(self.light(x / zoom, y / zoom) for y in range(self.height) for x in range(self.width))
         self.board = bytearray(self.bare)
-        self.noise = bytes(sum(self.random.choices(range(7), k=2)) for _ in range(50_021)) * 20
+        self.noise = bytes(sum(self.random.choices(range(7), k=2)) for _ in range(50_021))
+        self.noise *= len(self.bare) // 50_021 + 2
         self.shades = [bytes(v * percent // 100 for v in range(256)) for percent in range(101)]
         self.cores = set()  # The middles of the strokes that are on the board.
         self.frames = 0
@@ -43,7 +46,7 @@ class Film:
     def dab(self, x, y):
         for py in range(int(y) - 4, int(y) + 5):
             for px in range(int(x) - 4, int(x) + 5):
-                at, distance = py * WIDTH + px, math.hypot(px - x, py - y)
+                at, distance = py * self.width + px, math.hypot(px - x, py - y) / self.zoom
                 cover = min(2.2 - distance, 1)
                 if cover > 0:
                     self.board[at] = min(self.board[at], int(self.bare[at] * (1 - 0.6 * cover)))
@@ -52,6 +55,7 @@ class Film:
         self.cores.add((round(x), round(y)))
 
     def stroke(self, points):
+        points = [point * self.zoom for point in points]
         for _ in range(2):  # Round off the corners.
             pairs = list(zip(points, points[1:]))
             points = [points[0], *(a + (b - a) * t for a, b in pairs for t in (0.25, 0.75)), points[-1]]
@@ -77,10 +81,10 @@ class Film:
     def wipe(self, left, top, right, bottom):
         yield from self.walk(left + 170)
         for start in range(left, right, 50):
-            end = min(start + 50, right)
-            for row in range(top * WIDTH, bottom * WIDTH, WIDTH):
-                self.board[row + start : row + end] = self.bare[row + start : row + end]
-            self.cores -= {(x, y) for x, y in self.cores if start <= x < end and top <= y < bottom}
+            a, b, upper, lower = (int(edge * self.zoom) for edge in (start, min(start + 50, right), top, bottom))
+            for row in range(upper * self.width, lower * self.width, self.width):
+                self.board[row + a : row + b] = self.bare[row + a : row + b]
+            self.cores -= {(x, y) for x, y in self.cores if a <= x < b and upper <= y < lower}
             self.x = start + 170
             yield self.shoot(hand=complex(start, self.random.uniform(top, bottom)))
 
@@ -99,9 +103,10 @@ class Film:
         x = self.x + round(2 * math.sin(self.frames))
 
         def oval(cx, cy, rx, ry, paint):
-            for y in range(max(int(cy - ry) + 1, 0), min(int(cy + ry), HEIGHT)):
+            cx, cy, rx, ry = (length * self.zoom for length in (cx, cy, rx, ry))
+            for y in range(max(int(cy - ry) + 1, 0), min(int(cy + ry), self.height)):
                 half = rx * math.sqrt(1 - ((y - cy) / ry) ** 2)
-                a, b = (y * WIDTH + max(0, min(WIDTH, int(edge))) for edge in (cx - half, cx + half))
+                a, b = (y * self.width + max(0, min(self.width, int(edge))) for edge in (cx - half, cx + half))
                 frame[a:b] = frame[a:b].translate(paint)
 
         def solid(level):

@@ -86,7 +86,7 @@ pub fn Lesson.finish(take self) -> Page? {
 
 // A stroke has to be marked throughout the window, but only has to be dark at its end. So noise
 // can't keep off one that's only just dark enough.
-fn Lesson.steady(self) -> (Size, Sight) {
+pub fn Lesson.steady(self) -> (Size, Sight) {
   var steady = @window.steady()
   steady.1.marked = steady.1.marked.intersection(@dark)
   steady

@@ -1,0 +1,124 @@
+// Compares the program with the plain version, frame by frame.
+import random
+import ./bitmap { Bitmap }
+import ./lesson { Lesson, Settings }
+import ./notebook { Page }
+import ./plain/bitmap as plain_bitmap
+import ./plain/lesson as plain_lesson
+import ./plain/notebook as plain_notebook
+import ./rate { Rate }
+import ./scenes { Clothes, Patch, Ruling, Scene, dashes, digits, teacher_at }
+
+fn expect_same(fast: Bitmap, plain: plain_bitmap.Bitmap) { expect fast.bytes == plain.bytes }
+
+fn expect_same_page(fast: Page?, plain: plain_notebook.Page?) {
+  expect fast?.frame == plain?.frame
+  if fast is some(a) and plain is some(b) {
+    expect_same(a.writing, b.writing)
+    expect_same(a.corrected, b.corrected)
+  }
+}
+
+fn compare(width: Size, height: Size, settings: Settings, frames: [List<u8>]) {
+  Settings { rate, settling_time, substantial, pen } = settings
+  same_settings = plain_lesson.Settings { rate, settling_time, substantial, pen }
+  var fast = Lesson.new(width, height, settings)
+  var plain = plain_lesson.Lesson.new(width, height, same_settings)
+  for pixels in frames {
+    expect_same_page(fast.add_frame(pixels), plain.add_frame(pixels))
+    ((since, sight), (plain_since, plain_sight)) = (fast.steady(), plain.steady())
+    expect since == plain_since
+    expect_same(sight.marked, plain_sight.marked)
+    expect_same(sight.bright, plain_sight.bright)
+    expect_same(sight.bare, plain_sight.bare)
+    expect sight.unsure.items == plain_sight.unsure.items
+  }
+
+  expect_same_page(fast.finish(), plain.finish())
+}
+
+test "they agree on a lesson with a correction and a wipe" {
+  set_time_limit(120s)
+  (lines, clothes) = (each(Ruling.plain, Ruling.squared).lines(), each(Clothes.all))
+  frames = List.filled_by(30, i => {
+    answer = digits(if i < 12 { "16" } else { "15" }, 20, 84)
+    writing = if i < 22 { dashes(min(4 * i, 40)) + answer } else { dashes(i - 22, drop: 4) }
+    teacher = teacher_at(37 * (i / 2) % 260 - 50, clothes)
+    Scene { strokes: lines + writing, teacher, has_shadow: i > 15, noise_seed: i }.pixels()
+  })
+
+  rate = Rate { frames: 1, seconds: 1 }
+  settings = Settings { rate, settling_time: 2s, substantial: 15, pen: scenes.pen }
+  compare(scenes.width, scenes.height, settings, frames)
+}
+
+// Something that dims or brightens a part of the frame, for a while.
+data Shape { patch: Patch, percent: Int, is_striped: Bool, first: Int, end: Int, speed: Int }
+
+fn any_shape(width: Size, height: Size, edit rng: random.Rng) -> Shape {
+  is_figure = rng.below(5) == 0
+  (across, down) = if is_figure {
+    (20 + rng.below(width / 2 + 1), 20 + rng.below(height))
+  } else if rng.below(2) == 0 {
+    (1 + rng.below(90), 1 + rng.below(3))
+  } else {
+    (1 + rng.below(3), 1 + rng.below(40))
+  }
+
+  patch = Patch { left: rng.below(width), top: rng.below(height), width: across, height: down }
+  first = rng.below(12) - 3
+  Shape {
+    patch,
+    percent: if is_figure { [10, 65, 92, 108][rng.below(4)] } else { [35, 35, 84][rng.below(3)] },
+    is_striped: is_figure and rng.below(4) == 0,
+    first,
+    end: first + 1 + rng.below(12),
+    speed: if rng.below(4) == 0 { rng.below(19) - 9 } else { 0 },
+  }
+}
+
+fn any_film(width: Size, height: Size, edit rng: random.Rng) -> List<List<u8>> {
+  shapes = List.filled_by(rng.below(40), _ => any_shape(width, height, edit rng))
+  (grain, shakes) = ([1, 7, 7, 17, 45][rng.below(5)], rng.below(4) == 0)
+  List.filled_by(12, frame => {
+    level = if rng.below(8) == 0 { 20 + rng.below(200) } else { 190 }
+    shake = if shakes { rng.below(2) } else { 0 }
+    var levels = List.filled(width * height, level)
+    for shape in shapes {
+      if not (shape.first <= frame < shape.end) { continue }
+      left = shape.patch.left + shape.speed * (frame - shape.first) + shake
+      for y in shape.patch.top..min(shape.patch.top + shape.patch.height, height) {
+        for x in max(left, 0)..min(left + shape.patch.width, width) {
+          if shape.is_striped and (x - left) % 4 < 2 { continue }
+          levels[y * width + x] = level * shape.percent / 100
+        }
+      }
+    }
+
+    noise = List.filled_by(1009, _ => rng.below(grain))
+    List.filled_by(levels.size, i => u8(min(levels[i] + noise[i % noise.size], 255)))
+  })
+}
+
+// Some frames are wide enough to take more than one vector of cells, or just one.
+table Outline | least_width: Int | widths: Int | heights: Int {
+  tiny        | 1                | 20          | 20
+  usual       | 60               | 140         | 130
+  wide        | 500              | 30          | 70
+  wider       | 1020             | 80          | 40
+}
+
+test "they agree on any film, of any size and with any settings" (outline: Outline, seed: u32) {
+  set_time_limit(120s)
+  var rng = random.new(seed)
+  width = outline.least_width + rng.below(outline.widths)
+  height = 1 + rng.below(outline.heights)
+  settings = Settings {
+    rate: Rate { frames: [u32(1), 1, 2, 2, 3, 5, 8, 9][rng.below(8)], seconds: 1 },
+    settling_time: 1s,
+    substantial: 1 + rng.below(60),
+    pen: 1 + rng.below(if rng.below(4) == 0 { 150 } else { 24 }),
+  }
+
+  compare(width, height, settings, any_film(width, height, edit rng))
+}

@@ -1,0 +1,96 @@
+// This folder is the program as it was before it was tuned, for src/agreement.tests to compare it
+// with. It works on whole frames, with a bit for each pixel and a byte for each cell.
+//
+// Takes a recording's frames one at a time, and gives back pages.
+import ./bitmap { Bitmap }
+import ./notebook { Notebook, Page, Percent }
+import ../rate { Rate, Span }
+import ./remnants { Remnants }
+import ./settling { Window }
+import ./strokes { Pen, separate }
+import ./visibility { Sight, Viewer }
+
+pub data Settings { rate: Rate, settling_time: Span, substantial: Percent, pen: Pen }
+
+// More frames than this in a settling time would show nothing new, so only every few are looked at.
+const most_looks = 8
+
+// Wiping that starts again after this long is another erasure.
+const longest_pause = 10s
+
+// Whatever hides part of the board for this many settling times is taken for a fixture.
+const patience = 20
+
+pub type Lesson {
+  width: Size,
+  height: Size,
+  pen: Pen,
+  frames_per_look: Int where it >= 1,
+  pub readonly frames: Size = 0,
+  // The dark pixels of the last frame that was looked at.
+  dark: Bitmap,
+  viewer: Viewer,
+  window: Window,
+  remnants: Remnants,
+  notebook: Notebook,
+}
+
+pub fn Lesson.new(width: Size, height: Size, settings: Settings) -> Lesson {
+  settling_frames = max(settings.rate.frames_in(settings.settling_time), 1)
+  frames_per_look = settling_frames.ceil_div(most_looks)
+
+  // This rounds down, so that a settling time holds a whole window wherever it starts.
+  looks = settling_frames / frames_per_look
+  pause_frames = max(settings.rate.frames_in(longest_pause), frames_per_look)
+  Lesson {
+    width,
+    height,
+    pen: settings.pen,
+    frames_per_look,
+    dark: Bitmap.empty(width, height),
+    viewer: Viewer.new(width, height, settings.pen, u8(patience * looks)),
+    window: Window.new(looks),
+    remnants: Remnants.new(width, height, settings.pen),
+    notebook: Notebook.new(width, height, settings.pen, settings.substantial, pause_frames),
+  }
+}
+
+// `pixels` has a byte of brightness for each pixel, row by row.
+pub fn Lesson.add_frame(edit self, pixels: [u8]) -> Page? {
+  frame = @frames
+  @frames += 1
+  if frame % @frames_per_look != 0 { return none }
+
+  layers = separate(pixels, @width, @height, @pen)
+  @window.push(frame, @viewer.look(layers, @notebook.ink))
+  if @viewer.uncovered.items.has(255) {
+    @notebook.doubt_was_bare(Bitmap.of_cells(@viewer.uncovered, @height))
+  }
+
+  @dark = take layers.dark
+  if not @window.is_full() { return none }
+
+  // Erasing comes first, so that what was written in a stroke's place isn't on the same page.
+  (since, steady) = @steady()
+  remnants = @remnants.find(@notebook.ink, steady)
+  @notebook.fade(steady.bright)
+  page = @notebook.erase(steady.bare, since)
+  @notebook.remove_remnants(remnants)
+  @notebook.write(steady.marked)
+  page
+}
+
+// Returns the last page, unless it would show nothing new.
+pub fn Lesson.finish(take self) -> Page? {
+  // If the recording is shorter than the settling time, a stroke only has to last through it.
+  if @frames > 0 and not @window.is_full() { @notebook.write(@steady().1.marked) }
+  @notebook.finish(@frames)
+}
+
+// A stroke has to be marked throughout the window, but only has to be dark at its end. So noise
+// can't keep off one that's only just dark enough.
+pub fn Lesson.steady(self) -> (Size, Sight) {
+  var steady = @window.steady()
+  steady.1.marked = steady.1.marked.intersection(@dark)
+  steady
+}

@@ -1,0 +1,237 @@
+// Decides which parts of the board are clearly visible in a frame.
+//
+// Edges cut the backdrop into regions, and each large region is judged to be the board or not. That
+// is done twice. To accept new writing, only plain edges count, since a missed stroke is the worse
+// mistake. To accept an erasure, faint edges count too, since they may be someone in white.
+import ./bitmap { Bitmap, cell_size }
+import ./figures { Figures }
+import ./grid { Grid, mask_if }
+import ./levels { Levels }
+import ./regions { Region, regions_of }
+import ./strokes { Layers, Pen, letter_size }
+
+// What one frame shows for certain. A pixel that's covered is in none of these.
+pub data Sight {
+  marked: Bitmap,
+  // As bright as the board.
+  bright: Bitmap,
+  // Bright, and far enough from any mark not to be the edge of one that flickers or shakes.
+  bare: Bitmap,
+  // The cells that are only taken to be in view for the writing around them. None of them is bare.
+  unsure: Grid,
+}
+
+pub type Viewer {
+  // The brightness of each cell when it was last seen to be board, or 0 if it never has been.
+  remembered: Grid,
+  // The cells that were far brighter in the last frame than they were remembered. What was taken
+  // for the board there may have been someone close to the camera.
+  pub readonly uncovered: Grid,
+  // The dark pixels that were in clear view in the last frame.
+  last_marks: Bitmap,
+  figures: Figures,
+  // About how many cells a letter reaches from its middle.
+  letter_radius: Size,
+  letter: Int,
+}
+
+// Whatever hides a cell for more than `patience` looks is taken for a fixture.
+pub fn Viewer.new(width: Size, height: Size, pen: Pen, patience: u8) -> Viewer {
+  (columns, rows) = (width.ceil_div(cell_size), height.ceil_div(cell_size))
+  Viewer {
+    remembered: Grid.filled(columns, rows, 0),
+    uncovered: Grid.filled(columns, rows, 0),
+    last_marks: Bitmap.empty(width, height),
+    figures: Figures.new(columns, rows, pen, patience),
+    letter_radius: (2 * pen).ceil_div(cell_size),
+    letter: letter_size(width, height),
+  }
+}
+
+// `ink` is the writing that's known to be on the board.
+pub fn Viewer.look(edit self, layers: Layers, ink: Bitmap) -> Sight {
+  near_marks = layers.faint.spread()
+  (plain, smooth) = (Levels.of(layers.backdrop), Levels.of(layers.smooth_backdrop))
+  moving = @near_movement(near_marks, ink)
+  cells = @cell_facts(layers, smooth.high, moving, ink)
+
+  open = plain.far_from_edges().without(moving).without(@patterned(cells.marks))
+  board = board_in(open, cells, facts => facts.accepts_writing(@letter))
+  split = split_outlines(smooth, cells)
+  surely_open = open.without(smooth.near_faint_edges()).without(split.window_max(1))
+  sure_board = board_in(surely_open, cells, facts => facts.is_board(@letter))
+
+  known = @remembered.mapped(level => mask_if(level > 0))
+  cover = @figures.follow(known.without(board), known.union(split).without(sure_board), cells.marks)
+  clear = board.without(cover.attached)
+  shade = cover.shade.without(@near_new_marks(layers, ink, clear))
+  surely_clear = sure_board.intersection(clear).without(shade)
+  brighter = smooth.high.combined(@remembered, (now, was) => mask_if(4 * u16(was) < 3 * u16(now)))
+  @uncovered = brighter.intersection(known).intersection(clear)
+  @remembered = @remembered.without(surely_clear)
+    .combined(smooth.high.intersection(surely_clear), (kept, seen) => kept | seen)
+
+  in_view = Bitmap.of_cells(clear, ink.height)
+  @last_marks = layers.dark.intersection(in_view)
+
+  written_over = among_writing(plain, cells).intersection(clear).without(shade)
+  Sight {
+    marked: in_view.intersection(layers.faint),
+    bright: Bitmap.of_cells(surely_clear.union(written_over), ink.height).without(layers.faint),
+    bare: Bitmap.of_cells(surely_clear, ink.height).without(near_marks),
+    unsure: written_over.without(surely_clear),
+  }
+}
+
+// A mark that goes before it has settled wasn't writing, but a crease or a stripe that moved.
+fn Viewer.near_movement(self, near_marks: Bitmap, ink: Bitmap) -> Grid {
+  gone = @last_marks.without(near_marks).without(ink)
+  gone.count_by_cell().mapped(count => mask_if(count >= 4)).window_max(1)
+}
+
+// Handwriting has gaps, so a wide patch in which every cell is a third dark is someone's clothes.
+fn Viewer.patterned(self, marks: Grid) -> Grid {
+  marks
+    .mapped(count => mask_if(count > 21))
+    .window_min(@letter_radius)
+    .window_max(@letter_radius + 1)
+}
+
+// New writing shows that the board is in view there. So what it replaced is seen to be erased by
+// the time that it settles, and the two don't end up on top of each other.
+fn Viewer.near_new_marks(self, layers: Layers, ink: Bitmap, clear: Grid) -> Grid {
+  counts = layers.dark.without(ink).count_by_cell().intersection(clear)
+  counts.mapped(count => mask_if(count >= 8)).window_max(@letter_radius)
+}
+
+// A number for each cell, which is added up to judge a region.
+data CellFacts {
+  level: Grid,
+  remembered_level: Grid,
+  familiar: Grid,  // 1 if the level is within a 24th of the remembered one.
+  beside_movement: Grid,
+  fixtures: Grid,
+  marks: Grid,
+  ink: Grid,
+  ink_in_sight: Grid,
+}
+
+fn Viewer.cell_facts(self, layers: Layers, level: Grid, moving: Grid, ink: Bitmap) -> CellFacts {
+  CellFacts {
+    level,
+    remembered_level: @remembered,
+    familiar: level.combined(@remembered, (now, was) => {
+      if u16(max(now, was) -% min(now, was)) * 24 < was { 1 } else { 0 }
+    }),
+    beside_movement: moving.window_max(1),
+    fixtures: @figures.fixtures(),
+    marks: layers.dark.count_by_cell(),
+    ink: ink.count_by_cell(),
+    ink_in_sight: ink.intersection(layers.faint).count_by_cell(),
+  }
+}
+
+// Close writing has faint edges in the smooth backdrop, so no erasure is accepted under it. But it
+// has none in the `plain` one, as a shirt would, and shows well enough what's no longer there.
+fn among_writing(plain: Levels, cells: CellFacts) -> Grid {
+  cells.near_marks().without(plain.steep().window_max(1))
+}
+
+fn CellFacts.near_marks(self) -> Grid { @marks.mapped(count => mask_if(count > 0)).window_max(1) }
+
+// The faint outlines that run beside a line. A shadow's edge looks the same, and one that stays
+// mustn't keep wiped writing for good. So the light there has to have changed lately.
+fn split_outlines(smooth: Levels, cells: CellFacts) -> Grid {
+  near_change = cells.familiar.mapped(familiar => mask_if(familiar == 0)).window_max(1)
+  smooth.split_edges()
+    .intersection(cells.near_marks())
+    .intersection(near_change)
+    .without(cells.fixtures)
+}
+
+// Returns the cells of the large regions of `open` that `is_accepted`. Those stop a cell short of
+// any edge, which keeps a gap in an outline from joining two regions. That cell is put back here.
+fn board_in(open: Grid, cells: CellFacts, is_accepted: fn(RegionFacts) -> Bool) -> Grid {
+  var board = Grid.filled(open.width, open.height, 0), regions = regions_of(open)
+  regions.retain(region => region.size() * 20 >= open.items.size)
+  largest = regions.max_by(region => region.size()) else return board
+
+  // The largest region may be the teacher, and a small one may be a window.
+  var usual_level = mean_level(largest, cells)
+  for region in regions {
+    if is_vast(region, cells) { usual_level = max(usual_level, mean_level(region, cells)) }
+  }
+
+  open_size = regions.sum(region => region.size())
+  for region in regions {
+    facts = RegionFacts.of(region, cells, usual_level, open_size)
+    if is_accepted(facts) { region.paint(edit board) }
+  }
+
+  board.window_max(1)
+}
+
+fn mean_level(region: Region, cells: CellFacts) -> Int { region.total(cells.level) / region.size() }
+
+fn is_vast(region: Region, cells: CellFacts) -> Bool { 3 * region.size() >= cells.level.items.size }
+
+data RegionFacts {
+  is_lit: Bool,       // It isn't nearly black, as in a fade or with the lights off.
+  is_bright: Bool,    // It's about as bright as the board seems to be.
+  is_vast: Bool,      // It's a third of the frame.
+  is_alone: Bool,     // It's three quarters of all the large regions.
+  is_fixed: Bool,     // Most of it has been hidden for too long for it to be a person.
+  is_familiar: Bool,  // Most of it is as bright as it was.
+  has_dimmed: Bool,   // It's less than half as bright as it was.
+  touches_movement: Bool,
+  marks: Int,
+  ink: Int,
+  ink_in_sight: Int,
+}
+
+fn RegionFacts.of(
+  region: Region,
+  cells: CellFacts,
+  usual_level: Int,
+  open_size: Int,
+) -> RegionFacts {
+  size = region.size()
+  light = region.total(cells.level)
+  RegionFacts {
+    is_lit: light >= 40 * size,
+    is_bright: 4 * light >= 3 * usual_level * size,
+    is_vast: is_vast(region, cells),
+    is_alone: 4 * size >= 3 * open_size,
+    is_fixed: 2 * region.total(cells.fixtures) > 255 * size,
+    is_familiar: 2 * region.total(cells.familiar) > size,
+    has_dimmed: 2 * light < region.total(cells.remembered_level),
+    touches_movement: region.total(cells.beside_movement) > 0,
+    marks: region.total(cells.marks),
+    ink: region.total(cells.ink),
+    ink_in_sight: region.total(cells.ink_in_sight),
+  }
+}
+
+fn RegionFacts.is_board(self, letter: Int) -> Bool {
+  if not @is_lit { return false }
+  if @is_familiar and not @may_be_a_shirt(letter) { return true }
+  if @ink < letter { return @is_vast and @is_bright }
+
+  // The light has changed, but the writing is still there.
+  if 4 * @ink_in_sight >= 3 * @ink { return true }
+
+  // The light and the writing have both changed, as after a cut in the recording.
+  @is_vast and @is_bright and not @has_dimmed and @marks >= letter and (@is_alone or @is_fixed)
+}
+
+// A shirt can be just as bright as the board was, above all once the exposure has changed. What
+// gives it away is an outline that moves, or that it shows no writing where there used to be some.
+fn RegionFacts.may_be_a_shirt(self, letter: Int) -> Bool {
+  not @is_vast and (@touches_movement or (@marks < letter <= @ink and not @is_fixed))
+}
+
+// Any bright region may be written on, though it may only be a pale shirt. What's on a shirt seldom
+// keeps still for long enough to settle.
+fn RegionFacts.accepts_writing(self, letter: Int) -> Bool {
+  @is_board(letter) or (@is_lit and (@is_bright or @is_familiar))
+}

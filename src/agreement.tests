@@ -1,7 +1,9 @@
 // Compares the program with the plain version, frame by frame.
 import random
 import ./bitmap { Bitmap }
+import ./grid { Grid }
 import ./lesson { Lesson, Settings }
+import ./mask { Mask }
 import ./notebook { Page }
 import ./plain/bitmap as plain_bitmap
 import ./plain/lesson as plain_lesson
@@ -31,7 +33,9 @@ fn compare(width: Size, height: Size, settings: Settings, frames: [List<u8>]) {
     expect_same(sight.marked, plain_sight.marked)
     expect_same(sight.bright, plain_sight.bright)
     expect_same(sight.bare, plain_sight.bare)
-    expect sight.unsure.items == plain_sight.unsure.items
+    cells = plain_sight.unsure
+    unsure = Grid { width: cells.width, height: cells.height, items: cells.items }
+    expect sight.unsure == Mask.of(unsure, item => item == 255)
   }
 
   expect_same_page(fast.finish(), plain.finish())

@@ -1,5 +1,6 @@
 // A set of a frame's pixels, with a bit for each. The lowest bit of a byte is its leftmost pixel.
 import ./grid { Grid }
+import ./mask { Mask }
 
 // A cell is a square of pixels that's one byte wide. Figures are tracked by the cell, and strokes
 // by the pixel.
@@ -188,10 +189,23 @@ simd fn add_counts(row: [u8], edit counts: [u8]) {
   for x in 0..row.size { counts[x] = counts[x] +% u8(row[x].count_ones()) }
 }
 
-// Returns every pixel of the cells that hold 255, in a grid whose other cells hold 0.
-pub fn Bitmap.of_cells(cells: Grid, height: Size) -> Bitmap {
-  var bytes = List<u8>()
-  bytes.reserve(cells.width * height)
-  for y in 0..height { bytes.extend(cells.row(y / cell_size)) }
-  Bitmap { columns: cells.width, height, bytes }
+// The cells that have at least `least` of its pixels.
+pub fn Bitmap.cells_with(self, least: u8) -> Mask {
+  Mask.of(@count_by_cell(), count => count >= least)
+}
+
+// Returns every pixel of those cells.
+pub fn Bitmap.of_cells(cells: Mask, height: Size) -> Bitmap {
+  var bitmap = Bitmap.empty(cell_size * cells.width, height)
+  for run in cells.runs() {
+    for y in cell_size * run.y..min(cell_size * (run.y + 1), height) {
+      bitmap.row(y)[run.start..run.end].fill(255)
+    }
+  }
+
+  bitmap
+}
+
+pub fn Bitmap.count_in(self, cells: Mask) -> Int {
+  Bitmap.of_cells(cells, @height).intersection(self).count()
 }

@@ -78,6 +78,6 @@ test "the pixels that are joined to seeds are those that repeated spreading reac
 }
 
 test "a cell stands for its pixels" {
-  bitmap = Bitmap.of_cells(Grid { width: 2, height: 2, items: [0, 255, 255, 0] }, 11)
+  bitmap = Bitmap.of_cells(Mask { width: 2, height: 2, words: [0b10, 0b01] }, 11)
   expect bitmap.count_by_cell().items == [0, 64, 24, 0]
 }

@@ -1,6 +1,7 @@
 // Follows the large things that hide the board, and works out what else they may be hiding.
-import ./grid { Grid, mask_if }
+import ./grid { Grid }
 import ./bitmap { cell_size }
+import ./mask { Mask }
 import ./regions { regions_of }
 import ./strokes { Pen }
 
@@ -22,56 +23,41 @@ pub fn Figures.new(columns: Size, rows: Size, pen: Pen, patience: u8) -> Figures
 }
 
 // The cells that have been hidden for too long for it to be by a person.
-pub fn Figures.fixtures(self) -> Grid { @hidden_for.mapped(looks => mask_if(looks > @patience)) }
+pub fn Figures.fixtures(self) -> Mask { Mask.of(@hidden_for, looks => looks > @patience) }
 
-// Both are masks of cells.
 pub data Cover {
   // Each figure, and the marks that lead up to it, which may be its fingers, pen or hair.
-  attached: Grid,
+  attached: Mask,
   // What's near or below a head or a hand that has no body. Its shirt must be just as bright as
   // the board.
-  shade: Grid,
+  shade: Mask,
 }
 
 // `hidden` is the cells that were once seen to be board, and plainly aren't now. `doubtful` also
-// has those behind a faint edge. `marks` counts each cell's dark pixels.
-pub fn Figures.follow(edit self, hidden: Grid, doubtful: Grid, marks: Grid) -> Cover {
-  @hidden_for = @hidden_for.mapped(looks => looks.saturating_add(1)).intersection(doubtful)
+// has those behind a faint edge. `marked` is those with any dark pixel.
+pub fn Figures.follow(edit self, hidden: Mask, doubtful: Mask, marked: Mask) -> Cover {
+  @hidden_for = @hidden_for.mapped(looks => looks.saturating_add(1))
+  for run in doubtful.inverted().runs() { @hidden_for.row(run.y)[run.start..run.end].fill(0) }
 
   // A figure is at least 3 cells across, which leaves out a magnet.
-  recent = @hidden_for.mapped(looks => mask_if(0 < looks <= @patience))
-  cores = hidden.window_min(1).intersection(recent)
+  recent = Mask.of(@hidden_for, looks => looks <= @patience).intersection(doubtful)
+  cores = hidden.shrunk(1).intersection(recent)
 
-  leads = marks.combined(hidden, (count, is_hidden) => mask_if(count > 0) | is_hidden)
+  leads = marked.union(hidden)
   var attached = copy cores
-  for _ in 0..=@reach { attached = attached.window_max(1).intersection(leads) }
+  for _ in 0..=@reach { attached = attached.grown(1).intersection(leads) }
 
   // Shoulders reach about a twelfth of the frame's width past the head.
   bodiless = cores.without(bodies(doubtful))
-  Cover { attached, shade: extended_down(bodiless).window_max(hidden.width.ceil_div(12)) }
+  Cover { attached, shade: bodiless.extended_down().grown(hidden.width.ceil_div(12)) }
 }
 
 // A body is at least a third as tall as the frame.
-fn bodies(doubtful: Grid) -> Grid {
-  var found = Grid.filled(doubtful.width, doubtful.height, 0)
-  for region in regions_of(doubtful.window_min(1)) {
-    if 3 * region.height(found.width) >= found.height { region.paint(edit found) }
+fn bodies(doubtful: Mask) -> Mask {
+  var found = Mask.empty(doubtful.width, doubtful.height)
+  for region in regions_of(doubtful.shrunk(1)) {
+    if 3 * region.height() >= found.height { region.paint(edit found) }
   }
 
   found
-}
-
-simd fn extended_down(take mask: Grid) -> Grid {
-  for y in 1..mask.height {
-    at = y * mask.width
-    add_row(mask.items[at - mask.width..at], edit mask.items[at..at + mask.width])
-  }
-
-  mask
-}
-
-inline fn add_row(above: [u8], edit row: [u8]) {
-  require above.size == row.size
-
-  for x in 0..row.size { row[x] |= above[x] }
 }

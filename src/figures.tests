@@ -1,6 +1,6 @@
-fn mask_of(rows: [Str], symbol: u8) -> Grid {
-  items = rows.flat_map(row => row.bytes.map(byte => mask_if(byte == symbol)))
-  Grid { width: rows[0].size, height: rows.size, items }
+fn mask_of(rows: [Str], symbol: u8) -> Mask {
+  items = rows.flat_map(row => copy row.bytes)
+  Mask.of(Grid { width: rows[0].size, height: rows.size, items }, item => item == symbol)
 }
 
 // A hand holds a pen, with a word further left and a magnet on the right.
@@ -23,20 +23,20 @@ fn cover_after(looks: Int) -> Cover {
 
 test "a figure takes in the marks that touch it, and shades what's below it" {
   cover = cover_after(5)
-  expect cover.attached.row(3) == mask_of(["..#####....."], '#').items
-  expect cover.shade.row(2).all(cell => cell == 0)
-  expect cover.shade.row(6) == mask_of(["....###....."], '#').items
+  expect cover.attached.words[3] == mask_of(["..#####....."], '#').words[0]
+  expect cover.shade.words[2] == 0
+  expect cover.shade.words[6] == mask_of(["....###....."], '#').words[0]
 }
 
 test "a figure whose body shows, even faintly, shades nothing" {
   var figures = Figures.new(12, 7, 16, 5)
   body = mask_of(List.filled(7, "....###....."), '#')
   cover = figures.follow(mask_of(picture, '#'), body, mask_of(picture, '-'))
-  expect cover.shade.items.all(cell => cell == 0)
+  expect cover.shade.is_empty()
 }
 
 test "what has hidden the same cells for a long time isn't a figure" {
   cover = cover_after(each(6, 300))
-  expect cover.attached.items.all(cell => cell == 0)
-  expect cover.shade.items.all(cell => cell == 0)
+  expect cover.attached.is_empty()
+  expect cover.shade.is_empty()
 }

@@ -131,14 +131,3 @@ pub simd fn Grid.mapped(take self, f: fn(u8) -> u8) -> Grid {
   for i in 0..@items.size { @items[i] = f(@items[i]) }
   self
 }
-
-// In a mask, 255 is yes and 0 is no. So `window_max` grows a mask, and `window_min` shrinks it.
-pub inline fn mask_if(condition: Bool) -> u8 {
-  if condition { 255 } else { 0 }
-}
-
-pub fn Grid.union(take self, mask: Grid) -> Grid { @combined(mask, (a, b) => a | b) }
-
-pub fn Grid.intersection(take self, mask: Grid) -> Grid { @combined(mask, (a, b) => a & b) }
-
-pub fn Grid.without(take self, mask: Grid) -> Grid { @combined(mask, (a, b) => a & ~b) }

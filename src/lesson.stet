@@ -60,7 +60,7 @@ pub fn Lesson.add_frame(edit self, pixels: [u8]) -> Page? {
 
   layers = separate(pixels, @width, @height, @pen)
   @window.push(frame, @viewer.look(layers, @notebook.ink))
-  if @viewer.uncovered.items.has(255) {
+  if not @viewer.uncovered.is_empty() {
     @notebook.doubt_was_bare(Bitmap.of_cells(@viewer.uncovered, @height))
   }
 

@@ -24,34 +24,35 @@ test "levels agree with a look at every item in and around the cell" (
   }
 }
 
-// Returns the levels of one row of 8 cells.
-fn levels_of(level_at: fn(Int) -> Int) -> Levels {
-  Levels.of(Grid { width: 32, height: 1, items: List.filled_by(32, x => u8(level_at(x))) })
+// Returns the edges in one row of 8 cells.
+fn edges_of(level_at: fn(Int) -> Int) -> Edges {
+  levels = Levels.of(Grid { width: 32, height: 1, items: List.filled_by(32, x => u8(level_at(x))) })
+  Edges.of(levels, levels)
 }
 
-fn drawn(mask: Grid) -> Text {
-  mask.items.map(item => if item == 255 { "#" } else { "." }).join("")
+fn drawn(mask: Mask) -> Text {
+  List.filled_by(8, x => if ((mask.words[0] >> x) & 1) == 1 { "#" } else { "." }).join("")
 }
 
 test "a dark coat has a plain edge" {
-  expect drawn(levels_of(x => if x < 14 { 200 } else { 70 }).far_from_edges()) == "##...###"
+  expect drawn(edges_of(x => if x < 14 { 200 } else { 70 }).far_from_plain) == "##...###"
 }
 
 test "a white shirt has only a faint edge, even if that's between two cells" {
-  levels = levels_of(x => if x < 16 { 200 } else { 212 })
-  expect drawn(levels.far_from_edges()) == "########"
-  expect drawn(levels.near_faint_edges()) == "..####.."
+  edges = edges_of(x => if x < 16 { 200 } else { 212 })
+  expect drawn(edges.far_from_plain) == "########"
+  expect drawn(edges.near_faint) == "..####.."
 }
 
 test "a soft shadow has no edge" {
-  levels = levels_of(x => 200 - 2 * x)
-  expect drawn(levels.far_from_edges()) == "########"
-  expect drawn(levels.near_faint_edges()) == "........"
-  expect drawn(levels.split_edges()) == "........"
+  edges = edges_of(x => 200 - 2 * x)
+  expect drawn(edges.far_from_plain) == "########"
+  expect drawn(edges.near_faint) == "........"
+  expect drawn(edges.split) == "........"
 }
 
 test "two steps close together are a split edge" {
-  levels = levels_of(x => if x < 14 { 200 } else if x < 18 { 192 } else { 184 })
-  expect drawn(levels.near_faint_edges()) == "........"
-  expect drawn(levels.split_edges()) == "...##..."
+  edges = edges_of(x => if x < 14 { 200 } else if x < 18 { 192 } else { 184 })
+  expect drawn(edges.near_faint) == "........"
+  expect drawn(edges.split) == "...##..."
 }

@@ -28,18 +28,20 @@ test "regions agree with labels that are passed from item to item" (
 ) {
   var rng = random.new(seed)
   items = List.filled_by(width * height, _ => if rng.below(5) < 3 { u8(255) } else { 0 })
-  mask = Grid { width, height, items }
+  grid = Grid { width, height, items }
+  mask = Mask.of(grid, item => item == 255)
 
-  var labels = List<Int?>(), painted = Grid.filled(width, height, 0)
+  var labels = List<Int?>(), painted = Mask.empty(width, height)
   labels.grow_to(items.size, none)
   for region in regions_of(mask) {
-    expect region.total(mask) == 255 * region.size()
+    expect region.total(grid) == 255 * region.size()
     region.paint(edit painted)
+    first = region.runs[0]
     for run in region.runs {
-      for i in run.start..run.end { labels[i] = region.runs[0].start }
+      for x in run.start..run.end { labels[run.y * width + x] = first.y * width + first.start }
     }
   }
 
-  expect labels == plain_labels(mask)
+  expect labels == plain_labels(grid)
   expect painted == mask
 }

@@ -1,4 +1,4 @@
-import ./grid { Grid }
+import ./mask { Mask }
 import ./scenes { Patch, bitmap_of, digits, shifted }
 
 // What's seen of a board with these marks, where all but `covered` is in clear view.
@@ -9,7 +9,7 @@ fn sight_of(marks: [Patch], covered: [Patch] = []) -> Sight {
     marked: clear.intersection(marked),
     bright: clear.without(marked),
     bare: clear.without(marked.spread()),
-    unsure: Grid.filled(scenes.width / 8, scenes.height / 8, 0),
+    unsure: Mask.empty(scenes.width / 8, scenes.height / 8),
   }
 }
 

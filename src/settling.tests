@@ -1,5 +1,5 @@
 import ./bitmap { Bitmap }
-import ./grid { Grid, mask_if }
+import ./mask { Mask }
 
 type Seen = marked | beside_a_mark | among_writing | bare | covered
 type ShortLength = Int where 1 <= it <= 4
@@ -18,7 +18,7 @@ test "a pixel is steady once it has looked the same for the whole window" (
       marked: pixel_if(seen is :marked),
       bright: pixel_if(seen is :beside_a_mark | :among_writing | :bare),
       bare: pixel_if(seen is :bare),
-      unsure: Grid.filled(1, 1, mask_if(seen is :among_writing)),
+      unsure: Mask { width: 1, height: 1, words: [u64(seen is :among_writing)] },
     })
 
     recent = history[..frame + 1].last_items(length)
@@ -28,6 +28,6 @@ test "a pixel is steady once it has looked the same for the whole window" (
     expect steady.marked.has(0, 0) == recent.all(earlier => earlier is :marked)
     expect steady.bright.has(0, 0) == recent.all(earlier => earlier is not :marked | :covered)
     expect steady.bare.has(0, 0) == recent.all(earlier => earlier is :bare)
-    expect steady.unsure.items.has(255) == recent.any(earlier => earlier is :among_writing)
+    expect steady.unsure.is_empty() != recent.any(earlier => earlier is :among_writing)
   }
 }

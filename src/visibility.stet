@@ -5,8 +5,9 @@
 // mistake. To accept an erasure, faint edges count too, since they may be someone in white.
 import ./bitmap { Bitmap, cell_size }
 import ./figures { Figures }
-import ./grid { Grid, mask_if }
-import ./levels { Levels }
+import ./grid { Grid }
+import ./levels { Edges, Levels }
+import ./mask { Mask }
 import ./regions { Region, regions_of }
 import ./strokes { Layers, Pen, letter_size }
 
@@ -18,7 +19,7 @@ pub data Sight {
   // Bright, and far enough from any mark not to be the edge of one that flickers or shakes.
   bare: Bitmap,
   // The cells that are only taken to be in view for the writing around them. None of them is bare.
-  unsure: Grid,
+  unsure: Mask,
 }
 
 pub type Viewer {
@@ -26,7 +27,7 @@ pub type Viewer {
   remembered: Grid,
   // The cells that were far brighter in the last frame than they were remembered. What was taken
   // for the board there may have been someone close to the camera.
-  pub readonly uncovered: Grid,
+  pub readonly uncovered: Mask,
   // The dark pixels that were in clear view in the last frame.
   last_marks: Bitmap,
   figures: Figures,
@@ -40,7 +41,7 @@ pub fn Viewer.new(width: Size, height: Size, pen: Pen, patience: u8) -> Viewer {
   (columns, rows) = (width.ceil_div(cell_size), height.ceil_div(cell_size))
   Viewer {
     remembered: Grid.filled(columns, rows, 0),
-    uncovered: Grid.filled(columns, rows, 0),
+    uncovered: Mask.empty(columns, rows),
     last_marks: Bitmap.empty(width, height),
     figures: Figures.new(columns, rows, pen, patience),
     letter_radius: (2 * pen).ceil_div(cell_size),
@@ -51,30 +52,36 @@ pub fn Viewer.new(width: Size, height: Size, pen: Pen, patience: u8) -> Viewer {
 // `ink` is the writing that's known to be on the board.
 pub fn Viewer.look(edit self, layers: Layers, ink: Bitmap) -> Sight {
   near_marks = layers.faint.spread()
-  (plain, smooth) = (Levels.of(layers.backdrop), Levels.of(layers.smooth_backdrop))
+  smooth = Levels.of(layers.smooth_backdrop)
+  (level, edges) = (smooth.high, Edges.of(Levels.of(layers.backdrop), smooth))
   moving = @near_movement(near_marks, ink)
-  cells = @cell_facts(layers, smooth.high, moving, ink)
+  cells = @cell_facts(layers, level, moving, ink)
+  marked = layers.dark.cells_with(1)
+  beside_marks = marked.grown(1)
 
-  open = plain.far_from_edges().without(moving).without(@patterned(cells.marks))
+  open = edges.far_from_plain.without(moving).without(@patterned(layers.dark))
   board = board_in(open, cells, facts => facts.accepts_writing(@letter))
-  split = split_outlines(smooth, cells)
-  surely_open = open.without(smooth.near_faint_edges()).without(split.window_max(1))
+  split = split_outlines(edges, beside_marks, cells)
+  surely_open = open.without(edges.near_faint).without(split.grown(1))
   sure_board = board_in(surely_open, cells, facts => facts.is_board(@letter))
 
-  known = @remembered.mapped(level => mask_if(level > 0))
-  cover = @figures.follow(known.without(board), known.union(split).without(sure_board), cells.marks)
+  known = Mask.of(@remembered, was => was > 0)
+  cover = @figures.follow(known.without(board), known.union(split).without(sure_board), marked)
   clear = board.without(cover.attached)
   shade = cover.shade.without(@near_new_marks(layers, ink, clear))
   surely_clear = sure_board.intersection(clear).without(shade)
-  brighter = smooth.high.combined(@remembered, (now, was) => mask_if(4 * u16(was) < 3 * u16(now)))
+  brighter = Mask.of_pairs(level, @remembered, (now, was) => 4 * u16(was) < 3 * u16(now))
   @uncovered = brighter.intersection(known).intersection(clear)
-  @remembered = @remembered.without(surely_clear)
-    .combined(smooth.high.intersection(surely_clear), (kept, seen) => kept | seen)
+  for run in surely_clear.runs() {
+    @remembered.row(run.y)[run.start..run.end].copy_from(level.row(run.y)[run.start..run.end])
+  }
 
   in_view = Bitmap.of_cells(clear, ink.height)
   @last_marks = layers.dark.intersection(in_view)
 
-  written_over = among_writing(plain, cells).intersection(clear).without(shade)
+  // Close writing has faint edges in the smooth backdrop, so no erasure is accepted under it. But
+  // it has none in the plain one, as a shirt would, and shows well enough what's no longer there.
+  written_over = beside_marks.without(edges.near_steep).intersection(clear).without(shade)
   Sight {
     marked: in_view.intersection(layers.faint),
     bright: Bitmap.of_cells(surely_clear.union(written_over), ink.height).without(layers.faint),
@@ -84,154 +91,155 @@ pub fn Viewer.look(edit self, layers: Layers, ink: Bitmap) -> Sight {
 }
 
 // A mark that goes before it has settled wasn't writing, but a crease or a stripe that moved.
-fn Viewer.near_movement(self, near_marks: Bitmap, ink: Bitmap) -> Grid {
+fn Viewer.near_movement(self, near_marks: Bitmap, ink: Bitmap) -> Mask {
   gone = @last_marks.without(near_marks).without(ink)
-  gone.count_by_cell().mapped(count => mask_if(count >= 4)).window_max(1)
+  gone.cells_with(4).grown(1)
 }
 
 // Handwriting has gaps, so a wide patch in which every cell is a third dark is someone's clothes.
-fn Viewer.patterned(self, marks: Grid) -> Grid {
-  marks
-    .mapped(count => mask_if(count > 21))
-    .window_min(@letter_radius)
-    .window_max(@letter_radius + 1)
+fn Viewer.patterned(self, dark: Bitmap) -> Mask {
+  dark.cells_with(22).shrunk(@letter_radius).grown(@letter_radius + 1)
 }
 
 // New writing shows that the board is in view there. So what it replaced is seen to be erased by
 // the time that it settles, and the two don't end up on top of each other.
-fn Viewer.near_new_marks(self, layers: Layers, ink: Bitmap, clear: Grid) -> Grid {
-  counts = layers.dark.without(ink).count_by_cell().intersection(clear)
-  counts.mapped(count => mask_if(count >= 8)).window_max(@letter_radius)
+fn Viewer.near_new_marks(self, layers: Layers, ink: Bitmap, clear: Mask) -> Mask {
+  layers.dark.without(ink).cells_with(8).intersection(clear).grown(@letter_radius)
 }
 
-// A number for each cell, which is added up to judge a region.
+// What's added up over a region's cells to judge it.
 data CellFacts {
-  level: Grid,
-  remembered_level: Grid,
-  familiar: Grid,  // 1 if the level is within a 24th of the remembered one.
-  beside_movement: Grid,
-  fixtures: Grid,
-  marks: Grid,
-  ink: Grid,
-  ink_in_sight: Grid,
+  layers: read Layers,
+  ink: read Bitmap,
+  level: read Grid,
+  remembered_level: read Grid,
+  familiar: Mask,  // The level is within a 24th of the remembered one.
+  beside_movement: Mask,
+  fixtures: Mask,
 }
 
-fn Viewer.cell_facts(self, layers: Layers, level: Grid, moving: Grid, ink: Bitmap) -> CellFacts {
+fn Viewer.cell_facts(self, layers: Layers, level: Grid, moving: Mask, ink: Bitmap) -> CellFacts {
   CellFacts {
+    layers,
+    ink,
     level,
     remembered_level: @remembered,
-    familiar: level.combined(@remembered, (now, was) => {
-      if u16(max(now, was) -% min(now, was)) * 24 < was { 1 } else { 0 }
+    familiar: Mask.of_pairs(level, @remembered, (now, was) => {
+      u16(max(now, was) -% min(now, was)) * 24 < was
     }),
-    beside_movement: moving.window_max(1),
+    beside_movement: moving.grown(1),
     fixtures: @figures.fixtures(),
-    marks: layers.dark.count_by_cell(),
-    ink: ink.count_by_cell(),
-    ink_in_sight: ink.intersection(layers.faint).count_by_cell(),
   }
 }
 
-// Close writing has faint edges in the smooth backdrop, so no erasure is accepted under it. But it
-// has none in the `plain` one, as a shirt would, and shows well enough what's no longer there.
-fn among_writing(plain: Levels, cells: CellFacts) -> Grid {
-  cells.near_marks().without(plain.steep().window_max(1))
-}
-
-fn CellFacts.near_marks(self) -> Grid { @marks.mapped(count => mask_if(count > 0)).window_max(1) }
-
 // The faint outlines that run beside a line. A shadow's edge looks the same, and one that stays
 // mustn't keep wiped writing for good. So the light there has to have changed lately.
-fn split_outlines(smooth: Levels, cells: CellFacts) -> Grid {
-  near_change = cells.familiar.mapped(familiar => mask_if(familiar == 0)).window_max(1)
-  smooth.split_edges()
-    .intersection(cells.near_marks())
-    .intersection(near_change)
-    .without(cells.fixtures)
+fn split_outlines(edges: Edges, beside_marks: Mask, cells: CellFacts) -> Mask {
+  near_change = cells.familiar.inverted().grown(1)
+  near_change.intersection(edges.split).intersection(beside_marks).without(cells.fixtures)
 }
 
 // Returns the cells of the large regions of `open` that `is_accepted`. Those stop a cell short of
 // any edge, which keeps a gap in an outline from joining two regions. That cell is put back here.
-fn board_in(open: Grid, cells: CellFacts, is_accepted: fn(RegionFacts) -> Bool) -> Grid {
-  var board = Grid.filled(open.width, open.height, 0), regions = regions_of(open)
-  regions.retain(region => region.size() * 20 >= open.items.size)
-  largest = regions.max_by(region => region.size()) else return board
+fn board_in(open: Mask, cells: CellFacts, is_accepted: fn(RegionFacts) -> Bool) -> Mask {
+  var board = Mask.empty(open.width, open.height), areas = List<Area>()
+  for region in regions_of(open) {
+    if region.size() * 20 >= open.width * open.height { areas.push(Area.of(region, cells.level)) }
+  }
+
+  largest = areas.max_by(area => area.size) else return board
 
   // The largest region may be the teacher, and a small one may be a window.
-  var usual_level = mean_level(largest, cells)
-  for region in regions {
-    if is_vast(region, cells) { usual_level = max(usual_level, mean_level(region, cells)) }
+  var usual_level = largest.mean_level()
+  for area in areas {
+    if area.is_vast() { usual_level = max(usual_level, area.mean_level()) }
   }
 
-  open_size = regions.sum(region => region.size())
-  for region in regions {
-    facts = RegionFacts.of(region, cells, usual_level, open_size)
-    if is_accepted(facts) { region.paint(edit board) }
+  open_size = areas.sum(area => area.size)
+  for area in areas {
+    if is_accepted(RegionFacts { area, cells, usual_level, open_size }) {
+      board = board.union(area.mask)
+    }
   }
 
-  board.window_max(1)
+  board.grown(1)
 }
 
-fn mean_level(region: Region, cells: CellFacts) -> Int { region.total(cells.level) / region.size() }
+// A large region. `light` is the sum of its cells' levels.
+data Area { mask: Mask, size: Int, light: Int }
 
-fn is_vast(region: Region, cells: CellFacts) -> Bool { 3 * region.size() >= cells.level.items.size }
-
-data RegionFacts {
-  is_lit: Bool,       // It isn't nearly black, as in a fade or with the lights off.
-  is_bright: Bool,    // It's about as bright as the board seems to be.
-  is_vast: Bool,      // It's a third of the frame.
-  is_alone: Bool,     // It's three quarters of all the large regions.
-  is_fixed: Bool,     // Most of it has been hidden for too long for it to be a person.
-  is_familiar: Bool,  // Most of it is as bright as it was.
-  has_dimmed: Bool,   // It's less than half as bright as it was.
-  touches_movement: Bool,
-  marks: Int,
-  ink: Int,
-  ink_in_sight: Int,
+fn Area.of(region: Region, level: Grid) -> Area {
+  var mask = Mask.empty(level.width, level.height)
+  region.paint(edit mask)
+  Area { mask, size: region.size(), light: region.total(level) }
 }
 
-fn RegionFacts.of(
-  region: Region,
-  cells: CellFacts,
-  usual_level: Int,
-  open_size: Int,
-) -> RegionFacts {
-  size = region.size()
-  light = region.total(cells.level)
-  RegionFacts {
-    is_lit: light >= 40 * size,
-    is_bright: 4 * light >= 3 * usual_level * size,
-    is_vast: is_vast(region, cells),
-    is_alone: 4 * size >= 3 * open_size,
-    is_fixed: 2 * region.total(cells.fixtures) > 255 * size,
-    is_familiar: 2 * region.total(cells.familiar) > size,
-    has_dimmed: 2 * light < region.total(cells.remembered_level),
-    touches_movement: region.total(cells.beside_movement) > 0,
-    marks: region.total(cells.marks),
-    ink: region.total(cells.ink),
-    ink_in_sight: region.total(cells.ink_in_sight),
-  }
+fn Area.mean_level(self) -> Int { @light / @size }
+
+// It's a third of the frame.
+fn Area.is_vast(self) -> Bool { 3 * @size >= @mask.width * @mask.height }
+
+fn Area.is_mostly(self, cells: Mask) -> Bool { 2 * @mask.intersection(cells).count() > @size }
+
+// Most regions are judged by a few of these facts, so each is only worked out when it's asked for.
+data RegionFacts { area: read Area, cells: read CellFacts, usual_level: Int, open_size: Int }
+
+// It isn't nearly black, as in a fade or with the lights off.
+fn RegionFacts.is_lit(self) -> Bool { @area.light >= 40 * @area.size }
+
+// It's about as bright as the board seems to be.
+fn RegionFacts.is_bright(self) -> Bool { 4 * @area.light >= 3 * @usual_level * @area.size }
+
+// It's three quarters of all the large regions.
+fn RegionFacts.is_alone(self) -> Bool { 4 * @area.size >= 3 * @open_size }
+
+// Most of it has been hidden for too long for it to be a person.
+fn RegionFacts.is_fixed(self) -> Bool { @area.is_mostly(@cells.fixtures) }
+
+// Most of it is as bright as it was.
+fn RegionFacts.is_familiar(self) -> Bool { @area.is_mostly(@cells.familiar) }
+
+// It's less than half as bright as it was.
+fn RegionFacts.has_dimmed(self) -> Bool {
+  2 * @area.light < Region { runs: @area.mask.runs() }.total(@cells.remembered_level)
+}
+
+fn RegionFacts.touches_movement(self) -> Bool {
+  not @area.mask.intersection(@cells.beside_movement).is_empty()
+}
+
+fn RegionFacts.marks(self) -> Int { @cells.layers.dark.count_in(@area.mask) }
+
+fn RegionFacts.ink(self) -> Int { @cells.ink.count_in(@area.mask) }
+
+fn RegionFacts.ink_in_sight(self) -> Int {
+  @cells.ink.intersection(@cells.layers.faint).count_in(@area.mask)
 }
 
 fn RegionFacts.is_board(self, letter: Int) -> Bool {
-  if not @is_lit { return false }
-  if @is_familiar and not @may_be_a_shirt(letter) { return true }
-  if @ink < letter { return @is_vast and @is_bright }
+  if not @is_lit() { return false }
+  if @is_familiar() and not @may_be_a_shirt(letter) { return true }
+  if @ink() < letter { return @area.is_vast() and @is_bright() }
 
   // The light has changed, but the writing is still there.
-  if 4 * @ink_in_sight >= 3 * @ink { return true }
+  if 4 * @ink_in_sight() >= 3 * @ink() { return true }
 
   // The light and the writing have both changed, as after a cut in the recording.
-  @is_vast and @is_bright and not @has_dimmed and @marks >= letter and (@is_alone or @is_fixed)
+  @area.is_vast()
+    and @is_bright()
+    and not @has_dimmed()
+    and @marks() >= letter
+    and (@is_alone() or @is_fixed())
 }
 
 // A shirt can be just as bright as the board was, above all once the exposure has changed. What
 // gives it away is an outline that moves, or that it shows no writing where there used to be some.
 fn RegionFacts.may_be_a_shirt(self, letter: Int) -> Bool {
-  not @is_vast and (@touches_movement or (@marks < letter <= @ink and not @is_fixed))
+  not @area.is_vast() and (@touches_movement() or (@marks() < letter <= @ink() and not @is_fixed()))
 }
 
 // Any bright region may be written on, though it may only be a pale shirt. What's on a shirt seldom
 // keeps still for long enough to settle.
 fn RegionFacts.accepts_writing(self, letter: Int) -> Bool {
-  @is_board(letter) or (@is_lit and (@is_bright or @is_familiar))
+  @is_board(letter) or (@is_lit() and (@is_bright() or @is_familiar()))
 }

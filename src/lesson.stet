@@ -59,7 +59,8 @@ pub fn Lesson.add_frame(edit self, pixels: [u8]) -> Page? {
   if frame % @frames_per_look != 0 { return none }
 
   layers = separate(pixels, @width, @height, @pen)
-  @window.push(frame, @viewer.look(layers, @notebook.ink))
+  view = @viewer.look(layers, @notebook.ink)
+  @window.push(frame, take layers.faint, view)
   if not @viewer.uncovered.is_empty() {
     @notebook.doubt_was_bare(Bitmap.of_cells(@viewer.uncovered, @height))
   }

@@ -4,9 +4,7 @@ import ./mask { Mask }
 type Seen = marked | beside_a_mark | among_writing | bare | covered
 type ShortLength = Int where 1 <= it <= 4
 
-fn pixel_if(condition: Bool) -> Bitmap {
-  Bitmap { columns: 1, height: 1, bytes: [if condition { 1 } else { 0 }] }
-}
+fn cell_if(condition: Bool) -> Mask { Mask { width: 1, height: 1, words: [u64(condition)] } }
 
 test "a pixel is steady once it has looked the same for the whole window" (
   length: ShortLength,
@@ -14,11 +12,14 @@ test "a pixel is steady once it has looked the same for the whole window" (
 ) {
   var window = Window.new(length)
   for frame, seen in history {
-    window.push(frame, Sight {
-      marked: pixel_if(seen is :marked),
-      bright: pixel_if(seen is :beside_a_mark | :among_writing | :bare),
-      bare: pixel_if(seen is :bare),
-      unsure: Mask { width: 1, height: 1, words: [u64(seen is :among_writing)] },
+    var faint = Bitmap.empty(8, 1)
+    if seen is :marked { faint.add(0, 0) }
+    if seen is :beside_a_mark { faint.add(1, 0) }
+    window.push(frame, faint, View {
+      clear: cell_if(seen is not :covered),
+      legible: cell_if(seen is not :covered),
+      surely_clear: cell_if(seen is not :covered | :among_writing),
+      unsure: cell_if(seen is :among_writing),
     })
 
     recent = history[..frame + 1].last_items(length)

@@ -11,7 +11,7 @@ import ./mask { Mask }
 import ./regions { Region, regions_of }
 import ./strokes { Layers, Pen, letter_size }
 
-// What one frame shows for certain. A pixel that's covered is in none of these.
+// What some frames all show for certain. A pixel that's covered is in none of these.
 pub data Sight {
   marked: Bitmap,
   // As bright as the board.
@@ -20,6 +20,38 @@ pub data Sight {
   bare: Bitmap,
   // The cells that are only taken to be in view for the writing around them. None of them is bare.
   unsure: Mask,
+}
+
+// The cells that are in view in a frame, or throughout several.
+pub data View {
+  // Writing is accepted here.
+  clear: Mask,
+  // What's no longer there shows here.
+  legible: Mask,
+  // An erasure is accepted here.
+  surely_clear: Mask,
+  // These have been legible, but not surely clear.
+  unsure: Mask,
+}
+
+pub fn View.followed_by(take self, later: View) -> View {
+  View {
+    clear: @clear.intersection(later.clear),
+    legible: @legible.intersection(later.legible),
+    surely_clear: @surely_clear.intersection(later.surely_clear),
+    unsure: @unsure.union(later.unsure),
+  }
+}
+
+// Takes the pixels that were faint in all of the view's frames, and those that were in any.
+pub fn View.sight(take self, always_faint: Bitmap, ever_faint: Bitmap) -> Sight {
+  height = ever_faint.height
+  Sight {
+    marked: Bitmap.of_cells(@clear, height).intersection(always_faint),
+    bright: Bitmap.of_cells(@legible, height).without(ever_faint),
+    bare: Bitmap.of_cells(@surely_clear, height).without(ever_faint.spread()),
+    unsure: @unsure,
+  }
 }
 
 pub type Viewer {
@@ -50,11 +82,10 @@ pub fn Viewer.new(width: Size, height: Size, pen: Pen, patience: u8) -> Viewer {
 }
 
 // `ink` is the writing that's known to be on the board.
-pub fn Viewer.look(edit self, layers: Layers, ink: Bitmap) -> Sight {
-  near_marks = layers.faint.spread()
+pub fn Viewer.look(edit self, layers: Layers, ink: Bitmap) -> View {
   smooth = Levels.of(layers.smooth_backdrop)
   (level, edges) = (smooth.high, Edges.of(Levels.of(layers.backdrop), smooth))
-  moving = @near_movement(near_marks, ink)
+  moving = @near_movement(layers.faint, ink)
   cells = @cell_facts(layers, level, moving, ink)
   marked = layers.dark.cells_with(1)
   beside_marks = marked.grown(1)
@@ -76,23 +107,18 @@ pub fn Viewer.look(edit self, layers: Layers, ink: Bitmap) -> Sight {
     @remembered.row(run.y)[run.start..run.end].copy_from(level.row(run.y)[run.start..run.end])
   }
 
-  in_view = Bitmap.of_cells(clear, ink.height)
-  @last_marks = layers.dark.intersection(in_view)
+  @last_marks = layers.dark.intersection(Bitmap.of_cells(clear, ink.height))
 
   // Close writing has faint edges in the smooth backdrop, so no erasure is accepted under it. But
   // it has none in the plain one, as a shirt would, and shows well enough what's no longer there.
   written_over = beside_marks.without(edges.near_steep).intersection(clear).without(shade)
-  Sight {
-    marked: in_view.intersection(layers.faint),
-    bright: Bitmap.of_cells(surely_clear.union(written_over), ink.height).without(layers.faint),
-    bare: Bitmap.of_cells(surely_clear, ink.height).without(near_marks),
-    unsure: written_over.without(surely_clear),
-  }
+  unsure = written_over.without(surely_clear)
+  View { clear, legible: unsure.union(surely_clear), surely_clear, unsure }
 }
 
 // A mark that goes before it has settled wasn't writing, but a crease or a stripe that moved.
-fn Viewer.near_movement(self, near_marks: Bitmap, ink: Bitmap) -> Mask {
-  gone = @last_marks.without(near_marks).without(ink)
+fn Viewer.near_movement(self, faint: Bitmap, ink: Bitmap) -> Mask {
+  gone = @last_marks.without(faint.spread()).without(ink)
   gone.cells_with(4).grown(1)
 }
 

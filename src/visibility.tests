@@ -8,7 +8,7 @@ fn sight_of(shown: [Scene]) -> Sight {
   var viewer = Viewer.new(scenes.width, scenes.height, scenes.pen, 60)
   sights = ([Scene { strokes: writing }] + shown).map(scene => {
     layers = separate(scene.pixels(), scenes.width, scenes.height, scenes.pen)
-    viewer.look(layers, bitmap_of(writing))
+    viewer.look(layers, bitmap_of(writing)).sight(layers.faint, layers.faint)
   })
 
   sights[shown.size]
@@ -102,7 +102,7 @@ test "a teacher who fills half the frame isn't a new board" {
 test "nor is she the board in the first frame" {
   var viewer = Viewer.new(scenes.width, scenes.height, scenes.pen, 60)
   layers = separate(close_up(:gray, 104).pixels(), scenes.width, scenes.height, scenes.pen)
-  sight = viewer.look(layers, bitmap_of([]))
+  sight = viewer.look(layers, bitmap_of([])).sight(layers.faint, layers.faint)
   expect sight.marked == bitmap_of([stroke_at(5)])
   expect not sight.bare.has(50, 5)
 }

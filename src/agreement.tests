@@ -11,7 +11,7 @@ import ./plain/notebook as plain_notebook
 import ./rate { Rate }
 import ./scenes { Clothes, Patch, Ruling, Scene, dashes, digits, teacher_at }
 
-fn expect_same(fast: Bitmap, plain: plain_bitmap.Bitmap) { expect fast.bytes == plain.bytes }
+fn expect_same(fast: Bitmap, plain: plain_bitmap.Bitmap) { expect scenes.unpacked(fast) == plain }
 
 fn expect_same_page(fast: Page?, plain: plain_notebook.Page?) {
   expect fast?.frame == plain?.frame

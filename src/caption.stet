@@ -1,5 +1,6 @@
 // Puts a page's time in a strip below the board, since chat apps drop a picture's file name.
-import ./bitmap { Bitmap }
+import ./bitmap { Bitmap, cell_size }
+import ./mask { Mask, Run }
 
 // Each glyph is five rows of three dots, with an octal digit for each row.
 const digits: [u16; 10] = [
@@ -15,19 +16,20 @@ const strip_dots = 9
 // cut off where a board is too narrow for it.
 pub fn with_caption(take board: Bitmap, time: Str) -> Bitmap {
   dot = max(board.height / 180, 1)
-  (columns, top) = (board.columns, board.height)
-  bytes = board.bytes + List.filled(columns * strip_dots * dot, u8(0))
-  var page = Bitmap { columns, height: top + strip_dots * dot, bytes }
-  for i, symbol in time.bytes {
-    glyph = if symbol.to_digit(10) is some(digit) { digits[digit] } else { colon }
-    left = (2 + 4 * i) * dot
-    for y in 0..5 * dot {
-      for x in 0..min(3 * dot, 8 * columns - left) {
-        is_set = ((glyph >> (14 - 3 * (y / dot) - x / dot)) & 1) == 1
-        if is_set { page.add(left + x, top + 2 * dot + y) }
-      }
-    }
-  }
+  (top, height) = (board.height + 2 * dot, board.height + strip_dots * dot)
+  var strip = Mask.empty(board.columns, height.ceil_div(cell_size))
+  end = min(((2 + 4 * time.size) * dot).ceil_div(cell_size), strip.width)
+  for y in top / cell_size..strip.height { strip.add(Run { y, start: 0, end }) }
+  caption = Bitmap.drawn(strip, height, (x, y) => {
+    x >= 2 * dot and y >= top and has_dot(time, x / dot - 2, (y - top) / dot)
+  })
 
-  page
+  board.heightened(strip_dots * dot).union(caption)
+}
+
+// There's one dot between glyphs.
+fn has_dot(time: Str, x: Size, y: Size) -> Bool {
+  symbol = time.get(x / 4) else return false
+  glyph = if symbol.to_digit(10) is some(digit) { digits[digit] } else { colon }
+  x % 4 < 3 and y < 5 and ((glyph >> (14 - 3 * y - x % 4)) & 1) == 1
 }

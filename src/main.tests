@@ -170,11 +170,7 @@ fn film(boards: [List<Patch>]) -> List<u8> {
   })
 }
 
-fn marks_of(strokes: [Patch]) -> Bitmap {
-  var marks = Bitmap.empty(96, 64)
-  for stroke in strokes { stroke.draw(edit marks) }
-  marks
-}
+fn marks_of(strokes: [Patch]) -> Bitmap { scenes.bitmap_of(strokes, 96, 64) }
 
 // A line has room for six words, of 20 pixels each.
 fn words(top: Int, first: Int = 0, end: Int = 6) -> List<Patch> {

@@ -54,8 +54,8 @@ pub type Notebook {
   substantial: Percent,
   pause_frames: Size,
 }
-  claim @owed.bytes.size == @ink.bytes.size and @current.bytes.size == @ink.bytes.size
-  claim @saved.is_part_of(@ink)
+  tested claim @owed.fits(@ink) and @current.fits(@ink)
+  tested claim @saved.is_part_of(@ink)
   claim if @last_page_frame is some(last) { last < @next_frame }
   claim if @erasure is some(open) { open.began < @next_frame }
   claim if @erasure is some(open) and @last_page_frame is some(last) { last < open.began }
@@ -92,7 +92,7 @@ pub fn Notebook.new(
   substantial: Percent,
   pause_frames: Size,
 ) -> Notebook {
-  claim result.ink.is_empty() and result.saved.is_empty() and result.last_page_frame is none
+  tested claim result.ink.is_empty() and result.saved.is_empty() and result.last_page_frame is none
 
   blank = Bitmap.empty(width, height)
   letter = letter_size(width, height)
@@ -116,7 +116,7 @@ pub fn Notebook.new(
 // Takes the pixels that have been bright for the settling time.
 pub fn Notebook.fade(edit self, bright: Bitmap) {
   claim identical(self, Notebook { ..old self, faded: @faded })
-  claim bright.is_part_of(@faded) and (old @faded).is_part_of(@faded)
+  tested claim bright.is_part_of(@faded) and (old @faded).is_part_of(@faded)
 
   @faded = @faded.union(bright)
 }
@@ -125,13 +125,11 @@ pub fn Notebook.fade(edit self, bright: Bitmap) {
 // substantial.
 pub fn Notebook.erase(edit self, bare: Bitmap, frame: Size) -> Page? {
   require frame >= @next_frame
-  claim accounts_for(result, old self, self)
+  tested claim accounts_for(result, old self, self)
 
   // Only what was seen bare leaves the picture, and there's no page unless some has.
-  claim (old @ink).is_within(@ink, bare) and @ink.is_part_of(old @ink)
-  claim if result is not none {
-    any i in 0..bare.bytes.size { ((old @ink).bytes[i] & bare.bytes[i]) != 0 }
-  }
+  tested claim (old @ink).is_within(@ink, bare) and @ink.is_part_of(old @ink)
+  tested claim if result is not none { not (old @ink).intersection(bare).is_empty() }
 
   @next_frame = frame + 1
   @once_bare = @once_bare.union(bare)
@@ -166,11 +164,11 @@ pub fn Notebook.erase(edit self, bare: Bitmap, frame: Size) -> Page? {
 
 // Takes ink that's left of writing that has gone. It's drawn with the rest of that writing.
 pub fn Notebook.remove_remnants(edit self, remnants: Bitmap) {
-  require remnants.bytes.size == @ink.bytes.size
-  claim @last_page_frame == old @last_page_frame and @saved.is_part_of(old @saved)
-  claim @owed == old @owed and @current == old @current and @faded == old @faded
-  claim (old @ink).is_within(@ink, remnants) and @ink.is_part_of(old @ink)
-  claim remnants.intersection(@ink).is_empty()
+  require remnants.fits(@ink)
+  tested claim @last_page_frame == old @last_page_frame and @saved.is_part_of(old @saved)
+  tested claim @owed == old @owed and @current == old @current and @faded == old @faded
+  tested claim (old @ink).is_within(@ink, remnants) and @ink.is_part_of(old @ink)
+  tested claim remnants.intersection(@ink).is_empty()
 
   if remnants.is_empty() { return }
   @remnants = @remnants.union(remnants)
@@ -208,16 +206,16 @@ pub fn Notebook.doubt_was_bare(edit self, doubtful: Bitmap) {
 
 // Takes the pixels of the strokes that have settled.
 pub fn Notebook.write(edit self, settled: Bitmap) {
-  claim @last_page_frame == old @last_page_frame and @saved == old @saved
-  claim settled.is_part_of(@ink) and (old @ink).is_part_of(@ink)
-  claim (old @owed).is_part_of(@owed)
+  tested claim @last_page_frame == old @last_page_frame and @saved == old @saved
+  tested claim settled.is_part_of(@ink) and (old @ink).is_part_of(@ink)
+  tested claim (old @owed).is_part_of(@owed)
 
   // Each pixel is owed, unless it touches one that's on the last page and is still in the picture.
-  claim settled.is_within(@owed, @saved.spread())
+  tested claim settled.is_within(@owed, @saved.spread())
 
   // Only what has settled is put down for the next page, or stops being faded.
-  claim @owed.is_within(old @owed, settled) and @current.is_within(old @current, settled)
-  claim (old @faded).is_within(@faded, settled)
+  tested claim @owed.is_within(old @owed, settled) and @current.is_within(old @current, settled)
+  tested claim (old @faded).is_within(@faded, settled)
 
   @faded = @faded.without(settled)
   @add(settled)
@@ -227,13 +225,13 @@ pub fn Notebook.write(edit self, settled: Bitmap) {
 
 fn Notebook.add(edit self, settled: Bitmap) {
   claim identical(self, Notebook { ..old self, ink: @ink, places: @places, erasure: @erasure })
-  claim settled.is_part_of(@ink) and (old @ink).is_part_of(@ink)
+  tested claim settled.is_part_of(@ink) and (old @ink).is_part_of(@ink)
 
   added = settled.without(@ink)
   if added.is_empty() { return }
 
   // A pixel that touches a stroke is only its blurred edge, and isn't new writing.
-  strokes = added.without(@ink.spread())
+  strokes = added.apart_from(@ink)
   if not strokes.is_empty() {
     if @erasure is not none and not @is_early(strokes, settled) { @end_correction() }
     @places.add_strokes(added.joined_to(strokes))
@@ -251,10 +249,10 @@ fn Notebook.is_early(self, strokes: Bitmap, settled: Bitmap) -> Bool {
 
 fn Notebook.owe(edit self, settled: Bitmap) {
   claim identical(self, Notebook { ..old self, written: @written, owed: @owed })
-  claim (old @owed).is_part_of(@owed) and @owed.is_within(old @owed, settled)
-  claim settled.is_within(@owed, @saved.spread())
+  tested claim (old @owed).is_part_of(@owed) and @owed.is_within(old @owed, settled)
+  tested claim settled.is_within(@owed, @saved.spread())
 
-  new = settled.without(@saved.spread())
+  new = settled.apart_from(@saved)
   @written = @written.union(new)
   @owed = @owed.union(new)
   if not settled.without(@owed).is_empty() { @owe_joined_marks(new, settled) }
@@ -262,9 +260,9 @@ fn Notebook.owe(edit self, settled: Bitmap) {
 
 // A new stroke can't be told from the marks that it lies on or touches, so they're owed with it.
 fn Notebook.owe_joined_marks(edit self, new: Bitmap, settled: Bitmap) {
-  require settled.bytes.size == @ink.bytes.size
+  require settled.fits(@ink)
   claim identical(self, Notebook { ..old self, written: @written, owed: @owed })
-  claim (old @owed).is_part_of(@owed) and @owed.is_within(old @owed, settled)
+  tested claim (old @owed).is_part_of(@owed) and @owed.is_within(old @owed, settled)
 
   // Until there's a letter's worth, what may be ruling is only followed a short way. Or else one
   // speck during a wipe would put the rest of that board on the next page.
@@ -282,24 +280,24 @@ fn Notebook.owe_joined_marks(edit self, new: Bitmap, settled: Bitmap) {
 // Returns the last page, unless it would show nothing new.
 pub fn Notebook.finish(edit self, frame: Size) -> Page? {
   require frame >= @next_frame
-  claim accounts_for(result, old self, self)
-  claim @last_page_frame is not none and @owed.is_empty()
+  tested claim accounts_for(result, old self, self)
+  tested claim @last_page_frame is not none and @owed.is_empty()
 
   @next_frame = frame + 1
   if @last_page_frame is not none and @owed.is_empty() { return none }
   @turn_page(frame, copy @ink)
 }
 
-fn Notebook.turn_page(edit self, frame: Size, take board: Bitmap) -> Page {
+fn Notebook.turn_page(edit self, frame: Size, board: Bitmap) -> Page {
   proved require frame < @next_frame
 
   // What an earlier board left beside another mark isn't part of this one.
   stale = @faded.without(@owed).without(@current)
   writing = board.without(stale)
   corrected = @owed.without(writing)
-  @written.bytes.fill(0)
-  @owed.bytes.fill(0)
-  @current.bytes.fill(0)
+  @written = @written.cleared()
+  @owed = @owed.cleared()
+  @current = @current.cleared()
   @saved = @ink.without(stale)
   @erasure = none
   @places.forget_scrap()

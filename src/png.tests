@@ -1,3 +1,5 @@
+import ./scenes { bitmap_of, dot }
+
 test "each pixel has its place in a row" (black: u8, gray: u8) {
   one_bit = packed_row([black], [0], 1)
   two_bits = packed_row([black], [gray], 2)
@@ -11,9 +13,8 @@ test "each pixel has its place in a row" (black: u8, gray: u8) {
 
 test "a file has its size, its depth and the usual ending" {
   black = Bitmap.empty(300, 2)
-  var gray = copy black
-  expect encode(300, black, gray)[16..26] == [0, 0, 1, 44, 0, 0, 0, 2, 1, 3]
-  gray.add(5, 1)
+  expect encode(300, black, black)[16..26] == [0, 0, 1, 44, 0, 0, 0, 2, 1, 3]
+  gray = bitmap_of([dot(5, 1)], 300, 2)
   file = encode(300, black, gray)
   expect file[24] == 2
   expect file.ends_with([0, 0, 0, 0, 'I', 'E', 'N', 'D', 0xae, 0x42, 0x60, 0x82])

@@ -21,28 +21,27 @@ pub fn Remnants.new(width: Size, height: Size, pen: Pen) -> Remnants {
 // Takes the picture of the board, and what has been seen for the settling time. Returns the ink
 // that isn't bare, but belonged to writing that has gone.
 pub fn Remnants.find(edit self, ink: Bitmap, steady: Sight) -> Bitmap {
-  require steady.marked.bytes.size == ink.bytes.size
+  require steady.marked.fits(ink)
 
   // None of it is covered.
-  claim result.is_within(steady.bright, steady.marked)
+  tested claim result.is_within(steady.bright, steady.marked)
 
   settled = steady.marked
   @suspect = @suspect.without(settled)
   faded = ink.intersection(steady.bright)
   if faded.is_empty() { return faded }
 
-  changed = ink.intersection(steady.bare).union(settled.without(ink.spread()))
+  changed = ink.intersection(steady.bare).union(settled.apart_from(ink))
   if not changed.is_empty() {
     @suspect = changed.around(letter_span(@pen)).without(settled).union(@suspect)
   }
 
   // An unsure cell may be bare in a moment, and its writing then belongs to that erasure.
   unsure = Bitmap.of_cells(steady.unsure, ink.height)
-  var rubbed = faded.without(steady.bare).without(unsure).intersection(@suspect)
-  prove rubbed.is_part_of(steady.bright)
-  if not rubbed.is_empty() and has_shaken(settled, ink, @width) { rubbed.bytes.fill(0) }
-  prove rubbed.is_part_of(steady.bright)
-  if rubbed.is_empty() { rubbed } else { @with_shared_pixels(rubbed, ink, settled) }
+  rubbed = faded.without(steady.bare).without(unsure).intersection(@suspect)
+  if rubbed.is_empty() or has_shaken(settled, ink, @width) { return rubbed.cleared() }
+
+  @with_shared_pixels(rubbed, ink, settled)
 }
 
 const shakes: List<(Int, Int)> = [
@@ -74,7 +73,7 @@ fn fits(marks: Bitmap, onto: Bitmap, shake: (Int, Int), width: Size) -> Bool {
 // their edge. So they go too, to be written again as part of it, if the marks around the remnants
 // have grown by more than flicker would add.
 fn Remnants.with_shared_pixels(self, rubbed: Bitmap, ink: Bitmap, settled: Bitmap) -> Bitmap {
-  claim result.is_within(rubbed, settled)
+  tested claim result.is_within(rubbed, settled)
 
   near = rubbed.around(2).intersection(settled)
   added = near.without(ink).count()

@@ -1,6 +1,7 @@
 // Draws small frames of a board, for the tests of other modules.
 import random
 import ./bitmap { Bitmap }
+import ./plain/bitmap as plain
 
 pub const width = 192
 pub const height = 96
@@ -10,12 +11,6 @@ pub data Patch { left: Int, top: Int, width: Int, height: Int }
 
 pub fn Patch.has(self, x: Int, y: Int) -> Bool {
   @left <= x < @left + @width and @top <= y < @top + @height
-}
-
-pub fn Patch.draw(self, edit bitmap: Bitmap) {
-  for y in @top..@top + @height {
-    for x in @left..@left + @width { bitmap.add(x, y) }
-  }
 }
 
 // The board has six places for a stroke, in three columns.
@@ -98,10 +93,36 @@ pub fn Ruling.lines(self) -> List<Patch> {
   }
 }
 
-pub fn bitmap_of(patches: [Patch]) -> Bitmap {
-  var bitmap = Bitmap.empty(width, height)
-  for patch in patches { patch.draw(edit bitmap) }
+pub fn bitmap_of(patches: [Patch], across: Size = width, down: Size = height) -> Bitmap {
+  var marks = plain.Bitmap.empty(across, down)
+  for patch in patches {
+    for y in patch.top..patch.top + patch.height {
+      for x in patch.left..patch.left + patch.width { marks.add(x, y) }
+    }
+  }
+
+  packed(marks)
+}
+
+pub fn packed(marks: plain.Bitmap) -> Bitmap {
+  var bitmap = Bitmap.empty(8 * marks.columns, 0)
+  line = marks.columns.round_up(64)
+  for top in 0..marks.height by 8 {
+    rows = min(8, marks.height - top)
+    var strip = List.filled(8 * line, u8(0))
+    for y in 0..rows {
+      strip.chunk(y, line)[..marks.columns].copy_from(marks.row(top + y))
+    }
+
+    bitmap.add_strip(strip, rows)
+  }
+
   bitmap
+}
+
+pub fn unpacked(bitmap: Bitmap) -> plain.Bitmap {
+  bytes = List.filled_by(bitmap.height, y => bitmap.row(y)).flatten()
+  plain.Bitmap { columns: bitmap.columns, height: bitmap.height, bytes }
 }
 
 // Each has the brightness of its cloth and of its stripes, as a percentage of the board's.

@@ -1,5 +1,5 @@
-import ./bitmap { Bitmap }
 import ./mask { Mask }
+import ./scenes { bitmap_of, dot }
 
 type Seen = marked | beside_a_mark | among_writing | bare | covered
 type ShortLength = Int where 1 <= it <= 4
@@ -12,9 +12,12 @@ test "a pixel is steady once it has looked the same for the whole window" (
 ) {
   var window = Window.new(length)
   for frame, seen in history {
-    var faint = Bitmap.empty(8, 1)
-    if seen is :marked { faint.add(0, 0) }
-    if seen is :beside_a_mark { faint.add(1, 0) }
+    faint = match seen {
+      :marked => bitmap_of([dot(0, 0)], 8, 1)
+      :beside_a_mark => bitmap_of([dot(1, 0)], 8, 1)
+      else => bitmap_of([], 8, 1)
+    }
+
     window.push(frame, faint, View {
       clear: cell_if(seen is not :covered),
       legible: cell_if(seen is not :covered),

@@ -34,7 +34,9 @@ pub fn separate(pixels: [u8], width: Size, height: Size, pen: Pen) -> Layers {
   half = halved(pixels, width, height)
   backdrop = half.closed(radius)
 
-  var dark = Bitmap.empty(width, height), faint = Bitmap.empty(width, height)
+  var dark = Bitmap.empty(width, 0), faint = Bitmap.empty(width, 0)
+  line = dark.columns.round_up(64)
+  var dark_strip = List.filled(8 * line, u8(0)), faint_strip = copy dark_strip
   var dark_limits = List.filled(2 * half.width, u8(0)), faint_limits = copy dark_limits
   for y in 0..height {
     if y % 2 == 0 {
@@ -42,8 +44,14 @@ pub fn separate(pixels: [u8], width: Size, height: Size, pen: Pen) -> Layers {
     }
 
     row = pixels[y * width..(y + 1) * width]
-    mark_below(row, dark_limits, edit dark.row(y))
-    mark_below(row, faint_limits, edit faint.row(y))
+    mark_below(row, dark_limits, edit dark_strip.chunk(y % 8, line))
+    mark_below(row, faint_limits, edit faint_strip.chunk(y % 8, line))
+    if y % 8 == 7 or y == height - 1 {
+      dark.add_strip(dark_strip, y % 8 + 1)
+      faint.add_strip(faint_strip, y % 8 + 1)
+      dark_strip.fill(0)
+      faint_strip.fill(0)
+    }
   }
 
   Layers { backdrop, smooth_backdrop: half.blurred().closed(radius), dark, faint }

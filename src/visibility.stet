@@ -47,7 +47,7 @@ pub fn View.followed_by(take self, later: View) -> View {
 pub fn View.sight(take self, always_faint: Bitmap, ever_faint: Bitmap) -> Sight {
   height = ever_faint.height
   Sight {
-    marked: Bitmap.of_cells(@clear, height).intersection(always_faint),
+    marked: always_faint.inside(@clear),
     bright: Bitmap.of_cells(@legible, height).without(ever_faint),
     bare: Bitmap.of_cells(@surely_clear, height).without(ever_faint.spread()),
     unsure: @unsure,
@@ -107,7 +107,7 @@ pub fn Viewer.look(edit self, layers: Layers, ink: Bitmap) -> View {
     @remembered.row(run.y)[run.start..run.end].copy_from(level.row(run.y)[run.start..run.end])
   }
 
-  @last_marks = layers.dark.intersection(Bitmap.of_cells(clear, ink.height))
+  @last_marks = layers.dark.inside(clear)
 
   // Close writing has faint edges in the smooth backdrop, so no erasure is accepted under it. But
   // it has none in the plain one, as a shirt would, and shows well enough what's no longer there.
@@ -118,7 +118,7 @@ pub fn Viewer.look(edit self, layers: Layers, ink: Bitmap) -> View {
 
 // A mark that goes before it has settled wasn't writing, but a crease or a stripe that moved.
 fn Viewer.near_movement(self, faint: Bitmap, ink: Bitmap) -> Mask {
-  gone = @last_marks.without(faint.spread()).without(ink)
+  gone = @last_marks.without(ink).apart_from(faint)
   gone.cells_with(4).grown(1)
 }
 

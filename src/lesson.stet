@@ -4,7 +4,7 @@ import ./notebook { Notebook, Page, Percent }
 import ./rate { Rate, Span }
 import ./remnants { Remnants }
 import ./settling { Window }
-import ./strokes { Pen, separate }
+import ./strokes { Pen, Separator }
 import ./visibility { Sight, Viewer }
 
 pub data Settings { rate: Rate, settling_time: Span, substantial: Percent, pen: Pen }
@@ -19,9 +19,7 @@ const longest_pause = 10s
 const patience = 20
 
 pub type Lesson {
-  width: Size,
-  height: Size,
-  pen: Pen,
+  separator: Separator,
   frames_per_look: Int where it >= 1,
   pub readonly frames: Size = 0,
   // The dark pixels of the last frame that was looked at.
@@ -40,9 +38,7 @@ pub fn Lesson.new(width: Size, height: Size, settings: Settings) -> Lesson {
   looks = settling_frames / frames_per_look
   pause_frames = max(settings.rate.frames_in(longest_pause), frames_per_look)
   Lesson {
-    width,
-    height,
-    pen: settings.pen,
+    separator: Separator.new(width, height, settings.pen),
     frames_per_look,
     dark: Bitmap.empty(width, height),
     viewer: Viewer.new(width, height, settings.pen, u8(patience * looks)),
@@ -58,11 +54,11 @@ pub fn Lesson.add_frame(edit self, pixels: [u8]) -> Page? {
   @frames += 1
   if frame % @frames_per_look != 0 { return none }
 
-  layers = separate(pixels, @width, @height, @pen)
+  layers = @separator.add_rows(pixels) else panic("a frame has all of its rows")
   view = @viewer.look(layers, @notebook.ink)
   @window.push(frame, take layers.faint, view)
   if not @viewer.uncovered.is_empty() {
-    @notebook.doubt_was_bare(Bitmap.of_cells(@viewer.uncovered, @height))
+    @notebook.doubt_was_bare(Bitmap.of_cells(@viewer.uncovered, @dark.height))
   }
 
   @dark = take layers.dark

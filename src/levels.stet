@@ -1,4 +1,4 @@
-// Measures the backdrop's brightness in each cell, and finds the cells that have no edge near them.
+// From the backdrop's brightness in each cell, finds the cells that have no edge near them.
 // A figure has an outline, while shadows and uneven light change gradually.
 import ./grid { Grid }
 import ./mask { Mask }
@@ -6,52 +6,9 @@ import ./mask { Mask }
 // The darkest and the brightest of the backdrop in each cell.
 pub data Levels { low: Grid, high: Grid }
 
-// The backdrop is at half size, so a cell is 4 of its items wide.
-const cell_items = 4
-
-pub fn Levels.of(backdrop: Grid) -> Levels {
-  Levels {
-    low: by_cell(backdrop, 255, (a, b) => min(a, b)),
-    high: by_cell(backdrop, 0, (a, b) => max(a, b)),
-  }
-}
-
-// Each cell takes in one more item on every side, so that an edge between two cells is in both.
-simd fn by_cell(backdrop: Grid, neutral: u8, pick: fn(u8, u8) -> u8) -> Grid {
-  columns = backdrop.width.ceil_div(cell_items)
-  var cells = Grid.filled(columns, backdrop.height.ceil_div(cell_items), 0)
-  var line = List.filled(cell_items * columns + 2, neutral)
-  for y in 0..cells.height {
-    line.fill(neutral)
-    for source in max(cell_items * y - 1, 0)..min(cell_items * (y + 1) + 1, backdrop.height) {
-      pick_down(backdrop.row(source), edit line[1..backdrop.width + 1], pick)
-    }
-
-    pick_across(line, edit cells.row(y), pick)
-  }
-
-  cells
-}
-
-inline fn pick_down(row: [u8], edit line: [u8], pick: fn(u8, u8) -> u8) {
-  require line.size == row.size
-
-  for x in 0..row.size { line[x] = pick(line[x], row[x]) }
-}
-
-inline fn pick_across(line: [u8], edit cells: [u8], pick: fn(u8, u8) -> u8) {
-  require line.size == cell_items * cells.size + 2
-
-  for x in 0..cells.size {
-    at = cell_items * x
-    first_four = pick(pick(line[at], line[at + 1]), pick(line[at + 2], line[at + 3]))
-    cells[x] = pick(first_four, pick(line[at + 4], line[at + 5]))
-  }
-}
-
 // The levels of each block of 3 by 3 cells.
 fn Levels.widened(self) -> Levels {
-  Levels { low: @low.window_min(1), high: @high.window_max(1) }
+  Levels { low: @low.around((a, b) => min(a, b)), high: @high.around((a, b) => max(a, b)) }
 }
 
 // How much the backdrop changes in each cell, and its brightest there.

@@ -2,6 +2,7 @@
 import random
 import ./bitmap { Bitmap }
 import ./plain/bitmap as plain
+import ./strokes { Layers, Pen, Separator }
 
 pub const width = 192
 pub const height = 96
@@ -178,4 +179,9 @@ fn paint(edit percents: [Int], patch: Patch, percent_at: fn(Int) -> Int) {
       percents[y * width + x] = percent_at(x)
     }
   }
+}
+
+pub fn separate(pixels: [u8], across: Size, down: Size, widest: Pen) -> Layers {
+  var separator = Separator.new(across, down, widest)
+  separator.add_rows(pixels) else panic("it isn't a whole frame")
 }

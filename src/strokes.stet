@@ -1,7 +1,11 @@
-// Splits one frame into what's thin and dark, such as pen strokes, and what's behind it.
+// Splits each frame into what's thin and dark, such as pen strokes, and what's behind it.
 import masks
-import ./bitmap { Bitmap }
-import ./grid { Grid, halved }
+import cpu/simd512
+import ./backdrop { Backdrop }
+import ./bitmap { Bitmap, cell_size }
+import ./closing { lanes, padded }
+import ./grid { Grid }
+import ./levels { Edges }
 
 // The widest line, in pixels, that counts as a stroke.
 pub type Pen = Int where 1 <= it <= 2000
@@ -9,11 +13,9 @@ pub type Pen = Int where 1 <= it <= 2000
 pub fn usual_pen(width: u16, height: u16) -> Pen { max(Int(min(width, height)) / 48, 8) }
 
 pub data Layers {
-  // The frame at half size with its thin marks filled in: the bare board, and any large figure.
-  backdrop: Grid,
-  // The same with less noise, and without the bright rims that cameras put around strokes. But
-  // close hatching shows in it as a dark patch.
-  smooth_backdrop: Grid,
+  // The brightest of the smooth backdrop in each cell.
+  level: Grid,
+  edges: Edges,
   // The pixels that are dark enough to start a stroke.
   dark: Bitmap,
   // Those, and the ones that are dark enough to keep a stroke that's already known. The gap between
@@ -25,64 +27,187 @@ pub data Layers {
 const dark_level = 27
 const faint_level = 29
 
-// `pixels` has a byte of brightness for each pixel, row by row.
-pub fn separate(pixels: [u8], width: Size, height: Size, pen: Pen) -> Layers {
-  require pixels.size == width * height
+// Takes frames a few rows at a time, and never holds a whole one.
+pub type Separator {
+  width: Size,
+  height: Size,
+  rows: Size = 0,  // How many of this frame's have been added.
+  // The rows whose backdrop isn't finished, in a ring. They're padded with white.
+  waiting: List<u8> = [],
+  most_waiting: Size,
+  // The last two rows at half size, and the first of those blurred.
+  upper: List<u8>,
+  lower: List<u8>,
+  blurred: List<u8>,
+  plain: Backdrop,
+  // This has less noise, and not the bright rims that cameras put around strokes. But close
+  // hatching shows in it as a dark patch.
+  smooth: Backdrop,
+  dark: Marks,
+  faint: Marks,
+}
 
+// The bitmap so far, and the row of cells that's being filled in, as `add_strip` takes it.
+data Marks { bitmap: Bitmap, strip: List<u8> }
+
+pub fn Separator.new(width: Size, height: Size, pen: Pen) -> Separator {
   // Halving and blurring smear a stroke by up to 3 pixels, and the window has to span that.
   radius = (pen + 6) / 4
-  half = halved(pixels, width, height)
-  backdrop = half.closed(radius)
-
-  var dark = Bitmap.empty(width, 0), faint = Bitmap.empty(width, 0)
-  line = dark.columns.round_up(64)
-  var dark_strip = List.filled(8 * line, u8(0)), faint_strip = copy dark_strip
-  var dark_limits = List.filled(2 * half.width, u8(0)), faint_limits = copy dark_limits
-  for y in 0..height {
-    if y % 2 == 0 {
-      set_limits(backdrop.row(y / 2), edit dark_limits, edit faint_limits)
-    }
-
-    row = pixels[y * width..(y + 1) * width]
-    mark_below(row, dark_limits, edit dark_strip.chunk(y % 8, line))
-    mark_below(row, faint_limits, edit faint_strip.chunk(y % 8, line))
-    if y % 8 == 7 or y == height - 1 {
-      dark.add_strip(dark_strip, y % 8 + 1)
-      faint.add_strip(faint_strip, y % 8 + 1)
-      dark_strip.fill(0)
-      faint_strip.fill(0)
-    }
-  }
-
-  Layers { backdrop, smooth_backdrop: half.blurred().closed(radius), dark, faint }
-}
-
-// Each item of the backdrop sets the limits of two pixels.
-simd fn set_limits(backdrop: [u8], edit dark: [u8], edit faint: [u8]) {
-  require dark.size == 2 * backdrop.size, faint.size == 2 * backdrop.size
-
-  for x in 0..backdrop.size {
-    dark_limit = u8((u16(backdrop[x]) * dark_level) >> 5)
-    faint_limit = u8((u16(backdrop[x]) * faint_level) >> 5)
-    dark[2 * x] = dark_limit
-    dark[2 * x + 1] = dark_limit
-    faint[2 * x] = faint_limit
-    faint[2 * x + 1] = faint_limit
+  backdrop = Backdrop.new(width.ceil_div(2), height.ceil_div(2), radius)
+  row = List.filled(padded(width.ceil_div(2)), u8(0))
+  strip = List.filled(cell_size * padded(width.ceil_div(cell_size)), u8(0))
+  marks = Marks { bitmap: Bitmap.empty(width, 0), strip }
+  Separator {
+    width,
+    height,
+    most_waiting: 2 * (2 * radius + 1),
+    upper: row + [0],
+    lower: row + [0],
+    blurred: row,
+    plain: backdrop,
+    smooth: backdrop,
+    dark: marks,
+    faint: marks,
   }
 }
 
-// Sets the bit of each pixel that's below its limit. The bits start out clear.
-simd fn mark_below(row: [u8], limits: [u8], edit bits: [u8]) {
-  require row.size <= limits.size, row.size <= 8 * bits.size
+// Takes whole rows of one frame, with a byte of brightness for each pixel. Returns the frame's
+// layers if these are its last.
+pub simd fn Separator.add_rows(edit self, pixels: [u8]) -> Layers? {
+  require pixels.size % @width == 0, @rows + pixels.size / @width <= @height
 
-  blocks = row.size / 32
-  for block in 0..blocks {
-    at = 32 * block
-    bits.store_le32(4 * block, masks.bitmask_x32(k => row[at + k] < limits[at + k]))
+  simd512.enable()
+  stride = 2 * @blurred.size
+  for row in pixels.chunks(@width) {
+    slot = @rows % @most_waiting
+    if @waiting.size == slot * stride { @waiting.grow_by(2 * stride, 255) }
+    @waiting.chunk(slot, stride)[..@width].copy_from(row)
+    @rows += 1
+    if @rows % 2 == 1 and @rows < @height { continue }
+
+    swap(edit @upper, edit @lower)
+    halve(
+      @waiting.chunk(slot - slot % 2, stride),
+      @waiting.chunk(slot, stride),
+      @width,
+      edit @lower,
+    )
+    if @plain.step(@lower[..@blurred.size]) { @mark_rows() }
+    if @rows > 2 {
+      blur(@upper, @lower, edit @blurred)
+      _ = @smooth.step(@blurred)
+    }
   }
 
-  for x in 32 * blocks..row.size {
-    if row[x] < limits[x] { bits[x / 8] |= u8(1) << (x % 8) }
+  if @rows == @height { @finish_frame() } else { none }
+}
+
+simd fn Separator.finish_frame(edit self) -> Layers {
+  while not @plain.is_finished() {
+    if @plain.step(none) { @mark_rows() }
+  }
+
+  blur(@lower, @lower, edit @blurred)
+  _ = @smooth.step(@blurred)
+  while not @smooth.is_finished() { _ = @smooth.step(none) }
+
+  @rows = 0
+  smooth = @smooth.take_levels()
+  Layers {
+    level: copy smooth.high,
+    edges: Edges.of(@plain.take_levels(), smooth),
+    dark: replace(edit @dark.bitmap, Bitmap.empty(@width, 0)),
+    faint: replace(edit @faint.bitmap, Bitmap.empty(@width, 0)),
+  }
+}
+
+// Gives each item the mean of four pixels, and repeats the last item once.
+inline fn halve(upper: [u8], lower: [u8], width: Size, edit out: [u8]) {
+  require lower.size == upper.size, 2 * out.size > upper.size
+
+  for vector in 0..upper.size / (2 * lanes) {
+    for k in 0..lanes {
+      x = lanes * vector + k
+      out[x] = u8((u16(upper[2 * x]) + upper[2 * x + 1] + lower[2 * x] + lower[2 * x + 1] + 2) >> 2)
+    }
+  }
+
+  last = (width - 1) / 2
+  if width % 2 == 1 { out[last] = mean_of_two(upper[width - 1], lower[width - 1]) }
+  out[last + 1] = out[last]
+}
+
+// Gives each item the mean of itself and its neighbors to the right and below.
+inline fn blur(upper: [u8], lower: [u8], edit out: [u8]) {
+  require lower.size == upper.size, out.size < upper.size
+
+  for vector in 0..out.size / lanes {
+    for k in 0..lanes {
+      x = lanes * vector + k
+      out[x] = mean_of_four(upper[x], upper[x + 1], lower[x], lower[x + 1])
+    }
+  }
+}
+
+inline fn mean_of_two(a: u8, b: u8) -> u8 { u8((u16(a) + b + 1) >> 1) }
+
+// This keeps to lanes of one byte. Rounding up twice can give 1 too many, which is taken off again.
+inline fn mean_of_four(a: u8, b: u8, c: u8, d: u8) -> u8 {
+  tested claim result == (Int(a) + b + c + d + 2) / 4
+
+  (first, second) = (mean_of_two(a, b), mean_of_two(c, d))
+  mean_of_two(first, second) -% (((a ^ b) | (c ^ d)) & (first ^ second) & 1)
+}
+
+// Finds the marks in the two rows of pixels whose backdrop has just been finished.
+simd fn Separator.mark_rows(edit self) {
+  simd512.enable()
+  (top, stride) = (2 * (@plain.rows - 1), 2 * @blurred.size)
+  (count, line) = (min(2, @height - top), @dark.strip.size / cell_size)
+  edit pixels = @waiting.chunk(top % @most_waiting / 2, 2 * stride)
+  if count == 1 { pixels[stride..].fill(255) }
+  pair = top % cell_size / 2
+  mark(
+    @plain.last_row(),
+    pixels,
+    edit @dark.strip.chunk(pair, 2 * line),
+    edit @faint.strip.chunk(pair, 2 * line),
+  )
+
+  lines = top % cell_size + count
+  if lines == cell_size or top + count == @height {
+    @dark.end_strip(lines)
+    @faint.end_strip(lines)
+  }
+}
+
+fn Marks.end_strip(edit self, lines: Size) {
+  @strip[lines * (@strip.size / cell_size)..].fill(0)
+  @bitmap.add_strip(@strip, lines)
+}
+
+// Each item of the backdrop sets the limits of four pixels. The other arguments each have two rows.
+inline fn mark(backdrop: [u8], pixels: [u8], edit dark: [u8], edit faint: [u8]) {
+  require pixels.size == 4 * backdrop.size,
+    faint.size == dark.size,
+    backdrop.size <= 4 * (dark.size / 2)
+
+  for block in 0..backdrop.size / 32 {
+    var dark_limits = [u8(0); 32], faint_limits = [u8(0); 32]
+    for k in 0..32 {
+      behind = u16(backdrop[32 * block + k])
+      dark_limits[k] = u8((behind * dark_level) >> 5)
+      faint_limits[k] = u8((behind * faint_level) >> 5)
+    }
+
+    for (from, to) in [
+      (64 * block, 8 * block),
+      (2 * backdrop.size + 64 * block, dark.size / 2 + 8 * block),
+    ] {
+      row = pixels[from..from + 64]
+      dark.store_le64(to, masks.bitmask_x64(k => row[k] < dark_limits[k / 2]))
+      faint.store_le64(to, masks.bitmask_x64(k => row[k] < faint_limits[k / 2]))
+    }
   }
 }
 

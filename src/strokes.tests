@@ -1,4 +1,9 @@
 import random
+import ./mask { Mask }
+import ./plain/grid as plain_grid
+import ./plain/levels as plain_levels { Levels }
+import ./plain/strokes as plain
+import ./scenes { packed, separate }
 
 type Width = Int where 1 <= it <= 75
 type Height = Int where 1 <= it <= 9
@@ -9,11 +14,44 @@ test "marks agree with a plain comparison of each pixel" (width: Width, height: 
   var rng = random.new(seed)
   pixels = List.filled_by(width * height, _ => u8(120 + rng.below(136)))
   layers = separate(pixels, width, height, 3)
+  backdrop = plain.separate(pixels, width, height, 3).backdrop
   for y in 0..height {
     for x in 0..width {
-      behind = Int(layers.backdrop.row(y / 2)[x / 2])
+      behind = Int(backdrop.row(y / 2)[x / 2])
       expect layers.dark.has(x, y) == (pixels[y * width + x] < behind * 27 / 32)
       expect layers.faint.has(x, y) == (pixels[y * width + x] < behind * 29 / 32)
+    }
+  }
+}
+
+fn mask_of(cells: plain_grid.Grid) -> Mask {
+  Mask.of(Grid { width: cells.width, height: cells.height, items: cells.items }, item => item > 0)
+}
+
+test "layers agree with the plain version's, however the frames are cut into rows" (seed: u32) {
+  var rng = random.new(seed)
+  (width, height) =
+    (1 + rng.below([9, 140, 600][rng.below(3)]), 1 + rng.below([9, 70][rng.below(2)]))
+  pen = 1 + rng.below([10, 40, 2000][rng.below(3)])
+  var separator = Separator.new(width, height, pen)
+  for contrast in [16, 128] {
+    patches = List.filled_by(64, _ => rng.below(contrast))
+    pixels = List.filled_by(width * height, i => {
+      u8(255 - patches[i % width / 29 + i / width / 27 * 21] - rng.below(contrast) / 2)
+    })
+
+    cut = width * rng.below(height)
+    expect separator.add_rows(pixels[..cut]) is none
+    layers = separator.add_rows(pixels[cut..]) else panic("the frame didn't end")
+    whole = plain.separate(pixels, width, height, pen)
+    (levels, smooth) = (Levels.of(whole.backdrop), Levels.of(whole.smooth_backdrop))
+    expect (layers.dark, layers.faint) == (packed(whole.dark), packed(whole.faint))
+    expect layers.level.items == smooth.high.items
+    expect layers.edges == Edges {
+      far_from_plain: mask_of(levels.far_from_edges()),
+      near_steep: mask_of(levels.steep().window_max(1)),
+      near_faint: mask_of(smooth.near_faint_edges()),
+      split: mask_of(smooth.split_edges()),
     }
   }
 }
@@ -29,14 +67,15 @@ test "a line as wide as the pen is a stroke, and leaves the backdrop" (
 ) {
   layers = separate(bar(20 + offset, pen), 80, 2, pen)
   expect layers.dark.count() == 2 * pen
-  expect layers.backdrop.items.all(level => level == 200)
-  expect layers.smooth_backdrop.items.all(level => level == 200)
+  blank = separate(bar(0, 0), 80, 2, pen)
+  expect (layers.level, layers.edges) == (blank.level, blank.edges)
+  expect layers.level.items.all(level => level == 200)
 }
 
 test "a wide shape stays in the backdrop, and isn't a stroke" {
   layers = separate(bar(20, 30), 80, 2, 8)
   expect layers.faint.is_empty()
-  expect layers.backdrop.items.count(level => level == 60) == 15
+  expect layers.level.items == [200, 200, 200, 60, 60, 130, 200, 200, 200, 200]
 }
 
 test "a board that's lit unevenly has no marks" {

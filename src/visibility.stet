@@ -6,7 +6,7 @@
 import ./bitmap { Bitmap, cell_size }
 import ./figures { Figures }
 import ./grid { Grid }
-import ./levels { Edges, Levels }
+import ./levels { Edges }
 import ./mask { Mask }
 import ./regions { Region, regions_of }
 import ./strokes { Layers, Pen, letter_size }
@@ -83,10 +83,9 @@ pub fn Viewer.new(width: Size, height: Size, pen: Pen, patience: u8) -> Viewer {
 
 // `ink` is the writing that's known to be on the board.
 pub fn Viewer.look(edit self, layers: Layers, ink: Bitmap) -> View {
-  smooth = Levels.of(layers.smooth_backdrop)
-  (level, edges) = (smooth.high, Edges.of(Levels.of(layers.backdrop), smooth))
+  (level, edges) = (layers.level, layers.edges)
   moving = @near_movement(layers.faint, ink)
-  cells = @cell_facts(layers, level, moving, ink)
+  cells = @cell_facts(layers, moving, ink)
   marked = layers.dark.cells_with(1)
   beside_marks = marked.grown(1)
 
@@ -137,20 +136,18 @@ fn Viewer.near_new_marks(self, layers: Layers, ink: Bitmap, clear: Mask) -> Mask
 data CellFacts {
   layers: read Layers,
   ink: read Bitmap,
-  level: read Grid,
   remembered_level: read Grid,
   familiar: Mask,  // The level is within a 24th of the remembered one.
   beside_movement: Mask,
   fixtures: Mask,
 }
 
-fn Viewer.cell_facts(self, layers: Layers, level: Grid, moving: Mask, ink: Bitmap) -> CellFacts {
+fn Viewer.cell_facts(self, layers: Layers, moving: Mask, ink: Bitmap) -> CellFacts {
   CellFacts {
     layers,
     ink,
-    level,
     remembered_level: @remembered,
-    familiar: Mask.of_pairs(level, @remembered, (now, was) => {
+    familiar: Mask.of_pairs(layers.level, @remembered, (now, was) => {
       u16(max(now, was) -% min(now, was)) * 24 < was
     }),
     beside_movement: moving.grown(1),
@@ -170,7 +167,9 @@ fn split_outlines(edges: Edges, beside_marks: Mask, cells: CellFacts) -> Mask {
 fn board_in(open: Mask, cells: CellFacts, is_accepted: fn(RegionFacts) -> Bool) -> Mask {
   var board = Mask.empty(open.width, open.height), areas = List<Area>()
   for region in regions_of(open) {
-    if region.size() * 20 >= open.width * open.height { areas.push(Area.of(region, cells.level)) }
+    if region.size() * 20 >= open.width * open.height {
+      areas.push(Area.of(region, cells.layers.level))
+    }
   }
 
   largest = areas.max_by(area => area.size) else return board

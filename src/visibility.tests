@@ -1,5 +1,4 @@
-import ./scenes { Clothes, Patch, Scene, Teacher, bitmap_of, stroke_at, teacher_at }
-import ./strokes { separate }
+import ./scenes { Clothes, Patch, Scene, Teacher, bitmap_of, separate, stroke_at, teacher_at }
 
 const writing: List<Patch> = [stroke_at(0), stroke_at(2), stroke_at(3), stroke_at(5)]
 

@@ -1,0 +1,110 @@
+// A frame at half size with its thin marks filled in: the bare board, and any large figure. Only
+// its last few rows are kept, and the levels of its cells.
+import cpu/simd512
+import ./closing { Closing, lanes, padded }
+import ./grid { Grid }
+import ./levels { Levels }
+
+// The backdrop is at half size, so a cell is 4 of its items wide.
+const cell_items = 4
+
+// Each cell takes in one more item on every side, so that an edge between two cells is in both.
+const cell_span = cell_items + 2
+
+pub type Backdrop {
+  width: Size,
+  height: Size,
+  closing: Closing,
+  pub readonly rows: Size = 0,  // How many of this frame's are finished.
+  recent: List<u8>,             // The last `cell_span` of those, in a ring.
+  // The darkest and the brightest down each column of a row of cells, after a neutral margin.
+  low_line: List<u8>,
+  high_line: List<u8>,
+  lows: List<u8> = [],
+  highs: List<u8> = [],
+}
+
+pub fn Backdrop.new(width: Size, height: Size, radius: Size) -> Backdrop {
+  line_size = cell_items * padded(width.ceil_div(cell_items)) + 2 * lanes
+  Backdrop {
+    width,
+    height,
+    closing: Closing.new(width, height, radius),
+    recent: List.filled(cell_span * padded(width), 0),
+    low_line: List.filled(line_size, 255),
+    high_line: List.filled(line_size, 0),
+  }
+}
+
+// Takes the next padded row of the half-size frame, or none once there are no more. Returns whether
+// that has finished another of the backdrop's.
+pub fn Backdrop.step(edit self, row: [u8]?) -> Bool {
+  if not @closing.step(row, edit @recent.chunk(@rows % cell_span, padded(@width))) { return false }
+  y = @rows
+  @rows += 1
+  if y > 0 and y % cell_items == 0 { @measure(y / cell_items - 1) }
+  if @is_finished() { @measure(y / cell_items) }
+  true
+}
+
+pub fn Backdrop.is_finished(self) -> Bool { @rows == @height }
+
+pub fn Backdrop.last_row(self) -> [u8] { @recent.chunk((@rows - 1) % cell_span, padded(@width)) }
+
+// Returns the finished frame's levels, and starts on the next frame.
+pub fn Backdrop.take_levels(edit self) -> Levels {
+  (width, height) = (@width.ceil_div(cell_items), @height.ceil_div(cell_items))
+  @rows = 0
+  Levels {
+    low: Grid { width, height, items: replace(edit @lows, []) },
+    high: Grid { width, height, items: replace(edit @highs, []) },
+  }
+}
+
+// Adds the levels of a row of cells.
+simd fn Backdrop.measure(edit self, row: Size) {
+  simd512.enable()
+  stride = padded(@width)
+  var starts = [Size(0); cell_span]
+  for i in 0..cell_span {
+    starts[i] = (cell_items * row + i - 1).clamp(0, @rows - 1) % cell_span * stride
+  }
+
+  edit low = @low_line[lanes..lanes + stride]
+  edit high = @high_line[lanes..lanes + stride]
+  for vector in 0..stride / lanes {
+    at = lanes * vector
+    var least = [u8(255); lanes], most = [u8(0); lanes]
+    for start in starts {
+      items = @recent[start + at..start + at + lanes]
+      for k in 0..lanes {
+        (least[k], most[k]) = (min(least[k], items[k]), max(most[k], items[k]))
+      }
+    }
+
+    for k in 0..lanes { (low[at + k], high[at + k]) = (least[k], most[k]) }
+  }
+
+  low[@width..].fill(255)
+  high[@width..].fill(0)
+  columns = @width.ceil_div(cell_items)
+  add_cells(@low_line[lanes - 1..], columns, edit @lows, (a, b) => min(a, b))
+  add_cells(@high_line[lanes - 1..], columns, edit @highs, (a, b) => max(a, b))
+}
+
+inline fn add_cells(line: [u8], columns: Size, edit cells: List<u8>, pick: fn(u8, u8) -> u8) {
+  start = cells.size
+  cells.grow_by(padded(columns), 0)
+  pick_across(line, edit cells[start..], pick)
+  cells.truncate(start + columns)
+}
+
+inline fn pick_across(line: [u8], edit cells: [u8], pick: fn(u8, u8) -> u8) {
+  require line.size >= cell_items * cells.size + 4
+
+  for x in 0..cells.size {
+    at = cell_items * x
+    first_four = pick(pick(line[at], line[at + 1]), pick(line[at + 2], line[at + 3]))
+    cells[x] = pick(first_four, pick(line[at + 4], line[at + 5]))
+  }
+}

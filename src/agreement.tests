@@ -26,8 +26,10 @@ fn compare(width: Size, height: Size, settings: Settings, frames: [List<u8>]) {
   same_settings = plain_lesson.Settings { rate, settling_time, substantial, pen }
   var fast = Lesson.new(width, height, settings)
   var plain = plain_lesson.Lesson.new(width, height, same_settings)
-  for pixels in frames {
-    expect_same_page(fast.add_frame(pixels), plain.add_frame(pixels))
+  for frame, pixels in frames {
+    layers = scenes.separate(pixels, width, height, pen)
+    page = if settings.looks_at(frame) { fast.look(frame, layers) } else { none }
+    expect_same_page(page, plain.add_frame(pixels))
     ((since, sight), (plain_since, plain_sight)) = (fast.steady(), plain.steady())
     expect since == plain_since
     expect_same(sight.marked, plain_sight.marked)
@@ -38,7 +40,7 @@ fn compare(width: Size, height: Size, settings: Settings, frames: [List<u8>]) {
     expect sight.unsure == Mask.of(unsure, item => item == 255)
   }
 
-  expect_same_page(fast.finish(), plain.finish())
+  expect_same_page(fast.finish(frames.size), plain.finish())
 }
 
 test "they agree on a lesson with a correction and a wipe" {

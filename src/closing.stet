@@ -38,8 +38,9 @@ type Slider {
   down: Size,
   neutral: u8,  // What's never picked over another value.
   // The first `position` rows are this block's. Each of the others stands for all of the last block
-  // from there on. A neutral row follows.
-  block: List<u8>,
+  // from there on. A neutral row follows. It grows as the first rows come, so that a damaged header
+  // can't cost much memory.
+  block: List<u8> = [],
   position: Size = 0,
   so_far: List<u8>,   // This stands for all of this block's rows.
   waiting: Size = 0,  // How many rows have been taken, and not yet given.
@@ -56,7 +57,6 @@ fn Slider.new(width: Size, height: Size, radius: Size, neutral: u8) -> Slider {
     across,
     down,
     neutral,
-    block: List.filled((2 * down + 2) * stride, neutral),
     so_far: List.filled(stride, neutral),
     line,
     spans: line,
@@ -86,6 +86,7 @@ inline fn Slider.step(edit self, row: [u8]?, edit out: [u8], pick: fn(u8, u8) ->
 inline fn Slider.go_down(edit self, row: [u8], pick: fn(u8, u8) -> u8) {
   (stride, margin) = (@so_far.size, padded(@across))
   at = (@position + 1) * stride
+  if @block.size < at + stride { @block.grow_to(at + stride, @neutral) }
   edit line = @line[margin..margin + stride]
   add_row(row, edit @block[at - stride..at], @block[at..at + stride], edit @so_far, edit line, pick)
   if @width < stride { line[@width..].fill(@neutral) }

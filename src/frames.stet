@@ -23,21 +23,28 @@ type Samples = gray | red_green_blue | video(color_bytes: Size)
 // Only a video has a rate.
 pub data Format { width: Side, height: Side, samples: Samples, rate: Rate? = none }
 
-fn Format.pixel_count(self) -> Size { Int(@width) * @height }
-
-fn Format.frame_size(self) -> Size {
-  match @samples {
-    :gray => @pixel_count()
-    :red_green_blue => 3 * @pixel_count()
-    :video(color_bytes) => @pixel_count() + color_bytes
-  }
+fn Format.row_size(self) -> Size {
+  Int(@width) * if @samples is :red_green_blue { 3 } else { 1 }
 }
 
-// There's always a current frame, whose bytes are at the front of the reader's buffer.
-pub type Frames { reader: io.Reader, pub readonly format: Format }
+fn Format.color_size(self) -> Size {
+  if @samples is :video(color_bytes) { color_bytes } else { 0 }
+}
 
-// This reads the whole first frame, so a header alone can't make anyone allocate for its size.
-pub fn Frames.open(take reader: io.Reader) -> Frames {
+// A frame is read in bands of whole rows, of about this many bytes.
+const band_size = 128 * 1024
+
+// There's always a current frame, whose header has been read.
+pub type Frames {
+  reader: io.Reader,
+  is_piped_in: Bool,  // The reader is standard input, and that isn't a file.
+  pub readonly format: Format,
+  pub readonly rows_left: Size,
+}
+
+// It reads standard input if there's no path.
+pub fn Frames.open(path: Path?) -> Frames {
+  var reader = io.reader_or_stdin(path)
   is_video = reader.fill(video_start.size) > 0 and reader.buffered().starts_with(video_start)
   format = if is_video {
     video = video_format(read_line(edit reader))
@@ -47,13 +54,47 @@ pub fn Frames.open(take reader: io.Reader) -> Frames {
     read_picture_header(edit reader) else fail Problem.empty
   }
 
-  fill_frame(edit reader, format)
-  Frames { reader, format }
+  is_piped_in = path is none and reader.size() is none
+  Frames { reader, is_piped_in, format, rows_left: format.height }
 }
 
-// Moves to the next frame, or returns false at the end of the recording.
+// Replaces `band` with the current frame's next rows.
+pub fn Frames.read_band(edit self, edit band: List<u8>) {
+  rows = min(band_size.ceil_div(@format.row_size()), @rows_left)
+  size = rows * @format.row_size()
+  if band.size < size { band.grow_to(size, 0) } else { band.truncate(size) }
+  var filled = 0
+  while filled < size { filled += @read_some(edit band[filled..]) }
+  @rows_left -= rows
+}
+
+// Going around the reader's buffer saves a copy, on the thread that sets the pace.
+fn Frames.read_some(edit self, edit into: [u8]) -> Size {
+  if @is_piped_in and @reader.buffered().is_empty() {
+    return match Stdin.read_into(edit into) {
+      :ok(count) => count
+      :closed => fail Problem.cut_short
+      :failed(reason) => fail io.Error { path: @reader.name, reason }
+      :canceled => fail io.Error { path: @reader.name, reason: :canceled }
+      else => fail io.Error { path: @reader.name, reason: :busy }
+    }
+  }
+
+  count = min(@reader.fill(1), into.size)
+  if count == 0 { fail Problem.cut_short }
+  into[..count].copy_from(@reader.buffered()[..count])
+  @reader.skip(count)
+  count
+}
+
+// Passes over the rest of the current frame. A frame only counts once this has found it whole.
+pub fn Frames.finish_frame(edit self) {
+  rest = @rows_left * @format.row_size() + @format.color_size()
+  if not @reader.seek(@reader.position() + rest) { fail Problem.cut_short }
+}
+
+// Moves on from a finished frame, or returns false at the end of the recording.
 pub fn Frames.advance(edit self) -> Bool {
-  @reader.skip(@format.frame_size())
   if @format.samples is :video(_) {
     if peek(edit @reader) is none { return false }
     skip_frame_header(edit @reader)
@@ -62,17 +103,13 @@ pub fn Frames.advance(edit self) -> Bool {
     if format != @format { fail Problem.changed_format }
   }
 
-  fill_frame(edit @reader, @format)
+  @rows_left = @format.height
   true
 }
 
-// Calls `f` with a byte of brightness for each pixel of the current frame.
-pub fn Frames.with_pixels<T: Owned>(self, f: fn([u8]) -> T) -> T {
-  bytes = @reader.buffered()[..@format.frame_size()]
-  match @format.samples {
-    :gray | :video(_) => f(bytes[..@format.pixel_count()])
-    :red_green_blue => f(darkest_channels(bytes))
-  }
+// Calls `f` with a byte of brightness for each pixel of a band.
+pub fn Format.with_pixels<T: Owned>(self, band: [u8], f: fn([u8]) -> T) -> T {
+  if @samples is :red_green_blue { f(darkest_channels(band)) } else { f(band) }
 }
 
 // A pen of any color is dark in at least one channel.
@@ -83,10 +120,6 @@ simd fn darkest_channels(colors: [u8]) -> List<u8> {
   }
 
   pixels
-}
-
-fn fill_frame(edit reader: io.Reader, format: Format) {
-  if reader.fill(format.frame_size()) < format.frame_size() { fail Problem.cut_short }
 }
 
 const video_start = "YUV4MPEG2 "

@@ -1,10 +1,10 @@
-// Takes a recording's frames one at a time, and gives back pages.
+// Takes the layers of a recording's frames one at a time, and gives back pages.
 import ./bitmap { Bitmap }
 import ./notebook { Notebook, Page, Percent }
 import ./rate { Rate, Span }
 import ./remnants { Remnants }
 import ./settling { Window }
-import ./strokes { Pen, Separator }
+import ./strokes { Layers, Pen }
 import ./visibility { Sight, Viewer }
 
 pub data Settings { rate: Rate, settling_time: Span, substantial: Percent, pen: Pen }
@@ -18,10 +18,14 @@ const longest_pause = 10s
 // Whatever hides part of the board for this many settling times is taken for a fixture.
 const patience = 20
 
+fn Settings.settling_frames(self) -> Size { max(@rate.frames_in(@settling_time), 1) }
+
+fn Settings.frames_per_look(self) -> Size { @settling_frames().ceil_div(most_looks) }
+
+// `frame` counts from 0.
+pub fn Settings.looks_at(self, frame: Size) -> Bool { frame % @frames_per_look() == 0 }
+
 pub type Lesson {
-  separator: Separator,
-  frames_per_look: Int where it >= 1,
-  pub readonly frames: Size = 0,
   // The dark pixels of the last frame that was looked at.
   dark: Bitmap,
   viewer: Viewer,
@@ -31,15 +35,12 @@ pub type Lesson {
 }
 
 pub fn Lesson.new(width: Size, height: Size, settings: Settings) -> Lesson {
-  settling_frames = max(settings.rate.frames_in(settings.settling_time), 1)
-  frames_per_look = settling_frames.ceil_div(most_looks)
+  frames_per_look = settings.frames_per_look()
 
   // This rounds down, so that a settling time holds a whole window wherever it starts.
-  looks = settling_frames / frames_per_look
+  looks = settings.settling_frames() / frames_per_look
   pause_frames = max(settings.rate.frames_in(longest_pause), frames_per_look)
   Lesson {
-    separator: Separator.new(width, height, settings.pen),
-    frames_per_look,
     dark: Bitmap.empty(width, height),
     viewer: Viewer.new(width, height, settings.pen, u8(patience * looks)),
     window: Window.new(looks),
@@ -48,13 +49,8 @@ pub fn Lesson.new(width: Size, height: Size, settings: Settings) -> Lesson {
   }
 }
 
-// `pixels` has a byte of brightness for each pixel, row by row.
-pub fn Lesson.add_frame(edit self, pixels: [u8]) -> Page? {
-  frame = @frames
-  @frames += 1
-  if frame % @frames_per_look != 0 { return none }
-
-  layers = @separator.add_rows(pixels) else panic("a frame has all of its rows")
+// Takes each frame that the settings say to look at.
+pub fn Lesson.look(edit self, frame: Size, take layers: Layers) -> Page? {
   view = @viewer.look(layers, @notebook.ink)
   @window.push(frame, take layers.faint, view)
   if not @viewer.uncovered.is_empty() {
@@ -74,11 +70,11 @@ pub fn Lesson.add_frame(edit self, pixels: [u8]) -> Page? {
   page
 }
 
-// Returns the last page, unless it would show nothing new.
-pub fn Lesson.finish(take self) -> Page? {
+// Takes how many frames there were. Returns the last page, unless it would show nothing new.
+pub fn Lesson.finish(take self, frames: Size) -> Page? {
   // If the recording is shorter than the settling time, a stroke only has to last through it.
-  if @frames > 0 and not @window.is_full() { @notebook.write(@steady().1.marked) }
-  @notebook.finish(@frames)
+  if frames > 0 and not @window.is_full() { @notebook.write(@steady().1.marked) }
+  @notebook.finish(frames)
 }
 
 // A stroke has to be marked throughout the window, but only has to be dark at its end. So noise

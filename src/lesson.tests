@@ -11,11 +11,13 @@ fn pages_of(shown: [Scene], frames_per_second: u32 = 1, substantial: Percent = 1
   settings = Settings { rate, settling_time: 3s, substantial, pen: scenes.pen }
   var lesson = Lesson.new(scenes.width, scenes.height, settings), pages = List<Page>()
   for frame, scene in shown {
+    if not settings.looks_at(frame) { continue }
     pixels = Scene { ..scene, noise_seed: frame }.pixels()
-    if lesson.add_frame(pixels) is some(page) { pages.push(page) }
+    layers = scenes.separate(pixels, scenes.width, scenes.height, scenes.pen)
+    if lesson.look(frame, layers) is some(page) { pages.push(page) }
   }
 
-  if lesson.finish() is some(page) { pages.push(page) }
+  if lesson.finish(shown.size) is some(page) { pages.push(page) }
   pages
 }
 

@@ -7,7 +7,7 @@ import ./frames { Frames, Problem }
 import ./lesson { Lesson, Settings }
 import ./notebook { Percent }
 import ./rate { Rate, Span }
-import ./strokes { Pen, usual_pen }
+import ./strokes { Layers, Pen, Separator, usual_pen }
 
 // Nothing is overwritten or removed, since `save_new` only takes a name that's free.
 claim never uses files except [files.read, io.make_folders, io.lock, io.save_new]
@@ -52,28 +52,55 @@ fn saving<T>(save: fn() -> T fails HasPages | io.Error) -> T fails Failure {
   }
 }
 
+fn read_layers(edit frames: Frames, edit separator: Separator) -> Layers {
+  var band = List<u8>()
+  loop {
+    frames.read_band(edit band)
+    layers = frames.format.with_pixels(band, pixels => separator.add_rows(pixels)) else continue
+    frames.finish_frame()
+    return layers
+  }
+}
+
 fn run(options: Options) {
-  var frames = reading(1, () => Frames.open(io.reader_or_stdin(options.file?.path())))
-  var folder = saving(() => Folder.claim_empty(options.out.path()))
+  var frames = reading(1, () => Frames.open(options.file?.path()))
   (width, height) = (frames.format.width, frames.format.height)
   rate = options.fps else frames.format.rate else Rate { frames: 1, seconds: 1 }
   pen = options.pen else usual_pen(width, height)
   settings = Settings { rate, settling_time: options.settle, substantial: options.erasure, pen }
 
+  // Nothing large is allocated, and no folder is made, until there's a whole frame.
+  var separator = Separator.new(width, height, pen)
+  var look: Layers? = reading(1, () => read_layers(edit frames, edit separator))
+  var folder = saving(() => Folder.claim_empty(options.out.path()))
+
   // If the recording breaks off, the board as it stood then is still saved.
-  var lesson = Lesson.new(width, height, settings), damage: Failure? = none, has_frame = true
+  var lesson = Lesson.new(width, height, settings)
+  var damage: Failure? = none
+  var has_frame = true
+  var count = 0
   while has_frame {
-    if frames.with_pixels(pixels => lesson.add_frame(pixels)) is some(page) {
+    if look.take() is some(layers) and lesson.look(count, layers) is some(page) {
       saving(() => folder.add(page, width, rate))
     }
 
-    has_frame = reading(lesson.frames + 1, () => frames.advance()) catch failure {
+    count += 1
+    has_frame = reading(count + 1, () => {
+      if not frames.advance() { return false }
+      if settings.looks_at(count) {
+        look = read_layers(edit frames, edit separator)
+      } else {
+        frames.finish_frame()
+      }
+
+      true
+    }) catch failure {
       damage = failure
       false
     }
   }
 
-  if lesson.finish() is some(page) {
+  if lesson.finish(count) is some(page) {
     saving(() => folder.add(page, width, rate))
     if page.is_blank() { Log.line("board-notes: no writing was found") }
   }

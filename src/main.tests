@@ -120,6 +120,17 @@ test "a recording that breaks off still gives its last page" with scenarios {
   })
 }
 
+test "a frame that's cut short doesn't count, even in its colors or if it's passed over"
+    with scenarios {
+  frames = [4, 11].flat_map(row => concat(["FRAME\n", board(row), List.filled(256, 9)]))
+  video = concat(["YUV4MPEG2 W32 H16 F1:1\n", frames[..frames.size - 1]])
+  options = each("in", "-") + " -o a --settle " + each("1s", "60s")
+  with_tool(() => {
+    write_file("in", video)
+    expect run_command(options, input: video) == refused(1, "frame 2: it's cut short", one_page)
+  })
+}
+
 test "another lesson's pages are left alone" with scenarios {
   with_tool(() => {
     write_file("a/page-001-00.00.01.png", "earlier")

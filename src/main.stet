@@ -3,11 +3,12 @@ import cli
 import io
 import system
 import ./folder { Folder, HasPages }
-import ./frames { Frames, Problem }
-import ./lesson { Lesson, Settings }
+import ./frames { Frames }
+import ./lesson { Settings }
 import ./notebook { Percent }
+import ./pipeline { Failure, reading }
 import ./rate { Rate, Span }
-import ./strokes { Layers, Pen, Separator, usual_pen }
+import ./strokes { Pen, usual_pen }
 
 // Nothing is overwritten or removed, since `save_new` only takes a name that's free.
 claim never uses files except [files.read, io.make_folders, io.lock, io.save_new]
@@ -31,18 +32,6 @@ Options is cli.Cli {
   pen as "--pen PIXELS"
 }
 
-type Failure = bad_input(Text) | cannot_read(Text) | cannot_save(Text)
-
-// `frame` counts from 1.
-fn reading<T>(frame: Int, read: fn() -> T fails Problem | io.Error) -> T fails Failure {
-  read() catch e {
-    match e {
-      Problem(problem) => fail Failure.bad_input("frame {frame}: {problem.message}")
-      io.Error(reason) => fail Failure.cannot_read("{reason}")
-    }
-  }
-}
-
 fn saving<T>(save: fn() -> T fails HasPages | io.Error) -> T fails Failure {
   save() catch e {
     match e {
@@ -52,60 +41,26 @@ fn saving<T>(save: fn() -> T fails HasPages | io.Error) -> T fails Failure {
   }
 }
 
-fn read_layers(edit frames: Frames, edit separator: Separator) -> Layers {
-  var band = List<u8>()
-  loop {
-    frames.read_band(edit band)
-    layers = frames.format.with_pixels(band, pixels => separator.add_rows(pixels)) else continue
-    frames.finish_frame()
-    return layers
-  }
-}
-
 fn run(options: Options) {
-  var frames = reading(1, () => Frames.open(options.file?.path()))
+  frames = reading(1, () => Frames.open(options.file?.path()))
   (width, height) = (frames.format.width, frames.format.height)
   rate = options.fps else frames.format.rate else Rate { frames: 1, seconds: 1 }
   pen = options.pen else usual_pen(width, height)
   settings = Settings { rate, settling_time: options.settle, substantial: options.erasure, pen }
-
-  // Nothing large is allocated, and no folder is made, until there's a whole frame.
-  var separator = Separator.new(width, height, pen)
-  var look: Layers? = reading(1, () => read_layers(edit frames, edit separator))
-  var folder = saving(() => Folder.claim_empty(options.out.path()))
-
-  // If the recording breaks off, the board as it stood then is still saved.
-  var lesson = Lesson.new(width, height, settings)
-  var damage: Failure? = none
-  var has_frame = true
-  var count = 0
-  while has_frame {
-    if look.take() is some(layers) and lesson.look(count, layers) is some(page) {
-      saving(() => folder.add(page, width, rate))
-    }
-
-    count += 1
-    has_frame = reading(count + 1, () => {
-      if not frames.advance() { return false }
-      if settings.looks_at(count) {
-        look = read_layers(edit frames, edit separator)
-      } else {
-        frames.finish_frame()
+  out = options.out.path()
+  pipeline.follow<Folder>(frames, settings, (edit folder, take news) => {
+    match news {
+      :began => folder = saving(() => Folder.claim_empty(out))
+      :page(page) | :last_page(page) => {
+        edit claimed = folder else panic("a recording begins before its first page")
+        saving(() => claimed.add(page, width, rate))
+        if news is :last_page(_) and page.is_blank() {
+          Log.line("board-notes: no writing was found")
+        }
       }
-
-      true
-    }) catch failure {
-      damage = failure
-      false
+      :damage(failure) => fail failure
     }
-  }
-
-  if lesson.finish(count) is some(page) {
-    saving(() => folder.add(page, width, rate))
-    if page.is_blank() { Log.line("board-notes: no writing was found") }
-  }
-
-  if damage is some(failure) { fail failure }
+  })
 }
 
 fn report_error(exit_code: u8, message: Str) -> u8 {

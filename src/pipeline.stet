@@ -1,0 +1,215 @@
+// Takes a recording through four stages: reading it, splitting its frames into layers, following
+// the lesson, and handing over pages. With more than one core, each stage has a thread, so that the
+// input is read as fast as it can come.
+import cores
+import io
+import queue { Queue, Request, Response }
+import ./frames { Format, Frames, Problem }
+import ./lesson { Lesson, Settings }
+import ./notebook { Page }
+import ./strokes { Layers, Separator }
+
+pub type Failure = bad_input(Text) | cannot_read(Text) | cannot_save(Text)
+
+// `frame` counts from 1.
+pub fn reading<T>(frame: Int, read: fn() -> T fails Problem | io.Error) -> T fails Failure {
+  read() catch e {
+    match e {
+      Problem(problem) => fail Failure.bad_input("frame {frame}: {problem.message}")
+      io.Error(reason) => fail Failure.cannot_read("{reason}")
+    }
+  }
+}
+
+// How many whole frames there were, and what was wrong with the next.
+data Ending { frames: Size, damage: Failure? }
+
+// These are what each stage passes to the next.
+type Piece = band(List<u8>) | whole_frame(Size) | end(Ending)
+type Look = frame(Size, Layers) | end(Ending)
+
+pub type News =
+  | began  // There's at least one whole frame.
+  | page(Page)
+  | last_page(Page)
+  | damage(Failure)
+
+type Source { frames: Frames, settings: Settings, count: Size = 0, is_between_frames: Bool = false }
+
+// `spare_band` gives a list to read into. A frame that isn't looked at has no pieces.
+fn Source.next(edit self, spare_band: fn() -> List<u8>) -> Piece {
+  loop {
+    piece = reading(@count + 1, () => @step(spare_band)) catch failure {
+      return :end(Ending { frames: @count, damage: failure })
+    }
+
+    return piece else continue
+  }
+}
+
+fn Source.step(edit self, spare_band: fn() -> List<u8>) -> Piece? {
+  if @is_between_frames and not @frames.advance() {
+    return :end(Ending { frames: @count, damage: none })
+  }
+
+  @is_between_frames = false
+  is_wanted = @settings.looks_at(@count)
+  if is_wanted and @frames.rows_left > 0 {
+    var band = spare_band()
+    @frames.read_band(edit band)
+    return :band(band)
+  }
+
+  @frames.finish_frame()
+  @is_between_frames = true
+  @count += 1
+  if is_wanted { :whole_frame(@count - 1) } else { none }
+}
+
+// A frame's layers are held back until the rest of it has been read.
+type Splitter { format: Format, separator: Separator, layers: Layers? = none }
+
+fn Splitter.new(format: Format, settings: Settings) -> Splitter {
+  Splitter { format, separator: Separator.new(format.width, format.height, settings.pen) }
+}
+
+fn Splitter.add(edit self, take piece: Piece, give_back: fn(take List<u8>)) -> Look? {
+  match take piece {
+    :band(band) => {
+      format = copy @format
+      @layers = format.with_pixels(band, pixels => @separator.add_rows(pixels))
+      give_back(band)
+      none
+    }
+    :whole_frame(frame) => :frame(frame, @layers.take() else panic("its last band came before"))
+    :end(ending) => :end(ending)
+  }
+}
+
+// There's no lesson until there's a whole frame, so a header alone can't cost a frame's memory.
+type Follower { format: Format, settings: Settings, lesson: Lesson? = none }
+
+fn Follower.add<E>(edit self, take look: Look, tell: fn(take News) fails E) {
+  match take look {
+    :frame(frame, layers) => {
+      if @lesson is none {
+        tell(:began)
+        @lesson = Lesson.new(@format.width, @format.height, @settings)
+      }
+
+      if edit @lesson is some(lesson) and lesson.look(frame, layers) is some(page) {
+        tell(:page(page))
+      }
+    }
+
+    // If the recording breaks off, the board as it stood then is still saved.
+    :end(ending) => {
+      if @lesson.take() is some(lesson) and lesson.finish(ending.frames) is some(page) {
+        tell(:last_page(page))
+      }
+
+      if ending.damage is some(failure) { tell(:damage(failure)) }
+    }
+  }
+}
+
+// Passes on the recording's news in order, until `handle` fails. That edits a state of its own,
+// which begins as none.
+pub fn follow<S: Owned>(
+  take frames: Frames,
+  settings: Settings,
+  handle: concurrent fn(edit S?, take News) fails Failure,
+) {
+  source = Source { frames, settings }
+  if cores.count() > 1 { follow_on_threads(source, handle) } else { follow_in_turn(source, handle) }
+}
+
+fn follow_in_turn<S: Owned>(take source: Source, handle: fn(edit S?, take News) fails Failure) {
+  (format, settings) = (copy source.frames.format, copy source.settings)
+  var splitter = Splitter.new(format, settings), follower = Follower { format, settings }
+  var spare = List<u8>(), state: S? = none, has_ended = false
+  while not has_ended {
+    piece = source.next(() => replace(edit spare, []))
+    has_ended = piece is :end(_)
+    if splitter.add(piece, (take band) => { spare = band }) is some(look) {
+      follower.add(look, (take item) => handle(edit state, item))
+    }
+  }
+}
+
+// The only way to move a value to another thread is through a queue, so the source has one too.
+locked port Sources = Queue<Source> { handle }
+locked port Spares = Queue<List<u8>> { handle }
+locked port Pieces = Queue<Piece> { handle }
+locked port Looks = Queue<Look> { handle }
+locked port AllNews = Queue<News> { handle }
+
+fn sources(take request: Request<Source>) -> Response<Source> { Sources.handle(request) }
+
+fn spares(take request: Request<List<u8>>) -> Response<List<u8>> { Spares.handle(request) }
+
+fn pieces(take request: Request<Piece>) -> Response<Piece> { Pieces.handle(request) }
+
+fn looks(take request: Request<Look>) -> Response<Look> { Looks.handle(request) }
+
+fn news(take request: Request<News>) -> Response<News> { AllNews.handle(request) }
+
+// How far a stage may get ahead of the next. More would cost memory, and save no time.
+const most_bands = 4
+const most_waiting = 2
+
+// If `handle` fails, the other threads' waits are canceled, which ends their loops.
+fn follow_on_threads<S: Owned>(
+  take source: Source,
+  handle: concurrent fn(edit S?, take News) fails Failure,
+) {
+  (format, settings) = (copy source.frames.format, copy source.settings)
+  with Sources = Queue<Source>.new(1),
+      Spares = Queue<List<u8>>.new(most_bands),
+      Pieces = Queue<Piece>.new(2 * most_bands),
+      Looks = Queue<Look>.new(most_waiting),
+      AllNews = Queue<News>.new(most_waiting) {
+    _ = queue.put(sources, source)
+    for _ in 0..most_bands { _ = queue.put(spares, List<u8>()) }
+    cores.each(4, stage => match stage {
+      0 => hand_over_news(handle)
+      1 => read_pieces()
+      2 => split_pieces(Splitter.new(format, settings))
+      else => follow_looks(Follower { format, settings })
+    })
+  }
+}
+
+fn read_pieces() {
+  :ok(opened) = queue.pop(sources) else return
+  var source = opened, has_ended = false
+  while not has_ended {
+    piece = source.next(() => if queue.pop(spares) is :ok(band) { band } else { List<u8>() })
+    has_ended = piece is :end(_)
+    if not queue.put(pieces, piece) { break }
+  }
+
+  queue.close(pieces)
+}
+
+fn split_pieces(take splitter: Splitter) {
+  while queue.pop(pieces) is :ok(piece) {
+    look = splitter.add(piece, (take band) => { _ = queue.put(spares, band) }) else continue
+    _ = queue.put(looks, look)
+  }
+
+  queue.close(looks)
+}
+
+fn follow_looks(take follower: Follower) {
+  while queue.pop(looks) is :ok(look) {
+    follower.add(look, (take item) => { _ = queue.put(news, item) })
+  }
+
+  queue.close(news)
+}
+
+fn hand_over_news<S: Owned>(handle: fn(edit S?, take News) fails Failure) {
+  var state: S? = none
+  while queue.pop(news) is :ok(item) { handle(edit state, item) }
+}

@@ -29,7 +29,7 @@ inline fn spilled_across(tile: Tile) -> [Tile; 3] {
 // edge.
 pub simd fn Bitmap.spread(self) -> Bitmap {
   (near, stride) = (@cells_with(1).grown(1), @stride())
-  var spread = @unbuilt(@tiles.size + @tiles.size / 2)
+  var spread = Builder.new(@groups.size)
 
   // These are three rows of cells, each with a spare one at either end.
   var above = List.filled(64 * stride + 2, u64(0)), middle = copy above, below = copy above
@@ -55,11 +55,11 @@ pub simd fn Bitmap.spread(self) -> Bitmap {
     swap(edit middle, edit below)
   }
 
-  spread
+  spread.finish(@columns, @height)
 }
 
 // Adds a row of cells, which are blank apart from those that are `wanted`, and clears their tiles.
-inline fn Bitmap.move_in(edit self, edit tiles: [Tile], wanted: [u64]) {
+inline fn Builder.move_in(edit self, edit tiles: [Tile], wanted: [u64]) {
   for word, cells in wanted {
     edit part = tiles.chunk(word, 64)
     used = if cells == 0 { 0 } else { cells & masks.bitmask_x64(k => part[k] != 0) }
@@ -140,11 +140,11 @@ simd fn Bitmap.without_joined(self, starts: Bitmap) -> Bitmap {
 
 // A copy in which full cells count as mixed, so that any pixel can be removed in place.
 inline fn Bitmap.with_every_tile(self) -> Bitmap {
-  var result = @unbuilt(@tiles.size)
-  for group in @groups {
-    mixed = group.full | group.mixed
-    result.groups.push(Group { full: 0, mixed, first: result.tiles.size })
-    each_bit(mixed, bit => result.tiles.push(@tile_in(group, bit)))
+  var result = @cleared()
+  for i, group in @groups {
+    (mixed, list) = (group.full | group.mixed, i / groups_per_list)
+    result.groups[i] = Group { full: 0, mixed, first: u16(result.tiles[list].size) }
+    each_bit(mixed, bit => result.tiles[list].push(@tile_in(i, bit)))
   }
 
   result
@@ -152,8 +152,8 @@ inline fn Bitmap.with_every_tile(self) -> Bitmap {
 
 // Removes the pixels of that cell that the inflow reaches, and returns them.
 inline fn Bitmap.flood(edit self, inflow: Inflow) -> Tile {
-  group = @groups[inflow.row * @stride() + inflow.column / 64]
-  edit tile = @tiles[group.first + (group.mixed & low_bits(inflow.column % 64)).count_ones()]
+  i = inflow.row * @stride() + inflow.column / 64
+  edit tile = @tiles[i / groups_per_list][@groups[i].position(u64(1) << (inflow.column % 64))]
   var wet: Tile = 0, wetter = tile & inflow.pixels
   while wetter != wet { (wet, wetter) = (wetter, tile & spilled(wetter)[1][1]) }
   tile &= ~wet

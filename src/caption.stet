@@ -14,7 +14,7 @@ const strip_dots = 9
 
 // Returns the board with the strip added. `time` has only digits and colons, and may be empty. It's
 // cut off where a board is too narrow for it.
-pub fn with_caption(take board: Bitmap, time: Str) -> Bitmap {
+pub fn with_caption(board: Bitmap, time: Str) -> Bitmap {
   dot = max(board.height / 180, 1)
   (top, height) = (board.height + 2 * dot, board.height + strip_dots * dot)
   var strip = Mask.empty(board.columns, height.ceil_div(cell_size))

@@ -1,6 +1,6 @@
 // Draws small frames of a board, for the tests of other modules.
 import random
-import ./bitmap { Bitmap }
+import ./bitmap { Bitmap, Builder }
 import ./plain/bitmap as plain
 import ./strokes { Layers, Pen, Separator }
 
@@ -106,7 +106,7 @@ pub fn bitmap_of(patches: [Patch], across: Size = width, down: Size = height) ->
 }
 
 pub fn packed(marks: plain.Bitmap) -> Bitmap {
-  var bitmap = Bitmap.empty(8 * marks.columns, 0)
+  var bitmap = Builder.new(0)
   line = marks.columns.round_up(64)
   for top in 0..marks.height by 8 {
     rows = min(8, marks.height - top)
@@ -115,10 +115,10 @@ pub fn packed(marks: plain.Bitmap) -> Bitmap {
       strip.chunk(y, line)[..marks.columns].copy_from(marks.row(top + y))
     }
 
-    bitmap.add_strip(strip, rows)
+    bitmap.add_strip(strip)
   }
 
-  bitmap
+  bitmap.finish(marks.columns, marks.height)
 }
 
 pub fn unpacked(bitmap: Bitmap) -> plain.Bitmap {

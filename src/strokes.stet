@@ -2,7 +2,7 @@
 import masks
 import cpu/simd512
 import ./backdrop { Backdrop }
-import ./bitmap { Bitmap, cell_size }
+import ./bitmap { Bitmap, Builder, cell_size }
 import ./closing { lanes, padded }
 import ./grid { Grid }
 import ./levels { Edges }
@@ -48,7 +48,7 @@ pub type Separator {
 }
 
 // The bitmap so far, and the row of cells that's being filled in, as `add_strip` takes it.
-data Marks { bitmap: Bitmap, strip: List<u8> }
+data Marks { bitmap: Builder, strip: List<u8> }
 
 pub fn Separator.new(width: Size, height: Size, pen: Pen) -> Separator {
   // Halving and blurring smear a stroke by up to 3 pixels, and the window has to span that.
@@ -56,7 +56,7 @@ pub fn Separator.new(width: Size, height: Size, pen: Pen) -> Separator {
   backdrop = Backdrop.new(width.ceil_div(2), height.ceil_div(2), radius)
   row = List.filled(padded(width.ceil_div(2)), u8(0))
   strip = List.filled(cell_size * padded(width.ceil_div(cell_size)), u8(0))
-  marks = Marks { bitmap: Bitmap.empty(width, 0), strip }
+  marks = Marks { bitmap: Builder.new(0), strip }
   Separator {
     width,
     height,
@@ -116,8 +116,8 @@ simd fn Separator.finish_frame(edit self) -> Layers {
   Layers {
     level: copy smooth.high,
     edges: Edges.of(@plain.take_levels(), smooth),
-    dark: replace(edit @dark.bitmap, Bitmap.empty(@width, 0)),
-    faint: replace(edit @faint.bitmap, Bitmap.empty(@width, 0)),
+    dark: @dark.bitmap.finish(@width.ceil_div(cell_size), @height),
+    faint: @faint.bitmap.finish(@width.ceil_div(cell_size), @height),
   }
 }
 
@@ -183,7 +183,7 @@ simd fn Separator.mark_rows(edit self) {
 
 fn Marks.end_strip(edit self, lines: Size) {
   @strip[lines * (@strip.size / cell_size)..].fill(0)
-  @bitmap.add_strip(@strip, lines)
+  @bitmap.add_strip(@strip)
 }
 
 // Each item of the backdrop sets the limits of four pixels. The other arguments each have two rows.

@@ -1,0 +1,100 @@
+// Makes a bitmap from its groups, in reading order.
+part of bitmap
+
+const most_tiles = 64 * groups_per_list
+
+pub type Builder {
+  groups: List<Group> = [],
+  lists: List<List<Tile>> = [],
+  // The first `count` of these will be the next list.
+  tiles: [Tile; most_tiles] = [0; most_tiles],
+  count: u16 = 0,
+}
+
+// `groups` is how many to make room for.
+pub inline fn Builder.new(groups: Size) -> Builder {
+  var builder = Builder {}
+  builder.groups.reserve(groups)
+  builder.lists.reserve(lists_for(groups))
+  builder
+}
+
+// Returns the bitmap, and starts another.
+pub fn Builder.finish(edit self, columns: Size, height: Size) -> Bitmap {
+  if @groups.size % groups_per_list != 0 { @end_list() }
+  Bitmap { columns, height, groups: replace(edit @groups, []), tiles: replace(edit @lists, []) }
+}
+
+// Adds a row of cells. `lines` has eight rows of pixels, with a byte for each cell. Each is padded
+// with zeros to a multiple of 64.
+pub simd fn Builder.add_strip(edit self, lines: [u8]) {
+  require lines.size % (8 * 64) == 0
+
+  stride = lines.size / (8 * 64)
+  for word in 0..stride {
+    var bytes = [[u8(0); 64]; 8], joined = [u8(0); 64]
+    for y in 0..8 {
+      part = lines.chunk(y * stride + word, 64)
+      for k in 0..64 { bytes[y][k] = part[k] }
+      for k in 0..64 { joined[k] |= part[k] }
+    }
+
+    @add_group(0, masks.bitmask_x64(k => joined[k] != 0), bit => {
+      var tile: Tile = 0
+      for y in 0..8 { tile |= u64(bytes[y][bit.trailing_zeros()]) << (8 * y) }
+      tile
+    })
+  }
+}
+
+// Takes the cells that are known to be full, and the others that may have any pixels. `tile_at` is
+// given the bit of each of those.
+inline fn Builder.add_group(edit self, full: u64, open: u64, tile_at: fn(u64) -> Tile) {
+  var filled = full, mixed = open, end: Size = @count
+  each_bit(open, bit => {
+    tile = tile_at(bit)
+    @tiles[end] = tile
+    if is_mixed(tile) {
+      end += 1
+    } else {
+      mixed ^= bit
+      filled |= tile & bit
+    }
+  })
+
+  @push(filled, mixed, end - @count)
+}
+
+// The same, but `nth_tile` is given a count of the open cells before each, so it can use vectors.
+inline fn Builder.add_in_order(edit self, full: u64, open: u64, nth_tile: fn(Size) -> Tile) {
+  count = open.count_ones()
+  edit tiles = @tiles[@count..][..count]
+  var in_any: Tile = 0, in_all = whole, kept = 0
+  for k in 0..count {
+    tile = nth_tile(k)
+    tiles[k] = tile
+    (in_any, in_all, kept) = (in_any | tile, in_all & tile, kept + Int(is_mixed(tile)))
+  }
+
+  if kept == count {
+    @push(full, open, count)
+  } else if in_any == 0 or in_all == whole {
+    @push(full | (open & in_all), 0, 0)
+  } else {
+    @add_group(full, open, bit => nth_tile((open & (bit -% 1)).count_ones()))
+  }
+}
+
+inline fn is_mixed(tile: Tile) -> Bool { (tile +% 1) > 1 }
+
+// Adds a group whose `count` tiles have just been put in place.
+inline fn Builder.push(edit self, full: u64, mixed: u64, count: Size) {
+  @groups.push(Group { full, mixed, first: if mixed == 0 { 0 } else { @count } })
+  @count += u16(count)
+  if @groups.size % groups_per_list == 0 { @end_list() }
+}
+
+fn Builder.end_list(edit self) {
+  @lists.push(copy @tiles[..@count])
+  @count = 0
+}

@@ -1,9 +1,8 @@
 // Compares the program with the plain version, frame by frame.
 import random
 import ./bitmap { Bitmap }
-import ./grid { Grid }
+import ./conversions { mask_of, unpacked }
 import ./lesson { Lesson, Settings }
-import ./mask { Mask }
 import ./notebook { Page }
 import ./plain/bitmap as plain_bitmap
 import ./plain/lesson as plain_lesson
@@ -11,7 +10,7 @@ import ./plain/notebook as plain_notebook
 import ./rate { Rate }
 import ./scenes { Clothes, Patch, Ruling, Scene, dashes, digits, teacher_at }
 
-fn expect_same(fast: Bitmap, plain: plain_bitmap.Bitmap) { expect scenes.unpacked(fast) == plain }
+fn expect_same(fast: Bitmap, plain: plain_bitmap.Bitmap) { expect unpacked(fast) == plain }
 
 fn expect_same_page(fast: Page?, plain: plain_notebook.Page?) {
   expect fast?.frame == plain?.frame
@@ -35,9 +34,7 @@ fn compare(width: Size, height: Size, settings: Settings, frames: [List<u8>]) {
     expect_same(sight.marked, plain_sight.marked)
     expect_same(sight.bright, plain_sight.bright)
     expect_same(sight.bare, plain_sight.bare)
-    cells = plain_sight.unsure
-    unsure = Grid { width: cells.width, height: cells.height, items: cells.items }
-    expect sight.unsure == Mask.of(unsure, item => item == 255)
+    expect sight.unsure == mask_of(plain_sight.unsure)
   }
 
   expect_same_page(fast.finish(frames.size), plain.finish())

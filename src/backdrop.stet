@@ -1,8 +1,8 @@
 // A frame at half size with its thin marks filled in: the bare board, and any large figure. Only
 // its last few rows are kept, and the levels of its cells.
 import cpu/simd512
-import ./closing { Closing, lanes, padded }
-import ./grid { Grid }
+import ./closing { Closing }
+import ./grid { Grid, lanes, padded }
 import ./levels { Levels }
 
 // The backdrop is at half size, so a cell is 4 of its items wide.
@@ -20,8 +20,8 @@ pub type Backdrop {
   // The darkest and the brightest down each column of a row of cells, after a neutral margin.
   low_line: List<u8>,
   high_line: List<u8>,
-  lows: List<u8> = [],
-  highs: List<u8> = [],
+  lows: List<List<u8>> = [],
+  highs: List<List<u8>> = [],
 }
 
 pub fn Backdrop.new(width: Size, height: Size, radius: Size) -> Backdrop {
@@ -53,11 +53,11 @@ pub fn Backdrop.last_row(self) -> [u8] { @recent.chunk((@rows - 1) % cell_span, 
 
 // Returns the finished frame's levels, and starts on the next frame.
 pub fn Backdrop.take_levels(edit self) -> Levels {
-  (width, height) = (@width.ceil_div(cell_items), @height.ceil_div(cell_items))
+  width = @width.ceil_div(cell_items)
   @rows = 0
   Levels {
-    low: Grid { width, height, items: replace(edit @lows, []) },
-    high: Grid { width, height, items: replace(edit @highs, []) },
+    low: Grid { width, rows: replace(edit @lows, []) },
+    high: Grid { width, rows: replace(edit @highs, []) },
   }
 }
 
@@ -88,15 +88,11 @@ simd fn Backdrop.measure(edit self, row: Size) {
   low[@width..].fill(255)
   high[@width..].fill(0)
   columns = @width.ceil_div(cell_items)
-  add_cells(@low_line[lanes - 1..], columns, edit @lows, (a, b) => min(a, b))
-  add_cells(@high_line[lanes - 1..], columns, edit @highs, (a, b) => max(a, b))
-}
-
-inline fn add_cells(line: [u8], columns: Size, edit cells: List<u8>, pick: fn(u8, u8) -> u8) {
-  start = cells.size
-  cells.grow_by(padded(columns), 0)
-  pick_across(line, edit cells[start..], pick)
-  cells.truncate(start + columns)
+  var lows = List.filled(padded(columns), u8(0)), highs = copy lows
+  pick_across(@low_line[lanes - 1..], edit lows, (a, b) => min(a, b))
+  pick_across(@high_line[lanes - 1..], edit highs, (a, b) => max(a, b))
+  @lows.push(lows)
+  @highs.push(highs)
 }
 
 inline fn pick_across(line: [u8], edit cells: [u8], pick: fn(u8, u8) -> u8) {

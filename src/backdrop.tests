@@ -1,4 +1,5 @@
 import random
+import ./plain/grid as plain
 
 type Width = Int where 1 <= it <= 300
 type Height = Int where 1 <= it <= 10
@@ -9,7 +10,12 @@ test "levels agree with a look at every item in and around the cell" (
   seed: u32,
 ) {
   var rng = random.new(seed)
-  backdrop = Grid { width, height, items: List.filled_by(width * height, _ => u8(rng.below(256))) }
+  backdrop = plain.Grid {
+    width,
+    height,
+    items: List.filled_by(width * height, _ => u8(rng.below(256))),
+  }
+
   var measured = Backdrop.new(width, height, 0)
   for y in 0..height {
     expect measured.step(backdrop.row(y) + List.filled(padded(width) - width, u8(rng.below(256))))
@@ -23,8 +29,8 @@ test "levels agree with a look at every item in and around the cell" (
         near.extend(backdrop.row(y)[max(4 * column - 1, 0)..min(4 * column + 5, width)])
       }
 
-      expect levels.low.row(row)[column] == near.min()
-      expect levels.high.row(row)[column] == near.max()
+      expect levels.low.rows[row][column] == near.min()
+      expect levels.high.rows[row][column] == near.max()
     }
   }
 }

@@ -1,6 +1,6 @@
 import random
 import ./plain/bitmap as plain_bitmap
-import ./scenes { packed, unpacked }
+import ./conversions { packed, unpacked }
 
 type Width = Int where 1 <= it <= 40
 type Height = Int where 1 <= it <= 20

@@ -2,9 +2,7 @@
 // are. This is a morphological closing. It takes a row at a time, and keeps only what the window
 // spans, so its work stays in the processor's cache.
 import cpu/simd512
-
-// Rows are padded to a multiple of this, and what's in the padding doesn't matter.
-pub const lanes = 64
+import ./grid { lanes, padded }
 
 pub type Closing { maximum: Slider, minimum: Slider, between: List<u8> }
 
@@ -169,5 +167,3 @@ inline fn join_spans(
     }
   }
 }
-
-pub inline fn padded(size: Size) -> Size { (size + lanes - 1) / lanes * lanes }

@@ -1,5 +1,5 @@
 import random
-import ./plain/grid { Grid }
+import ./plain/grid as plain { Grid }
 
 type Width = Int where 1 <= it <= 200
 type Height = Int where 1 <= it <= 30

@@ -1,6 +1,8 @@
+import ./conversions { grid_of }
+
 fn mask_of(rows: [Str], symbol: u8) -> Mask {
   items = rows.flat_map(row => copy row.bytes)
-  Mask.of(Grid { width: rows[0].size, height: rows.size, items }, item => item == symbol)
+  Mask.of(grid_of(items, rows[0].size), item => item == symbol)
 }
 
 // A hand holds a pen, with a word further left and a magnet on the right.

@@ -1,55 +1,56 @@
-// A rectangle of bytes, and the vector code that slides a small window over one.
+// A byte for each cell of a frame.
 import cpu/simd512
 
-pub data Grid { width: Size, height: Size, items: List<u8> } where items.size == width * height
+// Rows are padded to a multiple of this, and what's in the padding doesn't matter.
+pub const lanes = 64
+
+pub inline fn padded(size: Size) -> Size { (size + lanes - 1) / lanes * lanes }
+
+// Each row is a list of its own, since a thread's heap is slow to reuse blocks of 16 KB or more.
+pub data Grid { width: Size, rows: List<List<u8>> = [] }
 
 pub fn Grid.filled(width: Size, height: Size, value: u8) -> Grid {
-  Grid { width, height, items: List.filled(width * height, value) }
+  Grid { width, rows: List.filled(height, List.filled(padded(width), value)) }
 }
 
-pub fn Grid.row(self, y: Int) -> edit [u8] { @items[y * @width..(y + 1) * @width] }
+pub fn Grid.height(self) -> Size { @rows.size }
 
 // Gives each item the largest or the smallest of itself and its eight neighbors.
 pub simd fn Grid.around(self, pick: fn(u8, u8) -> u8) -> Grid {
   simd512.enable()
-  var down = List.filled(@items.size, u8(0)), around = Grid.filled(@width, @height, 0)
-  pick_of_three(@items, @width, edit down, pick)
-
-  // Going across treats the grid as one long row, so the ends of each real row are done again.
-  pick_of_three(down, 1, edit around.items, pick)
-  inward = min(1, @width - 1)
-  for first in 0..down.size by @width {
-    last = first + @width - 1
-    around.items[first] = pick(down[first], down[first + inward])
-    around.items[last] = pick(down[last], down[last - inward])
+  var around = copy self, line = List.filled(padded(@width) + 2 * lanes, u8(0))
+  for y, row in @rows {
+    (above, below) = (@rows[max(y - 1, 0)][..], @rows[min(y + 1, @rows.size - 1)][..])
+    pick_of_three(above, row, below, edit line[lanes..lanes + row.size], pick)
+    line[lanes - 1] = line[lanes]
+    line[lanes + @width] = line[lanes + @width - 1]
+    pick_of_three(line[lanes - 1..], line[lanes..], line[lanes + 1..], edit around.rows[y], pick)
   }
 
   around
 }
 
-// Picks from each item and those that are `gap` before it and after it, where there are any.
-inline fn pick_of_three(items: [u8], gap: Size, edit out: [u8], pick: fn(u8, u8) -> u8) {
-  require out.size == items.size
+inline fn pick_of_three(a: [u8], b: [u8], c: [u8], edit out: [u8], pick: fn(u8, u8) -> u8) {
+  require a.size >= out.size, b.size >= out.size, c.size >= out.size
 
-  if items.size < 2 * gap { return out.copy_from(items) }
-  end = items.size - gap
-  for i in 0..gap { out[i] = pick(items[i], items[i + gap]) }
-  for i in gap..end {
-    out[i] = pick(items[i - gap], pick(items[i], items[i + gap]))
-  }
-
-  for i in end..items.size { out[i] = pick(items[i - gap], items[i]) }
+  for x in 0..out.size { out[x] = pick(a[x], pick(b[x], c[x])) }
 }
 
 // Combines two grids of the same size, item by item.
 pub simd fn Grid.combined(take self, other: Grid, f: fn(u8, u8) -> u8) -> Grid {
-  require other.items.size == @items.size
+  for y in 0..@rows.size {
+    edit row = @rows[y][..]
+    others = other.rows[y][..row.size]
+    for x in 0..row.size { row[x] = f(row[x], others[x]) }
+  }
 
-  for i in 0..@items.size { @items[i] = f(@items[i], other.items[i]) }
   self
 }
 
 pub simd fn Grid.mapped(take self, f: fn(u8) -> u8) -> Grid {
-  for i in 0..@items.size { @items[i] = f(@items[i]) }
+  for edit row in @rows {
+    for edit item in row { item = f(item) }
+  }
+
   self
 }

@@ -1,17 +1,15 @@
 import random
+import ./conversions { grid_of }
 
 type Width = Int where 1 <= it <= 80
 type Height = Int where 1 <= it <= 12
 
 fn random_grid(width: Size, height: Size, seed: u32) -> Grid {
   var rng = random.new(seed)
-  Grid { width, height, items: List.filled_by(width * height, _ => u8(rng.below(256))) }
+  grid_of(List.filled_by(width * height, _ => u8(rng.below(256))), width)
 }
 
-// Past an edge, this repeats the item at that edge.
-fn Grid.at(self, x: Int, y: Int) -> Int {
-  @items[y.clamp(0, @height - 1) * @width + x.clamp(0, @width - 1)]
-}
+fn Grid.at(self, x: Int, y: Int) -> Int { @rows[y][x] }
 
 test "windows agree with a look at every item in them" (width: Width, height: Height, seed: u32) {
   grid = random_grid(width, height, seed)

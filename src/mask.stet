@@ -19,35 +19,26 @@ pub fn Mask.of(grid: Grid, passes: fn(u8) -> Bool) -> Mask {
 }
 
 pub simd fn Mask.of_pairs(a: Grid, b: Grid, passes: fn(u8, u8) -> Bool) -> Mask {
-  require b.items.size == a.items.size
-
   simd512.enable()
-  var mask = Mask.empty(a.width, a.height)
-  stride = mask.stride()
-  for y in 0..a.height {
-    for word in 0..stride {
-      at: Size = y * a.width + 64 * word
-      var bits: u64 = 0
-      if at + 64 <= a.items.size {
-        bits = masks.bitmask_x64(k => passes(a.items[at + k], b.items[at + k]))
-      } else {
-        for i in at..a.items.size { bits |= u64(passes(a.items[i], b.items[i])) << (i - at) }
-      }
-
-      mask.words[y * stride + word] = bits & low_bits(a.width - 64 * word)
+  var mask = Mask.empty(a.width, a.height())
+  for y in 0..a.height() {
+    for word, edit bits in mask.words.chunk(y, mask.stride()) {
+      (some_a, some_b) = (a.rows[y].chunk(word, 64), b.rows[y].chunk(word, 64))
+      bits = masks.bitmask_x64(k => passes(some_a[k], some_b[k]))
     }
   }
 
+  mask.clear_spare_bits()
   mask
 }
 
 // A word whose lowest `count` bits are set, or all of them if that's over 64.
-pub inline fn low_bits(count: Size) -> u64 {
+inline fn low_bits(count: Size) -> u64 {
   if count >= 64 { u64.max_value() } else { (u64(1) << count) - 1 }
 }
 
 // The number of words in a row.
-pub inline fn Mask.stride(self) -> Size { (@width + 63) / 64 }
+inline fn Mask.stride(self) -> Size { (@width + 63) / 64 }
 
 pub fn Mask.add(edit self, run: Run) {
   for word in run.start / 64..run.end.ceil_div(64) {

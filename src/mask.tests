@@ -1,4 +1,5 @@
 import random
+import ./conversions { mask_of }
 import ./plain/grid as plain
 
 type Width = Int where 1 <= it <= 200
@@ -31,8 +32,4 @@ test "each operation agrees with a grid that has a byte for each cell" (
   }
 
   expect painted == gaps and added == mask_of(gaps)
-}
-
-fn mask_of(cells: plain.Grid) -> Mask {
-  Mask.of(Grid { width: cells.width, height: cells.height, items: cells.items }, item => item > 0)
 }

@@ -1,9 +1,11 @@
 import random
+import ./conversions { grid_of, mask_of }
+import ./plain/grid as plain
 
 type Side = Int where 1 <= it <= 10
 
 // Labels each item with the first position in its region, by passing labels on until none changes.
-fn plain_labels(mask: Grid) -> List<Int?> {
+fn plain_labels(mask: plain.Grid) -> List<Int?> {
   size = mask.items.size
   var labels = List.filled_by(size, i => i)
   for _ in 0..size {
@@ -28,13 +30,13 @@ test "regions agree with labels that are passed from item to item" (
 ) {
   var rng = random.new(seed)
   items = List.filled_by(width * height, _ => if rng.below(5) < 3 { u8(255) } else { 0 })
-  grid = Grid { width, height, items }
-  mask = Mask.of(grid, item => item == 255)
+  cells = plain.Grid { width, height, items }
+  mask = mask_of(cells)
 
   var labels = List<Int?>(), painted = Mask.empty(width, height)
   labels.grow_to(items.size, none)
   for region in regions_of(mask) {
-    expect region.total(grid) == 255 * region.size()
+    expect region.total(grid_of(items, width)) == 255 * region.size()
     region.paint(edit painted)
     first = region.runs[0]
     for run in region.runs {
@@ -42,6 +44,6 @@ test "regions agree with labels that are passed from item to item" (
     }
   }
 
-  expect labels == plain_labels(grid)
+  expect labels == plain_labels(cells)
   expect painted == mask
 }

@@ -1,6 +1,7 @@
 // Draws small frames of a board, for the tests of other modules.
 import random
-import ./bitmap { Bitmap, Builder }
+import ./bitmap { Bitmap }
+import ./conversions { packed }
 import ./plain/bitmap as plain
 import ./strokes { Layers, Pen, Separator }
 
@@ -103,27 +104,6 @@ pub fn bitmap_of(patches: [Patch], across: Size = width, down: Size = height) ->
   }
 
   packed(marks)
-}
-
-pub fn packed(marks: plain.Bitmap) -> Bitmap {
-  var bitmap = Builder.new(0)
-  line = marks.columns.round_up(64)
-  for top in 0..marks.height by 8 {
-    rows = min(8, marks.height - top)
-    var strip = List.filled(8 * line, u8(0))
-    for y in 0..rows {
-      strip.chunk(y, line)[..marks.columns].copy_from(marks.row(top + y))
-    }
-
-    bitmap.add_strip(strip)
-  }
-
-  bitmap.finish(marks.columns, marks.height)
-}
-
-pub fn unpacked(bitmap: Bitmap) -> plain.Bitmap {
-  bytes = List.filled_by(bitmap.height, y => bitmap.row(y)).flatten()
-  plain.Bitmap { columns: bitmap.columns, height: bitmap.height, bytes }
 }
 
 // Each has the brightness of its cloth and of its stripes, as a percentage of the board's.

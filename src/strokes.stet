@@ -3,8 +3,7 @@ import masks
 import cpu/simd512
 import ./backdrop { Backdrop }
 import ./bitmap { Bitmap, Builder, cell_size }
-import ./closing { lanes, padded }
-import ./grid { Grid }
+import ./grid { Grid, lanes, padded }
 import ./levels { Edges }
 
 // The widest line, in pixels, that counts as a stroke.

@@ -1,9 +1,8 @@
 import random
-import ./mask { Mask }
-import ./plain/grid as plain_grid
+import ./conversions { items_of, mask_of, packed }
 import ./plain/levels as plain_levels { Levels }
 import ./plain/strokes as plain
-import ./scenes { packed, separate }
+import ./scenes { separate }
 
 type Width = Int where 1 <= it <= 75
 type Height = Int where 1 <= it <= 9
@@ -24,10 +23,6 @@ test "marks agree with a plain comparison of each pixel" (width: Width, height: 
   }
 }
 
-fn mask_of(cells: plain_grid.Grid) -> Mask {
-  Mask.of(Grid { width: cells.width, height: cells.height, items: cells.items }, item => item > 0)
-}
-
 test "layers agree with the plain version's, however the frames are cut into rows" (seed: u32) {
   var rng = random.new(seed)
   (width, height) =
@@ -46,7 +41,7 @@ test "layers agree with the plain version's, however the frames are cut into row
     whole = plain.separate(pixels, width, height, pen)
     (levels, smooth) = (Levels.of(whole.backdrop), Levels.of(whole.smooth_backdrop))
     expect (layers.dark, layers.faint) == (packed(whole.dark), packed(whole.faint))
-    expect layers.level.items == smooth.high.items
+    expect items_of(layers.level) == smooth.high.items
     expect layers.edges == Edges {
       far_from_plain: mask_of(levels.far_from_edges()),
       near_steep: mask_of(levels.steep().window_max(1)),
@@ -69,13 +64,13 @@ test "a line as wide as the pen is a stroke, and leaves the backdrop" (
   expect layers.dark.count() == 2 * pen
   blank = separate(bar(0, 0), 80, 2, pen)
   expect (layers.level, layers.edges) == (blank.level, blank.edges)
-  expect layers.level.items.all(level => level == 200)
+  expect items_of(layers.level).all(level => level == 200)
 }
 
 test "a wide shape stays in the backdrop, and isn't a stroke" {
   layers = separate(bar(20, 30), 80, 2, 8)
   expect layers.faint.is_empty()
-  expect layers.level.items == [200, 200, 200, 60, 60, 130, 200, 200, 200, 200]
+  expect items_of(layers.level) == [200, 200, 200, 60, 60, 130, 200, 200, 200, 200]
 }
 
 test "a board that's lit unevenly has no marks" {

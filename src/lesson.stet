@@ -50,14 +50,14 @@ pub fn Lesson.new(width: Size, height: Size, settings: Settings) -> Lesson {
 }
 
 // Takes each frame that the settings say to look at.
-pub fn Lesson.look(edit self, frame: Size, take layers: Layers) -> Page? {
+pub fn Lesson.look(edit self, frame: Size, layers: Layers) -> Page? {
   view = @viewer.look(layers, @notebook.ink)
-  @window.push(frame, take layers.faint, view)
+  @window.push(frame, layers.faint, view)
   if not @viewer.uncovered.is_empty() {
     @notebook.doubt_was_bare(Bitmap.of_cells(@viewer.uncovered, @dark.height))
   }
 
-  @dark = take layers.dark
+  @dark = layers.dark
   if not @window.is_full() { return none }
 
   // Erasing comes first, so that what was written in a stroke's place isn't on the same page.

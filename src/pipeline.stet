@@ -89,8 +89,8 @@ fn Splitter.add(edit self, take piece: Piece, give_back: fn(take List<u8>)) -> L
 // There's no lesson until there's a whole frame, so a header alone can't cost a frame's memory.
 type Follower { format: Format, settings: Settings, lesson: Lesson? = none }
 
-fn Follower.add<E>(edit self, take look: Look, tell: fn(take News) fails E) {
-  match take look {
+fn Follower.add<E>(edit self, look: Look, tell: fn(take News) fails E) {
+  match look {
     :frame(frame, layers) => {
       if @lesson is none {
         tell(:began)
@@ -142,6 +142,7 @@ locked port Sources = Queue<Source> { handle }
 locked port Spares = Queue<List<u8>> { handle }
 locked port Pieces = Queue<Piece> { handle }
 locked port Looks = Queue<Look> { handle }
+locked port Used = Queue<Look> { handle }
 locked port AllNews = Queue<News> { handle }
 
 fn sources(take request: Request<Source>) -> Response<Source> { Sources.handle(request) }
@@ -151,6 +152,8 @@ fn spares(take request: Request<List<u8>>) -> Response<List<u8>> { Spares.handle
 fn pieces(take request: Request<Piece>) -> Response<Piece> { Pieces.handle(request) }
 
 fn looks(take request: Request<Look>) -> Response<Look> { Looks.handle(request) }
+
+fn used(take request: Request<Look>) -> Response<Look> { Used.handle(request) }
 
 fn news(take request: Request<News>) -> Response<News> { AllNews.handle(request) }
 
@@ -168,6 +171,7 @@ fn follow_on_threads<S: Owned>(
       Spares = Queue<List<u8>>.new(most_bands),
       Pieces = Queue<Piece>.new(2 * most_bands),
       Looks = Queue<Look>.new(most_waiting),
+      Used = Queue<Look>.new(most_waiting + 2),
       AllNews = Queue<News>.new(most_waiting) {
     _ = queue.put(sources, source)
     for _ in 0..most_bands { _ = queue.put(spares, List<u8>()) }
@@ -194,6 +198,7 @@ fn read_pieces() {
 
 fn split_pieces(take splitter: Splitter) {
   while queue.pop(pieces) is :ok(piece) {
+    _ = queue.drain(used)
     look = splitter.add(piece, (take band) => { _ = queue.put(spares, band) }) else continue
     _ = queue.put(looks, look)
   }
@@ -204,6 +209,10 @@ fn split_pieces(take splitter: Splitter) {
 fn follow_looks(take follower: Follower) {
   while queue.pop(looks) is :ok(look) {
     follower.add(look, (take item) => { _ = queue.put(news, item) })
+
+    // The thread that made it frees it. This one would hoard the blocks, and make that one take
+    // more.
+    _ = queue.put(used, look)
   }
 
   queue.close(news)

@@ -11,10 +11,32 @@ const longest_match = 258
 const longest_code = 15
 const end_of_block = 256
 
-type Token = literal(u8) | repeat(length: Int, distance: Int)
+type Token = literal(u8) | repeat(length: u16, distance: u16)
 
-pub fn compress(bytes: [u8], row_size: RowSize) -> List<u8> {
-  tokens = tokens_of(bytes, row_size)
+// It keeps only the bytes that a match could still use, and not the whole picture.
+pub type Compressor {
+  row_size: RowSize,
+  recent: List<u8> = [],
+  at: Size = 0,  // The first of those that no token stands for.
+  tokens: List<Token> = [],
+  checksum: u32 = 1,
+}
+
+pub fn Compressor.new(row_size: RowSize) -> Compressor { Compressor { row_size } }
+
+pub fn Compressor.add(edit self, bytes: [u8]) {
+  @checksum = adler32(@checksum, bytes)
+  @recent.extend(bytes)
+  @add_tokens(@recent.size - longest_match)
+  if @at > @row_size {
+    @recent.remove_range(0, @at - @row_size)
+    @at = @row_size
+  }
+}
+
+pub fn Compressor.finish(take self) -> List<u8> {
+  @add_tokens(@recent.size)
+  tokens = @tokens
   var literal_counts = List.filled(286, 0), distance_counts = List.filled(30, 0)
   literal_counts[end_of_block] = 1
   for token in tokens {
@@ -42,33 +64,28 @@ pub fn compress(bytes: [u8], row_size: RowSize) -> List<u8> {
 
   literals.write(edit out, Symbol { number: end_of_block })
   var stream = out.finish()
-  stream.put_be32(adler32(bytes))
+  stream.put_be32(@checksum)
   stream
 }
 
-fn tokens_of(bytes: [u8], row_size: RowSize) -> List<Token> {
-  var tokens = List<Token>(), at = 0
-  while at < bytes.size {
-    (run, above) = (match_length(bytes, at, 1), match_length(bytes, at, row_size))
+// Adds the tokens that start before `end`.
+fn Compressor.add_tokens(edit self, end: Int) {
+  while @at < end {
+    (run, above) = (match_length(@recent, @at, 1), match_length(@recent, @at, @row_size))
     length = max(run, above)
     if length >= shortest_match {
-      tokens.push(:repeat(length, if run == length { 1 } else { row_size }))
-      at += length
+      @tokens.push(:repeat(u16(length), u16(if run == length { 1 } else { @row_size })))
+      @at += length
     } else {
-      tokens.push(:literal(bytes[at]))
-      at += 1
+      @tokens.push(:literal(@recent[@at]))
+      @at += 1
     }
   }
-
-  tokens
 }
 
 fn match_length(bytes: [u8], at: Int, distance: Int) -> Int {
   if distance > at { return 0 }
-  limit = min(longest_match, bytes.size - at)
-  var length = 0
-  while length < limit and bytes[at + length] == bytes[at + length - distance] { length += 1 }
-  length
+  bytes[at..].first_items(longest_match).common_prefix(bytes[at - distance..]).size
 }
 
 // A symbol may stand for a range of values, and then `extra` says which.
@@ -160,8 +177,9 @@ fn write_block_header(edit out: low_bits.Writer, literals: Code, distances: Code
   for length in literals.lengths + distances.lengths { out.put(u8(length).reverse_bits() >> 4, 4) }
 }
 
-fn adler32(bytes: [u8]) -> u32 {
-  var low: u32 = 1, high: u32 = 0
+// Carries on from the checksum of the bytes before, which is 1 if there are none.
+fn adler32(earlier: u32, bytes: [u8]) -> u32 {
+  var low: u32 = earlier & 0xffff, high: u32 = earlier >> 16
   for chunk in bytes.chunks(5552) {  // This is the most that can't overflow the sums.
     for byte in chunk {
       low += byte

@@ -1,10 +1,20 @@
 type Shade = u8 where it <= 1
 type ShortRow = Int where 1 <= it <= 6
 
+fn tokens_of(bytes: [u8], row_size: RowSize, at_once: Size) -> List<Token> {
+  var compressor = Compressor.new(row_size)
+  for piece in bytes.chunks(at_once) { compressor.add(piece) }
+  compressor.add_tokens(compressor.recent.size)
+  expect compressor.checksum == adler32(1, bytes)
+  compressor.tokens
+}
+
 test "tokens stand for the bytes they were made from" (shades: List<Shade>, row_size: ShortRow) {
   bytes = shades.map(shade => u8(shade)) + List.filled(300, u8(1))
   var expanded = List<u8>()
-  for token in tokens_of(bytes, row_size) {
+  tokens = tokens_of(bytes, row_size, row_size)
+  expect tokens == tokens_of(bytes, row_size, bytes.size)
+  for token in tokens {
     match token {
       :literal(byte) => expanded.push(byte)
       :repeat(length, distance) => {
@@ -44,5 +54,5 @@ test "very uneven counts still give short enough words" {
   expect is_complete(code_lengths(List.filled_by(30, i => 1 << i)))
 }
 
-expect adler32("Wikipedia") == 0x11e6_0398
-expect adler32(List.filled(12_000, u8(255))) == 0x9b1b3d3
+expect adler32(1, "Wikipedia") == 0x11e6_0398
+expect adler32(1, List.filled(12_000, u8(255))) == 0x9b1b3d3

@@ -15,16 +15,16 @@ pub fn encode(width: u16, black: Bitmap, gray: Bitmap) -> List<u8> {
   header.extend([u8(depth), 3, 0, 0, 0])  // It has a palette, and isn't interlaced.
 
   row_size = (Int(width) * depth).ceil_div(8)
-  var rows = List<u8>()
+  var rows = deflate.Compressor.new(row_size + 1)
   for y in 0..black.height {
-    rows.push(0)  // The row has no filter.
-    rows.extend(packed_row(black.row(y), gray.row(y), depth)[..row_size])
+    rows.add([0])  // The row has no filter.
+    rows.add(packed_row(black.row(y), gray.row(y), depth)[..row_size])
   }
 
   var file: List<u8> = [0x89, 'P', 'N', 'G', '\r', '\n', 0x1a, '\n']
   add_chunk(edit file, "IHDR", header)
   add_chunk(edit file, "PLTE", palette[..3 * (depth + 1)])
-  add_chunk(edit file, "IDAT", deflate.compress(rows, row_size + 1))
+  add_chunk(edit file, "IDAT", rows.finish())
   add_chunk(edit file, "IEND", [])
   file
 }

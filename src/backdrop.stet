@@ -2,7 +2,7 @@
 // its last few rows are kept, and the levels of its cells.
 import cpu/simd512
 import ./closing { Closing }
-import ./grid { Grid, lanes, padded }
+import ./grid { lanes, padded }
 import ./levels { Levels }
 
 // The backdrop is at half size, so a cell is 4 of its items wide.
@@ -20,8 +20,7 @@ pub type Backdrop {
   // The darkest and the brightest down each column of a row of cells, after a neutral margin.
   low_line: List<u8>,
   high_line: List<u8>,
-  lows: List<List<u8>> = [],
-  highs: List<List<u8>> = [],
+  pub readonly levels: Levels,
 }
 
 pub fn Backdrop.new(width: Size, height: Size, radius: Size) -> Backdrop {
@@ -33,6 +32,7 @@ pub fn Backdrop.new(width: Size, height: Size, radius: Size) -> Backdrop {
     recent: List.filled(cell_span * padded(width), 0),
     low_line: List.filled(line_size, 255),
     high_line: List.filled(line_size, 0),
+    levels: Levels.new(width.ceil_div(cell_items), height.ceil_div(cell_items)),
   }
 }
 
@@ -51,17 +51,9 @@ pub fn Backdrop.is_finished(self) -> Bool { @rows == @height }
 
 pub fn Backdrop.last_row(self) -> [u8] { @recent.chunk((@rows - 1) % cell_span, padded(@width)) }
 
-// Returns the finished frame's levels, and starts on the next frame.
-pub fn Backdrop.take_levels(edit self) -> Levels {
-  width = @width.ceil_div(cell_items)
-  @rows = 0
-  Levels {
-    low: Grid { width, rows: replace(edit @lows, []) },
-    high: Grid { width, rows: replace(edit @highs, []) },
-  }
-}
+pub fn Backdrop.start_next_frame(edit self) { @rows = 0 }
 
-// Adds the levels of a row of cells.
+// Sets the levels of a row of cells.
 simd fn Backdrop.measure(edit self, row: Size) {
   simd512.enable()
   stride = padded(@width)
@@ -87,12 +79,10 @@ simd fn Backdrop.measure(edit self, row: Size) {
 
   low[@width..].fill(255)
   high[@width..].fill(0)
-  columns = @width.ceil_div(cell_items)
-  var lows = List.filled(padded(columns), u8(0)), highs = copy lows
-  pick_across(@low_line[lanes - 1..], edit lows, (a, b) => min(a, b))
-  pick_across(@high_line[lanes - 1..], edit highs, (a, b) => max(a, b))
-  @lows.push(lows)
-  @highs.push(highs)
+  @levels.set_row(row, (edit lows, edit highs) => {
+    pick_across(@low_line[lanes - 1..], edit lows, (a, b) => min(a, b))
+    pick_across(@high_line[lanes - 1..], edit highs, (a, b) => max(a, b))
+  })
 }
 
 inline fn pick_across(line: [u8], edit cells: [u8], pick: fn(u8, u8) -> u8) {

@@ -32,10 +32,12 @@ pub fn grid_of(items: [u8], width: Size) -> Grid {
     items.chunk(y, width) + List.filled(padded(width) - width, u8(255 * ((y + 1) % 2)))
   })
 
-  Grid { width, rows }
+  Grid { width, height: rows.size, items: rows.flatten() }
 }
 
-pub fn items_of(cells: Grid) -> List<u8> { cells.rows.flat_map(row => copy row[..cells.width]) }
+pub fn items_of(cells: Grid) -> List<u8> {
+  List.filled_by(cells.height, y => copy cells.row(y)[..cells.width]).flatten()
+}
 
 pub fn mask_of(cells: plain_grid.Grid) -> Mask {
   Mask.of(grid_of(cells.items, cells.width), item => item > 0)

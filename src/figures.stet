@@ -37,7 +37,7 @@ pub data Cover {
 // has those behind a faint edge. `marked` is those with any dark pixel.
 pub fn Figures.follow(edit self, hidden: Mask, doubtful: Mask, marked: Mask) -> Cover {
   @hidden_for = @hidden_for.mapped(looks => looks.saturating_add(1))
-  for run in doubtful.inverted().runs() { @hidden_for.rows[run.y][run.start..run.end].fill(0) }
+  for run in doubtful.inverted().runs() { @hidden_for.row(run.y)[run.start..run.end].fill(0) }
 
   // A figure is at least 3 cells across, which leaves out a magnet.
   recent = Mask.of(@hidden_for, looks => looks <= @patience).intersection(doubtful)

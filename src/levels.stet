@@ -1,32 +1,72 @@
 // From the backdrop's brightness in each cell, finds the cells that have no edge near them.
 // A figure has an outline, while shadows and uneven light change gradually.
-import ./grid { Grid }
+import masks
+import cpu/simd512
+import ./grid { Grid, lanes, padded }
 import ./mask { Mask }
 
 // The darkest and the brightest of the backdrop in each cell.
-pub data Levels { low: Grid, high: Grid }
+pub type Levels { width: Size, height: Size, low: List<u8> = [], high: List<u8> = [] }
 
-// The levels of each block of 3 by 3 cells.
-fn Levels.widened(self) -> Levels {
-  Levels { low: @low.around((a, b) => min(a, b)), high: @high.around((a, b) => max(a, b)) }
+// The lists have this many neutral rows above and below, and a vector of neutral items between
+// rows.
+const border = 2
+
+pub fn Levels.new(width: Size, height: Size) -> Levels { Levels { width, height } }
+
+inline fn Levels.stride(self) -> Size { padded(@width) + lanes }
+
+inline fn Levels.start_of(self, y: Int) -> Size { (y + border) * @stride() + lanes }
+
+// Has `measure` fill in the lows and the highs of a padded row.
+pub inline fn Levels.set_row(edit self, y: Size, measure: fn(edit [u8], edit [u8])) {
+  (start, size) = (@start_of(y), @start_of(y + border + 1))
+  if @low.size < size {
+    @low.grow_to(size, 255)
+    @high.grow_to(size, 0)
+  }
+
+  edit low = @low[start..start + padded(@width)]
+  edit high = @high[start..start + padded(@width)]
+  measure(edit low, edit high)
+  low[@width..].fill(255)
+  high[@width..].fill(0)
 }
 
-// How much the backdrop changes in each cell, and its brightest there.
-data Changes { range: Grid, high: Grid }
+pub fn Levels.highs(self) -> Grid {
+  var items = List<u8>()
+  items.reserve(padded(@width) * @height)
+  for y in 0..@height { items.extend(@high[@start_of(y)..][..padded(@width)]) }
+  Grid { width: @width, height: @height, items }
+}
 
-fn Levels.changes(take self) -> Changes {
-  range = @low.combined(@high, (low, high) => high.saturating_sub(low))
-  Changes { range, high: @high }
+// For a vector of cells, how much the backdrop changes around each, and its brightest there.
+data Changes { range: [u8; lanes], high: [u8; lanes] }
+
+// Takes in a square of cells that has that `side`.
+inline fn Levels.changes<side>(self, left: Size, y: Size) -> Changes {
+  var low = [u8(255); lanes], high = [u8(0); lanes]
+  for down in 0..side {
+    start = @start_of(y + down - side / 2) + left - side / 2
+    (lows, highs) = (@low[start..][..lanes + side], @high[start..][..lanes + side])
+    for x in 0..side {
+      for k in 0..lanes {
+        (low[k], high[k]) = (min(low[k], lows[x + k]), max(high[k], highs[x + k]))
+      }
+    }
+  }
+
+  var range = [u8(0); lanes]
+  for k in 0..lanes { range[k] = high[k].saturating_sub(low[k]) }
+  Changes { range, high }
 }
 
 // The cells that change by more than a 24th.
-fn Changes.steep(self) -> Mask {
-  Mask.of_pairs(@range, @high, (range, high) => u16(range) * 24 > high)
-}
+inline fn Changes.steep(self) -> u64 { masks.bitmask_x64(k => u16(@range[k]) * 24 > @high[k]) }
 
 // The cells that have at least that much of the change that's `around` them.
-fn Changes.with_share_of(self, around: Changes, sixths: u8) -> Mask {
-  Mask.of_pairs(@range, around.range, (own, all) => u16(own) * 6 >= u16(all) * sixths)
+inline fn Changes.with_share_of(self, around: Changes, sixths: u8) -> u64 {
+  masks.bitmask_x64(k => u16(@range[k]) * 6 >= u16(around.range[k]) * sixths)
 }
 
 pub data Edges {
@@ -44,25 +84,33 @@ pub data Edges {
 }
 
 // Faint and split edges are looked for in the `smooth` backdrop.
-pub fn Edges.of(take plain: Levels, take smooth: Levels) -> Edges {
-  (far_from_plain, near_steep) = plain_edges(plain)
-  wide = smooth.widened()
-  in_five = wide.widened().changes()
-  (in_one, in_three) = (smooth.changes(), wide.changes())
-  Edges {
-    far_from_plain,
-    near_steep,
-    near_faint: in_one.steep().intersection(in_one.with_share_of(in_three, sixths: 4)).grown(1),
-    split: in_three.steep()
-      .intersection(in_one.with_share_of(in_three, sixths: 2))
-      .intersection(in_three.with_share_of(in_five, sixths: 5)),
-  }
-}
+pub simd fn Edges.of(plain: Levels, smooth: Levels) -> Edges {
+  simd512.enable()
+  (width, height, stride) = (plain.width, plain.height, padded(plain.width) / lanes)
+  var sharp = List.filled(stride * height, u64(0))
+  var gentle = copy sharp, steep = copy sharp, faint = copy sharp, split = copy sharp
+  for y in 0..height {
+    for word in 0..stride {
+      (left, at) = (lanes * word, y * stride + word)
+      (own, near) = (plain.changes<1>(left, y), plain.changes<3>(left, y))
+      sharp[at] = masks.bitmask_x64(k => own.range[k] > own.high[k] / 8)
+      gentle[at] = masks.bitmask_x64(k => near.range[k] <= near.high[k] / 4)
+      steep[at] = own.steep()
 
-fn plain_edges(take levels: Levels) -> (Mask, Mask) {
-  in_three = levels.widened().changes()
-  in_one = levels.changes()
-  edges = Mask.of_pairs(in_one.range, in_one.high, (range, high) => range > high / 8)
-  gentle = Mask.of_pairs(in_three.range, in_three.high, (range, high) => range <= high / 4)
-  (gentle.without(edges.grown(1)), in_one.steep().grown(1))
+      (in_one, in_three) = (smooth.changes<1>(left, y), smooth.changes<3>(left, y))
+      faint[at] = in_one.steep() & in_one.with_share_of(in_three, sixths: 4)
+      steps = in_three.steep() & in_one.with_share_of(in_three, sixths: 2)
+      if steps != 0 {
+        split[at] = steps & in_three.with_share_of(smooth.changes<5>(left, y), sixths: 5)
+      }
+    }
+  }
+
+  near_sharp = Mask.of_words(width, height, sharp).grown(1)
+  Edges {
+    far_from_plain: Mask.of_words(width, height, gentle).without(near_sharp),
+    near_steep: Mask.of_words(width, height, steep).grown(1),
+    near_faint: Mask.of_words(width, height, faint).grown(1),
+    split: Mask.of_words(width, height, split),
+  }
 }

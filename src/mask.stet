@@ -20,14 +20,17 @@ pub fn Mask.of(grid: Grid, passes: fn(u8) -> Bool) -> Mask {
 
 pub simd fn Mask.of_pairs(a: Grid, b: Grid, passes: fn(u8, u8) -> Bool) -> Mask {
   simd512.enable()
-  var mask = Mask.empty(a.width, a.height())
-  for y in 0..a.height() {
-    for word, edit bits in mask.words.chunk(y, mask.stride()) {
-      (some_a, some_b) = (a.rows[y].chunk(word, 64), b.rows[y].chunk(word, 64))
-      bits = masks.bitmask_x64(k => passes(some_a[k], some_b[k]))
-    }
-  }
+  words = List.filled_by(a.items.size / 64, word => {
+    (some_a, some_b) = (a.items.chunk(word, 64), b.items.chunk(word, 64))
+    masks.bitmask_x64(k => passes(some_a[k], some_b[k]))
+  })
 
+  Mask.of_words(a.width, a.height, words)
+}
+
+// The words' spare bits may be set.
+pub fn Mask.of_words(width: Size, height: Size, take words: List<u64>) -> Mask {
+  var mask = Mask { width, height, words }
   mask.clear_spare_bits()
   mask
 }

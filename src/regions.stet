@@ -14,7 +14,7 @@ pub simd fn Region.total(self, values: Grid) -> Int {
   var total = 0
   for run in @runs {
     var part: u32 = 0  // A row is far too short for this to wrap.
-    for value in values.rows[run.y][run.start..run.end] { part = part +% u32(value) }
+    for value in values.row(run.y)[run.start..run.end] { part = part +% u32(value) }
     total += part
   }
 

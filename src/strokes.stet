@@ -111,10 +111,11 @@ simd fn Separator.finish_frame(edit self) -> Layers {
   while not @smooth.is_finished() { _ = @smooth.step(none) }
 
   @rows = 0
-  smooth = @smooth.take_levels()
+  @plain.start_next_frame()
+  @smooth.start_next_frame()
   Layers {
-    level: copy smooth.high,
-    edges: Edges.of(@plain.take_levels(), smooth),
+    level: @smooth.levels.highs(),
+    edges: Edges.of(@plain.levels, @smooth.levels),
     dark: @dark.bitmap.finish(@width.ceil_div(cell_size), @height),
     faint: @faint.bitmap.finish(@width.ceil_div(cell_size), @height),
   }

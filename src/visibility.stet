@@ -103,7 +103,7 @@ pub fn Viewer.look(edit self, layers: Layers, ink: Bitmap) -> View {
   brighter = Mask.of_pairs(level, @remembered, (now, was) => 4 * u16(was) < 3 * u16(now))
   @uncovered = brighter.intersection(known).intersection(clear)
   for run in surely_clear.runs() {
-    @remembered.rows[run.y][run.start..run.end].copy_from(level.rows[run.y][run.start..run.end])
+    @remembered.row(run.y)[run.start..run.end].copy_from(level.row(run.y)[run.start..run.end])
   }
 
   @last_marks = layers.dark.inside(clear)
@@ -194,7 +194,7 @@ fn board_in(open: Mask, cells: CellFacts, is_accepted: fn(RegionFacts) -> Bool) 
 data Area { mask: Mask, size: Int, light: Int }
 
 fn Area.of(region: Region, level: Grid) -> Area {
-  var mask = Mask.empty(level.width, level.height())
+  var mask = Mask.empty(level.width, level.height)
   region.paint(edit mask)
   Area { mask, size: region.size(), light: region.total(level) }
 }

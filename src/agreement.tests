@@ -29,7 +29,8 @@ fn compare(width: Size, height: Size, settings: Settings, frames: [List<u8>]) {
     layers = scenes.separate(pixels, width, height, pen)
     page = if settings.looks_at(frame) { fast.look(frame, layers) } else { none }
     expect_same_page(page, plain.add_frame(pixels))
-    ((since, sight), (plain_since, plain_sight)) = (fast.steady(), plain.steady())
+    if not settings.looks_at(frame) { continue }
+    ((since, sight), (plain_since, plain_sight)) = (fast.steady(layers.dark), plain.steady())
     expect since == plain_since
     expect_same(sight.marked, plain_sight.marked)
     expect_same(sight.bright, plain_sight.bright)

@@ -14,29 +14,20 @@ type Tile = u64
 const whole: Tile = u64.max_value()
 
 // 64 cells of a row, laid out like a word of a Mask. A `full` cell has all of its pixels, and a
-// `mixed` one has only some. Each mixed cell has a tile, and `first` is where those start.
-data Group { full: u64, mixed: u64, first: u16 }
+// `mixed` one has only some. Each mixed cell has a tile, and those start at `first` in the bitmap's
+// `list`.
+data Group { full: u64, mixed: u64, list: u32, first: u16 }
 
-const blank = Group { full: 0, mixed: 0, first: 0 }
-
-// Tiles are kept in short lists, since a thread's heap is slow to reuse blocks of 16 KB or more.
-const groups_per_list = 8
+const blank = Group { full: 0, mixed: 0, list: 0, first: 0 }
 
 pub type Bitmap {
   pub readonly columns: Size,  // In cells.
   pub readonly height: Size,   // In pixels.
   groups: List<Group>,
-  tiles: List<List<Tile>>,
-} where tiles.size == lists_for(groups.size)
+  tiles: List<List<Tile>> = [],
+}
 
 pub Bitmap is Equal
-
-fn lists_for(groups: Size) -> Size { (groups + groups_per_list - 1) / groups_per_list }
-
-fn Bitmap.untiled(columns: Size, height: Size, take groups: List<Group>) -> Bitmap {
-  tiles = List.filled(lists_for(groups.size), List<Tile>())
-  Bitmap { columns, height, groups, tiles }
-}
 
 pub fn Bitmap.empty(width: Size, height: Size) -> Bitmap {
   Bitmap.of_cells(Mask.empty(width.ceil_div(cell_size), height.ceil_div(cell_size)), height)
@@ -44,20 +35,19 @@ pub fn Bitmap.empty(width: Size, height: Size) -> Bitmap {
 
 // An empty one of the same size.
 pub fn Bitmap.cleared(self) -> Bitmap {
-  Bitmap.untiled(@columns, @height, List.filled(@groups.size, blank))
+  Bitmap { columns: @columns, height: @height, groups: List.filled(@groups.size, blank) }
 }
 
 // Adds blank rows of pixels at the bottom.
-pub fn Bitmap.heightened(self, more: Size) -> Bitmap {
-  var groups = copy @groups, tiles = copy @tiles
-  groups.grow_to(@stride() * (@height + more).ceil_div(cell_size), blank)
-  tiles.grow_to(lists_for(groups.size), [])
-  Bitmap { columns: @columns, height: @height + more, groups, tiles }
+pub fn Bitmap.heightened(take self, more: Size) -> Bitmap {
+  @height += more
+  @groups.grow_to(@stride() * @rows(), blank)
+  self
 }
 
 // Returns every pixel of those cells.
 pub fn Bitmap.of_cells(cells: Mask, height: Size) -> Bitmap {
-  Bitmap.untiled(cells.width, height, cells.words.map(full => Group { ..blank, full }))
+  Bitmap { columns: cells.width, height, groups: cells.words.map(full => Group { ..blank, full }) }
 }
 
 // Returns the pixels of those cells that pass the test.
@@ -118,8 +108,14 @@ inline fn Group.position(self, bit: u64) -> Size {
   Int(@first) + (@mixed & (bit -% 1)).count_ones()
 }
 
+inline fn Group.list_in(self, lists: [List<Tile>]) -> [Tile] {
+  if @list < lists.size { lists[@list][..] } else { no_tiles }
+}
+
+const no_tiles: [Tile; 0] = []
+
 inline fn Bitmap.tile_in(self, group: Size, bit: u64) -> Tile {
-  @groups[group].tile(@tiles[group / groups_per_list], bit)
+  @groups[group].tile(@groups[group].list_in(@tiles), bit)
 }
 
 // A cell outside the frame is blank.
@@ -143,7 +139,7 @@ pub simd fn Bitmap.row(self, y: Size) -> List<u8> {
 inline fn Bitmap.each_tile(self, row: Size, visit: fn(Size, Tile)) {
   for word in 0..@stride() {
     i = row * @stride() + word
-    (group, tiles) = (@groups[i], @tiles[i / groups_per_list][..])
+    (group, tiles) = (@groups[i], @groups[i].list_in(@tiles))
     each_bit(group.full | group.mixed, bit => {
       visit(64 * word + bit.trailing_zeros(), group.tile(tiles, bit))
     })
@@ -193,7 +189,7 @@ pub simd fn Bitmap.cells_with(self, least: Int) -> Mask {
   words = List.filled_by(@groups.size, i => {
     group = @groups[i]
     if least == 1 { return group.full | group.mixed }
-    tiles = @tiles[i / groups_per_list][..]
+    tiles = @groups[i].list_in(@tiles)
     var word = group.full, at = Int(group.first)
     each_bit(group.mixed, bit => {
       word |= if tiles[at].count_ones() >= least { bit } else { 0 }
@@ -229,7 +225,7 @@ inline fn Bitmap.combined(self, other: Bitmap, f: fn(u64, u64) -> u64) -> Bitmap
     }
 
     // Most often the cells have tiles on both sides or on just one, which can be read in order.
-    (tiles_a, tiles_b) = (@tiles[i / groups_per_list][..], other.tiles[i / groups_per_list][..])
+    (tiles_a, tiles_b) = (a.list_in(@tiles), b.list_in(other.tiles))
     count = open.count_ones()
     if a.is_tiled_in(open) and b.is_tiled_in(open) {
       (own_a, own_b) = (tiles_a[a.first..][..count], tiles_b[b.first..][..count])

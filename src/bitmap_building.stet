@@ -1,7 +1,8 @@
 // Makes a bitmap from its groups, in reading order.
 part of bitmap
 
-const most_tiles = 64 * groups_per_list
+// Every list has room for this many tiles, so that the heap can reuse any of them for any other.
+const most_tiles = 512
 
 pub type Builder {
   groups: List<Group> = [],
@@ -15,13 +16,12 @@ pub type Builder {
 pub inline fn Builder.new(groups: Size) -> Builder {
   var builder = Builder {}
   builder.groups.reserve(groups)
-  builder.lists.reserve(lists_for(groups))
   builder
 }
 
 // Returns the bitmap, and starts another.
 pub fn Builder.finish(edit self, columns: Size, height: Size) -> Bitmap {
-  if @groups.size % groups_per_list != 0 { @end_list() }
+  if @count > 0 { @end_list() }
   Bitmap { columns, height, groups: replace(edit @groups, []), tiles: replace(edit @lists, []) }
 }
 
@@ -89,12 +89,16 @@ inline fn is_mixed(tile: Tile) -> Bool { (tile +% 1) > 1 }
 
 // Adds a group whose `count` tiles have just been put in place.
 inline fn Builder.push(edit self, full: u64, mixed: u64, count: Size) {
-  @groups.push(Group { full, mixed, first: if mixed == 0 { 0 } else { @count } })
+  if mixed == 0 { return @groups.push(Group { ..blank, full }) }
+  @groups.push(Group { full, mixed, list: u32(@lists.size), first: @count })
   @count += u16(count)
-  if @groups.size % groups_per_list == 0 { @end_list() }
+  if @count > most_tiles - 64 { @end_list() }
 }
 
 fn Builder.end_list(edit self) {
-  @lists.push(copy @tiles[..@count])
+  var list = List<Tile>()
+  list.reserve(most_tiles)
+  list.extend(@tiles[..@count])
+  @lists.push(list)
   @count = 0
 }

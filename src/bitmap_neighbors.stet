@@ -140,20 +140,24 @@ simd fn Bitmap.without_joined(self, starts: Bitmap) -> Bitmap {
 
 // A copy in which full cells count as mixed, so that any pixel can be removed in place.
 inline fn Bitmap.with_every_tile(self) -> Bitmap {
-  var result = @cleared()
+  var result = Builder.new(@groups.size)
   for i, group in @groups {
-    (mixed, list) = (group.full | group.mixed, i / groups_per_list)
-    result.groups[i] = Group { full: 0, mixed, first: u16(result.tiles[list].size) }
-    each_bit(mixed, bit => result.tiles[list].push(@tile_in(i, bit)))
+    var count: Size = 0
+    each_bit(group.full | group.mixed, bit => {
+      result.tiles[result.count + count] = @tile_in(i, bit)
+      count += 1
+    })
+
+    result.push(0, group.full | group.mixed, count)
   }
 
-  result
+  result.finish(@columns, @height)
 }
 
 // Removes the pixels of that cell that the inflow reaches, and returns them.
 inline fn Bitmap.flood(edit self, inflow: Inflow) -> Tile {
   i = inflow.row * @stride() + inflow.column / 64
-  edit tile = @tiles[i / groups_per_list][@groups[i].position(u64(1) << (inflow.column % 64))]
+  edit tile = @tiles[@groups[i].list][@groups[i].position(u64(1) << (inflow.column % 64))]
   var wet: Tile = 0, wetter = tile & inflow.pixels
   while wetter != wet { (wet, wetter) = (wetter, tile & spilled(wetter)[1][1]) }
   tile &= ~wet

@@ -11,7 +11,12 @@ const longest_match = 258
 const longest_code = 15
 const end_of_block = 256
 
-type Token = literal(u8) | repeat(length: u16, distance: u16)
+// A match repeats the byte before or the row above, and holds how far it goes past the shortest.
+type Token = literal(u8) | run(u8) | above(u8)
+
+fn Token.distance(self, row_size: RowSize) -> Int {
+  if self is :above(_) { row_size } else { 1 }
+}
 
 // It keeps only the bytes that a match could still use, and not the whole picture.
 pub type Compressor {
@@ -42,9 +47,9 @@ pub fn Compressor.finish(take self) -> List<u8> {
   for token in tokens {
     match token {
       :literal(byte) => literal_counts[byte] += 1
-      :repeat(length, distance) => {
-        literal_counts[length_symbol(length).number] += 1
-        distance_counts[distance_symbol(distance).number] += 1
+      :run(more) | :above(more) => {
+        literal_counts[length_symbol(shortest_match + Int(more)).number] += 1
+        distance_counts[distance_symbol(token.distance(@row_size)).number] += 1
       }
     }
   }
@@ -55,9 +60,9 @@ pub fn Compressor.finish(take self) -> List<u8> {
   for token in tokens {
     match token {
       :literal(byte) => literals.write(edit out, Symbol { number: byte })
-      :repeat(length, distance) => {
-        literals.write(edit out, length_symbol(length))
-        distances.write(edit out, distance_symbol(distance))
+      :run(more) | :above(more) => {
+        literals.write(edit out, length_symbol(shortest_match + Int(more)))
+        distances.write(edit out, distance_symbol(token.distance(@row_size)))
       }
     }
   }
@@ -74,7 +79,8 @@ fn Compressor.add_tokens(edit self, end: Int) {
     (run, above) = (match_length(@recent, @at, 1), match_length(@recent, @at, @row_size))
     length = max(run, above)
     if length >= shortest_match {
-      @tokens.push(:repeat(u16(length), u16(if run == length { 1 } else { @row_size })))
+      more = u8(length - shortest_match)
+      @tokens.push(if run == length { :run(more) } else { :above(more) })
       @at += length
     } else {
       @tokens.push(:literal(@recent[@at]))

@@ -17,7 +17,8 @@ test "tokens stand for the bytes they were made from" (shades: List<Shade>, row_
   for token in tokens {
     match token {
       :literal(byte) => expanded.push(byte)
-      :repeat(length, distance) => {
+      :run(more) | :above(more) => {
+        (length, distance) = (shortest_match + Int(more), token.distance(row_size))
         expect 3 <= length <= 258
         for _ in 0..length { expanded.push(expanded[expanded.size - distance]) }
       }

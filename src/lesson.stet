@@ -26,7 +26,7 @@ fn Settings.frames_per_look(self) -> Size { @settling_frames().ceil_div(most_loo
 pub fn Settings.looks_at(self, frame: Size) -> Bool { frame % @frames_per_look() == 0 }
 
 pub type Lesson {
-  // The dark pixels of the last frame that was looked at.
+  // The dark pixels of the last frame that was looked at, until the window is full.
   dark: Bitmap,
   viewer: Viewer,
   window: Window,
@@ -54,14 +54,16 @@ pub fn Lesson.look(edit self, frame: Size, layers: Layers) -> Page? {
   view = @viewer.look(layers, @notebook.ink)
   @window.push(frame, layers.faint, view)
   if not @viewer.uncovered.is_empty() {
-    @notebook.doubt_was_bare(Bitmap.of_cells(@viewer.uncovered, @dark.height))
+    @notebook.doubt_was_bare(Bitmap.of_cells(@viewer.uncovered, layers.dark.height))
   }
 
-  @dark = layers.dark
-  if not @window.is_full() { return none }
+  if not @window.is_full() {
+    @dark = layers.dark
+    return none
+  }
 
   // Erasing comes first, so that what was written in a stroke's place isn't on the same page.
-  (since, steady) = @steady()
+  (since, steady) = @steady(layers.dark)
   remnants = @remnants.find(@notebook.ink, steady)
   @notebook.fade(steady.bright)
   page = @notebook.erase(steady.bare, since)
@@ -73,14 +75,14 @@ pub fn Lesson.look(edit self, frame: Size, layers: Layers) -> Page? {
 // Takes how many frames there were. Returns the last page, unless it would show nothing new.
 pub fn Lesson.finish(take self, frames: Size) -> Page? {
   // If the recording is shorter than the settling time, a stroke only has to last through it.
-  if frames > 0 and not @window.is_full() { @notebook.write(@steady().1.marked) }
+  if frames > 0 and not @window.is_full() { @notebook.write(@steady(@dark).1.marked) }
   @notebook.finish(frames)
 }
 
 // A stroke has to be marked throughout the window, but only has to be dark at its end. So noise
 // can't keep off one that's only just dark enough.
-pub fn Lesson.steady(self) -> (Size, Sight) {
+pub fn Lesson.steady(self, dark: Bitmap) -> (Size, Sight) {
   var steady = @window.steady()
-  steady.1.marked = steady.1.marked.intersection(@dark)
+  steady.1.marked = steady.1.marked.intersection(dark)
   steady
 }

@@ -11,9 +11,11 @@ pub type Window { length: Length, entries: Deque<Entry> }
 
 pub fn Window.new(length: Length) -> Window { Window { length, entries: Deque() } }
 
-pub fn Window.push(edit self, frame: Size, take faint: Bitmap, take view: View) {
+pub fn Window.push(edit self, frame: Size, faint: Bitmap, take view: View) {
   if @is_full() { @entries.pop_front() }
-  @entries.push_back(Entry { frame, faint, view })
+
+  // What's out of view is often most of what's faint, and only matters beside what's in view.
+  @entries.push_back(Entry { frame, faint: faint.inside(view.clear.grown(1)), view })
 }
 
 pub fn Window.is_full(self) -> Bool { @entries.size >= @length }

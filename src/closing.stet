@@ -6,6 +6,9 @@ import ./grid { lanes, padded }
 
 pub type Closing { maximum: Slider, minimum: Slider, between: List<u8> }
 
+// The most rows that the result can lag behind by.
+pub fn lag(radius: Size) -> Size { 2 * (radius + 1) }
+
 // It takes any number of pictures of that size, one after another.
 pub fn Closing.new(width: Size, height: Size, radius: Size) -> Closing {
   Closing {
@@ -41,9 +44,10 @@ type Slider {
   block: List<u8> = [],
   position: Size = 0,
   so_far: List<u8>,   // This stands for all of this block's rows.
-  waiting: Size = 0,  // How many rows have been taken, and not yet given.
+  waiting: Size = 0,  // How many rows have been taken, and have no line yet.
   line: List<u8>,     // The result of going down, between neutral margins.
-  spans: List<u8>,    // Scratch space for going across.
+  has_line: Bool = false,
+  spans: List<u8>,  // Scratch space for going across.
   longer_spans: List<u8>,
 }
 
@@ -62,23 +66,25 @@ fn Slider.new(width: Size, height: Size, radius: Size, neutral: u8) -> Slider {
   }
 }
 
-// The neutral rows that end one picture also lie above the next.
+// A line is only crossed in the step after it was made, since reading between vectors that have
+// just been stored stalls the processor. The neutral rows that end one picture also lie above the
+// next.
 inline fn Slider.step(edit self, row: [u8]?, edit out: [u8], pick: fn(u8, u8) -> u8) -> Bool {
+  had_line = @has_line
+  if had_line { @go_across(edit out, pick) }
   if row is some(items) {
     @go_down(items, pick)
-    if @waiting < @down {
-      @waiting += 1
-      return false
-    }
+    @has_line = @waiting == @down
+    if not @has_line { @waiting += 1 }
   } else {
-    if @waiting == 0 { return false }
-    @waiting -= 1
-    out.fill(@neutral)
-    @go_down(out, pick)
+    @has_line = @waiting > 0
+    if @has_line {
+      @waiting -= 1
+      @go_down(List.filled(out.size, @neutral), pick)
+    }
   }
 
-  @go_across(edit out, pick)
-  true
+  had_line
 }
 
 inline fn Slider.go_down(edit self, row: [u8], pick: fn(u8, u8) -> u8) {

@@ -19,9 +19,10 @@ test "levels agree with a look at every item in and around the cell" (
 
   var measured = Backdrop.new(width, height, 0)
   for y in 0..height {
-    expect measured.step(backdrop.row(y) + List.filled(padded(width) - width, u8(rng.below(256))))
+    _ = measured.step(backdrop.row(y) + List.filled(padded(width) - width, u8(rng.below(256))))
   }
 
+  while not measured.is_finished() { _ = measured.step(none) }
   levels = measured.levels
   for row in 0..height.ceil_div(4) {
     for column in 0..width.ceil_div(4) {
@@ -39,7 +40,8 @@ test "levels agree with a look at every item in and around the cell" (
 // Returns the edges in one row of 8 cells.
 fn edges_of(level_at: fn(Int) -> Int) -> Edges {
   var backdrop = Backdrop.new(32, 1, 0)
-  expect backdrop.step(List.filled_by(64, x => u8(level_at(x))))
+  _ = backdrop.step(List.filled_by(64, x => u8(level_at(x))))
+  while not backdrop.is_finished() { _ = backdrop.step(none) }
   levels = backdrop.levels
   Edges.of(levels, levels)
 }

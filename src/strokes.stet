@@ -3,6 +3,7 @@ import masks
 import cpu/simd512
 import ./backdrop { Backdrop }
 import ./bitmap { Bitmap, Builder, cell_size }
+import ./closing
 import ./grid { Grid, lanes, padded }
 import ./levels { Edges }
 
@@ -59,7 +60,7 @@ pub fn Separator.new(width: Size, height: Size, pen: Pen) -> Separator {
   Separator {
     width,
     height,
-    most_waiting: 2 * (2 * radius + 1),
+    most_waiting: 2 * (closing.lag(radius) + 1),
     upper: row + [0],
     lower: row + [0],
     blurred: row,

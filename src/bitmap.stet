@@ -1,9 +1,10 @@
 // A set of a frame's pixels. Most of a board is blank, so it only stores the cells that are partly
 // in the set, and its operations take time in proportion to those.
 import masks
+import cpu/simd512
 import ./mask { Mask }
 
-part bitmap_building, bitmap_neighbors
+part bitmap_building, bitmap_neighbors, bitmap_vectors
 
 // A cell is a square of pixels. Figures are tracked by the cell, and strokes by the pixel.
 pub const cell_size = 8
@@ -19,6 +20,8 @@ const whole: Tile = u64.max_value()
 data Group { full: u64, mixed: u64, list: u32, first: u16 }
 
 const blank = Group { full: 0, mixed: 0, list: 0, first: 0 }
+
+inline fn Group.is_blank(self) -> Bool { (@full | @mixed) == 0 }
 
 pub type Bitmap {
   pub readonly columns: Size,  // In cells.
@@ -112,7 +115,8 @@ inline fn Group.list_in(self, lists: [List<Tile>]) -> [Tile] {
   if @list < lists.size { lists[@list][..] } else { no_tiles }
 }
 
-const no_tiles: [Tile; 0] = []
+// Each list ends with these, so that a vector can be read from anywhere in it.
+const no_tiles: Vector = [0; 8]
 
 inline fn Bitmap.tile_in(self, group: Size, bit: u64) -> Tile {
   @groups[group].tile(@groups[group].list_in(@tiles), bit)
@@ -161,7 +165,7 @@ pub fn Bitmap.all(self, passes: fn(Int, Int) -> Bool) -> Bool {
   has_passed
 }
 
-pub fn Bitmap.is_empty(self) -> Bool { @groups.all(group => (group.full | group.mixed) == 0) }
+pub fn Bitmap.is_empty(self) -> Bool { @groups.all(group => group.is_blank()) }
 
 pub spec fn Bitmap.is_part_of(self, other: Bitmap) -> Bool { @is_within(other, other) }
 
@@ -180,7 +184,17 @@ pub simd fn Bitmap.count(self) -> Int {
     + @tiles.sum(list => list.sum(tile => tile.count_ones()))
 }
 
-pub fn Bitmap.count_in(self, cells: Mask) -> Int { @inside(cells).count() }
+pub simd fn Bitmap.count_in(self, cells: Mask) -> Int {
+  var count = 0
+  for i, group in @groups {
+    tiles = group.list_in(@tiles)
+    each_bit((group.full | group.mixed) & cells.words[i], bit => {
+      count += group.tile(tiles, bit).count_ones()
+    })
+  }
+
+  count
+}
 
 // The cells that have at least `least` of its pixels.
 pub simd fn Bitmap.cells_with(self, least: Int) -> Mask {
@@ -205,16 +219,29 @@ pub simd fn Bitmap.cells_with(self, least: Int) -> Mask {
 // Its pixels that are in those cells.
 pub fn Bitmap.inside(self, cells: Mask) -> Bitmap { @intersection(Bitmap.of_cells(cells, @height)) }
 
-pub simd fn Bitmap.union(self, other: Bitmap) -> Bitmap { @combined(other, (a, b) => a | b) }
+pub simd fn Bitmap.union(self, other: Bitmap) -> Bitmap {
+  require @fits(other)
 
-pub simd fn Bitmap.intersection(self, other: Bitmap) -> Bitmap { @combined(other, (a, b) => a & b) }
+  if other.is_empty() { self } else { @combined(other, (a, b) => a | b) }
+}
 
-pub simd fn Bitmap.without(self, other: Bitmap) -> Bitmap { @combined(other, (a, b) => a & ~b) }
+pub simd fn Bitmap.intersection(self, other: Bitmap) -> Bitmap {
+  require @fits(other)
+
+  if @is_empty() or other.is_empty() { @cleared() } else { @combined(other, (a, b) => a & b) }
+}
+
+pub simd fn Bitmap.without(self, other: Bitmap) -> Bitmap {
+  require @fits(other)
+
+  if @is_empty() or other.is_empty() { self } else { @combined(other, (a, b) => a & ~b) }
+}
 
 // `f` works bit by bit.
 inline fn Bitmap.combined(self, other: Bitmap, f: fn(u64, u64) -> u64) -> Bitmap {
   require @fits(other)
 
+  simd512.enable()
   var result = Builder.new(@groups.size)
   for i, a in @groups {
     b = other.groups[i]
@@ -224,18 +251,17 @@ inline fn Bitmap.combined(self, other: Bitmap, f: fn(u64, u64) -> u64) -> Bitmap
       continue
     }
 
-    // Most often the cells have tiles on both sides or on just one, which can be read in order.
+    // Often the same cells have tiles on both sides. If not, only a few are worth finding singly.
     (tiles_a, tiles_b) = (a.list_in(@tiles), b.list_in(other.tiles))
     count = open.count_ones()
     if a.is_tiled_in(open) and b.is_tiled_in(open) {
       (own_a, own_b) = (tiles_a[a.first..][..count], tiles_b[b.first..][..count])
       result.add_in_order(full, open, k => f(own_a[k], own_b[k]))
-    } else if a.is_tiled_in(open) and b.same_tile_in(open) is some(tile) {
-      own = tiles_a[a.first..][..count]
-      result.add_in_order(full, open, k => f(own[k], tile))
-    } else if b.is_tiled_in(open) and a.same_tile_in(open) is some(tile) {
-      own = tiles_b[b.first..][..count]
-      result.add_in_order(full, open, k => f(tile, own[k]))
+    } else if count > 10 {
+      result.add_vectors(whole, part => {
+        (some_a, some_b) = (a.vector(tiles_a, part), b.vector(tiles_b, part))
+        vector_of(k => f(some_a[k], some_b[k]))
+      })
     } else {
       result.add_group(full, open, bit => f(a.tile(tiles_a, bit), b.tile(tiles_b, bit)))
     }
@@ -246,12 +272,6 @@ inline fn Bitmap.combined(self, other: Bitmap, f: fn(u64, u64) -> u64) -> Bitmap
 
 // Whether those are just the cells that have tiles.
 inline fn Group.is_tiled_in(self, cells: u64) -> Bool { @mixed == cells and (@full & cells) == 0 }
-
-// Returns their tile, if those cells are all whole or all blank.
-inline fn Group.same_tile_in(self, cells: u64) -> Tile? {
-  if (@full & cells) == cells { return whole }
-  if ((@full | @mixed) & cells) == 0 { 0 } else { none }
-}
 
 // Returns the cells that `f` makes full whatever their tiles are, and those that depend on them.
 inline fn outcome(a: Group, b: Group, f: fn(u64, u64) -> u64) -> (u64, u64) {

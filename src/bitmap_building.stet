@@ -30,19 +30,29 @@ pub fn Builder.finish(edit self, columns: Size, height: Size) -> Bitmap {
 pub simd fn Builder.add_strip(edit self, lines: [u8]) {
   require lines.size % (8 * 64) == 0
 
+  simd512.enable()
   stride = lines.size / (8 * 64)
+  var bytes = [u8(0); 8 * 64]
   for word in 0..stride {
-    var bytes = [[u8(0); 64]; 8], joined = [u8(0); 64]
+    var joined = [u8(0); 64]
     for y in 0..8 {
-      part = lines.chunk(y * stride + word, 64)
-      for k in 0..64 { bytes[y][k] = part[k] }
-      for k in 0..64 { joined[k] |= part[k] }
+      line = lines.chunk(y * stride + word, 64)
+      for k in 0..64 { bytes[64 * y + k] = line[k] }
+      for k in 0..64 { joined[k] |= line[k] }
     }
 
-    @add_group(0, masks.bitmask_x64(k => joined[k] != 0), bit => {
-      var tile: Tile = 0
-      for y in 0..8 { tile |= u64(bytes[y][bit.trailing_zeros()]) << (8 * y) }
-      tile
+    if masks.bitmask_x64(k => joined[k] != 0) == 0 {
+      @push(0, 0, 0)
+      continue
+    }
+
+    @add_vectors(whole, part => {
+      var vector = [u64(0); 8]
+      for y in 0..8 {
+        for k in 0..8 { vector[k] |= u64(bytes[64 * y + 8 * part + k]) << (8 * y) }
+      }
+
+      vector
     })
   }
 }
@@ -92,13 +102,14 @@ inline fn Builder.push(edit self, full: u64, mixed: u64, count: Size) {
   if mixed == 0 { return @groups.push(Group { ..blank, full }) }
   @groups.push(Group { full, mixed, list: u32(@lists.size), first: @count })
   @count += u16(count)
-  if @count > most_tiles - 64 { @end_list() }
+  if @count > most_tiles - 64 - no_tiles.size { @end_list() }
 }
 
 fn Builder.end_list(edit self) {
   var list = List<Tile>()
   list.reserve(most_tiles)
   list.extend(@tiles[..@count])
+  list.extend(no_tiles)
   @lists.push(list)
   @count = 0
 }

@@ -28,42 +28,51 @@ inline fn spilled_across(tile: Tile) -> [Tile; 3] {
 // Adds the eight neighbors of each pixel. It may add the spare pixels of a cell at the frame's
 // edge.
 pub simd fn Bitmap.spread(self) -> Bitmap {
+  simd512.enable()
   (near, stride) = (@cells_with(1).grown(1), @stride())
   var spread = Builder.new(@groups.size)
 
-  // These are three rows of cells, each with a spare one at either end.
-  var above = List.filled(64 * stride + 2, u64(0)), middle = copy above, below = copy above
-  for row in 0..=@rows() {
-    if row < @rows() {
-      @each_tile(row, (column, tile) => {
-        parts = spilled(tile)
-        for k in 0..3 {
-          above[column + k] |= parts[0][k]
-          middle[column + k] |= parts[1][k]
-          below[column + k] |= parts[2][k]
-        }
-      })
+  // A row of cells that has been spread up and down, with a blank vector at either end.
+  var tall = List.filled(64 * stride + 16, u64(0))
+  for row in 0..@rows() {
+    wanted = near.words.chunk(row, stride)
+    if wanted.any(cells => cells != 0) {
+      for word in 0..stride {
+        @spread_up_and_down(row * stride + word, edit tall[8..].chunk(word, 64))
+      }
     }
 
-    if row == 0 {
-      above.fill(0)
-    } else {
-      spread.move_in(edit above[1..], near.words.chunk(row - 1, stride))
-    }
+    for word, cells in wanted {
+      if cells == 0 {
+        spread.push(0, 0, 0)
+        continue
+      }
 
-    swap(edit above, edit middle)
-    swap(edit middle, edit below)
+      tiles = tall[64 * word + 7..][..66]
+      spread.add_vectors(cells, part => vector_of(k => {
+        x = 8 * part + k
+        spilled_across(tiles[x])[2]
+          | spilled_across(tiles[x + 1])[1]
+          | spilled_across(tiles[x + 2])[0]
+      }))
+    }
   }
 
   spread.finish(@columns, @height)
 }
 
-// Adds a row of cells, which are blank apart from those that are `wanted`, and clears their tiles.
-inline fn Builder.move_in(edit self, edit tiles: [Tile], wanted: [u64]) {
-  for word, cells in wanted {
-    edit part = tiles.chunk(word, 64)
-    used = if cells == 0 { 0 } else { cells & masks.bitmask_x64(k => part[k] != 0) }
-    @add_group(0, used, bit => replace(edit part[bit.trailing_zeros()], 0))
+inline fn Bitmap.spread_up_and_down(self, group: Size, edit out: [Tile]) {
+  require out.size == 64
+
+  above = @groups.get(group - @stride()) else blank
+  (own, below) = (@groups[group], @groups.get(group + @stride()) else blank)
+  if above.is_blank() and own.is_blank() and below.is_blank() { return out.fill(0) }
+  (upper, middle, lower) = (above.list_in(@tiles), own.list_in(@tiles), below.list_in(@tiles))
+  for part in 0..8 {
+    (a, b, c) = (above.vector(upper, part), own.vector(middle, part), below.vector(lower, part))
+    for k in 0..8 {
+      out[8 * part + k] = (a[k] >> 56) | (b[k] >> 8) | b[k] | (b[k] <<% 8) | (c[k] <<% 56)
+    }
   }
 }
 

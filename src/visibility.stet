@@ -98,15 +98,14 @@ pub fn Viewer.look(edit self, layers: Layers, ink: Bitmap) -> View {
   known = Mask.of(@remembered, was => was > 0)
   cover = @figures.follow(known.without(board), known.union(split).without(sure_board), marked)
   clear = board.without(cover.attached)
-  shade = cover.shade.without(@near_new_marks(layers, ink, clear))
+  @last_marks = layers.dark.inside(clear)
+  shade = cover.shade.without(@near_new_marks(ink))
   surely_clear = sure_board.intersection(clear).without(shade)
   brighter = Mask.of_pairs(level, @remembered, (now, was) => 4 * u16(was) < 3 * u16(now))
   @uncovered = brighter.intersection(known).intersection(clear)
   for run in surely_clear.runs() {
     @remembered.row(run.y)[run.start..run.end].copy_from(level.row(run.y)[run.start..run.end])
   }
-
-  @last_marks = layers.dark.inside(clear)
 
   // Close writing has faint edges in the smooth backdrop, so no erasure is accepted under it. But
   // it has none in the plain one, as a shirt would, and shows well enough what's no longer there.
@@ -128,8 +127,8 @@ fn Viewer.patterned(self, dark: Bitmap) -> Mask {
 
 // New writing shows that the board is in view there. So what it replaced is seen to be erased by
 // the time that it settles, and the two don't end up on top of each other.
-fn Viewer.near_new_marks(self, layers: Layers, ink: Bitmap, clear: Mask) -> Mask {
-  layers.dark.without(ink).cells_with(8).intersection(clear).grown(@letter_radius)
+fn Viewer.near_new_marks(self, ink: Bitmap) -> Mask {
+  @last_marks.without(ink).cells_with(8).grown(@letter_radius)
 }
 
 // What's added up over a region's cells to judge it.
@@ -238,16 +237,17 @@ fn RegionFacts.marks(self) -> Int { @cells.layers.dark.count_in(@area.mask) }
 fn RegionFacts.ink(self) -> Int { @cells.ink.count_in(@area.mask) }
 
 fn RegionFacts.ink_in_sight(self) -> Int {
-  @cells.ink.intersection(@cells.layers.faint).count_in(@area.mask)
+  @cells.ink.inside(@area.mask).intersection(@cells.layers.faint).count()
 }
 
 fn RegionFacts.is_board(self, letter: Int) -> Bool {
   if not @is_lit() { return false }
   if @is_familiar() and not @may_be_a_shirt(letter) { return true }
-  if @ink() < letter { return @area.is_vast() and @is_bright() }
+  ink = @ink()
+  if ink < letter { return @area.is_vast() and @is_bright() }
 
   // The light has changed, but the writing is still there.
-  if 4 * @ink_in_sight() >= 3 * @ink() { return true }
+  if 4 * @ink_in_sight() >= 3 * ink { return true }
 
   // The light and the writing have both changed, as after a cut in the recording.
   @area.is_vast()

@@ -28,7 +28,7 @@ pub type Bitmap {
   pub readonly height: Size,   // In pixels.
   groups: List<Group>,
   tiles: List<List<Tile>> = [],
-}
+} where groups.size == (columns + 63) / 64 * ((height + cell_size - 1) / cell_size)
 
 pub Bitmap is Equal
 
@@ -42,10 +42,10 @@ pub fn Bitmap.cleared(self) -> Bitmap {
 }
 
 // Adds blank rows of pixels at the bottom.
-pub fn Bitmap.heightened(take self, more: Size) -> Bitmap {
-  @height += more
-  @groups.grow_to(@stride() * @rows(), blank)
-  self
+pub fn Bitmap.heightened(self, more: Size) -> Bitmap {
+  var groups = copy @groups
+  groups.grow_to(@stride() * (@height + more).ceil_div(cell_size), blank)
+  Bitmap { columns: @columns, height: @height + more, groups, tiles: @tiles }
 }
 
 // Returns every pixel of those cells.
@@ -221,18 +221,24 @@ pub fn Bitmap.inside(self, cells: Mask) -> Bitmap { @intersection(Bitmap.of_cell
 
 pub simd fn Bitmap.union(self, other: Bitmap) -> Bitmap {
   require @fits(other)
+  claim result.fits(self)
+  tested claim every i in 0..64 * @groups.size { result.cell(i) == (@cell(i) | other.cell(i)) }
 
   if other.is_empty() { self } else { @combined(other, (a, b) => a | b) }
 }
 
 pub simd fn Bitmap.intersection(self, other: Bitmap) -> Bitmap {
   require @fits(other)
+  claim result.fits(self)
+  tested claim every i in 0..64 * @groups.size { result.cell(i) == (@cell(i) & other.cell(i)) }
 
   if @is_empty() or other.is_empty() { @cleared() } else { @combined(other, (a, b) => a & b) }
 }
 
 pub simd fn Bitmap.without(self, other: Bitmap) -> Bitmap {
   require @fits(other)
+  claim result.fits(self)
+  tested claim every i in 0..64 * @groups.size { result.cell(i) == (@cell(i) & ~other.cell(i)) }
 
   if @is_empty() or other.is_empty() { self } else { @combined(other, (a, b) => a & ~b) }
 }
@@ -240,14 +246,17 @@ pub simd fn Bitmap.without(self, other: Bitmap) -> Bitmap {
 // `f` works bit by bit.
 inline fn Bitmap.combined(self, other: Bitmap, f: fn(u64, u64) -> u64) -> Bitmap {
   require @fits(other)
+  claim result.fits(self)
 
   simd512.enable()
-  var result = Builder.new(@groups.size)
+  var built = Builder.new(@groups.size)
   for i, a in @groups {
+    invariant built.groups.size == i
+
     b = other.groups[i]
     (full, open) = outcome(a, b, f)
     if open == 0 {
-      result.push(full, 0, 0)
+      built.push(full, 0, 0)
       continue
     }
 
@@ -256,18 +265,18 @@ inline fn Bitmap.combined(self, other: Bitmap, f: fn(u64, u64) -> u64) -> Bitmap
     count = open.count_ones()
     if a.is_tiled_in(open) and b.is_tiled_in(open) {
       (own_a, own_b) = (tiles_a[a.first..][..count], tiles_b[b.first..][..count])
-      result.add_in_order(full, open, k => f(own_a[k], own_b[k]))
+      built.add_in_order(full, open, k => f(own_a[k], own_b[k]))
     } else if count > 10 {
-      result.add_vectors(whole, part => {
+      built.add_vectors(whole, part => {
         (some_a, some_b) = (a.vector(tiles_a, part), b.vector(tiles_b, part))
         vector_of(k => f(some_a[k], some_b[k]))
       })
     } else {
-      result.add_group(full, open, bit => f(a.tile(tiles_a, bit), b.tile(tiles_b, bit)))
+      built.add_group(full, open, bit => f(a.tile(tiles_a, bit), b.tile(tiles_b, bit)))
     }
   }
 
-  result.finish(@columns, @height)
+  built.finish(@columns, @height)
 }
 
 // Whether those are just the cells that have tiles.

@@ -54,23 +54,30 @@ pub type Notebook {
   substantial: Percent,
   pause_frames: Size,
 }
-  tested claim @owed.fits(@ink) and @current.fits(@ink)
+  claim @owed.fits(@ink) and @current.fits(@ink)
   tested claim @saved.is_part_of(@ink)
   claim if @last_page_frame is some(last) { last < @next_frame }
   claim if @erasure is some(open) { open.began < @next_frame }
   claim if @erasure is some(open) and @last_page_frame is some(last) { last < open.began }
 
-// A page comes after the one before it, and shows all that was owed. Without one, nothing is lost.
-spec fn accounts_for(page: Page?, before: Notebook, after: Notebook) -> Bool {
+// A page comes after the one before it.
+spec fn is_in_order(page: Page?, before: Notebook, after: Notebook) -> Bool {
   if page is some(made) {
     (if before.last_page_frame is some(last) { last < made.frame })
       and after.last_page_frame == made.frame
-      and before.owed.is_within(made.writing, made.corrected)
+  } else {
+    after.last_page_frame == before.last_page_frame
+  }
+}
+
+// A page shows all that was owed. Without one, nothing is lost.
+spec fn accounts_for(page: Page?, before: Notebook, after: Notebook) -> Bool {
+  if page is some(made) {
+    before.owed.is_within(made.writing, made.corrected)
       and after.saved.is_part_of(made.writing)
       and starts_afresh(made, before, after)
   } else {
-    after.last_page_frame == before.last_page_frame
-      and after.owed == before.owed
+    after.owed == before.owed
       and after.current == before.current
       and after.faded == before.faded
       and after.saved.is_part_of(before.saved)
@@ -92,7 +99,7 @@ pub fn Notebook.new(
   substantial: Percent,
   pause_frames: Size,
 ) -> Notebook {
-  tested claim result.ink.is_empty() and result.saved.is_empty() and result.last_page_frame is none
+  claim result.ink.is_empty() and result.saved.is_empty() and result.last_page_frame is none
 
   blank = Bitmap.empty(width, height)
   letter = letter_size(width, height)
@@ -125,11 +132,12 @@ pub fn Notebook.fade(edit self, bright: Bitmap) {
 // substantial.
 pub fn Notebook.erase(edit self, bare: Bitmap, frame: Size) -> Page? {
   require frame >= @next_frame
+  claim is_in_order(result, old self, self)
   tested claim accounts_for(result, old self, self)
 
   // Only what was seen bare leaves the picture, and there's no page unless some has.
   tested claim (old @ink).is_within(@ink, bare) and @ink.is_part_of(old @ink)
-  tested claim if result is not none { not (old @ink).intersection(bare).is_empty() }
+  claim if result is not none { not (old @ink).intersection(bare).is_empty() }
 
   @next_frame = frame + 1
   @once_bare = @once_bare.union(bare)
@@ -165,8 +173,9 @@ pub fn Notebook.erase(edit self, bare: Bitmap, frame: Size) -> Page? {
 // Takes ink that's left of writing that has gone. It's drawn with the rest of that writing.
 pub fn Notebook.remove_remnants(edit self, remnants: Bitmap) {
   require remnants.fits(@ink)
-  tested claim @last_page_frame == old @last_page_frame and @saved.is_part_of(old @saved)
-  tested claim @owed == old @owed and @current == old @current and @faded == old @faded
+  claim @last_page_frame == old @last_page_frame
+  tested claim @saved.is_part_of(old @saved)
+  claim @owed == old @owed and @current == old @current and @faded == old @faded
   tested claim (old @ink).is_within(@ink, remnants) and @ink.is_part_of(old @ink)
   tested claim remnants.intersection(@ink).is_empty()
 
@@ -206,7 +215,7 @@ pub fn Notebook.doubt_was_bare(edit self, doubtful: Bitmap) {
 
 // Takes the pixels of the strokes that have settled.
 pub fn Notebook.write(edit self, settled: Bitmap) {
-  tested claim @last_page_frame == old @last_page_frame and @saved == old @saved
+  claim @last_page_frame == old @last_page_frame and @saved == old @saved
   tested claim settled.is_part_of(@ink) and (old @ink).is_part_of(@ink)
   tested claim (old @owed).is_part_of(@owed)
 
@@ -280,8 +289,9 @@ fn Notebook.owe_joined_marks(edit self, new: Bitmap, settled: Bitmap) {
 // Returns the last page, unless it would show nothing new.
 pub fn Notebook.finish(edit self, frame: Size) -> Page? {
   require frame >= @next_frame
+  claim is_in_order(result, old self, self)
   tested claim accounts_for(result, old self, self)
-  tested claim @last_page_frame is not none and @owed.is_empty()
+  claim @last_page_frame is not none and @owed.is_empty()
 
   @next_frame = frame + 1
   if @last_page_frame is not none and @owed.is_empty() { return none }

@@ -154,7 +154,7 @@ inline fn mean_of_two(a: u8, b: u8) -> u8 { u8((u16(a) + b + 1) >> 1) }
 
 // This keeps to lanes of one byte. Rounding up twice can give 1 too many, which is taken off again.
 inline fn mean_of_four(a: u8, b: u8, c: u8, d: u8) -> u8 {
-  tested claim result == (Int(a) + b + c + d + 2) / 4
+  claim result == (Int(a) + b + c + d + 2) / 4
 
   (first, second) = (mean_of_two(a, b), mean_of_two(c, d))
   mean_of_two(first, second) -% (((a ^ b) | (c ^ d)) & (first ^ second) & 1)

@@ -32,7 +32,7 @@ fn Format.color_size(self) -> Size {
 }
 
 // A frame is read in bands of whole rows, of about this many bytes.
-const band_size = 128 * 1024
+const band_size = 256 * 1024
 
 // There's always a current frame, whose header has been read.
 pub type Frames {

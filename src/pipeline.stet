@@ -137,7 +137,7 @@ fn follow_in_turn<S: Owned>(take source: Source, handle: fn(edit S?, take News) 
   }
 }
 
-// The only way to move a value to another thread is through a queue, so the source has one too.
+// A thread can't edit what it captures, so even the source is moved there through a queue.
 locked port Sources = Queue<Source> { handle }
 locked port Spares = Queue<List<u8>> { handle }
 locked port Pieces = Queue<Piece> { handle }
@@ -157,7 +157,7 @@ fn used(take request: Request<Look>) -> Response<Look> { Used.handle(request) }
 
 fn news(take request: Request<News>) -> Response<News> { AllNews.handle(request) }
 
-// How far a stage may get ahead of the next. More would cost memory, and save no time.
+// How far a stage may get ahead of the next. More would cost memory, and save little time.
 const most_bands = 4
 const most_waiting = 2
 
@@ -210,8 +210,7 @@ fn follow_looks(take follower: Follower) {
   while queue.pop(looks) is :ok(look) {
     follower.add(look, (take item) => { _ = queue.put(news, item) })
 
-    // The thread that made it frees it. This one would hoard the blocks, and make that one take
-    // more.
+    // It goes back to be freed, since this thread's heap would keep megabytes of its blocks.
     _ = queue.put(used, look)
   }
 

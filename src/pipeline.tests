@@ -67,7 +67,7 @@ test "pages and then damage come in order, however the stages take turns" {
 
 test "a frame may have more bands than there are lists for" {
   set_time_limit(120s)
-  with Stdin = FakeStdin.new(film(600, 900, 1)) { listen(each(false, true)) }
+  with Stdin = FakeStdin.new(film(1024, 1030, 1)) { listen(each(false, true)) }
   expect Heard.all().join(", ") == "began, 1"
 }
 

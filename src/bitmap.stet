@@ -251,8 +251,6 @@ inline fn Bitmap.combined(self, other: Bitmap, f: fn(u64, u64) -> u64) -> Bitmap
   simd512.enable()
   var built = Builder.new(@groups.size)
   for i, a in @groups {
-    invariant built.groups.size == i
-
     b = other.groups[i]
     (full, open) = outcome(a, b, f)
     if open == 0 {

@@ -94,7 +94,9 @@ inline fn each_bit(bits: u64, visit: fn(u64)) {
   }
 }
 
-pub fn Bitmap.fits(self, other: Bitmap) -> Bool { @groups.size == other.groups.size }
+pub fn Bitmap.fits(self, other: Bitmap) -> Bool {
+  @columns == other.columns and @height == other.height
+}
 
 inline fn Bitmap.stride(self) -> Size { (@columns + 63) / 64 }
 

@@ -28,6 +28,8 @@ inline fn spilled_across(tile: Tile) -> [Tile; 3] {
 // Adds the eight neighbors of each pixel. It may add the spare pixels of a cell at the frame's
 // edge.
 pub simd fn Bitmap.spread(self) -> Bitmap {
+  claim result.fits(self)
+
   simd512.enable()
   (near, stride) = (@cells_with(1).grown(1), @stride())
   var spread = Builder.new(@groups.size)

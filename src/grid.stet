@@ -6,6 +6,7 @@ pub const lanes = 64
 pub inline fn padded(size: Size) -> Size { (size + lanes - 1) / lanes * lanes }
 
 pub data Grid { width: Size, height: Size, items: List<u8> }
+  where items.size == (width + lanes - 1) / lanes * lanes * height
 
 pub fn Grid.filled(width: Size, height: Size, value: u8) -> Grid {
   Grid { width, height, items: List.filled(padded(width) * height, value) }

@@ -5,6 +5,7 @@ import ./grid { Grid }
 
 // Each row starts a new word. The spare bits at the end of a row are always 0.
 pub data Mask { width: Size, height: Size, words: List<u64> }
+  where words.size == (width + 63) / 64 * height
 
 // A stretch of one row.
 pub data Run { y: Size, start: Size, end: Size }
@@ -39,6 +40,8 @@ pub fn Mask.of_words(width: Size, height: Size, take words: List<u64>) -> Mask {
 inline fn low_bits(count: Size) -> u64 {
   if count >= 64 { u64.max_value() } else { (u64(1) << count) - 1 }
 }
+
+pub fn Mask.fits(self, other: Mask) -> Bool { @width == other.width and @height == other.height }
 
 // The number of words in a row.
 inline fn Mask.stride(self) -> Size { (@width + 63) / 64 }
@@ -82,7 +85,7 @@ pub fn Mask.intersection(take self, other: Mask) -> Mask { @combined(other, (a, 
 pub fn Mask.without(take self, other: Mask) -> Mask { @combined(other, (a, b) => a & ~b) }
 
 simd fn Mask.combined(take self, other: Mask, f: fn(u64, u64) -> u64) -> Mask {
-  require other.words.size == @words.size
+  require @fits(other)
 
   for i in 0..@words.size { @words[i] = f(@words[i], other.words[i]) }
   self

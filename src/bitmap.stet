@@ -4,7 +4,7 @@ import masks
 import cpu/simd512
 import ./mask { Mask }
 
-part bitmap_building, bitmap_neighbors, bitmap_vectors
+part bitmap_building, bitmap_joining, bitmap_neighbors, bitmap_vectors
 
 // A cell is a square of pixels. Figures are tracked by the cell, and strokes by the pixel.
 pub const cell_size = 8

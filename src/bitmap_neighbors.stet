@@ -1,4 +1,4 @@
-// What's beside a bitmap's pixels, around them or joined to them.
+// What's beside a bitmap's pixels, or around them.
 part of bitmap
 
 // These move a tile's pixels by up to 8 places. Those that leave it are lost.
@@ -111,66 +111,4 @@ pub simd fn Bitmap.around(self, reach: Size) -> Bitmap {
   }
 
   around
-}
-
-// Returns its pixels that are in `seeds`, and all that are joined to those, side by side or corner
-// to corner.
-pub fn Bitmap.joined_to(self, seeds: Bitmap) -> Bitmap {
-  tested claim result.is_part_of(self)
-
-  (sown, rest) = (@intersection(seeds), @without(seeds))
-  next = rest.without(rest.apart_from(sown))
-  if next.is_empty() { sown } else { @without(rest.without_joined(next)) }
-}
-
-// Pixels of one cell that a flood has got to.
-data Inflow { column: Int, row: Int, pixels: Tile }
-
-// Floods its pixels from `starts`, a cell at a time, and returns those that stay dry.
-simd fn Bitmap.without_joined(self, starts: Bitmap) -> Bitmap {
-  var dry = @with_every_tile(), pending = Deque<Inflow>()
-  for first_row in 0..@rows() {
-    starts.each_tile(first_row, (column, pixels) => {
-      pending.push_back(Inflow { column, row: first_row, pixels })
-    })
-
-    while pending.pop_front() is some(inflow) {
-      for y, parts in spilled(dry.flood(inflow)) {
-        for x, pixels in parts {
-          (column, row) = (inflow.column + x - 1, inflow.row + y - 1)
-          if pixels != 0 and (pixels & dry.tile(column, row)) != 0 {
-            pending.push_back(Inflow { column, row, pixels })
-          }
-        }
-      }
-    }
-  }
-
-  @intersection(dry)
-}
-
-// A copy in which full cells count as mixed, so that any pixel can be removed in place.
-inline fn Bitmap.with_every_tile(self) -> Bitmap {
-  var result = Builder.new(@groups.size)
-  for i, group in @groups {
-    var count: Size = 0
-    each_bit(group.full | group.mixed, bit => {
-      result.tiles[result.count + count] = @tile_in(i, bit)
-      count += 1
-    })
-
-    result.push(0, group.full | group.mixed, count)
-  }
-
-  result.finish(@columns, @height)
-}
-
-// Removes the pixels of that cell that the inflow reaches, and returns them.
-inline fn Bitmap.flood(edit self, inflow: Inflow) -> Tile {
-  i = inflow.row * @stride() + inflow.column / 64
-  edit tile = @tiles[@groups[i].list][@groups[i].position(u64(1) << (inflow.column % 64))]
-  var wet: Tile = 0, wetter = tile & inflow.pixels
-  while wetter != wet { (wet, wetter) = (wetter, tile & spilled(wetter)[1][1]) }
-  tile &= ~wet
-  wet
 }

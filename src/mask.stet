@@ -44,7 +44,7 @@ inline fn low_bits(count: Size) -> u64 {
 pub fn Mask.fits(self, other: Mask) -> Bool { @width == other.width and @height == other.height }
 
 // The number of words in a row.
-inline fn Mask.stride(self) -> Size { (@width + 63) / 64 }
+pub inline fn Mask.stride(self) -> Size { (@width + 63) / 64 }
 
 pub fn Mask.add(edit self, run: Run) {
   for word in run.start / 64..run.end.ceil_div(64) {

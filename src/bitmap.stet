@@ -1,6 +1,6 @@
 // A set of a frame's pixels. Most of a board is blank, so it only stores the cells that are partly
 // in the set, and its operations take time in proportion to those.
-import masks
+import masks { Lane64 }
 import cpu/simd512
 import ./mask { Mask }
 
@@ -57,10 +57,9 @@ pub fn Bitmap.of_cells(cells: Mask, height: Size) -> Bitmap {
 pub fn Bitmap.drawn(cells: Mask, height: Size, has: fn(Int, Int) -> Bool) -> Bitmap {
   Bitmap.empty(cell_size * cells.width, height).with_tiles(cells, (column, row) => {
     var tile: Tile = 0
-    each_bit(whole, bit => {
-      k = bit.trailing_zeros()
-      if has(8 * column + k % 8, 8 * row + k / 8) { tile |= bit }
-    })
+    for k in 0..64 {
+      if has(8 * column + k % 8, 8 * row + k / 8) { tile |= bit(k) }
+    }
 
     tile
   })
@@ -74,9 +73,9 @@ inline fn Bitmap.with_tiles(self, cells: Mask, tile_at: fn(Int, Int) -> Tile) ->
     for word in 0..stride {
       i = row * stride + word
       (group, wanted) = (@groups[i], cells.words[i])
-      result.add_group(group.full, (wanted | group.mixed) & ~group.full, bit => {
-        added = if (wanted & bit) != 0 { tile_at(64 * word + bit.trailing_zeros(), row) } else { 0 }
-        @tile_in(i, bit) | added
+      result.add_group(group.full, (wanted | group.mixed) & ~group.full, k => {
+        added = if (wanted & bit(k)) != 0 { tile_at(64 * word + k, row) } else { 0 }
+        @tile_in(i, k) | added
       })
     }
   }
@@ -84,13 +83,17 @@ inline fn Bitmap.with_tiles(self, cells: Mask, tile_at: fn(Int, Int) -> Tile) ->
   result.finish(@columns, @height)
 }
 
-// Passes each bit that's set, as a word that has only that one.
-inline fn each_bit(bits: u64, visit: fn(u64)) {
+inline fn bit(k: Lane64) -> u64 { u64(1) << k }
+
+// How many of the word's bits are set below that one.
+inline fn bits_below(word: u64, k: Lane64) -> Size { (word & (bit(k) -% 1)).count_ones() }
+
+// Passes the place of each bit that's set.
+inline fn each_bit(bits: u64, visit: fn(Int)) {
   var left = bits
   while left != 0 {
-    rest = left & (left - 1)
-    visit(left ^ rest)
-    left = rest
+    visit(masks.first_set_bit(left))
+    left = masks.clear_first_set_bit(left)
   }
 }
 
@@ -103,15 +106,13 @@ inline fn Bitmap.stride(self) -> Size { (@columns + 63) / 64 }
 inline fn Bitmap.rows(self) -> Size { (@height + cell_size - 1) / cell_size }
 
 // It reads a tile even if the cell has none, which is quicker than a branch that's hard to predict.
-inline fn Group.tile(self, tiles: [Tile], bit: u64) -> Tile {
-  next = tiles.get(@position(bit)) else 0
-  part = if (@mixed & bit) != 0 { next } else { 0 }
-  if (@full & bit) != 0 { whole } else { part }
+inline fn Group.tile(self, tiles: [Tile], k: Lane64) -> Tile {
+  next = tiles.get(@position(k)) else 0
+  part = if (@mixed & bit(k)) != 0 { next } else { 0 }
+  if (@full & bit(k)) != 0 { whole } else { part }
 }
 
-inline fn Group.position(self, bit: u64) -> Size {
-  Int(@first) + (@mixed & (bit -% 1)).count_ones()
-}
+inline fn Group.position(self, k: Lane64) -> Size { Int(@first) + bits_below(@mixed, k) }
 
 inline fn Group.list_in(self, lists: [List<Tile>]) -> [Tile] {
   if @list < lists.size { lists[@list][..] } else { no_tiles }
@@ -120,14 +121,14 @@ inline fn Group.list_in(self, lists: [List<Tile>]) -> [Tile] {
 // Each list ends with these, so that a vector can be read from anywhere in it.
 const no_tiles: Vector = [0; 8]
 
-inline fn Bitmap.tile_in(self, group: Size, bit: u64) -> Tile {
-  @groups[group].tile(@groups[group].list_in(@tiles), bit)
+inline fn Bitmap.tile_in(self, group: Size, k: Lane64) -> Tile {
+  @groups[group].tile(@groups[group].list_in(@tiles), k)
 }
 
 // A cell outside the frame is blank.
 inline fn Bitmap.tile(self, column: Int, row: Int) -> Tile {
   if not (0 <= column < @columns and 0 <= row < @rows()) { return 0 }
-  @tile_in(row * @stride() + column / 64, u64(1) << (column % 64))
+  @tile_in(row * @stride() + column / 64, column % 64)
 }
 
 pub fn Bitmap.has(self, x: Size, y: Size) -> Bool {
@@ -146,9 +147,7 @@ inline fn Bitmap.each_tile(self, row: Size, visit: fn(Size, Tile)) {
   for word in 0..@stride() {
     i = row * @stride() + word
     (group, tiles) = (@groups[i], @groups[i].list_in(@tiles))
-    each_bit(group.full | group.mixed, bit => {
-      visit(64 * word + bit.trailing_zeros(), group.tile(tiles, bit))
-    })
+    each_bit(group.full | group.mixed, k => visit(64 * word + k, group.tile(tiles, k)))
   }
 }
 
@@ -156,8 +155,7 @@ inline fn Bitmap.each_tile(self, row: Size, visit: fn(Size, Tile)) {
 pub fn Bitmap.all(self, passes: fn(Int, Int) -> Bool) -> Bool {
   var has_passed = true
   for row in 0..@rows() {
-    @each_tile(row, (column, tile) => each_bit(tile, bit => {
-      k = bit.trailing_zeros()
+    @each_tile(row, (column, tile) => each_bit(tile, k => {
       has_passed = has_passed and passes(8 * column + k % 8, 8 * row + k / 8)
     }))
 
@@ -179,7 +177,7 @@ pub spec fn Bitmap.is_within(self, a: Bitmap, b: Bitmap) -> Bool {
 }
 
 // Counts the cells in reading order, along with the spare ones at the end of each row.
-spec fn Bitmap.cell(self, i: Int) -> Tile { @tile_in(i / 64, u64(1) << (i % 64)) }
+spec fn Bitmap.cell(self, i: Int) -> Tile { @tile_in(i / 64, i % 64) }
 
 pub simd fn Bitmap.count(self) -> Int {
   64 * @groups.sum(group => group.full.count_ones())
@@ -190,8 +188,8 @@ pub simd fn Bitmap.count_in(self, cells: Mask) -> Int {
   var count = 0
   for i, group in @groups {
     tiles = group.list_in(@tiles)
-    each_bit((group.full | group.mixed) & cells.words[i], bit => {
-      count += group.tile(tiles, bit).count_ones()
+    each_bit((group.full | group.mixed) & cells.words[i], k => {
+      count += group.tile(tiles, k).count_ones()
     })
   }
 
@@ -207,8 +205,8 @@ pub simd fn Bitmap.cells_with(self, least: Int) -> Mask {
     if least == 1 { return group.full | group.mixed }
     tiles = @groups[i].list_in(@tiles)
     var word = group.full, at = Int(group.first)
-    each_bit(group.mixed, bit => {
-      word |= if tiles[at].count_ones() >= least { bit } else { 0 }
+    each_bit(group.mixed, k => {
+      word |= if tiles[at].count_ones() >= least { bit(k) } else { 0 }
       at += 1
     })
 

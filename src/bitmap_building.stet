@@ -58,17 +58,17 @@ pub simd fn Builder.add_strip(edit self, lines: [u8]) {
 }
 
 // Takes the cells that are known to be full, and the others that may have any pixels. `tile_at` is
-// given the bit of each of those.
-inline fn Builder.add_group(edit self, full: u64, open: u64, tile_at: fn(u64) -> Tile) {
+// given the place of each of those.
+inline fn Builder.add_group(edit self, full: u64, open: u64, tile_at: fn(Lane64) -> Tile) {
   var filled = full, mixed = open, end: Size = @count
-  each_bit(open, bit => {
-    tile = tile_at(bit)
+  each_bit(open, k => {
+    tile = tile_at(k)
     @tiles[end] = tile
     if is_mixed(tile) {
       end += 1
     } else {
-      mixed ^= bit
-      filled |= tile & bit
+      mixed ^= bit(k)
+      filled |= tile & bit(k)
     }
   })
 
@@ -91,7 +91,7 @@ inline fn Builder.add_in_order(edit self, full: u64, open: u64, nth_tile: fn(Siz
   } else if in_any == 0 or in_all == whole {
     @push(full | (open & in_all), 0, 0)
   } else {
-    @add_group(full, open, bit => nth_tile((open & (bit -% 1)).count_ones()))
+    @add_group(full, open, k => nth_tile(bits_below(open, k)))
   }
 }
 

@@ -48,7 +48,7 @@ inline fn Dry.of(marks: Bitmap) -> Dry {
   tiles.reserve(cells.count())
   for i, word in cells.words {
     firsts.push(tiles.size)
-    each_bit(word, bit => tiles.push(marks.tile_in(i, bit)))
+    each_bit(word, k => tiles.push(marks.tile_in(i, k)))
   }
 
   Dry { cells, firsts, tiles }
@@ -57,9 +57,9 @@ inline fn Dry.of(marks: Bitmap) -> Dry {
 // Where that cell's tile is, if it has one.
 inline fn Dry.position(self, column: Int, row: Int) -> Size? {
   if not (0 <= column < @cells.width and 0 <= row < @cells.height) { return none }
-  (i, bit) = (row * @cells.stride() + column / 64, u64(1) << (column % 64))
-  if (@cells.words[i] & bit) == 0 { return none }
-  @firsts[i] + (@cells.words[i] & (bit -% 1)).count_ones()
+  (i, k) = (row * @cells.stride() + column / 64, column % 64)
+  if (@cells.words[i] & bit(k)) == 0 { return none }
+  @firsts[i] + bits_below(@cells.words[i], k)
 }
 
 inline fn Dry.tile(self, column: Int, row: Int) -> Tile {

@@ -30,7 +30,7 @@ inline fn vector_of(tile_at: fn(Part) -> Tile) -> Vector {
 // It may read up to a vector past the group's last tile.
 inline fn Group.vector(self, tiles: [Tile], part: Part) -> Vector {
   (mixed, full) = (u8.wrap(@mixed >> (8 * part)), u8.wrap(@full >> (8 * part)))
-  start = @position(u64(1) << (8 * part))
+  start = @position(8 * part)
   next = tiles[start..start + 8]
   packed = vector_of(k => next[k])
   placed = vector_of(k => packed[ranks[mixed][k] & 7])

@@ -2,9 +2,15 @@
 // in the set, and its operations take time in proportion to those.
 import masks { Lane64 }
 import cpu/simd512
+import ./bits { rank }
 import ./mask { Mask }
 
-part bitmap_building, bitmap_joining, bitmap_neighbors, bitmap_vectors
+part bitmap_building
+part bitmap_combining
+part bitmap_joining
+part bitmap_meaning
+part bitmap_neighbors
+part bitmap_vectors
 
 // A cell is a square of pixels. Figures are tracked by the cell, and strokes by the pixel.
 pub const cell_size = 8
@@ -29,6 +35,8 @@ pub type Bitmap {
   groups: List<Group>,
   tiles: List<List<Tile>> = [],
 } where groups.size == (columns + 63) / 64 * ((height + cell_size - 1) / cell_size)
+  claim every list in @tiles { list.size >= no_tiles.size }
+  claim every group in @groups { group.is_stored_in(list_at(@tiles, group.list)) }
 
 pub Bitmap is Equal
 
@@ -86,11 +94,15 @@ inline fn Bitmap.with_tiles(self, cells: Mask, tile_at: fn(Int, Int) -> Tile) ->
 inline fn bit(k: Lane64) -> u64 { u64(1) << k }
 
 // How many of the word's bits are set below that one.
-inline fn bits_below(word: u64, k: Lane64) -> Size { (word & (bit(k) -% 1)).count_ones() }
+inline fn bits_below(word: u64, k: Lane64) -> Size {
+  claim result == rank(word, k) by { bits.rank_counts_ones(word, k) }
+
+  (word & (bit(k) -% 1)).count_ones()
+}
 
 // Passes the place of each bit that's set.
-inline fn each_bit(bits: u64, visit: fn(Int)) {
-  var left = bits
+inline fn each_bit(word: u64, visit: fn(Int)) {
+  var left = word
   while left != 0 {
     visit(masks.first_set_bit(left))
     left = masks.clear_first_set_bit(left)
@@ -107,6 +119,8 @@ inline fn Bitmap.rows(self) -> Size { (@height + cell_size - 1) / cell_size }
 
 // It reads a tile even if the cell has none, which is quicker than a branch that's hard to predict.
 inline fn Group.tile(self, tiles: [Tile], k: Lane64) -> Tile {
+  claim result == @cell(tiles, k)
+
   next = tiles.get(@position(k)) else 0
   part = if (@mixed & bit(k)) != 0 { next } else { 0 }
   if (@full & bit(k)) != 0 { whole } else { part }
@@ -171,13 +185,10 @@ pub spec fn Bitmap.is_part_of(self, other: Bitmap) -> Bool { @is_within(other, o
 
 // Whether each of its pixels is in `a` or in `b`.
 pub spec fn Bitmap.is_within(self, a: Bitmap, b: Bitmap) -> Bool {
-  @fits(a)
-    and @fits(b)
-    and every i in 0..64 * @groups.size { (@cell(i) & ~(a.cell(i) | b.cell(i))) == 0 }
+  @fits(a) and @fits(b) and every i in 0..@groups.size {
+    every k in 0..64 { (@cell(i, k) & ~(a.cell(i, k) | b.cell(i, k))) == 0 }
+  }
 }
-
-// Counts the cells in reading order, along with the spare ones at the end of each row.
-spec fn Bitmap.cell(self, i: Int) -> Tile { @tile_in(i / 64, i % 64) }
 
 pub simd fn Bitmap.count(self) -> Int {
   64 * @groups.sum(group => group.full.count_ones())
@@ -214,76 +225,4 @@ pub simd fn Bitmap.cells_with(self, least: Int) -> Mask {
   })
 
   Mask { width: @columns, height: @rows(), words }
-}
-
-// Its pixels that are in those cells.
-pub fn Bitmap.inside(self, cells: Mask) -> Bitmap { @intersection(Bitmap.of_cells(cells, @height)) }
-
-pub simd fn Bitmap.union(self, other: Bitmap) -> Bitmap {
-  require @fits(other)
-  claim result.fits(self)
-  tested claim every i in 0..64 * @groups.size { result.cell(i) == (@cell(i) | other.cell(i)) }
-
-  if other.is_empty() { self } else { @combined(other, (a, b) => a | b) }
-}
-
-pub simd fn Bitmap.intersection(self, other: Bitmap) -> Bitmap {
-  require @fits(other)
-  claim result.fits(self)
-  tested claim every i in 0..64 * @groups.size { result.cell(i) == (@cell(i) & other.cell(i)) }
-
-  if @is_empty() or other.is_empty() { @cleared() } else { @combined(other, (a, b) => a & b) }
-}
-
-pub simd fn Bitmap.without(self, other: Bitmap) -> Bitmap {
-  require @fits(other)
-  claim result.fits(self)
-  tested claim every i in 0..64 * @groups.size { result.cell(i) == (@cell(i) & ~other.cell(i)) }
-
-  if @is_empty() or other.is_empty() { self } else { @combined(other, (a, b) => a & ~b) }
-}
-
-// `f` works bit by bit.
-inline fn Bitmap.combined(self, other: Bitmap, f: fn(u64, u64) -> u64) -> Bitmap {
-  require @fits(other)
-  claim result.fits(self)
-
-  simd512.enable()
-  var built = Builder.new(@groups.size)
-  for i, a in @groups {
-    b = other.groups[i]
-    (full, open) = outcome(a, b, f)
-    if open == 0 {
-      built.push(full, 0, 0)
-      continue
-    }
-
-    // Often the same cells have tiles on both sides. If not, only a few are worth finding singly.
-    (tiles_a, tiles_b) = (a.list_in(@tiles), b.list_in(other.tiles))
-    count = open.count_ones()
-    if a.is_tiled_in(open) and b.is_tiled_in(open) {
-      (own_a, own_b) = (tiles_a[a.first..][..count], tiles_b[b.first..][..count])
-      built.add_in_order(full, open, k => f(own_a[k], own_b[k]))
-    } else if count > 10 {
-      built.add_vectors(whole, part => {
-        (some_a, some_b) = (a.vector(tiles_a, part), b.vector(tiles_b, part))
-        vector_of(k => f(some_a[k], some_b[k]))
-      })
-    } else {
-      built.add_group(full, open, bit => f(a.tile(tiles_a, bit), b.tile(tiles_b, bit)))
-    }
-  }
-
-  built.finish(@columns, @height)
-}
-
-// Whether those are just the cells that have tiles.
-inline fn Group.is_tiled_in(self, cells: u64) -> Bool { @mixed == cells and (@full & cells) == 0 }
-
-// Returns the cells that `f` makes full whatever their tiles are, and those that depend on them.
-inline fn outcome(a: Group, b: Group, f: fn(u64, u64) -> u64) -> (u64, u64) {
-  (any_a, any_b) = (a.full | a.mixed, b.full | b.mixed)
-  (p, q, r, s) = (f(a.full, b.full), f(a.full, any_b), f(any_a, b.full), f(any_a, any_b))
-  full = p & q & r & s
-  (full, (p | q | r | s) & ~full)
 }

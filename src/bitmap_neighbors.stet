@@ -46,7 +46,7 @@ pub simd fn Bitmap.spread(self) -> Bitmap {
 
     for word, cells in wanted {
       if cells == 0 {
-        spread.push(0, 0, 0)
+        spread.add_full(0)
         continue
       }
 

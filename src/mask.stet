@@ -3,9 +3,46 @@ import masks
 import cpu/simd512
 import ./grid { Grid }
 
+part proofs/mask
+
 // Each row starts a new word. The spare bits at the end of a row are always 0.
 pub data Mask { width: Size, height: Size, words: List<u64> }
   where words.size == (width + 63) / 64 * height
+
+// A cell or a pixel, for claims. It may be outside the frame.
+pub spec data Spot { x: Int, y: Int }
+
+// They're the same, side by side or corner to corner.
+pub spec fn Spot.touches(self, other: Spot) -> Bool {
+  -1 <= @x - other.x <= 1 and -1 <= @y - other.y <= 1
+}
+
+pub spec fn Spot.is_inside(self, width: Int, height: Int) -> Bool {
+  0 <= @x < width and 0 <= @y < height
+}
+
+// Which word has this cell, in a mask that's so wide.
+pub spec fn Spot.word(self, width: Int) -> Int { @y * ((width + 63) / 64) + @x / 64 }
+
+pub spec fn Mask.holds(self, cell: Spot) -> Bool {
+  cell.is_inside(@width, @height) and has_bit(@words.get(cell.word(@width)) else 0, cell.x % 64)
+}
+
+// It has each of the other's cells, and their neighbors in the frame.
+pub spec fn Mask.surrounds(self, other: Mask) -> Bool {
+  every cell: Spot {
+    every near: Spot {
+      if other.holds(cell) and near.touches(cell) and near.is_inside(@width, @height) {
+        @holds(near)
+      }
+    }
+  }
+}
+
+pub proof fn has_a_word(cell: Spot, width: Int, height: Int) {
+  about cell.is_inside(width, height)
+  claim if cell.is_inside(width, height) { 0 <= cell.word(width) < (width + 63) / 64 * height }
+}
 
 // A stretch of one row.
 pub data Run { y: Size, start: Size, end: Size }
@@ -78,14 +115,33 @@ pub simd fn Mask.runs(self) -> List<Run> {
   runs
 }
 
-pub fn Mask.union(take self, other: Mask) -> Mask { @combined(other, (a, b) => a | b) }
+pub fn Mask.union(take self, other: Mask) -> Mask {
+  claim result.fits(self) and result.fits(other)
+  claim every cell: Spot { result.holds(cell) == (@holds(cell) or other.holds(cell)) }
 
-pub fn Mask.intersection(take self, other: Mask) -> Mask { @combined(other, (a, b) => a & b) }
+  @combined(other, (a, b) => a | b)
+}
 
-pub fn Mask.without(take self, other: Mask) -> Mask { @combined(other, (a, b) => a & ~b) }
+pub fn Mask.intersection(take self, other: Mask) -> Mask {
+  claim result.fits(self) and result.fits(other)
+  claim every cell: Spot { result.holds(cell) == (@holds(cell) and other.holds(cell)) }
+
+  @combined(other, (a, b) => a & b)
+}
+
+pub fn Mask.without(take self, other: Mask) -> Mask {
+  claim result.fits(self) and result.fits(other)
+  claim every cell: Spot {
+    result.holds(cell) == (@holds(cell) and not other.holds(cell))
+  }
+
+  @combined(other, (a, b) => a & ~b)
+}
 
 simd fn Mask.combined(take self, other: Mask, f: fn(u64, u64) -> u64) -> Mask {
   require @fits(other)
+  claim result.fits(self) and result.fits(other)
+  claim every i in 0..@words.size { result.words[i] == f(@words[i], other.words[i]) }
 
   for i in 0..@words.size { @words[i] = f(@words[i], other.words[i]) }
   self
@@ -98,19 +154,53 @@ pub simd fn Mask.inverted(take self) -> Mask {
 }
 
 fn Mask.clear_spare_bits(edit self) {
+  claim @fits(old self)
+  claim every cell: Spot { @holds(cell) == (old self).holds(cell) }
+
   if @width % 64 == 0 { return }
-  for y in 0..@height { @words[(y + 1) * @stride() - 1] &= low_bits(@width % 64) }
+  for y in 0..@height {
+    invariant every cell: Spot { @holds(cell) == (old self).holds(cell) }
+
+    @clear_spare_bits_of(y)
+  }
+}
+
+inline fn Mask.clear_spare_bits_of(edit self, y: Size) {
+  proved require @width % 64 != 0, y < @height
+  claim every cell: Spot { @holds(cell) == (old self).holds(cell) }
+
+  last = (y + 1) * @stride() - 1
+  prove every cell: Spot {
+    if cell.is_inside(@width, @height) and cell.word(@width) == last { cell.x % 64 < @width % 64 }
+  } by {
+    words_differ(cell, Spot { x: @width - 1, y }, @width)
+  }
+
+  spec before = @words[last]
+  @words[last] &= low_bits(@width % 64)
+  prove every k in 0..@width % 64 { has_bit(@words[last], k) == has_bit(before, k) }
 }
 
 // Adds every cell that's within `radius` of one, across and down. Each step doubles how far that
 // has got.
 pub simd fn Mask.grown(take self, radius: Size) -> Mask {
+  claim result.fits(self)
+
+  // It has at least each cell's neighbors. That it has no more than it should is only tested.
+  claim if radius == 1 { result.surrounds(self) }
+
+  spec start = self
   if @is_empty() { return self }
   var wider = List.filled(@words.size, u64(0)), reached: Size = 0
   while reached < radius {
+    invariant @fits(start) and wider.size == @words.size and reached <= radius
+    invariant reached > 0 or @words == start.words
+    invariant reached != 1 or @surrounds(start)
+
     step = min(min(reached + 1, radius - reached), 63)
     spread_across(@words, @stride(), step, edit wider)
     spread_down(wider, min(step, @height) * @stride(), edit @words)
+    proof if reached == 0 { spread_surrounds(start, wider, self) }
     reached += step
   }
 
@@ -120,18 +210,49 @@ pub simd fn Mask.grown(take self, radius: Size) -> Mask {
 
 inline fn spread_across(words: [u64], stride: Size, step: Size, edit out: [u64]) {
   require out.size == words.size, 1 <= step <= 63, stride > 0
+  claim is_spread_across(words, stride, step, out)
 
   for i in 0..words.size { out[i] = words[i] | (words[i] <<% step) | (words[i] >> step) }
   for first in 1..stride {
-    for i in first..words.size by stride {
-      out[i - 1] |= words[i] <<% (64 - step)
-      out[i] |= words[i - 1] >> (64 - step)
+    invariant every j in 0..words.size { is_spread_in(words[j], step, out[j]) }
+    invariant every j in 1..words.size {
+      if 0 < j % stride < first { is_carried(words, j, step, out) }
+    }
+
+    var i = first
+    while i < words.size {
+      invariant i >= 1 and i % stride == first
+      invariant every j in 0..words.size { is_spread_in(words[j], step, out[j]) }
+      invariant every j in 1..words.size {
+        if 0 < j % stride < first or (j % stride == first and j < i) {
+          is_carried(words, j, step, out)
+        }
+      }
+
+      carry(words, i, step, edit out)
+      proof next_in_column(i, stride)
+      i += stride
     }
   }
 }
 
+// Spreads between word `i` and the one before it.
+inline fn carry(words: [u64], i: Size, step: Size, edit out: [u64]) {
+  require out.size == words.size, 1 <= step <= 63, 0 < i < words.size
+  claim is_carried(words, i, step, out)
+  claim every j in 0..words.size {
+    every k in 0..64 {
+      if has_bit((old out)[j], k) { has_bit(out[j], k) }
+    }
+  }
+
+  out[i - 1] |= words[i] <<% (64 - step)
+  out[i] |= words[i - 1] >> (64 - step)
+}
+
 inline fn spread_down(words: [u64], gap: Size, edit out: [u64]) {
   require out.size == words.size, gap <= words.size
+  claim is_spread_down(words, gap, out)
 
   out.copy_from(words)
   add_words(words[gap..], edit out[..words.size - gap])
@@ -140,6 +261,7 @@ inline fn spread_down(words: [u64], gap: Size, edit out: [u64]) {
 
 inline fn add_words(words: [u64], edit out: [u64]) {
   require out.size == words.size
+  claim every i in 0..words.size { out[i] == ((old out)[i] | words[i]) }
 
   for i in 0..words.size { out[i] |= words[i] }
 }

@@ -3,7 +3,7 @@
 import masks { Lane64 }
 import cpu/simd512
 import ./bits { rank }
-import ./mask { Mask }
+import ./mask { Mask, Spot }
 
 part bitmap_building
 part bitmap_combining
@@ -11,6 +11,7 @@ part bitmap_joining
 part bitmap_meaning
 part bitmap_neighbors
 part bitmap_vectors
+part proofs/bitmap
 
 // A cell is a square of pixels. Figures are tracked by the cell, and strokes by the pixel.
 pub const cell_size = 8
@@ -29,6 +30,8 @@ const blank = Group { full: 0, mixed: 0, list: 0, first: 0 }
 
 inline fn Group.is_blank(self) -> Bool { (@full | @mixed) == 0 }
 
+inline fn Group.ends_by(self, end: Lane64) -> Bool { ((@full | @mixed) >> end) == 0 }
+
 pub type Bitmap {
   pub readonly columns: Size,  // In cells.
   pub readonly height: Size,   // In pixels.
@@ -37,15 +40,21 @@ pub type Bitmap {
 } where groups.size == (columns + 63) / 64 * ((height + cell_size - 1) / cell_size)
   claim every list in @tiles { list.size >= no_tiles.size }
   claim every group in @groups { group.is_stored_in(list_at(@tiles, group.list)) }
+  claim is_trimmed(@groups, @columns)
 
 pub Bitmap is Equal
 
 pub fn Bitmap.empty(width: Size, height: Size) -> Bitmap {
+  claim result.columns == width.ceil_div(cell_size) and result.height == height
+  claim result.is_blank()
+
   Bitmap.of_cells(Mask.empty(width.ceil_div(cell_size), height.ceil_div(cell_size)), height)
 }
 
 // An empty one of the same size.
 pub fn Bitmap.cleared(self) -> Bitmap {
+  claim result.fits(self) and result.is_blank()
+
   Bitmap { columns: @columns, height: @height, groups: List.filled(@groups.size, blank) }
 }
 
@@ -58,7 +67,31 @@ pub fn Bitmap.heightened(self, more: Size) -> Bitmap {
 
 // Returns every pixel of those cells.
 pub fn Bitmap.of_cells(cells: Mask, height: Size) -> Bitmap {
-  Bitmap { columns: cells.width, height, groups: cells.words.map(full => Group { ..blank, full }) }
+  require cells.height == (height + cell_size - 1) / cell_size
+  claim result.columns == cells.width and result.height == height
+  claim every pixel: Spot { result.holds(pixel) == cells.holds(cell_of(pixel)) }
+
+  groups = cells.words.map(full => Group { ..blank, full })
+  check_spare_cells(groups, cells.width)
+  Bitmap { columns: cells.width, height, groups }
+}
+
+fn check_spare_cells(groups: [Group], columns: Size) {
+  claim is_trimmed(groups, columns)
+
+  if columns % 64 == 0 { return }
+  stride = (columns + 63) / 64
+  var last = stride - 1
+  while last < groups.size {
+    invariant last >= 0 and last % stride == stride - 1
+    invariant every i in 0..min(last, groups.size) {
+      i % stride != stride - 1 or groups[i].ends_by(columns % 64)
+    }
+
+    if not groups[last].ends_by(columns % 64) { panic("a cell past the frame's edge is blank") }
+    proof mask.next_in_column(last, stride)
+    last += stride
+  }
 }
 
 // Returns the pixels of those cells that pass the test.
@@ -136,16 +169,22 @@ inline fn Group.list_in(self, lists: [List<Tile>]) -> [Tile] {
 const no_tiles: Vector = [0; 8]
 
 inline fn Bitmap.tile_in(self, group: Size, k: Lane64) -> Tile {
+  claim result == @cell(group, k)
+
   @groups[group].tile(@groups[group].list_in(@tiles), k)
 }
 
 // A cell outside the frame is blank.
 inline fn Bitmap.tile(self, column: Int, row: Int) -> Tile {
+  claim result == @tile_of(Spot { x: column, y: row })
+
   if not (0 <= column < @columns and 0 <= row < @rows()) { return 0 }
   @tile_in(row * @stride() + column / 64, column % 64)
 }
 
 pub fn Bitmap.has(self, x: Size, y: Size) -> Bool {
+  claim result == @holds(Spot { x, y })
+
   ((@tile(x / 8, y / 8) >> (8 * (y % 8) + x % 8)) & 1) == 1
 }
 
@@ -179,15 +218,10 @@ pub fn Bitmap.all(self, passes: fn(Int, Int) -> Bool) -> Bool {
   has_passed
 }
 
-pub fn Bitmap.is_empty(self) -> Bool { @groups.all(group => group.is_blank()) }
+pub fn Bitmap.is_empty(self) -> Bool {
+  claim result == @is_blank() by { blank_groups_have_no_pixels(self) }
 
-pub spec fn Bitmap.is_part_of(self, other: Bitmap) -> Bool { @is_within(other, other) }
-
-// Whether each of its pixels is in `a` or in `b`.
-pub spec fn Bitmap.is_within(self, a: Bitmap, b: Bitmap) -> Bool {
-  @fits(a) and @fits(b) and every i in 0..@groups.size {
-    every k in 0..64 { (@cell(i, k) & ~(a.cell(i, k) | b.cell(i, k))) == 0 }
-  }
+  @groups.all(group => group.is_blank())
 }
 
 pub simd fn Bitmap.count(self) -> Int {

@@ -57,6 +57,7 @@ pub fn Builder.finish(edit self, columns: Size, height: Size) -> Bitmap {
   }
 
   if @count > 0 { @end_list() }
+  check_spare_cells(@groups, columns)
   Bitmap { columns, height, groups: replace(edit @groups, []), tiles: replace(edit @lists, []) }
 }
 

@@ -2,14 +2,19 @@
 part of bitmap
 
 // Its pixels that are in those cells.
-pub fn Bitmap.inside(self, cells: Mask) -> Bitmap { @intersection(Bitmap.of_cells(cells, @height)) }
+pub fn Bitmap.inside(self, cells: Mask) -> Bitmap {
+  claim result.fits(self) and cells.width == @columns and cells.height == @rows()
+  claim every pixel: Spot {
+    result.holds(pixel) == (@holds(pixel) and cells.holds(cell_of(pixel)))
+  }
+
+  @intersection(Bitmap.of_cells(cells, @height))
+}
 
 pub simd fn Bitmap.union(self, other: Bitmap) -> Bitmap {
   require @fits(other)
   claim result.fits(self)
-  claim every i in 0..@groups.size {
-    every k in 0..64 { result.cell(i, k) == (@cell(i, k) | other.cell(i, k)) }
-  }
+  claim every pixel: Spot { result.holds(pixel) == (@holds(pixel) or other.holds(pixel)) }
 
   if other.is_empty() { self } else { @combined(other, (a, b) => a | b) }
 }
@@ -17,8 +22,8 @@ pub simd fn Bitmap.union(self, other: Bitmap) -> Bitmap {
 pub simd fn Bitmap.intersection(self, other: Bitmap) -> Bitmap {
   require @fits(other)
   claim result.fits(self)
-  claim every i in 0..@groups.size {
-    every k in 0..64 { result.cell(i, k) == (@cell(i, k) & other.cell(i, k)) }
+  claim every pixel: Spot {
+    result.holds(pixel) == (@holds(pixel) and other.holds(pixel))
   }
 
   if @is_empty() or other.is_empty() { @cleared() } else { @combined(other, (a, b) => a & b) }
@@ -27,8 +32,8 @@ pub simd fn Bitmap.intersection(self, other: Bitmap) -> Bitmap {
 pub simd fn Bitmap.without(self, other: Bitmap) -> Bitmap {
   require @fits(other)
   claim result.fits(self)
-  claim every i in 0..@groups.size {
-    every k in 0..64 { result.cell(i, k) == (@cell(i, k) & ~other.cell(i, k)) }
+  claim every pixel: Spot {
+    result.holds(pixel) == (@holds(pixel) and not other.holds(pixel))
   }
 
   if @is_empty() or other.is_empty() { self } else { @combined(other, (a, b) => a & ~b) }
@@ -39,8 +44,8 @@ inline fn Bitmap.combined(self, other: Bitmap, f: fn(u64, u64) -> u64) -> Bitmap
   require @fits(other)
   proved require is_bitwise(f)
   claim result.fits(self)
-  claim every i in 0..@groups.size {
-    every k in 0..64 { result.cell(i, k) == f(@cell(i, k), other.cell(i, k)) }
+  claim every cell: Spot {
+    result.tile_of(cell) == f(@tile_of(cell), other.tile_of(cell))
   }
 
   simd512.enable()

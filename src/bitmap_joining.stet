@@ -4,7 +4,7 @@ part of bitmap
 // Returns its pixels that are in `seeds`, and all that are joined to those, side by side or corner
 // to corner.
 pub fn Bitmap.joined_to(self, seeds: Bitmap) -> Bitmap {
-  tested claim result.is_part_of(self)
+  claim result.is_part_of(self)
 
   (sown, rest) = (@intersection(seeds), @without(seeds))
   next = rest.without(rest.apart_from(sown))

@@ -1,6 +1,55 @@
 // What a bitmap's groups and tiles stand for. Claims are written in these terms.
 part of bitmap
 
+pub spec fn Bitmap.holds(self, pixel: Spot) -> Bool {
+  opaque
+
+  claim if result { @spans(pixel) }
+
+  has_bit(@tile_of(cell_of(pixel)), place_of(pixel))
+}
+
+// Whether the pixel is in one of the frame's cells. Those at its edge may have some to spare.
+pub spec fn Bitmap.spans(self, pixel: Spot) -> Bool { pixel.is_inside(8 * @columns, 8 * @rows()) }
+
+pub spec fn Bitmap.is_blank(self) -> Bool {
+  every pixel: Spot { not @holds(pixel) }
+}
+
+pub spec fn Bitmap.meets(self, other: Bitmap) -> Bool {
+  any pixel: Spot { @holds(pixel) and other.holds(pixel) }
+}
+
+pub spec fn Bitmap.is_part_of(self, other: Bitmap) -> Bool { @is_within(other, other) }
+
+// Whether each of its pixels is in `a` or in `b`.
+pub spec fn Bitmap.is_within(self, a: Bitmap, b: Bitmap) -> Bool {
+  @fits(a)
+    and @fits(b)
+    and every pixel: Spot { not @holds(pixel) or a.holds(pixel) or b.holds(pixel) }
+}
+
+pub spec fn cell_of(pixel: Spot) -> Spot { Spot { x: pixel.x >> 3, y: pixel.y >> 3 } }
+
+// Which bit of its cell's tile.
+spec fn place_of(pixel: Spot) -> Int { 8 * (pixel.y & 7) + (pixel.x & 7) }
+
+spec fn pixel_at(cell: Spot, place: Int) -> Spot {
+  Spot { x: 8 * cell.x + place % 8, y: 8 * cell.y + place / 8 }
+}
+
+spec fn Bitmap.tile_of(self, cell: Spot) -> Tile {
+  if cell.is_inside(@columns, @rows()) { @cell(cell.word(@columns), cell.x % 64) } else { 0 }
+}
+
+// The spare cells at the end of each row are blank.
+spec fn is_trimmed(groups: [Group], columns: Size) -> Bool {
+  opaque
+  stride = (columns + 63) / 64
+  columns % 64 == 0
+    or every i, group in groups { i % stride != stride - 1 or group.ends_by(columns % 64) }
+}
+
 // The pixels of one of the group's cells, given its list of tiles.
 spec fn Group.cell(self, tiles: [Tile], k: Int) -> Tile {
   if has_bit(@full, k) { return whole }

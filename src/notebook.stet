@@ -1,5 +1,6 @@
 // Keeps the picture of the board, and decides when it becomes a page.
 import ./bitmap { Bitmap }
+import ./mask { Spot }
 import ./places { Places }
 import ./strokes { Pen, letter_size, letter_span }
 
@@ -55,7 +56,7 @@ pub type Notebook {
   pause_frames: Size,
 }
   claim @owed.fits(@ink) and @current.fits(@ink)
-  tested claim @saved.is_part_of(@ink)
+  claim @saved.is_part_of(@ink)
   claim if @last_page_frame is some(last) { last < @next_frame }
   claim if @erasure is some(open) { open.began < @next_frame }
   claim if @erasure is some(open) and @last_page_frame is some(last) { last < open.began }
@@ -86,10 +87,14 @@ spec fn accounts_for(page: Page?, before: Notebook, after: Notebook) -> Bool {
 
 // What has faded is only black on a page if it has settled since the page before.
 spec fn starts_afresh(page: Page, before: Notebook, after: Notebook) -> Bool {
-  page.writing.intersection(before.faded).is_within(before.owed, before.current)
+  (every pixel: Spot {
+    if page.writing.holds(pixel) and before.faded.holds(pixel) {
+      before.owed.holds(pixel) or before.current.holds(pixel)
+    }
+  })
     and after.faded == before.faded
-    and after.owed.is_empty()
-    and after.current.is_empty()
+    and after.owed.is_blank()
+    and after.current.is_blank()
 }
 
 pub fn Notebook.new(
@@ -99,7 +104,7 @@ pub fn Notebook.new(
   substantial: Percent,
   pause_frames: Size,
 ) -> Notebook {
-  claim result.ink.is_empty() and result.saved.is_empty() and result.last_page_frame is none
+  claim result.ink.is_blank() and result.saved.is_blank() and result.last_page_frame is none
 
   blank = Bitmap.empty(width, height)
   letter = letter_size(width, height)
@@ -123,7 +128,7 @@ pub fn Notebook.new(
 // Takes the pixels that have been bright for the settling time.
 pub fn Notebook.fade(edit self, bright: Bitmap) {
   claim identical(self, Notebook { ..old self, faded: @faded })
-  tested claim bright.is_part_of(@faded) and (old @faded).is_part_of(@faded)
+  claim bright.is_part_of(@faded) and (old @faded).is_part_of(@faded)
 
   @faded = @faded.union(bright)
 }
@@ -133,11 +138,11 @@ pub fn Notebook.fade(edit self, bright: Bitmap) {
 pub fn Notebook.erase(edit self, bare: Bitmap, frame: Size) -> Page? {
   require frame >= @next_frame
   claim is_in_order(result, old self, self)
-  tested claim accounts_for(result, old self, self)
+  claim accounts_for(result, old self, self)
 
   // Only what was seen bare leaves the picture, and there's no page unless some has.
-  tested claim (old @ink).is_within(@ink, bare) and @ink.is_part_of(old @ink)
-  claim if result is not none { not (old @ink).intersection(bare).is_empty() }
+  claim (old @ink).is_within(@ink, bare) and @ink.is_part_of(old @ink)
+  claim if result is not none { (old @ink).meets(bare) }
 
   @next_frame = frame + 1
   @once_bare = @once_bare.union(bare)
@@ -174,10 +179,10 @@ pub fn Notebook.erase(edit self, bare: Bitmap, frame: Size) -> Page? {
 pub fn Notebook.remove_remnants(edit self, remnants: Bitmap) {
   require remnants.fits(@ink)
   claim @last_page_frame == old @last_page_frame
-  tested claim @saved.is_part_of(old @saved)
+  claim @saved.is_part_of(old @saved)
   claim @owed == old @owed and @current == old @current and @faded == old @faded
-  tested claim (old @ink).is_within(@ink, remnants) and @ink.is_part_of(old @ink)
-  tested claim remnants.intersection(@ink).is_empty()
+  claim (old @ink).is_within(@ink, remnants) and @ink.is_part_of(old @ink)
+  claim not remnants.meets(@ink)
 
   if remnants.is_empty() { return }
   @remnants = @remnants.union(remnants)
@@ -216,15 +221,15 @@ pub fn Notebook.doubt_was_bare(edit self, doubtful: Bitmap) {
 // Takes the pixels of the strokes that have settled.
 pub fn Notebook.write(edit self, settled: Bitmap) {
   claim @last_page_frame == old @last_page_frame and @saved == old @saved
-  tested claim settled.is_part_of(@ink) and (old @ink).is_part_of(@ink)
-  tested claim (old @owed).is_part_of(@owed)
+  claim settled.is_part_of(@ink) and (old @ink).is_part_of(@ink)
+  claim (old @owed).is_part_of(@owed)
 
   // Each pixel is owed, unless it touches one that's on the last page and is still in the picture.
   tested claim settled.is_within(@owed, @saved.spread())
 
   // Only what has settled is put down for the next page, or stops being faded.
-  tested claim @owed.is_within(old @owed, settled) and @current.is_within(old @current, settled)
-  tested claim (old @faded).is_within(@faded, settled)
+  claim @owed.is_within(old @owed, settled) and @current.is_within(old @current, settled)
+  claim (old @faded).is_within(@faded, settled)
 
   @faded = @faded.without(settled)
   @add(settled)
@@ -234,7 +239,7 @@ pub fn Notebook.write(edit self, settled: Bitmap) {
 
 fn Notebook.add(edit self, settled: Bitmap) {
   claim identical(self, Notebook { ..old self, ink: @ink, places: @places, erasure: @erasure })
-  tested claim settled.is_part_of(@ink) and (old @ink).is_part_of(@ink)
+  claim settled.is_part_of(@ink) and (old @ink).is_part_of(@ink)
 
   added = settled.without(@ink)
   if added.is_empty() { return }
@@ -258,7 +263,7 @@ fn Notebook.is_early(self, strokes: Bitmap, settled: Bitmap) -> Bool {
 
 fn Notebook.owe(edit self, settled: Bitmap) {
   claim identical(self, Notebook { ..old self, written: @written, owed: @owed })
-  tested claim (old @owed).is_part_of(@owed) and @owed.is_within(old @owed, settled)
+  claim (old @owed).is_part_of(@owed) and @owed.is_within(old @owed, settled)
   tested claim settled.is_within(@owed, @saved.spread())
 
   new = settled.apart_from(@saved)
@@ -271,7 +276,7 @@ fn Notebook.owe(edit self, settled: Bitmap) {
 fn Notebook.owe_joined_marks(edit self, new: Bitmap, settled: Bitmap) {
   require settled.fits(@ink)
   claim identical(self, Notebook { ..old self, written: @written, owed: @owed })
-  tested claim (old @owed).is_part_of(@owed) and @owed.is_within(old @owed, settled)
+  claim (old @owed).is_part_of(@owed) and @owed.is_within(old @owed, settled)
 
   // Until there's a letter's worth, what may be ruling is only followed a short way. Or else one
   // speck during a wipe would put the rest of that board on the next page.
@@ -290,8 +295,8 @@ fn Notebook.owe_joined_marks(edit self, new: Bitmap, settled: Bitmap) {
 pub fn Notebook.finish(edit self, frame: Size) -> Page? {
   require frame >= @next_frame
   claim is_in_order(result, old self, self)
-  tested claim accounts_for(result, old self, self)
-  claim @last_page_frame is not none and @owed.is_empty()
+  claim accounts_for(result, old self, self)
+  claim @last_page_frame is not none and @owed.is_blank()
 
   @next_frame = frame + 1
   if @last_page_frame is not none and @owed.is_empty() { return none }

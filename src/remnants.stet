@@ -24,7 +24,7 @@ pub fn Remnants.find(edit self, ink: Bitmap, steady: Sight) -> Bitmap {
   require steady.marked.fits(ink)
 
   // None of it is covered.
-  tested claim result.is_within(steady.bright, steady.marked)
+  claim result.is_within(steady.bright, steady.marked)
 
   settled = steady.marked
   @suspect = @suspect.without(settled)
@@ -73,7 +73,7 @@ fn fits(marks: Bitmap, onto: Bitmap, shake: (Int, Int), width: Size) -> Bool {
 // their edge. So they go too, to be written again as part of it, if the marks around the remnants
 // have grown by more than flicker would add.
 fn Remnants.with_shared_pixels(self, rubbed: Bitmap, ink: Bitmap, settled: Bitmap) -> Bitmap {
-  tested claim result.is_within(rubbed, settled)
+  claim result.is_within(rubbed, settled)
 
   near = rubbed.around(2).intersection(settled)
   added = near.without(ink).count()

@@ -35,13 +35,13 @@ spec fn is_spread_down(words: [u64], gap: Int, out: [u64]) -> Bool {
   }
 }
 
-proof fn next_in_column(i: Int, stride: Int) {
+pub proof fn next_in_column(i: Int, stride: Int) {
   require i >= 0, stride > 0
   claim (i + stride) % stride == i % stride
   claim every j in i + 1..i + stride { j % stride != i % stride }
 }
 
-proof fn column_of(row: Int, stride: Int, column: Int) {
+pub proof fn column_of(row: Int, stride: Int, column: Int) {
   require row >= 0, 0 <= column < stride
   claim (row * stride + column) % stride == column
 }

@@ -1,0 +1,37 @@
+// Lemmas that lead from a bitmap's groups and tiles to its pixels.
+part of bitmap
+
+// The cell that's at `k` in group `i`.
+spec fn Bitmap.spot_of(self, i: Int, k: Int) -> Spot {
+  require @columns > 0
+
+  Spot { x: 64 * (i % @stride()) + k, y: i / @stride() }
+}
+
+// Each bit of a tile is one of the frame's pixels.
+proof fn bit_is_a_pixel(bitmap: Bitmap, i: Int, k: Int, place: Int) {
+  require 0 <= k < 64, has_bit(bitmap.cell(i, k), place)
+  claim bitmap.columns > 0
+
+  spec cell = bitmap.spot_of(i, k)
+  claim cell.is_inside(bitmap.columns, bitmap.rows())
+    and cell.word(bitmap.columns) == i
+    and cell.x % 64 == k
+  claim cell_of(pixel_at(cell, place)) == cell and place_of(pixel_at(cell, place)) == place
+  claim bitmap.holds(pixel_at(cell, place))
+
+  unfold is_trimmed(bitmap.groups, bitmap.columns)
+  prove bitmap.columns > 0
+  prove has_bit(bitmap.groups[i].full | bitmap.groups[i].mixed, k)
+  prove not bitmap.groups[i].ends_by(bitmap.columns % 64) or k < bitmap.columns % 64
+}
+
+proof fn blank_groups_have_no_pixels(bitmap: Bitmap) {
+  claim bitmap.is_blank() == bitmap.groups.all(group => group.is_blank())
+
+  if bitmap.groups.find_where(group => not group.is_blank()) is some(i) {
+    k = masks.first_set_bit(bitmap.groups[i].full | bitmap.groups[i].mixed)
+    prove bitmap.cell(i, k) != 0
+    bit_is_a_pixel(bitmap, i, k, masks.first_set_bit(bitmap.cell(i, k)))
+  }
+}

@@ -11,7 +11,7 @@ part bitmap_joining
 part bitmap_meaning
 part bitmap_neighbors
 part bitmap_vectors
-part proofs/bitmap
+part proofs/bitmap, proofs/spreading
 
 // A cell is a square of pixels. Figures are tracked by the cell, and strokes by the pixel.
 pub const cell_size = 8
@@ -241,13 +241,21 @@ pub simd fn Bitmap.count_in(self, cells: Mask) -> Int {
   count
 }
 
+// The cells that have any of its pixels.
+pub simd fn Bitmap.cells(self) -> Mask {
+  claim result.width == @columns and result.height == @rows()
+  claim every pixel: Spot { not @holds(pixel) or result.holds(cell_of(pixel)) }
+
+  words = List.filled_by(@groups.size, i => @groups[i].full | @groups[i].mixed)
+  Mask { width: @columns, height: @rows(), words }
+}
+
 // The cells that have at least `least` of its pixels.
 pub simd fn Bitmap.cells_with(self, least: Int) -> Mask {
   require 1 <= least <= 64
 
   words = List.filled_by(@groups.size, i => {
     group = @groups[i]
-    if least == 1 { return group.full | group.mixed }
     tiles = @groups[i].list_in(@tiles)
     var word = group.full, at = Int(group.first)
     each_bit(group.mixed, k => {

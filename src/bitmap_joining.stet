@@ -42,7 +42,7 @@ simd fn Bitmap.without_joined(self, starts: Bitmap) -> Bitmap {
 type Dry { cells: Mask, firsts: List<Size>, tiles: List<Tile> }
 
 inline fn Dry.of(marks: Bitmap) -> Dry {
-  cells = marks.cells_with(1)
+  cells = marks.cells()
   var firsts = List<Size>(), tiles = List<Tile>()
   firsts.reserve(cells.words.size)
   tiles.reserve(cells.count())

@@ -12,6 +12,11 @@ pub spec fn Bitmap.holds(self, pixel: Spot) -> Bool {
 // Whether the pixel is in one of the frame's cells. Those at its edge may have some to spare.
 pub spec fn Bitmap.spans(self, pixel: Spot) -> Bool { pixel.is_inside(8 * @columns, 8 * @rows()) }
 
+// Whether it has that pixel of the frame, or one of its eight neighbors.
+pub spec fn Bitmap.touches(self, pixel: Spot) -> Bool {
+  @spans(pixel) and any near: Spot { @holds(near) and near.touches(pixel) }
+}
+
 pub spec fn Bitmap.is_blank(self) -> Bool {
   every pixel: Spot { not @holds(pixel) }
 }

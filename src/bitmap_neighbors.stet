@@ -29,60 +29,114 @@ inline fn spilled_across(tile: Tile) -> [Tile; 3] {
 // edge.
 pub simd fn Bitmap.spread(self) -> Bitmap {
   claim result.fits(self)
+  claim every pixel: Spot { result.holds(pixel) == @touches(pixel) } by {
+    spread_tile_has_neighbors(self, pixel)
+  }
 
   simd512.enable()
-  (near, stride) = (@cells_with(1).grown(1), @stride())
+  (near, stride) = (@nearby_cells(), @stride())
   var spread = Builder.new(@groups.size)
 
   // A row of cells that has been spread up and down, with a blank vector at either end.
   var tall = List.filled(64 * stride + 16, u64(0))
   for row in 0..@rows() {
+    invariant spread.groups.size == row * stride and spread.has_spread(self, near)
+    invariant tall.size == 64 * stride + 16 and tall[7] == 0 and tall[64 * stride + 8] == 0
+
     wanted = near.words.chunk(row, stride)
-    if wanted.any(cells => cells != 0) {
-      for word in 0..stride {
-        @spread_up_and_down(row * stride + word, edit tall[8..].chunk(word, 64))
-      }
-    }
-
+    if wanted.any(cells => cells != 0) { @spread_row(row, edit tall) }
     for word, cells in wanted {
-      if cells == 0 {
-        spread.add_full(0)
-        continue
-      }
+      invariant spread.groups.size == row * stride + word and spread.has_spread(self, near)
 
-      tiles = tall[64 * word + 7..][..66]
-      spread.add_vectors(cells, part => vector_of(k => {
-        x = 8 * part + k
-        spilled_across(tiles[x])[2]
-          | spilled_across(tiles[x + 1])[1]
-          | spilled_across(tiles[x + 2])[0]
-      }))
+      spec before = spread
+      spread.add_widened(cells, tall[64 * word + 7..][..66])
+      proof group_is_spread(self, near, row, word, tall, before, spread)
     }
   }
 
   spread.finish(@columns, @height)
 }
 
+// The cells that have any of its pixels, and those beside them.
+fn Bitmap.nearby_cells(self) -> Mask {
+  claim result.width == @columns and result.height == @rows()
+  claim every pixel: Spot { not @touches(pixel) or result.holds(cell_of(pixel)) }
+
+  @cells().grown(1)
+}
+
+inline fn Bitmap.spread_row(self, row: Size, edit tall: [Tile]) {
+  proved require tall.size == 64 * @stride() + 16, tall[7] == 0, tall[64 * @stride() + 8] == 0
+  claim @has_tall_row(row, tall)
+
+  for word in 0..@stride() {
+    invariant tall[64 * @stride() + 8] == 0
+    invariant every i in 7..64 * word + 8 { tall[i] == @tall_tile(Spot { x: i - 8, y: row }) }
+
+    @spread_up_and_down(row * @stride() + word, edit tall[64 * word + 8..64 * word + 72])
+    proof group_is_tall(self, row, word)
+  }
+}
+
+// Adds a group, given its tiles and one more at either end. Only `cells` may have any pixels.
+inline fn Builder.add_widened(edit self, cells: u64, tiles: [Tile]) {
+  require tiles.size == 66
+  claim @follows(old self)
+  claim every k in 0..64 {
+    @last_cell(k) == if has_bit(cells, k) { wider(tiles[k], tiles[k + 1], tiles[k + 2]) } else { 0 }
+  }
+
+  if cells == 0 { return @add_full(0) }
+  @add_vectors(cells, part => widened(tiles, part))
+}
+
+inline fn widened(tiles: [Tile], part: Part) -> Vector {
+  require tiles.size == 66
+  claim every k in 0..8 {
+    result[k] == wider(tiles[8 * part + k], tiles[8 * part + k + 1], tiles[8 * part + k + 2])
+  }
+
+  vector_of(k => wider(tiles[8 * part + k], tiles[8 * part + k + 1], tiles[8 * part + k + 2]))
+}
+
+inline fn wider(left: Tile, own: Tile, right: Tile) -> Tile {
+  spilled_across(left)[2] | spilled_across(own)[1] | spilled_across(right)[0]
+}
+
+inline fn taller(above: Tile, own: Tile, below: Tile) -> Tile {
+  (above >> 56) | (own >> 8) | own | (own <<% 8) | (below <<% 56)
+}
+
 inline fn Bitmap.spread_up_and_down(self, group: Size, edit out: [Tile]) {
   require out.size == 64
+  claim every k in 0..64 { out[k] == @tall_cell(group, k) }
 
   above = @groups.get(group - @stride()) else blank
   (own, below) = (@groups[group], @groups.get(group + @stride()) else blank)
   if above.is_blank() and own.is_blank() and below.is_blank() { return out.fill(0) }
   (upper, middle, lower) = (above.list_in(@tiles), own.list_in(@tiles), below.list_in(@tiles))
   for part in 0..8 {
+    invariant every k in 0..8 * part { out[k] == @tall_cell(group, k) }
+
     (a, b, c) = (above.vector(upper, part), own.vector(middle, part), below.vector(lower, part))
     for k in 0..8 {
-      out[8 * part + k] = (a[k] >> 56) | (b[k] >> 8) | b[k] | (b[k] <<% 8) | (c[k] <<% 56)
+      invariant every j in 0..8 * part + k { out[j] == @tall_cell(group, j) }
+
+      out[8 * part + k] = taller(a[k], b[k], c[k])
     }
   }
 }
 
 // Its pixels that aren't in `other` or beside it. Only what's close enough to matter is spread.
 pub fn Bitmap.apart_from(self, other: Bitmap) -> Bitmap {
+  claim result.fits(self) and result.fits(other)
+  claim every pixel: Spot {
+    result.holds(pixel) == (@holds(pixel) and not other.touches(pixel))
+  }
+
   rest = @without(other)
   if rest.is_empty() or other.is_empty() { return rest }
-  rest.without(other.inside(rest.cells_with(1).grown(1)).spread())
+  rest.without(other.inside(rest.nearby_cells()).spread())
 }
 
 // Adds every pixel that's within `reach` of one, across and down. Each step doubles how far that
@@ -92,7 +146,7 @@ pub simd fn Bitmap.around(self, reach: Size) -> Bitmap {
   while reached < reach {
     step: Size = min(reached + 1, reach - reached)
     (cells, places) = (step / 8, step % 8)
-    near = around.cells_with(1).grown(step.ceil_div(8))
+    near = around.cells().grown(step.ceil_div(8))
     wide = around.with_tiles(near, (x, y) => {
       to_left(around.tile(x - cells - 1, y), 8 - places)
         | to_right(around.tile(x - cells, y), places)

@@ -17,6 +17,10 @@ pub spec fn Spot.touches(self, other: Spot) -> Bool {
   -1 <= @x - other.x <= 1 and -1 <= @y - other.y <= 1
 }
 
+pub spec fn Spot.moved(self, across: Int, down: Int) -> Spot {
+  Spot { x: @x + across, y: @y + down }
+}
+
 pub spec fn Spot.is_inside(self, width: Int, height: Int) -> Bool {
   0 <= @x < width and 0 <= @y < height
 }

@@ -225,7 +225,9 @@ pub fn Notebook.write(edit self, settled: Bitmap) {
   claim (old @owed).is_part_of(@owed)
 
   // Each pixel is owed, unless it touches one that's on the last page and is still in the picture.
-  tested claim settled.is_within(@owed, @saved.spread())
+  claim every pixel: Spot {
+    not settled.holds(pixel) or @owed.holds(pixel) or @saved.touches(pixel)
+  }
 
   // Only what has settled is put down for the next page, or stops being faded.
   claim @owed.is_within(old @owed, settled) and @current.is_within(old @current, settled)
@@ -264,7 +266,9 @@ fn Notebook.is_early(self, strokes: Bitmap, settled: Bitmap) -> Bool {
 fn Notebook.owe(edit self, settled: Bitmap) {
   claim identical(self, Notebook { ..old self, written: @written, owed: @owed })
   claim (old @owed).is_part_of(@owed) and @owed.is_within(old @owed, settled)
-  tested claim settled.is_within(@owed, @saved.spread())
+  claim every pixel: Spot {
+    not settled.holds(pixel) or @owed.holds(pixel) or @saved.touches(pixel)
+  }
 
   new = settled.apart_from(@saved)
   @written = @written.union(new)

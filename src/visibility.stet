@@ -86,7 +86,7 @@ pub fn Viewer.look(edit self, layers: Layers, ink: Bitmap) -> View {
   (level, edges) = (layers.level, layers.edges)
   moving = @near_movement(layers.faint, ink)
   cells = @cell_facts(layers, moving, ink)
-  marked = layers.dark.cells_with(1)
+  marked = layers.dark.cells()
   beside_marks = marked.grown(1)
 
   open = edges.far_from_plain.without(moving).without(@patterned(layers.dark))

@@ -35,3 +35,17 @@ proof fn blank_groups_have_no_pixels(bitmap: Bitmap) {
     bit_is_a_pixel(bitmap, i, k, masks.first_set_bit(bitmap.cell(i, k)))
   }
 }
+
+// A group has 64 cells of one row, even if some of them are outside the frame.
+proof fn group_has_cell(bitmap: Bitmap, row: Int, word: Int, k: Int) {
+  require 0 <= word < bitmap.stride(), 0 <= k < 64
+
+  spec i = row * bitmap.stride() + word
+  claim bitmap.cell(i, k) == bitmap.tile_of(Spot { x: 64 * word + k, y: row })
+
+  if bitmap.cell(i, k) != 0 {
+    prove 0 <= row < bitmap.rows()
+    mask.column_of(row, bitmap.stride(), word)
+    bit_is_a_pixel(bitmap, i, k, masks.first_set_bit(bitmap.cell(i, k)))
+  }
+}

@@ -11,7 +11,7 @@ part bitmap_joining
 part bitmap_meaning
 part bitmap_neighbors
 part bitmap_vectors
-part proofs/bitmap, proofs/spreading
+part proofs/bitmap, proofs/counting, proofs/spreading
 
 // A cell is a square of pixels. Figures are tracked by the cell, and strokes by the pixel.
 pub const cell_size = 8
@@ -41,6 +41,7 @@ pub type Bitmap {
   claim every list in @tiles { list.size >= no_tiles.size }
   claim every group in @groups { group.is_stored_in(list_at(@tiles, group.list)) }
   claim is_trimmed(@groups, @columns)
+  claim has_no_stray_pixels(@groups, @tiles)
 
 pub Bitmap is Equal
 
@@ -62,6 +63,7 @@ pub fn Bitmap.cleared(self) -> Bitmap {
 pub fn Bitmap.heightened(self, more: Size) -> Bitmap {
   var groups = copy @groups
   groups.grow_to(@stride() * (@height + more).ceil_div(cell_size), blank)
+  proof full_cells_are_counted(@groups, groups, @tiles)
   Bitmap { columns: @columns, height: @height + more, groups, tiles: @tiles }
 }
 
@@ -73,6 +75,7 @@ pub fn Bitmap.of_cells(cells: Mask, height: Size) -> Bitmap {
 
   groups = cells.words.map(full => Group { ..blank, full })
   check_spare_cells(groups, cells.width)
+  proof full_cells_are_counted([], groups, [])
   Bitmap { columns: cells.width, height, groups }
 }
 
@@ -225,6 +228,8 @@ pub fn Bitmap.is_empty(self) -> Bool {
 }
 
 pub simd fn Bitmap.count(self) -> Int {
+  claim result == @area()
+
   64 * @groups.sum(group => group.full.count_ones())
     + @tiles.sum(list => list.sum(tile => tile.count_ones()))
 }

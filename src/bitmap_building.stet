@@ -14,6 +14,7 @@ pub type Builder {
   claim @count <= most_tiles
   claim every list in @lists { list.size >= no_tiles.size }
   claim every group in @groups { group.is_stored_in(@list(group.list)) }
+  claim has_no_stray_pixels(@groups, @lists + [@tiles[..@count]])
 
 // The tiles of that list so far.
 spec fn Builder.list(self, list: Int) -> [Tile] {
@@ -58,6 +59,7 @@ pub fn Builder.finish(edit self, columns: Size, height: Size) -> Bitmap {
 
   if @count > 0 { @end_list() }
   check_spare_cells(@groups, columns)
+  proof blank_tiles_add_nothing(@groups, @lists + [@tiles[..@count]], @lists)
   Bitmap { columns, height, groups: replace(edit @groups, []), tiles: replace(edit @lists, []) }
 }
 
@@ -204,6 +206,13 @@ inline fn Builder.add_full(edit self, full: u64) {
   claim @follows(old self)
   claim every k in 0..64 { @last_cell(k) == filled_if(has_bit(full, k)) }
 
+  proof group_is_counted(
+    @groups,
+    @lists,
+    @tiles[..@count],
+    Group { ..blank, full },
+    @tiles[..@count],
+  )
   @groups.push(Group { ..blank, full })
 }
 
@@ -225,7 +234,9 @@ inline fn Builder.push(edit self, full: u64, mixed: u64, count: Size) {
   }
 
   if mixed == 0 { return @add_full(full) }
-  @groups.push(Group { full, mixed, list: u32(@lists.size), first: @count })
+  group = Group { full, mixed, list: u32(@lists.size), first: @count }
+  proof group_is_counted(@groups, @lists, @tiles[..@count], group, @tiles[..@count + count])
+  @groups.push(group)
   @count += u16(count)
   if @count > most_tiles - 64 - no_tiles.size { @end_list() }
 }
@@ -242,6 +253,11 @@ fn Builder.end_list(edit self) {
   list.reserve(most_tiles)
   list.extend(@tiles[..@count])
   list.extend(no_tiles)
+  proof blank_tiles_add_nothing(
+    @groups,
+    @lists + [@tiles[..@count]],
+    @lists + [list] + [@tiles[..0]],
+  )
   @lists.push(list)
   @count = 0
 }

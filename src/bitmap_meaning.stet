@@ -34,6 +34,15 @@ pub spec fn Bitmap.is_within(self, a: Bitmap, b: Bitmap) -> Bool {
     and every pixel: Spot { not @holds(pixel) or a.holds(pixel) or b.holds(pixel) }
 }
 
+// How many pixels it has.
+pub spec fn Bitmap.area(self) -> Int {
+  opaque
+
+  claim result >= 0
+
+  area_of(@groups, @tiles)
+}
+
 pub spec fn cell_of(pixel: Spot) -> Spot { Spot { x: pixel.x >> 3, y: pixel.y >> 3 } }
 
 // Which bit of its cell's tile.
@@ -81,3 +90,27 @@ spec fn Bitmap.cell(self, i: Int, k: Int) -> Tile {
 spec fn Group.allows(self, k: Int, tile: Tile) -> Bool {
   if has_bit(@full, k) { tile == whole } else { has_bit(@mixed, k) or tile == 0 }
 }
+
+spec fn area_of(groups: [Group], lists: [List<Tile>]) -> Int {
+  range_list(0, groups.size).sum(i => groups[i].area(list_at(lists, groups[i].list), 64))
+}
+
+// How many pixels its first `cells` have.
+spec fn Group.area(self, tiles: [Tile], cells: Int) -> Int {
+  claim result >= 0
+
+  if cells <= 0 {
+    0
+  } else {
+    @area(tiles, cells - 1) + @cell(tiles, cells - 1).count_ones()
+  }
+}
+
+// The lists have no pixels but those of the mixed cells, so they can be counted without the groups.
+spec fn has_no_stray_pixels(groups: [Group], lists: [List<Tile>]) -> Bool {
+  opaque
+  area_of(groups, lists)
+    == 64 * groups.sum(group => group.full.count_ones()) + lists.sum(list => ones_in(list))
+}
+
+spec fn ones_in(tiles: [Tile]) -> Int { tiles.sum(tile => tile.count_ones()) }

@@ -4,6 +4,8 @@ import ./mask { Spot }
 import ./places { Places }
 import ./strokes { Pen, letter_size, letter_span }
 
+part notebook_rules
+
 pub type Percent = Int where 1 <= it <= 100
 
 pub data Page {
@@ -51,51 +53,19 @@ pub type Notebook {
   // No frame before this one may be passed in.
   next_frame: Size = 0,
   pen: Pen,
-  letter: Int,
+  letter: Size,
   substantial: Percent,
   pause_frames: Size,
 }
   claim @owed.fits(@ink) and @current.fits(@ink)
-  claim @saved.is_part_of(@ink)
+  claim @saved.is_part_of(@ink) and @written.is_part_of(@owed)
   claim if @last_page_frame is some(last) { last < @next_frame }
   claim if @erasure is some(open) { open.began < @next_frame }
   claim if @erasure is some(open) and @last_page_frame is some(last) { last < open.began }
-
-// A page comes after the one before it.
-spec fn is_in_order(page: Page?, before: Notebook, after: Notebook) -> Bool {
-  if page is some(made) {
-    (if before.last_page_frame is some(last) { last < made.frame })
-      and after.last_page_frame == made.frame
-  } else {
-    after.last_page_frame == before.last_page_frame
+  claim every method {
+    @letter == old @letter and @substantial == old @substantial and @ink.fits(old @ink)
   }
-}
-
-// A page shows all that was owed. Without one, nothing is lost.
-spec fn accounts_for(page: Page?, before: Notebook, after: Notebook) -> Bool {
-  if page is some(made) {
-    before.owed.is_within(made.writing, made.corrected)
-      and after.saved.is_part_of(made.writing)
-      and starts_afresh(made, before, after)
-  } else {
-    after.owed == before.owed
-      and after.current == before.current
-      and after.faded == before.faded
-      and after.saved.is_part_of(before.saved)
-  }
-}
-
-// What has faded is only black on a page if it has settled since the page before.
-spec fn starts_afresh(page: Page, before: Notebook, after: Notebook) -> Bool {
-  (every pixel: Spot {
-    if page.writing.holds(pixel) and before.faded.holds(pixel) {
-      before.owed.holds(pixel) or before.current.holds(pixel)
-    }
-  })
-    and after.faded == before.faded
-    and after.owed.is_blank()
-    and after.current.is_blank()
-}
+  claim every method except [erase] { @once_bare.is_part_of(old @once_bare) }
 
 pub fn Notebook.new(
   width: Size,
@@ -105,6 +75,8 @@ pub fn Notebook.new(
   pause_frames: Size,
 ) -> Notebook {
   claim result.ink.is_blank() and result.saved.is_blank() and result.last_page_frame is none
+  claim result.owed.is_blank() and result.current.is_blank() and result.once_bare.is_blank()
+  claim result.letter == max(width * height / 8000, 8) and result.substantial == substantial
 
   blank = Bitmap.empty(width, height)
   letter = letter_size(width, height)
@@ -143,6 +115,20 @@ pub fn Notebook.erase(edit self, bare: Bitmap, frame: Size) -> Page? {
   // Only what was seen bare leaves the picture, and there's no page unless some has.
   claim (old @ink).is_within(@ink, bare) and @ink.is_part_of(old @ink)
   claim if result is not none { (old @ink).meets(bare) }
+  claim not @ink.meets(bare) and @once_bare.is_within(old @once_bare, bare)
+
+  // A substantial erasure gives a page, of the board as it was. An answer in the place of a
+  // correction gives one too, but that's only tested.
+  claim every lost: Bitmap {
+    every staying: Bitmap {
+      if (old self).has_to_save(bare, lost, staying) { result is not none }
+    }
+  }
+
+  claim if result is some(page) { page.is_as_before(old self) }
+
+  // The rest of the wipe gives no other, since that takes a letter's worth of new writing.
+  claim if result is not none { (old @written).area() >= @letter and @written.is_blank() }
 
   @next_frame = frame + 1
   @once_bare = @once_bare.union(bare)
@@ -153,6 +139,16 @@ pub fn Notebook.erase(edit self, bare: Bitmap, frame: Size) -> Page? {
   @ink = @ink.without(bare)
   @remnants = @remnants.without(bare)
   @saved = @saved.without(bare)
+
+  prove every lost: Bitmap {
+    if (old self).loses(lost, bare) { not removed.is_blank() and lost.area() <= @written.area() }
+  }
+
+  prove every lost: Bitmap {
+    every staying: Bitmap {
+      if (old self).has_to_save(bare, lost, staying) { @has_lost_enough(lost, staying) }
+    }
+  }
 
   // The rest of a wipe that already has its page doesn't start another.
   if removed.is_empty() or not @has_new_writing() { return none }
@@ -193,6 +189,8 @@ pub fn Notebook.remove_remnants(edit self, remnants: Bitmap) {
 
 // An erasure is only known to be a correction once it has ended.
 fn Notebook.end_correction(edit self) {
+  claim identical(self, Notebook { ..old self, places: @places, erasure: none })
+
   if @erasure.take() is some(ended) { @places.add_correction(ended.wiped, ended.removed, @ink) }
 }
 
@@ -201,6 +199,12 @@ fn Notebook.has_new_writing(self) -> Bool { @written.count() >= @letter }
 // Earlier corrections count too, or enough of them would make the page unreadable. A large loss is
 // weighed against just the new marks, since ruling can outweigh a whole board of writing.
 fn Notebook.is_substantial(self, erasure: Erasure) -> Bool {
+  claim every gone: Bitmap {
+    every staying: Bitmap {
+      if @has_lost_enough(gone, staying) { result }
+    }
+  }
+
   lost = @written.without(@ink).without(@remnants).union(erasure.wiped).count()
   (lost >= @letter and @is_enough(lost, @ink))
     or (lost >= 10 * @letter and @is_enough(lost, @ink.intersection(@once_bare)))
@@ -208,6 +212,14 @@ fn Notebook.is_substantial(self, erasure: Erasure) -> Bool {
 }
 
 fn Notebook.is_enough(self, lost: Int, remaining: Bitmap) -> Bool {
+  claim every gone: Bitmap {
+    every staying: Bitmap {
+      if gone.area() <= lost and remaining.is_part_of(staying) and @outweighs(gone, staying) {
+        result
+      }
+    }
+  }
+
   100 * lost >= @substantial * (lost + remaining.count())
 }
 
@@ -308,7 +320,12 @@ pub fn Notebook.finish(edit self, frame: Size) -> Page? {
 }
 
 fn Notebook.turn_page(edit self, frame: Size, board: Bitmap) -> Page {
-  proved require frame < @next_frame
+  proved require frame < @next_frame, @ink.is_part_of(board)
+  claim result.frame == frame and @last_page_frame == frame and @ink == old @ink
+  claim accounts_for(result, old self, self) and @written.is_blank()
+  claim every pixel: Spot {
+    result.writing.holds(pixel) == (board.holds(pixel) and not (old self).is_stale(pixel))
+  }
 
   // What an earlier board left beside another mark isn't part of this one.
   stale = @faded.without(@owed).without(@current)

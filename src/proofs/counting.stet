@@ -2,9 +2,10 @@
 part of bitmap
 
 pub proof fn part_is_no_larger(part: Bitmap, all: Bitmap) {
-  require part.is_part_of(all)
-  claim part.area() <= all.area()
+  about part.area(), all.area()
+  claim if part.is_part_of(all) { part.area() <= all.area() }
 
+  if not part.is_part_of(all) { return }
   prove every i in 0..part.groups.size {
     every k in 0..64 { part.cell(i, k).count_ones() <= all.cell(i, k).count_ones() }
   } by {

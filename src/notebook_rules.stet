@@ -1,0 +1,97 @@
+// The terms of the notebook's claims.
+part of notebook
+
+// A page comes after the one before it.
+spec fn is_in_order(page: Page?, before: Notebook, after: Notebook) -> Bool {
+  if page is some(made) {
+    (if before.last_page_frame is some(last) { last < made.frame })
+      and after.last_page_frame == made.frame
+  } else {
+    after.last_page_frame == before.last_page_frame
+  }
+}
+
+// A page shows all that was owed. Without one, nothing is lost.
+spec fn accounts_for(page: Page?, before: Notebook, after: Notebook) -> Bool {
+  if page is some(made) {
+    before.owed.is_within(made.writing, made.corrected)
+      and after.saved.is_part_of(made.writing)
+      and starts_afresh(made, before, after)
+  } else {
+    after.owed == before.owed
+      and after.current == before.current
+      and after.faded == before.faded
+      and after.saved.is_part_of(before.saved)
+  }
+}
+
+// What has faded is only black on a page if it has settled since the page before.
+spec fn starts_afresh(page: Page, before: Notebook, after: Notebook) -> Bool {
+  (every pixel: Spot {
+    if page.writing.holds(pixel) and before.faded.holds(pixel) {
+      before.owed.holds(pixel) or before.current.holds(pixel)
+    }
+  })
+    and after.faded == before.faded
+    and after.owed.is_blank()
+    and after.current.is_blank()
+}
+
+// Whether rubbing out `bare` has to give a page, since `lost` is enough beside `staying`.
+// Ruling only counts against a loss of less than ten letters' worth.
+spec fn Notebook.has_to_save(self, bare: Bitmap, lost: Bitmap, staying: Bitmap) -> Bool {
+  least = if @ink.is_within(staying, bare) { @letter } else { 10 * @letter }
+  @loses(lost, bare)
+    and @leaves_only_ruling_and(staying, bare)
+    and lost.area() >= least
+    and @outweighs(lost, staying)
+}
+
+// The same, once what's bare has left the picture.
+spec fn Notebook.has_lost_enough(self, lost: Bitmap, staying: Bitmap) -> Bool {
+  least = if @ink.is_part_of(staying) { @letter } else { 10 * @letter }
+  lost.is_part_of(@written)
+    and not lost.meets(@ink)
+    and not lost.meets(@remnants)
+    and @leaves_only_ruling_and(staying, staying)
+    and lost.area() >= least
+    and @outweighs(lost, staying)
+}
+
+spec fn Notebook.outweighs(self, lost: Bitmap, staying: Bitmap) -> Bool {
+  100 * lost.area() >= @substantial * (lost.area() + staying.area())
+}
+
+// All of it was written since the last page. Some goes now, and the rest has gone already.
+spec fn Notebook.loses(self, lost: Bitmap, bare: Bitmap) -> Bool {
+  lost.is_part_of(@written) and lost.meets(@ink) and every pixel: Spot {
+    if lost.holds(pixel) and (@ink.holds(pixel) or @remnants.holds(pixel)) { bare.holds(pixel) }
+  }
+}
+
+// A mark may be ruling if its spot has never been seen bare.
+spec fn Notebook.leaves_only_ruling_and(self, staying: Bitmap, bare: Bitmap) -> Bool {
+  staying.fits(@ink) and every pixel: Spot {
+    if @ink.holds(pixel) and @once_bare.holds(pixel) { staying.holds(pixel) or bare.holds(pixel) }
+  }
+}
+
+// The new writing that was on the board is black, and nothing is but that board's own ink.
+spec fn Page.is_as_before(self, before: Notebook) -> Bool {
+  (every pixel: Spot {
+    if before.ink.holds(pixel) and (before.owed.holds(pixel) or before.current.holds(pixel)) {
+      @writing.holds(pixel)
+    }
+  })
+    and if before.erasure is some(open) {
+      every pixel: Spot {
+        not @writing.holds(pixel) or before.ink.holds(pixel) or open.removed.holds(pixel)
+      }
+    } else {
+      @writing.is_part_of(before.ink)
+    }
+}
+
+spec fn Notebook.is_stale(self, pixel: Spot) -> Bool {
+  @faded.holds(pixel) and not @owed.holds(pixel) and not @current.holds(pixel)
+}

@@ -11,7 +11,7 @@ part bitmap_joining
 part bitmap_meaning
 part bitmap_neighbors
 part bitmap_vectors
-part proofs/bitmap, proofs/counting, proofs/spreading
+part proofs/bitmap, proofs/counting, proofs/flooding, proofs/spreading
 
 // A cell is a square of pixels. Figures are tracked by the cell, and strokes by the pixel.
 pub const cell_size = 8

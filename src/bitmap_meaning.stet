@@ -34,6 +34,16 @@ pub spec fn Bitmap.is_within(self, a: Bitmap, b: Bitmap) -> Bool {
     and every pixel: Spot { not @holds(pixel) or a.holds(pixel) or b.holds(pixel) }
 }
 
+// A stroke is some marks that are joined side by side or corner to corner. This has all of each
+// stroke, or none of it.
+pub spec fn Bitmap.splits_no_stroke_of(self, marks: Bitmap) -> Bool {
+  every a: Spot {
+    every b: Spot {
+      if marks.holds(a) and marks.holds(b) and a.touches(b) { @holds(a) == @holds(b) }
+    }
+  }
+}
+
 // How many pixels it has.
 pub spec fn Bitmap.area(self) -> Int {
   opaque

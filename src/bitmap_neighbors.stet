@@ -17,8 +17,12 @@ inline fn raised(tile: Tile, places: Size) -> Tile { (tile >> (4 * places)) >> (
 
 // A tile's pixels and their eight neighbors, in three rows of three cells around its own.
 inline fn spilled(tile: Tile) -> [[Tile; 3]; 3] {
-  tall = raised(tile, 1) | tile | lowered(tile, 1)
-  [spilled_across(lowered(tile, 7)), spilled_across(tall), spilled_across(raised(tile, 7))]
+  rows = spilled_down(tile)
+  [spilled_across(rows[0]), spilled_across(rows[1]), spilled_across(rows[2])]
+}
+
+inline fn spilled_down(tile: Tile) -> [Tile; 3] {
+  [lowered(tile, 7), raised(tile, 1) | tile | lowered(tile, 1), raised(tile, 7)]
 }
 
 inline fn spilled_across(tile: Tile) -> [Tile; 3] {

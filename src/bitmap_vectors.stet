@@ -163,7 +163,7 @@ inline fn pack(vector: Vector, kept: u8, part: Part, mixed: u64, edit room: [Til
     bits.last_rank_counts_all(mixed)
     bits.ranks_agree(mixed, more, 8 * part)
     bits.ranks_in_byte(more, kept, 8 * part, 8 * part + 8)
-    bits.rank_stops(mixed, 8 * part)
+    bits.rank_stays(mixed, 8 * part, 64)
   }
 
   start = mixed.count_ones()

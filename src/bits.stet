@@ -73,9 +73,9 @@ pub proof fn ranks_in_byte(word: u64, byte: u8, start: Int, end: Int) {
   if start < end { ranks_in_byte(word, byte, start, end - 1) }
 }
 
-pub proof fn rank_stops(word: u64, end: Int) {
-  require 0 <= end <= 64, every k in end..64 { not has_bit(word, k) }
-  claim every k in end..=64 { rank(word, k) == rank(word, end) }
+pub proof fn rank_stays(word: u64, start: Int, end: Int) {
+  require 0 <= start <= end, every k in start..end { not has_bit(word, k) }
+  claim every k in start..=end { rank(word, k) == rank(word, start) }
 }
 
 pub proof fn bitwise(a: u64, b: u64) {

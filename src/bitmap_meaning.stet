@@ -44,6 +44,15 @@ pub spec fn Bitmap.splits_no_stroke_of(self, marks: Bitmap) -> Bool {
   }
 }
 
+// However it's divided, the two parts touch.
+pub spec fn Bitmap.is_in_one_piece(self) -> Bool {
+  every part: Bitmap {
+    if part.fits(self) and part.meets(self) and not @is_part_of(part) {
+      not part.splits_no_stroke_of(self)
+    }
+  }
+}
+
 // How many pixels it has.
 pub spec fn Bitmap.area(self) -> Int {
   opaque

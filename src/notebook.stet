@@ -56,7 +56,19 @@ pub type Notebook {
   letter: Size,
   substantial: Percent,
   pause_frames: Size,
+  // Each page that it has returned.
+  pub readonly pages: ProofOnly<List<Page>> = proof_only([]),
 }
+  claim are_in_order(@pages)
+  claim if @pages.last() is some(page) {
+    @last_page_frame == page.frame
+      and @saved.is_part_of(page.writing)
+      and @saved.fits(page.corrected)
+  } else {
+    @last_page_frame is none and @saved.is_blank()
+  }
+  claim every pub method except [erase, finish] { @pages == old @pages }
+  claim every pub method { @keeps_all_of(old self) }
   claim @owed.fits(@ink) and @current.fits(@ink)
   claim @saved.is_part_of(@ink) and @written.is_part_of(@owed)
   claim if @last_page_frame is some(last) { last < @next_frame }
@@ -74,7 +86,7 @@ pub fn Notebook.new(
   substantial: Percent,
   pause_frames: Size,
 ) -> Notebook {
-  claim result.ink.is_blank() and result.saved.is_blank() and result.last_page_frame is none
+  claim result.ink.is_blank() and result.saved.is_blank() and result.pages.is_empty()
   claim result.owed.is_blank() and result.current.is_blank() and result.once_bare.is_blank()
   claim result.letter == max(width * height / 8000, 8) and result.substantial == substantial
 
@@ -109,7 +121,7 @@ pub fn Notebook.fade(edit self, bright: Bitmap) {
 // substantial.
 pub fn Notebook.erase(edit self, bare: Bitmap, frame: Size) -> Page? {
   require frame >= @next_frame
-  claim is_in_order(result, old self, self)
+  claim is_in_order(result, old self, self) and @pages == with_page(old @pages, result)
   claim accounts_for(result, old self, self)
 
   // Only what was seen bare leaves the picture, and there's no page unless some has.
@@ -241,6 +253,12 @@ pub fn Notebook.write(edit self, settled: Bitmap) {
     not settled.holds(pixel) or @owed.holds(pixel) or @saved.touches(pixel)
   }
 
+  // Each stroke is kept whole. One that touches the last page's writing may be only its edge, until
+  // there's a letter's worth of new writing.
+  claim every stroke: Bitmap {
+    if stroke.is_part_of(settled) and @tells_from_flicker(stroke) { @keeps_whole(stroke) }
+  }
+
   // Only what has settled is put down for the next page, or stops being faded.
   claim @owed.is_within(old @owed, settled) and @current.is_within(old @current, settled)
   claim (old @faded).is_within(@faded, settled)
@@ -248,6 +266,15 @@ pub fn Notebook.write(edit self, settled: Bitmap) {
   @faded = @faded.without(settled)
   @add(settled)
   @owe(settled)
+  prove every stroke: Bitmap {
+    if stroke.is_part_of(settled) and stroke.is_in_one_piece() and @owes_whole_strokes(settled) {
+      stroke.is_part_of(@owed) or stroke.is_part_of(@saved)
+    }
+  } by {
+    prove @owed.splits_no_stroke_of(stroke)
+    cases @owed.meets(stroke)
+  }
+
   if @has_new_writing() { @current = @current.union(settled) }
 }
 
@@ -282,6 +309,8 @@ fn Notebook.owe(edit self, settled: Bitmap) {
     not settled.holds(pixel) or @owed.holds(pixel) or @saved.touches(pixel)
   }
 
+  claim if @written.area() >= @letter { @owes_whole_strokes(settled) }
+
   new = settled.apart_from(@saved)
   @written = @written.union(new)
   @owed = @owed.union(new)
@@ -293,6 +322,7 @@ fn Notebook.owe_joined_marks(edit self, new: Bitmap, settled: Bitmap) {
   require settled.fits(@ink)
   claim identical(self, Notebook { ..old self, written: @written, owed: @owed })
   claim (old @owed).is_part_of(@owed) and @owed.is_within(old @owed, settled)
+  claim if @written.area() >= @letter { @owes_whole_strokes(settled) }
 
   // Until there's a letter's worth, what may be ruling is only followed a short way. Or else one
   // speck during a wipe would put the rest of that board on the next page.
@@ -310,9 +340,10 @@ fn Notebook.owe_joined_marks(edit self, new: Bitmap, settled: Bitmap) {
 // Returns the last page, unless it would show nothing new.
 pub fn Notebook.finish(edit self, frame: Size) -> Page? {
   require frame >= @next_frame
-  claim is_in_order(result, old self, self)
+  claim is_in_order(result, old self, self) and @pages == with_page(old @pages, result)
   claim accounts_for(result, old self, self)
   claim @last_page_frame is not none and @owed.is_blank()
+  claim (old self).is_all_shown_on(@pages)
 
   @next_frame = frame + 1
   if @last_page_frame is not none and @owed.is_empty() { return none }
@@ -321,8 +352,10 @@ pub fn Notebook.finish(edit self, frame: Size) -> Page? {
 
 fn Notebook.turn_page(edit self, frame: Size, board: Bitmap) -> Page {
   proved require frame < @next_frame, @ink.is_part_of(board)
+  proved require if @last_page_frame is some(last) { last < frame }
   claim result.frame == frame and @last_page_frame == frame and @ink == old @ink
   claim accounts_for(result, old self, self) and @written.is_blank()
+  claim @pages == old @pages + [result]
   claim every pixel: Spot {
     result.writing.holds(pixel) == (board.holds(pixel) and not (old self).is_stale(pixel))
   }
@@ -338,5 +371,7 @@ fn Notebook.turn_page(edit self, frame: Size, board: Bitmap) -> Page {
   @erasure = none
   @places.forget_scrap()
   @last_page_frame = frame
-  Page { frame, writing, corrected }
+  page = Page { frame, writing, corrected }
+  @pages = proof_only(@pages + [page])
+  page
 }

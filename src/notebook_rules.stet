@@ -1,6 +1,55 @@
 // The terms of the notebook's claims.
 part of notebook
 
+pub spec fn with_page(pages: [Page], page: Page?) -> [Page] {
+  if page is some(made) { pages + [made] } else { pages }
+}
+
+pub spec fn are_in_order(pages: [Page]) -> Bool {
+  every i in 1..pages.size { pages[i - 1].frame < pages[i].frame }
+}
+
+// One of the pages has all of it, in black or gray.
+pub spec fn is_whole_on_one(pages: [Page], stroke: Bitmap) -> Bool {
+  any page in pages { stroke.is_within(page.writing, page.corrected) }
+}
+
+// One of the pages has it, or has a black pixel beside it.
+pub spec fn is_nearly_on_one(pages: [Page], pixel: Spot) -> Bool {
+  any page in pages { page.writing.touches(pixel) or page.corrected.holds(pixel) }
+}
+
+// It's on a page already, or is owed to the next.
+pub spec fn Notebook.keeps_whole(self, stroke: Bitmap) -> Bool {
+  stroke.is_part_of(@owed) or is_whole_on_one(@pages, stroke)
+}
+
+pub spec fn Notebook.keeps_nearly(self, pixel: Spot) -> Bool {
+  @owed.holds(pixel) or is_nearly_on_one(@pages, pixel)
+}
+
+pub spec fn Notebook.keeps_all_of(self, before: Notebook) -> Bool {
+  (every stroke: Bitmap { not before.keeps_whole(stroke) or @keeps_whole(stroke) })
+    and every pixel: Spot { not before.keeps_nearly(pixel) or @keeps_nearly(pixel) }
+}
+
+pub spec fn Notebook.is_all_shown_on(self, pages: [Page]) -> Bool {
+  (every stroke: Bitmap { not @keeps_whole(stroke) or is_whole_on_one(pages, stroke) })
+    and every pixel: Spot { not @keeps_nearly(pixel) or is_nearly_on_one(pages, pixel) }
+}
+
+// It touches none of the last page's writing that's still in the picture. Or else it's in one
+// piece, and a letter's worth has been written since that page.
+pub spec fn Notebook.tells_from_flicker(self, stroke: Bitmap) -> Bool {
+  (every pixel: Spot { not (stroke.holds(pixel) and @saved.touches(pixel)) })
+    or (stroke.is_in_one_piece() and @written.area() >= @letter)
+}
+
+// Each stroke is all owed, or all saved.
+spec fn Notebook.owes_whole_strokes(self, settled: Bitmap) -> Bool {
+  settled.is_within(@owed, @saved) and @owed.splits_no_stroke_of(settled)
+}
+
 // A page comes after the one before it.
 spec fn is_in_order(page: Page?, before: Notebook, after: Notebook) -> Bool {
   if page is some(made) {

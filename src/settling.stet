@@ -1,34 +1,115 @@
 // A window across time, which passes on only what the last few frames all agree about.
-import ./bitmap { Bitmap }
+import ./bitmap { Bitmap, cell_of }
+import ./mask { Spot }
 import ./visibility { Sight, View }
 
 pub type Length = Int where it >= 1
 
 // `frame` counts from the start of the recording.
-data Entry { frame: Size, faint: Bitmap, view: View }
+pub data Entry { frame: Size, faint: Bitmap, view: View }
 
-pub type Window { length: Length, entries: Deque<Entry> }
+// How a pixel can look. One that's covered is none of these.
+pub spec type Appearance = marked | bright | bare
+
+pub spec fn Entry.shows(self, pixel: Spot, appearance: Appearance) -> Bool {
+  match appearance {
+    :marked => @view.clear.holds(cell_of(pixel)) and @faint.holds(pixel)
+    :bright => @view.legible.holds(cell_of(pixel)) and not @faint.holds(pixel)
+    :bare => @view.surely_clear.holds(cell_of(pixel)) and not @faint.touches(pixel)
+  }
+}
+
+spec fn Entry.stands_for(self, whole: Entry) -> Bool {
+  opaque
+  @frame == whole.frame and every pixel: Spot {
+    every appearance: Appearance { @shows(pixel, appearance) == whole.shows(pixel, appearance) }
+  }
+}
+
+pub type Window {
+  pub readonly length: Length,
+  entries: Deque<Entry>,
+  // Every frame that has been pushed, as it was given.
+  pub readonly history: ProofOnly<List<Entry>> = proof_only([]),
+}
+  claim @entries.size == min(@history.size, @length)
+  claim every i, entry in @entries.items() { entry.stands_for(@history[@start() + i]) }
+  claim every entry in @history { entry.view.is_nested() }
+
+// Where the window starts in its history.
+pub spec fn Window.start(self) -> Int { max(@history.size - @length, 0) }
+
+pub spec fn Window.always_shows(self, pixel: Spot, appearance: Appearance) -> Bool {
+  every i in @start()..@history.size { @history[i].shows(pixel, appearance) }
+}
 
 pub fn Window.new(length: Length) -> Window { Window { length, entries: Deque() } }
 
 pub fn Window.push(edit self, frame: Size, faint: Bitmap, take view: View) {
-  if @is_full() { @entries.pop_front() }
+  proved require view.is_nested()
+  claim @history == old @history + [Entry { frame, faint, view }] and @length == old @length
 
   // What's out of view is often most of what's faint, and only matters beside what's in view.
-  @entries.push_back(Entry { frame, faint: faint.inside(view.clear.grown(1)), view })
+  entry = Entry { frame, faint: faint.inside(view.clear.grown(1)), view }
+  spec whole = Entry { ..entry, faint }
+  prove entry.stands_for(whole)
+  if @is_full() { @entries.pop_front() }
+  @entries.push_back(entry)
+  @history = proof_only(@history + [whole])
 }
 
-pub fn Window.is_full(self) -> Bool { @entries.size >= @length }
+pub fn Window.is_full(self) -> Bool {
+  claim result == (@history.size >= @length)
+
+  @entries.size >= @length
+}
 
 // Returns the window's first frame, and what every frame since then has shown.
 pub fn Window.steady(self) -> (Size, Sight) {
-  first = @entries.first() else panic("a frame is pushed before the window is read")
-  var view = copy first.view, always_faint = copy first.faint, ever_faint = copy first.faint
-  for i in 1..@entries.size {
-    view = view.followed_by(@entries[i].view)
-    always_faint = always_faint.intersection(@entries[i].faint)
-    ever_faint = ever_faint.union(@entries[i].faint)
+  claim result.0 == @history[@start()].frame
+  claim every pixel: Spot {
+    result.1.marked.holds(pixel) == @always_shows(pixel, :marked)
+      and result.1.bright.holds(pixel) == @always_shows(pixel, :bright)
+      and result.1.bare.holds(pixel) == @always_shows(pixel, :bare)
   }
 
+  first = @entries.first() else panic("a frame is pushed before the window is read")
+  var common = Common { view: first.view, always_faint: first.faint, ever_faint: first.faint }
+  for i in 1..@entries.size {
+    invariant every pixel: Spot {
+      every appearance: Appearance {
+        common.shows(pixel, appearance)
+          == every j in @start()..@start() + i { @history[j].shows(pixel, appearance) }
+      }
+    }
+
+    prove @entries.items()[i].stands_for(@history[@start() + i])
+    common = common.followed_by(@entries[i])
+  }
+
+  Common { view, always_faint, ever_faint } = take common
   (first.frame, view.sight(always_faint, ever_faint))
+}
+
+// What several frames have in common.
+data Common { view: View, always_faint: Bitmap, ever_faint: Bitmap }
+
+spec fn Common.shows(self, pixel: Spot, appearance: Appearance) -> Bool {
+  faint = if appearance is :marked { @always_faint } else { @ever_faint }
+  Entry { frame: 0, faint, view: @view }.shows(pixel, appearance)
+}
+
+fn Common.followed_by(take self, later: Entry) -> Common {
+  claim every pixel: Spot {
+    every appearance: Appearance {
+      result.shows(pixel, appearance)
+        == (@shows(pixel, appearance) and later.shows(pixel, appearance))
+    }
+  }
+
+  Common {
+    view: @view.followed_by(later.view),
+    always_faint: @always_faint.intersection(later.faint),
+    ever_faint: @ever_faint.union(later.faint),
+  }
 }

@@ -3,11 +3,11 @@
 // Edges cut the backdrop into regions, and each large region is judged to be the board or not. That
 // is done twice. To accept new writing, only plain edges count, since a missed stroke is the worse
 // mistake. To accept an erasure, faint edges count too, since they may be someone in white.
-import ./bitmap { Bitmap, cell_size }
+import ./bitmap { Bitmap, cell_of, cell_size }
 import ./figures { Figures }
 import ./grid { Grid }
 import ./levels { Edges }
-import ./mask { Mask }
+import ./mask { Mask, Spot }
 import ./regions { Region, regions_of }
 import ./strokes { Layers, Pen, letter_size }
 
@@ -34,7 +34,22 @@ pub data View {
   unsure: Mask,
 }
 
+// An erasure is only accepted where what has gone shows, and that's only where writing is accepted.
+pub spec fn View.is_nested(self) -> Bool {
+  every cell: Spot {
+    (not @surely_clear.holds(cell) or @legible.holds(cell))
+      and (not @legible.holds(cell) or @clear.holds(cell))
+  }
+}
+
 pub fn View.followed_by(take self, later: View) -> View {
+  claim every cell: Spot {
+    result.clear.holds(cell) == (@clear.holds(cell) and later.clear.holds(cell))
+      and result.legible.holds(cell) == (@legible.holds(cell) and later.legible.holds(cell))
+      and result.surely_clear.holds(cell)
+        == (@surely_clear.holds(cell) and later.surely_clear.holds(cell))
+  }
+
   View {
     clear: @clear.intersection(later.clear),
     legible: @legible.intersection(later.legible),
@@ -45,6 +60,14 @@ pub fn View.followed_by(take self, later: View) -> View {
 
 // Takes the pixels that were faint in all of the view's frames, and those that were in any.
 pub fn View.sight(take self, always_faint: Bitmap, ever_faint: Bitmap) -> Sight {
+  claim result.marked.fits(always_faint) and result.bare.fits(ever_faint)
+  claim every pixel: Spot {
+    cell = cell_of(pixel)
+    result.marked.holds(pixel) == (@clear.holds(cell) and always_faint.holds(pixel))
+      and result.bright.holds(pixel) == (@legible.holds(cell) and not ever_faint.holds(pixel))
+      and result.bare.holds(pixel) == (@surely_clear.holds(cell) and not ever_faint.touches(pixel))
+  }
+
   height = ever_faint.height
   Sight {
     marked: always_faint.inside(@clear),
@@ -83,6 +106,8 @@ pub fn Viewer.new(width: Size, height: Size, pen: Pen, patience: u8) -> Viewer {
 
 // `ink` is the writing that's known to be on the board.
 pub fn Viewer.look(edit self, layers: Layers, ink: Bitmap) -> View {
+  claim result.is_nested()
+
   (level, edges) = (layers.level, layers.edges)
   moving = @near_movement(layers.faint, ink)
   cells = @cell_facts(layers, moving, ink)

@@ -1,11 +1,14 @@
 // Takes the layers of a recording's frames one at a time, and gives back pages.
-import ./bitmap { Bitmap }
-import ./notebook { Notebook, Page, Percent }
+import ./bitmap { Bitmap, cell_of }
+import ./mask { Spot }
+import ./notebook { Notebook, Page, Percent, are_in_order, is_whole_on_one, with_page }
 import ./rate { Rate, Span }
 import ./remnants { Remnants }
 import ./settling { Window }
 import ./strokes { Layers, Pen }
-import ./visibility { Sight, Viewer }
+import ./visibility { Sight, View, Viewer }
+
+part lesson_rules
 
 pub data Settings { rate: Rate, settling_time: Span, substantial: Percent, pen: Pen }
 
@@ -22,6 +25,14 @@ fn Settings.settling_frames(self) -> Size { max(@rate.frames_in(@settling_time),
 
 fn Settings.frames_per_look(self) -> Size { @settling_frames().ceil_div(most_looks) }
 
+// This rounds down, so that a settling time holds a whole window wherever it starts.
+fn Settings.window_length(self) -> Size {
+  claim 1 <= result <= most_looks
+  claim 0 <= @settling_frames() - result * @frames_per_look() < @frames_per_look()
+
+  @settling_frames() / @frames_per_look()
+}
+
 // `frame` counts from 0.
 pub fn Settings.looks_at(self, frame: Size) -> Bool { frame % @frames_per_look() == 0 }
 
@@ -32,13 +43,21 @@ pub type Lesson {
   window: Window,
   remnants: Remnants,
   notebook: Notebook,
+  settings: Settings,
+  // The next frame to look at.
+  next_look: Size = 0,
 }
+  claim @window.length == @settings.window_length()
+  claim @next_look == @window.history.size * @settings.frames_per_look()
+  claim every i, look in @window.history { look.frame == i * @settings.frames_per_look() }
+  claim @window.is_full() or @notebook.pages.is_empty()
 
 pub fn Lesson.new(width: Size, height: Size, settings: Settings) -> Lesson {
-  frames_per_look = settings.frames_per_look()
+  claim result.settings == settings and result.window.history.is_empty()
+  claim result.notebook.ink.is_blank() and result.notebook.pages.is_empty()
+  claim result.notebook.substantial == settings.substantial
 
-  // This rounds down, so that a settling time holds a whole window wherever it starts.
-  looks = settings.settling_frames() / frames_per_look
+  (frames_per_look, looks) = (settings.frames_per_look(), settings.window_length())
   pause_frames = max(settings.rate.frames_in(longest_pause), frames_per_look)
   Lesson {
     dark: Bitmap.empty(width, height),
@@ -46,13 +65,42 @@ pub fn Lesson.new(width: Size, height: Size, settings: Settings) -> Lesson {
     window: Window.new(looks),
     remnants: Remnants.new(width, height, settings.pen),
     notebook: Notebook.new(width, height, settings.pen, settings.substantial, pause_frames),
+    settings,
   }
 }
 
 // Takes each frame that the settings say to look at.
 pub fn Lesson.look(edit self, frame: Size, layers: Layers) -> Page? {
+  require frame == @next_look
+  claim @settings == old @settings and @notebook.pages == with_page(old @notebook.pages, result)
+  claim @has_just_seen(old self, frame, layers)
+  claim any Viewer.look(layers: seen) returned view { seen == layers and @last_view_is(view) }
+
+  // What stays in clear view for the settling time settles, wherever that time starts.
+  claim every start: Size {
+    every pixel: Spot {
+      if @has_lasted(pixel, start) and layers.dark.holds(pixel) { @settles(pixel, layers.dark) }
+    }
+  } by {
+    window_fits(self, start)
+  }
+
+  // What settles is kept for a page, and nothing that's kept is lost.
+  claim @keeps_what_settles(layers.dark) and @notebook.keeps_all_of(old @notebook)
+
+  // Only what settles comes into the picture, and what's covered stays there.
+  claim @only_changes_what_it_sees(old @notebook, layers.dark)
+
+  // There's only a page if some ink has been bare throughout the window, and there is if enough
+  // has.
+  claim if result is not none { @sees_bare_ink(old @notebook) }
+  claim if @sees_a_substantial_erasure(old @notebook) { result is not none }
+  claim if result is some(page) { page.is_as_before(old @notebook) }
+  claim @leaves_off_what_has_faded(old @notebook, layers.dark, result)
+
   view = @viewer.look(layers, @notebook.ink)
   @window.push(frame, layers.faint, view)
+  @next_look += @settings.frames_per_look()
   if not @viewer.uncovered.is_empty() {
     @notebook.doubt_was_bare(Bitmap.of_cells(@viewer.uncovered, layers.dark.height))
   }
@@ -62,18 +110,65 @@ pub fn Lesson.look(edit self, frame: Size, layers: Layers) -> Page? {
     return none
   }
 
-  // Erasing comes first, so that what was written in a stroke's place isn't on the same page.
   (since, steady) = @steady(layers.dark)
   remnants = @remnants.find(@notebook.ink, steady)
-  @notebook.fade(steady.bright)
-  page = @notebook.erase(steady.bare, since)
-  @notebook.remove_remnants(remnants)
-  @notebook.write(steady.marked)
+  prove every bare: Bitmap {
+    if @notebook.has_to_save(bare) and @finds_bare(bare) and steady.bare.fits(@notebook.ink) {
+      @notebook.has_to_save(steady.bare)
+    }
+  } by {
+    notebook.only_pixels_matter(@notebook, bare, steady.bare)
+  }
+
+  record(edit @notebook, steady, since, remnants)
+}
+
+// Erasing comes first, so that what was written in a stroke's place isn't on the same page.
+fn record(edit book: Notebook, steady: Sight, since: Size, remnants: Bitmap) -> Page? {
+  claim book.pages == with_page(old book.pages, result) and book.keeps_all_of(old book)
+  claim every pixel: Spot {
+    book.ink.holds(pixel)
+      == (steady.marked.holds(pixel)
+        or ((old book.ink).holds(pixel)
+          and not steady.bare.holds(pixel)
+          and not remnants.holds(pixel)))
+  }
+
+  claim every pixel: Spot { not steady.marked.holds(pixel) or book.keeps_nearly(pixel) }
+  claim book.ink.fits(steady.marked) and book.ink.fits(steady.bare) and book.ink.fits(old book.ink)
+  claim every stroke: Bitmap {
+    if stroke.is_part_of(steady.marked) and book.tells_from_flicker(stroke) {
+      book.keeps_whole(stroke)
+    }
+  }
+
+  claim if result is some(page) {
+    (old book.ink).meets(steady.bare) and page.is_as_before(old book)
+  }
+
+  claim if (old book).has_to_save(steady.bare) { result is not none }
+
+  claim every pixel: Spot {
+    steady.marked.holds(pixel)
+      or book.goes_on_fading(pixel, old book, steady.bright.holds(pixel), result)
+  }
+
+  book.fade(steady.bright)
+  page = book.erase(steady.bare, since)
+  book.remove_remnants(remnants)
+  book.write(steady.marked)
   page
 }
 
 // Takes how many frames there were. Returns the last page, unless it would show nothing new.
 pub fn Lesson.finish(take self, frames: Size) -> Page? {
+  require frames <= @next_look
+  spec pages = with_page((old @notebook).pages, result)
+  claim not pages.is_empty() and are_in_order(pages) and @notebook.is_all_shown_on(pages)
+  claim every stroke: Bitmap {
+    if frames > 0 and @is_too_short_for(stroke) { is_whole_on_one(pages, stroke) }
+  }
+
   // If the recording is shorter than the settling time, a stroke only has to last through it.
   if frames > 0 and not @window.is_full() { @notebook.write(@steady(@dark).1.marked) }
   @notebook.finish(frames)
@@ -82,6 +177,13 @@ pub fn Lesson.finish(take self, frames: Size) -> Page? {
 // A stroke has to be marked throughout the window, but only has to be dark at its end. So noise
 // can't keep off one that's only just dark enough.
 pub fn Lesson.steady(self, dark: Bitmap) -> (Size, Sight) {
+  claim result.1.marked.fits(dark)
+  claim every pixel: Spot {
+    result.1.marked.holds(pixel) == (@window.always_shows(pixel, :marked) and dark.holds(pixel))
+      and result.1.bright.holds(pixel) == @window.always_shows(pixel, :bright)
+      and result.1.bare.holds(pixel) == @window.always_shows(pixel, :bare)
+  }
+
   var steady = @window.steady()
   steady.1.marked = steady.1.marked.intersection(dark)
   steady

@@ -54,7 +54,7 @@ pub type Notebook {
   next_frame: Size = 0,
   pen: Pen,
   letter: Size,
-  substantial: Percent,
+  pub readonly substantial: Percent,
   pause_frames: Size,
   // Each page that it has returned.
   pub readonly pages: ProofOnly<List<Page>> = proof_only([]),
@@ -111,7 +111,7 @@ pub fn Notebook.new(
 
 // Takes the pixels that have been bright for the settling time.
 pub fn Notebook.fade(edit self, bright: Bitmap) {
-  claim identical(self, Notebook { ..old self, faded: @faded })
+  claim identical(self, Notebook { ..old self, faded: @faded }) and @is_as_ready_to_save(old self)
   claim bright.is_part_of(@faded) and (old @faded).is_part_of(@faded)
 
   @faded = @faded.union(bright)
@@ -131,11 +131,7 @@ pub fn Notebook.erase(edit self, bare: Bitmap, frame: Size) -> Page? {
 
   // A substantial erasure gives a page, of the board as it was. An answer in the place of a
   // correction gives one too, but that's only tested.
-  claim every lost: Bitmap {
-    every staying: Bitmap {
-      if (old self).has_to_save(bare, lost, staying) { result is not none }
-    }
-  }
+  claim if (old self).has_to_save(bare) { result is not none }
 
   claim if result is some(page) { page.is_as_before(old self) }
 
@@ -158,7 +154,7 @@ pub fn Notebook.erase(edit self, bare: Bitmap, frame: Size) -> Page? {
 
   prove every lost: Bitmap {
     every staying: Bitmap {
-      if (old self).has_to_save(bare, lost, staying) { @has_lost_enough(lost, staying) }
+      if (old self).loses_enough(bare, lost, staying) { @has_lost_enough(lost, staying) }
     }
   }
 
@@ -238,6 +234,7 @@ fn Notebook.is_enough(self, lost: Int, remaining: Bitmap) -> Bool {
 // Takes pixels that may only have been hidden when they seemed bare. Ink that's new stays new.
 pub fn Notebook.doubt_was_bare(edit self, doubtful: Bitmap) {
   claim identical(self, Notebook { ..old self, once_bare: @once_bare })
+  claim @is_as_ready_to_save(old self)
 
   @once_bare = @once_bare.without(doubtful.without(@ink))
 }
@@ -246,6 +243,7 @@ pub fn Notebook.doubt_was_bare(edit self, doubtful: Bitmap) {
 pub fn Notebook.write(edit self, settled: Bitmap) {
   claim @last_page_frame == old @last_page_frame and @saved == old @saved
   claim settled.is_part_of(@ink) and (old @ink).is_part_of(@ink)
+  claim @ink.is_within(old @ink, settled)
   claim (old @owed).is_part_of(@owed)
 
   // Each pixel is owed, unless it touches one that's on the last page and is still in the picture.
@@ -281,6 +279,7 @@ pub fn Notebook.write(edit self, settled: Bitmap) {
 fn Notebook.add(edit self, settled: Bitmap) {
   claim identical(self, Notebook { ..old self, ink: @ink, places: @places, erasure: @erasure })
   claim settled.is_part_of(@ink) and (old @ink).is_part_of(@ink)
+  claim @ink.is_within(old @ink, settled)
 
   added = settled.without(@ink)
   if added.is_empty() { return }

@@ -86,9 +86,38 @@ spec fn starts_afresh(page: Page, before: Notebook, after: Notebook) -> Bool {
     and after.current.is_blank()
 }
 
-// Whether rubbing out `bare` has to give a page, since `lost` is enough beside `staying`.
+// Whether rubbing out `bare` has to give a page.
+pub spec fn Notebook.has_to_save(self, bare: Bitmap) -> Bool {
+  opaque
+  any lost: Bitmap {
+    any staying: Bitmap { @loses_enough(bare, lost, staying) }
+  }
+}
+
+spec fn Notebook.is_as_ready_to_save(self, before: Notebook) -> Bool {
+  every bare: Bitmap { not before.has_to_save(bare) or @has_to_save(bare) }
+}
+
+pub proof fn only_pixels_matter(book: Notebook, a: Bitmap, b: Bitmap) {
+  require book.has_to_save(a),
+    b.fits(book.ink),
+    every pixel: Spot { a.holds(pixel) == b.holds(pixel) }
+  claim book.has_to_save(b)
+
+  prove every lost: Bitmap {
+    every staying: Bitmap {
+      if book.loses_enough(a, lost, staying) { book.loses_enough(b, lost, staying) }
+    }
+  } by {
+    prove not book.ink.is_within(staying, a) or book.ink.is_within(staying, b)
+  }
+
+  unfold book.has_to_save(a)
+  unfold book.has_to_save(b)
+}
+
 // Ruling only counts against a loss of less than ten letters' worth.
-spec fn Notebook.has_to_save(self, bare: Bitmap, lost: Bitmap, staying: Bitmap) -> Bool {
+spec fn Notebook.loses_enough(self, bare: Bitmap, lost: Bitmap, staying: Bitmap) -> Bool {
   least = if @ink.is_within(staying, bare) { @letter } else { 10 * @letter }
   @loses(lost, bare)
     and @leaves_only_ruling_and(staying, bare)
@@ -126,7 +155,7 @@ spec fn Notebook.leaves_only_ruling_and(self, staying: Bitmap, bare: Bitmap) -> 
 }
 
 // The new writing that was on the board is black, and nothing is but that board's own ink.
-spec fn Page.is_as_before(self, before: Notebook) -> Bool {
+pub spec fn Page.is_as_before(self, before: Notebook) -> Bool {
   (every pixel: Spot {
     if before.ink.holds(pixel) and (before.owed.holds(pixel) or before.current.holds(pixel)) {
       @writing.holds(pixel)
@@ -143,4 +172,21 @@ spec fn Page.is_as_before(self, before: Notebook) -> Bool {
 
 spec fn Notebook.is_stale(self, pixel: Spot) -> Bool {
   @faded.holds(pixel) and not @owed.holds(pixel) and not @current.holds(pixel)
+}
+
+// What has been bright stays faded. It's stale once there has been a page, and is then black on
+// none.
+pub spec fn Notebook.goes_on_fading(
+  self,
+  pixel: Spot,
+  before: Notebook,
+  is_bright: Bool,
+  page: Page?,
+) -> Bool {
+  (if is_bright or before.faded.holds(pixel) {
+    @faded.holds(pixel) and (page is none or @is_stale(pixel))
+  })
+    and if before.is_stale(pixel) {
+      @is_stale(pixel) and not (page is some(made) and made.writing.holds(pixel))
+    }
 }

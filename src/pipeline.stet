@@ -200,7 +200,7 @@ fn split_pieces(take splitter: Splitter) {
   while queue.pop(pieces) is :ok(piece) {
     _ = queue.drain(used)
     look = splitter.add(piece, (take band) => { _ = queue.put(spares, band) }) else continue
-    _ = queue.put(looks, look)
+    if not queue.put(looks, look) { break }
   }
 
   queue.close(looks)

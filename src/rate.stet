@@ -33,6 +33,8 @@ pub Rate is FromText {
 
 // Any stretch of the recording that's this long has at least this many frames.
 pub fn Rate.frames_in(self, span: Span) -> Size {
+  claim 0 <= span.micros() * @frames - result * 1_000_000 * @seconds < 1_000_000 * @seconds
+
   span.micros().mul_div(@frames, 1_000_000 * Int(@seconds), :floor)
     else panic("a day has fewer than 2^49 frames at any rate")
 }

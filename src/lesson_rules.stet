@@ -1,0 +1,102 @@
+// The terms of a lesson's claims. A look is a frame that was looked at, with what was in view.
+part of lesson
+
+spec fn Lesson.has_just_seen(self, before: Lesson, frame: Size, layers: Layers) -> Bool {
+  @window.history.last() is some(look)
+    and @window.history == before.window.history + [look]
+    and look.frame == frame
+    and look.faint == layers.faint
+    and (@window.is_full() or @dark == layers.dark)
+}
+
+spec fn Lesson.last_view_is(self, view: View) -> Bool {
+  @window.history.last() is some(look) and look.view == view
+}
+
+// A settling time from frame `start` has no looks left, and all of them showed the pixel marked.
+spec fn Lesson.has_lasted(self, pixel: Spot, start: Size) -> Bool {
+  start + @settings.settling_frames() <= @next_look
+    and every look in @window.history { look.frame < start or look.shows(pixel, :marked) }
+}
+
+proof fn window_fits(lesson: Lesson, start: Size) {
+  spec window = lesson.window
+  claim if start + lesson.settings.settling_frames() <= lesson.next_look {
+    window.is_full()
+      and every i in window.start()..window.history.size { window.history[i].frame >= start }
+  }
+}
+
+spec fn Lesson.settles(self, pixel: Spot, dark: Bitmap) -> Bool {
+  @window.is_full() and @window.always_shows(pixel, :marked) and dark.holds(pixel)
+}
+
+spec fn Lesson.keeps_what_settles(self, dark: Bitmap) -> Bool {
+  (every pixel: Spot {
+    if @settles(pixel, dark) { @notebook.ink.holds(pixel) and @notebook.keeps_nearly(pixel) }
+  })
+    and every stroke: Bitmap {
+      if @settles_whole(stroke, dark) and @notebook.tells_from_flicker(stroke) {
+        @notebook.keeps_whole(stroke)
+      }
+    }
+}
+
+spec fn Lesson.settles_whole(self, stroke: Bitmap, dark: Bitmap) -> Bool {
+  @window.is_full() and @always_shows(stroke, dark)
+}
+
+// It has been there throughout a recording that's shorter than the settling time.
+spec fn Lesson.is_too_short_for(self, stroke: Bitmap) -> Bool {
+  not @window.is_full() and @always_shows(stroke, @dark)
+}
+
+spec fn Lesson.always_shows(self, stroke: Bitmap, dark: Bitmap) -> Bool {
+  stroke.is_part_of(dark) and every pixel: Spot {
+    not stroke.holds(pixel) or @window.always_shows(pixel, :marked)
+  }
+}
+
+// In one of the window's looks, it was out of view or was still marked.
+spec fn Lesson.may_be_there(self, pixel: Spot) -> Bool {
+  any i in @window.start()..@window.history.size {
+    look = @window.history[i]
+    not look.view.clear.holds(cell_of(pixel)) or look.faint.holds(pixel)
+  }
+}
+
+spec fn Lesson.only_changes_what_it_sees(self, before: Notebook, dark: Bitmap) -> Bool {
+  every pixel: Spot {
+    if before.ink.holds(pixel) {
+      @notebook.ink.holds(pixel) or (@window.is_full() and not @may_be_there(pixel))
+    } else {
+      @notebook.ink.holds(pixel) == @settles(pixel, dark)
+    }
+  }
+}
+
+spec fn Lesson.sees_bare_ink(self, before: Notebook) -> Bool {
+  @window.is_full() and any pixel: Spot {
+    before.ink.holds(pixel) and @window.always_shows(pixel, :bare)
+  }
+}
+
+spec fn Lesson.sees_a_substantial_erasure(self, before: Notebook) -> Bool {
+  @window.is_full() and any bare: Bitmap { @finds_bare(bare) and before.has_to_save(bare) }
+}
+
+spec fn Lesson.finds_bare(self, bare: Bitmap) -> Bool {
+  every pixel: Spot { bare.holds(pixel) == @window.always_shows(pixel, :bare) }
+}
+
+spec fn Lesson.leaves_off_what_has_faded(
+  self,
+  before: Notebook,
+  dark: Bitmap,
+  page: Page?,
+) -> Bool {
+  every pixel: Spot {
+    is_bright = @window.is_full() and @window.always_shows(pixel, :bright)
+    @settles(pixel, dark) or @notebook.goes_on_fading(pixel, before, is_bright, page)
+  }
+}

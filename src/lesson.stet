@@ -36,6 +36,15 @@ fn Settings.window_length(self) -> Size {
 // `frame` counts from 0.
 pub fn Settings.looks_at(self, frame: Size) -> Bool { frame % @frames_per_look() == 0 }
 
+// The frames that are looked at are just those that a lesson expects.
+pub proof fn looks_are_evenly_spaced(settings: Settings, looks: Size, frame: Size) {
+  spec latest = looks * settings.frames_per_look()
+
+  require latest <= frame < latest + settings.frames_per_look()
+
+  claim settings.looks_at(frame) == (frame == latest)
+}
+
 pub type Lesson {
   // The dark pixels of the last frame that was looked at, until the window is full.
   dark: Bitmap,

@@ -48,6 +48,15 @@ fn Source.next(edit self, spare_band: fn() -> List<u8>) -> Piece {
 }
 
 fn Source.step(edit self, spare_band: fn() -> List<u8>) -> Piece? {
+  // Each frame is counted once, and is passed on under its number just if it's to be looked at.
+  claim @count == old @count or @count == old @count + 1
+  claim if succeeds { (@count > old @count) == (Frames.finish_frame returned _) }
+  claim if succeeds {
+    (result is some(:whole_frame(_))) == (@count > old @count and @settings.looks_at(old @count))
+  }
+
+  claim if succeeds and result is some(:whole_frame(frame)) { frame == old @count }
+
   if @is_between_frames and not @frames.advance() {
     return :end(Ending { frames: @count, damage: none })
   }

@@ -81,3 +81,44 @@ test "a page that can't be saved stops every stage, even if the input stays open
 
   expect Heard.all().join(", ") == "began, 1"
 }
+
+// With a settling time of one second, these look at every frame, and at every 2nd, 3rd and 4th.
+const rates: List<u32> = [3, 9, 17, 30]
+
+type Lead = Int where 0 <= it <= 4
+
+test "a stroke that lasts a settling time is kept at any rate, wherever the film ends" (
+  before: Lead,
+  after: Lead,
+  is_cut_short: Bool,
+  has_threads: Bool,
+) {
+  rate = Rate { frames: each(rates), seconds: 1 }
+  blank = concat(["P5 32 16 255\n", List.filled(32 * 16, u8(200))])
+  shown = List.filled(before, blank)
+    + List.filled(rate.frames, film(32, 16, 1))
+    + List.filled(after, blank)
+  with Stdin = FakeStdin.new(shown.flatten() + blank[..if is_cut_short { 99 } else { 0 }]) {
+    settings = Settings { rate, settling_time: 1s, substantial: 15, pen: 8 }
+    source = Source { frames: Frames.open(none), settings }
+    if has_threads {
+      follow_on_threads<Int>(source, (edit _, take item) => note_writing(item))
+    } else {
+      follow_in_turn<Int>(source, (edit _, take item) => note_writing(item))
+    }
+  }
+
+  ending = if is_cut_short { ", frame {shown.size + 1}: it's cut short" } else { "" }
+  expect Heard.all().join(", ") == "began, the stroke{ending}"
+}
+
+fn note_writing(item: News) {
+  match item {
+    :page(page) | :last_page(page) => {
+      Heard.add(
+        if page.writing == bitmap_of([stroke(14)], 32, 16) { "the stroke" } else { "other" }
+      )
+    }
+    else => note(item, 32, 16, last_frame: -1)
+  }
+}

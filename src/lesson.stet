@@ -100,8 +100,7 @@ pub fn Lesson.look(edit self, frame: Size, layers: Layers) -> Page? {
   // Only what settles comes into the picture, and what's covered stays there.
   claim @only_changes_what_it_sees(old @notebook, layers.dark)
 
-  // There's only a page if some ink has been bare throughout the window, and there is if enough
-  // has.
+  // A page needs ink that has been bare throughout the window, and enough of that always gives one.
   claim if result is not none { @sees_bare_ink(old @notebook) }
   claim if @sees_a_substantial_erasure(old @notebook) { result is not none }
   claim if result is some(page) { page.is_as_before(old @notebook) }
@@ -143,7 +142,11 @@ fn record(edit book: Notebook, steady: Sight, since: Size, remnants: Bitmap) -> 
           and not remnants.holds(pixel)))
   }
 
-  claim every pixel: Spot { not steady.marked.holds(pixel) or book.keeps_nearly(pixel) }
+  claim every pixel: Spot {
+    not steady.marked.holds(pixel)
+      or (book.keeps_nearly(pixel) and book.is_new_or_touches_saved(pixel))
+  }
+
   claim book.ink.fits(steady.marked) and book.ink.fits(steady.bare) and book.ink.fits(old book.ink)
   claim every stroke: Bitmap {
     if stroke.is_part_of(steady.marked) and book.tells_from_flicker(stroke) {
@@ -176,6 +179,13 @@ pub fn Lesson.finish(take self, frames: Size) -> Page? {
   claim not pages.is_empty() and are_in_order(pages) and @notebook.is_all_shown_on(pages)
   claim every stroke: Bitmap {
     if frames > 0 and @is_too_short_for(stroke) { is_whole_on_one(pages, stroke) }
+  }
+
+  // What was left of an earlier board isn't black on the last page either.
+  claim if @window.is_full() and result is some(page) {
+    every pixel: Spot {
+      not (@notebook.is_stale(pixel) and page.writing.holds(pixel))
+    }
   }
 
   // If the recording is shorter than the settling time, a stroke only has to last through it.

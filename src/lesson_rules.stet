@@ -33,7 +33,11 @@ spec fn Lesson.settles(self, pixel: Spot, dark: Bitmap) -> Bool {
 
 spec fn Lesson.keeps_what_settles(self, dark: Bitmap) -> Bool {
   (every pixel: Spot {
-    if @settles(pixel, dark) { @notebook.ink.holds(pixel) and @notebook.keeps_nearly(pixel) }
+    if @settles(pixel, dark) {
+      @notebook.ink.holds(pixel)
+        and @notebook.keeps_nearly(pixel)
+        and @notebook.is_new_or_touches_saved(pixel)
+    }
   })
     and every stroke: Bitmap {
       if @settles_whole(stroke, dark) and @notebook.tells_from_flicker(stroke) {

@@ -251,6 +251,9 @@ pub fn Notebook.write(edit self, settled: Bitmap) {
     not settled.holds(pixel) or @owed.holds(pixel) or @saved.touches(pixel)
   }
 
+  // It counts as new writing too, so that rubbing it out gives a page.
+  claim every pixel: Spot { not settled.holds(pixel) or @is_new_or_touches_saved(pixel) }
+
   // Each stroke is kept whole. One that touches the last page's writing may be only its edge, until
   // there's a letter's worth of new writing.
   claim every stroke: Bitmap {
@@ -309,6 +312,8 @@ fn Notebook.owe(edit self, settled: Bitmap) {
   }
 
   claim if @written.area() >= @letter { @owes_whole_strokes(settled) }
+  claim (old @written).is_part_of(@written)
+  claim every pixel: Spot { not settled.holds(pixel) or @is_new_or_touches_saved(pixel) }
 
   new = settled.apart_from(@saved)
   @written = @written.union(new)
@@ -322,6 +327,7 @@ fn Notebook.owe_joined_marks(edit self, new: Bitmap, settled: Bitmap) {
   claim identical(self, Notebook { ..old self, written: @written, owed: @owed })
   claim (old @owed).is_part_of(@owed) and @owed.is_within(old @owed, settled)
   claim if @written.area() >= @letter { @owes_whole_strokes(settled) }
+  claim (old @written).is_part_of(@written)
 
   // Until there's a letter's worth, what may be ruling is only followed a short way. Or else one
   // speck during a wipe would put the rest of that board on the next page.
@@ -343,6 +349,7 @@ pub fn Notebook.finish(edit self, frame: Size) -> Page? {
   claim accounts_for(result, old self, self)
   claim @last_page_frame is not none and @owed.is_blank()
   claim (old self).is_all_shown_on(@pages)
+  claim if result is some(page) { page.frame == frame and page.is_as_before(old self) }
 
   @next_frame = frame + 1
   if @last_page_frame is not none and @owed.is_empty() { return none }

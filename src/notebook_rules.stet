@@ -31,6 +31,11 @@ pub spec fn Notebook.keeps_nearly(self, pixel: Spot) -> Bool {
 pub spec fn Notebook.keeps_all_of(self, before: Notebook) -> Bool {
   (every stroke: Bitmap { not before.keeps_whole(stroke) or @keeps_whole(stroke) })
     and every pixel: Spot { not before.keeps_nearly(pixel) or @keeps_nearly(pixel) }
+    and (@pages.size > before.pages.size or before.written.is_part_of(@written))
+}
+
+pub spec fn Notebook.is_new_or_touches_saved(self, pixel: Spot) -> Bool {
+  @written.holds(pixel) or @saved.touches(pixel)
 }
 
 pub spec fn Notebook.is_all_shown_on(self, pages: [Page]) -> Bool {
@@ -170,7 +175,7 @@ pub spec fn Page.is_as_before(self, before: Notebook) -> Bool {
     }
 }
 
-spec fn Notebook.is_stale(self, pixel: Spot) -> Bool {
+pub spec fn Notebook.is_stale(self, pixel: Spot) -> Bool {
   @faded.holds(pixel) and not @owed.holds(pixel) and not @current.holds(pixel)
 }
 

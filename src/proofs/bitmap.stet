@@ -49,3 +49,22 @@ proof fn group_has_cell(bitmap: Bitmap, row: Int, word: Int, k: Int) {
     bit_is_a_pixel(bitmap, i, k, masks.first_set_bit(bitmap.cell(i, k)))
   }
 }
+
+// Whatever a pen draws without lifting is in one piece, so the claims about such strokes apply to
+// it.
+pub proof fn pen_draws_one_piece(before: Bitmap, after: Bitmap, tip: Spot) {
+  require after.fits(before),
+    every pixel: Spot { after.holds(pixel) == (before.holds(pixel) or pixel == tip) }
+  require before.is_blank() or (before.is_in_one_piece() and before.touches(tip))
+  claim after.is_in_one_piece()
+
+  prove every part: Bitmap {
+    if part.fits(after) and part.meets(after) and part.splits_no_stroke_of(after) {
+      after.is_part_of(part)
+    }
+  } by {
+    prove part.splits_no_stroke_of(before)
+    prove before.is_blank() or part.meets(before)
+    prove before.is_part_of(part)
+  }
+}

@@ -121,3 +121,31 @@ test "each operation agrees with the plain version, across groups of cells" (see
   expect a.around(reach) == packed(plain_a.around(reach))
   expect a.joined_to(b) == packed(plain_a.joined_to(plain_b))
 }
+
+// These have no claims, and each finds the tiles in its own way.
+test "rows, cells and counts are right for a bitmap that has several lists of tiles" (seed: u32) {
+  set_time_limit(120s)
+  var rng = random.new(seed)
+  (columns, rows) = ([63, 64, 65, 130][rng.below(4)], 16)
+  specks = random_bitmap(8 * columns, 8 * rows, 20, seed)
+  blots = random_bitmap(8 * columns, 8 * rows, 9000, Int(seed) + 1).around(9)
+  (marks, least) = (specks.union(blots), 1 + rng.below(6))
+  expect marks.tiles.size > 1
+
+  var busy = Mask.empty(columns, rows), in_busy = 0
+  for y in 0..rows {
+    for x in 0..columns {
+      count = marks.plain_count(8 * x, 8 * y, 8)
+      if count < least { continue }
+      busy.add(mask.Run { y, start: x, end: x + 1 })
+      in_busy += count
+    }
+  }
+
+  expect marks.cells_with(least) == busy and marks.count_in(busy) == in_busy
+  expect packed(unpacked(marks)) == marks
+  expect unpacked(marks.heightened(9)).bytes
+    == unpacked(marks).bytes + List.filled(9 * columns, u8(0))
+  expect marks.all((x, y) => marks.has(x, y))
+  expect not marks.all((_, y) => y < 8 * rows - 1)
+}

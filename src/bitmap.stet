@@ -92,7 +92,6 @@ fn check_spare_cells(groups: [Group], columns: Size) {
     }
 
     if not groups[last].ends_by(columns % 64) { panic("a cell past the frame's edge is blank") }
-    proof mask.next_in_column(last, stride)
     last += stride
   }
 }

@@ -81,7 +81,7 @@ inline fn Dry.drain(edit self, edit pending: Deque<Inflow>) {
   claim every pixel: Spot { not (@holds(pixel) and is_pending(old pending, pixel)) }
 
   loop {
-    invariant @cells == old @cells
+    // No pixel dries again, and each dry one that an inflow or a wet neighbor reaches is pending.
     invariant every pixel: Spot { not @holds(pixel) or (old self).holds(pixel) }
     invariant every pixel: Spot {
       if @holds(pixel) and is_pending(old pending, pixel) { is_pending(pending, pixel) }
@@ -127,8 +127,6 @@ inline fn Dry.spill(self, wet: Inflow, edit pending: Deque<Inflow>) {
 
   around = spilled(wet.pixels)
   for y in 0..3 {
-    invariant @has_spilled(wet, 3 * y, old pending, pending)
-
     for x in 0..3 {
       invariant @has_spilled(wet, 3 * y + x, old pending, pending)
 
@@ -245,7 +243,6 @@ inline fn Dry.bitmap(self, height: Size) -> Bitmap {
       every k in 0..64 { built.cell(j, k) == @cell(j, k) }
     }
 
-    proof bits.last_rank_counts_all(word)
     tiles = @tiles[@firsts[i]..][..word.count_ones()]
     built.add_in_order(0, word, k => tiles[k])
     prove every k in 0..64 { built.last_cell(k) == @cell(i, k) }
@@ -273,10 +270,9 @@ inline fn Dry.flood(edit self, inflow: Inflow) -> Tile {
     (wet, wetter) = (wetter, tile & spilled(wetter)[1][1])
   }
 
+  // No other cell has this tile.
   prove every cell: Spot {
     if @cells.holds(cell) and @index_of(cell) == at { cell == inflow.cell() }
-  } by {
-    tiles_are_apart(self, cell, inflow.cell())
   }
 
   @tiles[at] = tile & ~wet

@@ -50,8 +50,6 @@ pub simd fn Bitmap.spread(self) -> Bitmap {
     wanted = near.words.chunk(row, stride)
     if wanted.any(cells => cells != 0) { @spread_row(row, edit tall) }
     for word, cells in wanted {
-      invariant spread.groups.size == row * stride + word and spread.has_spread(self, near)
-
       spec before = spread
       spread.add_widened(cells, tall[64 * word + 7..][..66])
       proof group_is_spread(self, near, row, word, tall, before, spread)

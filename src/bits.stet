@@ -35,11 +35,7 @@ pub proof fn rank_counts_ones(word: u64, k: Int) {
   }
 }
 
-pub proof fn last_rank_counts_all(word: u64) {
-  claim rank(word, 64) == word.count_ones()
-
-  rank_counts_ones(word, 63)
-}
+pub proof fn last_rank_counts_all(word: u64) { claim rank(word, 64) == word.count_ones() }
 
 pub proof fn ranks_agree(a: u64, b: u64, end: Int) {
   require every k in 0..end { has_bit(a, k) == has_bit(b, k) }

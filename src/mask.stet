@@ -162,11 +162,7 @@ fn Mask.clear_spare_bits(edit self) {
   claim every cell: Spot { @holds(cell) == (old self).holds(cell) }
 
   if @width % 64 == 0 { return }
-  for y in 0..@height {
-    invariant every cell: Spot { @holds(cell) == (old self).holds(cell) }
-
-    @clear_spare_bits_of(y)
-  }
+  for y in 0..@height { @clear_spare_bits_of(y) }
 }
 
 inline fn Mask.clear_spare_bits_of(edit self, y: Size) {
@@ -174,15 +170,8 @@ inline fn Mask.clear_spare_bits_of(edit self, y: Size) {
   claim every cell: Spot { @holds(cell) == (old self).holds(cell) }
 
   last = (y + 1) * @stride() - 1
-  prove every cell: Spot {
-    if cell.is_inside(@width, @height) and cell.word(@width) == last { cell.x % 64 < @width % 64 }
-  } by {
-    words_differ(cell, Spot { x: @width - 1, y }, @width)
-  }
 
-  spec before = @words[last]
   @words[last] &= low_bits(@width % 64)
-  prove every k in 0..@width % 64 { has_bit(@words[last], k) == has_bit(before, k) }
 }
 
 // Adds every cell that's within `radius` of one, across and down. Each step doubles how far that
@@ -219,14 +208,10 @@ inline fn spread_across(words: [u64], stride: Size, step: Size, edit out: [u64])
   for i in 0..words.size { out[i] = words[i] | (words[i] <<% step) | (words[i] >> step) }
   for first in 1..stride {
     invariant every j in 0..words.size { is_spread_in(words[j], step, out[j]) }
-    invariant every j in 1..words.size {
-      if 0 < j % stride < first { is_carried(words, j, step, out) }
-    }
 
     var i = first
     while i < words.size {
       invariant i >= 1 and i % stride == first
-      invariant every j in 0..words.size { is_spread_in(words[j], step, out[j]) }
       invariant every j in 1..words.size {
         if 0 < j % stride < first or (j % stride == first and j < i) {
           is_carried(words, j, step, out)

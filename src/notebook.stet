@@ -271,9 +271,6 @@ pub fn Notebook.write(edit self, settled: Bitmap) {
     if stroke.is_part_of(settled) and stroke.is_in_one_piece() and @owes_whole_strokes(settled) {
       stroke.is_part_of(@owed) or stroke.is_part_of(@saved)
     }
-  } by {
-    prove @owed.splits_no_stroke_of(stroke)
-    cases @owed.meets(stroke)
   }
 
   if @has_new_writing() { @current = @current.union(settled) }

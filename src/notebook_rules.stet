@@ -113,12 +113,7 @@ pub proof fn only_pixels_matter(book: Notebook, a: Bitmap, b: Bitmap) {
     every staying: Bitmap {
       if book.loses_enough(a, lost, staying) { book.loses_enough(b, lost, staying) }
     }
-  } by {
-    prove not book.ink.is_within(staying, a) or book.ink.is_within(staying, b)
   }
-
-  unfold book.has_to_save(a)
-  unfold book.has_to_save(b)
 }
 
 // Ruling only counts against a loss of less than ten letters' worth.

@@ -76,6 +76,9 @@ fn Remnants.with_shared_pixels(self, rubbed: Bitmap, ink: Bitmap, settled: Bitma
   claim result.is_within(rubbed, settled)
 
   near = rubbed.around(2).intersection(settled)
+
+  // This spares the prover a long search.
+  prove near.is_part_of(settled)
   added = near.without(ink).count()
   if 2 * added < @letter or 3 * added <= near.count() { return rubbed }
   near.intersection(ink).union(rubbed)

@@ -19,11 +19,6 @@ proof fn bit_is_a_pixel(bitmap: Bitmap, i: Int, k: Int, place: Int) {
     and cell.x % 64 == k
   claim cell_of(pixel_at(cell, place)) == cell and place_of(pixel_at(cell, place)) == place
   claim bitmap.holds(pixel_at(cell, place))
-
-  unfold is_trimmed(bitmap.groups, bitmap.columns)
-  prove bitmap.columns > 0
-  prove has_bit(bitmap.groups[i].full | bitmap.groups[i].mixed, k)
-  prove not bitmap.groups[i].ends_by(bitmap.columns % 64) or k < bitmap.columns % 64
 }
 
 proof fn blank_groups_have_no_pixels(bitmap: Bitmap) {
@@ -31,7 +26,6 @@ proof fn blank_groups_have_no_pixels(bitmap: Bitmap) {
 
   if bitmap.groups.find_where(group => not group.is_blank()) is some(i) {
     k = masks.first_set_bit(bitmap.groups[i].full | bitmap.groups[i].mixed)
-    prove bitmap.cell(i, k) != 0
     bit_is_a_pixel(bitmap, i, k, masks.first_set_bit(bitmap.cell(i, k)))
   }
 }
@@ -43,11 +37,7 @@ proof fn group_has_cell(bitmap: Bitmap, row: Int, word: Int, k: Int) {
   spec i = row * bitmap.stride() + word
   claim bitmap.cell(i, k) == bitmap.tile_of(Spot { x: 64 * word + k, y: row })
 
-  if bitmap.cell(i, k) != 0 {
-    prove 0 <= row < bitmap.rows()
-    mask.column_of(row, bitmap.stride(), word)
-    bit_is_a_pixel(bitmap, i, k, masks.first_set_bit(bitmap.cell(i, k)))
-  }
+  if bitmap.cell(i, k) != 0 { mask.column_of(row, bitmap.stride(), word) }
 }
 
 // Whatever a pen draws without lifting is in one piece, so the claims about such strokes apply to
@@ -62,9 +52,5 @@ pub proof fn pen_draws_one_piece(before: Bitmap, after: Bitmap, tip: Spot) {
     if part.fits(after) and part.meets(after) and part.splits_no_stroke_of(after) {
       after.is_part_of(part)
     }
-  } by {
-    prove part.splits_no_stroke_of(before)
-    prove before.is_blank() or part.meets(before)
-    prove before.is_part_of(part)
   }
 }

@@ -25,10 +25,7 @@ proof fn cell_is_no_larger(part: Bitmap, all: Bitmap, i: Int, k: Int) {
     bit_is_a_pixel(part, i, k, place)
   }
 
-  prove every end in 0..=64 { rank(part.cell(i, k), end) <= rank(all.cell(i, k), end) }
-
   bits.last_rank_counts_all(part.cell(i, k))
-  bits.last_rank_counts_all(all.cell(i, k))
 }
 
 spec fn Group.ones_at(self, lists: [List<Tile>], k: Int) -> Int {
@@ -45,22 +42,7 @@ proof fn areas_compare(a: [Group], lists_a: [List<Tile>], b: [Group], lists_b: [
 
   prove every i in 0..a.size {
     a[i].area(list_at(lists_a, a[i].list), 64) <= b[i].area(list_at(lists_b, b[i].list), 64)
-  } by {
-    groups_compare(a[i], lists_a, b[i], lists_b, 64)
   }
-}
-
-proof fn groups_compare(
-  a: Group,
-  lists_a: [List<Tile>],
-  b: Group,
-  lists_b: [List<Tile>],
-  cells: Int,
-) {
-  require every k in 0..cells { a.ones_at(lists_a, k) <= b.ones_at(lists_b, k) }
-  claim a.area(list_at(lists_a, a.list), cells) <= b.area(list_at(lists_b, b.list), cells)
-
-  if cells > 0 { groups_compare(a, lists_a, b, lists_b, cells - 1) }
 }
 
 proof fn group_has_its_tiles(group: Group, tiles: [Tile], cells: Int) {
@@ -101,7 +83,6 @@ proof fn group_is_counted(
   areas_compare(groups, lists + [after], groups, lists + [before])
   tiles = list_at(lists + [after], group.list)
   bits.last_rank_counts_all(group.full)
-  bits.last_rank_counts_all(group.mixed)
   group_has_its_tiles(group, tiles, 64)
   prove group.area(tiles, 64) == 64 * group.full.count_ones() + ones_in(after) - ones_in(before)
   prove area_of(groups + [group], lists + [after])

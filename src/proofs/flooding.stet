@@ -87,20 +87,12 @@ spec fn Dry.has_spilled(
   }
 }
 
-proof fn tiles_are_apart(dry: Dry, a: Spot, b: Spot) {
-  require dry.cells.holds(a), dry.cells.holds(b), dry.index_of(a) == dry.index_of(b)
-  claim a == b
-
-  prove a.word(dry.cells.width) == b.word(dry.cells.width)
-
-  mask.words_differ(a, b, dry.cells.width)
-}
-
 // `x` and `y` count pixels from the top left of the nine cells.
 proof fn bit_is_spilled(tile: Tile, k: Int, x: Int, y: Int) {
   require has_bit(tile, k), 7 <= x - k % 8 <= 9, 7 <= y - k / 8 <= 9
   claim has_bit(spilled(tile)[y / 8][x / 8], 8 * (y % 8) + x % 8)
 
+  // The pixel gets to its neighbor's row first, and then moves along that.
   bit_is_spilled_down(tile, k, y)
   bit_is_spilled_across(spilled_down(tile)[y / 8], 8 * (y % 8) + k % 8, x)
 }

@@ -1,13 +1,6 @@
 // Why a mask that has been spread across and then down has each cell's neighbors.
 part of mask
 
-// Two cells share a word only if they're in the same row, and the same 64 columns.
-pub proof fn words_differ(a: Spot, b: Spot, width: Int) {
-  claim if 0 <= a.x < width and 0 <= b.x < width and a.word(width) == b.word(width) {
-    a.y == b.y and a.x / 64 == b.x / 64
-  }
-}
-
 spec fn is_spread_in(word: u64, step: Int, out: u64) -> Bool {
   step != 1 or every k in 0..64 {
     if has_bit(word, k - 1) or has_bit(word, k) or has_bit(word, k + 1) { has_bit(out, k) }
@@ -35,7 +28,7 @@ spec fn is_spread_down(words: [u64], gap: Int, out: [u64]) -> Bool {
   }
 }
 
-pub proof fn next_in_column(i: Int, stride: Int) {
+proof fn next_in_column(i: Int, stride: Int) {
   require i >= 0, stride > 0
   claim (i + stride) % stride == i % stride
   claim every j in i + 1..i + stride { j % stride != i % stride }
@@ -73,9 +66,4 @@ proof fn spread_reaches(start: Mask, wider: [u64], end: Mask, cell: Spot, near: 
   (width, beside) = (start.width, Spot { x: near.x, y: cell.y })
   has_a_word(cell, width, start.height)
   has_a_word(beside, width, start.height)
-  has_a_word(near, width, start.height)
-  column_of(cell.y, start.stride(), cell.x / 64)
-  column_of(cell.y, start.stride(), near.x / 64)
-  prove has_bit(wider[beside.word(width)], near.x % 64) by { cases near.x / 64 - cell.x / 64 }
-  prove [-start.stride(), 0, start.stride()].has(near.word(width) - beside.word(width))
 }

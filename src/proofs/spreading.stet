@@ -69,9 +69,6 @@ proof fn group_is_spread(
     if cell.is_inside(near.width, near.height) and cell.word(near.width) == i {
       after.last_cell(cell.x % 64) == if near.holds(cell) { bitmap.spread_tile(cell) } else { 0 }
     }
-  } by {
-    mask.words_differ(cell, Spot { x: 64 * word, y: row }, near.width)
-    unfold bitmap.spread_tile(cell)
   }
 }
 

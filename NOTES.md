@@ -55,5 +55,7 @@
 - Whatever hides the same place for 20 settling times is taken for a fixture, such as a poster, and
   writing that touches it is then accepted. Until then, the edge of a shadow that has writing or
   ruling beside it counts as covered, since a pale shirt's outline looks the same there.
+- Nothing is taken for erased within about 16 pixels of a wide, dense pattern that has come in front
+  of the board, until that's a fixture. It may be a shirt whose last stripe is as bright as the board.
 - A frame's sides are at most 65,535 pixels, and the settling time is at most 24 hours.
 - A second run into a folder that's in use is refused.

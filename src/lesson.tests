@@ -57,6 +57,21 @@ test "but the soft edge of a shadow that stays doesn't keep what's wiped from it
   expect pages_of(shown) == [page_showing(66, first), page_showing(69, second)]
 }
 
+test "a striped shirt hasn't erased the line behind its last pale stripe" {
+  ruled = Scene { strokes: Ruling.boldly_squared.lines() }
+  covered = Scene { ..ruled, teacher: standing(each(12..15), 11, :sailor) }
+  shown = lasting(3, ruled) + lasting(3, covered) + lasting(each(0, 3), ruled)
+  expect pages_of(shown, substantial: 1) == [page_showing(shown.size, ruled.strokes)]
+}
+
+test "but what's wiped beside stripes that stay for 20 settling times is seen to go" {
+  set_time_limit(120s)
+  (line, poster) = (Patch { left: 52, top: 30, width: 2, height: 30 }, teacher_at(64, :sailor))
+  shown = lasting(3, Scene { strokes: dashes(1) + [line] })
+    + lasting(66, Scene { strokes: dashes(1), teacher: poster })
+  expect pages_of(shown) == [page_showing(64, dashes(1) + [line])]
+}
+
 test "a teacher who is there from the first frame is on no page" {
   covered = Scene { ..board([0, 2]), teacher: teacher_at(64, each(Clothes.all)) }
   expect pages_of(lasting(5, covered) + lasting(3, board([0, 2]))) == [page(8, [0, 2])]

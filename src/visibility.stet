@@ -114,17 +114,19 @@ pub fn Viewer.look(edit self, layers: Layers, ink: Bitmap) -> View {
   marked = layers.dark.cells()
   beside_marks = marked.grown(1)
 
-  open = edges.far_from_plain.without(moving).without(@patterned(layers.dark))
+  patterned = @patterned(layers.dark)
+  open = edges.far_from_plain.without(moving).without(patterned)
   board = board_in(open, cells, facts => facts.accepts_writing(@letter))
   split = split_outlines(edges, beside_marks, cells)
   surely_open = open.without(edges.near_faint).without(split.grown(1))
   sure_board = board_in(surely_open, cells, facts => facts.is_board(@letter))
 
   known = Mask.of(@remembered, was => was > 0)
+  clothes = with_outer_stripes(patterned.intersection(known).without(board), cells)
   cover = @figures.follow(known.without(board), known.union(split).without(sure_board), marked)
   clear = board.without(cover.attached)
   @last_marks = layers.dark.inside(clear)
-  shade = cover.shade.without(@near_new_marks(ink))
+  shade = cover.shade.without(@near_new_marks(ink)).union(clothes)
   surely_clear = sure_board.intersection(clear).without(shade)
   brighter = Mask.of_pairs(level, @remembered, (now, was) => 4 * u16(was) < 3 * u16(now))
   @uncovered = brighter.intersection(known).intersection(clear)
@@ -148,6 +150,12 @@ fn Viewer.near_movement(self, faint: Bitmap, ink: Bitmap) -> Mask {
 // Handwriting has gaps, so a wide patch in which every cell is a third dark is someone's clothes.
 fn Viewer.patterned(self, dark: Bitmap) -> Mask {
   dark.cells_with(22).shrunk(@letter_radius).grown(@letter_radius + 1)
+}
+
+// The last stripe of a shirt can be as bright as the board, and then it has no outline. So nothing
+// is taken for gone beside a pattern that hides the board, until that's found to be a fixture.
+fn with_outer_stripes(take pattern: Mask, cells: CellFacts) -> Mask {
+  pattern.without(cells.fixtures).grown(2)
 }
 
 // New writing shows that the board is in view there. So what it replaced is seen to be erased by

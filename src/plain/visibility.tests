@@ -62,9 +62,10 @@ pub fn Viewer.look(edit self, layers: Layers, ink: Bitmap) -> Sight {
   sure_board = board_in(surely_open, cells, facts => facts.is_board(@letter))
 
   known = @remembered.mapped(level => mask_if(level > 0))
+  clothes = @patterned(cells.marks).intersection(known).without(board).without(cells.fixtures)
   cover = @figures.follow(known.without(board), known.union(split).without(sure_board), cells.marks)
   clear = board.without(cover.attached)
-  shade = cover.shade.without(@near_new_marks(layers, ink, clear))
+  shade = cover.shade.without(@near_new_marks(layers, ink, clear)).union(clothes.window_max(2))
   surely_clear = sure_board.intersection(clear).without(shade)
   brighter = smooth.high.combined(@remembered, (now, was) => mask_if(4 * u16(was) < 3 * u16(now)))
   @uncovered = brighter.intersection(known).intersection(clear)

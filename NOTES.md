@@ -9,7 +9,8 @@
   count, at the risk of an extra page when a grainy film shakes?
 - A fixture can cut off less than a third of the board. If all the writing there is wiped, the blank
   patch looks like a pale shirt, so rule 1 wins and no erasure is seen, however long it stays blank.
-  Should it be seen after 20 settling times, at the risk of erasing what a still teacher covers?
+  It counts as a fixture for only one look at a time, which is too few unless a settling time has
+  just one. Should it stay a fixture, at the risk of erasing what a still teacher covers?
 
 ## Rules that must always hold
 1. Writing that the teacher only stands in front of is never treated as erased.

@@ -197,16 +197,20 @@ fn ruled(writing: [Patch]) -> List<Patch> {
 data Saved { second: Int, black: List<Patch>, gray: List<Patch> = [] }
 
 fn expect_pages(options: Str, boards: [List<Patch>], pages: [Saved]) {
+  expect_pages_from(film(boards), 96, options, pages)
+}
+
+fn expect_pages_from(input: [u8], width: u16, options: Str, pages: [Saved]) {
   with_tool(() => {
-    ran = run_command("--out pages {options}".trim(), input: film(boards))
+    ran = run_command("--out pages {options}".trim(), input: input)
     times = pages.map(page => "00:00:{page.second.zero_pad(2)}")
     names = List.filled_by(pages.size, i => "page-00{i + 1}-{times[i].replace(":", ".")}.png")
     listing = List.filled_by(pages.size, i => "{times[i]} {names[i]}\n").join("")
     expect ran == CommandResult { stdout: listing }
     for i, page in pages {
-      black = with_caption(marks_of(page.black), times[i])
-      gray = with_caption(marks_of(page.gray), "")
-      expect read_file_bytes("pages/{names[i]}") == png.encode(96, black, gray)
+      black = with_caption(scenes.bitmap_of(page.black, width, 64), times[i])
+      gray = with_caption(scenes.bitmap_of(page.gray, width, 64), "")
+      expect read_file_bytes("pages/{names[i]}") == png.encode(width, black, gray)
     }
   })
 }
@@ -387,4 +391,73 @@ test "so does the second" with scenarios {
 
 test "so does one whose every pixel touches those that the two share" with scenarios {
   expect_answers([("28", 21, 43), ("39", 18, 45), ("394", 19, 43), ("31", 18, 43)])
+}
+
+// The boards below are 216 by 64 pixels, and have three leaves.
+const two_seams: List<Patch> = [48, 156].map(left => Patch { left, top: 0, width: 12, height: 64 })
+
+fn three_lines(left: Int, top: Int, width: Int) -> List<Patch> {
+  List.filled_by(3, i => Patch { left, top: top + 12 * i, width, height: 2 })
+}
+
+const on_left: List<Patch> = three_lines(8, 14, 20)
+const in_middle: List<Patch> = three_lines(84, 14, 44)
+const on_right: List<Patch> = three_lines(186, 14, 20)
+
+// `figure` is the brightness of someone who covers the left leaf's writing, and half of its seam.
+fn leaves(frames: Size, writing: [Patch], figure: u8? = none) -> List<u8> {
+  body = Patch { left: 4, top: 8, width: 50, height: 56 }
+  pixels = List.filled_by(216 * 64, i => {
+    (x, y) = (i % 216, i / 216)
+    if figure is some(level) and body.has(x, y) { return level }
+    if two_seams.any(seam => seam.has(x, y)) { return u8(60) }
+    u8(if writing.any(stroke => stroke.has(x, y)) { 48 } else { 122 })
+  })
+
+  List.filled(frames, concat(["P5 216 64 255\n", pixels])).join([])
+}
+
+fn expect_leaves(stretches: [List<u8>], pages: [(Int, List<Patch>)]) {
+  saved = pages.map(((second, writing)) => Saved { second, black: two_seams + writing })
+  expect_pages_from(stretches.join([]), 216, "--settle 1s", saved)
+}
+
+test "a side leaf that's wiped gets its page, and isn't on the later ones" with scenarios {
+  next = three_lines(84, 20, 44)
+  expect_leaves(
+    [
+      leaves(1, []),
+      leaves(2, on_left),
+      leaves(2, []),
+      leaves(2, in_middle),
+      leaves(1, []),
+      leaves(2, next),
+    ],
+    [(3, on_left), (7, in_middle), (10, next)],
+  )
+}
+
+test "its page doesn't wait for it to be written on again" with scenarios {
+  next = three_lines(8, 20, 20)
+  expect_leaves(
+    [leaves(1, []), leaves(2, on_left), leaves(4, []), leaves(2, next)],
+    [(3, on_left), (9, next)],
+  )
+}
+
+test "it gets its page while the middle leaf's writing stays" with scenarios {
+  (first, second) = (in_middle + on_right, in_middle + on_left)
+  expect_leaves(
+    [leaves(1, in_middle), leaves(2, first), leaves(2, in_middle), leaves(2, second)],
+    [(3, first), (7, second)],
+  )
+}
+
+test "and if nothing is written after it" with scenarios {
+  expect_leaves([leaves(2, on_left), leaves(4, [])], [(2, on_left)])
+}
+
+test "a dark or pale figure in front of a side leaf hasn't wiped it" with scenarios {
+  covered = leaves(3, on_left, each(u8(70), 114))
+  expect_leaves([leaves(1, []), leaves(2, on_left), covered, leaves(2, on_left)], [(8, on_left)])
 }

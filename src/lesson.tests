@@ -1,29 +1,11 @@
 // The rules in NOTES.md, tried on whole lessons.
 import random
 import ./scenes {
-  Clothes, Patch, Place, Ruling, Scene, Teacher, bitmap_of, dashes, digits, shifted, squares,
-  stroke_at, teacher_at,
-}
-
-// Unless another rate is given, the settling time is three frames.
-fn pages_of(shown: [Scene], frames_per_second: u32 = 1, substantial: Percent = 15) -> List<Page> {
-  rate = Rate { frames: frames_per_second, seconds: 1 }
-  settings = Settings { rate, settling_time: 3s, substantial, pen: scenes.pen }
-  var lesson = Lesson.new(scenes.width, scenes.height, settings), pages = List<Page>()
-  for frame, scene in shown {
-    if not settings.looks_at(frame) { continue }
-    pixels = Scene { ..scene, noise_seed: frame }.pixels()
-    layers = scenes.separate(pixels, scenes.width, scenes.height, scenes.pen)
-    if lesson.look(frame, layers) is some(page) { pages.push(page) }
-  }
-
-  if lesson.finish(shown.size) is some(page) { pages.push(page) }
-  pages
+  Clothes, Patch, Place, Ruling, Scene, Teacher, bitmap_of, dashes, digits, lasting, pages_of,
+  shifted, squares, stroke_at, teacher_at,
 }
 
 fn board(places: [Place]) -> Scene { Scene { strokes: places.map(place => stroke_at(place)) } }
-
-fn lasting(frames: Size, scene: Scene) -> List<Scene> { List.filled(frames, scene) }
 
 fn page_showing(frame: Size, strokes: [Patch]) -> Page {
   Page { frame, writing: bitmap_of(strokes), corrected: bitmap_of([]) }

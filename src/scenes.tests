@@ -2,7 +2,10 @@
 import random
 import ./bitmap { Bitmap }
 import ./conversions { packed }
+import ./lesson { Lesson, Settings }
+import ./notebook { Page, Percent }
 import ./plain/bitmap as plain
+import ./rate { Rate }
 import ./strokes { Layers, Pen, Separator }
 
 pub const width = 192
@@ -123,7 +126,11 @@ pub fn teacher_at(left: Int, clothes: Clothes) -> Teacher {
   Teacher { body: Patch { left, top: 0, width: 60, height }, clothes }
 }
 
+// A seam or a leaf, with its brightness as a percentage of the board's.
+pub data Fitting { patch: Patch, percent: Int }
+
 pub data Scene {
+  fittings: List<Fitting> = [],
   strokes: List<Patch> = [],
   teacher: Teacher? = none,
   exposure: Int = 100,       // A percentage.
@@ -134,6 +141,7 @@ pub data Scene {
 // The board is lit from the right, and the camera adds noise of up to 3 levels.
 pub fn Scene.pixels(self) -> List<u8> {
   var percents = List.filled(width * height, 100)
+  for fitting in @fittings { paint(edit percents, fitting.patch, _ => fitting.percent) }
   for stroke in @strokes { paint(edit percents, stroke, _ => 35) }
   if @teacher is some(teacher) {
     paint(edit percents, teacher.body, x => {
@@ -164,4 +172,26 @@ fn paint(edit percents: [Int], patch: Patch, percent_at: fn(Int) -> Int) {
 pub fn separate(pixels: [u8], across: Size, down: Size, widest: Pen) -> Layers {
   var separator = Separator.new(across, down, widest)
   separator.add_rows(pixels) else panic("it isn't a whole frame")
+}
+
+pub fn lasting(frames: Size, scene: Scene) -> List<Scene> { List.filled(frames, scene) }
+
+// Unless another rate is given, the settling time is three frames.
+pub fn pages_of(
+  shown: [Scene],
+  frames_per_second: u32 = 1,
+  substantial: Percent = 15,
+) -> List<Page> {
+  rate = Rate { frames: frames_per_second, seconds: 1 }
+  settings = Settings { rate, settling_time: 3s, substantial, pen: pen }
+  var lesson = Lesson.new(width, height, settings), pages = List<Page>()
+  for frame, scene in shown {
+    if not settings.looks_at(frame) { continue }
+    pixels = Scene { ..scene, noise_seed: frame }.pixels()
+    layers = separate(pixels, width, height, pen)
+    if lesson.look(frame, layers) is some(page) { pages.push(page) }
+  }
+
+  if lesson.finish(shown.size) is some(page) { pages.push(page) }
+  pages
 }

@@ -1,0 +1,180 @@
+// The rules in NOTES.md, tried on whole lessons on a board that a seam cuts in two.
+import ./scenes {
+  Clothes, Fitting, Patch, Scene, Teacher, bitmap_of, height, lasting, pages_of, width,
+}
+
+// A leaf, the seam that cuts it off, and somewhere to write on the other side.
+data Board { leaf: Patch, seam: List<Patch>, rest: Patch, fittings: List<Fitting> }
+
+type Cut = left | right | top | bottom | corner
+type Offset = Int where 0 <= it < 8
+
+// A seam of up to 8 pixels is a stroke. The next few widths are drawn, but still have edges. A
+// bright one of a single pixel is just at the limit of an edge, so grain makes it come and go.
+type Thickness = Int where 2 <= it <= 20
+
+// Its brightness, as a percentage of the board's.
+table Finish | percent: Int {
+  black      | 15
+  gray       | 50
+  pale       | 89
+  bright     | 115
+}
+
+// A leaf that's at an angle gets less light.
+data Plan { cut: Cut, offset: Offset, thickness: Thickness, finish: Finish, is_dim: Bool }
+
+fn between(left: Int, top: Int, right: Int, bottom: Int) -> Patch {
+  Patch { left, top, width: right - left, height: bottom - top }
+}
+
+fn Plan.board(self) -> Board {
+  (x, y) = (48 + @offset, 32 + @offset)
+  (next_x, next_y) = (x + @thickness, y + @thickness)
+  (leaf, seam, rest): (Patch, List<Patch>, Patch) = match @cut {
+    :left =>
+      (between(0, 0, x, height), [between(x, 0, next_x, height)], between(next_x, 0, width, height))
+    :right => (
+      between(width - x, 0, width, height),
+      [between(width - next_x, 0, width - x, height)],
+      between(0, 0, width - next_x, height),
+    )
+    :top =>
+      (between(0, 0, width, y), [between(0, y, width, next_y)], between(0, next_y, width, height))
+    :bottom => (
+      between(0, height - y, width, height),
+      [between(0, height - next_y, width, height - y)],
+      between(0, 0, width, height - next_y),
+    )
+    :corner => (
+      between(0, 0, x, x),
+      [between(x, 0, next_x, next_x), between(0, x, next_x, next_x)],
+      between(next_x, 0, width, height),
+    )
+  }
+
+  fittings = [Fitting { patch: leaf, percent: if @is_dim { 90 } else { 100 } }]
+    + seam.map(patch => Fitting { patch, percent: @finish.percent })
+  Board { leaf, seam, rest, fittings }
+}
+
+// Lines that stop 12 pixels short of each side. They're at least ten letters' worth.
+fn filling(part: Patch, drop: Int = 0) -> List<Patch> {
+  var lines = List<Patch>()
+  for top in part.top + 12..part.top + part.height - 16 by 12 {
+    lines.push(Patch { left: part.left + 12, top: top + drop, width: part.width - 24, height: 2 })
+  }
+
+  lines
+}
+
+fn Board.with_writing(self, strokes: [Patch]) -> Scene { Scene { fittings: @fittings, strokes } }
+
+// Takes each page's time and writing. The seam may be drawn too.
+fn Board.expect_pages(self, shown: [Scene], expected: [(Int, List<Patch>)]) {
+  (pages, seam) = (pages_of(shown), bitmap_of(@seam))
+  expect pages.map(page => page.frame) == expected.map(page => page.0)
+  for i, page in pages {
+    expect page.writing.without(seam) == bitmap_of(expected[i].1)
+    expect page.corrected.is_empty()
+  }
+}
+
+type Exposure = Int where 70 <= it <= 110
+
+// Whether it's the leaf that's filled and wiped, and the exposure from just before the wipe.
+type Turns = List<(Bool, Exposure)> where it.size <= 2
+
+test "each wipe gives its page at once, on either side of any seam" (plan: Plan, turns: Turns) {
+  set_time_limit(120s)
+  board = plan.board()
+  var scene = board.with_writing([]), shown = lasting(3, scene), pages = List<(Int, List<Patch>)>()
+  for (is_on_leaf, exposure) in [(true, 100)] + turns {
+    scene.strokes = filling(if is_on_leaf { board.leaf } else { board.rest }, pages.size % 2 * 4)
+    shown += lasting(5, scene)
+    scene.exposure = exposure
+    shown.push(scene)
+    pages.push((shown.size, scene.strokes))
+    scene.strokes = []
+    shown += lasting(3, scene)
+  }
+
+  scene.strokes = filling(board.rest)
+  shown += lasting(3, scene)
+  board.expect_pages(shown, pages + [(shown.size, scene.strokes)])
+}
+
+// At least 24 pixels of her are in view, since a still sliver of anything looks like a stroke.
+type Left = Int where -16 <= it <= 168
+
+// Stripes on cloth as bright as the board are writing, if they keep still.
+type Shirt = Clothes where it is not :sailor
+
+fn standing(left: Int, top: Int, clothes: Clothes) -> Teacher {
+  Teacher { body: between(left, top, left + 40, height), clothes }
+}
+
+// A side leaf.
+type Upright = Plan where it.cut is :left | :right
+
+test "so it does if it's seen over the head of a teacher who moves about" (
+  plan: Upright,
+  places: [Left; 3],
+  clothes: Shirt,
+) {
+  set_time_limit(120s)
+  board = plan.board()
+  (first, second) = (filling(board.leaf).first_items(2), filling(board.rest))
+  shown = lasting(3, board.with_writing([]))
+    + lasting(5, board.with_writing(first))
+    + places.map(left => Scene { ..board.with_writing([]), teacher: standing(left, 56, clothes) })
+    + lasting(3, board.with_writing(second))
+  board.expect_pages(shown, [(8, first), (14, second)])
+}
+
+// How far she reaches past the leaf. Her outline may be lost in the seam, or beside it. She fills
+// less than a third of the frame, since more than that can pass for the board even with no seam.
+type Overlap = Int where -20 <= it <= 14
+
+// A sliver of board above a white shirt looks like a stroke on it, with or without a seam.
+type Top = Int where it == 0 or 16 <= it <= 40
+
+// The second exposure can make her just as bright as the leaf was.
+test "a teacher who covers a leaf hasn't wiped it, whatever the exposure does" (
+  plan: Upright,
+  overlap: Overlap,
+  top: Top,
+  clothes: Shirt,
+  exposure: Exposure,
+  is_rest_written: Bool,
+) {
+  set_time_limit(120s)
+  board = Plan { ..plan, is_dim: false }.board()
+  writing = filling(board.leaf) + if is_rest_written { filling(board.rest) } else { [] }
+  (clear, reach) = (board.with_writing(writing), board.leaf.width + overlap)
+  body = Patch {
+    left: if plan.cut is :left { 0 } else { width - reach },
+    top,
+    width: reach,
+    height,
+  }
+
+  covered = Scene { ..clear, teacher: Teacher { body, clothes } }
+  var shown = lasting(5, clear) + lasting(3, covered)
+  for percent in [exposure, min(10_000 / clothes.cloth, 120)] {
+    shown += lasting(4, Scene { ..covered, exposure: percent })
+  }
+
+  shown += lasting(3, clear)
+  board.expect_pages(shown, [(shown.size, writing)])
+}
+
+// Her shirt is just as bright as the board, and its right side is lost in the seam.
+test "nor has she if all that shows of her is an outline on the other side" {
+  set_time_limit(120s)
+  board = Plan { cut: :right, offset: 0, thickness: 20, finish: :black, is_dim: false }.board()
+  writing = filling(between(72, 0, 124, height))
+  outlined = [50, 55, 50, 55].map(left => board.with_writing([between(left, 0, left + 2, height)]))
+  clear = lasting(5, board.with_writing(writing))
+  board.expect_pages(clear + outlined + clear, [(14, writing)])
+}

@@ -81,8 +81,22 @@ fn any_shape(width: Size, height: Size, edit rng: random.Rng) -> Shape {
   }
 }
 
-fn any_film(width: Size, height: Size, edit rng: random.Rng) -> List<List<u8>> {
-  shapes = List.filled_by(rng.below(40), _ => any_shape(width, height, edit rng))
+// It goes right across the frame or down it, and is there throughout.
+fn any_seam(width: Size, height: Size, edit rng: random.Rng) -> Shape {
+  thickness = 8 + rng.below(40)
+  patch = if rng.below(3) == 0 {
+    Patch { left: 0, top: rng.below(height), width, height: thickness }
+  } else {
+    Patch { left: rng.below(width), top: 0, width: thickness, height }
+  }
+
+  percent = [10, 50, 86, 115][rng.below(4)]
+  Shape { patch, percent, is_striped: false, first: 0, end: 12, speed: 0 }
+}
+
+fn any_film(width: Size, height: Size, seams: Size, edit rng: random.Rng) -> List<List<u8>> {
+  shapes = List.filled_by(seams, _ => any_seam(width, height, edit rng))
+    + List.filled_by(rng.below(40), _ => any_shape(width, height, edit rng))
   (grain, shakes) = ([1, 7, 7, 17, 45][rng.below(5)], rng.below(4) == 0)
   List.filled_by(12, frame => {
     level = if rng.below(8) == 0 { 20 + rng.below(200) } else { 190 }
@@ -112,7 +126,13 @@ table Outline | least_width: Int | widths: Int | heights: Int {
   wider       | 1020             | 80          | 40
 }
 
-test "they agree on any film, of any size and with any settings" (outline: Outline, seed: u32) {
+type SeamCount = Int where 0 <= it <= 3
+
+test "they agree on any film, of any size and with any settings" (
+  outline: Outline,
+  seams: SeamCount,
+  seed: u32,
+) {
   set_time_limit(120s)
   var rng = random.new(seed)
   width = outline.least_width + rng.below(outline.widths)
@@ -124,5 +144,5 @@ test "they agree on any film, of any size and with any settings" (outline: Outli
     pen: 1 + rng.below(if rng.below(4) == 0 { 150 } else { 24 }),
   }
 
-  compare(width, height, settings, any_film(width, height, edit rng))
+  compare(width, height, settings, any_film(width, height, seams, edit rng))
 }

@@ -75,6 +75,8 @@ pub data Edges {
   far_from_plain: Mask,
   // The cells at or beside a change of a 24th in the plain backdrop.
   near_steep: Mask,
+  // The cells with a change of a 24th in the smooth backdrop, whether or not it's sudden.
+  uneven: Mask,
   // The cells at or beside a sudden change of even a 24th, such as the outline of a white shirt. A
   // slope that's as steep doesn't count, and it goes on changing in the cells around.
   near_faint: Mask,
@@ -88,7 +90,8 @@ pub simd fn Edges.of(plain: Levels, smooth: Levels) -> Edges {
   simd512.enable()
   (width, height, stride) = (plain.width, plain.height, padded(plain.width) / lanes)
   var sharp = List.filled(stride * height, u64(0))
-  var gentle = copy sharp, steep = copy sharp, faint = copy sharp, split = copy sharp
+  var gentle = copy sharp, steep = copy sharp, uneven = copy sharp
+  var faint = copy sharp, split = copy sharp
   for y in 0..height {
     for word in 0..stride {
       (left, at) = (lanes * word, y * stride + word)
@@ -98,7 +101,8 @@ pub simd fn Edges.of(plain: Levels, smooth: Levels) -> Edges {
       steep[at] = own.steep()
 
       (in_one, in_three) = (smooth.changes<1>(left, y), smooth.changes<3>(left, y))
-      faint[at] = in_one.steep() & in_one.with_share_of(in_three, sixths: 4)
+      uneven[at] = in_one.steep()
+      faint[at] = uneven[at] & in_one.with_share_of(in_three, sixths: 4)
       steps = in_three.steep() & in_one.with_share_of(in_three, sixths: 2)
       if steps != 0 {
         split[at] = steps & in_three.with_share_of(smooth.changes<5>(left, y), sixths: 5)
@@ -110,6 +114,7 @@ pub simd fn Edges.of(plain: Levels, smooth: Levels) -> Edges {
   Edges {
     far_from_plain: Mask.of_words(width, height, gentle).without(near_sharp),
     near_steep: Mask.of_words(width, height, steep).grown(1),
+    uneven: Mask.of_words(width, height, uneven),
     near_faint: Mask.of_words(width, height, faint).grown(1),
     split: Mask.of_words(width, height, split),
   }

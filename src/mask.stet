@@ -1,7 +1,7 @@
 // A set of a frame's cells, with a bit for each. The lowest bit of a word is its leftmost cell.
 import masks
 import cpu/simd512
-import ./grid { Grid }
+import ./grid { Cell, Grid }
 
 part proofs/mask
 
@@ -92,6 +92,13 @@ pub fn Mask.add(edit self, run: Run) {
     bits = low_bits(run.end - 64 * word) & ~low_bits(max(run.start - 64 * word, 0))
     @words[run.y * @stride() + word] |= bits
   }
+}
+
+// The cell may be past the frame's edge.
+pub fn Mask.has(self, cell: Cell) -> Bool {
+  cell.x < @width
+    and cell.y < @height
+    and (@words[cell.y * @stride() + cell.x / 64] >> (cell.x % 64)) & 1 == 1
 }
 
 pub fn Mask.is_empty(self) -> Bool { @words.all(word => word == 0) }

@@ -1,10 +1,12 @@
 // Finds the connected regions of a mask. It works on runs, of which there are few.
-import ./grid { Grid }
+import ./grid { Cell, Grid }
 import ./mask { Mask, Run }
 
 pub data Region { runs: List<Run> }
 
 pub fn Region.size(self) -> Int { @runs.sum(run => run.end - run.start) }
+
+pub fn Region.first_cell(self) -> Cell { Cell { x: @runs[0].start, y: @runs[0].y } }
 
 // Returns how many rows it spans. Its runs are in order.
 pub fn Region.height(self) -> Int { @runs[@runs.size - 1].y - @runs[0].y + 1 }
@@ -53,6 +55,22 @@ pub fn regions_of(mask: Mask) -> List<Region> {
   }
 
   regions
+}
+
+// Makes one region of each pair, which is given by positions in `regions`.
+pub fn joined(take regions: List<Region>, pairs: [[Size; 2]]) -> List<Region> {
+  if pairs.is_empty() { return regions }
+  var parents = List.filled_by(regions.size, i => i)
+  for pair in pairs {
+    (a, b) = (root(edit parents, pair[0]), root(edit parents, pair[1]))
+    parents[max(a, b)] = min(a, b)
+  }
+
+  var groups = List.filled(regions.size, Region { runs: [] })
+  for i, region in regions { groups[root(edit parents, i)].runs.extend(region.runs) }
+  groups.retain(group => not group.runs.is_empty())
+  for edit group in groups { group.runs.sort_by(run => (run.y, run.start)) }
+  groups
 }
 
 fn root(edit parents: [Int], run: Int) -> Int {

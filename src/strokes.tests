@@ -45,6 +45,7 @@ test "layers agree with the plain version's, however the frames are cut into row
     expect layers.edges == Edges {
       far_from_plain: mask_of(levels.far_from_edges()),
       near_steep: mask_of(levels.steep().window_max(1)),
+      uneven: mask_of(smooth.steep()),
       near_faint: mask_of(smooth.near_faint_edges()),
       split: mask_of(smooth.split_edges()),
     }

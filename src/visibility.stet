@@ -2,13 +2,15 @@
 //
 // Edges cut the backdrop into regions, and each large region is judged to be the board or not. That
 // is done twice. To accept new writing, only plain edges count, since a missed stroke is the worse
-// mistake. To accept an erasure, faint edges count too, since they may be someone in white.
+// mistake. To accept an erasure, faint edges count too, since they may be someone in white. The
+// regions on the two sides of a seam are then judged as one.
 import ./bitmap { Bitmap, cell_of, cell_size }
 import ./figures { Figures }
 import ./grid { Grid }
 import ./levels { Edges }
 import ./mask { Mask, Spot }
-import ./regions { Region, regions_of }
+import ./regions { Region, joined, regions_of }
+import ./seams { Link, Seams, Sides }
 import ./strokes { Layers, Pen, letter_size }
 
 // What some frames all show for certain. A pixel that's covered is in none of these.
@@ -86,6 +88,7 @@ pub type Viewer {
   // The dark pixels that were in clear view in the last frame.
   last_marks: Bitmap,
   figures: Figures,
+  seams: Seams,
   // About how many cells a letter reaches from its middle.
   letter_radius: Size,
   letter: Int,
@@ -99,6 +102,7 @@ pub fn Viewer.new(width: Size, height: Size, pen: Pen, patience: u8) -> Viewer {
     uncovered: Mask.empty(columns, rows),
     last_marks: Bitmap.empty(width, height),
     figures: Figures.new(columns, rows, pen, patience),
+    seams: Seams.new(columns, rows),
     letter_radius: (2 * pen).ceil_div(cell_size),
     letter: letter_size(width, height),
   }
@@ -116,10 +120,19 @@ pub fn Viewer.look(edit self, layers: Layers, ink: Bitmap) -> View {
 
   patterned = @patterned(layers.dark)
   open = edges.far_from_plain.without(moving).without(patterned)
-  board = board_in(open, cells, facts => facts.accepts_writing(@letter))
   split = split_outlines(edges, beside_marks, cells)
-  surely_open = open.without(edges.near_faint).without(split.grown(1))
-  sure_board = board_in(surely_open, cells, facts => facts.is_board(@letter))
+
+  // Beside the strong edge of a seam, a faint outline passes for part of a slope.
+  outshone = cells.near_known_seams.intersection(edges.uneven)
+  surely_open = open.without(edges.near_faint).without(split.grown(1)).without(outshone)
+  leaves = @leaves_in(surely_open, cells)
+  sure_regions = board_in(leaves.regions, cells, facts => facts.is_board(@letter, leaves))
+  sure_board = sure_regions.grown(1)
+
+  // What's joined to the board across a seam needn't be large by itself.
+  board = board_in(regions_of(open), cells, facts => facts.accepts_writing(@letter, leaves))
+    .union(sure_regions.intersection(leaves.spanning))
+    .grown(1)
 
   known = Mask.of(@remembered, was => was > 0)
   clothes = with_outer_stripes(patterned.intersection(known).without(board), cells)
@@ -128,6 +141,7 @@ pub fn Viewer.look(edit self, layers: Layers, ink: Bitmap) -> View {
   @last_marks = layers.dark.inside(clear)
   shade = cover.shade.without(@near_new_marks(ink)).union(clothes)
   surely_clear = sure_board.intersection(clear).without(shade)
+  @seams.follow(sure_regions, layers.faint.cells_with(22).grown(1), leaves.links)
   brighter = Mask.of_pairs(level, @remembered, (now, was) => 4 * u16(was) < 3 * u16(now))
   @uncovered = brighter.intersection(known).intersection(clear)
   for run in surely_clear.runs() {
@@ -170,8 +184,9 @@ data CellFacts {
   ink: read Bitmap,
   remembered_level: read Grid,
   familiar: Mask,  // The level is within a 24th of the remembered one.
-  beside_movement: Mask,
+  moving: Mask,
   fixtures: Mask,
+  near_known_seams: Mask,
 }
 
 fn Viewer.cell_facts(self, layers: Layers, moving: Mask, ink: Bitmap) -> CellFacts {
@@ -182,8 +197,9 @@ fn Viewer.cell_facts(self, layers: Layers, moving: Mask, ink: Bitmap) -> CellFac
     familiar: Mask.of_pairs(layers.level, @remembered, (now, was) => {
       u16(max(now, was) -% min(now, was)) * 24 < was
     }),
-    beside_movement: moving.grown(1),
+    moving,
     fixtures: @figures.fixtures(),
+    near_known_seams: @seams.known().grown(1),
   }
 }
 
@@ -194,14 +210,59 @@ fn split_outlines(edges: Edges, beside_marks: Mask, cells: CellFacts) -> Mask {
   near_change.intersection(edges.split).intersection(beside_marks).without(cells.fixtures)
 }
 
-// Returns the cells of the large regions of `open` that `is_accepted`. Those stop a cell short of
-// any edge, which keeps a gap in an outline from joining two regions. That cell is put back here.
-fn board_in(open: Mask, cells: CellFacts, is_accepted: fn(RegionFacts) -> Bool) -> Mask {
-  var board = Mask.empty(open.width, open.height), areas = List<Area>()
-  for region in regions_of(open) {
-    if region.size() * 20 >= open.width * open.height {
-      areas.push(Area.of(region, cells.layers.level))
+// What the seams show about a frame's regions.
+data Leaves {
+  // Those that have only a seam between them are one region here.
+  regions: List<Region>,
+  links: List<Link>,
+  // The cells of those that were joined by a seam that has had the board on both sides.
+  spanning: Mask,
+  // The cells of those whose light has changed, while that of the leaf beside them hasn't.
+  out_of_step: Mask,
+}
+
+fn Viewer.leaves_in(self, open: Mask, cells: CellFacts) -> Leaves {
+  regions = regions_of(open)
+  bright = board_in(regions, cells, facts => facts.is_lit() and facts.is_bright())
+  sides = Sides { level: cells.layers.level, open, familiar: cells.familiar, leaves: bright }
+  links = @seams.links(regions, sides)
+  var pairs = List<[Size; 2]>(), spanning = Mask.empty(open.width, open.height)
+  var out_of_step = copy spanning
+  for link in links {
+    (a, b) = (regions[link.regions[0]], regions[link.regions[1]])
+    if link.is_seam() and may_join(a, link, cells) and may_join(b, link, cells) {
+      pairs.push(link.regions)
+      if link.is_known() {
+        a.paint(edit spanning)
+        b.paint(edit spanning)
+      }
+    } else if link.is_out_of_step() {
+      if bright.has(b.first_cell()) { a.paint(edit out_of_step) }
+      if bright.has(a.first_cell()) { b.paint(edit out_of_step) }
     }
+  }
+
+  Leaves { regions: joined(regions, pairs), links, spanning, out_of_step }
+}
+
+// A shirt that's as bright as the board can have one side of its outline lost in a seam. So if a
+// region's writing has gone, it takes a known seam to join it, and no outline that moves along
+// most of its side. What moves at the seam may only be the part of it that someone leaves in view.
+fn may_join(region: Region, link: Link, cells: CellFacts) -> Bool {
+  area = Area.of(region, cells.layers.level)
+  if area.is_vast() { return true }
+  beside_movement = cells.moving.without(cells.near_known_seams).grown(1).intersection(area.mask)
+  is_outlined = regions_of(beside_movement).any(side => 3 * side.height() >= 2 * region.height())
+  (link.is_known() and not is_outlined) or area.shows_its_ink(cells)
+}
+
+// Returns the cells of the large regions that `is_accepted`. Those stop a cell short of any edge,
+// which keeps a gap in an outline from joining two regions. The caller puts that cell back.
+fn board_in(regions: [Region], cells: CellFacts, is_accepted: fn(RegionFacts) -> Bool) -> Mask {
+  level = cells.layers.level
+  var board = Mask.empty(level.width, level.height), areas = List<Area>()
+  for region in regions {
+    if region.size() * 20 >= level.width * level.height { areas.push(Area.of(region, level)) }
   }
 
   largest = areas.max_by(area => area.size) else return board
@@ -219,7 +280,7 @@ fn board_in(open: Mask, cells: CellFacts, is_accepted: fn(RegionFacts) -> Bool) 
     }
   }
 
-  board.grown(1)
+  board
 }
 
 // A large region. `light` is the sum of its cells' levels.
@@ -237,6 +298,14 @@ fn Area.mean_level(self) -> Int { @light / @size }
 fn Area.is_vast(self) -> Bool { 3 * @size >= @mask.width * @mask.height }
 
 fn Area.is_mostly(self, cells: Mask) -> Bool { 2 * @mask.intersection(cells).count() > @size }
+
+fn Area.meets(self, cells: Mask) -> Bool { not @mask.intersection(cells).is_empty() }
+
+// Three quarters of the writing that's known to be there is in sight.
+fn Area.shows_its_ink(self, cells: CellFacts) -> Bool {
+  ink = cells.ink.inside(@mask)
+  4 * ink.intersection(cells.layers.faint).count() >= 3 * ink.count()
+}
 
 // Most regions are judged by a few of these facts, so each is only worked out when it's asked for.
 data RegionFacts { area: read Area, cells: read CellFacts, usual_level: Int, open_size: Int }
@@ -261,26 +330,29 @@ fn RegionFacts.has_dimmed(self) -> Bool {
   2 * @area.light < Region { runs: @area.mask.runs() }.total(@cells.remembered_level)
 }
 
-fn RegionFacts.touches_movement(self) -> Bool {
-  not @area.mask.intersection(@cells.beside_movement).is_empty()
+fn RegionFacts.touches_movement(self) -> Bool { @area.meets(@cells.moving.grown(1)) }
+
+// It has an edge where the board has been seen, and not just beside a seam or a wall. A region's
+// edges are two cells out from it.
+fn RegionFacts.has_own_outline(self) -> Bool {
+  inside = @area.mask.grown(1)
+  never_board = Mask.of(@cells.remembered_level, was => was == 0)
+  not inside.grown(1).without(inside).without(never_board.grown(1)).is_empty()
 }
 
 fn RegionFacts.marks(self) -> Int { @cells.layers.dark.count_in(@area.mask) }
 
 fn RegionFacts.ink(self) -> Int { @cells.ink.count_in(@area.mask) }
 
-fn RegionFacts.ink_in_sight(self) -> Int {
-  @cells.ink.inside(@area.mask).intersection(@cells.layers.faint).count()
-}
-
-fn RegionFacts.is_board(self, letter: Int) -> Bool {
+fn RegionFacts.is_board(self, letter: Int, leaves: Leaves) -> Bool {
   if not @is_lit() { return false }
-  if @is_familiar() and not @may_be_a_shirt(letter) { return true }
-  ink = @ink()
-  if ink < letter { return @area.is_vast() and @is_bright() }
+  if @is_familiar() and not @may_be_a_shirt(letter, leaves) { return true }
+  if @ink() < letter {
+    return (@area.is_vast() and @is_bright()) or @is_leaf_in_use(letter)
+  }
 
-  // The light has changed, but the writing is still there.
-  if 4 * @ink_in_sight() >= 3 * ink { return true }
+  // The light has changed, but the writing is still there, or a seam is.
+  if @area.meets(leaves.spanning) or @area.shows_its_ink(@cells) { return true }
 
   // The light and the writing have both changed, as after a cut in the recording.
   @area.is_vast()
@@ -290,14 +362,24 @@ fn RegionFacts.is_board(self, letter: Int) -> Bool {
     and (@is_alone() or @is_fixed())
 }
 
+// All of a narrow leaf's writing may be in the cells around its region.
+fn RegionFacts.is_leaf_in_use(self, letter: Int) -> Bool {
+  in_sight = @cells.ink.inside(@area.mask.grown(1)).intersection(@cells.layers.faint)
+  in_sight.count() >= letter and not @has_own_outline()
+}
+
 // A shirt can be just as bright as the board was, above all once the exposure has changed. What
-// gives it away is an outline that moves, or that it shows no writing where there used to be some.
-fn RegionFacts.may_be_a_shirt(self, letter: Int) -> Bool {
-  not @area.is_vast() and (@touches_movement() or (@marks() < letter <= @ink() and not @is_fixed()))
+// gives it away is an outline that moves, or any outline around a blank where there used to be
+// writing. If it fills a leaf it has no outline, but it's out of step with the next leaf.
+fn RegionFacts.may_be_a_shirt(self, letter: Int, leaves: Leaves) -> Bool {
+  if @area.is_vast() { return false }
+  if @touches_movement() { return true }
+  if @marks() >= letter or @is_fixed() { return false }
+  (@ink() >= letter and @has_own_outline()) or @area.meets(leaves.out_of_step)
 }
 
 // Any bright region may be written on, though it may only be a pale shirt. What's on a shirt seldom
 // keeps still for long enough to settle.
-fn RegionFacts.accepts_writing(self, letter: Int) -> Bool {
-  @is_board(letter) or (@is_lit() and (@is_bright() or @is_familiar()))
+fn RegionFacts.accepts_writing(self, letter: Int, leaves: Leaves) -> Bool {
+  @is_board(letter, leaves) or (@is_lit() and (@is_bright() or @is_familiar()))
 }

@@ -1,5 +1,5 @@
-// This folder is the program as it was before it was tuned, for src/agreement.tests to compare it
-// with. It works on whole frames, with a bit for each pixel and a byte for each cell.
+// This folder is a plain version of the program, for src/agreement.tests to compare it with. It
+// works on whole frames, with a bit for each pixel and a byte for each cell.
 //
 // Takes a recording's frames one at a time, and gives back pages.
 import ./bitmap { Bitmap }

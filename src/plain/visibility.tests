@@ -2,12 +2,14 @@
 //
 // Edges cut the backdrop into regions, and each large region is judged to be the board or not. That
 // is done twice. To accept new writing, only plain edges count, since a missed stroke is the worse
-// mistake. To accept an erasure, faint edges count too, since they may be someone in white.
+// mistake. To accept an erasure, faint edges count too, since they may be someone in white. The
+// regions on the two sides of a seam are then judged as one.
 import ./bitmap { Bitmap, cell_size }
 import ./figures { Figures }
 import ./grid { Grid, mask_if }
 import ./levels { Levels }
 import ./regions { Region, regions_of }
+import ./seams { Link, Seams, links_between }
 import ./strokes { Layers, Pen, letter_size }
 
 // What one frame shows for certain. A pixel that's covered is in none of these.
@@ -30,6 +32,7 @@ pub type Viewer {
   // The dark pixels that were in clear view in the last frame.
   last_marks: Bitmap,
   figures: Figures,
+  seams: Seams,
   // About how many cells a letter reaches from its middle.
   letter_radius: Size,
   letter: Int,
@@ -43,6 +46,7 @@ pub fn Viewer.new(width: Size, height: Size, pen: Pen, patience: u8) -> Viewer {
     uncovered: Grid.filled(columns, rows, 0),
     last_marks: Bitmap.empty(width, height),
     figures: Figures.new(columns, rows, pen, patience),
+    seams: Seams.new(columns, rows),
     letter_radius: (2 * pen).ceil_div(cell_size),
     letter: letter_size(width, height),
   }
@@ -53,13 +57,23 @@ pub fn Viewer.look(edit self, layers: Layers, ink: Bitmap) -> Sight {
   near_marks = layers.faint.spread()
   (plain, smooth) = (Levels.of(layers.backdrop), Levels.of(layers.smooth_backdrop))
   moving = @near_movement(near_marks, ink)
-  cells = @cell_facts(layers, smooth.high, moving, ink)
+  var cells = @cell_facts(layers, smooth.high, moving, ink)
 
   open = plain.far_from_edges().without(moving).without(@patterned(cells.marks))
-  board = board_in(open, cells, facts => facts.accepts_writing(@letter))
   split = split_outlines(smooth, cells)
-  surely_open = open.without(smooth.near_faint_edges()).without(split.window_max(1))
-  sure_board = board_in(surely_open, cells, facts => facts.is_board(@letter))
+  surely_open = open
+    .without(smooth.near_faint_edges())
+    .without(split.window_max(1))
+    .without(@seams.known().window_max(1).intersection(smooth.steep()))
+  (joined, links) = @join(surely_open, edit cells)
+  sure_regions = board_in(joined, cells, facts => facts.is_board(@letter))
+  sure_board = sure_regions.window_max(1)
+  board = board_in(regions_of(open), cells, facts => facts.accepts_writing(@letter))
+    .union(sure_regions.intersection(cells.spanning))
+    .window_max(1)
+
+  lines = layers.faint.count_by_cell().mapped(count => mask_if(count > 21)).window_max(1)
+  @seams.follow(sure_regions, lines, links)
 
   known = @remembered.mapped(level => mask_if(level > 0))
   clothes = @patterned(cells.marks).intersection(known).without(board).without(cells.fixtures)
@@ -115,6 +129,11 @@ data CellFacts {
   marks: Grid,
   ink: Grid,
   ink_in_sight: Grid,
+  // The rest are masks. The last two are filled in as regions are joined.
+  near_never_board: Grid,
+  beside_own_movement: Grid,
+  spanning: Grid,
+  out_of_step: Grid,
 }
 
 fn Viewer.cell_facts(self, layers: Layers, level: Grid, moving: Grid, ink: Bitmap) -> CellFacts {
@@ -129,7 +148,45 @@ fn Viewer.cell_facts(self, layers: Layers, level: Grid, moving: Grid, ink: Bitma
     marks: layers.dark.count_by_cell(),
     ink: ink.count_by_cell(),
     ink_in_sight: ink.intersection(layers.faint).count_by_cell(),
+    near_never_board: @remembered.mapped(was => mask_if(was == 0)).window_max(1),
+    beside_own_movement: moving.without(@seams.known().window_max(1)).window_max(1),
+    spanning: Grid.filled(level.width, level.height, 0),
+    out_of_step: Grid.filled(level.width, level.height, 0),
   }
+}
+
+// Returns the regions of `open`, with those that have only a seam between them as one.
+fn Viewer.join(self, open: Grid, edit cells: CellFacts) -> (List<Region>, List<Link>) {
+  regions = regions_of(open)
+  bright = board_in(regions, cells, facts => facts.is_lit and facts.is_bright)
+  links = links_between(regions, @seams.crossings(cells.level, open, cells.familiar, bright))
+  var groups = List.filled_by(regions.size, i => i)
+  for link in links {
+    (a, b) = (regions[link.a], regions[link.b])
+    if link.is_seam() and may_join(a, link, cells) and may_join(b, link, cells) {
+      (kept, merged) = (min(groups[link.a], groups[link.b]), max(groups[link.a], groups[link.b]))
+      groups = groups.map(group => if group == merged { kept } else { group })
+      if link.is_known() {
+        a.paint(edit cells.spanning)
+        b.paint(edit cells.spanning)
+      }
+    } else if link.is_out_of_step() {
+      if b.total(bright) > 0 { a.paint(edit cells.out_of_step) }
+      if a.total(bright) > 0 { b.paint(edit cells.out_of_step) }
+    }
+  }
+
+  var joined = List.filled(regions.size, Region { runs: [] })
+  for i, group in groups { joined[group].runs.extend(regions[i].runs) }
+  (joined.filter(region => region.size() > 0), links)
+}
+
+fn may_join(region: Region, link: Link, cells: CellFacts) -> Bool {
+  has_lost_ink = 4 * region.total(cells.ink_in_sight) < 3 * region.total(cells.ink)
+  if is_vast(region, cells) or not has_lost_ink { return true }
+  width = cells.level.width
+  sides = regions_of(mask_of(region, cells).intersection(cells.beside_own_movement))
+  link.is_known() and sides.all(side => 3 * side.height(width) < 2 * region.height(width))
 }
 
 // Close writing has faint edges in the smooth backdrop, so no erasure is accepted under it. But it
@@ -150,11 +207,11 @@ fn split_outlines(smooth: Levels, cells: CellFacts) -> Grid {
     .without(cells.fixtures)
 }
 
-// Returns the cells of the large regions of `open` that `is_accepted`. Those stop a cell short of
-// any edge, which keeps a gap in an outline from joining two regions. That cell is put back here.
-fn board_in(open: Grid, cells: CellFacts, is_accepted: fn(RegionFacts) -> Bool) -> Grid {
-  var board = Grid.filled(open.width, open.height, 0), regions = regions_of(open)
-  regions.retain(region => region.size() * 20 >= open.items.size)
+// Returns the cells of the large regions that `is_accepted`. Those stop a cell short of any edge,
+// which keeps a gap in an outline from joining two regions. The caller puts that cell back.
+fn board_in(all: [Region], cells: CellFacts, is_accepted: fn(RegionFacts) -> Bool) -> Grid {
+  var board = Grid.filled(cells.level.width, cells.level.height, 0)
+  regions = all.filter(region => region.size() * 20 >= board.items.size)
   largest = regions.max_by(region => region.size()) else return board
 
   // The largest region may be the teacher, and a small one may be a window.
@@ -169,7 +226,13 @@ fn board_in(open: Grid, cells: CellFacts, is_accepted: fn(RegionFacts) -> Bool) 
     if is_accepted(facts) { region.paint(edit board) }
   }
 
-  board.window_max(1)
+  board
+}
+
+fn mask_of(region: Region, cells: CellFacts) -> Grid {
+  var mask = Grid.filled(cells.level.width, cells.level.height, 0)
+  region.paint(edit mask)
+  mask
 }
 
 fn mean_level(region: Region, cells: CellFacts) -> Int { region.total(cells.level) / region.size() }
@@ -185,9 +248,13 @@ data RegionFacts {
   is_familiar: Bool,  // Most of it is as bright as it was.
   has_dimmed: Bool,   // It's less than half as bright as it was.
   touches_movement: Bool,
+  has_own_outline: Bool,
+  spans_a_seam: Bool,
+  is_out_of_step: Bool,
   marks: Int,
   ink: Int,
   ink_in_sight: Int,
+  ink_in_sight_around: Int,  // This takes in the cells around it too.
 }
 
 fn RegionFacts.of(
@@ -198,6 +265,8 @@ fn RegionFacts.of(
 ) -> RegionFacts {
   size = region.size()
   light = region.total(cells.level)
+  mask = mask_of(region, cells)
+  edges = mask.window_max(2).without(mask.window_max(1))
   RegionFacts {
     is_lit: light >= 40 * size,
     is_bright: 4 * light >= 3 * usual_level * size,
@@ -207,28 +276,38 @@ fn RegionFacts.of(
     is_familiar: 2 * region.total(cells.familiar) > size,
     has_dimmed: 2 * light < region.total(cells.remembered_level),
     touches_movement: region.total(cells.beside_movement) > 0,
+    has_own_outline: edges.without(cells.near_never_board).items.has(255),
+    spans_a_seam: region.total(cells.spanning) > 0,
+    is_out_of_step: region.total(cells.out_of_step) > 0,
     marks: region.total(cells.marks),
     ink: region.total(cells.ink),
     ink_in_sight: region.total(cells.ink_in_sight),
+    ink_in_sight_around: mask.window_max(1)
+      .intersection(cells.ink_in_sight).items
+      .sum(count => Int(count)),
   }
 }
 
 fn RegionFacts.is_board(self, letter: Int) -> Bool {
   if not @is_lit { return false }
   if @is_familiar and not @may_be_a_shirt(letter) { return true }
-  if @ink < letter { return @is_vast and @is_bright }
+  if @ink < letter {
+    return (@is_vast and @is_bright) or (@ink_in_sight_around >= letter and not @has_own_outline)
+  }
 
-  // The light has changed, but the writing is still there.
-  if 4 * @ink_in_sight >= 3 * @ink { return true }
+  // The light has changed, but the writing is still there, or a seam is.
+  if @spans_a_seam or 4 * @ink_in_sight >= 3 * @ink { return true }
 
   // The light and the writing have both changed, as after a cut in the recording.
   @is_vast and @is_bright and not @has_dimmed and @marks >= letter and (@is_alone or @is_fixed)
 }
 
 // A shirt can be just as bright as the board was, above all once the exposure has changed. What
-// gives it away is an outline that moves, or that it shows no writing where there used to be some.
+// gives it away is an outline that moves, or any outline around a blank where there used to be
+// writing. If it fills a leaf it has no outline, but it's out of step with the next leaf.
 fn RegionFacts.may_be_a_shirt(self, letter: Int) -> Bool {
-  not @is_vast and (@touches_movement or (@marks < letter <= @ink and not @is_fixed))
+  is_oddly_blank = @marks < letter and ((@ink >= letter and @has_own_outline) or @is_out_of_step)
+  not @is_vast and (@touches_movement or (is_oddly_blank and not @is_fixed))
 }
 
 // Any bright region may be written on, though it may only be a pale shirt. What's on a shirt seldom

@@ -1,0 +1,120 @@
+// Follows what has divided the board from the start, a cell at a time.
+import ./grid { Grid, mask_if }
+import ./regions { Region }
+
+pub type Seams {
+  // A mask of where the board has never been seen.
+  cells: Grid,
+  // The last step over each cell with the board on both sides, across and then down, or else 0.
+  steps: [Grid; 2],
+}
+
+pub fn Seams.new(columns: Size, rows: Size) -> Seams {
+  unknown = Grid.filled(columns, rows, 0)
+  Seams { cells: Grid.filled(columns, rows, 255), steps: [unknown, unknown] }
+}
+
+pub fn Seams.known(self) -> Grid {
+  @steps[0].combined(@steps[1], (across, down) => mask_if(across > 0 or down > 0))
+}
+
+// `path` has the positions of its cells, with the open one at each end.
+pub data Crossing { path: List<Int>, way: Int, step: Int, usual_step: Int, is_direct: Bool }
+
+pub fn Crossing.end(self) -> Int { @path[@path.size - 1] }
+
+pub fn Crossing.gap(self) -> [Int] { @path[1..@path.size - 1] }
+
+pub fn Crossing.is_in_step(self) -> Bool {
+  if @usual_step == 0 { return 24 * (@step - 128).abs() <= 128 }
+  48 * (@step - @usual_step).abs() <= @usual_step
+}
+
+pub fn Seams.crossings(
+  self,
+  level: Grid,
+  open: Grid,
+  familiar: Grid,
+  leaves: Grid,
+) -> List<Crossing> {
+  (direct, near) = (@cells.window_max(1).union(@known()), @cells.window_max(2).union(@known()))
+  seen =
+    @cells.combined(familiar, (is_seam, is_familiar) => mask_if(is_seam == 0 or is_familiar > 0))
+  var found = List<Crossing>()
+  for start in 0..open.items.size {
+    if open.items[start] == 0 or (seen.items[start] == 0 and leaves.items[start] == 0) { continue }
+    row_end = start - start % open.width + open.width
+    for way, (stride, limit) in [(1, row_end), (open.width, open.items.size)] {
+      var path: List<Int> = [start]
+      for at in start + stride..limit by stride {
+        path.push(at)
+        if open.items[at] > 0 {
+          if path.size == 2 { break }
+          step = 128 * (Int(level.items[at]) + 1) / (Int(level.items[start]) + 1)
+          crossing = Crossing {
+            path,
+            way,
+            step: step.clamp(1, 255),
+            usual_step: @steps[way].items[path[(path.size - 1) / 2]],
+            is_direct: path[1..path.size - 1].all(cell => direct.items[cell] > 0),
+          }
+
+          is_new_leaf = open.items[at - stride] == 0 and leaves.items[at] > 0
+          if seen.items[at] > 0 or (is_new_leaf and crossing.is_in_step()) {
+            found.push(crossing)
+            break
+          }
+        }
+
+        if near.items[at] == 0 { break }
+      }
+    }
+  }
+
+  found
+}
+
+// All the crossings between the regions at positions `a` and `b`.
+pub data Link { a: Int, b: Int, crossings: List<Crossing> }
+
+pub fn links_between(regions: [Region], crossings: [Crossing]) -> List<Link> {
+  var links = List<Link>()
+  for crossing in crossings {
+    (from, to) = (region_of(regions, crossing.path[0]), region_of(regions, crossing.end()))
+    if from == to { continue }
+    (a, b) = (min(from, to), max(from, to))
+    match links.find_where(link => link.a == a and link.b == b) {
+      some(i) => links[i].crossings.push(crossing)
+      none => links.push(Link { a, b, crossings: [crossing] })
+    }
+  }
+
+  links
+}
+
+fn region_of(regions: [Region], cell: Int) -> Int {
+  regions.find_where(region => region.runs.any(run => run.start <= cell < run.end))
+    else panic("a crossing's ends are open")
+}
+
+pub fn Link.is_known(self) -> Bool { @crossings.any(crossing => crossing.usual_step > 0) }
+
+fn is_a_quarter_in_step(crossings: [Crossing]) -> Bool {
+  not crossings.is_empty()
+    and 4 * crossings.count(crossing => crossing.is_in_step()) >= crossings.size
+}
+
+pub fn Link.is_seam(self) -> Bool {
+  is_a_quarter_in_step(@crossings.filter(crossing => crossing.is_direct))
+}
+
+pub fn Link.is_out_of_step(self) -> Bool { @is_known() and not is_a_quarter_in_step(@crossings) }
+
+pub fn Seams.follow(edit self, board: Grid, lines: Grid, links: [Link]) {
+  for crossing in links.flat_map(link => copy link.crossings) {
+    if board.items[crossing.path[0]] == 0 or board.items[crossing.end()] == 0 { continue }
+    for cell in crossing.gap() { @steps[crossing.way].items[cell] = u8(crossing.step) }
+  }
+
+  @cells = @cells.without(board.window_max(1).without(lines))
+}

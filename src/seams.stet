@@ -1,0 +1,177 @@
+// Follows what has divided the board from the start, such as the seams between its leaves.
+//
+// A seam cuts off a region just as a person's outline does. But the board has never been seen in
+// its place, and the light on one side of it keeps in step with the light on the other.
+import arrays
+import ./grid { Cell, Grid }
+import ./mask { Mask }
+import ./regions { Region }
+
+pub type Seams {
+  // Where the board has never been seen. A wall is in this too, and a teacher who hasn't moved yet.
+  cells: Mask,
+  // The step over each cell when the board was last seen on both sides, or 0 if it never has been.
+  // The first grid has those from left to right, and the second those from top to bottom.
+  steps: [Grid; 2],
+}
+
+pub fn Seams.new(columns: Size, rows: Size) -> Seams {
+  unknown = Grid.filled(columns, rows, 0)
+  Seams { cells: Mask.empty(columns, rows).inverted(), steps: [unknown, unknown] }
+}
+
+// The cells that have had the board on both sides.
+pub fn Seams.known(self) -> Mask {
+  Mask.of_pairs(@steps[0], @steps[1], (across, down) => (across | down) > 0)
+}
+
+// A straight path over a seam, from an open cell to one that's `length` to its right or below it.
+pub data Crossing {
+  start: Cell,
+  is_down: Bool,
+  length: Size = 0,
+  // The level at its end, in 128ths of that at its start.
+  step: u8 = 0,
+  usual_step: u8 = 0,
+  // No other edge runs beside the seam here.
+  is_direct: Bool = true,
+}
+
+pub fn Crossing.cell(self, along: Size) -> Cell {
+  if @is_down {
+    Cell { ..@start, y: @start.y + along }
+  } else {
+    Cell { ..@start, x: @start.x + along }
+  }
+}
+
+pub fn Crossing.end(self) -> Cell { @cell(@length) }
+
+// The board has been seen on both sides at once.
+fn Crossing.is_known(self) -> Bool { @usual_step > 0 }
+
+// Its step is the usual one, to within half of what makes a faint edge. If that isn't known yet, it
+// has to be too small for an edge.
+fn Crossing.is_in_step(self) -> Bool {
+  (usual, parts) = if @is_known() { (Int(@usual_step), 48) } else { (128, 24) }
+  parts * (usual - @step).abs() <= usual
+}
+
+// What a frame shows on the two sides of the seams.
+pub data Sides {
+  level: read Grid,
+  open: read Mask,
+  // The cells that are as bright as the board was there.
+  familiar: read Mask,
+  // The open cells that could be the board, even if it has never been seen there.
+  leaves: read Mask,
+}
+
+// Returns them in the reading order of their starts.
+fn Seams.crossings(self, sides: Sides) -> List<Crossing> {
+  // Open cells stop one short of an edge, and an edge that shakes can be a cell further out.
+  known = @known()
+  zone = Zone {
+    direct: @cells.grown(1).union(known),
+    near: @cells.grown(2).union(known),
+    seen: @cells.inverted().union(sides.familiar),
+  }
+
+  ends = zone.seen.intersection(sides.open).union(sides.leaves)
+  var found = List<Crossing>()
+  for run in zone.near.without(sides.open).grown(1).intersection(ends).runs() {
+    for x in run.start..run.end {
+      for is_down in [false, true] {
+        path = Crossing { start: Cell { x, y: run.y }, is_down }
+        if @carried_over(path, zone, sides) is some(crossing) { found.push(crossing) }
+      }
+    }
+  }
+
+  found
+}
+
+// The cells that a direct crossing can pass over, those that any can, and those that have been
+// board.
+data Zone { direct: Mask, near: Mask, seen: Mask }
+
+// A wide seam has open cells of its own. They're passed over, unless they look like another leaf.
+fn Seams.carried_over(self, take path: Crossing, zone: Zone, sides: Sides) -> Crossing? {
+  if sides.open.has(path.cell(1)) { return none }
+  var was_open = true
+  loop {
+    path.length += 1
+    end = path.end()
+    is_open = sides.open.has(end)
+    if is_open and (zone.seen.has(end) or not was_open) {
+      path.step = step_between(sides.level.at(path.start), sides.level.at(end))
+      path.usual_step = @steps[Int(path.is_down)].at(path.cell(path.length / 2))
+      if zone.seen.has(end) or (sides.leaves.has(end) and path.is_in_step()) { return path }
+    }
+
+    if not zone.near.has(end) { return none }
+    if not zone.direct.has(end) { path.is_direct = false }
+    was_open = is_open
+  }
+}
+
+// It stops at about double, which is far more than two leaves differ by.
+fn step_between(from: u8, to: u8) -> u8 {
+  u8((128 * (Int(to) + 1) / (Int(from) + 1)).clamp(1, 255))
+}
+
+// All the crossings between two regions, which are given by their positions.
+pub data Link { regions: [Size; 2], crossings: List<Crossing> }
+
+// Takes the regions of the open cells.
+pub fn Seams.links(self, regions: [Region], sides: Sides) -> List<Link> {
+  (crossings, columns, rows) = (@crossings(sides), @cells.width, @cells.height)
+  if crossings.is_empty() { return [] }
+  var labels = List.filled(columns * rows, u32(0)), links = Map<(u32, u32), Link>()
+  for i, region in regions {
+    for run in region.runs {
+      labels.chunk(run.y, columns)[run.start..run.end].fill(u32(i))
+    }
+  }
+
+  for path in crossings {
+    [a, b] = arrays.map([path.start, path.end()], cell => labels[cell.y * columns + cell.x])
+    if a == b { continue }
+    link = Link { regions: [Size(a), Size(b)], crossings: [] }
+    links.get_or_insert((min(a, b), max(a, b)), link).crossings.push(path)
+  }
+
+  links.values()
+}
+
+// `board` is made of whole regions.
+fn Link.is_within(self, board: Mask) -> Bool {
+  board.has(@crossings[0].start) and board.has(@crossings[0].end())
+}
+
+pub fn Link.is_known(self) -> Bool { @crossings.any(path => path.is_known()) }
+
+// A seam is all that's between the two. A shadow can put much of it out of step, and grain can put
+// a little of a shirt in step.
+pub fn Link.is_seam(self) -> Bool {
+  in_step = @crossings.count(path => path.is_direct and path.is_in_step())
+  in_step > 0 and 4 * in_step >= @crossings.count(path => path.is_direct)
+}
+
+// One side has turned darker or brighter than the other, so it may be someone's clothes.
+pub fn Link.is_out_of_step(self) -> Bool {
+  @is_known() and 4 * @crossings.count(path => path.is_in_step()) < @crossings.size
+}
+
+// Takes the open cells that were found to be the board. A seam that's thin enough to be one of the
+// `lines` can come and go as an edge, so it isn't given up while it shows as a line.
+pub fn Seams.follow(edit self, board: Mask, lines: Mask, links: [Link]) {
+  for link in links {
+    if not link.is_within(board) { continue }
+    for path in link.crossings {
+      for along in 1..path.length { @steps[Int(path.is_down)].at(path.cell(along)) = path.step }
+    }
+  }
+
+  @cells = @cells.without(board.grown(1).without(lines))
+}

@@ -107,6 +107,10 @@ test "each wipe gives its page at once, on either side of any seam" (plan: Plan,
 // At least 24 pixels of her are in view, since a still sliver of anything looks like a stroke.
 type Left = Int where -16 <= it <= 168
 
+// Nor does she keep still, or the strip of board between a white shirt and a bright seam is one
+// too.
+type Places = [Left; 3] where (it[0] - it[1]).abs() >= 16
+
 // Stripes on cloth as bright as the board are writing, if they keep still.
 type Shirt = Clothes where it is not :sailor
 
@@ -119,7 +123,7 @@ type Upright = Plan where it.cut is :left | :right
 
 test "so it does if it's seen over the head of a teacher who moves about" (
   plan: Upright,
-  places: [Left; 3],
+  places: Places,
   clothes: Shirt,
 ) {
   set_time_limit(120s)
@@ -177,4 +181,17 @@ test "nor has she if all that shows of her is an outline on the other side" {
   outlined = [50, 55, 50, 55].map(left => board.with_writing([between(left, 0, left + 2, height)]))
   clear = lasting(5, board.with_writing(writing))
   board.expect_pages(clear + outlined + clear, [(14, writing)])
+}
+
+// Her shirt is as bright as the dim leaf, so she passes for more of it.
+test "writing is seen beside a seam after a shirt has passed for the board in its place" {
+  set_time_limit(120s)
+  board = Plan { cut: :right, offset: 0, thickness: 15, finish: :black, is_dim: true }.board()
+  (first, second) = (filling(board.leaf).first_items(2), filling(board.rest))
+  written = board.with_writing(first)
+  shown = lasting(5, written)
+    + [Scene { ..written, teacher: standing(each(94, 102), 56, :pale) }]
+    + lasting(2, written)
+    + lasting(3, board.with_writing(first + second))
+  board.expect_pages(shown, [(11, first + second)])
 }

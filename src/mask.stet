@@ -94,6 +94,10 @@ pub fn Mask.add(edit self, run: Run) {
   }
 }
 
+pub fn Mask.add_cell(edit self, cell: Cell) {
+  @add(Run { y: cell.y, start: cell.x, end: cell.x + 1 })
+}
+
 // The cell may be past the frame's edge.
 pub fn Mask.has(self, cell: Cell) -> Bool {
   cell.x < @width
@@ -124,6 +128,13 @@ pub simd fn Mask.runs(self) -> List<Run> {
   }
 
   runs
+}
+
+// Changes the items of those `cells`.
+pub fn change_items(edit grid: Grid, cells: Mask, f: fn(u8) -> u8) {
+  for run in cells.runs() {
+    for edit item in grid.row(run.y)[run.start..run.end] { item = f(item) }
+  }
 }
 
 pub fn Mask.union(take self, other: Mask) -> Mask {

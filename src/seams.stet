@@ -4,26 +4,34 @@
 // its place, and the light on one side of it keeps in step with the light on the other.
 import arrays
 import ./grid { Cell, Grid }
-import ./mask { Mask }
+import ./mask { Mask, change_items }
 import ./regions { Region }
 
 pub type Seams {
   // Where the board has never been seen. A wall is in this too, and a teacher who hasn't moved yet.
   cells: Mask,
+  // For each cell, the looks with the board on both sides of it, less those with the board in it.
+  // So a seam outlasts a shirt that passes for the board, and a teacher is soon forgotten.
+  standing: Grid,
+  most_standing: u8,
   // The step over each cell when the board was last seen on both sides, or 0 if it never has been.
   // The first grid has those from left to right, and the second those from top to bottom.
   steps: [Grid; 2],
 }
 
-pub fn Seams.new(columns: Size, rows: Size) -> Seams {
-  unknown = Grid.filled(columns, rows, 0)
-  Seams { cells: Mask.empty(columns, rows).inverted(), steps: [unknown, unknown] }
+// A seam is given up once the board has been seen in its place for `patience` looks, at most.
+pub fn Seams.new(columns: Size, rows: Size, patience: u8) -> Seams {
+  zeros = Grid.filled(columns, rows, 0)
+  Seams {
+    cells: Mask.empty(columns, rows).inverted(),
+    standing: zeros,
+    most_standing: patience,
+    steps: [zeros, zeros],
+  }
 }
 
-// The cells that have had the board on both sides.
-pub fn Seams.known(self) -> Mask {
-  Mask.of_pairs(@steps[0], @steps[1], (across, down) => (across | down) > 0)
-}
+// The cells that have had the board on both sides, and haven't been given up.
+pub fn Seams.known(self) -> Mask { Mask.of(@standing, looks => looks > 0) }
 
 // A straight path over a seam, from an open cell to one that's `length` to its right or below it.
 pub data Crossing {
@@ -71,11 +79,9 @@ pub data Sides {
 fn Seams.crossings(self, sides: Sides) -> List<Crossing> {
   // Open cells stop one short of an edge, and an edge that shakes can be a cell further out.
   known = @known()
-  zone = Zone {
-    direct: @cells.grown(1).union(known),
-    near: @cells.grown(2).union(known),
-    seen: @cells.inverted().union(sides.familiar),
-  }
+  direct = @cells.grown(1).union(known)
+  seen = @cells.union(known).inverted().union(sides.familiar)
+  zone = Zone { direct, near: direct.grown(1), seen }
 
   ends = zone.seen.intersection(sides.open).union(sides.leaves)
   var found = List<Crossing>()
@@ -105,7 +111,13 @@ fn Seams.carried_over(self, take path: Crossing, zone: Zone, sides: Sides) -> Cr
     is_open = sides.open.has(end)
     if is_open and (zone.seen.has(end) or not was_open) {
       path.step = step_between(sides.level.at(path.start), sides.level.at(end))
-      path.usual_step = @steps[Int(path.is_down)].at(path.cell(path.length / 2))
+      middle = path.cell(path.length / 2)
+      path.usual_step = if @standing.at(middle) > 0 {
+        @steps[Int(path.is_down)].at(middle)
+      } else {
+        0
+      }
+
       if zone.seen.has(end) or (sides.leaves.has(end) and path.is_in_step()) { return path }
     }
 
@@ -163,15 +175,26 @@ pub fn Link.is_out_of_step(self) -> Bool {
   @is_known() and 4 * @crossings.count(path => path.is_in_step()) < @crossings.size
 }
 
-// Takes the open cells that were found to be the board. A seam that's thin enough to be one of the
-// `lines` can come and go as an edge, so it isn't given up while it shows as a line.
-pub fn Seams.follow(edit self, board: Mask, lines: Mask, links: [Link]) {
+// Takes the open cells that were found to be the board, and returns those of the seams between. A
+// seam that's thin enough to be one of the `lines` can come and go as an edge, so it isn't given up
+// while it shows as a line.
+pub fn Seams.follow(edit self, board: Mask, lines: Mask, links: [Link]) -> Mask {
+  var between = Mask.empty(board.width, board.height)
   for link in links {
     if not link.is_within(board) { continue }
     for path in link.crossings {
-      for along in 1..path.length { @steps[Int(path.is_down)].at(path.cell(along)) = path.step }
+      for along in 1..path.length {
+        @steps[Int(path.is_down)].at(path.cell(along)) = path.step
+        between.add_cell(path.cell(along))
+      }
     }
   }
 
+  // An edge that flickers leaves a cell open now and then, so only those further in count.
+  gone = @known().intersection(board.shrunk(1)).without(lines).without(between)
+  change_items(edit @standing, gone, looks => looks - 1)
+  most = @most_standing
+  change_items(edit @standing, between, looks => if looks < most { looks + 1 } else { most })
   @cells = @cells.without(board.grown(1).without(lines))
+  between
 }

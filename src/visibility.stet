@@ -8,7 +8,7 @@ import ./bitmap { Bitmap, cell_of, cell_size }
 import ./figures { Figures }
 import ./grid { Grid }
 import ./levels { Edges }
-import ./mask { Mask, Spot }
+import ./mask { Mask, Spot, change_items }
 import ./regions { Region, joined, regions_of }
 import ./seams { Link, Seams, Sides }
 import ./strokes { Layers, Pen, letter_size }
@@ -102,7 +102,7 @@ pub fn Viewer.new(width: Size, height: Size, pen: Pen, patience: u8) -> Viewer {
     uncovered: Mask.empty(columns, rows),
     last_marks: Bitmap.empty(width, height),
     figures: Figures.new(columns, rows, pen, patience),
-    seams: Seams.new(columns, rows),
+    seams: Seams.new(columns, rows, patience),
     letter_radius: (2 * pen).ceil_div(cell_size),
     letter: letter_size(width, height),
   }
@@ -134,14 +134,17 @@ pub fn Viewer.look(edit self, layers: Layers, ink: Bitmap) -> View {
     .union(sure_regions.intersection(leaves.spanning))
     .grown(1)
 
+  // A shirt may have been taken for the board in a seam's place. The seam isn't hiding anything.
+  seams = @seams.follow(sure_regions, layers.faint.cells_with(22).grown(1), leaves.links)
+  change_items(edit @remembered, seams.without(board).without(patterned), _ => 0)
+
   known = Mask.of(@remembered, was => was > 0)
-  clothes = with_outer_stripes(patterned.intersection(known).without(board), cells)
+  clothes = with_outer_stripes(patterned.intersection(known).without(board), @figures.fixtures())
   cover = @figures.follow(known.without(board), known.union(split).without(sure_board), marked)
   clear = board.without(cover.attached)
   @last_marks = layers.dark.inside(clear)
   shade = cover.shade.without(@near_new_marks(ink)).union(clothes)
   surely_clear = sure_board.intersection(clear).without(shade)
-  @seams.follow(sure_regions, layers.faint.cells_with(22).grown(1), leaves.links)
   brighter = Mask.of_pairs(level, @remembered, (now, was) => 4 * u16(was) < 3 * u16(now))
   @uncovered = brighter.intersection(known).intersection(clear)
   for run in surely_clear.runs() {
@@ -168,8 +171,8 @@ fn Viewer.patterned(self, dark: Bitmap) -> Mask {
 
 // The last stripe of a shirt can be as bright as the board, and then it has no outline. So nothing
 // is taken for gone beside a pattern that hides the board, until that's found to be a fixture.
-fn with_outer_stripes(take pattern: Mask, cells: CellFacts) -> Mask {
-  pattern.without(cells.fixtures).grown(2)
+fn with_outer_stripes(take pattern: Mask, fixtures: Mask) -> Mask {
+  pattern.without(fixtures).grown(2)
 }
 
 // New writing shows that the board is in view there. So what it replaced is seen to be erased by

@@ -5,18 +5,24 @@ import ./regions { Region }
 pub type Seams {
   // A mask of where the board has never been seen.
   cells: Grid,
+  // The looks with the board on both sides of each cell, less those with the board in it.
+  standing: Grid,
+  patience: u8,
   // The last step over each cell with the board on both sides, across and then down, or else 0.
   steps: [Grid; 2],
 }
 
-pub fn Seams.new(columns: Size, rows: Size) -> Seams {
+pub fn Seams.new(columns: Size, rows: Size, patience: u8) -> Seams {
   unknown = Grid.filled(columns, rows, 0)
-  Seams { cells: Grid.filled(columns, rows, 255), steps: [unknown, unknown] }
+  Seams {
+    cells: Grid.filled(columns, rows, 255),
+    standing: unknown,
+    patience,
+    steps: [unknown, unknown],
+  }
 }
 
-pub fn Seams.known(self) -> Grid {
-  @steps[0].combined(@steps[1], (across, down) => mask_if(across > 0 or down > 0))
-}
+pub fn Seams.known(self) -> Grid { @standing.mapped(looks => mask_if(looks > 0)) }
 
 // `path` has the positions of its cells, with the open one at each end.
 pub data Crossing { path: List<Int>, way: Int, step: Int, usual_step: Int, is_direct: Bool }
@@ -37,9 +43,10 @@ pub fn Seams.crossings(
   familiar: Grid,
   leaves: Grid,
 ) -> List<Crossing> {
-  (direct, near) = (@cells.window_max(1).union(@known()), @cells.window_max(2).union(@known()))
-  seen =
-    @cells.combined(familiar, (is_seam, is_familiar) => mask_if(is_seam == 0 or is_familiar > 0))
+  direct = @cells.window_max(1).union(@known())
+  near = direct.window_max(1)
+  seen = @cells.union(@known())
+    .combined(familiar, (is_seam, is_familiar) => mask_if(is_seam == 0 or is_familiar > 0))
   var found = List<Crossing>()
   for start in 0..open.items.size {
     if open.items[start] == 0 or (seen.items[start] == 0 and leaves.items[start] == 0) { continue }
@@ -51,11 +58,12 @@ pub fn Seams.crossings(
         if open.items[at] > 0 {
           if path.size == 2 { break }
           step = 128 * (Int(level.items[at]) + 1) / (Int(level.items[start]) + 1)
+          middle = path[(path.size - 1) / 2]
           crossing = Crossing {
             path,
             way,
             step: step.clamp(1, 255),
-            usual_step: @steps[way].items[path[(path.size - 1) / 2]],
+            usual_step: if @standing.items[middle] == 0 { 0 } else { @steps[way].items[middle] },
             is_direct: path[1..path.size - 1].all(cell => direct.items[cell] > 0),
           }
 
@@ -110,11 +118,23 @@ pub fn Link.is_seam(self) -> Bool {
 
 pub fn Link.is_out_of_step(self) -> Bool { @is_known() and not is_a_quarter_in_step(@crossings) }
 
-pub fn Seams.follow(edit self, board: Grid, lines: Grid, links: [Link]) {
+// Returns a mask of what has the board on both sides.
+pub fn Seams.follow(edit self, board: Grid, lines: Grid, links: [Link]) -> Grid {
+  var between = Grid.filled(board.width, board.height, 0)
   for crossing in links.flat_map(link => copy link.crossings) {
     if board.items[crossing.path[0]] == 0 or board.items[crossing.end()] == 0 { continue }
-    for cell in crossing.gap() { @steps[crossing.way].items[cell] = u8(crossing.step) }
+    for cell in crossing.gap() {
+      @steps[crossing.way].items[cell] = u8(crossing.step)
+      between.items[cell] = 255
+    }
+  }
+
+  gone = board.window_min(1).without(lines)
+  for cell in 0..board.items.size {
+    change = if between.items[cell] > 0 { 1 } else if gone.items[cell] > 0 { -1 } else { 0 }
+    @standing.items[cell] = u8((change + @standing.items[cell]).clamp(0, @patience))
   }
 
   @cells = @cells.without(board.window_max(1).without(lines))
+  between
 }

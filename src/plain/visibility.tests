@@ -46,7 +46,7 @@ pub fn Viewer.new(width: Size, height: Size, pen: Pen, patience: u8) -> Viewer {
     uncovered: Grid.filled(columns, rows, 0),
     last_marks: Bitmap.empty(width, height),
     figures: Figures.new(columns, rows, pen, patience),
-    seams: Seams.new(columns, rows),
+    seams: Seams.new(columns, rows, patience),
     letter_radius: (2 * pen).ceil_div(cell_size),
     letter: letter_size(width, height),
   }
@@ -73,7 +73,8 @@ pub fn Viewer.look(edit self, layers: Layers, ink: Bitmap) -> Sight {
     .window_max(1)
 
   lines = layers.faint.count_by_cell().mapped(count => mask_if(count > 21)).window_max(1)
-  @seams.follow(sure_regions, lines, links)
+  seams = @seams.follow(sure_regions, lines, links)
+  @remembered = @remembered.without(seams.without(board).without(@patterned(cells.marks)))
 
   known = @remembered.mapped(level => mask_if(level > 0))
   clothes = @patterned(cells.marks).intersection(known).without(board).without(cells.fixtures)

@@ -144,15 +144,14 @@ type Overlap = Int where -20 <= it <= 14
 type Top = Int where it == 0 or 16 <= it <= 40
 
 // The second exposure can make her just as bright as the leaf was.
-test "a teacher who covers a leaf hasn't wiped it, whatever the exposure does" (
-  plan: Upright,
-  overlap: Overlap,
-  top: Top,
-  clothes: Shirt,
-  exposure: Exposure,
+fn expect_only_covered(
+  plan: Plan,
+  overlap: Int,
+  top: Int,
+  clothes: Clothes,
+  exposure: Int,
   is_rest_written: Bool,
 ) {
-  set_time_limit(120s)
   board = Plan { ..plan, is_dim: false }.board()
   writing = filling(board.leaf) + if is_rest_written { filling(board.rest) } else { [] }
   (clear, reach) = (board.with_writing(writing), board.leaf.width + overlap)
@@ -171,6 +170,23 @@ test "a teacher who covers a leaf hasn't wiped it, whatever the exposure does" (
 
   shown += lasting(3, clear)
   board.expect_pages(shown, [(shown.size, writing)])
+}
+
+test "a teacher who covers a leaf hasn't wiped it, whatever the exposure does" (
+  plan: Upright,
+  overlap: Overlap,
+  top: Top,
+  clothes: Shirt,
+  exposure: Exposure,
+  is_rest_written: Bool,
+) {
+  set_time_limit(120s)
+  expect_only_covered(plan, overlap, top, clothes, exposure, is_rest_written)
+}
+
+test "nor has she if her shirt and a pale seam make a third of the frame together" {
+  plan = Plan { cut: :right, offset: 4, thickness: 20, finish: :pale, is_dim: false }
+  expect_only_covered(plan, 0, 0, :pale, 70, false)
 }
 
 // Her shirt is just as bright as the board, and its right side is lost in the seam.

@@ -240,8 +240,11 @@ fn Viewer.leaves_in(self, open: Mask, cells: CellFacts) -> Leaves {
         b.paint(edit spanning)
       }
     } else if link.is_out_of_step() {
-      if bright.has(b.first_cell()) { a.paint(edit out_of_step) }
-      if bright.has(a.first_cell()) { b.paint(edit out_of_step) }
+      // Either of them may be the one that has changed, but a vast one only yields to a larger.
+      for (one, other) in [(a, b), (b, a)] {
+        is_small = 3 * one.size() < open.width * open.height or one.size() < other.size()
+        if is_small and bright.has(other.first_cell()) { one.paint(edit out_of_step) }
+      }
     }
   }
 
@@ -347,6 +350,9 @@ fn RegionFacts.marks(self) -> Int { @cells.layers.dark.count_in(@area.mask) }
 
 fn RegionFacts.ink(self) -> Int { @cells.ink.count_in(@area.mask) }
 
+// It shows no writing, and may still move away.
+fn RegionFacts.is_blank_for_now(self, letter: Int) -> Bool { @marks() < letter and not @is_fixed() }
+
 fn RegionFacts.is_board(self, letter: Int, leaves: Leaves) -> Bool {
   if not @is_lit() { return false }
   if @is_familiar() and not @may_be_a_shirt(letter, leaves) { return true }
@@ -375,10 +381,9 @@ fn RegionFacts.is_leaf_in_use(self, letter: Int) -> Bool {
 // gives it away is an outline that moves, or any outline around a blank where there used to be
 // writing. If it fills a leaf it has no outline, but it's out of step with the next leaf.
 fn RegionFacts.may_be_a_shirt(self, letter: Int, leaves: Leaves) -> Bool {
+  if @area.meets(leaves.out_of_step) and @is_blank_for_now(letter) { return true }
   if @area.is_vast() { return false }
-  if @touches_movement() { return true }
-  if @marks() >= letter or @is_fixed() { return false }
-  (@ink() >= letter and @has_own_outline()) or @area.meets(leaves.out_of_step)
+  @touches_movement() or (@is_blank_for_now(letter) and @ink() >= letter and @has_own_outline())
 }
 
 // Any bright region may be written on, though it may only be a pale shirt. What's on a shirt seldom

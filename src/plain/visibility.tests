@@ -172,8 +172,13 @@ fn Viewer.join(self, open: Grid, edit cells: CellFacts) -> (List<Region>, List<L
         b.paint(edit cells.spanning)
       }
     } else if link.is_out_of_step() {
-      if b.total(bright) > 0 { a.paint(edit cells.out_of_step) }
-      if a.total(bright) > 0 { b.paint(edit cells.out_of_step) }
+      if b.total(bright) > 0 and (not is_vast(a, cells) or a.size() < b.size()) {
+        a.paint(edit cells.out_of_step)
+      }
+
+      if a.total(bright) > 0 and (not is_vast(b, cells) or b.size() < a.size()) {
+        b.paint(edit cells.out_of_step)
+      }
     }
   }
 
@@ -307,8 +312,9 @@ fn RegionFacts.is_board(self, letter: Int) -> Bool {
 // gives it away is an outline that moves, or any outline around a blank where there used to be
 // writing. If it fills a leaf it has no outline, but it's out of step with the next leaf.
 fn RegionFacts.may_be_a_shirt(self, letter: Int) -> Bool {
-  is_oddly_blank = @marks < letter and ((@ink >= letter and @has_own_outline) or @is_out_of_step)
-  not @is_vast and (@touches_movement or (is_oddly_blank and not @is_fixed))
+  is_blank = @marks < letter and not @is_fixed
+  has_outline = @touches_movement or (is_blank and @ink >= letter and @has_own_outline)
+  (has_outline and not @is_vast) or (is_blank and @is_out_of_step)
 }
 
 // Any bright region may be written on, though it may only be a pale shirt. What's on a shirt seldom

@@ -1,21 +1,15 @@
 # Notes
 
 ## Open questions
-- Rules 2 and 11 clash if a change stays within a pixel of marks that are still there, as when a
-  lone 8 becomes a 6 in thin strokes. Rule 11 wins: the old pixels stay black on that board's page,
-  and the new ones aren't worth a page of their own. Is that right?
-- What's rubbed out beside another mark doesn't count as lost until it's bare, since no threshold
-  was to change. So a crowded board that's replaced unseen can lie in gray under the next. Should it
-  count, at the risk of an extra page when a grainy film shakes?
-- A fixture can cut off less than a third of the board. If all the writing there is wiped, the blank
-  patch looks like a pale shirt, so rule 1 wins and no erasure is seen, however long it stays blank.
-  It counts as a fixture for only one look at a time, which is too few unless a settling time has
-  just one. Should it stay a fixture, at the risk of erasing what a still teacher covers?
+- A thin line that's too pale for a stroke can hide the outline of a pale shirt that runs beside it,
+  most of all in dim, grainy film. What she covers is then taken for erased, against rule 1. Counting
+  such lines as marks there mends most of it, but no threshold was to change. Should they count?
 
 ## Rules that must always hold
-1. Writing that the teacher only stands in front of is never treated as erased.
+1. Writing that the teacher only stands in front of is never treated as erased, on any leaf.
 2. Every stroke that stays in clear view for the settling time is whole on at least one page, in
    black or gray, whatever was in its place before. In grainy film its blurred edge may be missing.
+   A change that stays within a pixel of marks that remain passes for flicker (rule 11).
 3. A board that doesn't change gives exactly one page, ruled or not, wherever the teacher stands,
    and with grain or a shake of one pixel. Stripes or a sliver of her may cost an extra page.
 4. Pages are in time order.
@@ -30,6 +24,9 @@
     settling time, it isn't black on a later board's page, whatever is next to it.
 11. A stroke that only flickers at its edge, or shakes by one pixel, is neither new writing nor an
     erasure.
+12. Seams never stop or delay the page for a wipe of ten letters' worth, or keep wiped writing on
+    later pages. That goes for any part of the board, from a 20th of the frame up, that's cut off by
+    something that's there throughout.
 
 ## Other rules
 - A page's time is when its erasure was first seen, which can be some seconds after it began. The

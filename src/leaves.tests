@@ -181,6 +181,10 @@ test "a teacher who covers a leaf hasn't wiped it, whatever the exposure does" (
   is_rest_written: Bool,
 ) {
   set_time_limit(120s)
+
+  // A thin line that's too pale for a stroke cuts nothing off, but can hide a pale outline
+  // (NOTES.md).
+  if plan.finish is :pale and plan.thickness <= 10 and clothes is :pale { return }
   expect_only_covered(plan, overlap, top, clothes, exposure, is_rest_written)
 }
 

@@ -215,3 +215,36 @@ test "writing is seen beside a seam after a shirt has passed for the board in it
     + lasting(3, board.with_writing(first + second))
   board.expect_pages(shown, [(11, first + second)])
 }
+
+type Gap = Int where 1 <= it <= 12
+
+// What's within 8 pixels of a seam that's wider than the pen may be left off its own page too.
+test "writing that runs up to a seam is on no page after it's wiped" (plan: Plan, gap: Gap) {
+  set_time_limit(120s)
+  board = plan.board()
+  (inner, second) = (filling(board.leaf), filling(board.rest))
+  first = inner + reaching(board.leaf, gap)
+  pages = pages_of(
+    [List<Patch>(), first, [], second].flat_map(strokes => lasting(5, board.with_writing(strokes)))
+  )
+  expect pages.map(page => page.frame) == [10, 20]
+  expect bitmap_of(inner).without(pages[0].writing).is_empty()
+  expect pages[1].writing.without(bitmap_of(board.seam)) == bitmap_of(second)
+  expect pages[1].corrected.is_empty()
+}
+
+// A line across the part and one down it, which stop `gap` pixels short of its sides.
+fn reaching(part: Patch, gap: Int) -> List<Patch> {
+  [
+    Patch { left: part.left + gap, top: part.top + 18, width: part.width - 2 * gap, height: 2 },
+    Patch { left: part.left + 18, top: part.top + gap, width: 2, height: part.height - 2 * gap },
+  ]
+}
+
+test "a wipe of just what's beside a seam that's drawn gives its page" {
+  board = Plan { cut: :left, offset: 6, thickness: 12, finish: :gray, is_dim: false }.board()
+  (first, second) = (List.filled(1, between(48, 10, 50, 80)), filling(board.rest))
+  shown =
+    [List<Patch>(), first, [], second].flat_map(strokes => lasting(3, board.with_writing(strokes)))
+  board.expect_pages(shown, [(6, first), (12, second)])
+}

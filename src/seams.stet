@@ -65,6 +65,9 @@ fn Crossing.is_in_step(self) -> Bool {
   parts * (usual - @step).abs() <= usual
 }
 
+// Nothing seems to be in front of the seam here.
+fn Crossing.is_clear(self) -> Bool { @is_direct and @is_in_step() }
+
 // What a frame shows on the two sides of the seams.
 pub data Sides {
   level: read Grid,
@@ -166,13 +169,42 @@ pub fn Link.is_known(self) -> Bool { @crossings.any(path => path.is_known()) }
 // A seam is all that's between the two. A shadow can put much of it out of step, and grain can put
 // a little of a shirt in step.
 pub fn Link.is_seam(self) -> Bool {
-  in_step = @crossings.count(path => path.is_direct and path.is_in_step())
+  in_step = @crossings.count(path => path.is_clear())
   in_step > 0 and 4 * in_step >= @crossings.count(path => path.is_direct)
 }
 
 // One side has turned darker or brighter than the other, so it may be someone's clothes.
 pub fn Link.is_out_of_step(self) -> Bool {
   @is_known() and 4 * @crossings.count(path => path.is_in_step()) < @crossings.size
+}
+
+// Writing can run right up to a seam, into the cells that have its edges.
+pub data Margins {
+  // The cells of the seams that have the board on both sides, and nothing in front of them.
+  in_view: Mask,
+  // Those that the board goes on into from either side, with no step in the plain backdrop.
+  level: Mask,
+}
+
+// `board` is the open cells that were found to be the board. `flat` is the cells with no step.
+pub fn Margins.of(links: [Link], board: Mask, flat: Mask) -> Margins {
+  var in_view = Mask.empty(board.width, board.height), level = copy in_view
+  for link in links {
+    if not link.is_within(board) { continue }
+    for path in link.crossings {
+      if not path.is_clear() { continue }
+      for along in 1..path.length { in_view.add_cell(path.cell(along)) }
+      for is_backward in [false, true] {
+        for i in 1..path.length {
+          cell = path.cell(if is_backward { path.length - i } else { i })
+          if not flat.has(cell) { break }
+          level.add_cell(cell)
+        }
+      }
+    }
+  }
+
+  Margins { in_view, level }
 }
 
 // Takes the open cells that were found to be the board, and returns those of the seams between. A

@@ -10,7 +10,7 @@ import ./grid { Grid }
 import ./levels { Edges }
 import ./mask { Mask, Spot, change_items }
 import ./regions { Region, joined, regions_of }
-import ./seams { Link, Seams, Sides }
+import ./seams { Link, Margins, Seams, Sides }
 import ./strokes { Layers, Pen, letter_size }
 
 // What some frames all show for certain. A pixel that's covered is in none of these.
@@ -144,17 +144,21 @@ pub fn Viewer.look(edit self, layers: Layers, ink: Bitmap) -> View {
   clear = board.without(cover.attached)
   @last_marks = layers.dark.inside(clear)
   shade = cover.shade.without(@near_new_marks(ink)).union(clothes)
-  surely_clear = sure_board.intersection(clear).without(shade)
+  seen = sure_board.intersection(clear).without(shade)
   brighter = Mask.of_pairs(level, @remembered, (now, was) => 4 * u16(was) < 3 * u16(now))
   @uncovered = brighter.intersection(known).intersection(clear)
-  for run in surely_clear.runs() {
+  for run in seen.runs() {
     @remembered.row(run.y)[run.start..run.end].copy_from(level.row(run.y)[run.start..run.end])
   }
 
+  margins = Margins.of(leaves.links, sure_regions, edges.near_steep.inverted().grown(1))
+  surely_clear = margins.level.intersection(clear).without(shade).union(seen)
+
   // Close writing has faint edges in the smooth backdrop, so no erasure is accepted under it. But
   // it has none in the plain one, as a shirt would, and shows well enough what's no longer there.
-  written_over = beside_marks.without(edges.near_steep).intersection(clear).without(shade)
-  unsure = written_over.without(surely_clear)
+  // So does the rest of a seam's margin.
+  readable = beside_marks.without(edges.near_steep).union(margins.in_view.without(surely_open))
+  unsure = readable.intersection(clear).without(shade).without(surely_clear)
   View { clear, legible: unsure.union(surely_clear), surely_clear, unsure }
 }
 

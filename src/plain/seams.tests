@@ -31,6 +31,10 @@ pub fn Crossing.end(self) -> Int { @path[@path.size - 1] }
 
 pub fn Crossing.gap(self) -> [Int] { @path[1..@path.size - 1] }
 
+fn Crossing.is_within(self, board: Grid) -> Bool {
+  board.items[@path[0]] > 0 and board.items[@end()] > 0
+}
+
 pub fn Crossing.is_in_step(self) -> Bool {
   if @usual_step == 0 { return 24 * (@step - 128).abs() <= 128 }
   48 * (@step - @usual_step).abs() <= @usual_step
@@ -118,11 +122,29 @@ pub fn Link.is_seam(self) -> Bool {
 
 pub fn Link.is_out_of_step(self) -> Bool { @is_known() and not is_a_quarter_in_step(@crossings) }
 
+// Returns masks of the seams that are in plain view, and of their `flat` cells that adjoin the
+// board.
+pub fn margins(links: [Link], board: Grid, flat: Grid) -> (Grid, Grid) {
+  var in_view = Grid.filled(board.width, board.height, 0), level = copy in_view
+  for crossing in links.flat_map(link => copy link.crossings) {
+    if not (crossing.is_within(board) and crossing.is_direct and crossing.is_in_step()) { continue }
+    gap = crossing.gap()
+    for i, cell in gap {
+      in_view.items[cell] = 255
+      if gap[..i + 1].all(at => flat.items[at] > 0) or gap[i..].all(at => flat.items[at] > 0) {
+        level.items[cell] = 255
+      }
+    }
+  }
+
+  (in_view, level)
+}
+
 // Returns a mask of what has the board on both sides.
 pub fn Seams.follow(edit self, board: Grid, lines: Grid, links: [Link]) -> Grid {
   var between = Grid.filled(board.width, board.height, 0)
   for crossing in links.flat_map(link => copy link.crossings) {
-    if board.items[crossing.path[0]] == 0 or board.items[crossing.end()] == 0 { continue }
+    if not crossing.is_within(board) { continue }
     for cell in crossing.gap() {
       @steps[crossing.way].items[cell] = u8(crossing.step)
       between.items[cell] = 255

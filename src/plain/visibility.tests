@@ -9,7 +9,7 @@ import ./figures { Figures }
 import ./grid { Grid, mask_if }
 import ./levels { Levels }
 import ./regions { Region, regions_of }
-import ./seams { Link, Seams, links_between }
+import ./seams { Link, Seams, links_between, margins }
 import ./strokes { Layers, Pen, letter_size }
 
 // What one frame shows for certain. A pixel that's covered is in none of these.
@@ -81,16 +81,22 @@ pub fn Viewer.look(edit self, layers: Layers, ink: Bitmap) -> Sight {
   cover = @figures.follow(known.without(board), known.union(split).without(sure_board), cells.marks)
   clear = board.without(cover.attached)
   shade = cover.shade.without(@near_new_marks(layers, ink, clear)).union(clothes.window_max(2))
-  surely_clear = sure_board.intersection(clear).without(shade)
+  seen = sure_board.intersection(clear).without(shade)
+  flat = plain.steep().window_max(1).mapped(is_near => ~is_near).window_max(1)
+  (seams_in_view, level_margins) = margins(links, sure_regions, flat)
+  surely_clear = sure_board.union(level_margins).intersection(clear).without(shade)
   brighter = smooth.high.combined(@remembered, (now, was) => mask_if(4 * u16(was) < 3 * u16(now)))
   @uncovered = brighter.intersection(known).intersection(clear)
-  @remembered = @remembered.without(surely_clear)
-    .combined(smooth.high.intersection(surely_clear), (kept, seen) => kept | seen)
+  @remembered =
+    @remembered.without(seen).combined(smooth.high.intersection(seen), (kept, now) => kept | now)
 
   in_view = Bitmap.of_cells(clear, ink.height)
   @last_marks = layers.dark.intersection(in_view)
 
-  written_over = among_writing(plain, cells).intersection(clear).without(shade)
+  written_over = among_writing(plain, cells)
+    .union(seams_in_view.without(surely_open))
+    .intersection(clear)
+    .without(shade)
   Sight {
     marked: in_view.intersection(layers.faint),
     bright: Bitmap.of_cells(surely_clear.union(written_over), ink.height).without(layers.faint),

@@ -1,9 +1,10 @@
 # Notes
 
 ## Open questions
-- A thin line that's too pale for a stroke can hide the outline of a pale shirt that runs beside it,
-  most of all in dim, grainy film. What she covers is then taken for erased, against rule 1. Counting
-  such lines as marks there mends most of it, but no threshold was to change. Should they count?
+- A pale shirt whose outline runs beside a thin line can pass for the board, against rule 1. That
+  happens in dim, grainy film if the line is too pale for a stroke, and with any line if the exposure
+  makes the shirt as bright as the board was. A mend would move thresholds, and none was to change.
+  Should they?
 
 ## Rules that must always hold
 1. Writing that the teacher only stands in front of is never treated as erased, on any leaf.

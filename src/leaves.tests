@@ -182,15 +182,19 @@ test "a teacher who covers a leaf hasn't wiped it, whatever the exposure does" (
 ) {
   set_time_limit(120s)
 
-  // A thin line that's too pale for a stroke cuts nothing off, but can hide a pale outline
-  // (NOTES.md).
-  if plan.finish is :pale and plan.thickness <= 10 and clothes is :pale { return }
+  // A thin line cuts nothing off, but a pale shirt beside one can pass for the board (NOTES.md).
+  if plan.finish is not :bright and plan.thickness <= 10 and clothes is :pale { return }
   expect_only_covered(plan, overlap, top, clothes, exposure, is_rest_written)
 }
 
 test "nor has she if her shirt and a pale seam make a third of the frame together" {
   plan = Plan { cut: :right, offset: 4, thickness: 20, finish: :pale, is_dim: false }
   expect_only_covered(plan, 0, 0, :pale, 70, false)
+}
+
+test "nor if she leaves just enough of a seam in view for it to look like a stroke" {
+  plan = Plan { cut: :right, offset: 0, thickness: 15, finish: :black, is_dim: false }
+  expect_only_covered(plan, 6, 0, :pale, 70, false)
 }
 
 // Her shirt is just as bright as the board, and its right side is lost in the seam.

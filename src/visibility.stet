@@ -354,8 +354,10 @@ fn RegionFacts.marks(self) -> Int { @cells.layers.dark.count_in(@area.mask) }
 
 fn RegionFacts.ink(self) -> Int { @cells.ink.count_in(@area.mask) }
 
-// It shows no writing, and may still move away.
-fn RegionFacts.is_blank_for_now(self, letter: Int) -> Bool { @marks() < letter and not @is_fixed() }
+// What's left in view of a seam can be thin enough for a mark.
+fn RegionFacts.marks_off_seams(self) -> Int {
+  @cells.layers.dark.count_in(@area.mask.without(@cells.near_known_seams))
+}
 
 fn RegionFacts.is_board(self, letter: Int, leaves: Leaves) -> Bool {
   if not @is_lit() { return false }
@@ -385,9 +387,12 @@ fn RegionFacts.is_leaf_in_use(self, letter: Int) -> Bool {
 // gives it away is an outline that moves, or any outline around a blank where there used to be
 // writing. If it fills a leaf it has no outline, but it's out of step with the next leaf.
 fn RegionFacts.may_be_a_shirt(self, letter: Int, leaves: Leaves) -> Bool {
-  if @area.meets(leaves.out_of_step) and @is_blank_for_now(letter) { return true }
+  if @area.meets(leaves.out_of_step) and @marks_off_seams() < letter and not @is_fixed() {
+    return true
+  }
+
   if @area.is_vast() { return false }
-  @touches_movement() or (@is_blank_for_now(letter) and @ink() >= letter and @has_own_outline())
+  @touches_movement() or (@marks() < letter <= @ink() and not @is_fixed() and @has_own_outline())
 }
 
 // Any bright region may be written on, though it may only be a pale shirt. What's on a shirt seldom

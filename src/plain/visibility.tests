@@ -134,6 +134,7 @@ data CellFacts {
   beside_movement: Grid,
   fixtures: Grid,
   marks: Grid,
+  marks_off_seams: Grid,
   ink: Grid,
   ink_in_sight: Grid,
   // The rest are masks. The last two are filled in as regions are joined.
@@ -153,6 +154,7 @@ fn Viewer.cell_facts(self, layers: Layers, level: Grid, moving: Grid, ink: Bitma
     beside_movement: moving.window_max(1),
     fixtures: @figures.fixtures(),
     marks: layers.dark.count_by_cell(),
+    marks_off_seams: layers.dark.count_by_cell().without(@seams.known().window_max(1)),
     ink: ink.count_by_cell(),
     ink_in_sight: ink.intersection(layers.faint).count_by_cell(),
     near_never_board: @remembered.mapped(was => mask_if(was == 0)).window_max(1),
@@ -264,6 +266,7 @@ data RegionFacts {
   spans_a_seam: Bool,
   is_out_of_step: Bool,
   marks: Int,
+  marks_off_seams: Int,
   ink: Int,
   ink_in_sight: Int,
   ink_in_sight_around: Int,  // This takes in the cells around it too.
@@ -292,6 +295,7 @@ fn RegionFacts.of(
     spans_a_seam: region.total(cells.spanning) > 0,
     is_out_of_step: region.total(cells.out_of_step) > 0,
     marks: region.total(cells.marks),
+    marks_off_seams: region.total(cells.marks_off_seams),
     ink: region.total(cells.ink),
     ink_in_sight: region.total(cells.ink_in_sight),
     ink_in_sight_around: mask.window_max(1)
@@ -318,9 +322,9 @@ fn RegionFacts.is_board(self, letter: Int) -> Bool {
 // gives it away is an outline that moves, or any outline around a blank where there used to be
 // writing. If it fills a leaf it has no outline, but it's out of step with the next leaf.
 fn RegionFacts.may_be_a_shirt(self, letter: Int) -> Bool {
-  is_blank = @marks < letter and not @is_fixed
-  has_outline = @touches_movement or (is_blank and @ink >= letter and @has_own_outline)
-  (has_outline and not @is_vast) or (is_blank and @is_out_of_step)
+  if @is_out_of_step and @marks_off_seams < letter and not @is_fixed { return true }
+  has_lost_its_writing = @marks < letter <= @ink and not @is_fixed
+  not @is_vast and (@touches_movement or (has_lost_its_writing and @has_own_outline))
 }
 
 // Any bright region may be written on, though it may only be a pale shirt. What's on a shirt seldom

@@ -21,8 +21,10 @@ table Finish | percent: Int {
   bright     | 115
 }
 
-// A leaf that's at an angle gets less light.
+// A leaf that's at an angle gets less light. The edges of a pale seam that's only just too wide to
+// be filled in come and go too.
 data Plan { cut: Cut, offset: Offset, thickness: Thickness, finish: Finish, is_dim: Bool }
+  where finish is not :pale or thickness is not 10..=12
 
 fn between(left: Int, top: Int, right: Int, bottom: Int) -> Patch {
   Patch { left, top, width: right - left, height: bottom - top }

@@ -111,7 +111,7 @@ type Left = Int where -16 <= it <= 168
 
 // Nor does she keep still, or the strip of board between a white shirt and a bright seam is one
 // too.
-type Places = [Left; 3] where (it[0] - it[1]).abs() >= 16
+type Places = (Left, Left, Left) where (it.0 - it.1).abs() >= 16
 
 // Stripes on cloth as bright as the board are writing, if they keep still.
 type Shirt = Clothes where it is not :sailor
@@ -133,7 +133,10 @@ test "so it does if it's seen over the head of a teacher who moves about" (
   (first, second) = (filling(board.leaf).first_items(2), filling(board.rest))
   shown = lasting(3, board.with_writing([]))
     + lasting(5, board.with_writing(first))
-    + places.map(left => Scene { ..board.with_writing([]), teacher: standing(left, 56, clothes) })
+    + [places.0, places.1, places.2].map(left => Scene {
+      ..board.with_writing([]),
+      teacher: standing(left, 56, clothes),
+    })
     + lasting(3, board.with_writing(second))
   board.expect_pages(shown, [(8, first), (14, second)])
 }
@@ -253,4 +256,36 @@ test "a wipe of just what's beside a seam that's drawn gives its page" {
   shown =
     [List<Patch>(), first, [], second].flat_map(strokes => lasting(3, board.with_writing(strokes)))
   board.expect_pages(shown, [(6, first), (12, second)])
+}
+
+// A corner with these sides is just over a 20th of the frame, and the largest is a 9th.
+type CornerSide = Int where 31 <= it <= 45
+
+fn corner(side: Int, thickness: Int, finish: Finish) -> Board {
+  far = side + thickness
+  seam: List<Patch> = [between(side, 0, far, far), between(0, side, far, far)]
+  fittings = seam.map(patch => Fitting { patch, percent: finish.percent })
+  Board { leaf: between(0, 0, side, side), seam, rest: between(far, 0, width, height), fittings }
+}
+
+const in_corner: List<Patch> = [between(1, 4, 21, 6), between(1, 14, 21, 16)]
+
+test "ten letters' worth gets its page on a part that's only a 20th of the frame" (
+  side: CornerSide,
+  plan: Plan,
+) {
+  set_time_limit(120s)
+  board = corner(side, plan.thickness, plan.finish)
+  second = filling(board.rest)
+  boards = [List<Patch>(), in_corner, [], second]
+  shown = boards.flat_map(strokes => lasting(3, board.with_writing(strokes)))
+  board.expect_pages(shown, [(6, in_corner), (12, second)])
+}
+
+test "but a part that's well under a 20th still counts as covered" {
+  board = corner(22, 20, :black)
+  writing = filling(board.rest)
+  board.expect_pages(lasting(5, board.with_writing(writing + [between(1, 2, 9, 4)])), [
+    (5, writing),
+  ])
 }

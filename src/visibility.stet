@@ -194,6 +194,7 @@ data CellFacts {
   moving: Mask,
   fixtures: Mask,
   near_known_seams: Mask,
+  near_never_board: Mask,
 }
 
 fn Viewer.cell_facts(self, layers: Layers, moving: Mask, ink: Bitmap) -> CellFacts {
@@ -206,6 +207,7 @@ fn Viewer.cell_facts(self, layers: Layers, moving: Mask, ink: Bitmap) -> CellFac
     }),
     moving,
     fixtures: @figures.fixtures(),
+    near_never_board: Mask.of(@remembered, was => was == 0).grown(1),
     near_known_seams: @seams.known().grown(1),
   }
 }
@@ -272,7 +274,10 @@ fn board_in(regions: [Region], cells: CellFacts, is_accepted: fn(RegionFacts) ->
   level = cells.layers.level
   var board = Mask.empty(level.width, level.height), areas = List<Area>()
   for region in regions {
-    if region.size() * 20 >= level.width * level.height { areas.push(Area.of(region, level)) }
+    // Most are far too small, even with 7 by 7 cells for each of theirs.
+    if 20 * 49 * region.size() < level.width * level.height { continue }
+    area = Area.of(region, level)
+    if area.is_large(cells) { areas.push(area) }
   }
 
   largest = areas.max_by(area => area.size) else return board
@@ -293,7 +298,7 @@ fn board_in(regions: [Region], cells: CellFacts, is_accepted: fn(RegionFacts) ->
   board
 }
 
-// A large region. `light` is the sum of its cells' levels.
+// A region's cells. `light` is the sum of their levels.
 data Area { mask: Mask, size: Int, light: Int }
 
 fn Area.of(region: Region, level: Grid) -> Area {
@@ -310,6 +315,21 @@ fn Area.is_vast(self) -> Bool { 3 * @size >= @mask.width * @mask.height }
 fn Area.is_mostly(self, cells: Mask) -> Bool { 2 * @mask.intersection(cells).count() > @size }
 
 fn Area.meets(self, cells: Mask) -> Bool { not @mask.intersection(cells).is_empty() }
+
+// It has an edge where the board has been seen, and not just beside a seam or a wall. A region's
+// edges are two cells out from it.
+fn Area.has_own_outline(self, cells: CellFacts) -> Bool {
+  inside = @mask.grown(1)
+  not inside.grown(1).without(inside).without(cells.near_never_board).is_empty()
+}
+
+// It's a 20th of the frame. A leaf is measured out to its seams, which start up to two and a half
+// cells away.
+fn Area.is_large(self, cells: CellFacts) -> Bool {
+  frame = @mask.width * @mask.height
+  if 20 * @size >= frame { return true }
+  10 * (@mask.grown(2).count() + @mask.grown(3).count()) >= frame and not @has_own_outline(cells)
+}
 
 // Three quarters of the writing that's known to be there is in sight.
 fn Area.shows_its_ink(self, cells: CellFacts) -> Bool {
@@ -342,14 +362,6 @@ fn RegionFacts.has_dimmed(self) -> Bool {
 
 fn RegionFacts.touches_movement(self) -> Bool { @area.meets(@cells.moving.grown(1)) }
 
-// It has an edge where the board has been seen, and not just beside a seam or a wall. A region's
-// edges are two cells out from it.
-fn RegionFacts.has_own_outline(self) -> Bool {
-  inside = @area.mask.grown(1)
-  never_board = Mask.of(@cells.remembered_level, was => was == 0)
-  not inside.grown(1).without(inside).without(never_board.grown(1)).is_empty()
-}
-
 fn RegionFacts.marks(self) -> Int { @cells.layers.dark.count_in(@area.mask) }
 
 fn RegionFacts.ink(self) -> Int { @cells.ink.count_in(@area.mask) }
@@ -380,7 +392,7 @@ fn RegionFacts.is_board(self, letter: Int, leaves: Leaves) -> Bool {
 // All of a narrow leaf's writing may be in the cells around its region.
 fn RegionFacts.is_leaf_in_use(self, letter: Int) -> Bool {
   in_sight = @cells.ink.inside(@area.mask.grown(1)).intersection(@cells.layers.faint)
-  in_sight.count() >= letter and not @has_own_outline()
+  in_sight.count() >= letter and not @area.has_own_outline(@cells)
 }
 
 // A shirt can be just as bright as the board was, above all once the exposure has changed. What
@@ -392,7 +404,8 @@ fn RegionFacts.may_be_a_shirt(self, letter: Int, leaves: Leaves) -> Bool {
   }
 
   if @area.is_vast() { return false }
-  @touches_movement() or (@marks() < letter <= @ink() and not @is_fixed() and @has_own_outline())
+  @touches_movement()
+    or (@marks() < letter <= @ink() and not @is_fixed() and @area.has_own_outline(@cells))
 }
 
 // Any bright region may be written on, though it may only be a pale shirt. What's on a shirt seldom

@@ -225,7 +225,7 @@ fn split_outlines(smooth: Levels, cells: CellFacts) -> Grid {
 // which keeps a gap in an outline from joining two regions. The caller puts that cell back.
 fn board_in(all: [Region], cells: CellFacts, is_accepted: fn(RegionFacts) -> Bool) -> Grid {
   var board = Grid.filled(cells.level.width, cells.level.height, 0)
-  regions = all.filter(region => region.size() * 20 >= board.items.size)
+  regions = all.filter(region => is_large(region, cells))
   largest = regions.max_by(region => region.size()) else return board
 
   // The largest region may be the teacher, and a small one may be a window.
@@ -247,6 +247,18 @@ fn mask_of(region: Region, cells: CellFacts) -> Grid {
   var mask = Grid.filled(cells.level.width, cells.level.height, 0)
   region.paint(edit mask)
   mask
+}
+
+fn has_own_outline(mask: Grid, cells: CellFacts) -> Bool {
+  mask.window_max(2).without(mask.window_max(1)).without(cells.near_never_board).items.has(255)
+}
+
+// A leaf is measured out to its seams.
+fn is_large(region: Region, cells: CellFacts) -> Bool {
+  mask = mask_of(region, cells)
+  radii = if has_own_outline(mask, cells) { [0, 0] } else { [2, 3] }
+  twice = radii.sum(radius => mask.window_max(radius).items.count(item => item > 0))
+  20 * twice >= 2 * mask.items.size
 }
 
 fn mean_level(region: Region, cells: CellFacts) -> Int { region.total(cells.level) / region.size() }
@@ -281,7 +293,6 @@ fn RegionFacts.of(
   size = region.size()
   light = region.total(cells.level)
   mask = mask_of(region, cells)
-  edges = mask.window_max(2).without(mask.window_max(1))
   RegionFacts {
     is_lit: light >= 40 * size,
     is_bright: 4 * light >= 3 * usual_level * size,
@@ -291,7 +302,7 @@ fn RegionFacts.of(
     is_familiar: 2 * region.total(cells.familiar) > size,
     has_dimmed: 2 * light < region.total(cells.remembered_level),
     touches_movement: region.total(cells.beside_movement) > 0,
-    has_own_outline: edges.without(cells.near_never_board).items.has(255),
+    has_own_outline: has_own_outline(mask, cells),
     spans_a_seam: region.total(cells.spanning) > 0,
     is_out_of_step: region.total(cells.out_of_step) > 0,
     marks: region.total(cells.marks),

@@ -202,6 +202,11 @@ test "nor if she leaves just enough of a seam in view for it to look like a stro
   expect_only_covered(plan, 6, 0, :pale, 70, false)
 }
 
+test "nor if her outline is a little way past a thin seam" {
+  plan = Plan { cut: :right, offset: 2, thickness: 2, finish: :bright, is_dim: false }
+  expect_only_covered(plan, 12, 0, :white, 70, true)
+}
+
 // Her shirt is just as bright as the board, and its right side is lost in the seam.
 test "nor has she if all that shows of her is an outline on the other side" {
   set_time_limit(120s)

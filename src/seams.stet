@@ -10,6 +10,9 @@ import ./regions { Region }
 pub type Seams {
   // Where the board has never been seen. A wall is in this too, and a teacher who hasn't moved yet.
   cells: Mask,
+  // Where there has only ever been a thick line. One that's nearly too thick for a stroke is an
+  // edge in some frames and not in others.
+  lines: Mask,
   // For each cell, the looks with the board on both sides of it, less those with the board in it.
   // So a seam outlasts a shirt that passes for the board, and a teacher is soon forgotten.
   standing: Grid,
@@ -24,6 +27,7 @@ pub fn Seams.new(columns: Size, rows: Size, patience: u8) -> Seams {
   zeros = Grid.filled(columns, rows, 0)
   Seams {
     cells: Mask.empty(columns, rows).inverted(),
+    lines: Mask.empty(columns, rows).inverted(),
     standing: zeros,
     most_standing: patience,
     steps: [zeros, zeros],
@@ -76,15 +80,18 @@ pub data Sides {
   familiar: read Mask,
   // The open cells that could be the board, even if it has never been seen there.
   leaves: read Mask,
+  // The cells at or beside a thick line.
+  lines: read Mask,
 }
 
 // Returns them in the reading order of their starts.
 fn Seams.crossings(self, sides: Sides) -> List<Crossing> {
-  // Open cells stop one short of an edge, and an edge that shakes can be a cell further out.
+  // Open cells stop one short of an edge, and one that shook or was half hidden can turn out to be
+  // a little further out.
   known = @known()
-  direct = @cells.grown(1).union(known)
+  direct = @lines.intersection(sides.lines).union(@cells).grown(1).union(known)
   seen = @cells.union(known).inverted().union(sides.familiar)
-  zone = Zone { direct, near: direct.grown(1), seen }
+  zone = Zone { direct, near: direct.grown(2), seen }
 
   ends = zone.seen.intersection(sides.open).union(sides.leaves)
   var found = List<Crossing>()
@@ -114,18 +121,15 @@ fn Seams.carried_over(self, take path: Crossing, zone: Zone, sides: Sides) -> Cr
     is_open = sides.open.has(end)
     if is_open and (zone.seen.has(end) or not was_open) {
       path.step = step_between(sides.level.at(path.start), sides.level.at(end))
-      middle = path.cell(path.length / 2)
-      path.usual_step = if @standing.at(middle) > 0 {
-        @steps[Int(path.is_down)].at(middle)
-      } else {
-        0
-      }
-
       if zone.seen.has(end) or (sides.leaves.has(end) and path.is_in_step()) { return path }
     }
 
     if not zone.near.has(end) { return none }
     if not zone.direct.has(end) { path.is_direct = false }
+    if not path.is_known() and @standing.at(end) > 0 {
+      path.usual_step = @steps[Int(path.is_down)].at(end)
+    }
+
     was_open = is_open
   }
 }
@@ -207,9 +211,8 @@ pub fn Margins.of(links: [Link], board: Mask, flat: Mask) -> Margins {
   Margins { in_view, level }
 }
 
-// Takes the open cells that were found to be the board, and returns those of the seams between. A
-// seam that's thin enough to be one of the `lines` can come and go as an edge, so it isn't given up
-// while it shows as a line.
+// Takes the open cells that were found to be the board, and those at or beside a thick line.
+// Returns the cells that have the board on both sides.
 pub fn Seams.follow(edit self, board: Mask, lines: Mask, links: [Link]) -> Mask {
   var between = Mask.empty(board.width, board.height)
   for link in links {
@@ -227,6 +230,8 @@ pub fn Seams.follow(edit self, board: Mask, lines: Mask, links: [Link]) -> Mask 
   change_items(edit @standing, gone, looks => looks - 1)
   most = @most_standing
   change_items(edit @standing, between, looks => if looks < most { looks + 1 } else { most })
-  @cells = @cells.without(board.grown(1).without(lines))
+  seen = board.grown(1)
+  @cells = @cells.without(seen)
+  @lines = @lines.without(seen.without(lines))
   between
 }

@@ -135,7 +135,7 @@ pub fn Viewer.look(edit self, layers: Layers, ink: Bitmap) -> View {
     .grown(1)
 
   // A shirt may have been taken for the board in a seam's place. The seam isn't hiding anything.
-  seams = @seams.follow(sure_regions, layers.faint.cells_with(22).grown(1), leaves.links)
+  seams = @seams.follow(sure_regions, cells.lines, leaves.links)
   change_items(edit @remembered, seams.without(board).without(patterned), _ => 0)
 
   known = Mask.of(@remembered, was => was > 0)
@@ -195,6 +195,7 @@ data CellFacts {
   fixtures: Mask,
   near_known_seams: Mask,
   near_never_board: Mask,
+  lines: Mask,  // It's at or beside a line that's 3 pixels thick.
 }
 
 fn Viewer.cell_facts(self, layers: Layers, moving: Mask, ink: Bitmap) -> CellFacts {
@@ -208,6 +209,7 @@ fn Viewer.cell_facts(self, layers: Layers, moving: Mask, ink: Bitmap) -> CellFac
     moving,
     fixtures: @figures.fixtures(),
     near_never_board: Mask.of(@remembered, was => was == 0).grown(1),
+    lines: layers.faint.cells_with(22).grown(1),
     near_known_seams: @seams.known().grown(1),
   }
 }
@@ -233,7 +235,14 @@ data Leaves {
 fn Viewer.leaves_in(self, open: Mask, cells: CellFacts) -> Leaves {
   regions = regions_of(open)
   bright = board_in(regions, cells, facts => facts.is_lit() and facts.is_bright())
-  sides = Sides { level: cells.layers.level, open, familiar: cells.familiar, leaves: bright }
+  sides = Sides {
+    level: cells.layers.level,
+    open,
+    familiar: cells.familiar,
+    leaves: bright,
+    lines: cells.lines,
+  }
+
   links = @seams.links(regions, sides)
   var pairs = List<[Size; 2]>(), spanning = Mask.empty(open.width, open.height)
   var out_of_step = copy spanning

@@ -5,6 +5,8 @@ import ./regions { Region }
 pub type Seams {
   // A mask of where the board has never been seen.
   cells: Grid,
+  // A mask of where there has only ever been a thick line.
+  lines: Grid,
   // The looks with the board on both sides of each cell, less those with the board in it.
   standing: Grid,
   patience: u8,
@@ -16,6 +18,7 @@ pub fn Seams.new(columns: Size, rows: Size, patience: u8) -> Seams {
   unknown = Grid.filled(columns, rows, 0)
   Seams {
     cells: Grid.filled(columns, rows, 255),
+    lines: Grid.filled(columns, rows, 255),
     standing: unknown,
     patience,
     steps: [unknown, unknown],
@@ -46,9 +49,10 @@ pub fn Seams.crossings(
   open: Grid,
   familiar: Grid,
   leaves: Grid,
+  lines: Grid,
 ) -> List<Crossing> {
-  direct = @cells.window_max(1).union(@known())
-  near = direct.window_max(1)
+  direct = @cells.union(@lines.intersection(lines)).window_max(1).union(@known())
+  near = direct.window_max(2)
   seen = @cells.union(@known())
     .combined(familiar, (is_seam, is_familiar) => mask_if(is_seam == 0 or is_familiar > 0))
   var found = List<Crossing>()
@@ -62,12 +66,14 @@ pub fn Seams.crossings(
         if open.items[at] > 0 {
           if path.size == 2 { break }
           step = 128 * (Int(level.items[at]) + 1) / (Int(level.items[start]) + 1)
-          middle = path[(path.size - 1) / 2]
+          known_steps = path[1..path.size - 1]
+            .filter(cell => @standing.items[cell] > 0)
+            .map(cell => @steps[way].items[cell])
           crossing = Crossing {
             path,
             way,
             step: step.clamp(1, 255),
-            usual_step: if @standing.items[middle] == 0 { 0 } else { @steps[way].items[middle] },
+            usual_step: known_steps.first_where(known => known > 0) else 0,
             is_direct: path[1..path.size - 1].all(cell => direct.items[cell] > 0),
           }
 
@@ -157,6 +163,7 @@ pub fn Seams.follow(edit self, board: Grid, lines: Grid, links: [Link]) -> Grid 
     @standing.items[cell] = u8((change + @standing.items[cell]).clamp(0, @patience))
   }
 
-  @cells = @cells.without(board.window_max(1).without(lines))
+  @cells = @cells.without(board.window_max(1))
+  @lines = @lines.without(board.window_max(1).without(lines))
   between
 }

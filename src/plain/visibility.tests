@@ -72,8 +72,7 @@ pub fn Viewer.look(edit self, layers: Layers, ink: Bitmap) -> Sight {
     .union(sure_regions.intersection(cells.spanning))
     .window_max(1)
 
-  lines = layers.faint.count_by_cell().mapped(count => mask_if(count > 21)).window_max(1)
-  seams = @seams.follow(sure_regions, lines, links)
+  seams = @seams.follow(sure_regions, cells.lines, links)
   @remembered = @remembered.without(seams.without(board).without(@patterned(cells.marks)))
 
   known = @remembered.mapped(level => mask_if(level > 0))
@@ -139,6 +138,7 @@ data CellFacts {
   ink_in_sight: Grid,
   // The rest are masks. The last two are filled in as regions are joined.
   near_never_board: Grid,
+  lines: Grid,
   beside_own_movement: Grid,
   spanning: Grid,
   out_of_step: Grid,
@@ -157,6 +157,7 @@ fn Viewer.cell_facts(self, layers: Layers, level: Grid, moving: Grid, ink: Bitma
     marks_off_seams: layers.dark.count_by_cell().without(@seams.known().window_max(1)),
     ink: ink.count_by_cell(),
     ink_in_sight: ink.intersection(layers.faint).count_by_cell(),
+    lines: layers.faint.count_by_cell().mapped(count => mask_if(count > 21)).window_max(1),
     near_never_board: @remembered.mapped(was => mask_if(was == 0)).window_max(1),
     beside_own_movement: moving.without(@seams.known().window_max(1)).window_max(1),
     spanning: Grid.filled(level.width, level.height, 0),
@@ -168,7 +169,8 @@ fn Viewer.cell_facts(self, layers: Layers, level: Grid, moving: Grid, ink: Bitma
 fn Viewer.join(self, open: Grid, edit cells: CellFacts) -> (List<Region>, List<Link>) {
   regions = regions_of(open)
   bright = board_in(regions, cells, facts => facts.is_lit and facts.is_bright)
-  links = links_between(regions, @seams.crossings(cells.level, open, cells.familiar, bright))
+  links =
+    links_between(regions, @seams.crossings(cells.level, open, cells.familiar, bright, cells.lines))
   var groups = List.filled_by(regions.size, i => i)
   for link in links {
     (a, b) = (regions[link.a], regions[link.b])

@@ -294,3 +294,30 @@ test "but a part that's well under a 20th still counts as covered" {
     (5, writing),
   ])
 }
+
+type Girth = Int where 24 <= it <= 228
+
+// She may be so close to the camera that she's taken for the board.
+test "a seam counts even if the teacher hid it at the start" (
+  plan: Upright,
+  at_start: (Left, Girth),
+  clothes: Shirt,
+) {
+  set_time_limit(120s)
+
+  // If she has passed for the board, a dim leaf isn't found again until it has been written on.
+  board = Plan { ..plan, is_dim: false }.board()
+  (blank, first, second) = (board.with_writing([]), filling(board.leaf), filling(board.rest))
+
+  // A pale shirt that fills a third of the first frames can't be told from a bare board.
+  girth = if clothes is :pale | :white { min(at_start.1, 60) } else { at_start.1 }
+  hiding = Teacher { body: Patch { left: at_start.0, top: 0, width: girth, height }, clothes }
+  beside_wipe = standing(board.leaf.left + 6, 56, :gray)
+  shown = lasting(2, Scene { ..blank, teacher: hiding })
+    + lasting(3, blank)
+    + lasting(6, board.with_writing(first))
+    + lasting(3, Scene { ..blank, teacher: beside_wipe })
+    + lasting(3, blank)
+    + lasting(3, board.with_writing(second))
+  board.expect_pages(shown, [(11, first), (20, second)])
+}

@@ -37,6 +37,9 @@ pub fn Seams.new(columns: Size, rows: Size, patience: u8) -> Seams {
 // The cells that have had the board on both sides, and haven't been given up.
 pub fn Seams.known(self) -> Mask { Mask.of(@standing, looks => looks > 0) }
 
+// Takes cells where what passed for the board may have been someone who hid a seam.
+pub fn Seams.doubt(edit self, cells: Mask) { @cells = @cells.union(cells) }
+
 // A straight path over a seam, from an open cell to one that's `length` to its right or below it.
 pub data Crossing {
   start: Cell,

@@ -147,6 +147,7 @@ pub fn Viewer.look(edit self, layers: Layers, ink: Bitmap) -> View {
   seen = sure_board.intersection(clear).without(shade)
   brighter = Mask.of_pairs(level, @remembered, (now, was) => 4 * u16(was) < 3 * u16(now))
   @uncovered = brighter.intersection(known).intersection(clear)
+  if not @uncovered.is_empty() { @seams.doubt(@too_dim_for_board(level)) }
   for run in seen.runs() {
     @remembered.row(run.y)[run.start..run.end].copy_from(level.row(run.y)[run.start..run.end])
   }
@@ -160,6 +161,12 @@ pub fn Viewer.look(edit self, layers: Layers, ink: Bitmap) -> View {
   readable = beside_marks.without(edges.near_steep).union(margins.in_view.without(surely_open))
   unsure = readable.intersection(clear).without(shade).without(surely_clear)
   View { clear, legible: unsure.union(surely_clear), surely_clear, unsure }
+}
+
+// The cells that are remembered as far darker than the board that has just been uncovered.
+fn Viewer.too_dim_for_board(self, level: Grid) -> Mask {
+  board_level = Area.of(Region { runs: @uncovered.runs() }, level).mean_level()
+  Mask.of(@remembered, was => 4 * Int(was) < 3 * board_level)
 }
 
 // A mark that goes before it has settled wasn't writing, but a crease or a stripe that moved.

@@ -27,6 +27,8 @@ pub fn Seams.new(columns: Size, rows: Size, patience: u8) -> Seams {
 
 pub fn Seams.known(self) -> Grid { @standing.mapped(looks => mask_if(looks > 0)) }
 
+pub fn Seams.doubt(edit self, cells: Grid) { @cells = @cells.union(cells) }
+
 // `path` has the positions of its cells, with the open one at each end.
 pub data Crossing { path: List<Int>, way: Int, step: Int, usual_step: Int, is_direct: Bool }
 

@@ -86,6 +86,12 @@ pub fn Viewer.look(edit self, layers: Layers, ink: Bitmap) -> Sight {
   surely_clear = sure_board.union(level_margins).intersection(clear).without(shade)
   brighter = smooth.high.combined(@remembered, (now, was) => mask_if(4 * u16(was) < 3 * u16(now)))
   @uncovered = brighter.intersection(known).intersection(clear)
+  if @uncovered.items.has(255) {
+    light = smooth.high.intersection(@uncovered).items.sum(level => Int(level))
+    board_level = light / @uncovered.items.count(item => item > 0)
+    @seams.doubt(@remembered.mapped(was => mask_if(4 * Int(was) < 3 * board_level)))
+  }
+
   @remembered =
     @remembered.without(seen).combined(smooth.high.intersection(seen), (kept, now) => kept | now)
 

@@ -207,6 +207,29 @@ test "nor if her outline is a little way past a thin seam" {
   expect_only_covered(plan, 12, 0, :white, 70, true)
 }
 
+test "nor has she wiped the part of a drawn seam that she hides" {
+  plan = Plan { cut: :right, offset: 0, thickness: 11, finish: :gray, is_dim: false }
+  board = plan.board()
+  clear = board.with_writing(filling(board.rest))
+  hiding = Scene {
+    ..clear,
+    teacher: Teacher { body: between(141 - each(0..4), 0, width, height), clothes: :pale },
+  }
+
+  board.expect_pages(lasting(5, clear) + lasting(4, hiding) + lasting(3, clear), [
+    (12, clear.strokes),
+  ])
+}
+
+test "a narrow teacher who stands beside a seam doesn't become part of it" {
+  board = Plan { cut: :left, offset: 2, thickness: 12, finish: :black, is_dim: false }.board()
+  clear = board.with_writing(filling(board.rest))
+  hiding = Scene { ..clear, teacher: Teacher { body: between(57, 0, 87, height), clothes: :gray } }
+  board.expect_pages(lasting(5, clear) + lasting(8, hiding) + lasting(3, clear), [
+    (16, clear.strokes),
+  ])
+}
+
 // Her shirt is just as bright as the board, and its right side is lost in the seam.
 test "nor has she if all that shows of her is an outline on the other side" {
   set_time_limit(120s)

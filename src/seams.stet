@@ -13,10 +13,12 @@ pub type Seams {
   // Where there has only ever been a thick line. One that's nearly too thick for a stroke is an
   // edge in some frames and not in others.
   lines: Mask,
-  // For each cell, the looks with the board on both sides of it, less those with the board in it.
+  // For each cell, the looks that it has been part of a seam for, less those with the board in it.
   // So a seam outlasts a shirt that passes for the board, and a teacher is soon forgotten.
   standing: Grid,
-  most_standing: u8,
+  // How many looks there have been. Both counts stop at `patience`.
+  looks: u8 = 0,
+  patience: u8,
   // The step over each cell when the board was last seen on both sides, or 0 if it never has been.
   // The first grid has those from left to right, and the second those from top to bottom.
   steps: [Grid; 2],
@@ -29,7 +31,7 @@ pub fn Seams.new(columns: Size, rows: Size, patience: u8) -> Seams {
     cells: Mask.empty(columns, rows).inverted(),
     lines: Mask.empty(columns, rows).inverted(),
     standing: zeros,
-    most_standing: patience,
+    patience,
     steps: [zeros, zeros],
   }
 }
@@ -79,8 +81,6 @@ fn Crossing.is_clear(self) -> Bool { @is_direct and @is_in_step() }
 pub data Sides {
   level: read Grid,
   open: read Mask,
-  // The cells that are as bright as the board was there.
-  familiar: read Mask,
   // The open cells that could be the board, even if it has never been seen there.
   leaves: read Mask,
   // The cells at or beside a thick line.
@@ -91,18 +91,19 @@ pub data Sides {
 fn Seams.crossings(self, sides: Sides) -> List<Crossing> {
   // Open cells stop one short of an edge, and one that shook or was half hidden can turn out to be
   // a little further out.
-  known = @known()
-  direct = @lines.intersection(sides.lines).union(@cells).grown(1).union(known)
-  seen = @cells.union(known).inverted().union(sides.familiar)
-  zone = Zone { direct, near: direct.grown(2), seen }
+  lines = @lines.intersection(sides.lines)
+  zone = Zone {
+    direct: lines.union(@cells).grown(1).union(@known()),
+    near: @cells.grown(1).union(lines).grown(2),
+    seen: @cells.inverted(),
+  }
 
   ends = zone.seen.intersection(sides.open).union(sides.leaves)
   var found = List<Crossing>()
   for run in zone.near.without(sides.open).grown(1).intersection(ends).runs() {
     for x in run.start..run.end {
       for is_down in [false, true] {
-        path = Crossing { start: Cell { x, y: run.y }, is_down }
-        if @carried_over(path, zone, sides) is some(crossing) { found.push(crossing) }
+        @cross(Crossing { start: Cell { x, y: run.y }, is_down }, zone, sides, edit found)
       }
     }
   }
@@ -114,26 +115,33 @@ fn Seams.crossings(self, sides: Sides) -> List<Crossing> {
 // board.
 data Zone { direct: Mask, near: Mask, seen: Mask }
 
-// A wide seam has open cells of its own. They're passed over, unless they look like another leaf.
-fn Seams.carried_over(self, take path: Crossing, zone: Zone, sides: Sides) -> Crossing? {
-  if sides.open.has(path.cell(1)) { return none }
-  var was_open = true
+// A wide seam has open cells of its own, which a shirt may even have got taken for the board. So a
+// path goes on over those that are out of step, and can give another crossing on the far side.
+fn Seams.cross(self, take path: Crossing, zone: Zone, sides: Sides, edit found: List<Crossing>) {
+  if sides.open.has(path.cell(1)) { return }
+  var was_open = true, was_seen = false, longest_standing: u8 = 0
   loop {
     path.length += 1
     end = path.end()
     is_open = sides.open.has(end)
-    if is_open and (zone.seen.has(end) or not was_open) {
+    is_seen = is_open and zone.seen.has(end)
+    if (is_open and not was_open) or (is_seen and not was_seen) {
       path.step = step_between(sides.level.at(path.start), sides.level.at(end))
-      if zone.seen.has(end) or (sides.leaves.has(end) and path.is_in_step()) { return path }
+      is_far_side = path.is_in_step() and (is_seen or sides.leaves.has(end))
+      if is_seen or is_far_side { found.push(path) }
+      if is_far_side { return }
     }
 
-    if not zone.near.has(end) { return none }
+    if not zone.near.has(end) { return }
     if not zone.direct.has(end) { path.is_direct = false }
-    if not path.is_known() and @standing.at(end) > 0 {
-      path.usual_step = @steps[Int(path.is_down)].at(end)
+
+    // Someone who stood beside the seam may have left another step at its side.
+    step = @steps[Int(path.is_down)].at(end)
+    if step > 0 and @standing.at(end) > longest_standing {
+      (path.usual_step, longest_standing) = (step, @standing.at(end))
     }
 
-    was_open = is_open
+    (was_open, was_seen) = (is_open, is_seen)
   }
 }
 
@@ -215,7 +223,7 @@ pub fn Margins.of(links: [Link], board: Mask, flat: Mask) -> Margins {
 }
 
 // Takes the open cells that were found to be the board, and those at or beside a thick line.
-// Returns the cells that have the board on both sides.
+// Returns the cells of the seams that have the board on both sides.
 pub fn Seams.follow(edit self, board: Mask, lines: Mask, links: [Link]) -> Mask {
   var between = Mask.empty(board.width, board.height)
   for link in links {
@@ -231,10 +239,14 @@ pub fn Seams.follow(edit self, board: Mask, lines: Mask, links: [Link]) -> Mask 
   // An edge that flickers leaves a cell open now and then, so only those further in count.
   gone = @known().intersection(board.shrunk(1)).without(lines).without(between)
   change_items(edit @standing, gone, looks => looks - 1)
-  most = @most_standing
-  change_items(edit @standing, between, looks => if looks < most { looks + 1 } else { most })
-  seen = board.grown(1)
-  @cells = @cells.without(seen)
+  if @looks < @patience { @looks += 1 }
+  (seen, so_far) = (board.grown(1), @looks)
+  seams = between.intersection(@cells).without(seen)
+  change_items(edit @standing, between, looks => if looks < so_far { looks + 1 } else { so_far })
+  change_items(edit @standing, seams, _ => so_far)
+
+  // A seam that has the board on both sides shows just which cells it takes up.
+  @cells = @cells.without(seen.without(@known().without(between)))
   @lines = @lines.without(seen.without(lines))
-  between
+  seams
 }

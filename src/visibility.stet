@@ -242,13 +242,7 @@ data Leaves {
 fn Viewer.leaves_in(self, open: Mask, cells: CellFacts) -> Leaves {
   regions = regions_of(open)
   bright = board_in(regions, cells, facts => facts.is_lit() and facts.is_bright())
-  sides = Sides {
-    level: cells.layers.level,
-    open,
-    familiar: cells.familiar,
-    leaves: bright,
-    lines: cells.lines,
-  }
+  sides = Sides { level: cells.layers.level, open, leaves: bright, lines: cells.lines }
 
   links = @seams.links(regions, sides)
   var pairs = List<[Size; 2]>(), spanning = Mask.empty(open.width, open.height)
@@ -391,7 +385,7 @@ fn RegionFacts.is_board(self, letter: Int, leaves: Leaves) -> Bool {
   if not @is_lit() { return false }
   if @is_familiar() and not @may_be_a_shirt(letter, leaves) { return true }
   if @ink() < letter {
-    return (@area.is_vast() and @is_bright()) or @is_leaf_in_use(letter)
+    return (@area.is_vast() and @is_bright()) or @is_leaf_in_use(letter, leaves)
   }
 
   // The light has changed, but the writing is still there, or a seam is.
@@ -405,8 +399,10 @@ fn RegionFacts.is_board(self, letter: Int, leaves: Leaves) -> Bool {
     and (@is_alone() or @is_fixed())
 }
 
-// All of a narrow leaf's writing may be in the cells around its region.
-fn RegionFacts.is_leaf_in_use(self, letter: Int) -> Bool {
+// All of a narrow leaf's writing may be in the cells around its region. So may the part of a drawn
+// seam that a shirt leaves in view.
+fn RegionFacts.is_leaf_in_use(self, letter: Int, leaves: Leaves) -> Bool {
+  if @area.meets(leaves.out_of_step) { return false }
   in_sight = @cells.ink.inside(@area.mask.grown(1)).intersection(@cells.layers.faint)
   in_sight.count() >= letter and not @area.has_own_outline(@cells)
 }

@@ -7,8 +7,9 @@ pub type Seams {
   cells: Grid,
   // A mask of where there has only ever been a thick line.
   lines: Grid,
-  // The looks with the board on both sides of each cell, less those with the board in it.
+  // The looks that each cell has been part of a seam for, less those with the board in it.
   standing: Grid,
+  looks: Int = 0,
   patience: u8,
   // The last step over each cell with the board on both sides, across and then down, or else 0.
   steps: [Grid; 2],
@@ -45,18 +46,10 @@ pub fn Crossing.is_in_step(self) -> Bool {
   48 * (@step - @usual_step).abs() <= @usual_step
 }
 
-pub fn Seams.crossings(
-  self,
-  level: Grid,
-  open: Grid,
-  familiar: Grid,
-  leaves: Grid,
-  lines: Grid,
-) -> List<Crossing> {
+pub fn Seams.crossings(self, level: Grid, open: Grid, leaves: Grid, lines: Grid) -> List<Crossing> {
   direct = @cells.union(@lines.intersection(lines)).window_max(1).union(@known())
-  near = direct.window_max(2)
-  seen = @cells.union(@known())
-    .combined(familiar, (is_seam, is_familiar) => mask_if(is_seam == 0 or is_familiar > 0))
+  near = @cells.window_max(3).union(@lines.intersection(lines).window_max(2))
+  seen = @cells.mapped(is_seam => ~is_seam)
   var found = List<Crossing>()
   for start in 0..open.items.size {
     if open.items[start] == 0 or (seen.items[start] == 0 and leaves.items[start] == 0) { continue }
@@ -68,21 +61,24 @@ pub fn Seams.crossings(
         if open.items[at] > 0 {
           if path.size == 2 { break }
           step = 128 * (Int(level.items[at]) + 1) / (Int(level.items[start]) + 1)
-          known_steps = path[1..path.size - 1]
-            .filter(cell => @standing.items[cell] > 0)
-            .map(cell => @steps[way].items[cell])
+          stepped = path[1..path.size - 1].filter(
+            cell => @standing.items[cell] > 0 and @steps[way].items[cell] > 0
+          )
+          longest_standing = stepped.sorted_by(cell => -Int(@standing.items[cell])).first()
           crossing = Crossing {
             path,
             way,
             step: step.clamp(1, 255),
-            usual_step: known_steps.first_where(known => known > 0) else 0,
+            usual_step: longest_standing.map(cell => @steps[way].items[cell]) else 0,
             is_direct: path[1..path.size - 1].all(cell => direct.items[cell] > 0),
           }
 
-          is_new_leaf = open.items[at - stride] == 0 and leaves.items[at] > 0
-          if seen.items[at] > 0 or (is_new_leaf and crossing.is_in_step()) {
+          is_new = open.items[at - stride] == 0
+          is_newly_seen = seen.items[at] > 0 and (is_new or seen.items[at - stride] == 0)
+          is_new_leaf = is_new and leaves.items[at] > 0 and crossing.is_in_step()
+          if is_newly_seen or is_new_leaf {
             found.push(crossing)
-            break
+            if crossing.is_in_step() { break }
           }
         }
 
@@ -148,7 +144,7 @@ pub fn margins(links: [Link], board: Grid, flat: Grid) -> (Grid, Grid) {
   (in_view, level)
 }
 
-// Returns a mask of what has the board on both sides.
+// Returns a mask of the seams that have the board on both sides.
 pub fn Seams.follow(edit self, board: Grid, lines: Grid, links: [Link]) -> Grid {
   var between = Grid.filled(board.width, board.height, 0)
   for crossing in links.flat_map(link => copy link.crossings) {
@@ -159,13 +155,16 @@ pub fn Seams.follow(edit self, board: Grid, lines: Grid, links: [Link]) -> Grid 
     }
   }
 
+  @looks = min(@looks + 1, @patience)
+  seams = between.intersection(@cells).without(board.window_max(1))
   gone = board.window_min(1).without(lines)
   for cell in 0..board.items.size {
     change = if between.items[cell] > 0 { 1 } else if gone.items[cell] > 0 { -1 } else { 0 }
-    @standing.items[cell] = u8((change + @standing.items[cell]).clamp(0, @patience))
+    @standing.items[cell] = u8((change + @standing.items[cell]).clamp(0, @looks))
+    if seams.items[cell] > 0 { @standing.items[cell] = u8(@looks) }
   }
 
-  @cells = @cells.without(board.window_max(1))
+  @cells = @cells.without(board.window_max(1).without(@known().without(between)))
   @lines = @lines.without(board.window_max(1).without(lines))
-  between
+  seams
 }

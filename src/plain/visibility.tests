@@ -175,8 +175,7 @@ fn Viewer.cell_facts(self, layers: Layers, level: Grid, moving: Grid, ink: Bitma
 fn Viewer.join(self, open: Grid, edit cells: CellFacts) -> (List<Region>, List<Link>) {
   regions = regions_of(open)
   bright = board_in(regions, cells, facts => facts.is_lit and facts.is_bright)
-  links =
-    links_between(regions, @seams.crossings(cells.level, open, cells.familiar, bright, cells.lines))
+  links = links_between(regions, @seams.crossings(cells.level, open, bright, cells.lines))
   var groups = List.filled_by(regions.size, i => i)
   for link in links {
     (a, b) = (regions[link.a], regions[link.b])
@@ -327,7 +326,8 @@ fn RegionFacts.is_board(self, letter: Int) -> Bool {
   if not @is_lit { return false }
   if @is_familiar and not @may_be_a_shirt(letter) { return true }
   if @ink < letter {
-    return (@is_vast and @is_bright) or (@ink_in_sight_around >= letter and not @has_own_outline)
+    is_leaf_in_use = @ink_in_sight_around >= letter and not @has_own_outline and not @is_out_of_step
+    return (@is_vast and @is_bright) or is_leaf_in_use
   }
 
   // The light has changed, but the writing is still there, or a seam is.

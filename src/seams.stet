@@ -92,10 +92,12 @@ fn Seams.crossings(self, sides: Sides) -> List<Crossing> {
   // Open cells stop one short of an edge, and one that shook or was half hidden can turn out to be
   // a little further out.
   lines = @lines.intersection(sides.lines)
+  core = lines.union(@cells)
   zone = Zone {
-    direct: lines.union(@cells).grown(1).union(@known()),
+    core,
+    direct: core.grown(1).union(@known()),
     near: @cells.grown(1).union(lines).grown(2),
-    seen: @cells.inverted(),
+    seen: @cells.union(@known()).inverted(),
   }
 
   ends = zone.seen.intersection(sides.open).union(sides.leaves)
@@ -111,15 +113,21 @@ fn Seams.crossings(self, sides: Sides) -> List<Crossing> {
   found
 }
 
-// The cells that a direct crossing can pass over, those that any can, and those that have been
-// board.
-data Zone { direct: Mask, near: Mask, seen: Mask }
+data Zone {
+  core: Mask,    // What may be a seam.
+  direct: Mask,  // What a direct crossing can pass over.
+  near: Mask,    // What any can.
+  seen: Mask,    // What has been the board, and isn't part of a known seam.
+}
+
+// A crossing has up to three cells on each side of a seam. With more, it only runs alongside one.
+const most_beside = 6
 
 // A wide seam has open cells of its own, which a shirt may even have got taken for the board. So a
 // path goes on over those that are out of step, and can give another crossing on the far side.
 fn Seams.cross(self, take path: Crossing, zone: Zone, sides: Sides, edit found: List<Crossing>) {
   if sides.open.has(path.cell(1)) { return }
-  var was_open = true, was_seen = false, longest_standing: u8 = 0
+  var was_open = true, was_seen = false, beside = 0, longest_standing: u8 = 0
   loop {
     path.length += 1
     end = path.end()
@@ -132,7 +140,8 @@ fn Seams.cross(self, take path: Crossing, zone: Zone, sides: Sides, edit found: 
       if is_far_side { return }
     }
 
-    if not zone.near.has(end) { return }
+    if not zone.core.has(end) { beside += 1 }
+    if beside > most_beside or not zone.near.has(end) { return }
     if not zone.direct.has(end) { path.is_direct = false }
 
     // Someone who stood beside the seam may have left another step at its side.

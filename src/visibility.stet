@@ -140,14 +140,17 @@ pub fn Viewer.look(edit self, layers: Layers, ink: Bitmap) -> View {
 
   known = Mask.of(@remembered, was => was > 0)
   clothes = with_outer_stripes(patterned.intersection(known).without(board), @figures.fixtures())
-  cover = @figures.follow(known.without(board), known.union(split).without(sure_board), marked)
+
+  // An arm that reaches across a seam is still joined to its body.
+  doubtful = @seams.known().without(seams).union(known).union(split).without(sure_board)
+  cover = @figures.follow(known.without(board), doubtful, marked)
   clear = board.without(cover.attached)
   @last_marks = layers.dark.inside(clear)
   shade = cover.shade.without(@near_new_marks(ink)).union(clothes)
   seen = sure_board.intersection(clear).without(shade)
   brighter = Mask.of_pairs(level, @remembered, (now, was) => 4 * u16(was) < 3 * u16(now))
   @uncovered = brighter.intersection(known).intersection(clear)
-  if not @uncovered.is_empty() { @seams.doubt(@too_dim_for_board(level)) }
+  @doubt_dim_cells(@uncovered.intersection(seen), level)
   for run in seen.runs() {
     @remembered.row(run.y)[run.start..run.end].copy_from(level.row(run.y)[run.start..run.end])
   }
@@ -163,10 +166,11 @@ pub fn Viewer.look(edit self, layers: Layers, ink: Bitmap) -> View {
   View { clear, legible: unsure.union(surely_clear), surely_clear, unsure }
 }
 
-// The cells that are remembered as far darker than the board that has just been uncovered.
-fn Viewer.too_dim_for_board(self, level: Grid) -> Mask {
-  board_level = Area.of(Region { runs: @uncovered.runs() }, level).mean_level()
-  Mask.of(@remembered, was => 4 * Int(was) < 3 * board_level)
+// Takes board that has just been uncovered. What's remembered as far darker may have hidden a seam.
+fn Viewer.doubt_dim_cells(edit self, uncovered: Mask, level: Grid) {
+  if uncovered.is_empty() { return }
+  board_level = Area.of(Region { runs: uncovered.runs() }, level).mean_level()
+  @seams.doubt(Mask.of(@remembered, was => 4 * Int(was) < 3 * board_level))
 }
 
 // A mark that goes before it has settled wasn't writing, but a crease or a stripe that moved.
@@ -241,7 +245,15 @@ data Leaves {
 
 fn Viewer.leaves_in(self, open: Mask, cells: CellFacts) -> Leaves {
   regions = regions_of(open)
-  bright = board_in(regions, cells, facts => facts.is_lit() and facts.is_bright())
+  seams = @seams.known()
+
+  // The middle of a wide, pale seam isn't a leaf.
+  bright = board_in(
+    regions,
+    cells,
+    facts => facts.is_lit() and facts.is_bright() and not facts.area.is_mostly(seams),
+  )
+
   sides = Sides { level: cells.layers.level, open, leaves: bright, lines: cells.lines }
 
   links = @seams.links(regions, sides)

@@ -47,9 +47,10 @@ pub fn Crossing.is_in_step(self) -> Bool {
 }
 
 pub fn Seams.crossings(self, level: Grid, open: Grid, leaves: Grid, lines: Grid) -> List<Crossing> {
-  direct = @cells.union(@lines.intersection(lines)).window_max(1).union(@known())
+  core = @cells.union(@lines.intersection(lines))
+  direct = core.window_max(1).union(@known())
   near = @cells.window_max(3).union(@lines.intersection(lines).window_max(2))
-  seen = @cells.mapped(is_seam => ~is_seam)
+  seen = @cells.union(@known()).mapped(is_seam => ~is_seam)
   var found = List<Crossing>()
   for start in 0..open.items.size {
     if open.items[start] == 0 or (seen.items[start] == 0 and leaves.items[start] == 0) { continue }
@@ -82,7 +83,7 @@ pub fn Seams.crossings(self, level: Grid, open: Grid, leaves: Grid, lines: Grid)
           }
         }
 
-        if near.items[at] == 0 { break }
+        if near.items[at] == 0 or path[1..].count(cell => core.items[cell] == 0) > 6 { break }
       }
     }
   }

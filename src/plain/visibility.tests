@@ -77,7 +77,8 @@ pub fn Viewer.look(edit self, layers: Layers, ink: Bitmap) -> Sight {
 
   known = @remembered.mapped(level => mask_if(level > 0))
   clothes = @patterned(cells.marks).intersection(known).without(board).without(cells.fixtures)
-  cover = @figures.follow(known.without(board), known.union(split).without(sure_board), cells.marks)
+  doubtful = known.union(split).union(@seams.known().without(seams)).without(sure_board)
+  cover = @figures.follow(known.without(board), doubtful, cells.marks)
   clear = board.without(cover.attached)
   shade = cover.shade.without(@near_new_marks(layers, ink, clear)).union(clothes.window_max(2))
   seen = sure_board.intersection(clear).without(shade)
@@ -86,9 +87,10 @@ pub fn Viewer.look(edit self, layers: Layers, ink: Bitmap) -> Sight {
   surely_clear = sure_board.union(level_margins).intersection(clear).without(shade)
   brighter = smooth.high.combined(@remembered, (now, was) => mask_if(4 * u16(was) < 3 * u16(now)))
   @uncovered = brighter.intersection(known).intersection(clear)
-  if @uncovered.items.has(255) {
-    light = smooth.high.intersection(@uncovered).items.sum(level => Int(level))
-    board_level = light / @uncovered.items.count(item => item > 0)
+  found = @uncovered.intersection(seen)
+  if found.items.has(255) {
+    light = smooth.high.intersection(found).items.sum(level => Int(level))
+    board_level = light / found.items.count(item => item > 0)
     @seams.doubt(@remembered.mapped(was => mask_if(4 * Int(was) < 3 * board_level)))
   }
 
@@ -144,6 +146,7 @@ data CellFacts {
   ink_in_sight: Grid,
   // The rest are masks. The last two are filled in as regions are joined.
   near_never_board: Grid,
+  known_seams: Grid,
   lines: Grid,
   beside_own_movement: Grid,
   spanning: Grid,
@@ -164,6 +167,7 @@ fn Viewer.cell_facts(self, layers: Layers, level: Grid, moving: Grid, ink: Bitma
     ink: ink.count_by_cell(),
     ink_in_sight: ink.intersection(layers.faint).count_by_cell(),
     lines: layers.faint.count_by_cell().mapped(count => mask_if(count > 21)).window_max(1),
+    known_seams: @seams.known(),
     near_never_board: @remembered.mapped(was => mask_if(was == 0)).window_max(1),
     beside_own_movement: moving.without(@seams.known().window_max(1)).window_max(1),
     spanning: Grid.filled(level.width, level.height, 0),
@@ -174,7 +178,7 @@ fn Viewer.cell_facts(self, layers: Layers, level: Grid, moving: Grid, ink: Bitma
 // Returns the regions of `open`, with those that have only a seam between them as one.
 fn Viewer.join(self, open: Grid, edit cells: CellFacts) -> (List<Region>, List<Link>) {
   regions = regions_of(open)
-  bright = board_in(regions, cells, facts => facts.is_lit and facts.is_bright)
+  bright = board_in(regions, cells, facts => facts.is_lit and facts.is_bright and not facts.is_seam)
   links = links_between(regions, @seams.crossings(cells.level, open, bright, cells.lines))
   var groups = List.filled_by(regions.size, i => i)
   for link in links {
@@ -282,6 +286,7 @@ data RegionFacts {
   has_dimmed: Bool,   // It's less than half as bright as it was.
   touches_movement: Bool,
   has_own_outline: Bool,
+  is_seam: Bool,
   spans_a_seam: Bool,
   is_out_of_step: Bool,
   marks: Int,
@@ -310,6 +315,7 @@ fn RegionFacts.of(
     has_dimmed: 2 * light < region.total(cells.remembered_level),
     touches_movement: region.total(cells.beside_movement) > 0,
     has_own_outline: has_own_outline(mask, cells),
+    is_seam: 2 * region.total(cells.known_seams) > 255 * size,
     spans_a_seam: region.total(cells.spanning) > 0,
     is_out_of_step: region.total(cells.out_of_step) > 0,
     marks: region.total(cells.marks),

@@ -344,3 +344,22 @@ test "a seam counts even if the teacher hid it at the start" (
     + lasting(3, board.with_writing(second))
   board.expect_pages(shown, [(11, first), (20, second)])
 }
+
+test "a leaf that she hid at the start isn't part of the seams on its two sides" {
+  seam = [40, 124].map(left => between(left, 0, left + 16, height))
+  fittings = seam.map(patch => Fitting { patch, percent: 50 })
+  board = Board {
+    leaf: between(56, 0, 124, height),
+    seam,
+    rest: between(140, 0, width, height),
+    fittings,
+  }
+
+  (blank, first, second) = (board.with_writing([]), filling(board.leaf), filling(board.rest))
+  hiding = Teacher { body: board.leaf, clothes: :black }
+  shown = lasting(3, Scene { ..blank, teacher: hiding })
+    + lasting(4, board.with_writing(first))
+    + lasting(3, Scene { ..blank, exposure: 90 })
+    + lasting(3, board.with_writing(second))
+  board.expect_pages(shown, [(7, first), (13, second)])
+}

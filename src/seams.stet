@@ -92,12 +92,12 @@ fn Seams.crossings(self, sides: Sides) -> List<Crossing> {
   // Open cells stop one short of an edge, and one that shook or was half hidden can turn out to be
   // a little further out.
   lines = @lines.intersection(sides.lines)
-  core = lines.union(@cells)
+  (core, known) = (lines.union(@cells), @known())
   zone = Zone {
     core,
-    direct: core.grown(1).union(@known()),
-    near: @cells.grown(1).union(lines).grown(2),
-    seen: @cells.union(@known()).inverted(),
+    direct: core.grown(1).union(known),
+    near: @cells.grown(1).union(lines).grown(2).union(known),
+    seen: @cells.union(known).inverted(),
   }
 
   ends = zone.seen.intersection(sides.open).union(sides.leaves)

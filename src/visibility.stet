@@ -204,12 +204,14 @@ data CellFacts {
   familiar: Mask,  // The level is within a 24th of the remembered one.
   moving: Mask,
   fixtures: Mask,
+  known_seams: Mask,
   near_known_seams: Mask,
   near_never_board: Mask,
   lines: Mask,  // It's at or beside a line that's 3 pixels thick.
 }
 
 fn Viewer.cell_facts(self, layers: Layers, moving: Mask, ink: Bitmap) -> CellFacts {
+  known_seams = @seams.known()
   CellFacts {
     layers,
     ink,
@@ -221,7 +223,8 @@ fn Viewer.cell_facts(self, layers: Layers, moving: Mask, ink: Bitmap) -> CellFac
     fixtures: @figures.fixtures(),
     near_never_board: Mask.of(@remembered, was => was == 0).grown(1),
     lines: layers.faint.cells_with(22).grown(1),
-    near_known_seams: @seams.known().grown(1),
+    known_seams,
+    near_known_seams: known_seams.grown(1),
   }
 }
 
@@ -245,15 +248,7 @@ data Leaves {
 
 fn Viewer.leaves_in(self, open: Mask, cells: CellFacts) -> Leaves {
   regions = regions_of(open)
-  seams = @seams.known()
-
-  // The middle of a wide, pale seam isn't a leaf.
-  bright = board_in(
-    regions,
-    cells,
-    facts => facts.is_lit() and facts.is_bright() and not facts.area.is_mostly(seams),
-  )
-
+  bright = board_in(regions, cells, facts => facts.may_be_a_leaf(@letter))
   sides = Sides { level: cells.layers.level, open, leaves: bright, lines: cells.lines }
 
   links = @seams.links(regions, sides)
@@ -331,6 +326,8 @@ fn Area.of(region: Region, level: Grid) -> Area {
 
 fn Area.mean_level(self) -> Int { @light / @size }
 
+fn Area.is_a_20th(self) -> Bool { 20 * @size >= @mask.width * @mask.height }
+
 // It's a third of the frame.
 fn Area.is_vast(self) -> Bool { 3 * @size >= @mask.width * @mask.height }
 
@@ -348,8 +345,8 @@ fn Area.has_own_outline(self, cells: CellFacts) -> Bool {
 // It's a 20th of the frame. A leaf is measured out to its seams, which start up to two and a half
 // cells away.
 fn Area.is_large(self, cells: CellFacts) -> Bool {
+  if @is_a_20th() { return true }
   frame = @mask.width * @mask.height
-  if 20 * @size >= frame { return true }
   10 * (@mask.grown(2).count() + @mask.grown(3).count()) >= frame and not @has_own_outline(cells)
 }
 
@@ -391,6 +388,14 @@ fn RegionFacts.ink(self) -> Int { @cells.ink.count_in(@area.mask) }
 // What's left in view of a seam can be thin enough for a mark.
 fn RegionFacts.marks_off_seams(self) -> Int {
   @cells.layers.dark.count_in(@area.mask.without(@cells.near_known_seams))
+}
+
+// The middle of a wide, pale seam isn't one. A leaf that the teacher hid at the start is in a known
+// seam too, but it's larger, or has been written on.
+fn RegionFacts.may_be_a_leaf(self, letter: Int) -> Bool {
+  @is_lit()
+    and @is_bright()
+    and (@area.is_a_20th() or not @area.is_mostly(@cells.known_seams) or @ink() >= letter)
 }
 
 fn RegionFacts.is_board(self, letter: Int, leaves: Leaves) -> Bool {

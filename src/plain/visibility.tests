@@ -178,7 +178,13 @@ fn Viewer.cell_facts(self, layers: Layers, level: Grid, moving: Grid, ink: Bitma
 // Returns the regions of `open`, with those that have only a seam between them as one.
 fn Viewer.join(self, open: Grid, edit cells: CellFacts) -> (List<Region>, List<Link>) {
   regions = regions_of(open)
-  bright = board_in(regions, cells, facts => facts.is_lit and facts.is_bright and not facts.is_seam)
+  bright = board_in(
+    regions,
+    cells,
+    facts => facts.is_lit
+      and facts.is_bright
+      and (not facts.is_small_and_in_a_seam or facts.ink >= @letter),
+  )
   links = links_between(regions, @seams.crossings(cells.level, open, bright, cells.lines))
   var groups = List.filled_by(regions.size, i => i)
   for link in links {
@@ -286,7 +292,7 @@ data RegionFacts {
   has_dimmed: Bool,   // It's less than half as bright as it was.
   touches_movement: Bool,
   has_own_outline: Bool,
-  is_seam: Bool,
+  is_small_and_in_a_seam: Bool,
   spans_a_seam: Bool,
   is_out_of_step: Bool,
   marks: Int,
@@ -315,7 +321,8 @@ fn RegionFacts.of(
     has_dimmed: 2 * light < region.total(cells.remembered_level),
     touches_movement: region.total(cells.beside_movement) > 0,
     has_own_outline: has_own_outline(mask, cells),
-    is_seam: 2 * region.total(cells.known_seams) > 255 * size,
+    is_small_and_in_a_seam: 20 * size < mask.items.size
+      and 2 * region.total(cells.known_seams) > 255 * size,
     spans_a_seam: region.total(cells.spanning) > 0,
     is_out_of_step: region.total(cells.out_of_step) > 0,
     marks: region.total(cells.marks),

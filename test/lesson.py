@@ -103,9 +103,43 @@ def check_overlapping_answers():
     assert pages[-1][0] <= around(answers[-1], 2), "the last answer is blotted"
 
 
+def check_leaves(seam, shirt):
+    """She fills the left of three leaves, stands in front of it and wipes it, and then uses the middle."""
+    seams = {*range(310, 310 + seam), *range(960, 960 + seam)}
+
+    class Leaves(Film):
+        @staticmethod
+        def light(x, y):
+            return 90 if x in seams else Film.light(x, y)
+
+    film, frames, boards = Leaves(shirt), [], []
+    frames += film.talk(700, 3)
+    for line, text in enumerate(["3x+7=2", "3x=22-", "3x=16", "x=5+1"]):
+        frames += film.write(text, 70, 90 + 90 * line)
+    for where, seconds in [(700, 5), (200, 8), (330, 8), (800, 4)]:
+        frames += film.talk(where, seconds)
+    boards.append(set(film.cores))
+    frames += film.wipe(50, 70, 300, 440)
+    frames += film.write("x+y=12-4", 400, 90)
+    frames += film.talk(1500, 5)
+    boards.append(set(film.cores))
+
+    folder = Path(f"leaves-{seam}-{shirt}")
+    command = [os.environ["PROGRAM"], "--fps", "2", "--out", folder]
+    subprocess.run(command, input=b"".join(map(pgm, frames)), stdout=subprocess.DEVNULL, check=True)
+    names = sorted(os.listdir(folder))
+    assert names == ["page-001-00.00.53.png", "page-002-00.01.09.png"], (seam, shirt, names)
+    for name, strokes in zip(names, boards):
+        black, gray = read_page(folder / name)
+        extra = [(x, y) for x, y in black - around(strokes, 4) if x not in seams]
+        assert strokes <= black and not extra and not gray, (seam, shirt, name)
+
+
 if __name__ == "__main__":
     with ProcessPoolExecutor() as pool:
         others = [pool.submit(check_answers), pool.submit(check_overlapping_answers)]
+        # The first seam is thin enough to be a stroke, and the others cut the leaves off.
+        others += [pool.submit(check_leaves, *film) for film in [(16, 80), (20, 80), (20, 225), (40, 80)]]
         # The second shirt is as bright as the board is in the teacher's shadow.
         list(pool.map(check, map(int, sys.argv[1:] or [80, 185, 225])))
         for other in others:

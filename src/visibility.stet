@@ -13,6 +13,8 @@ import ./regions { Region, joined, regions_of }
 import ./seams { Link, Margins, Seams, Sides }
 import ./strokes { Layers, Pen, letter_size }
 
+part visibility_leaves, visibility_regions
+
 // What some frames all show for certain. A pixel that's covered is in none of these.
 pub data Sight {
   marked: Bitmap,
@@ -233,212 +235,4 @@ fn Viewer.cell_facts(self, layers: Layers, moving: Mask, ink: Bitmap) -> CellFac
 fn split_outlines(edges: Edges, beside_marks: Mask, cells: CellFacts) -> Mask {
   near_change = cells.familiar.inverted().grown(1)
   near_change.intersection(edges.split).intersection(beside_marks).without(cells.fixtures)
-}
-
-// What the seams show about a frame's regions.
-data Leaves {
-  // Those that have only a seam between them are one region here.
-  regions: List<Region>,
-  links: List<Link>,
-  // The cells of those that were joined by a seam that has had the board on both sides.
-  spanning: Mask,
-  // The cells of those whose light has changed, while that of the leaf beside them hasn't.
-  out_of_step: Mask,
-}
-
-fn Viewer.leaves_in(self, open: Mask, cells: CellFacts) -> Leaves {
-  regions = regions_of(open)
-  bright = board_in(regions, cells, facts => facts.may_be_a_leaf(@letter))
-  sides = Sides { level: cells.layers.level, open, leaves: bright, lines: cells.lines }
-
-  links = @seams.links(regions, sides)
-  var pairs = List<[Size; 2]>(), spanning = Mask.empty(open.width, open.height)
-  var out_of_step = copy spanning
-  for link in links {
-    (a, b) = (regions[link.regions[0]], regions[link.regions[1]])
-    if link.is_seam() and may_join(a, link, cells) and may_join(b, link, cells) {
-      pairs.push(link.regions)
-      if link.is_known() {
-        a.paint(edit spanning)
-        b.paint(edit spanning)
-      }
-    } else if link.is_out_of_step() {
-      // Either of them may be the one that has changed, but a vast one only yields to a larger.
-      for (one, other) in [(a, b), (b, a)] {
-        is_small = 3 * one.size() < open.width * open.height or one.size() < other.size()
-        if is_small and bright.has(other.first_cell()) { one.paint(edit out_of_step) }
-      }
-    }
-  }
-
-  Leaves { regions: joined(regions, pairs), links, spanning, out_of_step }
-}
-
-// A shirt that's as bright as the board can have one side of its outline lost in a seam. So if a
-// region's writing has gone, it takes a known seam to join it, and no outline that moves along
-// most of its side. What moves at the seam may only be the part of it that someone leaves in view.
-fn may_join(region: Region, link: Link, cells: CellFacts) -> Bool {
-  area = Area.of(region, cells.layers.level)
-  if area.is_vast() { return true }
-  beside_movement = cells.moving.without(cells.near_known_seams).grown(1).intersection(area.mask)
-  is_outlined = regions_of(beside_movement).any(side => 3 * side.height() >= 2 * region.height())
-  (link.is_known() and not is_outlined) or area.shows_its_ink(cells)
-}
-
-// Returns the cells of the large regions that `is_accepted`. Those stop a cell short of any edge,
-// which keeps a gap in an outline from joining two regions. The caller puts that cell back.
-fn board_in(regions: [Region], cells: CellFacts, is_accepted: fn(RegionFacts) -> Bool) -> Mask {
-  level = cells.layers.level
-  var board = Mask.empty(level.width, level.height), areas = List<Area>()
-  for region in regions {
-    // Most are far too small, even with 7 by 7 cells for each of theirs.
-    if 20 * 49 * region.size() < level.width * level.height { continue }
-    area = Area.of(region, level)
-    if area.is_large(cells) { areas.push(area) }
-  }
-
-  largest = areas.max_by(area => area.size) else return board
-
-  // The largest region may be the teacher, and a small one may be a window.
-  var usual_level = largest.mean_level()
-  for area in areas {
-    if area.is_vast() { usual_level = max(usual_level, area.mean_level()) }
-  }
-
-  open_size = areas.sum(area => area.size)
-  for area in areas {
-    if is_accepted(RegionFacts { area, cells, usual_level, open_size }) {
-      board = board.union(area.mask)
-    }
-  }
-
-  board
-}
-
-// A region's cells. `light` is the sum of their levels.
-data Area { mask: Mask, size: Int, light: Int }
-
-fn Area.of(region: Region, level: Grid) -> Area {
-  var mask = Mask.empty(level.width, level.height)
-  region.paint(edit mask)
-  Area { mask, size: region.size(), light: region.total(level) }
-}
-
-fn Area.mean_level(self) -> Int { @light / @size }
-
-fn Area.is_a_20th(self) -> Bool { 20 * @size >= @mask.width * @mask.height }
-
-// It's a third of the frame.
-fn Area.is_vast(self) -> Bool { 3 * @size >= @mask.width * @mask.height }
-
-fn Area.is_mostly(self, cells: Mask) -> Bool { 2 * @mask.intersection(cells).count() > @size }
-
-fn Area.meets(self, cells: Mask) -> Bool { not @mask.intersection(cells).is_empty() }
-
-// It has an edge where the board has been seen, and not just beside a seam or a wall. A region's
-// edges are two cells out from it.
-fn Area.has_own_outline(self, cells: CellFacts) -> Bool {
-  inside = @mask.grown(1)
-  not inside.grown(1).without(inside).without(cells.near_never_board).is_empty()
-}
-
-// It's a 20th of the frame. A leaf is measured out to its seams, which start up to two and a half
-// cells away.
-fn Area.is_large(self, cells: CellFacts) -> Bool {
-  if @is_a_20th() { return true }
-  frame = @mask.width * @mask.height
-  10 * (@mask.grown(2).count() + @mask.grown(3).count()) >= frame and not @has_own_outline(cells)
-}
-
-// Three quarters of the writing that's known to be there is in sight.
-fn Area.shows_its_ink(self, cells: CellFacts) -> Bool {
-  ink = cells.ink.inside(@mask)
-  4 * ink.intersection(cells.layers.faint).count() >= 3 * ink.count()
-}
-
-// Most regions are judged by a few of these facts, so each is only worked out when it's asked for.
-data RegionFacts { area: read Area, cells: read CellFacts, usual_level: Int, open_size: Int }
-
-// It isn't nearly black, as in a fade or with the lights off.
-fn RegionFacts.is_lit(self) -> Bool { @area.light >= 40 * @area.size }
-
-// It's about as bright as the board seems to be.
-fn RegionFacts.is_bright(self) -> Bool { 4 * @area.light >= 3 * @usual_level * @area.size }
-
-// It's three quarters of all the large regions.
-fn RegionFacts.is_alone(self) -> Bool { 4 * @area.size >= 3 * @open_size }
-
-// Most of it has been hidden for too long for it to be a person.
-fn RegionFacts.is_fixed(self) -> Bool { @area.is_mostly(@cells.fixtures) }
-
-// Most of it is as bright as it was.
-fn RegionFacts.is_familiar(self) -> Bool { @area.is_mostly(@cells.familiar) }
-
-// It's less than half as bright as it was.
-fn RegionFacts.has_dimmed(self) -> Bool {
-  2 * @area.light < Region { runs: @area.mask.runs() }.total(@cells.remembered_level)
-}
-
-fn RegionFacts.touches_movement(self) -> Bool { @area.meets(@cells.moving.grown(1)) }
-
-fn RegionFacts.marks(self) -> Int { @cells.layers.dark.count_in(@area.mask) }
-
-fn RegionFacts.ink(self) -> Int { @cells.ink.count_in(@area.mask) }
-
-// What's left in view of a seam can be thin enough for a mark.
-fn RegionFacts.marks_off_seams(self) -> Int {
-  @cells.layers.dark.count_in(@area.mask.without(@cells.near_known_seams))
-}
-
-// The middle of a wide, pale seam isn't one. A leaf that the teacher hid at the start is in a known
-// seam too, but it's larger, or has been written on.
-fn RegionFacts.may_be_a_leaf(self, letter: Int) -> Bool {
-  @is_lit()
-    and @is_bright()
-    and (@area.is_a_20th() or not @area.is_mostly(@cells.known_seams) or @ink() >= letter)
-}
-
-fn RegionFacts.is_board(self, letter: Int, leaves: Leaves) -> Bool {
-  if not @is_lit() { return false }
-  if @is_familiar() and not @may_be_a_shirt(letter, leaves) { return true }
-  if @ink() < letter {
-    return (@area.is_vast() and @is_bright()) or @is_leaf_in_use(letter, leaves)
-  }
-
-  // The light has changed, but the writing is still there, or a seam is.
-  if @area.meets(leaves.spanning) or @area.shows_its_ink(@cells) { return true }
-
-  // The light and the writing have both changed, as after a cut in the recording.
-  @area.is_vast()
-    and @is_bright()
-    and not @has_dimmed()
-    and @marks() >= letter
-    and (@is_alone() or @is_fixed())
-}
-
-// All of a narrow leaf's writing may be in the cells around its region. So may the part of a drawn
-// seam that a shirt leaves in view.
-fn RegionFacts.is_leaf_in_use(self, letter: Int, leaves: Leaves) -> Bool {
-  if @area.meets(leaves.out_of_step) { return false }
-  in_sight = @cells.ink.inside(@area.mask.grown(1)).intersection(@cells.layers.faint)
-  in_sight.count() >= letter and not @area.has_own_outline(@cells)
-}
-
-// A shirt can be just as bright as the board was, above all once the exposure has changed. What
-// gives it away is an outline that moves, or any outline around a blank where there used to be
-// writing. If it fills a leaf it has no outline, but it's out of step with the next leaf.
-fn RegionFacts.may_be_a_shirt(self, letter: Int, leaves: Leaves) -> Bool {
-  if @area.meets(leaves.out_of_step) and @marks_off_seams() < letter and not @is_fixed() {
-    return true
-  }
-
-  if @area.is_vast() { return false }
-  @touches_movement()
-    or (@marks() < letter <= @ink() and not @is_fixed() and @area.has_own_outline(@cells))
-}
-
-// Any bright region may be written on, though it may only be a pale shirt. What's on a shirt seldom
-// keeps still for long enough to settle.
-fn RegionFacts.accepts_writing(self, letter: Int, leaves: Leaves) -> Bool {
-  @is_board(letter, leaves) or (@is_lit() and (@is_bright() or @is_familiar()))
 }

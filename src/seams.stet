@@ -93,12 +93,9 @@ fn Seams.crossings(self, sides: Sides) -> List<Crossing> {
   // a little further out.
   lines = @lines.intersection(sides.lines)
   (core, known) = (lines.union(@cells), @known())
-  zone = Zone {
-    core,
-    direct: core.grown(1).union(known),
-    near: @cells.grown(1).union(lines).grown(2).union(known),
-    seen: @cells.union(known).inverted(),
-  }
+  direct = core.grown(1).union(known)
+  near = @cells.grown(3).union(direct)
+  zone = Zone { core, direct, near, seen: @cells.union(known).inverted() }
 
   ends = zone.seen.intersection(sides.open).union(sides.leaves)
   var found = List<Crossing>()

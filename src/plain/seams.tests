@@ -49,7 +49,7 @@ pub fn Crossing.is_in_step(self) -> Bool {
 pub fn Seams.crossings(self, level: Grid, open: Grid, leaves: Grid, lines: Grid) -> List<Crossing> {
   core = @cells.union(@lines.intersection(lines))
   direct = core.window_max(1).union(@known())
-  near = @cells.window_max(3).union(@lines.intersection(lines).window_max(2)).union(@known())
+  near = @cells.window_max(3).union(direct)
   seen = @cells.union(@known()).mapped(is_seam => ~is_seam)
   var found = List<Crossing>()
   for start in 0..open.items.size {

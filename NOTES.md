@@ -53,7 +53,13 @@
 - A stroke has to be about 16% darker than the board around it.
 - In a recording that's shorter than the settling time, a stroke only has to last to the end.
 - At most 8 frames are looked at in each settling time.
-- A patch of board that's cut off from the rest, and is under a 20th of the frame, counts as covered.
+- A patch of board that's cut off from the rest, and is under a 20th of the frame, counts as covered,
+  unless it's joined to more board across a seam. A leaf is measured out to its seams, in whole cells.
+- A seam is where the board has never been seen, so a teacher who keeps still from the first frame is
+  one too. It's given up once it has been gone for as long as it was there, or for 20 settling times.
+- A blank leaf counts as covered if it has turned darker or brighter while the next leaf hasn't.
+- A leaf that's plainly darker or brighter than the next isn't seen bare until it has been written on.
+  So its first writing doesn't count as new.
 - Whatever hides the same place for 20 settling times is taken for a fixture, such as a poster, and
   writing that touches it is then accepted. Until then, the edge of a shadow that has writing or
   ruling beside it counts as covered, since a pale shirt's outline looks the same there.

@@ -2,9 +2,13 @@
 
 ## Open questions
 - A pale shirt whose outline runs beside a thin line can pass for the board, against rule 1. That
-  happens in dim, grainy film if the line is too pale for a stroke, and with any line if the exposure
-  makes the shirt as bright as the board was. A mend would move thresholds, and none was to change.
-  Should they?
+  happens in dim, grainy film if the line is too pale for a stroke, and with any line if the
+  exposure makes the shirt as bright as the board was. A mend would move thresholds, and none was to
+  change. Should they?
+- A pale shirt that fills a third of the first frames, alone or with a pale seam, passes for the
+  board. A seam behind it then looks like something that came later, so rule 1 wins over rule 12 on
+  that leaf. Should an edge that stays for 20 settling times become a seam, though a still teacher
+  could?
 
 ## Rules that must always hold
 1. Writing that the teacher only stands in front of is never treated as erased, on any leaf.
@@ -53,13 +57,15 @@
 - A stroke has to be about 16% darker than the board around it.
 - In a recording that's shorter than the settling time, a stroke only has to last to the end.
 - At most 8 frames are looked at in each settling time.
-- A patch of board that's cut off from the rest, and is under a 20th of the frame, counts as covered,
-  unless it's joined to more board across a seam. A leaf is measured out to its seams, in whole cells.
-- A seam is where the board has never been seen, so a teacher who keeps still from the first frame is
-  one too. It's given up once it has been gone for as long as it was there, or for 20 settling times.
+- A patch of board that's cut off from the rest, and is under a 20th of the frame, counts as
+  covered, unless it's joined to more board across a seam. A leaf is measured out to its seams, in
+  whole cells.
+- A seam is where the board has never been seen, so a teacher who keeps still from the first frame
+  is one too. It's given up once it has been gone for as long as it was there, or for 20 settling
+  times.
 - A blank leaf counts as covered if it has turned darker or brighter while the next leaf hasn't.
-- A leaf that's plainly darker or brighter than the next isn't seen bare until it has been written on.
-  So its first writing doesn't count as new.
+- A leaf that's plainly darker or brighter than the next isn't seen bare until it has been written
+  on. So its first writing doesn't count as new.
 - Whatever hides the same place for 20 settling times is taken for a fixture, such as a poster, and
   writing that touches it is then accepted. Until then, the edge of a shadow that has writing or
   ruling beside it counts as covered, since a pale shirt's outline looks the same there.

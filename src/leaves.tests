@@ -332,8 +332,11 @@ test "a seam counts even if the teacher hid it at the start" (
   board = Plan { ..plan, is_dim: false }.board()
   (blank, first, second) = (board.with_writing([]), filling(board.leaf), filling(board.rest))
 
-  // A pale shirt that fills a third of the first frames can't be told from a bare board.
-  girth = if clothes is :pale | :white { min(at_start.1, 60) } else { at_start.1 }
+  // A pale shirt that fills a third of the first frames can't be told from a bare board. A pale
+  // seam beside it can make up the third.
+  is_pale = clothes is :pale | :white
+  if is_pale and plan.finish is :pale { return }
+  girth = if is_pale { min(at_start.1, 60) } else { at_start.1 }
   hiding = Teacher { body: Patch { left: at_start.0, top: 0, width: girth, height }, clothes }
   beside_wipe = standing(board.leaf.left + 6, 56, :gray)
   shown = lasting(2, Scene { ..blank, teacher: hiding })

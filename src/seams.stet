@@ -2,7 +2,6 @@
 //
 // A seam cuts off a region just as a person's outline does. But the board has never been seen in
 // its place, and the light on one side of it keeps in step with the light on the other.
-import arrays
 import ./grid { Cell, Grid }
 import ./mask { Mask, change_items }
 import ./regions { Region }
@@ -171,7 +170,8 @@ pub fn Seams.links(self, regions: [Region], sides: Sides) -> List<Link> {
   }
 
   for path in crossings {
-    [a, b] = arrays.map([path.start, path.end()], cell => labels[cell.y * columns + cell.x])
+    (start, end) = (path.start, path.end())
+    (a, b) = (labels[start.y * columns + start.x], labels[end.y * columns + end.x])
     if a == b { continue }
     link = Link { regions: [Size(a), Size(b)], crossings: [] }
     links.get_or_insert((min(a, b), max(a, b)), link).crossings.push(path)

@@ -1,6 +1,6 @@
 // The rules in NOTES.md, tried on whole lessons on a board that a seam cuts in two.
 import ./scenes {
-  Clothes, Fitting, Patch, Scene, Teacher, bitmap_of, height, lasting, pages_of, width,
+  Clothes, Fitting, Patch, Scene, Teacher, between, bitmap_of, height, lasting, pages_of, width,
 }
 
 // A leaf, the seam that cuts it off, and somewhere to write on the other side.
@@ -25,10 +25,6 @@ table Finish | percent: Int {
 // be filled in come and go too.
 data Plan { cut: Cut, offset: Offset, thickness: Thickness, finish: Finish, is_dim: Bool }
   where finish is not :pale or thickness is not 10..=12
-
-fn between(left: Int, top: Int, right: Int, bottom: Int) -> Patch {
-  Patch { left, top, width: right - left, height: bottom - top }
-}
 
 fn Plan.board(self) -> Board {
   (x, y) = (48 + @offset, 32 + @offset)

@@ -5,7 +5,7 @@ import server/scenarios {
 import ./bitmap { Bitmap }
 import ./caption { with_caption }
 import ./png
-import ./scenes { Patch, digits, dot, shifted }
+import ./scenes { Patch, between, digits, dot, shifted }
 
 fn with_tool(scene: fn()) { scenarios.run(main, autostart: false, scene) }
 
@@ -200,7 +200,7 @@ fn expect_pages(options: Str, boards: [List<Patch>], pages: [Saved]) {
   expect_pages_from(film(boards), 96, options, pages)
 }
 
-fn expect_pages_from(input: [u8], width: u16, options: Str, pages: [Saved]) {
+fn expect_pages_from(input: [u8], width: u16, options: Str, pages: [Saved], height: Size = 64) {
   with_tool(() => {
     ran = run_command("--out pages {options}".trim(), input: input)
     times = pages.map(page => "00:00:{page.second.zero_pad(2)}")
@@ -208,8 +208,8 @@ fn expect_pages_from(input: [u8], width: u16, options: Str, pages: [Saved]) {
     listing = List.filled_by(pages.size, i => "{times[i]} {names[i]}\n").join("")
     expect ran == CommandResult { stdout: listing }
     for i, page in pages {
-      black = with_caption(scenes.bitmap_of(page.black, width, 64), times[i])
-      gray = with_caption(scenes.bitmap_of(page.gray, width, 64), "")
+      black = with_caption(scenes.bitmap_of(page.black, width, height), times[i])
+      gray = with_caption(scenes.bitmap_of(page.gray, width, height), "")
       expect read_file_bytes("pages/{names[i]}") == png.encode(width, black, gray)
     }
   })
@@ -460,4 +460,35 @@ test "and if nothing is written after it" with scenarios {
 test "a dark or pale figure in front of a side leaf hasn't wiped it" with scenarios {
   covered = leaves(3, on_left, each(u8(70), 114))
   expect_leaves([leaves(1, []), leaves(2, on_left), covered, leaves(2, on_left)], [(8, on_left)])
+}
+
+// Patches that are all of one brightness.
+data Coat { level: u8, patches: List<Patch> }
+
+// Takes how many frames each picture lasts for, and its coats from the back to the front.
+fn painted(width: Size, height: Size, pictures: [(Size, List<Coat>)]) -> List<u8> {
+  pictures.flat_map(((frames, coats)) => {
+    pixels = List.filled_by(width * height, i => {
+      front = coats.last_where(coat => coat.patches.any(patch => patch.has(i % width, i / width)))
+      front?.level else 122
+    })
+
+    List.filled(frames, concat(["P5 {width} {height} 255\n", pixels])).join([])
+  })
+}
+
+fn inked(writing: [Patch]) -> List<Coat> { [Coat { level: 48, patches: writing }] }
+
+fn in_pale_shirt(head: Patch, shirt: Patch) -> List<Coat> {
+  [Coat { level: 117, patches: [shirt] }, Coat { level: 40, patches: [head] }]
+}
+
+test "a pale shirt that hides part of a seam gives no page" with scenarios {
+  seam: List<Coat> = [Coat { level: 60, patches: [between(62, 0, 74, 112)] }]
+  writing = [8, 16, 24].map(top => between(8, top, 28, top + 2))
+  written = seam + inked(writing)
+  teacher = in_pale_shirt(between(38, 34, 62, 56), between(28, 56, 72, 112))
+  input = painted(200, 112, [(1, seam), (2, written), (3, written + teacher), (2, written)])
+  page = Saved { second: 8, black: seam[0].patches + writing }
+  expect_pages_from(input, 200, "--settle 1s", [page], height: 112)
 }

@@ -18,6 +18,10 @@ pub fn Patch.has(self, x: Int, y: Int) -> Bool {
   @left <= x < @left + @width and @top <= y < @top + @height
 }
 
+pub fn between(left: Int, top: Int, right: Int, bottom: Int) -> Patch {
+  Patch { left, top, width: right - left, height: bottom - top }
+}
+
 // The board has six places for a stroke, in three columns.
 pub type Place = Int where 0 <= it < 6
 

@@ -1,6 +1,7 @@
 // The rules in NOTES.md, tried on whole lessons on a board that a seam cuts in two.
 import ./scenes {
-  Clothes, Fitting, Patch, Scene, Teacher, between, bitmap_of, height, lasting, pages_of, width,
+  Blending, Clothes, Fitting, Patch, Scene, Teacher, between, bitmap_of, head_and_shirt, height,
+  lasting, pages_of, width,
 }
 
 // A leaf, the seam that cuts it off, and somewhere to write on the other side.
@@ -215,6 +216,44 @@ test "nor has she wiped the part of a drawn seam that she hides" {
   board.expect_pages(lasting(5, clear) + lasting(4, hiding) + lasting(3, clear), [
     (12, clear.strokes),
   ])
+}
+
+// How far her right side is past the seam's left, in each of the places where she stops.
+type Past = Int where 0 <= it <= 60
+type Stops = List<Past> where 1 <= it.size <= 3
+
+test "a teacher of whom only the head shows erases nothing, wherever she stands at a seam" (
+  plan: Upright,
+  stops: Stops,
+  shirt: Blending,
+  leaves: Bool,
+) {
+  set_time_limit(120s)
+  board = Plan { ..plan, is_dim: false }.board()
+  clear =
+    board.with_writing(filling(board.leaf).first_items(1) + filling(board.rest).first_items(1))
+  var shown = lasting(5, clear)
+  for past in stops {
+    teacher = head_and_shirt(board.seam[0].left + past - 40, 34, shirt)
+    shown += lasting(4, Scene { ..clear, in_front: teacher })
+  }
+
+  if leaves { shown += lasting(3, clear) }
+  board.expect_pages(shown, [(shown.size, clear.strokes)])
+}
+
+test "nor does she erase the writing beside a seam that her head touches or overlaps" {
+  set_time_limit(120s)
+  plan = Plan { cut: :left, offset: 6, thickness: each(12, 16), finish: :gray, is_dim: false }
+  (board, left) = (plan.board(), each(14, 34, 42, 50, 66))
+  clear = board.with_writing(filling(board.leaf) + filling(board.rest))
+  in_front: List<Fitting> = [
+    Fitting { patch: between(left, 26, left + 40, 46), percent: 30 },
+    Fitting { patch: between(left - 8, 46, left + 48, height), percent: 100 },
+  ]
+
+  shown = lasting(5, clear) + lasting(4, Scene { ..clear, in_front })
+  board.expect_pages(shown, [(9, clear.strokes)])
 }
 
 test "a narrow teacher who stands beside a seam doesn't become part of it" {

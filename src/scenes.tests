@@ -130,12 +130,24 @@ pub fn teacher_at(left: Int, clothes: Clothes) -> Teacher {
   Teacher { body: Patch { left, top: 0, width: 60, height }, clothes }
 }
 
-// A seam or a leaf, with its brightness as a percentage of the board's.
+// A seam, a leaf or a thing in front, with its brightness as a percentage of the board's.
 pub data Fitting { patch: Patch, percent: Int }
+
+// A shirt with this percentage of the board's brightness has no outline.
+pub type Blending = Int where 98 <= it <= 102
+
+// A dark head over a shirt that's 40 pixels wide.
+pub fn head_and_shirt(left: Int, top: Int, percent: Int) -> List<Fitting> {
+  [
+    Fitting { patch: between(left + 8, top, left + 32, top + 20), percent: 30 },
+    Fitting { patch: between(left, top + 20, left + 40, height), percent },
+  ]
+}
 
 pub data Scene {
   fittings: List<Fitting> = [],
   strokes: List<Patch> = [],
+  in_front: List<Fitting> = [],
   teacher: Teacher? = none,
   exposure: Int = 100,       // A percentage.
   has_shadow: Bool = false,  // It dims the right half by 16%, and its edge is 24 pixels wide.
@@ -147,6 +159,7 @@ pub fn Scene.pixels(self) -> List<u8> {
   var percents = List.filled(width * height, 100)
   for fitting in @fittings { paint(edit percents, fitting.patch, _ => fitting.percent) }
   for stroke in @strokes { paint(edit percents, stroke, _ => 35) }
+  for thing in @in_front { paint(edit percents, thing.patch, _ => thing.percent) }
   if @teacher is some(teacher) {
     paint(edit percents, teacher.body, x => {
       if (x - teacher.body.left) % 8 < 4 { teacher.clothes.cloth } else { teacher.clothes.stripes }

@@ -2,7 +2,7 @@
 import ./grid { Grid }
 import ./bitmap { cell_size }
 import ./mask { Mask }
-import ./regions { regions_of }
+import ./regions { Region, regions_of }
 import ./strokes { Pen }
 
 pub type Figures {
@@ -33,9 +33,22 @@ pub data Cover {
   shade: Mask,
 }
 
+// The parts of the board that can be in doubt with nobody in front of them, such as its seams.
+pub data Fittings {
+  cells: Mask,
+  // The parts of the seams that don't have the board on both sides.
+  blocked: Mask,
+}
+
 // `hidden` is the cells that were once seen to be board, and plainly aren't now. `doubtful` also
 // has those behind a faint edge. `marked` is those with any dark pixel.
-pub fn Figures.follow(edit self, hidden: Mask, doubtful: Mask, marked: Mask) -> Cover {
+pub fn Figures.follow(
+  edit self,
+  hidden: Mask,
+  doubtful: Mask,
+  fittings: Fittings,
+  marked: Mask,
+) -> Cover {
   @hidden_for = @hidden_for.mapped(looks => looks.saturating_add(1))
   for run in doubtful.inverted().runs() { @hidden_for.row(run.y)[run.start..run.end].fill(0) }
 
@@ -47,16 +60,21 @@ pub fn Figures.follow(edit self, hidden: Mask, doubtful: Mask, marked: Mask) -> 
   var attached = copy cores
   for _ in 0..=@reach { attached = attached.grown(1).intersection(leads) }
 
+  // A head that reaches a seam is taken to go on in front of it, for up to 4 cells.
+  over_seams = hidden.grown(4).intersection(fittings.blocked).intersection(doubtful)
+  heads = over_seams.union(hidden).shrunk(1).intersection(recent)
+
   // Shoulders reach about a twelfth of the frame's width past the head.
-  bodiless = cores.without(bodies(doubtful))
+  bodiless = heads.without(bodies(doubtful, fittings.cells))
   Cover { attached, shade: bodiless.extended_down().grown(hidden.width.ceil_div(12)) }
 }
 
-// A body is at least a third as tall as the frame.
-fn bodies(doubtful: Mask) -> Mask {
+// A body is at least a third as tall as the frame, without any of the `fittings` that it touches.
+fn bodies(doubtful: Mask, fittings: Mask) -> Mask {
   var found = Mask.empty(doubtful.width, doubtful.height)
   for region in regions_of(doubtful.shrunk(1)) {
-    if 3 * region.height() >= found.height { region.paint(edit found) }
+    own = Region { runs: region.runs.filter(run => not fittings.has_all(run)) }
+    if own.size() > 0 and 3 * own.height() >= found.height { region.paint(edit found) }
   }
 
   found

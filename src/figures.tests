@@ -16,10 +16,13 @@ const picture: [Str; 7] = [
   "............",
 ]
 
+const no_seams = Fittings { cells: Mask.empty(12, 7), blocked: Mask.empty(12, 7) }
+
 fn cover_after(looks: Int) -> Cover {
   var figures = Figures.new(12, 7, 16, 5)
   hidden = mask_of(picture, '#')
-  covers = List.filled_by(looks, _ => figures.follow(hidden, hidden, mask_of(picture, '-')))
+  covers =
+    List.filled_by(looks, _ => figures.follow(hidden, hidden, no_seams, mask_of(picture, '-')))
   covers[looks - 1]
 }
 
@@ -33,8 +36,21 @@ test "a figure takes in the marks that touch it, and shades what's below it" {
 test "a figure whose body shows, even faintly, shades nothing" {
   var figures = Figures.new(12, 7, 16, 5)
   body = mask_of(List.filled(7, "....###....."), '#')
-  cover = figures.follow(mask_of(picture, '#'), body, mask_of(picture, '-'))
+  cover = figures.follow(mask_of(picture, '#'), body, no_seams, mask_of(picture, '-'))
   expect cover.shade.is_empty()
+}
+
+test "but a seam that it touches isn't its body" {
+  var figures = Figures.new(12, 12, 16, 5)
+  rows = List.filled_by(12, y => if 2 <= y < 5 { "..###|||...." } else { ".....|||...." })
+  (head, seam) = (mask_of(rows, '#'), mask_of(rows, '|'))
+  cover = figures.follow(
+    head,
+    head.union(seam),
+    Fittings { cells: seam, blocked: seam },
+    mask_of(rows, '-'),
+  )
+  expect cover.shade.words[11] == mask_of(["..######...."], '#').words[0]
 }
 
 test "what has hidden the same cells for a long time isn't a figure" {

@@ -355,14 +355,7 @@ test "but a part that's well under a 20th still counts as covered" {
 
 type Girth = Int where 24 <= it <= 228
 
-// She may be so close to the camera that she's taken for the board.
-test "a seam counts even if the teacher hid it at the start" (
-  plan: Upright,
-  at_start: (Left, Girth),
-  clothes: Shirt,
-) {
-  set_time_limit(120s)
-
+fn expect_found_later(plan: Plan, at_start: (Int, Int), clothes: Clothes) {
   // If she has passed for the board, a dim leaf isn't found again until it has been written on.
   board = Plan { ..plan, is_dim: false }.board()
   (blank, first, second) = (board.with_writing([]), filling(board.leaf), filling(board.rest))
@@ -381,6 +374,21 @@ test "a seam counts even if the teacher hid it at the start" (
     + lasting(3, blank)
     + lasting(3, board.with_writing(second))
   board.expect_pages(shown, [(11, first), (20, second)])
+}
+
+// She may be so close to the camera that she's taken for the board.
+test "a seam counts even if the teacher hid it at the start" (
+  plan: Upright,
+  at_start: (Left, Girth),
+  clothes: Shirt,
+) {
+  set_time_limit(120s)
+  expect_found_later(plan, at_start, clothes)
+}
+
+test "and its edge isn't taken for a head because her shirt passed for the board there" {
+  plan = Plan { cut: :left, offset: 1, thickness: 18, finish: :black, is_dim: false }
+  expect_found_later(plan, (21, 30), :white)
 }
 
 test "a leaf that she hid at the start isn't part of the seams on its two sides" {

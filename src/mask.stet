@@ -105,6 +105,10 @@ pub fn Mask.has(self, cell: Cell) -> Bool {
     and (@words[cell.y * @stride() + cell.x / 64] >> (cell.x % 64)) & 1 == 1
 }
 
+pub fn Mask.has_all(self, run: Run) -> Bool {
+  every x in run.start..run.end { @has(Cell { x, y: run.y }) }
+}
+
 pub fn Mask.is_empty(self) -> Bool { @words.all(word => word == 0) }
 
 pub simd fn Mask.count(self) -> Int { @words.sum(word => word.count_ones()) }

@@ -5,7 +5,7 @@
 // mistake. To accept an erasure, faint edges count too, since they may be someone in white. The
 // regions on the two sides of a seam are then judged as one.
 import ./bitmap { Bitmap, cell_of, cell_size }
-import ./figures { Figures }
+import ./figures { Figures, Fittings }
 import ./grid { Grid }
 import ./levels { Edges }
 import ./mask { Mask, Spot, change_items }
@@ -136,6 +136,9 @@ pub fn Viewer.look(edit self, layers: Layers, ink: Bitmap) -> View {
     .union(sure_regions.intersection(leaves.spanning))
     .grown(1)
 
+  // A shirt on one side of a seam can put the blank leaf on the other in doubt.
+  unchanged_leaves = leaves.out_of_step.grown(1).intersection(cells.familiar)
+
   // A shirt may have been taken for the board in a seam's place. The seam isn't hiding anything.
   seams = @seams.follow(sure_regions, cells.lines, leaves.links)
   change_items(edit @remembered, seams.without(board).without(patterned), _ => 0)
@@ -144,8 +147,14 @@ pub fn Viewer.look(edit self, layers: Layers, ink: Bitmap) -> View {
   clothes = with_outer_stripes(patterned.intersection(known).without(board), @figures.fixtures())
 
   // An arm that reaches across a seam is still joined to its body.
-  doubtful = @seams.known().without(seams).union(known).union(split).without(sure_board)
-  cover = @figures.follow(known.without(board), doubtful, marked)
+  all_seams = @seams.known().without(known)
+  fittings = Fittings {
+    cells: unchanged_leaves.union(all_seams),
+    blocked: all_seams.without(seams),
+  }
+
+  doubtful = split.union(known).union(fittings.blocked).without(sure_board)
+  cover = @figures.follow(known.without(board), doubtful, fittings, marked)
   clear = board.without(cover.attached)
   @last_marks = layers.dark.inside(clear)
   shade = cover.shade.without(@near_new_marks(ink)).union(clothes)

@@ -1,7 +1,7 @@
 // Follows the large things that hide the board, and works out what else they may be hiding.
 import ./grid { Grid, mask_if }
 import ./bitmap { cell_size }
-import ./regions { regions_of }
+import ./regions { Region, regions_of }
 import ./strokes { Pen }
 
 pub type Figures {
@@ -34,8 +34,16 @@ pub data Cover {
 }
 
 // `hidden` is the cells that were once seen to be board, and plainly aren't now. `doubtful` also
-// has those behind a faint edge. `marks` counts each cell's dark pixels.
-pub fn Figures.follow(edit self, hidden: Grid, doubtful: Grid, marks: Grid) -> Cover {
+// has those behind a faint edge, and may have `fittings`, such as seams. Those are `blocked` where
+// they don't have the board on both sides. `marks` counts each cell's dark pixels.
+pub fn Figures.follow(
+  edit self,
+  hidden: Grid,
+  doubtful: Grid,
+  fittings: Grid,
+  blocked: Grid,
+  marks: Grid,
+) -> Cover {
   @hidden_for = @hidden_for.mapped(looks => looks.saturating_add(1)).intersection(doubtful)
 
   // A figure is at least 3 cells across, which leaves out a magnet.
@@ -46,16 +54,21 @@ pub fn Figures.follow(edit self, hidden: Grid, doubtful: Grid, marks: Grid) -> C
   var attached = copy cores
   for _ in 0..=@reach { attached = attached.window_max(1).intersection(leads) }
 
+  // A head that reaches a seam is taken to go on in front of it, for up to 4 cells.
+  over_seams = blocked.intersection(doubtful).intersection(hidden.window_max(4))
+  heads = hidden.union(over_seams).window_min(1).intersection(recent)
+
   // Shoulders reach about a twelfth of the frame's width past the head.
-  bodiless = cores.without(bodies(doubtful))
+  bodiless = heads.without(bodies(doubtful, fittings))
   Cover { attached, shade: extended_down(bodiless).window_max(hidden.width.ceil_div(12)) }
 }
 
-// A body is at least a third as tall as the frame.
-fn bodies(doubtful: Grid) -> Grid {
+// A body is at least a third as tall as the frame, without any of the `fittings` that it touches.
+fn bodies(doubtful: Grid, fittings: Grid) -> Grid {
   var found = Grid.filled(doubtful.width, doubtful.height, 0)
   for region in regions_of(doubtful.window_min(1)) {
-    if 3 * region.height(found.width) >= found.height { region.paint(edit found) }
+    own = Region { runs: region.runs.filter(run => fittings.items[run.start..run.end].has(0)) }
+    if own.size() > 0 and 3 * own.height(found.width) >= found.height { region.paint(edit found) }
   }
 
   found

@@ -78,7 +78,11 @@ pub fn Viewer.look(edit self, layers: Layers, ink: Bitmap) -> Sight {
   known = @remembered.mapped(level => mask_if(level > 0))
   clothes = @patterned(cells.marks).intersection(known).without(board).without(cells.fixtures)
   doubtful = known.union(split).union(@seams.known().without(seams)).without(sure_board)
-  cover = @figures.follow(known.without(board), doubtful, cells.marks)
+  familiar = cells.familiar.mapped(is_familiar => mask_if(is_familiar > 0))
+  unchanged_leaves = cells.out_of_step.window_max(1).intersection(familiar)
+  fittings = @seams.known().without(known).union(unchanged_leaves)
+  blocked = @seams.known().without(known).without(seams)
+  cover = @figures.follow(known.without(board), doubtful, fittings, blocked, cells.marks)
   clear = board.without(cover.attached)
   shade = cover.shade.without(@near_new_marks(layers, ink, clear)).union(clothes.window_max(2))
   seen = sure_board.intersection(clear).without(shade)

@@ -1,14 +1,7 @@
 # Notes
 
 ## Open questions
-- A pale shirt whose outline runs beside a thin line can pass for the board, against rule 1. That
-  happens in dim, grainy film if the line is too pale for a stroke, and with any line if the
-  exposure makes the shirt as bright as the board was. A mend would move thresholds, and none was to
-  change. Should they?
-- A pale shirt that fills a third of the first frames, alone or with a pale seam, passes for the
-  board. A seam behind it then looks like something that came later, so rule 1 wins over rule 12 on
-  that leaf. Should an edge that stays for 20 settling times become a seam, though a still teacher
-  could?
+None.
 
 ## Rules that must always hold
 1. Writing that the teacher only stands in front of is never treated as erased, on any leaf.
@@ -31,7 +24,9 @@
     erasure.
 12. Seams never stop or delay the page for a wipe of ten letters' worth, or keep wiped writing on
     later pages. That goes for any part of the board, from a 20th of the frame up, that's cut off by
-    something that's there throughout.
+    something that's there throughout. Rule 1 wins over this one, so an edge that seems to have come
+    later doesn't become a seam by staying.
+13. Standing in front of a seam gives no page. Hiding a seam, or part of its width, erases nothing.
 
 ## Other rules
 - A page's time is when its erasure was first seen, which can be some seconds after it began. The
@@ -62,7 +57,7 @@
   whole cells.
 - A seam is where the board has never been seen, so a teacher who keeps still from the first frame
   is one too. It's given up once it has been gone for as long as it was there, or for 20 settling
-  times.
+  times. A gap in a seam that still shows further along doesn't count as gone.
 - A blank leaf counts as covered if it has turned darker or brighter while the next leaf hasn't.
 - A leaf that's plainly darker or brighter than the next isn't seen bare until it has been written
   on. So its first writing doesn't count as new.

@@ -256,6 +256,53 @@ test "nor does she erase the writing beside a seam that her head touches or over
   board.expect_pages(shown, [(9, clear.strokes)])
 }
 
+// Any thinner is only a line, which cuts nothing off, and any paler is no mark.
+type Bold = Plan where it.thickness >= 11 and it.finish is :black | :gray
+
+// How much of a seam's thickness is hidden.
+type Depths = List<Thickness> where 1 <= it.size <= 3
+
+fn expect_seam_only_hidden(plan: Plan, depths: Depths, sleeve: Blending) {
+  board = Plan { ..plan, is_dim: false }.board()
+  (clear, seam) = (board.with_writing(filling(board.rest)), board.seam[0])
+  var shown = lasting(5, clear)
+  for depth in depths {
+    patch = if plan.cut is :top | :bottom {
+      Patch { ..seam, left: 70, width: 48, height: min(depth, seam.height) }
+    } else {
+      Patch { ..seam, top: 16, height: 28, width: min(depth, seam.width) }
+    }
+
+    shown += lasting(7, Scene { ..clear, in_front: [Fitting { patch, percent: sleeve }] })
+  }
+
+  shown += lasting(3, clear)
+  board.expect_pages(shown, [(shown.size, clear.strokes)])
+}
+
+test "nor does a sleeve with no outline, however much of a seam's width it hides" (
+  plan: Bold,
+  depths: Depths,
+  sleeve: Blending,
+) {
+  set_time_limit(120s)
+  expect_seam_only_hidden(plan, depths, sleeve)
+}
+
+test "nor if what it leaves of the seam has an edge that comes and goes" {
+  plan = Plan { cut: :top, offset: 6, thickness: 19, finish: :black, is_dim: false }
+  expect_seam_only_hidden(plan, [2, 10, 13], 98)
+}
+
+test "the board under a leaning seam isn't a gap in it because she stood there at the start" {
+  seam = List.filled_by(height / 3, i => between(90 - i, 3 * i, 110 - i, 3 * i + 3))
+  fittings = seam.map(patch => Fitting { patch, percent: 15 })
+  teacher = Teacher { body: between(72, 48, 112, height), clothes: :black }
+  writing: List<Patch> = [between(96, 86, 130, 88)]
+  shown = lasting(3, Scene { fittings, teacher }) + lasting(4, Scene { fittings, strokes: writing })
+  expect bitmap_of(writing).without(pages_of(shown)[0].writing).is_empty()
+}
+
 test "a narrow teacher who stands beside a seam doesn't become part of it" {
   board = Plan { cut: :left, offset: 2, thickness: 12, finish: :black, is_dim: false }.board()
   clear = board.with_writing(filling(board.rest))

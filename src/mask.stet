@@ -286,3 +286,26 @@ pub fn Mask.extended_down(take self) -> Mask {
   for i in stride..@words.size { @words[i] |= @words[i - stride] }
   self
 }
+
+// Keeps the runs that have one of those `cells`.
+pub fn Mask.rows_through(self, cells: Mask) -> Mask {
+  others = @without(cells)
+  var found = Mask.empty(@width, @height)
+  for run in @runs() {
+    if not others.has_all(run) { found.add(run) }
+  }
+
+  found
+}
+
+// The same, for stretches of one column.
+pub fn Mask.columns_through(self, cells: Mask) -> Mask {
+  stride = @stride()
+  var found = @intersection(cells)
+  for i in stride..@words.size { found.words[i] |= found.words[i - stride] & @words[i] }
+  for i in reverse stride..@words.size {
+    found.words[i - stride] |= found.words[i] & @words[i - stride]
+  }
+
+  found
+}

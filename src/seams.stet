@@ -2,9 +2,11 @@
 //
 // A seam cuts off a region just as a person's outline does. But the board has never been seen in
 // its place, and the light on one side of it keeps in step with the light on the other.
+import ./bitmap { Bitmap }
 import ./grid { Cell, Grid }
 import ./mask { Mask, change_items }
 import ./regions { Region }
+import ./strokes { Pen }
 
 pub type Seams {
   // Where the board has never been seen. A wall is in this too, and a teacher who hasn't moved yet.
@@ -12,25 +14,30 @@ pub type Seams {
   // Where there has only ever been a thick line. One that's nearly too thick for a stroke is an
   // edge in some frames and not in others.
   lines: Mask,
+  // Where writing has never been accepted, as in a seam that's too wide to be drawn.
+  solid: Mask,
   // For each cell, the looks that it has been part of a seam for, less those with the board in it.
   // So a seam outlasts a shirt that passes for the board, and a teacher is soon forgotten.
   standing: Grid,
   // How many looks there have been. Both counts stop at `patience`.
   looks: u8 = 0,
   patience: u8,
+  pen: Pen,
   // The step over each cell when the board was last seen on both sides, or 0 if it never has been.
   // The first grid has those from left to right, and the second those from top to bottom.
   steps: [Grid; 2],
 }
 
 // A seam is given up once the board has been seen in its place for `patience` looks, at most.
-pub fn Seams.new(columns: Size, rows: Size, patience: u8) -> Seams {
+pub fn Seams.new(columns: Size, rows: Size, pen: Pen, patience: u8) -> Seams {
   zeros = Grid.filled(columns, rows, 0)
   Seams {
     cells: Mask.empty(columns, rows).inverted(),
     lines: Mask.empty(columns, rows).inverted(),
+    solid: Mask.empty(columns, rows).inverted(),
     standing: zeros,
     patience,
+    pen,
     steps: [zeros, zeros],
   }
 }
@@ -244,9 +251,9 @@ pub fn Seams.follow(edit self, board: Mask, lines: Mask, links: [Link]) -> Mask 
 
   // An edge that flickers leaves a cell open now and then, so only those further in count.
   gone = @known().intersection(board.shrunk(1)).without(lines).without(between)
-  change_items(edit @standing, gone, looks => looks - 1)
   if @looks < @patience { @looks += 1 }
   (seen, so_far) = (board.grown(1), @looks)
+  change_items(edit @standing, gone.without(@gaps(seen)), looks => looks - 1)
   seams = between.intersection(@cells).without(seen)
   change_items(edit @standing, between, looks => if looks < so_far { looks + 1 } else { so_far })
   change_items(edit @standing, seams, _ => so_far)
@@ -255,4 +262,35 @@ pub fn Seams.follow(edit self, board: Mask, lines: Mask, links: [Link]) -> Mask 
   @cells = @cells.without(seen.without(@known().without(between)))
   @lines = @lines.without(seen.without(lines))
   seams
+}
+
+// Takes the cells that look like the board. Returns the stretches where a seam has gone from side
+// to side, but still shows further along. A teacher who was taken for a seam leaves none as she
+// goes.
+fn Seams.gaps(self, board: Mask) -> Mask {
+  known = @known()
+  if known.is_empty() { return known }
+  shown = known.intersection(@cells).without(board)
+  (in_rows, in_columns) = (known.rows_through(shown), known.columns_through(shown))
+  upright = Mask.of(@steps[0], step => step > 0)
+  in_upright = in_columns.without(in_rows).intersection(upright)
+  in_rows.without(in_columns).without(upright).union(in_upright).intersection(board)
+}
+
+// Takes the cells that could be written on. Returns those in which a shirt hides some of a seam.
+// What it hides hasn't been erased, and what it leaves in view isn't a stroke, however thin.
+pub fn Seams.covered(edit self, board: Mask, ink: Bitmap, faint: Bitmap) -> Mask {
+  narrowed = @gaps(board).intersection(@solid)
+  @solid = @solid.without(board).union(narrowed)
+  drawn = ink.inside(@known())
+  missing = drawn.inside(board).apart_from(faint)
+  if missing.is_empty() { return narrowed }
+  wider_than(@pen, drawn).intersection(missing).cells().union(narrowed)
+}
+
+// This tells a seam that's drawn from the writing that runs up to it.
+fn wider_than(pen: Pen, marks: Bitmap) -> Bitmap {
+  radius = pen.ceil_div(2)
+  outline = marks.spread().without(marks)
+  marks.without(outline.around(radius)).around(radius)
 }

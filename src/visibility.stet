@@ -104,7 +104,7 @@ pub fn Viewer.new(width: Size, height: Size, pen: Pen, patience: u8) -> Viewer {
     uncovered: Mask.empty(columns, rows),
     last_marks: Bitmap.empty(width, height),
     figures: Figures.new(columns, rows, pen, patience),
-    seams: Seams.new(columns, rows, patience),
+    seams: Seams.new(columns, rows, pen, patience),
     letter_radius: (2 * pen).ceil_div(cell_size),
     letter: letter_size(width, height),
   }
@@ -155,7 +155,8 @@ pub fn Viewer.look(edit self, layers: Layers, ink: Bitmap) -> View {
 
   doubtful = split.union(known).union(fittings.blocked).without(sure_board)
   cover = @figures.follow(known.without(board), doubtful, fittings, marked)
-  clear = board.without(cover.attached)
+  covered_seams = @seams.covered(board, ink, layers.faint)
+  clear = board.without(cover.attached).without(covered_seams)
   @last_marks = layers.dark.inside(clear)
   shade = cover.shade.without(@near_new_marks(ink)).union(clothes)
   seen = sure_board.intersection(clear).without(shade)

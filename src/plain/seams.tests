@@ -1,4 +1,5 @@
 // Follows what has divided the board from the start, a cell at a time.
+import ./bitmap { Bitmap }
 import ./grid { Grid, mask_if }
 import ./regions { Region }
 
@@ -7,21 +8,26 @@ pub type Seams {
   cells: Grid,
   // A mask of where there has only ever been a thick line.
   lines: Grid,
+  // A mask of where writing has never been accepted.
+  solid: Grid,
   // The looks that each cell has been part of a seam for, less those with the board in it.
   standing: Grid,
   looks: Int = 0,
   patience: u8,
+  pen: Size,
   // The last step over each cell with the board on both sides, across and then down, or else 0.
   steps: [Grid; 2],
 }
 
-pub fn Seams.new(columns: Size, rows: Size, patience: u8) -> Seams {
+pub fn Seams.new(columns: Size, rows: Size, pen: Size, patience: u8) -> Seams {
   unknown = Grid.filled(columns, rows, 0)
   Seams {
     cells: Grid.filled(columns, rows, 255),
     lines: Grid.filled(columns, rows, 255),
+    solid: Grid.filled(columns, rows, 255),
     standing: unknown,
     patience,
+    pen,
     steps: [unknown, unknown],
   }
 }
@@ -158,7 +164,7 @@ pub fn Seams.follow(edit self, board: Grid, lines: Grid, links: [Link]) -> Grid 
 
   @looks = min(@looks + 1, @patience)
   seams = between.intersection(@cells).without(board.window_max(1))
-  gone = board.window_min(1).without(lines)
+  gone = board.window_min(1).without(lines).without(@gaps(board.window_max(1)))
   for cell in 0..board.items.size {
     change = if between.items[cell] > 0 { 1 } else if gone.items[cell] > 0 { -1 } else { 0 }
     @standing.items[cell] = u8((change + @standing.items[cell]).clamp(0, @looks))
@@ -168,4 +174,50 @@ pub fn Seams.follow(edit self, board: Grid, lines: Grid, links: [Link]) -> Grid 
   @cells = @cells.without(board.window_max(1).without(@known().without(between)))
   @lines = @lines.without(board.window_max(1).without(lines))
   seams
+}
+
+// Returns a mask of the seams' cells that look like `board`, where the seam shows further along it
+// but not to either side.
+fn Seams.gaps(self, board: Grid) -> Grid {
+  known = @known()
+  shown = @cells.without(board)
+  var gaps = known.intersection(board)
+  for cell in 0..gaps.items.size {
+    if gaps.items[cell] == 0 { continue }
+    in_row = [-1, 1].any(across => leads_to(shown, known, cell, across, 0))
+    in_column = [-1, 1].any(down => leads_to(shown, known, cell, 0, down))
+    is_upright = @steps[0].items[cell] > 0
+    gaps.items[cell] = mask_if(in_column == is_upright and in_row != is_upright)
+  }
+
+  gaps
+}
+
+fn leads_to(goal: Grid, through: Grid, start: Int, across: Int, down: Int) -> Bool {
+  var x = start % goal.width, y = start / goal.width
+  while 0 <= x < goal.width and 0 <= y < goal.height and through.row(y)[x] > 0 {
+    if goal.row(y)[x] > 0 { return true }
+    (x, y) = (x + across, y + down)
+  }
+
+  false
+}
+
+// Returns a mask of the cells of `board` in which a shirt hides some of a seam.
+pub fn Seams.covered(edit self, board: Grid, ink: Bitmap, near_marks: Bitmap) -> Grid {
+  narrowed = @gaps(board).intersection(@solid)
+  @solid = @solid.without(board.without(narrowed))
+  drawn = ink.intersection(Bitmap.of_cells(@known(), ink.height))
+  missing = wider_than(@pen, drawn).without(near_marks)
+  missing.count_by_cell().mapped(count => mask_if(count > 0)).intersection(board).union(narrowed)
+}
+
+// The spare pixels that fill out the last cells count as unmarked.
+fn wider_than(pen: Size, marks: Bitmap) -> Bitmap {
+  (radius, size) = (pen.ceil_div(2), marks.bytes.size)
+  var whole = Bitmap.empty(8 * marks.columns, marks.height.round_up(8))
+  whole.bytes[..size].copy_from(marks.bytes)
+  rest = Bitmap { ..whole, bytes: whole.bytes.map(byte => ~byte) }
+  wide = whole.without(rest.around(radius)).around(radius)
+  Bitmap { ..marks, bytes: wide.bytes[..size] }
 }

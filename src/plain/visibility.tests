@@ -46,7 +46,7 @@ pub fn Viewer.new(width: Size, height: Size, pen: Pen, patience: u8) -> Viewer {
     uncovered: Grid.filled(columns, rows, 0),
     last_marks: Bitmap.empty(width, height),
     figures: Figures.new(columns, rows, pen, patience),
-    seams: Seams.new(columns, rows, patience),
+    seams: Seams.new(columns, rows, pen, patience),
     letter_radius: (2 * pen).ceil_div(cell_size),
     letter: letter_size(width, height),
   }
@@ -83,7 +83,7 @@ pub fn Viewer.look(edit self, layers: Layers, ink: Bitmap) -> Sight {
   fittings = @seams.known().without(known).union(unchanged_leaves)
   blocked = @seams.known().without(known).without(seams)
   cover = @figures.follow(known.without(board), doubtful, fittings, blocked, cells.marks)
-  clear = board.without(cover.attached)
+  clear = board.without(cover.attached).without(@seams.covered(board, ink, near_marks))
   shade = cover.shade.without(@near_new_marks(layers, ink, clear)).union(clothes.window_max(2))
   seen = sure_board.intersection(clear).without(shade)
   flat = plain.steep().window_max(1).mapped(is_near => ~is_near).window_max(1)

@@ -492,3 +492,61 @@ test "a pale shirt that hides part of a seam gives no page" with scenarios {
   page = Saved { second: 8, black: seam[0].patches + writing }
   expect_pages_from(input, 200, "--settle 1s", [page], height: 112)
 }
+
+// The boards below are 112 by 80 pixels. Something comes after 3 seconds, and stays for at least 24
+// settling times.
+const explained: List<Patch> = [56, 64, 72].map(top => between(18, top, 38, top + 2))
+const further_right: List<Patch> = three_lines(84, 14, 20)
+const explaining: List<Coat> = in_pale_shirt(between(18, 2, 42, 22), between(4, 22, 54, 80))
+
+fn expect_stay(pictures: [(Size, List<Coat>)], pages: [(Int, List<Patch>)]) {
+  saved = pages.map(((second, black)) => Saved { second, black })
+  expect_pages_from(painted(112, 80, pictures), 112, "--settle 1s", saved, height: 80)
+}
+
+test "a teacher in a pale shirt who stays gives no page, with or without a seam" with scenarios {
+  seam = List.filled(each(0, 1), between(62, 0, 74, 80))
+  blank: List<Coat> = [Coat { level: 60, patches: seam }]
+  written = blank + inked(explained)
+  expect_stay(
+    [(1, blank), (2, written), (24, written + explaining), (2, written)],
+    [(29, seam + explained)],
+  )
+}
+
+test "what's behind her is on both pages if the other half is wiped" with scenarios {
+  (first, second) = (explained + further_right, explained + three_lines(84, 20, 20))
+  expect_stay(
+    [
+      (1, []),
+      (2, inked(first)),
+      (24, inked(first) + explaining),
+      (2, explaining),
+      (2, inked(second) + explaining),
+    ],
+    [(27, first), (31, second)],
+  )
+}
+
+test "what has gone from behind her gets its page when she leaves" with scenarios {
+  expect_stay(
+    [(1, []), (2, inked(explained)), (24, explaining), (2, []), (2, inked(further_right))],
+    [(27, explained), (31, further_right)],
+  )
+}
+
+test "writing that's wiped under a new shadow, or below a card, gets its page" with scenarios {
+  shadow = Coat { level: 109, patches: [between(0, 0, 64, 80)] }
+  card = Coat { level: 40, patches: [between(18, 2, 42, 22)] }
+  (thing, level) = each((shadow, u8(43)), (card, u8(48)))
+  expect_stay(
+    [
+      (1, []),
+      (2, inked(explained)),
+      (24, [thing, Coat { level, patches: explained }]),
+      (2, [thing]),
+      (2, inked(further_right) + [thing]),
+    ],
+    [(27, explained), (31, further_right)],
+  )
+}

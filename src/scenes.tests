@@ -5,7 +5,7 @@ import ./conversions { packed }
 import ./lesson { Lesson, Settings }
 import ./notebook { Page, Percent }
 import ./plain/bitmap as plain
-import ./rate { Rate }
+import ./rate { Rate, Span }
 import ./strokes { Layers, Pen, Separator }
 
 pub const width = 192
@@ -193,14 +193,15 @@ pub fn separate(pixels: [u8], across: Size, down: Size, widest: Pen) -> Layers {
 
 pub fn lasting(frames: Size, scene: Scene) -> List<Scene> { List.filled(frames, scene) }
 
-// Unless another rate is given, the settling time is three frames.
+// Unless another rate or time is given, the settling time is three frames.
 pub fn pages_of(
   shown: [Scene],
   frames_per_second: u32 = 1,
   substantial: Percent = 15,
+  settling_time: Span = 3s,
 ) -> List<Page> {
   rate = Rate { frames: frames_per_second, seconds: 1 }
-  settings = Settings { rate, settling_time: 3s, substantial, pen: pen }
+  settings = Settings { rate, settling_time, substantial, pen: pen }
   var lesson = Lesson.new(width, height, settings), pages = List<Page>()
   for frame, scene in shown {
     if not settings.looks_at(frame) { continue }

@@ -1,0 +1,193 @@
+// The rules in NOTES.md, tried on whole lessons in which something comes and stays.
+import ./scenes {
+  Blending, Clothes, Fitting, Patch, Ruling, Scene, Teacher, between, bitmap_of, dashes,
+  head_and_shirt, height, lasting, pages_of, shifted, teacher_at,
+}
+
+// How many frames the settling time has.
+type Settling = Int where 1 <= it <= 3
+
+// After 20 settling times, a thing is taken for a fixture.
+const long = 24
+
+const lines: List<Patch> = [56, 68, 80].map(top => between(34, top, 62, top + 2))
+const far_off: List<Patch> = shifted(lines, 120, -40)
+
+// Takes each scene and each page's writing, with times that are counted in settling times.
+fn expect_pages(settling: Settling, stretches: [(Size, Scene)], expected: [(Int, List<Patch>)]) {
+  shown = stretches.flat_map(((length, scene)) => lasting(length * settling, scene))
+  pages = pages_of(shown, settling_time: Duration.from_seconds(settling))
+  expect pages.map(page => page.frame) == expected.map(page => page.0 * settling)
+  for i, page in pages {
+    expect page.writing == bitmap_of(expected[i].1)
+    expect page.corrected.is_empty()
+  }
+}
+
+// The board is in view, and then `covered`. It has to give one page, with all that's on it.
+fn expect_nothing_erased(settling: Settling, clear: Scene, covered: [(Size, Scene)], leaves: Bool) {
+  var stretches: List<(Size, Scene)> = [(2, clear)]
+  stretches.extend(covered)
+  if leaves { stretches.push((1, clear)) }
+  expect_pages(settling, stretches, [(stretches.sum(stretch => stretch.0), clear.strokes)])
+}
+
+type Left = Int where 16 <= it <= 116
+type Top = Int where 16 <= it <= 40
+
+test "a teacher of whom only the head shows erases nothing, however long she stays" (
+  settling: Settling,
+  ruling: Ruling,
+  left: Left,
+  shirt: Blending,
+  leaves: Bool,
+) {
+  set_time_limit(120s)
+  clear = Scene { strokes: ruling.lines() + dashes(40) }
+  covered = Scene { ..clear, in_front: head_and_shirt(left, 0, shirt) }
+  expect_nothing_erased(settling, clear, [(long, covered)], leaves)
+}
+
+// How far she has moved by, and for how many settling times.
+type Sway = Int where -9 <= it <= 9
+type Wait = Int where 1 <= it <= long
+type Sways = List<(Sway, Wait)> where 1 <= it.size <= 3
+
+test "nor does she if she sways" (settling: Settling, left: Left, sways: Sways) {
+  set_time_limit(120s)
+  clear = Scene { strokes: dashes(40) }
+  var covered: List<(Size, Scene)> = [
+    (long, Scene { ..clear, in_front: head_and_shirt(left, 0, 100) }),
+  ]
+  for (sway, wait) in sways {
+    covered.push((wait, Scene { ..clear, in_front: head_and_shirt(left + sway, 0, 100) }))
+  }
+
+  expect_nothing_erased(settling, clear, covered, false)
+}
+
+test "nor if she has hidden nothing, and then sways over the ends of the lines" {
+  set_time_limit(120s)
+  clear = Scene { strokes: shifted(lines, each(0..8), 0) }
+  end = clear.strokes[0].left + clear.strokes[0].width
+  covered = [0, 3].map(
+    sway => (Size(long), Scene { ..clear, in_front: head_and_shirt(end - sway, 0, 100) })
+  )
+  expect_nothing_erased(1, clear, covered, false)
+}
+
+test "nor does one with an outline, even if the exposure makes her as bright as the board was" (
+  settling: Settling,
+  at: (Left, Top),
+  leaves: Bool,
+) {
+  set_time_limit(120s)
+  clothes = each(Clothes.gray, Clothes.pale, Clothes.white)
+  clear = Scene { strokes: dashes(40) }
+  teacher = Teacher { body: between(at.0, at.1, at.0 + 60, height), clothes }
+  covered = Scene { ..clear, teacher }
+  exposed = Scene { ..covered, exposure: min(10_000 / clothes.cloth, 120) }
+  expect_nothing_erased(settling, clear, [(1, covered), (long, exposed)], leaves)
+}
+
+test "nor one whose outline runs beside a ruled line" {
+  set_time_limit(120s)
+  clear = Scene { strokes: Ruling.squared.lines() }
+  teacher = Teacher { body: between(66, 20, 126, height), clothes: :pale }
+  expect_nothing_erased(each(1, 3), clear, [(long, Scene { ..clear, teacher })], each(false, true))
+}
+
+test "nor one whose last stripe is as bright as the board" {
+  set_time_limit(120s)
+  clear = Scene { strokes: dashes(1) + [between(52, 30, 54, 60)] }
+  last_stripe = Fitting { patch: between(52, 0, 64, height), percent: 100 }
+  covered = Scene { ..clear, in_front: [last_stripe], teacher: teacher_at(64, :sailor) }
+  expect_nothing_erased(each(1, 3), clear, [(long, covered)], each(false, true))
+}
+
+test "nor one who fills a leaf" {
+  set_time_limit(120s)
+  clear = Scene {
+    strokes: lines,
+    fittings: [Fitting { patch: between(70, 0, 90, height), percent: 15 }],
+  }
+
+  covered = Scene { ..clear, teacher: Teacher { body: between(0, 0, 70, height), clothes: :pale } }
+  expect_nothing_erased(each(1, 3), clear, [(long, Scene { ..covered, exposure: 108 })], true)
+}
+
+// Her button is taken for writing.
+test "nor one who is close to the camera" {
+  set_time_limit(120s)
+  clear = Scene { strokes: shifted(lines, 40, 0) }
+  teacher = Teacher { body: between(0, 0, 120, height), clothes: :white, has_button: true }
+  expect_pages(
+    each(1, 3),
+    [(2, clear), (long, Scene { ..clear, teacher })],
+    [(2 + long, clear.strokes + [between(28, 44, 33, 49)])],
+  )
+}
+
+// Something that comes, and leaves `lines` in view.
+type Fixture = card | shadow
+
+fn Fixture.with_writing(self, strokes: [Patch]) -> Scene {
+  match self {
+    :card => Scene { strokes, in_front: [Fitting { patch: between(36, 0, 60, 20), percent: 30 }] }
+    :shadow => Scene {
+      strokes,
+      fittings: [Fitting { patch: between(0, 0, 112, height), percent: 90 }],
+    }
+  }
+}
+
+test "what has been in view since a thing came is seen to be wiped, even behind someone's back" (
+  settling: Settling,
+  thing: Fixture,
+  wait: Wait,
+  is_hidden: Bool,
+) {
+  set_time_limit(120s)
+  wiped = thing.with_writing([])
+  teacher = Teacher { body: between(24, 40, 76, height), clothes: :black }
+  in_view = 2 + wait + Int(is_hidden)
+
+  // A card may be a head, until it's a fixture.
+  seen = if thing is :card { max(in_view, 22) } else { in_view }
+  expect_pages(
+    settling,
+    [
+      (2, Scene { strokes: lines }),
+      (wait, thing.with_writing(lines)),
+      (1, if is_hidden { Scene { ..wiped, teacher } } else { wiped }),
+      (long + 1 - wait, wiped),
+      (1, thing.with_writing(far_off)),
+    ],
+    [(seen, lines), (long + 5, far_off)],
+  )
+}
+
+test "what's wiped just as it comes is seen to have gone when the place is written on again" {
+  set_time_limit(120s)
+  (thing, next) = (each(Fixture.all), shifted(lines, 0, 4))
+  expect_pages(
+    each(1, 3),
+    [(2, Scene { strokes: lines }), (long, thing.with_writing([])), (2, thing.with_writing(next))],
+    [(2 + long, lines), (4 + long, next)],
+  )
+}
+
+test "and what stayed in view beside that is still seen to be wiped" {
+  set_time_limit(120s)
+  thing = each(Fixture.all)
+  expect_pages(
+    each(1, 3),
+    [
+      (2, Scene { strokes: lines }),
+      (long, thing.with_writing(lines[1..])),
+      (2, thing.with_writing([])),
+      (1, thing.with_writing(far_off)),
+    ],
+    [(2 + long, lines), (5 + long, lines[..1] + far_off)],
+  )
+}

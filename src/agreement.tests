@@ -128,6 +128,22 @@ table Outline | least_width: Int | widths: Int | heights: Int {
 
 type SeamCount = Int where 0 <= it <= 3
 
+type Pause = Int where 1 <= it < 12
+
+test "they agree if a film stops for long enough for its shapes to become fixtures" (
+  pause: Pause,
+  seams: SeamCount,
+  seed: u32,
+) {
+  set_time_limit(120s)
+  var rng = random.new(seed)
+  (width, height) = (100 + rng.below(100), 80 + rng.below(80))
+  film = any_film(width, height, seams, edit rng)
+  rate = Rate { frames: 1, seconds: 1 }
+  settings = Settings { rate, settling_time: 1s, substantial: 15, pen: scenes.pen }
+  compare(width, height, settings, film[..pause] + List.filled(22, film[pause]) + film[pause..])
+}
+
 test "they agree on any film, of any size and with any settings" (
   outline: Outline,
   seams: SeamCount,

@@ -31,6 +31,8 @@ pub data Cover {
   // What's near or below a head or a hand that has no body. Its shirt must be just as bright as
   // the board.
   shade: Mask,
+  // The middle of each such head, even if it has become a fixture and casts no shade.
+  heads: Mask,
 }
 
 // The parts of the board that can be in doubt with nobody in front of them, such as its seams.
@@ -62,12 +64,19 @@ pub fn Figures.follow(
 
   // A head that reaches a seam is taken to go on in front of it, for up to 4 cells.
   over_seams = hidden.grown(4).intersection(fittings.blocked).intersection(doubtful)
-  heads = over_seams.union(hidden).shrunk(1).intersection(recent)
-
-  // Shoulders reach about a twelfth of the frame's width past the head.
+  heads = over_seams.union(hidden).shrunk(1).intersection(doubtful)
   bodiless = heads.without(bodies(doubtful, fittings.cells))
-  Cover { attached, shade: bodiless.extended_down().grown(hidden.width.ceil_div(12)) }
+  Cover { attached, shade: under_heads(recent.intersection(bodiless)), heads: bodiless }
 }
+
+// Shoulders reach about a twelfth of the frame's width past the head.
+pub fn under_heads(take heads: Mask) -> Mask {
+  shoulder = heads.width.ceil_div(12)
+  heads.extended_down().grown(shoulder)
+}
+
+// The last stripe of a shirt can be as bright as the board, and then it has no outline.
+pub fn beside_stripes(take pattern: Mask) -> Mask { pattern.grown(2) }
 
 // A body is at least a third as tall as the frame, without any of the `fittings` that it touches.
 fn bodies(doubtful: Mask, fittings: Mask) -> Mask {

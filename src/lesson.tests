@@ -50,7 +50,8 @@ test "but what's wiped beside stripes that stay for 20 settling times is seen to
   set_time_limit(120s)
   (line, poster) = (Patch { left: 52, top: 30, width: 2, height: 30 }, teacher_at(64, :sailor))
   shown = lasting(3, Scene { strokes: dashes(1) + [line] })
-    + lasting(66, Scene { strokes: dashes(1), teacher: poster })
+    + lasting(1, Scene { strokes: dashes(1) + [line], teacher: poster })
+    + lasting(65, Scene { strokes: dashes(1), teacher: poster })
   expect pages_of(shown) == [page_showing(64, dashes(1) + [line])]
 }
 

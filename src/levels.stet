@@ -85,6 +85,9 @@ pub data Edges {
   split: Mask,
 }
 
+// The cells at or beside an edge of any kind.
+pub fn Edges.near_any(self) -> Mask { @far_from_plain.inverted().union(@near_faint).union(@split) }
+
 // Faint and split edges are looked for in the `smooth` backdrop.
 pub simd fn Edges.of(plain: Levels, smooth: Levels) -> Edges {
   simd512.enable()

@@ -5,8 +5,9 @@
 // mistake. To accept an erasure, faint edges count too, since they may be someone in white. The
 // regions on the two sides of a seam are then judged as one.
 import ./bitmap { Bitmap, cell_of, cell_size }
-import ./figures { Figures, Fittings }
+import ./figures { Figures, Fittings, beside_stripes }
 import ./grid { Grid }
+import ./hiding { Hiding, Things }
 import ./levels { Edges }
 import ./mask { Mask, Spot, change_items }
 import ./regions { Region, joined, regions_of }
@@ -89,7 +90,10 @@ pub type Viewer {
   pub readonly uncovered: Mask,
   // The dark pixels that were in clear view in the last frame.
   last_marks: Bitmap,
+  // Those of them that hadn't settled yet.
+  new_marks: Bitmap,
   figures: Figures,
+  hiding: Hiding,
   seams: Seams,
   // About how many cells a letter reaches from its middle.
   letter_radius: Size,
@@ -103,7 +107,9 @@ pub fn Viewer.new(width: Size, height: Size, pen: Pen, patience: u8) -> Viewer {
     remembered: Grid.filled(columns, rows, 0),
     uncovered: Mask.empty(columns, rows),
     last_marks: Bitmap.empty(width, height),
+    new_marks: Bitmap.empty(width, height),
     figures: Figures.new(columns, rows, pen, patience),
+    hiding: Hiding.new(columns, rows),
     seams: Seams.new(columns, rows, pen, patience),
     letter_radius: (2 * pen).ceil_div(cell_size),
     letter: letter_size(width, height),
@@ -144,7 +150,9 @@ pub fn Viewer.look(edit self, layers: Layers, ink: Bitmap) -> View {
   change_items(edit @remembered, seams.without(board).without(patterned), _ => 0)
 
   known = Mask.of(@remembered, was => was > 0)
-  clothes = with_outer_stripes(patterned.intersection(known).without(board), @figures.fixtures())
+  hidden = known.without(board)
+  stripes = patterned.intersection(hidden)
+  clothes = beside_stripes(stripes.without(@figures.fixtures()))
 
   // An arm that reaches across a seam is still joined to its body.
   all_seams = @seams.known().without(known)
@@ -154,11 +162,22 @@ pub fn Viewer.look(edit self, layers: Layers, ink: Bitmap) -> View {
   }
 
   doubtful = split.union(known).union(fittings.blocked).without(sure_board)
-  cover = @figures.follow(known.without(board), doubtful, fittings, marked)
+  cover = @figures.follow(hidden, doubtful, fittings, marked)
   covered_seams = @seams.covered(board, ink, layers.faint)
   clear = board.without(cover.attached).without(covered_seams)
-  @last_marks = layers.dark.inside(clear)
-  shade = cover.shade.without(@near_new_marks(ink)).union(clothes)
+  @follow_marks(layers.dark.inside(clear), ink)
+
+  // A fixture casts no shade, but what went out of sight as it came is still behind it.
+  behind = @hiding.follow(ink, layers.faint, Things {
+    hidden,
+    doubtful,
+    outlines: edges.near_any().union(leaves.out_of_step),
+    blank: surely_open.intersection(board),
+    heads: cover.heads,
+    stripes,
+  })
+
+  shade = cover.shade.union(behind).without(@place_of(@new_marks)).union(clothes)
   seen = sure_board.intersection(clear).without(shade)
   brighter = Mask.of_pairs(level, @remembered, (now, was) => 4 * u16(was) < 3 * u16(now))
   @uncovered = brighter.intersection(known).intersection(clear)
@@ -196,16 +215,17 @@ fn Viewer.patterned(self, dark: Bitmap) -> Mask {
   dark.cells_with(22).shrunk(@letter_radius).grown(@letter_radius + 1)
 }
 
-// The last stripe of a shirt can be as bright as the board, and then it has no outline. So nothing
-// is taken for gone beside a pattern that hides the board, until that's found to be a fixture.
-fn with_outer_stripes(take pattern: Mask, fixtures: Mask) -> Mask {
-  pattern.without(fixtures).grown(2)
+// Takes a frame's dark pixels that are in clear view.
+fn Viewer.follow_marks(edit self, take marks: Bitmap, ink: Bitmap) {
+  @hiding.write_over(@place_of(@new_marks.intersection(ink)))
+  @new_marks = marks.without(ink)
+  @last_marks = marks
 }
 
 // New writing shows that the board is in view there. So what it replaced is seen to be erased by
 // the time that it settles, and the two don't end up on top of each other.
-fn Viewer.near_new_marks(self, ink: Bitmap) -> Mask {
-  @last_marks.without(ink).cells_with(8).grown(@letter_radius)
+fn Viewer.place_of(self, new_marks: Bitmap) -> Mask {
+  new_marks.cells_with(8).grown(@letter_radius)
 }
 
 // What's added up over a region's cells to judge it.

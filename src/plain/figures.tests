@@ -24,13 +24,15 @@ pub fn Figures.new(columns: Size, rows: Size, pen: Pen, patience: u8) -> Figures
 // The cells that have been hidden for too long for it to be by a person.
 pub fn Figures.fixtures(self) -> Grid { @hidden_for.mapped(looks => mask_if(looks > @patience)) }
 
-// Both are masks of cells.
+// These are masks of cells.
 pub data Cover {
   // Each figure, and the marks that lead up to it, which may be its fingers, pen or hair.
   attached: Grid,
   // What's near or below a head or a hand that has no body. Its shirt must be just as bright as
   // the board.
   shade: Grid,
+  // The middle of each such head, however long it has been there.
+  heads: Grid,
 }
 
 // `hidden` is the cells that were once seen to be board, and plainly aren't now. `doubtful` also
@@ -56,11 +58,14 @@ pub fn Figures.follow(
 
   // A head that reaches a seam is taken to go on in front of it, for up to 4 cells.
   over_seams = blocked.intersection(doubtful).intersection(hidden.window_max(4))
-  heads = hidden.union(over_seams).window_min(1).intersection(recent)
-
-  // Shoulders reach about a twelfth of the frame's width past the head.
+  heads = hidden.union(over_seams).window_min(1).intersection(doubtful)
   bodiless = heads.without(bodies(doubtful, fittings))
-  Cover { attached, shade: extended_down(bodiless).window_max(hidden.width.ceil_div(12)) }
+  Cover { attached, shade: under_heads(bodiless.intersection(recent)), heads: bodiless }
+}
+
+// Shoulders reach about a twelfth of the frame's width past the head.
+pub fn under_heads(heads: Grid) -> Grid {
+  extended_down(heads).window_max(heads.width.ceil_div(12))
 }
 
 // A body is at least a third as tall as the frame, without any of the `fittings` that it touches.

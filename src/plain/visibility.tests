@@ -7,6 +7,7 @@
 import ./bitmap { Bitmap, cell_size }
 import ./figures { Figures }
 import ./grid { Grid, mask_if }
+import ./hiding { Hiding, Things }
 import ./levels { Levels }
 import ./regions { Region, regions_of }
 import ./seams { Link, Seams, links_between, margins }
@@ -31,7 +32,9 @@ pub type Viewer {
   pub readonly uncovered: Grid,
   // The dark pixels that were in clear view in the last frame.
   last_marks: Bitmap,
+  last_ink: Bitmap,
   figures: Figures,
+  hiding: Hiding,
   seams: Seams,
   // About how many cells a letter reaches from its middle.
   letter_radius: Size,
@@ -45,7 +48,9 @@ pub fn Viewer.new(width: Size, height: Size, pen: Pen, patience: u8) -> Viewer {
     remembered: Grid.filled(columns, rows, 0),
     uncovered: Grid.filled(columns, rows, 0),
     last_marks: Bitmap.empty(width, height),
+    last_ink: Bitmap.empty(width, height),
     figures: Figures.new(columns, rows, pen, patience),
+    hiding: Hiding.new(columns, rows),
     seams: Seams.new(columns, rows, pen, patience),
     letter_radius: (2 * pen).ceil_div(cell_size),
     letter: letter_size(width, height),
@@ -84,7 +89,23 @@ pub fn Viewer.look(edit self, layers: Layers, ink: Bitmap) -> Sight {
   blocked = @seams.known().without(known).without(seams)
   cover = @figures.follow(known.without(board), doubtful, fittings, blocked, cells.marks)
   clear = board.without(cover.attached).without(@seams.covered(board, ink, near_marks))
-  shade = cover.shade.without(@near_new_marks(layers, ink, clear)).union(clothes.window_max(2))
+  settled = @place_of(@last_marks.intersection(ink).without(@last_ink))
+  @last_ink = ink
+  behind = @hiding.follow(ink, layers.faint, settled, Things {
+    hidden: known.without(board),
+    doubtful,
+    outlines: plain.far_from_edges()
+      .mapped(is_far => ~is_far)
+      .union(smooth.near_faint_edges())
+      .union(smooth.split_edges())
+      .union(cells.out_of_step),
+    blank: surely_open.intersection(board),
+    heads: cover.heads,
+    stripes: @patterned(cells.marks).intersection(known).without(board),
+  })
+
+  new_marks = layers.dark.without(ink).intersection(Bitmap.of_cells(clear, ink.height))
+  shade = cover.shade.union(behind).without(@place_of(new_marks)).union(clothes.window_max(2))
   seen = sure_board.intersection(clear).without(shade)
   flat = plain.steep().window_max(1).mapped(is_near => ~is_near).window_max(1)
   (seams_in_view, level_margins) = margins(links, sure_regions, flat)
@@ -132,9 +153,8 @@ fn Viewer.patterned(self, marks: Grid) -> Grid {
 
 // New writing shows that the board is in view there. So what it replaced is seen to be erased by
 // the time that it settles, and the two don't end up on top of each other.
-fn Viewer.near_new_marks(self, layers: Layers, ink: Bitmap, clear: Grid) -> Grid {
-  counts = layers.dark.without(ink).count_by_cell().intersection(clear)
-  counts.mapped(count => mask_if(count >= 8)).window_max(@letter_radius)
+fn Viewer.place_of(self, new_marks: Bitmap) -> Grid {
+  new_marks.count_by_cell().mapped(count => mask_if(count >= 8)).window_max(@letter_radius)
 }
 
 // A number for each cell, which is added up to judge a region.

@@ -1,0 +1,139 @@
+// Keeps writing covered for as long as the thing that hid it stays.
+//
+// A still teacher can't be told from a poster, so it's the order of events that counts. Writing
+// isn't behind a thing if it has been in sight since that thing came, or last moved.
+import ./bitmap { Bitmap }
+import ./figures { beside_stripes, under_heads }
+import ./grid { Cell }
+import ./mask { Mask }
+import ./regions { regions_of }
+
+pub type Hiding {
+  // The cells with writing that's out of sight.
+  missing: Onsets,
+  // Those of them where new writing has settled since.
+  written_over: Mask,
+  hidden: Onsets,
+  outlines: Onsets,
+  // The heads that have writing behind their shirts. They stay heads if a body comes beside them.
+  heads: Mask,
+}
+
+pub fn Hiding.new(columns: Size, rows: Size) -> Hiding {
+  empty = Mask.empty(columns, rows)
+  Hiding {
+    missing: Onsets.new(columns, rows),
+    written_over: empty,
+    hidden: Onsets.new(columns, rows),
+    outlines: Onsets.new(columns, rows),
+    heads: empty,
+  }
+}
+
+// What a frame shows in front of the board.
+pub data Things {
+  // The cells that plainly aren't the board, and those that may not be.
+  hidden: read Mask,
+  doubtful: read Mask,
+  // The cells at any edge, however faint, or on a leaf that's out of step with the next.
+  outlines: Mask,
+  // The cells that are about as pale as the board, with no edge near them.
+  blank: Mask,
+  // These may each be part of someone whose shirt doesn't show.
+  heads: read Mask,
+  stripes: read Mask,
+}
+
+// Takes the cells around the writing that has settled since the last frame.
+pub fn Hiding.write_over(edit self, cells: Mask) {
+  @written_over = @written_over.union(cells).intersection(@missing.cells)
+}
+
+// Takes the writing that's known, and a frame's marks. Returns the cells whose writing is behind
+// one of the things.
+pub fn Hiding.follow(edit self, ink: Bitmap, faint: Bitmap, things: Things) -> Mask {
+  gone = ink.apart_from(faint)
+  @missing.follow(gone.cells())
+
+  // A poster or a shadow doesn't come anew each time that someone walks past it. Her outline drowns
+  // fainter ones for two cells around.
+  @hidden.follow(@hidden.cells.intersection(things.doubtful).union(things.hidden))
+  @outlines.follow(things.doubtful.grown(2).intersection(@outlines.cells).union(things.outlines))
+
+  all_heads = @heads.intersection(things.hidden).union(things.heads)
+  heads = @blame(all_heads, things, cells => under_heads(cells))
+  stripes = @blame(things.stripes, things, cells => beside_stripes(cells))
+  @heads = heads.hiders
+  heads.behind.union(stripes.behind)
+}
+
+data Blame {
+  // The cells whose writing hasn't been in sight since a thing that can reach them came.
+  behind: Mask,
+  // The things with such writing in blank cells, and not just at their own edges.
+  hiders: Mask,
+}
+
+// Each region of `cells` is a thing, and `reach` gives the cells that it may be hiding.
+fn Hiding.blame(self, cells: Mask, things: Things, reach: fn(Mask) -> Mask) -> Blame {
+  missing = reach(cells).intersection(@missing.cells).without(@written_over)
+  var behind = Mask.empty(cells.width, cells.height), hiders = copy behind
+  if missing.is_empty() { return Blame { behind, hiders } }
+  for region in regions_of(cells) {
+    var thing = Mask.empty(cells.width, cells.height)
+    region.paint(edit thing)
+    in_reach = reach(thing).intersection(missing)
+    writing = @missing.begun_by(@last_move(thing, things), in_reach)
+    behind = behind.union(writing)
+    if not writing.intersection(things.blank).is_empty() { region.paint(edit hiders) }
+  }
+
+  Blame { behind, hiders }
+}
+
+// Returns the look in which the newest part of the thing, or of its outline, came.
+fn Hiding.last_move(self, take thing: Mask, things: Things) -> Size {
+  around = thing.grown(1)
+  max(
+    @hidden.latest(around.intersection(things.hidden)),
+    @outlines.latest(around.intersection(things.outlines)),
+  )
+}
+
+// A set of cells that changes with each look, and the look since which each has been in it.
+type Onsets { cells: Mask, since: List<Size>, looks: Size = 0 }
+
+fn Onsets.new(columns: Size, rows: Size) -> Onsets {
+  Onsets { cells: Mask.empty(columns, rows), since: List.filled(columns * rows, 0) }
+}
+
+fn Onsets.follow(edit self, take cells: Mask) {
+  @looks += 1
+  for run in cells.without(@cells).runs() {
+    @since.chunk(run.y, cells.width)[run.start..run.end].fill(@looks)
+  }
+
+  @cells = cells
+}
+
+// Takes some of its cells. Returns the look in which the last came, or 0 if there are none.
+fn Onsets.latest(self, among: Mask) -> Size {
+  var latest: Size = 0
+  for run in among.runs() {
+    for look in @since.chunk(run.y, among.width)[run.start..run.end] { latest = max(latest, look) }
+  }
+
+  latest
+}
+
+// Takes some of its cells, and returns those that came no later than `look`.
+fn Onsets.begun_by(self, look: Size, among: Mask) -> Mask {
+  var found = Mask.empty(among.width, among.height)
+  for run in among.runs() {
+    for x in run.start..run.end {
+      if @since[run.y * among.width + x] <= look { found.add_cell(Cell { x, y: run.y }) }
+    }
+  }
+
+  found
+}

@@ -1,0 +1,86 @@
+// Keeps writing covered if it has been out of sight for as long as a thing near it has been there.
+import ./bitmap { Bitmap }
+import ./figures { under_heads }
+import ./grid { Grid, mask_if }
+import ./regions { regions_of }
+
+pub type Hiding {
+  // For each cell, how many looks in a row it has had writing missing, been hidden, or had an edge.
+  missing_for: List<Int>,
+  hidden_for: List<Int>,
+  outlined_for: List<Int>,
+  // The rest are masks.
+  written_over: Grid,
+  heads: Grid,
+}
+
+pub fn Hiding.new(columns: Size, rows: Size) -> Hiding {
+  (zeros, empty) = (List.filled(columns * rows, 0), Grid.filled(columns, rows, 0))
+  Hiding {
+    missing_for: zeros,
+    hidden_for: zeros,
+    outlined_for: zeros,
+    written_over: empty,
+    heads: empty,
+  }
+}
+
+pub data Things {
+  hidden: Grid,
+  doubtful: Grid,
+  outlines: Grid,
+  blank: Grid,
+  heads: Grid,
+  stripes: Grid,
+}
+
+fn cells_of(marks: Bitmap) -> Grid { marks.count_by_cell().mapped(count => mask_if(count > 0)) }
+
+fn Hiding.missing(self) -> Grid {
+  Grid { ..@heads, items: @missing_for.map(looks => mask_if(looks > 0)) }
+}
+
+// A count starts in `cells`, and also goes on where it can't be told whether it should.
+fn count_look(edit counts: [Int], cells: Grid, unknown: Grid) {
+  for i, edit looks in counts {
+    looks = if cells.items[i] > 0 or (looks > 0 and unknown.items[i] > 0) { looks + 1 } else { 0 }
+  }
+}
+
+// `settled` is a mask of the cells around writing that has just settled. Returns a mask of those
+// whose writing is behind something.
+pub fn Hiding.follow(edit self, ink: Bitmap, faint: Bitmap, settled: Grid, things: Things) -> Grid {
+  @written_over = @written_over.union(settled).intersection(@missing())
+  gone = ink.without(faint.spread())
+  count_look(edit @missing_for, cells_of(gone), cells_of(gone))
+  count_look(edit @hidden_for, things.hidden, things.doubtful)
+  count_look(edit @outlined_for, things.outlines, things.doubtful.window_max(2))
+
+  all_heads = things.heads.union(@heads.intersection(things.hidden))
+  (behind_heads, heads) = @blame(all_heads, things, cells => under_heads(cells))
+  (behind_stripes, _) = @blame(things.stripes, things, cells => cells.window_max(2))
+  @heads = heads
+  behind_heads.union(behind_stripes)
+}
+
+// Returns masks of the writing that's behind the regions of `cells`, and of those that have some in
+// blank cells.
+fn Hiding.blame(self, cells: Grid, things: Things, reach: fn(Grid) -> Grid) -> (Grid, Grid) {
+  var behind = Grid.filled(cells.width, cells.height, 0), hiders = copy behind
+  for region in regions_of(cells) {
+    var thing = Grid.filled(cells.width, cells.height, 0), still_for = Int.max_value()
+    region.paint(edit thing)
+    for i, is_near in thing.window_max(1).items {
+      if (is_near & things.hidden.items[i]) > 0 { still_for = min(still_for, @hidden_for[i]) }
+      if (is_near & things.outlines.items[i]) > 0 { still_for = min(still_for, @outlined_for[i]) }
+    }
+
+    for i, is_reached in reach(thing).without(@written_over).items {
+      if is_reached == 0 or @missing_for[i] < still_for { continue }
+      behind.items[i] = 255
+      if things.blank.items[i] > 0 { region.paint(edit hiders) }
+    }
+  }
+
+  (behind, hiders)
+}

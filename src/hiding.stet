@@ -2,7 +2,7 @@
 //
 // A still teacher can't be told from a poster, so it's the order of events that counts. Writing
 // isn't behind a thing if it has been in sight since that thing came, or last moved.
-import ./bitmap { Bitmap }
+import ./bitmap { Bitmap, cell_size }
 import ./figures { beside_stripes, under_heads }
 import ./grid { Cell }
 import ./mask { Mask }
@@ -13,6 +13,8 @@ pub type Hiding {
   missing: Onsets,
   // Those of them where new writing has settled since.
   written_over: Mask,
+  // Those that someone may have swayed in front of.
+  slivers: Mask,
   hidden: Onsets,
   outlines: Onsets,
   // The heads that have writing behind their shirts. They stay heads if a body comes beside them.
@@ -24,6 +26,7 @@ pub fn Hiding.new(columns: Size, rows: Size) -> Hiding {
   Hiding {
     missing: Onsets.new(columns, rows),
     written_over: empty,
+    slivers: empty,
     hidden: Onsets.new(columns, rows),
     outlines: Onsets.new(columns, rows),
     heads: empty,
@@ -53,6 +56,7 @@ pub fn Hiding.write_over(edit self, cells: Mask) {
 // one of the things.
 pub fn Hiding.follow(edit self, ink: Bitmap, faint: Bitmap, things: Things) -> Mask {
   gone = ink.apart_from(faint)
+  plainly_gone = @missing.cells.without(@slivers)
   @missing.follow(gone.cells())
 
   // A poster or a shadow doesn't come anew each time that someone walks past it. Her outline drowns
@@ -64,7 +68,36 @@ pub fn Hiding.follow(edit self, ink: Bitmap, faint: Bitmap, things: Things) -> M
   heads = @blame(all_heads, things, cells => under_heads(cells))
   stripes = @blame(things.stripes, things, cells => beside_stripes(cells))
   @heads = heads.hiders
-  heads.behind.union(stripes.behind)
+  behind = heads.behind.union(stripes.behind)
+
+  // What's left of a larger patch isn't a sliver, unless a shirt is known to be there.
+  by_shirts = under_heads(@heads).union(beside_stripes(stripes.hiders))
+  rest = @missing.cells.without(@written_over).without(behind).without(things.hidden)
+  @slivers = under_heads(all_heads).without(plainly_gone).union(by_shirts).intersection(rest)
+  if not @slivers.is_empty() {
+    @slivers = slivers_of(gone.inside(rest), faint, by_shirts).intersection(@slivers)
+  }
+
+  behind.union(@slivers)
+}
+
+// A teacher can sway by half a cell without being seen to move. That hides a narrow patch of
+// writing, or one that's all close to marks that are still in sight. It has to be both, unless it's
+// by a shirt that's known to be there, since it may just be a correction below a poster.
+fn slivers_of(gone: Bitmap, faint: Bitmap, by_shirts: Mask) -> Mask {
+  cells = gone.cells()
+  near_marks = faint.inside(cells.grown(1)).around(cell_size / 2)
+  shallow = cells.without(gone.without(near_marks).cells())
+  var slivers = Mask.empty(cells.width, cells.height)
+  for patch in regions_of(cells) {
+    is_narrow = patch.runs.all(run => run.end - run.start <= 2)
+    is_shallow = patch.runs.all(run => shallow.has_all(run))
+    is_by_a_shirt = patch.runs.all(run => by_shirts.has_all(run))
+    is_sliver = if is_by_a_shirt { is_narrow or is_shallow } else { is_narrow and is_shallow }
+    if is_sliver { patch.paint(edit slivers) }
+  }
+
+  slivers
 }
 
 data Blame {

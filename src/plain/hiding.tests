@@ -11,6 +11,7 @@ pub type Hiding {
   outlined_for: List<Int>,
   // The rest are masks.
   written_over: Grid,
+  slivers: Grid,
   heads: Grid,
 }
 
@@ -21,6 +22,7 @@ pub fn Hiding.new(columns: Size, rows: Size) -> Hiding {
     hidden_for: zeros,
     outlined_for: zeros,
     written_over: empty,
+    slivers: empty,
     heads: empty,
   }
 }
@@ -51,6 +53,7 @@ fn count_look(edit counts: [Int], cells: Grid, unknown: Grid) {
 // whose writing is behind something.
 pub fn Hiding.follow(edit self, ink: Bitmap, faint: Bitmap, settled: Grid, things: Things) -> Grid {
   @written_over = @written_over.union(settled).intersection(@missing())
+  plainly_gone = @missing().without(@slivers)
   gone = ink.without(faint.spread())
   count_look(edit @missing_for, cells_of(gone), cells_of(gone))
   count_look(edit @hidden_for, things.hidden, things.doubtful)
@@ -58,9 +61,27 @@ pub fn Hiding.follow(edit self, ink: Bitmap, faint: Bitmap, settled: Grid, thing
 
   all_heads = things.heads.union(@heads.intersection(things.hidden))
   (behind_heads, heads) = @blame(all_heads, things, cells => under_heads(cells))
-  (behind_stripes, _) = @blame(things.stripes, things, cells => cells.window_max(2))
+  (behind_stripes, stripes) = @blame(things.stripes, things, cells => cells.window_max(2))
   @heads = heads
-  behind_heads.union(behind_stripes)
+  behind = behind_heads.union(behind_stripes)
+
+  by_shirts = under_heads(heads).union(stripes.window_max(2))
+  deep = cells_of(gone.without(faint.around(4)))
+  var slivers = Grid.filled(behind.width, behind.height, 0)
+  for patch in regions_of(
+    @missing().without(@written_over).without(behind).without(things.hidden)
+  ) {
+    signs = [
+      patch.runs.all(run => run.end - run.start <= 2),
+      patch.total(deep) == 0,
+      patch.total(by_shirts) == 255 * patch.size(),
+    ]
+
+    if signs.count(sign => sign) >= 2 { patch.paint(edit slivers) }
+  }
+
+  @slivers = slivers.intersection(by_shirts.union(under_heads(all_heads).without(plainly_gone)))
+  behind.union(@slivers)
 }
 
 // Returns masks of the writing that's behind the regions of `cells`, and of those that have some in

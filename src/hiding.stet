@@ -19,6 +19,8 @@ pub type Hiding {
   outlines: Onsets,
   // The heads that have writing behind their shirts. They stay heads if a body comes beside them.
   heads: Mask,
+  // The pale fixtures that have writing behind them. They mustn't be taken for the board.
+  pub readonly screens: Mask,
 }
 
 pub fn Hiding.new(columns: Size, rows: Size) -> Hiding {
@@ -30,6 +32,7 @@ pub fn Hiding.new(columns: Size, rows: Size) -> Hiding {
     hidden: Onsets.new(columns, rows),
     outlines: Onsets.new(columns, rows),
     heads: empty,
+    screens: empty,
   }
 }
 
@@ -38,6 +41,7 @@ pub data Things {
   // The cells that plainly aren't the board, and those that may not be.
   hidden: read Mask,
   doubtful: read Mask,
+  fixtures: Mask,
   // The cells at any edge, however faint, or on a leaf that's out of step with the next.
   outlines: Mask,
   // The cells that are about as pale as the board, with no edge near them.
@@ -45,6 +49,13 @@ pub data Things {
   // These may each be part of someone whose shirt doesn't show.
   heads: read Mask,
   stripes: read Mask,
+}
+
+// The pale things are only worth looking into once some of them is a fixture.
+fn Things.possible_screens(self) -> Mask {
+  pale = @doubtful.without(@hidden)
+  fixed = pale.intersection(@fixtures)
+  if fixed.is_empty() { fixed } else { pale }
 }
 
 // Takes the cells around the writing that has settled since the last frame.
@@ -57,7 +68,9 @@ pub fn Hiding.write_over(edit self, cells: Mask) {
 pub fn Hiding.follow(edit self, ink: Bitmap, faint: Bitmap, things: Things) -> Mask {
   gone = ink.apart_from(faint)
   plainly_gone = @missing.cells.without(@slivers)
-  @missing.follow(gone.cells())
+
+  // The grain on dark clothes can pass for the writing that's behind them.
+  @missing.follow(@missing.cells.intersection(things.hidden).union(gone.cells()))
 
   // A poster or a shadow doesn't come anew each time that someone walks past it. Her outline drowns
   // fainter ones for two cells around.
@@ -67,11 +80,15 @@ pub fn Hiding.follow(edit self, ink: Bitmap, faint: Bitmap, things: Things) -> M
   all_heads = @heads.intersection(things.hidden).union(things.heads)
   heads = @blame(all_heads, things, cells => under_heads(cells))
   stripes = @blame(things.stripes, things, cells => beside_stripes(cells))
-  @heads = heads.hiders
-  behind = heads.behind.union(stripes.behind)
+  pale = @blame(things.possible_screens(), things, cells => copy cells)
+  @screens = pale.hiders.intersection(things.fixtures)
+
+  // Whoever has joined a head may be in front of all that its shirt hides.
+  @heads = heads.suspects.without(things.heads).union(heads.hiders)
+  behind = pale.behind.intersection(@screens).union(heads.behind).union(stripes.behind)
 
   // What's left of a larger patch isn't a sliver, unless a shirt is known to be there.
-  by_shirts = under_heads(@heads).union(beside_stripes(stripes.hiders))
+  by_shirts = under_heads(@heads).union(beside_stripes(stripes.hiders)).union(@screens)
   rest = @missing.cells.without(@written_over).without(behind).without(things.hidden)
   @slivers = under_heads(all_heads).without(plainly_gone).union(by_shirts).intersection(rest)
   if not @slivers.is_empty() {
@@ -103,25 +120,29 @@ fn slivers_of(gone: Bitmap, faint: Bitmap, by_shirts: Mask) -> Mask {
 data Blame {
   // The cells whose writing hasn't been in sight since a thing that can reach them came.
   behind: Mask,
-  // The things with such writing in blank cells, and not just at their own edges.
+  // The things that reach such writing.
+  suspects: Mask,
+  // Those for which some of it is in blank cells, and not just at their own edges.
   hiders: Mask,
 }
 
 // Each region of `cells` is a thing, and `reach` gives the cells that it may be hiding.
 fn Hiding.blame(self, cells: Mask, things: Things, reach: fn(Mask) -> Mask) -> Blame {
   missing = reach(cells).intersection(@missing.cells).without(@written_over)
-  var behind = Mask.empty(cells.width, cells.height), hiders = copy behind
-  if missing.is_empty() { return Blame { behind, hiders } }
+  var behind = Mask.empty(cells.width, cells.height), suspects = copy behind, hiders = copy behind
+  if missing.is_empty() { return Blame { behind, suspects, hiders } }
   for region in regions_of(cells) {
     var thing = Mask.empty(cells.width, cells.height)
     region.paint(edit thing)
     in_reach = reach(thing).intersection(missing)
     writing = @missing.begun_by(@last_move(thing, things), in_reach)
+    if writing.is_empty() { continue }
     behind = behind.union(writing)
+    region.paint(edit suspects)
     if not writing.intersection(things.blank).is_empty() { region.paint(edit hiders) }
   }
 
-  Blame { behind, hiders }
+  Blame { behind, suspects, hiders }
 }
 
 // Returns the look in which the newest part of the thing, or of its outline, came.

@@ -66,6 +66,17 @@ test "nor does she if she sways" (settling: Settling, left: Left, sways: Sways) 
   expect_nothing_erased(settling, clear, covered, false)
 }
 
+test "nor if someone else walks past her, in front or beside" {
+  set_time_limit(120s)
+  clear = Scene { strokes: lines }
+  covered = Scene { ..clear, in_front: head_and_shirt(28, 0, 100) }
+  passing = [100, 60, 20, -24].map(
+    left => (Size(2), Scene { ..covered, teacher: teacher_at(left, :black) })
+  )
+  stay: List<(Size, Scene)> = [(long, covered)]
+  expect_nothing_erased(each(1, 3), clear, stay + passing + stay, false)
+}
+
 test "nor if she has hidden nothing, and then sways over the ends of the lines" {
   set_time_limit(120s)
   clear = Scene { strokes: shifted(lines, each(0..8), 0) }
@@ -76,18 +87,26 @@ test "nor if she has hidden nothing, and then sways over the ends of the lines" 
   expect_nothing_erased(1, clear, covered, false)
 }
 
+// Grain opens gaps in an outline that's any fainter, however short her stay (README.md).
 test "nor does one with an outline, even if the exposure makes her as bright as the board was" (
   settling: Settling,
   at: (Left, Top),
   leaves: Bool,
 ) {
   set_time_limit(120s)
-  clothes = each(Clothes.gray, Clothes.pale, Clothes.white)
   clear = Scene { strokes: dashes(40) }
-  teacher = Teacher { body: between(at.0, at.1, at.0 + 60, height), clothes }
-  covered = Scene { ..clear, teacher }
-  exposed = Scene { ..covered, exposure: min(10_000 / clothes.cloth, 120) }
+  shirt = Fitting { patch: between(at.0, at.1, at.0 + 60, height), percent: each(65, 88, 114) }
+  covered = Scene { ..clear, in_front: [shirt] }
+  exposed = Scene { ..covered, exposure: min(10_000 / shirt.percent, 120) }
   expect_nothing_erased(settling, clear, [(1, covered), (long, exposed)], leaves)
+}
+
+test "nor does a gap in a fainter outline uncover what's below her head" {
+  clear = Scene { strokes: dashes(40) }
+  head = Fitting { patch: between(51, 0, 91, 20), percent: 30 }
+  teacher = Teacher { body: between(41, 20, 101, height), clothes: :white }
+  covered = Scene { ..clear, teacher, in_front: [head] }
+  expect_nothing_erased(1, clear, [(1, covered), (long, Scene { ..covered, exposure: 92 })], false)
 }
 
 test "nor one whose outline runs beside a ruled line" {
@@ -184,10 +203,10 @@ test "and what stayed in view beside that is still seen to be wiped" {
     each(1, 3),
     [
       (2, Scene { strokes: lines }),
-      (long, thing.with_writing(lines[1..])),
+      (long, thing.with_writing(lines[2..])),
       (2, thing.with_writing([])),
       (1, thing.with_writing(far_off)),
     ],
-    [(2 + long, lines), (5 + long, lines[..1] + far_off)],
+    [(2 + long, lines), (5 + long, lines[..2] + far_off)],
   )
 }

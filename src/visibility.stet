@@ -129,13 +129,11 @@ pub fn Viewer.look(edit self, layers: Layers, ink: Bitmap) -> View {
   patterned = @patterned(layers.dark)
   open = edges.far_from_plain.without(moving).without(patterned)
   split = split_outlines(edges, beside_marks, cells)
-
-  // Beside the strong edge of a seam, a faint outline passes for part of a slope.
-  outshone = cells.near_known_seams.intersection(edges.uneven)
-  surely_open = open.without(edges.near_faint).without(split.grown(1)).without(outshone)
+  surely_open = without_faint_edges(open, split, cells)
   leaves = @leaves_in(surely_open, cells)
   sure_regions = board_in(leaves.regions, cells, facts => facts.is_board(@letter, leaves))
   sure_board = sure_regions.grown(1)
+  screens = @screens_like_board(open, beside_marks, cells)
 
   // What's joined to the board across a seam needn't be large by itself.
   board = board_in(regions_of(open), cells, facts => facts.accepts_writing(@letter, leaves))
@@ -171,6 +169,7 @@ pub fn Viewer.look(edit self, layers: Layers, ink: Bitmap) -> View {
   behind = @hiding.follow(ink, layers.faint, Things {
     hidden,
     doubtful,
+    fixtures: @figures.fixtures(),
     outlines: edges.near_any().union(leaves.out_of_step),
     blank: surely_open.intersection(board),
     heads: cover.heads,
@@ -187,7 +186,7 @@ pub fn Viewer.look(edit self, layers: Layers, ink: Bitmap) -> View {
   }
 
   margins = Margins.of(leaves.links, sure_regions, edges.near_steep.inverted().grown(1))
-  surely_clear = margins.level.intersection(clear).without(shade).union(seen)
+  surely_clear = margins.level.union(screens).intersection(clear).without(shade).union(seen)
 
   // Close writing has faint edges in the smooth backdrop, so no erasure is accepted under it. But
   // it has none in the plain one, as a shirt would, and shows well enough what's no longer there.
@@ -195,6 +194,19 @@ pub fn Viewer.look(edit self, layers: Layers, ink: Bitmap) -> View {
   readable = beside_marks.without(edges.near_steep).union(margins.in_view.without(surely_open))
   unsure = readable.intersection(clear).without(shade).without(surely_clear)
   View { clear, legible: unsure.union(surely_clear), surely_clear, unsure }
+}
+
+// A pale fixture with writing behind it never becomes the board. But it may be a poster or a
+// shadow, from which other writing can be wiped. Returns what would be the board if it hid nothing.
+fn Viewer.screens_like_board(self, open: Mask, beside_marks: Mask, cells: CellFacts) -> Mask {
+  if @hiding.screens.is_empty() { return @hiding.screens }
+  no_ink = cells.ink.cleared()
+  unwritten = CellFacts { ..cells, ink: no_ink, fixtures: @figures.fixtures() }
+  split = split_outlines(cells.layers.edges, beside_marks, unwritten)
+  leaves = @leaves_in(without_faint_edges(open, split, unwritten), unwritten)
+  board_in(leaves.regions, unwritten, facts => facts.is_board(@letter, leaves))
+    .grown(1)
+    .intersection(@hiding.screens)
 }
 
 // Takes board that has just been uncovered. What's remembered as far darker may have hidden a seam.
@@ -252,7 +264,7 @@ fn Viewer.cell_facts(self, layers: Layers, moving: Mask, ink: Bitmap) -> CellFac
       u16(max(now, was) -% min(now, was)) * 24 < was
     }),
     moving,
-    fixtures: @figures.fixtures(),
+    fixtures: @figures.fixtures().without(@hiding.screens),
     near_never_board: Mask.of(@remembered, was => was == 0).grown(1),
     lines: layers.faint.cells_with(22).grown(1),
     known_seams,
@@ -265,4 +277,10 @@ fn Viewer.cell_facts(self, layers: Layers, moving: Mask, ink: Bitmap) -> CellFac
 fn split_outlines(edges: Edges, beside_marks: Mask, cells: CellFacts) -> Mask {
   near_change = cells.familiar.inverted().grown(1)
   near_change.intersection(edges.split).intersection(beside_marks).without(cells.fixtures)
+}
+
+// Beside the strong edge of a seam, a faint outline passes for part of a slope.
+fn without_faint_edges(take open: Mask, split: Mask, cells: CellFacts) -> Mask {
+  outshone = cells.near_known_seams.intersection(cells.layers.edges.uneven)
+  open.without(cells.layers.edges.near_faint).without(split.grown(1)).without(outshone)
 }

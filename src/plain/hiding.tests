@@ -13,6 +13,7 @@ pub type Hiding {
   written_over: Grid,
   slivers: Grid,
   heads: Grid,
+  pub readonly screens: Grid,
 }
 
 pub fn Hiding.new(columns: Size, rows: Size) -> Hiding {
@@ -24,12 +25,14 @@ pub fn Hiding.new(columns: Size, rows: Size) -> Hiding {
     written_over: empty,
     slivers: empty,
     heads: empty,
+    screens: empty,
   }
 }
 
 pub data Things {
   hidden: Grid,
   doubtful: Grid,
+  fixtures: Grid,
   outlines: Grid,
   blank: Grid,
   heads: Grid,
@@ -55,17 +58,20 @@ pub fn Hiding.follow(edit self, ink: Bitmap, faint: Bitmap, settled: Grid, thing
   @written_over = @written_over.union(settled).intersection(@missing())
   plainly_gone = @missing().without(@slivers)
   gone = ink.without(faint.spread())
-  count_look(edit @missing_for, cells_of(gone), cells_of(gone))
+  count_look(edit @missing_for, cells_of(gone), things.hidden)
   count_look(edit @hidden_for, things.hidden, things.doubtful)
   count_look(edit @outlined_for, things.outlines, things.doubtful.window_max(2))
 
   all_heads = things.heads.union(@heads.intersection(things.hidden))
-  (behind_heads, heads) = @blame(all_heads, things, cells => under_heads(cells))
-  (behind_stripes, stripes) = @blame(things.stripes, things, cells => cells.window_max(2))
-  @heads = heads
-  behind = behind_heads.union(behind_stripes)
+  (behind_heads, suspects, heads) = @blame(all_heads, things, cells => under_heads(cells))
+  (behind_stripes, _, stripes) = @blame(things.stripes, things, cells => cells.window_max(2))
+  (behind_pale, _, pale) =
+    @blame(things.doubtful.without(things.hidden), things, cells => copy cells)
+  @heads = heads.union(suspects.without(things.heads))
+  @screens = pale.intersection(things.fixtures)
+  behind = behind_heads.union(behind_stripes).union(behind_pale.intersection(@screens))
 
-  by_shirts = under_heads(heads).union(stripes.window_max(2))
+  by_shirts = under_heads(@heads).union(stripes.window_max(2)).union(@screens)
   deep = cells_of(gone.without(faint.around(4)))
   var slivers = Grid.filled(behind.width, behind.height, 0)
   for patch in regions_of(
@@ -84,10 +90,12 @@ pub fn Hiding.follow(edit self, ink: Bitmap, faint: Bitmap, settled: Grid, thing
   behind.union(@slivers)
 }
 
-// Returns masks of the writing that's behind the regions of `cells`, and of those that have some in
-// blank cells.
-fn Hiding.blame(self, cells: Grid, things: Things, reach: fn(Grid) -> Grid) -> (Grid, Grid) {
-  var behind = Grid.filled(cells.width, cells.height, 0), hiders = copy behind
+// Returns masks of the writing that's behind the regions of `cells`, of the regions that have any,
+// and of those that have some in blank cells.
+fn Hiding.blame(self, cells: Grid, things: Things, reach: fn(Grid) -> Grid) -> (Grid, Grid, Grid) {
+  var behind = Grid.filled(cells.width, cells.height, 0)
+  var suspects = copy behind
+  var hiders = copy behind
   for region in regions_of(cells) {
     var thing = Grid.filled(cells.width, cells.height, 0), still_for = Int.max_value()
     region.paint(edit thing)
@@ -99,9 +107,10 @@ fn Hiding.blame(self, cells: Grid, things: Things, reach: fn(Grid) -> Grid) -> (
     for i, is_reached in reach(thing).without(@written_over).items {
       if is_reached == 0 or @missing_for[i] < still_for { continue }
       behind.items[i] = 255
+      region.paint(edit suspects)
       if things.blank.items[i] > 0 { region.paint(edit hiders) }
     }
   }
 
-  (behind, hiders)
+  (behind, suspects, hiders)
 }

@@ -66,10 +66,20 @@ pub fn Viewer.look(edit self, layers: Layers, ink: Bitmap) -> Sight {
 
   open = plain.far_from_edges().without(moving).without(@patterned(cells.marks))
   split = split_outlines(smooth, cells)
-  surely_open = open
+  without_edges = open
     .without(smooth.near_faint_edges())
-    .without(split.window_max(1))
     .without(@seams.known().window_max(1).intersection(smooth.steep()))
+  surely_open = without_edges.without(split.window_max(1))
+
+  // A pale fixture that hides some writing can still have other writing wiped from it.
+  var unwritten = @cell_facts(layers, smooth.high, moving, ink.without(ink))
+  unwritten.fixtures = @figures.fixtures()
+  lapsed = without_edges.without(split_outlines(smooth, unwritten).window_max(1))
+  (surfaces, _) = @join(lapsed, edit unwritten)
+  screens = board_in(surfaces, unwritten, facts => facts.is_board(@letter))
+    .window_max(1)
+    .intersection(@hiding.screens)
+
   (joined, links) = @join(surely_open, edit cells)
   sure_regions = board_in(joined, cells, facts => facts.is_board(@letter))
   sure_board = sure_regions.window_max(1)
@@ -81,7 +91,7 @@ pub fn Viewer.look(edit self, layers: Layers, ink: Bitmap) -> Sight {
   @remembered = @remembered.without(seams.without(board).without(@patterned(cells.marks)))
 
   known = @remembered.mapped(level => mask_if(level > 0))
-  clothes = @patterned(cells.marks).intersection(known).without(board).without(cells.fixtures)
+  clothes = @patterned(cells.marks).intersection(known).without(board).without(@figures.fixtures())
   doubtful = known.union(split).union(@seams.known().without(seams)).without(sure_board)
   familiar = cells.familiar.mapped(is_familiar => mask_if(is_familiar > 0))
   unchanged_leaves = cells.out_of_step.window_max(1).intersection(familiar)
@@ -94,6 +104,7 @@ pub fn Viewer.look(edit self, layers: Layers, ink: Bitmap) -> Sight {
   behind = @hiding.follow(ink, layers.faint, settled, Things {
     hidden: known.without(board),
     doubtful,
+    fixtures: @figures.fixtures(),
     outlines: plain.far_from_edges()
       .mapped(is_far => ~is_far)
       .union(smooth.near_faint_edges())
@@ -109,7 +120,7 @@ pub fn Viewer.look(edit self, layers: Layers, ink: Bitmap) -> Sight {
   seen = sure_board.intersection(clear).without(shade)
   flat = plain.steep().window_max(1).mapped(is_near => ~is_near).window_max(1)
   (seams_in_view, level_margins) = margins(links, sure_regions, flat)
-  surely_clear = sure_board.union(level_margins).intersection(clear).without(shade)
+  surely_clear = sure_board.union(level_margins).union(screens).intersection(clear).without(shade)
   brighter = smooth.high.combined(@remembered, (now, was) => mask_if(4 * u16(was) < 3 * u16(now)))
   @uncovered = brighter.intersection(known).intersection(clear)
   found = @uncovered.intersection(seen)
@@ -185,7 +196,7 @@ fn Viewer.cell_facts(self, layers: Layers, level: Grid, moving: Grid, ink: Bitma
       if u16(max(now, was) -% min(now, was)) * 24 < was { 1 } else { 0 }
     }),
     beside_movement: moving.window_max(1),
-    fixtures: @figures.fixtures(),
+    fixtures: @figures.fixtures().without(@hiding.screens),
     marks: layers.dark.count_by_cell(),
     marks_off_seams: layers.dark.count_by_cell().without(@seams.known().window_max(1)),
     ink: ink.count_by_cell(),

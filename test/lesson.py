@@ -135,11 +135,31 @@ def check_leaves(seam, shirt):
         assert strokes <= black and not extra and not gray, (seam, shirt, name)
 
 
+def check_stay(shirt):
+    """She explains two lines for 100 seconds, and the recording ends with her in front of them."""
+    film, frames = Film(shirt), []
+    frames += film.talk(1500, 3)
+    for line, text in enumerate(["3x+7=22", "3x=15"]):
+        frames += film.write(text, 400, 400 + 90 * line)
+    frames += film.talk(1100, 4)
+    frames += film.talk(500, 100)
+
+    folder = Path(f"stay-{shirt}")
+    command = [os.environ["PROGRAM"], "--fps", "2", "--out", folder]
+    subprocess.run(command, input=b"".join(map(pgm, frames)), stdout=subprocess.DEVNULL, check=True)
+    minutes, seconds = divmod(film.frames // 2, 60)
+    names = sorted(os.listdir(folder))
+    assert names == [f"page-001-00.{minutes:02}.{seconds:02}.png"], (shirt, names)
+    black, gray = read_page(folder / names[0])
+    assert film.cores <= black <= around(film.cores, 4) and not gray, shirt
+
+
 if __name__ == "__main__":
     with ProcessPoolExecutor() as pool:
         others = [pool.submit(check_answers), pool.submit(check_overlapping_answers)]
         # The first seam is thin enough to be a stroke, and the others cut the leaves off.
         others += [pool.submit(check_leaves, *film) for film in [(16, 80), (20, 80), (20, 225), (40, 80)]]
+        others += [pool.submit(check_stay, shirt) for shirt in [180, 195]]
         # The second shirt is as bright as the board is in the teacher's shadow.
         list(pool.map(check, map(int, sys.argv[1:] or [80, 185, 225])))
         for other in others:

@@ -4,7 +4,8 @@
 None.
 
 ## Rules that must always hold
-1. Writing that the teacher only stands in front of is never treated as erased, on any leaf.
+1. Writing that the teacher only stands in front of is never treated as erased, on any leaf, however
+   long she stays.
 2. Every stroke that stays in clear view for the settling time is whole on at least one page, in
    black or gray, whatever was in its place before. In grainy film its blurred edge may be missing.
    A change that stays within a pixel of marks that remain passes for flicker (rule 11).
@@ -64,7 +65,12 @@ None.
 - Whatever hides the same place for 20 settling times is taken for a fixture, such as a poster, and
   writing that touches it is then accepted. Until then, the edge of a shadow that has writing or
   ruling beside it counts as covered, since a pale shirt's outline looks the same there.
+- A dark thing with no body, such as a card, may be a head. So until it's a fixture, nothing is
+  taken for erased below it, or within a 12th of the frame's width of that, except by new writing.
 - Nothing is taken for erased within about 16 pixels of a wide, dense pattern that has come in front
   of the board, until that's a fixture. It may be a shirt whose last stripe is as bright as the board.
+- A thing that moves has come anew, so what's out of sight around it then stays covered too. So does
+  a sliver of writing, up to 16 pixels wide or 4 deep, that a teacher may have swayed over.
+- New writing uncovers what's within about two pen widths of it.
 - A frame's sides are at most 65,535 pixels, and the settling time is at most 24 hours.
 - A second run into a folder that's in use is refused.

@@ -152,13 +152,13 @@ pub fn Viewer.look(edit self, layers: Layers, ink: Bitmap) -> View {
   stripes = patterned.intersection(hidden)
   clothes = beside_stripes(stripes.without(@figures.fixtures()))
 
-  // An arm that reaches across a seam is still joined to its body.
   all_seams = @seams.known().without(known)
   fittings = Fittings {
     cells: unchanged_leaves.union(all_seams),
     blocked: all_seams.without(seams),
   }
 
+  // An arm that reaches across a seam is still joined to its body.
   doubtful = split.union(known).union(fittings.blocked).without(sure_board)
   cover = @figures.follow(hidden, doubtful, fittings, marked)
   covered_seams = @seams.covered(board, ink, layers.faint)

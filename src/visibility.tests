@@ -106,6 +106,6 @@ test "nor is she the board in the first frame" {
   expect not sight.bare.has(50, 5)
 }
 
-test "but a panel that was wiped as its light changed is found again in the end" {
-  expect not sight_of(List.filled(63, close_up(:white, 120))).erased().is_empty()
+test "but a panel that was wiped as its light changed is found again where it's written on" {
+  expect sight_of(List.filled(63, close_up(:white, 120))).erased() == bitmap_of(writing[..1])
 }

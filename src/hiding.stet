@@ -9,7 +9,8 @@ import ./mask { Mask }
 import ./regions { regions_of }
 
 pub type Hiding {
-  // The cells with writing that's out of sight.
+  // The writing that's out of sight, and its cells.
+  gone: Bitmap,
   missing: Onsets,
   // Those of them where new writing has settled since.
   written_over: Mask,
@@ -23,9 +24,11 @@ pub type Hiding {
   pub readonly screens: Mask,
 }
 
-pub fn Hiding.new(columns: Size, rows: Size) -> Hiding {
+pub fn Hiding.new(width: Size, height: Size) -> Hiding {
+  (columns, rows) = (width.ceil_div(cell_size), height.ceil_div(cell_size))
   empty = Mask.empty(columns, rows)
   Hiding {
+    gone: Bitmap.empty(width, height),
     missing: Onsets.new(columns, rows),
     written_over: empty,
     slivers: empty,
@@ -58,19 +61,20 @@ fn Things.possible_screens(self) -> Mask {
   if fixed.is_empty() { fixed } else { pale }
 }
 
-// Takes the cells around the writing that has settled since the last frame.
-pub fn Hiding.write_over(edit self, cells: Mask) {
-  @written_over = @written_over.union(cells).intersection(@missing.cells)
+// Takes the cells around the writing that has settled since the last frame, and all that's
+// known. Once the old writing has been erased, the new can be covered in its turn.
+pub fn Hiding.write_over(edit self, cells: Mask, ink: Bitmap) {
+  @written_over = @gone.inside(@written_over.union(cells)).intersection(ink).cells()
 }
 
 // Takes the writing that's known, and a frame's marks. Returns the cells whose writing is behind
 // one of the things.
 pub fn Hiding.follow(edit self, ink: Bitmap, faint: Bitmap, things: Things) -> Mask {
-  gone = ink.apart_from(faint)
+  @gone = ink.apart_from(faint)
   plainly_gone = @missing.cells.without(@slivers)
 
   // The grain on dark clothes can pass for the writing that's behind them.
-  @missing.follow(@missing.cells.intersection(things.hidden).union(gone.cells()))
+  @missing.follow(@missing.cells.intersection(things.hidden).union(@gone.cells()))
 
   // A poster or a shadow doesn't come anew each time that someone walks past it. Her outline drowns
   // fainter ones for two cells around.
@@ -92,7 +96,7 @@ pub fn Hiding.follow(edit self, ink: Bitmap, faint: Bitmap, things: Things) -> M
   rest = @missing.cells.without(@written_over).without(behind).without(things.hidden)
   @slivers = under_heads(all_heads).without(plainly_gone).union(by_shirts).intersection(rest)
   if not @slivers.is_empty() {
-    @slivers = slivers_of(gone.inside(rest), faint, by_shirts).intersection(@slivers)
+    @slivers = slivers_of(@gone.inside(rest), faint, by_shirts).intersection(@slivers)
   }
 
   behind.union(@slivers)

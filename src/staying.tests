@@ -210,3 +210,14 @@ test "and what stayed in view beside that is still seen to be wiped" {
     [(2 + long, lines), (5 + long, lines[..2] + far_off)],
   )
 }
+
+test "writing that has only just replaced some other is covered like any" {
+  set_time_limit(120s)
+  mended = Scene { strokes: shifted(lines, 0, 3) }
+  covered = Scene { ..mended, in_front: head_and_shirt(28, 0, 100) }
+  expect_pages(
+    each(1, 3),
+    [(2, Scene { strokes: lines }), (1, mended), (long, covered)],
+    [(2, lines), (3 + long, mended.strokes)],
+  )
+}

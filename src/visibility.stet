@@ -109,7 +109,7 @@ pub fn Viewer.new(width: Size, height: Size, pen: Pen, patience: u8) -> Viewer {
     last_marks: Bitmap.empty(width, height),
     new_marks: Bitmap.empty(width, height),
     figures: Figures.new(columns, rows, pen, patience),
-    hiding: Hiding.new(columns, rows),
+    hiding: Hiding.new(width, height),
     seams: Seams.new(columns, rows, pen, patience),
     letter_radius: (2 * pen).ceil_div(cell_size),
     letter: letter_size(width, height),
@@ -229,7 +229,7 @@ fn Viewer.patterned(self, dark: Bitmap) -> Mask {
 
 // Takes a frame's dark pixels that are in clear view.
 fn Viewer.follow_marks(edit self, take marks: Bitmap, ink: Bitmap) {
-  @hiding.write_over(@place_of(@new_marks.intersection(ink)))
+  @hiding.write_over(@place_of(@new_marks.intersection(ink)), ink)
   @new_marks = marks.without(ink)
   @last_marks = marks
 }

@@ -5,6 +5,7 @@ import ./grid { Grid, mask_if }
 import ./regions { regions_of }
 
 pub type Hiding {
+  gone: Bitmap? = none,
   // For each cell, how many looks in a row it has had writing missing, been hidden, or had an edge.
   missing_for: List<Int>,
   hidden_for: List<Int>,
@@ -55,9 +56,13 @@ fn count_look(edit counts: [Int], cells: Grid, unknown: Grid) {
 // `settled` is a mask of the cells around writing that has just settled. Returns a mask of those
 // whose writing is behind something.
 pub fn Hiding.follow(edit self, ink: Bitmap, faint: Bitmap, settled: Grid, things: Things) -> Grid {
-  @written_over = @written_over.union(settled).intersection(@missing())
+  if @gone is some(before) {
+    @written_over = @written_over.union(settled).intersection(cells_of(before.intersection(ink)))
+  }
+
   plainly_gone = @missing().without(@slivers)
   gone = ink.without(faint.spread())
+  @gone = gone
   count_look(edit @missing_for, cells_of(gone), things.hidden)
   count_look(edit @hidden_for, things.hidden, things.doubtful)
   count_look(edit @outlined_for, things.outlines, things.doubtful.window_max(2))

@@ -229,6 +229,17 @@ test "ruling isn't new because the teacher hid it from close to the camera" {
   expect pages_of(shown) == [page_showing(9, first), page_showing(15, second)]
 }
 
+test "nor because she hid it in a shirt that's nearly as bright as the board" {
+  (ruling, teacher) =
+    each((Ruling.boldly_squared, standing(14, 7, :white)), (Ruling.squared, standing(50, 3, :pale)))
+
+  lines = ruling.lines()
+  (first, second) = (lines + dashes(4), lines + dashes(4, drop: 4))
+  shown = lasting(3, Scene { strokes: lines, teacher })
+    + [lines, first, lines, second].flat_map(strokes => lasting(3, Scene { strokes }))
+  expect pages_of(shown, substantial: 30) == [page_showing(9, first), page_showing(15, second)]
+}
+
 test "but writing is still new after the lights have been dimmed" {
   rest = dashes(40)[4..]
   shown = lasting(3, Scene {})

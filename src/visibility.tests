@@ -1,4 +1,6 @@
-import ./scenes { Clothes, Patch, Scene, Teacher, bitmap_of, separate, stroke_at, teacher_at }
+import ./scenes {
+  Clothes, Patch, Ruling, Scene, Teacher, between, bitmap_of, separate, stroke_at, teacher_at,
+}
 
 const writing: List<Patch> = [stroke_at(0), stroke_at(2), stroke_at(3), stroke_at(5)]
 
@@ -104,6 +106,22 @@ test "nor is she the board in the first frame" {
   sight = viewer.look(layers, bitmap_of([])).sight(layers.faint, layers.faint)
   expect sight.marked == bitmap_of([stroke_at(5)])
   expect not sight.bare.has(50, 5)
+}
+
+// The cells at her outline are left out, since that's lost where it runs beside a line (README.md).
+test "nor is her shirt bare board in the first frames, wherever she stands" {
+  set_time_limit(120s)
+  (ruling, clothes, top) = (each(Ruling.all), each(Clothes.pale, Clothes.white), each(0..=40))
+  for left in top % 13..132 by 13 {
+    teacher = Teacher { body: between(left, top, left + 60, scenes.height), clothes }
+    middle = bitmap_of([between(left + 8, top + 8, left + 52, scenes.height)])
+    var viewer = Viewer.new(scenes.width, scenes.height, scenes.pen, 60)
+    for noise_seed in 0..3 {
+      pixels = Scene { strokes: ruling.lines(), teacher, noise_seed }.pixels()
+      layers = separate(pixels, scenes.width, scenes.height, scenes.pen)
+      expect middle.inside(viewer.look(layers, middle.cleared()).surely_clear).is_empty()
+    }
+  }
 }
 
 test "but a panel that was wiped as its light changed is found again where it's written on" {

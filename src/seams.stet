@@ -138,9 +138,10 @@ fn Seams.cross(self, take path: Crossing, zone: Zone, sides: Sides, edit found: 
     is_seen = is_open and zone.seen.has(end)
     if (is_open and not was_open) or (is_seen and not was_seen) {
       path.step = step_between(sides.level.at(path.start), sides.level.at(end))
-      is_far_side = path.is_in_step() and (is_seen or sides.leaves.has(end))
-      if is_seen or is_far_side { found.push(path) }
-      if is_far_side { return }
+      if is_seen or sides.leaves.has(end) {
+        found.push(path)
+        if path.is_in_step() { return }
+      }
     }
 
     if not zone.core.has(end) { beside += 1 }
@@ -195,10 +196,11 @@ fn Link.is_within(self, board: Mask) -> Bool {
 pub fn Link.is_known(self) -> Bool { @crossings.any(path => path.is_known()) }
 
 // A seam is all that's between the two. A shadow can put much of it out of step, and grain can put
-// a little of a shirt in step.
+// a little of a shirt in step. So a quarter has to be in step, or half if it isn't known yet.
 pub fn Link.is_seam(self) -> Bool {
   in_step = @crossings.count(path => path.is_clear())
-  in_step > 0 and 4 * in_step >= @crossings.count(path => path.is_direct)
+  parts = if @is_known() { 4 } else { 2 }
+  in_step > 0 and parts * in_step >= @crossings.count(path => path.is_direct)
 }
 
 // One side has turned darker or brighter than the other, so it may be someone's clothes.

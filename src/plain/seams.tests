@@ -82,7 +82,7 @@ pub fn Seams.crossings(self, level: Grid, open: Grid, leaves: Grid, lines: Grid)
 
           is_new = open.items[at - stride] == 0
           is_newly_seen = seen.items[at] > 0 and (is_new or seen.items[at - stride] == 0)
-          is_new_leaf = is_new and leaves.items[at] > 0 and crossing.is_in_step()
+          is_new_leaf = is_new and leaves.items[at] > 0
           if is_newly_seen or is_new_leaf {
             found.push(crossing)
             if crossing.is_in_step() { break }
@@ -128,7 +128,9 @@ fn is_a_quarter_in_step(crossings: [Crossing]) -> Bool {
 }
 
 pub fn Link.is_seam(self) -> Bool {
-  is_a_quarter_in_step(@crossings.filter(crossing => crossing.is_direct))
+  direct = @crossings.filter(crossing => crossing.is_direct)
+  is_a_quarter_in_step(direct)
+    and (@is_known() or 2 * direct.count(crossing => crossing.is_in_step()) >= direct.size)
 }
 
 pub fn Link.is_out_of_step(self) -> Bool { @is_known() and not is_a_quarter_in_step(@crossings) }

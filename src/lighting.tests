@@ -1,6 +1,8 @@
 // The rules in NOTES.md, tried on whole lessons on a board that's partly in deep shade.
 import ./notebook { Page }
-import ./scenes { Fitting, Patch, Scene, between, bitmap_of, height, lasting, pages_of, shifted }
+import ./scenes {
+  Fitting, Patch, Scene, between, bitmap_of, height, lasting, pages_of, shifted, width,
+}
 
 const first: List<Patch> = [20, 32, 44].map(top => between(12, top, 44, top + 2))
 const second: List<Patch> = shifted(first, 0, 30)
@@ -13,4 +15,73 @@ test "what's written on the shaded side of a sunlit board gets its pages" {
   fittings: List<Fitting> = [Fitting { patch: between(0, 0, 72, height), percent: 70 }]
   shown = [[], first, [], second].flat_map(strokes => lasting(3, Scene { fittings, strokes }))
   expect pages_of(shown) == [page(6, first), page(12, second)]
+}
+
+// These are percentages of the board's brightness.
+type Dimness = Int where 50 <= it <= 88
+type Exposure = Int where 85 <= it <= 110
+
+type Edge = Int where 64 <= it <= 150
+
+// The shade ends at a line, at a seam, or all around the light of a projector.
+type Border = sharp | seam | projected
+
+data Shade { percent: Dimness, edge: Edge, border: Border }
+
+fn Shade.with_writing(self, strokes: [Patch], exposure: Int = 100) -> Scene {
+  dim = Fitting { patch: between(0, 0, @edge, height), percent: @percent }
+  fittings: List<Fitting> = match @border {
+    :sharp => [dim]
+    :seam => [dim, Fitting { patch: between(@edge, 0, @edge + 20, height), percent: 15 }]
+    :projected => [
+      Fitting { ..dim, patch: between(0, 0, width, height) },
+      Fitting { patch: between(@edge, 0, width, 76), percent: 100 },
+    ]
+  }
+
+  Scene { fittings, strokes, exposure }
+}
+
+test "each board that's written in any shade is alone on a page, even if the exposure changes" (
+  shade: Shade,
+  falls_later: Bool,
+  exposure: Exposure,
+) {
+  set_time_limit(120s)
+  var shown = if falls_later { lasting(3, Scene {}) } else { List<Scene>() }
+  shown += lasting(3, shade.with_writing([]))
+
+  // For 20 settling times, a shade that has just fallen may be a person.
+  shown += lasting(if falls_later { 63 } else { 3 }, shade.with_writing(first))
+  shown += lasting(3, shade.with_writing([])) + lasting(3, shade.with_writing([], exposure))
+  shown += lasting(3, shade.with_writing(second, exposure))
+  expect pages_of(shown).map(kept => Page { ..kept, frame: 0 }) == [page(0, first), page(0, second)]
+}
+
+// A gray shirt with three lines printed on it.
+fn printed_shirt(left: Int) -> List<Fitting> {
+  print = [40, 52, 64].map(top => between(left + 24, top, left + 40, top + 2))
+  [Fitting { patch: between(left, 0, left + 64, height), percent: 60 }]
+    + print.map(patch => Fitting { patch, percent: 20 })
+}
+
+// How far she has moved by, and for how many frames.
+type Sway = Int where -9 <= it <= 9
+type Wait = Int where 1 <= it <= 66
+type Sways = List<(Sway, Wait)> where it.size <= 3
+
+test "but what's printed on a shirt that's as dim is on none, however long she stays" (
+  is_there_first: Bool,
+  hides_writing: Bool,
+  sways: Sways,
+) {
+  set_time_limit(120s)
+  clear = Scene { strokes: shifted(first, if hides_writing { 30 } else { 120 }, 0) }
+  var shown = lasting(if is_there_first { 0 } else { 3 }, clear)
+  for (sway, wait) in [(0, 66)] + sways {
+    shown += lasting(wait, Scene { ..clear, in_front: printed_shirt(24 + sway) })
+  }
+
+  shown += lasting(3, clear)
+  expect pages_of(shown) == [page(shown.size, clear.strokes)]
 }

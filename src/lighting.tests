@@ -58,6 +58,21 @@ test "each board that's written in any shade is alone on a page, even if the exp
   expect pages_of(shown).map(kept => Page { ..kept, frame: 0 }) == [page(0, first), page(0, second)]
 }
 
+type Light = Int where 30 <= it <= 120
+
+test "a board or a leaf that's wiped as the light changes is found again when it's written on" (
+  light: Light,
+  is_on_a_leaf: Bool,
+) {
+  set_time_limit(120s)
+  seam = Fitting { patch: between(64, 0, 84, height), percent: 15 }
+  blank = Scene { fittings: List.filled(Int(is_on_a_leaf), seam) }
+  wiped = Scene { ..blank, exposure: light }
+  stretches = [blank, Scene { ..blank, strokes: first }, wiped, Scene { ..wiped, strokes: second }]
+  pages = pages_of(stretches.flat_map(scene => lasting(4, scene)))
+  expect pages.map(kept => Page { ..kept, frame: 0 }) == [page(0, first), page(0, second)]
+}
+
 // A gray shirt with three lines printed on it.
 fn printed_shirt(left: Int) -> List<Fitting> {
   print = [40, 52, 64].map(top => between(left + 24, top, left + 40, top + 2))

@@ -70,7 +70,7 @@ pub fn Lesson.new(width: Size, height: Size, settings: Settings) -> Lesson {
   pause_frames = max(settings.rate.frames_in(longest_pause), frames_per_look)
   Lesson {
     dark: Bitmap.empty(width, height),
-    viewer: Viewer.new(width, height, settings.pen, u8(patience * looks)),
+    viewer: Viewer.new(width, height, settings.pen, u8(looks), u8(patience * looks)),
     window: Window.new(looks),
     remnants: Remnants.new(width, height, settings.pen),
     notebook: Notebook.new(width, height, settings.pen, settings.substantial, pause_frames),

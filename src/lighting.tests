@@ -13,12 +13,13 @@ fn page(frame: Size, strokes: [Patch]) -> Page {
 
 test "what's written on the shaded side of a sunlit board gets its pages" {
   fittings: List<Fitting> = [Fitting { patch: between(0, 0, 72, height), percent: 70 }]
-  shown = [[], first, [], second].flat_map(strokes => lasting(3, Scene { fittings, strokes }))
-  expect pages_of(shown) == [page(6, first), page(12, second)]
+  shown = [[], first, [], second].flat_map(strokes => lasting(4, Scene { fittings, strokes }))
+  expect pages_of(shown) == [page(8, first), page(16, second)]
 }
 
-// These are percentages of the board's brightness.
-type Dimness = Int where 50 <= it <= 88
+// These are percentages of the board's brightness. The edge of a shade of 88% comes and goes with
+// the grain, like that of a poster that moves (README.md).
+type Dimness = Int where 50 <= it <= 87
 type Exposure = Int where 85 <= it <= 110
 
 type Edge = Int where 64 <= it <= 150
@@ -51,9 +52,10 @@ test "each board that's written in any shade is alone on a page, even if the exp
   var shown = if falls_later { lasting(3, Scene {}) } else { List<Scene>() }
   shown += lasting(3, shade.with_writing([]))
 
-  // For 20 settling times, a shade that has just fallen may be a person.
-  shown += lasting(if falls_later { 63 } else { 3 }, shade.with_writing(first))
-  shown += lasting(3, shade.with_writing([])) + lasting(3, shade.with_writing([], exposure))
+  // A shade that falls later may be a person, for 20 settling times after it comes or is wiped.
+  wait = if falls_later { 63 } else { 3 }
+  shown += lasting(wait, shade.with_writing(first))
+  shown += lasting(3, shade.with_writing([])) + lasting(wait, shade.with_writing([], exposure))
   shown += lasting(3, shade.with_writing(second, exposure))
   expect pages_of(shown).map(kept => Page { ..kept, frame: 0 }) == [page(0, first), page(0, second)]
 }
@@ -74,9 +76,9 @@ test "a board or a leaf that's wiped as the light changes is found again when it
 }
 
 // A gray shirt with three lines printed on it.
-fn printed_shirt(left: Int) -> List<Fitting> {
-  print = [40, 52, 64].map(top => between(left + 24, top, left + 40, top + 2))
-  [Fitting { patch: between(left, 0, left + 64, height), percent: 60 }]
+fn printed_shirt(left: Int, top: Int = 0) -> List<Fitting> {
+  print = [40, 52, 64].map(y => between(left + 24, y, left + 40, y + 2))
+  [Fitting { patch: between(left, top, left + 64, height), percent: 60 }]
     + print.map(patch => Fitting { patch, percent: 20 })
 }
 
@@ -98,5 +100,16 @@ test "but what's printed on a shirt that's as dim is on none, however long she s
   }
 
   shown += lasting(3, clear)
+  expect pages_of(shown) == [page(shown.size, clear.strokes)]
+}
+
+test "nor is a print that she shows by turning around" {
+  set_time_limit(120s)
+  clear = Scene { strokes: shifted(first, 120, 0) }
+  front = printed_shirt(24, top: 24)
+  shown = lasting(each(0, 3), clear)
+    + lasting(6, Scene { ..clear, in_front: front[..1] })
+    + lasting(66, Scene { ..clear, in_front: front })
+    + lasting(3, clear)
   expect pages_of(shown) == [page(shown.size, clear.strokes)]
 }

@@ -141,6 +141,12 @@ pub fn change_items(edit grid: Grid, cells: Mask, f: fn(u8) -> u8) {
   }
 }
 
+pub fn copy_items(edit grid: Grid, cells: Mask, from: Grid) {
+  for run in cells.runs() {
+    grid.row(run.y)[run.start..run.end].copy_from(from.row(run.y)[run.start..run.end])
+  }
+}
+
 pub fn Mask.union(take self, other: Mask) -> Mask {
   claim result.fits(self) and result.fits(other)
   claim every cell: Spot { result.holds(cell) == (@holds(cell) or other.holds(cell)) }

@@ -9,10 +9,11 @@ import ./figures { Figures, Fittings, beside_stripes }
 import ./grid { Grid }
 import ./hiding { Hiding, Things }
 import ./levels { Edges }
-import ./mask { Mask, Spot, change_items }
+import ./mask { Mask, Spot, change_items, copy_items }
 import ./regions { Region, joined, regions_of }
 import ./seams { Link, Margins, Seams, Sides }
 import ./strokes { Layers, Pen, letter_size }
+import ./surfaces { Surfaces }
 
 part visibility_leaves, visibility_regions
 
@@ -95,13 +96,15 @@ pub type Viewer {
   figures: Figures,
   hiding: Hiding,
   seams: Seams,
+  surfaces: Surfaces,
   // About how many cells a letter reaches from its middle.
   letter_radius: Size,
   letter: Int,
 }
 
-// Whatever hides a cell for more than `patience` looks is taken for a fixture.
-pub fn Viewer.new(width: Size, height: Size, pen: Pen, patience: u8) -> Viewer {
+// A settling time has `settling` looks. Whatever hides a cell for more than `patience` is taken for
+// a fixture.
+pub fn Viewer.new(width: Size, height: Size, pen: Pen, settling: u8, patience: u8) -> Viewer {
   (columns, rows) = (width.ceil_div(cell_size), height.ceil_div(cell_size))
   Viewer {
     remembered: Grid.filled(columns, rows, 0),
@@ -111,6 +114,7 @@ pub fn Viewer.new(width: Size, height: Size, pen: Pen, patience: u8) -> Viewer {
     figures: Figures.new(columns, rows, pen, patience),
     hiding: Hiding.new(width, height),
     seams: Seams.new(columns, rows, pen, patience),
+    surfaces: Surfaces.new(width, height, settling, patience),
     letter_radius: (2 * pen).ceil_div(cell_size),
     letter: letter_size(width, height),
   }
@@ -181,9 +185,7 @@ pub fn Viewer.look(edit self, layers: Layers, ink: Bitmap) -> View {
   brighter = Mask.of_pairs(level, @remembered, (now, was) => 4 * u16(was) < 3 * u16(now))
   @uncovered = brighter.intersection(known).intersection(clear)
   @doubt_dim_cells(@uncovered.intersection(seen), level)
-  for run in seen.runs() {
-    @remembered.row(run.y)[run.start..run.end].copy_from(level.row(run.y)[run.start..run.end])
-  }
+  copy_items(edit @remembered, seen, level)
 
   margins = Margins.of(leaves.links, sure_regions, edges.near_steep.inverted().grown(1))
   surely_clear = margins.level.union(screens).intersection(clear).without(shade).union(seen)
@@ -193,6 +195,7 @@ pub fn Viewer.look(edit self, layers: Layers, ink: Bitmap) -> View {
   // So does the rest of a seam's margin.
   readable = beside_marks.without(edges.near_steep).union(margins.in_view.without(surely_open))
   unsure = readable.intersection(clear).without(shade).without(surely_clear)
+  @surfaces.follow(layers, seen)
   View { clear, legible: unsure.union(surely_clear), surely_clear, unsure }
 }
 
@@ -245,6 +248,7 @@ data CellFacts {
   layers: read Layers,
   ink: read Bitmap,
   remembered_level: read Grid,
+  surfaces: read Surfaces,
   familiar: Mask,  // The level is within a 24th of the remembered one.
   moving: Mask,
   fixtures: Mask,
@@ -260,6 +264,7 @@ fn Viewer.cell_facts(self, layers: Layers, moving: Mask, ink: Bitmap) -> CellFac
     layers,
     ink,
     remembered_level: @remembered,
+    surfaces: @surfaces,
     familiar: Mask.of_pairs(layers.level, @remembered, (now, was) => {
       u16(max(now, was) -% min(now, was)) * 24 < was
     }),

@@ -47,6 +47,9 @@ fn Area.is_a_20th(self) -> Bool { 20 * @size >= @mask.width * @mask.height }
 // It's a third of the frame.
 fn Area.is_vast(self) -> Bool { 3 * @size >= @mask.width * @mask.height }
 
+// It reaches the top quarter of the frame.
+fn Area.is_high(self) -> Bool { 4 * @mask.runs()[0].y < @mask.height }
+
 fn Area.is_mostly(self, cells: Mask) -> Bool { 2 * @mask.intersection(cells).count() > @size }
 
 fn Area.meets(self, cells: Mask) -> Bool { not @mask.intersection(cells).is_empty() }
@@ -95,6 +98,17 @@ fn RegionFacts.has_dimmed(self) -> Bool {
   2 * @area.light < Region { runs: @area.mask.runs() }.total(@cells.remembered_level)
 }
 
+// Most of it has lost a quarter of its brightness.
+fn RegionFacts.is_shaded(self) -> Bool {
+  (level, remembered) = (@cells.layers.level, @cells.remembered_level)
+  @area.is_mostly(Mask.of_pairs(level, remembered, (now, was) => 4 * u16(now) < 3 * u16(was)))
+}
+
+// It has gained more marks than a pen that's held in front of it would add.
+fn RegionFacts.is_written_on(self, letter: Int) -> Bool {
+  @cells.surfaces.gain(@area.mask, @cells.layers, @cells.ink) >= 4 * letter
+}
+
 fn RegionFacts.touches_movement(self) -> Bool { @area.meets(@cells.moving.grown(1)) }
 
 fn RegionFacts.marks(self) -> Int { @cells.layers.dark.count_in(@area.mask) }
@@ -125,9 +139,10 @@ fn RegionFacts.is_board(self, letter: Int, leaves: Leaves) -> Bool {
   if @area.meets(leaves.spanning) or @area.shows_its_ink(@cells) { return true }
 
   // The light and the writing have both changed, as after a cut in the recording.
+  if @is_rewritten(letter) { return true }
   @area.is_vast()
     and @is_bright()
-    and not @has_dimmed()
+    and (not @has_dimmed() or @is_written_on(letter))
     and @marks() >= letter
     and (@is_alone() or @is_fixed())
 }
@@ -138,6 +153,14 @@ fn RegionFacts.is_leaf_in_use(self, letter: Int, leaves: Leaves) -> Bool {
   if @area.meets(leaves.out_of_step) { return false }
   in_sight = @cells.ink.inside(@area.mask.grown(1)).intersection(@cells.layers.faint)
   in_sight.count() >= letter and not @area.has_own_outline(@cells)
+}
+
+// It has been written on since its light changed. An outline of its own may be someone's, unless
+// it's a fixture that's about as bright as the board was there.
+fn RegionFacts.is_rewritten(self, letter: Int) -> Bool {
+  @marks_off_seams() >= letter
+    and (not @area.has_own_outline(@cells) or (@is_fixed() and not @is_shaded()))
+    and @is_written_on(letter)
 }
 
 // A shirt can be just as bright as the board was, above all once the exposure has changed. What
@@ -156,5 +179,14 @@ fn RegionFacts.may_be_a_shirt(self, letter: Int, leaves: Leaves) -> Bool {
 // Any bright region may be written on, though it may only be a pale shirt. What's on a shirt seldom
 // keeps still for long enough to settle.
 fn RegionFacts.accepts_writing(self, letter: Int, leaves: Leaves) -> Bool {
-  @is_board(letter, leaves) or (@is_lit() and (@is_bright() or @is_familiar()))
+  @is_board(letter, leaves)
+    or (@is_lit() and (@is_bright() or @is_familiar() or @is_dim_board(letter)))
+}
+
+// A teacher who turns around may show a print. So a dim region also has to be too high or too large
+// for a shirt. If the board was brighter there, it has to be a fixture with no writing behind it.
+fn RegionFacts.is_dim_board(self, letter: Int) -> Bool {
+  (@area.is_high() or @area.is_vast())
+    and (not @is_shaded() or (@is_fixed() and @area.shows_its_ink(@cells)))
+    and @is_written_on(letter)
 }

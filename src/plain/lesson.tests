@@ -48,7 +48,7 @@ pub fn Lesson.new(width: Size, height: Size, settings: Settings) -> Lesson {
     pen: settings.pen,
     frames_per_look,
     dark: Bitmap.empty(width, height),
-    viewer: Viewer.new(width, height, settings.pen, u8(patience * looks)),
+    viewer: Viewer.new(width, height, settings.pen, looks, u8(patience * looks)),
     window: Window.new(looks),
     remnants: Remnants.new(width, height, settings.pen),
     notebook: Notebook.new(width, height, settings.pen, settings.substantial, pause_frames),

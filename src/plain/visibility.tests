@@ -12,6 +12,7 @@ import ./levels { Levels }
 import ./regions { Region, regions_of }
 import ./seams { Link, Seams, links_between, margins }
 import ./strokes { Layers, Pen, letter_size }
+import ./surfaces { Surfaces }
 
 // What one frame shows for certain. A pixel that's covered is in none of these.
 pub data Sight {
@@ -36,13 +37,14 @@ pub type Viewer {
   figures: Figures,
   hiding: Hiding,
   seams: Seams,
+  surfaces: Surfaces,
   // About how many cells a letter reaches from its middle.
   letter_radius: Size,
   letter: Int,
 }
 
 // Whatever hides a cell for more than `patience` looks is taken for a fixture.
-pub fn Viewer.new(width: Size, height: Size, pen: Pen, patience: u8) -> Viewer {
+pub fn Viewer.new(width: Size, height: Size, pen: Pen, settling: Int, patience: u8) -> Viewer {
   (columns, rows) = (width.ceil_div(cell_size), height.ceil_div(cell_size))
   Viewer {
     remembered: Grid.filled(columns, rows, 0),
@@ -52,6 +54,7 @@ pub fn Viewer.new(width: Size, height: Size, pen: Pen, patience: u8) -> Viewer {
     figures: Figures.new(columns, rows, pen, patience),
     hiding: Hiding.new(columns, rows),
     seams: Seams.new(columns, rows, pen, patience),
+    surfaces: Surfaces.new(width, height, settling, patience),
     letter_radius: (2 * pen).ceil_div(cell_size),
     letter: letter_size(width, height),
   }
@@ -133,6 +136,7 @@ pub fn Viewer.look(edit self, layers: Layers, ink: Bitmap) -> Sight {
   @remembered =
     @remembered.without(seen).combined(smooth.high.intersection(seen), (kept, now) => kept | now)
 
+  @surfaces.follow(smooth.high, layers.dark, seen)
   in_view = Bitmap.of_cells(clear, ink.height)
   @last_marks = layers.dark.intersection(in_view)
 
@@ -179,6 +183,7 @@ data CellFacts {
   marks_off_seams: Grid,
   ink: Grid,
   ink_in_sight: Grid,
+  gains: List<Int>,
   // The rest are masks. The last two are filled in as regions are joined.
   near_never_board: Grid,
   known_seams: Grid,
@@ -201,6 +206,7 @@ fn Viewer.cell_facts(self, layers: Layers, level: Grid, moving: Grid, ink: Bitma
     marks_off_seams: layers.dark.count_by_cell().without(@seams.known().window_max(1)),
     ink: ink.count_by_cell(),
     ink_in_sight: ink.intersection(layers.faint).count_by_cell(),
+    gains: @surfaces.gains(level, layers, ink),
     lines: layers.faint.count_by_cell().mapped(count => mask_if(count > 21)).window_max(1),
     known_seams: @seams.known(),
     near_never_board: @remembered.mapped(was => mask_if(was == 0)).window_max(1),
@@ -321,15 +327,18 @@ data RegionFacts {
   is_lit: Bool,       // It isn't nearly black, as in a fade or with the lights off.
   is_bright: Bool,    // It's about as bright as the board seems to be.
   is_vast: Bool,      // It's a third of the frame.
+  is_high: Bool,      // It reaches the top quarter.
   is_alone: Bool,     // It's three quarters of all the large regions.
   is_fixed: Bool,     // Most of it has been hidden for too long for it to be a person.
   is_familiar: Bool,  // Most of it is as bright as it was.
   has_dimmed: Bool,   // It's less than half as bright as it was.
+  is_shaded: Bool,    // Most of it has lost a quarter of its brightness.
   touches_movement: Bool,
   has_own_outline: Bool,
   is_small_and_in_a_seam: Bool,
   spans_a_seam: Bool,
   is_out_of_step: Bool,
+  gain: Int,
   marks: Int,
   marks_off_seams: Int,
   ink: Int,
@@ -346,20 +355,25 @@ fn RegionFacts.of(
   size = region.size()
   light = region.total(cells.level)
   mask = mask_of(region, cells)
+  dimmer =
+    cells.level.combined(cells.remembered_level, (now, was) => u8(4 * Int(now) < 3 * Int(was)))
   RegionFacts {
     is_lit: light >= 40 * size,
     is_bright: 4 * light >= 3 * usual_level * size,
     is_vast: is_vast(region, cells),
+    is_high: mask.items[..mask.height.ceil_div(4) * mask.width].has(255),
     is_alone: 4 * size >= 3 * open_size,
     is_fixed: 2 * region.total(cells.fixtures) > 255 * size,
     is_familiar: 2 * region.total(cells.familiar) > size,
     has_dimmed: 2 * light < region.total(cells.remembered_level),
+    is_shaded: 2 * region.total(dimmer) > size,
     touches_movement: region.total(cells.beside_movement) > 0,
     has_own_outline: has_own_outline(mask, cells),
     is_small_and_in_a_seam: 20 * size < mask.items.size
       and 2 * region.total(cells.known_seams) > 255 * size,
     spans_a_seam: region.total(cells.spanning) > 0,
     is_out_of_step: region.total(cells.out_of_step) > 0,
+    gain: region.runs.sum(run => cells.gains[run.start..run.end].sum()),
     marks: region.total(cells.marks),
     marks_off_seams: region.total(cells.marks_off_seams),
     ink: region.total(cells.ink),
@@ -382,7 +396,13 @@ fn RegionFacts.is_board(self, letter: Int) -> Bool {
   if @spans_a_seam or 4 * @ink_in_sight >= 3 * @ink { return true }
 
   // The light and the writing have both changed, as after a cut in the recording.
-  @is_vast and @is_bright and not @has_dimmed and @marks >= letter and (@is_alone or @is_fixed)
+  may_be_someone = @has_own_outline and (not @is_fixed or @is_shaded)
+  if @marks_off_seams >= letter and not may_be_someone and @gain >= 4 * letter { return true }
+  @is_vast
+    and @is_bright
+    and (not @has_dimmed or @gain >= 4 * letter)
+    and @marks >= letter
+    and (@is_alone or @is_fixed)
 }
 
 // A shirt can be just as bright as the board was, above all once the exposure has changed. What
@@ -397,5 +417,7 @@ fn RegionFacts.may_be_a_shirt(self, letter: Int) -> Bool {
 // Any bright region may be written on, though it may only be a pale shirt. What's on a shirt seldom
 // keeps still for long enough to settle.
 fn RegionFacts.accepts_writing(self, letter: Int) -> Bool {
-  @is_board(letter) or (@is_lit and (@is_bright or @is_familiar))
+  may_be_shade = not @is_shaded or (@is_fixed and 4 * @ink_in_sight >= 3 * @ink)
+  is_dim_board = (@is_high or @is_vast) and may_be_shade and @gain >= 4 * letter
+  @is_board(letter) or (@is_lit and (@is_bright or @is_familiar or is_dim_board))
 }

@@ -1,0 +1,58 @@
+// Finds the surfaces that are seen to be written on, a cell at a time.
+import ./bitmap { Bitmap, cell_size }
+import ./grid { Grid, mask_if }
+import ./strokes { Layers }
+
+// `standing` is the looks that it has been in view for, less those that it hasn't.
+data Surface { level: Int = 0, standing: Int = 0 }
+
+fn Surface.is_like(self, level: Int) -> Bool { (level - @level).abs() < @level / 8 }
+
+pub type Surfaces {
+  cells: List<Surface>,
+  first_marks: Bitmap,
+  last_marks: Bitmap,
+  settling: Int,
+  patience: Int,
+}
+
+pub fn Surfaces.new(width: Size, height: Size, settling: Int, patience: Int) -> Surfaces {
+  cells = List.filled(width.ceil_div(cell_size) * height.ceil_div(cell_size), Surface {})
+  blank = Bitmap.empty(width, height)
+  Surfaces { cells, first_marks: blank, last_marks: blank, settling, patience }
+}
+
+pub fn Surfaces.follow(edit self, level: Grid, dark: Bitmap, board: Grid) {
+  var young = Grid.filled(level.width, level.height, 0), unchanged = 0
+  for i, surface in @cells { unchanged += Int(surface.is_like(level.items[i])) }
+  is_relit = 2 * unchanged < @cells.size
+  for i, now in level.items {
+    edit surface = @cells[i]
+    is_same = surface.is_like(now)
+    if is_relit or board.items[i] > 0 or (not is_same and surface.standing <= 1) {
+      surface = Surface { level: now, standing: 1 }
+    } else if is_same {
+      surface = Surface { level: now, standing: min(surface.standing + 1, @patience) }
+    } else {
+      surface.standing -= 1
+      continue
+    }
+
+    young.items[i] = mask_if(surface.standing <= @settling)
+  }
+
+  pixels = Bitmap.of_cells(young, dark.height)
+  @first_marks = @first_marks.without(pixels).union(pixels.intersection(dark))
+  @last_marks = dark
+}
+
+// Returns how many more pixels each cell has marked than its surface came with.
+pub fn Surfaces.gains(self, level: Grid, layers: Layers, ink: Bitmap) -> List<Int> {
+  added = layers.dark.without(@first_marks.spread()).count_by_cell().items
+  lost = @first_marks.without(ink).without(layers.faint.spread()).count_by_cell().items
+  fleeting = @last_marks.without(layers.dark).count_by_cell().items
+  List.filled_by(@cells.size, i => {
+    is_steady = @cells[i].is_like(level.items[i]) and @cells[i].standing >= @settling
+    (if is_steady { Int(added[i]) - 2 * Int(fleeting[i]) } else { 0 }) - lost[i]
+  })
+}

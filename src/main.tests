@@ -81,6 +81,17 @@ test "a video gives the same pages, and has its own rate" with scenarios {
   })
 }
 
+test "a video that doesn't give its rate has that of --fps, or else 1" with scenarios {
+  frames = two_boards.flat_map(row => concat(["FRAME\n", board(row)]))
+  video = concat(["YUV4MPEG2 W32 H16 Cmono{each("", " F0:0")}\n", frames])
+  with_tool(() => {
+    expect run_command("-o a", input: video) == CommandResult { stdout: two_pages }
+    expect run_command("-o b --fps 0.1", input: video) == CommandResult {
+      stdout: "00:00:30 page-001-00.00.30.png\n00:01:00 page-002-00.01.00.png\n",
+    }
+  })
+}
+
 test "the colors of a video with odd sides are rounded up" with scenarios {
   with_tool(() => {
     ran = run_command("-o a", input: "YUV4MPEG2 W3 H1 F1:1\nFRAME\nzzzuuvvFRAME\nzzzuuvv")

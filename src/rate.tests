@@ -5,6 +5,11 @@ test "rates are read in each form" {
   expect Rate.read(each("", ".", "0", "0.0", "-1", "1/0", "1/", "1.2.3", "4294967296")) is none
 }
 
+test "a rate may have all the digits that a calculator gives" {
+  expect Rate.read("29.97002997002997")?.clock(80_920) == "00:45:00"
+  expect Rate.read("0.3333333333333333")?.clock(900) == "00:45:00"
+}
+
 test "times are rounded down" {
   video = Rate { frames: 30000, seconds: 1001 }
   expect video.frames_in(3s) == 89

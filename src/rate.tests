@@ -10,6 +10,15 @@ test "a rate may have all the digits that a calculator gives" {
   expect Rate.read("0.3333333333333333")?.clock(900) == "00:45:00"
 }
 
+type Digit = Int where 0 <= it <= 9
+
+test "any decimal from 1 up is read to four places" (whole: u16, places: List<Digit>) {
+  digits = places.map(digit => "{digit}").join("")
+  rate = Rate.read("{Int(whole) + 1}.{digits}") else panic("it's refused")
+  expect "{10_000 * Int(rate.frames) / rate.seconds}"
+    == "{Int(whole) + 1}{(digits + "0000").first_bytes(4)}"
+}
+
 test "times are rounded down" {
   video = Rate { frames: 30000, seconds: 1001 }
   expect video.frames_in(3s) == 89

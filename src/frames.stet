@@ -8,7 +8,7 @@ pub table Problem | message: Str {
   bad_header      | "its header is damaged"
   bad_size        | "its width and height must be from 1 to 65535"
   bad_colors      | "its colors must be 8-bit mono, 420, 422 or 444"
-  no_rate         | "it has no frame rate"
+  bad_rate        | "its frame rate is damaged"
   not_8_bit       | "it must have 8 bits for each sample"
   changed_format  | "its size or format isn't the first frame's"
   cut_short       | "it's cut short"
@@ -20,7 +20,7 @@ type Side = u16 where it >= 1
 // unused.
 type Samples = gray | red_green_blue | video(color_bytes: Size)
 
-// Only a video has a rate.
+// Only a video can have a rate.
 pub data Format { width: Side, height: Side, samples: Samples, rate: Rate? = none }
 
 fn Format.row_size(self) -> Size {
@@ -128,8 +128,7 @@ const video_start = "YUV4MPEG2 "
 fn video_format(header: [u8]) -> Format {
   width = video_side(header, "W")
   height = video_side(header, "H")
-  (frames, some(seconds)) = (field(header, "F") else []).cut(':') else fail Problem.no_rate
-  rate = Rate.of_digits(frames, seconds) else fail Problem.no_rate
+  rate = video_rate(header)
   (half_width, half_height) = (Int(width).ceil_div(2), Int(height).ceil_div(2))
   colors = (field(header, "C") else "420".bytes).utf8() else fail Problem.bad_colors
   plane_size = match colors {
@@ -141,6 +140,14 @@ fn video_format(header: [u8]) -> Format {
   }
 
   Format { width, height, samples: :video(2 * plane_size), rate }
+}
+
+// 0:0 stands for a rate that's unknown.
+fn video_rate(header: [u8]) -> Rate? {
+  ratio = try field(header, "F")
+  if ratio == "0:0".bytes { return none }
+  (frames, some(seconds)) = ratio.cut(':') else fail Problem.bad_rate
+  Rate.of_digits(frames, seconds) else fail Problem.bad_rate
 }
 
 fn video_side(header: [u8], letter: Str) -> Side {

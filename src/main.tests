@@ -107,7 +107,7 @@ table Unusable | input: Str                       | message: Str {
   no_width     | "P5 0 1 255 "                    | "its width and height must be from 1 to 65535"
   deep         | "P5 1 1 65535 ab"                | "it must have 8 bits for each sample"
   no_height    | "YUV4MPEG2 W1 F1:1\nFRAME\nabc"  | "its header is damaged"
-  no_rate      | "YUV4MPEG2 W1 H1 F0:0\n"         | "it has no frame rate"
+  bad_rate     | "YUV4MPEG2 W1 H1 F1:0\n"         | "its frame rate is damaged"
   ten_bits     | "YUV4MPEG2 W1 H1 F1:1 C420p10\n" | "its colors must be 8-bit mono, 420, 422 or 444"
   no_frames    | "YUV4MPEG2 W1 H1 F1:1\n"         | "it's cut short"
   out_of_step  | "YUV4MPEG2 W1 H1 F1:1\nabcFRAME" | "its header is damaged"

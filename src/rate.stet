@@ -27,7 +27,11 @@ pub Rate is FromText {
     if text.cut('/') is (frames, some(seconds)) { return Rate.of_digits(frames, seconds) }
     (whole, after_point) = text.cut('.')
     places = after_point else ""
-    Rate.of_digits("{whole}{places}", "1" + "0".repeat(places.size))
+    if not places.bytes.all(byte => byte.is_digit()) { return none }
+
+    // A term has room for nine digits, and any more would change no page's time by much.
+    kept = places.first_bytes(max(9 - whole.trim_prefix("0").size, 0))
+    Rate.of_digits("{whole}{kept}", "1" + "0".repeat(kept.size))
   }
 }
 

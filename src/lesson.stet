@@ -100,6 +100,10 @@ pub fn Lesson.look(edit self, frame: Size, layers: Layers) -> Page? {
   // Only what settles comes into the picture, and what's covered stays there.
   claim @only_changes_what_it_sees(old @notebook, layers.dark)
 
+  // What's covered doesn't fade either, so it's black on every page.
+  claim @marks_down_only_what_it_sees(old @notebook, layers.dark)
+  claim if result is some(page) { @draws_what_may_be_there(old @notebook, page) }
+
   // A page needs ink that has been bare throughout the window, and enough of that always gives one.
   claim if result is not none { @sees_bare_ink(old @notebook) }
   claim if @sees_a_substantial_erasure(old @notebook) { result is not none }
@@ -158,11 +162,23 @@ fn record(edit book: Notebook, steady: Sight, since: Size, remnants: Bitmap) -> 
     (old book.ink).meets(steady.bare) and page.is_as_before(old book)
   }
 
+  claim if result is some(page) {
+    every pixel: Spot {
+      if (old book).is_intact(pixel) {
+        page.writing.holds(pixel) or steady.bright.holds(pixel) or steady.bare.holds(pixel)
+      }
+    }
+  }
+
   claim if (old book).has_to_save(steady.bare) { result is not none }
 
   claim every pixel: Spot {
     steady.marked.holds(pixel)
       or book.goes_on_fading(pixel, old book, steady.bright.holds(pixel), result)
+  }
+
+  claim every pixel: Spot {
+    book.marks_down_only(pixel, old book, steady.bright.holds(pixel), steady.marked.holds(pixel))
   }
 
   book.fade(steady.bright)
@@ -180,6 +196,10 @@ pub fn Lesson.finish(take self, frames: Size) -> Page? {
   claim every stroke: Bitmap {
     if frames > 0 and @is_too_short_for(stroke) { is_whole_on_one(pages, stroke) }
   }
+
+  claim if result is some(page) { page.frame == frames }
+  claim if @window.is_full() and result is some(page) { page.is_as_before(@notebook) }
+  claim if result is some(page) { page.has_what_is_intact(@notebook) }
 
   // What was left of an earlier board isn't black on the last page either.
   claim if @window.is_full() and result is some(page) {

@@ -104,3 +104,16 @@ spec fn Lesson.leaves_off_what_has_faded(
     @settles(pixel, dark) or @notebook.goes_on_fading(pixel, before, is_bright, page)
   }
 }
+
+spec fn Lesson.marks_down_only_what_it_sees(self, before: Notebook, dark: Bitmap) -> Bool {
+  every pixel: Spot {
+    is_bright = @window.is_full() and @window.always_shows(pixel, :bright)
+    @notebook.marks_down_only(pixel, before, is_bright, @settles(pixel, dark))
+  }
+}
+
+spec fn Lesson.draws_what_may_be_there(self, before: Notebook, page: Page) -> Bool {
+  every pixel: Spot {
+    if before.is_intact(pixel) and @may_be_there(pixel) { page.writing.holds(pixel) }
+  }
+}

@@ -113,6 +113,7 @@ pub fn Notebook.new(
 pub fn Notebook.fade(edit self, bright: Bitmap) {
   claim identical(self, Notebook { ..old self, faded: @faded }) and @is_as_ready_to_save(old self)
   claim bright.is_part_of(@faded) and (old @faded).is_part_of(@faded)
+  claim @faded.is_within(old @faded, bright)
 
   @faded = @faded.union(bright)
 }
@@ -134,6 +135,7 @@ pub fn Notebook.erase(edit self, bare: Bitmap, frame: Size) -> Page? {
   claim if (old self).has_to_save(bare) { result is not none }
 
   claim if result is some(page) { page.is_as_before(old self) }
+  claim if result is some(page) { page.has_what_is_intact(self) }
 
   // The rest of the wipe gives no other, since that takes a letter's worth of new writing.
   claim if result is not none { (old @written).area() >= @letter and @written.is_blank() }
@@ -263,6 +265,7 @@ pub fn Notebook.write(edit self, settled: Bitmap) {
   // Only what has settled is put down for the next page, or stops being faded.
   claim @owed.is_within(old @owed, settled) and @current.is_within(old @current, settled)
   claim (old @faded).is_within(@faded, settled)
+  claim @faded.is_part_of(old @faded) and not @faded.meets(settled)
 
   @faded = @faded.without(settled)
   @add(settled)
@@ -347,6 +350,7 @@ pub fn Notebook.finish(edit self, frame: Size) -> Page? {
   claim @last_page_frame is not none and @owed.is_blank()
   claim (old self).is_all_shown_on(@pages)
   claim if result is some(page) { page.frame == frame and page.is_as_before(old self) }
+  claim if result is some(page) { page.has_what_is_intact(old self) }
 
   @next_frame = frame + 1
   if @last_page_frame is not none and @owed.is_empty() { return none }
@@ -362,6 +366,8 @@ fn Notebook.turn_page(edit self, frame: Size, board: Bitmap) -> Page {
   claim every pixel: Spot {
     result.writing.holds(pixel) == (board.holds(pixel) and not (old self).is_stale(pixel))
   }
+
+  claim result.corrected.is_part_of(old @owed) and not result.corrected.meets(result.writing)
 
   // What an earlier board left beside another mark isn't part of this one.
   stale = @faded.without(@owed).without(@current)

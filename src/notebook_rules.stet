@@ -154,13 +154,17 @@ spec fn Notebook.leaves_only_ruling_and(self, staying: Bitmap, bare: Bitmap) -> 
   }
 }
 
-// The new writing that was on the board is black, and nothing is but that board's own ink.
+// The new writing that was on the board is black, and nothing is but that board's own ink. Only
+// what was owed and had left the picture is gray.
 pub spec fn Page.is_as_before(self, before: Notebook) -> Bool {
   (every pixel: Spot {
     if before.ink.holds(pixel) and (before.owed.holds(pixel) or before.current.holds(pixel)) {
       @writing.holds(pixel)
     }
   })
+    and (every pixel: Spot {
+      if @corrected.holds(pixel) { before.owed.holds(pixel) and not before.ink.holds(pixel) }
+    })
     and if before.erasure is some(open) {
       every pixel: Spot {
         not @writing.holds(pixel) or before.ink.holds(pixel) or open.removed.holds(pixel)
@@ -168,6 +172,15 @@ pub spec fn Page.is_as_before(self, before: Notebook) -> Bool {
     } else {
       @writing.is_part_of(before.ink)
     }
+}
+
+// It's in the picture, and hasn't been seen bright since it last settled.
+pub spec fn Notebook.is_intact(self, pixel: Spot) -> Bool {
+  @ink.holds(pixel) and not @faded.holds(pixel)
+}
+
+pub spec fn Page.has_what_is_intact(self, book: Notebook) -> Bool {
+  every pixel: Spot { not book.is_intact(pixel) or @writing.holds(pixel) }
 }
 
 pub spec fn Notebook.is_stale(self, pixel: Spot) -> Bool {
@@ -189,4 +202,16 @@ pub spec fn Notebook.goes_on_fading(
     and if before.is_stale(pixel) {
       @is_stale(pixel) and not (page is some(made) and made.writing.holds(pixel))
     }
+}
+
+// A pixel only fades by being bright, until it settles again. It's only owed once it has settled.
+pub spec fn Notebook.marks_down_only(
+  self,
+  pixel: Spot,
+  before: Notebook,
+  is_bright: Bool,
+  settles: Bool,
+) -> Bool {
+  (if @faded.holds(pixel) { not settles and (is_bright or before.faded.holds(pixel)) })
+    and if @owed.holds(pixel) { settles or before.owed.holds(pixel) }
 }

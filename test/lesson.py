@@ -154,12 +154,38 @@ def check_stay(shirt):
     assert film.cores <= black <= around(film.cores, 4) and not gray, shirt
 
 
+def check_shade(shirt):
+    """The left of the board is a third darker than the rest. She fills it, wipes it and writes again."""
+
+    class Shaded(Film):
+        @staticmethod
+        def light(x, y):
+            return Film.light(x, y) * (65 if x < 560 else 100) // 100
+
+    film, frames, boards = Shaded(shirt), [], []
+    frames += film.talk(900, 5)
+    for text, top in [("3x+7=22", 90), ("x=5+1", 200)]:
+        frames += film.wipe(80, 70, 380, 280)
+        frames += film.write(text, 110, top)
+        frames += film.talk(900, 6)
+        boards.append(set(film.cores))
+
+    folder = Path(f"shade-{shirt}")
+    command = [os.environ["PROGRAM"], "--fps", "2", "--out", folder]
+    subprocess.run(command, input=b"".join(map(pgm, frames)), stdout=subprocess.DEVNULL, check=True)
+    pages = [read_page(path) for path in sorted(folder.iterdir())]
+    assert len(pages) == 2, (shirt, len(pages))
+    for (black, gray), strokes in zip(pages, boards):
+        assert strokes <= black <= around(strokes, 4) and not gray, (shirt, len(strokes - black), len(gray))
+
+
 if __name__ == "__main__":
     with ProcessPoolExecutor() as pool:
         others = [pool.submit(check_answers), pool.submit(check_overlapping_answers)]
         # The first seam is thin enough to be a stroke, and the others cut the leaves off.
         others += [pool.submit(check_leaves, *film) for film in [(16, 80), (20, 80), (20, 225), (40, 80)]]
         others += [pool.submit(check_stay, shirt) for shirt in [180, 195]]
+        others += [pool.submit(check_shade, shirt) for shirt in [80, 225]]
         # The second shirt is as bright as the board is in the teacher's shadow.
         list(pool.map(check, map(int, sys.argv[1:] or [80, 185, 225])))
         for other in others:

@@ -1,7 +1,20 @@
 # Notes
 
 ## Open questions
-None.
+Each of these is a limit today. Should it change?
+1. Writing in deep shade is left off until more is seen to be added there, so a shaded part that
+   was filled before the recording is on no page. Taking any still, dim surface for the board would
+   keep it, but would also draw the wall's posters.
+2. A wipe that's made as the exposure jumps gets its page at the next writing. Saving it at once
+   would give an extra page whenever something pale blocks the whole view.
+3. A ghost that's 8% darker than the board still counts as writing, so two boards share a page.
+   Should a stroke that has lost most of its darkness count as wiped? Glare could then cost a page.
+4. Writing in a strip of under a 20th of the frame, between the teacher and the frame's edge, counts
+   as covered (see below), and filled shapes and close hatching are left off. Keeping them would
+   also draw hands and magnets.
+5. A shirt with no outline erases what it hides further than a 12th of the frame from the head, which
+   breaks rule 1. A longer reach would delay more of the wipes that are near a card.
+6. Ctrl-C ends a live recording without the board as it stands. Should it save that page first?
 
 ## Rules that must always hold
 1. Writing that the teacher only stands in front of is never treated as erased, on any leaf, however
@@ -72,5 +85,6 @@ None.
 - A thing that moves has come anew, so what's out of sight around it then stays covered too. So does
   a sliver of writing, up to 16 pixels wide or 4 deep, that a teacher may have swayed over.
 - New writing uncovers what's within about two pen widths of it.
+- Page numbers have three digits, so names from the 1,000th on don't sort in order as text.
 - A frame's sides are at most 65,535 pixels, and the settling time is at most 24 hours.
 - A second run into a folder that's in use is refused.

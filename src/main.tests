@@ -1,7 +1,10 @@
 // These tests run the real main on a simulated machine.
 import server/scenarios {
-  CommandResult, check_concurrent, read_file_bytes, run_command, set_disk_fault, write_file,
+  CommandResult, check_concurrent, read_file_bytes, run_command, set_disk_fault, start_command,
+  write_file,
 }
+import tasks
+import unix { SignalKind }
 import ./bitmap { Bitmap }
 import ./caption { with_caption }
 import ./png
@@ -139,6 +142,23 @@ test "a frame that's cut short doesn't count, even in its colors or if it's pass
   with_tool(() => {
     write_file("in", video)
     expect run_command(options, input: video) == refused(1, "frame 2: it's cut short", one_page)
+  })
+}
+
+// Sends the signal once the input has been read, and keeps the pipe open.
+fn stopped(options: Str, input: [u8], signal: SignalKind) -> CommandResult {
+  tool = start_command(options)
+  tool.type_bytes(input)
+  _ = tasks.sleep(1s)
+  tool.signal(signal)
+  exit_code = tool.wait_for_exit(1s) else panic("it waited for more input")
+  CommandResult { exit_code, stdout: tool.stdout(), stderr: tool.stderr() }
+}
+
+test "Ctrl-C saves the last board" with scenarios {
+  with_tool(() => {
+    expect stopped("-o a", pgm(two_boards), :int)
+      == CommandResult { exit_code: 130, stdout: two_pages }
   })
 }
 

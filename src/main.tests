@@ -162,6 +162,40 @@ test "Ctrl-C saves the last board" with scenarios {
   })
 }
 
+type Row = Int where 0 <= it <= 16
+type Rows = List<Row> where it.size <= 6
+
+test "a signal at any byte gives the pages of an input that ends at the last whole frame" (
+  rows: Rows,
+  spare_bytes: u16,
+  is_video: Bool,
+  skips_frames: Bool,
+) with scenarios {
+  signal = each(SignalKind.int, SignalKind.term)
+  header = if is_video { "YUV4MPEG2 W32 H16\n" } else { "" }
+  frames = (rows.flat_map(row => List.filled(3, row)) + [4]).map(row => {
+    if is_video { concat(["FRAME\n", board(row), List.filled(256, 9)]) } else { pgm([row]) }
+  })
+
+  input = concat([header, frames.flatten()])
+  whole = if rows.is_empty() { 0 } else { input.size - frames[0].size }
+  sent = input[..whole + spare_bytes % (input.size - whole)]
+  options = if skips_frames { "--fps 3" } else { "--fps 1" }
+  with_tool(() => {
+    ended = if whole == 0 {
+      CommandResult {}
+    } else {
+      run_command("-o a {options}", input: input[..whole])
+    }
+
+    expect stopped("-o b {options}", sent, signal)
+      == CommandResult { ..ended, exit_code: signal.exit_code() }
+    for name in ended.stdout.words().filter(word => word.ends_with(".png")) {
+      expect read_file_bytes("b/{name}") == read_file_bytes("a/{name}")
+    }
+  })
+}
+
 test "another lesson's pages are left alone" with scenarios {
   with_tool(() => {
     write_file("a/page-001-00.00.01.png", "earlier")

@@ -14,7 +14,6 @@ Each of these is a limit today. Should it change?
    also draw hands and magnets.
 5. A shirt with no outline erases what it hides further than a 12th of the frame from the head, which
    breaks rule 1. A longer reach would delay more of the wipes that are near a card.
-6. Ctrl-C ends a live recording without the board as it stands. Should it save that page first?
 
 ## Rules that must always hold
 1. Writing that the teacher only stands in front of is never treated as erased, on any leaf, however
@@ -41,6 +40,7 @@ Each of these is a limit today. Should it change?
     something that's there throughout. Rule 1 wins over this one, so an edge that seems to have come
     later doesn't become a seam by staying.
 13. Standing in front of a seam gives no page. Hiding a seam, or part of its width, erases nothing.
+14. Stopping with Ctrl-C or SIGTERM loses no stroke that has settled.
 
 ## Other rules
 - A page's time is when its erasure was first seen, which can be some seconds after it began. The
@@ -87,4 +87,5 @@ Each of these is a limit today. Should it change?
 - New writing uncovers what's within about two pen widths of it.
 - Page numbers have three digits, so names from the 1,000th on don't sort in order as text.
 - A frame's sides are at most 65,535 pixels, and the settling time is at most 24 hours.
+- After Ctrl-C or SIGTERM, input that's damaged or can't be read isn't reported.
 - A second run into a folder that's in use is refused.

@@ -1,7 +1,9 @@
 // board-notes [FILE] --out FOLDER
 import cli
 import io
+import sockets
 import system
+import tasks
 import ./folder { Folder, HasPages }
 import ./frames { Frames }
 import ./lesson { Settings }
@@ -67,10 +69,11 @@ fn report_error(exit_code: u8, message: Str) -> u8 {
   io.report(exit_code, "board-notes: {system.unquoted_line(message)}")
 }
 
-fn main() -> u8 {
-  options = cli.read<Options>("board-notes") catch e { return cli.report(e) }
+fn run_and_report(options: Options) -> u8 {
   run(options) catch failure {
     return match failure {
+      // A signal breaks the recording off, and may also have stopped the program that wrote it.
+      :bad_input(_) | :cannot_read(_) if tasks.is_canceled() => 0
       :bad_input(message) => report_error(1, message)
       :cannot_read(message) => report_error(2, message)
       :cannot_save(message) => report_error(3, message)
@@ -78,4 +81,12 @@ fn main() -> u8 {
   }
 
   0
+}
+
+fn main() -> u8 {
+  options = cli.read<Options>("board-notes") catch e { return cli.report(e) }
+  (exit_code, received) =
+    sockets.until_signal([:int, :term], forever, () => run_and_report(options))
+  if received is some(signal) { Signals.exit_with_signal(signal) }
+  exit_code
 }

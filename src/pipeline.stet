@@ -4,6 +4,7 @@
 import cores
 import io
 import queue { Queue, Request, Response }
+import tasks
 import ./frames { Format, Frames, Problem }
 import ./lesson { Lesson, Settings }
 import ./notebook { Page }
@@ -124,6 +125,9 @@ fn Follower.add<E>(edit self, look: Look, tell: fn(take News) fails E) {
 
 // Passes on the recording's news in order, until `handle` fails. That edits a state of its own,
 // which begins as none.
+//
+// A cancel only reaches the reading, which then breaks off as if the input were damaged. So each
+// whole frame that has been read is still followed, and the last page is handed over.
 pub fn follow<S: Owned>(
   take frames: Frames,
   settings: Settings,
@@ -141,7 +145,7 @@ fn follow_in_turn<S: Owned>(take source: Source, handle: fn(edit S?, take News) 
     piece = source.next(() => replace(edit spare, []))
     has_ended = piece is :end(_)
     if splitter.add(piece, (take band) => { spare = band }) is some(look) {
-      follower.add(look, (take item) => handle(edit state, item))
+      follower.add(look, (take item) => tasks.uncanceled(forever, () => handle(edit state, item)))
     }
   }
 }
@@ -170,7 +174,10 @@ fn news(take request: Request<News>) -> Response<News> { AllNews.handle(request)
 const most_bands = 4
 const most_waiting = 2
 
-// If `handle` fails, the other threads' waits are canceled, which ends their loops.
+// Each band can end a frame, and so can the one that was last given back. Then there's the ending.
+const most_pieces = 2 * most_bands + 2
+
+// If `handle` fails, that cancels the reading too, and the stages after it run dry.
 fn follow_on_threads<S: Owned>(
   take source: Source,
   handle: concurrent fn(edit S?, take News) fails Failure,
@@ -178,31 +185,35 @@ fn follow_on_threads<S: Owned>(
   (format, settings) = (copy source.frames.format, copy source.settings)
   with Sources = Queue<Source>.new(1),
       Spares = Queue<List<u8>>.new(most_bands),
-      Pieces = Queue<Piece>.new(2 * most_bands),
+      Pieces = Queue<Piece>.new(most_pieces),
       Looks = Queue<Look>.new(most_waiting),
       Used = Queue<Look>.new(most_waiting + 2),
       AllNews = Queue<News>.new(most_waiting) {
     _ = queue.put(sources, source)
     for _ in 0..most_bands { _ = queue.put(spares, List<u8>()) }
     cores.each(4, stage => match stage {
-      0 => hand_over_news(handle)
+      0 => tasks.uncanceled(forever, () => hand_over_news(handle))
       1 => read_pieces()
-      2 => split_pieces(Splitter.new(format, settings))
-      else => follow_looks(Follower { format, settings })
+      2 => tasks.uncanceled(forever, () => split_pieces(Splitter.new(format, settings)))
+      else => tasks.uncanceled(forever, () => follow_looks(Follower { format, settings }))
     })
   }
 }
 
 fn read_pieces() {
-  :ok(opened) = queue.pop(sources) else return
+  :ok(opened) = tasks.uncanceled(forever, () => queue.pop(sources)) else return
   var source = opened, has_ended = false
   while not has_ended {
-    piece = source.next(() => if queue.pop(spares) is :ok(band) { band } else { List<u8>() })
+    piece = source.next(wait_for_band)
     has_ended = piece is :end(_)
-    if not queue.put(pieces, piece) { break }
+    if not queue.try_put(pieces, piece) { panic("there's room for all the pieces") }
   }
 
   queue.close(pieces)
+}
+
+fn wait_for_band() -> List<u8> {
+  if tasks.uncanceled(forever, () => queue.pop(spares)) is :ok(band) { band } else { [] }
 }
 
 fn split_pieces(take splitter: Splitter) {
@@ -228,5 +239,10 @@ fn follow_looks(take follower: Follower) {
 
 fn hand_over_news<S: Owned>(handle: fn(edit S?, take News) fails Failure) {
   var state: S? = none
-  while queue.pop(news) is :ok(item) { handle(edit state, item) }
+  while queue.pop(news) is :ok(item) {
+    handle(edit state, item) catch failure {
+      queue.close(news)
+      fail failure
+    }
+  }
 }

@@ -615,3 +615,30 @@ test "writing that's wiped under a new shadow, or below a card, gets its page" w
     [(27, explained), (31, further_right)],
   )
 }
+
+// The boards below are 128 by 80 pixels, and the settling time is three frames.
+fn expect_film(pictures: [(Size, List<Coat>)], pages: [Saved]) {
+  expect_pages_from(painted(128, 80, pictures), 128, "", pages, height: 80)
+}
+
+test "a print isn't drawn from a shirt that's as dim as the wall beside it" with scenarios {
+  wall: List<Coat> = [Coat { level: 70, patches: [between(0, 0, 128, 8), between(0, 0, 24, 80)] }]
+  lines: List<Patch> = [24, 34, 44, 56].map(top => between(96, top, 116, top + 2))
+  written = wall + inked(lines[..3])
+  from_behind = written + [
+    Coat { level: 70, patches: [between(24, 38, 56, 80)] },
+    Coat { level: 30, patches: [between(26, 20, 50, 38)] },
+  ]
+  print = Coat { level: 24, patches: [48, 58, 68].map(top => between(30, top, 44, top + 2)) }
+  expect_film(
+    [
+      (3, wall),
+      (3, written),
+      (8, from_behind),
+      (4, from_behind + [print]),
+      (3, written),
+      (3, wall + inked(lines)),
+    ],
+    [Saved { second: 24, black: lines }],
+  )
+}

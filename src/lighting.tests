@@ -113,3 +113,53 @@ test "nor is a print that she shows by turning around" {
     + lasting(3, clear)
   expect pages_of(shown) == [page(shown.size, clear.strokes)]
 }
+
+// What's as dim as her shirt, and touches it. A soft shade fades into the rest of the board.
+type Neighbor = hair | wall | shade | shade_in_use | soft_shade
+
+type Dusk = Int where 45 <= it <= 76
+type Near = Int where 56 <= it <= 72
+type Girth = Int where 40 <= it <= 56
+type Pause = Int where 1 <= it <= 30
+
+fn Neighbor.fittings(self, edge: Near, percent: Dusk) -> List<Fitting> {
+  side = Fitting { patch: between(0, 0, edge, height), percent }
+  match self {
+    :hair => []
+    :wall => [side, Fitting { patch: between(0, 0, width, 8), percent }]
+    :shade | :shade_in_use => [side]
+    :soft_shade => List.filled_by(100 - percent, i => {
+      Fitting { patch: between(0, 0, edge + 99 - percent - i, height), percent: 99 - i }
+    })
+  }
+}
+
+test "where the board was seen brighter, a print waits 20 settling times, whatever it's next to" (
+  edge: Near,
+  percent: Dusk,
+  girth: Girth,
+  before_turning: Pause,
+  after_turning: Pause,
+  exposure: Exposure,
+) {
+  set_time_limit(120s)
+  neighbor = each(Neighbor.all)
+  blank = Scene { fittings: neighbor.fittings(edge, percent) }
+  in_shade = if neighbor is :shade_in_use { first } else { List<Patch>() }
+  clear = Scene { ..blank, strokes: shifted(first, 144, 0) + in_shade }
+
+  right = edge + girth + if neighbor is :soft_shade { 12 } else { 0 }
+  shirt = Fitting {
+    patch: between(edge, if neighbor is :hair { 0 } else { 32 }, right, height),
+    percent,
+  }
+
+  print =
+    [52, 64, 76].map(y => Fitting { patch: between(right - 32, y, right - 16, y + 2), percent: 15 })
+  shown = lasting(3, blank)
+    + lasting(5, clear)
+    + lasting(before_turning, Scene { ..clear, in_front: [shirt] })
+    + lasting(after_turning, Scene { ..clear, in_front: [shirt] + print, exposure })
+    + lasting(3, clear)
+  expect pages_of(shown) == [page(shown.size, clear.strokes)]
+}

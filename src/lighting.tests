@@ -148,7 +148,8 @@ test "where the board was seen brighter, a print waits 20 settling times, whatev
   in_shade = if neighbor is :shade_in_use { first } else { List<Patch>() }
   clear = Scene { ..blank, strokes: shifted(first, 144, 0) + in_shade }
 
-  right = edge + girth + if neighbor is :soft_shade { 12 } else { 0 }
+  // The board is never seen on a steep slope of light, so she has to reach past that.
+  right = edge + girth + if neighbor is :soft_shade { (100 - percent) / 2 } else { 0 }
   shirt = Fitting {
     patch: between(edge, if neighbor is :hair { 0 } else { 32 }, right, height),
     percent,

@@ -16,6 +16,8 @@ pub type Surfaces {
   // The marks that it came with, which are those that it had after `settling` looks.
   first_marks: Bitmap,
   last_marks: Bitmap,
+  last_level: Grid,
+  last_dimmed: Mask,
   settling: u8,
   patience: u8,
 }
@@ -28,6 +30,8 @@ pub fn Surfaces.new(width: Size, height: Size, settling: u8, patience: u8) -> Su
     standing: zeros,
     first_marks: blank,
     last_marks: blank,
+    last_level: zeros,
+    last_dimmed: Mask.empty(zeros.width, zeros.height),
     settling,
     patience,
   }
@@ -43,6 +47,9 @@ pub fn Surfaces.follow(edit self, layers: Layers, board: Mask) {
   } else {
     Mask.of(@standing, looks => looks <= 1).without(unchanged).union(board)
   }
+
+  if not is_relit { @last_dimmed = @dimmed(layers.level).without(board) }
+  @last_level = layers.level
 
   (same, patience) = (unchanged.without(new), @patience)
   in_view = same.union(new)
@@ -68,7 +75,22 @@ pub fn Surfaces.gain(self, cells: Mask, layers: Layers, ink: Bitmap) -> Int {
   added.count() - lost.count() - 2 * fleeting.count()
 }
 
-// The cells that are within an eighth of their surface's brightness.
-fn Surfaces.unchanged(self, level: Grid) -> Mask {
-  Mask.of_pairs(level, @levels, (now, was) => max(now, was) -% min(now, was) < was / 8)
+// The cells with something darker in front of their surface or in its place, until that's old.
+pub fn Surfaces.dimmed(self, level: Grid) -> Mask {
+  lasting = Mask.of(@standing, looks => looks == @patience).intersection(@unchanged(level))
+  Mask.of_pairs(level, @last_level, is_about)
+    .intersection(@last_dimmed)
+    .union(Mask.of_pairs(level, @levels, is_darker))
+    .without(lasting)
 }
+
+// The cells that have about their surface's brightness.
+fn Surfaces.unchanged(self, level: Grid) -> Mask {
+  Mask.of_pairs(level, @levels, (now, was) => is_about(now, was))
+}
+
+// It has lost more than an eighth.
+pub inline fn is_darker(now: u8, was: u8) -> Bool { 8 * u16(now) < 7 * u16(was) }
+
+// It's within an eighth.
+pub inline fn is_about(now: u8, was: u8) -> Bool { max(now, was) -% min(now, was) < was / 8 }

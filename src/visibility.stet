@@ -13,9 +13,9 @@ import ./mask { Mask, Spot, change_items, copy_items }
 import ./regions { Region, joined, regions_of }
 import ./seams { Link, Margins, Seams, Sides }
 import ./strokes { Layers, Pen, letter_size }
-import ./surfaces { Surfaces }
+import ./surfaces { Surfaces, is_about, is_darker }
 
-part visibility_leaves, visibility_regions
+part visibility_dimming, visibility_leaves, visibility_regions
 
 // What some frames all show for certain. A pixel that's covered is in none of these.
 pub data Sight {
@@ -93,6 +93,8 @@ pub type Viewer {
   last_marks: Bitmap,
   // Those of them that hadn't settled yet.
   new_marks: Bitmap,
+  // The dim things that were in front of the board in the last frame.
+  dim_things: Mask,
   figures: Figures,
   hiding: Hiding,
   seams: Seams,
@@ -111,6 +113,7 @@ pub fn Viewer.new(width: Size, height: Size, pen: Pen, settling: u8, patience: u
     uncovered: Mask.empty(columns, rows),
     last_marks: Bitmap.empty(width, height),
     new_marks: Bitmap.empty(width, height),
+    dim_things: Mask.empty(columns, rows),
     figures: Figures.new(columns, rows, pen, patience),
     hiding: Hiding.new(width, height),
     seams: Seams.new(columns, rows, pen, patience),
@@ -131,7 +134,9 @@ pub fn Viewer.look(edit self, layers: Layers, ink: Bitmap) -> View {
   beside_marks = marked.grown(1)
 
   patterned = @patterned(layers.dark)
-  open = edges.far_from_plain.without(moving).without(patterned)
+  even = edges.far_from_plain.without(moving).without(patterned)
+  dim_things = @find_dim_things(even, cells)
+  open = even.without(dim_things.grown(1))
   split = split_outlines(edges, beside_marks, cells)
   surely_open = without_faint_edges(open, split, cells)
   leaves = @leaves_in(surely_open, cells)
@@ -195,6 +200,7 @@ pub fn Viewer.look(edit self, layers: Layers, ink: Bitmap) -> View {
   // So does the rest of a seam's margin.
   readable = beside_marks.without(edges.near_steep).union(margins.in_view.without(surely_open))
   unsure = readable.intersection(clear).without(shade).without(surely_clear)
+  @dim_things = dim_things
   @surfaces.follow(layers, seen)
   View { clear, legible: unsure.union(surely_clear), surely_clear, unsure }
 }

@@ -5,14 +5,8 @@ part of visibility
 // which keeps a gap in an outline from joining two regions. The caller puts that cell back.
 fn board_in(regions: [Region], cells: CellFacts, is_accepted: fn(RegionFacts) -> Bool) -> Mask {
   level = cells.layers.level
-  var board = Mask.empty(level.width, level.height), areas = List<Area>()
-  for region in regions {
-    // Most are far too small, even with 7 by 7 cells for each of theirs.
-    if 20 * 49 * region.size() < level.width * level.height { continue }
-    area = Area.of(region, level)
-    if area.is_large(cells) { areas.push(area) }
-  }
-
+  var board = Mask.empty(level.width, level.height)
+  areas = large_areas(regions, cells)
   largest = areas.max_by(area => area.size) else return board
 
   // The largest region may be the teacher, and a small one may be a window.
@@ -29,6 +23,19 @@ fn board_in(regions: [Region], cells: CellFacts, is_accepted: fn(RegionFacts) ->
   }
 
   board
+}
+
+fn large_areas(regions: [Region], cells: CellFacts) -> List<Area> {
+  level = cells.layers.level
+  var areas = List<Area>()
+  for region in regions {
+    // Most are far too small, even with 7 by 7 cells for each of theirs.
+    if 20 * 49 * region.size() < level.width * level.height { continue }
+    area = Area.of(region, level)
+    if area.is_large(cells) { areas.push(area) }
+  }
+
+  areas
 }
 
 // A region's cells. `light` is the sum of their levels.
@@ -57,8 +64,7 @@ fn Area.meets(self, cells: Mask) -> Bool { not @mask.intersection(cells).is_empt
 // It has an edge where the board has been seen, and not just beside a seam or a wall. A region's
 // edges are two cells out from it.
 fn Area.has_own_outline(self, cells: CellFacts) -> Bool {
-  inside = @mask.grown(1)
-  not inside.grown(1).without(inside).without(cells.near_never_board).is_empty()
+  not rim_of(@mask.grown(1)).without(cells.near_never_board).is_empty()
 }
 
 // It's a 20th of the frame. A leaf is measured out to its seams, which start up to two and a half

@@ -12,6 +12,8 @@ pub type Surfaces {
   cells: List<Surface>,
   first_marks: Bitmap,
   last_marks: Bitmap,
+  // The last frame's level where it was dimmed, and 0 elsewhere.
+  dimmed_to: Grid,
   settling: Int,
   patience: Int,
 }
@@ -19,13 +21,18 @@ pub type Surfaces {
 pub fn Surfaces.new(width: Size, height: Size, settling: Int, patience: Int) -> Surfaces {
   cells = List.filled(width.ceil_div(cell_size) * height.ceil_div(cell_size), Surface {})
   blank = Bitmap.empty(width, height)
-  Surfaces { cells, first_marks: blank, last_marks: blank, settling, patience }
+  dimmed_to = Grid.filled(width.ceil_div(cell_size), height.ceil_div(cell_size), 0)
+  Surfaces { cells, first_marks: blank, last_marks: blank, dimmed_to, settling, patience }
 }
 
 pub fn Surfaces.follow(edit self, level: Grid, dark: Bitmap, board: Grid) {
   var young = Grid.filled(level.width, level.height, 0), unchanged = 0
   for i, surface in @cells { unchanged += Int(surface.is_like(level.items[i])) }
   is_relit = 2 * unchanged < @cells.size
+  was_dimmed = @dimmed_to.mapped(was => mask_if(was > 0))
+  @dimmed_to = level
+    .mapped(now => max(now, 1))
+    .intersection(if is_relit { was_dimmed } else { @dimmed(level).without(board) })
   for i, now in level.items {
     edit surface = @cells[i]
     is_same = surface.is_like(now)
@@ -44,6 +51,18 @@ pub fn Surfaces.follow(edit self, level: Grid, dark: Bitmap, board: Grid) {
   pixels = Bitmap.of_cells(young, dark.height)
   @first_marks = @first_marks.without(pixels).union(pixels.intersection(dark))
   @last_marks = dark
+}
+
+pub fn Surfaces.dimmed(self, level: Grid) -> Grid {
+  var dimmed = copy level
+  for i, surface in @cells {
+    now = Int(level.items[i])
+    is_old = surface.is_like(now) and surface.standing == @patience
+    has_stayed = Surface { level: @dimmed_to.items[i] }.is_like(now)
+    dimmed.items[i] = mask_if(8 * now < 7 * surface.level or (has_stayed and not is_old))
+  }
+
+  dimmed
 }
 
 // Returns how many more pixels each cell has marked than its surface came with.

@@ -34,6 +34,7 @@ pub type Viewer {
   // The dark pixels that were in clear view in the last frame.
   last_marks: Bitmap,
   last_ink: Bitmap,
+  dim_things: Grid,
   figures: Figures,
   hiding: Hiding,
   seams: Seams,
@@ -51,6 +52,7 @@ pub fn Viewer.new(width: Size, height: Size, pen: Pen, settling: Int, patience: 
     uncovered: Grid.filled(columns, rows, 0),
     last_marks: Bitmap.empty(width, height),
     last_ink: Bitmap.empty(width, height),
+    dim_things: Grid.filled(columns, rows, 0),
     figures: Figures.new(columns, rows, pen, patience),
     hiding: Hiding.new(columns, rows),
     seams: Seams.new(columns, rows, pen, patience),
@@ -67,7 +69,9 @@ pub fn Viewer.look(edit self, layers: Layers, ink: Bitmap) -> Sight {
   moving = @near_movement(near_marks, ink)
   var cells = @cell_facts(layers, smooth.high, moving, ink)
 
-  open = plain.far_from_edges().without(moving).without(@patterned(cells.marks))
+  even = plain.far_from_edges().without(moving).without(@patterned(cells.marks))
+  @dim_things = @find_dim_things(even, cells)
+  open = even.without(@dim_things.window_max(1))
   split = split_outlines(smooth, cells)
   without_edges = open
     .without(smooth.near_faint_edges())
@@ -150,6 +154,46 @@ pub fn Viewer.look(edit self, layers: Layers, ink: Bitmap) -> Sight {
     bare: Bitmap.of_cells(surely_clear, ink.height).without(near_marks),
     unsure: written_over.without(surely_clear),
   }
+}
+
+// These have come where the board was seen brighter, and aren't fixtures yet.
+fn Viewer.find_dim_things(self, open: Grid, cells: CellFacts) -> Grid {
+  var things = Grid.filled(open.width, open.height, 0)
+  large = regions_of(open).filter(region => is_large(region, cells))
+  brightest = large.map(region => lit_level(region, cells)).max() else return things
+  dim = cells.level.combined(
+    @remembered,
+    (now, was) => mask_if(4 * Int(now) < 3 * max(Int(was), brightest)),
+  )
+  darker = cells.level.combined(@remembered, (now, was) => mask_if(8 * Int(now) < 7 * Int(was)))
+  on_board = dim.union(@dim_things).intersection(darker)
+  as_before =
+    cells.level.combined(@remembered, (now, was) => mask_if((Int(now) - was).abs() < was / 8))
+  dimmed = @surfaces.dimmed(cells.level)
+    .intersection(@remembered.mapped(was => mask_if(was == 0)))
+    .union(on_board)
+    .intersection(open)
+    .without(@figures.fixtures())
+  for is_known in [false, true] {
+    for region in regions_of(
+      if is_known { dimmed.intersection(@dim_things) } else { copy dimmed }
+    ) {
+      (mask, ink) = (mask_of(region, cells), region.total(cells.ink))
+      if region.total(on_board) == 0 or is_vast(region, cells) { continue }
+      if ink >= @letter and 4 * region.total(cells.ink_in_sight) >= 3 * ink { continue }
+      var outline = mask.window_max(3)
+        .without(open)
+        .without(cells.near_never_board)
+        .without(cells.fixtures.window_max(1))
+      if not is_known { outline = outline.intersection(as_before) }
+      merged = mask.window_max(1).without(mask).intersection(open)
+      if 2 * outline.items.count(item => item > 0) > merged.items.count(item => item > 0) {
+        region.paint(edit things)
+      }
+    }
+  }
+
+  things
 }
 
 // A mark that goes before it has settled wasn't writing, but a crease or a stripe that moved.
@@ -320,6 +364,14 @@ fn is_large(region: Region, cells: CellFacts) -> Bool {
 }
 
 fn mean_level(region: Region, cells: CellFacts) -> Int { region.total(cells.level) / region.size() }
+
+fn lit_level(region: Region, cells: CellFacts) -> Int {
+  mean = mean_level(region, cells)
+  lit = region.runs.flat_map(
+    run => cells.level.items[run.start..run.end].filter(now => now >= mean)
+  )
+  lit.sum(now => Int(now)) / lit.size
+}
 
 fn is_vast(region: Region, cells: CellFacts) -> Bool { 3 * region.size() >= cells.level.items.size }
 

@@ -1,0 +1,52 @@
+// Finds the dim things that have come in front of the board, even where they merge with a wall or a
+// shade that's as dim.
+part of visibility
+
+// Returns their open cells. Each may be a shirt or a new shade, until it's a fixture.
+fn Viewer.find_dim_things(self, open: Mask, cells: CellFacts) -> Mask {
+  level = cells.layers.level
+  recent = open.without(@figures.fixtures())
+  darker = Mask.of_pairs(level, @remembered, is_darker).intersection(recent)
+  var things = Mask.empty(open.width, open.height)
+  if darker.is_empty() { return things }
+
+  areas = large_areas(regions_of(open), cells)
+  brightest = u8(areas.map(area => area.lit_level(level)).max() else return things)
+  dim = Mask.of_pairs(level, @remembered, (now, was) => 4 * u16(now) < 3 * u16(max(was, brightest)))
+  on_board = dim.union(@dim_things).intersection(darker)
+
+  // A thing can go on where the board has never been seen, as over the edge of a shade.
+  off_board = Mask.of(@remembered, was => was == 0).intersection(recent)
+  dimmed = @surfaces.dimmed(level).intersection(off_board).union(on_board)
+
+  // Unlike a soft shadow or a change of exposure, a thing comes with an outline against board
+  // that's as bright as it was. From then on, any outline will do.
+  outlines = open.union(cells.near_never_board).union(cells.fixtures.grown(1)).inverted()
+  against_board = Mask.of_pairs(level, @remembered, is_about).intersection(outlines)
+  for (patches, edges) in [(dimmed, against_board), (dimmed.intersection(@dim_things), outlines)] {
+    for region in regions_of(patches) {
+      patch = Area.of(region, level)
+      is_only_light = patch.is_vast()
+        or (cells.ink.count_in(patch.mask) >= @letter and patch.shows_its_ink(cells))
+      if patch.meets(on_board) and not is_only_light and patch.is_outlined(edges, open) {
+        region.paint(edit things)
+      }
+    }
+  }
+
+  things
+}
+
+// The mean level of its brighter cells, which leaves out any soft shade.
+fn Area.lit_level(self, level: Grid) -> Int {
+  mean = u8(@mean_level())
+  lit = Mask.of(level, now => now >= mean).intersection(@mask)
+  Area.of(Region { runs: lit.runs() }, level).mean_level()
+}
+
+// A good part of its border is at those edges, which are a few cells thick.
+fn Area.is_outlined(self, edges: Mask, open: Mask) -> Bool {
+  2 * @mask.grown(3).intersection(edges).count() > rim_of(@mask).intersection(open).count()
+}
+
+fn rim_of(cells: Mask) -> Mask { cells.grown(1).without(cells) }

@@ -642,3 +642,26 @@ test "a print isn't drawn from a shirt that's as dim as the wall beside it" with
     [Saved { second: 24, black: lines }],
   )
 }
+
+const on_the_left: List<Patch> = three_lines(12, 16, 30)
+
+const crossed: List<Patch> =
+  [between(20, 10, 22, 46)] + [22, 34, 58].map(top => between(12, top, 52, top + 2))
+
+fn in_shade(writing: [Patch]) -> List<Coat> {
+  [Coat { level: 85, patches: [between(0, 0, 64, 80)] }, Coat { level: 33, patches: writing }]
+}
+
+test "a shaded part that began full gets pages for its later writing" with scenarios {
+  full = on_the_left + [50, 62, 70].map(top => between(12, top, 42, top + 2))
+  expect_film(
+    [
+      (3, in_shade(full)),
+      (4, in_shade([])),
+      (4, in_shade(crossed)),
+      (4, in_shade([])),
+      (4, in_shade(on_the_left)),
+    ],
+    [Saved { second: 11, black: crossed }, Saved { second: 19, black: on_the_left }],
+  )
+}

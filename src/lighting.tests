@@ -60,6 +60,35 @@ test "each board that's written in any shade is alone on a page, even if the exp
   expect pages_of(shown).map(kept => Page { ..kept, frame: 0 }) == [page(0, first), page(0, second)]
 }
 
+type Lines = Int where 1 <= it <= 6
+type Nudge = Int where 0 <= it <= 6
+type Gap = Int where 3 <= it <= 10
+
+test "once a shade's first writing has gone, it gives the pages of one that began blank" (
+  shade: Shade,
+  before: Lines,
+  is_slow: Bool,
+  gap: Gap,
+  after: Lines,
+  nudge: Nudge,
+) {
+  set_time_limit(120s)
+  (lines, later) = (first + second, shifted(first + second, nudge, nudge))
+  var boards: List<List<Patch>> = List.filled(4, lines[..before])
+  if is_slow {
+    for left in reverse 1..before { boards.push(lines[..left]) }
+  }
+
+  blank = shade.with_writing([])
+  rest = lasting(gap, blank) + lasting(4, shade.with_writing(later[..after])) + lasting(4, blank)
+  expected = pages_of(lasting(boards.size, blank) + rest)
+  expect expected.map(kept => kept.writing) == [bitmap_of(later[..after])]
+
+  // The first writing may have a page too.
+  pages = pages_of(boards.map(strokes => shade.with_writing(strokes)) + rest)
+  expect pages == expected or pages == [page(4, lines[..before])] + expected
+}
+
 type Light = Int where 30 <= it <= 120
 
 test "a board or a leaf that's wiped as the light changes is found again when it's written on" (
@@ -162,5 +191,23 @@ test "where the board was seen brighter, a print waits 20 settling times, whatev
     + lasting(before_turning, Scene { ..clear, in_front: [shirt] })
     + lasting(after_turning, Scene { ..clear, in_front: [shirt] + print, exposure })
     + lasting(3, clear)
+  expect pages_of(shown) == [page(shown.size, clear.strokes)]
+}
+
+test "a wall's marks aren't new once a shirt that's as dim has hidden them" (
+  percent: Dusk,
+  before: Pause,
+  stay: Pause,
+) {
+  set_time_limit(120s)
+  wall = Fitting { patch: between(0, 0, 72, height), percent }
+  clear = Scene {
+    fittings: [wall] + second.map(patch => Fitting { patch, percent: 15 }),
+    strokes: shifted(first, 120, 0),
+  }
+
+  shown = lasting(before, clear)
+    + lasting(stay, Scene { ..clear, in_front: scenes.head_and_shirt(8, 12, percent) })
+    + lasting(6, clear)
   expect pages_of(shown) == [page(shown.size, clear.strokes)]
 }

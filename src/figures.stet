@@ -78,12 +78,14 @@ pub fn under_heads(take heads: Mask) -> Mask {
 // The last stripe of a shirt can be as bright as the board, and then it has no outline.
 pub fn beside_stripes(take pattern: Mask) -> Mask { pattern.grown(2) }
 
-// A body is at least a third as tall as the frame, without any of the `fittings` that it touches.
+pub fn is_as_tall_as_a_body(region: Region, rows: Size) -> Bool { 3 * region.height() >= rows }
+
+// A body is measured without any of the `fittings` that it touches.
 fn bodies(doubtful: Mask, fittings: Mask) -> Mask {
   var found = Mask.empty(doubtful.width, doubtful.height)
   for region in regions_of(doubtful.shrunk(1)) {
     own = Region { runs: region.runs.filter(run => not fittings.has_all(run)) }
-    if own.size() > 0 and 3 * own.height() >= found.height { region.paint(edit found) }
+    if own.size() > 0 and is_as_tall_as_a_body(own, found.height) { region.paint(edit found) }
   }
 
   found

@@ -3,9 +3,14 @@
 // A board in deep shade is as dim as a wall or a shirt. But those come with their marks, while the
 // board gains marks as it stays where it is.
 import ./bitmap { Bitmap, cell_size }
+import ./figures { is_as_tall_as_a_body, under_heads }
 import ./grid { Grid }
 import ./mask { Mask, change_items, copy_items }
-import ./strokes { Layers }
+import ./regions { regions_of }
+import ./strokes { Layers, letter_size }
+
+// What a look showed on the surfaces: their marks, and which of their first marks had gone.
+data Glimpse { marks: Bitmap, missing: Bitmap }
 
 pub type Surfaces {
   // The brightness of each cell's surface, when that was last in view.
@@ -13,11 +18,15 @@ pub type Surfaces {
   // The looks that it has been in view for, less those with something else in its place. So it
   // outlasts someone who passes in front. The count stops at `patience`.
   standing: Grid,
-  // The marks that it came with, which are those that it had after `settling` looks.
+  // The marks that it came with, which are those that it had after `settling` looks, or when it
+  // was last wiped.
   first_marks: Bitmap,
+  // The last looks in a row that had some of those missing. There are at most `settling`.
+  glimpses: Deque<Glimpse> = Deque(),
   last_marks: Bitmap,
   last_level: Grid,
   last_dimmed: Mask,
+  letter: Int,
   settling: u8,
   patience: u8,
 }
@@ -32,14 +41,15 @@ pub fn Surfaces.new(width: Size, height: Size, settling: u8, patience: u8) -> Su
     last_marks: blank,
     last_level: zeros,
     last_dimmed: Mask.empty(zeros.width, zeros.height),
+    letter: letter_size(width, height),
     settling,
     patience,
   }
 }
 
 // Takes each frame after it has been judged. It starts afresh where that has shown the `board`, and
-// everywhere if the light has changed.
-pub fn Surfaces.follow(edit self, layers: Layers, board: Mask) {
+// everywhere if the light has changed. The `open` cells are those with no edge near them.
+pub fn Surfaces.follow(edit self, layers: Layers, open: Mask, board: Mask, ink: Bitmap) {
   unchanged = @unchanged(layers.level)
   is_relit = 2 * unchanged.count() < board.width * board.height
   new = if is_relit {
@@ -59,8 +69,46 @@ pub fn Surfaces.follow(edit self, layers: Layers, board: Mask) {
   copy_items(edit @levels, in_view, layers.level)
 
   young = Mask.of(@standing, looks => looks <= @settling).intersection(in_view)
-  @first_marks = @first_marks.inside(young.inverted()).union(layers.dark.inside(young))
+  behind_shirts = under_heads(heads_among(@last_dimmed)).intersection(same)
+  kept = young.inverted().union(behind_shirts)
+  @first_marks = @first_marks.inside(kept).union(layers.dark.inside(young))
   @last_marks = layers.dark
+  @forget_wiped_marks(layers, open, same.intersection(open).without(behind_shirts), ink)
+}
+
+// A shirt that's as dim as the surface doesn't show, but the head above it does.
+fn heads_among(dimmed: Mask) -> Mask {
+  var heads = Mask.empty(dimmed.width, dimmed.height)
+  for region in regions_of(dimmed) {
+    if not is_as_tall_as_a_body(region, dimmed.height) { region.paint(edit heads) }
+  }
+
+  heads
+}
+
+// A region has been wiped if it lost a letter's worth more than it gained, and that has stayed gone
+// for the settling time. What it had gained by then may be the same marks in another place.
+fn Surfaces.forget_wiped_marks(edit self, layers: Layers, open: Mask, in_view: Mask, ink: Bitmap) {
+  missing = @first_marks.inside(in_view).without(ink).apart_from(layers.faint)
+  if missing.count() < @letter { return @glimpses.clear() }
+  if @glimpses.size == @settling { @glimpses.pop_front() }
+  @glimpses.push_back(Glimpse { marks: layers.dark, missing })
+  if @glimpses.size < @settling { return }
+
+  var gone = copy missing
+  for glimpse in @glimpses { gone = gone.intersection(glimpse.missing) }
+  if gone.count() < @letter { return }
+
+  (added, intact) = (@glimpses[0].marks.apart_from(@first_marks), gone.cells().inverted())
+  var wiped = Mask.empty(open.width, open.height)
+  for region in regions_of(open) {
+    if region.runs.all(run => intact.has_all(run)) { continue }
+    var cells = Mask.empty(open.width, open.height)
+    region.paint(edit cells)
+    if gone.count_in(cells) - added.count_in(cells) >= @letter { region.paint(edit wiped) }
+  }
+
+  @first_marks = @first_marks.without(gone.inside(wiped)).union(added.inside(wiped))
 }
 
 // How many more pixels those cells have marked than their surfaces came with. What has moved adds

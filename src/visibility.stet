@@ -201,7 +201,7 @@ pub fn Viewer.look(edit self, layers: Layers, ink: Bitmap) -> View {
   readable = beside_marks.without(edges.near_steep).union(margins.in_view.without(surely_open))
   unsure = readable.intersection(clear).without(shade).without(surely_clear)
   @dim_things = dim_things
-  @surfaces.follow(layers, seen)
+  @surfaces.follow(layers, open, seen, ink)
   View { clear, legible: unsure.union(surely_clear), surely_clear, unsure }
 }
 

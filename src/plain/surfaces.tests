@@ -1,7 +1,9 @@
 // Finds the surfaces that are seen to be written on, a cell at a time.
 import ./bitmap { Bitmap, cell_size }
+import ./figures { under_heads }
 import ./grid { Grid, mask_if }
-import ./strokes { Layers }
+import ./regions { regions_of }
+import ./strokes { Layers, letter_size }
 
 // `standing` is the looks that it has been in view for, less those that it hasn't.
 data Surface { level: Int = 0, standing: Int = 0 }
@@ -14,6 +16,9 @@ pub type Surfaces {
   last_marks: Bitmap,
   // The last frame's level where it was dimmed, and 0 elsewhere.
   dimmed_to: Grid,
+  // Each look's dark pixels, and the first marks that it showed to be missing.
+  history: List<(Bitmap, Bitmap)> = [],
+  letter: Int,
   settling: Int,
   patience: Int,
 }
@@ -22,11 +27,27 @@ pub fn Surfaces.new(width: Size, height: Size, settling: Int, patience: Int) -> 
   cells = List.filled(width.ceil_div(cell_size) * height.ceil_div(cell_size), Surface {})
   blank = Bitmap.empty(width, height)
   dimmed_to = Grid.filled(width.ceil_div(cell_size), height.ceil_div(cell_size), 0)
-  Surfaces { cells, first_marks: blank, last_marks: blank, dimmed_to, settling, patience }
+  Surfaces {
+    cells,
+    first_marks: blank,
+    last_marks: blank,
+    dimmed_to,
+    letter: letter_size(width, height),
+    settling,
+    patience,
+  }
 }
 
-pub fn Surfaces.follow(edit self, level: Grid, dark: Bitmap, board: Grid) {
-  var young = Grid.filled(level.width, level.height, 0), unchanged = 0
+pub fn Surfaces.follow(
+  edit self,
+  level: Grid,
+  layers: Layers,
+  open: Grid,
+  board: Grid,
+  ink: Bitmap,
+) {
+  dark = layers.dark
+  var young = Grid.filled(level.width, level.height, 0), same = copy young, unchanged = 0
   for i, surface in @cells { unchanged += Int(surface.is_like(level.items[i])) }
   is_relit = 2 * unchanged < @cells.size
   was_dimmed = @dimmed_to.mapped(was => mask_if(was > 0))
@@ -39,6 +60,7 @@ pub fn Surfaces.follow(edit self, level: Grid, dark: Bitmap, board: Grid) {
     if is_relit or board.items[i] > 0 or (not is_same and surface.standing <= 1) {
       surface = Surface { level: now, standing: 1 }
     } else if is_same {
+      same.items[i] = 255
       surface = Surface { level: now, standing: min(surface.standing + 1, @patience) }
     } else {
       surface.standing -= 1
@@ -48,9 +70,36 @@ pub fn Surfaces.follow(edit self, level: Grid, dark: Bitmap, board: Grid) {
     young.items[i] = mask_if(surface.standing <= @settling)
   }
 
+  var heads = Grid.filled(level.width, level.height, 0)
+  for region in regions_of(@dimmed_to.mapped(now => mask_if(now > 0))) {
+    if 3 * region.height(level.width) < level.height { region.paint(edit heads) }
+  }
+
+  hidden = Bitmap.of_cells(under_heads(heads).intersection(same), dark.height)
   pixels = Bitmap.of_cells(young, dark.height)
-  @first_marks = @first_marks.without(pixels).union(pixels.intersection(dark))
+  @first_marks = @first_marks.without(pixels.without(hidden)).union(pixels.intersection(dark))
   @last_marks = dark
+
+  in_view = Bitmap.of_cells(same.intersection(open), dark.height).without(hidden)
+  @history.push(
+    (dark, @first_marks.intersection(in_view).without(ink).without(layers.faint.spread()))
+  )
+  if @history.size >= @settling { @forget_wiped_marks(open) }
+}
+
+fn Surfaces.forget_wiped_marks(edit self, open: Grid) {
+  window = @history.last_items(@settling)
+  var gone = copy window[0].1
+  for (_, missing) in window { gone = gone.intersection(missing) }
+  added = window[0].0.without(@first_marks.spread())
+  (losses, gains) = (gone.count_by_cell(), added.count_by_cell())
+  var wiped = Grid.filled(open.width, open.height, 0)
+  for region in regions_of(open) {
+    if region.total(losses) >= region.total(gains) + @letter { region.paint(edit wiped) }
+  }
+
+  pixels = Bitmap.of_cells(wiped, gone.height)
+  @first_marks = @first_marks.without(gone.intersection(pixels)).union(added.intersection(pixels))
 }
 
 pub fn Surfaces.dimmed(self, level: Grid) -> Grid {

@@ -140,7 +140,7 @@ pub fn Viewer.look(edit self, layers: Layers, ink: Bitmap) -> Sight {
   @remembered =
     @remembered.without(seen).combined(smooth.high.intersection(seen), (kept, now) => kept | now)
 
-  @surfaces.follow(smooth.high, layers.dark, seen)
+  @surfaces.follow(smooth.high, layers, open, seen, ink)
   in_view = Bitmap.of_cells(clear, ink.height)
   @last_marks = layers.dark.intersection(in_view)
 

@@ -665,3 +665,54 @@ test "a shaded part that began full gets pages for its later writing" with scena
     [Saved { second: 11, black: crossed }, Saved { second: 19, black: on_the_left }],
   )
 }
+
+const on_the_right: List<Patch> = three_lines(72, 16, 40)
+
+// These are 11% darker than the board.
+fn traced(wiped: [Patch]) -> List<Coat> { [Coat { level: 108, patches: wiped }] }
+
+test "wipes that leave traces give their pages" with scenarios {
+  (first, both) = (traced(on_the_left), traced(on_the_left + on_the_right))
+  boards = [[], inked(on_the_left), first, first + inked(on_the_right), both, both + inked(crossed)]
+  expect_film(boards.map(coats => (3, coats)), [
+    Saved { second: 6, black: on_the_left },
+    Saved { second: 12, black: on_the_right },
+    Saved { second: 18, black: crossed },
+  ])
+}
+
+test "what's written on its own trace is new" with scenarios {
+  once: List<(Size, List<Coat>)> = [(3, inked(on_the_left)), (3, traced(on_the_left))]
+  expect_film([(3, inked([]))] + once + once, [6, 12].map(second => Saved {
+    second,
+    black: on_the_left,
+  }))
+}
+
+test "a correction that leaves a trace is gray" with scenarios {
+  rest = on_the_left + on_the_right
+  slip: List<Patch> = [between(80, 60, 90, 62)]
+  expect_film(
+    [(3, []), (3, inked(rest + slip)), (12, inked(rest) + traced(slip)), (3, traced(rest + slip))],
+    [Saved { second: 18, black: rest, gray: slip }],
+  )
+}
+
+test "a pale pen that fades a little hasn't been wiped" with scenarios {
+  pale: List<Coat> = [Coat { level: 97, patches: on_the_left }]
+  expect_film(
+    [(3, []), (3, pale), (4, traced(on_the_left)), (3, pale)],
+    [Saved { second: 13, black: on_the_left }],
+  )
+}
+
+test "nor has writing when the light dims" with scenarios {
+  dimmed: List<Coat> = [
+    Coat { level: 36, patches: [between(0, 0, 128, 80)] },
+    Coat { level: 14, patches: on_the_left },
+  ]
+  expect_film(
+    [(3, []), (3, inked(on_the_left)), (4, dimmed), (3, inked(on_the_left))],
+    [Saved { second: 13, black: on_the_left }],
+  )
+}

@@ -151,10 +151,12 @@ pub data Scene {
   teacher: Teacher? = none,
   exposure: Int = 100,       // A percentage.
   has_shadow: Bool = false,  // It dims the right half by 16%, and its edge is 24 pixels wide.
+  grain: Size = 1,
   noise_seed: Int = 0,
 }
 
-// The board is lit from the right, and the camera adds noise of up to 3 levels.
+// The board is lit from the right, and the camera adds noise of up to 3 levels, `grain` times
+// over.
 pub fn Scene.pixels(self) -> List<u8> {
   var percents = List.filled(width * height, 100)
   for fitting in @fittings { paint(edit percents, fitting.patch, _ => fitting.percent) }
@@ -170,7 +172,7 @@ pub fn Scene.pixels(self) -> List<u8> {
   }
 
   var rng = random.new(@noise_seed)
-  noise = List.filled_by(1009, _ => rng.below(7) - 3)
+  noise = List.filled_by(1009, _ => List.filled_by(@grain, _ => rng.below(7) - 3).sum())
   List.filled_by(width * height, i => {
     shade = if @has_shadow { (i % width - 84).clamp(0, 24) * 2 / 3 } else { 0 }
     level = (180 + i % width / 8) * percents[i] * @exposure * (100 - shade) / 1_000_000

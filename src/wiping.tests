@@ -1,0 +1,152 @@
+// The rules in NOTES.md, tried on whole lessons on a board that doesn't wipe clean.
+import random
+import ./notebook { Page }
+import ./scenes {
+  Clothes, Fitting, Patch, Ruling, Scene, between, bitmap_of, dashes, digits, height, lasting,
+  pages_of, shifted, teacher_at,
+}
+
+// Each darkness here is a percentage of the board's brightness.
+fn drawn(strokes: [Patch], darkness: Int) -> List<Fitting> {
+  if darkness == 0 {
+    []
+  } else {
+    strokes.map(patch => Fitting { patch, percent: 100 - darkness })
+  }
+}
+
+fn page(frame: Size, strokes: [Patch]) -> Page {
+  Page { frame, writing: bitmap_of(strokes), corrected: bitmap_of([]) }
+}
+
+// Thin digits and thick lines, which cross each other's places and any ruling.
+fn any_writing(edit rng: random.Rng) -> List<Patch> {
+  (left, top) = (18 + rng.below(6), 18 + rng.below(6))
+  digits("{rng.below(1_000_000_000)}", left, top)
+    + [between(left, top + 24, left + 40, top + 27), between(left + 90, top, left + 92, top + 50)]
+}
+
+type Darkness = Int where 18 <= it <= 80
+type Faintness = Int where 0 <= it <= 3
+type Grain = Int where 0 <= it <= 1
+type Exposure = Int where 80 <= it <= 110
+type Wipe = unseen | at_once | from_the_left | in_two_passes | behind(Clothes)
+
+// Its trace is `fainter` than the darkest that's allowed.
+data Board {
+  darkness: Darkness,
+  fainter: Faintness,
+  is_as_before: Bool,
+  exposure: Exposure,
+  wipe: Wipe,
+}
+
+type Boards = List<Board> where it.size <= 3
+
+fn acted_out(boards: Boards, blank: Scene, seed: u32, leaves_traces: Bool) -> List<Scene> {
+  var rng = random.new(seed), writing = any_writing(edit rng)
+  var shown = lasting(3, blank), wiped = copy blank
+  for board in boards {
+    if not board.is_as_before { writing = any_writing(edit rng) }
+
+    // Grain would leave chance gaps in a paler pen.
+    darkness = max(board.darkness, 22 * blank.grain)
+    trace = if leaves_traces { min(darkness / 3, 12) - board.fainter } else { 0 }
+    earlier = copy wiped.fittings
+    written = Scene { ..wiped, fittings: earlier + drawn(writing, darkness) }
+    wiped = Scene { ..blank, fittings: earlier + drawn(writing, trace), exposure: board.exposure }
+    shown += lasting(3, written) + [Scene { ..written, exposure: board.exposure }]
+    match board.wipe {
+      :unseen => continue
+      :at_once => {}
+      :from_the_left => for left in [40, 80] {
+        rest = drawn(writing.filter(mark => mark.left >= left), darkness)
+        shown.push(Scene { ..wiped, fittings: wiped.fittings + rest })
+      }
+      :in_two_passes => {
+        shown += lasting(4, Scene {
+          ..wiped,
+          fittings: earlier + drawn(writing, min(darkness, 22)),
+        })
+      }
+      :behind(clothes) => shown += lasting(4, Scene { ..wiped, teacher: teacher_at(8, clothes) })
+    }
+
+    shown += lasting(3, wiped)
+  }
+
+  shown
+}
+
+test "wipes that leave only traces give the pages of clean ones" (
+  boards: Boards,
+  ruling: Ruling,
+  grain: Grain,
+  seed: u32,
+) {
+  set_time_limit(120s)
+  blank = Scene { strokes: ruling.lines(), grain }
+  expect pages_of(acted_out(boards, blank, seed, leaves_traces: true))
+    == pages_of(acted_out(boards, blank, seed, leaves_traces: false))
+}
+
+type Nudge = Int where -1 <= it <= 1
+
+test "a trace is never drawn, even if it shakes, or coarse grain makes it as dark as a stroke" (
+  across: Nudge,
+  down: Nudge,
+  seed: u32,
+) {
+  set_time_limit(120s)
+  var rng = random.new(seed)
+  (first, second) = (any_writing(edit rng), any_writing(edit rng))
+  wiped = Scene { fittings: drawn(first, 12), grain: 2 }
+  shaken = Scene { ..wiped, fittings: drawn(shifted(first, across, down), 12) }
+  shown = lasting(3, Scene { strokes: first, grain: 2 })
+    + List.filled(12, [wiped, shaken]).flat_map(pair => copy pair[..])
+    + lasting(12, Scene { ..wiped, strokes: second })
+  expect pages_of(shown) == [page(3, first), page(39, second)]
+}
+
+// What was in the stroke's place before it, or passed over it.
+type Past = nothing | bold_stroke | bold_trace | pointer | stripes
+type Half = Int where 12 <= it <= 30
+
+test "a stroke that keeps half its darkness isn't wiped, whatever was darker in its place" (
+  half: Half,
+  down: Nudge,
+  grain: Grain,
+) {
+  set_time_limit(120s)
+  (past, writing) = (each(Past.all), dashes(4))
+  earlier = if past is :bold_stroke | :bold_trace { dashes(4, down) } else { List<Patch>() }
+  wiped = Scene { fittings: drawn(earlier, if past is :bold_trace { 12 } else { 0 }), grain }
+  written = Scene { ..wiped, fittings: wiped.fittings + drawn(writing, 2 * half) }
+  passing = match past {
+    :pointer => lasting(2, Scene { ..written, strokes: writing })
+    :stripes => lasting(5, Scene { ..written, teacher: teacher_at(16, :sailor) })
+    else => List<Scene>()
+  }
+
+  shown = [Scene { strokes: earlier, grain }, wiped, written].flat_map(scene => lasting(3, scene))
+    + passing
+    + lasting(5, Scene { ..wiped, fittings: wiped.fittings + drawn(writing, half) })
+  expect pages_of(shown)
+    == List.filled(Int(not earlier.is_empty()), page(3, earlier)) + [page(shown.size, writing)]
+}
+
+test "a pale stroke that has been gone over is measured by its new darkness" {
+  shown =
+    [20, 60, 12].flat_map(darkness => lasting(3, Scene { fittings: drawn(dashes(4), darkness) }))
+  expect pages_of(shown) == [page(6, dashes(4))]
+}
+
+test "the traces of a shade's first writing don't hold back the next" {
+  shade: List<Fitting> = [Fitting { patch: between(0, 0, 104, height), percent: 70 }]
+  (first, second) = (dashes(40).filter(dash => dash.left < 80), dashes(3))
+
+  // 62 is 11% darker than 70.
+  wiped = Scene { fittings: shade + first.map(patch => Fitting { patch, percent: 62 }) }
+  stretches = [Scene { fittings: shade, strokes: first }, wiped, Scene { ..wiped, strokes: second }]
+  expect pages_of(stretches.flat_map(scene => lasting(4, scene))) == [page(12, second)]
+}

@@ -1,19 +1,7 @@
 # Notes
 
 ## Open questions
-Each of these is a limit today. Should it change?
-1. Writing in deep shade is left off until more is seen to be added there, so a shaded part that
-   was filled before the recording is on no page. Taking any still, dim surface for the board would
-   keep it, but would also draw the wall's posters.
-2. A wipe that's made as the exposure jumps gets its page at the next writing. Saving it at once
-   would give an extra page whenever something pale blocks the whole view.
-3. A ghost that's 8% darker than the board still counts as writing, so two boards share a page.
-   Should a stroke that has lost most of its darkness count as wiped? Glare could then cost a page.
-4. Writing in a strip of under a 20th of the frame, between the teacher and the frame's edge, counts
-   as covered (see below), and filled shapes and close hatching are left off. Keeping them would
-   also draw hands and magnets.
-5. A shirt with no outline erases what it hides further than a 12th of the frame from the head, which
-   breaks rule 1. A longer reach would delay more of the wipes that are near a card.
+None.
 
 ## Rules that must always hold
 1. Writing that the teacher only stands in front of is never treated as erased, on any leaf, however
@@ -41,6 +29,8 @@ Each of these is a limit today. Should it change?
     later doesn't become a seam by staying.
 13. Standing in front of a seam gives no page. Hiding a seam, or part of its width, erases nothing.
 14. Stopping with Ctrl-C or SIGTERM loses no stroke that has settled.
+15. A wipe that leaves only traces gives the pages of a clean one. A trace is bare board under every
+    rule, and is never drawn as new writing.
 
 ## Other rules
 - A page's time is when its erasure was first seen, which can be some seconds after it began. The
@@ -64,6 +54,10 @@ Each of these is a limit today. Should it change?
 - Wiping is one erasure until the teacher writes, or stops for 10 seconds. Less than a letter's
   worth, beside more writing that's still hidden, doesn't end it.
 - A stroke has to be about 16% darker than the board around it.
+- A trace is measured against its stroke's darkness when that settled, or any greater darkness that
+  it has since kept for the settling time. So a stroke can be wiped in several passes.
+- If a pale stroke lies wholly on an old trace, and is wiped back to that, it has only gone if that
+  would be a trace of its own.
 - In a recording that's shorter than the settling time, a stroke only has to last to the end.
 - At most 8 frames are looked at in each settling time.
 - A patch of board that's cut off from the rest, and is under a 20th of the frame, counts as

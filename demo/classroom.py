@@ -22,9 +22,9 @@ GLYPHS = {
 
 
 class Film:
-    def __init__(self, shirt, zoom=1):
+    def __init__(self, shirt, zoom=1, leaves_traces=False):
         """Places are given as on a frame of WIDTH by HEIGHT, and are filmed `zoom` times as large."""
-        self.shirt, self.zoom = shirt, zoom
+        self.shirt, self.zoom, self.leaves_traces = shirt, zoom, leaves_traces
         self.width, self.height = int(WIDTH * zoom), int(HEIGHT * zoom)
         self.random = random.Random(1)
         self.bare = bytes(self.light(x / zoom, y / zoom) for y in range(self.height) for x in range(self.width))
@@ -83,7 +83,11 @@ class Film:
         for start in range(left, right, 50):
             a, b, upper, lower = (int(edge * self.zoom) for edge in (start, min(start + 50, right), top, bottom))
             for row in range(upper * self.width, lower * self.width, self.width):
-                self.board[row + a : row + b] = self.bare[row + a : row + b]
+                run = slice(row + a, row + b)
+                if self.leaves_traces:  # A fifth of the pen's darkness is 12%.
+                    self.board[run] = (bare - int((bare - v) / 5) for bare, v in zip(self.bare[run], self.board[run]))
+                else:
+                    self.board[run] = self.bare[run]
             self.cores -= {(x, y) for x, y in self.cores if a <= x < b and upper <= y < lower}
             self.x = start + 170
             yield self.shoot(hand=complex(start, self.random.uniform(top, bottom)))

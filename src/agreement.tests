@@ -27,10 +27,11 @@ fn compare(width: Size, height: Size, settings: Settings, frames: [List<u8>]) {
   var plain = plain_lesson.Lesson.new(width, height, same_settings)
   for frame, pixels in frames {
     layers = scenes.separate(pixels, width, height, pen)
+    dark = fast.without_traces(layers).dark
     page = if settings.looks_at(frame) { fast.look(frame, layers) } else { none }
     expect_same_page(page, plain.add_frame(pixels))
     if not settings.looks_at(frame) { continue }
-    ((since, sight), (plain_since, plain_sight)) = (fast.steady(layers.dark), plain.steady())
+    ((since, sight), (plain_since, plain_sight)) = (fast.steady(dark), plain.steady())
     expect since == plain_since
     expect_same(sight.marked, plain_sight.marked)
     expect_same(sight.bright, plain_sight.bright)
@@ -56,8 +57,16 @@ test "they agree on a lesson with a correction and a wipe" {
   compare(scenes.width, scenes.height, settings, frames)
 }
 
-// Something that dims or brightens a part of the frame, for a while.
-data Shape { patch: Patch, percent: Int, is_striped: Bool, first: Int, end: Int, speed: Int }
+// Something that dims or brightens a part of the frame, for a while. It may leave a trace.
+data Shape {
+  patch: Patch,
+  percent: Int,
+  is_striped: Bool,
+  first: Int,
+  end: Int,
+  speed: Int,
+  percent_after: Int? = none,
+}
 
 fn any_shape(width: Size, height: Size, edit rng: random.Rng) -> Shape {
   is_figure = rng.below(5) == 0
@@ -73,11 +82,16 @@ fn any_shape(width: Size, height: Size, edit rng: random.Rng) -> Shape {
   first = rng.below(12) - 3
   Shape {
     patch,
-    percent: if is_figure { [10, 65, 92, 108][rng.below(4)] } else { [35, 35, 84][rng.below(3)] },
+    percent: if is_figure {
+      [10, 65, 92, 108][rng.below(4)]
+    } else {
+      [35, 35, 74, 84][rng.below(4)]
+    },
     is_striped: is_figure and rng.below(4) == 0,
     first,
     end: first + 1 + rng.below(12),
     speed: if rng.below(4) == 0 { rng.below(19) - 9 } else { 0 },
+    percent_after: if is_figure or rng.below(2) == 0 { none } else { 84 + rng.below(10) },
   }
 }
 
@@ -103,12 +117,13 @@ fn any_film(width: Size, height: Size, seams: Size, edit rng: random.Rng) -> Lis
     shake = if shakes { rng.below(2) } else { 0 }
     var levels = List.filled(width * height, level)
     for shape in shapes {
-      if not (shape.first <= frame < shape.end) { continue }
-      left = shape.patch.left + shape.speed * (frame - shape.first) + shake
+      if frame < shape.first { continue }
+      percent = if frame < shape.end { shape.percent } else { shape.percent_after else continue }
+      left = shape.patch.left + shape.speed * (min(frame, shape.end - 1) - shape.first) + shake
       for y in shape.patch.top..min(shape.patch.top + shape.patch.height, height) {
         for x in max(left, 0)..min(left + shape.patch.width, width) {
           if shape.is_striped and (x - left) % 4 < 2 { continue }
-          levels[y * width + x] = level * shape.percent / 100
+          levels[y * width + x] = level * percent / 100
         }
       }
     }

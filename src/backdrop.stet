@@ -49,7 +49,11 @@ pub fn Backdrop.step(edit self, row: [u8]?) -> Bool {
 
 pub fn Backdrop.is_finished(self) -> Bool { @rows == @height }
 
-pub fn Backdrop.last_row(self) -> [u8] { @recent.chunk((@rows - 1) % cell_span, padded(@width)) }
+pub fn Backdrop.row(self, y: Size) -> [u8] {
+  require @rows - cell_span <= y < @rows
+
+  @recent.chunk(y % cell_span, padded(@width))
+}
 
 pub fn Backdrop.start_next_frame(edit self) { @rows = 0 }
 

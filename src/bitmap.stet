@@ -3,6 +3,7 @@
 import masks { Lane64 }
 import cpu/simd512
 import ./bits { rank }
+import ./grid { Cell }
 import ./mask { Mask, Spot }
 
 part bitmap_building
@@ -17,7 +18,7 @@ part proofs/bitmap, proofs/counting, proofs/flooding, proofs/spreading
 pub const cell_size = 8
 
 // A cell's pixels, with a byte for each row. The lowest bit is at the top left.
-type Tile = u64
+pub type Tile = u64
 
 const whole: Tile = u64.max_value()
 
@@ -108,6 +109,31 @@ pub fn Bitmap.drawn(cells: Mask, height: Size, has: fn(Int, Int) -> Bool) -> Bit
   })
 }
 
+// Takes a tile for each of those cells, in reading order.
+pub simd fn Bitmap.of_tiles(cells: Mask, height: Size, tiles: [Tile]) -> Bitmap {
+  var result = Builder.new(cells.words.size), first: Size = 0
+  for word in cells.words {
+    result.add_group(0, word, k => tiles[first + bits_below(word, k)])
+    first += word.count_ones()
+  }
+
+  result.finish(cells.width, height)
+}
+
+// Returns the tile of each of those cells, in reading order.
+pub simd fn Bitmap.tiles_in(self, cells: Mask) -> List<Tile> {
+  var found = List.filled(cells.count(), Tile(0)), count: Size = 0
+  for i, group in @groups {
+    tiles = group.list_in(@tiles)
+    each_bit(cells.words[i], k => {
+      found[count] = group.tile(tiles, k)
+      count += 1
+    })
+  }
+
+  found
+}
+
 // Adds to each of those cells the pixels that are given for its column and row.
 inline fn Bitmap.with_tiles(self, cells: Mask, tile_at: fn(Int, Int) -> Tile) -> Bitmap {
   var result = Builder.new(@groups.size)
@@ -136,7 +162,7 @@ inline fn bits_below(word: u64, k: Lane64) -> Size {
 }
 
 // Passes the place of each bit that's set.
-inline fn each_bit(word: u64, visit: fn(Int)) {
+pub inline fn each_bit(word: u64, visit: fn(Int)) {
   var left = word
   while left != 0 {
     visit(masks.first_set_bit(left))
@@ -177,7 +203,7 @@ inline fn Bitmap.tile_in(self, group: Size, k: Lane64) -> Tile {
 }
 
 // A cell outside the frame is blank.
-inline fn Bitmap.tile(self, column: Int, row: Int) -> Tile {
+pub inline fn Bitmap.tile(self, column: Int, row: Int) -> Tile {
   claim result == @tile_of(Spot { x: column, y: row })
 
   if not (0 <= column < @columns and 0 <= row < @rows()) { return 0 }

@@ -109,6 +109,20 @@ inline fn taller(above: Tile, own: Tile, below: Tile) -> Tile {
   (above >> 56) | (own >> 8) | own | (own <<% 8) | (below <<% 56)
 }
 
+// Adds the neighbors of each pixel that are in the same cell.
+pub inline fn spread_within(tile: Tile) -> Tile { wider(0, taller(0, tile, 0), 0) }
+
+// A cell's pixels that are at or beside one of those that are given for each column and row.
+pub inline fn spread_into(cell: Cell, tile_at: fn(Int, Int) -> Tile) -> Tile {
+  var columns = [Tile(0); 3]
+  for i in 0..3 {
+    x = cell.x + i - 1
+    columns[i] = taller(tile_at(x, cell.y - 1), tile_at(x, cell.y), tile_at(x, cell.y + 1))
+  }
+
+  wider(columns[0], columns[1], columns[2])
+}
+
 inline fn Bitmap.spread_up_and_down(self, group: Size, edit out: [Tile]) {
   require out.size == 64
   claim every k in 0..64 { out[k] == @tall_cell(group, k) }

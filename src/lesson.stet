@@ -6,6 +6,7 @@ import ./rate { Rate, Span }
 import ./remnants { Remnants }
 import ./settling { Window }
 import ./strokes { Layers, Pen }
+import ./traces { Traces }
 import ./visibility { Sight, View, Viewer }
 
 part lesson_rules
@@ -48,6 +49,7 @@ pub proof fn looks_are_evenly_spaced(settings: Settings, looks: Size, frame: Siz
 pub type Lesson {
   // The dark pixels of the last frame that was looked at, until the window is full.
   dark: Bitmap,
+  traces: Traces,
   viewer: Viewer,
   window: Window,
   remnants: Remnants,
@@ -70,6 +72,7 @@ pub fn Lesson.new(width: Size, height: Size, settings: Settings) -> Lesson {
   pause_frames = max(settings.rate.frames_in(longest_pause), frames_per_look)
   Lesson {
     dark: Bitmap.empty(width, height),
+    traces: Traces.new(width, height, u8(looks)),
     viewer: Viewer.new(width, height, settings.pen, u8(looks), u8(patience * looks)),
     window: Window.new(looks),
     remnants: Remnants.new(width, height, settings.pen),
@@ -78,9 +81,15 @@ pub fn Lesson.new(width: Size, height: Size, settings: Settings) -> Lesson {
   }
 }
 
+// Returns the layers of the next frame, as they'd be if the board wiped clean.
+pub fn Lesson.without_traces(self, filmed: Layers) -> Layers {
+  filmed.without(@traces.find(filmed, @notebook.ink))
+}
+
 // Takes each frame that the settings say to look at.
-pub fn Lesson.look(edit self, frame: Size, layers: Layers) -> Page? {
+pub fn Lesson.look(edit self, frame: Size, filmed: Layers) -> Page? {
   require frame == @next_look
+  spec layers = (old self).without_traces(filmed)
   claim @settings == old @settings and @notebook.pages == with_page(old @notebook.pages, result)
   claim @has_just_seen(old self, frame, layers)
   claim any Viewer.look(layers: seen) returned view { seen == layers and @last_view_is(view) }
@@ -110,19 +119,23 @@ pub fn Lesson.look(edit self, frame: Size, layers: Layers) -> Page? {
   claim if result is some(page) { page.is_as_before(old @notebook) }
   claim @leaves_off_what_has_faded(old @notebook, layers.dark, result)
 
-  view = @viewer.look(layers, @notebook.ink)
-  @window.push(frame, layers.faint, view)
+  clean = @without_traces(filmed)
+  view = @viewer.look(clean, @notebook.ink)
+  @traces.follow(filmed.faint, clean.faint, view)
+  @window.push(frame, clean.faint, view)
   @next_look += @settings.frames_per_look()
   if not @viewer.uncovered.is_empty() {
-    @notebook.doubt_was_bare(Bitmap.of_cells(@viewer.uncovered, layers.dark.height))
+    @notebook.doubt_was_bare(Bitmap.of_cells(@viewer.uncovered, clean.dark.height))
   }
 
   if not @window.is_full() {
-    @dark = layers.dark
+    @traces.measure(filmed, clean.dark.cleared(), @notebook.ink)
+    @dark = clean.dark
     return none
   }
 
-  (since, steady) = @steady(layers.dark)
+  (since, steady) = @steady(clean.dark)
+  @traces.measure(filmed, steady.marked, @notebook.ink)
   remnants = @remnants.find(@notebook.ink, steady)
   prove every bare: Bitmap {
     if @notebook.has_to_save(bare) and @finds_bare(bare) and steady.bare.fits(@notebook.ink) {

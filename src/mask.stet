@@ -134,6 +134,21 @@ pub simd fn Mask.runs(self) -> List<Run> {
   runs
 }
 
+// Passes each cell in reading order, with how many came before it.
+pub inline fn Mask.each_cell(self, visit: fn(Size, Cell)) {
+  var count: Size = 0
+  for y in 0..@height {
+    for i, word in @words.chunk(y, @stride()) {
+      var left = word
+      while left != 0 {
+        visit(count, Cell { x: 64 * i + masks.first_set_bit(left), y })
+        left = masks.clear_first_set_bit(left)
+        count += 1
+      }
+    }
+  }
+}
+
 // Changes the items of those `cells`.
 pub fn change_items(edit grid: Grid, cells: Mask, f: fn(u8) -> u8) {
   for run in cells.runs() {

@@ -1,9 +1,11 @@
 // Splits each frame into what's thin and dark, such as pen strokes, and what's behind it.
+import arrays
 import masks
 import cpu/simd512
 import ./backdrop { Backdrop }
 import ./bitmap { Bitmap, Builder, cell_size }
 import ./closing
+import ./darkness { Darkness, Shading }
 import ./grid { Grid, lanes, padded }
 import ./levels { Edges }
 
@@ -21,10 +23,15 @@ pub data Layers {
   // Those, and the ones that are dark enough to keep a stroke that's already known. The gap between
   // the two stops noise from turning a pixel on and off.
   faint: Bitmap,
+  darkness: Frozen<Darkness>,
+}
+
+pub fn Layers.without(self, marks: Bitmap) -> Layers {
+  Layers { ..self, dark: @dark.without(marks), faint: @faint.without(marks) }
 }
 
 // These are 32nds of the backdrop's brightness, so that they hold in a dim corner too.
-const dark_level = 27
+pub const dark_level = 27
 const faint_level = 29
 
 // Takes frames a few rows at a time, and never holds a whole one.
@@ -32,7 +39,7 @@ pub type Separator {
   width: Size,
   height: Size,
   rows: Size = 0,  // How many of this frame's have been added.
-  // The rows whose backdrop isn't finished, in a ring. They're padded with white.
+  // The rows whose cells aren't finished, in a ring. They're padded with white.
   waiting: List<u8> = [],
   most_waiting: Size,
   // The last two rows at half size, and the first of those blurred.
@@ -45,6 +52,9 @@ pub type Separator {
   smooth: Backdrop,
   dark: Marks,
   faint: Marks,
+  // Those of the cells so far that have marks, and the noise in some of the others.
+  shadings: List<Shading> = [],
+  noises: List<Int> = [],
 }
 
 // The bitmap so far, and the row of cells that's being filled in, as `add_strip` takes it.
@@ -60,7 +70,7 @@ pub fn Separator.new(width: Size, height: Size, pen: Pen) -> Separator {
   Separator {
     width,
     height,
-    most_waiting: 2 * (closing.lag(radius) + 1),
+    most_waiting: 2 * closing.lag(radius) + cell_size,
     upper: row + [0],
     lower: row + [0],
     blurred: row,
@@ -114,11 +124,16 @@ simd fn Separator.finish_frame(edit self) -> Layers {
   @rows = 0
   @plain.start_next_frame()
   @smooth.start_next_frame()
+  faint = @faint.bitmap.finish(@width.ceil_div(cell_size), @height)
+  darkness = Darkness.new(faint.cells(), replace(edit @shadings, []), @noises)
+  @shadings.reserve(darkness.shadings.size.round_up(2048) + 2048)
+  @noises.clear()
   Layers {
     level: @smooth.levels.highs(),
     edges: Edges.of(@plain.levels, @smooth.levels),
     dark: @dark.bitmap.finish(@width.ceil_div(cell_size), @height),
-    faint: @faint.bitmap.finish(@width.ceil_div(cell_size), @height),
+    faint,
+    darkness: Frozen.of(darkness),
   }
 }
 
@@ -169,7 +184,7 @@ simd fn Separator.mark_rows(edit self) {
   if count == 1 { pixels[stride..].fill(255) }
   pair = top % cell_size / 2
   mark(
-    @plain.last_row(),
+    @plain.row(top / 2),
     pixels,
     edit @dark.strip.chunk(pair, 2 * line),
     edit @faint.strip.chunk(pair, 2 * line),
@@ -179,7 +194,58 @@ simd fn Separator.mark_rows(edit self) {
   if lines == cell_size or top + count == @height {
     @dark.end_strip(lines)
     @faint.end_strip(lines)
+    @shade_cells(top / cell_size, lines)
   }
+}
+
+// About this many cells of a frame are tried for its noise.
+const noise_samples = 128
+
+// Measures the darkness in a row of cells that has just been marked, and has that many `lines`.
+simd fn Separator.shade_cells(edit self, row: Size, lines: Size) {
+  simd512.enable()
+  (columns, stride) = (@width.ceil_div(cell_size), 2 * @blurred.size)
+  var starts = [Size(0); cell_size]
+  for y in 0..cell_size {
+    starts[y] = (cell_size * row + min(y, lines - 1)) % @most_waiting * stride
+  }
+
+  behind = arrays.map([0, 1, 2, 3], y => @plain.row(min(4 * row + y, @plain.rows - 1)))
+
+  spacing = (columns * @height / cell_size / noise_samples) | 1
+  var sample = (-row * columns).floor_mod(spacing)
+  words = @faint.strip.size / cell_size / lanes
+  for word in 0..words {
+    var joined = [u8(0); lanes]
+    for y in 0..cell_size {
+      line = @faint.strip.chunk(y * words + word, lanes)
+      for k in 0..lanes { joined[k] |= line[k] }
+    }
+
+    marked = masks.bitmask_x64(k => joined[k] != 0)
+    bitmap.each_bit(
+      marked,
+      k => @shadings.push(shading_at(lanes * word + k, @waiting, starts, behind)),
+    )
+    while sample < min(lanes * (word + 1), @width / cell_size) {
+      if ((marked >> (sample % lanes)) & 1) == 0 {
+        @noises.push(shading_at(sample, @waiting, starts, behind).noise())
+      }
+
+      sample += spacing
+    }
+  }
+}
+
+// `starts` are where a row of cells has its lines in `pixels`.
+inline fn shading_at(column: Size, pixels: [u8], starts: [Size; 8], behind: [[u8]; 4]) -> Shading {
+  var brightness = [u8(0); 64], backdrop = [u8(0); 16]
+  for y in 0..8 {
+    brightness.chunk(y, 8).copy_from(pixels[starts[y]..].chunk(column, 8))
+  }
+
+  for y in 0..4 { backdrop.chunk(y, 4).copy_from(behind[y].chunk(column, 4)) }
+  Shading.of(brightness, backdrop)
 }
 
 fn Marks.end_strip(edit self, lines: Size) {

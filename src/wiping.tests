@@ -44,10 +44,12 @@ data Board {
 type Boards = List<Board> where it.size <= 3
 
 fn acted_out(boards: Boards, blank: Scene, seed: u32, leaves_traces: Bool) -> List<Scene> {
-  var rng = random.new(seed), writing = any_writing(edit rng)
+  var rng = random.new(seed), writing = List<Patch>()
   var shown = lasting(3, blank), wiped = copy blank
-  for board in boards {
-    if not board.is_as_before { writing = any_writing(edit rng) }
+  for number, board in boards {
+    // It has a stroke in a place of its own, so that grain can't decide whether enough has gone.
+    bookmark = between(130, 19 + 16 * number, 180, 22 + 16 * number)
+    if number == 0 or not board.is_as_before { writing = any_writing(edit rng) + [bookmark] }
 
     // Grain would leave chance gaps in a paler pen.
     darkness = max(board.darkness, 22 * blank.grain)
@@ -133,6 +135,22 @@ test "a stroke that keeps half its darkness isn't wiped, whatever was darker in 
     + lasting(5, Scene { ..wiped, fittings: wiped.fittings + drawn(writing, half) })
   expect pages_of(shown)
     == List.filled(Int(not earlier.is_empty()), page(3, earlier)) + [page(shown.size, writing)]
+}
+
+test "a pale pen is whole where it crosses a trace, and leaves nothing there" {
+  (darkness, grain) = each((17, 0), (21, 1))
+  uprights = [22, 39, 56].map(left => between(left, 8, left + 2, 40))
+  wiped = Scene { fittings: drawn(dashes(4), 12), grain }
+  crossed = Scene { ..wiped, fittings: wiped.fittings + drawn(uprights, darkness) }
+  stretches = [
+    Scene { strokes: dashes(4), grain },
+    wiped,
+    crossed,
+    wiped,
+    Scene { ..wiped, strokes: dashes(4, drop: 40) },
+  ]
+  expect pages_of(stretches.flat_map(scene => lasting(3, scene)))
+    == [page(3, dashes(4)), page(9, uprights), page(15, dashes(4, drop: 40))]
 }
 
 test "a pale stroke that has been gone over is measured by its new darkness" {

@@ -37,8 +37,8 @@ def around(points, radius):
     return {(x + dx, y + dy) for x, y in points for dx in steps for dy in steps}
 
 
-def check(shirt):
-    folder, film, boards = Path(f"shirt-{shirt}"), Film(shirt), []
+def check(shirt, leaves_traces=False):
+    folder, film, boards = Path(f"shirt-{shirt}-{leaves_traces}"), Film(shirt, leaves_traces=leaves_traces), []
     command = [os.environ["PROGRAM"], "--fps", "2", "--out", folder]
     with subprocess.Popen(command, stdin=subprocess.PIPE, stdout=subprocess.PIPE) as program:
         for pixels in lesson(film):
@@ -61,6 +61,7 @@ def check(shirt):
         # The only correction is the 6 on the first page.
         assert bool(gray) == (number == 0), (shirt, name)
         assert all(234 <= x < 284 and 260 <= y < 330 for x, y in gray), (shirt, name, sorted(gray)[:9])
+    return lines
 
 
 def film_answers(folder, written):
@@ -187,6 +188,8 @@ if __name__ == "__main__":
         others += [pool.submit(check_stay, shirt) for shirt in [180, 195]]
         others += [pool.submit(check_shade, shirt) for shirt in [80, 225]]
         # The second shirt is as bright as the board is in the teacher's shadow.
-        list(pool.map(check, map(int, sys.argv[1:] or [80, 185, 225])))
+        shirts = [int(shirt) for shirt in sys.argv[1:] or [80, 185, 225]]
+        traced = pool.submit(check, shirts[0], leaves_traces=True)
+        assert list(pool.map(check, shirts))[0] == traced.result()
         for other in others:
             other.result()

@@ -7,7 +7,8 @@ import ./notebook { Notebook, Page, Percent }
 import ../rate { Rate, Span }
 import ./remnants { Remnants }
 import ./settling { Window }
-import ./strokes { Pen, separate }
+import ./strokes { Layers, Pen, separate }
+import ./traces { Traces }
 import ./visibility { Sight, Viewer }
 
 pub data Settings { rate: Rate, settling_time: Span, substantial: Percent, pen: Pen }
@@ -29,6 +30,7 @@ pub type Lesson {
   pub readonly frames: Size = 0,
   // The dark pixels of the last frame that was looked at.
   dark: Bitmap,
+  traces: Traces,
   viewer: Viewer,
   window: Window,
   remnants: Remnants,
@@ -48,6 +50,7 @@ pub fn Lesson.new(width: Size, height: Size, settings: Settings) -> Lesson {
     pen: settings.pen,
     frames_per_look,
     dark: Bitmap.empty(width, height),
+    traces: Traces.new(width, height, looks),
     viewer: Viewer.new(width, height, settings.pen, looks, u8(patience * looks)),
     window: Window.new(looks),
     remnants: Remnants.new(width, height, settings.pen),
@@ -61,17 +64,22 @@ pub fn Lesson.add_frame(edit self, pixels: [u8]) -> Page? {
   @frames += 1
   if frame % @frames_per_look != 0 { return none }
 
-  layers = separate(pixels, @width, @height, @pen)
+  filmed = separate(pixels, @width, @height, @pen)
+  found = @traces.find(filmed, @notebook.ink)
+  layers = Layers { ..filmed, dark: filmed.dark.without(found), faint: filmed.faint.without(found) }
   @window.push(frame, @viewer.look(layers, @notebook.ink))
+  @traces.follow(filmed, found, @viewer.last_view.0, @viewer.last_view.1)
   if @viewer.uncovered.items.has(255) {
     @notebook.doubt_was_bare(Bitmap.of_cells(@viewer.uncovered, @height))
   }
 
   @dark = take layers.dark
+  (since, steady) = @steady()
+  settled = if @window.is_full() { copy steady.marked } else { Bitmap.empty(@width, @height) }
+  @traces.measure(filmed, settled, @notebook.ink)
   if not @window.is_full() { return none }
 
   // Erasing comes first, so that what was written in a stroke's place isn't on the same page.
-  (since, steady) = @steady()
   remnants = @remnants.find(@notebook.ink, steady)
   @notebook.fade(steady.bright)
   page = @notebook.erase(steady.bare, since)

@@ -19,6 +19,8 @@ pub data Layers {
   // Those, and the ones that are dark enough to keep a stroke that's already known. The gap between
   // the two stops noise from turning a pixel on and off.
   faint: Bitmap,
+  // How far below the backdrop each pixel is, in 256ths of that.
+  darkness: Grid,
 }
 
 // These are 32nds of the backdrop's brightness, so that they hold in a dim corner too.
@@ -46,7 +48,17 @@ pub fn separate(pixels: [u8], width: Size, height: Size, pen: Pen) -> Layers {
     mark_below(row, faint_limits, edit faint.row(y))
   }
 
-  Layers { backdrop, smooth_backdrop: half.blurred().closed(radius), dark, faint }
+  var darkness = Grid.filled(width, height, 0)
+  for y in 0..height {
+    for x in 0..width {
+      (behind, level) = (Int(backdrop.row(y / 2)[x / 2]), Int(pixels[y * width + x]))
+      if level < behind {
+        darkness.row(y)[x] = u8((behind - level) * (65535 / behind) / 256)
+      }
+    }
+  }
+
+  Layers { backdrop, smooth_backdrop: half.blurred().closed(radius), dark, faint, darkness }
 }
 
 // Each item of the backdrop sets the limits of two pixels.

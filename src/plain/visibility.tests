@@ -34,6 +34,8 @@ pub type Viewer {
   // The dark pixels that were in clear view in the last frame.
   last_marks: Bitmap,
   last_ink: Bitmap,
+  // Where writing was accepted in the last frame, and where an erasure was.
+  pub readonly last_view: (Grid, Grid),
   dim_things: Grid,
   figures: Figures,
   hiding: Hiding,
@@ -52,6 +54,7 @@ pub fn Viewer.new(width: Size, height: Size, pen: Pen, settling: Int, patience: 
     uncovered: Grid.filled(columns, rows, 0),
     last_marks: Bitmap.empty(width, height),
     last_ink: Bitmap.empty(width, height),
+    last_view: (Grid.filled(columns, rows, 0), Grid.filled(columns, rows, 0)),
     dim_things: Grid.filled(columns, rows, 0),
     figures: Figures.new(columns, rows, pen, patience),
     hiding: Hiding.new(columns, rows),
@@ -141,6 +144,7 @@ pub fn Viewer.look(edit self, layers: Layers, ink: Bitmap) -> Sight {
     @remembered.without(seen).combined(smooth.high.intersection(seen), (kept, now) => kept | now)
 
   @surfaces.follow(smooth.high, layers, open, seen, ink)
+  @last_view = (clear, surely_clear)
   in_view = Bitmap.of_cells(clear, ink.height)
   @last_marks = layers.dark.intersection(in_view)
 

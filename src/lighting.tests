@@ -211,3 +211,19 @@ test "a wall's marks aren't new once a shirt that's as dim has hidden them" (
     + lasting(6, clear)
   expect pages_of(shown) == [page(shown.size, clear.strokes)]
 }
+
+test "but the shadow beside her isn't a dim thing, and a wipe there is seen at once" {
+  // It's 20% at its deepest, on a side of the board that's dim already.
+  side =
+    List.filled_by(20, i => Fitting { patch: between(0, 0, 180 - 4 * i, height), percent: 99 - i })
+  shadow = List.filled_by(16, i => Fitting {
+    patch: between(0, 8 + 3 * i, 104 - 2 * i, height),
+    percent: 79 - i,
+  })
+
+  teacher: List<Fitting> = [Fitting { patch: between(0, 0, 24, height), percent: 10 }]
+  writing = shifted(second, 36, 10)
+  shown = lasting(3, Scene { fittings: side, strokes: writing })
+    + lasting(3, Scene { fittings: side + shadow, in_front: teacher })
+  expect pages_of(shown) == [page(3, writing)]
+}

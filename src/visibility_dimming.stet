@@ -28,7 +28,7 @@ fn Viewer.find_dim_things(self, open: Mask, cells: CellFacts) -> Mask {
       patch = Area.of(region, level)
       is_only_light = patch.is_vast()
         or (cells.ink.count_in(patch.mask) >= @letter and patch.shows_its_ink(cells))
-      if patch.meets(on_board) and not is_only_light and patch.is_outlined(edges, open) {
+      if patch.meets(on_board) and not is_only_light and patch.is_outlined(edges, open, level) {
         region.paint(edit things)
       }
     }
@@ -44,9 +44,12 @@ fn Area.lit_level(self, level: Grid) -> Int {
   Area.of(Region { runs: lit.runs() }, level).mean_level()
 }
 
-// A good part of its border is at those edges, which are a few cells thick.
-fn Area.is_outlined(self, edges: Mask, open: Mask) -> Bool {
-  2 * @mask.grown(3).intersection(edges).count() > rim_of(@mask).intersection(open).count()
+// A good part of its border is at those edges, which are a few cells thick. It has to be their
+// darker side, and not just the shadow beside someone.
+fn Area.is_outlined(self, edges: Mask, open: Mask, level: Grid) -> Bool {
+  mean = u8(@mean_level())
+  outline = Mask.of(level, beyond => is_darker(mean, beyond)).intersection(edges)
+  2 * @mask.grown(3).intersection(outline).count() > rim_of(@mask).intersection(open).count()
 }
 
 fn rim_of(cells: Mask) -> Mask { cells.grown(1).without(cells) }

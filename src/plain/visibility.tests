@@ -189,6 +189,8 @@ fn Viewer.find_dim_things(self, open: Grid, cells: CellFacts) -> Grid {
         .without(open)
         .without(cells.near_never_board)
         .without(cells.fixtures.window_max(1))
+      mean = mean_level(region, cells)
+      outline = outline.intersection(cells.level.mapped(now => mask_if(8 * mean < 7 * Int(now))))
       if not is_known { outline = outline.intersection(as_before) }
       merged = mask.window_max(1).without(mask).intersection(open)
       if 2 * outline.items.count(item => item > 0) > merged.items.count(item => item > 0) {

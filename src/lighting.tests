@@ -1,7 +1,7 @@
 // The rules in NOTES.md, tried on whole lessons on a board that's partly in deep shade.
 import ./notebook { Page }
 import ./scenes {
-  Fitting, Patch, Scene, between, bitmap_of, height, lasting, pages_of, shifted, width,
+  Blending, Fitting, Patch, Scene, between, bitmap_of, height, lasting, pages_of, shifted, width,
 }
 
 const first: List<Patch> = [20, 32, 44].map(top => between(12, top, 44, top + 2))
@@ -226,4 +226,24 @@ test "but the shadow beside her isn't a dim thing, and a wipe there is seen at o
   shown = lasting(3, Scene { fittings: side, strokes: writing })
     + lasting(3, Scene { fittings: side + shadow, in_front: teacher })
   expect pages_of(shown) == [page(3, writing)]
+}
+
+test "nor is a shade that a pale shirt has reached into, so writing there doesn't wait" (
+  percent: Dimness,
+  shirt: Blending,
+  stay: Gap,
+) {
+  set_time_limit(120s)
+  shade = Shade { percent, edge: 88, border: :sharp }
+  teacher: List<Fitting> = [
+    Fitting { patch: between(36, 8, 68, 32), percent: 10 },
+    Fitting { patch: between(24, 32, 88, height), percent: shirt },
+  ]
+
+  (blank, writing) = (shade.with_writing([]), shifted(second, 24, 0))
+  shown = lasting(3, blank)
+    + lasting(stay, Scene { ..blank, in_front: teacher })
+    + lasting(12, blank)
+    + lasting(4, shade.with_writing(writing))
+  expect pages_of(shown) == [page(shown.size, writing)]
 }

@@ -69,21 +69,21 @@ pub fn Surfaces.follow(edit self, layers: Layers, open: Mask, board: Mask, ink: 
   copy_items(edit @levels, in_view, layers.level)
 
   young = Mask.of(@standing, looks => looks <= @settling).intersection(in_view)
-  behind_shirts = under_heads(heads_among(@last_dimmed)).intersection(same)
+  behind_shirts = shirts_below(@last_dimmed).intersection(same)
   kept = young.inverted().union(behind_shirts)
   @first_marks = @first_marks.inside(kept).union(layers.dark.inside(young))
   @last_marks = layers.dark
   @forget_wiped_marks(layers, open, same.intersection(open).without(behind_shirts), ink)
 }
 
-// A shirt that's as dim as the surface doesn't show, but the head above it does.
-fn heads_among(dimmed: Mask) -> Mask {
+// A shirt may not show, but the head above it dims the surface there.
+pub fn shirts_below(dimmed: Mask) -> Mask {
   var heads = Mask.empty(dimmed.width, dimmed.height)
   for region in regions_of(dimmed) {
     if not is_as_tall_as_a_body(region, dimmed.height) { region.paint(edit heads) }
   }
 
-  heads
+  under_heads(heads)
 }
 
 // A region has been wiped if it lost a letter's worth more than it gained, and that has stayed gone

@@ -13,7 +13,7 @@ import ./mask { Mask, Spot, change_items, copy_items }
 import ./regions { Region, joined, regions_of }
 import ./seams { Link, Margins, Seams, Sides }
 import ./strokes { Layers, Pen, letter_size }
-import ./surfaces { Surfaces, is_about, is_darker }
+import ./surfaces { Surfaces, is_about, is_darker, shirts_below }
 
 part visibility_dimming, visibility_leaves, visibility_regions
 
@@ -95,6 +95,8 @@ pub type Viewer {
   new_marks: Bitmap,
   // The dim things that were in front of the board in the last frame.
   dim_things: Mask,
+  // The cells whose remembered brightness may be a pale shirt's.
+  pale_shirts: Mask,
   figures: Figures,
   hiding: Hiding,
   seams: Seams,
@@ -114,6 +116,7 @@ pub fn Viewer.new(width: Size, height: Size, pen: Pen, settling: u8, patience: u
     last_marks: Bitmap.empty(width, height),
     new_marks: Bitmap.empty(width, height),
     dim_things: Mask.empty(columns, rows),
+    pale_shirts: Mask.empty(columns, rows),
     figures: Figures.new(columns, rows, pen, patience),
     hiding: Hiding.new(width, height),
     seams: Seams.new(columns, rows, pen, patience),
@@ -191,6 +194,7 @@ pub fn Viewer.look(edit self, layers: Layers, ink: Bitmap) -> View {
   @uncovered = brighter.intersection(known).intersection(clear)
   @doubt_dim_cells(@uncovered.intersection(seen), level)
   copy_items(edit @remembered, seen, level)
+  @follow_pale_shirts(seen, brighter, level)
 
   margins = Margins.of(leaves.links, sure_regions, edges.near_steep.inverted().grown(1))
   surely_clear = margins.level.union(screens).intersection(clear).without(shade).union(seen)

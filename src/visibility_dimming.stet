@@ -6,7 +6,7 @@ part of visibility
 fn Viewer.find_dim_things(self, open: Mask, cells: CellFacts) -> Mask {
   level = cells.layers.level
   recent = open.without(@figures.fixtures())
-  darker = Mask.of_pairs(level, @remembered, is_darker).intersection(recent)
+  darker = Mask.of_pairs(level, @remembered, is_darker).intersection(recent).without(@pale_shirts)
   var things = Mask.empty(open.width, open.height)
   if darker.is_empty() { return things }
 
@@ -35,6 +35,18 @@ fn Viewer.find_dim_things(self, open: Mask, cells: CellFacts) -> Mask {
   }
 
   things
+}
+
+// A pale shirt can pass for more of the board where it reaches into a shade. The shade mustn't seem
+// to be a dim thing when she leaves. `brighter` is the cells that are far brighter than they were
+// remembered, or never were.
+fn Viewer.follow_pale_shirts(edit self, seen: Mask, brighter: Mask, level: Grid) {
+  var shirts = brighter.union(@pale_shirts).intersection(seen)
+  if not shirts.is_empty() {
+    shirts = shirts.intersection(shirts_below(@surfaces.dimmed(level)))
+  }
+
+  @pale_shirts = @pale_shirts.without(seen).union(shirts)
 }
 
 // The mean level of its brighter cells, which leaves out any soft shade.

@@ -70,12 +70,8 @@ pub fn Surfaces.follow(
     young.items[i] = mask_if(surface.standing <= @settling)
   }
 
-  var heads = Grid.filled(level.width, level.height, 0)
-  for region in regions_of(@dimmed_to.mapped(now => mask_if(now > 0))) {
-    if 3 * region.height(level.width) < level.height { region.paint(edit heads) }
-  }
-
-  hidden = Bitmap.of_cells(under_heads(heads).intersection(same), dark.height)
+  shirts = shirts_below(@dimmed_to.mapped(now => mask_if(now > 0)))
+  hidden = Bitmap.of_cells(shirts.intersection(same), dark.height)
   pixels = Bitmap.of_cells(young, dark.height)
   @first_marks = @first_marks.without(pixels.without(hidden)).union(pixels.intersection(dark))
   @last_marks = dark
@@ -85,6 +81,15 @@ pub fn Surfaces.follow(
     (dark, @first_marks.intersection(in_view).without(ink).without(layers.faint.spread()))
   )
   if @history.size >= @settling { @forget_wiped_marks(open) }
+}
+
+pub fn shirts_below(dimmed: Grid) -> Grid {
+  var heads = Grid.filled(dimmed.width, dimmed.height, 0)
+  for region in regions_of(dimmed) {
+    if 3 * region.height(dimmed.width) < dimmed.height { region.paint(edit heads) }
+  }
+
+  under_heads(heads)
 }
 
 fn Surfaces.forget_wiped_marks(edit self, open: Grid) {

@@ -12,7 +12,7 @@ import ./levels { Levels }
 import ./regions { Region, regions_of }
 import ./seams { Link, Seams, links_between, margins }
 import ./strokes { Layers, Pen, letter_size }
-import ./surfaces { Surfaces }
+import ./surfaces { Surfaces, shirts_below }
 
 // What one frame shows for certain. A pixel that's covered is in none of these.
 pub data Sight {
@@ -37,6 +37,7 @@ pub type Viewer {
   // Where writing was accepted in the last frame, and where an erasure was.
   pub readonly last_view: (Grid, Grid),
   dim_things: Grid,
+  pale_shirts: Grid,
   figures: Figures,
   hiding: Hiding,
   seams: Seams,
@@ -56,6 +57,7 @@ pub fn Viewer.new(width: Size, height: Size, pen: Pen, settling: Int, patience: 
     last_ink: Bitmap.empty(width, height),
     last_view: (Grid.filled(columns, rows, 0), Grid.filled(columns, rows, 0)),
     dim_things: Grid.filled(columns, rows, 0),
+    pale_shirts: Grid.filled(columns, rows, 0),
     figures: Figures.new(columns, rows, pen, patience),
     hiding: Hiding.new(columns, rows),
     seams: Seams.new(columns, rows, pen, patience),
@@ -143,6 +145,8 @@ pub fn Viewer.look(edit self, layers: Layers, ink: Bitmap) -> Sight {
   @remembered =
     @remembered.without(seen).combined(smooth.high.intersection(seen), (kept, now) => kept | now)
 
+  shirts = shirts_below(@surfaces.dimmed(smooth.high))
+  @pale_shirts = seen.intersection(brighter).union(@pale_shirts).without(seen.without(shirts))
   @surfaces.follow(smooth.high, layers, open, seen, ink)
   @last_view = (clear, surely_clear)
   in_view = Bitmap.of_cells(clear, ink.height)
@@ -170,7 +174,7 @@ fn Viewer.find_dim_things(self, open: Grid, cells: CellFacts) -> Grid {
     (now, was) => mask_if(4 * Int(now) < 3 * max(Int(was), brightest)),
   )
   darker = cells.level.combined(@remembered, (now, was) => mask_if(8 * Int(now) < 7 * Int(was)))
-  on_board = dim.union(@dim_things).intersection(darker)
+  on_board = dim.union(@dim_things).intersection(darker).without(@pale_shirts)
   as_before =
     cells.level.combined(@remembered, (now, was) => mask_if((Int(now) - was).abs() < was / 8))
   dimmed = @surfaces.dimmed(cells.level)

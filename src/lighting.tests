@@ -89,6 +89,16 @@ test "once a shade's first writing has gone, it gives the pages of one that bega
   expect pages == expected or pages == [page(4, lines[..before])] + expected
 }
 
+test "so it does if a pale sleeve has reached in to wipe it" {
+  shade = Shade { percent: 70, edge: 88, border: :sharp }
+  sleeve = Fitting { patch: between(16, 16, 88, 40), percent: 100 }
+  shown = lasting(4, shade.with_writing(second))
+    + lasting(6, Scene { ..shade.with_writing(second), in_front: [sleeve] })
+    + lasting(10, shade.with_writing([]))
+    + lasting(4, shade.with_writing(second))
+  expect pages_of(shown) == [page(24, second)]
+}
+
 type Light = Int where 30 <= it <= 120
 
 test "a board or a leaf that's wiped as the light changes is found again when it's written on" (

@@ -5,6 +5,7 @@
 import ./bitmap { Bitmap, cell_size }
 import ./figures { is_as_tall_as_a_body, under_heads }
 import ./grid { Grid }
+import ./levels { Edges }
 import ./mask { Mask, change_items, copy_items }
 import ./regions { regions_of }
 import ./strokes { Layers, letter_size }
@@ -69,18 +70,23 @@ pub fn Surfaces.follow(edit self, layers: Layers, open: Mask, board: Mask, ink: 
   copy_items(edit @levels, in_view, layers.level)
 
   young = Mask.of(@standing, looks => looks <= @settling).intersection(in_view)
-  behind_shirts = shirts_below(@last_dimmed).intersection(same)
+  behind_shirts = shirts_below(@last_dimmed, layers.edges).intersection(same)
   kept = young.inverted().union(behind_shirts)
   @first_marks = @first_marks.inside(kept).union(layers.dark.inside(young))
   @last_marks = layers.dark
   @forget_wiped_marks(layers, open, same.intersection(open).without(behind_shirts), ink)
 }
 
-// A shirt may not show, but the head above it dims the surface there.
-pub fn shirts_below(dimmed: Mask) -> Mask {
+// A shirt may not show, but the head above it dims the surface there. Where something pale
+// has left, the surface is dimmed too, but that has no outline.
+pub fn shirts_below(dimmed: Mask, edges: Edges) -> Mask {
   var heads = Mask.empty(dimmed.width, dimmed.height)
+  outlined = edges.far_from_plain.without(dimmed).grown(1).inverted()
   for region in regions_of(dimmed) {
-    if not is_as_tall_as_a_body(region, dimmed.height) { region.paint(edit heads) }
+    has_an_outline = 2 * region.runs.count(run => outlined.has_all(run)) > region.runs.size
+    if has_an_outline and not is_as_tall_as_a_body(region, dimmed.height) {
+      region.paint(edit heads)
+    }
   }
 
   under_heads(heads)

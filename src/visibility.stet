@@ -194,7 +194,7 @@ pub fn Viewer.look(edit self, layers: Layers, ink: Bitmap) -> View {
   @uncovered = brighter.intersection(known).intersection(clear)
   @doubt_dim_cells(@uncovered.intersection(seen), level)
   copy_items(edit @remembered, seen, level)
-  @follow_pale_shirts(seen, brighter, level)
+  @follow_pale_shirts(seen, brighter, layers)
 
   margins = Margins.of(leaves.links, sure_regions, edges.near_steep.inverted().grown(1))
   surely_clear = margins.level.union(screens).intersection(clear).without(shade).union(seen)

@@ -40,10 +40,10 @@ fn Viewer.find_dim_things(self, open: Mask, cells: CellFacts) -> Mask {
 // A pale shirt can pass for more of the board where it reaches into a shade. The shade mustn't seem
 // to be a dim thing when she leaves. `brighter` is the cells that are far brighter than they were
 // remembered, or never were.
-fn Viewer.follow_pale_shirts(edit self, seen: Mask, brighter: Mask, level: Grid) {
+fn Viewer.follow_pale_shirts(edit self, seen: Mask, brighter: Mask, layers: Layers) {
   var shirts = brighter.union(@pale_shirts).intersection(seen)
   if not shirts.is_empty() {
-    shirts = shirts.intersection(shirts_below(@surfaces.dimmed(level)))
+    shirts = shirts.intersection(shirts_below(@surfaces.dimmed(layers.level), layers.edges))
   }
 
   @pale_shirts = @pale_shirts.without(seen).union(shirts)

@@ -2,6 +2,7 @@
 import ./bitmap { Bitmap, cell_size }
 import ./figures { under_heads }
 import ./grid { Grid, mask_if }
+import ./levels { Levels }
 import ./regions { regions_of }
 import ./strokes { Layers, letter_size }
 
@@ -70,7 +71,7 @@ pub fn Surfaces.follow(
     young.items[i] = mask_if(surface.standing <= @settling)
   }
 
-  shirts = shirts_below(@dimmed_to.mapped(now => mask_if(now > 0)))
+  shirts = shirts_below(@dimmed_to.mapped(now => mask_if(now > 0)), layers)
   hidden = Bitmap.of_cells(shirts.intersection(same), dark.height)
   pixels = Bitmap.of_cells(young, dark.height)
   @first_marks = @first_marks.without(pixels.without(hidden)).union(pixels.intersection(dark))
@@ -83,10 +84,14 @@ pub fn Surfaces.follow(
   if @history.size >= @settling { @forget_wiped_marks(open) }
 }
 
-pub fn shirts_below(dimmed: Grid) -> Grid {
+pub fn shirts_below(dimmed: Grid, layers: Layers) -> Grid {
+  merging = Levels.of(layers.backdrop).far_from_edges().without(dimmed).window_max(1)
   var heads = Grid.filled(dimmed.width, dimmed.height, 0)
   for region in regions_of(dimmed) {
-    if 3 * region.height(dimmed.width) < dimmed.height { region.paint(edit heads) }
+    outlined = region.runs.count(run => not merging.items[run.start..run.end].has(255))
+    if 2 * outlined > region.runs.size and 3 * region.height(dimmed.width) < dimmed.height {
+      region.paint(edit heads)
+    }
   }
 
   under_heads(heads)

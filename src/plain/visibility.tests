@@ -145,7 +145,7 @@ pub fn Viewer.look(edit self, layers: Layers, ink: Bitmap) -> Sight {
   @remembered =
     @remembered.without(seen).combined(smooth.high.intersection(seen), (kept, now) => kept | now)
 
-  shirts = shirts_below(@surfaces.dimmed(smooth.high))
+  shirts = shirts_below(@surfaces.dimmed(smooth.high), layers)
   @pale_shirts = seen.intersection(brighter).union(@pale_shirts).without(seen.without(shirts))
   @surfaces.follow(smooth.high, layers, open, seen, ink)
   @last_view = (clear, surely_clear)

@@ -257,3 +257,17 @@ test "nor is a shade that a pale shirt has reached into, so writing there doesn'
     + lasting(4, shade.with_writing(writing))
   expect pages_of(shown) == [page(shown.size, writing)]
 }
+
+test "a shade that spreads over blank board takes writing after the same wait as a new one" {
+  set_time_limit(120s)
+  (narrow, wide) = (
+    Shade { percent: 70, edge: 64, border: :sharp },
+    Shade { percent: 70, edge: 136, border: :sharp },
+  )
+  both = first + shifted(second, 68, 0)
+  (wait, expected) = each((60, first), (66, both))
+  shown = lasting(3, narrow.with_writing([]))
+    + lasting(4, narrow.with_writing(first))
+    + lasting(wait, wide.with_writing(both))
+  expect pages_of(shown) == [page(shown.size, expected)]
+}

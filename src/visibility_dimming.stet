@@ -26,7 +26,9 @@ fn Viewer.find_dim_things(self, open: Mask, cells: CellFacts) -> Mask {
   for (patches, edges) in [(dimmed, against_board), (dimmed.intersection(@dim_things), outlines)] {
     for region in regions_of(patches) {
       patch = Area.of(region, level)
-      is_only_light = patch.is_vast()
+
+      // A vast region may be all of the board in another light, so it's judged like any other.
+      is_only_light = (patch.is_vast() and rim_of(patch.mask).intersection(open).is_empty())
         or (cells.ink.count_in(patch.mask) >= @letter and patch.shows_its_ink(cells))
       if patch.meets(on_board) and not is_only_light and patch.is_outlined(edges, open, level) {
         region.paint(edit things)

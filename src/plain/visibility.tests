@@ -187,7 +187,11 @@ fn Viewer.find_dim_things(self, open: Grid, cells: CellFacts) -> Grid {
       if is_known { dimmed.intersection(@dim_things) } else { copy dimmed }
     ) {
       (mask, ink) = (mask_of(region, cells), region.total(cells.ink))
-      if region.total(on_board) == 0 or is_vast(region, cells) { continue }
+      merged = mask.window_max(1).without(mask).intersection(open)
+      if region.total(on_board) == 0 or (is_vast(region, cells) and not merged.items.has(255)) {
+        continue
+      }
+
       if ink >= @letter and 4 * region.total(cells.ink_in_sight) >= 3 * ink { continue }
       var outline = mask.window_max(3)
         .without(open)
@@ -196,7 +200,6 @@ fn Viewer.find_dim_things(self, open: Grid, cells: CellFacts) -> Grid {
       mean = mean_level(region, cells)
       outline = outline.intersection(cells.level.mapped(now => mask_if(8 * mean < 7 * Int(now))))
       if not is_known { outline = outline.intersection(as_before) }
-      merged = mask.window_max(1).without(mask).intersection(open)
       if 2 * outline.items.count(item => item > 0) > merged.items.count(item => item > 0) {
         region.paint(edit things)
       }

@@ -72,11 +72,12 @@ None.
 - Whatever hides the same place for 20 settling times is taken for a fixture, such as a poster, and
   writing that touches it is then accepted. Until then, the edge of a shadow that has writing or
   ruling beside it counts as covered, since a pale shirt's outline looks the same there.
-- Once the writing that a deep shade began with has been gone for the settling time, the shade counts
-  as one that began blank. Marks below a head that has lately come don't count as gone.
+- Once the writing that a deep shade began with has been gone for the settling time, the shade
+  counts as one that began blank. Marks below a head that has lately come don't count as gone.
 - Where the board was seen an eighth brighter, a dim thing's marks aren't writing until it's a
-  fixture, whatever it's next to. That goes for a shade that spreads over blank board too. It doesn't
-  go for a shadow with no outline, or one in which a letter's worth of known writing still shows.
+  fixture, whatever it's next to. That goes for a shade that spreads over blank board too. It
+  doesn't go for a shadow with no outline, or one in which a letter's worth of known writing still
+  shows.
 - A dark thing with no body, such as a card, may be a head. So until it's a fixture, nothing is
   taken for erased below it, or within a 12th of the frame's width of that, except by new writing.
 - Nothing is taken for erased within about 16 pixels of a wide, dense pattern that has come in front

@@ -1,5 +1,4 @@
 // Splits each frame into what's thin and dark, such as pen strokes, and what's behind it.
-import arrays
 import masks
 import cpu/simd512
 import ./backdrop { Backdrop }
@@ -210,7 +209,13 @@ simd fn Separator.shade_cells(edit self, row: Size, lines: Size) {
     starts[y] = (cell_size * row + min(y, lines - 1)) % @most_waiting * stride
   }
 
-  behind = arrays.map([0, 1, 2, 3], y => @plain.row(min(4 * row + y, @plain.rows - 1)))
+  (first, last) = (4 * row, @plain.rows - 1)
+  behind = [
+    @plain.row(first),
+    @plain.row(min(first + 1, last)),
+    @plain.row(min(first + 2, last)),
+    @plain.row(last),
+  ]
 
   spacing = (columns * @height / cell_size / noise_samples) | 1
   var sample = (-row * columns).floor_mod(spacing)

@@ -138,8 +138,7 @@ inline fn Marks.faded_since(self, past: Past) -> Tile {
   faded
 }
 
-// Grain makes a little of a trace dark. But what's dark and joined to a pale stroke is part of
-// that.
+// Grain makes a little of a trace dark. But if that's joined to a pale stroke, it's part of it.
 inline fn Marks.strokes(self, dark: Tile, faded: Tile) -> Tile {
   var pale =
     dark & ~faded & bitmask_x64(k => @darkness[k].saturating_sub(@grain) < palest_bold_stroke)
@@ -150,6 +149,7 @@ inline fn Marks.strokes(self, dark: Tile, faded: Tile) -> Tile {
   pale | (dark & ~faded)
 }
 
+// `wiped` is the cells near ink that has gone.
 inline fn Traces.traces_among(
   self,
   marks: Marks,

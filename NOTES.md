@@ -24,15 +24,30 @@ None.
 11. A stroke that only flickers at its edge, or shakes by one pixel, is neither new writing nor an
     erasure.
 12. Seams never stop or delay the page for a wipe of ten letters' worth, or keep wiped writing on
-    later pages. That goes for any part of the board, from a 20th of the frame up, that's cut off by
+    later pages. That goes for any part of the board, from a 20th of it up, that's cut off by
     something that's there throughout. Rule 1 wins over this one, so an edge that seems to have come
     later doesn't become a seam by staying.
 13. Standing in front of a seam gives no page. Hiding a seam, or part of its width, erases nothing.
 14. Stopping with Ctrl-C or SIGTERM loses no stroke that has settled.
 15. A wipe that leaves only traces gives the pages of a clean one. A trace is bare board under every
     rule, and is never drawn as new writing.
+16. Nothing off the board affects a page. Films that differ only there give the same files.
+17. Straightening loses no stroke that has settled.
 
 ## Other rules
+- The board is what `--board` outlines, or else the whole frame. Its outline acts like the frame's
+  edge, under every rule.
+- Shares of the board's area, such as a letter's worth, count its pixels in the film. Its sides, its
+  top quarter and what's below a head are as on the page.
+- Straightening keeps each stroke unbroken, and within two of the page's pixels of its true place.
+  Where black and gray fall on one pixel of the page, it's black.
+- A rectangle along the frame's rows and columns gives exactly the files of a film that was cut to
+  it and turned.
+- A negative number in `--board` is a corner outside the frame. An outline that no frame could have
+  is refused before any input is read, unless a number is negative or over 65,535.
+- A preview shows the brightness that pages are made from, which is a PPM's darkest channel. Its
+  frame has to be whole, and its folder has to exist.
+- The blurred edge of a stroke that has shaken by a pixel isn't a trace.
 - A page's time is when its erasure was first seen, which can be some seconds after it began. The
   last page has the time at which the recording ends.
 - The last page is left out if it would show nothing new. A board with no writing gives one blank
@@ -60,7 +75,7 @@ None.
   would be a trace of its own.
 - In a recording that's shorter than the settling time, a stroke only has to last to the end.
 - At most 8 frames are looked at in each settling time.
-- A patch of board that's cut off from the rest, and is under a 20th of the frame, counts as
+- A patch of board that's cut off from the rest, and is under a 20th of the board, counts as
   covered, unless it's joined to more board across a seam. A leaf is measured out to its seams, in
   whole cells.
 - A seam is where the board has never been seen, so a teacher who keeps still from the first frame
@@ -79,7 +94,7 @@ None.
   doesn't go for a shadow with no outline, or one in which a letter's worth of known writing still
   shows.
 - A dark thing with no body, such as a card, may be a head. So until it's a fixture, nothing is
-  taken for erased below it, or within a 12th of the frame's width of that, except by new writing.
+  taken for erased below it, or within a 12th of the board's width of that, except by new writing.
 - Nothing is taken for erased within about 16 pixels of a wide, dense pattern that has come in front
   of the board, until that's a fixture. It may be a shirt whose last stripe is as bright as the board.
 - A thing that moves has come anew, so what's out of sight around it then stays covered too. So does

@@ -716,3 +716,16 @@ test "nor has writing when the light dims" with scenarios {
     [Saved { second: 13, black: on_the_left }],
   )
 }
+
+// Blurred strokes on a grainy board, which shakes by a pixel up and to the left every 4 frames.
+const shaken_film: [u8] = embed "films/shaken.pgm"
+
+test "a diagonal shake in grainy film gives one page, with no gray" with scenarios {
+  with_tool(() => {
+    expect run_command("--out pages", input: shaken_film)
+      == CommandResult { stdout: "00:00:23 page-001-00.00.23.png\n" }
+
+    // It has one bit for each pixel.
+    expect read_file_bytes("pages/page-001-00.00.23.png") is some(file) and file[24] == 1
+  })
+}

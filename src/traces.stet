@@ -95,7 +95,49 @@ pub simd fn Traces.find(self, layers: Layers, ink: Bitmap) -> Bitmap {
     }
   })
 
-  Bitmap.of_tiles(darkness.cells, ink.height, tiles)
+  found = Bitmap.of_tiles(darkness.cells, ink.height, tiles)
+  if found.is_empty() { found } else { found.without(@shaken_edges(found, layers, ink)) }
+}
+
+// A shake puts a stroke's blurred edge where its middle was, and that looks just like a trace.
+// Returns those of the `faded` marks that may be such an edge, with no sign of a wipe near them.
+simd fn Traces.shaken_edges(self, faded: Bitmap, layers: Layers, ink: Bitmap) -> Bitmap {
+  simd512.enable()
+  near = faded.cells().grown(1)
+  edges = faded.intersection(@intact_strokes(layers, near).without(faded).spread().spread())
+  if edges.is_empty() { return edges }
+
+  // A shake can only leave pale ink with no mark beside it.
+  lost = ink.inside(near).apart_from(layers.faint.without(faded))
+  wiped = @bold_part(lost).cells_with(4).grown(1)
+
+  // Among old traces, it has to be ink, or all that's left beside some.
+  old_traces = edges.inside(@traced.grown(1)).without(ink).apart_from(lost)
+  edges.without(old_traces).inside(wiped.inverted())
+}
+
+// The dark pixels in those cells that have three quarters of the darkness that was there.
+inline fn Traces.intact_strokes(self, layers: Layers, cells: Mask) -> Bitmap {
+  darkness = layers.darkness
+  var tiles = layers.dark.inside(cells).tiles_in(darkness.cells)
+  darkness.cells.each_cell((i, cell) => {
+    if tiles[i] == 0 { return }
+    (now, was) = (darkness.shadings[i].pixels, @past(cell).strokes)
+    tiles[i] &= bitmask_x64(k => now[k] >= was[k] - was[k] / 4)
+  })
+
+  Bitmap.of_tiles(darkness.cells, layers.dark.height, tiles)
+}
+
+inline fn Traces.bold_part(self, ink: Bitmap) -> Bitmap {
+  cells = ink.cells()
+  var tiles = ink.tiles_in(cells)
+  cells.each_cell((i, cell) => {
+    was = @past(cell).strokes
+    tiles[i] &= bitmask_x64(k => was[k] >= palest_bold_stroke)
+  })
+
+  Bitmap.of_tiles(cells, ink.height, tiles)
 }
 
 // One cell of a frame.

@@ -168,3 +168,49 @@ test "the traces of a shade's first writing don't hold back the next" {
   stretches = [Scene { fittings: shade, strokes: first }, wiped, Scene { ..wiped, strokes: second }]
   expect pages_of(stretches.flat_map(scene => lasting(4, scene))) == [page(12, second)]
 }
+
+// Each stroke has an edge of one pixel all round, whose darkness is `edge`.
+fn blurred(strokes: [Patch], darkness: Int, edge: Int) -> List<Fitting> {
+  wider = strokes.map(mark => {
+    between(mark.left - 1, mark.top - 1, mark.left + mark.width + 1, mark.top + mark.height + 1)
+  })
+
+  drawn(wider, edge) + drawn(strokes, darkness)
+}
+
+type Boldness = Int where 35 <= it <= 60
+type EdgeDarkness = Int where 12 <= it <= 15
+
+test "a shake doesn't make traces of blurred edges, even on a board that has some" (
+  darkness: Boldness,
+  edge: EdgeDarkness,
+  across: Nudge,
+  down: Nudge,
+  has_traces: Bool,
+) {
+  set_time_limit(120s)
+  (first, second) = (dashes(4), dashes(30, drop: 2))
+  filmed = [(0, 0), (across, down)].map(((x, y)) => Scene {
+    fittings: drawn(shifted(first, x, y), if has_traces { 10 } else { 0 })
+      + blurred(shifted(second, x, y), darkness, edge),
+    grain: 2,
+  })
+
+  shown = lasting(3, Scene { strokes: first, grain: 2 })
+    + lasting(3, Scene { fittings: drawn(first, if has_traces { 10 } else { 0 }), grain: 2 })
+    + List.filled_by(20, i => copy filmed[i / 4 % 2])
+  pages = pages_of(shown)
+  expect pages.map(kept => kept.frame) == [3, 26]
+  expect bitmap_of(second).without(pages[1].writing).is_empty()
+}
+
+test "a line that's wiped from right beside another leaves the same page with a trace" {
+  (gap, thickness) = each((0, 2), (1, 1), (1, 2))
+  slip: List<Patch> = [between(19, 21 + gap, 29, 21 + gap + thickness)]
+  films = [0, 12].map(trace => {
+    lasting(3, Scene { strokes: dashes(20) + slip })
+      + lasting(6, Scene { strokes: dashes(20), fittings: drawn(slip, trace) })
+  })
+
+  expect pages_of(films[1]) == pages_of(films[0])
+}

@@ -127,7 +127,24 @@ pub fn Traces.find(self, layers: Layers, ink: Bitmap) -> Bitmap {
     }
   }
 
-  found
+  found.without(@shaken_edges(found, layers, ink))
+}
+
+// What's within two pixels of a stroke that's still there may be its edge, unless there's a wipe.
+fn Traces.shaken_edges(self, found: Bitmap, layers: Layers, ink: Bitmap) -> Bitmap {
+  var intact = ink.without(ink), bold = copy intact
+  for at, was in @strokes.items {
+    (x, y) = (at % @strokes.width, at / @strokes.width)
+    if layers.darkness.items[at] >= was - was / 4 { intact.add(x, y) }
+    if was >= palest_bold_stroke { bold.add(x, y) }
+  }
+
+  edges = intact.intersection(layers.dark).without(found).around(2).intersection(found)
+  lost = ink.without(layers.faint.without(found).spread())
+  wiped = lost.intersection(bold).count_by_cell().mapped(count => mask_if(count >= 4)).window_max(1)
+  traced = @known.count_by_cell().mapped(count => mask_if(count > 0)).window_max(1)
+  old_traces = Bitmap.of_cells(traced, ink.height).without(ink).without(lost.spread())
+  edges.without(old_traces).without(Bitmap.of_cells(wiped, ink.height))
 }
 
 // What has faded is still part of a pale stroke that it's joined to.

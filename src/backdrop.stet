@@ -4,6 +4,7 @@ import cpu/simd512
 import ./closing { Closing }
 import ./grid { lanes, padded }
 import ./levels { Levels }
+import ./stencil { Stencil }
 
 // The backdrop is at half size, so a cell is 4 of its items wide.
 const cell_items = 4
@@ -14,6 +15,7 @@ const cell_span = cell_items + 2
 pub type Backdrop {
   width: Size,
   height: Size,
+  stencil: Frozen<Stencil>?,
   closing: Closing,
   pub readonly rows: Size = 0,  // How many of this frame's are finished.
   recent: List<u8>,             // The last `cell_span` of those, in a ring.
@@ -23,12 +25,18 @@ pub type Backdrop {
   pub readonly levels: Levels,
 }
 
-pub fn Backdrop.new(width: Size, height: Size, radius: Size) -> Backdrop {
+pub fn Backdrop.new(
+  width: Size,
+  height: Size,
+  radius: Size,
+  stencil: Frozen<Stencil>? = none,
+) -> Backdrop {
   line_size = cell_items * padded(width.ceil_div(cell_items)) + 2 * lanes
   Backdrop {
     width,
     height,
-    closing: Closing.new(width, height, radius),
+    stencil,
+    closing: Closing.new(width, height, radius, stencil),
     recent: List.filled(cell_span * padded(width), 0),
     low_line: List.filled(line_size, 255),
     high_line: List.filled(line_size, 0),
@@ -60,6 +68,14 @@ pub fn Backdrop.start_next_frame(edit self) { @rows = 0 }
 // Sets the levels of a row of cells.
 simd fn Backdrop.measure(edit self, row: Size) {
   simd512.enable()
+  if @stencil is none { @pick_down(row) } else { @pick_down_in_stencil(row) }
+  @levels.set_row(row, (edit lows, edit highs) => {
+    pick_across(@low_line[lanes - 1..], edit lows, (a, b) => min(a, b))
+    pick_across(@high_line[lanes - 1..], edit highs, (a, b) => max(a, b))
+  })
+}
+
+inline fn Backdrop.pick_down(edit self, row: Size) {
   stride = padded(@width)
   var starts = [Size(0); cell_span]
   for i in 0..cell_span {
@@ -83,10 +99,20 @@ simd fn Backdrop.measure(edit self, row: Size) {
 
   low[@width..].fill(255)
   high[@width..].fill(0)
-  @levels.set_row(row, (edit lows, edit highs) => {
-    pick_across(@low_line[lanes - 1..], edit lows, (a, b) => min(a, b))
-    pick_across(@high_line[lanes - 1..], edit highs, (a, b) => max(a, b))
-  })
+}
+
+inline fn Backdrop.pick_down_in_stencil(edit self, row: Size) {
+  stencil = @stencil else panic("it's only called with one")
+  @low_line.fill(255)
+  @high_line.fill(0)
+  for y in max(cell_items * row - 1, 0)..min(cell_items * row + cell_span - 1, @rows) {
+    for run in stencil.runs(y) {
+      items = @recent.chunk(y % cell_span, padded(@width))[run.start..run.end]
+      edit low = @low_line[lanes + run.start..][..items.size]
+      edit high = @high_line[lanes + run.start..][..items.size]
+      for x, item in items { (low[x], high[x]) = (min(low[x], item), max(high[x], item)) }
+    }
+  }
 }
 
 inline fn pick_across(line: [u8], edit cells: [u8], pick: fn(u8, u8) -> u8) {

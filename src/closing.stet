@@ -3,18 +3,32 @@
 // spans, so its work stays in the processor's cache.
 import cpu/simd512
 import ./grid { lanes, padded }
+import ./stencil { Stencil }
 
-pub type Closing { maximum: Slider, minimum: Slider, between: List<u8> }
+pub type Closing {
+  maximum: Slider,
+  minimum: Slider,
+  between: List<u8>,
+  stencil: Frozen<Stencil>?,
+  next_between: Size = 0,  // Which of the stencil's rows that will be.
+}
 
 // The most rows that the result can lag behind by.
 pub fn lag(radius: Size) -> Size { 2 * (radius + 1) }
 
-// It takes any number of pictures of that size, one after another.
-pub fn Closing.new(width: Size, height: Size, radius: Size) -> Closing {
+// It takes any number of pictures of that size, one after another. They have to be black outside
+// any stencil.
+pub fn Closing.new(
+  width: Size,
+  height: Size,
+  radius: Size,
+  take stencil: Frozen<Stencil>? = none,
+) -> Closing {
   Closing {
     maximum: Slider.new(width, height, radius, 0),
     minimum: Slider.new(width, height, radius, 255),
     between: List.filled(padded(width), 0),
+    stencil,
   }
 }
 
@@ -24,6 +38,11 @@ pub simd fn Closing.step(edit self, row: [u8]?, edit out: [u8]) -> Bool {
   simd512.enable()
   has_row = @maximum.step(row, edit @between, (a, b) => max(a, b))
   if row is not none and not has_row { return false }
+  if has_row and @stencil is some(stencil) {
+    stencil.fill_outside(@next_between, edit @between, 255)
+    @next_between = (@next_between + 1) % stencil.height()
+  }
+
   next: [u8]? = if has_row { @between[..] } else { none }
   @minimum.step(next, edit out, (a, b) => min(a, b))
 }

@@ -2,6 +2,7 @@
 // A figure has an outline, while shadows and uneven light change gradually.
 import masks
 import cpu/simd512
+import ./extent { Extent }
 import ./grid { Grid, lanes, padded }
 import ./mask { Mask }
 
@@ -87,6 +88,18 @@ pub data Edges {
 
 // The cells at or beside an edge of any kind.
 pub fn Edges.near_any(self) -> Mask { @far_from_plain.inverted().union(@near_faint).union(@split) }
+
+// A cell that's off the board is in none of them.
+pub fn Edges.inside(take self, extent: Extent) -> Edges {
+  Edges { far_from_plain, near_steep, uneven, near_faint, split } = take self
+  Edges {
+    far_from_plain: extent.inside(far_from_plain),
+    near_steep: extent.inside(near_steep),
+    uneven: extent.inside(uneven),
+    near_faint: extent.inside(near_faint),
+    split: extent.inside(split),
+  }
+}
 
 // Faint and split edges are looked for in the `smooth` backdrop.
 pub simd fn Edges.of(plain: Levels, smooth: Levels) -> Edges {

@@ -79,6 +79,16 @@ pub fn Choice.in_frame(self, width: u16, height: u16) -> Outline? {
   }
 }
 
+// The width and the height of the smallest frame that has all of it.
+pub fn Outline.reach(self) -> (u16, u16) {
+  var width: u16 = 0, height: u16 = 0
+  for corner in @corners {
+    (width, height) = (max(width, corner.x), max(height, corner.y))
+  }
+
+  (width, height)
+}
+
 // Side 0 is the top, and each side runs from the corner of that number to the next.
 pub type Side = Int where 0 <= it < 4
 

@@ -5,6 +5,7 @@ import cores
 import io
 import queue { Queue, Request, Response }
 import tasks
+import ./extent { Extent }
 import ./frames { Format, Frames, Problem }
 import ./lesson { Lesson, Settings }
 import ./notebook { Page }
@@ -80,7 +81,10 @@ fn Source.step(edit self, spare_band: fn() -> List<u8>) -> Piece? {
 type Splitter { format: Format, separator: Separator, layers: Layers? = none }
 
 fn Splitter.new(format: Format, settings: Settings) -> Splitter {
-  Splitter { format, separator: Separator.new(format.width, format.height, settings.pen) }
+  Splitter {
+    format,
+    separator: Separator.new(Extent.whole(format.width, format.height), settings.pen),
+  }
 }
 
 fn Splitter.add(edit self, take piece: Piece, give_back: fn(take List<u8>)) -> Look? {

@@ -2,6 +2,7 @@
 import random
 import ./bitmap { Bitmap }
 import ./conversions { packed }
+import ./extent { Extent }
 import ./lesson { Lesson, Settings }
 import ./notebook { Page, Percent }
 import ./plain/bitmap as plain
@@ -189,7 +190,7 @@ fn paint(edit percents: [Int], patch: Patch, percent_at: fn(Int) -> Int) {
 }
 
 pub fn separate(pixels: [u8], across: Size, down: Size, widest: Pen) -> Layers {
-  var separator = Separator.new(across, down, widest)
+  var separator = Separator.new(Extent.whole(across, down), widest)
   separator.add_rows(pixels) else panic("it isn't a whole frame")
 }
 

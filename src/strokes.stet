@@ -5,8 +5,10 @@ import ./backdrop { Backdrop }
 import ./bitmap { Bitmap, Builder, cell_size }
 import ./closing
 import ./darkness { Darkness, Shading }
+import ./extent { Extent }
 import ./grid { Grid, lanes, padded }
 import ./levels { Edges }
+import ./stencil { Stencil }
 
 // The widest line, in pixels, that counts as a stroke.
 pub type Pen = Int where 1 <= it <= 2000
@@ -14,7 +16,8 @@ pub type Pen = Int where 1 <= it <= 2000
 pub fn usual_pen(width: u16, height: u16) -> Pen { max(Int(min(width, height)) / 48, 8) }
 
 pub data Layers {
-  // The brightest of the smooth backdrop in each cell.
+  extent: Extent,
+  // The brightest of the smooth backdrop in each cell, or 0 off the board.
   level: Grid,
   edges: Edges,
   // The pixels that are dark enough to start a stroke.
@@ -37,6 +40,8 @@ const faint_level = 29
 pub type Separator {
   width: Size,
   height: Size,
+  extent: Extent,
+  stencil: Frozen<Stencil>?,
   rows: Size = 0,  // How many of this frame's have been added.
   // The rows whose cells aren't finished, in a ring. They're padded with white.
   waiting: List<u8> = [],
@@ -59,16 +64,21 @@ pub type Separator {
 // The bitmap so far, and the row of cells that's being filled in, as `add_strip` takes it.
 data Marks { bitmap: Builder, strip: List<u8> }
 
-pub fn Separator.new(width: Size, height: Size, pen: Pen) -> Separator {
+pub fn Separator.new(extent: Extent, pen: Pen) -> Separator {
+  (width, height) = (extent.width, extent.height)
+  stencil = extent.outline().map(outline => Frozen.of(Stencil.of(outline)))
+
   // Halving and blurring smear a stroke by up to 3 pixels, and the window has to span that.
   radius = (pen + 6) / 4
-  backdrop = Backdrop.new(width.ceil_div(2), height.ceil_div(2), radius)
+  backdrop = Backdrop.new(width.ceil_div(2), height.ceil_div(2), radius, stencil)
   row = List.filled(padded(width.ceil_div(2)), u8(0))
   strip = List.filled(cell_size * padded(width.ceil_div(cell_size)), u8(0))
   marks = Marks { bitmap: Builder.new(0), strip }
   Separator {
     width,
     height,
+    extent,
+    stencil,
     most_waiting: 2 * closing.lag(radius) + cell_size,
     upper: row + [0],
     lower: row + [0],
@@ -80,8 +90,8 @@ pub fn Separator.new(width: Size, height: Size, pen: Pen) -> Separator {
   }
 }
 
-// Takes whole rows of one frame, with a byte of brightness for each pixel. Returns the frame's
-// layers if these are its last.
+// Takes whole rows of one frame, with a byte of brightness for each pixel. Any that are off
+// the board have to be white. Returns the frame's layers if these are its last.
 pub simd fn Separator.add_rows(edit self, pixels: [u8]) -> Layers? {
   require pixels.size % @width == 0, @rows + pixels.size / @width <= @height
 
@@ -95,15 +105,14 @@ pub simd fn Separator.add_rows(edit self, pixels: [u8]) -> Layers? {
     if @rows % 2 == 1 and @rows < @height { continue }
 
     swap(edit @upper, edit @lower)
-    halve(
-      @waiting.chunk(slot - slot % 2, stride),
-      @waiting.chunk(slot, stride),
-      @width,
-      edit @lower,
-    )
+    (first, second) = (@waiting.chunk(slot - slot % 2, stride), @waiting.chunk(slot, stride))
+    y = (@rows - 1) / 2
+    halve(first, second, @width, edit @lower)
+    if @stencil is some(stencil) { stencil.mend_halved(y, first, second, edit @lower) }
     if @plain.step(@lower[..@blurred.size]) { @mark_rows() }
     if @rows > 2 {
       blur(@upper, @lower, edit @blurred)
+      if @stencil is some(stencil) { stencil.mend_blurred(y - 1, @upper, @lower, edit @blurred) }
       _ = @smooth.step(@blurred)
     }
   }
@@ -117,6 +126,10 @@ simd fn Separator.finish_frame(edit self) -> Layers {
   }
 
   blur(@lower, @lower, edit @blurred)
+  if @stencil is some(stencil) {
+    stencil.mend_blurred(stencil.height() - 1, @lower, @lower, edit @blurred)
+  }
+
   _ = @smooth.step(@blurred)
   while not @smooth.is_finished() { _ = @smooth.step(none) }
 
@@ -128,8 +141,9 @@ simd fn Separator.finish_frame(edit self) -> Layers {
   @shadings.reserve(darkness.shadings.size.round_up(2048) + 2048)
   @noises.clear()
   Layers {
-    level: @smooth.levels.highs(),
-    edges: Edges.of(@plain.levels, @smooth.levels),
+    extent: @extent,
+    level: @extent.zero_outside(@smooth.levels.highs()),
+    edges: Edges.of(@plain.levels, @smooth.levels).inside(@extent),
     dark: @dark.bitmap.finish(@width.ceil_div(cell_size), @height),
     faint,
     darkness: Frozen.of(darkness),
@@ -217,7 +231,8 @@ simd fn Separator.shade_cells(edit self, row: Size, lines: Size) {
     @plain.row(last),
   ]
 
-  spacing = (columns * @height / cell_size / noise_samples) | 1
+  cells = if @stencil is none { columns * @height / cell_size } else { @extent.area / 64 }
+  spacing = (cells / noise_samples) | 1
   var sample = (-row * columns).floor_mod(spacing)
   words = @faint.strip.size / cell_size / lanes
   for word in 0..words {
@@ -233,7 +248,8 @@ simd fn Separator.shade_cells(edit self, row: Size, lines: Size) {
       k => @shadings.push(shading_at(lanes * word + k, @waiting, starts, behind)),
     )
     while sample < min(lanes * (word + 1), @width / cell_size) {
-      if ((marked >> (sample % lanes)) & 1) == 0 {
+      is_blank = ((marked >> (sample % lanes)) & 1) == 0
+      if is_blank and @extent.has_all(cell_size * sample, cell_size * row, cell_size, lines) {
         @noises.push(shading_at(sample, @waiting, starts, behind).noise())
       }
 

@@ -1,5 +1,8 @@
 import random
 import ./conversions { items_of, mask_of, packed }
+import ./outline { Outline }
+import ./outlines { any_outline }
+import ./plain/extent as plain_extent
 import ./plain/levels as plain_levels { Levels }
 import ./plain/strokes as plain
 import ./scenes { separate }
@@ -13,7 +16,7 @@ test "marks agree with a plain comparison of each pixel" (width: Width, height: 
   var rng = random.new(seed)
   pixels = List.filled_by(width * height, _ => u8(120 + rng.below(136)))
   layers = separate(pixels, width, height, 3)
-  backdrop = plain.separate(pixels, width, height, 3).backdrop
+  backdrop = plain.separate(pixels, plain_extent.Extent.whole(width, height), 3).backdrop
   for y in 0..height {
     for x in 0..width {
       behind = Int(backdrop.row(y / 2)[x / 2])
@@ -25,27 +28,38 @@ test "marks agree with a plain comparison of each pixel" (width: Width, height: 
 
 test "layers agree with the plain version's, however the frames are cut into rows" (seed: u32) {
   var rng = random.new(seed)
-  (width, height) =
+  (across, down) =
     (1 + rng.below([9, 140, 600][rng.below(3)]), 1 + rng.below([9, 70][rng.below(2)]))
   pen = 1 + rng.below([10, 40, 2000][rng.below(3)])
-  var separator = Separator.new(width, height, pen)
+  outline = if each(false, true) {
+    any_outline(across, down, edit rng)
+  } else {
+    Outline.of_frame(u16(across), u16(down))
+  }
+
+  extent = Extent.of(outline)
+  (width, height) = (extent.width, extent.height)
+  plain_board = plain_extent.Extent.of(outline, width, height)
+  var separator = Separator.new(extent, pen)
   for contrast in [16, 128] {
     patches = List.filled_by(64, _ => rng.below(contrast))
     pixels = List.filled_by(width * height, i => {
+      if not outline.has(i % width, i / width) { return u8(255) }
       u8(255 - patches[i % width / 29 + i / width / 27 * 21] - rng.below(contrast) / 2)
     })
 
     cut = width * rng.below(height)
     expect separator.add_rows(pixels[..cut]) is none
     layers = separator.add_rows(pixels[cut..]) else panic("the frame didn't end")
-    whole = plain.separate(pixels, width, height, pen)
-    (levels, smooth) = (Levels.of(whole.backdrop), Levels.of(whole.smooth_backdrop))
+    whole = plain.separate(pixels, plain_board, pen)
+    (levels, smooth) =
+      (Levels.of(whole.backdrop, plain_board), Levels.of(whole.smooth_backdrop, plain_board))
     expect (layers.dark, layers.faint) == (packed(whole.dark), packed(whole.faint))
-    expect items_of(layers.level) == smooth.high.items
+    expect items_of(layers.level) == smooth.level().items
     expect layers.edges == Edges {
       far_from_plain: mask_of(levels.far_from_edges()),
-      near_steep: mask_of(levels.steep().window_max(1)),
-      uneven: mask_of(smooth.steep()),
+      near_steep: mask_of(levels.steep().window_max(1).intersection(plain_board.cells)),
+      uneven: mask_of(smooth.steep().intersection(plain_board.cells)),
       near_faint: mask_of(smooth.near_faint_edges()),
       split: mask_of(smooth.split_edges()),
     }
@@ -76,4 +90,26 @@ test "a wide shape stays in the backdrop, and isn't a stroke" {
 
 test "a board that's lit unevenly has no marks" {
   expect separate(List.filled_by(160, i => u8(120 + i % 80)), 80, 2, 8).faint.is_empty()
+}
+
+test "an outline makes no mark and no edge, and hides no dot beside it" (seed: u32) {
+  var rng = random.new(seed)
+  extent = Extent.of(any_outline(100, 70, edit rng))
+  (width, height) = (extent.width, extent.height)
+  is_dot = List.filled_by(width * height, i => {
+    (x, y) = (i % width, i / width)
+
+    // Each has some bare board near it, to be darker than.
+    extent.has(x, y)
+      and (x + 3 * y) % 11 == 0
+      and [-4, 1].any(across => [-4, 1].any(down => extent.has_all(x + across, y + down, 4, 4)))
+  })
+
+  var separator = Separator.new(extent, 8)
+  layers = separator.add_rows(List.filled_by(width * height, i => {
+    if is_dot[i] { 60 } else if extent.has(i % width, i / width) { 120 } else { 255 }
+  })) else panic("the frame didn't end")
+
+  for i in 0..is_dot.size { expect layers.faint.has(i % width, i / width) == is_dot[i] }
+  expect extent.inside(layers.edges.far_from_plain.inverted()).is_empty()
 }

@@ -20,6 +20,11 @@ pub fn Grid.window_min(self, radius: Size) -> Grid { @slide(radius, 255, (a, b) 
 // This is a morphological closing.
 pub fn Grid.closed(self, radius: Size) -> Grid { @window_max(radius).window_min(radius) }
 
+// The same, but only what's in the mask is in any window.
+pub fn Grid.closed_in(self, mask: Grid, radius: Size) -> Grid {
+  @intersection(mask).window_max(radius).union(mask.inverted()).window_min(radius)
+}
+
 // With a border of `neutral` around it, the grid can be treated as one long row, in which the item
 // below another is `stride` further on. So the same loop slides both across and down.
 fn Grid.slide(self, radius: Size, neutral: u8, pick: fn(u8, u8) -> u8) -> Grid {
@@ -68,56 +73,24 @@ fn join_spans(edit items: [u8], b: Size, c: Size, d: Size, pick: fn(u8, u8) -> u
   }
 }
 
-// Returns a grid of half the width and height, rounded up, in which each item is the mean of four.
-pub fn halved(items: [u8], width: Size, height: Size) -> Grid {
-  require items.size == width * height
+// Gives each item of a grid with that `shape` the mean of four, which start `step` times as far in.
+// Only those in `mask` count, and it's 0 if none of them is.
+pub fn Grid.means(self, mask: Grid, shape: Grid, step: Size) -> Grid {
+  var means = Grid.filled(shape.width, shape.height, 0)
+  for at in 0..means.items.size {
+    (left, top) = (step * (at % shape.width), step * (at / shape.width))
+    var sum = 0, count = 0
+    for y in top..min(top + 2, @height) {
+      for from in y * @width + left..y * @width + min(left + 2, @width) {
+        if mask.items[from] > 0 { (sum, count) = (sum + @items[from], count + 1) }
+      }
+    }
 
-  var half = Grid.filled(width.ceil_div(2), height.ceil_div(2), 0)
-  for y in 0..half.height {
-    upper = 2 * y * width
-    lower = min(2 * y + 1, height - 1) * width
-    halve_rows(items[upper..upper + width], items[lower..lower + width], edit half.row(y))
+    if count > 0 { means.items[at] = u8((sum + count / 2) / count) }
   }
 
-  half
+  means
 }
-
-fn halve_rows(upper: [u8], lower: [u8], edit out: [u8]) {
-  require lower.size == upper.size, out.size == (upper.size + 1) / 2
-
-  for x in 0..upper.size / 2 {
-    out[x] = mean(upper[2 * x], upper[2 * x + 1], lower[2 * x], lower[2 * x + 1])
-  }
-
-  if upper.size % 2 == 1 {
-    last = upper.size - 1
-    out[last / 2] = mean(upper[last], upper[last], lower[last], lower[last])
-  }
-}
-
-// Gives each item the mean of itself and its neighbors to the right and below.
-pub fn Grid.blurred(self) -> Grid {
-  var blurred = Grid.filled(@width, @height, 0)
-  for y in 0..@height {
-    blur_rows(@row(y), @row(min(y + 1, @height - 1)), edit blurred.row(y))
-  }
-
-  blurred
-}
-
-fn blur_rows(upper: [u8], lower: [u8], edit out: [u8]) {
-  require lower.size == upper.size, out.size == upper.size
-
-  if out.is_empty() { return }
-  last = out.size - 1
-  for x in 0..last {
-    out[x] = mean(upper[x], upper[x + 1], lower[x], lower[x + 1])
-  }
-
-  out[last] = mean(upper[last], upper[last], lower[last], lower[last])
-}
-
-inline fn mean(a: u8, b: u8, c: u8, d: u8) -> u8 { u8((u16(a) + b + c + d + 2) >> 2) }
 
 // Combines two grids of the same size, item by item.
 pub fn Grid.combined(take self, other: Grid, f: fn(u8, u8) -> u8) -> Grid {
@@ -136,6 +109,8 @@ pub fn Grid.mapped(take self, f: fn(u8) -> u8) -> Grid {
 pub inline fn mask_if(condition: Bool) -> u8 {
   if condition { 255 } else { 0 }
 }
+
+pub fn Grid.inverted(take self) -> Grid { @mapped(item => ~item) }
 
 pub fn Grid.union(take self, mask: Grid) -> Grid { @combined(mask, (a, b) => a | b) }
 

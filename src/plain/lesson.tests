@@ -3,6 +3,7 @@
 //
 // Takes a recording's frames one at a time, and gives back pages.
 import ./bitmap { Bitmap }
+import ./extent { Extent }
 import ./notebook { Notebook, Page, Percent }
 import ../rate { Rate, Span }
 import ./remnants { Remnants }
@@ -25,6 +26,7 @@ const patience = 20
 pub type Lesson {
   width: Size,
   height: Size,
+  extent: Extent,
   pen: Pen,
   frames_per_look: Int where it >= 1,
   pub readonly frames: Size = 0,
@@ -47,6 +49,7 @@ pub fn Lesson.new(width: Size, height: Size, settings: Settings) -> Lesson {
   Lesson {
     width,
     height,
+    extent: Extent.whole(width, height),
     pen: settings.pen,
     frames_per_look,
     dark: Bitmap.empty(width, height),
@@ -64,7 +67,7 @@ pub fn Lesson.add_frame(edit self, pixels: [u8]) -> Page? {
   @frames += 1
   if frame % @frames_per_look != 0 { return none }
 
-  filmed = separate(pixels, @width, @height, @pen)
+  filmed = separate(pixels, @extent, @pen)
   found = @traces.find(filmed, @notebook.ink)
   layers = Layers { ..filmed, dark: filmed.dark.without(found), faint: filmed.faint.without(found) }
   @window.push(frame, @viewer.look(layers, @notebook.ink))

@@ -1,19 +1,23 @@
 // Measures the backdrop's brightness in each cell, and finds the cells that have no edge near them.
 // A figure has an outline, while shadows and uneven light change gradually.
+import ./extent { Extent }
 import ./grid { Grid, mask_if }
 
 // The darkest and the brightest of the backdrop in each cell.
-pub data Levels { low: Grid, high: Grid }
+pub data Levels { low: Grid, high: Grid, on_board: Grid }
 
 // The backdrop is at half size, so a cell is 4 of its items wide.
 const cell_items = 4
 
-pub fn Levels.of(backdrop: Grid) -> Levels {
+pub fn Levels.of(backdrop: Grid, extent: Extent) -> Levels {
   Levels {
-    low: by_cell(backdrop, 255, (a, b) => min(a, b)),
-    high: by_cell(backdrop, 0, (a, b) => max(a, b)),
+    low: by_cell(backdrop.union(extent.items.inverted()), 255, (a, b) => min(a, b)),
+    high: by_cell(backdrop.intersection(extent.items), 0, (a, b) => max(a, b)),
+    on_board: extent.cells,
   }
 }
+
+pub fn Levels.level(self) -> Grid { @high.intersection(@on_board) }
 
 // Each cell takes in one more item on every side, so that an edge between two cells is in both.
 fn by_cell(backdrop: Grid, neutral: u8, pick: fn(u8, u8) -> u8) -> Grid {
@@ -50,7 +54,7 @@ inline fn pick_across(line: [u8], edit cells: [u8], pick: fn(u8, u8) -> u8) {
 
 // The levels of each block of 3 by 3 cells.
 fn Levels.widened(self) -> Levels {
-  Levels { low: @low.window_min(1), high: @high.window_max(1) }
+  Levels { ..self, low: @low.window_min(1), high: @high.window_max(1) }
 }
 
 fn Levels.ranges(self) -> Grid {
@@ -63,13 +67,13 @@ pub fn Levels.far_from_edges(self) -> Grid {
   wide = @widened()
   edges = @ranges().combined(@high, (range, high) => mask_if(range > high / 8))
   gentle = wide.ranges().combined(wide.high, (range, high) => mask_if(range <= high / 4))
-  gentle.without(edges.window_max(1))
+  gentle.without(edges.window_max(1)).intersection(@on_board)
 }
 
 // The cells at or beside a sudden change of even a 24th, such as the outline of a white shirt. A
 // slope that's as steep doesn't count, and it goes on changing in the cells around.
 pub fn Levels.near_faint_edges(self) -> Grid {
-  @steep().intersection(@with_share_of(@widened(), sixths: 4)).window_max(1)
+  @steep().intersection(@with_share_of(@widened(), sixths: 4)).window_max(1).intersection(@on_board)
 }
 
 // A line beside an outline is filled in with a level between the two sides, which splits the edge
@@ -79,6 +83,7 @@ pub fn Levels.split_edges(self) -> Grid {
   wide.steep()
     .intersection(@with_share_of(wide, sixths: 2))
     .intersection(wide.with_share_of(wide.widened(), sixths: 5))
+    .intersection(@on_board)
 }
 
 // The cells that change by more than a 24th.

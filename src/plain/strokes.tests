@@ -1,7 +1,8 @@
 // Splits one frame into what's thin and dark, such as pen strokes, and what's behind it.
 import masks
 import ./bitmap { Bitmap }
-import ./grid { Grid, halved }
+import ./extent { Extent }
+import ./grid { Grid }
 
 // The widest line, in pixels, that counts as a stroke.
 pub type Pen = Int where 1 <= it <= 2000
@@ -9,6 +10,7 @@ pub type Pen = Int where 1 <= it <= 2000
 pub fn usual_pen(width: u16, height: u16) -> Pen { max(Int(min(width, height)) / 48, 8) }
 
 pub data Layers {
+  extent: Extent,
   // The frame at half size with its thin marks filled in: the bare board, and any large figure.
   backdrop: Grid,
   // The same with less noise, and without the bright rims that cameras put around strokes. But
@@ -28,13 +30,15 @@ const dark_level = 27
 const faint_level = 29
 
 // `pixels` has a byte of brightness for each pixel, row by row.
-pub fn separate(pixels: [u8], width: Size, height: Size, pen: Pen) -> Layers {
-  require pixels.size == width * height
+pub fn separate(filmed: [u8], extent: Extent, pen: Pen) -> Layers {
+  (width, height) = (extent.pixels.width, extent.pixels.height)
+  picture = Grid { width, height, items: copy filmed }.union(extent.pixels.inverted())
+  pixels = picture.items
 
   // Halving and blurring smear a stroke by up to 3 pixels, and the window has to span that.
   radius = (pen + 6) / 4
-  half = halved(pixels, width, height)
-  backdrop = half.closed(radius)
+  half = picture.means(extent.pixels, extent.items, 2)
+  backdrop = half.closed_in(extent.items, radius)
 
   var dark = Bitmap.empty(width, height), faint = Bitmap.empty(width, height)
   var dark_limits = List.filled(2 * half.width, u8(0)), faint_limits = copy dark_limits
@@ -58,7 +62,8 @@ pub fn separate(pixels: [u8], width: Size, height: Size, pen: Pen) -> Layers {
     }
   }
 
-  Layers { backdrop, smooth_backdrop: half.blurred().closed(radius), dark, faint, darkness }
+  smooth_backdrop = half.means(extent.items, half, 1).closed_in(extent.items, radius)
+  Layers { extent, backdrop, smooth_backdrop, dark, faint, darkness }
 }
 
 // Each item of the backdrop sets the limits of two pixels.

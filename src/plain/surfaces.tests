@@ -85,7 +85,7 @@ pub fn Surfaces.follow(
 }
 
 pub fn shirts_below(dimmed: Grid, layers: Layers) -> Grid {
-  merging = Levels.of(layers.backdrop).far_from_edges().without(dimmed).window_max(1)
+  merging = Levels.of(layers.backdrop, layers.extent).far_from_edges().without(dimmed).window_max(1)
   var heads = Grid.filled(dimmed.width, dimmed.height, 0)
   for region in regions_of(dimmed) {
     outlined = region.runs.count(run => not merging.items[run.start..run.end].has(255))

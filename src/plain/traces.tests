@@ -21,12 +21,20 @@ fn Pixel.touches(self, other: Pixel) -> Bool {
 // Returns the pixels of each cell that has marks.
 fn marked_cells(layers: Layers) -> List<List<Pixel>> {
   (darkness, marks) = (layers.darkness, layers.faint.count_by_cell())
-  spacing = (marks.width * darkness.height / cell_size / 128) | 1
+  on_board = layers.extent.pixels
+  area = if on_board.items.has(0) {
+    on_board.items.count(item => item > 0)
+  } else {
+    marks.width * cell_size * darkness.height
+  }
+
+  spacing = (area / 64 / 128) | 1
   var noises = List<Int>(), cells = List<List<Pixel>>()
   for cell in 0..marks.items.size by spacing {
     (left, top) = (cell % marks.width * cell_size, cell / marks.width * cell_size)
     if marks.items[cell] > 0 or left + cell_size > darkness.width { continue }
     rows = List.filled_by(cell_size, y => min(top + y, darkness.height - 1))
+    if rows.any(y => on_board.row(y)[left..left + cell_size].has(0)) { continue }
     total = rows.sum(y => darkness.row(y)[left..left + cell_size].sum(item => Int(item)))
     noises.push(total * layers.backdrop.row(top / 2)[left / 2])
   }
@@ -166,7 +174,7 @@ pub fn Traces.follow(edit self, layers: Layers, found: Bitmap, clear: Grid, sure
 }
 
 pub fn Traces.measure(edit self, layers: Layers, settled: Bitmap, ink: Bitmap) {
-  even = Levels.of(layers.backdrop).far_from_edges().window_max(1)
+  even = Levels.of(layers.backdrop, layers.extent).far_from_edges().window_max(1)
   for pixels in marked_cells(layers) {
     (cell, grain) = (pixels[0].cell, pixels[0].grain)
     darker = pixels.filter(

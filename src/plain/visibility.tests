@@ -70,9 +70,10 @@ pub fn Viewer.new(width: Size, height: Size, pen: Pen, settling: Int, patience: 
 // `ink` is the writing that's known to be on the board.
 pub fn Viewer.look(edit self, layers: Layers, ink: Bitmap) -> Sight {
   near_marks = layers.faint.spread()
-  (plain, smooth) = (Levels.of(layers.backdrop), Levels.of(layers.smooth_backdrop))
+  (plain, smooth) =
+    (Levels.of(layers.backdrop, layers.extent), Levels.of(layers.smooth_backdrop, layers.extent))
   moving = @near_movement(near_marks, ink)
-  var cells = @cell_facts(layers, smooth.high, moving, ink)
+  var cells = @cell_facts(layers, smooth.level(), moving, ink)
 
   even = plain.far_from_edges().without(moving).without(@patterned(cells.marks))
   @dim_things = @find_dim_things(even, cells)
@@ -84,7 +85,7 @@ pub fn Viewer.look(edit self, layers: Layers, ink: Bitmap) -> Sight {
   surely_open = without_edges.without(split.window_max(1))
 
   // A pale fixture that hides some writing can still have other writing wiped from it.
-  var unwritten = @cell_facts(layers, smooth.high, moving, ink.without(ink))
+  var unwritten = @cell_facts(layers, smooth.level(), moving, ink.without(ink))
   unwritten.fixtures = @figures.fixtures()
   lapsed = without_edges.without(split_outlines(smooth, unwritten).window_max(1))
   (surfaces, _) = @join(lapsed, edit unwritten)
@@ -133,21 +134,22 @@ pub fn Viewer.look(edit self, layers: Layers, ink: Bitmap) -> Sight {
   flat = plain.steep().window_max(1).mapped(is_near => ~is_near).window_max(1)
   (seams_in_view, level_margins) = margins(links, sure_regions, flat)
   surely_clear = sure_board.union(level_margins).union(screens).intersection(clear).without(shade)
-  brighter = smooth.high.combined(@remembered, (now, was) => mask_if(4 * u16(was) < 3 * u16(now)))
+  brighter =
+    smooth.level().combined(@remembered, (now, was) => mask_if(4 * u16(was) < 3 * u16(now)))
   @uncovered = brighter.intersection(known).intersection(clear)
   found = @uncovered.intersection(seen)
   if found.items.has(255) {
-    light = smooth.high.intersection(found).items.sum(level => Int(level))
+    light = smooth.level().intersection(found).items.sum(level => Int(level))
     board_level = light / found.items.count(item => item > 0)
     @seams.doubt(@remembered.mapped(was => mask_if(4 * Int(was) < 3 * board_level)))
   }
 
   @remembered =
-    @remembered.without(seen).combined(smooth.high.intersection(seen), (kept, now) => kept | now)
+    @remembered.without(seen).combined(smooth.level().intersection(seen), (kept, now) => kept | now)
 
-  shirts = shirts_below(@surfaces.dimmed(smooth.high), layers)
+  shirts = shirts_below(@surfaces.dimmed(smooth.level()), layers)
   @pale_shirts = seen.intersection(brighter).union(@pale_shirts).without(seen.without(shirts))
-  @surfaces.follow(smooth.high, layers, open, seen, ink)
+  @surfaces.follow(smooth.level(), layers, open, seen, ink)
   @last_view = (clear, surely_clear)
   in_view = Bitmap.of_cells(clear, ink.height)
   @last_marks = layers.dark.intersection(in_view)

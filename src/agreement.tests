@@ -2,13 +2,17 @@
 import random
 import ./bitmap { Bitmap }
 import ./conversions { mask_of, unpacked }
+import ./extent { Extent }
 import ./lesson { Lesson, Settings }
 import ./notebook { Page }
+import ./outline { Corner, Outline }
 import ./plain/bitmap as plain_bitmap
+import ./plain/extent as plain_extent
 import ./plain/lesson as plain_lesson
 import ./plain/notebook as plain_notebook
 import ./rate { Rate }
 import ./scenes { Clothes, Patch, Ruling, Scene, dashes, digits, teacher_at }
+import ./strokes { Separator }
 
 fn expect_same(fast: Bitmap, plain: plain_bitmap.Bitmap) { expect unpacked(fast) == plain }
 
@@ -21,12 +25,19 @@ fn expect_same_page(fast: Page?, plain: plain_notebook.Page?) {
 }
 
 fn compare(width: Size, height: Size, settings: Settings, frames: [List<u8>]) {
+  compare_within(Outline.of_frame(u16(width), u16(height)), settings, frames)
+}
+
+fn compare_within(outline: Outline, settings: Settings, frames: [List<u8>]) {
+  extent = Extent.of(outline)
+  plain_board = plain_extent.Extent.of(outline, extent.width, extent.height)
   Settings { rate, settling_time, substantial, pen } = settings
   same_settings = plain_lesson.Settings { rate, settling_time, substantial, pen }
-  var fast = Lesson.new(width, height, settings)
-  var plain = plain_lesson.Lesson.new(width, height, same_settings)
+  var fast = Lesson.new(extent, settings), separator = Separator.new(extent, pen)
+  var plain = plain_lesson.Lesson.new(plain_board, same_settings)
   for frame, pixels in frames {
-    layers = scenes.separate(pixels, width, height, pen)
+    picture = List.filled_by(pixels.size, i => pixels[i] | ~plain_board.pixels.items[i])
+    layers = separator.add_rows(picture) else panic("it isn't a whole frame")
     dark = fast.without_traces(layers).dark
     page = if settings.looks_at(frame) { fast.look(frame, layers) } else { none }
     expect_same_page(page, plain.add_frame(pixels))
@@ -134,11 +145,11 @@ fn any_film(width: Size, height: Size, seams: Size, edit rng: random.Rng) -> Lis
 }
 
 // Some frames are wide enough to take more than one vector of cells, or just one.
-table Outline | least_width: Int | widths: Int | heights: Int {
-  tiny        | 1                | 20          | 20
-  usual       | 60               | 140         | 130
-  wide        | 500              | 30          | 70
-  wider       | 1020             | 80          | 40
+table FrameShape | least_width: Int | widths: Int | heights: Int {
+  tiny           | 1                | 20          | 20
+  usual          | 60               | 140         | 130
+  wide           | 500              | 30          | 70
+  wider          | 1020             | 80          | 40
 }
 
 type SeamCount = Int where 0 <= it <= 3
@@ -160,14 +171,14 @@ test "they agree if a film stops for long enough for its shapes to become fixtur
 }
 
 test "they agree on any film, of any size and with any settings" (
-  outline: Outline,
+  shape: FrameShape,
   seams: SeamCount,
   seed: u32,
 ) {
   set_time_limit(120s)
   var rng = random.new(seed)
-  width = outline.least_width + rng.below(outline.widths)
-  height = 1 + rng.below(outline.heights)
+  width = shape.least_width + rng.below(shape.widths)
+  height = 1 + rng.below(shape.heights)
   settings = Settings {
     rate: Rate { frames: [u32(1), 1, 2, 2, 3, 5, 8, 9][rng.below(8)], seconds: 1 },
     settling_time: 1s,
@@ -176,4 +187,23 @@ test "they agree on any film, of any size and with any settings" (
   }
 
   compare(width, height, settings, any_film(width, height, seams, edit rng))
+}
+
+test "they agree on a board at any slant" (pause: Pause, seams: SeamCount, seed: u32) {
+  set_time_limit(120s)
+  var rng = random.new(seed)
+
+  // Each corner is on its own side of the frame.
+  (width, height) = (u16(100 + rng.below(100)), u16(80 + rng.below(80)))
+  outline = Outline.of([
+    Corner { x: u16(1 + rng.below(width / 2)), y: 0 },
+    Corner { x: width, y: u16(1 + rng.below(height / 2)) },
+    Corner { x: u16(width - 1 - rng.below(width / 2)), y: height },
+    Corner { x: 0, y: u16(height - 1 - rng.below(height / 2)) },
+  ])
+
+  film = any_film(width, height, seams, edit rng)
+  rate = Rate { frames: 1, seconds: 1 }
+  settings = Settings { rate, settling_time: 1s, substantial: 15, pen: 1 + rng.below(16) }
+  compare_within(outline, settings, film[..pause] + List.filled(22, film[pause]) + film[pause..])
 }

@@ -3,9 +3,10 @@
 // A board that's filmed at a slant is followed as it was filmed, and only its pages are
 // straightened. So a pen's width and a shake keep their sizes, and no pale stroke is blurred away.
 import ./bitmap { cell_size }
-import ./grid { Grid }
+import ./grid { Cell, Grid }
 import ./mask { Mask, Run, change_items }
 import ./outline { Outline }
+import ./perspective { Perspective }
 
 pub type Extent {
   pub readonly width: Size,
@@ -16,7 +17,31 @@ pub type Extent {
 }
 
 // It's only there if the board doesn't fill the picture.
-data Slant { outline: Outline, cells: Mask }
+data Slant {
+  outline: Outline,
+  cells: Mask,
+  cell_count: Size,
+  // The size of the page in cells, and which of those has the middle of each of the picture's.
+  page_columns: Size,
+  page_rows: Size,
+  places: List<[u16; 2]>,
+}
+
+fn Slant.of(outline: Outline) -> Slant {
+  (cells, page) = (squares_in(outline, cell_size), Perspective.of(outline))
+  places = List.filled_by(cells.width * cells.height, i => {
+    middle = page.on_page(cell_size * (i % cells.width) + 4, cell_size * (i / cells.width) + 4)
+    [u16(middle.x / cell_size), u16(middle.y / cell_size)]
+  })
+
+  (page_columns, page_rows) = (page.width.ceil_div(cell_size), page.height.ceil_div(cell_size))
+  Slant { outline, cells, cell_count: cells.count(), page_columns, page_rows, places }
+}
+
+inline fn Slant.place(self, x: Size, y: Size) -> Cell {
+  place = @places[y * @cells.width + x]
+  Cell { x: place[0], y: place[1] }
+}
 
 pub fn Extent.whole(width: Size, height: Size) -> Extent {
   Extent { width, height, area: width * height }
@@ -27,8 +52,12 @@ pub fn Extent.of(outline: Outline) -> Extent {
   (width, height) = outline.reach()
   if outline == Outline.of_frame(width, height) { return Extent.whole(width, height) }
   spans = List.filled_by(height, y => outline.span(y, width))
-  slant = Slant { outline, cells: squares_in(outline, cell_size) }
-  Extent { width, height, area: spans.sum(((start, end)) => end - start), slant: Frozen.of(slant) }
+  Extent {
+    width,
+    height,
+    area: spans.sum(((start, end)) => end - start),
+    slant: Frozen.of(Slant.of(outline)),
+  }
 }
 
 // Cuts the picture into squares of that `side`, and returns those that have any of the board.
@@ -56,6 +85,54 @@ pub fn Extent.has(self, x: Int, y: Int) -> Bool {
 // The board is convex, so it has all of a rectangle if it has the corners.
 pub fn Extent.has_all(self, left: Int, top: Int, width: Size, height: Size) -> Bool {
   [top, top + height - 1].all(y => @has(left, y) and @has(left + width - 1, y))
+}
+
+// About as many pixels as one small letter has. Less than this is too little to act on.
+pub fn Extent.letter_size(self) -> Int { max(@area / 8000, 8) }
+
+pub fn Extent.columns(self) -> Size { @width.ceil_div(cell_size) }
+
+pub fn Extent.rows(self) -> Size { @height.ceil_div(cell_size) }
+
+pub fn Extent.cell_count(self) -> Size { @slant?.cell_count else (@columns() * @rows()) }
+
+// The board's cells that aren't among those.
+pub fn Extent.other_than(self, take cells: Mask) -> Mask { @inside(cells.inverted()) }
+
+// Keeps the cells that have no gap within `radius` of them. What's off the board isn't a gap.
+pub fn Extent.shrunk(self, take cells: Mask, radius: Size) -> Mask {
+  @other_than(@other_than(cells).grown(radius))
+}
+
+// How many rows of cells the page has.
+pub fn Extent.page_rows(self) -> Size { @slant?.page_rows else @rows() }
+
+// The first and the last of those that some runs are in. There has to be one, and they're in order.
+pub fn Extent.page_rows_of(self, runs: [Run]) -> (Size, Size) {
+  slant = @slant else return (runs[0].y, runs[runs.size - 1].y)
+  var first = slant.page_rows, last: Size = 0
+  for run in runs {
+    (a, b) = (slant.place(run.start, run.y).y, slant.place(run.end - 1, run.y).y)
+    (first, last) = (min(first, min(a, b)), max(last, max(a, b)))
+  }
+
+  (first, last)
+}
+
+// Adds what's near some of the board's cells, as they are on the page. Down is the board's own
+// there.
+pub fn Extent.as_on_page(self, take cells: Mask, change: fn(take Mask) -> Mask) -> Mask {
+  slant = @slant else return change(cells)
+  if cells.is_empty() { return cells }
+  var straight = Mask.empty(slant.page_columns, slant.page_rows)
+  cells.each_cell((_, cell) => straight.add_cell(slant.place(cell.x, cell.y)))
+  changed = change(straight)
+  var filmed = Mask.empty(cells.width, cells.height)
+  slant.cells.each_cell((_, cell) => {
+    if changed.has(slant.place(cell.x, cell.y)) { filmed.add_cell(cell) }
+  })
+
+  filmed
 }
 
 // Keeps the cells that have any of the board.

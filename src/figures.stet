@@ -1,4 +1,5 @@
 // Follows the large things that hide the board, and works out what else they may be hiding.
+import ./extent { Extent }
 import ./grid { Grid }
 import ./bitmap { cell_size }
 import ./mask { Mask }
@@ -6,6 +7,7 @@ import ./regions { Region, regions_of }
 import ./strokes { Pen }
 
 pub type Figures {
+  extent: Extent,
   // For each cell, how many looks in a row it has been hidden for, even by something faint.
   hidden_for: Grid,
   // After this many, it's a poster or a filled shape, and not a person.
@@ -14,9 +16,10 @@ pub type Figures {
   reach: Size,
 }
 
-pub fn Figures.new(columns: Size, rows: Size, pen: Pen, patience: u8) -> Figures {
+pub fn Figures.new(extent: Extent, pen: Pen, patience: u8) -> Figures {
   Figures {
-    hidden_for: Grid.filled(columns, rows, 0),
+    extent,
+    hidden_for: Grid.filled(extent.columns(), extent.rows(), 0),
     patience,
     reach: (2 * pen).ceil_div(cell_size),
   }
@@ -56,7 +59,7 @@ pub fn Figures.follow(
 
   // A figure is at least 3 cells across, which leaves out a magnet.
   recent = Mask.of(@hidden_for, looks => looks <= @patience).intersection(doubtful)
-  cores = hidden.shrunk(1).intersection(recent)
+  cores = @extent.shrunk(hidden, 1).intersection(recent)
 
   leads = marked.union(hidden)
   var attached = copy cores
@@ -64,28 +67,33 @@ pub fn Figures.follow(
 
   // A head that reaches a seam is taken to go on in front of it, for up to 4 cells.
   over_seams = hidden.grown(4).intersection(fittings.blocked).intersection(doubtful)
-  heads = over_seams.union(hidden).shrunk(1).intersection(doubtful)
-  bodiless = heads.without(bodies(doubtful, fittings.cells))
-  Cover { attached, shade: under_heads(recent.intersection(bodiless)), heads: bodiless }
+  heads = @extent.shrunk(over_seams.union(hidden), 1).intersection(doubtful)
+  bodiless = heads.without(bodies(doubtful, fittings.cells, @extent))
+  Cover { attached, shade: under_heads(recent.intersection(bodiless), @extent), heads: bodiless }
 }
 
-// Shoulders reach about a twelfth of the frame's width past the head.
-pub fn under_heads(take heads: Mask) -> Mask {
-  shoulder = heads.width.ceil_div(12)
-  heads.extended_down().grown(shoulder)
+// Shoulders reach about a twelfth of the board's width past the head.
+pub fn under_heads(take heads: Mask, extent: Extent) -> Mask {
+  extent.as_on_page(heads, (take cells) => {
+    shoulder = cells.width.ceil_div(12)
+    cells.extended_down().grown(shoulder)
+  })
 }
 
 // The last stripe of a shirt can be as bright as the board, and then it has no outline.
 pub fn beside_stripes(take pattern: Mask) -> Mask { pattern.grown(2) }
 
-pub fn is_as_tall_as_a_body(region: Region, rows: Size) -> Bool { 3 * region.height() >= rows }
+pub fn is_as_tall_as_a_body(region: Region, extent: Extent) -> Bool {
+  (first, last) = extent.page_rows_of(region.runs)
+  3 * (last - first + 1) >= extent.page_rows()
+}
 
 // A body is measured without any of the `fittings` that it touches.
-fn bodies(doubtful: Mask, fittings: Mask) -> Mask {
+fn bodies(doubtful: Mask, fittings: Mask, extent: Extent) -> Mask {
   var found = Mask.empty(doubtful.width, doubtful.height)
-  for region in regions_of(doubtful.shrunk(1)) {
+  for region in regions_of(extent.shrunk(doubtful, 1)) {
     own = Region { runs: region.runs.filter(run => not fittings.has_all(run)) }
-    if own.size() > 0 and is_as_tall_as_a_body(own, found.height) { region.paint(edit found) }
+    if own.size() > 0 and is_as_tall_as_a_body(own, extent) { region.paint(edit found) }
   }
 
   found

@@ -19,7 +19,7 @@ const picture: [Str; 7] = [
 const no_seams = Fittings { cells: Mask.empty(12, 7), blocked: Mask.empty(12, 7) }
 
 fn cover_after(looks: Int) -> Cover {
-  var figures = Figures.new(12, 7, 16, 5)
+  var figures = Figures.new(Extent.whole(96, 56), 16, 5)
   hidden = mask_of(picture, '#')
   covers =
     List.filled_by(looks, _ => figures.follow(hidden, hidden, no_seams, mask_of(picture, '-')))
@@ -34,14 +34,14 @@ test "a figure takes in the marks that touch it, and shades what's below it" {
 }
 
 test "a figure whose body shows, even faintly, shades nothing" {
-  var figures = Figures.new(12, 7, 16, 5)
+  var figures = Figures.new(Extent.whole(96, 56), 16, 5)
   body = mask_of(List.filled(7, "....###....."), '#')
   cover = figures.follow(mask_of(picture, '#'), body, no_seams, mask_of(picture, '-'))
   expect cover.shade.is_empty()
 }
 
 test "but a seam that it touches isn't its body" {
-  var figures = Figures.new(12, 12, 16, 5)
+  var figures = Figures.new(Extent.whole(96, 96), 16, 5)
   rows = List.filled_by(12, y => if 2 <= y < 5 { "..###|||...." } else { ".....|||...." })
   (head, seam) = (mask_of(rows, '#'), mask_of(rows, '|'))
   cover = figures.follow(

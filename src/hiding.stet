@@ -3,12 +3,14 @@
 // A still teacher can't be told from a poster, so it's the order of events that counts. Writing
 // isn't behind a thing if it has been in sight since that thing came, or last moved.
 import ./bitmap { Bitmap, cell_size }
+import ./extent { Extent }
 import ./figures { beside_stripes, under_heads }
 import ./grid { Cell }
 import ./mask { Mask }
 import ./regions { regions_of }
 
 pub type Hiding {
+  extent: Extent,
   // The writing that's out of sight, and its cells.
   gone: Bitmap,
   missing: Onsets,
@@ -24,11 +26,12 @@ pub type Hiding {
   pub readonly screens: Mask,
 }
 
-pub fn Hiding.new(width: Size, height: Size) -> Hiding {
-  (columns, rows) = (width.ceil_div(cell_size), height.ceil_div(cell_size))
+pub fn Hiding.new(extent: Extent) -> Hiding {
+  (columns, rows) = (extent.columns(), extent.rows())
   empty = Mask.empty(columns, rows)
   Hiding {
-    gone: Bitmap.empty(width, height),
+    extent,
+    gone: Bitmap.empty(extent.width, extent.height),
     missing: Onsets.new(columns, rows),
     written_over: empty,
     slivers: empty,
@@ -82,7 +85,7 @@ pub fn Hiding.follow(edit self, ink: Bitmap, faint: Bitmap, things: Things) -> M
   @outlines.follow(things.doubtful.grown(2).intersection(@outlines.cells).union(things.outlines))
 
   all_heads = @heads.intersection(things.hidden).union(things.heads)
-  heads = @blame(all_heads, things, cells => under_heads(cells))
+  heads = @blame(all_heads, things, cells => under_heads(cells, @extent))
   stripes = @blame(things.stripes, things, cells => beside_stripes(cells))
   pale = @blame(things.possible_screens(), things, cells => copy cells)
   @screens = pale.hiders.intersection(things.fixtures)
@@ -92,9 +95,10 @@ pub fn Hiding.follow(edit self, ink: Bitmap, faint: Bitmap, things: Things) -> M
   behind = pale.behind.intersection(@screens).union(heads.behind).union(stripes.behind)
 
   // What's left of a larger patch isn't a sliver, unless a shirt is known to be there.
-  by_shirts = under_heads(@heads).union(beside_stripes(stripes.hiders)).union(@screens)
+  by_shirts = under_heads(@heads, @extent).union(beside_stripes(stripes.hiders)).union(@screens)
   rest = @missing.cells.without(@written_over).without(behind).without(things.hidden)
-  @slivers = under_heads(all_heads).without(plainly_gone).union(by_shirts).intersection(rest)
+  @slivers =
+    under_heads(all_heads, @extent).without(plainly_gone).union(by_shirts).intersection(rest)
   if not @slivers.is_empty() {
     @slivers = slivers_of(@gone.inside(rest), faint, by_shirts).intersection(@slivers)
   }

@@ -1,5 +1,6 @@
 // Takes the layers of a recording's frames one at a time, and gives back pages.
 import ./bitmap { Bitmap, cell_of }
+import ./extent { Extent }
 import ./mask { Spot }
 import ./notebook { Notebook, Page, Percent, are_in_order, is_whole_on_one, with_page }
 import ./rate { Rate, Span }
@@ -63,7 +64,7 @@ pub type Lesson {
   claim every i, look in @window.history { look.frame == i * @settings.frames_per_look() }
   claim @window.is_full() or @notebook.pages.is_empty()
 
-pub fn Lesson.new(width: Size, height: Size, settings: Settings) -> Lesson {
+pub fn Lesson.new(extent: Extent, settings: Settings) -> Lesson {
   claim result.settings == settings and result.window.history.is_empty()
   claim result.notebook.ink.is_blank() and result.notebook.pages.is_empty()
   claim result.notebook.substantial == settings.substantial
@@ -71,12 +72,12 @@ pub fn Lesson.new(width: Size, height: Size, settings: Settings) -> Lesson {
   (frames_per_look, looks) = (settings.frames_per_look(), settings.window_length())
   pause_frames = max(settings.rate.frames_in(longest_pause), frames_per_look)
   Lesson {
-    dark: Bitmap.empty(width, height),
-    traces: Traces.new(width, height, u8(looks)),
-    viewer: Viewer.new(width, height, settings.pen, u8(looks), u8(patience * looks)),
+    dark: Bitmap.empty(extent.width, extent.height),
+    traces: Traces.new(extent.width, extent.height, u8(looks)),
+    viewer: Viewer.new(extent, settings.pen, u8(looks), u8(patience * looks)),
     window: Window.new(looks),
-    remnants: Remnants.new(width, height, settings.pen),
-    notebook: Notebook.new(width, height, settings.pen, settings.substantial, pause_frames),
+    remnants: Remnants.new(extent, settings.pen),
+    notebook: Notebook.new(extent, settings.pen, settings.substantial, pause_frames),
     settings,
   }
 }

@@ -298,9 +298,6 @@ inline fn add_words(words: [u64], edit out: [u64]) {
   for i in 0..words.size { out[i] |= words[i] }
 }
 
-// Keeps the cells that have no gap within `radius` of them. The frame's edge isn't a gap.
-pub fn Mask.shrunk(take self, radius: Size) -> Mask { @inverted().grown(radius).inverted() }
-
 // Adds all that's below each cell.
 pub fn Mask.extended_down(take self) -> Mask {
   stride = @stride()

@@ -1,5 +1,6 @@
 import random
 import ./conversions { mask_of }
+import ./extent { Extent }
 import ./plain/grid as plain
 
 type Width = Int where 1 <= it <= 200
@@ -22,7 +23,8 @@ test "each operation agrees with a grid that has a byte for each cell" (
   expect mask.inverted() == mask_of(gaps)
   for reach in [radius % 4, radius] {
     expect mask.grown(reach) == mask_of(cells.window_max(reach))
-    expect mask_of(gaps).shrunk(reach) == mask_of(gaps.window_min(reach))
+    expect Extent.whole(8 * gaps.width, 8 * gaps.height).shrunk(mask_of(gaps), reach)
+      == mask_of(gaps.window_min(reach))
   }
 
   var painted = plain.Grid.filled(width, height, 0), added = Mask.empty(width, height)

@@ -1,8 +1,9 @@
 // Keeps the picture of the board, and decides when it becomes a page.
 import ./bitmap { Bitmap }
+import ./extent { Extent }
 import ./mask { Spot }
 import ./places { Places }
-import ./strokes { Pen, letter_size, letter_span }
+import ./strokes { Pen, letter_span }
 
 part notebook_rules
 
@@ -80,18 +81,17 @@ pub type Notebook {
   claim every method except [erase] { @once_bare.is_part_of(old @once_bare) }
 
 pub fn Notebook.new(
-  width: Size,
-  height: Size,
+  extent: Extent,
   pen: Pen,
   substantial: Percent,
   pause_frames: Size,
 ) -> Notebook {
   claim result.ink.is_blank() and result.saved.is_blank() and result.pages.is_empty()
   claim result.owed.is_blank() and result.current.is_blank() and result.once_bare.is_blank()
-  claim result.letter == max(width * height / 8000, 8) and result.substantial == substantial
+  claim result.letter == max(extent.area / 8000, 8) and result.substantial == substantial
 
-  blank = Bitmap.empty(width, height)
-  letter = letter_size(width, height)
+  blank = Bitmap.empty(extent.width, extent.height)
+  letter = extent.letter_size()
   Notebook {
     ink: blank,
     saved: blank,
@@ -101,7 +101,7 @@ pub fn Notebook.new(
     once_bare: blank,
     faded: blank,
     remnants: blank,
-    places: Places.new(width, height, pen),
+    places: Places.new(extent, pen),
     pen,
     letter,
     substantial,

@@ -4,7 +4,7 @@ fn strokes(places: [Place]) -> Bitmap { bitmap_of(places.map(place => stroke_at(
 
 // With all six strokes on the board, wiping one is a correction, and wiping two is substantial.
 fn notebook_with(places: [Place]) -> Notebook {
-  var notebook = Notebook.new(scenes.width, scenes.height, scenes.pen, 30, 10)
+  var notebook = Notebook.new(Extent.whole(scenes.width, scenes.height), scenes.pen, 30, 10)
   notebook.write(strokes(places))
   notebook
 }
@@ -204,8 +204,8 @@ test "the parts of an answer add up across a pause, but not across its page" {
 }
 
 type Offset = Int where 0 <= it <= 8
-type Extent = Int where 1 <= it <= 20
-type Step = across(Offset, Offset, Extent) | down(Offset, Offset, Extent) | rub(Offset) | turn
+type Reach = Int where 1 <= it <= 20
+type Step = across(Offset, Offset, Reach) | down(Offset, Offset, Reach) | rub(Offset) | turn
 type Steps = List<Step> where it.size <= 12
 
 test "each stroke is whole on one page, whatever it lies on or beside" (steps: Steps) {

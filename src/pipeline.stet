@@ -101,14 +101,14 @@ fn Splitter.add(edit self, take piece: Piece, give_back: fn(take List<u8>)) -> L
 }
 
 // There's no lesson until there's a whole frame, so a header alone can't cost a frame's memory.
-type Follower { format: Format, settings: Settings, lesson: Lesson? = none }
+type Follower { settings: Settings, lesson: Lesson? = none }
 
 fn Follower.add<E>(edit self, look: Look, tell: fn(take News) fails E) {
   match look {
     :frame(frame, layers) => {
       if @lesson is none {
         tell(:began)
-        @lesson = Lesson.new(@format.width, @format.height, @settings)
+        @lesson = Lesson.new(layers.extent, @settings)
       }
 
       if edit @lesson is some(lesson) and lesson.look(frame, layers) is some(page) {
@@ -143,7 +143,7 @@ pub fn follow<S: Owned>(
 
 fn follow_in_turn<S: Owned>(take source: Source, handle: fn(edit S?, take News) fails Failure) {
   (format, settings) = (copy source.frames.format, copy source.settings)
-  var splitter = Splitter.new(format, settings), follower = Follower { format, settings }
+  var splitter = Splitter.new(format, settings), follower = Follower { settings }
   var spare = List<u8>(), state: S? = none, has_ended = false
   while not has_ended {
     piece = source.next(() => replace(edit spare, []))
@@ -199,7 +199,7 @@ fn follow_on_threads<S: Owned>(
       0 => tasks.uncanceled(forever, () => hand_over_news(handle))
       1 => read_pieces()
       2 => tasks.uncanceled(forever, () => split_pieces(Splitter.new(format, settings)))
-      else => tasks.uncanceled(forever, () => follow_looks(Follower { format, settings }))
+      else => tasks.uncanceled(forever, () => follow_looks(Follower { settings }))
     })
   }
 }

@@ -3,19 +3,25 @@
 // Such a pixel is bright but never bare, and so is the edge of a stroke that flickers or shakes. So
 // it's only a remnant if the writing near it has plainly changed.
 import ./bitmap { Bitmap }
-import ./strokes { Pen, letter_size, letter_span }
+import ./extent { Extent }
+import ./strokes { Pen, letter_span }
 import ./visibility { Sight }
 
 pub type Remnants {
   // The pixels that haven't settled since the writing near them changed.
   suspect: Bitmap,
-  width: Size,
+  extent: Extent,
   pen: Pen,
   letter: Int,
 }
 
-pub fn Remnants.new(width: Size, height: Size, pen: Pen) -> Remnants {
-  Remnants { suspect: Bitmap.empty(width, height), width, pen, letter: letter_size(width, height) }
+pub fn Remnants.new(extent: Extent, pen: Pen) -> Remnants {
+  Remnants {
+    suspect: Bitmap.empty(extent.width, extent.height),
+    extent,
+    pen,
+    letter: extent.letter_size(),
+  }
 }
 
 // Takes the picture of the board, and what has been seen for the settling time. Returns the ink
@@ -39,7 +45,7 @@ pub fn Remnants.find(edit self, ink: Bitmap, steady: Sight) -> Bitmap {
   // An unsure cell may be bare in a moment, and its writing then belongs to that erasure.
   unsure = Bitmap.of_cells(steady.unsure, ink.height)
   rubbed = faded.without(steady.bare).without(unsure).intersection(@suspect)
-  if rubbed.is_empty() or has_shaken(settled, ink, @width) { return rubbed.cleared() }
+  if rubbed.is_empty() or has_shaken(settled, ink, @extent) { return rubbed.cleared() }
 
   @with_shared_pixels(rubbed, ink, settled)
 }
@@ -57,15 +63,19 @@ const shakes: List<(Int, Int)> = [
 
 // Whether all that has settled is ink that has moved one pixel. Lines that would only have slid
 // along themselves don't show that.
-fn has_shaken(settled: Bitmap, ink: Bitmap, width: Size) -> Bool {
-  shakes.any(shake => fits(settled, ink, shake, width) and not fits(settled, settled, shake, width))
+fn has_shaken(settled: Bitmap, ink: Bitmap, extent: Extent) -> Bool {
+  shakes.any(
+    shake => fits(settled, ink, shake, extent) and not fits(settled, settled, shake, extent)
+  )
 }
 
-// A line is taken to go on past the frame's edge.
-fn fits(marks: Bitmap, onto: Bitmap, shake: (Int, Int), width: Size) -> Bool {
+// A line is taken to go on past the board's edge.
+fn fits(marks: Bitmap, onto: Bitmap, shake: (Int, Int), extent: Extent) -> Bool {
   (across, down) = shake
   marks.all((x, y) => {
-    onto.has((x + across).clamp(0, width - 1), (y + down).clamp(0, onto.height - 1))
+    moves = [(x + across, y + down), (x + across, y), (x, y + down)]
+    to = moves.first_where(at => extent.has(at.0, at.1)) else (x, y)
+    onto.has(to.0, to.1)
   })
 }
 

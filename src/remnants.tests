@@ -13,7 +13,9 @@ fn sight_of(marks: [Patch], covered: [Patch] = []) -> Sight {
   }
 }
 
-fn finder() -> Remnants { Remnants.new(scenes.width, scenes.height, scenes.pen) }
+fn finder() -> Remnants {
+  Remnants.new(Extent.whole(scenes.width, scenes.height), scenes.pen)
+}
 
 // A line of ruling, and a stroke that lies along it.
 const line: List<Patch> = [Patch { left: 0, top: 40, width: scenes.width, height: 1 }]

@@ -205,7 +205,7 @@ pub fn pages_of(
 ) -> List<Page> {
   rate = Rate { frames: frames_per_second, seconds: 1 }
   settings = Settings { rate, settling_time, substantial, pen: pen }
-  var lesson = Lesson.new(width, height, settings), pages = List<Page>()
+  var lesson = Lesson.new(Extent.whole(width, height), settings), pages = List<Page>()
   for frame, scene in shown {
     if not settings.looks_at(frame) { continue }
     pixels = Scene { ..scene, noise_seed: frame }.pixels()

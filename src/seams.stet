@@ -3,12 +3,14 @@
 // A seam cuts off a region just as a person's outline does. But the board has never been seen in
 // its place, and the light on one side of it keeps in step with the light on the other.
 import ./bitmap { Bitmap }
+import ./extent { Extent }
 import ./grid { Cell, Grid }
 import ./mask { Mask, change_items }
 import ./regions { Region }
 import ./strokes { Pen }
 
 pub type Seams {
+  extent: Extent,
   // Where the board has never been seen. A wall is in this too, and a teacher who hasn't moved yet.
   cells: Mask,
   // Where there has only ever been a thick line. One that's nearly too thick for a stroke is an
@@ -29,12 +31,14 @@ pub type Seams {
 }
 
 // A seam is given up once the board has been seen in its place for `patience` looks, at most.
-pub fn Seams.new(columns: Size, rows: Size, pen: Pen, patience: u8) -> Seams {
-  zeros = Grid.filled(columns, rows, 0)
+pub fn Seams.new(extent: Extent, pen: Pen, patience: u8) -> Seams {
+  zeros = Grid.filled(extent.columns(), extent.rows(), 0)
+  board = extent.other_than(Mask.empty(zeros.width, zeros.height))
   Seams {
-    cells: Mask.empty(columns, rows).inverted(),
-    lines: Mask.empty(columns, rows).inverted(),
-    solid: Mask.empty(columns, rows).inverted(),
+    extent,
+    cells: board,
+    lines: board,
+    solid: board,
     standing: zeros,
     patience,
     pen,
@@ -46,7 +50,7 @@ pub fn Seams.new(columns: Size, rows: Size, pen: Pen, patience: u8) -> Seams {
 pub fn Seams.known(self) -> Mask { Mask.of(@standing, looks => looks > 0) }
 
 // Takes cells where what passed for the board may have been someone who hid a seam.
-pub fn Seams.doubt(edit self, cells: Mask) { @cells = @cells.union(cells) }
+pub fn Seams.doubt(edit self, cells: Mask) { @cells = @extent.inside(@cells.union(cells)) }
 
 // A straight path over a seam, from an open cell to one that's `length` to its right or below it.
 pub data Crossing {
@@ -252,7 +256,7 @@ pub fn Seams.follow(edit self, board: Mask, lines: Mask, links: [Link]) -> Mask 
   }
 
   // An edge that flickers leaves a cell open now and then, so only those further in count.
-  gone = @known().intersection(board.shrunk(1)).without(lines).without(between)
+  gone = @known().intersection(@extent.shrunk(board, 1)).without(lines).without(between)
   if @looks < @patience { @looks += 1 }
   (seen, so_far) = (board.grown(1), @looks)
   change_items(edit @standing, gone.without(@gaps(seen)), looks => looks - 1)

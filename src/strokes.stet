@@ -299,8 +299,5 @@ inline fn mark(backdrop: [u8], pixels: [u8], edit dark: [u8], edit faint: [u8]) 
   }
 }
 
-// About as many pixels as one small letter has. Less than this is too little to act on.
-pub fn letter_size(width: Size, height: Size) -> Int { max(width * height / 8000, 8) }
-
 // About as many pixels as a large letter is high, or a short number is long.
 pub fn letter_span(pen: Pen) -> Size { 4 * pen }

@@ -2,13 +2,13 @@
 //
 // A board in deep shade is as dim as a wall or a shirt. But those come with their marks, while the
 // board gains marks as it stays where it is.
-import ./bitmap { Bitmap, cell_size }
+import ./bitmap { Bitmap }
+import ./extent { Extent }
 import ./figures { is_as_tall_as_a_body, under_heads }
 import ./grid { Grid }
-import ./levels { Edges }
 import ./mask { Mask, change_items, copy_items }
 import ./regions { regions_of }
-import ./strokes { Layers, letter_size }
+import ./strokes { Layers }
 
 // What a look showed on the surfaces: their marks, and which of their first marks had gone.
 data Glimpse { marks: Bitmap, missing: Bitmap }
@@ -32,9 +32,9 @@ pub type Surfaces {
   patience: u8,
 }
 
-pub fn Surfaces.new(width: Size, height: Size, settling: u8, patience: u8) -> Surfaces {
-  zeros = Grid.filled(width.ceil_div(cell_size), height.ceil_div(cell_size), 0)
-  blank = Bitmap.empty(width, height)
+pub fn Surfaces.new(extent: Extent, settling: u8, patience: u8) -> Surfaces {
+  zeros = Grid.filled(extent.columns(), extent.rows(), 0)
+  blank = Bitmap.empty(extent.width, extent.height)
   Surfaces {
     levels: zeros,
     standing: zeros,
@@ -42,7 +42,7 @@ pub fn Surfaces.new(width: Size, height: Size, settling: u8, patience: u8) -> Su
     last_marks: blank,
     last_level: zeros,
     last_dimmed: Mask.empty(zeros.width, zeros.height),
-    letter: letter_size(width, height),
+    letter: extent.letter_size(),
     settling,
     patience,
   }
@@ -52,7 +52,7 @@ pub fn Surfaces.new(width: Size, height: Size, settling: u8, patience: u8) -> Su
 // everywhere if the light has changed. The `open` cells are those with no edge near them.
 pub fn Surfaces.follow(edit self, layers: Layers, open: Mask, board: Mask, ink: Bitmap) {
   unchanged = @unchanged(layers.level)
-  is_relit = 2 * unchanged.count() < board.width * board.height
+  is_relit = 2 * unchanged.count() < layers.extent.cell_count()
   new = if is_relit {
     Mask.empty(board.width, board.height).inverted()
   } else {
@@ -70,7 +70,7 @@ pub fn Surfaces.follow(edit self, layers: Layers, open: Mask, board: Mask, ink: 
   copy_items(edit @levels, in_view, layers.level)
 
   young = Mask.of(@standing, looks => looks <= @settling).intersection(in_view)
-  behind_shirts = shirts_below(@last_dimmed, layers.edges).intersection(same)
+  behind_shirts = shirts_below(@last_dimmed, layers).intersection(same)
   kept = young.inverted().union(behind_shirts)
   @first_marks = @first_marks.inside(kept).union(layers.dark.inside(young))
   @last_marks = layers.dark
@@ -79,17 +79,17 @@ pub fn Surfaces.follow(edit self, layers: Layers, open: Mask, board: Mask, ink: 
 
 // A shirt may not show, but the head above it dims the surface there. Where something pale
 // has left, the surface is dimmed too, but that has no outline.
-pub fn shirts_below(dimmed: Mask, edges: Edges) -> Mask {
+pub fn shirts_below(dimmed: Mask, layers: Layers) -> Mask {
   var heads = Mask.empty(dimmed.width, dimmed.height)
-  outlined = edges.far_from_plain.without(dimmed).grown(1).inverted()
+  outlined = layers.edges.far_from_plain.without(dimmed).grown(1).inverted()
   for region in regions_of(dimmed) {
     has_an_outline = 2 * region.runs.count(run => outlined.has_all(run)) > region.runs.size
-    if has_an_outline and not is_as_tall_as_a_body(region, dimmed.height) {
+    if has_an_outline and not is_as_tall_as_a_body(region, layers.extent) {
       region.paint(edit heads)
     }
   }
 
-  under_heads(heads)
+  under_heads(heads, layers.extent)
 }
 
 // A region has been wiped if it lost a letter's worth more than it gained, and that has stayed gone

@@ -5,6 +5,7 @@
 // mistake. To accept an erasure, faint edges count too, since they may be someone in white. The
 // regions on the two sides of a seam are then judged as one.
 import ./bitmap { Bitmap, cell_of, cell_size }
+import ./extent { Extent }
 import ./figures { Figures, Fittings, beside_stripes }
 import ./grid { Grid }
 import ./hiding { Hiding, Things }
@@ -12,7 +13,7 @@ import ./levels { Edges }
 import ./mask { Mask, Spot, change_items, copy_items }
 import ./regions { Region, joined, regions_of }
 import ./seams { Link, Margins, Seams, Sides }
-import ./strokes { Layers, Pen, letter_size }
+import ./strokes { Layers, Pen }
 import ./surfaces { Surfaces, is_about, is_darker, shirts_below }
 
 part visibility_dimming, visibility_leaves, visibility_regions
@@ -84,6 +85,7 @@ pub fn View.sight(take self, always_faint: Bitmap, ever_faint: Bitmap) -> Sight 
 }
 
 pub type Viewer {
+  extent: Extent,
   // The brightness of each cell when it was last seen to be board, or 0 if it never has been.
   remembered: Grid,
   // The cells that were far brighter in the last frame than they were remembered. What was taken
@@ -108,21 +110,23 @@ pub type Viewer {
 
 // A settling time has `settling` looks. Whatever hides a cell for more than `patience` is taken for
 // a fixture.
-pub fn Viewer.new(width: Size, height: Size, pen: Pen, settling: u8, patience: u8) -> Viewer {
-  (columns, rows) = (width.ceil_div(cell_size), height.ceil_div(cell_size))
+pub fn Viewer.new(extent: Extent, pen: Pen, settling: u8, patience: u8) -> Viewer {
+  (width, height) = (extent.width, extent.height)
+  (columns, rows) = (extent.columns(), extent.rows())
   Viewer {
+    extent,
     remembered: Grid.filled(columns, rows, 0),
     uncovered: Mask.empty(columns, rows),
     last_marks: Bitmap.empty(width, height),
     new_marks: Bitmap.empty(width, height),
     dim_things: Mask.empty(columns, rows),
     pale_shirts: Mask.empty(columns, rows),
-    figures: Figures.new(columns, rows, pen, patience),
-    hiding: Hiding.new(width, height),
-    seams: Seams.new(columns, rows, pen, patience),
-    surfaces: Surfaces.new(width, height, settling, patience),
+    figures: Figures.new(extent, pen, patience),
+    hiding: Hiding.new(extent),
+    seams: Seams.new(extent, pen, patience),
+    surfaces: Surfaces.new(extent, settling, patience),
     letter_radius: (2 * pen).ceil_div(cell_size),
-    letter: letter_size(width, height),
+    letter: extent.letter_size(),
   }
 }
 
@@ -148,9 +152,9 @@ pub fn Viewer.look(edit self, layers: Layers, ink: Bitmap) -> View {
   screens = @screens_like_board(open, beside_marks, cells)
 
   // What's joined to the board across a seam needn't be large by itself.
-  board = board_in(regions_of(open), cells, facts => facts.accepts_writing(@letter, leaves))
+  accepted = board_in(regions_of(open), cells, facts => facts.accepts_writing(@letter, leaves))
     .union(sure_regions.intersection(leaves.spanning))
-    .grown(1)
+  board = @extent.inside(accepted.grown(1))
 
   // A shirt on one side of a seam can put the blank leaf on the other in doubt.
   unchanged_leaves = leaves.out_of_step.grown(1).intersection(cells.familiar)
@@ -192,11 +196,11 @@ pub fn Viewer.look(edit self, layers: Layers, ink: Bitmap) -> View {
   seen = sure_board.intersection(clear).without(shade)
   brighter = Mask.of_pairs(level, @remembered, (now, was) => 4 * u16(was) < 3 * u16(now))
   @uncovered = brighter.intersection(known).intersection(clear)
-  @doubt_dim_cells(@uncovered.intersection(seen), level)
+  @doubt_dim_cells(@uncovered.intersection(seen), layers)
   copy_items(edit @remembered, seen, level)
   @follow_pale_shirts(seen, brighter, layers)
 
-  margins = Margins.of(leaves.links, sure_regions, edges.near_steep.inverted().grown(1))
+  margins = Margins.of(leaves.links, sure_regions, @extent.other_than(edges.near_steep).grown(1))
   surely_clear = margins.level.union(screens).intersection(clear).without(shade).union(seen)
 
   // Close writing has faint edges in the smooth backdrop, so no erasure is accepted under it. But
@@ -223,9 +227,9 @@ fn Viewer.screens_like_board(self, open: Mask, beside_marks: Mask, cells: CellFa
 }
 
 // Takes board that has just been uncovered. What's remembered as far darker may have hidden a seam.
-fn Viewer.doubt_dim_cells(edit self, uncovered: Mask, level: Grid) {
+fn Viewer.doubt_dim_cells(edit self, uncovered: Mask, layers: Layers) {
   if uncovered.is_empty() { return }
-  board_level = Area.of(Region { runs: uncovered.runs() }, level).mean_level()
+  board_level = Area.of(Region { runs: uncovered.runs() }, layers).mean_level()
   @seams.doubt(Mask.of(@remembered, was => 4 * Int(was) < 3 * board_level))
 }
 
@@ -237,7 +241,7 @@ fn Viewer.near_movement(self, faint: Bitmap, ink: Bitmap) -> Mask {
 
 // Handwriting has gaps, so a wide patch in which every cell is a third dark is someone's clothes.
 fn Viewer.patterned(self, dark: Bitmap) -> Mask {
-  dark.cells_with(22).shrunk(@letter_radius).grown(@letter_radius + 1)
+  @extent.shrunk(dark.cells_with(22), @letter_radius).grown(@letter_radius + 1)
 }
 
 // Takes a frame's dark pixels that are in clear view.
@@ -280,7 +284,7 @@ fn Viewer.cell_facts(self, layers: Layers, moving: Mask, ink: Bitmap) -> CellFac
     }),
     moving,
     fixtures: @figures.fixtures().without(@hiding.screens),
-    near_never_board: Mask.of(@remembered, was => was == 0).grown(1),
+    near_never_board: @extent.inside(Mask.of(@remembered, was => was == 0)).grown(1),
     lines: layers.faint.cells_with(22).grown(1),
     known_seams,
     near_known_seams: known_seams.grown(1),
@@ -290,7 +294,7 @@ fn Viewer.cell_facts(self, layers: Layers, moving: Mask, ink: Bitmap) -> CellFac
 // The faint outlines that run beside a line. A shadow's edge looks the same, and one that stays
 // mustn't keep wiped writing for good. So the light there has to have changed lately.
 fn split_outlines(edges: Edges, beside_marks: Mask, cells: CellFacts) -> Mask {
-  near_change = cells.familiar.inverted().grown(1)
+  near_change = cells.layers.extent.other_than(cells.familiar).grown(1)
   near_change.intersection(edges.split).intersection(beside_marks).without(cells.fixtures)
 }
 

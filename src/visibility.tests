@@ -6,7 +6,7 @@ const writing: List<Patch> = [stroke_at(0), stroke_at(2), stroke_at(3), stroke_a
 
 // Shows the scenes to a viewer that knows of `writing`, and returns what it makes of the last.
 fn sight_of(shown: [Scene]) -> Sight {
-  var viewer = Viewer.new(scenes.width, scenes.height, scenes.pen, 3, 60)
+  var viewer = Viewer.new(Extent.whole(scenes.width, scenes.height), scenes.pen, 3, 60)
   sights = ([Scene { strokes: writing }] + shown).map(scene => {
     layers = separate(scene.pixels(), scenes.width, scenes.height, scenes.pen)
     viewer.look(layers, bitmap_of(writing)).sight(layers.faint, layers.faint)
@@ -101,7 +101,7 @@ test "a teacher who fills half the frame isn't a new board" {
 }
 
 test "nor is she the board in the first frame" {
-  var viewer = Viewer.new(scenes.width, scenes.height, scenes.pen, 3, 60)
+  var viewer = Viewer.new(Extent.whole(scenes.width, scenes.height), scenes.pen, 3, 60)
   layers = separate(close_up(:gray, 104).pixels(), scenes.width, scenes.height, scenes.pen)
   sight = viewer.look(layers, bitmap_of([])).sight(layers.faint, layers.faint)
   expect sight.marked == bitmap_of([stroke_at(5)])
@@ -115,7 +115,7 @@ test "nor is her shirt bare board in the first frames, wherever she stands" {
   for left in top % 13..132 by 13 {
     teacher = Teacher { body: between(left, top, left + 60, scenes.height), clothes }
     middle = bitmap_of([between(left + 8, top + 8, left + 52, scenes.height)])
-    var viewer = Viewer.new(scenes.width, scenes.height, scenes.pen, 3, 60)
+    var viewer = Viewer.new(Extent.whole(scenes.width, scenes.height), scenes.pen, 3, 60)
     for noise_seed in 0..3 {
       pixels = Scene { strokes: ruling.lines(), teacher, noise_seed }.pixels()
       layers = separate(pixels, scenes.width, scenes.height, scenes.pen)

@@ -11,7 +11,7 @@ fn Viewer.find_dim_things(self, open: Mask, cells: CellFacts) -> Mask {
   if darker.is_empty() { return things }
 
   areas = large_areas(regions_of(open), cells)
-  brightest = u8(areas.map(area => area.lit_level(level)).max() else return things)
+  brightest = u8(areas.map(area => area.lit_level(cells.layers)).max() else return things)
   dim = Mask.of_pairs(level, @remembered, (now, was) => 4 * u16(now) < 3 * u16(max(was, brightest)))
   on_board = dim.union(@dim_things).intersection(darker)
 
@@ -25,7 +25,7 @@ fn Viewer.find_dim_things(self, open: Mask, cells: CellFacts) -> Mask {
   against_board = Mask.of_pairs(level, @remembered, is_about).intersection(outlines)
   for (patches, edges) in [(dimmed, against_board), (dimmed.intersection(@dim_things), outlines)] {
     for region in regions_of(patches) {
-      patch = Area.of(region, level)
+      patch = Area.of(region, cells.layers)
 
       // A vast region may be all of the board in another light, so it's judged like any other.
       is_only_light = (patch.is_vast() and rim_of(patch.mask).intersection(open).is_empty())
@@ -45,17 +45,17 @@ fn Viewer.find_dim_things(self, open: Mask, cells: CellFacts) -> Mask {
 fn Viewer.follow_pale_shirts(edit self, seen: Mask, brighter: Mask, layers: Layers) {
   var shirts = brighter.union(@pale_shirts).intersection(seen)
   if not shirts.is_empty() {
-    shirts = shirts.intersection(shirts_below(@surfaces.dimmed(layers.level), layers.edges))
+    shirts = shirts.intersection(shirts_below(@surfaces.dimmed(layers.level), layers))
   }
 
   @pale_shirts = @pale_shirts.without(seen).union(shirts)
 }
 
 // The mean level of its brighter cells, which leaves out any soft shade.
-fn Area.lit_level(self, level: Grid) -> Int {
+fn Area.lit_level(self, layers: Layers) -> Int {
   mean = u8(@mean_level())
-  lit = Mask.of(level, now => now >= mean).intersection(@mask)
-  Area.of(Region { runs: lit.runs() }, level).mean_level()
+  lit = Mask.of(layers.level, now => now >= mean).intersection(@mask)
+  Area.of(Region { runs: lit.runs() }, layers).mean_level()
 }
 
 // A good part of its border is at those edges, which are a few cells thick. It has to be their

@@ -31,7 +31,7 @@ fn Viewer.leaves_in(self, open: Mask, cells: CellFacts) -> Leaves {
     } else if link.is_out_of_step() {
       // Either of them may be the one that has changed, but a vast one only yields to a larger.
       for (one, other) in [(a, b), (b, a)] {
-        is_small = 3 * one.size() < open.width * open.height or one.size() < other.size()
+        is_small = 3 * one.size() < @extent.cell_count() or one.size() < other.size()
         if is_small and bright.has(other.first_cell()) { one.paint(edit out_of_step) }
       }
     }
@@ -44,7 +44,7 @@ fn Viewer.leaves_in(self, open: Mask, cells: CellFacts) -> Leaves {
 // region's writing has gone, it takes a known seam to join it, and no outline that moves along
 // most of its side. What moves at the seam may only be the part of it that someone leaves in view.
 fn may_join(region: Region, link: Link, cells: CellFacts) -> Bool {
-  area = Area.of(region, cells.layers.level)
+  area = Area.of(region, cells.layers)
   if area.is_vast() { return true }
   beside_movement = cells.moving.without(cells.near_known_seams).grown(1).intersection(area.mask)
   is_outlined = regions_of(beside_movement).any(side => 3 * side.height() >= 2 * region.height())

@@ -26,12 +26,11 @@ fn board_in(regions: [Region], cells: CellFacts, is_accepted: fn(RegionFacts) ->
 }
 
 fn large_areas(regions: [Region], cells: CellFacts) -> List<Area> {
-  level = cells.layers.level
   var areas = List<Area>()
   for region in regions {
     // Most are far too small, even with 7 by 7 cells for each of theirs.
-    if 20 * 49 * region.size() < level.width * level.height { continue }
-    area = Area.of(region, level)
+    if 20 * 49 * region.size() < cells.layers.extent.cell_count() { continue }
+    area = Area.of(region, cells.layers)
     if area.is_large(cells) { areas.push(area) }
   }
 
@@ -39,23 +38,26 @@ fn large_areas(regions: [Region], cells: CellFacts) -> List<Area> {
 }
 
 // A region's cells. `light` is the sum of their levels.
-data Area { mask: Mask, size: Int, light: Int }
+data Area { mask: Mask, size: Int, light: Int, extent: Extent }
 
-fn Area.of(region: Region, level: Grid) -> Area {
+fn Area.of(region: Region, layers: Layers) -> Area {
+  level = layers.level
   var mask = Mask.empty(level.width, level.height)
   region.paint(edit mask)
-  Area { mask, size: region.size(), light: region.total(level) }
+  Area { mask, size: region.size(), light: region.total(level), extent: layers.extent }
 }
 
 fn Area.mean_level(self) -> Int { @light / @size }
 
-fn Area.is_a_20th(self) -> Bool { 20 * @size >= @mask.width * @mask.height }
+fn Area.is_a_20th(self) -> Bool { 20 * @size >= @extent.cell_count() }
 
-// It's a third of the frame.
-fn Area.is_vast(self) -> Bool { 3 * @size >= @mask.width * @mask.height }
+// It's a third of the board.
+fn Area.is_vast(self) -> Bool { 3 * @size >= @extent.cell_count() }
 
-// It reaches the top quarter of the frame.
-fn Area.is_high(self) -> Bool { 4 * @mask.runs()[0].y < @mask.height }
+// It reaches the top quarter of the board.
+fn Area.is_high(self) -> Bool {
+  4 * @extent.page_rows_of(@mask.runs()).0 < @extent.page_rows()
+}
 
 fn Area.is_mostly(self, cells: Mask) -> Bool { 2 * @mask.intersection(cells).count() > @size }
 
@@ -64,15 +66,15 @@ fn Area.meets(self, cells: Mask) -> Bool { not @mask.intersection(cells).is_empt
 // It has an edge where the board has been seen, and not just beside a seam or a wall. A region's
 // edges are two cells out from it.
 fn Area.has_own_outline(self, cells: CellFacts) -> Bool {
-  not rim_of(@mask.grown(1)).without(cells.near_never_board).is_empty()
+  not @extent.inside(rim_of(@mask.grown(1))).without(cells.near_never_board).is_empty()
 }
 
-// It's a 20th of the frame. A leaf is measured out to its seams, which start up to two and a half
+// It's a 20th of the board. A leaf is measured out to its seams, which start up to two and a half
 // cells away.
 fn Area.is_large(self, cells: CellFacts) -> Bool {
   if @is_a_20th() { return true }
-  frame = @mask.width * @mask.height
-  10 * (@mask.grown(2).count() + @mask.grown(3).count()) >= frame and not @has_own_outline(cells)
+  twice = [2, 3].sum(radius => @extent.inside(@mask.grown(radius)).count())
+  10 * twice >= @extent.cell_count() and not @has_own_outline(cells)
 }
 
 // Three quarters of the writing that's known to be there is in sight.

@@ -2,9 +2,19 @@
 import ./bitmap { cell_size }
 import ./grid { Grid, mask_if }
 import ../outline { Outline }
+import ../perspective { Perspective }
+import ./regions { Region }
 
 // It has masks of the pixels, the items at half size and the cells that have any of the board.
-pub data Extent { pixels: Grid, items: Grid, cells: Grid, outline: Outline }
+pub data Extent {
+  pixels: Grid,
+  items: Grid,
+  cells: Grid,
+  cell_count: Int,
+  // The page's cells, and which of those has the middle of each of the picture's.
+  page: Grid,
+  places: List<Int>,
+}
 
 // A pixel is on the board if no two sides have its center on opposite hands.
 pub fn Extent.of(outline: Outline, width: Size, height: Size) -> Extent {
@@ -22,12 +32,17 @@ pub fn Extent.of(outline: Outline, width: Size, height: Size) -> Extent {
   })
 
   pixels = Grid { width, height, items }
-  Extent {
-    pixels,
-    items: squares_with_any(pixels, 2),
-    cells: squares_with_any(pixels, cell_size),
-    outline,
-  }
+  (cells, perspective) = (squares_with_any(pixels, cell_size), Perspective.of(outline))
+  page =
+    Grid.filled(perspective.width.ceil_div(cell_size), perspective.height.ceil_div(cell_size), 0)
+  places = List.filled_by(cells.items.size, at => {
+    if outline == Outline.of_frame(u16(width), u16(height)) { return at }
+    middle = perspective.on_page(at % cells.width * cell_size + 4, at / cells.width * cell_size + 4)
+    middle.y / cell_size * page.width + middle.x / cell_size
+  })
+
+  cell_count = cells.items.count(item => item > 0)
+  Extent { pixels, items: squares_with_any(pixels, 2), cells, cell_count, page, places }
 }
 
 pub fn Extent.whole(width: Size, height: Size) -> Extent {
@@ -41,4 +56,32 @@ fn squares_with_any(mask: Grid, side: Size) -> Grid {
   }
 
   squares
+}
+
+pub fn Extent.has(self, x: Int, y: Int) -> Bool {
+  0 <= x < @pixels.width and 0 <= y < @pixels.height and @pixels.row(y)[x] > 0
+}
+
+pub fn Extent.letter_size(self) -> Int { max(@pixels.items.count(item => item > 0) / 8000, 8) }
+
+pub fn Extent.shrunk(self, mask: Grid, radius: Size) -> Grid {
+  mask.union(@cells.inverted()).window_min(radius).intersection(@cells)
+}
+
+// The first and the last of the page's rows of cells that the region is in.
+pub fn Extent.page_rows_of(self, region: Region) -> (Int, Int) {
+  var first = @page.height, last = 0
+  for run in region.runs {
+    for place in @places[run.start..run.end] {
+      (first, last) = (min(first, place / @page.width), max(last, place / @page.width))
+    }
+  }
+
+  (first, last)
+}
+
+// A body is at least a third as tall as the board.
+pub fn Extent.is_as_tall_as_a_body(self, region: Region) -> Bool {
+  (first, last) = @page_rows_of(region)
+  3 * (last - first + 1) >= @page.height
 }

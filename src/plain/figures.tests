@@ -1,10 +1,12 @@
 // Follows the large things that hide the board, and works out what else they may be hiding.
+import ./extent { Extent }
 import ./grid { Grid, mask_if }
 import ./bitmap { cell_size }
 import ./regions { Region, regions_of }
 import ./strokes { Pen }
 
 pub type Figures {
+  extent: Extent,
   // For each cell, how many looks in a row it has been hidden for, even by something faint.
   hidden_for: Grid,
   // After this many, it's a poster or a filled shape, and not a person.
@@ -13,9 +15,10 @@ pub type Figures {
   reach: Size,
 }
 
-pub fn Figures.new(columns: Size, rows: Size, pen: Pen, patience: u8) -> Figures {
+pub fn Figures.new(extent: Extent, pen: Pen, patience: u8) -> Figures {
   Figures {
-    hidden_for: Grid.filled(columns, rows, 0),
+    extent,
+    hidden_for: extent.cells.mapped(_ => 0),
     patience,
     reach: (2 * pen).ceil_div(cell_size),
   }
@@ -50,7 +53,7 @@ pub fn Figures.follow(
 
   // A figure is at least 3 cells across, which leaves out a magnet.
   recent = @hidden_for.mapped(looks => mask_if(0 < looks <= @patience))
-  cores = hidden.window_min(1).intersection(recent)
+  cores = @extent.shrunk(hidden, 1).intersection(recent)
 
   leads = marks.combined(hidden, (count, is_hidden) => mask_if(count > 0) | is_hidden)
   var attached = copy cores
@@ -58,22 +61,25 @@ pub fn Figures.follow(
 
   // A head that reaches a seam is taken to go on in front of it, for up to 4 cells.
   over_seams = blocked.intersection(doubtful).intersection(hidden.window_max(4))
-  heads = hidden.union(over_seams).window_min(1).intersection(doubtful)
-  bodiless = heads.without(bodies(doubtful, fittings))
-  Cover { attached, shade: under_heads(bodiless.intersection(recent)), heads: bodiless }
+  heads = @extent.shrunk(hidden.union(over_seams), 1).intersection(doubtful)
+  bodiless = heads.without(bodies(doubtful, fittings, @extent))
+  Cover { attached, shade: under_heads(bodiless.intersection(recent), @extent), heads: bodiless }
 }
 
-// Shoulders reach about a twelfth of the frame's width past the head.
-pub fn under_heads(heads: Grid) -> Grid {
-  extended_down(heads).window_max(heads.width.ceil_div(12))
+// Shoulders reach about a twelfth of the board's width past the head.
+pub fn under_heads(heads: Grid, extent: Extent) -> Grid {
+  var page = copy extent.page
+  for at, place in extent.places { page.items[place] |= heads.items[at] }
+  shade = extended_down(page).window_max(extent.page.width.ceil_div(12))
+  Grid { ..heads, items: extent.places.map(place => shade.items[place]) }.intersection(extent.cells)
 }
 
-// A body is at least a third as tall as the frame, without any of the `fittings` that it touches.
-fn bodies(doubtful: Grid, fittings: Grid) -> Grid {
+// A body is measured without any of the `fittings` that it touches.
+fn bodies(doubtful: Grid, fittings: Grid, extent: Extent) -> Grid {
   var found = Grid.filled(doubtful.width, doubtful.height, 0)
-  for region in regions_of(doubtful.window_min(1)) {
+  for region in regions_of(extent.shrunk(doubtful, 1)) {
     own = Region { runs: region.runs.filter(run => fittings.items[run.start..run.end].has(0)) }
-    if own.size() > 0 and 3 * own.height(found.width) >= found.height { region.paint(edit found) }
+    if own.size() > 0 and extent.is_as_tall_as_a_body(own) { region.paint(edit found) }
   }
 
   found

@@ -1,10 +1,12 @@
 // Keeps writing covered if it has been out of sight for as long as a thing near it has been there.
 import ./bitmap { Bitmap }
+import ./extent { Extent }
 import ./figures { under_heads }
 import ./grid { Grid, mask_if }
 import ./regions { regions_of }
 
 pub type Hiding {
+  extent: Extent,
   gone: Bitmap? = none,
   // For each cell, how many looks in a row it has had writing missing, been hidden, or had an edge.
   missing_for: List<Int>,
@@ -17,9 +19,11 @@ pub type Hiding {
   pub readonly screens: Grid,
 }
 
-pub fn Hiding.new(columns: Size, rows: Size) -> Hiding {
+pub fn Hiding.new(extent: Extent) -> Hiding {
+  (columns, rows) = (extent.cells.width, extent.cells.height)
   (zeros, empty) = (List.filled(columns * rows, 0), Grid.filled(columns, rows, 0))
   Hiding {
+    extent,
     missing_for: zeros,
     hidden_for: zeros,
     outlined_for: zeros,
@@ -68,7 +72,7 @@ pub fn Hiding.follow(edit self, ink: Bitmap, faint: Bitmap, settled: Grid, thing
   count_look(edit @outlined_for, things.outlines, things.doubtful.window_max(2))
 
   all_heads = things.heads.union(@heads.intersection(things.hidden))
-  (behind_heads, suspects, heads) = @blame(all_heads, things, cells => under_heads(cells))
+  (behind_heads, suspects, heads) = @blame(all_heads, things, cells => under_heads(cells, @extent))
   (behind_stripes, _, stripes) = @blame(things.stripes, things, cells => cells.window_max(2))
   (behind_pale, _, pale) =
     @blame(things.doubtful.without(things.hidden), things, cells => copy cells)
@@ -76,7 +80,7 @@ pub fn Hiding.follow(edit self, ink: Bitmap, faint: Bitmap, settled: Grid, thing
   @screens = pale.intersection(things.fixtures)
   behind = behind_heads.union(behind_stripes).union(behind_pale.intersection(@screens))
 
-  by_shirts = under_heads(@heads).union(stripes.window_max(2)).union(@screens)
+  by_shirts = under_heads(@heads, @extent).union(stripes.window_max(2)).union(@screens)
   deep = cells_of(gone.without(faint.around(4)))
   var slivers = Grid.filled(behind.width, behind.height, 0)
   for patch in regions_of(
@@ -91,7 +95,8 @@ pub fn Hiding.follow(edit self, ink: Bitmap, faint: Bitmap, settled: Grid, thing
     if signs.count(sign => sign) >= 2 { patch.paint(edit slivers) }
   }
 
-  @slivers = slivers.intersection(by_shirts.union(under_heads(all_heads).without(plainly_gone)))
+  @slivers =
+    slivers.intersection(by_shirts.union(under_heads(all_heads, @extent).without(plainly_gone)))
   behind.union(@slivers)
 }
 

@@ -39,7 +39,8 @@ pub type Lesson {
   notebook: Notebook,
 }
 
-pub fn Lesson.new(width: Size, height: Size, settings: Settings) -> Lesson {
+pub fn Lesson.new(extent: Extent, settings: Settings) -> Lesson {
+  (width, height) = (extent.pixels.width, extent.pixels.height)
   settling_frames = max(settings.rate.frames_in(settings.settling_time), 1)
   frames_per_look = settling_frames.ceil_div(most_looks)
 
@@ -49,15 +50,15 @@ pub fn Lesson.new(width: Size, height: Size, settings: Settings) -> Lesson {
   Lesson {
     width,
     height,
-    extent: Extent.whole(width, height),
+    extent,
     pen: settings.pen,
     frames_per_look,
     dark: Bitmap.empty(width, height),
     traces: Traces.new(width, height, looks),
-    viewer: Viewer.new(width, height, settings.pen, looks, u8(patience * looks)),
+    viewer: Viewer.new(extent, settings.pen, looks, u8(patience * looks)),
     window: Window.new(looks),
-    remnants: Remnants.new(width, height, settings.pen),
-    notebook: Notebook.new(width, height, settings.pen, settings.substantial, pause_frames),
+    remnants: Remnants.new(extent, settings.pen),
+    notebook: Notebook.new(extent, settings.pen, settings.substantial, pause_frames),
   }
 }
 

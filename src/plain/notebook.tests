@@ -1,7 +1,8 @@
 // Keeps the picture of the board, and decides when it becomes a page.
 import ./bitmap { Bitmap }
+import ./extent { Extent }
 import ./places { Places }
-import ./strokes { Pen, letter_size, letter_span }
+import ./strokes { Pen, letter_span }
 
 pub type Percent = Int where 1 <= it <= 100
 
@@ -56,14 +57,13 @@ pub type Notebook {
 }
 
 pub fn Notebook.new(
-  width: Size,
-  height: Size,
+  extent: Extent,
   pen: Pen,
   substantial: Percent,
   pause_frames: Size,
 ) -> Notebook {
-  blank = Bitmap.empty(width, height)
-  letter = letter_size(width, height)
+  blank = Bitmap.empty(extent.pixels.width, extent.pixels.height)
+  letter = extent.letter_size()
   Notebook {
     ink: blank,
     saved: blank,
@@ -73,7 +73,7 @@ pub fn Notebook.new(
     once_bare: blank,
     faded: blank,
     remnants: blank,
-    places: Places.new(width, height, pen),
+    places: Places.new(extent, pen),
     pen,
     letter,
     substantial,

@@ -1,6 +1,7 @@
 // Remembers where corrections were made, since a run of answers may follow there.
 import ./bitmap { Bitmap }
-import ./strokes { Pen, letter_size }
+import ./extent { Extent }
+import ./strokes { Pen }
 
 // A correction of less than a letter's worth may be just the first part of an answer. `rest` is the
 // ink that it left beside it.
@@ -16,9 +17,9 @@ pub type Places {
   letter: Int,
 }
 
-pub fn Places.new(width: Size, height: Size, pen: Pen) -> Places {
-  blank = Bitmap.empty(width, height)
-  Places { marked: blank, answers: blank, pen, letter: letter_size(width, height) }
+pub fn Places.new(extent: Extent, pen: Pen) -> Places {
+  blank = Bitmap.empty(extent.pixels.width, extent.pixels.height)
+  Places { marked: blank, answers: blank, pen, letter: extent.letter_size() }
 }
 
 // Takes what a correction left bare, all that it took out of the picture, and the ink that it left.

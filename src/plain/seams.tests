@@ -1,9 +1,11 @@
 // Follows what has divided the board from the start, a cell at a time.
 import ./bitmap { Bitmap }
+import ./extent { Extent }
 import ./grid { Grid, mask_if }
 import ./regions { Region }
 
 pub type Seams {
+  extent: Extent,
   // A mask of where the board has never been seen.
   cells: Grid,
   // A mask of where there has only ever been a thick line.
@@ -19,12 +21,13 @@ pub type Seams {
   steps: [Grid; 2],
 }
 
-pub fn Seams.new(columns: Size, rows: Size, pen: Size, patience: u8) -> Seams {
-  unknown = Grid.filled(columns, rows, 0)
+pub fn Seams.new(extent: Extent, pen: Size, patience: u8) -> Seams {
+  unknown = extent.cells.mapped(_ => 0)
   Seams {
-    cells: Grid.filled(columns, rows, 255),
-    lines: Grid.filled(columns, rows, 255),
-    solid: Grid.filled(columns, rows, 255),
+    extent,
+    cells: extent.cells,
+    lines: extent.cells,
+    solid: extent.cells,
     standing: unknown,
     patience,
     pen,
@@ -34,7 +37,9 @@ pub fn Seams.new(columns: Size, rows: Size, pen: Size, patience: u8) -> Seams {
 
 pub fn Seams.known(self) -> Grid { @standing.mapped(looks => mask_if(looks > 0)) }
 
-pub fn Seams.doubt(edit self, cells: Grid) { @cells = @cells.union(cells) }
+pub fn Seams.doubt(edit self, cells: Grid) {
+  @cells = @cells.union(cells).intersection(@extent.cells)
+}
 
 // `path` has the positions of its cells, with the open one at each end.
 pub data Crossing { path: List<Int>, way: Int, step: Int, usual_step: Int, is_direct: Bool }
@@ -166,7 +171,7 @@ pub fn Seams.follow(edit self, board: Grid, lines: Grid, links: [Link]) -> Grid 
 
   @looks = min(@looks + 1, @patience)
   seams = between.intersection(@cells).without(board.window_max(1))
-  gone = board.window_min(1).without(lines).without(@gaps(board.window_max(1)))
+  gone = @extent.shrunk(board, 1).without(lines).without(@gaps(board.window_max(1)))
   for cell in 0..board.items.size {
     change = if between.items[cell] > 0 { 1 } else if gone.items[cell] > 0 { -1 } else { 0 }
     @standing.items[cell] = u8((change + @standing.items[cell]).clamp(0, @looks))

@@ -95,8 +95,5 @@ fn mark_below(row: [u8], limits: [u8], edit bits: [u8]) {
   }
 }
 
-// About as many pixels as one small letter has. Less than this is too little to act on.
-pub fn letter_size(width: Size, height: Size) -> Int { max(width * height / 8000, 8) }
-
 // About as many pixels as a large letter is high, or a short number is long.
 pub fn letter_span(pen: Pen) -> Size { 4 * pen }

@@ -1,10 +1,11 @@
 // Finds the surfaces that are seen to be written on, a cell at a time.
 import ./bitmap { Bitmap, cell_size }
+import ./extent { Extent }
 import ./figures { under_heads }
 import ./grid { Grid, mask_if }
 import ./levels { Levels }
 import ./regions { regions_of }
-import ./strokes { Layers, letter_size }
+import ./strokes { Layers }
 
 // `standing` is the looks that it has been in view for, less those that it hasn't.
 data Surface { level: Int = 0, standing: Int = 0 }
@@ -24,7 +25,8 @@ pub type Surfaces {
   patience: Int,
 }
 
-pub fn Surfaces.new(width: Size, height: Size, settling: Int, patience: Int) -> Surfaces {
+pub fn Surfaces.new(extent: Extent, settling: Int, patience: Int) -> Surfaces {
+  (width, height) = (extent.pixels.width, extent.pixels.height)
   cells = List.filled(width.ceil_div(cell_size) * height.ceil_div(cell_size), Surface {})
   blank = Bitmap.empty(width, height)
   dimmed_to = Grid.filled(width.ceil_div(cell_size), height.ceil_div(cell_size), 0)
@@ -33,7 +35,7 @@ pub fn Surfaces.new(width: Size, height: Size, settling: Int, patience: Int) -> 
     first_marks: blank,
     last_marks: blank,
     dimmed_to,
-    letter: letter_size(width, height),
+    letter: extent.letter_size(),
     settling,
     patience,
   }
@@ -50,7 +52,7 @@ pub fn Surfaces.follow(
   dark = layers.dark
   var young = Grid.filled(level.width, level.height, 0), same = copy young, unchanged = 0
   for i, surface in @cells { unchanged += Int(surface.is_like(level.items[i])) }
-  is_relit = 2 * unchanged < @cells.size
+  is_relit = 2 * unchanged < layers.extent.cell_count
   was_dimmed = @dimmed_to.mapped(was => mask_if(was > 0))
   @dimmed_to = level
     .mapped(now => max(now, 1))
@@ -89,12 +91,12 @@ pub fn shirts_below(dimmed: Grid, layers: Layers) -> Grid {
   var heads = Grid.filled(dimmed.width, dimmed.height, 0)
   for region in regions_of(dimmed) {
     outlined = region.runs.count(run => not merging.items[run.start..run.end].has(255))
-    if 2 * outlined > region.runs.size and 3 * region.height(dimmed.width) < dimmed.height {
+    if 2 * outlined > region.runs.size and not layers.extent.is_as_tall_as_a_body(region) {
       region.paint(edit heads)
     }
   }
 
-  under_heads(heads)
+  under_heads(heads, layers.extent)
 }
 
 fn Surfaces.forget_wiped_marks(edit self, open: Grid) {

@@ -5,13 +5,14 @@
 // mistake. To accept an erasure, faint edges count too, since they may be someone in white. The
 // regions on the two sides of a seam are then judged as one.
 import ./bitmap { Bitmap, cell_size }
+import ./extent { Extent }
 import ./figures { Figures }
 import ./grid { Grid, mask_if }
 import ./hiding { Hiding, Things }
 import ./levels { Levels }
 import ./regions { Region, regions_of }
 import ./seams { Link, Seams, links_between, margins }
-import ./strokes { Layers, Pen, letter_size }
+import ./strokes { Layers, Pen }
 import ./surfaces { Surfaces, shirts_below }
 
 // What one frame shows for certain. A pixel that's covered is in none of these.
@@ -26,6 +27,7 @@ pub data Sight {
 }
 
 pub type Viewer {
+  extent: Extent,
   // The brightness of each cell when it was last seen to be board, or 0 if it never has been.
   remembered: Grid,
   // The cells that were far brighter in the last frame than they were remembered. What was taken
@@ -48,9 +50,11 @@ pub type Viewer {
 }
 
 // Whatever hides a cell for more than `patience` looks is taken for a fixture.
-pub fn Viewer.new(width: Size, height: Size, pen: Pen, settling: Int, patience: u8) -> Viewer {
+pub fn Viewer.new(extent: Extent, pen: Pen, settling: Int, patience: u8) -> Viewer {
+  (width, height) = (extent.pixels.width, extent.pixels.height)
   (columns, rows) = (width.ceil_div(cell_size), height.ceil_div(cell_size))
   Viewer {
+    extent,
     remembered: Grid.filled(columns, rows, 0),
     uncovered: Grid.filled(columns, rows, 0),
     last_marks: Bitmap.empty(width, height),
@@ -58,12 +62,12 @@ pub fn Viewer.new(width: Size, height: Size, pen: Pen, settling: Int, patience: 
     last_view: (Grid.filled(columns, rows, 0), Grid.filled(columns, rows, 0)),
     dim_things: Grid.filled(columns, rows, 0),
     pale_shirts: Grid.filled(columns, rows, 0),
-    figures: Figures.new(columns, rows, pen, patience),
-    hiding: Hiding.new(columns, rows),
-    seams: Seams.new(columns, rows, pen, patience),
-    surfaces: Surfaces.new(width, height, settling, patience),
+    figures: Figures.new(extent, pen, patience),
+    hiding: Hiding.new(extent),
+    seams: Seams.new(extent, pen, patience),
+    surfaces: Surfaces.new(extent, settling, patience),
     letter_radius: (2 * pen).ceil_div(cell_size),
-    letter: letter_size(width, height),
+    letter: extent.letter_size(),
   }
 }
 
@@ -99,6 +103,7 @@ pub fn Viewer.look(edit self, layers: Layers, ink: Bitmap) -> Sight {
   board = board_in(regions_of(open), cells, facts => facts.accepts_writing(@letter))
     .union(sure_regions.intersection(cells.spanning))
     .window_max(1)
+    .intersection(@extent.cells)
 
   seams = @seams.follow(sure_regions, cells.lines, links)
   @remembered = @remembered.without(seams.without(board).without(@patterned(cells.marks)))
@@ -131,7 +136,7 @@ pub fn Viewer.look(edit self, layers: Layers, ink: Bitmap) -> Sight {
   new_marks = layers.dark.without(ink).intersection(Bitmap.of_cells(clear, ink.height))
   shade = cover.shade.union(behind).without(@place_of(new_marks)).union(clothes.window_max(2))
   seen = sure_board.intersection(clear).without(shade)
-  flat = plain.steep().window_max(1).mapped(is_near => ~is_near).window_max(1)
+  flat = @extent.cells.without(plain.steep().window_max(1)).window_max(1)
   (seams_in_view, level_margins) = margins(links, sure_regions, flat)
   surely_clear = sure_board.union(level_margins).union(screens).intersection(clear).without(shade)
   brighter =
@@ -219,9 +224,7 @@ fn Viewer.near_movement(self, near_marks: Bitmap, ink: Bitmap) -> Grid {
 
 // Handwriting has gaps, so a wide patch in which every cell is a third dark is someone's clothes.
 fn Viewer.patterned(self, marks: Grid) -> Grid {
-  marks
-    .mapped(count => mask_if(count > 21))
-    .window_min(@letter_radius)
+  @extent.shrunk(marks.mapped(count => mask_if(count > 21)), @letter_radius)
     .window_max(@letter_radius + 1)
 }
 
@@ -233,6 +236,7 @@ fn Viewer.place_of(self, new_marks: Bitmap) -> Grid {
 
 // A number for each cell, which is added up to judge a region.
 data CellFacts {
+  extent: Extent,
   level: Grid,
   remembered_level: Grid,
   familiar: Grid,  // 1 if the level is within a 24th of the remembered one.
@@ -254,6 +258,7 @@ data CellFacts {
 
 fn Viewer.cell_facts(self, layers: Layers, level: Grid, moving: Grid, ink: Bitmap) -> CellFacts {
   CellFacts {
+    extent: layers.extent,
     level,
     remembered_level: @remembered,
     familiar: level.combined(@remembered, (now, was) => {
@@ -268,7 +273,10 @@ fn Viewer.cell_facts(self, layers: Layers, level: Grid, moving: Grid, ink: Bitma
     gains: @surfaces.gains(level, layers, ink),
     lines: layers.faint.count_by_cell().mapped(count => mask_if(count > 21)).window_max(1),
     known_seams: @seams.known(),
-    near_never_board: @remembered.mapped(was => mask_if(was == 0)).window_max(1),
+    near_never_board: @remembered
+      .mapped(was => mask_if(was == 0))
+      .intersection(@extent.cells)
+      .window_max(1),
     beside_own_movement: moving.without(@seams.known().window_max(1)).window_max(1),
     spanning: Grid.filled(level.width, level.height, 0),
     out_of_step: Grid.filled(level.width, level.height, 0),
@@ -331,7 +339,10 @@ fn CellFacts.near_marks(self) -> Grid { @marks.mapped(count => mask_if(count > 0
 // The faint outlines that run beside a line. A shadow's edge looks the same, and one that stays
 // mustn't keep wiped writing for good. So the light there has to have changed lately.
 fn split_outlines(smooth: Levels, cells: CellFacts) -> Grid {
-  near_change = cells.familiar.mapped(familiar => mask_if(familiar == 0)).window_max(1)
+  near_change = cells.familiar
+    .mapped(familiar => mask_if(familiar == 0))
+    .intersection(cells.extent.cells)
+    .window_max(1)
   smooth.split_edges()
     .intersection(cells.near_marks())
     .intersection(near_change)
@@ -367,15 +378,21 @@ fn mask_of(region: Region, cells: CellFacts) -> Grid {
 }
 
 fn has_own_outline(mask: Grid, cells: CellFacts) -> Bool {
-  mask.window_max(2).without(mask.window_max(1)).without(cells.near_never_board).items.has(255)
+  mask.window_max(2)
+    .intersection(cells.extent.cells)
+    .without(mask.window_max(1))
+    .without(cells.near_never_board).items
+    .has(255)
 }
 
 // A leaf is measured out to its seams.
 fn is_large(region: Region, cells: CellFacts) -> Bool {
   mask = mask_of(region, cells)
   radii = if has_own_outline(mask, cells) { [0, 0] } else { [2, 3] }
-  twice = radii.sum(radius => mask.window_max(radius).items.count(item => item > 0))
-  20 * twice >= 2 * mask.items.size
+  twice = radii.sum(
+    radius => mask.window_max(radius).intersection(cells.extent.cells).items.count(item => item > 0)
+  )
+  20 * twice >= 2 * cells.extent.cell_count
 }
 
 fn mean_level(region: Region, cells: CellFacts) -> Int { region.total(cells.level) / region.size() }
@@ -388,12 +405,14 @@ fn lit_level(region: Region, cells: CellFacts) -> Int {
   lit.sum(now => Int(now)) / lit.size
 }
 
-fn is_vast(region: Region, cells: CellFacts) -> Bool { 3 * region.size() >= cells.level.items.size }
+fn is_vast(region: Region, cells: CellFacts) -> Bool {
+  3 * region.size() >= cells.extent.cell_count
+}
 
 data RegionFacts {
   is_lit: Bool,       // It isn't nearly black, as in a fade or with the lights off.
   is_bright: Bool,    // It's about as bright as the board seems to be.
-  is_vast: Bool,      // It's a third of the frame.
+  is_vast: Bool,      // It's a third of the board.
   is_high: Bool,      // It reaches the top quarter.
   is_alone: Bool,     // It's three quarters of all the large regions.
   is_fixed: Bool,     // Most of it has been hidden for too long for it to be a person.
@@ -428,7 +447,7 @@ fn RegionFacts.of(
     is_lit: light >= 40 * size,
     is_bright: 4 * light >= 3 * usual_level * size,
     is_vast: is_vast(region, cells),
-    is_high: mask.items[..mask.height.ceil_div(4) * mask.width].has(255),
+    is_high: 4 * cells.extent.page_rows_of(region).0 < cells.extent.page.height,
     is_alone: 4 * size >= 3 * open_size,
     is_fixed: 2 * region.total(cells.fixtures) > 255 * size,
     is_familiar: 2 * region.total(cells.familiar) > size,
@@ -436,7 +455,7 @@ fn RegionFacts.of(
     is_shaded: 2 * region.total(dimmer) > size,
     touches_movement: region.total(cells.beside_movement) > 0,
     has_own_outline: has_own_outline(mask, cells),
-    is_small_and_in_a_seam: 20 * size < mask.items.size
+    is_small_and_in_a_seam: 20 * size < cells.extent.cell_count
       and 2 * region.total(cells.known_seams) > 255 * size,
     spans_a_seam: region.total(cells.spanning) > 0,
     is_out_of_step: region.total(cells.out_of_step) > 0,

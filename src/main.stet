@@ -1,13 +1,16 @@
-// board-notes [FILE] --out FOLDER
+// board-notes [FILE] [--board CORNERS] --out FOLDER
 import cli
 import io
 import sockets
 import system
 import tasks
+import ./cutting { upright }
 import ./folder { Folder, HasPages }
 import ./frames { Frames }
 import ./lesson { Settings }
-import ./notebook { Percent }
+import ./notebook { Page, Percent }
+import ./outline { Choice, Outline }
+import ./perspective { Perspective }
 import ./pipeline { Failure, reading }
 import ./rate { Rate, Span }
 import ./strokes { Pen, usual_pen }
@@ -18,16 +21,18 @@ claim never uses files except [files.read, io.make_folders, io.lock, io.save_new
 // Turns frames of a filmed whiteboard into a few clean pages, without the teacher.
 data Options {
   file: cli.FileOrDash?,  // a Y4M video, or binary PGM or PPM frames (default: standard input)
-  out: cli.File,          // the folder for the pages
-  fps: Rate?,             // frames in each second (default: the video's own, or else 1)
-  settle: Span = 3s,      // how long a stroke has to stay in view
+  out: cli.File,  // the folder for the pages
+  board: Text?,  // LEFT,TOP,RIGHT,BOTTOM, or X,Y of each corner from the top left (default: all)
+  fps: Rate?,  // frames in each second (default: the video's own, or else 1)
+  settle: Span = 3s,  // how long a stroke has to stay in view
   erasure: Percent = 15,  // how much of the writing has to go for a page to be saved
-  pen: Pen?,              // the widest stroke (default: a 48th of the shorter side, at least 8)
+  pen: Pen?,  // the widest stroke (default: a 48th of the shorter side, at least 8)
 }
 
 Options is cli.Cli {
   file as "FILE",
   out as "-o --out FOLDER",
+  board as "--board CORNERS",
   fps as "--fps RATE",
   settle as "--settle TIME",
   erasure as "--erasure PERCENT",
@@ -43,19 +48,43 @@ fn saving<T>(save: fn() -> T fails HasPages | io.Error) -> T fails Failure {
   }
 }
 
-fn run(options: Options) {
+// Reads the recording's header, unless the corners are wrong for any frame.
+fn open(options: Options) -> (Frames, Outline) {
+  choice = if options.board is some(text) {
+    Choice.read(text) catch flaw { fail Failure.bad_board(flaw.message) }
+  } else {
+    Choice.whole_frame
+  }
+
   frames = reading(1, () => Frames.open(options.file?.path()))
   (width, height) = (frames.format.width, frames.format.height)
+  board = choice.in_frame(width, height)
+    else fail Failure.bad_board("a corner is outside the frame, which is {width}x{height}")
+  (frames, board)
+}
+
+// `board` is where that is in the lesson's pictures.
+fn straightened(page: Page, board: Outline) -> Page {
+  (width, height) = board.reach()
+  if board == Outline.of_frame(width, height) { return page }
+  perspective = Perspective.of(board)
+  writing = perspective.straightened(page.writing)
+  Page { ..page, writing, corrected: perspective.straightened(page.corrected).without(writing) }
+}
+
+fn run(options: Options) {
+  (frames, board) = open(options)
+  (width, height) = (u16(board.page_width()), u16(board.page_height()))
   rate = options.fps else frames.format.rate else Rate { frames: 1, seconds: 1 }
   pen = options.pen else usual_pen(width, height)
   settings = Settings { rate, settling_time: options.settle, substantial: options.erasure, pen }
   out = options.out.path()
-  pipeline.follow<Folder>(frames, settings, (edit folder, take news) => {
+  pipeline.follow<Folder>(frames, board, settings, (edit folder, take news) => {
     match news {
       :began => folder = saving(() => Folder.claim_empty(out))
       :page(page) | :last_page(page) => {
         edit claimed = folder else panic("a recording begins before its first page")
-        saving(() => claimed.add(page, width, rate))
+        saving(() => claimed.add(straightened(page, upright(board)), width, rate))
         if news is :last_page(_) and page.is_blank() {
           Log.line("board-notes: no writing was found")
         }
@@ -75,6 +104,7 @@ fn run_and_report(options: Options) -> u8 {
       // A signal breaks the recording off, and may also have stopped the program that wrote it.
       :bad_input(_) | :cannot_read(_) if tasks.is_canceled() => 0
       :bad_input(message) => report_error(1, message)
+      :bad_board(message) => report_error(2, "--board: {message}")
       :cannot_read(message) => report_error(2, message)
       :cannot_save(message) => report_error(3, message)
     }

@@ -5,13 +5,15 @@ import cores
 import io
 import queue { Queue, Request, Response }
 import tasks
+import ./cutting { Cutter, upright }
 import ./extent { Extent }
 import ./frames { Format, Frames, Problem }
 import ./lesson { Lesson, Settings }
 import ./notebook { Page }
-import ./strokes { Layers, Separator }
+import ./outline { Outline }
+import ./strokes { Layers, Pen, Separator }
 
-pub type Failure = bad_input(Text) | cannot_read(Text) | cannot_save(Text)
+pub type Failure = bad_board(Text) | bad_input(Text) | cannot_read(Text) | cannot_save(Text)
 
 // `frame` counts from 1.
 pub fn reading<T>(frame: Int, read: fn() -> T fails Problem | io.Error) -> T fails Failure {
@@ -36,7 +38,13 @@ pub type News =
   | last_page(Page)
   | damage(Failure)
 
-type Source { frames: Frames, settings: Settings, count: Size = 0, is_between_frames: Bool = false }
+type Source {
+  frames: Frames,
+  board: Outline,
+  settings: Settings,
+  count: Size = 0,
+  is_between_frames: Bool = false,
+}
 
 // `spare_band` gives a list to read into. A frame that isn't looked at has no pieces.
 fn Source.next(edit self, spare_band: fn() -> List<u8>) -> Piece {
@@ -78,20 +86,35 @@ fn Source.step(edit self, spare_band: fn() -> List<u8>) -> Piece? {
 }
 
 // A frame's layers are held back until the rest of it has been read.
-type Splitter { format: Format, separator: Separator, layers: Layers? = none }
+type Splitter {
+  format: Format,
+  board: Outline,
+  pen: Pen,
+  // There's none if the board is the whole frame, as it is.
+  cutter: Cutter?,
+  // There's none until it has rows, so a header alone can't cost a board's memory.
+  separator: Separator? = none,
+  layers: Layers? = none,
+}
 
-fn Splitter.new(format: Format, settings: Settings) -> Splitter {
-  Splitter {
-    format,
-    separator: Separator.new(Extent.whole(format.width, format.height), settings.pen),
-  }
+fn Splitter.new(format: Format, board: Outline, pen: Pen) -> Splitter {
+  is_whole = board == Outline.of_frame(format.width, format.height)
+  cutter = if is_whole { none } else { Cutter.new(board, format.width, format.height) }
+  Splitter { format, board, pen, cutter }
+}
+
+fn Splitter.add_rows(edit self, pixels: [u8]) -> Layers? {
+  if edit @cutter is some(cutter) and not cutter.add_rows(pixels) { return none }
+  if @separator is none { @separator = Separator.new(Extent.of(upright(@board)), @pen) }
+  edit separator = @separator else panic("it has just been made")
+  separator.add_rows(if @cutter is some(cutter) { cutter.picture[..] } else { pixels })
 }
 
 fn Splitter.add(edit self, take piece: Piece, give_back: fn(take List<u8>)) -> Look? {
   match take piece {
     :band(band) => {
       format = copy @format
-      @layers = format.with_pixels(band, pixels => @separator.add_rows(pixels))
+      @layers = format.with_pixels(band, pixels => @add_rows(pixels))
       give_back(band)
       none
     }
@@ -134,16 +157,17 @@ fn Follower.add<E>(edit self, look: Look, tell: fn(take News) fails E) {
 // whole frame that has been read is still followed, and the last page is handed over.
 pub fn follow<S: Owned>(
   take frames: Frames,
+  board: Outline,
   settings: Settings,
   handle: concurrent fn(edit S?, take News) fails Failure,
 ) {
-  source = Source { frames, settings }
+  source = Source { frames, board, settings }
   if cores.count() > 1 { follow_on_threads(source, handle) } else { follow_in_turn(source, handle) }
 }
 
 fn follow_in_turn<S: Owned>(take source: Source, handle: fn(edit S?, take News) fails Failure) {
-  (format, settings) = (copy source.frames.format, copy source.settings)
-  var splitter = Splitter.new(format, settings), follower = Follower { settings }
+  (format, board, settings) = (copy source.frames.format, copy source.board, copy source.settings)
+  var splitter = Splitter.new(format, board, settings.pen), follower = Follower { settings }
   var spare = List<u8>(), state: S? = none, has_ended = false
   while not has_ended {
     piece = source.next(() => replace(edit spare, []))
@@ -186,7 +210,7 @@ fn follow_on_threads<S: Owned>(
   take source: Source,
   handle: concurrent fn(edit S?, take News) fails Failure,
 ) {
-  (format, settings) = (copy source.frames.format, copy source.settings)
+  (format, board, settings) = (copy source.frames.format, copy source.board, copy source.settings)
   with Sources = Queue<Source>.new(1),
       Spares = Queue<List<u8>>.new(most_bands),
       Pieces = Queue<Piece>.new(most_pieces),
@@ -198,7 +222,7 @@ fn follow_on_threads<S: Owned>(
     cores.each(4, stage => match stage {
       0 => tasks.uncanceled(forever, () => hand_over_news(handle))
       1 => read_pieces()
-      2 => tasks.uncanceled(forever, () => split_pieces(Splitter.new(format, settings)))
+      2 => tasks.uncanceled(forever, () => split_pieces(Splitter.new(format, board, settings.pen)))
       else => tasks.uncanceled(forever, () => follow_looks(Follower { settings }))
     })
   }

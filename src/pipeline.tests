@@ -32,6 +32,7 @@ fn listen(has_threads: Bool, last_frame: Int = -1) {
   (width, height) = (Int(frames.format.width), Int(frames.format.height))
   rate = Rate { frames: 1, seconds: 1 }
   source = Source {
+    board: Outline.of_frame(frames.format.width, frames.format.height),
     frames,
     settings: Settings { rate, settling_time: 1s, substantial: 15, pen: 8 },
   }
@@ -100,7 +101,7 @@ test "a stroke that lasts a settling time is kept at any rate, wherever the film
     + List.filled(after, blank)
   with Stdin = FakeStdin.new(shown.flatten() + blank[..if is_cut_short { 99 } else { 0 }]) {
     settings = Settings { rate, settling_time: 1s, substantial: 15, pen: 8 }
-    source = Source { frames: Frames.open(none), settings }
+    source = Source { frames: Frames.open(none), board: Outline.of_frame(32, 16), settings }
     if has_threads {
       follow_on_threads<Int>(source, (edit _, take item) => note_writing(item))
     } else {

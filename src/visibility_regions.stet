@@ -73,7 +73,7 @@ fn Area.has_own_outline(self, cells: CellFacts) -> Bool {
 // cells away.
 fn Area.is_large(self, cells: CellFacts) -> Bool {
   if @is_a_20th() { return true }
-  twice = [2, 3].sum(radius => @extent.inside(@mask.grown(radius)).count())
+  twice = @extent.inside(@mask.grown(2)).count() + @extent.inside(@mask.grown(3)).count()
   10 * twice >= @extent.cell_count() and not @has_own_outline(cells)
 }
 

@@ -1,4 +1,4 @@
-// board-notes [FILE] [--board CORNERS] --out FOLDER
+// board-notes [FILE] [--board CORNERS] (--out FOLDER | --preview FILE)
 import cli
 import io
 import sockets
@@ -12,6 +12,7 @@ import ./notebook { Page, Percent }
 import ./outline { Choice, Outline }
 import ./perspective { Perspective }
 import ./pipeline { Failure, reading }
+import ./preview { preview_of }
 import ./rate { Rate, Span }
 import ./strokes { Pen, usual_pen }
 
@@ -21,17 +22,19 @@ claim never uses files except [files.read, io.make_folders, io.lock, io.save_new
 // Turns frames of a filmed whiteboard into a few clean pages, without the teacher.
 data Options {
   file: cli.FileOrDash?,  // a Y4M video, or binary PGM or PPM frames (default: standard input)
-  out: cli.File,  // the folder for the pages
-  board: Text?,  // LEFT,TOP,RIGHT,BOTTOM, or X,Y of each corner from the top left (default: all)
-  fps: Rate?,  // frames in each second (default: the video's own, or else 1)
-  settle: Span = 3s,  // how long a stroke has to stay in view
+  out: cli.File?,         // the folder for the pages
+  preview: cli.File?,     // or a PNG file for the first frame, with what's off the board dimmed
+  board: Text?,           // LEFT,TOP,RIGHT,BOTTOM, or four X,Y from the board's top left clockwise
+  fps: Rate?,             // frames in each second (default: the video's own, or else 1)
+  settle: Span = 3s,      // how long a stroke has to stay in view
   erasure: Percent = 15,  // how much of the writing has to go for a page to be saved
-  pen: Pen?,  // the widest stroke (default: a 48th of the shorter side, at least 8)
-}
+  pen: Pen?,              // the widest stroke (default: a 48th of the shorter side, at least 8)
+} where (out is none) != (preview is none), "give either --out or --preview"
 
 Options is cli.Cli {
   file as "FILE",
   out as "-o --out FOLDER",
+  preview as "--preview FILE",
   board as "--board CORNERS",
   fps as "--fps RATE",
   settle as "--settle TIME",
@@ -74,11 +77,24 @@ fn straightened(page: Page, board: Outline) -> Page {
 
 fn run(options: Options) {
   (frames, board) = open(options)
+  if options.out is some(out) {
+    save_pages(frames, board, options, out.path())
+  } else if options.preview is some(file) {
+    save_preview(frames, board, file.path())
+  }
+}
+
+fn save_preview(take frames: Frames, board: Outline, path: Path) {
+  picture = reading(1, () => preview_of(edit frames, board))
+  saving(() => io.save_new(path, picture))
+  Console.print("{board.page_width()}x{board.page_height()}")
+}
+
+fn save_pages(take frames: Frames, board: Outline, options: Options, out: Path) {
   (width, height) = (u16(board.page_width()), u16(board.page_height()))
   rate = options.fps else frames.format.rate else Rate { frames: 1, seconds: 1 }
   pen = options.pen else usual_pen(width, height)
   settings = Settings { rate, settling_time: options.settle, substantial: options.erasure, pen }
-  out = options.out.path()
   pipeline.follow<Folder>(frames, board, settings, (edit folder, take news) => {
     match news {
       :began => folder = saving(() => Folder.claim_empty(out))

@@ -940,3 +940,59 @@ test "a rectangle gives the files of a film that was cut to it and turned" (
 
   expect_same_files(board_option(corners), pgm_of(70, frames), "", pgm_of(width, cut))
 }
+
+fn gray_png(width: u16, pixels: [u8]) -> List<u8> {
+  var picture = png.GrayPicture.new(width, u16(pixels.size / width))
+  for row in pixels.chunks(width) { picture.add_row(row) }
+  picture.finish()
+}
+
+test "a preview dims what's off the board, and prints a page's size" with scenarios {
+  outline = outline_of(at_a_slant)
+  pixels = List.filled_by(144 * 104, i => u8(i % 251))
+  dimmed =
+    List.filled_by(pixels.size, i => pixels[i] / if outline.has(i % 144, i / 144) { 1 } else { 2 })
+  input = concat([pgm_of(144, [pixels]), "junk"])
+  with_tool(() => {
+    expect run_command("--preview look.png --board {at_a_slant}", input: input)
+      == CommandResult { stdout: "109x81\n" }
+    expect read_file_bytes("look.png") == gray_png(144, dimmed)
+    expect run_command("--preview all.png", input: input) == CommandResult { stdout: "144x104\n" }
+    expect read_file_bytes("all.png") == gray_png(144, pixels)
+  })
+}
+
+test "it doesn't wait for a second frame" with scenarios {
+  input = each("P5 1 1 255 z", "P6 1 1 255 ~z~", "YUV4MPEG2 W1 H1\nFRAME\nzuv")
+  with_tool(() => {
+    tool = start_command("--preview look.png")
+    tool.type_bytes(input)
+    expect tool.wait_for_exit(1s) == 0
+    expect read_file_bytes("look.png") == gray_png(1, "z")
+  })
+}
+
+test "it changes nothing if its file exists or can't be saved, or the frame isn't whole"
+    with scenarios {
+  with_tool(() => {
+    write_file("taken", "earlier")
+    for name in ["taken", "missing/look.png"] {
+      ran = run_command("--preview {name}", input: pgm([4]))
+      expect (ran.exit_code, ran.stdout) == (3, "")
+    }
+
+    expect read_file_bytes("taken") == "earlier".bytes
+    expect run_command("--preview look.png", input: pgm([4])[..99])
+      == refused(1, "frame 1: it's cut short")
+    expect read_file_bytes("look.png") is none
+  })
+}
+
+test "either --out or --preview is needed, and not both" with scenarios {
+  options = each("-", "--out pages --preview look.png")
+  with_tool(() => {
+    ran = run_command(options, input: pgm([4]))
+    expect ran.exit_code == 2 and ran.stderr.contains("give either --out or --preview")
+    expect read_file_bytes("look.png") is none
+  })
+}

@@ -1,4 +1,4 @@
-// Writes a picture in black, pale gray and white as a PNG file.
+// Writes PNG files: a page in black, pale gray and white, or a frame in all its grays.
 import crc
 import ./bitmap { Bitmap }
 import ./deflate
@@ -9,11 +9,6 @@ const palette: [u8; 9] = [255, 255, 255, 0, 0, 0, 190, 190, 190]
 // Black wins where a pixel is in both. A picture with no gray takes only one bit for each pixel.
 pub fn encode(width: u16, black: Bitmap, gray: Bitmap) -> List<u8> {
   depth = if gray.is_empty() { 1 } else { 2 }
-  var header = List<u8>()
-  header.put_be32(width)
-  header.put_be32(u32(black.height))
-  header.extend([u8(depth), 3, 0, 0, 0])  // It has a palette, and isn't interlaced.
-
   row_size = (Int(width) * depth).ceil_div(8)
   var rows = deflate.Compressor.new(row_size + 1)
   for y in 0..black.height {
@@ -21,10 +16,41 @@ pub fn encode(width: u16, black: Bitmap, gray: Bitmap) -> List<u8> {
     rows.add(packed_row(black.row(y), gray.row(y), depth)[..row_size])
   }
 
+  file_of(width, u32(black.height), u8(depth), palette[..3 * (depth + 1)], rows.finish())
+}
+
+// It has a byte of brightness for each pixel.
+pub type GrayPicture { width: u16, height: u16, rows: deflate.Compressor }
+
+pub fn GrayPicture.new(width: u16, height: u16) -> GrayPicture {
+  // A match can't reach the row above if that's too far back, and any other distance is as good.
+  GrayPicture {
+    width,
+    height,
+    rows: deflate.Compressor.new(deflate.RowSize.of(Int(width) + 1) else 1),
+  }
+}
+
+pub fn GrayPicture.add_row(edit self, row: [u8]) {
+  @rows.add([0])  // The row has no filter.
+  @rows.add(row)
+}
+
+pub fn GrayPicture.finish(take self) -> List<u8> { file_of(@width, @height, 8, [], @rows.finish()) }
+
+const longest_chunk = 0x7fff_ffff
+
+// With no `colors`, each pixel is its own brightness.
+fn file_of(width: u16, height: u32, depth: u8, colors: [u8], compressed: [u8]) -> List<u8> {
+  var header = List<u8>()
+  header.put_be32(width)
+  header.put_be32(height)
+  header.extend([depth, if colors.is_empty() { 0 } else { 3 }, 0, 0, 0])  // It isn't interlaced.
+
   var file: List<u8> = [0x89, 'P', 'N', 'G', '\r', '\n', 0x1a, '\n']
   add_chunk(edit file, "IHDR", header)
-  add_chunk(edit file, "PLTE", palette[..3 * (depth + 1)])
-  add_chunk(edit file, "IDAT", rows.finish())
+  if not colors.is_empty() { add_chunk(edit file, "PLTE", colors) }
+  for part in compressed.chunks(longest_chunk) { add_chunk(edit file, "IDAT", part) }
   add_chunk(edit file, "IEND", [])
   file
 }

@@ -21,7 +21,7 @@ data Slant {
   outline: Outline,
   cells: Mask,
   cell_count: Size,
-  // The size of the page in cells, and which of those has the middle of each of the picture's.
+  // The size of the page in cells, and which of its pixels has the middle of each of the picture's.
   page_columns: Size,
   page_rows: Size,
   places: List<[u16; 2]>,
@@ -31,16 +31,16 @@ fn Slant.of(outline: Outline) -> Slant {
   (cells, page) = (squares_in(outline, cell_size), Perspective.of(outline))
   places = List.filled_by(cells.width * cells.height, i => {
     middle = page.on_page(cell_size * (i % cells.width) + 4, cell_size * (i / cells.width) + 4)
-    [u16(middle.x / cell_size), u16(middle.y / cell_size)]
+    [u16(middle.x), u16(middle.y)]
   })
 
   (page_columns, page_rows) = (page.width.ceil_div(cell_size), page.height.ceil_div(cell_size))
   Slant { outline, cells, cell_count: cells.count(), page_columns, page_rows, places }
 }
 
-inline fn Slant.place(self, x: Size, y: Size) -> Cell {
-  place = @places[y * @cells.width + x]
-  Cell { x: place[0], y: place[1] }
+inline fn Slant.page_cell(self, cell: Cell) -> Cell {
+  place = @places[cell.y * @cells.width + cell.x]
+  Cell { x: place[0] / cell_size, y: place[1] / cell_size }
 }
 
 pub fn Extent.whole(width: Size, height: Size) -> Extent {
@@ -107,16 +107,19 @@ pub fn Extent.shrunk(self, take cells: Mask, radius: Size) -> Mask {
 // How many rows of cells the page has.
 pub fn Extent.page_rows(self) -> Size { @slant?.page_rows else @rows() }
 
-// The first and the last of those that some runs are in. There has to be one, and they're in order.
+// Returns the first of those that some runs are in, and how many they span. Slanted cells stick out
+// of a shape, so those only count from their middles. There has to be a run, and they're in order.
 pub fn Extent.page_rows_of(self, runs: [Run]) -> (Size, Size) {
-  slant = @slant else return (runs[0].y, runs[runs.size - 1].y)
-  var first = slant.page_rows, last: Size = 0
+  slant = @slant else return (runs[0].y, runs[runs.size - 1].y - runs[0].y + 1)
+  var top = u16.max_value(), bottom: u16 = 0
   for run in runs {
-    (a, b) = (slant.place(run.start, run.y).y, slant.place(run.end - 1, run.y).y)
-    (first, last) = (min(first, min(a, b)), max(last, max(a, b)))
+    for x in [run.start, run.end - 1] {
+      y = slant.places[run.y * slant.cells.width + x][1]
+      (top, bottom) = (min(top, y), max(bottom, y))
+    }
   }
 
-  (first, last)
+  (top / cell_size, Int(bottom - top) / cell_size)
 }
 
 // Adds what's near some of the board's cells, as they are on the page. Down is the board's own
@@ -125,14 +128,15 @@ pub fn Extent.as_on_page(self, take cells: Mask, change: fn(take Mask) -> Mask) 
   slant = @slant else return change(cells)
   if cells.is_empty() { return cells }
   var straight = Mask.empty(slant.page_columns, slant.page_rows)
-  cells.each_cell((_, cell) => straight.add_cell(slant.place(cell.x, cell.y)))
+  cells.each_cell((_, cell) => straight.add_cell(slant.page_cell(cell)))
   changed = change(straight)
   var filmed = Mask.empty(cells.width, cells.height)
   slant.cells.each_cell((_, cell) => {
-    if changed.has(slant.place(cell.x, cell.y)) { filmed.add_cell(cell) }
+    if changed.has(slant.page_cell(cell)) { filmed.add_cell(cell) }
   })
 
-  filmed
+  // The two kinds of cell don't line up, and it's safer to take too many.
+  @inside(filmed.grown(1))
 }
 
 // Keeps the cells that have any of the board.

@@ -84,8 +84,7 @@ pub fn under_heads(take heads: Mask, extent: Extent) -> Mask {
 pub fn beside_stripes(take pattern: Mask) -> Mask { pattern.grown(2) }
 
 pub fn is_as_tall_as_a_body(region: Region, extent: Extent) -> Bool {
-  (first, last) = extent.page_rows_of(region.runs)
-  3 * (last - first + 1) >= extent.page_rows()
+  3 * extent.page_rows_of(region.runs).1 >= extent.page_rows()
 }
 
 // A body is measured without any of the `fittings` that it touches.

@@ -11,9 +11,12 @@ pub data Extent {
   items: Grid,
   cells: Grid,
   cell_count: Int,
+  is_slanted: Bool,
   // The page's cells, and which of those has the middle of each of the picture's.
   page: Grid,
   places: List<Int>,
+  // How many of the page's pixels that middle is from the top.
+  depths: List<Int>,
 }
 
 // A pixel is on the board if no two sides have its center on opposite hands.
@@ -35,14 +38,27 @@ pub fn Extent.of(outline: Outline, width: Size, height: Size) -> Extent {
   (cells, perspective) = (squares_with_any(pixels, cell_size), Perspective.of(outline))
   page =
     Grid.filled(perspective.width.ceil_div(cell_size), perspective.height.ceil_div(cell_size), 0)
-  places = List.filled_by(cells.items.size, at => {
-    if outline == Outline.of_frame(u16(width), u16(height)) { return at }
-    middle = perspective.on_page(at % cells.width * cell_size + 4, at / cells.width * cell_size + 4)
-    middle.y / cell_size * page.width + middle.x / cell_size
+  is_slanted = outline != Outline.of_frame(u16(width), u16(height))
+  middles = List.filled_by(cells.items.size, at => {
+    (x, y) = (at % cells.width * cell_size + 4, at / cells.width * cell_size + 4)
+    if not is_slanted { return (x, y) }
+    middle = perspective.on_page(x, y)
+    (Int(middle.x), Int(middle.y))
   })
 
+  places = middles.map(((x, y)) => y / cell_size * page.width + x / cell_size)
+  depths = middles.map(((_, y)) => y)
   cell_count = cells.items.count(item => item > 0)
-  Extent { pixels, items: squares_with_any(pixels, 2), cells, cell_count, page, places }
+  Extent {
+    pixels,
+    items: squares_with_any(pixels, 2),
+    cells,
+    cell_count,
+    is_slanted,
+    page,
+    places,
+    depths,
+  }
 }
 
 pub fn Extent.whole(width: Size, height: Size) -> Extent {
@@ -68,20 +84,17 @@ pub fn Extent.shrunk(self, mask: Grid, radius: Size) -> Grid {
   mask.union(@cells.inverted()).window_min(radius).intersection(@cells)
 }
 
-// The first and the last of the page's rows of cells that the region is in.
-pub fn Extent.page_rows_of(self, region: Region) -> (Int, Int) {
-  var first = @page.height, last = 0
-  for run in region.runs {
-    for place in @places[run.start..run.end] {
-      (first, last) = (min(first, place / @page.width), max(last, place / @page.width))
-    }
-  }
-
-  (first, last)
+fn Extent.depths_of(self, region: Region) -> List<Int> {
+  region.runs.flat_map(run => copy @depths[run.start..run.end]).sorted()
 }
 
-// A body is at least a third as tall as the board.
+// It reaches the top quarter of the page.
+pub fn Extent.is_high(self, region: Region) -> Bool {
+  4 * (@depths_of(region)[0] / cell_size) < @page.height
+}
+
+// A body is at least a third as tall as the page.
 pub fn Extent.is_as_tall_as_a_body(self, region: Region) -> Bool {
-  (first, last) = @page_rows_of(region)
-  3 * (last - first + 1) >= @page.height
+  depths = @depths_of(region)
+  3 * ((depths[depths.size - 1] - depths[0]) / cell_size + Int(not @is_slanted)) >= @page.height
 }

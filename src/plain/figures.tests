@@ -72,6 +72,8 @@ pub fn under_heads(heads: Grid, extent: Extent) -> Grid {
   for at, place in extent.places { page.items[place] |= heads.items[at] }
   shade = extended_down(page).window_max(extent.page.width.ceil_div(12))
   Grid { ..heads, items: extent.places.map(place => shade.items[place]) }.intersection(extent.cells)
+    .window_max(Int(extent.is_slanted))
+    .intersection(extent.cells)
 }
 
 // A body is measured without any of the `fittings` that it touches.

@@ -447,7 +447,7 @@ fn RegionFacts.of(
     is_lit: light >= 40 * size,
     is_bright: 4 * light >= 3 * usual_level * size,
     is_vast: is_vast(region, cells),
-    is_high: 4 * cells.extent.page_rows_of(region).0 < cells.extent.page.height,
+    is_high: cells.extent.is_high(region),
     is_alone: 4 * size >= 3 * open_size,
     is_fixed: 2 * region.total(cells.fixtures) > 255 * size,
     is_familiar: 2 * region.total(cells.familiar) > size,

@@ -109,6 +109,57 @@ pub fn Bitmap.drawn(cells: Mask, height: Size, has: fn(Int, Int) -> Bool) -> Bit
   })
 }
 
+// Takes a mask that has a bit for each pixel.
+pub fn Bitmap.of_pixels(pixels: Mask) -> Bitmap {
+  claim every pixel: Spot { not pixels.holds(pixel) or result.holds(pixel) }
+
+  (columns, rows) = (pixels.width.ceil_div(cell_size), pixels.height.ceil_div(cell_size))
+  stride = (columns + 63) / 64
+  var built = Builder.new(stride * rows)
+  for i in 0..stride * rows {
+    invariant built.groups.size == i
+    invariant every j in 0..i {
+      every k in 0..64 {
+        is_tile_of(pixels, Spot { x: 64 * (j % stride) + k, y: j / stride }, built.cell(j, k))
+      }
+    }
+
+    built.add_group(0, whole, k => tile_from(pixels, 64 * (i % stride) + k, i / stride))
+  }
+
+  bitmap = built.finish(columns, pixels.height)
+  prove every pixel: Spot {
+    if pixels.holds(pixel) { bitmap.holds(pixel) }
+  } by {
+    spec cell = cell_of(pixel)
+    prove cell.is_inside(columns, rows) and pixel_at(cell, place_of(pixel)) == pixel
+    mask.has_a_word(cell, columns, rows)
+    mask.column_of(cell.y, stride, cell.x / 64)
+    prove cell.word(columns) / stride == cell.y
+    prove is_tile_of(pixels, cell, bitmap.tile_of(cell))
+  }
+
+  bitmap
+}
+
+fn tile_from(pixels: Mask, column: Size, row: Size) -> Tile {
+  claim is_tile_of(pixels, Spot { x: column, y: row }, result)
+  claim never panics
+
+  var tile: Tile = 0
+  for k in 0..64 {
+    invariant every j in 0..64 {
+      has_bit(tile, j) == (j < k and pixels.holds(pixel_at(Spot { x: column, y: row }, j)))
+    }
+
+    (x, y) = (8 * column + k % 8, 8 * row + k / 8)
+    proof mask.has_a_word(Spot { x, y }, pixels.width, pixels.height)
+    if x < pixels.width and y < pixels.height and pixels.has(Cell { x, y }) { tile |= bit(k) }
+  }
+
+  tile
+}
+
 // Takes a tile for each of those cells, in reading order.
 pub simd fn Bitmap.of_tiles(cells: Mask, height: Size, tiles: [Tile]) -> Bitmap {
   var result = Builder.new(cells.words.size), first: Size = 0

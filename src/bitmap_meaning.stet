@@ -71,6 +71,11 @@ spec fn pixel_at(cell: Spot, place: Int) -> Spot {
   Spot { x: 8 * cell.x + place % 8, y: 8 * cell.y + place / 8 }
 }
 
+// `pixels` has a bit for each pixel.
+spec fn is_tile_of(pixels: Mask, cell: Spot, tile: Tile) -> Bool {
+  every k in 0..64 { has_bit(tile, k) == pixels.holds(pixel_at(cell, k)) }
+}
+
 spec fn Bitmap.tile_of(self, cell: Spot) -> Tile {
   if cell.is_inside(@columns, @rows()) { @cell(cell.word(@columns), cell.x % 64) } else { 0 }
 }

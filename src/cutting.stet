@@ -87,11 +87,19 @@ pub fn Cutter.add_rows(edit self, pixels: [u8]) -> Bool {
 }
 
 fn add_row(outline: Outline, cut: Cut, y: Size, row: [u8], edit picture: List<u8>) {
+  require Int(cut.left) + cut.across <= row.size
+  claim picture.size == (old picture).size + cut.across and picture.starts_with(old picture)
+
+  // What's on the board is kept, and nothing else about the row makes any difference.
+  claim every x in Int(cut.left)..Int(cut.left) + cut.across {
+    picture[(old picture).size + x - cut.left] == if outline.holds(x, y) { row[x] } else { white }
+  }
+
   (start, end) = outline.span(y, row.size)
   first = picture.size
   picture.grow_by(cut.across, white)
   if start < end {
-    picture[first + start - cut.left..first + end - cut.left].copy_from(row[start..end])
+    picture[first..][start - cut.left..end - cut.left].copy_from(row[start..end])
   }
 }
 

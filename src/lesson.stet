@@ -146,6 +146,15 @@ pub fn Lesson.look(edit self, frame: Size, filmed: Layers) -> Page? {
     notebook.only_pixels_matter(@notebook, bare, steady.bare)
   }
 
+  prove every pixel: Spot { steady.marked.holds(pixel) == @settles(pixel, layers.dark) }
+  prove every pixel: Spot {
+    if @may_be_there(pixel) {
+      not steady.bright.holds(pixel) and not steady.bare.holds(pixel)
+    }
+  } by {
+    what_is_bright_is_not_there(self)
+  }
+
   record(edit @notebook, steady, since, remnants)
 }
 

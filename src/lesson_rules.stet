@@ -69,6 +69,15 @@ spec fn Lesson.may_be_there(self, pixel: Spot) -> Bool {
   }
 }
 
+proof fn what_is_bright_is_not_there(lesson: Lesson) {
+  claim every pixel: Spot {
+    if lesson.may_be_there(pixel) {
+      not lesson.window.always_shows(pixel, :bright)
+        and not lesson.window.always_shows(pixel, :bare)
+    }
+  }
+}
+
 spec fn Lesson.only_changes_what_it_sees(self, before: Notebook, dark: Bitmap) -> Bool {
   every pixel: Spot {
     if before.ink.holds(pixel) {

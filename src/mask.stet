@@ -95,7 +95,12 @@ pub fn Mask.add(edit self, run: Run) {
 }
 
 pub fn Mask.add_cell(edit self, cell: Cell) {
-  @add(Run { y: cell.y, start: cell.x, end: cell.x + 1 })
+  require cell.x < @width, cell.y < @height
+  claim @fits(old self)
+  claim @holds(Spot { x: cell.x, y: cell.y })
+  claim every other: Spot { not (old self).holds(other) or @holds(other) }
+
+  @words[cell.y * @stride() + cell.x / 64] |= u64(1) << (cell.x % 64)
 }
 
 // The cell may be past the frame's edge.

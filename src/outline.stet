@@ -127,16 +127,44 @@ pub fn Outline.has(self, x: Int, y: Int) -> Bool {
   @depth(0, x, y) >= 0 and @depth(1, x, y) >= 0 and @depth(2, x, y) >= 0 and @depth(3, x, y) >= 0
 }
 
+// The center of the pixel is on the line of that side, or on the same hand as the board.
+spec fn Outline.is_within(self, side: Int, x: Int, y: Int) -> Bool {
+  (from, to) = (@corners[side % 4], @corners[(side + 1) % 4])
+  hand = (Int(to.x) - from.x) * (2 * y + 1 - 2 * Int(from.y))
+    - (Int(to.y) - from.y) * (2 * x + 1 - 2 * Int(from.x))
+  if @bend(0) > 0 { hand >= 0 } else { hand <= 0 }
+}
+
+pub spec fn Outline.holds(self, x: Int, y: Int) -> Bool {
+  every side in 0..4 { @is_within(side, x, y) }
+}
+
 // Returns where the board's pixels start and end in a row that's `width` long.
 pub fn Outline.span(self, y: Int, width: Size) -> (Size, Size) {
-  var start = 0, end = Int(width)
+  claim result.0 <= result.1 <= width
+  claim every x in 0..width { (result.0 <= x < result.1) == @holds(x, y) }
+
+  var span = (0, Int(width))
   for side in 0..4 {
-    first = @depth(side, 0, y)
-    slope = @depth(side, 1, y) - first
-    if slope > 0 { start = max(start, -first.floor_div(slope)) }
-    if slope < 0 { end = min(end, first.floor_div(-slope) + 1) }
-    if slope == 0 and first < 0 { end = 0 }
+    invariant 0 <= span.0 and span.1 <= width
+    invariant every x in 0..width {
+      (span.0 <= x < span.1) == every earlier in 0..side { @is_within(earlier, x, y) }
+    }
+
+    span = @clipped(span.0, span.1, side, y)
   }
 
-  if start < end { (start, end) } else { (0, 0) }
+  if span.0 < span.1 { (span.0, span.1) } else { (0, 0) }
+}
+
+fn Outline.clipped(self, start: Int, end: Int, side: Side, y: Int) -> (Int, Int) {
+  claim start <= result.0 and result.1 <= end
+  claim every x in start..end { (result.0 <= x < result.1) == @is_within(side, x, y) }
+
+  first = @depth(side, 0, y)
+  slope = @depth(side, 1, y) - first
+  prove every x in start..end { @is_within(side, x, y) == (first + slope * x >= 0) }
+  if slope > 0 { return (max(start, -first.floor_div(slope)), end) }
+  if slope < 0 { return (start, min(end, first.floor_div(-slope) + 1)) }
+  (start, if first < 0 { min(start, end) } else { end })
 }

@@ -1,7 +1,7 @@
 // Goes between a board as it's filmed and its page, which is a rectangle.
 import ./bitmap { Bitmap, cell_size }
 import ./grid { Cell }
-import ./mask { Mask }
+import ./mask { Mask, Spot }
 import ./outline { Outline, Side }
 
 // A pixel is a `Cell` here, since a page is drawn on a mask.
@@ -50,24 +50,61 @@ inline fn Perspective.in_film(self, x: Size, y: Size) -> Cell {
 
 // Takes marks that are on the board, and returns them as they are on its page.
 pub fn Perspective.straightened(self, marks: Bitmap) -> Bitmap {
-  if marks.is_empty() { return Bitmap.empty(@width, @height) }
-  page = @drawn(marks)
-  cells = Mask.empty(@width.ceil_div(cell_size), @height.ceil_div(cell_size)).inverted()
-  Bitmap.drawn(cells, @height, (x, y) => page.has(Cell { x, y }))
+  // No marked pixel is lost.
+  claim every y in 0..marks.height {
+    every x in 0..cell_size * marks.columns {
+      not marks.holds(Spot { x, y }) or result.holds(@place_of(x, y))
+    }
+  }
+
+  if marks.is_empty() { Bitmap.empty(@width, @height) } else { Bitmap.of_pixels(@drawn(marks)) }
+}
+
+spec fn Perspective.place_of(self, x: Int, y: Int) -> Spot {
+  Spot { x: @on_page(x, y).x, y: @on_page(x, y).y }
 }
 
 fn Perspective.drawn(self, marks: Bitmap) -> Mask {
+  claim every y in 0..marks.height {
+    every x in 0..cell_size * marks.columns { @shows(result, marks, x, y) }
+  }
+
   var page = Mask.empty(@width, @height)
 
   // Where the page is smaller than the film, sampling it would miss thin strokes. So each marked
   // pixel is put in its place, and is joined to its neighbors.
   for y in 0..marks.height {
+    invariant every row in 0..y {
+      every x in 0..cell_size * marks.columns { @shows(page, marks, x, row) }
+    }
+
     for x in 0..cell_size * marks.columns {
+      invariant every row in 0..y {
+        every column in 0..cell_size * marks.columns { @shows(page, marks, column, row) }
+      }
+
+      invariant every column in 0..x { @shows(page, marks, column, y) }
+
       if marks.has(x, y) { @draw_pixel(marks, x, y, edit page) }
     }
   }
 
-  // Where it's larger, that leaves strokes to be filled out. Nothing may be left as a speck.
+  @fill_out(marks, edit page)
+  page
+}
+
+spec fn Perspective.shows(self, page: Mask, marks: Bitmap, x: Int, y: Int) -> Bool {
+  not marks.holds(Spot { x, y }) or page.holds(@place_of(x, y))
+}
+
+spec fn keeps_all_of(page: Mask, before: Mask) -> Bool {
+  every pixel: Spot { not before.holds(pixel) or page.holds(pixel) }
+}
+
+// Where the page is larger, strokes have to be filled out. Nothing may be left as a speck.
+fn Perspective.fill_out(self, marks: Bitmap, edit page: Mask) {
+  claim keeps_all_of(page, old page)
+
   for y in 0..@height {
     for x in 0..@width {
       filmed = @in_film(x, y)
@@ -76,11 +113,11 @@ fn Perspective.drawn(self, marks: Bitmap) -> Mask {
       }
     }
   }
-
-  page
 }
 
 fn Perspective.draw_pixel(self, marks: Bitmap, x: Size, y: Size, edit page: Mask) {
+  claim keeps_all_of(page, old page) and @shows(page, marks, x, y)
+
   place = @on_page(x, y)
   for (across, down) in [(x + 1, y), (x - 1, y + 1), (x, y + 1), (x + 1, y + 1)] {
     if across < 0 or not marks.has(across, down) { continue }
@@ -93,6 +130,8 @@ fn Perspective.draw_pixel(self, marks: Bitmap, x: Size, y: Size, edit page: Mask
 
 // Draws a line until it comes to something that's drawn already.
 fn reach_out(edit page: Mask, from: Cell, to: Cell) {
+  claim keeps_all_of(page, old page)
+
   line = Line { from, to }
   for step in 0..line.length() {
     if page.has(line.at(step)) { return }

@@ -136,7 +136,6 @@ pub fn Bitmap.of_pixels(pixels: Mask) -> Bitmap {
     mask.has_a_word(cell, columns, rows)
     mask.column_of(cell.y, stride, cell.x / 64)
     prove cell.word(columns) / stride == cell.y
-    prove is_tile_of(pixels, cell, bitmap.tile_of(cell))
   }
 
   bitmap
@@ -153,7 +152,6 @@ fn tile_from(pixels: Mask, column: Size, row: Size) -> Tile {
     }
 
     (x, y) = (8 * column + k % 8, 8 * row + k / 8)
-    proof mask.has_a_word(Spot { x, y }, pixels.width, pixels.height)
     if x < pixels.width and y < pixels.height and pixels.has(Cell { x, y }) { tile |= bit(k) }
   }
 

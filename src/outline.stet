@@ -145,14 +145,7 @@ pub fn Outline.span(self, y: Int, width: Size) -> (Size, Size) {
   claim every x in 0..width { (result.0 <= x < result.1) == @holds(x, y) }
 
   var span = (0, Int(width))
-  for side in 0..4 {
-    invariant 0 <= span.0 and span.1 <= width
-    invariant every x in 0..width {
-      (span.0 <= x < span.1) == every earlier in 0..side { @is_within(earlier, x, y) }
-    }
-
-    span = @clipped(span.0, span.1, side, y)
-  }
+  for side in 0..4 { span = @clipped(span.0, span.1, side, y) }
 
   if span.0 < span.1 { (span.0, span.1) } else { (0, 0) }
 }

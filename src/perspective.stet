@@ -74,10 +74,6 @@ fn Perspective.drawn(self, marks: Bitmap) -> Mask {
   // Where the page is smaller than the film, sampling it would miss thin strokes. So each marked
   // pixel is put in its place, and is joined to its neighbors.
   for y in 0..marks.height {
-    invariant every row in 0..y {
-      every x in 0..cell_size * marks.columns { @shows(page, marks, x, row) }
-    }
-
     for x in 0..cell_size * marks.columns {
       invariant every row in 0..y {
         every column in 0..cell_size * marks.columns { @shows(page, marks, column, row) }

@@ -47,8 +47,8 @@ None.
   is refused before any input is read, unless a number is negative or over 65,535.
 - A preview shows the brightness that pages are made from, which is a PPM's darkest channel. Its
   frame has to be whole, and its folder has to exist.
-- What has faded within two pixels of a stroke that remains may be its shaken edge. It's only a trace
-  if bold writing has gone from near it, or it's among old traces and no writing depends on it.
+- What has faded within two pixels of a blurred stroke may be its shaken edge. It's only a trace if
+  more has been wiped near it, or it's among old traces and no writing depends on it.
 - A page's time is when its erasure was first seen, which can be some seconds after it began. The
   last page has the time at which the recording ends.
 - The last page is left out if it would show nothing new. A board with no writing gives one blank

@@ -103,13 +103,17 @@ pub simd fn Traces.find(self, layers: Layers, ink: Bitmap) -> Bitmap {
 // Returns those of the `faded` marks that may be such an edge, with no sign of a wipe near them.
 simd fn Traces.shaken_edges(self, faded: Bitmap, layers: Layers, ink: Bitmap) -> Bitmap {
   simd512.enable()
-  near = faded.cells().grown(1)
-  edges = faded.intersection(@intact_strokes(layers, near).without(faded).spread().spread())
+  (near, rest) = (faded.cells().grown(1), layers.faint.without(faded))
+  strokes = @intact_strokes(layers, near).without(faded)
+
+  // Where strokes are blurred, some of their other edges show too.
+  blurred = rest.without(layers.dark).cells().grown(3)
+  edges = faded.inside(blurred).intersection(strokes.spread().spread())
   if edges.is_empty() { return edges }
 
-  // A shake can only leave pale ink with no mark beside it.
-  lost = ink.inside(near).apart_from(layers.faint.without(faded))
-  wiped = @bold_part(lost).cells_with(4).grown(1)
+  // A shake can only leave ink with no mark beside it if that's pale, and is beside such an edge.
+  lost = ink.inside(near).apart_from(rest)
+  wiped = @bold_part(lost).union(lost.apart_from(edges)).cells_with(4).grown(1)
 
   // Among old traces, it has to be ink, or all that's left beside some.
   old_traces = edges.inside(@traced.grown(1)).without(ink).apart_from(lost)

@@ -214,3 +214,23 @@ test "a line that's wiped from right beside another leaves the same page with a 
 
   expect pages_of(films[1]) == pages_of(films[0])
 }
+
+test "nor does a trace stay on the pages where it runs along the ruling" {
+  (darkness, left) = (each(18, 30), each(109, 111, 112))
+  ruled = Scene { strokes: Ruling.boldly_squared.lines() }
+  line: List<Patch> = [between(left, 20, left + 2, 70)]
+  films = [0, 10].map(trace => {
+    earlier = drawn(line, trace)
+    boards = [
+      [],
+      drawn(dashes(4) + line, 30),
+      earlier,
+      earlier + drawn(dashes(4) + line, darkness),
+      earlier,
+      earlier + drawn(dashes(4, drop: 4), 30),
+    ]
+    boards.flat_map(fittings => lasting(3, Scene { ..ruled, fittings }))
+  })
+
+  expect pages_of(films[1]) == pages_of(films[0])
+}

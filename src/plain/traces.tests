@@ -138,7 +138,7 @@ pub fn Traces.find(self, layers: Layers, ink: Bitmap) -> Bitmap {
   found.without(@shaken_edges(found, layers, ink))
 }
 
-// What's within two pixels of a stroke that's still there may be its edge, unless there's a wipe.
+// What's within two pixels of a blurred stroke may be its edge, unless there's a wipe near it.
 fn Traces.shaken_edges(self, found: Bitmap, layers: Layers, ink: Bitmap) -> Bitmap {
   var intact = ink.without(ink), bold = copy intact
   for at, was in @strokes.items {
@@ -147,9 +147,13 @@ fn Traces.shaken_edges(self, found: Bitmap, layers: Layers, ink: Bitmap) -> Bitm
     if was >= palest_bold_stroke { bold.add(x, y) }
   }
 
-  edges = intact.intersection(layers.dark).without(found).around(2).intersection(found)
+  fringe = layers.faint.without(found).without(layers.dark)
+  blurred = fringe.count_by_cell().mapped(count => mask_if(count > 0)).window_max(3)
+  near_strokes = intact.intersection(layers.dark).without(found).around(2)
+  edges = near_strokes.intersection(found).intersection(Bitmap.of_cells(blurred, ink.height))
   lost = ink.without(layers.faint.without(found).spread())
-  wiped = lost.intersection(bold).count_by_cell().mapped(count => mask_if(count >= 4)).window_max(1)
+  unexplained = lost.without(edges.spread().without(bold))
+  wiped = unexplained.count_by_cell().mapped(count => mask_if(count >= 4)).window_max(1)
   traced = @known.count_by_cell().mapped(count => mask_if(count > 0)).window_max(1)
   old_traces = Bitmap.of_cells(traced, ink.height).without(ink).without(lost.spread())
   edges.without(old_traces).without(Bitmap.of_cells(wiped, ink.height))

@@ -5,7 +5,7 @@
 import masks { Lane64, bitmask_x64 }
 import cpu/simd512
 import ./bitmap { Bitmap, Tile, cell_size, each_bit, spread_into, spread_within }
-import ./darkness { Pixels }
+import ./darkness { Darkness, Pixels }
 import ./grid { Cell }
 import ./mask { Mask }
 import ./strokes { Layers }
@@ -103,8 +103,10 @@ pub simd fn Traces.find(self, layers: Layers, ink: Bitmap) -> Bitmap {
 // Returns those of the `faded` marks that may be such an edge, with no sign of a wipe near them.
 simd fn Traces.shaken_edges(self, faded: Bitmap, layers: Layers, ink: Bitmap) -> Bitmap {
   simd512.enable()
-  (near, rest) = (faded.cells().grown(1), layers.faint.without(faded))
-  strokes = @intact_strokes(layers, near).without(faded)
+  near = faded.cells().grown(1)
+  strokes = @intact_strokes(layers.dark.inside(near).without(faded), layers.darkness)
+  if strokes.is_empty() { return strokes }
+  rest = layers.faint.inside(near.grown(2)).without(faded)
 
   // Where strokes are blurred, some of their other edges show too.
   blurred = rest.without(layers.dark).cells().grown(3)
@@ -120,17 +122,19 @@ simd fn Traces.shaken_edges(self, faded: Bitmap, layers: Layers, ink: Bitmap) ->
   edges.without(old_traces).inside(wiped.inverted())
 }
 
-// The dark pixels in those cells that have three quarters of the darkness that was there.
-inline fn Traces.intact_strokes(self, layers: Layers, cells: Mask) -> Bitmap {
-  darkness = layers.darkness
-  var tiles = layers.dark.inside(cells).tiles_in(darkness.cells)
+// Those of some marks that have three quarters of the darkness that was there.
+inline fn Traces.intact_strokes(self, marks: Bitmap, darkness: Darkness) -> Bitmap {
+  cells = marks.cells()
+  var tiles = marks.tiles_in(cells), count = 0
+  if tiles.is_empty() { return marks }
   darkness.cells.each_cell((i, cell) => {
-    if tiles[i] == 0 { return }
+    if not cells.has(cell) { return }
     (now, was) = (darkness.shadings[i].pixels, @past(cell).strokes)
-    tiles[i] &= bitmask_x64(k => now[k] >= was[k] - was[k] / 4)
+    tiles[count] &= bitmask_x64(k => now[k] >= was[k] - was[k] / 4)
+    count += 1
   })
 
-  Bitmap.of_tiles(darkness.cells, layers.dark.height, tiles)
+  Bitmap.of_tiles(cells, marks.height, tiles)
 }
 
 inline fn Traces.bold_part(self, ink: Bitmap) -> Bitmap {

@@ -1,7 +1,11 @@
 # Notes
 
 ## Open questions
-None.
+- Should `--every` hold back a board that was filled before the lesson, while part of it has never
+  been seen? It doesn't. So if the teacher hides some of that writing from the first frame until
+  after a timed page, it gets a second page when she moves, though the board hasn't changed (rule 3).
+  A film can't tell that from writing that she has just done (rules 2 and 18), or her from a seam or
+  a wall, for which pupils would wait all lesson.
 
 ## Rules that must always hold
 1. Writing that the teacher only stands in front of is never treated as erased, on any leaf, however
@@ -33,6 +37,7 @@ None.
     rule, and is never drawn as new writing.
 16. Nothing off the board affects a page. Films that differ only there give the same files.
 17. Straightening loses no stroke that has settled.
+18. With `--every`, new writing that has settled before one of its times is on a page by then.
 
 ## Other rules
 - The board is what `--board` outlines, or else the whole frame. Its outline acts like the frame's
@@ -53,6 +58,12 @@ None.
   last page has the time at which the recording ends.
 - The last page is left out if it would show nothing new. A board with no writing gives one blank
   page, and a warning.
+- A timed page is left out if it would show nothing new, or be blank, since rule 3 outranks the
+  times. A dot is new, but rubbing out what's on a page already isn't.
+- A wipe that began by the time of a timed page, and still gets its own, has the time of the frame
+  after that one (rule 4).
+- If more is seen to be going just before a timed page, what that erasure has removed is black, as it
+  may be the start of a wipe (rule 6). If not, it ends there as a correction, and is gray.
 - Wiping a board that's already on a page gives no other, unless a letter's worth has been added.
 - A spot has been seen bare once it has been in clear view, with no mark on it or beside it, for
   the settling time. If it turns a third brighter before it's written on, it has to be seen bare

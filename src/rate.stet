@@ -43,6 +43,13 @@ pub fn Rate.frames_in(self, span: Span) -> Size {
     else panic("a day has fewer than 2^49 frames at any rate")
 }
 
+// Whether a multiple of `span` falls on this frame, or since the one before it.
+pub fn Rate.reaches_multiple(self, frame: Size, span: Span) -> Bool {
+  // Both are in parts of a microsecond, so that no rounding adds up over a lesson.
+  (frame_length, period) = (1_000_000 * i128(@seconds), i128(span.micros()) * @frames)
+  i128(frame) * frame_length % period < frame_length
+}
+
 // Returns the time of a frame as hours, minutes and seconds, such as 00:12:05.
 pub fn Rate.clock(self, frame: Size) -> Text {
   seconds = frame * @seconds / @frames

@@ -27,3 +27,25 @@ test "times are rounded down" {
   expect Rate { frames: 1, seconds: 5 }.clock(72_733) == "101:01:05"
   expect Rate { frames: 4_294_967_295, seconds: 1 }.frames_in(24h) == 4_294_967_295 * 86_400
 }
+
+type Few = u32 where 1 <= it <= 30
+
+test "each multiple of a time is reached by the first frame that isn't before it" (
+  frames: Few,
+  seconds: Few,
+  quarters: Few,
+) {
+  (rate, span) = (Rate { frames, seconds }, Duration.from_ms(250 * Int(quarters)))
+  due = List.filled_by(6, times => (times * quarters * frames).ceil_div(4 * Int(seconds)))
+  for frame in 0..=due[5] { expect rate.reaches_multiple(frame, span) == due.has(frame) }
+}
+
+test "multiples don't drift, or overflow at the largest rates and times" {
+  video = Rate { frames: 30000, seconds: 1001 }
+  frame = each(2_589_409..2_589_414)
+  expect video.reaches_multiple(frame, 5m) == (frame == 2_589_411)
+
+  (fastest, day) = (Rate { frames: 4_294_967_295, seconds: 1 }, 4_294_967_295 * 86_400)
+  expect fastest.reaches_multiple(day, 24h) and not fastest.reaches_multiple(day - 1, 24h)
+  expect Rate { frames: 1, seconds: 4_294_967_295 }.reaches_multiple(1 << 56, 1us)
+}

@@ -60,8 +60,6 @@
   page, and a warning.
 - A timed page is left out if it would show nothing new, or be blank, since rule 3 outranks the
   times. A dot is new, but rubbing out what's on a page already isn't.
-- A wipe that began by the time of a timed page, and still gets its own, has the time of the frame
-  after that one (rule 4).
 - If more is seen to be going just before a timed page, what that erasure has removed is black, as it
   may be the start of a wipe (rule 6). If not, it ends there as a correction, and is gray.
 - Wiping a board that's already on a page gives no other, unless a letter's worth has been added.

@@ -31,8 +31,8 @@ fn compare(width: Size, height: Size, settings: Settings, frames: [List<u8>]) {
 fn compare_within(outline: Outline, settings: Settings, frames: [List<u8>]) {
   extent = Extent.of(outline)
   plain_board = plain_extent.Extent.of(outline, extent.width, extent.height)
-  Settings { rate, settling_time, substantial, pen } = settings
-  same_settings = plain_lesson.Settings { rate, settling_time, substantial, pen }
+  Settings { rate, settling_time, substantial, pen, interval } = settings
+  same_settings = plain_lesson.Settings { rate, settling_time, substantial, pen, interval }
   var fast = Lesson.new(extent, settings), separator = Separator.new(extent, pen)
   var plain = plain_lesson.Lesson.new(plain_board, same_settings)
   for frame, pixels in frames {
@@ -41,6 +41,8 @@ fn compare_within(outline: Outline, settings: Settings, frames: [List<u8>]) {
     dark = fast.without_traces(layers).dark
     page = if settings.looks_at(frame) { fast.look(frame, layers) } else { none }
     expect_same_page(page, plain.add_frame(pixels))
+    timed = if settings.is_page_due(frame + 1) { fast.timed_page(frame + 1) } else { none }
+    expect_same_page(timed, plain.timed_page())
     if not settings.looks_at(frame) { continue }
     ((since, sight), (plain_since, plain_sight)) = (fast.steady(dark), plain.steady())
     expect since == plain_since
@@ -206,4 +208,19 @@ test "they agree on a board at any slant" (pause: Pause, seams: SeamCount, seed:
   rate = Rate { frames: 1, seconds: 1 }
   settings = Settings { rate, settling_time: 1s, substantial: 15, pen: 1 + rng.below(16) }
   compare_within(outline, settings, film[..pause] + List.filled(22, film[pause]) + film[pause..])
+}
+
+test "they agree on timed pages" (seams: SeamCount, seed: u32) {
+  set_time_limit(120s)
+  var rng = random.new(seed)
+  (width, height) = (60 + rng.below(100), 40 + rng.below(60))
+  settings = Settings {
+    rate: Rate { frames: [u32(1), 3, 4, 6, 18][rng.below(5)], seconds: 2 },
+    settling_time: 1s,
+    substantial: 1 + rng.below(60),
+    pen: scenes.pen,
+    interval: Duration.from_ms(100 + 100 * rng.below(40)),
+  }
+
+  compare(width, height, settings, any_film(width, height, seams, edit rng))
 }

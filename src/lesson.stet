@@ -12,7 +12,14 @@ import ./visibility { Sight, View, Viewer }
 
 part lesson_rules
 
-pub data Settings { rate: Rate, settling_time: Span, substantial: Percent, pen: Pen }
+pub data Settings {
+  rate: Rate,
+  settling_time: Span,
+  substantial: Percent,
+  pen: Pen,
+  // The time between timed pages, if there are any.
+  interval: Span? = none,
+}
 
 // More frames than this in a settling time would show nothing new, so only every few are looked at.
 const most_looks = 8
@@ -37,6 +44,11 @@ fn Settings.window_length(self) -> Size {
 
 // `frame` counts from 0.
 pub fn Settings.looks_at(self, frame: Size) -> Bool { frame % @frames_per_look() == 0 }
+
+// Whether it's time for a page once this many frames have been read.
+pub fn Settings.is_page_due(self, frames: Size) -> Bool {
+  @interval is some(span) and @rate.reaches_multiple(frames, span)
+}
 
 // The frames that are looked at are just those that a lesson expects.
 pub proof fn looks_are_evenly_spaced(settings: Settings, looks: Size, frame: Size) {
@@ -209,6 +221,11 @@ fn record(edit book: Notebook, steady: Sight, since: Size, remnants: Bitmap) -> 
   book.remove_remnants(remnants)
   book.write(steady.marked)
   page
+}
+
+// Takes how many frames there have been. Returns a page, unless it would show nothing new.
+pub fn Lesson.timed_page(edit self, frames: Size) -> Page? {
+  @notebook.timed_page(frames, @window.latest().bare)
 }
 
 // Takes how many frames there were. Returns the last page, unless it would show nothing new.

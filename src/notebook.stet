@@ -10,7 +10,7 @@ part notebook_rules
 pub type Percent = Int where 1 <= it <= 100
 
 pub data Page {
-  // When the erasure began, or the recording ended, as a count of the frames before that.
+  // When the erasure began, the page was due or the recording ended, as a count of earlier frames.
   frame: Size,
   writing: Bitmap,
   // What small corrections removed since the last page, and so would otherwise be whole on none.
@@ -340,6 +340,17 @@ fn Notebook.owe_joined_marks(edit self, new: Bitmap, settled: Bitmap) {
   if @has_new_writing() {
     @owed = settled.joined_to(settled.without(@saved).union(@owed)).union(@owed)
   }
+}
+
+// Returns a timed page, unless it would show nothing new. `just_bare` is what was bare in the last
+// look, whether or not it has been for the settling time.
+pub fn Notebook.timed_page(edit self, frame: Size, just_bare: Bitmap) -> Page? {
+  if @owed.is_empty() { return none }
+
+  // If more is going, this may be the only page of a wipe, so it shows the board as it was before.
+  if @ink.intersection(just_bare).is_empty() { @end_correction() }
+  board = if @erasure is some(open) { open.removed.union(@ink) } else { copy @ink }
+  @turn_page(frame, board)
 }
 
 // Returns the last page, unless it would show nothing new.

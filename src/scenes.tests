@@ -202,15 +202,21 @@ pub fn pages_of(
   frames_per_second: u32 = 1,
   substantial: Percent = 15,
   settling_time: Span = 3s,
+  interval: Span? = none,
 ) -> List<Page> {
   rate = Rate { frames: frames_per_second, seconds: 1 }
-  settings = Settings { rate, settling_time, substantial, pen: pen }
+  settings = Settings { rate, settling_time, substantial, pen: pen, interval }
   var lesson = Lesson.new(Extent.whole(width, height), settings), pages = List<Page>()
   for frame, scene in shown {
-    if not settings.looks_at(frame) { continue }
-    pixels = Scene { ..scene, noise_seed: frame }.pixels()
-    layers = separate(pixels, width, height, pen)
-    if lesson.look(frame, layers) is some(page) { pages.push(page) }
+    if settings.looks_at(frame) {
+      pixels = Scene { ..scene, noise_seed: frame }.pixels()
+      layers = separate(pixels, width, height, pen)
+      if lesson.look(frame, layers) is some(page) { pages.push(page) }
+    }
+
+    if settings.is_page_due(frame + 1) and lesson.timed_page(frame + 1) is some(page) {
+      pages.push(page)
+    }
   }
 
   if lesson.finish(shown.size) is some(page) { pages.push(page) }

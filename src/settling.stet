@@ -91,6 +91,12 @@ pub fn Window.steady(self) -> (Size, Sight) {
   (first.frame, view.sight(always_faint, ever_faint))
 }
 
+// What the last frame shows, by itself.
+pub fn Window.latest(self) -> Sight {
+  last = @entries.last() else panic("a frame is pushed before the window is read")
+  (copy last.view).sight(last.faint, last.faint)
+}
+
 // What several frames have in common.
 data Common { view: View, always_faint: Bitmap, ever_faint: Bitmap }
 

@@ -12,7 +12,13 @@ import ./strokes { Layers, Pen, separate }
 import ./traces { Traces }
 import ./visibility { Sight, Viewer }
 
-pub data Settings { rate: Rate, settling_time: Span, substantial: Percent, pen: Pen }
+pub data Settings {
+  rate: Rate,
+  settling_time: Span,
+  substantial: Percent,
+  pen: Pen,
+  interval: Span?,
+}
 
 // More frames than this in a settling time would show nothing new, so only every few are looked at.
 const most_looks = 8
@@ -32,6 +38,10 @@ pub type Lesson {
   pub readonly frames: Size = 0,
   // The dark pixels of the last frame that was looked at.
   dark: Bitmap,
+  just_bare: Bitmap,
+  settings: Settings,
+  // How many multiples of the interval have passed.
+  times: Int = 0,
   traces: Traces,
   viewer: Viewer,
   window: Window,
@@ -54,6 +64,8 @@ pub fn Lesson.new(extent: Extent, settings: Settings) -> Lesson {
     pen: settings.pen,
     frames_per_look,
     dark: Bitmap.empty(width, height),
+    just_bare: Bitmap.empty(width, height),
+    settings,
     traces: Traces.new(width, height, looks),
     viewer: Viewer.new(extent, settings.pen, looks, u8(patience * looks)),
     window: Window.new(looks),
@@ -71,7 +83,9 @@ pub fn Lesson.add_frame(edit self, pixels: [u8]) -> Page? {
   filmed = separate(pixels, @extent, @pen)
   found = @traces.find(filmed, @notebook.ink)
   layers = Layers { ..filmed, dark: filmed.dark.without(found), faint: filmed.faint.without(found) }
-  @window.push(frame, @viewer.look(layers, @notebook.ink))
+  sight = @viewer.look(layers, @notebook.ink)
+  @just_bare = sight.bare
+  @window.push(frame, sight)
   @traces.follow(filmed, found, @viewer.last_view.0, @viewer.last_view.1)
   if @viewer.uncovered.items.has(255) {
     @notebook.doubt_was_bare(Bitmap.of_cells(@viewer.uncovered, @height))
@@ -90,6 +104,16 @@ pub fn Lesson.add_frame(edit self, pixels: [u8]) -> Page? {
   @notebook.remove_remnants(remnants)
   @notebook.write(steady.marked)
   page
+}
+
+// It's called after each frame. Returns a page if a time has come, and there's anything new.
+pub fn Lesson.timed_page(edit self) -> Page? {
+  (interval, rate, before) = (try @settings.interval, @settings.rate, @times)
+  while (@times + 1) * interval.micros() * rate.frames <= @frames * 1_000_000 * rate.seconds {
+    @times += 1
+  }
+
+  if @times > before { @notebook.timed_page(@frames, @just_bare) } else { none }
 }
 
 // Returns the last page, unless it would show nothing new.

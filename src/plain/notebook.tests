@@ -7,7 +7,7 @@ import ./strokes { Pen, letter_span }
 pub type Percent = Int where 1 <= it <= 100
 
 pub data Page {
-  // When the erasure began, or the recording ended, as a count of the frames before that.
+  // When the erasure began, the page was due or the recording ended, as a count of earlier frames.
   frame: Size,
   writing: Bitmap,
   // What small corrections removed since the last page, and so would otherwise be whole on none.
@@ -207,6 +207,17 @@ fn Notebook.owe_joined_marks(edit self, new: Bitmap, settled: Bitmap) {
   if @has_new_writing() {
     @owed = settled.joined_to(settled.without(@saved).union(@owed)).union(@owed)
   }
+}
+
+// Takes the pixels that were bare in the last look. Returns a page if there's anything new.
+pub fn Notebook.timed_page(edit self, frame: Size, just_bare: Bitmap) -> Page? {
+  if @owed.is_empty() { return none }
+  if @erasure is some(open) and @ink.intersection(just_bare).count() > 0 {
+    return @turn_page(frame, open.removed.union(@ink))
+  }
+
+  @end_correction()
+  @turn_page(frame, copy @ink)
 }
 
 // Returns the last page, unless it would show nothing new.

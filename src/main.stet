@@ -27,6 +27,7 @@ data Options {
   board: Text?,           // LEFT,TOP,RIGHT,BOTTOM, or four X,Y from the board's top left clockwise
   fps: Rate?,             // frames in each second (default: the video's own, or else 1)
   settle: Span = 3s,      // how long a stroke has to stay in view
+  interval: Span?,        // also save the board this often, such as 5m, if it has new writing
   erasure: Percent = 15,  // how much of the writing has to go for a page to be saved
   pen: Pen?,              // the widest stroke (default: a 48th of the shorter side, at least 8)
 } where (out is none) != (preview is none), "give either --out or --preview"
@@ -38,6 +39,7 @@ Options is cli.Cli {
   board as "--board CORNERS",
   fps as "--fps RATE",
   settle as "--settle TIME",
+  interval as "--every TIME",
   erasure as "--erasure PERCENT",
   pen as "--pen PIXELS"
 }
@@ -94,7 +96,14 @@ fn save_pages(take frames: Frames, board: Outline, options: Options, out: Path) 
   (width, height) = (u16(board.page_width()), u16(board.page_height()))
   rate = options.fps else frames.format.rate else Rate { frames: 1, seconds: 1 }
   pen = options.pen else usual_pen(width, height)
-  settings = Settings { rate, settling_time: options.settle, substantial: options.erasure, pen }
+  settings = Settings {
+    rate,
+    settling_time: options.settle,
+    substantial: options.erasure,
+    pen,
+    interval: options.interval,
+  }
+
   pipeline.follow<Folder>(frames, board, settings, (edit folder, take news) => {
     match news {
       :began => folder = saving(() => Folder.claim_empty(out))

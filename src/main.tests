@@ -271,7 +271,7 @@ fn expect_pages(options: Str, boards: [List<Patch>], pages: [Saved]) {
 fn expect_pages_from(input: [u8], width: u16, options: Str, pages: [Saved], height: Size = 64) {
   with_tool(() => {
     ran = run_command("--out pages {options}".trim(), input: input)
-    times = pages.map(page => "00:00:{page.second.zero_pad(2)}")
+    times = pages.map(page => "00:0{page.second / 60}:{(page.second % 60).zero_pad(2)}")
     names = List.filled_by(pages.size, i => "page-00{i + 1}-{times[i].replace(":", ".")}.png")
     listing = List.filled_by(pages.size, i => "{times[i]} {names[i]}\n").join("")
     expect ran == CommandResult { stdout: listing }
@@ -756,7 +756,7 @@ fn wall_around(corners: Str) -> List<Patch> {
 }
 
 // Takes each page's second, and its marks as they're filmed.
-fn expect_room(corners: Str, pictures: [(Size, List<Coat>)], pages: [Saved]) {
+fn expect_room(corners: Str, pictures: [(Size, List<Coat>)], pages: [Saved], options: Str = "") {
   perspective = Perspective.of(outline_of(corners))
   on_pages = pages.map(page => Saved {
     ..page,
@@ -768,7 +768,7 @@ fn expect_room(corners: Str, pictures: [(Size, List<Coat>)], pages: [Saved]) {
   expect_pages_from(
     input,
     u16(perspective.width),
-    "--board {corners}",
+    "--board {corners} {options}",
     on_pages,
     perspective.height,
   )
@@ -994,5 +994,137 @@ test "either --out or --preview is needed, and not both" with scenarios {
     ran = run_command(options, input: pgm([4]))
     expect ran.exit_code == 2 and ran.stderr.contains("give either --out or --preview")
     expect read_file_bytes("look.png") is none
+  })
+}
+
+fn full_lines(count: Size) -> List<Patch> {
+  List.filled_by(count, line => words(3 + 16 * line)).flatten()
+}
+
+// Takes how many frames each board lasts for.
+fn expect_timed(options: Str, boards: [(Size, List<Patch>)], pages: [(Int, List<Patch>)]) {
+  shown = boards.flat_map(((frames, strokes)) => List.filled(frames, strokes))
+  expect_pages(options, shown, pages.map(((second, black)) => Saved { second, black }))
+}
+
+test "a board that's filled slowly is saved at each time" with scenarios {
+  expect_timed(
+    "--every 10s",
+    [(3, []), (9, full_lines(1)), (10, full_lines(2)), (4, full_lines(3))],
+    [(10, full_lines(1)), (20, full_lines(2)), (26, full_lines(3))],
+  )
+}
+
+test "a timed page has just what settled in the frames before it" with scenarios {
+  expect_timed(
+    "--every 10s",
+    [(3, []), (4, full_lines(1)), (5, full_lines(2)), (6, full_lines(3)), (5, full_lines(4))],
+    [(10, full_lines(2)), (20, full_lines(3)), (23, full_lines(4))],
+  )
+}
+
+test "a wipe still gives its page, and doesn't move the times" with scenarios {
+  last = words(35) + words(51)
+  expect_timed(
+    "--every 12s",
+    [(3, []), (10, full_lines(1)), (4, full_lines(2)), (3, []), (5, words(35)), (4, last)],
+    [(12, full_lines(1)), (17, full_lines(2)), (24, words(35)), (29, last)],
+  )
+}
+
+test "wiping a timed page's board gives no other, and nor does ending at its time" with scenarios {
+  expect_timed(
+    "--every 10s",
+    [(3, []), (9, words(3)), (3, []), (5, words(35))],
+    [(10, words(3)), (20, words(35))],
+  )
+}
+
+test "a correction is gray on one timed page" with scenarios {
+  boards: List<(Size, List<Patch>)> = [
+    (3, []),
+    (4, full_lines(2)),
+    (3, full_lines(2)[1..]),
+    (6, full_lines(3)[1..]),
+    (4, full_lines(4)[1..]),
+  ]
+
+  expect_pages("--every 15s", boards.flat_map(((frames, marks)) => List.filled(frames, marks)), [
+    Saved { second: 15, black: full_lines(3)[1..], gray: words(3, 0, 1) },
+    Saved { second: 20, black: full_lines(4)[1..] },
+  ])
+}
+
+test "a time between two frames is the later one's" with scenarios {
+  expect_timed(
+    "--every 1m --fps 1/25",
+    [(1, []), (3, full_lines(1)), (2, full_lines(2)), (1, full_lines(3))],
+    [(75, full_lines(1)), (125, full_lines(2)), (175, full_lines(3))],
+  )
+}
+
+test "two times that share a frame give one page" with scenarios {
+  expect_timed(
+    "--every 10s --fps 1/25",
+    [(1, full_lines(1)), (2, full_lines(2))],
+    [(25, full_lines(1)), (50, full_lines(2))],
+  )
+}
+
+test "a timed page is straightened" with scenarios {
+  boards: List<(Size, Size)> = [(3, 0), (6, 4), (8, 8), (3, 12)]
+  pictures = boards.map(((frames, dashes)) => (frames, inked(first_board[..dashes])))
+  pages = [
+    Saved { second: 8, black: first_board[..4] },
+    Saved { second: 16, black: first_board[..8] },
+    Saved { second: 20, black: first_board },
+  ]
+
+  expect_room(at_a_slant, pictures, pages, "--every 8s")
+}
+
+test "it's saved and listed before any more is read, even after a frame that's passed over"
+    with scenarios {
+  rate = each(1, 5, 8)
+  input = if each(false, true) {
+    frame = concat(["FRAME\n", board(4), List.filled(256, 9)])
+    concat(["YUV4MPEG2 W32 H16\n", List.filled(4 * rate, frame).flatten()])
+  } else {
+    pgm(List.filled(4 * rate, 4))
+  }
+
+  with_tool(() => {
+    tool = start_command("-o a --every 4s --fps {rate}")
+    tool.type_bytes(input[..input.size - 1])
+    _ = tasks.sleep(1s)
+    expect tool.stdout() == ""
+
+    tool.type_bytes(input.last_items(1))
+    _ = tasks.sleep(1s)
+    expect tool.stdout() == "00:00:04 page-001-00.00.04.png\n"
+    expect read_file_bytes("a/page-001-00.00.04.png") is not none
+
+    tool.signal(:int)
+    expect tool.wait_for_exit(1s) == 130
+    expect tool.stdout().lines().size == 1
+  })
+}
+
+test "a wrong time for --every is refused, and nothing is made" with scenarios {
+  (time, flaw) = each(("0s", "at most 24h"), ("25h", "at most 24h"), ("5", "a length of time"))
+  with_tool(() => {
+    ran = run_command("--out pages --every {time}", input: film([words(3)]))
+    expect (ran.exit_code, ran.stdout) == (2, "")
+    expect ran.stderr.contains("--every") and ran.stderr.contains(flaw)
+    expect run_command("pages -o other").stderr.contains("no such file or folder")
+  })
+}
+
+test "--every is in the help, and has no effect on a preview" with scenarios {
+  with_tool(() => {
+    expect run_command("--help").stdout.contains("--every TIME")
+    expect run_command("--preview look.png --every 1s", input: pgm(two_boards))
+      == CommandResult { stdout: "32x16\n" }
+    expect read_file_bytes("look.png") == gray_png(32, board(4))
   })
 }

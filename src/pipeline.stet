@@ -28,9 +28,9 @@ pub fn reading<T>(frame: Int, read: fn() -> T fails Problem | io.Error) -> T fai
 // How many whole frames there were, and what was wrong with the next.
 data Ending { frames: Size, damage: Failure? }
 
-// These are what each stage passes to the next.
-type Piece = band(List<u8>) | whole_frame(Size) | end(Ending)
-type Look = frame(Size, Layers) | end(Ending)
+// These are what each stage passes to the next. A timed page is due after so many frames.
+type Piece = band(List<u8>) | whole_frame(Size) | page_due(Size) | end(Ending)
+type Look = frame(Size, Layers) | page_due(Size) | end(Ending)
 
 pub type News =
   | began  // There's at least one whole frame.
@@ -44,6 +44,7 @@ type Source {
   settings: Settings,
   count: Size = 0,
   is_between_frames: Bool = false,
+  is_page_due: Bool = false,
 }
 
 // `spare_band` gives a list to read into. A frame that isn't looked at has no pieces.
@@ -67,6 +68,12 @@ fn Source.step(edit self, spare_band: fn() -> List<u8>) -> Piece? {
 
   claim if succeeds and result is some(:whole_frame(frame)) { frame == old @count }
 
+  // This comes first, since the next frame may be a long time coming.
+  if @is_page_due {
+    @is_page_due = false
+    return :page_due(@count)
+  }
+
   if @is_between_frames and not @frames.advance() {
     return :end(Ending { frames: @count, damage: none })
   }
@@ -82,6 +89,7 @@ fn Source.step(edit self, spare_band: fn() -> List<u8>) -> Piece? {
   @frames.finish_frame()
   @is_between_frames = true
   @count += 1
+  @is_page_due = @settings.is_page_due(@count)
   if is_wanted { :whole_frame(@count - 1) } else { none }
 }
 
@@ -119,6 +127,7 @@ fn Splitter.add(edit self, take piece: Piece, give_back: fn(take List<u8>)) -> L
       none
     }
     :whole_frame(frame) => :frame(frame, @layers.take() else panic("its last band came before"))
+    :page_due(frames) => :page_due(frames)
     :end(ending) => :end(ending)
   }
 }
@@ -137,6 +146,11 @@ fn Follower.add<E>(edit self, look: Look, tell: fn(take News) fails E) {
       if edit @lesson is some(lesson) and lesson.look(frame, layers) is some(page) {
         tell(:page(page))
       }
+    }
+
+    :page_due(frames) => {
+      edit lesson = @lesson else panic("the first frame is looked at")
+      if lesson.timed_page(frames) is some(page) { tell(:page(page)) }
     }
 
     // If the recording breaks off, the board as it stood then is still saved.
@@ -203,6 +217,7 @@ const most_bands = 4
 const most_waiting = 2
 
 // Each band can end a frame, and so can the one that was last given back. Then there's the ending.
+// So the reading only waits for room when timed pages are due as well.
 const most_pieces = 2 * most_bands + 2
 
 // If `handle` fails, that cancels the reading too, and the stages after it run dry.
@@ -234,7 +249,7 @@ fn read_pieces() {
   while not has_ended {
     piece = source.next(wait_for_band)
     has_ended = piece is :end(_)
-    if not queue.try_put(pieces, piece) { panic("there's room for all the pieces") }
+    _ = tasks.uncanceled(forever, () => queue.put(pieces, piece))
   }
 
   queue.close(pieces)

@@ -123,3 +123,24 @@ fn note_writing(item: News) {
     else => note(item, 32, 16, last_frame: -1)
   }
 }
+
+test "timed pages come in order, even if far more are due between two looks than a queue holds" {
+  set_time_limit(120s)
+  has_threads = each(false, true)
+
+  // Every 12th frame is looked at.
+  rate = Rate { frames: 96, seconds: 1 }
+  settings = Settings { rate, settling_time: 1s, substantial: 15, pen: 8, interval: 1ms }
+  with Stdin = FakeStdin.new(List.filled(100, film(32, 16, 1)).flatten() + film(32, 16, 1)[..99]) {
+    simulate(only: [], () => {
+      source = Source { frames: Frames.open(none), board: Outline.of_frame(32, 16), settings }
+      if has_threads {
+        follow_on_threads<Int>(source, (edit _, take item) => note(item, 32, 16, last_frame: -1))
+      } else {
+        follow_in_turn<Int>(source, (edit _, take item) => note(item, 32, 16, last_frame: -1))
+      }
+    })
+  }
+
+  expect Heard.all().join(", ") == "began, 85, frame 101: it's cut short"
+}

@@ -60,6 +60,9 @@
   page, and a warning.
 - A timed page is left out if it would show nothing new, or be blank, since rule 3 outranks the
   times. A dot is new, but rubbing out what's on a page already isn't.
+- With `--every`, pale specks within two pixels of older marks pass for grain, so long as they're all
+  that's new since the last page (rules 3 and 11). Pale means that the film's grain could have lifted
+  them from under 16%, and the older marks may be too faint to be drawn.
 - If more is seen to be going just before a timed page, what that erasure has removed is black, as it
   may be the start of a wipe (rule 6). If not, it ends there as a correction, and is gray.
 - Wiping a board that's already on a page gives no other, unless a letter's worth has been added.

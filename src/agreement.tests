@@ -38,7 +38,7 @@ fn compare_within(outline: Outline, settings: Settings, frames: [List<u8>]) {
   for frame, pixels in frames {
     picture = List.filled_by(pixels.size, i => pixels[i] | ~plain_board.pixels.items[i])
     layers = separator.add_rows(picture) else panic("it isn't a whole frame")
-    dark = fast.without_traces(layers).dark
+    dark = fast.cleaned(layers).dark
     page = if settings.looks_at(frame) { fast.look(frame, layers) } else { none }
     expect_same_page(page, plain.add_frame(pixels))
     timed = if settings.is_page_due(frame + 1) { fast.timed_page(frame + 1) } else { none }

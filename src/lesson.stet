@@ -1,6 +1,7 @@
 // Takes the layers of a recording's frames one at a time, and gives back pages.
 import ./bitmap { Bitmap, cell_of }
 import ./extent { Extent }
+import ./haze { Haze }
 import ./mask { Spot }
 import ./notebook { Notebook, Page, Percent, are_in_order, is_whole_on_one, with_page }
 import ./rate { Rate, Span }
@@ -63,6 +64,8 @@ pub type Lesson {
   // The dark pixels of the last frame that was looked at, until the window is full.
   dark: Bitmap,
   traces: Traces,
+  // There's none without timed pages.
+  haze: Haze?,
   viewer: Viewer,
   window: Window,
   remnants: Remnants,
@@ -86,6 +89,7 @@ pub fn Lesson.new(extent: Extent, settings: Settings) -> Lesson {
   Lesson {
     dark: Bitmap.empty(extent.width, extent.height),
     traces: Traces.new(extent.width, extent.height, u8(looks)),
+    haze: settings.interval.map(_ => Haze.new(extent.width, extent.height)),
     viewer: Viewer.new(extent, settings.pen, u8(looks), u8(patience * looks)),
     window: Window.new(looks),
     remnants: Remnants.new(extent, settings.pen),
@@ -94,15 +98,21 @@ pub fn Lesson.new(extent: Extent, settings: Settings) -> Lesson {
   }
 }
 
-// Returns the layers of the next frame, as they'd be if the board wiped clean.
-pub fn Lesson.without_traces(self, filmed: Layers) -> Layers {
-  filmed.without(@traces.find(filmed, @notebook.ink))
+// Returns the layers of the next frame, as they'd be if the board wiped clean. With timed pages,
+// specks of grain aren't dark while they'd be all that's new.
+pub fn Lesson.cleaned(self, filmed: Layers) -> Layers {
+  var layers = filmed.without(@traces.find(filmed, @notebook.ink))
+  if @haze is some(known) and @notebook.is_up_to_date() {
+    layers.dark = layers.dark.without(known.specks(layers, @notebook.saved))
+  }
+
+  layers
 }
 
 // Takes each frame that the settings say to look at.
 pub fn Lesson.look(edit self, frame: Size, filmed: Layers) -> Page? {
   require frame == @next_look
-  spec layers = (old self).without_traces(filmed)
+  spec layers = (old self).cleaned(filmed)
   claim @settings == old @settings and @notebook.pages == with_page(old @notebook.pages, result)
   claim @has_just_seen(old self, frame, layers)
   claim any Viewer.look(layers: seen) returned view { seen == layers and @last_view_is(view) }
@@ -132,7 +142,7 @@ pub fn Lesson.look(edit self, frame: Size, filmed: Layers) -> Page? {
   claim if result is some(page) { page.is_as_before(old @notebook) }
   claim @leaves_off_what_has_faded(old @notebook, layers.dark, result)
 
-  clean = @without_traces(filmed)
+  clean = @cleaned(filmed)
   view = @viewer.look(clean, @notebook.ink)
   @traces.follow(filmed.faint, clean.faint, view)
   @window.push(frame, clean.faint, view)
@@ -145,6 +155,11 @@ pub fn Lesson.look(edit self, frame: Size, filmed: Layers) -> Page? {
     @traces.measure(filmed, clean.dark.cleared(), @notebook.ink)
     @dark = clean.dark
     return none
+  }
+
+  if edit @haze is some(known) {
+    lasting = @window.steady().1
+    known.follow(lasting.marked, lasting.bare)
   }
 
   (since, steady) = @steady(clean.dark)

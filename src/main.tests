@@ -733,6 +733,13 @@ test "a diagonal shake in grainy film gives one page, with no gray" with scenari
   })
 }
 
+test "nor does it give another after a timed page" with scenarios {
+  with_tool(() => {
+    expect run_command("--out pages --every {each(2, 3, 6)}s", input: shaken_film)
+      == CommandResult { stdout: "00:00:06 page-001-00.00.06.png\n" }
+  })
+}
+
 // The rooms below are 144 by 104 pixels.
 const at_a_slant = "20,12,128,26,126,82,22,92"
 const first_board: List<Patch> = rows_of_dashes(40, [40, 52, 64], 4)

@@ -33,7 +33,7 @@ pub type Notebook {
   // The picture of the board.
   pub readonly ink: Bitmap,
   // The part of `ink` that has been there since the last page.
-  saved: Bitmap,
+  pub readonly saved: Bitmap,
   // The writing that has been added since the last page, whether or not it's still on the board.
   written: Bitmap,
   // The pixels that the next page has to show. That's the same, with whatever it was joined to.
@@ -342,6 +342,9 @@ fn Notebook.owe_joined_marks(edit self, new: Bitmap, settled: Bitmap) {
   }
 }
 
+// Whether there has been a page, and nothing new since.
+pub fn Notebook.is_up_to_date(self) -> Bool { @last_page_frame is not none and @owed.is_empty() }
+
 // Returns a timed page, unless it would show nothing new. `just_bare` is what was bare in the last
 // look, whether or not it has been for the settling time.
 pub fn Notebook.timed_page(edit self, frame: Size, just_bare: Bitmap) -> Page? {
@@ -364,7 +367,7 @@ pub fn Notebook.finish(edit self, frame: Size) -> Page? {
   claim if result is some(page) { page.has_what_is_intact(old self) }
 
   @next_frame = frame + 1
-  if @last_page_frame is not none and @owed.is_empty() { return none }
+  if @is_up_to_date() { return none }
   @turn_page(frame, copy @ink)
 }
 

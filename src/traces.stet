@@ -137,6 +137,20 @@ inline fn Traces.intact_strokes(self, marks: Bitmap, darkness: Darkness) -> Bitm
   Bitmap.of_tiles(cells, marks.height, tiles)
 }
 
+// Those of a frame's marks that are as dark as a stroke, whatever grain has added. That allows
+// twice the usual slack, since one pixel in a whole lesson is enough to cost a page.
+pub fn plainly_dark(marks: Bitmap, darkness: Darkness) -> Bitmap {
+  var tiles = marks.tiles_in(darkness.cells)
+  for i, shading in darkness.shadings {
+    if tiles[i] == 0 { continue }
+    grain = darkness.grains[shading.backdrop]
+    least = Int(palest_stroke) + grain + 2 * Int(slack_for(grain))
+    tiles[i] &= bitmask_x64(k => shading.pixels[k] >= least)
+  }
+
+  Bitmap.of_tiles(darkness.cells, marks.height, tiles)
+}
+
 inline fn Traces.bold_part(self, ink: Bitmap) -> Bitmap {
   cells = ink.cells()
   var tiles = ink.tiles_in(cells)

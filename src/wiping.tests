@@ -234,3 +234,55 @@ test "nor does a trace stay on the pages where it runs along the ruling" {
 
   expect pages_of(films[1]) == pages_of(films[0])
 }
+
+// Any ruling is as faint as the strokes' edges.
+fn expect_one_timed_page(darkness: Int, edge: Int, across: Int, down: Int, is_ruled: Bool) {
+  lines: List<Patch> = [between(8, 12, 184, 13), between(8, 76, 184, 77)]
+  filmed = [(0, 0), (across, down)].map(((x, y)) => Scene {
+    fittings: drawn(shifted(lines, x, y), if is_ruled { edge } else { 0 })
+      + blurred(shifted(dashes(30), x, y), darkness, edge),
+    grain: 2,
+  })
+
+  shown = List.filled_by(20, i => copy filmed[i / 4 % 2])
+  expect pages_of(shown, interval: 4s).map(kept => kept.frame) == [4]
+}
+
+test "grain and a shake give no second timed page, from blurred edges or faint ruling" (
+  darkness: Boldness,
+  edge: EdgeDarkness,
+  across: Nudge,
+  down: Nudge,
+  is_ruled: Bool,
+) {
+  set_time_limit(120s)
+  expect_one_timed_page(darkness, edge, across, down, is_ruled)
+}
+
+test "nor if a speck of the ruling is taken to be rubbed out during a shake" {
+  expect_one_timed_page(35, 13, 1, 1, true)
+}
+
+test "but one pixel of a pale pen does, and so does a bold one that's close to a stroke" {
+  (darkness, top) = each((22, 24), (40, 22))
+  speck: List<Patch> = [scenes.dot(22, top)]
+  shown = lasting(5, Scene { strokes: dashes(4) })
+    + lasting(3, Scene { strokes: dashes(4), fittings: drawn(speck, darkness) })
+    + lasting(1, Scene { strokes: dashes(4) })
+  expect pages_of(shown, interval: 4s) == [page(4, dashes(4)), page(8, dashes(4) + speck)]
+}
+
+test "a pale stroke that crosses a timed page's writing is whole on the next" {
+  upright: List<Patch> = [between(22, 10, 24, 30)]
+  shown = lasting(5, Scene { strokes: dashes(4) })
+    + lasting(3, Scene { strokes: dashes(4), fittings: drawn(upright, 22) })
+  expect pages_of(shown, interval: 4s) == [page(4, dashes(4)), page(8, dashes(4) + upright)]
+}
+
+test "a pale pen that writes the same again after a wipe gets another timed page" {
+  shown = [22, each(0, 7), 22].flat_map(darkness => lasting(4, Scene {
+    fittings: drawn(dashes(4), darkness),
+  }))
+
+  expect pages_of(shown, interval: 4s) == [page(4, dashes(4)), page(12, dashes(4))]
+}

@@ -9,7 +9,7 @@ import ../rate { Rate, Span }
 import ./remnants { Remnants }
 import ./settling { Window }
 import ./strokes { Layers, Pen, separate }
-import ./traces { Traces }
+import ./traces { Traces, plainly_dark }
 import ./visibility { Sight, Viewer }
 
 pub data Settings {
@@ -39,6 +39,8 @@ pub type Lesson {
   // The dark pixels of the last frame that was looked at.
   dark: Bitmap,
   just_bare: Bitmap,
+  // The marks that have lasted a settling time, however pale, and haven't gone since.
+  haze: Bitmap,
   settings: Settings,
   // How many multiples of the interval have passed.
   times: Int = 0,
@@ -65,6 +67,7 @@ pub fn Lesson.new(extent: Extent, settings: Settings) -> Lesson {
     frames_per_look,
     dark: Bitmap.empty(width, height),
     just_bare: Bitmap.empty(width, height),
+    haze: Bitmap.empty(width, height),
     settings,
     traces: Traces.new(width, height, looks),
     viewer: Viewer.new(extent, settings.pen, looks, u8(patience * looks)),
@@ -82,7 +85,19 @@ pub fn Lesson.add_frame(edit self, pixels: [u8]) -> Page? {
 
   filmed = separate(pixels, @extent, @pen)
   found = @traces.find(filmed, @notebook.ink)
-  layers = Layers { ..filmed, dark: filmed.dark.without(found), faint: filmed.faint.without(found) }
+  var layers = Layers {
+    ..filmed,
+    dark: filmed.dark.without(found),
+    faint: filmed.faint.without(found),
+  }
+
+  if @settings.interval is not none and @notebook.is_up_to_date() {
+    added = (copy layers.dark).without(@notebook.saved)
+    doubtful = @haze.around(2).intersection(added).without(plainly_dark(filmed))
+    strokes = added.joined_to((copy added).without(doubtful).without(@notebook.saved.spread()))
+    layers.dark = layers.dark.without(doubtful).union(strokes)
+  }
+
   sight = @viewer.look(layers, @notebook.ink)
   @just_bare = sight.bare
   @window.push(frame, sight)
@@ -96,6 +111,8 @@ pub fn Lesson.add_frame(edit self, pixels: [u8]) -> Page? {
   settled = if @window.is_full() { copy steady.marked } else { Bitmap.empty(@width, @height) }
   @traces.measure(filmed, settled, @notebook.ink)
   if not @window.is_full() { return none }
+
+  @haze = @window.steady().1.marked.union(@haze).without(steady.bare)
 
   // Erasing comes first, so that what was written in a stroke's place isn't on the same page.
   remnants = @remnants.find(@notebook.ink, steady)

@@ -30,7 +30,7 @@ pub type Notebook {
   // The picture of the board.
   pub readonly ink: Bitmap,
   // The part of `ink` that has been there since the last page.
-  saved: Bitmap,
+  pub readonly saved: Bitmap,
   // The writing that has been added since the last page, whether or not it's still on the board.
   written: Bitmap,
   // The pixels that the next page has to show. That's the same, with whatever it was joined to.
@@ -208,6 +208,8 @@ fn Notebook.owe_joined_marks(edit self, new: Bitmap, settled: Bitmap) {
     @owed = settled.joined_to(settled.without(@saved).union(@owed)).union(@owed)
   }
 }
+
+pub fn Notebook.is_up_to_date(self) -> Bool { @last_page_frame is not none and @owed.count() == 0 }
 
 // Takes the pixels that were bare in the last look. Returns a page if there's anything new.
 pub fn Notebook.timed_page(edit self, frame: Size, just_bare: Bitmap) -> Page? {

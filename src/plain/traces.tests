@@ -65,6 +65,15 @@ fn marked_cells(layers: Layers) -> List<List<Pixel>> {
   cells
 }
 
+pub fn plainly_dark(layers: Layers) -> Bitmap {
+  var found = Bitmap.empty(layers.darkness.width, layers.darkness.height)
+  for pixel in marked_cells(layers).flatten() {
+    if pixel.darkness - 7 * pixel.grain >= palest_stroke { found.add(pixel.x, pixel.y) }
+  }
+
+  found
+}
+
 pub type Traces {
   // The darkness of the stroke that's at each pixel, or last was.
   strokes: Grid,

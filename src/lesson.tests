@@ -529,3 +529,23 @@ test "a wipe that began before a timed page gets no other, even if writing settl
   shown = lasting(4, board([0])) + [board([0, 4])] + lasting(5, board([4]))
   expect pages_of(shown, interval: 6s) == [page(6, [0]), page(10, [4])]
 }
+
+test "a flicker or a shake gives no other page either, even during a wipe" (
+  wobble: Wobble,
+  is_squared: Bool,
+  is_wiped: Bool,
+  seconds: Seconds,
+  seed: u32,
+) {
+  set_time_limit(120s)
+  var rng = random.new(seed)
+  lines = if is_squared { squares(16, first: 3) } else { List<Patch>() }
+  writing = any_writing(edit rng)
+  boards = [0, 0, 30, 60, 90, 90, 90].map(wiped_to => {
+    lines + writing.filter(mark => not is_wiped or mark.left >= wiped_to)
+  })
+
+  shown = lasting(3, Scene { strokes: lines + writing }) + wobbling(boards, wobble, edit rng)
+  [only] = pages_of(shown, interval: Duration.from_seconds(seconds)) else panic("it isn't one page")
+  expect bitmap_of(lines + writing).without(only.writing).without(only.corrected).is_empty()
+}

@@ -64,6 +64,28 @@ def check(shirt, leaves_traces=False):
     return lines
 
 
+def check_timed(shirt):
+    """At 1:30 she has only talked and wiped since the last page, and she writes again after 2:00."""
+    folder, film, frames, boards = Path(f"timed-{shirt}"), Film(shirt), [], []
+    for pixels in lesson(film):
+        if pixels is None:
+            boards.append(set(film.cores))
+        else:
+            frames.append(pgm(pixels))
+            if film.frames == 60:
+                early = set(film.cores)
+    command = [os.environ["PROGRAM"], "--fps", "2", "--every", "30s", "--out", folder]
+    subprocess.run(command, input=b"".join(frames), stdout=subprocess.DEVNULL, check=True)
+    names = sorted(os.listdir(folder))
+    assert [name[12:17] for name in names] == ["00.30", "01.00", "02.00", "02.09", "02.29"], (shirt, names)
+    pages = [read_page(folder / name) for name in names]
+    for number, strokes in enumerate([early, boards[0], boards[1], boards[1], boards[2]]):
+        black, gray = pages[number]
+        assert black and black <= around(strokes, 4) and bool(gray) == (number == 1), (shirt, number)
+    for strokes in boards:
+        assert any(strokes <= black for black, _ in pages), shirt
+
+
 def film_answers(folder, written):
     """She changes an answer four times, and each time hides its place until the next is there.
 
@@ -187,6 +209,7 @@ if __name__ == "__main__":
         others += [pool.submit(check_leaves, *film) for film in [(16, 80), (20, 80), (20, 225), (40, 80)]]
         others += [pool.submit(check_stay, shirt) for shirt in [180, 195]]
         others += [pool.submit(check_shade, shirt) for shirt in [80, 225]]
+        others += [pool.submit(check_timed, shirt) for shirt in [80, 225]]
         # The second shirt is as bright as the board is in the teacher's shadow.
         shirts = [int(shirt) for shirt in sys.argv[1:] or [80, 185, 225]]
         traced = pool.submit(check, shirts[0], leaves_traces=True)

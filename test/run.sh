@@ -20,6 +20,11 @@ for size in '65535 100' '100 65535' '7680 4320'; do
   { printf 'P5 %s 255\n' "$size"; head -c $(($1 * $2)) /dev/urandom; } > frame
   cat frame frame frame frame | "$PROGRAM" --out "large-$1" > listing 2> error
   test "$(cat listing)" = '00:00:04 page-001-00.00.04.png'
+
+  # Noise isn't taken for writing, so a timed page needs dots.
+  { printf 'P5 %s 255\n' "$size"; tail -c $(($1 * $2)) frame | LC_ALL=C tr '\002-\377' '[z*]'; } > dots
+  cat dots dots dots dots | "$PROGRAM" --out "timed-$1" --every 1s > listing
+  test "$(cat listing)" = '00:00:03 page-001-00.00.03.png'
 done
 
 # Threads, a pipe and a file all give the same pages, for a video that ends partway through a frame.

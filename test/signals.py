@@ -5,6 +5,7 @@ import os
 import subprocess
 import time
 from pathlib import Path
+from select import select
 from signal import SIG_DFL, SIGINT, SIGTERM, signal
 
 
@@ -44,6 +45,15 @@ def check_open_pipe(folder, cores, sign):
     assert pages(folder) == pages(f"{folder}-ended") and len(pages(folder)) == 2
 
 
+def check_timed_page(folder, cores, sign):
+    """It's listed while the pipe is open, though its last frame is passed over, and stopping adds none."""
+    program = start(folder, cores, "--every", "4s", "--fps", "8")
+    program.stdin.write(32 * frame(4))
+    assert select([program.stdout], [], [], 20)[0], "it waited for more input"
+    assert program.stdout.readline() == b"00:00:04 page-001-00.00.04.png\n"
+    assert stop(program, sign) == b"" and len(pages(folder)) == 1
+
+
 def check_long_file(folder, cores, sign):
     """This input never keeps the program waiting. It's all holes, so it takes up little room."""
     header, frames = b"P5 4000 4000 255\n", 600
@@ -63,4 +73,5 @@ def check_long_file(folder, cores, sign):
 signal(SIGINT, SIG_DFL)  # A child would go on ignoring it, if this was started in the background.
 for cores, sign in itertools.product(["1", "4"], [SIGINT, SIGTERM]):
     check_open_pipe(f"pipe-{cores}-{sign}", cores, sign)
+    check_timed_page(f"timed-{cores}-{sign}", cores, sign)
     check_long_file(f"file-{cores}-{sign}", cores, sign)

@@ -3,6 +3,7 @@
 // Blurred edges, faint ruling and old stains are too pale to be writing. But now and then grain
 // makes a pixel of one dark enough to settle, and a shake can move that clear of the known writing.
 import ./bitmap { Bitmap }
+import ./settling { Window }
 import ./strokes { Layers }
 import ./traces { plainly_dark }
 
@@ -11,9 +12,10 @@ pub type Haze { marks: Bitmap }
 
 pub fn Haze.new(width: Size, height: Size) -> Haze { Haze { marks: Bitmap.empty(width, height) } }
 
-// Takes what has been marked for the settling time, and what has been bare.
-pub fn Haze.follow(edit self, marked: Bitmap, bare: Bitmap) {
-  @marks = @marks.without(bare).union(marked)
+// Takes the full window after each look.
+pub fn Haze.follow(edit self, window: Window) {
+  steady = window.steady().1
+  @marks = @marks.without(steady.bare).union(steady.marked)
 }
 
 // Returns the dark pixels that may be just grain, and aren't joined to a stroke that's plainly new.

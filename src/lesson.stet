@@ -77,7 +77,9 @@ pub type Lesson {
   claim @window.length == @settings.window_length()
   claim @next_look == @window.history.size * @settings.frames_per_look()
   claim every i, look in @window.history { look.frame == i * @settings.frames_per_look() }
-  claim @window.is_full() or @notebook.pages.is_empty()
+  claim @window.is_full() or (@notebook.pages.is_empty() and @notebook.owes_nothing())
+  claim @notebook.has_no_page_from(@next_look + 1) and has_seen_all_unsent(@window, @notebook)
+  claim (@haze is none) == (@settings.interval is none)
 
 pub fn Lesson.new(extent: Extent, settings: Settings) -> Lesson {
   claim result.settings == settings and result.window.history.is_empty()
@@ -101,6 +103,8 @@ pub fn Lesson.new(extent: Extent, settings: Settings) -> Lesson {
 // Returns the layers of the next frame, as they'd be if the board wiped clean. With timed pages,
 // specks of grain aren't dark while they'd be all that's new.
 pub fn Lesson.cleaned(self, filmed: Layers) -> Layers {
+  claim if @settings.interval is none { Haze.specks never called }
+
   var layers = filmed.without(@traces.find(filmed, @notebook.ink))
   if @haze is some(known) and @notebook.is_up_to_date() {
     layers.dark = layers.dark.without(known.specks(layers, @notebook.saved))
@@ -143,6 +147,7 @@ pub fn Lesson.look(edit self, frame: Size, filmed: Layers) -> Page? {
   claim @leaves_off_what_has_faded(old @notebook, layers.dark, result)
 
   clean = @cleaned(filmed)
+  prove identical(clean, layers)
   view = @viewer.look(clean, @notebook.ink)
   @traces.follow(filmed.faint, clean.faint, view)
   @window.push(frame, clean.faint, view)
@@ -151,17 +156,17 @@ pub fn Lesson.look(edit self, frame: Size, filmed: Layers) -> Page? {
     @notebook.doubt_was_bare(Bitmap.of_cells(@viewer.uncovered, clean.dark.height))
   }
 
+  prove has_seen_all_unsent(@window, @notebook) by {
+    still_seen_after_a_look(old @window, old @notebook, @window, @notebook)
+  }
+
   if not @window.is_full() {
     @traces.measure(filmed, clean.dark.cleared(), @notebook.ink)
     @dark = clean.dark
     return none
   }
 
-  if edit @haze is some(known) {
-    lasting = @window.steady().1
-    known.follow(lasting.marked, lasting.bare)
-  }
-
+  if edit @haze is some(known) { known.follow(@window) }
   (since, steady) = @steady(clean.dark)
   @traces.measure(filmed, steady.marked, @notebook.ink)
   remnants = @remnants.find(@notebook.ink, steady)
@@ -182,11 +187,36 @@ pub fn Lesson.look(edit self, frame: Size, filmed: Layers) -> Page? {
     what_is_bright_is_not_there(self)
   }
 
-  record(edit @notebook, steady, since, remnants)
+  proof unsent_is_only_bare_later(@window, @notebook, @settings.frames_per_look())
+  prove since <= frame and @notebook.has_no_page_from(frame + 1)
+  spec before = @notebook
+  page = record(edit @notebook, steady, since, remnants)
+  prove @notebook.has_no_page_from(frame + 1)
+  prove has_seen_all_unsent(@window, @notebook) by {
+    what_settles_is_seen(@window, before, @notebook)
+  }
+
+  page
 }
 
 // Erasing comes first, so that what was written in a stroke's place isn't on the same page.
 fn record(edit book: Notebook, steady: Sight, since: Size, remnants: Bitmap) -> Page? {
+  proved require every pixel: Spot {
+    if book.is_unsent(pixel) and steady.bare.holds(pixel) { book.has_no_page_from(since) }
+  }
+
+  claim if result is none {
+    book.has_last_page_of(old book)
+  } else {
+    book.has_no_page_from(since + 1)
+  }
+
+  claim every pixel: Spot {
+    if book.is_unsent(pixel) {
+      steady.marked.holds(pixel) or (result is none and (old book).is_unsent(pixel))
+    }
+  }
+
   claim book.pages == with_page(old book.pages, result) and book.keeps_all_of(old book)
   claim every pixel: Spot {
     book.ink.holds(pixel)
@@ -240,12 +270,29 @@ fn record(edit book: Notebook, steady: Sight, since: Size, remnants: Bitmap) -> 
 
 // Takes how many frames there have been. Returns a page, unless it would show nothing new.
 pub fn Lesson.timed_page(edit self, frames: Size) -> Page? {
+  require @next_look - @settings.frames_per_look() < frames <= @next_look
+  claim @settings == old @settings and @notebook.pages == with_page(old @notebook.pages, result)
+  claim @window.history == old @window.history and @notebook.ink == old @notebook.ink
+
+  // All that has settled is on a page by now, and there's only a page if some of it wasn't.
+  claim @notebook.keeps_all_of(old @notebook) and @notebook.owes_nothing()
+  claim @notebook.pages.is_empty() or (old @notebook).is_all_shown_on(@notebook.pages)
+  claim (result is none) == (old @notebook).owes_nothing()
+  claim if result is some(page) { page.frame == frames and page.is_as_before(old @notebook) }
+
+  // What's covered is black on it, and what was left of an earlier board isn't.
+  claim if result is some(page) { page.has_what_is_intact(old @notebook) }
+  claim every pixel: Spot {
+    @notebook.goes_on_fading(pixel, old @notebook, false, result)
+      and @notebook.marks_down_only(pixel, old @notebook, false, false)
+  }
+
   @notebook.timed_page(frames, @window.latest().bare)
 }
 
 // Takes how many frames there were. Returns the last page, unless it would show nothing new.
 pub fn Lesson.finish(take self, frames: Size) -> Page? {
-  require frames <= @next_look
+  require @next_look - @settings.frames_per_look() < frames <= @next_look
   spec pages = with_page((old @notebook).pages, result)
   claim not pages.is_empty() and are_in_order(pages) and @notebook.is_all_shown_on(pages)
   claim every stroke: Bitmap {
@@ -253,6 +300,7 @@ pub fn Lesson.finish(take self, frames: Size) -> Page? {
   }
 
   claim if result is some(page) { page.frame == frames }
+  claim if not @notebook.pages.is_empty() and @notebook.owes_nothing() { result is none }
   claim if @window.is_full() and result is some(page) { page.is_as_before(@notebook) }
   claim if result is some(page) { page.has_what_is_intact(@notebook) }
 
@@ -271,7 +319,7 @@ pub fn Lesson.finish(take self, frames: Size) -> Page? {
 // A stroke has to be marked throughout the window, but only has to be dark at its end. So noise
 // can't keep off one that's only just dark enough.
 pub fn Lesson.steady(self, dark: Bitmap) -> (Size, Sight) {
-  claim result.1.marked.fits(dark)
+  claim result.0 == @window.history[@window.start()].frame and result.1.marked.fits(dark)
   claim every pixel: Spot {
     result.1.marked.holds(pixel) == (@window.always_shows(pixel, :marked) and dark.holds(pixel))
       and result.1.bright.holds(pixel) == @window.always_shows(pixel, :bright)

@@ -9,6 +9,74 @@ spec fn Lesson.has_just_seen(self, before: Lesson, frame: Size, layers: Layers) 
     and (@window.is_full() or @dark == layers.dark)
 }
 
+// What's put down for the next page was marked in a look that the last page doesn't come after. So
+// it can only be bare from a later frame, and a wipe never gets a page from before a timed one.
+spec fn has_seen_all_unsent(window: Window, book: Notebook) -> Bool {
+  opaque
+  every pixel: Spot {
+    if book.is_unsent(pixel) {
+      any i in 0..window.history.size {
+        look = window.history[i]
+        look.shows(pixel, :marked) and book.has_no_page_from(look.frame + 1)
+      }
+    }
+  }
+}
+
+proof fn still_seen_after_a_look(
+  earlier: Window,
+  before: Notebook,
+  window: Window,
+  book: Notebook,
+) {
+  require has_seen_all_unsent(earlier, before)
+  require window.history.last() is some(look) and window.history == earlier.history + [look]
+  require book.has_last_page_of(before)
+  require every pixel: Spot { book.is_unsent(pixel) == before.is_unsent(pixel) }
+  claim has_seen_all_unsent(window, book)
+
+  prove every i in 0..earlier.history.size { window.history[i] == earlier.history[i] }
+}
+
+proof fn what_settles_is_seen(window: Window, before: Notebook, book: Notebook) {
+  require has_seen_all_unsent(window, before)
+  require window.history.last() is some(look) and book.has_no_page_from(look.frame + 1)
+  require every pixel: Spot {
+    if book.is_unsent(pixel) {
+      window.always_shows(pixel, :marked)
+        or (before.is_unsent(pixel) and book.has_last_page_of(before))
+    }
+  }
+
+  claim has_seen_all_unsent(window, book)
+
+  prove every pixel: Spot {
+    if window.always_shows(pixel, :marked) {
+      window.history[window.history.size - 1].shows(pixel, :marked)
+    }
+  }
+}
+
+proof fn unsent_is_only_bare_later(window: Window, book: Notebook, frames_per_look: Size) {
+  require has_seen_all_unsent(window, book), window.is_full(), frames_per_look >= 1
+  require every i, look in window.history { look.frame == i * frames_per_look }
+  claim every pixel: Spot {
+    if book.is_unsent(pixel) and window.always_shows(pixel, :bare) {
+      book.has_no_page_from(window.history[window.start()].frame)
+    }
+  }
+
+  prove every i in 0..window.start() {
+    window.history[i].frame < window.history[window.start()].frame
+  }
+
+  prove every i in 0..window.history.size {
+    every pixel: Spot {
+      not (window.history[i].shows(pixel, :marked) and window.history[i].shows(pixel, :bare))
+    }
+  }
+}
+
 spec fn Lesson.last_view_is(self, view: View) -> Bool {
   @window.history.last() is some(look) and look.view == view
 }

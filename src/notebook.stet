@@ -68,11 +68,10 @@ pub type Notebook {
   } else {
     @last_page_frame is none and @saved.is_blank()
   }
-  claim every pub method except [erase, finish] { @pages == old @pages }
+  claim every pub method except [erase, timed_page, finish] { @pages == old @pages }
   claim every pub method { @keeps_all_of(old self) }
   claim @owed.fits(@ink) and @current.fits(@ink)
   claim @saved.is_part_of(@ink) and @written.is_part_of(@owed)
-  claim if @last_page_frame is some(last) { last < @next_frame }
   claim if @erasure is some(open) { open.began < @next_frame }
   claim if @erasure is some(open) and @last_page_frame is some(last) { last < open.began }
   claim every method {
@@ -122,6 +121,10 @@ pub fn Notebook.fade(edit self, bright: Bitmap) {
 // substantial.
 pub fn Notebook.erase(edit self, bare: Bitmap, frame: Size) -> Page? {
   require frame >= @next_frame
+  proved require every pixel: Spot {
+    if @is_unsent(pixel) and bare.holds(pixel) { @has_no_page_from(frame) }
+  }
+
   claim is_in_order(result, old self, self) and @pages == with_page(old @pages, result)
   claim accounts_for(result, old self, self)
 
@@ -134,7 +137,7 @@ pub fn Notebook.erase(edit self, bare: Bitmap, frame: Size) -> Page? {
   // correction gives one too, but that's only tested.
   claim if (old self).has_to_save(bare) { result is not none }
 
-  claim if result is some(page) { page.is_as_before(old self) }
+  claim if result is some(page) { page.frame <= frame and page.is_as_before(old self) }
   claim if result is some(page) { page.has_what_is_intact(self) }
 
   // The rest of the wipe gives no other, since that takes a letter's worth of new writing.
@@ -348,6 +351,14 @@ pub fn Notebook.is_up_to_date(self) -> Bool { @last_page_frame is not none and @
 // Returns a timed page, unless it would show nothing new. `just_bare` is what was bare in the last
 // look, whether or not it has been for the settling time.
 pub fn Notebook.timed_page(edit self, frame: Size, just_bare: Bitmap) -> Page? {
+  proved require @may_turn_at(frame)
+  claim is_in_order(result, old self, self) and @pages == with_page(old @pages, result)
+  claim accounts_for(result, old self, self) and @ink == old @ink
+  claim @owed.is_blank() and (@pages.is_empty() or (old self).is_all_shown_on(@pages))
+  claim (result is none) == (old self).owes_nothing()
+  claim if result is some(page) { page.frame == frame and page.is_as_before(old self) }
+  claim if result is some(page) { page.has_what_is_intact(old self) }
+
   if @owed.is_empty() { return none }
 
   // If more is going, this may be the only page of a wipe, so it shows the board as it was before.
@@ -359,6 +370,7 @@ pub fn Notebook.timed_page(edit self, frame: Size, just_bare: Bitmap) -> Page? {
 // Returns the last page, unless it would show nothing new.
 pub fn Notebook.finish(edit self, frame: Size) -> Page? {
   require frame >= @next_frame
+  proved require @may_turn_at(frame)
   claim is_in_order(result, old self, self) and @pages == with_page(old @pages, result)
   claim accounts_for(result, old self, self)
   claim @last_page_frame is not none and @owed.is_blank()
@@ -372,7 +384,7 @@ pub fn Notebook.finish(edit self, frame: Size) -> Page? {
 }
 
 fn Notebook.turn_page(edit self, frame: Size, board: Bitmap) -> Page {
-  proved require frame < @next_frame, @ink.is_part_of(board)
+  proved require @ink.is_part_of(board)
   proved require if @last_page_frame is some(last) { last < frame }
   claim result.frame == frame and @last_page_frame == frame and @ink == old @ink
   claim accounts_for(result, old self, self) and @written.is_blank()

@@ -55,6 +55,26 @@ spec fn Notebook.owes_whole_strokes(self, settled: Bitmap) -> Bool {
   settled.is_within(@owed, @saved) and @owed.splits_no_stroke_of(settled)
 }
 
+pub spec fn Notebook.owes_nothing(self) -> Bool { @owed.is_blank() }
+
+// It has settled since the last page, and has been put down for the next.
+pub spec fn Notebook.is_unsent(self, pixel: Spot) -> Bool {
+  @owed.holds(pixel) or @current.holds(pixel)
+}
+
+pub spec fn Notebook.has_no_page_from(self, frame: Int) -> Bool {
+  if @last_page_frame is some(last) { last < frame }
+}
+
+pub spec fn Notebook.has_last_page_of(self, before: Notebook) -> Bool {
+  @last_page_frame == before.last_page_frame
+}
+
+// If there's a page to be saved, it can have that frame.
+spec fn Notebook.may_turn_at(self, frame: Int) -> Bool {
+  @owes_nothing() or @has_no_page_from(frame)
+}
+
 // A page comes after the one before it.
 spec fn is_in_order(page: Page?, before: Notebook, after: Notebook) -> Bool {
   if page is some(made) {

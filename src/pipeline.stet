@@ -68,7 +68,15 @@ fn Source.step(edit self, spare_band: fn() -> List<u8>) -> Piece? {
 
   claim if succeeds and result is some(:whole_frame(frame)) { frame == old @count }
 
-  // This comes first, since the next frame may be a long time coming.
+  // A page that's due is passed on before anything more is read.
+  claim if @count > old @count { @is_page_due == @settings.is_page_due(@count) }
+  claim if old @is_page_due {
+    succeeds
+      and result is some(:page_due(frames))
+      and frames == old @count
+      and Frames.advance never called
+  }
+
   if @is_page_due {
     @is_page_due = false
     return :page_due(@count)

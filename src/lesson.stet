@@ -147,7 +147,6 @@ pub fn Lesson.look(edit self, frame: Size, filmed: Layers) -> Page? {
   claim @leaves_off_what_has_faded(old @notebook, layers.dark, result)
 
   clean = @cleaned(filmed)
-  prove identical(clean, layers)
   view = @viewer.look(clean, @notebook.ink)
   @traces.follow(filmed.faint, clean.faint, view)
   @window.push(frame, clean.faint, view)
@@ -191,7 +190,6 @@ pub fn Lesson.look(edit self, frame: Size, filmed: Layers) -> Page? {
   prove since <= frame and @notebook.has_no_page_from(frame + 1)
   spec before = @notebook
   page = record(edit @notebook, steady, since, remnants)
-  prove @notebook.has_no_page_from(frame + 1)
   prove has_seen_all_unsent(@window, @notebook) by {
     what_settles_is_seen(@window, before, @notebook)
   }

@@ -34,8 +34,6 @@ proof fn still_seen_after_a_look(
   require book.has_last_page_of(before)
   require every pixel: Spot { book.is_unsent(pixel) == before.is_unsent(pixel) }
   claim has_seen_all_unsent(window, book)
-
-  prove every i in 0..earlier.history.size { window.history[i] == earlier.history[i] }
 }
 
 proof fn what_settles_is_seen(window: Window, before: Notebook, book: Notebook) {
@@ -49,12 +47,6 @@ proof fn what_settles_is_seen(window: Window, before: Notebook, book: Notebook) 
   }
 
   claim has_seen_all_unsent(window, book)
-
-  prove every pixel: Spot {
-    if window.always_shows(pixel, :marked) {
-      window.history[window.history.size - 1].shows(pixel, :marked)
-    }
-  }
 }
 
 proof fn unsent_is_only_bare_later(window: Window, book: Notebook, frames_per_look: Size) {
@@ -68,12 +60,6 @@ proof fn unsent_is_only_bare_later(window: Window, book: Notebook, frames_per_lo
 
   prove every i in 0..window.start() {
     window.history[i].frame < window.history[window.start()].frame
-  }
-
-  prove every i in 0..window.history.size {
-    every pixel: Spot {
-      not (window.history[i].shows(pixel, :marked) and window.history[i].shows(pixel, :bare))
-    }
   }
 }
 

@@ -6,6 +6,9 @@
   after a timed page, it gets a second page when she moves, though the board hasn't changed (rule 3).
   A film can't tell that from writing that she has just done (rules 2 and 18), or her from a seam or
   a wall, for which pupils would wait all lesson.
+- With `--every`, is it right to take pale marks within two pixels of older ones for grain, as below?
+  Without that, a grainy board that doesn't change gets extra pages (rule 3). With it, a pale pen that
+  only ever follows the ruling can be missed (rules 2 and 18).
 
 ## Rules that must always hold
 1. Writing that the teacher only stands in front of is never treated as erased, on any leaf, however

@@ -1135,3 +1135,25 @@ test "--every is in the help, and has no effect on a preview" with scenarios {
     expect read_file_bytes("look.png") == gray_png(32, board(4))
   })
 }
+
+// Three lines that are 2 pixels thick and 10 apart.
+fn spaced_lines(left: Int, top: Int, width: Int) -> List<Patch> {
+  [0, 10, 20].map(down => between(left, top + down, left + width, top + down + 2))
+}
+
+test "a wipe in a new shadow or a patch of sun gets its page" with scenarios {
+  (usual, level) = each((u8(122), u8(110)), (u8(106), u8(122)))
+  blank: List<Coat> = [Coat { level: usual, patches: [between(0, 0, 160, 112)] }]
+  patched = blank + [Coat { level, patches: [between(16, 24, 96, 88)] }]
+  (first, second) = (spaced_lines(44, 46, 24), spaced_lines(116, 20, 30))
+  input = painted(160, 112, [
+    (1, blank),
+    (22, patched),
+    (2, patched + inked(first)),
+    (2, patched),
+    (2, patched + inked(second)),
+  ])
+
+  pages = [Saved { second: 25, black: first }, Saved { second: 29, black: second }]
+  expect_pages_from(input, 160, "--settle 1s", pages, height: 112)
+}

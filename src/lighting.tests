@@ -271,3 +271,44 @@ test "a shade that spreads over blank board takes writing after the same wait as
     + lasting(wait, wide.with_writing(both))
   expect pages_of(shown) == [page(shown.size, expected)]
 }
+
+// A shadow or a patch of sun, with its brightness as a percentage of the board's.
+type Tint = Int where 78 <= it <= 85 or 90 <= it <= 94 or 106 <= it <= 110 or 117 <= it <= 125
+type Inset = Int where 0 <= it < 8
+type Settling = Int where 1 <= it <= 2
+
+// Whether the first board is written before the light changes, and how it goes.
+type Start = before | after
+type Going = at_once | slowly | behind_her_back
+
+test "a shadow or a patch of sun that comes and stays makes no difference to the pages" (
+  percent: Tint,
+  inset: (Inset, Inset),
+  settling: Settling,
+  start: Start,
+  going: Going,
+) {
+  set_time_limit(120s)
+  patch = between(12 + inset.0, 4 + inset.1, 100 + inset.1, 84 + inset.0)
+  (inside, outside) = (shifted(first, 30, 14), shifted(first, 124, 0))
+  teacher: List<Fitting> = [Fitting { patch: between(34, 20, 84, height), percent: 10 }]
+  films = [100, Int(percent)].map(tint => {
+    blank = Scene { fittings: [Fitting { patch, percent: tint }] }
+    early = if start is :before { inside } else { List<Patch>() }
+    var shown =
+      lasting(2, Scene { strokes: early }) + lasting(22, Scene { ..blank, strokes: early })
+    shown += lasting(2, Scene { ..blank, strokes: inside })
+    match going {
+      :at_once => {}
+      :slowly => shown += [1, 2].map(gone => Scene { ..blank, strokes: inside[gone..] })
+      :behind_her_back => shown += lasting(2, Scene { ..blank, in_front: teacher })
+    }
+
+    shown += lasting(2, blank) + lasting(2, Scene { ..blank, strokes: outside })
+    shown.flat_map(scene => lasting(settling, scene))
+  })
+
+  pages = films.map(shown => pages_of(shown, settling_time: Duration.from_seconds(settling)))
+  expect pages[0].map(kept => kept.writing) == [bitmap_of(inside), bitmap_of(outside)]
+  expect pages[1] == pages[0]
+}

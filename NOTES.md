@@ -109,6 +109,9 @@
   fixture, whatever it's next to. That goes for a shade that spreads over blank board too. It
   doesn't go for a shadow with no outline, or one in which a letter's worth of known writing still
   shows.
+- A blank patch with an outline is a wiped shadow or patch of sun, and not a shirt, if all its
+  writing has been in sight since that outline came or last moved. A quarter of the outline may be
+  newer, as when the teacher is beside it, if the patch is as bright as it was.
 - A dark thing with no body, such as a card, may be a head. So until it's a fixture, nothing is
   taken for erased below it, or within a 12th of the board's width of that, except by new writing.
 - Nothing is taken for erased within about 16 pixels of a wide, dense pattern that has come in front

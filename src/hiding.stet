@@ -52,6 +52,8 @@ pub data Things {
   outlines: Mask,
   // The cells that are about as pale as the board, with no edge near them.
   blank: Mask,
+  // The cells that are as bright as when they were last seen to be board.
+  familiar: Mask,
   // These may each be part of someone whose shirt doesn't show.
   heads: read Mask,
   stripes: read Mask,
@@ -104,6 +106,26 @@ pub fn Hiding.follow(edit self, ink: Bitmap, faint: Bitmap, things: Things) -> M
   }
 
   behind.union(@slivers)
+}
+
+// Returns the patches that have lost writing, all of which has been in sight since their outlines
+// came or last moved. So they're only light, and aren't in front of it.
+pub fn Hiding.wiped(self, patches: [Mask], things: Things) -> Mask {
+  var wiped = Mask.empty(@heads.width, @heads.height)
+  for patch in patches {
+    missing = (copy patch).intersection(@missing.cells).without(@written_over)
+    first_gone = @missing.earliest(missing) else continue
+
+    // Grain makes an outline a cell thicker here and there, now and then.
+    outline = (copy patch).grown(3).intersection(things.outlines)
+    newer = outline.without(@outlines.begun_by(first_gone - 1, outline).grown(1))
+
+    // Some of it may be the teacher's, if the patch is as bright as when the writing was seen.
+    leeway = if missing.without(things.familiar).is_empty() { outline.count() / 4 } else { 0 }
+    if newer.count() <= leeway { wiped = wiped.union(patch) }
+  }
+
+  wiped
 }
 
 // A teacher can sway by half a cell without being seen to move. That hides a narrow patch of
@@ -186,6 +208,11 @@ fn Onsets.latest(self, among: Mask) -> Size {
   }
 
   latest
+}
+
+// The same, for the first to come.
+fn Onsets.earliest(self, among: Mask) -> Size? {
+  among.runs().filter_map(run => @since.chunk(run.y, among.width)[run.start..run.end].min()).min()
 }
 
 // Takes some of its cells, and returns those that came no later than `look`.

@@ -272,8 +272,9 @@ test "a shade that spreads over blank board takes writing after the same wait as
   expect pages_of(shown) == [page(shown.size, expected)]
 }
 
-// A shadow or a patch of sun, with its brightness as a percentage of the board's.
-type Tint = Int where 78 <= it <= 85 or 90 <= it <= 94 or 106 <= it <= 110 or 117 <= it <= 125
+// A shadow or a patch of sun, with its brightness as a percentage of the board's. A darker one is a
+// deep shade on this side of the board, and grain makes the edges of those in between come and go.
+type Tint = Int where 83 <= it <= 85 or 90 <= it <= 94 or 106 <= it <= 110 or 117 <= it <= 125
 type Inset = Int where 0 <= it < 8
 type Settling = Int where 1 <= it <= 2
 
@@ -289,9 +290,9 @@ test "a shadow or a patch of sun that comes and stays makes no difference to the
   going: Going,
 ) {
   set_time_limit(120s)
-  patch = between(12 + inset.0, 4 + inset.1, 100 + inset.1, 84 + inset.0)
-  (inside, outside) = (shifted(first, 30, 14), shifted(first, 124, 0))
-  teacher: List<Fitting> = [Fitting { patch: between(34, 20, 84, height), percent: 10 }]
+  patch = between(12 + inset.0, 12 + inset.1, 100 + inset.1, height)
+  (inside, outside) = (shifted(first, 30, 24), shifted(first, 124, 0))
+  teacher: List<Fitting> = [Fitting { patch: between(34, 36, 84, height), percent: 10 }]
   films = [100, Int(percent)].map(tint => {
     blank = Scene { fittings: [Fitting { patch, percent: tint }] }
     early = if start is :before { inside } else { List<Patch>() }

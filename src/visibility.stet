@@ -16,7 +16,7 @@ import ./seams { Link, Margins, Seams, Sides }
 import ./strokes { Layers, Pen }
 import ./surfaces { Surfaces, is_about, is_darker, shirts_below }
 
-part visibility_dimming, visibility_leaves, visibility_regions
+part visibility_dimming, visibility_leaves, visibility_patches, visibility_regions
 
 // What some frames all show for certain. A pixel that's covered is in none of these.
 pub data Sight {
@@ -150,6 +150,7 @@ pub fn Viewer.look(edit self, layers: Layers, ink: Bitmap) -> View {
   sure_regions = board_in(leaves.regions, cells, facts => facts.is_board(@letter, leaves))
   sure_board = sure_regions.grown(1)
   screens = @screens_like_board(open, beside_marks, cells)
+  doubted = @doubted_patches(leaves.regions, sure_regions, moving.union(patterned), cells)
 
   // What's joined to the board across a seam needn't be large by itself.
   accepted = board_in(regions_of(open), cells, facts => facts.accepts_writing(@letter, leaves))
@@ -157,7 +158,8 @@ pub fn Viewer.look(edit self, layers: Layers, ink: Bitmap) -> View {
   board = @extent.inside(accepted.grown(1))
 
   // A shirt on one side of a seam can put the blank leaf on the other in doubt.
-  unchanged_leaves = leaves.out_of_step.grown(1).intersection(cells.familiar)
+  familiar = copy cells.familiar
+  unchanged_leaves = leaves.out_of_step.grown(1).intersection(familiar)
 
   // A shirt may have been taken for the board in a seam's place. The seam isn't hiding anything.
   seams = @seams.follow(sure_regions, cells.lines, leaves.links)
@@ -182,18 +184,22 @@ pub fn Viewer.look(edit self, layers: Layers, ink: Bitmap) -> View {
   @follow_marks(layers.dark.inside(clear), ink)
 
   // A fixture casts no shade, but what went out of sight as it came is still behind it.
-  behind = @hiding.follow(ink, layers.faint, Things {
+  things = Things {
     hidden,
     doubtful,
     fixtures: @figures.fixtures(),
     outlines: edges.near_any().union(leaves.out_of_step),
     blank: surely_open.intersection(board),
+    familiar,
     heads: cover.heads,
     stripes,
-  })
+  }
+
+  behind = @hiding.follow(ink, layers.faint, things)
+  wiped = @hiding.wiped(doubted, things)
 
   shade = cover.shade.union(behind).without(@place_of(@new_marks)).union(clothes)
-  seen = sure_board.intersection(clear).without(shade)
+  seen = wiped.grown(1).union(sure_board).intersection(clear).without(shade)
   brighter = Mask.of_pairs(level, @remembered, (now, was) => 4 * u16(was) < 3 * u16(now))
   @uncovered = brighter.intersection(known).intersection(clear)
   @doubt_dim_cells(@uncovered.intersection(seen), layers)

@@ -110,6 +110,8 @@ pub inline fn mask_if(condition: Bool) -> u8 {
   if condition { 255 } else { 0 }
 }
 
+pub fn Grid.count(self) -> Int { @items.count(item => item > 0) }
+
 pub fn Grid.inverted(take self) -> Grid { @mapped(item => ~item) }
 
 pub fn Grid.union(take self, mask: Grid) -> Grid { @combined(mask, (a, b) => a | b) }

@@ -40,6 +40,7 @@ pub data Things {
   fixtures: Grid,
   outlines: Grid,
   blank: Grid,
+  familiar: Grid,
   heads: Grid,
   stripes: Grid,
 }
@@ -123,4 +124,15 @@ fn Hiding.blame(self, cells: Grid, things: Things, reach: fn(Grid) -> Grid) -> (
   }
 
   (behind, suspects, hiders)
+}
+
+// Whether all that's missing from a patch has been in sight since its outline came.
+pub fn Hiding.is_wiped(self, patch: Grid, things: Things) -> Bool {
+  missing = @missing().intersection(patch).without(@written_over)
+  longest = List.filled_by(patch.items.size, i => @missing_for[i] * missing.items[i] / 255).max()
+  outline = patch.window_max(3).intersection(things.outlines)
+  older = Grid { ..patch, items: @outlined_for.map(looks => mask_if(looks > (longest else 0))) }
+  newer = outline.without(older.intersection(outline).window_max(1))
+  is_familiar = not missing.without(things.familiar).items.has(255)
+  missing.items.has(255) and newer.count() <= if is_familiar { outline.count() / 4 } else { 0 }
 }

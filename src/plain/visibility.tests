@@ -119,7 +119,7 @@ pub fn Viewer.look(edit self, layers: Layers, ink: Bitmap) -> Sight {
   clear = board.without(cover.attached).without(@seams.covered(board, ink, near_marks))
   settled = @place_of(@last_marks.intersection(ink).without(@last_ink))
   @last_ink = ink
-  behind = @hiding.follow(ink, layers.faint, settled, Things {
+  things = Things {
     hidden: known.without(board),
     doubtful,
     fixtures: @figures.fixtures(),
@@ -129,16 +129,30 @@ pub fn Viewer.look(edit self, layers: Layers, ink: Bitmap) -> Sight {
       .union(smooth.split_edges())
       .union(cells.out_of_step),
     blank: surely_open.intersection(board),
+    familiar,
     heads: cover.heads,
     stripes: @patterned(cells.marks).intersection(known).without(board),
-  })
+  }
+
+  behind = @hiding.follow(ink, layers.faint, settled, things)
+  restless = moving.union(@patterned(cells.marks)).window_max(1)
+  var wiped = Grid.filled(board.width, board.height, 0)
+  for region in joined {
+    if is_large(region, cells)
+        and region.total(sure_regions.union(restless)) == 0
+        and region.total(cells.ink) >= @letter
+        and has_own_outline(mask_of(region, cells), cells)
+        and @hiding.is_wiped(mask_of(region, cells), things) {
+      region.paint(edit wiped)
+    }
+  }
 
   new_marks = layers.dark.without(ink).intersection(Bitmap.of_cells(clear, ink.height))
   shade = cover.shade.union(behind).without(@place_of(new_marks)).union(clothes.window_max(2))
-  seen = sure_board.intersection(clear).without(shade)
+  seen = wiped.window_max(1).union(sure_board).intersection(clear).without(shade)
   flat = @extent.cells.without(plain.steep().window_max(1)).window_max(1)
   (seams_in_view, level_margins) = margins(links, sure_regions, flat)
-  surely_clear = sure_board.union(level_margins).union(screens).intersection(clear).without(shade)
+  surely_clear = seen.union(level_margins).union(screens).intersection(clear).without(shade)
   brighter =
     smooth.level().combined(@remembered, (now, was) => mask_if(4 * u16(was) < 3 * u16(now)))
   @uncovered = brighter.intersection(known).intersection(clear)

@@ -1157,3 +1157,20 @@ test "a wipe in a new shadow or a patch of sun gets its page" with scenarios {
   pages = [Saved { second: 25, black: first }, Saved { second: 29, black: second }]
   expect_pages_from(input, 160, "--settle 1s", pages, height: 112)
 }
+
+fn in_stripes(bob: Int) -> List<Coat> {
+  stripes = [65, 85, 105, 125].map(top => between(46, top, 130, top + 5))
+  [
+    Coat { level: 110, patches: [between(46, 51 + bob, 130, 144)] },
+    Coat { level: 40, patches: shifted([between(74, 21, 102, 51)] + stripes, 0, bob) },
+  ]
+}
+
+// The stripes are drawn too.
+test "a pale striped shirt doesn't erase what it covers" with scenarios {
+  lines: List<Patch> = [68, 80, 92].map(top => between(60, top, 116, top + 3))
+  bobbing = [0, 1, 0, 1].map(bob => (Size(2), in_stripes(bob)))
+  input = painted(176, 144, [(Size(1), inked([])), (Size(3), inked(lines))] + bobbing)
+  stripes = [65, 85, 105, 125].map(top => between(46, top + 1, 130, top + 5))
+  expect_pages_from(input, 176, "", [Saved { second: 12, black: lines + stripes }], height: 144)
+}

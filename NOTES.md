@@ -12,7 +12,7 @@
 
 ## Rules that must always hold
 1. Writing that the teacher only stands in front of is never treated as erased, on any leaf, however
-   long she stays.
+   long she stays and whatever pattern she wears.
 2. Every stroke that stays in clear view for the settling time is whole on at least one page, in
    black or gray, whatever was in its place before. In grainy film its blurred edge may be missing.
    A change that stays within a pixel of marks that remain passes for flicker (rule 11).
@@ -118,7 +118,10 @@
   of the board, until that's a fixture. It may be a shirt whose last stripe is as bright as the board.
 - A thing that moves has come anew, so what's out of sight around it then stays covered too. So does
   a sliver of writing, up to 16 pixels wide or 4 deep, that a teacher may have swayed over.
-- New writing uncovers what's within about two pen widths of it.
+- New writing uncovers what's within about two pen widths of it. Marks that come as an outline
+  around them or a head above them comes or moves may be a print. They're drawn, but uncover nothing.
+- Nothing is taken for erased inside an outline that has a print. Below a head, that goes for about
+  16 pixels around the print, or for all of the shirt if it hides any writing.
 - Page numbers have three digits, so names from the 1,000th on don't sort in order as text.
 - A frame's sides are at most 65,535 pixels, and the settling time is at most 24 hours.
 - After Ctrl-C or SIGTERM, input that's damaged or can't be read isn't reported.

@@ -36,6 +36,8 @@ pub data Cover {
   shade: Mask,
   // The middle of each such head, even if it has become a fixture and casts no shade.
   heads: Mask,
+  // The same, with those that have bodies.
+  figures: Mask,
 }
 
 // The parts of the board that can be in doubt with nobody in front of them, such as its seams.
@@ -69,7 +71,12 @@ pub fn Figures.follow(
   over_seams = hidden.grown(4).intersection(fittings.blocked).intersection(doubtful)
   heads = @extent.shrunk(over_seams.union(hidden), 1).intersection(doubtful)
   bodiless = heads.without(bodies(doubtful, fittings.cells, @extent))
-  Cover { attached, shade: under_heads(recent.intersection(bodiless), @extent), heads: bodiless }
+  Cover {
+    attached,
+    shade: under_heads(recent.intersection(bodiless), @extent),
+    heads: bodiless,
+    figures: heads,
+  }
 }
 
 // Shoulders reach about a twelfth of the board's width past the head.
@@ -77,6 +84,16 @@ pub fn under_heads(take heads: Mask, extent: Extent) -> Mask {
   extent.as_on_page(heads, (take cells) => {
     shoulder = cells.width.ceil_div(12)
     cells.extended_down().grown(shoulder)
+  })
+}
+
+// The part of that which isn't beside the head or above it.
+pub fn below_head(take head: Mask, extent: Extent) -> Mask {
+  extent.as_on_page(head, (take cells) => {
+    (chin, shoulder) = (cells.runs().last()?.y else 0, cells.width.ceil_div(12))
+    var below = cells.extended_down().grown(shoulder)
+    below.words[..chin * below.stride()].fill(0)
+    below
   })
 }
 

@@ -4,10 +4,12 @@
 // isn't behind a thing if it has been in sight since that thing came, or last moved.
 import ./bitmap { Bitmap, cell_size }
 import ./extent { Extent }
-import ./figures { beside_stripes, under_heads }
+import ./figures { below_head, beside_stripes, under_heads }
 import ./grid { Cell }
 import ./mask { Mask }
 import ./regions { regions_of }
+
+part hiding_prints
 
 pub type Hiding {
   extent: Extent,
@@ -24,6 +26,11 @@ pub type Hiding {
   heads: Mask,
   // The pale fixtures that have writing behind them. They mustn't be taken for the board.
   pub readonly screens: Mask,
+  // The cells whose marks haven't been seen to be on the board.
+  strays: Onsets,
+  // The regions that have a print, and all the cells in which a mark may be one.
+  pub readonly worn: Mask,
+  dressed: Mask,
 }
 
 pub fn Hiding.new(extent: Extent) -> Hiding {
@@ -39,6 +46,9 @@ pub fn Hiding.new(extent: Extent) -> Hiding {
     outlines: Onsets.new(columns, rows),
     heads: empty,
     screens: empty,
+    strays: Onsets.new(columns, rows),
+    worn: empty,
+    dressed: empty,
   }
 }
 
@@ -54,6 +64,8 @@ pub data Things {
   blank: Mask,
   // The cells that are as bright as when they were last seen to be board.
   familiar: Mask,
+  // The middles of those that are plainly there, whether or not they have bodies.
+  figures: read Mask,
   // These may each be part of someone whose shirt doesn't show.
   heads: read Mask,
   stripes: read Mask,

@@ -313,3 +313,11 @@ test "a shadow or a patch of sun that comes and stays makes no difference to the
   expect pages[0].map(kept => kept.writing) == [bitmap_of(inside), bitmap_of(outside)]
   expect pages[1] == pages[0]
 }
+
+test "writing that comes with a shadow may be a print, but its wipe still gives a page" {
+  blank = Scene { fittings: [Fitting { patch: between(12, 12, 100, height), percent: 90 }] }
+  (inside, outside) = (shifted(first, 30, 24), shifted(first, 124, 0))
+  shown = lasting(3, Scene {})
+    + [inside, [], outside].flat_map(strokes => lasting(4, Scene { ..blank, strokes }))
+  expect pages_of(shown) == [page(7, inside), page(15, outside)]
+}

@@ -10,27 +10,27 @@ type Phase = Int where 0 <= it < 14
 
 data Outfit { cloth: Cloth, pattern: Pattern, phase: Phase, shows_head: Bool }
 
-// These are the marks on a shirt that's 64 pixels wide, and starts at the frame's top left.
+// These are the marks on a shirt that's 56 pixels wide, and starts at the frame's top left.
 fn Pattern.marks(self, phase: Phase) -> List<Patch> {
   steps = List.filled_by(8, i => phase + 14 * i)
-  across = steps.map(top => between(0, top, 64, top + 3))
-  down = steps.filter(left => 10 <= left < 52).map(left => between(left, 0, left + 2, height))
+  across = steps.map(top => between(0, top, 56, top + 3))
+  down = steps.filter(left => 10 <= left < 44).map(left => between(left, 0, left + 2, height))
   match self {
     :stripes => across
     :upright_stripes => down
     :checks => across.map(line => Patch { ..line, height: 1 }) + down
     :dots => down.flat_map(line => steps.map(top => Patch { ..line, top, width: 3, height: 3 }))
-    :print => [8, 18, 28].map(top => between(20, top + phase, 44, top + phase + 2))
-    :tie => [between(22 + phase, 0, 28 + phase, 50)]
+    :print => [8, 18, 28].map(top => between(16, top + phase, 40, top + phase + 2))
+    :tie => [between(18 + phase, 0, 24 + phase, 50)]
   }
 }
 
 // With no head in the frame, it takes an outline to show that she's there.
 fn Outfit.at(self, left: Int, bob: Int) -> List<Fitting> {
   has_head = @shows_head or @cloth == 100
-  top = bob + if has_head { 26 } else { -2 }
-  shirt = Fitting { patch: between(left, top, left + 64, height), percent: @cloth }
-  head = List.filled(Int(has_head), between(left + 16, top - 26, left + 48, top))
+  top = bob + if has_head { 21 } else { -2 }
+  shirt = Fitting { patch: between(left, top, left + 56, height), percent: @cloth }
+  head = List.filled(Int(has_head), between(left + 8, top - 21, left + 48, top))
   marks = head + shifted(@pattern.marks(@phase), left, top)
   [shirt] + marks.map(patch => Fitting { patch, percent: 25 })
 }

@@ -147,7 +147,10 @@ pub fn Viewer.look(edit self, layers: Layers, ink: Bitmap) -> View {
   split = split_outlines(edges, beside_marks, cells)
   surely_open = without_faint_edges(open, split, cells)
   leaves = @leaves_in(surely_open, cells)
-  sure_regions = board_in(leaves.regions, cells, facts => facts.is_board(@letter, leaves))
+  sure_regions = board_in(leaves.regions, cells, facts => {
+    facts.is_board(@letter, leaves) and not facts.area.is_mostly(@hiding.worn)
+  })
+
   sure_board = sure_regions.grown(1)
   screens = @screens_like_board(open, beside_marks, cells)
   doubted = @doubted_patches(leaves.regions, sure_regions, moving.union(patterned), cells)
@@ -156,6 +159,8 @@ pub fn Viewer.look(edit self, layers: Layers, ink: Bitmap) -> View {
   accepted = board_in(regions_of(open), cells, facts => facts.accepts_writing(@letter, leaves))
     .union(sure_regions.intersection(leaves.spanning))
   board = @extent.inside(accepted.grown(1))
+  fresh = layers.dark.without(ink).apart_from(@last_marks).cells()
+  shirts = @possible_shirts(accepted, fresh, leaves, cells)
 
   // A shirt on one side of a seam can put the blank leaf on the other in doubt.
   familiar = copy cells.familiar
@@ -191,14 +196,18 @@ pub fn Viewer.look(edit self, layers: Layers, ink: Bitmap) -> View {
     outlines: edges.near_any().union(leaves.out_of_step),
     blank: surely_open.intersection(board),
     familiar,
+    figures: cover.figures,
     heads: cover.heads,
     stripes,
   }
 
   behind = @hiding.follow(ink, layers.faint, things)
   wiped = @hiding.wiped(doubted, things)
+  printed = @hiding.find_prints(shirts, fresh, marked, things)
+  if not printed.reach.is_empty() { @new_marks = @new_marks.inside(printed.reach.inverted()) }
 
-  shade = cover.shade.union(behind).without(@place_of(@new_marks)).union(clothes)
+  shade =
+    cover.shade.union(behind).without(@place_of(@new_marks)).union(clothes).union(printed.covered)
   seen = wiped.grown(1).union(sure_board).intersection(clear).without(shade)
   brighter = Mask.of_pairs(level, @remembered, (now, was) => 4 * u16(was) < 3 * u16(now))
   @uncovered = brighter.intersection(known).intersection(clear)
@@ -216,7 +225,9 @@ pub fn Viewer.look(edit self, layers: Layers, ink: Bitmap) -> View {
   unsure = readable.intersection(clear).without(shade).without(surely_clear)
   @dim_things = dim_things
   @surfaces.follow(layers, open, seen, ink)
-  View { clear, legible: unsure.union(surely_clear), surely_clear, unsure }
+  legible = unsure.union(surely_clear)
+  @hiding.trust(legible)
+  View { clear, legible, surely_clear, unsure }
 }
 
 // A pale fixture with writing behind it never becomes the board. But it may be a poster or a

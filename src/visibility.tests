@@ -80,8 +80,12 @@ test "a shirt that can't be told from the board hasn't erased what's below the h
 test "but new writing there shows what it replaced to be erased" {
   head = Teacher { body: Patch { left: 84, top: 0, width: 24, height: 20 }, clothes: :gray }
   replacement = Patch { ..stroke_at(3), top: 72 }
-  sight = sight_of([Scene { strokes: [stroke_at(0), stroke_at(5), replacement], teacher: head }])
-  expect sight.erased() == bitmap_of([stroke_at(3)])
+  covered = Scene { strokes: [stroke_at(0), stroke_at(5)], teacher: head }
+  written = Scene { ..covered, strokes: covered.strokes + [replacement] }
+  expect sight_of([covered, written]).erased() == bitmap_of([stroke_at(3)])
+
+  // If it comes with the head, it may be a print.
+  expect sight_of([written]).erased().is_empty()
 }
 
 test "a stroke that's near the teacher, but doesn't touch her, is seen" {
@@ -125,5 +129,14 @@ test "nor is her shirt bare board in the first frames, wherever she stands" {
 }
 
 test "but a panel that was wiped as its light changed is found again where it's written on" {
-  expect sight_of(List.filled(63, close_up(:white, 120))).erased() == bitmap_of(writing[..1])
+  written = close_up(:white, 120)
+  blank = Scene {
+    ..written,
+    teacher: written.teacher.map(her => Teacher { ..her, has_button: false }),
+  }
+
+  expect sight_of([blank] + List.filled(62, written)).erased() == bitmap_of(writing[..1])
+
+  // If the mark comes with it, it may be a button.
+  expect sight_of(List.filled(63, written)).erased().is_empty()
 }

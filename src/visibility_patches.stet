@@ -20,3 +20,42 @@ fn Viewer.doubted_patches(
     })
     .map(area => area.mask)
 }
+
+// Returns the outlined regions that may be shirts, whatever their own marks make them seem. Takes
+// the cells where writing is `accepted`, and those with marks that have just come.
+fn Viewer.possible_shirts(
+  self,
+  accepted: Mask,
+  fresh: Mask,
+  leaves: Leaves,
+  cells: CellFacts,
+) -> List<Mask> {
+  var shirts = List<Mask>()
+  strays = @hiding.stray_cells().union(fresh)
+  if strays.is_empty() { return shirts }
+
+  // A pattern makes edges of its own, but not in the plain backdrop.
+  edges = cells.layers.edges
+  outlines = edges.near_any().intersection(edges.near_steep)
+  (others, near_strays) = (strays.inverted(), strays.grown(1))
+  for region in regions_of(@extent.other_than(outlines)) {
+    if region.runs.all(run => others.has_all(run)) { continue }
+    area = Area.of(region, cells.layers)
+    is_alone = area.is_vast() and 4 * area.size >= 3 * accepted.count()
+    if is_alone or not area.meets(accepted) or area.meets(leaves.spanning) { continue }
+
+    // A shirt that has been there from the first frame has no outline of its own.
+    stands_out = area.has_own_outline(cells) or not area.is_high() or area.meets(leaves.out_of_step)
+    is_board = area.is_mostly(cells.familiar) or (area.is_vast() and area.shows_its_ink(cells))
+
+    // Writing that lies behind a stripe seems to be in sight.
+    trusted = Area { ..area, mask: area.mask.without(strays) }
+    shows_writing =
+      cells.ink.count_in(area.mask.without(near_strays)) >= @letter and trusted.shows_its_ink(cells)
+    if stands_out and not shows_writing and (not is_board or area.is_mostly(@hiding.worn)) {
+      shirts.push(area.mask)
+    }
+  }
+
+  shirts
+}

@@ -36,6 +36,8 @@ pub data Cover {
   shade: Grid,
   // The middle of each such head, however long it has been there.
   heads: Grid,
+  // The same, with those that have bodies.
+  figures: Grid,
 }
 
 // `hidden` is the cells that were once seen to be board, and plainly aren't now. `doubtful` also
@@ -63,14 +65,23 @@ pub fn Figures.follow(
   over_seams = blocked.intersection(doubtful).intersection(hidden.window_max(4))
   heads = @extent.shrunk(hidden.union(over_seams), 1).intersection(doubtful)
   bodiless = heads.without(bodies(doubtful, fittings, @extent))
-  Cover { attached, shade: under_heads(bodiless.intersection(recent), @extent), heads: bodiless }
+  Cover {
+    attached,
+    shade: under_heads(bodiless.intersection(recent), @extent),
+    heads: bodiless,
+    figures: heads,
+  }
 }
 
 // Shoulders reach about a twelfth of the board's width past the head.
-pub fn under_heads(heads: Grid, extent: Extent) -> Grid {
+pub fn under_heads(heads: Grid, extent: Extent, is_from_chin: Bool = false) -> Grid {
   var page = copy extent.page
   for at, place in extent.places { page.items[place] |= heads.items[at] }
-  shade = extended_down(page).window_max(extent.page.width.ceil_div(12))
+  var shade = extended_down(page).window_max(extent.page.width.ceil_div(12))
+  if is_from_chin and page.items.find_last(255) is some(chin) {
+    shade.items[..chin - chin % page.width].fill(0)
+  }
+
   Grid { ..heads, items: extent.places.map(place => shade.items[place]) }.intersection(extent.cells)
     .window_max(Int(extent.is_slanted))
     .intersection(extent.cells)

@@ -12,11 +12,15 @@ pub type Hiding {
   missing_for: List<Int>,
   hidden_for: List<Int>,
   outlined_for: List<Int>,
+  // The same, for marks that haven't been seen to be on the board.
+  stray_for: List<Int>,
   // The rest are masks.
   written_over: Grid,
   slivers: Grid,
   heads: Grid,
   pub readonly screens: Grid,
+  pub readonly worn: Grid,
+  dressed: Grid,
 }
 
 pub fn Hiding.new(extent: Extent) -> Hiding {
@@ -27,10 +31,13 @@ pub fn Hiding.new(extent: Extent) -> Hiding {
     missing_for: zeros,
     hidden_for: zeros,
     outlined_for: zeros,
+    stray_for: zeros,
     written_over: empty,
     slivers: empty,
     heads: empty,
     screens: empty,
+    worn: empty,
+    dressed: empty,
   }
 }
 
@@ -41,6 +48,7 @@ pub data Things {
   outlines: Grid,
   blank: Grid,
   familiar: Grid,
+  figures: Grid,
   heads: Grid,
   stripes: Grid,
 }
@@ -108,13 +116,9 @@ fn Hiding.blame(self, cells: Grid, things: Things, reach: fn(Grid) -> Grid) -> (
   var suspects = copy behind
   var hiders = copy behind
   for region in regions_of(cells) {
-    var thing = Grid.filled(cells.width, cells.height, 0), still_for = Int.max_value()
+    var thing = Grid.filled(cells.width, cells.height, 0)
     region.paint(edit thing)
-    for i, is_near in thing.window_max(1).items {
-      if (is_near & things.hidden.items[i]) > 0 { still_for = min(still_for, @hidden_for[i]) }
-      if (is_near & things.outlines.items[i]) > 0 { still_for = min(still_for, @outlined_for[i]) }
-    }
-
+    still_for = @still_for(thing, things)
     for i, is_reached in reach(thing).without(@written_over).items {
       if is_reached == 0 or @missing_for[i] < still_for { continue }
       behind.items[i] = 255
@@ -135,4 +139,63 @@ pub fn Hiding.is_wiped(self, patch: Grid, things: Things) -> Bool {
   newer = outline.without(older.intersection(outline).window_max(1))
   is_familiar = not missing.without(things.familiar).items.has(255)
   missing.items.has(255) and newer.count() <= if is_familiar { outline.count() / 4 } else { 0 }
+}
+
+fn Hiding.still_for(self, thing: Grid, things: Things) -> Int {
+  var looks = Int.max_value()
+  for i, is_near in thing.window_max(1).items {
+    if (is_near & things.hidden.items[i]) > 0 { looks = min(looks, @hidden_for[i]) }
+    if (is_near & things.outlines.items[i]) > 0 { looks = min(looks, @outlined_for[i]) }
+  }
+
+  looks
+}
+
+pub fn Hiding.strays(self, least: Int = 1) -> Grid {
+  Grid { ..@heads, items: @stray_for.map(looks => mask_if(looks >= least)) }
+}
+
+// Returns masks of the cells in which a mark may be a print, and of those that a print covers.
+pub fn Hiding.find_prints(
+  edit self,
+  shirts: [Grid],
+  fresh: Grid,
+  marked: Grid,
+  things: Things,
+) -> (Grid, Grid) {
+  count_look(edit @stray_for, fresh, marked.union(@missing()).union(@dressed))
+  @worn = fresh.without(fresh)
+  for shirt in shirts {
+    if @prints_in(shirt, shirt.window_max(2), marked, things).count() > 0 {
+      @worn = @worn.union(shirt)
+    }
+  }
+
+  var covered = @worn.window_max(2), reach = copy covered
+  bodiless = @heads.union(things.heads)
+  for region in regions_of(bodiless.union(things.figures)) {
+    var head = fresh.without(fresh)
+    region.paint(edit head)
+    place = under_heads(head, @extent, is_from_chin: true)
+      .intersection(under_heads(bodiless, @extent).union(things.doubtful))
+    prints = @prints_in(place, head, marked, things)
+    covered = covered.union(prints.window_max(2))
+    if prints.count() == 0 { continue }
+    reach = reach.union(under_heads(head, @extent))
+    if region.total(@heads) > 0 { covered = covered.union(under_heads(head, @extent)) }
+  }
+
+  @dressed = reach.union(covered)
+  (@dressed, covered)
+}
+
+fn Hiding.prints_in(self, place: Grid, thing: Grid, marked: Grid, things: Things) -> Grid {
+  early = @strays(@still_for(thing, things)).intersection(place)
+  early.window_max(2).intersection(@strays()).intersection(place).intersection(marked)
+}
+
+pub fn Hiding.trust(edit self, legible: Grid) {
+  for i, is_trusted in legible.without(@missing()).items {
+    if is_trusted > 0 { @stray_for[i] = 0 }
+  }
 }

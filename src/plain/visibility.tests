@@ -35,7 +35,7 @@ pub type Viewer {
   pub readonly uncovered: Grid,
   // The dark pixels that were in clear view in the last frame.
   last_marks: Bitmap,
-  last_ink: Bitmap,
+  new_marks: Bitmap,
   // Where writing was accepted in the last frame, and where an erasure was.
   pub readonly last_view: (Grid, Grid),
   dim_things: Grid,
@@ -58,7 +58,7 @@ pub fn Viewer.new(extent: Extent, pen: Pen, settling: Int, patience: u8) -> View
     remembered: Grid.filled(columns, rows, 0),
     uncovered: Grid.filled(columns, rows, 0),
     last_marks: Bitmap.empty(width, height),
-    last_ink: Bitmap.empty(width, height),
+    new_marks: Bitmap.empty(width, height),
     last_view: (Grid.filled(columns, rows, 0), Grid.filled(columns, rows, 0)),
     dim_things: Grid.filled(columns, rows, 0),
     pale_shirts: Grid.filled(columns, rows, 0),
@@ -98,12 +98,27 @@ pub fn Viewer.look(edit self, layers: Layers, ink: Bitmap) -> Sight {
     .intersection(@hiding.screens)
 
   (joined, links) = @join(surely_open, edit cells)
-  sure_regions = board_in(joined, cells, facts => facts.is_board(@letter))
+  var sure_regions = board_in(joined, cells, facts => facts.is_board(@letter))
+  for region in joined {
+    if 2 * region.total(@hiding.worn) > 255 * region.size() {
+      sure_regions = sure_regions.without(mask_of(region, cells))
+    }
+  }
+
   sure_board = sure_regions.window_max(1)
-  board = board_in(regions_of(open), cells, facts => facts.accepts_writing(@letter))
+  accepted = board_in(regions_of(open), cells, facts => facts.accepts_writing(@letter))
     .union(sure_regions.intersection(cells.spanning))
-    .window_max(1)
-    .intersection(@extent.cells)
+  board = accepted.window_max(1).intersection(@extent.cells)
+  edges =
+    plain.far_from_edges().inverted().union(smooth.near_faint_edges()).union(smooth.split_edges())
+  fresh = layers.dark
+    .without(ink)
+    .without(@last_marks.spread())
+    .count_by_cell()
+    .mapped(count => mask_if(count > 0))
+  outlined = regions_of(@extent.cells.without(edges.intersection(plain.steep().window_max(1))))
+    .filter(region => @may_be_a_shirt(region, accepted, fresh, cells))
+    .map(region => mask_of(region, cells))
 
   seams = @seams.follow(sure_regions, cells.lines, links)
   @remembered = @remembered.without(seams.without(board).without(@patterned(cells.marks)))
@@ -117,19 +132,15 @@ pub fn Viewer.look(edit self, layers: Layers, ink: Bitmap) -> Sight {
   blocked = @seams.known().without(known).without(seams)
   cover = @figures.follow(known.without(board), doubtful, fittings, blocked, cells.marks)
   clear = board.without(cover.attached).without(@seams.covered(board, ink, near_marks))
-  settled = @place_of(@last_marks.intersection(ink).without(@last_ink))
-  @last_ink = ink
+  settled = @place_of(@new_marks.intersection(ink))
   things = Things {
     hidden: known.without(board),
     doubtful,
     fixtures: @figures.fixtures(),
-    outlines: plain.far_from_edges()
-      .mapped(is_far => ~is_far)
-      .union(smooth.near_faint_edges())
-      .union(smooth.split_edges())
-      .union(cells.out_of_step),
+    outlines: edges.union(cells.out_of_step),
     blank: surely_open.intersection(board),
     familiar,
+    figures: cover.figures,
     heads: cover.heads,
     stripes: @patterned(cells.marks).intersection(known).without(board),
   }
@@ -147,8 +158,14 @@ pub fn Viewer.look(edit self, layers: Layers, ink: Bitmap) -> Sight {
     }
   }
 
-  new_marks = layers.dark.without(ink).intersection(Bitmap.of_cells(clear, ink.height))
-  shade = cover.shade.union(behind).without(@place_of(new_marks)).union(clothes.window_max(2))
+  (dressed, printed) =
+    @hiding.find_prints(outlined, fresh, cells.marks.mapped(count => mask_if(count > 0)), things)
+  @new_marks =
+    layers.dark.without(ink).intersection(Bitmap.of_cells(clear.without(dressed), ink.height))
+  shade = cover.shade.union(behind)
+    .without(@place_of(@new_marks))
+    .union(clothes.window_max(2))
+    .union(printed)
   seen = wiped.window_max(1).union(sure_board).intersection(clear).without(shade)
   flat = @extent.cells.without(plain.steep().window_max(1)).window_max(1)
   (seams_in_view, level_margins) = margins(links, sure_regions, flat)
@@ -177,12 +194,40 @@ pub fn Viewer.look(edit self, layers: Layers, ink: Bitmap) -> Sight {
     .union(seams_in_view.without(surely_open))
     .intersection(clear)
     .without(shade)
+  @hiding.trust(surely_clear.union(written_over))
   Sight {
     marked: in_view.intersection(layers.faint),
     bright: Bitmap.of_cells(surely_clear.union(written_over), ink.height).without(layers.faint),
     bare: Bitmap.of_cells(surely_clear, ink.height).without(near_marks),
     unsure: written_over.without(surely_clear),
   }
+}
+
+// Its own marks don't count toward its being the board.
+fn Viewer.may_be_a_shirt(
+  self,
+  region: Region,
+  accepted: Grid,
+  fresh: Grid,
+  cells: CellFacts,
+) -> Bool {
+  (mask, size) = (mask_of(region, cells), region.size())
+  if region.total(accepted) == 0 or region.total(cells.spanning) > 0 { return false }
+  if is_vast(region, cells) and 4 * size >= 3 * accepted.count() { return false }
+  strays = @hiding.strays().union(fresh)
+  if region.total(cells.ink.without(strays.window_max(1))) >= @letter
+      and 4 * region.total(cells.ink_in_sight.without(strays))
+        >= 3 * region.total(cells.ink.without(strays)) {
+    return false
+  }
+
+  is_board = 2 * region.total(cells.familiar) > size
+    or (is_vast(region, cells)
+      and 4 * region.total(cells.ink_in_sight) >= 3 * region.total(cells.ink))
+  (has_own_outline(mask, cells)
+      or not @extent.is_high(region)
+      or region.total(cells.out_of_step) > 0)
+    and (not is_board or 2 * region.total(@hiding.worn) > 255 * size)
 }
 
 // These have come where the board was seen brighter, and aren't fixtures yet.

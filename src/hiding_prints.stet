@@ -1,0 +1,74 @@
+// Tells the pattern on a pale shirt from writing. Both are drawn, but only writing shows that the
+// board is in view.
+//
+// A thing's print comes with it, while writing comes after its outline or its head last moved.
+part of hiding
+
+pub data Clothes {
+  // The cells in which a mark may be a print.
+  reach: Mask,
+  // Those in which a print shows that the board isn't in view.
+  covered: Mask,
+}
+
+// It's called after `follow`. Takes the regions that may be shirts, the cells with marks that have
+// just come, and those with any.
+pub fn Hiding.find_prints(
+  edit self,
+  shirts: [Mask],
+  fresh: Mask,
+  marked: Mask,
+  things: Things,
+) -> Clothes {
+  // A print that has gone may come back before it has been erased.
+  kept = marked.union(@missing.cells).union(@dressed)
+  @strays.follow(kept.intersection(@strays.cells).union(fresh))
+
+  var worn = Mask.empty(fresh.width, fresh.height), reach = copy worn, covered = copy worn
+  for shirt in shirts {
+    if not @prints_in(shirt, (copy shirt).grown(2), marked, things).is_empty() {
+      worn = worn.union(shirt)
+    }
+  }
+
+  // A card mustn't hold back all that's below it for good, unless writing went as it came.
+  bodiless = @heads.union(things.heads)
+  in_doubt = under_heads(bodiless, @extent).union(things.doubtful)
+  for head in masks_of(bodiless.union(things.figures)) {
+    prints = @prints_in(below_head(head, @extent).intersection(in_doubt), head, marked, things)
+    if prints.is_empty() { continue }
+    shirt = under_heads(head, @extent)
+    reach = reach.union(shirt)
+    covered = covered.union(prints.grown(2))
+    if not head.intersection(@heads).is_empty() { covered = covered.union(shirt) }
+  }
+
+  @worn = worn
+  covered = worn.grown(2).union(covered)
+  @dressed = reach.union(covered)
+  Clothes { reach: @dressed, covered }
+}
+
+// Returns the cells of a `place` whose marks came with the thing, or may have swayed from there.
+fn Hiding.prints_in(self, place: Mask, thing: Mask, marked: Mask, things: Things) -> Mask {
+  strays = @strays.cells.intersection(place)
+  if strays.is_empty() { return strays }
+  early = @strays.begun_by(@last_move(thing, things), strays)
+  early.grown(2).intersection(strays).intersection(marked)
+}
+
+// Takes the cells that have shown the board. Their marks are writing.
+pub fn Hiding.trust(edit self, legible: Mask) {
+  @strays.cells = @strays.cells.without(legible.without(@missing.cells))
+}
+
+// The cells whose marks haven't been seen to be on the board.
+pub fn Hiding.stray_cells(self) -> read Mask { @strays.cells }
+
+fn masks_of(cells: Mask) -> List<Mask> {
+  regions_of(cells).map(region => {
+    var mask = Mask.empty(cells.width, cells.height)
+    region.paint(edit mask)
+    mask
+  })
+}

@@ -1174,3 +1174,11 @@ test "a pale striped shirt doesn't erase what it covers" with scenarios {
   stripes = [65, 85, 105, 125].map(top => between(46, top + 1, 130, top + 5))
   expect_pages_from(input, 176, "", [Saved { second: 12, black: lines + stripes }], height: 144)
 }
+
+test "hatching is on its page, and not on the next" with scenarios {
+  hatching = List.filled_by(12, i => between(16 + 8 * i, 16, 19 + 8 * i, 96))
+  later = spaced_lines(40, 40, 30)
+  input = painted(128, 112, [(1, []), (3, inked(hatching)), (2, []), (2, inked(later))])
+  pages = [Saved { second: 4, black: hatching }, Saved { second: 8, black: later }]
+  expect_pages_from(input, 128, "--settle 1s", pages, height: 112)
+}

@@ -64,11 +64,3 @@ pub fn Hiding.trust(edit self, legible: Mask) {
 
 // The cells whose marks haven't been seen to be on the board.
 pub fn Hiding.stray_cells(self) -> read Mask { @strays.cells }
-
-fn masks_of(cells: Mask) -> List<Mask> {
-  regions_of(cells).map(region => {
-    var mask = Mask.empty(cells.width, cells.height)
-    region.paint(edit mask)
-    mask
-  })
-}

@@ -57,6 +57,15 @@ pub fn regions_of(mask: Mask) -> List<Region> {
   regions
 }
 
+// The same, with a mask for each.
+pub fn masks_of(cells: Mask) -> List<Mask> {
+  regions_of(cells).map(region => {
+    var mask = Mask.empty(cells.width, cells.height)
+    region.paint(edit mask)
+    mask
+  })
+}
+
 // Makes one region of each pair, which is given by positions in `regions`.
 pub fn joined(take regions: List<Region>, pairs: [[Size; 2]]) -> List<Region> {
   if pairs.is_empty() { return regions }

@@ -8,6 +8,7 @@ import ./bitmap { Bitmap, cell_of, cell_size }
 import ./extent { Extent }
 import ./figures { Figures, Fittings, beside_stripes }
 import ./grid { Grid }
+import ./hatching { dense_clothes }
 import ./hiding { Hiding, Things }
 import ./levels { Edges }
 import ./mask { Mask, Spot, change_items, copy_items }
@@ -140,7 +141,7 @@ pub fn Viewer.look(edit self, layers: Layers, ink: Bitmap) -> View {
   marked = layers.dark.cells()
   beside_marks = marked.grown(1)
 
-  patterned = @patterned(layers.dark)
+  patterned = dense_clothes(layers, @letter_radius)
   even = edges.far_from_plain.without(moving).without(patterned)
   dim_things = @find_dim_things(even, cells)
   open = even.without(dim_things.grown(1))
@@ -254,11 +255,6 @@ fn Viewer.doubt_dim_cells(edit self, uncovered: Mask, layers: Layers) {
 fn Viewer.near_movement(self, faint: Bitmap, ink: Bitmap) -> Mask {
   gone = @last_marks.without(ink).apart_from(faint)
   gone.cells_with(4).grown(1)
-}
-
-// Handwriting has gaps, so a wide patch in which every cell is a third dark is someone's clothes.
-fn Viewer.patterned(self, dark: Bitmap) -> Mask {
-  @extent.shrunk(dark.cells_with(22), @letter_radius).grown(@letter_radius + 1)
 }
 
 // Takes a frame's dark pixels that are in clear view.

@@ -8,6 +8,7 @@ import ./bitmap { Bitmap, cell_size }
 import ./extent { Extent }
 import ./figures { Figures }
 import ./grid { Grid, mask_if }
+import ./hatching { dense_clothes }
 import ./hiding { Hiding, Things }
 import ./levels { Levels }
 import ./regions { Region, regions_of }
@@ -79,7 +80,8 @@ pub fn Viewer.look(edit self, layers: Layers, ink: Bitmap) -> Sight {
   moving = @near_movement(near_marks, ink)
   var cells = @cell_facts(layers, smooth.level(), moving, ink)
 
-  even = plain.far_from_edges().without(moving).without(@patterned(cells.marks))
+  patterned = dense_clothes(layers, @letter_radius)
+  even = plain.far_from_edges().without(moving).without(patterned)
   @dim_things = @find_dim_things(even, cells)
   open = even.without(@dim_things.window_max(1))
   split = split_outlines(smooth, cells)
@@ -121,10 +123,10 @@ pub fn Viewer.look(edit self, layers: Layers, ink: Bitmap) -> Sight {
     .map(region => mask_of(region, cells))
 
   seams = @seams.follow(sure_regions, cells.lines, links)
-  @remembered = @remembered.without(seams.without(board).without(@patterned(cells.marks)))
+  @remembered = @remembered.without(seams.without(board).without(patterned))
 
   known = @remembered.mapped(level => mask_if(level > 0))
-  clothes = @patterned(cells.marks).intersection(known).without(board).without(@figures.fixtures())
+  clothes = patterned.intersection(known).without(board).without(@figures.fixtures())
   doubtful = known.union(split).union(@seams.known().without(seams)).without(sure_board)
   familiar = cells.familiar.mapped(is_familiar => mask_if(is_familiar > 0))
   unchanged_leaves = cells.out_of_step.window_max(1).intersection(familiar)
@@ -142,11 +144,11 @@ pub fn Viewer.look(edit self, layers: Layers, ink: Bitmap) -> Sight {
     familiar,
     figures: cover.figures,
     heads: cover.heads,
-    stripes: @patterned(cells.marks).intersection(known).without(board),
+    stripes: patterned.intersection(known).without(board),
   }
 
   behind = @hiding.follow(ink, layers.faint, settled, things)
-  restless = moving.union(@patterned(cells.marks)).window_max(1)
+  restless = moving.union(patterned).window_max(1)
   var wiped = Grid.filled(board.width, board.height, 0)
   for region in joined {
     if is_large(region, cells)
@@ -279,12 +281,6 @@ fn Viewer.find_dim_things(self, open: Grid, cells: CellFacts) -> Grid {
 fn Viewer.near_movement(self, near_marks: Bitmap, ink: Bitmap) -> Grid {
   gone = @last_marks.without(near_marks).without(ink)
   gone.count_by_cell().mapped(count => mask_if(count >= 4)).window_max(1)
-}
-
-// Handwriting has gaps, so a wide patch in which every cell is a third dark is someone's clothes.
-fn Viewer.patterned(self, marks: Grid) -> Grid {
-  @extent.shrunk(marks.mapped(count => mask_if(count > 21)), @letter_radius)
-    .window_max(@letter_radius + 1)
 }
 
 // New writing shows that the board is in view there. So what it replaced is seen to be erased by

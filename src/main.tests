@@ -1182,3 +1182,18 @@ test "hatching is on its page, and not on the next" with scenarios {
   pages = [Saved { second: 4, black: hatching }, Saved { second: 8, black: later }]
   expect_pages_from(input, 128, "--settle 1s", pages, height: 112)
 }
+
+test "an eraser that's left on the board doesn't join two boards" with scenarios {
+  (first, second) = (spaced_lines(16, 50, 30), spaced_lines(88, 20, 30))
+  eraser: List<Coat> = [Coat { level: 40, patches: [between(16, 8, 56, 24)] }]
+  input = painted(128, 96, [(1, []), (2, inked(first)), (2, eraser), (2, eraser + inked(second))])
+  pages = [Saved { second: 3, black: first }, Saved { second: 7, black: second }]
+  expect_pages_from(input, 128, "--settle 1s", pages, height: 96)
+}
+
+test "but a head above a shirt with no outline still covers" with scenarios {
+  lines = spaced_lines(24, 50, 20)
+  head: List<Coat> = [Coat { level: 40, patches: [between(22, 2, 46, 24)] }]
+  input = painted(128, 96, [(1, []), (2, inked(lines)), (4, head), (2, inked(lines))])
+  expect_pages_from(input, 128, "--settle 1s", [Saved { second: 9, black: lines }], height: 96)
+}

@@ -321,3 +321,12 @@ test "writing that comes with a shadow may be a print, but its wipe still gives 
     + [inside, [], outside].flat_map(strokes => lasting(4, Scene { ..blank, strokes }))
   expect pages_of(shown) == [page(7, inside), page(15, outside)]
 }
+
+test "an eraser doesn't hold back the wipe of a shade's first writing" {
+  blank = Shade { percent: 70, edge: 104, border: :sharp }.with_writing([])
+  in_front: List<Fitting> = [Fitting { patch: between(16, 10, 56, 26), percent: 15 }]
+  shown = lasting(4, Scene { ..blank, strokes: second })
+    + lasting(4, Scene { ..blank, in_front })
+    + lasting(4, Scene { ..blank, in_front, strokes: second[1..] })
+  expect pages_of(shown) == [page(12, second[1..])]
+}

@@ -221,3 +221,56 @@ test "writing that has only just replaced some other is covered like any" {
     [(2, lines), (3 + long, mended.strokes)],
   )
 }
+
+type Depth = Int where 12 <= it <= 22
+type Inset = Int where 0 <= it < 8
+type Lead = Int where 0 <= it <= 4
+
+// A thing above `lines`, which is `spare` pixels more than twice as wide as it's tall.
+fn slab(depth: Depth, spare: Int, inset: (Int, Int), percent: Int) -> List<Fitting> {
+  patch = Patch { left: 24 + inset.0, top: 8 + inset.1, width: 2 * depth + spare, height: depth }
+  [Fitting { patch, percent }]
+}
+
+test "an eraser of any size makes no difference to the pages, whenever it's put down" (
+  settling: Settling,
+  depth: Depth,
+  spare: Lead,
+  inset: (Inset, Inset),
+  lead: Lead,
+) {
+  set_time_limit(120s)
+  in_front = slab(depth, spare * spare, inset, each(15, 60))
+  expect_pages(
+    settling,
+    [
+      (2, Scene { strokes: lines }),
+      (lead, Scene { strokes: lines, in_front }),
+      (2, Scene { in_front }),
+      (2, Scene { strokes: far_off, in_front }),
+    ],
+    [(2 + lead, lines), (6 + lead, far_off)],
+  )
+}
+
+test "but a thing that's a little narrower may be a head, and so may one that the frame cuts off" {
+  across = each(0..8)
+  in_front = each(slab(18, -5, (across, 0), 15), slab(16, 8, (across, -8), 15))
+  clear = Scene { strokes: lines.map(line => Patch { ..line, width: 20 }) }
+  expect_nothing_erased(1, clear, [(3, Scene { in_front })], true)
+}
+
+test "an eraser is no head once the hand that put it down has gone" {
+  eraser = slab(16, 8, (0, 0), 15)
+  hand: List<Fitting> = [Fitting { patch: between(32, 24, 56, 32), percent: 60 }]
+  expect_pages(
+    1,
+    [
+      (2, Scene { strokes: lines }),
+      (2, Scene { in_front: eraser + hand }),
+      (2, Scene { in_front: eraser }),
+      (2, Scene { strokes: far_off, in_front: eraser }),
+    ],
+    [(4, lines), (8, far_off)],
+  )
+}

@@ -114,6 +114,7 @@
   newer, as when the teacher is beside it, if the patch is as bright as it was.
 - A dark thing with no body, such as a card, may be a head. So until it's a fixture, nothing is
   taken for erased below it, or within a 12th of the board's width of that, except by new writing.
+  It's no head if it's at least twice as wide as it's tall, as an eraser is.
 - A wide, dense patch of strokes is hatching if its gaps are at least as wide as the strokes, and
   there's only bare board or other writing around it. Hatching is writing, and the rest is a pattern.
 - Nothing is taken for erased within about 16 pixels of a wide, dense pattern that has come in front

@@ -3,7 +3,7 @@ import ./extent { Extent }
 import ./grid { Grid }
 import ./bitmap { cell_size }
 import ./mask { Mask }
-import ./regions { Region, regions_of }
+import ./regions { Region, masks_of, regions_of }
 import ./strokes { Pen }
 
 pub type Figures {
@@ -38,6 +38,8 @@ pub data Cover {
   heads: Mask,
   // The same, with those that have bodies.
   figures: Mask,
+  // The things with no body that are too wide to be heads.
+  erasers: Mask,
 }
 
 // The parts of the board that can be in doubt with nobody in front of them, such as its seams.
@@ -55,6 +57,7 @@ pub fn Figures.follow(
   doubtful: Mask,
   fittings: Fittings,
   marked: Mask,
+  is_eraser: fn(Mask) -> Bool,
 ) -> Cover {
   @hidden_for = @hidden_for.mapped(looks => looks.saturating_add(1))
   for run in doubtful.inverted().runs() { @hidden_for.row(run.y)[run.start..run.end].fill(0) }
@@ -70,12 +73,24 @@ pub fn Figures.follow(
   // A head that reaches a seam is taken to go on in front of it, for up to 4 cells.
   over_seams = hidden.grown(4).intersection(fittings.blocked).intersection(doubtful)
   heads = @extent.shrunk(over_seams.union(hidden), 1).intersection(doubtful)
-  bodiless = heads.without(bodies(doubtful, fittings.cells, @extent))
+  var bodiless = heads.without(bodies(doubtful, fittings.cells, @extent))
+
+  // What touches a seam can't be measured.
+  var erasers = Mask.empty(heads.width, heads.height)
+  for middle in masks_of(bodiless) {
+    thing = @extent.inside(middle.grown(1))
+    if thing.intersection(fittings.cells).is_empty() and is_eraser(thing) {
+      erasers = erasers.union(thing)
+    }
+  }
+
+  bodiless = bodiless.without(erasers)
   Cover {
     attached,
     shade: under_heads(recent.intersection(bodiless), @extent),
     heads: bodiless,
-    figures: heads,
+    figures: heads.without(erasers),
+    erasers,
   }
 }
 

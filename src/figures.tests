@@ -21,8 +21,10 @@ const no_seams = Fittings { cells: Mask.empty(12, 7), blocked: Mask.empty(12, 7)
 fn cover_after(looks: Int) -> Cover {
   var figures = Figures.new(Extent.whole(96, 56), 16, 5)
   hidden = mask_of(picture, '#')
-  covers =
-    List.filled_by(looks, _ => figures.follow(hidden, hidden, no_seams, mask_of(picture, '-')))
+  covers = List.filled_by(
+    looks,
+    _ => figures.follow(hidden, hidden, no_seams, mask_of(picture, '-'), _ => false),
+  )
   covers[looks - 1]
 }
 
@@ -36,7 +38,7 @@ test "a figure takes in the marks that touch it, and shades what's below it" {
 test "a figure whose body shows, even faintly, shades nothing" {
   var figures = Figures.new(Extent.whole(96, 56), 16, 5)
   body = mask_of(List.filled(7, "....###....."), '#')
-  cover = figures.follow(mask_of(picture, '#'), body, no_seams, mask_of(picture, '-'))
+  cover = figures.follow(mask_of(picture, '#'), body, no_seams, mask_of(picture, '-'), _ => false)
   expect cover.shade.is_empty()
 }
 
@@ -49,6 +51,7 @@ test "but a seam that it touches isn't its body" {
     head.union(seam),
     Fittings { cells: seam, blocked: seam },
     mask_of(rows, '-'),
+    _ => false,
   )
   expect cover.shade.words[11] == mask_of(["..######...."], '#').words[0]
 }

@@ -66,6 +66,7 @@ pub data Things {
   familiar: Mask,
   // The middles of those that are plainly there, whether or not they have bodies.
   figures: read Mask,
+  erasers: read Mask,
   // These may each be part of someone whose shirt doesn't show.
   heads: read Mask,
   stripes: read Mask,
@@ -98,7 +99,7 @@ pub fn Hiding.follow(edit self, ink: Bitmap, faint: Bitmap, things: Things) -> M
   @hidden.follow(@hidden.cells.intersection(things.doubtful).union(things.hidden))
   @outlines.follow(things.doubtful.grown(2).intersection(@outlines.cells).union(things.outlines))
 
-  all_heads = @heads.intersection(things.hidden).union(things.heads)
+  all_heads = @heads.intersection(things.hidden).without(things.erasers).union(things.heads)
   heads = @blame(all_heads, things, cells => under_heads(cells, @extent))
   stripes = @blame(things.stripes, things, cells => beside_stripes(cells))
   pale = @blame(things.possible_screens(), things, cells => copy cells)

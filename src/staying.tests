@@ -222,7 +222,8 @@ test "writing that has only just replaced some other is covered like any" {
   )
 }
 
-type Depth = Int where 12 <= it <= 22
+// Anything thinner may be a stroke.
+type Depth = Int where 14 <= it <= 22
 type Inset = Int where 0 <= it < 8
 type Lead = Int where 0 <= it <= 4
 
@@ -261,8 +262,8 @@ test "but a thing that's a little narrower may be a head, and so may one that th
 }
 
 test "an eraser is no head once the hand that put it down has gone" {
-  eraser = slab(16, 8, (0, 0), 15)
-  hand: List<Fitting> = [Fitting { patch: between(32, 24, 56, 32), percent: 60 }]
+  eraser = slab(16, 8, (0, 16), 15)
+  hand: List<Fitting> = [Fitting { patch: between(32, 40, 56, 48), percent: 25 }]
   expect_pages(
     1,
     [

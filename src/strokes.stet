@@ -19,6 +19,8 @@ pub data Layers {
   extent: Extent,
   // The brightest of the smooth backdrop in each cell, or 0 off the board.
   level: Grid,
+  // The mean of the plain backdrop in each cell. It only means anything in those that are whole.
+  mean: Grid,
   edges: Edges,
   // The pixels that are dark enough to start a stroke.
   dark: Bitmap,
@@ -59,6 +61,8 @@ pub type Separator {
   // Those of the cells so far that have marks, and the noise in some of the others.
   shadings: List<Shading> = [],
   noises: List<Int> = [],
+  // The padded rows of `Layers.mean` so far.
+  means: List<u8> = [],
 }
 
 // The bitmap so far, and the row of cells that's being filled in, as `add_strip` takes it.
@@ -143,6 +147,11 @@ simd fn Separator.finish_frame(edit self) -> Layers {
   Layers {
     extent: @extent,
     level: @extent.zero_outside(@smooth.levels.highs()),
+    mean: Grid {
+      width: @extent.columns(),
+      height: @extent.rows(),
+      items: replace(edit @means, []),
+    },
     edges: Edges.of(@plain.levels, @smooth.levels).inside(@extent),
     dark: @dark.bitmap.finish(@width.ceil_div(cell_size), @height),
     faint,
@@ -231,6 +240,10 @@ simd fn Separator.shade_cells(edit self, row: Size, lines: Size) {
     @plain.row(last),
   ]
 
+  start = @means.size
+  @means.grow_by(padded(columns), 0)
+  average_cells(behind, edit @means[start..])
+
   cells = if @stencil is none { columns * @height / cell_size } else { @extent.area / 64 }
   spacing = (cells / noise_samples) | 1
   var sample = (-row * columns).floor_mod(spacing)
@@ -254,6 +267,20 @@ simd fn Separator.shade_cells(edit self, row: Size, lines: Size) {
       }
 
       sample += spacing
+    }
+  }
+}
+
+// Takes the four padded rows of the backdrop that a row of cells has.
+inline fn average_cells(rows: [[u8]; 4], edit means: [u8]) {
+  for vector in 0..rows[0].size / lanes {
+    (a, b) = (rows[0].chunk(vector, lanes), rows[1].chunk(vector, lanes))
+    (c, d) = (rows[2].chunk(vector, lanes), rows[3].chunk(vector, lanes))
+    var line = [u8(0); lanes]
+    for k in 0..lanes { line[k] = mean_of_four(a[k], b[k], c[k], d[k]) }
+    edit out = means.chunk(vector, lanes / 4)
+    for k in 0..lanes / 4 {
+      out[k] = mean_of_four(line[4 * k], line[4 * k + 1], line[4 * k + 2], line[4 * k + 3])
     }
   }
 }

@@ -3,6 +3,7 @@
 // A board in deep shade is as dim as a wall or a shirt. But those come with their marks, while the
 // board gains marks as it stays where it is.
 import ./bitmap { Bitmap }
+import ./erasers { is_eraser }
 import ./extent { Extent }
 import ./figures { is_as_tall_as_a_body, under_heads }
 import ./grid { Grid }
@@ -84,9 +85,10 @@ pub fn shirts_below(dimmed: Mask, layers: Layers) -> Mask {
   outlined = layers.edges.far_from_plain.without(dimmed).grown(1).inverted()
   for region in regions_of(dimmed) {
     has_an_outline = 2 * region.runs.count(run => outlined.has_all(run)) > region.runs.size
-    if has_an_outline and not is_as_tall_as_a_body(region, layers.extent) {
-      region.paint(edit heads)
-    }
+    if not has_an_outline or is_as_tall_as_a_body(region, layers.extent) { continue }
+    var thing = Mask.empty(dimmed.width, dimmed.height)
+    region.paint(edit thing)
+    if not is_eraser(layers.extent.inside(thing.grown(1)), layers) { region.paint(edit heads) }
   }
 
   under_heads(heads, layers.extent)

@@ -5,6 +5,7 @@
 // mistake. To accept an erasure, faint edges count too, since they may be someone in white. The
 // regions on the two sides of a seam are then judged as one.
 import ./bitmap { Bitmap, cell_of, cell_size }
+import ./erasers { is_eraser }
 import ./extent { Extent }
 import ./figures { Figures, Fittings, beside_stripes }
 import ./grid { Grid }
@@ -184,7 +185,7 @@ pub fn Viewer.look(edit self, layers: Layers, ink: Bitmap) -> View {
 
   // An arm that reaches across a seam is still joined to its body.
   doubtful = split.union(known).union(fittings.blocked).without(sure_board)
-  cover = @figures.follow(hidden, doubtful, fittings, marked)
+  cover = @figures.follow(hidden, doubtful, fittings, marked, thing => is_eraser(thing, layers))
   covered_seams = @seams.covered(board, ink, layers.faint)
   clear = board.without(cover.attached).without(covered_seams)
   @follow_marks(layers.dark.inside(clear), ink)
@@ -198,6 +199,7 @@ pub fn Viewer.look(edit self, layers: Layers, ink: Bitmap) -> View {
     blank: surely_open.intersection(board),
     familiar,
     figures: cover.figures,
+    erasers: cover.erasers,
     heads: cover.heads,
     stripes,
   }

@@ -1,9 +1,10 @@
 // Follows the large things that hide the board, and works out what else they may be hiding.
+import ./erasers { is_eraser }
 import ./extent { Extent }
 import ./grid { Grid, mask_if }
 import ./bitmap { cell_size }
 import ./regions { Region, regions_of }
-import ./strokes { Pen }
+import ./strokes { Layers, Pen }
 
 pub type Figures {
   extent: Extent,
@@ -38,6 +39,7 @@ pub data Cover {
   heads: Grid,
   // The same, with those that have bodies.
   figures: Grid,
+  erasers: Grid,
 }
 
 // `hidden` is the cells that were once seen to be board, and plainly aren't now. `doubtful` also
@@ -50,6 +52,7 @@ pub fn Figures.follow(
   fittings: Grid,
   blocked: Grid,
   marks: Grid,
+  layers: Layers,
 ) -> Cover {
   @hidden_for = @hidden_for.mapped(looks => looks.saturating_add(1)).intersection(doubtful)
 
@@ -64,13 +67,30 @@ pub fn Figures.follow(
   // A head that reaches a seam is taken to go on in front of it, for up to 4 cells.
   over_seams = blocked.intersection(doubtful).intersection(hidden.window_max(4))
   heads = @extent.shrunk(hidden.union(over_seams), 1).intersection(doubtful)
-  bodiless = heads.without(bodies(doubtful, fittings, @extent))
+  things = heads.without(bodies(doubtful, fittings, @extent))
+  var erasers = heads.without(heads)
+  for region in regions_of(things) {
+    thing = grown(region, @extent)
+    if thing.intersection(fittings).count() == 0 and is_eraser(thing, layers) {
+      erasers = erasers.union(thing)
+    }
+  }
+
+  bodiless = things.without(erasers)
   Cover {
     attached,
     shade: under_heads(bodiless.intersection(recent), @extent),
     heads: bodiless,
-    figures: heads,
+    figures: heads.without(erasers),
+    erasers,
   }
+}
+
+// Returns a mask of a region and the cells beside it.
+pub fn grown(region: Region, extent: Extent) -> Grid {
+  var mask = extent.cells.without(extent.cells)
+  region.paint(edit mask)
+  mask.window_max(1).intersection(extent.cells)
 }
 
 // Shoulders reach about a twelfth of the board's width past the head.

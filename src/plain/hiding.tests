@@ -49,6 +49,7 @@ pub data Things {
   blank: Grid,
   familiar: Grid,
   figures: Grid,
+  erasers: Grid,
   heads: Grid,
   stripes: Grid,
 }
@@ -80,7 +81,7 @@ pub fn Hiding.follow(edit self, ink: Bitmap, faint: Bitmap, settled: Grid, thing
   count_look(edit @hidden_for, things.hidden, things.doubtful)
   count_look(edit @outlined_for, things.outlines, things.doubtful.window_max(2))
 
-  all_heads = things.heads.union(@heads.intersection(things.hidden))
+  all_heads = things.heads.union(@heads.intersection(things.hidden).without(things.erasers))
   (behind_heads, suspects, heads) = @blame(all_heads, things, cells => under_heads(cells, @extent))
   (behind_stripes, _, stripes) = @blame(things.stripes, things, cells => cells.window_max(2))
   (behind_pale, _, pale) =

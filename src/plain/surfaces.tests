@@ -1,7 +1,8 @@
 // Finds the surfaces that are seen to be written on, a cell at a time.
 import ./bitmap { Bitmap, cell_size }
+import ./erasers { is_eraser }
 import ./extent { Extent }
-import ./figures { under_heads }
+import ./figures { grown, under_heads }
 import ./grid { Grid, mask_if }
 import ./levels { Levels }
 import ./regions { regions_of }
@@ -91,7 +92,9 @@ pub fn shirts_below(dimmed: Grid, layers: Layers) -> Grid {
   var heads = Grid.filled(dimmed.width, dimmed.height, 0)
   for region in regions_of(dimmed) {
     outlined = region.runs.count(run => not merging.items[run.start..run.end].has(255))
-    if 2 * outlined > region.runs.size and not layers.extent.is_as_tall_as_a_body(region) {
+    if 2 * outlined > region.runs.size
+        and not layers.extent.is_as_tall_as_a_body(region)
+        and not is_eraser(grown(region, layers.extent), layers) {
       region.paint(edit heads)
     }
   }

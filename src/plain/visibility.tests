@@ -132,7 +132,7 @@ pub fn Viewer.look(edit self, layers: Layers, ink: Bitmap) -> Sight {
   unchanged_leaves = cells.out_of_step.window_max(1).intersection(familiar)
   fittings = @seams.known().without(known).union(unchanged_leaves)
   blocked = @seams.known().without(known).without(seams)
-  cover = @figures.follow(known.without(board), doubtful, fittings, blocked, cells.marks)
+  cover = @figures.follow(known.without(board), doubtful, fittings, blocked, cells.marks, layers)
   clear = board.without(cover.attached).without(@seams.covered(board, ink, near_marks))
   settled = @place_of(@new_marks.intersection(ink))
   things = Things {
@@ -143,6 +143,7 @@ pub fn Viewer.look(edit self, layers: Layers, ink: Bitmap) -> Sight {
     blank: surely_open.intersection(board),
     familiar,
     figures: cover.figures,
+    erasers: cover.erasers,
     heads: cover.heads,
     stripes: patterned.intersection(known).without(board),
   }

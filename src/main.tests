@@ -1197,3 +1197,16 @@ test "but a head above a shirt with no outline still covers" with scenarios {
   input = painted(128, 96, [(1, []), (2, inked(lines)), (4, head), (2, inked(lines))])
   expect_pages_from(input, 128, "--settle 1s", [Saved { second: 9, black: lines }], height: 96)
 }
+
+test "a thin stroke that keeps shaking is on its page, a pixel thicker" with scenarios {
+  bars: List<Patch> = [20, 32].map(top => between(20, top, 60, top + 1))
+  later: List<Patch> = [between(20, 50, 50, 52)]
+  boards = List.filled(3, List<Patch>())
+    + List.filled_by(8, i => shifted(bars, 0, i % 2))
+    + List.filled(4, List<Patch>())
+    + List.filled(4, later)
+  expect_pages("", boards, [
+    Saved { second: 11, black: bars + shifted(bars, 0, 1) },
+    Saved { second: 19, black: later },
+  ])
+}

@@ -14,7 +14,8 @@
 1. Writing that the teacher only stands in front of is never treated as erased, on any leaf, however
    long she stays and whatever pattern she wears.
 2. Every stroke that stays in clear view for the settling time is whole on at least one page, in
-   black or gray, whatever was in its place before. In grainy film its blurred edge may be missing.
+   black or gray, whatever was in its place before. That holds in hatching, in a shake of one pixel
+   and with `--every`. In grainy film its blurred edge may be missing.
    A change that stays within a pixel of marks that remain passes for flicker (rule 11).
 3. A board that doesn't change gives exactly one page, ruled or not, wherever the teacher stands,
    and with grain or a shake of one pixel. Stripes or a sliver of her may cost an extra page.
@@ -29,7 +30,8 @@
 10. Once a spot of rubbed-out writing has been in clear view and as bright as the board for the
     settling time, it isn't black on a later board's page, whatever is next to it.
 11. A stroke that only flickers at its edge, or shakes by one pixel, is neither new writing nor an
-    erasure.
+    erasure. A shake of one pixel means that no two positions are more than a pixel apart, across or
+    down. More is a moved camera.
 12. Seams never stop or delay the page for a wipe of ten letters' worth, or keep wiped writing on
     later pages. That goes for any part of the board, from a 20th of it up, that's cut off by
     something that's there throughout. Rule 1 wins over this one, so an edge that seems to have come
@@ -89,6 +91,8 @@
   it has since kept for the settling time. So a stroke can be wiped in several passes.
 - If a pale stroke lies wholly on an old trace, and is wiped back to that, it has only gone if that
   would be a trace of its own.
+- A stroke that shakes settles in each position that it's seen in, so it may be a pixel thicker. A
+  thin one waits for a settling time in which nothing within `--pen` pixels is written or wiped.
 - In a recording that's shorter than the settling time, a stroke only has to last to the end.
 - At most 8 frames are looked at in each settling time.
 - A patch of board that's cut off from the rest, and is under a 20th of the board, counts as

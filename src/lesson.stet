@@ -7,6 +7,7 @@ import ./notebook { Notebook, Page, Percent, are_in_order, is_whole_on_one, with
 import ./rate { Rate, Span }
 import ./remnants { Remnants }
 import ./settling { Window }
+import ./shakes { Shakes }
 import ./strokes { Layers, Pen }
 import ./traces { Traces }
 import ./visibility { Sight, View, Viewer }
@@ -68,6 +69,7 @@ pub type Lesson {
   haze: Haze?,
   viewer: Viewer,
   window: Window,
+  shakes: Shakes,
   remnants: Remnants,
   notebook: Notebook,
   settings: Settings,
@@ -94,6 +96,7 @@ pub fn Lesson.new(extent: Extent, settings: Settings) -> Lesson {
     haze: settings.interval.map(_ => Haze.new(extent.width, extent.height)),
     viewer: Viewer.new(extent, settings.pen, u8(looks), u8(patience * looks)),
     window: Window.new(looks),
+    shakes: Shakes.new(extent.width, extent.height, looks, settings.pen),
     remnants: Remnants.new(extent, settings.pen),
     notebook: Notebook.new(extent, settings.pen, settings.substantial, pause_frames),
     settings,
@@ -133,7 +136,7 @@ pub fn Lesson.look(edit self, frame: Size, filmed: Layers) -> Page? {
   // What settles is kept for a page, and nothing that's kept is lost.
   claim @keeps_what_settles(layers.dark) and @notebook.keeps_all_of(old @notebook)
 
-  // Only what settles comes into the picture, and what's covered stays there.
+  // Only what settles or shakes comes into the picture, and what's covered stays there.
   claim @only_changes_what_it_sees(old @notebook, layers.dark)
 
   // What's covered doesn't fade either, so it's black on every page.
@@ -150,6 +153,7 @@ pub fn Lesson.look(edit self, frame: Size, filmed: Layers) -> Page? {
   view = @viewer.look(clean, @notebook.ink)
   @traces.follow(filmed.faint, clean.faint, view)
   @window.push(frame, clean.faint, view)
+  @shakes.follow(clean)
   @next_look += @settings.frames_per_look()
   if not @viewer.uncovered.is_empty() {
     @notebook.doubt_was_bare(Bitmap.of_cells(@viewer.uncovered, clean.dark.height))
@@ -177,7 +181,14 @@ pub fn Lesson.look(edit self, frame: Size, filmed: Layers) -> Page? {
     notebook.only_pixels_matter(@notebook, bare, steady.bare)
   }
 
-  prove every pixel: Spot { steady.marked.holds(pixel) == @settles(pixel, layers.dark) }
+  prove every pixel: Spot {
+    if steady.marked.holds(pixel) {
+      @may_settle(pixel, layers.dark)
+    } else {
+      not @settles(pixel, layers.dark)
+    }
+  }
+
   prove every pixel: Spot {
     if @may_be_there(pixel) {
       not steady.bright.holds(pixel) and not steady.bare.holds(pixel)
@@ -315,16 +326,25 @@ pub fn Lesson.finish(take self, frames: Size) -> Page? {
 }
 
 // A stroke has to be marked throughout the window, but only has to be dark at its end. So noise
-// can't keep off one that's only just dark enough.
+// can't keep off one that's only just dark enough. A thin one may have been shaken by a pixel.
 pub fn Lesson.steady(self, dark: Bitmap) -> (Size, Sight) {
   claim result.0 == @window.history[@window.start()].frame and result.1.marked.fits(dark)
   claim every pixel: Spot {
-    result.1.marked.holds(pixel) == (@window.always_shows(pixel, :marked) and dark.holds(pixel))
-      and result.1.bright.holds(pixel) == @window.always_shows(pixel, :bright)
+    if result.1.marked.holds(pixel) {
+      @window.always_nearly_shows(pixel) and dark.holds(pixel)
+    } else {
+      not (@window.always_shows(pixel, :marked) and dark.holds(pixel))
+    }
+  }
+
+  claim every pixel: Spot {
+    result.1.bright.holds(pixel) == @window.always_shows(pixel, :bright)
       and result.1.bare.holds(pixel) == @window.always_shows(pixel, :bare)
   }
 
   var steady = @window.steady()
+  shaken = @shakes.find(dark.without(steady.1.marked), @window)
   steady.1.marked = steady.1.marked.intersection(dark)
+  if not shaken.is_empty() { steady.1.marked = steady.1.marked.union(shaken) }
   steady
 }

@@ -41,7 +41,7 @@ proof fn what_settles_is_seen(window: Window, before: Notebook, book: Notebook) 
   require window.history.last() is some(look) and book.has_no_page_from(look.frame + 1)
   require every pixel: Spot {
     if book.is_unsent(pixel) {
-      window.always_shows(pixel, :marked)
+      window.always_nearly_shows(pixel)
         or (before.is_unsent(pixel) and book.has_last_page_of(before))
     }
   }
@@ -83,6 +83,11 @@ proof fn window_fits(lesson: Lesson, start: Size) {
 
 spec fn Lesson.settles(self, pixel: Spot, dark: Bitmap) -> Bool {
   @window.is_full() and @window.always_shows(pixel, :marked) and dark.holds(pixel)
+}
+
+// It settles, or it would have if a shake of one pixel had left it alone.
+spec fn Lesson.may_settle(self, pixel: Spot, dark: Bitmap) -> Bool {
+  @window.is_full() and @window.always_nearly_shows(pixel) and dark.holds(pixel)
 }
 
 spec fn Lesson.keeps_what_settles(self, dark: Bitmap) -> Bool {
@@ -137,7 +142,7 @@ spec fn Lesson.only_changes_what_it_sees(self, before: Notebook, dark: Bitmap) -
     if before.ink.holds(pixel) {
       @notebook.ink.holds(pixel) or (@window.is_full() and not @may_be_there(pixel))
     } else {
-      @notebook.ink.holds(pixel) == @settles(pixel, dark)
+      not @notebook.ink.holds(pixel) or @may_settle(pixel, dark)
     }
   }
 }
@@ -164,7 +169,7 @@ spec fn Lesson.leaves_off_what_has_faded(
 ) -> Bool {
   every pixel: Spot {
     is_bright = @window.is_full() and @window.always_shows(pixel, :bright)
-    @settles(pixel, dark) or @notebook.goes_on_fading(pixel, before, is_bright, page)
+    @may_settle(pixel, dark) or @notebook.goes_on_fading(pixel, before, is_bright, page)
   }
 }
 
@@ -172,6 +177,7 @@ spec fn Lesson.marks_down_only_what_it_sees(self, before: Notebook, dark: Bitmap
   every pixel: Spot {
     is_bright = @window.is_full() and @window.always_shows(pixel, :bright)
     @notebook.marks_down_only(pixel, before, is_bright, @settles(pixel, dark))
+      or (@may_settle(pixel, dark) and @notebook.marks_down_only(pixel, before, is_bright, true))
   }
 }
 

@@ -19,10 +19,17 @@ pub spec fn Entry.shows(self, pixel: Spot, appearance: Appearance) -> Bool {
   }
 }
 
+// It's in view, with a mark on it or beside it.
+pub spec fn Entry.nearly_shows(self, pixel: Spot) -> Bool {
+  @view.clear.holds(cell_of(pixel)) and @faint.touches(pixel)
+}
+
 spec fn Entry.stands_for(self, whole: Entry) -> Bool {
   opaque
   @frame == whole.frame and every pixel: Spot {
-    every appearance: Appearance { @shows(pixel, appearance) == whole.shows(pixel, appearance) }
+    @nearly_shows(pixel) == whole.nearly_shows(pixel) and every appearance: Appearance {
+      @shows(pixel, appearance) == whole.shows(pixel, appearance)
+    }
   }
 }
 
@@ -41,6 +48,13 @@ pub spec fn Window.start(self) -> Int { max(@history.size - @length, 0) }
 
 pub spec fn Window.always_shows(self, pixel: Spot, appearance: Appearance) -> Bool {
   every i in @start()..@history.size { @history[i].shows(pixel, appearance) }
+}
+
+// It's marked in the last frame, and has been within a pixel of a mark in each.
+pub spec fn Window.always_nearly_shows(self, pixel: Spot) -> Bool {
+  @history.last() is some(last)
+    and last.shows(pixel, :marked)
+    and every i in @start()..@history.size { @history[i].nearly_shows(pixel) }
 }
 
 pub fn Window.new(length: Length) -> Window { Window { length, entries: Deque() } }
@@ -89,6 +103,33 @@ pub fn Window.steady(self) -> (Size, Sight) {
 
   Common { view, always_faint, ever_faint } = take common
   (first.frame, view.sight(always_faint, ever_faint))
+}
+
+// Returns those of some pixels that are marked, and have been in view and near a mark throughout.
+pub fn Window.nearly_steady(self, pixels: Bitmap) -> Bitmap {
+  claim result.fits(pixels)
+  claim every pixel: Spot {
+    result.holds(pixel) == (pixels.holds(pixel) and @always_nearly_shows(pixel))
+  }
+
+  last = @entries.last() else panic("a frame is pushed before the window is read")
+  prove last.stands_for(@history[@history.size - 1])
+  var found = pixels.inside(last.view.clear).intersection(last.faint)
+  for i in 0..@entries.size {
+    invariant found.fits(pixels)
+    invariant every pixel: Spot {
+      found.holds(pixel)
+        == (pixels.holds(pixel)
+          and last.shows(pixel, :marked)
+          and every j in @start()..@start() + i { @history[j].nearly_shows(pixel) })
+    }
+
+    if found.is_empty() { break }
+    prove @entries.items()[i].stands_for(@history[@start() + i])
+    found = found.inside(@entries[i].view.clear).without(found.apart_from(@entries[i].faint))
+  }
+
+  found
 }
 
 // What the last frame shows, by itself.

@@ -28,7 +28,7 @@ fn any_writing(top: Int, thickness: Thickness, edit rng: random.Rng) -> List<Pat
 
 const positions: [(Int, Int); 4] = [(0, 0), (1, 0), (0, 1), (1, 1)]
 
-// The page has all of the digits in one of their positions, and nothing that was never there.
+// The page has all of the digits in one of their positions, and the rest to within a pixel.
 fn expect_whole(page: Bitmap, strokes: [Patch]) {
   thin = strokes.filter(stroke => stroke.top < strokes[0].top + 8 and stroke.left < 96)
   expect positions.any(((x, y)) => bitmap_of(shifted(thin, x, y)).without(page).is_empty())
@@ -72,15 +72,15 @@ test "a board that doesn't change has them all on its one timed page" (
 ) {
   set_time_limit(120s)
   var rng = random.new(seed)
-  strokes = any_writing(16, thickness, edit rng)
-    + if is_squared { squares(16, first: 3) } else { [] }
+  writing = any_writing(16, thickness, edit rng)
+  strokes = writing + if is_squared { squares(16, first: 3) } else { [] }
   shown = List.filled_by(16, frame => {
     (x, y) = shake.position(frame, edit rng)
     Scene { strokes: shifted(strokes, x, y) }
   })
 
   [only] = pages_of(shown, interval: 3s) else panic("it isn't one page")
-  expect_whole(only.writing, strokes)
+  expect_whole(only.writing, writing)
 }
 
 test "but a mark doesn't settle any sooner for coming beside another" {

@@ -39,6 +39,9 @@ pub type Lesson {
   // The dark pixels of the last frame that was looked at.
   dark: Bitmap,
   just_bare: Bitmap,
+  // The dark pixels of each look in the window, its marks, and the pixels that were in clear view.
+  recent: List<(Bitmap, Bitmap, Bitmap)> = [],
+  looks: Size,
   // The marks that have lasted a settling time, however pale, and haven't gone since.
   haze: Bitmap,
   settings: Settings,
@@ -65,6 +68,7 @@ pub fn Lesson.new(extent: Extent, settings: Settings) -> Lesson {
     extent,
     pen: settings.pen,
     frames_per_look,
+    looks,
     dark: Bitmap.empty(width, height),
     just_bare: Bitmap.empty(width, height),
     haze: Bitmap.empty(width, height),
@@ -106,6 +110,8 @@ pub fn Lesson.add_frame(edit self, pixels: [u8]) -> Page? {
     @notebook.doubt_was_bare(Bitmap.of_cells(@viewer.uncovered, @height))
   }
 
+  @recent.push((layers.dark, layers.faint, Bitmap.of_cells(@viewer.last_view.0, @height)))
+  if @recent.size > @looks { _ = @recent.remove(0) }
   @dark = take layers.dark
   (since, steady) = @steady()
   settled = if @window.is_full() { copy steady.marked } else { Bitmap.empty(@width, @height) }
@@ -144,6 +150,21 @@ pub fn Lesson.finish(take self) -> Page? {
 // can't keep off one that's only just dark enough.
 pub fn Lesson.steady(self) -> (Size, Sight) {
   var steady = @window.steady()
-  steady.1.marked = steady.1.marked.intersection(@dark)
+  steady.1.marked = steady.1.marked.intersection(@dark).union(@shaken(steady.1.marked))
   steady
+}
+
+// The strokes that have only moved by a pixel, with no other change near them.
+fn Lesson.shaken(self, steady: Bitmap) -> Bitmap {
+  (_, now, _) = @recent[@recent.size - 1]
+  unsteady = @dark.without(steady)
+  var wavering = copy unsteady, moved = copy unsteady, left = now.without(now)
+  for (dark, faint, clear) in @recent {
+    wavering = wavering.intersection(clear).intersection(faint.spread())
+    moved = moved.intersection(dark.spread())
+    left = left.union(dark.without(now))
+  }
+
+  changed = unsteady.without(wavering).union(left.without(now.spread()))
+  moved.intersection(wavering).intersection(left.around(@pen)).without(changed.around(@pen))
 }

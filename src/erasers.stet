@@ -31,11 +31,18 @@ pub fn is_eraser(cells: Mask, layers: Layers) -> Bool {
     boldest = max(boldest, contrast)
   })
 
-  if 8 * boldest < light / count { return false }
+  if 8 * boldest <= light / count { return false }
   samples.retain(sample => 16 * sample.contrast > boldest)
-  (rows, columns) = (samples.group_by(at => at.cell.y), samples.group_by(at => at.cell.x))
-  not columns.any((_, column) => is_cut_off(column, layers.extent))
-    and longest(rows.values(), boldest) + 2 * one_pixel >= 2 * longest(columns.values(), boldest)
+  rows = lines_of(samples, boldest, cell => cell.y)
+  columns = lines_of(samples, boldest, cell => cell.x)
+  not columns.any(column => is_cut_off(column, layers.extent))
+    and longest(rows) + 2 * one_pixel >= 2 * longest(columns)
+}
+
+// A line of cells that only grazes the thing is left out.
+fn lines_of(samples: [Sample], boldest: Int, line_at: fn(Cell) -> Size) -> List<List<Sample>> {
+  lines = samples.group_by(at => line_at(at.cell)).values()
+  lines.filter(line => line.any(at => 2 * at.contrast >= boldest))
 }
 
 // The board has all of the cell, and `margin` pixels above and below it.
@@ -51,14 +58,8 @@ fn is_cut_off(column: [Sample], extent: Extent) -> Bool {
   })
 }
 
-// A line of cells that only grazes the thing isn't measured.
-fn longest(lines: [List<Sample>], boldest: Int) -> Int {
-  var most = 0
-  for line in lines {
-    if line.any(at => 2 * at.contrast >= boldest) { most = max(most, length_of(line)) }
-  }
-
-  most
+fn longest(lines: [List<Sample>]) -> Int {
+  lines.map(line => length_of(line)).max() else panic("the boldest cell is in a line")
 }
 
 // The cell at each end counts for its share of the next one's contrast.

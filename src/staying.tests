@@ -223,7 +223,7 @@ test "writing that has only just replaced some other is covered like any" {
 }
 
 // Anything thinner may be a stroke.
-type Depth = Int where 14 <= it <= 22
+type Depth = Int where 15 <= it <= 22
 type Inset = Int where 0 <= it < 8
 type Lead = Int where 0 <= it <= 4
 
@@ -274,4 +274,9 @@ test "an eraser is no head once the hand that put it down has gone" {
     ],
     [(4, lines), (8, far_off)],
   )
+}
+
+test "nor is a pale one, on a board that's lit unevenly" {
+  in_front = slab(21, 16, (5, 0), 60)
+  expect_pages(1, [(2, Scene { strokes: lines }), (2, Scene { in_front })], [(2, lines)])
 }

@@ -12,7 +12,7 @@ pub fn is_eraser(cells: Grid, layers: Layers) -> Bool {
     .filter(at => is_on_board(layers, at, 0))
     .map(at => (at, (board - mean_at(layers, at)).abs()))
   boldest = all.map(sample => sample.1).max() else 0
-  if 8 * boldest < board { return false }
+  if 8 * boldest <= board { return false }
 
   var rows = List.filled(cells.height, List<Int>()), columns = List.filled(cells.width, List<Int>())
   samples = all.filter(sample => 16 * sample.1 > boldest)
@@ -22,7 +22,9 @@ pub fn is_eraser(cells: Grid, layers: Layers) -> Bool {
   }
 
   is_cut_off = samples.any(((at, contrast)) => {
-    columns[at.0].all(other => 4 * contrast >= 3 * other) and not is_on_board(layers, at, cell_size)
+    columns[at.0].any(other => 2 * other >= boldest)
+      and columns[at.0].all(other => 4 * contrast >= 3 * other)
+      and not is_on_board(layers, at, cell_size)
   })
 
   not is_cut_off and size_of(rows, boldest) + 32 >= 2 * size_of(columns, boldest)

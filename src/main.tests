@@ -1210,3 +1210,30 @@ test "a thin stroke that keeps shaking is on its page, a pixel thicker" with sce
     Saved { second: 19, black: later },
   ])
 }
+
+// The ruling is 12% darker than the board, the axes 20%, and the noise has a deviation of 2%.
+test "pale axes along faint ruling get a timed page, in grainy film" with scenarios {
+  ruling = scenes.squares(24, first: 12).filter(line => line.top < 96 and line.left < 128)
+  axes: List<Patch> = [between(36, 40, 38, 86), between(36, 84, 110, 86)]
+  ruled: List<Coat> = [
+    Coat { level: 114, patches: [between(0, 0, 128, 96)] },
+    Coat { level: 100, patches: ruling },
+    Coat { level: 48, patches: [20, 26].map(top => between(40, top, 100, top + 2)) },
+  ]
+
+  header = "P5 128 96 255\n".size
+  var rng = random.new(1)
+  var input = painted(128, 96, [(12, ruled), (8, ruled + [Coat { level: 91, patches: axes }])])
+  for at, edit byte in input {
+    is_pixel = at % (header + 128 * 96) >= header
+    if is_pixel {
+      byte = u8(Int(byte) + List.filled_by(8, _ => rng.below(3) - 1).sum())
+    }
+  }
+
+  with_tool(() => {
+    expect run_command("--out pages --every 10s", input: input) == CommandResult {
+      stdout: "00:00:10 page-001-00.00.10.png\n00:00:20 page-002-00.00.20.png\n",
+    }
+  })
+}

@@ -286,3 +286,34 @@ test "a pale pen that writes the same again after a wipe gets another timed page
 
   expect pages_of(shown, interval: 4s) == [page(4, dashes(4)), page(12, dashes(4))]
 }
+
+type Paleness = Int where 22 <= it <= 30
+type Ruled = Int where 10 <= it <= 13
+type Width = Int where 1 <= it <= 3
+type Offset = Int where -2 <= it <= 2
+
+// The shortest still adds a letter's worth to the specks of the ruling.
+type Length = Int where 24 <= it <= 120
+
+test "an unbroken stroke along faint ruling is whole on a timed page, however pale" (
+  darkness: Paleness,
+  ruled: Ruled,
+  width: Width,
+  offset: Offset,
+  length: Length,
+) {
+  set_time_limit(120s)
+  blank = Scene { strokes: dashes(4), fittings: drawn([between(8, 60, 184, 61)], ruled), grain: 2 }
+  stroke: List<Patch> = [Patch { left: 30, top: 60 + offset, width: length, height: width }]
+  shown = lasting(5, blank)
+    + lasting(7, Scene { ..blank, fittings: blank.fittings + drawn(stroke, darkness) })
+
+  // Without timed pages, nothing is taken for grain.
+  [whole] = pages_of(shown) else panic("it isn't one page")
+  expect bitmap_of(stroke).without(whole.writing).is_empty()
+
+  // If it's all beside specks that are on the first page, it passes for their flicker (rule 11).
+  pages = pages_of(shown, interval: 4s)
+  expect bitmap_of(stroke).apart_from(pages[0].writing).is_empty()
+    or pages.any(kept => bitmap_of(stroke).without(kept.writing).is_empty())
+}

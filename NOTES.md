@@ -1,14 +1,11 @@
 # Notes
 
 ## Open questions
-- Should `--every` hold back a board that was filled before the lesson, while part of it has never
-  been seen? It doesn't. So if the teacher hides some of that writing from the first frame until
-  after a timed page, it gets a second page when she moves, though the board hasn't changed (rule 3).
-  A film can't tell that from writing that she has just done (rules 2 and 18), or her from a seam or
-  a wall, for which pupils would wait all lesson.
-- With `--every`, is it right to take pale marks within two pixels of older ones for grain, as below?
-  Without that, a grainy board that doesn't change gets extra pages (rule 3). With it, a pale pen that
-  only ever follows the ruling can be missed (rules 2 and 18).
+- Is a wide, dark thing that's cut off by the board's top or bottom, or touches a seam, a head? It's
+  taken for one, since its height isn't known and rule 1 comes first. So an eraser there can still
+  join two boards.
+- Is hatching that runs off the board, or up to its frame or a seam, writing? It's taken for clothes,
+  since there isn't bare board all around it, and so it's on no page.
 
 ## Rules that must always hold
 1. Writing that the teacher only stands in front of is never treated as erased, on any leaf, however
@@ -18,7 +15,8 @@
    and with `--every`. In grainy film its blurred edge may be missing.
    A change that stays within a pixel of marks that remain passes for flicker (rule 11).
 3. A board that doesn't change gives exactly one page, ruled or not, wherever the teacher stands,
-   and with grain or a shake of one pixel. Stripes or a sliver of her may cost an extra page.
+   and with grain or a shake of one pixel. Stripes or a sliver of her may cost an extra page. Writing
+   that's first seen after a timed page counts as new, and gets a page, even if it was there all along.
 4. Pages are in time order.
 5. The teacher isn't on the pages.
 6. A board is saved as it was before it was wiped, and one wipe gives one page.
@@ -67,7 +65,8 @@
   times. A dot is new, but rubbing out what's on a page already isn't.
 - With `--every`, pale specks within two pixels of older marks pass for grain, so long as they're all
   that's new since the last page (rules 3 and 11). Pale means that the film's grain could have lifted
-  them from under 16%, and the older marks may be too faint to be drawn.
+  them from under 16%, and the older marks may be too faint to be drawn. An unbroken stroke of a
+  letter's worth never passes for grain, even if that costs an extra page.
 - If more is seen to be going just before a timed page, what that erasure has removed is black, as it
   may be the start of a wipe (rule 6). If not, it ends there as a correction, and is gray.
 - Wiping a board that's already on a page gives no other, unless a letter's worth has been added.

@@ -93,7 +93,7 @@ pub fn Lesson.new(extent: Extent, settings: Settings) -> Lesson {
   Lesson {
     dark: Bitmap.empty(extent.width, extent.height),
     traces: Traces.new(extent.width, extent.height, u8(looks)),
-    haze: settings.interval.map(_ => Haze.new(extent.width, extent.height)),
+    haze: settings.interval.map(_ => Haze.new(extent)),
     viewer: Viewer.new(extent, settings.pen, u8(looks), u8(patience * looks)),
     window: Window.new(looks),
     shakes: Shakes.new(extent.width, extent.height, looks, settings.pen),

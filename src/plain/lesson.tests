@@ -98,7 +98,20 @@ pub fn Lesson.add_frame(edit self, pixels: [u8]) -> Page? {
   if @settings.interval is not none and @notebook.is_up_to_date() {
     added = (copy layers.dark).without(@notebook.saved)
     doubtful = @haze.around(2).intersection(added).without(plainly_dark(filmed))
-    strokes = added.joined_to((copy added).without(doubtful).without(@notebook.saved.spread()))
+    var strokes = added.joined_to((copy added).without(doubtful).without(@notebook.saved.spread()))
+    bold = plainly_dark(filmed).intersection(layers.dark).intersection(@notebook.saved.spread())
+    pale = layers.dark.without(bold.spread())
+    _ = doubtful.without(strokes).without(@notebook.saved.spread()).all((x, y) => {
+      var speck = Bitmap.empty(@width, @height)
+      speck.add(x, y)
+      piece = pale.joined_to(speck)
+      if piece.intersection(added).count() >= @extent.letter_size() {
+        strokes = strokes.union(piece)
+      }
+
+      true
+    })
+
     layers.dark = layers.dark.without(doubtful).union(strokes)
   }
 

@@ -181,12 +181,10 @@ pub fn Lesson.look(edit self, frame: Size, filmed: Layers) -> Page? {
     notebook.only_pixels_matter(@notebook, bare, steady.bare)
   }
 
-  prove every pixel: Spot {
-    if steady.marked.holds(pixel) {
-      @may_settle(pixel, layers.dark)
-    } else {
-      not @settles(pixel, layers.dark)
-    }
+  prove every pixel: Spot { steady.marked.holds(pixel) or not @settles(pixel, layers.dark) }
+  prove every pixel: Spot { not steady.marked.holds(pixel) or @may_settle(pixel, layers.dark) }
+  prove every stroke: Bitmap {
+    if @settles_whole(stroke, layers.dark) { stroke.is_part_of(steady.marked) }
   }
 
   prove every pixel: Spot {

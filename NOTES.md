@@ -90,8 +90,9 @@
   it has since kept for the settling time. So a stroke can be wiped in several passes.
 - If a pale stroke lies wholly on an old trace, and is wiped back to that, it has only gone if that
   would be a trace of its own.
-- A stroke that shakes settles in each position that it's seen in, so it may be a pixel thicker. A
-  thin one waits for a settling time in which nothing within `--pen` pixels is written or wiped.
+- While a stroke of one or two pixels shakes, strokes settle in each position that they're seen in,
+  so they may be a pixel thicker. A thin one waits for a settling time in which nothing within `--pen`
+  pixels is written or wiped.
 - In a recording that's shorter than the settling time, a stroke only has to last to the end.
 - At most 8 frames are looked at in each settling time.
 - A patch of board that's cut off from the rest, and is under a 20th of the board, counts as

@@ -96,7 +96,7 @@ pub fn Lesson.new(extent: Extent, settings: Settings) -> Lesson {
     haze: settings.interval.map(_ => Haze.new(extent)),
     viewer: Viewer.new(extent, settings.pen, u8(looks), u8(patience * looks)),
     window: Window.new(looks),
-    shakes: Shakes.new(extent.width, extent.height, looks, settings.pen),
+    shakes: Shakes.new(extent, looks, settings.pen),
     remnants: Remnants.new(extent, settings.pen),
     notebook: Notebook.new(extent, settings.pen, settings.substantial, pause_frames),
     settings,
@@ -152,8 +152,8 @@ pub fn Lesson.look(edit self, frame: Size, filmed: Layers) -> Page? {
   clean = @cleaned(filmed)
   view = @viewer.look(clean, @notebook.ink)
   @traces.follow(filmed.faint, clean.faint, view)
+  @shakes.follow(clean, view.clear)
   @window.push(frame, clean.faint, view)
-  @shakes.follow(clean)
   @next_look += @settings.frames_per_look()
   if not @viewer.uncovered.is_empty() {
     @notebook.doubt_was_bare(Bitmap.of_cells(@viewer.uncovered, clean.dark.height))
@@ -181,8 +181,14 @@ pub fn Lesson.look(edit self, frame: Size, filmed: Layers) -> Page? {
     notebook.only_pixels_matter(@notebook, bare, steady.bare)
   }
 
-  prove every pixel: Spot { steady.marked.holds(pixel) or not @settles(pixel, layers.dark) }
-  prove every pixel: Spot { not steady.marked.holds(pixel) or @may_settle(pixel, layers.dark) }
+  prove every pixel: Spot {
+    steady.marked.holds(pixel) or not @settles(pixel, layers.dark)
+  }
+
+  prove every pixel: Spot {
+    not steady.marked.holds(pixel) or @may_settle(pixel, layers.dark)
+  }
+
   prove every stroke: Bitmap {
     if @settles_whole(stroke, layers.dark) { stroke.is_part_of(steady.marked) }
   }
@@ -341,7 +347,7 @@ pub fn Lesson.steady(self, dark: Bitmap) -> (Size, Sight) {
   }
 
   var steady = @window.steady()
-  shaken = @shakes.find(dark.without(steady.1.marked), @window)
+  shaken = @shakes.find(dark, steady.1.marked, @window)
   steady.1.marked = steady.1.marked.intersection(dark)
   if not shaken.is_empty() { steady.1.marked = steady.1.marked.union(shaken) }
   steady

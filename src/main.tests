@@ -1166,12 +1166,12 @@ fn in_stripes(bob: Int) -> List<Coat> {
   ]
 }
 
-// The stripes are drawn too, in both of their positions.
+// The stripes are drawn too.
 test "a pale striped shirt doesn't erase what it covers" with scenarios {
   lines: List<Patch> = [68, 80, 92].map(top => between(60, top, 116, top + 3))
   bobbing = [0, 1, 0, 1].map(bob => (Size(2), in_stripes(bob)))
   input = painted(176, 144, [(Size(1), inked([])), (Size(3), inked(lines))] + bobbing)
-  stripes = [65, 85, 105, 125].map(top => between(46, top, 130, top + 6))
+  stripes = [65, 85, 105, 125].map(top => between(46, top + 1, 130, top + 5))
   expect_pages_from(input, 176, "", [Saved { second: 12, black: lines + stripes }], height: 144)
 }
 

@@ -1,37 +1,54 @@
 // Finds the thin strokes that a shake keeps from settling, since it moves them off their own
 // pixels.
 import ./bitmap { Bitmap, cell_size }
-import ./mask { Spot }
+import ./extent { Extent }
+import ./mask { Mask, Spot }
 import ./settling { Length, Window }
 import ./strokes { Layers, Pen }
 
 pub type Shakes {
-  // The dark pixels of each of the window's looks, and the marks of the last.
+  // The dark pixels of each of the window's looks, and the marks and clear cells of the last.
   darks: Deque<Bitmap> = Deque(),
   faint: Bitmap,
+  clear: Mask,
+  // For how many more looks the window has a jump in it.
+  jumpy_for: Size = 0,
   length: Length,
   pen: Pen,
 }
 
-pub fn Shakes.new(width: Size, height: Size, length: Length, pen: Pen) -> Shakes {
-  Shakes { faint: Bitmap.empty(width, height), length, pen }
+pub fn Shakes.new(extent: Extent, length: Length, pen: Pen) -> Shakes {
+  faint = Bitmap.empty(extent.width, extent.height)
+  Shakes { faint, clear: faint.cells(), length, pen }
 }
 
-// Takes each look that the window does.
-pub fn Shakes.follow(edit self, layers: Layers) {
+// Takes each look that the window does, and its cells that are in `clear` view.
+pub fn Shakes.follow(edit self, layers: Layers, clear: Mask) {
+  @jumpy_for = if @has_jump(layers, clear) { @length - 1 } else { max(@jumpy_for - 1, 0) }
   if @darks.size == @length { @darks.pop_front() }
   @darks.push_back(layers.dark)
   @faint = layers.faint
+  @clear = clear
 }
 
-// Takes the last look's dark pixels that haven't been marked throughout the window. Returns those
-// that belong to a stroke that has only moved by a pixel.
-pub fn Shakes.find(self, unsteady: Bitmap, window: Window) -> Bitmap {
-  claim result.fits(unsteady)
+// A thin stroke has left its pixels, and others within two of them have turned dark. Grain seldom
+// does both at once.
+fn Shakes.has_jump(self, layers: Layers, clear: Mask) -> Bool {
+  last = @darks.last() else return false
+  left = last.without(layers.faint).inside((copy clear).intersection(@clear))
+  not left.spread().spread().intersection(layers.dark).without(@faint).is_empty()
+}
+
+// Returns those of the last look's `dark` pixels that haven't been `steady` throughout the window,
+// but belong to a stroke that has only moved by a pixel.
+pub fn Shakes.find(self, dark: Bitmap, steady: Bitmap, window: Window) -> Bitmap {
+  claim result.fits(dark)
   claim every pixel: Spot {
-    if result.holds(pixel) { unsteady.holds(pixel) and window.always_nearly_shows(pixel) }
+    if result.holds(pixel) { dark.holds(pixel) and window.always_nearly_shows(pixel) }
   }
 
+  if @jumpy_for == 0 { return dark.cleared() }
+  unsteady = dark.without(steady)
   wavering = window.nearly_steady(unsteady)
   if wavering.is_empty() { wavering } else { wavering.intersection(@moved(wavering, unsteady)) }
 }

@@ -161,7 +161,8 @@ pub fn Viewer.look(edit self, layers: Layers, ink: Bitmap) -> View {
   accepted = board_in(regions_of(open), cells, facts => facts.accepts_writing(@letter, leaves))
     .union(sure_regions.intersection(leaves.spanning))
   board = @extent.inside(accepted.grown(1))
-  fresh = layers.dark.without(ink).apart_from(@last_marks).cells()
+  unsettled = layers.dark.without(ink)
+  fresh = unsettled.apart_from(@last_marks).cells()
   shirts = @possible_shirts(accepted, fresh, leaves, cells)
 
   // A shirt on one side of a seam can put the blank leaf on the other in doubt.
@@ -188,7 +189,7 @@ pub fn Viewer.look(edit self, layers: Layers, ink: Bitmap) -> View {
   cover = @figures.follow(hidden, doubtful, fittings, marked, thing => is_eraser(thing, layers))
   covered_seams = @seams.covered(board, ink, layers.faint)
   clear = board.without(cover.attached).without(covered_seams)
-  @follow_marks(layers.dark.inside(clear), ink)
+  @follow_marks(layers.dark.inside(clear), unsettled.inside(clear), ink)
 
   // A fixture casts no shade, but what went out of sight as it came is still behind it.
   things = Things {
@@ -259,10 +260,10 @@ fn Viewer.near_movement(self, faint: Bitmap, ink: Bitmap) -> Mask {
   gone.cells_with(4).grown(1)
 }
 
-// Takes a frame's dark pixels that are in clear view.
-fn Viewer.follow_marks(edit self, take marks: Bitmap, ink: Bitmap) {
+// Takes a frame's dark pixels that are in clear view, and those of them that aren't `ink`.
+fn Viewer.follow_marks(edit self, take marks: Bitmap, take new_marks: Bitmap, ink: Bitmap) {
   @hiding.write_over(@place_of(@new_marks.intersection(ink)), ink)
-  @new_marks = marks.without(ink)
+  @new_marks = new_marks
   @last_marks = marks
 }
 

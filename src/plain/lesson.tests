@@ -170,6 +170,13 @@ pub fn Lesson.steady(self) -> (Size, Sight) {
 // The strokes that have only moved by a pixel, with no other change near them.
 fn Lesson.shaken(self, steady: Bitmap) -> Bitmap {
   (_, now, _) = @recent[@recent.size - 1]
+  has_jump = any i in 1..@recent.size {
+    ((was_dark, was_faint, was_clear), (dark, faint, clear)) = (@recent[i - 1], @recent[i])
+    gone = was_dark.without(faint).intersection(was_clear).intersection(clear)
+    not dark.without(was_faint).intersection(gone.around(2)).is_empty()
+  }
+
+  if not has_jump { return now.without(now) }
   unsteady = @dark.without(steady)
   var wavering = copy unsteady, moved = copy unsteady, left = now.without(now)
   for (dark, faint, clear) in @recent {

@@ -15,8 +15,9 @@
    and with `--every`. In grainy film its blurred edge may be missing.
    A change that stays within a pixel of marks that remain passes for flicker (rule 11).
 3. A board that doesn't change gives exactly one page, ruled or not, wherever the teacher stands,
-   and with grain or a shake of one pixel. Stripes or a sliver of her may cost an extra page. Writing
-   that's first seen after a timed page counts as new, and gets a page, even if it was there all along.
+   and with grain or a shake of one pixel. Stripes or a sliver of her may cost an extra page.
+   Writing that's first seen after a timed page counts as new, and gets a page, even if it was there
+   all along.
 4. Pages are in time order.
 5. The teacher isn't on the pages.
 6. A board is saved as it was before it was wiped, and one wipe gives one page.

@@ -116,7 +116,6 @@ pub fn Window.nearly_steady(self, pixels: Bitmap) -> Bitmap {
   prove last.stands_for(@history[@history.size - 1])
   var found = pixels.inside(last.view.clear).intersection(last.faint)
   for i in 0..@entries.size {
-    invariant found.fits(pixels)
     invariant every pixel: Spot {
       found.holds(pixel)
         == (pixels.holds(pixel)

@@ -62,7 +62,8 @@ pub data Things {
   outlines: Mask,
   // The cells that are about as pale as the board, with no edge near them.
   blank: Mask,
-  // The cells that are as bright as when they were last seen to be board.
+  // The cells that have been seen to be board, and those that are as bright as when they last were.
+  known: Mask,
   familiar: Mask,
   // The middles of those that are plainly there, whether or not they have bodies.
   figures: read Mask,

@@ -26,16 +26,22 @@ pub fn Hiding.find_prints(
 
   var worn = Mask.empty(fresh.width, fresh.height), reach = copy worn, covered = copy worn
   for shirt in shirts {
-    if not @prints_in(shirt, (copy shirt).grown(2), marked, things).is_empty() {
-      worn = worn.union(shirt)
+    // What hides no known board has always been there, however grain moves its outline.
+    came = if shirt.intersection(things.known).is_empty() {
+      @outlines.earliest((copy shirt).grown(3).intersection(things.outlines)) else 0
+    } else {
+      @last_move((copy shirt).grown(2), things)
     }
+
+    if not @prints_in(shirt, came, marked).is_empty() { worn = worn.union(shirt) }
   }
 
   // A card mustn't hold back all that's below it for good, unless writing went as it came.
   bodiless = @heads.union(things.heads)
   in_doubt = under_heads(bodiless, @extent).union(things.doubtful)
   for head in masks_of(bodiless.union(things.figures)) {
-    prints = @prints_in(below_head(head, @extent).intersection(in_doubt), head, marked, things)
+    place = below_head(head, @extent).intersection(in_doubt)
+    prints = @prints_in(place, @last_move(head, things), marked)
     if prints.is_empty() { continue }
     shirt = under_heads(head, @extent)
     reach = reach.union(shirt)
@@ -49,12 +55,10 @@ pub fn Hiding.find_prints(
   Clothes { reach: @dressed, covered }
 }
 
-// Returns the cells of a `place` whose marks came with the thing, or may have swayed from there.
-fn Hiding.prints_in(self, place: Mask, thing: Mask, marked: Mask, things: Things) -> Mask {
+// Returns the cells of a `place` whose marks came by that `look`, or may have swayed from there.
+fn Hiding.prints_in(self, place: Mask, look: Size, marked: Mask) -> Mask {
   strays = @strays.cells.intersection(place)
-  if strays.is_empty() { return strays }
-  early = @strays.begun_by(@last_move(thing, things), strays)
-  early.grown(2).intersection(strays).intersection(marked)
+  @strays.begun_by(look, strays).grown(2).intersection(strays).intersection(marked)
 }
 
 // Takes the cells that have shown the board. Their marks are writing.

@@ -456,3 +456,10 @@ test "a leaf that she hid at the start isn't part of the seams on its two sides"
     + lasting(3, board.with_writing(second))
   board.expect_pages(shown, [(7, first), (13, second)])
 }
+
+test "a dim leaf's first writing is no print, though grain moves the edges of its seam" {
+  board = Plan { cut: :bottom, offset: 1, thickness: 2, finish: :bright, is_dim: true }.board()
+  boards = [[], filling(board.leaf) + reaching(board.leaf, 1), [], filling(board.rest)]
+  pages = pages_of(boards.flat_map(strokes => lasting(5, board.with_writing(strokes))))
+  expect pages.map(page => page.frame) == [10, 20]
+}

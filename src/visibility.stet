@@ -198,6 +198,7 @@ pub fn Viewer.look(edit self, layers: Layers, ink: Bitmap) -> View {
     fixtures: @figures.fixtures(),
     outlines: edges.near_any().union(leaves.out_of_step),
     blank: surely_open.intersection(board),
+    known,
     familiar,
     figures: cover.figures,
     erasers: cover.erasers,

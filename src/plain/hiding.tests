@@ -47,6 +47,7 @@ pub data Things {
   fixtures: Grid,
   outlines: Grid,
   blank: Grid,
+  known: Grid,
   familiar: Grid,
   figures: Grid,
   erasers: Grid,
@@ -167,9 +168,14 @@ pub fn Hiding.find_prints(
   count_look(edit @stray_for, fresh, marked.union(@missing()).union(@dressed))
   @worn = fresh.without(fresh)
   for shirt in shirts {
-    if @prints_in(shirt, shirt.window_max(2), marked, things).count() > 0 {
-      @worn = @worn.union(shirt)
+    var still_for = @still_for(shirt.window_max(2), things)
+    if shirt.intersection(things.known).count() == 0 {
+      for i, is_outline in shirt.window_max(3).intersection(things.outlines).items {
+        if is_outline > 0 { still_for = max(still_for, @outlined_for[i]) }
+      }
     }
+
+    if @prints_in(shirt, still_for, marked).count() > 0 { @worn = @worn.union(shirt) }
   }
 
   var covered = @worn.window_max(2), reach = copy covered
@@ -179,7 +185,7 @@ pub fn Hiding.find_prints(
     region.paint(edit head)
     place = under_heads(head, @extent, is_from_chin: true)
       .intersection(under_heads(bodiless, @extent).union(things.doubtful))
-    prints = @prints_in(place, head, marked, things)
+    prints = @prints_in(place, @still_for(head, things), marked)
     covered = covered.union(prints.window_max(2))
     if prints.count() == 0 { continue }
     reach = reach.union(under_heads(head, @extent))
@@ -190,8 +196,8 @@ pub fn Hiding.find_prints(
   (@dressed, covered)
 }
 
-fn Hiding.prints_in(self, place: Grid, thing: Grid, marked: Grid, things: Things) -> Grid {
-  early = @strays(@still_for(thing, things)).intersection(place)
+fn Hiding.prints_in(self, place: Grid, still_for: Int, marked: Grid) -> Grid {
+  early = @strays(still_for).intersection(place)
   early.window_max(2).intersection(@strays()).intersection(place).intersection(marked)
 }
 

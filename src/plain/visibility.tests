@@ -141,6 +141,7 @@ pub fn Viewer.look(edit self, layers: Layers, ink: Bitmap) -> Sight {
     fixtures: @figures.fixtures(),
     outlines: edges.union(cells.out_of_step),
     blank: surely_open.intersection(board),
+    known,
     familiar,
     figures: cover.figures,
     erasers: cover.erasers,

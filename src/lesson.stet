@@ -152,7 +152,7 @@ pub fn Lesson.look(edit self, frame: Size, filmed: Layers) -> Page? {
   clean = @cleaned(filmed)
   view = @viewer.look(clean, @notebook.ink)
   @traces.follow(filmed.faint, clean.faint, view)
-  @shakes.follow(clean, view.clear)
+  @shakes.follow(clean, view.clear, @notebook.ink)
   @window.push(frame, clean.faint, view)
   @next_look += @settings.frames_per_look()
   if not @viewer.uncovered.is_empty() {

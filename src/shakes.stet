@@ -15,16 +15,17 @@ pub type Shakes {
   jumpy_for: Size = 0,
   length: Length,
   pen: Pen,
+  letter: Int,
 }
 
 pub fn Shakes.new(extent: Extent, length: Length, pen: Pen) -> Shakes {
   faint = Bitmap.empty(extent.width, extent.height)
-  Shakes { faint, clear: faint.cells(), length, pen }
+  Shakes { faint, clear: faint.cells(), length, pen, letter: extent.letter_size() }
 }
 
-// Takes each look that the window does, and its cells that are in `clear` view.
-pub fn Shakes.follow(edit self, layers: Layers, clear: Mask) {
-  @jumpy_for = if @has_jump(layers, clear) { @length - 1 } else { max(@jumpy_for - 1, 0) }
+// Takes each look that the window does, its cells that are in `clear` view, and the known writing.
+pub fn Shakes.follow(edit self, layers: Layers, clear: Mask, ink: Bitmap) {
+  @jumpy_for = if @has_jump(layers, clear, ink) { @length - 1 } else { max(@jumpy_for - 1, 0) }
   if @darks.size == @length { @darks.pop_front() }
   @darks.push_back(layers.dark)
   @faint = layers.faint
@@ -32,11 +33,12 @@ pub fn Shakes.follow(edit self, layers: Layers, clear: Mask) {
 }
 
 // A thin stroke has left its pixels, and others within two of them have turned dark. Grain seldom
-// does both at once.
-fn Shakes.has_jump(self, layers: Layers, clear: Mask) -> Bool {
+// does both at once. But new writing in the place of old does, and then more has plainly gone.
+fn Shakes.has_jump(self, layers: Layers, clear: Mask, ink: Bitmap) -> Bool {
   last = @darks.last() else return false
   left = last.without(layers.faint).inside((copy clear).intersection(@clear))
   not left.spread().spread().intersection(layers.dark).without(@faint).is_empty()
+    and left.intersection(ink).apart_from(layers.faint).count() < @letter
 }
 
 // Returns those of the last look's `dark` pixels that haven't been `steady` throughout the window,

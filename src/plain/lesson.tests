@@ -39,8 +39,9 @@ pub type Lesson {
   // The dark pixels of the last frame that was looked at.
   dark: Bitmap,
   just_bare: Bitmap,
-  // The dark pixels of each look in the window, its marks, and the pixels that were in clear view.
-  recent: List<(Bitmap, Bitmap, Bitmap)> = [],
+  // The dark pixels of each look in the window, its marks, the pixels that were in clear view, and
+  // the writing that was known.
+  recent: List<(Bitmap, Bitmap, Bitmap, Bitmap)> = [],
   looks: Size,
   // The marks that have lasted a settling time, however pale, and haven't gone since.
   haze: Bitmap,
@@ -123,7 +124,8 @@ pub fn Lesson.add_frame(edit self, pixels: [u8]) -> Page? {
     @notebook.doubt_was_bare(Bitmap.of_cells(@viewer.uncovered, @height))
   }
 
-  @recent.push((layers.dark, layers.faint, Bitmap.of_cells(@viewer.last_view.0, @height)))
+  in_view = Bitmap.of_cells(@viewer.last_view.0, @height)
+  @recent.push((layers.dark, layers.faint, in_view, @notebook.ink))
   if @recent.size > @looks { _ = @recent.remove(0) }
   @dark = take layers.dark
   (since, steady) = @steady()
@@ -169,17 +171,18 @@ pub fn Lesson.steady(self) -> (Size, Sight) {
 
 // The strokes that have only moved by a pixel, with no other change near them.
 fn Lesson.shaken(self, steady: Bitmap) -> Bitmap {
-  (_, now, _) = @recent[@recent.size - 1]
+  (_, now, _, _) = @recent[@recent.size - 1]
   has_jump = any i in 1..@recent.size {
-    ((was_dark, was_faint, was_clear), (dark, faint, clear)) = (@recent[i - 1], @recent[i])
+    ((was_dark, was_faint, was_clear, _), (dark, faint, clear, ink)) = (@recent[i - 1], @recent[i])
     gone = was_dark.without(faint).intersection(was_clear).intersection(clear)
     not dark.without(was_faint).intersection(gone.around(2)).is_empty()
+      and gone.intersection(ink).without(faint.spread()).count() < @extent.letter_size()
   }
 
   if not has_jump { return now.without(now) }
   unsteady = @dark.without(steady)
   var wavering = copy unsteady, moved = copy unsteady, left = now.without(now)
-  for (dark, faint, clear) in @recent {
+  for (dark, faint, clear, _) in @recent {
     wavering = wavering.intersection(clear).intersection(faint.spread())
     moved = moved.intersection(dark.spread())
     left = left.union(dark.without(now))

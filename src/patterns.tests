@@ -98,3 +98,20 @@ test "so it is if she has stood aside since the first frame, and then walks up t
     expect bitmap_of(clear.strokes).without(kept.writing).count() == 0
   }
 }
+
+test "so it is if her pattern makes her head as tall as a body, and her shirt has no outline" (
+  pattern: Pattern,
+  phase: Phase,
+  left: Left,
+) {
+  set_time_limit(120s)
+  clear = Scene { strokes: dashes(40).filter(dash => 30 < dash.left < 110 and dash.top > 60) }
+  marks = [between(left + 8, 0, left + 48, 24), between(left + 22, 24, left + 34, 34)]
+    + shifted(pattern.marks(phase), left, 24)
+  in_front = [Fitting { patch: between(left, 24, left + 56, height), percent: 100 }]
+    + marks.map(patch => Fitting { patch, percent: 25 })
+  shown = lasting(3, Scene {}) + lasting(3, clear) + lasting(8, Scene { ..clear, in_front })
+  for kept in pages_of(shown) {
+    expect bitmap_of(clear.strokes).without(kept.writing).count() == 0
+  }
+}

@@ -40,19 +40,31 @@ pub fn Hiding.find_prints(
   bodiless = @heads.union(things.heads)
   in_doubt = under_heads(bodiless, @extent).union(things.doubtful)
   for head in masks_of(bodiless.union(things.figures)) {
-    place = below_head(head, @extent).intersection(in_doubt)
+    below = below_head(head, @extent)
+    is_tall_head = @is_tall_head(head, below, things)
+    place = if is_tall_head { below } else { below.intersection(in_doubt) }
     prints = @prints_in(place, @last_move(head, things), marked)
     if prints.is_empty() { continue }
     shirt = under_heads(head, @extent)
     reach = reach.union(shirt)
     covered = covered.union(prints.grown(2))
-    if not head.intersection(@heads).is_empty() { covered = covered.union(shirt) }
+    if is_tall_head or not head.intersection(@heads).is_empty() { covered = covered.union(shirt) }
   }
 
   @worn = worn
   covered = worn.grown(2).union(covered)
   @dressed = reach.union(covered)
   Clothes { reach: @dressed, covered }
+}
+
+// A pattern can make a head as tall as a body. But what's `below` it then looks like the board, and
+// has lost writing as it came.
+fn Hiding.is_tall_head(self, figure: Mask, below: Mask, things: Things) -> Bool {
+  missing = @missing.cells.intersection(below).without(things.hidden)
+  if missing.is_empty() { return false }
+  around = (copy figure).grown(3)
+  below_head(around, @extent).intersection(around).intersection(things.doubtful).is_empty()
+    and not @missing.begun_by(@last_move(figure, things), missing).is_empty()
 }
 
 // Returns the cells of a `place` whose marks came by that `look`, or may have swayed from there.

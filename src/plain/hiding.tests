@@ -183,13 +183,23 @@ pub fn Hiding.find_prints(
   for region in regions_of(bodiless.union(things.figures)) {
     var head = fresh.without(fresh)
     region.paint(edit head)
-    place = under_heads(head, @extent, is_from_chin: true)
-      .intersection(under_heads(bodiless, @extent).union(things.doubtful))
-    prints = @prints_in(place, @still_for(head, things), marked)
+    var place = under_heads(head, @extent, is_from_chin: true)
+    (still_for, around) = (@still_for(head, things), head.window_max(3))
+    under = under_heads(around, @extent, is_from_chin: true).intersection(around)
+    lost = Grid { ..head, items: @missing_for.map(looks => mask_if(looks >= still_for)) }
+    is_tall_head = under.intersection(things.doubtful).count() == 0
+      and lost.intersection(place).without(things.hidden).count() > 0
+    if not is_tall_head {
+      place = place.intersection(under_heads(bodiless, @extent).union(things.doubtful))
+    }
+
+    prints = @prints_in(place, still_for, marked)
     covered = covered.union(prints.window_max(2))
     if prints.count() == 0 { continue }
     reach = reach.union(under_heads(head, @extent))
-    if region.total(@heads) > 0 { covered = covered.union(under_heads(head, @extent)) }
+    if is_tall_head or region.total(@heads) > 0 {
+      covered = covered.union(under_heads(head, @extent))
+    }
   }
 
   @dressed = reach.union(covered)

@@ -130,7 +130,7 @@
   around them or a head above them comes or moves may be a print. They're drawn, but uncover nothing.
 - Nothing is taken for erased inside an outline that has a print. Below a head, that goes for about
   16 pixels around the print, or for all of the shirt if it hides any writing. A thing that's as tall
-  as a body is a head too, if it has a print below it and writing went from there as it came.
+  as a body is a head too, if there's a print well below it, on what looks like the board.
 - Page numbers have three digits, so names from the 1,000th on don't sort in order as text.
 - A frame's sides are at most 65,535 pixels, and the settling time is at most 24 hours.
 - After Ctrl-C or SIGTERM, input that's damaged or can't be read isn't reported.

@@ -40,15 +40,18 @@ pub fn Hiding.find_prints(
   bodiless = @heads.union(things.heads)
   in_doubt = under_heads(bodiless, @extent).union(things.doubtful)
   for head in masks_of(bodiless.union(things.figures)) {
-    below = below_head(head, @extent)
-    is_tall_head = @is_tall_head(head, below, things)
-    place = if is_tall_head { below } else { below.intersection(in_doubt) }
-    prints = @prints_in(place, @last_move(head, things), marked)
+    (below, came) = (below_head(head, @extent), @last_move(head, things))
+    trunk = @pale_trunk(head, below, things)
+    lower = @prints_in(trunk, came, marked)
+    prints = @prints_in(below.intersection(in_doubt), came, marked).union(lower)
     if prints.is_empty() { continue }
     shirt = under_heads(head, @extent)
     reach = reach.union(shirt)
     covered = covered.union(prints.grown(2))
-    if is_tall_head or not head.intersection(@heads).is_empty() { covered = covered.union(shirt) }
+    lost = @missing.begun_by(came, trunk.intersection(@missing.cells))
+    if not head.intersection(@heads).is_empty() or not (lower.is_empty() or lost.is_empty()) {
+      covered = covered.union(shirt)
+    }
   }
 
   @worn = worn
@@ -57,14 +60,13 @@ pub fn Hiding.find_prints(
   Clothes { reach: @dressed, covered }
 }
 
-// A pattern can make a head as tall as a body. But what's `below` it then looks like the board, and
-// has lost writing as it came.
-fn Hiding.is_tall_head(self, figure: Mask, below: Mask, things: Things) -> Bool {
-  missing = @missing.cells.intersection(below).without(things.hidden)
-  if missing.is_empty() { return false }
+// A pattern can make a head as tall as a body. Returns the cells well `below` such a figure, if
+// they start out like the board, and so may be a shirt with no outline.
+fn Hiding.pale_trunk(self, figure: Mask, below: Mask, things: Things) -> Mask {
   around = (copy figure).grown(3)
-  below_head(around, @extent).intersection(around).intersection(things.doubtful).is_empty()
-    and not @missing.begun_by(@last_move(figure, things), missing).is_empty()
+  trunk = below_head(around, @extent).intersection(below).intersection(things.known)
+  goes_on = not around.intersection(trunk).intersection(things.doubtful).is_empty()
+  if goes_on { Mask.empty(trunk.width, trunk.height) } else { trunk }
 }
 
 // Returns the cells of a `place` whose marks came by that `look`, or may have swayed from there.

@@ -280,3 +280,13 @@ test "nor is a pale one, on a board that's lit unevenly" {
   in_front = slab(21, 16, (5, 0), 60)
   expect_pages(1, [(2, Scene { strokes: lines }), (2, Scene { in_front })], [(2, lines)])
 }
+
+test "nor is one that's as tall as a body, though its blurred edges are marks" {
+  in_front = slab(20, 0, (0, 3), 15)
+  stretches: List<(Size, Scene)> = [
+    (2, Scene { strokes: lines }),
+    (2, Scene { in_front }),
+    (2, Scene { strokes: far_off, in_front }),
+  ]
+  expect_pages(1, stretches, [(2, lines), (6, far_off)])
+}

@@ -183,21 +183,23 @@ pub fn Hiding.find_prints(
   for region in regions_of(bodiless.union(things.figures)) {
     var head = fresh.without(fresh)
     region.paint(edit head)
-    var place = under_heads(head, @extent, is_from_chin: true)
     (still_for, around) = (@still_for(head, things), head.window_max(3))
-    under = under_heads(around, @extent, is_from_chin: true).intersection(around)
-    lost = Grid { ..head, items: @missing_for.map(looks => mask_if(looks >= still_for)) }
-    is_tall_head = under.intersection(things.doubtful).count() == 0
-      and lost.intersection(place).without(things.hidden).count() > 0
-    if not is_tall_head {
-      place = place.intersection(under_heads(bodiless, @extent).union(things.doubtful))
+    below = under_heads(head, @extent, is_from_chin: true)
+    var trunk = under_heads(around, @extent, is_from_chin: true)
+      .intersection(below)
+      .intersection(things.known)
+    if trunk.intersection(around).intersection(things.doubtful).count() > 0 {
+      trunk = trunk.without(trunk)
     }
 
-    prints = @prints_in(place, still_for, marked)
+    place = below.intersection(under_heads(bodiless, @extent).union(things.doubtful))
+    lower = @prints_in(trunk, still_for, marked)
+    prints = @prints_in(place, still_for, marked).union(lower)
     covered = covered.union(prints.window_max(2))
     if prints.count() == 0 { continue }
     reach = reach.union(under_heads(head, @extent))
-    if is_tall_head or region.total(@heads) > 0 {
+    lost = Grid { ..head, items: @missing_for.map(looks => mask_if(looks >= still_for)) }
+    if region.total(@heads) > 0 or (lower.count() > 0 and lost.intersection(trunk).count() > 0) {
       covered = covered.union(under_heads(head, @extent))
     }
   }

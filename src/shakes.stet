@@ -52,7 +52,12 @@ pub fn Shakes.find(self, dark: Bitmap, steady: Bitmap, window: Window) -> Bitmap
   if @jumpy_for == 0 { return dark.cleared() }
   unsteady = dark.without(steady)
   wavering = window.nearly_steady(unsteady)
-  if wavering.is_empty() { wavering } else { wavering.intersection(@moved(wavering, unsteady)) }
+  if wavering.is_empty() { return wavering }
+  shaken = wavering.intersection(@moved(wavering, unsteady))
+
+  // Grain moves a few pixels at the edges of strokes that settle anyway.
+  is_grain = shaken.count() < @letter and shaken.apart_from(steady).is_empty()
+  if is_grain { shaken.cleared() } else { shaken }
 }
 
 fn Shakes.moved(self, wavering: Bitmap, unsteady: Bitmap) -> Bitmap {

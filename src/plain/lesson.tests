@@ -189,5 +189,8 @@ fn Lesson.shaken(self, steady: Bitmap) -> Bitmap {
   }
 
   changed = unsteady.without(wavering).union(left.without(now.spread()))
-  moved.intersection(wavering).intersection(left.around(@pen)).without(changed.around(@pen))
+  shaken =
+    moved.intersection(wavering).intersection(left.around(@pen)).without(changed.around(@pen))
+  is_grain = shaken.count() < @extent.letter_size() and shaken.without(steady.spread()).is_empty()
+  if is_grain { now.without(now) } else { shaken }
 }

@@ -3,7 +3,7 @@ import ./extent { Extent }
 import ./grid { Grid }
 import ./bitmap { cell_size }
 import ./mask { Mask }
-import ./regions { Region, masks_of, regions_of }
+import ./regions { Region, regions_of }
 import ./strokes { Pen }
 
 pub type Figures {
@@ -77,8 +77,8 @@ pub fn Figures.follow(
 
   // What touches a seam can't be measured.
   var erasers = Mask.empty(heads.width, heads.height)
-  for middle in masks_of(bodiless) {
-    thing = @extent.inside(middle.grown(1))
+  for middle in regions_of(bodiless) {
+    thing = @extent.inside(middle.mask_like(heads).grown(1))
     if thing.intersection(fittings.cells).is_empty() and is_eraser(thing) {
       erasers = erasers.union(thing)
     }

@@ -4,14 +4,15 @@ import masks { bitmask_x64 }
 import ./bitmap { Bitmap, cell_size }
 import ./darkness { Darkness }
 import ./mask { Mask }
-import ./regions { masks_of }
+import ./regions { regions_of }
 import ./strokes { Layers }
 
 // Returns the cells at or beside clothes. Every cell of those is a third dark, for `radius` around.
 pub fn dense_clothes(layers: Layers, radius: Size) -> Mask {
   extent = layers.extent
   var clothes = extent.shrunk(layers.dark.cells_with(22), radius).grown(radius + 1)
-  for around in masks_of(clothes) {
+  for region in regions_of(clothes) {
+    around = region.mask_like(clothes)
     patch = extent.shrunk(around, 1)
     if has_board_around(patch, layers) and has_wide_gaps(patch, layers) {
       clothes = clothes.without(around)

@@ -7,7 +7,7 @@ import ./extent { Extent }
 import ./figures { below_head, beside_stripes, under_heads }
 import ./grid { Cell }
 import ./mask { Mask }
-import ./regions { masks_of, regions_of }
+import ./regions { regions_of }
 
 part hiding_prints
 

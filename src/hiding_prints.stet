@@ -39,7 +39,8 @@ pub fn Hiding.find_prints(
   // A card mustn't hold back all that's below it for good, unless writing went as it came.
   bodiless = @heads.union(things.heads)
   in_doubt = under_heads(bodiless, @extent).union(things.doubtful)
-  for head in masks_of(bodiless.union(things.figures)) {
+  for region in regions_of(bodiless.union(things.figures)) {
+    head = region.mask_like(fresh)
     (below, came) = (below_head(head, @extent), @last_move(head, things))
     trunk = @pale_trunk(head, below, things)
     lower = @prints_in(trunk, came, marked)

@@ -27,6 +27,13 @@ pub fn Region.paint(self, edit mask: Mask) {
   for run in @runs { mask.add(run) }
 }
 
+// Returns its cells, in a mask that's the size of `other`.
+pub fn Region.mask_like(self, other: Mask) -> Mask {
+  var mask = Mask.empty(other.width, other.height)
+  @paint(edit mask)
+  mask
+}
+
 // Cells that touch only at a corner aren't connected.
 pub fn regions_of(mask: Mask) -> List<Region> {
   runs = mask.runs()
@@ -55,15 +62,6 @@ pub fn regions_of(mask: Mask) -> List<Region> {
   }
 
   regions
-}
-
-// The same, with a mask for each.
-pub fn masks_of(cells: Mask) -> List<Mask> {
-  regions_of(cells).map(region => {
-    var mask = Mask.empty(cells.width, cells.height)
-    region.paint(edit mask)
-    mask
-  })
 }
 
 // Makes one region of each pair, which is given by positions in `regions`.

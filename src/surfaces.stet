@@ -86,9 +86,8 @@ pub fn shirts_below(dimmed: Mask, layers: Layers) -> Mask {
   for region in regions_of(dimmed) {
     has_an_outline = 2 * region.runs.count(run => outlined.has_all(run)) > region.runs.size
     if not has_an_outline or is_as_tall_as_a_body(region, layers.extent) { continue }
-    var thing = Mask.empty(dimmed.width, dimmed.height)
-    region.paint(edit thing)
-    if not is_eraser(layers.extent.inside(thing.grown(1)), layers) { region.paint(edit heads) }
+    thing = layers.extent.inside(region.mask_like(dimmed).grown(1))
+    if not is_eraser(thing, layers) { region.paint(edit heads) }
   }
 
   under_heads(heads, layers.extent)

@@ -1,47 +1,36 @@
 # Notes
 
-## Open questions
-- Is a wide, dark thing that's cut off by the board's top or bottom, or touches a seam, a head? It's
-  taken for one, since its height isn't known and rule 1 comes first. So an eraser there can still
-  join two boards.
-- Is hatching that runs off the board, or up to its frame or a seam, writing? It's taken for clothes,
-  since there isn't bare board all around it, and so it's on no page.
-
 ## Rules that must always hold
 1. Writing that the teacher only stands in front of is never treated as erased, on any leaf, however
-   long she stays and whatever pattern she wears.
+   long she stays and whatever pattern she wears. Nor is a seam that she hides, in all or part of its
+   width, so standing in front of one gives no page.
 2. Every stroke that stays in clear view for the settling time is whole on at least one page, in
-   black or gray, whatever was in its place before. That holds in hatching, in a shake of one pixel
-   and with `--every`. In grainy film its blurred edge may be missing.
-   A change that stays within a pixel of marks that remain passes for flicker (rule 11).
-3. A board that doesn't change gives exactly one page, ruled or not, wherever the teacher stands,
-   and with grain or a shake of one pixel. Stripes or a sliver of her may cost an extra page.
-   Writing that's first seen after a timed page counts as new, and gets a page, even if it was there
-   all along.
+   black or gray, whatever was in its place before. That holds in hatching, in a shake of one pixel,
+   on a straightened page, and if Ctrl-C or SIGTERM ends the recording. With `--every`, new writing
+   that has settled before one of its times is on a page by then. In grainy film a stroke's blurred
+   edge may be missing, and a change that stays within a pixel of marks that remain passes for
+   flicker (rule 3).
+3. A board that doesn't change gives exactly one page, ruled or not, and wherever the teacher stands.
+   Grain, a flicker at a stroke's edge and a shake of one pixel are neither new writing nor an
+   erasure. Such a shake has no two positions more than a pixel apart, across or down, and more is a
+   moved camera. Stripes or a sliver of the teacher may cost an extra page. Writing that's first seen
+   after a timed page counts as new, and gets a page, even if it was there all along.
 4. Pages are in time order.
 5. The teacher isn't on the pages.
-6. A board is saved as it was before it was wiped, and one wipe gives one page.
-7. A page that's already in the folder is never overwritten.
-8. Ruling or a frame that's there throughout never stops a wipe of ten letters' worth, which takes
-   all the writing, from giving its page.
+6. A board is saved as it was before it was wiped, and one wipe gives one page. For a wipe of ten
+   letters' worth, ruling or a frame that's there throughout never stops that page if all the writing
+   goes, and seams never stop or delay it. That goes for any part of the board, from a 20th of it up,
+   that's cut off by something that's there throughout. Rule 1 wins over the seams, so an edge that
+   seems to have come later doesn't become one by staying.
+7. Once a spot of rubbed-out writing has been in clear view and as bright as the board for the
+   settling time, it isn't black on a later board's page, whatever is next to it. Seams never keep
+   wiped writing on later pages either.
+8. A wipe that leaves only traces gives the pages of a clean one. A trace is bare board under every
+   rule, and is never drawn as new writing.
 9. However many answers of a letter's worth or more follow each other in one place, no page has more
    than two of them, so long as a letter's worth of each is seen to go.
-10. Once a spot of rubbed-out writing has been in clear view and as bright as the board for the
-    settling time, it isn't black on a later board's page, whatever is next to it.
-11. A stroke that only flickers at its edge, or shakes by one pixel, is neither new writing nor an
-    erasure. A shake of one pixel means that no two positions are more than a pixel apart, across or
-    down. More is a moved camera.
-12. Seams never stop or delay the page for a wipe of ten letters' worth, or keep wiped writing on
-    later pages. That goes for any part of the board, from a 20th of it up, that's cut off by
-    something that's there throughout. Rule 1 wins over this one, so an edge that seems to have come
-    later doesn't become a seam by staying.
-13. Standing in front of a seam gives no page. Hiding a seam, or part of its width, erases nothing.
-14. Stopping with Ctrl-C or SIGTERM loses no stroke that has settled.
-15. A wipe that leaves only traces gives the pages of a clean one. A trace is bare board under every
-    rule, and is never drawn as new writing.
-16. Nothing off the board affects a page. Films that differ only there give the same files.
-17. Straightening loses no stroke that has settled.
-18. With `--every`, new writing that has settled before one of its times is on a page by then.
+10. Nothing off the board affects a page. Films that differ only there give the same files.
+11. A page that's already in the folder is never overwritten.
 
 ## Other rules
 - The board is what `--board` outlines, or else the whole frame. Its outline acts like the frame's
@@ -65,7 +54,7 @@
 - A timed page is left out if it would show nothing new, or be blank, since rule 3 outranks the
   times. A dot is new, but rubbing out what's on a page already isn't.
 - With `--every`, pale specks within two pixels of older marks pass for grain, so long as they're all
-  that's new since the last page (rules 3 and 11). Pale means that the film's grain could have lifted
+  that's new since the last page (rule 3). Pale means that the film's grain could have lifted
   them from under 16%, and the older marks may be too faint to be drawn. An unbroken stroke of a
   letter's worth never passes for grain, even if that costs an extra page.
 - If more is seen to be going just before a timed page, what that erasure has removed is black, as it

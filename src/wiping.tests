@@ -312,7 +312,7 @@ test "an unbroken stroke along faint ruling is whole on a timed page, however pa
   [whole] = pages_of(shown) else panic("it isn't one page")
   expect bitmap_of(stroke).without(whole.writing).is_empty()
 
-  // If it's all beside specks that are on the first page, it passes for their flicker (rule 11).
+  // If it's all beside specks that are on the first page, it passes for their flicker (rule 3).
   pages = pages_of(shown, interval: 4s)
   expect bitmap_of(stroke).apart_from(pages[0].writing).is_empty()
     or pages.any(kept => bitmap_of(stroke).without(kept.writing).is_empty())

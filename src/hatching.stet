@@ -22,6 +22,9 @@ pub fn dense_clothes(layers: Layers, radius: Size) -> Mask {
   clothes
 }
 
+// The last stripe of a shirt can be as bright as the board, and then it has no outline.
+pub fn beside_stripes(take pattern: Mask) -> Mask { pattern.grown(2) }
+
 // A shirt runs up to a head or an outline, or off the board.
 fn has_board_around(patch: Mask, layers: Layers) -> Bool {
   patch.without(layers.edges.far_from_plain).is_empty() and patch.runs().all(run => {

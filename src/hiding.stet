@@ -4,8 +4,9 @@
 // isn't behind a thing if it has been in sight since that thing came, or last moved.
 import ./bitmap { Bitmap, cell_size }
 import ./extent { Extent }
-import ./figures { below_head, beside_stripes, under_heads }
 import ./grid { Cell }
+import ./hatching { beside_stripes }
+import ./heads { Heads, below_chin, pale_trunk, under_heads }
 import ./mask { Mask }
 import ./regions { regions_of }
 
@@ -22,8 +23,8 @@ pub type Hiding {
   slivers: Mask,
   hidden: Onsets,
   outlines: Onsets,
-  // The heads that have writing behind their shirts. They stay heads if a body comes beside them.
-  heads: Mask,
+  // The heads that have writing behind their shirts.
+  covering_heads: Mask,
   // The pale fixtures that have writing behind them. They mustn't be taken for the board.
   pub readonly screens: Mask,
   // The cells whose marks haven't been seen to be on the board.
@@ -44,7 +45,7 @@ pub fn Hiding.new(extent: Extent) -> Hiding {
     slivers: empty,
     hidden: Onsets.new(columns, rows),
     outlines: Onsets.new(columns, rows),
-    heads: empty,
+    covering_heads: empty,
     screens: empty,
     strays: Onsets.new(columns, rows),
     worn: empty,
@@ -65,11 +66,8 @@ pub data Things {
   // The cells that have been seen to be board, and those that are as bright as when they last were.
   known: Mask,
   familiar: Mask,
-  // The middles of those that are plainly there, whether or not they have bodies.
-  figures: read Mask,
-  erasers: read Mask,
-  // These may each be part of someone whose shirt doesn't show.
-  heads: read Mask,
+  heads: read Heads,
+  // These may be part of a shirt whose outline doesn't show.
   stripes: read Mask,
 }
 
@@ -100,18 +98,19 @@ pub fn Hiding.follow(edit self, ink: Bitmap, faint: Bitmap, things: Things) -> M
   @hidden.follow(@hidden.cells.intersection(things.doubtful).union(things.hidden))
   @outlines.follow(things.doubtful.grown(2).intersection(@outlines.cells).union(things.outlines))
 
-  all_heads = @heads.intersection(things.hidden).without(things.erasers).union(things.heads)
+  all_heads = things.heads.including(@covering_heads, things.hidden)
   heads = @blame(all_heads, things, cells => under_heads(cells, @extent))
   stripes = @blame(things.stripes, things, cells => beside_stripes(cells))
   pale = @blame(things.possible_screens(), things, cells => copy cells)
   @screens = pale.hiders.intersection(things.fixtures)
 
   // Whoever has joined a head may be in front of all that its shirt hides.
-  @heads = heads.suspects.without(things.heads).union(heads.hiders)
+  @covering_heads = heads.suspects.without(things.heads.bodiless).union(heads.hiders)
   behind = pale.behind.intersection(@screens).union(heads.behind).union(stripes.behind)
 
   // What's left of a larger patch isn't a sliver, unless a shirt is known to be there.
-  by_shirts = under_heads(@heads, @extent).union(beside_stripes(stripes.hiders)).union(@screens)
+  by_shirts =
+    under_heads(@covering_heads, @extent).union(beside_stripes(stripes.hiders)).union(@screens)
   rest = @missing.cells.without(@written_over).without(behind).without(things.hidden)
   @slivers =
     under_heads(all_heads, @extent).without(plainly_gone).union(by_shirts).intersection(rest)
@@ -125,7 +124,7 @@ pub fn Hiding.follow(edit self, ink: Bitmap, faint: Bitmap, things: Things) -> M
 // Returns the patches that have lost writing, all of which has been in sight since their outlines
 // came or last moved. So they're only light, and aren't in front of it.
 pub fn Hiding.wiped(self, patches: [Mask], things: Things) -> Mask {
-  var wiped = Mask.empty(@heads.width, @heads.height)
+  var wiped = Mask.empty(@covering_heads.width, @covering_heads.height)
   for patch in patches {
     missing = (copy patch).intersection(@missing.cells).without(@written_over)
     first_gone = @missing.earliest(missing) else continue

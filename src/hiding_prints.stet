@@ -37,12 +37,12 @@ pub fn Hiding.find_prints(
   }
 
   // A card mustn't hold back all that's below it for good, unless writing went as it came.
-  bodiless = @heads.union(things.heads)
+  bodiless = @covering_heads.union(things.heads.bodiless)
   in_doubt = under_heads(bodiless, @extent).union(things.doubtful)
-  for region in regions_of(bodiless.union(things.figures)) {
+  for region in regions_of(bodiless.union(things.heads.with_bodies)) {
     head = region.mask_like(fresh)
-    (below, came) = (below_head(head, @extent), @last_move(head, things))
-    trunk = @pale_trunk(head, below, things)
+    (below, came) = (below_chin(head, @extent), @last_move(head, things))
+    trunk = pale_trunk(head, below.intersection(things.known), things.doubtful, @extent)
     lower = @prints_in(trunk, came, marked)
     prints = @prints_in(below.intersection(in_doubt), came, marked).union(lower)
     if prints.is_empty() { continue }
@@ -50,7 +50,8 @@ pub fn Hiding.find_prints(
     reach = reach.union(shirt)
     covered = covered.union(prints.grown(2))
     lost = @missing.begun_by(came, trunk.intersection(@missing.cells))
-    if not head.intersection(@heads).is_empty() or not (lower.is_empty() or lost.is_empty()) {
+    if not head.intersection(@covering_heads).is_empty()
+        or not (lower.is_empty() or lost.is_empty()) {
       covered = covered.union(shirt)
     }
   }
@@ -59,15 +60,6 @@ pub fn Hiding.find_prints(
   covered = worn.grown(2).union(covered)
   @dressed = reach.union(covered)
   Clothes { reach: @dressed, covered }
-}
-
-// A pattern can make a head as tall as a body. Returns the cells well `below` such a figure, if
-// they start out like the board, and so may be a shirt with no outline.
-fn Hiding.pale_trunk(self, figure: Mask, below: Mask, things: Things) -> Mask {
-  around = (copy figure).grown(3)
-  trunk = below_head(around, @extent).intersection(below).intersection(things.known)
-  goes_on = not around.intersection(trunk).intersection(things.doubtful).is_empty()
-  if goes_on { Mask.empty(trunk.width, trunk.height) } else { trunk }
 }
 
 // Returns the cells of a `place` whose marks came by that `look`, or may have swayed from there.

@@ -310,6 +310,11 @@ pub fn Mask.extended_down(take self) -> Mask {
   self
 }
 
+pub fn Mask.without_rows_above(take self, y: Size) -> Mask {
+  @words[..y * @stride()].fill(0)
+  self
+}
+
 // Keeps the runs that have one of those `cells`.
 pub fn Mask.rows_through(self, cells: Mask) -> Mask {
   others = @without(cells)

@@ -3,10 +3,9 @@
 // A board in deep shade is as dim as a wall or a shirt. But those come with their marks, while the
 // board gains marks as it stays where it is.
 import ./bitmap { Bitmap }
-import ./erasers { is_eraser }
 import ./extent { Extent }
-import ./figures { is_as_tall_as_a_body, under_heads }
 import ./grid { Grid }
+import ./heads { heads_among, under_heads }
 import ./mask { Mask, change_items, copy_items }
 import ./regions { regions_of }
 import ./strokes { Layers }
@@ -71,26 +70,11 @@ pub fn Surfaces.follow(edit self, layers: Layers, open: Mask, board: Mask, ink: 
   copy_items(edit @levels, in_view, layers.level)
 
   young = Mask.of(@standing, looks => looks <= @settling).intersection(in_view)
-  behind_shirts = shirts_below(@last_dimmed, layers).intersection(same)
+  behind_shirts = under_heads(heads_among(@last_dimmed, layers), layers.extent).intersection(same)
   kept = young.inverted().union(behind_shirts)
   @first_marks = @first_marks.inside(kept).union(layers.dark.inside(young))
   @last_marks = layers.dark
   @forget_wiped_marks(layers, open, same.intersection(open).without(behind_shirts), ink)
-}
-
-// A shirt may not show, but the head above it dims the surface there. Where something pale
-// has left, the surface is dimmed too, but that has no outline.
-pub fn shirts_below(dimmed: Mask, layers: Layers) -> Mask {
-  var heads = Mask.empty(dimmed.width, dimmed.height)
-  outlined = layers.edges.far_from_plain.without(dimmed).grown(1).inverted()
-  for region in regions_of(dimmed) {
-    has_an_outline = 2 * region.runs.count(run => outlined.has_all(run)) > region.runs.size
-    if not has_an_outline or is_as_tall_as_a_body(region, layers.extent) { continue }
-    thing = layers.extent.inside(region.mask_like(dimmed).grown(1))
-    if not is_eraser(thing, layers) { region.paint(edit heads) }
-  }
-
-  under_heads(heads, layers.extent)
 }
 
 // A region has been wiped if it lost a letter's worth more than it gained, and that has stayed gone

@@ -5,18 +5,18 @@
 // mistake. To accept an erasure, faint edges count too, since they may be someone in white. The
 // regions on the two sides of a seam are then judged as one.
 import ./bitmap { Bitmap, cell_of, cell_size }
-import ./erasers { is_eraser }
 import ./extent { Extent }
-import ./figures { Figures, Fittings, beside_stripes }
+import ./figures { Figures }
 import ./grid { Grid }
-import ./hatching { dense_clothes }
+import ./hatching { beside_stripes, dense_clothes }
+import ./heads { Heads, SeamCells, heads_among, under_heads }
 import ./hiding { Hiding, Things }
 import ./levels { Edges }
 import ./mask { Mask, Spot, change_items, copy_items }
 import ./regions { Region, joined, regions_of }
 import ./seams { Link, Margins, Seams, Sides }
 import ./strokes { Layers, Pen }
-import ./surfaces { Surfaces, is_about, is_darker, shirts_below }
+import ./surfaces { Surfaces, is_about, is_darker }
 
 part visibility_dimming, visibility_leaves, visibility_patches, visibility_regions
 
@@ -179,16 +179,17 @@ pub fn Viewer.look(edit self, layers: Layers, ink: Bitmap) -> View {
   clothes = beside_stripes(stripes.without(@figures.fixtures()))
 
   all_seams = @seams.known().without(known)
-  fittings = Fittings {
-    cells: unchanged_leaves.union(all_seams),
+  seam_cells = SeamCells {
+    all: unchanged_leaves.union(all_seams),
     blocked: all_seams.without(seams),
   }
 
   // An arm that reaches across a seam is still joined to its body.
-  doubtful = split.union(known).union(fittings.blocked).without(sure_board)
-  cover = @figures.follow(hidden, doubtful, fittings, marked, thing => is_eraser(thing, layers))
+  doubtful = split.union(known).union(seam_cells.blocked).without(sure_board)
+  attached = @figures.follow(hidden, doubtful, marked)
+  heads = Heads.find(hidden, doubtful, seam_cells, layers)
   covered_seams = @seams.covered(board, ink, layers.faint)
-  clear = board.without(cover.attached).without(covered_seams)
+  clear = board.without(attached).without(covered_seams)
   @follow_marks(layers.dark.inside(clear), unsettled.inside(clear), ink)
 
   // A fixture casts no shade, but what went out of sight as it came is still behind it.
@@ -200,9 +201,7 @@ pub fn Viewer.look(edit self, layers: Layers, ink: Bitmap) -> View {
     blank: surely_open.intersection(board),
     known,
     familiar,
-    figures: cover.figures,
-    erasers: cover.erasers,
-    heads: cover.heads,
+    heads,
     stripes,
   }
 
@@ -211,8 +210,11 @@ pub fn Viewer.look(edit self, layers: Layers, ink: Bitmap) -> View {
   printed = @hiding.find_prints(shirts, fresh, marked, things)
   if not printed.reach.is_empty() { @new_marks = @new_marks.inside(printed.reach.inverted()) }
 
-  shade =
-    cover.shade.union(behind).without(@place_of(@new_marks)).union(clothes).union(printed.covered)
+  shade = heads.shirts(things.fixtures, @extent)
+    .union(behind)
+    .without(@place_of(@new_marks))
+    .union(clothes)
+    .union(printed.covered)
   seen = wiped.grown(1).union(sure_board).intersection(clear).without(shade)
   brighter = Mask.of_pairs(level, @remembered, (now, was) => 4 * u16(was) < 3 * u16(now))
   @uncovered = brighter.intersection(known).intersection(clear)

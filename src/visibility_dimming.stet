@@ -45,7 +45,8 @@ fn Viewer.find_dim_things(self, open: Mask, cells: CellFacts) -> Mask {
 fn Viewer.follow_pale_shirts(edit self, seen: Mask, brighter: Mask, layers: Layers) {
   var shirts = brighter.union(@pale_shirts).intersection(seen)
   if not shirts.is_empty() {
-    shirts = shirts.intersection(shirts_below(@surfaces.dimmed(layers.level), layers))
+    heads = heads_among(@surfaces.dimmed(layers.level), layers)
+    shirts = shirts.intersection(under_heads(heads, @extent))
   }
 
   @pale_shirts = @pale_shirts.without(seen).union(shirts)

@@ -92,13 +92,42 @@ pub fn Heads.including(self, earlier: Mask, hidden: Mask) -> Mask {
   earlier.intersection(hidden).without(@erasers).union(@bodiless)
 }
 
+// A thing that may have a printed shirt below it, and the two places where that could be.
+pub data Head {
+  middle: Mask,
+  // The cells below its chin that are in doubt, or are under a head with no body.
+  chest: Mask,
+  // The board that's well below it.
+  trunk: Mask,
+}
+
+// Passes each thing that a print below it would show to be a head, and each of those that were
+// found `earlier`. It makes one at a time, since a frame can have thousands.
+pub fn Heads.each_head(
+  self,
+  earlier: Mask,
+  known: Mask,
+  doubtful: Mask,
+  extent: Extent,
+  visit: fn(Head),
+) {
+  bodiless = earlier.union(@bodiless)
+  in_doubt = under_heads(bodiless, extent).union(doubtful)
+  for region in regions_of(bodiless.union(@with_bodies)) {
+    middle = region.mask_like(known)
+    below = below_chin(middle, extent)
+    trunk = pale_trunk(middle, below.intersection(known), doubtful, extent)
+    visit(Head { middle, chest: below.intersection(in_doubt), trunk })
+  }
+}
+
 // The cells that the shirts of those heads may be hiding.
 pub fn under_heads(take heads: Mask, extent: Extent) -> Mask {
   extent.as_on_page(heads, (take cells) => with_shoulders(cells))
 }
 
 // The part of that which isn't beside the head or above it.
-pub fn below_chin(take head: Mask, extent: Extent) -> Mask {
+fn below_chin(take head: Mask, extent: Extent) -> Mask {
   extent.as_on_page(head, (take cells) => {
     chin = cells.runs().last()?.y else 0
     with_shoulders(cells).without_rows_above(chin)
@@ -114,7 +143,7 @@ fn with_shoulders(take heads: Mask) -> Mask {
 // A pattern can make a head as tall as a body. Takes the `known` board below such a figure's chin,
 // and returns the part that's well below it. That may be a shirt with no outline, unless the figure
 // goes on into it through `doubtful` cells.
-pub fn pale_trunk(figure: Mask, known: Mask, doubtful: Mask, extent: Extent) -> Mask {
+fn pale_trunk(figure: Mask, known: Mask, doubtful: Mask, extent: Extent) -> Mask {
   around = (copy figure).grown(3)
   trunk = below_chin(around, extent).intersection(known)
   goes_on = not around.intersection(trunk).intersection(doubtful).is_empty()

@@ -4,19 +4,17 @@
 // isn't behind a thing if it has been in sight since that thing came, or last moved.
 import ./bitmap { Bitmap, cell_size }
 import ./extent { Extent }
-import ./grid { Cell }
 import ./hatching { beside_stripes }
-import ./heads { Heads, below_chin, pale_trunk, under_heads }
+import ./heads { Heads, under_heads }
 import ./mask { Mask }
+import ./onsets { Onsets }
 import ./regions { regions_of }
-
-part hiding_prints
 
 pub type Hiding {
   extent: Extent,
   // The writing that's out of sight, and its cells.
   gone: Bitmap,
-  missing: Onsets,
+  pub readonly missing: Onsets,
   // Those of them where new writing has settled since.
   written_over: Mask,
   // Those that someone may have swayed in front of.
@@ -24,14 +22,9 @@ pub type Hiding {
   hidden: Onsets,
   outlines: Onsets,
   // The heads that have writing behind their shirts.
-  covering_heads: Mask,
+  pub readonly covering_heads: Mask,
   // The pale fixtures that have writing behind them. They mustn't be taken for the board.
   pub readonly screens: Mask,
-  // The cells whose marks haven't been seen to be on the board.
-  strays: Onsets,
-  // The regions that have a print, and all the cells in which a mark may be one.
-  pub readonly worn: Mask,
-  dressed: Mask,
 }
 
 pub fn Hiding.new(extent: Extent) -> Hiding {
@@ -47,9 +40,6 @@ pub fn Hiding.new(extent: Extent) -> Hiding {
     outlines: Onsets.new(columns, rows),
     covering_heads: empty,
     screens: empty,
-    strays: Onsets.new(columns, rows),
-    worn: empty,
-    dressed: empty,
   }
 }
 
@@ -189,7 +179,7 @@ fn Hiding.blame(self, cells: Mask, things: Things, reach: fn(Mask) -> Mask) -> B
 }
 
 // Returns the look in which the newest part of the thing, or of its outline, came.
-fn Hiding.last_move(self, take thing: Mask, things: Things) -> Size {
+pub fn Hiding.last_move(self, take thing: Mask, things: Things) -> Size {
   around = thing.grown(1)
   max(
     @hidden.latest(around.intersection(things.hidden)),
@@ -197,45 +187,12 @@ fn Hiding.last_move(self, take thing: Mask, things: Things) -> Size {
   )
 }
 
-// A set of cells that changes with each look, and the look since which each has been in it.
-type Onsets { cells: Mask, since: List<Size>, looks: Size = 0 }
-
-fn Onsets.new(columns: Size, rows: Size) -> Onsets {
-  Onsets { cells: Mask.empty(columns, rows), since: List.filled(columns * rows, 0) }
-}
-
-fn Onsets.follow(edit self, take cells: Mask) {
-  @looks += 1
-  for run in cells.without(@cells).runs() {
-    @since.chunk(run.y, cells.width)[run.start..run.end].fill(@looks)
+// Returns the look in which an outlined region came. What hides no known board has always been
+// there, however grain moves its outline.
+pub fn Hiding.arrival_of(self, region: Mask, things: Things) -> Size {
+  if region.intersection(things.known).is_empty() {
+    @outlines.earliest((copy region).grown(3).intersection(things.outlines)) else 0
+  } else {
+    @last_move((copy region).grown(2), things)
   }
-
-  @cells = cells
-}
-
-// Takes some of its cells. Returns the look in which the last came, or 0 if there are none.
-fn Onsets.latest(self, among: Mask) -> Size {
-  var latest: Size = 0
-  for run in among.runs() {
-    for look in @since.chunk(run.y, among.width)[run.start..run.end] { latest = max(latest, look) }
-  }
-
-  latest
-}
-
-// The same, for the first to come.
-fn Onsets.earliest(self, among: Mask) -> Size? {
-  among.runs().filter_map(run => @since.chunk(run.y, among.width)[run.start..run.end].min()).min()
-}
-
-// Takes some of its cells, and returns those that came no later than `look`.
-fn Onsets.begun_by(self, look: Size, among: Mask) -> Mask {
-  var found = Mask.empty(among.width, among.height)
-  for run in among.runs() {
-    for x in run.start..run.end {
-      if @since[run.y * among.width + x] <= look { found.add_cell(Cell { x, y: run.y }) }
-    }
-  }
-
-  found
 }

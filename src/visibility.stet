@@ -13,6 +13,7 @@ import ./heads { Heads, SeamCells, heads_among, under_heads }
 import ./hiding { Hiding, Things }
 import ./levels { Edges }
 import ./mask { Mask, Spot, change_items, copy_items }
+import ./prints { Prints }
 import ./regions { Region, joined, regions_of }
 import ./seams { Link, Margins, Seams, Sides }
 import ./strokes { Layers, Pen }
@@ -103,6 +104,7 @@ pub type Viewer {
   pale_shirts: Mask,
   figures: Figures,
   hiding: Hiding,
+  prints: Prints,
   seams: Seams,
   surfaces: Surfaces,
   // About how many cells a letter reaches from its middle.
@@ -125,6 +127,7 @@ pub fn Viewer.new(extent: Extent, pen: Pen, settling: u8, patience: u8) -> Viewe
     pale_shirts: Mask.empty(columns, rows),
     figures: Figures.new(extent, pen, patience),
     hiding: Hiding.new(extent),
+    prints: Prints.new(extent),
     seams: Seams.new(extent, pen, patience),
     surfaces: Surfaces.new(extent, settling, patience),
     letter_radius: (2 * pen).ceil_div(cell_size),
@@ -150,7 +153,7 @@ pub fn Viewer.look(edit self, layers: Layers, ink: Bitmap) -> View {
   surely_open = without_faint_edges(open, split, cells)
   leaves = @leaves_in(surely_open, cells)
   sure_regions = board_in(leaves.regions, cells, facts => {
-    facts.is_board(@letter, leaves) and not facts.area.is_mostly(@hiding.worn)
+    facts.is_board(@letter, leaves) and not facts.area.is_mostly(@prints.printed_shirts)
   })
 
   sure_board = sure_regions.grown(1)
@@ -207,14 +210,14 @@ pub fn Viewer.look(edit self, layers: Layers, ink: Bitmap) -> View {
 
   behind = @hiding.follow(ink, layers.faint, things)
   wiped = @hiding.wiped(doubted, things)
-  printed = @hiding.find_prints(shirts, fresh, marked, things)
-  if not printed.reach.is_empty() { @new_marks = @new_marks.inside(printed.reach.inverted()) }
+  printed = @prints.follow(shirts, fresh, marked, things, @hiding)
+  if not @prints.reach.is_empty() { @new_marks = @new_marks.inside(@prints.reach.inverted()) }
 
   shade = heads.shirts(things.fixtures, @extent)
     .union(behind)
     .without(@place_of(@new_marks))
     .union(clothes)
-    .union(printed.covered)
+    .union(printed)
   seen = wiped.grown(1).union(sure_board).intersection(clear).without(shade)
   brighter = Mask.of_pairs(level, @remembered, (now, was) => 4 * u16(was) < 3 * u16(now))
   @uncovered = brighter.intersection(known).intersection(clear)
@@ -233,7 +236,7 @@ pub fn Viewer.look(edit self, layers: Layers, ink: Bitmap) -> View {
   @dim_things = dim_things
   @surfaces.follow(layers, open, seen, ink)
   legible = unsure.union(surely_clear)
-  @hiding.trust(legible)
+  @prints.confirm(legible, @hiding)
   View { clear, legible, surely_clear, unsure }
 }
 

@@ -31,13 +31,13 @@ fn Viewer.possible_shirts(
   cells: CellFacts,
 ) -> List<Mask> {
   var shirts = List<Mask>()
-  strays = @hiding.stray_cells().union(fresh)
-  if strays.is_empty() { return shirts }
+  unconfirmed = @prints.unconfirmed.cells.union(fresh)
+  if unconfirmed.is_empty() { return shirts }
 
   // A pattern makes edges of its own, but not in the plain backdrop.
   edges = cells.layers.edges
   outlines = edges.near_any().intersection(edges.near_steep)
-  (others, near_strays) = (strays.inverted(), strays.grown(1))
+  (others, near_unconfirmed) = (unconfirmed.inverted(), unconfirmed.grown(1))
   for region in regions_of(@extent.other_than(outlines)) {
     if region.runs.all(run => others.has_all(run)) { continue }
     area = Area.of(region, cells.layers)
@@ -49,10 +49,12 @@ fn Viewer.possible_shirts(
     is_board = area.is_mostly(cells.familiar) or (area.is_vast() and area.shows_its_ink(cells))
 
     // Writing that lies behind a stripe seems to be in sight.
-    trusted = Area { ..area, mask: area.mask.without(strays) }
-    shows_writing =
-      cells.ink.count_in(area.mask.without(near_strays)) >= @letter and trusted.shows_its_ink(cells)
-    if stands_out and not shows_writing and (not is_board or area.is_mostly(@hiding.worn)) {
+    trusted = Area { ..area, mask: area.mask.without(unconfirmed) }
+    shows_writing = cells.ink.count_in(area.mask.without(near_unconfirmed)) >= @letter
+      and trusted.shows_its_ink(cells)
+    if stands_out
+        and not shows_writing
+        and (not is_board or area.is_mostly(@prints.printed_shirts)) {
       shirts.push(area.mask)
     }
   }

@@ -46,8 +46,8 @@ pub fn Hiding.new(extent: Extent) -> Hiding {
 // What a frame shows in front of the board.
 pub data Things {
   // The cells that plainly aren't the board, and those that may not be.
-  hidden: read Mask,
-  doubtful: read Mask,
+  hidden: Mask,
+  doubtful: Mask,
   fixtures: Mask,
   // The cells at any edge, however faint, or on a leaf that's out of step with the next.
   outlines: Mask,
@@ -56,9 +56,9 @@ pub data Things {
   // The cells that have been seen to be board, and those that are as bright as when they last were.
   known: Mask,
   familiar: Mask,
-  heads: read Heads,
+  heads: Heads,
   // These may be part of a shirt whose outline doesn't show.
-  stripes: read Mask,
+  stripes: Mask,
 }
 
 // The pale things are only worth looking into once some of them is a fixture.
@@ -68,18 +68,34 @@ fn Things.possible_screens(self) -> Mask {
   if fixed.is_empty() { fixed } else { pale }
 }
 
-// Takes the cells around the writing that has settled since the last frame, and all that's
-// known. Once the old writing has been erased, the new can be covered in its turn.
-pub fn Hiding.write_over(edit self, cells: Mask, ink: Bitmap) {
-  @written_over = @gone.inside(@written_over.union(cells)).intersection(ink).cells()
+// What has become of the writing that's out of sight.
+pub data Missing {
+  // The cells whose writing is behind one of the things.
+  behind: Mask,
+  // The patches whose writing isn't behind them.
+  wiped: Mask,
 }
 
-// Takes the writing that's known, and a frame's marks. Returns the cells whose writing is behind
-// one of the things.
-pub fn Hiding.follow(edit self, ink: Bitmap, faint: Bitmap, things: Things) -> Mask {
+// Takes the writing that's known, a frame's marks, and the cells around the writing that has
+// settled since the last frame. Each of the `patches` may be a thing, or only light.
+pub fn Hiding.follow(
+  edit self,
+  ink: Bitmap,
+  faint: Bitmap,
+  just_written: Mask,
+  patches: [Mask],
+  things: Things,
+) -> Missing {
+  // Once the old writing has been erased, the new can be covered in its turn.
+  @written_over = @gone.inside(@written_over.union(just_written)).intersection(ink).cells()
   @gone = ink.apart_from(faint)
   plainly_gone = @missing.cells.without(@slivers)
+  @follow_onsets(things)
+  behind = @follow_blame(faint, plainly_gone, things)
+  Missing { behind, wiped: @wiped(patches, things) }
+}
 
+fn Hiding.follow_onsets(edit self, things: Things) {
   // The grain on dark clothes can pass for the writing that's behind them.
   @missing.follow(@missing.cells.intersection(things.hidden).union(@gone.cells()))
 
@@ -87,7 +103,11 @@ pub fn Hiding.follow(edit self, ink: Bitmap, faint: Bitmap, things: Things) -> M
   // fainter ones for two cells around.
   @hidden.follow(@hidden.cells.intersection(things.doubtful).union(things.hidden))
   @outlines.follow(things.doubtful.grown(2).intersection(@outlines.cells).union(things.outlines))
+}
 
+// Returns the cells whose writing is behind one of the things. What was `plainly_gone` in the last
+// frame was missing, and was more than a sliver.
+fn Hiding.follow_blame(edit self, faint: Bitmap, plainly_gone: Mask, things: Things) -> Mask {
   all_heads = things.heads.including(@covering_heads, things.hidden)
   heads = @blame(all_heads, things, cells => under_heads(cells, @extent))
   stripes = @blame(things.stripes, things, cells => beside_stripes(cells))
@@ -113,8 +133,8 @@ pub fn Hiding.follow(edit self, ink: Bitmap, faint: Bitmap, things: Things) -> M
 
 // Returns the patches that have lost writing, all of which has been in sight since their outlines
 // came or last moved. So they're only light, and aren't in front of it.
-pub fn Hiding.wiped(self, patches: [Mask], things: Things) -> Mask {
-  var wiped = Mask.empty(@covering_heads.width, @covering_heads.height)
+fn Hiding.wiped(self, patches: [Mask], things: Things) -> Mask {
+  var wiped = Mask.empty(@screens.width, @screens.height)
   for patch in patches {
     missing = (copy patch).intersection(@missing.cells).without(@written_over)
     first_gone = @missing.earliest(missing) else continue

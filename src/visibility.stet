@@ -19,6 +19,7 @@ import ./seams { Link, Margins, Seams, Sides }
 import ./strokes { Layers, Pen }
 import ./surfaces { Surfaces, is_about, is_darker }
 
+part visibility_survey, visibility_cover
 part visibility_dimming, visibility_leaves, visibility_patches, visibility_regions
 
 // What some frames all show for certain. A pixel that's covered is in none of these.
@@ -135,122 +136,51 @@ pub fn Viewer.new(extent: Extent, pen: Pen, settling: u8, patience: u8) -> Viewe
   }
 }
 
-// `ink` is the writing that's known to be on the board.
+// Finds the board in a frame, then what's in front of it, and then what else that may be covering.
+// What's left is in view, and is remembered. `ink` is the writing that's known to be on the board.
 pub fn Viewer.look(edit self, layers: Layers, ink: Bitmap) -> View {
   claim result.is_nested()
 
-  (level, edges) = (layers.level, layers.edges)
-  moving = @near_movement(layers.faint, ink)
-  cells = @cell_facts(layers, moving, ink)
-  marked = layers.dark.cells()
-  beside_marks = marked.grown(1)
+  survey = @survey(layers, ink)
+  front = @follow_foreground(survey, layers, ink)
+  cover = @follow_cover(survey, front, layers, ink)
+  seen =
+    cover.wiped.grown(1).union(survey.board.sure).intersection(front.clear).without(cover.cells)
+  view = view_of(survey, front.clear, cover.cells, seen, layers)
+  @remember_light(seen, front, layers)
+  @dim_things = survey.openings.dim_things
+  @surfaces.follow(layers, survey.openings.open, seen, ink)
+  @prints.confirm(view.legible, @hiding)
+  view
+}
 
-  patterned = dense_clothes(layers, @letter_radius)
-  even = edges.far_from_plain.without(moving).without(patterned)
-  dim_things = @find_dim_things(even, cells)
-  open = even.without(dim_things.grown(1))
-  split = split_outlines(edges, beside_marks, cells)
-  surely_open = without_faint_edges(open, split, cells)
-  leaves = @leaves_in(surely_open, cells)
-  sure_regions = board_in(leaves.regions, cells, facts => {
-    facts.is_board(@letter, leaves) and not facts.area.is_mostly(@prints.printed_shirts)
-  })
+// Takes the cells where writing is accepted, those that may be covered all the same, and those that
+// have been `seen` to be the board.
+fn view_of(survey: Survey, clear: Mask, covered: Mask, seen: Mask, layers: Layers) -> View {
+  claim result.is_nested()
 
-  sure_board = sure_regions.grown(1)
-  screens = @screens_like_board(open, beside_marks, cells)
-  doubted = @doubted_patches(leaves.regions, sure_regions, moving.union(patterned), cells)
-
-  // What's joined to the board across a seam needn't be large by itself.
-  accepted = board_in(regions_of(open), cells, facts => facts.accepts_writing(@letter, leaves))
-    .union(sure_regions.intersection(leaves.spanning))
-  board = @extent.inside(accepted.grown(1))
-  unsettled = layers.dark.without(ink)
-  fresh = unsettled.apart_from(@last_marks).cells()
-  shirts = @possible_shirts(accepted, fresh, leaves, cells)
-
-  // A shirt on one side of a seam can put the blank leaf on the other in doubt.
-  familiar = copy cells.familiar
-  unchanged_leaves = leaves.out_of_step.grown(1).intersection(familiar)
-
-  // A shirt may have been taken for the board in a seam's place. The seam isn't hiding anything.
-  seams = @seams.follow(sure_regions, cells.lines, leaves.links)
-  change_items(edit @remembered, seams.without(board).without(patterned), _ => 0)
-
-  known = Mask.of(@remembered, was => was > 0)
-  hidden = known.without(board)
-  stripes = patterned.intersection(hidden)
-  clothes = beside_stripes(stripes.without(@figures.fixtures()))
-
-  all_seams = @seams.known().without(known)
-  seam_cells = SeamCells {
-    all: unchanged_leaves.union(all_seams),
-    blocked: all_seams.without(seams),
-  }
-
-  // An arm that reaches across a seam is still joined to its body.
-  doubtful = split.union(known).union(seam_cells.blocked).without(sure_board)
-  attached = @figures.follow(hidden, doubtful, marked)
-  heads = Heads.find(hidden, doubtful, seam_cells, layers)
-  covered_seams = @seams.covered(board, ink, layers.faint)
-  clear = board.without(attached).without(covered_seams)
-  @follow_marks(layers.dark.inside(clear), unsettled.inside(clear), ink)
-
-  // A fixture casts no shade, but what went out of sight as it came is still behind it.
-  things = Things {
-    hidden,
-    doubtful,
-    fixtures: @figures.fixtures(),
-    outlines: edges.near_any().union(leaves.out_of_step),
-    blank: surely_open.intersection(board),
-    known,
-    familiar,
-    heads,
-    stripes,
-  }
-
-  behind = @hiding.follow(ink, layers.faint, things)
-  wiped = @hiding.wiped(doubted, things)
-  printed = @prints.follow(shirts, fresh, marked, things, @hiding)
-  if not @prints.reach.is_empty() { @new_marks = @new_marks.inside(@prints.reach.inverted()) }
-
-  shade = heads.shirts(things.fixtures, @extent)
-    .union(behind)
-    .without(@place_of(@new_marks))
-    .union(clothes)
-    .union(printed)
-  seen = wiped.grown(1).union(sure_board).intersection(clear).without(shade)
-  brighter = Mask.of_pairs(level, @remembered, (now, was) => 4 * u16(was) < 3 * u16(now))
-  @uncovered = brighter.intersection(known).intersection(clear)
-  @doubt_dim_cells(@uncovered.intersection(seen), layers)
-  copy_items(edit @remembered, seen, level)
-  @follow_pale_shirts(seen, brighter, layers)
-
-  margins = Margins.of(leaves.links, sure_regions, @extent.other_than(edges.near_steep).grown(1))
-  surely_clear = margins.level.union(screens).intersection(clear).without(shade).union(seen)
+  (board, near_steep) = (survey.board, layers.edges.near_steep)
+  flat = layers.extent.other_than(near_steep).grown(1)
+  margins = Margins.of(board.leaves.links, board.sure_regions, flat)
+  in_view = clear.without(covered)
+  surely_clear = margins.level.union(survey.screens).union(seen).intersection(in_view)
 
   // Close writing has faint edges in the smooth backdrop, so no erasure is accepted under it. But
   // it has none in the plain one, as a shirt would, and shows well enough what's no longer there.
   // So does the rest of a seam's margin.
-  readable = beside_marks.without(edges.near_steep).union(margins.in_view.without(surely_open))
-  unsure = readable.intersection(clear).without(shade).without(surely_clear)
-  @dim_things = dim_things
-  @surfaces.follow(layers, open, seen, ink)
-  legible = unsure.union(surely_clear)
-  @prints.confirm(legible, @hiding)
-  View { clear, legible, surely_clear, unsure }
+  in_margins = margins.in_view.without(survey.openings.surely_open)
+  readable = survey.marks.beside.without(near_steep).union(in_margins)
+  unsure = readable.intersection(in_view).without(surely_clear)
+  View { clear, legible: unsure.union(surely_clear), surely_clear, unsure }
 }
 
-// A pale fixture with writing behind it never becomes the board. But it may be a poster or a
-// shadow, from which other writing can be wiped. Returns what would be the board if it hid nothing.
-fn Viewer.screens_like_board(self, open: Mask, beside_marks: Mask, cells: CellFacts) -> Mask {
-  if @hiding.screens.is_empty() { return @hiding.screens }
-  no_ink = cells.ink.cleared()
-  unwritten = CellFacts { ..cells, ink: no_ink, fixtures: @figures.fixtures() }
-  split = split_outlines(cells.layers.edges, beside_marks, unwritten)
-  leaves = @leaves_in(without_faint_edges(open, split, unwritten), unwritten)
-  board_in(leaves.regions, unwritten, facts => facts.is_board(@letter, leaves))
-    .grown(1)
-    .intersection(@hiding.screens)
+// Keeps the brightness of the cells that have been `seen` to be the board.
+fn Viewer.remember_light(edit self, seen: Mask, front: Foreground, layers: Layers) {
+  brighter = Mask.of_pairs(layers.level, @remembered, (now, was) => 4 * u16(was) < 3 * u16(now))
+  @uncovered = brighter.intersection(front.things.known).intersection(front.clear)
+  @doubt_dim_cells(@uncovered.intersection(seen), layers)
+  copy_items(edit @remembered, seen, layers.level)
+  @follow_pale_shirts(seen, brighter, layers)
 }
 
 // Takes board that has just been uncovered. What's remembered as far darker may have hidden a seam.
@@ -258,70 +188,4 @@ fn Viewer.doubt_dim_cells(edit self, uncovered: Mask, layers: Layers) {
   if uncovered.is_empty() { return }
   board_level = Area.of(Region { runs: uncovered.runs() }, layers).mean_level()
   @seams.doubt(Mask.of(@remembered, was => 4 * Int(was) < 3 * board_level))
-}
-
-// A mark that goes before it has settled wasn't writing, but a crease or a stripe that moved.
-fn Viewer.near_movement(self, faint: Bitmap, ink: Bitmap) -> Mask {
-  gone = @last_marks.without(ink).apart_from(faint)
-  gone.cells_with(4).grown(1)
-}
-
-// Takes a frame's dark pixels that are in clear view, and those of them that aren't `ink`.
-fn Viewer.follow_marks(edit self, take marks: Bitmap, take new_marks: Bitmap, ink: Bitmap) {
-  @hiding.write_over(@place_of(@new_marks.intersection(ink)), ink)
-  @new_marks = new_marks
-  @last_marks = marks
-}
-
-// New writing shows that the board is in view there. So what it replaced is seen to be erased by
-// the time that it settles, and the two don't end up on top of each other.
-fn Viewer.place_of(self, new_marks: Bitmap) -> Mask {
-  new_marks.cells_with(8).grown(@letter_radius)
-}
-
-// What's added up over a region's cells to judge it.
-data CellFacts {
-  layers: read Layers,
-  ink: read Bitmap,
-  remembered_level: read Grid,
-  surfaces: read Surfaces,
-  familiar: Mask,  // The level is within a 24th of the remembered one.
-  moving: Mask,
-  fixtures: Mask,
-  known_seams: Mask,
-  near_known_seams: Mask,
-  near_never_board: Mask,
-  lines: Mask,  // It's at or beside a line that's 3 pixels thick.
-}
-
-fn Viewer.cell_facts(self, layers: Layers, moving: Mask, ink: Bitmap) -> CellFacts {
-  known_seams = @seams.known()
-  CellFacts {
-    layers,
-    ink,
-    remembered_level: @remembered,
-    surfaces: @surfaces,
-    familiar: Mask.of_pairs(layers.level, @remembered, (now, was) => {
-      u16(max(now, was) -% min(now, was)) * 24 < was
-    }),
-    moving,
-    fixtures: @figures.fixtures().without(@hiding.screens),
-    near_never_board: @extent.inside(Mask.of(@remembered, was => was == 0)).grown(1),
-    lines: layers.faint.cells_with(22).grown(1),
-    known_seams,
-    near_known_seams: known_seams.grown(1),
-  }
-}
-
-// The faint outlines that run beside a line. A shadow's edge looks the same, and one that stays
-// mustn't keep wiped writing for good. So the light there has to have changed lately.
-fn split_outlines(edges: Edges, beside_marks: Mask, cells: CellFacts) -> Mask {
-  near_change = cells.layers.extent.other_than(cells.familiar).grown(1)
-  near_change.intersection(edges.split).intersection(beside_marks).without(cells.fixtures)
-}
-
-// Beside the strong edge of a seam, a faint outline passes for part of a slope.
-fn without_faint_edges(take open: Mask, split: Mask, cells: CellFacts) -> Mask {
-  outshone = cells.near_known_seams.intersection(cells.layers.edges.uneven)
-  open.without(cells.layers.edges.near_faint).without(split.grown(1)).without(outshone)
 }

@@ -4,15 +4,10 @@ part of visibility
 
 // Returns the regions that weren't found to be the board, and have writing and an outline. There's
 // no telling when an outline came if it's made of `restless` marks.
-fn Viewer.doubted_patches(
-  self,
-  regions: [Region],
-  board: Mask,
-  take restless: Mask,
-  cells: CellFacts,
-) -> List<Mask> {
+fn Viewer.doubted_patches(self, board: Board, take restless: Mask, cells: CellFacts) -> List<Mask> {
   beside_restless = restless.grown(1)
-  large_areas(regions.filter(region => not board.has(region.first_cell())), cells)
+  others = board.leaves.regions.filter(region => not board.sure_regions.has(region.first_cell()))
+  large_areas(others, cells)
     .filter(area => {
       cells.ink.count_in(area.mask) >= @letter
         and area.has_own_outline(cells)
@@ -22,14 +17,9 @@ fn Viewer.doubted_patches(
 }
 
 // Returns the outlined regions that may be shirts, whatever their own marks make them seem. Takes
-// the cells where writing is `accepted`, and those with marks that have just come.
-fn Viewer.possible_shirts(
-  self,
-  accepted: Mask,
-  fresh: Mask,
-  leaves: Leaves,
-  cells: CellFacts,
-) -> List<Mask> {
+// the cells with marks that have just come.
+fn Viewer.possible_shirts(self, board: Board, fresh: Mask, cells: CellFacts) -> List<Mask> {
+  (accepted, leaves) = (board.accepted_regions, board.leaves)
   var shirts = List<Mask>()
   unconfirmed = @prints.unconfirmed.cells.union(fresh)
   if unconfirmed.is_empty() { return shirts }
@@ -60,4 +50,17 @@ fn Viewer.possible_shirts(
   }
 
   shirts
+}
+
+// A pale fixture with writing behind it never becomes the board. But it may be a poster or a
+// shadow, from which other writing can be wiped. Returns what would be the board if it hid nothing.
+fn Viewer.screens_like_board(self, open: Mask, beside_marks: Mask, cells: CellFacts) -> Mask {
+  if @hiding.screens.is_empty() { return @hiding.screens }
+  no_ink = cells.ink.cleared()
+  unwritten = CellFacts { ..cells, ink: no_ink, fixtures: @figures.fixtures() }
+  split = split_outlines(cells.layers.edges, beside_marks, unwritten)
+  leaves = @leaves_in(without_faint_edges(open, split, unwritten), unwritten)
+  board_in(leaves.regions, unwritten, facts => facts.is_board(@letter, leaves))
+    .grown(1)
+    .intersection(@hiding.screens)
 }

@@ -17,6 +17,12 @@ part proofs/bitmap, proofs/counting, proofs/flooding, proofs/spreading
 // A cell is a square of pixels. Figures are tracked by the cell, and strokes by the pixel.
 pub const cell_size = 8
 
+// How many of a cell's pixels it takes to be more than grain, to be a line of one pixel across it,
+// and to be a line of three. The last is a third of the cell.
+pub const a_few_pixels = 4
+pub const thin_line = 8
+pub const thick_line = 22
+
 // A cell's pixels, with a byte for each row. The lowest bit is at the top left.
 pub type Tile = u64
 

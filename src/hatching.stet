@@ -1,7 +1,7 @@
 // Tells hatching from the pattern on someone's clothes. Both are wide patches of dense marks, while
 // handwriting has larger gaps.
 import masks { bitmask_x64 }
-import ./bitmap { Bitmap, cell_size }
+import ./bitmap { Bitmap, cell_size, thick_line }
 import ./darkness { Darkness }
 import ./mask { Mask }
 import ./regions { regions_of }
@@ -10,7 +10,7 @@ import ./strokes { Layers }
 // Returns the cells at or beside clothes. Every cell of those is a third dark, for `radius` around.
 pub fn dense_clothes(layers: Layers, radius: Size) -> Mask {
   extent = layers.extent
-  var clothes = extent.shrunk(layers.dark.cells_with(22), radius).grown(radius + 1)
+  var clothes = extent.shrunk(layers.dark.cells_with(thick_line), radius).grown(radius + 1)
   for region in regions_of(clothes) {
     around = region.mask_like(clothes)
     patch = extent.shrunk(around, 1)

@@ -3,6 +3,7 @@
 // A board in deep shade is as dim as a wall or a shirt. But those come with their marks, while the
 // board gains marks as it stays where it is.
 import ./bitmap { Bitmap }
+import ./brightness { is_an_eighth_darker, is_within_an_eighth }
 import ./extent { Extent }
 import ./grid { Grid }
 import ./heads { heads_among, under_heads }
@@ -117,19 +118,13 @@ pub fn Surfaces.gain(self, cells: Mask, layers: Layers, ink: Bitmap) -> Int {
 // The cells with something darker in front of their surface or in its place, until that's old.
 pub fn Surfaces.dimmed(self, level: Grid) -> Mask {
   lasting = Mask.of(@standing, looks => looks == @patience).intersection(@unchanged(level))
-  Mask.of_pairs(level, @last_level, is_about)
+  Mask.of_pairs(level, @last_level, is_within_an_eighth)
     .intersection(@last_dimmed)
-    .union(Mask.of_pairs(level, @levels, is_darker))
+    .union(Mask.of_pairs(level, @levels, is_an_eighth_darker))
     .without(lasting)
 }
 
 // The cells that have about their surface's brightness.
 fn Surfaces.unchanged(self, level: Grid) -> Mask {
-  Mask.of_pairs(level, @levels, (now, was) => is_about(now, was))
+  Mask.of_pairs(level, @levels, is_within_an_eighth)
 }
-
-// It has lost more than an eighth.
-pub inline fn is_darker(now: u8, was: u8) -> Bool { 8 * u16(now) < 7 * u16(was) }
-
-// It's within an eighth.
-pub inline fn is_about(now: u8, was: u8) -> Bool { max(now, was) -% min(now, was) < was / 8 }

@@ -4,7 +4,7 @@
 // A trace can be just as dark as a pale stroke, so each pixel is compared with how dark it was.
 import masks { Lane64, bitmask_x64 }
 import cpu/simd512
-import ./bitmap { Bitmap, Tile, cell_size, each_bit, spread_into, spread_within }
+import ./bitmap { Bitmap, a_few_pixels, Tile, cell_size, each_bit, spread_into, spread_within }
 import ./darkness { Darkness, Pixels }
 import ./grid { Cell }
 import ./mask { Mask }
@@ -73,7 +73,7 @@ pub simd fn Traces.find(self, layers: Layers, ink: Bitmap) -> Bitmap {
   var tiles = layers.faint.tiles_in(darkness.cells)
   inked = ink.tiles_in(darkness.cells)
   missing = ink.without(layers.faint)
-  wiped = missing.cells_with(4).grown(1)
+  wiped = missing.cells_with(a_few_pixels).grown(1)
   suspects = missing.cells().union(@traced).grown(1)
 
   @prefetch(darkness.cells)
@@ -115,7 +115,7 @@ simd fn Traces.shaken_edges(self, faded: Bitmap, layers: Layers, ink: Bitmap) ->
 
   // A shake can only leave ink with no mark beside it if that's pale, and is beside such an edge.
   lost = ink.inside(near).apart_from(rest)
-  wiped = @bold_part(lost).union(lost.apart_from(edges)).cells_with(4).grown(1)
+  wiped = @bold_part(lost).union(lost.apart_from(edges)).cells_with(a_few_pixels).grown(1)
 
   // Among old traces, it has to be ink, or all that's left beside some.
   old_traces = edges.inside(@traced.grown(1)).without(ink).apart_from(lost)

@@ -4,7 +4,10 @@
 // is done twice. To accept new writing, only plain edges count, since a missed stroke is the worse
 // mistake. To accept an erasure, faint edges count too, since they may be someone in white. The
 // regions on the two sides of a seam are then judged as one.
-import ./bitmap { Bitmap, cell_of, cell_size }
+import ./bitmap { Bitmap, a_few_pixels, cell_of, cell_size, thick_line, thin_line }
+import ./brightness {
+  is_a_quarter_darker, is_an_eighth_darker, is_within_a_24th, is_within_an_eighth,
+}
 import ./extent { Extent }
 import ./figures { Figures }
 import ./grid { Grid }
@@ -17,7 +20,7 @@ import ./prints { Prints }
 import ./regions { Region, joined, regions_of }
 import ./seams { Link, Margins, Seams, Sides }
 import ./strokes { Layers, Pen }
-import ./surfaces { Surfaces, is_about, is_darker }
+import ./surfaces { Surfaces }
 
 part visibility_survey, visibility_cover
 part visibility_dimming, visibility_leaves, visibility_patches, visibility_regions
@@ -176,7 +179,7 @@ fn view_of(survey: Survey, clear: Mask, covered: Mask, seen: Mask, layers: Layer
 
 // Keeps the brightness of the cells that have been `seen` to be the board.
 fn Viewer.remember_light(edit self, seen: Mask, front: Foreground, layers: Layers) {
-  brighter = Mask.of_pairs(layers.level, @remembered, (now, was) => 4 * u16(was) < 3 * u16(now))
+  brighter = Mask.of_pairs(layers.level, @remembered, (now, was) => is_a_quarter_darker(was, now))
   @uncovered = brighter.intersection(front.things.known).intersection(front.clear)
   @doubt_dim_cells(@uncovered.intersection(seen), layers)
   copy_items(edit @remembered, seen, layers.level)
@@ -187,5 +190,5 @@ fn Viewer.remember_light(edit self, seen: Mask, front: Foreground, layers: Layer
 fn Viewer.doubt_dim_cells(edit self, uncovered: Mask, layers: Layers) {
   if uncovered.is_empty() { return }
   board_level = Area.of(Region { runs: uncovered.runs() }, layers).mean_level()
-  @seams.doubt(Mask.of(@remembered, was => 4 * Int(was) < 3 * board_level))
+  @seams.doubt(Mask.of(@remembered, was => is_a_quarter_darker(was, board_level)))
 }

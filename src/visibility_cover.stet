@@ -84,5 +84,5 @@ fn Viewer.follow_cover(
 // New writing shows that the board is in view there. So what it replaced is seen to be erased by
 // the time that it settles, and the two don't end up on top of each other.
 fn Viewer.place_of(self, new_marks: Bitmap) -> Mask {
-  new_marks.cells_with(8).grown(@letter_radius)
+  new_marks.cells_with(thin_line).grown(@letter_radius)
 }

@@ -6,13 +6,19 @@ part of visibility
 fn Viewer.find_dim_things(self, open: Mask, cells: CellFacts) -> Mask {
   level = cells.layers.level
   recent = open.without(@figures.fixtures())
-  darker = Mask.of_pairs(level, @remembered, is_darker).intersection(recent).without(@pale_shirts)
+  darker = Mask.of_pairs(level, @remembered, is_an_eighth_darker)
+    .intersection(recent)
+    .without(@pale_shirts)
   var things = Mask.empty(open.width, open.height)
   if darker.is_empty() { return things }
 
   areas = large_areas(regions_of(open), cells)
   brightest = u8(areas.map(area => area.lit_level(cells.layers)).max() else return things)
-  dim = Mask.of_pairs(level, @remembered, (now, was) => 4 * u16(now) < 3 * u16(max(was, brightest)))
+  dim = Mask.of_pairs(
+    level,
+    @remembered,
+    (now, was) => is_a_quarter_darker(now, max(was, brightest)),
+  )
   on_board = dim.union(@dim_things).intersection(darker)
 
   // A thing can go on where the board has never been seen, as over the edge of a shade.
@@ -22,7 +28,7 @@ fn Viewer.find_dim_things(self, open: Mask, cells: CellFacts) -> Mask {
   // Unlike a soft shadow or a change of exposure, a thing comes with an outline against board
   // that's as bright as it was. From then on, any outline will do.
   outlines = open.union(cells.near_never_board).union(cells.fixtures.grown(1)).inverted()
-  against_board = Mask.of_pairs(level, @remembered, is_about).intersection(outlines)
+  against_board = Mask.of_pairs(level, @remembered, is_within_an_eighth).intersection(outlines)
   for (patches, edges) in [(dimmed, against_board), (dimmed.intersection(@dim_things), outlines)] {
     for region in regions_of(patches) {
       patch = Area.of(region, cells.layers)
@@ -63,7 +69,7 @@ fn Area.lit_level(self, layers: Layers) -> Int {
 // darker side, and not just the shadow beside someone.
 fn Area.is_outlined(self, edges: Mask, open: Mask, level: Grid) -> Bool {
   mean = u8(@mean_level())
-  outline = Mask.of(level, beyond => is_darker(mean, beyond)).intersection(edges)
+  outline = Mask.of(level, beyond => is_an_eighth_darker(mean, beyond)).intersection(edges)
   2 * @mask.grown(3).intersection(outline).count() > rim_of(@mask).intersection(open).count()
 }
 

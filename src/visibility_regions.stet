@@ -90,7 +90,9 @@ data RegionFacts { area: read Area, cells: read CellFacts, usual_level: Int, ope
 fn RegionFacts.is_lit(self) -> Bool { @area.light >= 40 * @area.size }
 
 // It's about as bright as the board seems to be.
-fn RegionFacts.is_bright(self) -> Bool { 4 * @area.light >= 3 * @usual_level * @area.size }
+fn RegionFacts.is_bright(self) -> Bool {
+  not is_a_quarter_darker(@area.light, @usual_level * @area.size)
+}
 
 // It's three quarters of all the large regions.
 fn RegionFacts.is_alone(self) -> Bool { 4 * @area.size >= 3 * @open_size }
@@ -109,7 +111,7 @@ fn RegionFacts.has_dimmed(self) -> Bool {
 // Most of it has lost a quarter of its brightness.
 fn RegionFacts.is_shaded(self) -> Bool {
   (level, remembered) = (@cells.layers.level, @cells.remembered_level)
-  @area.is_mostly(Mask.of_pairs(level, remembered, (now, was) => 4 * u16(now) < 3 * u16(was)))
+  @area.is_mostly(Mask.of_pairs(level, remembered, (now, was) => is_a_quarter_darker(now, was)))
 }
 
 // It has gained more marks than a pen that's held in front of it would add.

@@ -49,13 +49,11 @@ fn Viewer.cell_facts(self, layers: Layers, ink: Bitmap) -> CellFacts {
     ink,
     remembered_level: @remembered,
     surfaces: @surfaces,
-    familiar: Mask.of_pairs(layers.level, @remembered, (now, was) => {
-      u16(max(now, was) -% min(now, was)) * 24 < was
-    }),
+    familiar: Mask.of_pairs(layers.level, @remembered, is_within_a_24th),
     moving: @near_movement(layers.faint, ink),
     fixtures: @figures.fixtures().without(@hiding.screens),
     near_never_board: @extent.inside(Mask.of(@remembered, was => was == 0)).grown(1),
-    lines: layers.faint.cells_with(22).grown(1),
+    lines: layers.faint.cells_with(thick_line).grown(1),
     known_seams,
     near_known_seams: known_seams.grown(1),
   }
@@ -64,7 +62,7 @@ fn Viewer.cell_facts(self, layers: Layers, ink: Bitmap) -> CellFacts {
 // A mark that goes before it has settled wasn't writing, but a crease or a stripe that moved.
 fn Viewer.near_movement(self, faint: Bitmap, ink: Bitmap) -> Mask {
   gone = @last_marks.without(ink).apart_from(faint)
-  gone.cells_with(4).grown(1)
+  gone.cells_with(a_few_pixels).grown(1)
 }
 
 data Marks {

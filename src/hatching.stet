@@ -49,10 +49,10 @@ fn has_wide_gaps(patch: Mask, layers: Layers) -> Bool {
 // Keeps the marks that are at least half as dark as the darkest in their cell.
 fn without_blur(marks: Bitmap, darkness: Darkness) -> Bitmap {
   var tiles = marks.tiles_in(darkness.cells)
-  for i, shading in darkness.shadings {
+  for i, measured in darkness.by_cell {
     if tiles[i] == 0 { continue }
-    darkest = shading.pixels.max() else panic("a cell has pixels")
-    tiles[i] &= bitmask_x64(k => shading.pixels[k] >= darkest / 2)
+    darkest = measured.pixels.max() else panic("a cell has pixels")
+    tiles[i] &= bitmask_x64(k => measured.pixels[k] >= darkest / 2)
   }
 
   Bitmap.of_tiles(darkness.cells, marks.height, tiles)

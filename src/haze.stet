@@ -17,7 +17,7 @@ pub fn Haze.new(extent: Extent) -> Haze {
 
 // Takes the full window after each look.
 pub fn Haze.follow(edit self, window: Window) {
-  steady = window.steady().1
+  steady = window.steady().sight
   @marks = @marks.without(steady.bare).union(steady.marked)
 }
 

@@ -6,7 +6,7 @@ import ./mask { Spot }
 import ./notebook { Notebook, Page, Percent, are_in_order, is_whole_on_one, with_page }
 import ./rate { Rate, Span }
 import ./remnants { Remnants }
-import ./settling { Window }
+import ./settling { Steady, Window }
 import ./shakes { Shakes }
 import ./strokes { Layers, Pen }
 import ./traces { Traces }
@@ -170,7 +170,7 @@ pub fn Lesson.look(edit self, frame: Size, filmed: Layers) -> Page? {
   }
 
   if edit @haze is some(known) { known.follow(@window) }
-  (since, steady) = @steady(clean.dark)
+  Steady { since, sight: steady } = @steady(clean.dark)
   @traces.measure(filmed, steady.marked, @notebook.ink)
   remnants = @remnants.find(@notebook.ink, steady)
   prove every bare: Bitmap {
@@ -325,16 +325,16 @@ pub fn Lesson.finish(take self, frames: Size) -> Page? {
   }
 
   // If the recording is shorter than the settling time, a stroke only has to last through it.
-  if frames > 0 and not @window.is_full() { @notebook.write(@steady(@dark).1.marked) }
+  if frames > 0 and not @window.is_full() { @notebook.write(@steady(@dark).sight.marked) }
   @notebook.finish(frames)
 }
 
 // A stroke has to be marked throughout the window, but only has to be dark at its end. So noise
 // can't keep off one that's only just dark enough. A thin one may have been shaken by a pixel.
-pub fn Lesson.steady(self, dark: Bitmap) -> (Size, Sight) {
-  claim result.0 == @window.history[@window.start()].frame and result.1.marked.fits(dark)
+pub fn Lesson.steady(self, dark: Bitmap) -> Steady {
+  claim result.since == @window.history[@window.start()].frame and result.sight.marked.fits(dark)
   claim every pixel: Spot {
-    if result.1.marked.holds(pixel) {
+    if result.sight.marked.holds(pixel) {
       @window.always_nearly_shows(pixel) and dark.holds(pixel)
     } else {
       not (@window.always_shows(pixel, :marked) and dark.holds(pixel))
@@ -342,13 +342,13 @@ pub fn Lesson.steady(self, dark: Bitmap) -> (Size, Sight) {
   }
 
   claim every pixel: Spot {
-    result.1.bright.holds(pixel) == @window.always_shows(pixel, :bright)
-      and result.1.bare.holds(pixel) == @window.always_shows(pixel, :bare)
+    result.sight.bright.holds(pixel) == @window.always_shows(pixel, :bright)
+      and result.sight.bare.holds(pixel) == @window.always_shows(pixel, :bare)
   }
 
   var steady = @window.steady()
-  shaken = @shakes.find(dark, steady.1.marked, @window)
-  steady.1.marked = steady.1.marked.intersection(dark)
-  if not shaken.is_empty() { steady.1.marked = steady.1.marked.union(shaken) }
+  shaken = @shakes.find(dark, steady.sight.marked, @window)
+  steady.sight.marked = steady.sight.marked.intersection(dark)
+  if not shaken.is_empty() { steady.sight.marked = steady.sight.marked.union(shaken) }
   steady
 }

@@ -78,13 +78,15 @@ pub fn Window.is_full(self) -> Bool {
   @entries.size >= @length
 }
 
-// Returns the window's first frame, and what every frame since then has shown.
-pub fn Window.steady(self) -> (Size, Sight) {
-  claim result.0 == @history[@start()].frame
+// What every frame has shown, `since` the window's first.
+pub data Steady { since: Size, sight: Sight }
+
+pub fn Window.steady(self) -> Steady {
+  claim result.since == @history[@start()].frame
   claim every pixel: Spot {
-    result.1.marked.holds(pixel) == @always_shows(pixel, :marked)
-      and result.1.bright.holds(pixel) == @always_shows(pixel, :bright)
-      and result.1.bare.holds(pixel) == @always_shows(pixel, :bare)
+    result.sight.marked.holds(pixel) == @always_shows(pixel, :marked)
+      and result.sight.bright.holds(pixel) == @always_shows(pixel, :bright)
+      and result.sight.bare.holds(pixel) == @always_shows(pixel, :bare)
   }
 
   first = @entries.first() else panic("a frame is pushed before the window is read")
@@ -102,7 +104,7 @@ pub fn Window.steady(self) -> (Size, Sight) {
   }
 
   Common { view, always_faint, ever_faint } = take common
-  (first.frame, view.sight(always_faint, ever_faint))
+  Steady { since: first.frame, sight: view.sight(always_faint, ever_faint) }
 }
 
 // Returns those of some pixels that are marked, and have been in view and near a mark throughout.

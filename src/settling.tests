@@ -26,7 +26,7 @@ test "a pixel is steady once it has looked the same for the whole window" (
     })
 
     recent = history[..frame + 1].last_items(length)
-    (since, steady) = window.steady()
+    Steady { since, sight: steady } = window.steady()
     expect window.is_full() == (recent.size == length)
     expect since == frame + 1 - recent.size
     expect steady.marked.has(0, 0) == recent.all(earlier => earlier is :marked)

@@ -4,7 +4,7 @@ import cpu/simd512
 import ./backdrop { Backdrop }
 import ./bitmap { Bitmap, Builder, cell_size }
 import ./closing
-import ./darkness { Darkness, Shading }
+import ./darkness { CellDarkness, Darkness }
 import ./extent { Extent }
 import ./grid { Grid, lanes, padded }
 import ./levels { Edges }
@@ -58,8 +58,8 @@ pub type Separator {
   smooth: Backdrop,
   dark: Marks,
   faint: Marks,
-  // Those of the cells so far that have marks, and the noise in some of the others.
-  shadings: List<Shading> = [],
+  // The darkness of the cells so far that have marks, and the noise in some of the others.
+  measured: List<CellDarkness> = [],
   noises: List<Int> = [],
   // The padded rows of `Layers.mean` so far.
   means: List<u8> = [],
@@ -141,8 +141,8 @@ simd fn Separator.finish_frame(edit self) -> Layers {
   @plain.start_next_frame()
   @smooth.start_next_frame()
   faint = @faint.bitmap.finish(@width.ceil_div(cell_size), @height)
-  darkness = Darkness.new(faint.cells(), replace(edit @shadings, []), @noises)
-  @shadings.reserve(darkness.shadings.size.round_up(2048) + 2048)
+  darkness = Darkness.new(faint.cells(), replace(edit @measured, []), @noises)
+  @measured.reserve(darkness.by_cell.size.round_up(2048) + 2048)
   @noises.clear()
   Layers {
     extent: @extent,
@@ -216,7 +216,7 @@ simd fn Separator.mark_rows(edit self) {
   if lines == cell_size or top + count == @height {
     @dark.end_strip(lines)
     @faint.end_strip(lines)
-    @shade_cells(top / cell_size, lines)
+    @measure_darkness(top / cell_size, lines)
   }
 }
 
@@ -224,7 +224,7 @@ simd fn Separator.mark_rows(edit self) {
 const noise_samples = 128
 
 // Measures the darkness in a row of cells that has just been marked, and has that many `lines`.
-simd fn Separator.shade_cells(edit self, row: Size, lines: Size) {
+simd fn Separator.measure_darkness(edit self, row: Size, lines: Size) {
   simd512.enable()
   (columns, stride) = (@width.ceil_div(cell_size), 2 * @blurred.size)
   var starts = [Size(0); cell_size]
@@ -258,12 +258,12 @@ simd fn Separator.shade_cells(edit self, row: Size, lines: Size) {
     marked = masks.bitmask_x64(k => joined[k] != 0)
     bitmap.each_bit(
       marked,
-      k => @shadings.push(shading_at(lanes * word + k, @waiting, starts, behind)),
+      k => @measured.push(darkness_at(lanes * word + k, @waiting, starts, behind)),
     )
     while sample < min(lanes * (word + 1), @width / cell_size) {
       is_blank = ((marked >> (sample % lanes)) & 1) == 0
       if is_blank and @extent.has_all(cell_size * sample, cell_size * row, cell_size, lines) {
-        @noises.push(shading_at(sample, @waiting, starts, behind).noise())
+        @noises.push(darkness_at(sample, @waiting, starts, behind).noise())
       }
 
       sample += spacing
@@ -286,14 +286,19 @@ inline fn average_cells(rows: [[u8]; 4], edit means: [u8]) {
 }
 
 // `starts` are where a row of cells has its lines in `pixels`.
-inline fn shading_at(column: Size, pixels: [u8], starts: [Size; 8], behind: [[u8]; 4]) -> Shading {
+inline fn darkness_at(
+  column: Size,
+  pixels: [u8],
+  starts: [Size; 8],
+  behind: [[u8]; 4],
+) -> CellDarkness {
   var brightness = [u8(0); 64], backdrop = [u8(0); 16]
   for y in 0..8 {
     brightness.chunk(y, 8).copy_from(pixels[starts[y]..].chunk(column, 8))
   }
 
   for y in 0..4 { backdrop.chunk(y, 4).copy_from(behind[y].chunk(column, 4)) }
-  Shading.of(brightness, backdrop)
+  CellDarkness.of(brightness, backdrop)
 }
 
 fn Marks.end_strip(edit self, lines: Size) {

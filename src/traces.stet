@@ -78,11 +78,11 @@ pub simd fn Traces.find(self, layers: Layers, ink: Bitmap) -> Bitmap {
 
   @prefetch(darkness.cells)
   darkness.cells.each_cell((i, cell) => {
-    (past, shading) = (@past(cell), darkness.shadings[i])
+    (past, measured) = (@past(cell), darkness.by_cell[i])
     marks = Marks {
       cell,
-      darkness: shading.pixels,
-      grain: darkness.grains[shading.backdrop],
+      darkness: measured.pixels,
+      grain: darkness.grains[measured.backdrop],
       faint: tiles[i],
       ink: inked[i],
     }
@@ -129,7 +129,7 @@ inline fn Traces.intact_strokes(self, marks: Bitmap, darkness: Darkness) -> Bitm
   if tiles.is_empty() { return marks }
   darkness.cells.each_cell((i, cell) => {
     if not cells.has(cell) { return }
-    (now, was) = (darkness.shadings[i].pixels, @past(cell).strokes)
+    (now, was) = (darkness.by_cell[i].pixels, @past(cell).strokes)
     tiles[count] &= bitmask_x64(k => now[k] >= was[k] - was[k] / 4)
     count += 1
   })
@@ -141,11 +141,11 @@ inline fn Traces.intact_strokes(self, marks: Bitmap, darkness: Darkness) -> Bitm
 // twice the usual slack, since one pixel in a whole lesson is enough to cost a page.
 pub fn plainly_dark(marks: Bitmap, darkness: Darkness) -> Bitmap {
   var tiles = marks.tiles_in(darkness.cells)
-  for i, shading in darkness.shadings {
+  for i, measured in darkness.by_cell {
     if tiles[i] == 0 { continue }
-    grain = darkness.grains[shading.backdrop]
+    grain = darkness.grains[measured.backdrop]
     least = Int(palest_stroke) + grain + 2 * Int(slack_for(grain))
-    tiles[i] &= bitmask_x64(k => shading.pixels[k] >= least)
+    tiles[i] &= bitmask_x64(k => measured.pixels[k] >= least)
   }
 
   Bitmap.of_tiles(darkness.cells, marks.height, tiles)
@@ -306,10 +306,10 @@ pub simd fn Traces.measure(edit self, layers: Layers, settled: Bitmap, ink: Bitm
   @prefetch(darkness.cells)
   darkness.cells.each_cell((i, cell) => {
     past = @past(cell)
-    shading = darkness.shadings[i]
-    grain = darkness.grains[shading.backdrop]
+    measured = darkness.by_cell[i]
+    grain = darkness.grains[measured.backdrop]
     var now = [u8(0); 64], least = [u8(0); 64]
-    for k in 0..64 { now[k] = shading.pixels[k].saturating_sub(grain) }
+    for k in 0..64 { now[k] = measured.pixels[k].saturating_sub(grain) }
     for k in 0..64 { least[k] = now[k].saturating_sub(slack_for(grain)) }
 
     // Until a mark has settled, it may be wiped at any time, or be something in front of a trace.

@@ -12,7 +12,7 @@ pub fn dense_clothes(layers: Layers, radius: Size) -> Mask {
   extent = layers.extent
   var clothes = extent.shrunk(layers.dark.cells_with(thick_line), radius).grown(radius + 1)
   for region in regions_of(clothes) {
-    around = region.mask_like(clothes)
+    around = region.mask_in(extent)
     patch = extent.shrunk(around, 1)
     if has_board_around(patch, layers) and has_wide_gaps(patch, layers) {
       clothes = clothes.without(around)

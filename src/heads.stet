@@ -60,7 +60,7 @@ pub fn heads_among(dimmed: Mask, layers: Layers) -> Mask {
 // Takes the middle of a thing with no body, and returns all of its cells if it's an eraser. What
 // touches a seam can't be measured.
 fn eraser_around(middle: Region, seams: Mask, layers: Layers) -> Mask? {
-  thing = layers.extent.inside(middle.mask_like(seams).grown(1))
+  thing = layers.extent.inside(middle.mask_in(layers.extent).grown(1))
   if thing.intersection(seams).is_empty() and is_eraser(thing, layers) { thing } else { none }
 }
 
@@ -114,7 +114,7 @@ pub fn Heads.each_head(
   bodiless = earlier.union(@bodiless)
   in_doubt = under_heads(bodiless, extent).union(doubtful)
   for region in regions_of(bodiless.union(@with_bodies)) {
-    middle = region.mask_like(known)
+    middle = region.mask_in(extent)
     below = below_chin(middle, extent)
     trunk = pale_trunk(middle, below.intersection(known), doubtful, extent)
     visit(Head { middle, chest: below.intersection(in_doubt), trunk })

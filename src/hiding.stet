@@ -185,8 +185,7 @@ fn Hiding.blame(self, cells: Mask, things: Things, reach: fn(Mask) -> Mask) -> B
   var behind = Mask.empty(cells.width, cells.height), suspects = copy behind, hiders = copy behind
   if missing.is_empty() { return Blame { behind, suspects, hiders } }
   for region in regions_of(cells) {
-    var thing = Mask.empty(cells.width, cells.height)
-    region.paint(edit thing)
+    thing = region.mask_in(@extent)
     in_reach = reach(thing).intersection(missing)
     writing = @missing.begun_by(@last_move(thing, things), in_reach)
     if writing.is_empty() { continue }

@@ -154,6 +154,23 @@ pub inline fn Mask.each_cell(self, visit: fn(Size, Cell)) {
   }
 }
 
+// Adds up the items of `values` that are in its cells.
+pub fn Mask.total(self, values: Grid) -> Int { total_in(@runs(), values) }
+
+// It has to have a cell.
+pub fn Mask.mean(self, values: Grid) -> Int { @total(values) / @count() }
+
+pub simd fn total_in(runs: [Run], values: Grid) -> Int {
+  var total = 0
+  for run in runs {
+    var part: u32 = 0  // A row is far too short for this to wrap.
+    for value in values.row(run.y)[run.start..run.end] { part = part +% u32(value) }
+    total += part
+  }
+
+  total
+}
+
 // Changes the items of those `cells`.
 pub fn change_items(edit grid: Grid, cells: Mask, f: fn(u8) -> u8) {
   for run in cells.runs() {

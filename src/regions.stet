@@ -1,6 +1,7 @@
 // Finds the connected regions of a mask. It works on runs, of which there are few.
+import ./extent { Extent }
 import ./grid { Cell, Grid }
-import ./mask { Mask, Run }
+import ./mask { Mask, Run, total_in }
 
 pub data Region { runs: List<Run> }
 
@@ -12,24 +13,14 @@ pub fn Region.first_cell(self) -> Cell { Cell { x: @runs[0].start, y: @runs[0].y
 pub fn Region.height(self) -> Int { @runs[@runs.size - 1].y - @runs[0].y + 1 }
 
 // Adds up the items of `values` that are in this region.
-pub simd fn Region.total(self, values: Grid) -> Int {
-  var total = 0
-  for run in @runs {
-    var part: u32 = 0  // A row is far too short for this to wrap.
-    for value in values.row(run.y)[run.start..run.end] { part = part +% u32(value) }
-    total += part
-  }
-
-  total
-}
+pub fn Region.total(self, values: Grid) -> Int { total_in(@runs, values) }
 
 pub fn Region.paint(self, edit mask: Mask) {
   for run in @runs { mask.add(run) }
 }
 
-// Returns its cells, in a mask that's the size of `other`.
-pub fn Region.mask_like(self, other: Mask) -> Mask {
-  var mask = Mask.empty(other.width, other.height)
+pub fn Region.mask_in(self, extent: Extent) -> Mask {
+  var mask = Mask.empty(extent.columns(), extent.rows())
   @paint(edit mask)
   mask
 }

@@ -46,4 +46,5 @@ test "regions agree with labels that are passed from item to item" (
 
   expect labels == plain_labels(cells)
   expect painted == mask
+  expect mask.total(grid_of(items, width)) == 255 * mask.count()
 }

@@ -95,8 +95,7 @@ fn Surfaces.forget_wiped_marks(edit self, layers: Layers, open: Mask, in_view: M
   var wiped = Mask.empty(open.width, open.height)
   for region in regions_of(open) {
     if region.runs.all(run => intact.has_all(run)) { continue }
-    var cells = Mask.empty(open.width, open.height)
-    region.paint(edit cells)
+    cells = region.mask_in(layers.extent)
     if gone.count_in(cells) - added.count_in(cells) >= @letter { region.paint(edit wiped) }
   }
 

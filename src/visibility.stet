@@ -189,6 +189,6 @@ fn Viewer.remember_light(edit self, seen: Mask, front: Foreground, layers: Layer
 // Takes board that has just been uncovered. What's remembered as far darker may have hidden a seam.
 fn Viewer.doubt_dim_cells(edit self, uncovered: Mask, layers: Layers) {
   if uncovered.is_empty() { return }
-  board_level = Area.of(Region { runs: uncovered.runs() }, layers).mean_level()
+  board_level = uncovered.mean(layers.level)
   @seams.doubt(Mask.of(@remembered, was => is_a_quarter_darker(was, board_level)))
 }

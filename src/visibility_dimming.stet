@@ -61,8 +61,7 @@ fn Viewer.follow_pale_shirts(edit self, seen: Mask, brighter: Mask, layers: Laye
 // The mean level of its brighter cells, which leaves out any soft shade.
 fn Area.lit_level(self, layers: Layers) -> Int {
   mean = u8(@mean_level())
-  lit = Mask.of(layers.level, now => now >= mean).intersection(@mask)
-  Area.of(Region { runs: lit.runs() }, layers).mean_level()
+  Mask.of(layers.level, now => now >= mean).intersection(@mask).mean(layers.level)
 }
 
 // A good part of its border is at those edges, which are a few cells thick. It has to be their

@@ -41,10 +41,13 @@ fn large_areas(regions: [Region], cells: CellFacts) -> List<Area> {
 data Area { mask: Mask, size: Int, light: Int, extent: Extent }
 
 fn Area.of(region: Region, layers: Layers) -> Area {
-  level = layers.level
-  var mask = Mask.empty(level.width, level.height)
-  region.paint(edit mask)
-  Area { mask, size: region.size(), light: region.total(level), extent: layers.extent }
+  extent = layers.extent
+  Area {
+    mask: region.mask_in(extent),
+    size: region.size(),
+    light: region.total(layers.level),
+    extent,
+  }
 }
 
 fn Area.mean_level(self) -> Int { @light / @size }
@@ -105,7 +108,7 @@ fn RegionFacts.is_familiar(self) -> Bool { @area.is_mostly(@cells.familiar) }
 
 // It's less than half as bright as it was.
 fn RegionFacts.has_dimmed(self) -> Bool {
-  2 * @area.light < Region { runs: @area.mask.runs() }.total(@cells.remembered_level)
+  2 * @area.light < @area.mask.total(@cells.remembered_level)
 }
 
 // Most of it has lost a quarter of its brightness.

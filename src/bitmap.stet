@@ -4,7 +4,7 @@ import masks { Lane64 }
 import cpu/simd512
 import ./bits { rank }
 import ./grid { Cell }
-import ./mask { Mask, Spot }
+import ./mask { Mask, Run, Spot }
 
 part bitmap_building
 part bitmap_combining
@@ -276,6 +276,31 @@ pub simd fn Bitmap.row(self, y: Size) -> List<u8> {
   var bytes = List.filled(@columns, u8(0))
   @each_tile(y / 8, (column, tile) => { bytes[column] = u8.wrap(tile >> (8 * (y % 8))) })
   bytes
+}
+
+// Returns its runs of pixels, in reading order.
+pub fn Bitmap.runs(self) -> List<Run> {
+  var runs = List<Run>(), tiles = List<(Size, Tile)>()
+  for row in 0..@rows() {
+    tiles.clear()
+    @each_tile(row, (column, tile) => tiles.push((column, tile)))
+    for line in 0..cell_size {
+      y = cell_size * row + line
+      for (column, tile) in tiles {
+        each_bit((tile >> (8 * line)) & 255, k => add_pixel(edit runs, cell_size * column + k, y))
+      }
+    }
+  }
+
+  runs
+}
+
+inline fn add_pixel(edit runs: List<Run>, x: Size, y: Size) {
+  if edit runs.last() is some(last) and last.y == y and last.end == x {
+    last.end += 1
+  } else {
+    runs.push(Run { y, start: x, end: x + 1 })
+  }
 }
 
 // Passes the column and the tile of each cell in the row that isn't blank.

@@ -2,8 +2,11 @@
 //
 // Blurred edges, faint ruling and old stains are too pale to be writing. But now and then grain
 // makes a pixel of one dark enough to settle, and a shake can move that clear of the known writing.
-import ./bitmap { Bitmap }
+import ./bitmap { Bitmap, cell_size }
 import ./extent { Extent }
+import ./grid { Cell }
+import ./mask { Mask }
+import ./regions { Region, pieces_of }
 import ./settling { Window }
 import ./strokes { Layers }
 import ./traces { plainly_dark }
@@ -42,25 +45,18 @@ pub fn Haze.specks(self, layers: Layers, saved: Bitmap) -> Bitmap {
 
 // Returns those pieces of the marks that each have a letter's worth that isn't `saved`.
 fn Haze.unbroken_strokes(self, marks: Bitmap, saved: Bitmap) -> Bitmap {
-  var met = Set<(Int, Int)>(), strokes = Set<(Int, Int)>()
-  _ = marks.all((left, top) => {
-    if met.has((left, top)) { return true }
-    met.add((left, top))
-    var piece: List<(Int, Int)> = [(left, top)], followed = 0
-    while piece.get(followed) is some((x, y)) {
-      followed += 1
-      for down in max(y - 1, 0)..y + 2 {
-        for across in max(x - 1, 0)..x + 2 {
-          if not marks.has(across, down) or met.has((across, down)) { continue }
-          met.add((across, down))
-          piece.push((across, down))
-        }
-      }
-    }
+  strokes = pieces_of(marks).filter(piece => count_without(piece, saved) >= @letter)
+  if strokes.is_empty() { return marks.cleared() }
+  var pixels = Mask.empty(cell_size * marks.columns, marks.height)
+  for stroke in strokes { stroke.paint(edit pixels) }
+  Bitmap.drawn(marks.cells(), marks.height, (x, y) => pixels.has(Cell { x, y }))
+}
 
-    if piece.count(((x, y)) => not saved.has(x, y)) >= @letter { strokes.extend(piece) }
-    true
-  })
+fn count_without(piece: Region, saved: Bitmap) -> Int {
+  var count = 0
+  for run in piece.runs {
+    for x in run.start..run.end { count += Int(not saved.has(x, run.y)) }
+  }
 
-  Bitmap.drawn(marks.cells(), marks.height, (x, y) => strokes.has((x, y)))
+  count
 }

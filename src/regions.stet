@@ -1,4 +1,5 @@
-// Finds the connected regions of a mask. It works on runs, of which there are few.
+// Finds the connected regions of a mask or a bitmap. It works on runs, of which there are few.
+import ./bitmap { Bitmap }
 import ./extent { Extent }
 import ./grid { Cell, Grid }
 import ./mask { Mask, Run, total_in }
@@ -26,15 +27,20 @@ pub fn Region.mask_in(self, extent: Extent) -> Mask {
 }
 
 // Cells that touch only at a corner aren't connected.
-pub fn regions_of(mask: Mask) -> List<Region> {
-  runs = mask.runs()
+pub fn regions_of(mask: Mask) -> List<Region> { connected(mask.runs(), 0) }
 
+// Pixels that touch only at a corner are, as in a slanted stroke. A flood from each piece would
+// take a pass over the whole frame, and grain can make thousands.
+pub fn pieces_of(marks: Bitmap) -> List<Region> { connected(marks.runs(), 1) }
+
+// Takes runs in reading order. Each reaches that far past its ends into the next row.
+inline fn connected(runs: [Run], reach: Size) -> List<Region> {
   // Each run points to an earlier run of its region, apart from the first, which points to itself.
   var parents = List.filled_by(runs.size, i => i), above = 0
   for i, run in runs {
-    while (runs[above].y + 1, runs[above].end) <= (run.y, run.start) { above += 1 }
+    while (runs[above].y + 1, runs[above].end + reach) <= (run.y, run.start) { above += 1 }
     var other = above
-    while runs[other].y < run.y and runs[other].start < run.end {
+    while runs[other].y < run.y and runs[other].start < run.end + reach {
       (a, b) = (root(edit parents, other), root(edit parents, i))
       parents[max(a, b)] = min(a, b)
       other += 1

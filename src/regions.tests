@@ -1,6 +1,7 @@
 import random
 import ./conversions { grid_of, mask_of }
 import ./plain/grid as plain
+import ./scenes { between, bitmap_of, dot }
 
 type Side = Int where 1 <= it <= 10
 
@@ -47,4 +48,22 @@ test "regions agree with labels that are passed from item to item" (
   expect labels == plain_labels(cells)
   expect painted == mask
   expect mask.total(grid_of(items, width)) == 255 * mask.count()
+}
+
+test "each piece of a bitmap is what a flood from its first pixel reaches" (
+  width: Side,
+  height: Side,
+  seed: u32,
+) {
+  var rng = random.new(seed)
+  (across, down) = (4 * width, 2 * height)
+  dots = List.filled_by(rng.below(across * down), _ => dot(rng.below(across), rng.below(down)))
+  marks = bitmap_of(dots, across, down)
+  pieces = pieces_of(marks)
+  expect pieces.sum(piece => piece.size()) == marks.count()
+  for piece in pieces {
+    lines = piece.runs.map(run => between(run.start, run.y, run.end, run.y + 1))
+    first = bitmap_of([dot(lines[0].left, lines[0].top)], across, down)
+    expect bitmap_of(lines, across, down) == marks.joined_to(first)
+  }
 }

@@ -12,7 +12,6 @@ import ./plain/lesson as plain_lesson
 import ./plain/notebook as plain_notebook
 import ./rate { Rate }
 import ./scenes { Clothes, Patch, Ruling, Scene, dashes, digits, teacher_at }
-import ./settling { Steady }
 import ./strokes { Separator }
 
 fn expect_same(fast: Bitmap, plain: plain_bitmap.Bitmap) { expect unpacked(fast) == plain }
@@ -45,9 +44,9 @@ fn compare_within(outline: Outline, settings: Settings, frames: [List<u8>]) {
     timed = if settings.is_page_due(frame + 1) { fast.timed_page(frame + 1) } else { none }
     expect_same_page(timed, plain.timed_page())
     if not settings.looks_at(frame) { continue }
-    Steady { since, sight } = fast.steady(dark)
-    (plain_since, plain_sight) = plain.steady()
-    expect since == plain_since
+    (steady, plain_steady) = (fast.steady(dark), plain.steady())
+    (sight, plain_sight) = (steady.sight, plain_steady.sight)
+    expect steady.since == plain_steady.since
     expect_same(sight.marked, plain_sight.marked)
     expect_same(sight.bright, plain_sight.bright)
     expect_same(sight.bare, plain_sight.bare)

@@ -34,22 +34,22 @@ pub data Cover {
   attached: Grid,
   // What's near or below a head or a hand that has no body. Its shirt must be just as bright as
   // the board.
-  shade: Grid,
+  shirts: Grid,
   // The middle of each such head, however long it has been there.
-  heads: Grid,
+  bodiless: Grid,
   // The same, with those that have bodies.
-  figures: Grid,
+  with_bodies: Grid,
   erasers: Grid,
 }
 
 // `hidden` is the cells that were once seen to be board, and plainly aren't now. `doubtful` also
-// has those behind a faint edge, and may have `fittings`, such as seams. Those are `blocked` where
+// has those behind a faint edge, and may have `seams`. Those are `blocked` where
 // they don't have the board on both sides. `marks` counts each cell's dark pixels.
 pub fn Figures.follow(
   edit self,
   hidden: Grid,
   doubtful: Grid,
-  fittings: Grid,
+  seams: Grid,
   blocked: Grid,
   marks: Grid,
   layers: Layers,
@@ -67,11 +67,11 @@ pub fn Figures.follow(
   // A head that reaches a seam is taken to go on in front of it, for up to 4 cells.
   over_seams = blocked.intersection(doubtful).intersection(hidden.window_max(4))
   heads = @extent.shrunk(hidden.union(over_seams), 1).intersection(doubtful)
-  things = heads.without(bodies(doubtful, fittings, @extent))
+  things = heads.without(bodies(doubtful, seams, @extent))
   var erasers = heads.without(heads)
   for region in regions_of(things) {
     thing = grown(region, @extent)
-    if thing.intersection(fittings).count() == 0 and is_eraser(thing, layers) {
+    if thing.intersection(seams).count() == 0 and is_eraser(thing, layers) {
       erasers = erasers.union(thing)
     }
   }
@@ -79,9 +79,9 @@ pub fn Figures.follow(
   bodiless = things.without(erasers)
   Cover {
     attached,
-    shade: under_heads(bodiless.intersection(recent), @extent),
-    heads: bodiless,
-    figures: heads.without(erasers),
+    shirts: under_heads(bodiless.intersection(recent), @extent),
+    bodiless,
+    with_bodies: heads.without(erasers),
     erasers,
   }
 }
@@ -97,21 +97,23 @@ pub fn grown(region: Region, extent: Extent) -> Grid {
 pub fn under_heads(heads: Grid, extent: Extent, is_from_chin: Bool = false) -> Grid {
   var page = copy extent.page
   for at, place in extent.places { page.items[place] |= heads.items[at] }
-  var shade = extended_down(page).window_max(extent.page.width.ceil_div(12))
+  var shirts = extended_down(page).window_max(extent.page.width.ceil_div(12))
   if is_from_chin and page.items.find_last(255) is some(chin) {
-    shade.items[..chin - chin % page.width].fill(0)
+    shirts.items[..chin - chin % page.width].fill(0)
   }
 
-  Grid { ..heads, items: extent.places.map(place => shade.items[place]) }.intersection(extent.cells)
+  Grid { ..heads, items: extent.places.map(place => shirts.items[place]) }.intersection(
+    extent.cells
+  )
     .window_max(Int(extent.is_slanted))
     .intersection(extent.cells)
 }
 
-// A body is measured without any of the `fittings` that it touches.
-fn bodies(doubtful: Grid, fittings: Grid, extent: Extent) -> Grid {
+// A body is measured without any of the `seams` that it touches.
+fn bodies(doubtful: Grid, seams: Grid, extent: Extent) -> Grid {
   var found = Grid.filled(doubtful.width, doubtful.height, 0)
   for region in regions_of(extent.shrunk(doubtful, 1)) {
-    own = Region { runs: region.runs.filter(run => fittings.items[run.start..run.end].has(0)) }
+    own = Region { runs: region.runs.filter(run => seams.items[run.start..run.end].has(0)) }
     if own.size() > 0 and extent.is_as_tall_as_a_body(own) { region.paint(edit found) }
   }
 

@@ -13,14 +13,14 @@ pub type Hiding {
   hidden_for: List<Int>,
   outlined_for: List<Int>,
   // The same, for marks that haven't been seen to be on the board.
-  stray_for: List<Int>,
+  unconfirmed_for: List<Int>,
   // The rest are masks.
   written_over: Grid,
   slivers: Grid,
-  heads: Grid,
+  covering_heads: Grid,
   pub readonly screens: Grid,
-  pub readonly worn: Grid,
-  dressed: Grid,
+  pub readonly printed_shirts: Grid,
+  print_reach: Grid,
 }
 
 pub fn Hiding.new(extent: Extent) -> Hiding {
@@ -31,13 +31,13 @@ pub fn Hiding.new(extent: Extent) -> Hiding {
     missing_for: zeros,
     hidden_for: zeros,
     outlined_for: zeros,
-    stray_for: zeros,
+    unconfirmed_for: zeros,
     written_over: empty,
     slivers: empty,
-    heads: empty,
+    covering_heads: empty,
     screens: empty,
-    worn: empty,
-    dressed: empty,
+    printed_shirts: empty,
+    print_reach: empty,
   }
 }
 
@@ -49,16 +49,16 @@ pub data Things {
   blank: Grid,
   known: Grid,
   familiar: Grid,
-  figures: Grid,
+  with_bodies: Grid,
   erasers: Grid,
-  heads: Grid,
+  bodiless: Grid,
   stripes: Grid,
 }
 
 fn cells_of(marks: Bitmap) -> Grid { marks.count_by_cell().mapped(count => mask_if(count > 0)) }
 
 fn Hiding.missing(self) -> Grid {
-  Grid { ..@heads, items: @missing_for.map(looks => mask_if(looks > 0)) }
+  Grid { ..@covering_heads, items: @missing_for.map(looks => mask_if(looks > 0)) }
 }
 
 // A count starts in `cells`, and also goes on where it can't be told whether it should.
@@ -82,16 +82,17 @@ pub fn Hiding.follow(edit self, ink: Bitmap, faint: Bitmap, settled: Grid, thing
   count_look(edit @hidden_for, things.hidden, things.doubtful)
   count_look(edit @outlined_for, things.outlines, things.doubtful.window_max(2))
 
-  all_heads = things.heads.union(@heads.intersection(things.hidden).without(things.erasers))
+  all_heads =
+    things.bodiless.union(@covering_heads.intersection(things.hidden).without(things.erasers))
   (behind_heads, suspects, heads) = @blame(all_heads, things, cells => under_heads(cells, @extent))
   (behind_stripes, _, stripes) = @blame(things.stripes, things, cells => cells.window_max(2))
   (behind_pale, _, pale) =
     @blame(things.doubtful.without(things.hidden), things, cells => copy cells)
-  @heads = heads.union(suspects.without(things.heads))
+  @covering_heads = heads.union(suspects.without(things.bodiless))
   @screens = pale.intersection(things.fixtures)
   behind = behind_heads.union(behind_stripes).union(behind_pale.intersection(@screens))
 
-  by_shirts = under_heads(@heads, @extent).union(stripes.window_max(2)).union(@screens)
+  by_shirts = under_heads(@covering_heads, @extent).union(stripes.window_max(2)).union(@screens)
   deep = cells_of(gone.without(faint.around(4)))
   var slivers = Grid.filled(behind.width, behind.height, 0)
   for patch in regions_of(
@@ -153,8 +154,8 @@ fn Hiding.still_for(self, thing: Grid, things: Things) -> Int {
   looks
 }
 
-pub fn Hiding.strays(self, least: Int = 1) -> Grid {
-  Grid { ..@heads, items: @stray_for.map(looks => mask_if(looks >= least)) }
+pub fn Hiding.unconfirmed(self, least: Int = 1) -> Grid {
+  Grid { ..@covering_heads, items: @unconfirmed_for.map(looks => mask_if(looks >= least)) }
 }
 
 // Returns masks of the cells in which a mark may be a print, and of those that a print covers.
@@ -165,8 +166,8 @@ pub fn Hiding.find_prints(
   marked: Grid,
   things: Things,
 ) -> (Grid, Grid) {
-  count_look(edit @stray_for, fresh, marked.union(@missing()).union(@dressed))
-  @worn = fresh.without(fresh)
+  count_look(edit @unconfirmed_for, fresh, marked.union(@missing()).union(@print_reach))
+  @printed_shirts = fresh.without(fresh)
   for shirt in shirts {
     var still_for = @still_for(shirt.window_max(2), things)
     if shirt.intersection(things.known).count() == 0 {
@@ -175,12 +176,14 @@ pub fn Hiding.find_prints(
       }
     }
 
-    if @prints_in(shirt, still_for, marked).count() > 0 { @worn = @worn.union(shirt) }
+    if @prints_in(shirt, still_for, marked).count() > 0 {
+      @printed_shirts = @printed_shirts.union(shirt)
+    }
   }
 
-  var covered = @worn.window_max(2), reach = copy covered
-  bodiless = @heads.union(things.heads)
-  for region in regions_of(bodiless.union(things.figures)) {
+  var covered = @printed_shirts.window_max(2), reach = copy covered
+  bodiless = @covering_heads.union(things.bodiless)
+  for region in regions_of(bodiless.union(things.with_bodies)) {
     var head = fresh.without(fresh)
     region.paint(edit head)
     (still_for, around) = (@still_for(head, things), head.window_max(3))
@@ -199,22 +202,23 @@ pub fn Hiding.find_prints(
     if prints.count() == 0 { continue }
     reach = reach.union(under_heads(head, @extent))
     lost = Grid { ..head, items: @missing_for.map(looks => mask_if(looks >= still_for)) }
-    if region.total(@heads) > 0 or (lower.count() > 0 and lost.intersection(trunk).count() > 0) {
+    if region.total(@covering_heads) > 0
+        or (lower.count() > 0 and lost.intersection(trunk).count() > 0) {
       covered = covered.union(under_heads(head, @extent))
     }
   }
 
-  @dressed = reach.union(covered)
-  (@dressed, covered)
+  @print_reach = reach.union(covered)
+  (@print_reach, covered)
 }
 
 fn Hiding.prints_in(self, place: Grid, still_for: Int, marked: Grid) -> Grid {
-  early = @strays(still_for).intersection(place)
-  early.window_max(2).intersection(@strays()).intersection(place).intersection(marked)
+  early = @unconfirmed(still_for).intersection(place)
+  early.window_max(2).intersection(@unconfirmed()).intersection(place).intersection(marked)
 }
 
 pub fn Hiding.trust(edit self, legible: Grid) {
   for i, is_trusted in legible.without(@missing()).items {
-    if is_trusted > 0 { @stray_for[i] = 0 }
+    if is_trusted > 0 { @unconfirmed_for[i] = 0 }
   }
 }

@@ -7,10 +7,10 @@ import ./extent { Extent }
 import ./notebook { Notebook, Page, Percent }
 import ../rate { Rate, Span }
 import ./remnants { Remnants }
-import ./settling { Window }
+import ./settling { Steady, Window }
 import ./strokes { Layers, Pen, separate }
 import ./traces { Traces, plainly_dark }
-import ./visibility { Sight, Viewer }
+import ./visibility { Viewer }
 
 pub data Settings {
   rate: Rate,
@@ -128,12 +128,12 @@ pub fn Lesson.add_frame(edit self, pixels: [u8]) -> Page? {
   @recent.push((layers.dark, layers.faint, in_view, @notebook.ink))
   if @recent.size > @looks { _ = @recent.remove(0) }
   @dark = take layers.dark
-  (since, steady) = @steady()
+  Steady { since, sight: steady } = @steady()
   settled = if @window.is_full() { copy steady.marked } else { Bitmap.empty(@width, @height) }
   @traces.measure(filmed, settled, @notebook.ink)
   if not @window.is_full() { return none }
 
-  @haze = @window.steady().1.marked.union(@haze).without(steady.bare)
+  @haze = @window.steady().sight.marked.union(@haze).without(steady.bare)
 
   // Erasing comes first, so that what was written in a stroke's place isn't on the same page.
   remnants = @remnants.find(@notebook.ink, steady)
@@ -157,15 +157,15 @@ pub fn Lesson.timed_page(edit self) -> Page? {
 // Returns the last page, unless it would show nothing new.
 pub fn Lesson.finish(take self) -> Page? {
   // If the recording is shorter than the settling time, a stroke only has to last through it.
-  if @frames > 0 and not @window.is_full() { @notebook.write(@steady().1.marked) }
+  if @frames > 0 and not @window.is_full() { @notebook.write(@steady().sight.marked) }
   @notebook.finish(@frames)
 }
 
 // A stroke has to be marked throughout the window, but only has to be dark at its end. So noise
 // can't keep off one that's only just dark enough.
-pub fn Lesson.steady(self) -> (Size, Sight) {
+pub fn Lesson.steady(self) -> Steady {
   var steady = @window.steady()
-  steady.1.marked = steady.1.marked.intersection(@dark).union(@shaken(steady.1.marked))
+  steady.sight.marked = steady.sight.marked.intersection(@dark).union(@shaken(steady.sight.marked))
   steady
 }
 

@@ -17,8 +17,10 @@ pub fn Window.push(edit self, frame: Size, take sight: Sight) {
 
 pub fn Window.is_full(self) -> Bool { @entries.size >= @length }
 
-// Returns the window's first frame, and what every sight since then has shown.
-pub fn Window.steady(self) -> (Size, Sight) {
+// What every sight has shown, `since` the window's first frame.
+pub data Steady { since: Size, sight: Sight }
+
+pub fn Window.steady(self) -> Steady {
   first = @entries.first() else panic("a sight is pushed before the window is read")
   var steady = copy first.sight
   for i in 1..@entries.size {
@@ -29,5 +31,5 @@ pub fn Window.steady(self) -> (Size, Sight) {
     steady.unsure = steady.unsure.union(sight.unsure)
   }
 
-  (first.frame, steady)
+  Steady { since: first.frame, sight: steady }
 }

@@ -102,7 +102,7 @@ pub fn Viewer.look(edit self, layers: Layers, ink: Bitmap) -> Sight {
   (joined, links) = @join(surely_open, edit cells)
   var sure_regions = board_in(joined, cells, facts => facts.is_board(@letter))
   for region in joined {
-    if 2 * region.total(@hiding.worn) > 255 * region.size() {
+    if 2 * region.total(@hiding.printed_shirts) > 255 * region.size() {
       sure_regions = sure_regions.without(mask_of(region, cells))
     }
   }
@@ -130,9 +130,9 @@ pub fn Viewer.look(edit self, layers: Layers, ink: Bitmap) -> Sight {
   doubtful = known.union(split).union(@seams.known().without(seams)).without(sure_board)
   familiar = cells.familiar.mapped(is_familiar => mask_if(is_familiar > 0))
   unchanged_leaves = cells.out_of_step.window_max(1).intersection(familiar)
-  fittings = @seams.known().without(known).union(unchanged_leaves)
+  seam_cells = @seams.known().without(known).union(unchanged_leaves)
   blocked = @seams.known().without(known).without(seams)
-  cover = @figures.follow(known.without(board), doubtful, fittings, blocked, cells.marks, layers)
+  cover = @figures.follow(known.without(board), doubtful, seam_cells, blocked, cells.marks, layers)
   clear = board.without(cover.attached).without(@seams.covered(board, ink, near_marks))
   settled = @place_of(@new_marks.intersection(ink))
   things = Things {
@@ -143,9 +143,9 @@ pub fn Viewer.look(edit self, layers: Layers, ink: Bitmap) -> Sight {
     blank: surely_open.intersection(board),
     known,
     familiar,
-    figures: cover.figures,
+    with_bodies: cover.with_bodies,
     erasers: cover.erasers,
-    heads: cover.heads,
+    bodiless: cover.bodiless,
     stripes: patterned.intersection(known).without(board),
   }
 
@@ -162,18 +162,18 @@ pub fn Viewer.look(edit self, layers: Layers, ink: Bitmap) -> Sight {
     }
   }
 
-  (dressed, printed) =
+  (print_reach, printed) =
     @hiding.find_prints(outlined, fresh, cells.marks.mapped(count => mask_if(count > 0)), things)
   @new_marks =
-    layers.dark.without(ink).intersection(Bitmap.of_cells(clear.without(dressed), ink.height))
-  shade = cover.shade.union(behind)
+    layers.dark.without(ink).intersection(Bitmap.of_cells(clear.without(print_reach), ink.height))
+  covered = cover.shirts.union(behind)
     .without(@place_of(@new_marks))
     .union(clothes.window_max(2))
     .union(printed)
-  seen = wiped.window_max(1).union(sure_board).intersection(clear).without(shade)
+  seen = wiped.window_max(1).union(sure_board).intersection(clear).without(covered)
   flat = @extent.cells.without(plain.steep().window_max(1)).window_max(1)
   (seams_in_view, level_margins) = margins(links, sure_regions, flat)
-  surely_clear = seen.union(level_margins).union(screens).intersection(clear).without(shade)
+  surely_clear = seen.union(level_margins).union(screens).intersection(clear).without(covered)
   brighter =
     smooth.level().combined(@remembered, (now, was) => mask_if(4 * u16(was) < 3 * u16(now)))
   @uncovered = brighter.intersection(known).intersection(clear)
@@ -197,7 +197,7 @@ pub fn Viewer.look(edit self, layers: Layers, ink: Bitmap) -> Sight {
   written_over = among_writing(plain, cells)
     .union(seams_in_view.without(surely_open))
     .intersection(clear)
-    .without(shade)
+    .without(covered)
   @hiding.trust(surely_clear.union(written_over))
   Sight {
     marked: in_view.intersection(layers.faint),
@@ -218,10 +218,10 @@ fn Viewer.may_be_a_shirt(
   (mask, size) = (mask_of(region, cells), region.size())
   if region.total(accepted) == 0 or region.total(cells.spanning) > 0 { return false }
   if is_vast(region, cells) and 4 * size >= 3 * accepted.count() { return false }
-  strays = @hiding.strays().union(fresh)
-  if region.total(cells.ink.without(strays.window_max(1))) >= @letter
-      and 4 * region.total(cells.ink_in_sight.without(strays))
-        >= 3 * region.total(cells.ink.without(strays)) {
+  unconfirmed = @hiding.unconfirmed().union(fresh)
+  if region.total(cells.ink.without(unconfirmed.window_max(1))) >= @letter
+      and 4 * region.total(cells.ink_in_sight.without(unconfirmed))
+        >= 3 * region.total(cells.ink.without(unconfirmed)) {
     return false
   }
 
@@ -231,7 +231,7 @@ fn Viewer.may_be_a_shirt(
   (has_own_outline(mask, cells)
       or not @extent.is_high(region)
       or region.total(cells.out_of_step) > 0)
-    and (not is_board or 2 * region.total(@hiding.worn) > 255 * size)
+    and (not is_board or 2 * region.total(@hiding.printed_shirts) > 255 * size)
 }
 
 // These have come where the board was seen brighter, and aren't fixtures yet.

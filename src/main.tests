@@ -6,38 +6,23 @@ import server/scenarios {
 import random
 import tasks
 import unix { SignalKind }
-import ./bitmap { Bitmap }
-import ./caption { with_caption }
+import ./command/films {
+  Coat, Film, Saved, Shot, each_for, expect_same_pages, film, inked, line_film, one_page, refused,
+  saved, three_lines, two_boards, two_pages, words,
+}
 import ./outline { Corner }
 import ./outlines { any_outline, outline_of }
 import ./png
 import ./scenes { Patch, between, digits, dot, shifted }
 
-fn with_tool(scene: fn()) { scenarios.run(main, autostart: false, scene) }
-
-// Returns a board of 32 by 16 pixels, with a line across it at `row` if that's on the board.
-fn board(row: Int) -> List<u8> {
-  List.filled_by(512, i => if i / 32 == row and 4 <= i % 32 < 28 { 50 } else { 200 })
-}
-
-fn pgm(rows: [Int]) -> List<u8> {
-  rows.flat_map(row => concat(["P5\n32 16\n255\n", board(row)]))
-}
-
-// A line stays for three frames, and is then replaced by another.
-const two_boards: List<Int> = [4, 4, 4, 11, 11, 11]
-const two_pages = "00:00:03 page-001-00.00.03.png\n00:00:06 page-002-00.00.06.png\n"
-const one_page = "00:00:01 page-001-00.00.01.png\n"
-
-fn refused(exit_code: Int, message: Str, stdout: Str = "") -> CommandResult {
-  CommandResult { exit_code, stdout, stderr: "board-notes: {message}\n" }
-}
+pub fn with_tool(scene: fn()) { scenarios.run(main, autostart: false, scene) }
 
 test "each board is saved with its time, from a file or from standard input" with scenarios {
   with_tool(() => {
-    write_file("in", pgm(two_boards))
+    write_file("in", line_film(two_boards).pgm())
     expect run_command("in -o a") == CommandResult { stdout: two_pages }
-    expect run_command("-o b/c", input: pgm(two_boards)) == CommandResult { stdout: two_pages }
+    expect run_command("-o b/c", input: line_film(two_boards).pgm())
+      == CommandResult { stdout: two_pages }
     first = read_file_bytes("a/page-001-00.00.03.png")
     expect first is some(file) and file[1..].starts_with("PNG")
     expect first == read_file_bytes("b/c/page-001-00.00.03.png")
@@ -47,22 +32,22 @@ test "each board is saved with its time, from a file or from standard input" wit
 
 test "the options set the times, and what counts as a stroke" with scenarios {
   with_tool(() => {
-    expect run_command("-o a --fps 0.05", input: pgm([4, 11])).stdout
+    expect run_command("-o a --fps 0.05", input: line_film([4, 11]).pgm()).stdout
       == "00:00:20 page-001-00.00.20.png\n00:00:40 page-002-00.00.40.png\n"
-    expect run_command("-o b --settle 4s", input: pgm(two_boards))
+    expect run_command("-o b --settle 4s", input: line_film(two_boards).pgm())
       == refused(0, "no writing was found", "00:00:06 page-001-00.00.06.png\n")
     for wrong in ["--fps 0", "--settle 0s", "--settle 25h", "--erasure 101", "--pen 0"] {
-      expect run_command("-o c {wrong}", input: pgm([4])).exit_code == 2
+      expect run_command("-o c {wrong}", input: line_film([4]).pgm()).exit_code == 2
     }
   })
 }
 
 test "a yellow pen is seen in a PPM, whose header may have comments" with scenarios {
-  colors = board(4).flat_map(level => List.filled(2, u8(200)) + [level])
+  colors = line_film([4]).frames[0].flat_map(level => List.filled(2, u8(200)) + [level])
   with_tool(() => {
     input = concat(["P6 # made by hand\n 32\t16#\n255\n", colors, "\n"])
     expect run_command("-o a", input: input) == CommandResult { stdout: one_page }
-    expect run_command("-o b", input: pgm([4])) == CommandResult { stdout: one_page }
+    expect run_command("-o b", input: line_film([4]).pgm()) == CommandResult { stdout: one_page }
     expect read_file_bytes("a/page-001-00.00.01.png") == read_file_bytes("b/page-001-00.00.01.png")
   })
 }
@@ -77,19 +62,19 @@ table Colors | tag: Str     | size: Size {
 
 test "a video gives the same pages, and has its own rate" with scenarios {
   colors = each(Colors.all)
-  frames = [4, 11].flat_map(row => concat(["FRAME Ip\n", board(row), List.filled(colors.size, 9)]))
-  video = concat(["YUV4MPEG2 W32 H16 F1:3 Ip A1:1{colors.tag} XCOLORRANGE=FULL\n", frames])
+  tags = " F1:3 Ip A1:1{colors.tag} XCOLORRANGE=FULL"
+  video = line_film([4, 11]).y4m(tags, colors.size, frame_tags: " Ip")
   with_tool(() => {
     expect run_command("-o a", input: video) == CommandResult { stdout: two_pages }
-    expect run_command("-o b", input: pgm(two_boards)) == CommandResult { stdout: two_pages }
+    expect run_command("-o b", input: line_film(two_boards).pgm())
+      == CommandResult { stdout: two_pages }
     expect read_file_bytes("a/page-001-00.00.03.png") == read_file_bytes("b/page-001-00.00.03.png")
     expect run_command("-o c --fps 0.1", input: video).stdout.starts_with("00:00:10")
   })
 }
 
 test "a video that doesn't give its rate has that of --fps, or else 1" with scenarios {
-  frames = two_boards.flat_map(row => concat(["FRAME\n", board(row)]))
-  video = concat(["YUV4MPEG2 W32 H16 Cmono{each("", " F0:0")}\n", frames])
+  video = line_film(two_boards).y4m(" Cmono{each("", " F0:0")}", color_size: 0)
   with_tool(() => {
     expect run_command("-o a", input: video) == CommandResult { stdout: two_pages }
     expect run_command("-o b --fps 0.1", input: video) == CommandResult {
@@ -129,9 +114,9 @@ test "input with no usable frame is refused" with scenarios {
 
 test "a recording that breaks off still gives its last page" with scenarios {
   with_tool(() => {
-    expect run_command("-o a", input: pgm(two_boards) + pgm([4])[..100])
+    expect run_command("-o a", input: line_film(two_boards).pgm() + line_film([4]).pgm()[..100])
       == refused(1, "frame 7: it's cut short", two_pages)
-    expect run_command("-o b", input: concat([pgm([4]), "P5 1 1 255 a"]))
+    expect run_command("-o b", input: concat([line_film([4]).pgm(), "P5 1 1 255 a"]))
       == refused(1, "frame 2: its size or format isn't the first frame's", one_page)
     expect run_command("x -o c") == refused(2, "\"x\": no such file or folder")
   })
@@ -139,8 +124,8 @@ test "a recording that breaks off still gives its last page" with scenarios {
 
 test "a frame that's cut short doesn't count, even in its colors or if it's passed over"
     with scenarios {
-  frames = [4, 11].flat_map(row => concat(["FRAME\n", board(row), List.filled(256, 9)]))
-  video = concat(["YUV4MPEG2 W32 H16 F1:1\n", frames[..frames.size - 1]])
+  whole = line_film([4, 11]).y4m(" F1:1")
+  video = whole[..whole.size - 1]
   options = each("in", "-") + " -o a --settle " + each("1s", "60s")
   with_tool(() => {
     write_file("in", video)
@@ -160,7 +145,7 @@ fn stopped(options: Str, input: [u8], signal: SignalKind) -> CommandResult {
 
 test "Ctrl-C saves the last board" with scenarios {
   with_tool(() => {
-    expect stopped("-o a", pgm(two_boards), :int)
+    expect stopped("-o a", line_film(two_boards).pgm(), :int)
       == CommandResult { exit_code: 130, stdout: two_pages }
   })
 }
@@ -175,13 +160,12 @@ test "a signal at any byte gives the pages of an input that ends at the last who
   skips_frames: Bool,
 ) with scenarios {
   signal = each(SignalKind.int, SignalKind.term)
-  header = if is_video { "YUV4MPEG2 W32 H16\n" } else { "" }
-  frames = (rows.flat_map(row => List.filled(3, row)) + [4]).map(row => {
-    if is_video { concat(["FRAME\n", board(row), List.filled(256, 9)]) } else { pgm([row]) }
-  })
+  complete = rows.flat_map(row => List.filled(3, row))
+  [before, input] = [complete, complete + [4]].map(shown => {
+    if is_video { line_film(shown).y4m() } else { line_film(shown).pgm() }
+  }) else panic("there are two")
 
-  input = concat([header, frames.flatten()])
-  whole = if rows.is_empty() { 0 } else { input.size - frames[0].size }
+  whole = if rows.is_empty() { 0 } else { before.size }
   sent = input[..whole + spare_bytes % (input.size - whole)]
   options = if skips_frames { "--fps 3" } else { "--fps 1" }
   with_tool(() => {
@@ -193,16 +177,14 @@ test "a signal at any byte gives the pages of an input that ends at the last who
 
     expect stopped("-o b {options}", sent, signal)
       == CommandResult { ..ended, exit_code: signal.exit_code() }
-    for name in ended.stdout.words().filter(word => word.ends_with(".png")) {
-      expect read_file_bytes("b/{name}") == read_file_bytes("a/{name}")
-    }
+    expect_same_pages(ended.stdout, "a", "b")
   })
 }
 
 test "another lesson's pages are left alone" with scenarios {
   with_tool(() => {
     write_file("a/page-001-00.00.01.png", "earlier")
-    expect run_command("-o a", input: pgm([4]))
+    expect run_command("-o a", input: line_film([4]).pgm())
       == refused(3, "the folder already has pages, so choose another")
     expect read_file_bytes("a/page-001-00.00.01.png") == "earlier".bytes
   })
@@ -212,15 +194,15 @@ test "a full disk is reported, and no page is listed" with scenarios {
   with_tool(() => {
     write_file("a/readme", "")
     set_disk_fault(:full)
-    ran = run_command("-o a", input: pgm(two_boards))
+    ran = run_command("-o a", input: line_film(two_boards).pgm())
     expect (ran.exit_code, ran.stdout) == (3, "")
   })
 }
 
 test "two runs at once don't mix their pages" with scenarios {
   with_tool(() => {
-    write_file("long", pgm(two_boards))
-    write_file("short", pgm([4]))
+    write_file("long", line_film(two_boards).pgm())
+    write_file("short", line_film([4]).pgm())
     check_concurrent("long -o a", "short -o a", busy: ["busy"])
   })
 }
@@ -233,27 +215,11 @@ test "a still frame of any size and contents gives one page" (
   levels: List<u8>,
 ) with scenarios {
   pixels = List.filled_by(width * height, i => levels.get(i % (levels.size + 1)) else 200)
-  frame = concat(["P5 {width} {height} 255\n", pixels])
+  still = Film { width, height, frames: List.filled(5, pixels) }
   with_tool(() => {
-    ran = run_command("-o a", input: List.filled(5, frame).join([]))
+    ran = run_command("-o a", input: still.pgm())
     expect (ran.exit_code, ran.stdout) == (0, "00:00:05 page-001-00.00.05.png\n")
   })
-}
-
-// The boards below are 96 by 64 pixels, so a letter's worth is 8.
-fn film(boards: [List<Patch>]) -> List<u8> {
-  boards.flat_map(strokes => {
-    marks = marks_of(strokes)
-    pixels = List.filled_by(96 * 64, i => u8(if marks.has(i % 96, i / 96) { 48 } else { 122 }))
-    concat(["P5 96 64 255\n", pixels])
-  })
-}
-
-fn marks_of(strokes: [Patch]) -> Bitmap { scenes.bitmap_of(strokes, 96, 64) }
-
-// A line has room for six words, of 20 pixels each.
-fn words(top: Int, first: Int = 0, end: Int = 6) -> List<Patch> {
-  List.filled_by(end - first, i => Patch { left: 3 + 16 * (first + i), top, width: 10, height: 2 })
 }
 
 fn ruled(writing: [Patch]) -> List<Patch> {
@@ -262,31 +228,10 @@ fn ruled(writing: [Patch]) -> List<Patch> {
   across + down + writing
 }
 
-data Saved { second: Int, black: List<Patch>, gray: List<Patch> = [] }
-
-fn expect_pages(options: Str, boards: [List<Patch>], pages: [Saved]) {
-  expect_pages_from(film(boards), 96, options, pages)
-}
-
-fn expect_pages_from(input: [u8], width: u16, options: Str, pages: [Saved], height: Size = 64) {
-  with_tool(() => {
-    ran = run_command("--out pages {options}".trim(), input: input)
-    times = pages.map(page => "00:0{page.second / 60}:{(page.second % 60).zero_pad(2)}")
-    names = List.filled_by(pages.size, i => "page-00{i + 1}-{times[i].replace(":", ".")}.png")
-    listing = List.filled_by(pages.size, i => "{times[i]} {names[i]}\n").join("")
-    expect ran == CommandResult { stdout: listing }
-    for i, page in pages {
-      black = with_caption(scenes.bitmap_of(page.black, width, height), times[i])
-      gray = with_caption(scenes.bitmap_of(page.gray, width, height), "")
-      expect read_file_bytes("pages/{names[i]}") == png.encode(width, black, gray)
-    }
-  })
-}
-
 test "a squared board is saved before it's wiped" with scenarios {
   (first, second) = (ruled(words(19)), ruled(words(23)))
-  boards = [ruled([]), first, ruled([]), second].flat_map(board => List.filled(4, board))
-  expect_pages("", boards, [Saved { second: 8, black: first }, Saved { second: 16, black: second }])
+  shots = each_for(4, [ruled([]), first, ruled([]), second])
+  film(96, 64, shots).expect_pages("", [saved(8, first), saved(16, second)])
 }
 
 test "so is one short line in a dark frame" with scenarios {
@@ -298,45 +243,48 @@ test "so is one short line in a dark frame" with scenarios {
   ]
 
   written = frame + words(19, 1, 5) + words(35, 2, 3)
-  expect_pages("--settle 1s", [frame, written, frame, frame], [Saved { second: 2, black: written }])
+  shots = each_for(1, [frame, written, frame, frame])
+  film(96, 64, shots).expect_pages("--settle 1s", [saved(2, written)])
 }
 
 test "a word that's mended on a squared board is a correction" with scenarios {
   rest = ruled(words(19, 1) + words(35))
   (slip, mended) = (words(19, 0, 1), rest + words(23, 0, 1))
   boards = [ruled([]), rest + slip, rest, mended]
-  expect_pages("--settle 1s", boards, [Saved { second: 4, black: mended, gray: slip }])
+  film(96, 64, each_for(1, boards)).expect_pages("--settle 1s", [saved(4, mended, gray: slip)])
 }
 
 test "so is less than ten letters' worth, on a board that was filled beforehand" with scenarios {
   rest = words(3, 3) + words(19) + words(35) + words(51)
   (slip, mended) = (words(3, 0, 3), rest + words(7, 0, 3))
   boards = [rest + slip, rest, mended]
-  expect_pages("--settle 1s", boards, [Saved { second: 3, black: mended, gray: slip }])
+  film(96, 64, each_for(1, boards)).expect_pages("--settle 1s", [saved(3, mended, gray: slip)])
 }
 
 test "but ten letters' worth of it costs a page" with scenarios {
   rest = ruled(words(19, 4) + words(35))
   (first, second) = (rest + words(19, 0, 4), rest + words(23, 0, 4))
-  pages = [Saved { second: 1, black: first }, Saved { second: 3, black: second }]
-  expect_pages("--settle 1s", [first, rest, second], pages)
+  pages = [saved(1, first), saved(3, second)]
+  shots = each_for(1, [first, rest, second])
+  film(96, 64, shots).expect_pages("--settle 1s", pages)
 }
 
 test "ten letters' worth is a correction if enough new marks remain" with scenarios {
   rest = ruled(words(3, 4) + words(19) + words(35))
   (slip, mended) = (words(3, 0, 4), rest + words(7, 0, 4))
   boards = [ruled([]), rest + slip, rest, mended]
-  expect_pages("--settle 1s --erasure 25", boards, [Saved { second: 4, black: mended, gray: slip }])
+  film(96, 64, each_for(1, boards))
+    .expect_pages("--settle 1s --erasure 25", [saved(4, mended, gray: slip)])
 }
 
 test "answers that follow each other in one place get pages" with scenarios {
   exercise = words(3) + words(19)
   (upper, lower) = (exercise + words(51, 2, 3), exercise + words(55, 2, 3))
   boards = [[], exercise, upper, exercise, lower, exercise, upper, exercise, lower]
-  expect_pages("--settle 1s", boards, [
-    Saved { second: 5, black: lower, gray: words(51, 2, 3) },
-    Saved { second: 7, black: upper },
-    Saved { second: 9, black: lower },
+  film(96, 64, each_for(1, boards)).expect_pages("--settle 1s", [
+    saved(5, lower, gray: words(51, 2, 3)),
+    saved(7, upper),
+    saved(9, lower),
   ])
 }
 
@@ -346,7 +294,8 @@ test "corrections in two places get none" with scenarios {
   half_mended = rest + words(7, 0, 1)
   mended = half_mended + words(55, 5)
   boards = [[], rest + first + second, rest + second, half_mended + second, half_mended, mended]
-  expect_pages("--settle 1s", boards, [Saved { second: 6, black: mended, gray: first + second }])
+  film(96, 64, each_for(1, boards))
+    .expect_pages("--settle 1s", [saved(6, mended, gray: first + second)])
 }
 
 const sums: List<Patch> =
@@ -379,54 +328,40 @@ const flickers: List<List<Int>> = [
 test "strokes that flicker at their edges give one page" with scenarios {
   flickering = flickers.map(pixels => sums + pixels.map(at => dot(at % 96, at / 96)))
   boards = List.filled(2, sums) + flickering
-  expect_pages("--settle 1s", boards, [Saved { second: 6, black: flickering.join([]) }])
+  film(96, 64, each_for(1, boards)).expect_pages("--settle 1s", [saved(6, flickering.join([]))])
 }
 
 test "so do strokes that shake by one pixel" with scenarios {
   shaken = shifted(sums, 1, 0)
   boards = [sums, sums, shaken, shaken, sums, sums]
-  expect_pages("--settle 1s", boards, [Saved { second: 6, black: sums + shaken }])
+  film(96, 64, each_for(1, boards)).expect_pages("--settle 1s", [saved(6, sums + shaken)])
 }
 
 test "a wipe leaves no specks along the ruling" with scenarios {
   (lines, first, second) = (ruled([]), ruled(sums), ruled(digits("4197 0452", 10, 52)))
-  expect_pages(
-    "--settle 1s",
-    [lines, first, first, lines, lines, second, second],
-    [Saved { second: 3, black: first }, Saved { second: 7, black: second }],
-  )
+  shots = each_for(1, [lines, first, first, lines, lines, second, second])
+  film(96, 64, shots).expect_pages("--settle 1s", [saved(3, first), saved(7, second)])
 }
 
 test "a board that's replaced between two frames leaves nothing on the next" with scenarios {
   next =
     digits("741 250 9367", 5, 5) + digits("35 4197 0452", 3, 16) + digits("947 12 70514", 5, 25)
-  expect_pages(
-    "--settle 1s",
-    [sums, sums, next, next],
-    [Saved { second: 2, black: sums }, Saved { second: 4, black: next }],
-  )
+  shots = each_for(1, [sums, sums, next, next])
+  film(96, 64, shots).expect_pages("--settle 1s", [saved(2, sums), saved(4, next)])
 }
 
 test "nor does it if the next board's lines are close together" with scenarios {
   next = [5, 14, 23].flat_map(top => digits("238 569 8023", 5, top))
-  expect_pages(
-    "--settle 1s",
-    [sums, sums, next, next],
-    [Saved { second: 2, black: sums }, Saved { second: 4, black: next }],
-  )
+  shots = each_for(1, [sums, sums, next, next])
+  film(96, 64, shots).expect_pages("--settle 1s", [saved(2, sums), saved(4, next)])
 }
 
 test "a correction is whole in gray where it crossed writing from the last page" with scenarios {
   (older, later) = (digits("7", 20, 44), digits("4", 20, 45))
   rest = sums.filter(mark => mark.top >= 15)
-  expect_pages(
-    "--settle 1s",
-    [sums + older, rest + older, rest + older + later, rest],
-    [
-      Saved { second: 1, black: sums + older },
-      Saved { second: 4, black: rest, gray: older + later },
-    ],
-  )
+  shots = each_for(1, [sums + older, rest + older, rest + older + later, rest])
+  film(96, 64, shots)
+    .expect_pages("--settle 1s", [saved(1, sums + older), saved(4, rest, gray: older + later)])
 }
 
 // Each number is written straight over the one before it, and stays for two frames.
@@ -434,15 +369,11 @@ fn expect_answers(numbers: [(Str, Int, Int)]) {
   answers = numbers.map(((text, left, top)) => digits(text, left, top))
   boards = answers.map(answer => sums + answer)
   rest_of_first = answers[0].filter(mark => not answers[1].has(mark))
-  expect_pages(
-    "--settle 1s",
-    [List<Patch>(), sums] + boards.flat_map(board => List.filled(2, board)),
-    [
-      Saved { second: 6, black: boards[1], gray: rest_of_first },
-      Saved { second: 8, black: boards[2] },
-      Saved { second: 10, black: boards[3] },
-    ],
-  )
+  film(96, 64, each_for(1, [[], sums]) + each_for(2, boards)).expect_pages("--settle 1s", [
+    saved(6, boards[1], gray: rest_of_first),
+    saved(8, boards[2]),
+    saved(10, boards[3]),
+  ])
 }
 
 test "an answer that lies along the one before it gets its page" with scenarios {
@@ -461,91 +392,59 @@ test "so does one whose every pixel touches those that the two share" with scena
   expect_answers([("28", 21, 43), ("39", 18, 45), ("394", 19, 43), ("31", 18, 43)])
 }
 
-// The boards below are 216 by 64 pixels, and have three leaves.
 const two_seams: List<Patch> = [48, 156].map(left => Patch { left, top: 0, width: 12, height: 64 })
+const on_left_leaf: List<Patch> = three_lines(8, 14, 20)
+const on_middle_leaf: List<Patch> = three_lines(84, 14, 44)
+const on_right_leaf: List<Patch> = three_lines(186, 14, 20)
 
-fn three_lines(left: Int, top: Int, width: Int) -> List<Patch> {
-  List.filled_by(3, i => Patch { left, top: top + 12 * i, width, height: 2 })
-}
-
-const on_left: List<Patch> = three_lines(8, 14, 20)
-const in_middle: List<Patch> = three_lines(84, 14, 44)
-const on_right: List<Patch> = three_lines(186, 14, 20)
-
-// `figure` is the brightness of someone who covers the left leaf's writing, and half of its seam.
-fn leaves(frames: Size, writing: [Patch], figure: u8? = none) -> List<u8> {
-  body = Patch { left: 4, top: 8, width: 50, height: 56 }
-  pixels = List.filled_by(216 * 64, i => {
-    (x, y) = (i % 216, i / 216)
-    if figure is some(level) and body.has(x, y) { return level }
-    if two_seams.any(seam => seam.has(x, y)) { return u8(60) }
-    u8(if writing.any(stroke => stroke.has(x, y)) { 48 } else { 122 })
-  })
-
-  List.filled(frames, concat(["P5 216 64 255\n", pixels])).join([])
-}
-
-fn expect_leaves(stretches: [List<u8>], pages: [(Int, List<Patch>)]) {
-  saved = pages.map(((second, writing)) => Saved { second, black: two_seams + writing })
-  expect_pages_from(stretches.join([]), 216, "--settle 1s", saved)
+// The board is 216 by 64 pixels.
+fn on_leaves(writing: [Patch]) -> List<Coat> {
+  inked(writing) + [Coat { level: 60, patches: two_seams }]
 }
 
 test "a side leaf that's wiped gets its page, and isn't on the later ones" with scenarios {
   next = three_lines(84, 20, 44)
-  expect_leaves(
-    [
-      leaves(1, []),
-      leaves(2, on_left),
-      leaves(2, []),
-      leaves(2, in_middle),
-      leaves(1, []),
-      leaves(2, next),
-    ],
-    [(3, on_left), (7, in_middle), (10, next)],
-  )
+  shots: List<Shot> = [
+    (1, on_leaves([])),
+    (2, on_leaves(on_left_leaf)),
+    (2, on_leaves([])),
+    (2, on_leaves(on_middle_leaf)),
+    (1, on_leaves([])),
+    (2, on_leaves(next)),
+  ]
+
+  film(216, 64, shots).expect_pages("--settle 1s", [
+    saved(3, two_seams + on_left_leaf),
+    saved(7, two_seams + on_middle_leaf),
+    saved(10, two_seams + next),
+  ])
 }
 
 test "its page doesn't wait for it to be written on again" with scenarios {
-  next = three_lines(8, 20, 20)
-  expect_leaves(
-    [leaves(1, []), leaves(2, on_left), leaves(4, []), leaves(2, next)],
-    [(3, on_left), (9, next)],
-  )
+  (blank, next) = (on_leaves([]), three_lines(8, 20, 20))
+  film(216, 64, [(1, blank), (2, on_leaves(on_left_leaf)), (4, blank), (2, on_leaves(next))])
+    .expect_pages("--settle 1s", [saved(3, two_seams + on_left_leaf), saved(9, two_seams + next)])
 }
 
 test "it gets its page while the middle leaf's writing stays" with scenarios {
-  (first, second) = (in_middle + on_right, in_middle + on_left)
-  expect_leaves(
-    [leaves(1, in_middle), leaves(2, first), leaves(2, in_middle), leaves(2, second)],
-    [(3, first), (7, second)],
-  )
+  (first, second) = (on_middle_leaf + on_right_leaf, on_middle_leaf + on_left_leaf)
+  staying = on_leaves(on_middle_leaf)
+  film(216, 64, [(1, staying), (2, on_leaves(first)), (2, staying), (2, on_leaves(second))])
+    .expect_pages("--settle 1s", [saved(3, two_seams + first), saved(7, two_seams + second)])
 }
 
 test "and if nothing is written after it" with scenarios {
-  expect_leaves([leaves(2, on_left), leaves(4, [])], [(2, on_left)])
+  film(216, 64, [(2, on_leaves(on_left_leaf)), (4, on_leaves([]))])
+    .expect_pages("--settle 1s", [saved(2, two_seams + on_left_leaf)])
 }
 
+// She covers the left leaf's writing, and half of its seam.
 test "a dark or pale figure in front of a side leaf hasn't wiped it" with scenarios {
-  covered = leaves(3, on_left, each(u8(70), 114))
-  expect_leaves([leaves(1, []), leaves(2, on_left), covered, leaves(2, on_left)], [(8, on_left)])
+  written = on_leaves(on_left_leaf)
+  figure = Coat { level: each(u8(70), 114), patches: [between(4, 8, 54, 64)] }
+  film(216, 64, [(1, on_leaves([])), (2, written), (3, written + [figure]), (2, written)])
+    .expect_pages("--settle 1s", [saved(8, two_seams + on_left_leaf)])
 }
-
-// Patches that are all of one brightness.
-data Coat { level: u8, patches: List<Patch> }
-
-// Takes how many frames each picture lasts for, and its coats from the back to the front.
-fn painted(width: Size, height: Size, pictures: [(Size, List<Coat>)]) -> List<u8> {
-  pictures.flat_map(((frames, coats)) => {
-    pixels = List.filled_by(width * height, i => {
-      front = coats.last_where(coat => coat.patches.any(patch => patch.has(i % width, i / width)))
-      front?.level else 122
-    })
-
-    List.filled(frames, concat(["P5 {width} {height} 255\n", pixels])).join([])
-  })
-}
-
-fn inked(writing: [Patch]) -> List<Coat> { [Coat { level: 48, patches: writing }] }
 
 fn in_pale_shirt(head: Patch, shirt: Patch) -> List<Coat> {
   [Coat { level: 117, patches: [shirt] }, Coat { level: 40, patches: [head] }]
@@ -556,72 +455,60 @@ test "a pale shirt that hides part of a seam gives no page" with scenarios {
   writing = [8, 16, 24].map(top => between(8, top, 28, top + 2))
   written = seam + inked(writing)
   teacher = in_pale_shirt(between(38, 34, 62, 56), between(28, 56, 72, 112))
-  input = painted(200, 112, [(1, seam), (2, written), (3, written + teacher), (2, written)])
-  page = Saved { second: 8, black: seam[0].patches + writing }
-  expect_pages_from(input, 200, "--settle 1s", [page], height: 112)
+  filmed = film(200, 112, [(1, seam), (2, written), (3, written + teacher), (2, written)])
+  filmed.expect_pages("--settle 1s", [saved(8, seam[0].patches + writing)])
 }
 
-// The boards below are 112 by 80 pixels. Something comes after 3 seconds, and stays for at least 24
-// settling times.
+// In the films of these, something comes after 3 seconds, and stays for at least 24 settling times.
 const explained: List<Patch> = [56, 64, 72].map(top => between(18, top, 38, top + 2))
 const further_right: List<Patch> = three_lines(84, 14, 20)
 const explaining: List<Coat> = in_pale_shirt(between(18, 2, 42, 22), between(4, 22, 54, 80))
-
-fn expect_stay(pictures: [(Size, List<Coat>)], pages: [(Int, List<Patch>)]) {
-  saved = pages.map(((second, black)) => Saved { second, black })
-  expect_pages_from(painted(112, 80, pictures), 112, "--settle 1s", saved, height: 80)
-}
 
 test "a teacher in a pale shirt who stays gives no page, with or without a seam" with scenarios {
   seam = List.filled(each(0, 1), between(62, 0, 74, 80))
   blank: List<Coat> = [Coat { level: 60, patches: seam }]
   written = blank + inked(explained)
-  expect_stay(
-    [(1, blank), (2, written), (24, written + explaining), (2, written)],
-    [(29, seam + explained)],
-  )
+  filmed = film(112, 80, [(1, blank), (2, written), (24, written + explaining), (2, written)])
+  filmed.expect_pages("--settle 1s", [saved(29, seam + explained)])
 }
 
 test "what's behind her is on both pages if the other half is wiped" with scenarios {
   (first, second) = (explained + further_right, explained + three_lines(84, 20, 20))
-  expect_stay(
-    [
-      (1, []),
-      (2, inked(first)),
-      (24, inked(first) + explaining),
-      (2, explaining),
-      (2, inked(second) + explaining),
-    ],
-    [(27, first), (31, second)],
-  )
+  shots: List<Shot> = [
+    (1, []),
+    (2, inked(first)),
+    (24, inked(first) + explaining),
+    (2, explaining),
+    (2, inked(second) + explaining),
+  ]
+
+  film(112, 80, shots).expect_pages("--settle 1s", [saved(27, first), saved(31, second)])
 }
 
 test "what has gone from behind her gets its page when she leaves" with scenarios {
-  expect_stay(
-    [(1, []), (2, inked(explained)), (24, explaining), (2, []), (2, inked(further_right))],
-    [(27, explained), (31, further_right)],
-  )
+  shots: List<Shot> = [
+    (1, []),
+    (2, inked(explained)),
+    (24, explaining),
+    (2, []),
+    (2, inked(further_right)),
+  ]
+  film(112, 80, shots).expect_pages("--settle 1s", [saved(27, explained), saved(31, further_right)])
 }
 
 test "writing that's wiped under a new shadow, or below a card, gets its page" with scenarios {
   shadow = Coat { level: 109, patches: [between(0, 0, 64, 80)] }
   card = Coat { level: 40, patches: [between(18, 2, 42, 22)] }
   (thing, level) = each((shadow, u8(43)), (card, u8(48)))
-  expect_stay(
-    [
-      (1, []),
-      (2, inked(explained)),
-      (24, [thing, Coat { level, patches: explained }]),
-      (2, [thing]),
-      (2, inked(further_right) + [thing]),
-    ],
-    [(27, explained), (31, further_right)],
-  )
-}
+  shots: List<Shot> = [
+    (1, []),
+    (2, inked(explained)),
+    (24, [thing, Coat { level, patches: explained }]),
+    (2, [thing]),
+    (2, inked(further_right) + [thing]),
+  ]
 
-// The boards below are 128 by 80 pixels, and the settling time is three frames.
-fn expect_film(pictures: [(Size, List<Coat>)], pages: [Saved]) {
-  expect_pages_from(painted(128, 80, pictures), 128, "", pages, height: 80)
+  film(112, 80, shots).expect_pages("--settle 1s", [saved(27, explained), saved(31, further_right)])
 }
 
 test "a print isn't drawn from a shirt that's as dim as the wall beside it" with scenarios {
@@ -633,20 +520,19 @@ test "a print isn't drawn from a shirt that's as dim as the wall beside it" with
     Coat { level: 30, patches: [between(26, 20, 50, 38)] },
   ]
   print = Coat { level: 24, patches: [48, 58, 68].map(top => between(30, top, 44, top + 2)) }
-  expect_film(
-    [
-      (3, wall),
-      (3, written),
-      (8, from_behind),
-      (4, from_behind + [print]),
-      (3, written),
-      (3, wall + inked(lines)),
-    ],
-    [Saved { second: 24, black: lines }],
-  )
+  shots: List<Shot> = [
+    (3, wall),
+    (3, written),
+    (8, from_behind),
+    (4, from_behind + [print]),
+    (3, written),
+    (3, wall + inked(lines)),
+  ]
+
+  film(128, 80, shots).expect_pages("", [saved(24, lines)])
 }
 
-const on_the_left: List<Patch> = three_lines(12, 16, 30)
+const left_lines: List<Patch> = three_lines(12, 16, 30)
 
 const crossed: List<Patch> =
   [between(20, 10, 22, 46)] + [22, 34, 58].map(top => between(12, top, 52, top + 2))
@@ -656,68 +542,61 @@ fn in_shade(writing: [Patch]) -> List<Coat> {
 }
 
 test "a shaded part that began full gets pages for its later writing" with scenarios {
-  full = on_the_left + [50, 62, 70].map(top => between(12, top, 42, top + 2))
-  expect_film(
-    [
-      (3, in_shade(full)),
-      (4, in_shade([])),
-      (4, in_shade(crossed)),
-      (4, in_shade([])),
-      (4, in_shade(on_the_left)),
-    ],
-    [Saved { second: 11, black: crossed }, Saved { second: 19, black: on_the_left }],
-  )
+  full = left_lines + [50, 62, 70].map(top => between(12, top, 42, top + 2))
+  shots: List<Shot> = [
+    (3, in_shade(full)),
+    (4, in_shade([])),
+    (4, in_shade(crossed)),
+    (4, in_shade([])),
+    (4, in_shade(left_lines)),
+  ]
+
+  film(128, 80, shots).expect_pages("", [saved(11, crossed), saved(19, left_lines)])
 }
 
-const on_the_right: List<Patch> = three_lines(72, 16, 40)
+const right_lines: List<Patch> = three_lines(72, 16, 40)
 
 // These are 11% darker than the board.
 fn traced(wiped: [Patch]) -> List<Coat> { [Coat { level: 108, patches: wiped }] }
 
 test "wipes that leave traces give their pages" with scenarios {
-  (first, both) = (traced(on_the_left), traced(on_the_left + on_the_right))
-  boards = [[], inked(on_the_left), first, first + inked(on_the_right), both, both + inked(crossed)]
-  expect_film(boards.map(coats => (3, coats)), [
-    Saved { second: 6, black: on_the_left },
-    Saved { second: 12, black: on_the_right },
-    Saved { second: 18, black: crossed },
-  ])
+  (first, both) = (traced(left_lines), traced(left_lines + right_lines))
+  boards = [[], inked(left_lines), first, first + inked(right_lines), both, both + inked(crossed)]
+  film(128, 80, boards.map(coats => (3, coats)))
+    .expect_pages("", [saved(6, left_lines), saved(12, right_lines), saved(18, crossed)])
 }
 
 test "what's written on its own trace is new" with scenarios {
-  once: List<(Size, List<Coat>)> = [(3, inked(on_the_left)), (3, traced(on_the_left))]
-  expect_film([(3, inked([]))] + once + once, [6, 12].map(second => Saved {
-    second,
-    black: on_the_left,
-  }))
+  once: List<Shot> = [(3, inked(left_lines)), (3, traced(left_lines))]
+  filmed = film(128, 80, [(3, inked([]))] + once + once)
+  filmed.expect_pages("", [6, 12].map(second => saved(second, left_lines)))
 }
 
 test "a correction that leaves a trace is gray" with scenarios {
-  rest = on_the_left + on_the_right
+  rest = left_lines + right_lines
   slip: List<Patch> = [between(80, 60, 90, 62)]
-  expect_film(
-    [(3, []), (3, inked(rest + slip)), (12, inked(rest) + traced(slip)), (3, traced(rest + slip))],
-    [Saved { second: 18, black: rest, gray: slip }],
-  )
+  shots: List<Shot> = [
+    (3, []),
+    (3, inked(rest + slip)),
+    (12, inked(rest) + traced(slip)),
+    (3, traced(rest + slip)),
+  ]
+  film(128, 80, shots).expect_pages("", [saved(18, rest, gray: slip)])
 }
 
 test "a pale pen that fades a little hasn't been wiped" with scenarios {
-  pale: List<Coat> = [Coat { level: 97, patches: on_the_left }]
-  expect_film(
-    [(3, []), (3, pale), (4, traced(on_the_left)), (3, pale)],
-    [Saved { second: 13, black: on_the_left }],
-  )
+  pale: List<Coat> = [Coat { level: 97, patches: left_lines }]
+  filmed = film(128, 80, [(3, []), (3, pale), (4, traced(left_lines)), (3, pale)])
+  filmed.expect_pages("", [saved(13, left_lines)])
 }
 
 test "nor has writing when the light dims" with scenarios {
   dimmed: List<Coat> = [
     Coat { level: 36, patches: [between(0, 0, 128, 80)] },
-    Coat { level: 14, patches: on_the_left },
+    Coat { level: 14, patches: left_lines },
   ]
-  expect_film(
-    [(3, []), (3, inked(on_the_left)), (4, dimmed), (3, inked(on_the_left))],
-    [Saved { second: 13, black: on_the_left }],
-  )
+  shots: List<Shot> = [(3, []), (3, inked(left_lines)), (4, dimmed), (3, inked(left_lines))]
+  film(128, 80, shots).expect_pages("", [saved(13, left_lines)])
 }
 
 // Blurred strokes on a grainy board, which shakes by a pixel up and to the left every 4 frames.
@@ -763,7 +642,7 @@ fn wall_around(corners: Str) -> List<Patch> {
 }
 
 // Takes each page's second, and its marks as they're filmed.
-fn expect_room(corners: Str, pictures: [(Size, List<Coat>)], pages: [Saved], options: Str = "") {
+fn expect_room(corners: Str, shots: [Shot], pages: [Saved], options: Str = "") {
   perspective = Perspective.of(outline_of(corners))
   on_pages = pages.map(page => Saved {
     ..page,
@@ -771,14 +650,8 @@ fn expect_room(corners: Str, pictures: [(Size, List<Coat>)], pages: [Saved], opt
     gray: straightened_dots(perspective, page.gray),
   })
 
-  input = painted(144, 104, pictures)
-  expect_pages_from(
-    input,
-    u16(perspective.width),
-    "--board {corners} {options}",
-    on_pages,
-    perspective.height,
-  )
+  page_size = (perspective.width, perspective.height)
+  film(144, 104, shots).expect_pages("--board {corners} {options}", on_pages, page_size)
 }
 
 fn straightened_dots(perspective: Perspective, filmed: [Patch]) -> List<Patch> {
@@ -790,7 +663,7 @@ fn straightened_dots(perspective: Perspective, filmed: [Patch]) -> List<Patch> {
 
 test "notices and a time stamp are on no page, and give none" with scenarios {
   notice = rows_of_dashes(4, [40, 50, 60], 1)
-  stretches: List<(Size, Int, List<Patch>)> = [
+  stretches: List<(Int, Int, List<Patch>)> = [
     (3, 3, []),
     (4, 8, first_board),
     (4, 13, first_board),
@@ -799,23 +672,20 @@ test "notices and a time stamp are on no page, and give none" with scenarios {
     (4, 13, second_board),
   ]
 
-  pictures = stretches.map(((frames, top, writing)) => {
+  shots = stretches.map(((frames, top, writing)) => {
     (frames, inked(notice + rows_of_dashes(4, [top], 8) + writing))
   })
 
-  expect_pages_from(painted(144, 104, pictures), 96, "--board 24,24,120,88", [
-    Saved { second: 11, black: shifted(first_board, -24, -24) },
-    Saved { second: 23, black: shifted(second_board, -24, -24) },
-  ])
+  pages = [saved(11, shifted(first_board, -24, -24)), saved(23, shifted(second_board, -24, -24))]
+  film(144, 104, shots).expect_pages("--board 24,24,120,88", pages, page_size: (96, 64))
 }
 
 test "nor does a notice that's taken down beside a slanted board" with scenarios {
   notices = rows_of_dashes(3, List.filled_by(9, i => 20 + 8 * i), 1) + rows_of_dashes(30, [96], 7)
-  boards =
-    [notices + first_board, first_board, [], second_board].map(marks => (Size(4), inked(marks)))
-  expect_room(at_a_slant, [(Size(3), inked(notices))] + boards, [
-    Saved { second: 11, black: first_board },
-    Saved { second: 19, black: second_board },
+  boards = each_for(4, [notices + first_board, first_board, [], second_board])
+  expect_room(at_a_slant, [(3, inked(notices))] + boards, [
+    saved(11, first_board),
+    saved(19, second_board),
   ])
 }
 
@@ -826,30 +696,28 @@ test "a teacher who stands over its outline hasn't erased it" with scenarios {
   expect_room(
     at_a_slant,
     [(3, blank), (4, written), (9, written + [teacher]), (4, written)],
-    [Saved { second: 20, black: first_board }],
+    [saved(20, first_board)],
   )
 }
 
 test "a correction on it stays gray" with scenarios {
-  boards = [[], first_board, first_board[1..]].map(marks => (Size(4), inked(marks)))
-  expect_room(at_a_slant, boards, [
-    Saved { second: 12, black: first_board[1..], gray: first_board[..1] },
-  ])
+  boards = each_for(4, [[], first_board, first_board[1..]])
+  expect_room(at_a_slant, boards, [saved(12, first_board[1..], gray: first_board[..1])])
 }
 
 test "a film that's on its side and mirrored comes out right" with scenarios {
   corners = "34,4,34,100,98,100,98,4"
   wall: List<Coat> = [Coat { level: 80, patches: wall_around(corners) }]
   (first, second) = (rows_of_dashes(12, [16, 28, 40], 4), rows_of_dashes(16, [22, 34, 46], 4))
-  filmed = [first, second].map(
+  turned = [first, second].map(
     marks => wall + inked(marks.map(mark => {
       Patch { left: 34 + mark.top, top: 4 + mark.left, width: mark.height, height: mark.width }
     }))
   )
 
-  input = painted(144, 104, [(3, wall), (4, filmed[0]), (3, wall), (4, filmed[1])])
-  pages = [Saved { second: 7, black: first }, Saved { second: 14, black: second }]
-  expect_pages_from(input, 96, "--board {corners}", pages)
+  filmed = film(144, 104, [(3, wall), (4, turned[0]), (3, wall), (4, turned[1])])
+  pages = [saved(7, first), saved(14, second)]
+  filmed.expect_pages("--board {corners}", pages, page_size: (96, 64))
 }
 
 test "wrong corners are refused, and nothing is made" with scenarios {
@@ -861,7 +729,7 @@ test "wrong corners are refused, and nothing is made" with scenarios {
   )
 
   with_tool(() => {
-    expect run_command("--out pages --board {corners}", input: painted(144, 104, [(1, [])]))
+    expect run_command("--out pages --board {corners}", input: film(144, 104, [(1, [])]).pgm())
       == refused(2, "--board: {message}")
     expect run_command("pages -o other").stderr.contains("no such file or folder")
   })
@@ -878,27 +746,19 @@ fn scribbles(width: Size, height: Size, edit rng: random.Rng) -> List<List<u8>> 
     var pixels = List.filled_by(width * height, _ => u8(190 + rng.below(6)))
     for (stroke, first) in strokes {
       if frame - first is not 0 | 1 { continue }
-      for y in stroke.top..min(stroke.top + stroke.height, height) {
-        pixels.chunk(y, width)[stroke.left..min(stroke.left + stroke.width, width)].fill(60)
-      }
+      stroke.each_pixel(width, height, (_, at) => { pixels[at] = 60 })
     }
 
     pixels
   })
 }
 
-fn pgm_of(width: Size, frames: [List<u8>]) -> List<u8> {
-  frames.flat_map(pixels => concat(["P5 {width} {pixels.size / width} 255\n", pixels]))
-}
-
-fn expect_same_files(options: Str, input: [u8], other_options: Str, other_input: [u8]) {
+fn expect_same_files(options: Str, filmed: Film, other_options: Str, other: Film) {
   with_tool(() => {
-    ran = run_command("-o a --settle 1s {options}".trim(), input: input)
+    ran = run_command("-o a --settle 1s {options}".trim(), input: filmed.pgm())
     expect ran.exit_code == 0
-    expect run_command("-o b --settle 1s {other_options}".trim(), input: other_input) == ran
-    for name in ran.stdout.words().filter(word => word.ends_with(".png")) {
-      expect read_file_bytes("b/{name}") == read_file_bytes("a/{name}")
-    }
+    expect run_command("-o b --settle 1s {other_options}".trim(), input: other.pgm()) == ran
+    expect_same_pages(ran.stdout, "a", "b")
   })
 }
 
@@ -915,7 +775,8 @@ test "films that differ only off the board give the same files" (seed: u32) with
   }))
 
   option = board_option(outline.corners)
-  expect_same_files(option, pgm_of(70, frames), option, pgm_of(70, others))
+  filmed = Film { width: 70, height: 50, frames }
+  expect_same_files(option, filmed, option, Film { ..filmed, frames: others })
 }
 
 type Quarters = Int where 0 <= it < 4
@@ -945,7 +806,8 @@ test "a rectangle gives the files of a film that was cut to it and turned" (
     pixels[row / 2 * 70 + column / 2]
   }))
 
-  expect_same_files(board_option(corners), pgm_of(70, frames), "", pgm_of(width, cut))
+  filmed = Film { width: 70, height: 50, frames }
+  expect_same_files(board_option(corners), filmed, "", Film { width, height, frames: cut })
 }
 
 fn gray_png(width: u16, pixels: [u8]) -> List<u8> {
@@ -959,7 +821,7 @@ test "a preview dims what's off the board, and prints a page's size" with scenar
   pixels = List.filled_by(144 * 104, i => u8(i % 251))
   dimmed =
     List.filled_by(pixels.size, i => pixels[i] / if outline.has(i % 144, i / 144) { 1 } else { 2 })
-  input = concat([pgm_of(144, [pixels]), "junk"])
+  input = concat([Film { width: 144, height: 104, frames: [pixels] }.pgm(), "junk"])
   with_tool(() => {
     expect run_command("--preview look.png --board {at_a_slant}", input: input)
       == CommandResult { stdout: "109x81\n" }
@@ -984,12 +846,12 @@ test "it changes nothing if its file exists or can't be saved, or the frame isn'
   with_tool(() => {
     write_file("taken", "earlier")
     for name in ["taken", "missing/look.png"] {
-      ran = run_command("--preview {name}", input: pgm([4]))
+      ran = run_command("--preview {name}", input: line_film([4]).pgm())
       expect (ran.exit_code, ran.stdout) == (3, "")
     }
 
     expect read_file_bytes("taken") == "earlier".bytes
-    expect run_command("--preview look.png", input: pgm([4])[..99])
+    expect run_command("--preview look.png", input: line_film([4]).pgm()[..99])
       == refused(1, "frame 1: it's cut short")
     expect read_file_bytes("look.png") is none
   })
@@ -998,7 +860,7 @@ test "it changes nothing if its file exists or can't be saved, or the frame isn'
 test "either --out or --preview is needed, and not both" with scenarios {
   options = each("-", "--out pages --preview look.png")
   with_tool(() => {
-    ran = run_command(options, input: pgm([4]))
+    ran = run_command(options, input: line_film([4]).pgm())
     expect ran.exit_code == 2 and ran.stderr.contains("give either --out or --preview")
     expect read_file_bytes("look.png") is none
   })
@@ -1008,98 +870,108 @@ fn full_lines(count: Size) -> List<Patch> {
   List.filled_by(count, line => words(3 + 16 * line)).flatten()
 }
 
-// Takes how many frames each board lasts for.
-fn expect_timed(options: Str, boards: [(Size, List<Patch>)], pages: [(Int, List<Patch>)]) {
-  shown = boards.flat_map(((frames, strokes)) => List.filled(frames, strokes))
-  expect_pages(options, shown, pages.map(((second, black)) => Saved { second, black }))
-}
-
 test "a board that's filled slowly is saved at each time" with scenarios {
-  expect_timed(
-    "--every 10s",
-    [(3, []), (9, full_lines(1)), (10, full_lines(2)), (4, full_lines(3))],
-    [(10, full_lines(1)), (20, full_lines(2)), (26, full_lines(3))],
-  )
+  shots: List<Shot> = [
+    (3, []),
+    (9, inked(full_lines(1))),
+    (10, inked(full_lines(2))),
+    (4, inked(full_lines(3))),
+  ]
+  film(96, 64, shots).expect_pages("--every 10s", [
+    saved(10, full_lines(1)),
+    saved(20, full_lines(2)),
+    saved(26, full_lines(3)),
+  ])
 }
 
 test "a timed page has just what settled in the frames before it" with scenarios {
-  expect_timed(
-    "--every 10s",
-    [(3, []), (4, full_lines(1)), (5, full_lines(2)), (6, full_lines(3)), (5, full_lines(4))],
-    [(10, full_lines(2)), (20, full_lines(3)), (23, full_lines(4))],
-  )
+  shots: List<Shot> = [
+    (3, []),
+    (4, inked(full_lines(1))),
+    (5, inked(full_lines(2))),
+    (6, inked(full_lines(3))),
+    (5, inked(full_lines(4))),
+  ]
+  film(96, 64, shots).expect_pages("--every 10s", [
+    saved(10, full_lines(2)),
+    saved(20, full_lines(3)),
+    saved(23, full_lines(4)),
+  ])
 }
 
 test "a wipe still gives its page, and doesn't move the times" with scenarios {
   last = words(35) + words(51)
-  expect_timed(
-    "--every 12s",
-    [(3, []), (10, full_lines(1)), (4, full_lines(2)), (3, []), (5, words(35)), (4, last)],
-    [(12, full_lines(1)), (17, full_lines(2)), (24, words(35)), (29, last)],
-  )
+  shots: List<Shot> = [
+    (3, []),
+    (10, inked(full_lines(1))),
+    (4, inked(full_lines(2))),
+    (3, []),
+    (5, inked(words(35))),
+    (4, inked(last)),
+  ]
+  film(96, 64, shots).expect_pages("--every 12s", [
+    saved(12, full_lines(1)),
+    saved(17, full_lines(2)),
+    saved(24, words(35)),
+    saved(29, last),
+  ])
 }
 
 test "wiping a timed page's board gives no other, and nor does ending at its time" with scenarios {
-  expect_timed(
-    "--every 10s",
-    [(3, []), (9, words(3)), (3, []), (5, words(35))],
-    [(10, words(3)), (20, words(35))],
-  )
+  filmed = film(96, 64, [(3, []), (9, inked(words(3))), (3, []), (5, inked(words(35)))])
+  filmed.expect_pages("--every 10s", [saved(10, words(3)), saved(20, words(35))])
 }
 
 test "a correction is gray on one timed page" with scenarios {
-  boards: List<(Size, List<Patch>)> = [
+  shots: List<Shot> = [
     (3, []),
-    (4, full_lines(2)),
-    (3, full_lines(2)[1..]),
-    (6, full_lines(3)[1..]),
-    (4, full_lines(4)[1..]),
+    (4, inked(full_lines(2))),
+    (3, inked(full_lines(2)[1..])),
+    (6, inked(full_lines(3)[1..])),
+    (4, inked(full_lines(4)[1..])),
   ]
 
-  expect_pages("--every 15s", boards.flat_map(((frames, marks)) => List.filled(frames, marks)), [
-    Saved { second: 15, black: full_lines(3)[1..], gray: words(3, 0, 1) },
-    Saved { second: 20, black: full_lines(4)[1..] },
+  film(96, 64, shots).expect_pages("--every 15s", [
+    saved(15, full_lines(3)[1..], gray: words(3, 0, 1)),
+    saved(20, full_lines(4)[1..]),
   ])
 }
 
 test "a time between two frames is the later one's" with scenarios {
-  expect_timed(
-    "--every 1m --fps 1/25",
-    [(1, []), (3, full_lines(1)), (2, full_lines(2)), (1, full_lines(3))],
-    [(75, full_lines(1)), (125, full_lines(2)), (175, full_lines(3))],
-  )
+  shots: List<Shot> = [
+    (1, []),
+    (3, inked(full_lines(1))),
+    (2, inked(full_lines(2))),
+    (1, inked(full_lines(3))),
+  ]
+  film(96, 64, shots).expect_pages("--every 1m --fps 1/25", [
+    saved(75, full_lines(1)),
+    saved(125, full_lines(2)),
+    saved(175, full_lines(3)),
+  ])
 }
 
 test "two times that share a frame give one page" with scenarios {
-  expect_timed(
-    "--every 10s --fps 1/25",
-    [(1, full_lines(1)), (2, full_lines(2))],
-    [(25, full_lines(1)), (50, full_lines(2))],
-  )
+  filmed = film(96, 64, [(1, inked(full_lines(1))), (2, inked(full_lines(2)))])
+  filmed.expect_pages("--every 10s --fps 1/25", [
+    saved(25, full_lines(1)),
+    saved(50, full_lines(2)),
+  ])
 }
 
 test "a timed page is straightened" with scenarios {
-  boards: List<(Size, Size)> = [(3, 0), (6, 4), (8, 8), (3, 12)]
-  pictures = boards.map(((frames, dashes)) => (frames, inked(first_board[..dashes])))
-  pages = [
-    Saved { second: 8, black: first_board[..4] },
-    Saved { second: 16, black: first_board[..8] },
-    Saved { second: 20, black: first_board },
-  ]
+  boards: List<(Int, Int)> = [(3, 0), (6, 4), (8, 8), (3, 12)]
+  shots = boards.map(((frames, dashes)) => (frames, inked(first_board[..dashes])))
+  pages = [saved(8, first_board[..4]), saved(16, first_board[..8]), saved(20, first_board)]
 
-  expect_room(at_a_slant, pictures, pages, "--every 8s")
+  expect_room(at_a_slant, shots, pages, "--every 8s")
 }
 
 test "it's saved and listed before any more is read, even after a frame that's passed over"
     with scenarios {
   rate = each(1, 5, 8)
-  input = if each(false, true) {
-    frame = concat(["FRAME\n", board(4), List.filled(256, 9)])
-    concat(["YUV4MPEG2 W32 H16\n", List.filled(4 * rate, frame).flatten()])
-  } else {
-    pgm(List.filled(4 * rate, 4))
-  }
-
+  still = line_film(List.filled(4 * rate, 4))
+  input = if each(false, true) { still.y4m() } else { still.pgm() }
   with_tool(() => {
     tool = start_command("-o a --every 4s --fps {rate}")
     tool.type_bytes(input[..input.size - 1])
@@ -1120,7 +992,10 @@ test "it's saved and listed before any more is read, even after a frame that's p
 test "a wrong time for --every is refused, and nothing is made" with scenarios {
   (time, flaw) = each(("0s", "at most 24h"), ("25h", "at most 24h"), ("5", "a length of time"))
   with_tool(() => {
-    ran = run_command("--out pages --every {time}", input: film([words(3)]))
+    ran = run_command(
+      "--out pages --every {time}",
+      input: film(96, 64, each_for(1, [words(3)])).pgm(),
+    )
     expect (ran.exit_code, ran.stdout) == (2, "")
     expect ran.stderr.contains("--every") and ran.stderr.contains(flaw)
     expect run_command("pages -o other").stderr.contains("no such file or folder")
@@ -1130,23 +1005,18 @@ test "a wrong time for --every is refused, and nothing is made" with scenarios {
 test "--every is in the help, and has no effect on a preview" with scenarios {
   with_tool(() => {
     expect run_command("--help").stdout.contains("--every TIME")
-    expect run_command("--preview look.png --every 1s", input: pgm(two_boards))
+    expect run_command("--preview look.png --every 1s", input: line_film(two_boards).pgm())
       == CommandResult { stdout: "32x16\n" }
-    expect read_file_bytes("look.png") == gray_png(32, board(4))
+    expect read_file_bytes("look.png") == gray_png(32, line_film([4]).frames[0])
   })
-}
-
-// Three lines that are 2 pixels thick and 10 apart.
-fn spaced_lines(left: Int, top: Int, width: Int) -> List<Patch> {
-  [0, 10, 20].map(down => between(left, top + down, left + width, top + down + 2))
 }
 
 test "a wipe in a new shadow or a patch of sun gets its page" with scenarios {
   (usual, level) = each((u8(122), u8(110)), (u8(106), u8(122)))
   blank: List<Coat> = [Coat { level: usual, patches: [between(0, 0, 160, 112)] }]
   patched = blank + [Coat { level, patches: [between(16, 24, 96, 88)] }]
-  (first, second) = (spaced_lines(44, 46, 24), spaced_lines(116, 20, 30))
-  input = painted(160, 112, [
+  (first, second) = (three_lines(44, 46, 24, spacing: 10), three_lines(116, 20, 30, spacing: 10))
+  filmed = film(160, 112, [
     (1, blank),
     (22, patched),
     (2, patched + inked(first)),
@@ -1154,8 +1024,8 @@ test "a wipe in a new shadow or a patch of sun gets its page" with scenarios {
     (2, patched + inked(second)),
   ])
 
-  pages = [Saved { second: 25, black: first }, Saved { second: 29, black: second }]
-  expect_pages_from(input, 160, "--settle 1s", pages, height: 112)
+  pages = [saved(25, first), saved(29, second)]
+  filmed.expect_pages("--settle 1s", pages)
 }
 
 fn in_stripes(bob: Int) -> List<Coat> {
@@ -1169,33 +1039,33 @@ fn in_stripes(bob: Int) -> List<Coat> {
 // The stripes are drawn too.
 test "a pale striped shirt doesn't erase what it covers" with scenarios {
   lines: List<Patch> = [68, 80, 92].map(top => between(60, top, 116, top + 3))
-  bobbing = [0, 1, 0, 1].map(bob => (Size(2), in_stripes(bob)))
-  input = painted(176, 144, [(Size(1), inked([])), (Size(3), inked(lines))] + bobbing)
+  bobbing = [0, 1, 0, 1].map(bob => (2, in_stripes(bob)))
+  filmed = film(176, 144, [(1, inked([])), (3, inked(lines))] + bobbing)
   stripes = [65, 85, 105, 125].map(top => between(46, top + 1, 130, top + 5))
-  expect_pages_from(input, 176, "", [Saved { second: 12, black: lines + stripes }], height: 144)
+  filmed.expect_pages("", [saved(12, lines + stripes)])
 }
 
 test "hatching is on its page, and not on the next" with scenarios {
   hatching = List.filled_by(12, i => between(16 + 8 * i, 16, 19 + 8 * i, 96))
-  later = spaced_lines(40, 40, 30)
-  input = painted(128, 112, [(1, []), (3, inked(hatching)), (2, []), (2, inked(later))])
-  pages = [Saved { second: 4, black: hatching }, Saved { second: 8, black: later }]
-  expect_pages_from(input, 128, "--settle 1s", pages, height: 112)
+  later = three_lines(40, 40, 30, spacing: 10)
+  filmed = film(128, 112, [(1, []), (3, inked(hatching)), (2, []), (2, inked(later))])
+  pages = [saved(4, hatching), saved(8, later)]
+  filmed.expect_pages("--settle 1s", pages)
 }
 
 test "an eraser that's left on the board doesn't join two boards" with scenarios {
-  (first, second) = (spaced_lines(16, 50, 30), spaced_lines(88, 20, 30))
+  (first, second) = (three_lines(16, 50, 30, spacing: 10), three_lines(88, 20, 30, spacing: 10))
   eraser: List<Coat> = [Coat { level: 40, patches: [between(16, 8, 56, 24)] }]
-  input = painted(128, 96, [(1, []), (2, inked(first)), (2, eraser), (2, eraser + inked(second))])
-  pages = [Saved { second: 3, black: first }, Saved { second: 7, black: second }]
-  expect_pages_from(input, 128, "--settle 1s", pages, height: 96)
+  filmed = film(128, 96, [(1, []), (2, inked(first)), (2, eraser), (2, eraser + inked(second))])
+  pages = [saved(3, first), saved(7, second)]
+  filmed.expect_pages("--settle 1s", pages)
 }
 
 test "but a head above a shirt with no outline still covers" with scenarios {
-  lines = spaced_lines(24, 50, 20)
+  lines = three_lines(24, 50, 20, spacing: 10)
   head: List<Coat> = [Coat { level: 40, patches: [between(22, 2, 46, 24)] }]
-  input = painted(128, 96, [(1, []), (2, inked(lines)), (4, head), (2, inked(lines))])
-  expect_pages_from(input, 128, "--settle 1s", [Saved { second: 9, black: lines }], height: 96)
+  filmed = film(128, 96, [(1, []), (2, inked(lines)), (4, head), (2, inked(lines))])
+  filmed.expect_pages("--settle 1s", [saved(9, lines)])
 }
 
 test "a thin stroke that keeps shaking is on its page, a pixel thicker" with scenarios {
@@ -1205,10 +1075,8 @@ test "a thin stroke that keeps shaking is on its page, a pixel thicker" with sce
     + List.filled_by(8, i => shifted(bars, 0, i % 2))
     + List.filled(4, List<Patch>())
     + List.filled(4, later)
-  expect_pages("", boards, [
-    Saved { second: 11, black: bars + shifted(bars, 0, 1) },
-    Saved { second: 19, black: later },
-  ])
+  film(96, 64, each_for(1, boards))
+    .expect_pages("", [saved(11, bars + shifted(bars, 0, 1)), saved(19, later)])
 }
 
 // The ruling is 12% darker than the board, the axes 20%, and the noise has a deviation of 2%.
@@ -1221,18 +1089,16 @@ test "pale axes along faint ruling get a timed page, in grainy film" with scenar
     Coat { level: 48, patches: [20, 26].map(top => between(40, top, 100, top + 2)) },
   ]
 
-  header = "P5 128 96 255\n".size
   var rng = random.new(1)
-  var input = painted(128, 96, [(12, ruled), (8, ruled + [Coat { level: 91, patches: axes }])])
-  for at, edit byte in input {
-    is_pixel = at % (header + 128 * 96) >= header
-    if is_pixel {
-      byte = u8(Int(byte) + List.filled_by(8, _ => rng.below(3) - 1).sum())
+  var filmed = film(128, 96, [(12, ruled), (8, ruled + [Coat { level: 91, patches: axes }])])
+  for edit pixels in filmed.frames {
+    for edit pixel in pixels {
+      pixel = u8(Int(pixel) + List.filled_by(8, _ => rng.below(3) - 1).sum())
     }
   }
 
   with_tool(() => {
-    expect run_command("--out pages --every 10s", input: input) == CommandResult {
+    expect run_command("--out pages --every 10s", input: filmed.pgm()) == CommandResult {
       stdout: "00:00:10 page-001-00.00.10.png\n00:00:20 page-002-00.00.20.png\n",
     }
   })

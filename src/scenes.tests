@@ -19,6 +19,13 @@ pub fn Patch.has(self, x: Int, y: Int) -> Bool {
   @left <= x < @left + @width and @top <= y < @top + @height
 }
 
+// Passes the column and the position of each of its pixels that's in a frame of that size.
+pub fn Patch.each_pixel(self, across: Size, down: Size, visit: fn(Int, Int)) {
+  for y in max(@top, 0)..min(@top + @height, down) {
+    for x in max(@left, 0)..min(@left + @width, across) { visit(x, y * across + x) }
+  }
+}
+
 pub fn between(left: Int, top: Int, right: Int, bottom: Int) -> Patch {
   Patch { left, top, width: right - left, height: bottom - top }
 }
@@ -182,11 +189,7 @@ pub fn Scene.pixels(self) -> List<u8> {
 }
 
 fn paint(edit percents: [Int], patch: Patch, percent_at: fn(Int) -> Int) {
-  for y in max(patch.top, 0)..min(patch.top + patch.height, height) {
-    for x in max(patch.left, 0)..min(patch.left + patch.width, width) {
-      percents[y * width + x] = percent_at(x)
-    }
-  }
+  patch.each_pixel(width, height, (x, at) => { percents[at] = percent_at(x) })
 }
 
 pub fn separate(pixels: [u8], across: Size, down: Size, widest: Pen) -> Layers {

@@ -1,0 +1,112 @@
+// Makes films for the tests that run the real main, and checks the pages that it saves.
+import server/scenarios { CommandResult, read_file_bytes, run_command }
+import ../caption { with_caption }
+import ../main { with_tool }
+import ../png
+import ../scenes { Patch, between, bitmap_of }
+
+// Patches that are all of one brightness. The bare board's is 122.
+pub data Coat { level: u8, patches: List<Patch> }
+
+pub fn inked(writing: [Patch]) -> List<Coat> { [Coat { level: 48, patches: writing }] }
+
+// How many frames a picture lasts for, and its coats from the back to the front.
+pub type Shot = (Int, List<Coat>)
+
+// Each board has only its writing, and lasts for that many frames.
+pub fn each_for(frames: Int, boards: [List<Patch>]) -> List<Shot> {
+  boards.map(writing => (frames, inked(writing)))
+}
+
+// Each frame has a byte of brightness for each pixel.
+pub data Film { width: Size, height: Size, frames: List<List<u8>> }
+
+pub fn film(width: Size, height: Size, shots: [Shot]) -> Film {
+  frames = shots.flat_map(((count, coats)) => {
+    var pixels = List.filled(width * height, u8(122))
+    for coat in coats {
+      for patch in coat.patches {
+        patch.each_pixel(width, height, (_, at) => { pixels[at] = coat.level })
+      }
+    }
+
+    List.filled(count, pixels)
+  })
+
+  Film { width, height, frames }
+}
+
+pub fn Film.pgm(self) -> List<u8> {
+  @frames.flat_map(pixels => concat(["P5\n{@width} {@height}\n255\n", pixels]))
+}
+
+// `tags` end the header, and each frame is followed by `color_size` bytes of color, or
+// else by those of 4:2:0.
+pub fn Film.y4m(self, tags: Str = "", color_size: Size? = none, frame_tags: Str = "") -> List<u8> {
+  colors = List.filled(color_size else (@width * @height / 2), u8(9))
+  frames = @frames.flat_map(pixels => concat(["FRAME{frame_tags}\n", pixels, colors]))
+  concat(["YUV4MPEG2 W{@width} H{@height}{tags}\n", frames])
+}
+
+// A page's time, and its marks.
+pub data Saved { second: Int, black: List<Patch>, gray: List<Patch> }
+
+pub fn saved(second: Int, black: [Patch], gray: [Patch] = []) -> Saved {
+  Saved { second, black, gray }
+}
+
+// Runs the command, which has to list just those pages, and save exactly their files. They're the
+// size of the film unless another is given.
+pub fn Film.expect_pages(self, options: Str, pages: [Saved], page_size: (Size, Size)? = none) {
+  (width, height) = page_size else (@width, @height)
+  input = @pgm()
+  with_tool(() => {
+    ran = run_command("--out pages {options}".trim(), input: input)
+    times = pages.map(page => "00:0{page.second / 60}:{(page.second % 60).zero_pad(2)}")
+    names = List.filled_by(pages.size, i => "page-00{i + 1}-{times[i].replace(":", ".")}.png")
+    listing = List.filled_by(pages.size, i => "{times[i]} {names[i]}\n").join("")
+    expect ran == CommandResult { stdout: listing }
+    for i, page in pages {
+      black = with_caption(bitmap_of(page.black, width, height), times[i])
+      gray = with_caption(bitmap_of(page.gray, width, height), "")
+      expect read_file_bytes("pages/{names[i]}") == png.encode(u16(width), black, gray)
+    }
+  })
+}
+
+// Each page that's in the listing is the same in the two folders.
+pub fn expect_same_pages(listing: Str, folder: Str, other: Str) {
+  for name in listing.words().filter(word => word.ends_with(".png")) {
+    expect read_file_bytes("{other}/{name}") == read_file_bytes("{folder}/{name}")
+  }
+}
+
+pub fn refused(exit_code: Int, message: Str, stdout: Str = "") -> CommandResult {
+  CommandResult { exit_code, stdout, stderr: "board-notes: {message}\n" }
+}
+
+// A film of 32 by 16 pixels. Each frame has a line at one of the `rows`, if that's on the board.
+pub fn line_film(rows: [Int]) -> Film {
+  board = Coat { level: 200, patches: [between(0, 0, 32, 16)] }
+  film(
+    32,
+    16,
+    rows.map(row => (1, [board, Coat { level: 50, patches: [between(4, row, 28, row + 1)] }])),
+  )
+}
+
+// A line stays for three frames, and is then replaced by another.
+pub const two_boards: List<Int> = [4, 4, 4, 11, 11, 11]
+pub const two_pages = "00:00:03 page-001-00.00.03.png\n00:00:06 page-002-00.00.06.png\n"
+pub const one_page = "00:00:01 page-001-00.00.01.png\n"
+
+// A board of 96 by 64 pixels has room for six words in a line. Each has 20 pixels, where a letter's
+// worth is 8.
+pub fn words(top: Int, first: Int = 0, end: Int = 6) -> List<Patch> {
+  List.filled_by(end - first, i => Patch { left: 3 + 16 * (first + i), top, width: 10, height: 2 })
+}
+
+// They're 2 pixels thick.
+pub fn three_lines(left: Int, top: Int, width: Int, spacing: Int = 12) -> List<Patch> {
+  List.filled_by(3, i => Patch { left, top: top + spacing * i, width, height: 2 })
+}

@@ -56,7 +56,7 @@ fn compare_within(outline: Outline, settings: Settings, frames: [List<u8>]) {
   expect_same_page(fast.finish(frames.size), plain.finish())
 }
 
-test "they agree on a lesson with a correction and a wipe" {
+test "the plain version agrees on a lesson with a correction and a wipe" {
   set_time_limit(120s)
   (lines, clothes) = (each(Ruling.plain, Ruling.squared).lines(), each(Clothes.all))
   frames = List.filled_by(30, i => {
@@ -159,7 +159,7 @@ type SeamCount = Int where 0 <= it <= 3
 
 type Pause = Int where 1 <= it < 12
 
-test "they agree if a film stops for long enough for its shapes to become fixtures" (
+test "the plain version agrees if a film stops until its shapes become fixtures" (
   pause: Pause,
   seams: SeamCount,
   seed: u32,
@@ -173,7 +173,7 @@ test "they agree if a film stops for long enough for its shapes to become fixtur
   compare(width, height, settings, film[..pause] + List.filled(22, film[pause]) + film[pause..])
 }
 
-test "they agree on any film, of any size and with any settings" (
+test "the plain version agrees on any film, of any size and with any settings" (
   shape: FrameShape,
   seams: SeamCount,
   seed: u32,
@@ -192,7 +192,11 @@ test "they agree on any film, of any size and with any settings" (
   compare(width, height, settings, any_film(width, height, seams, edit rng))
 }
 
-test "they agree on a board at any slant" (pause: Pause, seams: SeamCount, seed: u32) {
+test "the plain version agrees on a board at any slant" (
+  pause: Pause,
+  seams: SeamCount,
+  seed: u32,
+) {
   set_time_limit(120s)
   var rng = random.new(seed)
 
@@ -211,7 +215,7 @@ test "they agree on a board at any slant" (pause: Pause, seams: SeamCount, seed:
   compare_within(outline, settings, film[..pause] + List.filled(22, film[pause]) + film[pause..])
 }
 
-test "they agree on timed pages" (seams: SeamCount, seed: u32) {
+test "the plain version agrees on timed pages" (seams: SeamCount, seed: u32) {
   set_time_limit(120s)
   var rng = random.new(seed)
   (width, height) = (60 + rng.below(100), 40 + rng.below(60))

@@ -47,7 +47,7 @@ test "any hatching is whole on its own board's page, however it's drawn" (
   expect pages.all(kept => kept.corrected.is_empty())
 }
 
-test "but stripes that run up to a head or off the board are clothes, and so are closer ones" {
+test "stripes that run up to a head or off the board are clothes, and so are closer ones" {
   (thickness, bottom, has_head) = each((4, 80, true), (4, 96, false), (5, 80, false))
   stripes = List.filled_by(8, i => between(88 + 8 * i, 24, 88 + 8 * i + thickness, bottom))
   head = List.filled(Int(has_head), between(104, 2, 132, 24))

@@ -120,7 +120,7 @@ fn standing(left: Int, top: Int, clothes: Clothes) -> Teacher {
 // A side leaf.
 type Upright = Plan where it.cut is :left | :right
 
-test "so it does if it's seen over the head of a teacher who moves about" (
+test "a leaf's wipe gives its page at once if it's seen over the head of a teacher who moves about" (
   plan: Upright,
   places: Places,
   clothes: Shirt,
@@ -189,22 +189,22 @@ test "a teacher who covers a leaf hasn't wiped it, whatever the exposure does" (
   expect_only_covered(plan, overlap, top, clothes, exposure, is_rest_written)
 }
 
-test "nor has she if her shirt and a pale seam make a third of the frame together" {
+test "a covered leaf isn't wiped if the shirt and a pale seam make a third of the frame together" {
   plan = Plan { cut: :right, offset: 4, thickness: 20, finish: :pale, is_dim: false }
   expect_only_covered(plan, 0, 0, :pale, 70, false)
 }
 
-test "nor if she leaves just enough of a seam in view for it to look like a stroke" {
+test "a covered leaf isn't wiped if just enough of its seam shows to look like a stroke" {
   plan = Plan { cut: :right, offset: 0, thickness: 15, finish: :black, is_dim: false }
   expect_only_covered(plan, 6, 0, :pale, 70, false)
 }
 
-test "nor if her outline is a little way past a thin seam" {
+test "a covered leaf isn't wiped if the teacher's outline is a little way past a thin seam" {
   plan = Plan { cut: :right, offset: 2, thickness: 2, finish: :bright, is_dim: false }
   expect_only_covered(plan, 12, 0, :white, 70, true)
 }
 
-test "nor has she wiped the part of a drawn seam that she hides" {
+test "a teacher hasn't wiped the part of a drawn seam that she hides" {
   plan = Plan { cut: :right, offset: 0, thickness: 11, finish: :gray, is_dim: false }
   board = plan.board()
   clear = board.with_writing(filling(board.rest))
@@ -242,7 +242,7 @@ test "a teacher of whom only the head shows erases nothing, wherever she stands 
   board.expect_pages(shown, [(shown.size, clear.strokes)])
 }
 
-test "nor does she erase the writing beside a seam that her head touches or overlaps" {
+test "a teacher doesn't erase the writing beside a seam that her head touches or overlaps" {
   set_time_limit(120s)
   plan = Plan { cut: :left, offset: 6, thickness: each(12, 16), finish: :gray, is_dim: false }
   (board, left) = (plan.board(), each(14, 34, 42, 50, 66))
@@ -280,7 +280,7 @@ fn expect_seam_only_hidden(plan: Plan, depths: Depths, sleeve: Blending) {
   board.expect_pages(shown, [(shown.size, clear.strokes)])
 }
 
-test "nor does a sleeve with no outline, however much of a seam's width it hides" (
+test "a sleeve with no outline erases nothing, however much of a seam's width it hides" (
   plan: Bold,
   depths: Depths,
   sleeve: Blending,
@@ -289,12 +289,12 @@ test "nor does a sleeve with no outline, however much of a seam's width it hides
   expect_seam_only_hidden(plan, depths, sleeve)
 }
 
-test "nor if what it leaves of the seam has an edge that comes and goes" {
+test "a sleeve erases nothing if what it leaves of a seam has an edge that comes and goes" {
   plan = Plan { cut: :top, offset: 6, thickness: 19, finish: :black, is_dim: false }
   expect_seam_only_hidden(plan, [2, 10, 13], 98)
 }
 
-test "the board under a leaning seam isn't a gap in it because she stood there at the start" {
+test "the board under a leaning seam isn't a gap in it because the teacher stood there at first" {
   seam = List.filled_by(height / 3, i => between(90 - i, 3 * i, 110 - i, 3 * i + 3))
   fittings = seam.map(patch => Fitting { patch, percent: 15 })
   teacher = Teacher { body: between(72, 48, 112, height), clothes: :black }
@@ -313,7 +313,7 @@ test "a narrow teacher who stands beside a seam doesn't become part of it" {
 }
 
 // Her shirt is just as bright as the board, and its right side is lost in the seam.
-test "nor has she if all that shows of her is an outline on the other side" {
+test "a teacher beside a seam has wiped nothing if all that shows is her outline on the other side" {
   set_time_limit(120s)
   board = Plan { cut: :right, offset: 0, thickness: 20, finish: :black, is_dim: false }.board()
   writing = filling(between(72, 0, 124, height))
@@ -392,7 +392,7 @@ test "ten letters' worth gets its page on a part that's only a 20th of the frame
   board.expect_pages(shown, [(6, in_corner), (12, second)])
 }
 
-test "but a part that's well under a 20th still counts as covered" {
+test "a part that's well under a 20th of the frame counts as covered" {
   board = corner(22, 20, :black)
   writing = filling(board.rest)
   board.expect_pages(lasting(5, board.with_writing(writing + [between(1, 2, 9, 4)])), [
@@ -433,12 +433,12 @@ test "a seam counts even if the teacher hid it at the start" (
   expect_found_later(plan, at_start, clothes)
 }
 
-test "and its edge isn't taken for a head because her shirt passed for the board there" {
+test "a seam's edge isn't taken for a head because a shirt passed for the board there" {
   plan = Plan { cut: :left, offset: 1, thickness: 18, finish: :black, is_dim: false }
   expect_found_later(plan, (21, 30), :white)
 }
 
-test "a leaf that she hid at the start isn't part of the seams on its two sides" {
+test "a leaf that the teacher hid at the start isn't part of the seams on its two sides" {
   seam = [40, 124].map(left => between(left, 0, left + 16, height))
   fittings = seam.map(patch => Fitting { patch, percent: 50 })
   board = Board {

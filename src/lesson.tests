@@ -31,7 +31,7 @@ test "a pale shirt whose outline runs beside a ruled line hasn't erased the ruli
   expect pages_of(shown) == [page_showing(9, ruled.strokes)]
 }
 
-test "but the soft edge of a shadow that stays doesn't keep what's wiped from it" {
+test "the soft edge of a shadow that stays doesn't keep what's wiped from it" {
   lines = Ruling.lined.lines()
   (first, second) = (lines + dashes(40), lines + dashes(40, drop: 4))
   shown = lasting(66, Scene { strokes: first, has_shadow: true })
@@ -46,7 +46,7 @@ test "a striped shirt hasn't erased the line behind its last pale stripe" {
   expect pages_of(shown, substantial: 1) == [page_showing(shown.size, ruled.strokes)]
 }
 
-test "but what's wiped beside stripes that stay for 20 settling times is seen to go" {
+test "what's wiped beside stripes that stay for 20 settling times is seen to go" {
   set_time_limit(120s)
   (line, poster) = (Patch { left: 52, top: 30, width: 2, height: 30 }, teacher_at(64, :sailor))
   shown = lasting(3, Scene { strokes: dashes(1) + [line] })
@@ -229,7 +229,7 @@ test "ruling isn't new because the teacher hid it from close to the camera" {
   expect pages_of(shown) == [page_showing(9, first), page_showing(15, second)]
 }
 
-test "nor because she hid it in a shirt that's nearly as bright as the board" {
+test "ruling isn't new because the teacher hid it in a shirt that's nearly as bright as the board" {
   (ruling, teacher) =
     each((Ruling.boldly_squared, standing(14, 7, :white)), (Ruling.squared, standing(50, 3, :pale)))
 
@@ -240,7 +240,7 @@ test "nor because she hid it in a shirt that's nearly as bright as the board" {
   expect pages_of(shown, substantial: 30) == [page_showing(9, first), page_showing(15, second)]
 }
 
-test "but writing is still new after the lights have been dimmed" {
+test "writing is still new after the lights have been dimmed" {
   rest = dashes(40)[4..]
   shown = lasting(3, Scene {})
     + [100, 50, 100].flat_map(exposure => lasting(3, Scene { strokes: dashes(40), exposure }))
@@ -483,7 +483,7 @@ test "with timed pages, what has settled is on a page by the next time, and page
   }
 }
 
-test "an unchanging board still gives one page, at the first time after it has settled" (
+test "an unchanging board gives one timed page, at the first time after it has settled" (
   ruling: Ruling,
   left: Left,
   top: Top,
@@ -530,7 +530,7 @@ test "a wipe that began before a timed page gets no other, even if writing settl
   expect pages_of(shown, interval: 6s) == [page(6, [0]), page(10, [4])]
 }
 
-test "a flicker or a shake gives no other page either, even during a wipe" (
+test "a flicker or a shake gives no second timed page, even during a wipe" (
   wobble: Wobble,
   is_squared: Bool,
   is_wiped: Bool,

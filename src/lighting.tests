@@ -89,7 +89,7 @@ test "once a shade's first writing has gone, it gives the pages of one that bega
   expect pages == expected or pages == [page(4, lines[..before])] + expected
 }
 
-test "so it does if a pale sleeve has reached in to wipe it" {
+test "a shade counts as one that began blank if a pale sleeve has reached in to wipe it" {
   shade = Shade { percent: 70, edge: 88, border: :sharp }
   sleeve = Fitting { patch: between(16, 16, 88, 40), percent: 100 }
   shown = lasting(4, shade.with_writing(second))
@@ -126,7 +126,7 @@ type Sway = Int where -9 <= it <= 9
 type Wait = Int where 1 <= it <= 66
 type Sways = List<(Sway, Wait)> where it.size <= 3
 
-test "but what's printed on a shirt that's as dim is on none, however long she stays" (
+test "the print on a shirt that's as dim as a shade is on no page, however long she stays" (
   is_there_first: Bool,
   hides_writing: Bool,
   sways: Sways,
@@ -142,7 +142,7 @@ test "but what's printed on a shirt that's as dim is on none, however long she s
   expect pages_of(shown) == [page(shown.size, clear.strokes)]
 }
 
-test "nor is a print that she shows by turning around" {
+test "a print that the teacher shows by turning around is on no page" {
   set_time_limit(120s)
   clear = Scene { strokes: shifted(first, 120, 0) }
   front = printed_shirt(24, top: 24)
@@ -222,7 +222,7 @@ test "a wall's marks aren't new once a shirt that's as dim has hidden them" (
   expect pages_of(shown) == [page(shown.size, clear.strokes)]
 }
 
-test "but the shadow beside her isn't a dim thing, and a wipe there is seen at once" {
+test "the shadow beside the teacher isn't a dim thing, and a wipe there is seen at once" {
   // It's 20% at its deepest, on a side of the board that's dim already.
   side =
     List.filled_by(20, i => Fitting { patch: between(0, 0, 180 - 4 * i, height), percent: 99 - i })
@@ -238,7 +238,7 @@ test "but the shadow beside her isn't a dim thing, and a wipe there is seen at o
   expect pages_of(shown) == [page(3, writing)]
 }
 
-test "nor is a shade that a pale shirt has reached into, so writing there doesn't wait" (
+test "a shade that a pale shirt has reached into isn't a dim thing, so its writing doesn't wait" (
   percent: Dimness,
   shirt: Blending,
   stay: Gap,

@@ -234,7 +234,7 @@ test "a squared board is saved before it's wiped" with scenarios {
   film(96, 64, shots).expect_pages("", [saved(8, first), saved(16, second)])
 }
 
-test "so is one short line in a dark frame" with scenarios {
+test "one short line in a dark frame is saved before it's wiped" with scenarios {
   frame: List<Patch> = [
     Patch { left: 1, top: 1, width: 94, height: 3 },
     Patch { left: 1, top: 60, width: 94, height: 3 },
@@ -254,14 +254,14 @@ test "a word that's mended on a squared board is a correction" with scenarios {
   film(96, 64, each_for(1, boards)).expect_pages("--settle 1s", [saved(4, mended, gray: slip)])
 }
 
-test "so is less than ten letters' worth, on a board that was filled beforehand" with scenarios {
+test "under ten letters' worth is a correction, on a board filled beforehand" with scenarios {
   rest = words(3, 3) + words(19) + words(35) + words(51)
   (slip, mended) = (words(3, 0, 3), rest + words(7, 0, 3))
   boards = [rest + slip, rest, mended]
   film(96, 64, each_for(1, boards)).expect_pages("--settle 1s", [saved(3, mended, gray: slip)])
 }
 
-test "but ten letters' worth of it costs a page" with scenarios {
+test "ten letters' worth costs a page, on a board filled beforehand" with scenarios {
   rest = ruled(words(19, 4) + words(35))
   (first, second) = (rest + words(19, 0, 4), rest + words(23, 0, 4))
   pages = [saved(1, first), saved(3, second)]
@@ -288,7 +288,7 @@ test "answers that follow each other in one place get pages" with scenarios {
   ])
 }
 
-test "corrections in two places get none" with scenarios {
+test "corrections in two places get no page" with scenarios {
   rest = words(3, 1) + words(19) + words(35) + words(51, 0, 5)
   (first, second) = (words(3, 0, 1), words(51, 5))
   half_mended = rest + words(7, 0, 1)
@@ -331,7 +331,7 @@ test "strokes that flicker at their edges give one page" with scenarios {
   film(96, 64, each_for(1, boards)).expect_pages("--settle 1s", [saved(6, flickering.join([]))])
 }
 
-test "so do strokes that shake by one pixel" with scenarios {
+test "strokes that shake by one pixel give one page" with scenarios {
   shaken = shifted(sums, 1, 0)
   boards = [sums, sums, shaken, shaken, sums, sums]
   film(96, 64, each_for(1, boards)).expect_pages("--settle 1s", [saved(6, sums + shaken)])
@@ -350,7 +350,7 @@ test "a board that's replaced between two frames leaves nothing on the next" wit
   film(96, 64, shots).expect_pages("--settle 1s", [saved(2, sums), saved(4, next)])
 }
 
-test "nor does it if the next board's lines are close together" with scenarios {
+test "a replaced board leaves nothing on the next, even under close lines" with scenarios {
   next = [5, 14, 23].flat_map(top => digits("238 569 8023", 5, top))
   shots = each_for(1, [sums, sums, next, next])
   film(96, 64, shots).expect_pages("--settle 1s", [saved(2, sums), saved(4, next)])
@@ -380,15 +380,15 @@ test "an answer that lies along the one before it gets its page" with scenarios 
   expect_answers([("641", 21, 42), ("320", 19, 46), ("604", 21, 46), ("987", 19, 42)])
 }
 
-test "so does the last" with scenarios {
+test "the last of four answers that lie on each other gets its page" with scenarios {
   expect_answers([("157", 22, 44), ("988", 18, 46), ("592", 18, 42), ("47", 20, 42)])
 }
 
-test "so does the second" with scenarios {
+test "the second of four answers that lie on each other gets its page" with scenarios {
   expect_answers([("239", 18, 45), ("33", 19, 44), ("741", 18, 46), ("20", 21, 45)])
 }
 
-test "so does one whose every pixel touches those that the two share" with scenarios {
+test "an answer gets its page even if it's all beside what it shares with the last" with scenarios {
   expect_answers([("28", 21, 43), ("39", 18, 45), ("394", 19, 43), ("31", 18, 43)])
 }
 
@@ -420,20 +420,20 @@ test "a side leaf that's wiped gets its page, and isn't on the later ones" with 
   ])
 }
 
-test "its page doesn't wait for it to be written on again" with scenarios {
+test "a wiped leaf's page doesn't wait for it to be written on again" with scenarios {
   (blank, next) = (on_leaves([]), three_lines(8, 20, 20))
   film(216, 64, [(1, blank), (2, on_leaves(on_left_leaf)), (4, blank), (2, on_leaves(next))])
     .expect_pages("--settle 1s", [saved(3, two_seams + on_left_leaf), saved(9, two_seams + next)])
 }
 
-test "it gets its page while the middle leaf's writing stays" with scenarios {
+test "a wiped side leaf gets its page while the middle leaf's writing stays" with scenarios {
   (first, second) = (on_middle_leaf + on_right_leaf, on_middle_leaf + on_left_leaf)
   staying = on_leaves(on_middle_leaf)
   film(216, 64, [(1, staying), (2, on_leaves(first)), (2, staying), (2, on_leaves(second))])
     .expect_pages("--settle 1s", [saved(3, two_seams + first), saved(7, two_seams + second)])
 }
 
-test "and if nothing is written after it" with scenarios {
+test "a wiped leaf gets its page if nothing is written afterward" with scenarios {
   film(216, 64, [(2, on_leaves(on_left_leaf)), (4, on_leaves([]))])
     .expect_pages("--settle 1s", [saved(2, two_seams + on_left_leaf)])
 }
@@ -472,7 +472,7 @@ test "a teacher in a pale shirt who stays gives no page, with or without a seam"
   filmed.expect_pages("--settle 1s", [saved(29, seam + explained)])
 }
 
-test "what's behind her is on both pages if the other half is wiped" with scenarios {
+test "what's behind the teacher is on both pages if the other half is wiped" with scenarios {
   (first, second) = (explained + further_right, explained + three_lines(84, 20, 20))
   shots: List<Shot> = [
     (1, []),
@@ -485,7 +485,7 @@ test "what's behind her is on both pages if the other half is wiped" with scenar
   film(112, 80, shots).expect_pages("--settle 1s", [saved(27, first), saved(31, second)])
 }
 
-test "what has gone from behind her gets its page when she leaves" with scenarios {
+test "what has gone from behind the teacher gets its page when she leaves" with scenarios {
   shots: List<Shot> = [
     (1, []),
     (2, inked(explained)),
@@ -590,7 +590,7 @@ test "a pale pen that fades a little hasn't been wiped" with scenarios {
   filmed.expect_pages("", [saved(13, left_lines)])
 }
 
-test "nor has writing when the light dims" with scenarios {
+test "writing hasn't been wiped when the light dims" with scenarios {
   dimmed: List<Coat> = [
     Coat { level: 36, patches: [between(0, 0, 128, 80)] },
     Coat { level: 14, patches: left_lines },
@@ -612,7 +612,7 @@ test "a diagonal shake in grainy film gives one page, with no gray" with scenari
   })
 }
 
-test "nor does it give another after a timed page" with scenarios {
+test "a diagonal shake in grainy film gives no second timed page" with scenarios {
   with_tool(() => {
     expect run_command("--out pages --every {each(2, 3, 6)}s", input: shaken_film)
       == CommandResult { stdout: "00:00:06 page-001-00.00.06.png\n" }
@@ -680,7 +680,7 @@ test "notices and a time stamp are on no page, and give none" with scenarios {
   film(144, 104, shots).expect_pages("--board 24,24,120,88", pages, page_size: (96, 64))
 }
 
-test "nor does a notice that's taken down beside a slanted board" with scenarios {
+test "a notice that's taken down beside a slanted board gives no page" with scenarios {
   notices = rows_of_dashes(3, List.filled_by(9, i => 20 + 8 * i), 1) + rows_of_dashes(30, [96], 7)
   boards = each_for(4, [notices + first_board, first_board, [], second_board])
   expect_room(at_a_slant, [(3, inked(notices))] + boards, [
@@ -689,7 +689,7 @@ test "nor does a notice that's taken down beside a slanted board" with scenarios
   ])
 }
 
-test "a teacher who stands over its outline hasn't erased it" with scenarios {
+test "a teacher who stands over a slanted board's outline hasn't erased it" with scenarios {
   blank: List<Coat> = [Coat { level: 80, patches: wall_around(at_a_slant) }]
   written = blank + inked(first_board)
   teacher = Coat { level: 35, patches: [between(58, 18, 78, 40), between(48, 40, 88, 104)] }
@@ -700,7 +700,7 @@ test "a teacher who stands over its outline hasn't erased it" with scenarios {
   )
 }
 
-test "a correction on it stays gray" with scenarios {
+test "a correction on a slanted board stays gray" with scenarios {
   boards = each_for(4, [[], first_board, first_board[1..]])
   expect_room(at_a_slant, boards, [saved(12, first_board[1..], gray: first_board[..1])])
 }
@@ -831,7 +831,7 @@ test "a preview dims what's off the board, and prints a page's size" with scenar
   })
 }
 
-test "it doesn't wait for a second frame" with scenarios {
+test "a preview doesn't wait for a second frame" with scenarios {
   input = each("P5 1 1 255 z", "P6 1 1 255 ~z~", "YUV4MPEG2 W1 H1\nFRAME\nzuv")
   with_tool(() => {
     tool = start_command("--preview look.png")
@@ -841,7 +841,7 @@ test "it doesn't wait for a second frame" with scenarios {
   })
 }
 
-test "it changes nothing if its file exists or can't be saved, or the frame isn't whole"
+test "a preview changes nothing if its file exists or can't be saved, or its frame isn't whole"
     with scenarios {
   with_tool(() => {
     write_file("taken", "earlier")
@@ -967,7 +967,7 @@ test "a timed page is straightened" with scenarios {
   expect_room(at_a_slant, shots, pages, "--every 8s")
 }
 
-test "it's saved and listed before any more is read, even after a frame that's passed over"
+test "a timed page is saved and listed before more is read, even after a frame that's passed over"
     with scenarios {
   rate = each(1, 5, 8)
   still = line_film(List.filled(4 * rate, 4))
@@ -1061,7 +1061,7 @@ test "an eraser that's left on the board doesn't join two boards" with scenarios
   filmed.expect_pages("--settle 1s", pages)
 }
 
-test "but a head above a shirt with no outline still covers" with scenarios {
+test "a head above a shirt with no outline still covers" with scenarios {
   lines = three_lines(24, 50, 20, spacing: 10)
   head: List<Coat> = [Coat { level: 40, patches: [between(22, 2, 46, 24)] }]
   filmed = film(128, 96, [(1, []), (2, inked(lines)), (4, head), (2, inked(lines))])

@@ -35,7 +35,7 @@ test "a pause parts a correction from the wipe after it" {
   expect notebook.erase(strokes([1]), 31) == page(31, all[1..], corrected: [0])
 }
 
-test "so does writing" {
+test "writing parts a correction from the wipe after it" {
   var notebook = notebook_with(all[..5])
   expect notebook.erase(strokes([0]), 20) is none
   notebook.write(strokes([5]))
@@ -58,7 +58,7 @@ test "the end of a wipe that's only seen after new writing gets no page" {
   expect notebook.finish(9) == page(9, [2])
 }
 
-test "but old writing that was seen beside the new does" {
+test "old writing that was seen beside the new gets a page when it's wiped" {
   var notebook = notebook_with([0, 1])
   expect notebook.erase(strokes([0]), 5) == page(5, [0, 1])
   notebook.write(strokes([1, 2]))
@@ -132,7 +132,7 @@ test "less than a letter's worth marks no place, and gets no page in one, howeve
   expect notebook.pages_for(line(50))
 }
 
-test "nor do two slips that are far apart add up to a place" {
+test "two slips that are far apart don't add up to a place" {
   var notebook = notebook_with(all)
   notebook.write(line(46, 7).union(line(46, 7, left: 120)))
   expect notebook.erase(line(46, 7), 0) is none
@@ -158,7 +158,7 @@ test "a wipe marks no place, at its small start or at its end" {
   expect not notebook.pages_for(line(each(46, 10)))
 }
 
-test "but a correction's place outlasts a wipe that follows it after a pause" {
+test "a correction's place outlasts a wipe that follows it after a pause" {
   var notebook = notebook_with(all)
   expect not notebook.pages_for(line(46))
   expect notebook.erase(strokes(all), 20) is not none
@@ -185,7 +185,7 @@ test "an answer counts in full, even where it lies on the one before" {
   expect notebook.erase(line(46, 10, left: 58), 1) is not none
 }
 
-test "but older writing that's rubbed out with a later dot doesn't" {
+test "older writing that's rubbed out with a later dot doesn't count as an answer" {
   var notebook = notebook_with(all)
   notebook.write(line(50))
   expect not notebook.pages_for(line(46))

@@ -45,7 +45,7 @@ type Wait = Int where it is 1 | 2 | 3 | 22
 type Move = sway(Step, Bob) | stand(Left) | leave
 type Moves = List<(Move, Wait)> where it.size <= 4
 
-test "what she only covers is black on every page, whatever pattern she wears" (
+test "what the teacher only covers is black on every page, whatever pattern she wears" (
   outfit: Outfit,
   settling: Settling,
   first: Left,
@@ -76,7 +76,7 @@ test "what she only covers is black on every page, whatever pattern she wears" (
 
 type Stride = Int where 4 <= it <= 30
 
-test "so it is if she has stood aside since the first frame, and then walks up to it" (
+test "a patterned shirt erases nothing if it has been aside since the first frame, and then comes" (
   outfit: Outfit,
   settling: Settling,
   stride: Stride,
@@ -99,7 +99,7 @@ test "so it is if she has stood aside since the first frame, and then walks up t
   }
 }
 
-test "so it is if her pattern makes her head as tall as a body, and her shirt has no outline" (
+test "a shirt with no outline erases nothing if its pattern makes the head as tall as a body" (
   pattern: Pattern,
   phase: Phase,
   left: Left,

@@ -30,7 +30,7 @@ test "a stroke along the ruling is a remnant if writing near it has gone or come
     == bitmap_of(if left == 50 { along } else { none_yet })
 }
 
-test "so is one that's only uncovered later, unless it was seen to be still there" {
+test "a stroke that's only uncovered later is a remnant, unless it was seen to be still there" {
   ink = bitmap_of(line + along)
   var remnants = finder()
   expect remnants.find(ink.union(bitmap_of(digits("7", 50, 44))), sight_of(line, along)).is_empty()
@@ -39,7 +39,7 @@ test "so is one that's only uncovered later, unless it was seen to be still ther
   expect remnants.find(ink, sight_of(line)).is_empty() == was_seen
 }
 
-test "a shake leaves none, even beside an erasure" {
+test "a shake leaves no remnant, even beside an erasure" {
   (kept, wiped) = (digits("45", 30, 44), digits("7", 50, 44))
   shake = each(shakes)
   shaken = shifted(line, 0, shake.1) + shifted(kept, shake.0, shake.1)

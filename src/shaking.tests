@@ -64,7 +64,7 @@ test "each board's strokes are whole on its own page, however thin they are" (
   }
 }
 
-test "a board that doesn't change has them all on its one timed page" (
+test "a board that doesn't change has all its shaken strokes on its one timed page" (
   shake: Shake,
   thickness: Thickness,
   is_squared: Bool,
@@ -83,14 +83,14 @@ test "a board that doesn't change has them all on its one timed page" (
   expect_whole(only.writing, writing)
 }
 
-test "but a mark doesn't settle any sooner for coming beside another" {
+test "a mark doesn't settle any sooner for coming beside another" {
   (line, beside) = (between(20, 30, 60, 31), between(20, 31, 60, 32))
   boards: List<List<Patch>> = List.filled(3, [line]) + List.filled(2, [line, beside]) + [[line]]
   expect pages_of(boards.map(strokes => Scene { strokes })).map(kept => kept.writing)
     == [bitmap_of([line])]
 }
 
-test "nor is it a shake if a digit comes just beside its last place as the board is rewritten" {
+test "it isn't a shake if a digit comes just beside its last place as the board is rewritten" {
   boards = [0, 1].map(i => digits("7", 20 + i, 20) + [between(90, 20 + 30 * i, 130, 23 + 30 * i)])
   shown = boards.flat_map(strokes => scenes.lasting(3, Scene { strokes }))
   expect pages_of(shown)[0].writing == bitmap_of(boards[0])

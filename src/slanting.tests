@@ -103,7 +103,7 @@ test "a teacher erases nothing and is on no page, at a few slants" {
   camera.expect_pages([(2, written), (4, covered)], [(6, dashes(40))])
 }
 
-test "nor does a shirt with no outline, which is below her head on the board" (
+test "a shirt with no outline erases nothing below its head, at any slant" (
   camera: Camera,
   percent: Blending,
 ) {

@@ -53,7 +53,11 @@ type Sway = Int where -9 <= it <= 9
 type Wait = Int where 1 <= it <= long
 type Sways = List<(Sway, Wait)> where 1 <= it.size <= 3
 
-test "nor does she if she sways" (settling: Settling, left: Left, sways: Sways) {
+test "a teacher of whom only the head shows erases nothing if she sways" (
+  settling: Settling,
+  left: Left,
+  sways: Sways,
+) {
   set_time_limit(120s)
   clear = Scene { strokes: dashes(40) }
   var covered: List<(Size, Scene)> = [
@@ -66,7 +70,7 @@ test "nor does she if she sways" (settling: Settling, left: Left, sways: Sways) 
   expect_nothing_erased(settling, clear, covered, false)
 }
 
-test "nor if someone else walks past her, in front or beside" {
+test "a still teacher erases nothing if someone else walks past her, in front or beside" {
   set_time_limit(120s)
   clear = Scene { strokes: lines }
   covered = Scene { ..clear, in_front: head_and_shirt(28, 0, 100) }
@@ -77,7 +81,7 @@ test "nor if someone else walks past her, in front or beside" {
   expect_nothing_erased(each(1, 3), clear, stay + passing + stay, false)
 }
 
-test "nor if she has hidden nothing, and then sways over the ends of the lines" {
+test "a still teacher who has hidden nothing erases nothing by swaying over the ends of lines" {
   set_time_limit(120s)
   clear = Scene { strokes: shifted(lines, each(0..8), 0) }
   end = clear.strokes[0].left + clear.strokes[0].width
@@ -88,7 +92,7 @@ test "nor if she has hidden nothing, and then sways over the ends of the lines" 
 }
 
 // Grain opens gaps in an outline that's any fainter, however short her stay (README.md).
-test "nor does one with an outline, even if the exposure makes her as bright as the board was" (
+test "an outlined shirt erases nothing, even if the exposure makes it as bright as the board was" (
   settling: Settling,
   at: (Left, Top),
   leaves: Bool,
@@ -101,7 +105,7 @@ test "nor does one with an outline, even if the exposure makes her as bright as 
   expect_nothing_erased(settling, clear, [(1, covered), (long, exposed)], leaves)
 }
 
-test "nor does a gap in a fainter outline uncover what's below her head" {
+test "a gap in a shirt's faint outline doesn't uncover what's below the head" {
   clear = Scene { strokes: dashes(40) }
   head = Fitting { patch: between(51, 0, 91, 20), percent: 30 }
   teacher = Teacher { body: between(41, 20, 101, height), clothes: :white }
@@ -109,14 +113,14 @@ test "nor does a gap in a fainter outline uncover what's below her head" {
   expect_nothing_erased(1, clear, [(1, covered), (long, Scene { ..covered, exposure: 92 })], false)
 }
 
-test "nor one whose outline runs beside a ruled line" {
+test "a still teacher whose outline runs beside a ruled line erases nothing" {
   set_time_limit(120s)
   clear = Scene { strokes: Ruling.squared.lines() }
   teacher = Teacher { body: between(66, 20, 126, height), clothes: :pale }
   expect_nothing_erased(each(1, 3), clear, [(long, Scene { ..clear, teacher })], each(false, true))
 }
 
-test "nor one whose last stripe is as bright as the board" {
+test "a still teacher whose last stripe is as bright as the board erases nothing" {
   set_time_limit(120s)
   clear = Scene { strokes: dashes(1) + [between(52, 30, 54, 60)] }
   last_stripe = Fitting { patch: between(52, 0, 64, height), percent: 100 }
@@ -124,7 +128,7 @@ test "nor one whose last stripe is as bright as the board" {
   expect_nothing_erased(each(1, 3), clear, [(long, covered)], each(false, true))
 }
 
-test "nor one who fills a leaf" {
+test "a still teacher who fills a leaf erases nothing" {
   set_time_limit(120s)
   clear = Scene {
     strokes: lines,
@@ -136,7 +140,7 @@ test "nor one who fills a leaf" {
 }
 
 // Her button is taken for writing.
-test "nor one who is close to the camera" {
+test "a still teacher who is close to the camera erases nothing" {
   set_time_limit(120s)
   clear = Scene { strokes: shifted(lines, 40, 0) }
   teacher = Teacher { body: between(0, 0, 120, height), clothes: :white, has_button: true }
@@ -186,7 +190,7 @@ test "what has been in view since a thing came is seen to be wiped, even behind 
   )
 }
 
-test "what's wiped just as it comes is seen to have gone when the place is written on again" {
+test "what's wiped just as a thing comes is seen to have gone when the place is written on again" {
   set_time_limit(120s)
   (thing, next) = (each(Fixture.all), shifted(lines, 0, 4))
   expect_pages(
@@ -196,7 +200,7 @@ test "what's wiped just as it comes is seen to have gone when the place is writt
   )
 }
 
-test "and what stayed in view beside that is still seen to be wiped" {
+test "what stayed in view is seen to be wiped, beside what went just as a thing came" {
   set_time_limit(120s)
   thing = each(Fixture.all)
   expect_pages(
@@ -254,7 +258,7 @@ test "an eraser of any size makes no difference to the pages, whenever it's put 
   )
 }
 
-test "but a thing that's a little narrower may be a head, and so may one that the frame cuts off" {
+test "a thing that's a little narrower than an eraser may be a head, as may one that's cut off" {
   across = each(0..8)
   in_front = each(slab(18, -5, (across, 0), 15), slab(16, 8, (across, -8), 15))
   clear = Scene { strokes: lines.map(line => Patch { ..line, width: 20 }) }
@@ -276,12 +280,12 @@ test "an eraser is no head once the hand that put it down has gone" {
   )
 }
 
-test "nor is a pale one, on a board that's lit unevenly" {
+test "a pale eraser is no head, on a board that's lit unevenly" {
   in_front = slab(21, 16, (5, 0), 60)
   expect_pages(1, [(2, Scene { strokes: lines }), (2, Scene { in_front })], [(2, lines)])
 }
 
-test "nor is one that's as tall as a body, though its blurred edges are marks" {
+test "an eraser that's as tall as a body is no head, though its blurred edges are marks" {
   in_front = slab(20, 0, (0, 3), 15)
   stretches: List<(Size, Scene)> = [
     (2, Scene { strokes: lines }),

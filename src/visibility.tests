@@ -77,7 +77,7 @@ test "a shirt that can't be told from the board hasn't erased what's below the h
     .is_empty()
 }
 
-test "but new writing there shows what it replaced to be erased" {
+test "new writing below a head shows what it replaced to be erased" {
   head = Teacher { body: Patch { left: 84, top: 0, width: 24, height: 20 }, clothes: :gray }
   replacement = Patch { ..stroke_at(3), top: 72 }
   covered = Scene { strokes: [stroke_at(0), stroke_at(5)], teacher: head }
@@ -104,7 +104,7 @@ test "a teacher who fills half the frame isn't a new board" {
   expect sight_of(List.filled(4, close_up(each(Clothes.all), 120))).erased().is_empty()
 }
 
-test "nor is she the board in the first frame" {
+test "a teacher who fills half of the first frame isn't the board" {
   var viewer = Viewer.new(Extent.whole(scenes.width, scenes.height), scenes.pen, 3, 60)
   layers = separate(close_up(:gray, 104).pixels(), scenes.width, scenes.height, scenes.pen)
   sight = viewer.look(layers, bitmap_of([])).sight(layers.faint, layers.faint)
@@ -113,7 +113,7 @@ test "nor is she the board in the first frame" {
 }
 
 // The cells at her outline are left out, since that's lost where it runs beside a line (README.md).
-test "nor is her shirt bare board in the first frames, wherever she stands" {
+test "a pale shirt isn't bare board in the first frames, wherever she stands" {
   set_time_limit(120s)
   (ruling, clothes, top) = (each(Ruling.all), each(Clothes.pale, Clothes.white), each(0..=40))
   for left in top % 13..132 by 13 {
@@ -128,7 +128,7 @@ test "nor is her shirt bare board in the first frames, wherever she stands" {
   }
 }
 
-test "but a panel that was wiped as its light changed is found again where it's written on" {
+test "a panel that was wiped as its light changed is found again where it's written on" {
   written = close_up(:white, 120)
   blank = Scene {
     ..written,

@@ -215,7 +215,7 @@ test "a line that's wiped from right beside another leaves the same page with a 
   expect pages_of(films[1]) == pages_of(films[0])
 }
 
-test "nor does a trace stay on the pages where it runs along the ruling" {
+test "a trace doesn't stay on the pages where it runs along the ruling" {
   (darkness, left) = (each(18, 30), each(109, 111, 112))
   ruled = Scene { strokes: Ruling.boldly_squared.lines() }
   line: List<Patch> = [between(left, 20, left + 2, 70)]
@@ -259,11 +259,11 @@ test "grain and a shake give no second timed page, from blurred edges or faint r
   expect_one_timed_page(darkness, edge, across, down, is_ruled)
 }
 
-test "nor if a speck of the ruling is taken to be rubbed out during a shake" {
+test "a speck of ruling that's taken to be rubbed out in a shake gives no second timed page" {
   expect_one_timed_page(35, 13, 1, 1, true)
 }
 
-test "but one pixel of a pale pen does, and so does a bold one that's close to a stroke" {
+test "one pixel of a pale pen gets a timed page, as does a bold one that's close to a stroke" {
   (darkness, top) = each((22, 24), (40, 22))
   speck: List<Patch> = [scenes.dot(22, top)]
   shown = lasting(5, Scene { strokes: dashes(4) })

@@ -120,7 +120,7 @@ fn standing(left: Int, top: Int, clothes: Clothes) -> Teacher {
 // A side leaf.
 type Upright = Plan where it.cut is :left | :right
 
-test "a leaf's wipe gives its page at once if it's seen over the head of a teacher who moves about" (
+test "a leaf's wipe gives its page at once if it's seen over a moving teacher's head" (
   plan: Upright,
   places: Places,
   clothes: Shirt,
@@ -313,7 +313,7 @@ test "a narrow teacher who stands beside a seam doesn't become part of it" {
 }
 
 // Her shirt is just as bright as the board, and its right side is lost in the seam.
-test "a teacher beside a seam has wiped nothing if all that shows is her outline on the other side" {
+test "a teacher beside a seam has wiped nothing if only her far outline shows" {
   set_time_limit(120s)
   board = Plan { cut: :right, offset: 0, thickness: 20, finish: :black, is_dim: false }.board()
   writing = filling(between(72, 0, 124, height))

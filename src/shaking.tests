@@ -90,7 +90,7 @@ test "a mark doesn't settle any sooner for coming beside another" {
     == [bitmap_of([line])]
 }
 
-test "it isn't a shake if a digit comes just beside its last place as the board is rewritten" {
+test "a digit that comes just beside its last place as the board is rewritten isn't shaken" {
   boards = [0, 1].map(i => digits("7", 20 + i, 20) + [between(90, 20 + 30 * i, 130, 23 + 30 * i)])
   shown = boards.flat_map(strokes => scenes.lasting(3, Scene { strokes }))
   expect pages_of(shown)[0].writing == bitmap_of(boards[0])

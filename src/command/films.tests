@@ -3,7 +3,7 @@ import server/scenarios { CommandResult, read_file_bytes, run_command }
 import ../caption { with_caption }
 import ../main { with_tool }
 import ../png
-import ../scenes { Patch, between, bitmap_of }
+import ../scenes { Patch, bitmap_of }
 
 // Patches that are all of one brightness. The bare board's is 122.
 pub data Coat { level: u8, patches: List<Patch> }
@@ -83,30 +83,4 @@ pub fn expect_same_pages(listing: Str, folder: Str, other: Str) {
 
 pub fn refused(exit_code: Int, message: Str, stdout: Str = "") -> CommandResult {
   CommandResult { exit_code, stdout, stderr: "board-notes: {message}\n" }
-}
-
-// A film of 32 by 16 pixels. Each frame has a line at one of the `rows`, if that's on the board.
-pub fn line_film(rows: [Int]) -> Film {
-  board = Coat { level: 200, patches: [between(0, 0, 32, 16)] }
-  film(
-    32,
-    16,
-    rows.map(row => (1, [board, Coat { level: 50, patches: [between(4, row, 28, row + 1)] }])),
-  )
-}
-
-// A line stays for three frames, and is then replaced by another.
-pub const two_boards: List<Int> = [4, 4, 4, 11, 11, 11]
-pub const two_pages = "00:00:03 page-001-00.00.03.png\n00:00:06 page-002-00.00.06.png\n"
-pub const one_page = "00:00:01 page-001-00.00.01.png\n"
-
-// A board of 96 by 64 pixels has room for six words in a line. Each has 20 pixels, where a letter's
-// worth is 8.
-pub fn words(top: Int, first: Int = 0, end: Int = 6) -> List<Patch> {
-  List.filled_by(end - first, i => Patch { left: 3 + 16 * (first + i), top, width: 10, height: 2 })
-}
-
-// They're 2 pixels thick.
-pub fn three_lines(left: Int, top: Int, width: Int, spacing: Int = 12) -> List<Patch> {
-  List.filled_by(3, i => Patch { left, top: top + spacing * i, width, height: 2 })
 }

@@ -55,23 +55,33 @@ pub fn saved(second: Int, black: [Patch], gray: [Patch] = []) -> Saved {
   Saved { second, black, gray }
 }
 
+fn Saved.time(self) -> Text { "00:0{@second / 60}:{(@second % 60).zero_pad(2)}" }
+
+fn Saved.name(self, number: Int) -> Text { "page-00{number}-{@time().replace(":", ".")}.png" }
+
 // Runs the command, which has to list just those pages, and save exactly their files. They're the
 // size of the film unless another is given.
 pub fn Film.expect_pages(self, options: Str, pages: [Saved], page_size: (Size, Size)? = none) {
   (width, height) = page_size else (@width, @height)
   input = @pgm()
   with_tool(() => {
-    ran = run_command("--out pages {options}".trim(), input: input)
-    times = pages.map(page => "00:0{page.second / 60}:{(page.second % 60).zero_pad(2)}")
-    names = List.filled_by(pages.size, i => "page-00{i + 1}-{times[i].replace(":", ".")}.png")
-    listing = List.filled_by(pages.size, i => "{times[i]} {names[i]}\n").join("")
-    expect ran == CommandResult { stdout: listing }
-    for i, page in pages {
-      black = with_caption(bitmap_of(page.black, width, height), times[i])
-      gray = with_caption(bitmap_of(page.gray, width, height), "")
-      expect read_file_bytes("pages/{names[i]}") == png.encode(u16(width), black, gray)
-    }
+    expect run_command("--out pages {options}".trim(), input: input)
+      == CommandResult { stdout: listing_of(pages) }
+    expect_files(width, height, pages)
   })
+}
+
+pub fn listing_of(pages: [Saved]) -> Text {
+  List.filled_by(pages.size, i => "{pages[i].time()} {pages[i].name(i + 1)}\n").join("")
+}
+
+// The folder "pages" has exactly the file of each.
+pub fn expect_files(width: Size, height: Size, pages: [Saved]) {
+  for i, page in pages {
+    black = with_caption(bitmap_of(page.black, width, height), page.time())
+    gray = with_caption(bitmap_of(page.gray, width, height), "")
+    expect read_file_bytes("pages/{page.name(i + 1)}") == png.encode(u16(width), black, gray)
+  }
 }
 
 // Each page that's in the listing is the same in the two folders.

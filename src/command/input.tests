@@ -1,11 +1,19 @@
 // Reading each format, and input that's damaged.
 import server/scenarios { CommandResult, read_file_bytes, run_command, write_file }
 import ../main { with_tool }
-import ./films { refused }
-import ./samples { line_film, one_page, two_boards, two_pages }
+import ./films { each_for, expect_files, film, listing_of, refused }
+import ./samples {
+  line_film, one_page, two_boards, two_lines_film, two_lines_pages, two_pages, words,
+}
+
+// Only the blue of a PPM's pixels has the marks.
+fn in_yellow(pixels: [u8]) -> List<u8> {
+  board = pixels[0]
+  pixels.flat_map(level => List.filled(2, board) + [level])
+}
 
 test "a yellow pen is seen in a PPM, whose header may have comments" with scenarios {
-  colors = line_film([4]).frames[0].flat_map(level => List.filled(2, u8(200)) + [level])
+  colors = in_yellow(line_film([4]).frames[0])
   with_tool(() => {
     input = concat(["P6 # made by hand\n 32\t16#\n255\n", colors, "\n"])
     expect run_command("-o a", input: input) == CommandResult { stdout: one_page }
@@ -92,5 +100,24 @@ test "a frame that's cut short doesn't count, even in its colors or if it's pass
   with_tool(() => {
     write_file("in", video)
     expect run_command(options, input: video) == refused(1, "frame 2: it's cut short", one_page)
+  })
+}
+
+test "a video file, a yellow pen and a recording that breaks off each give a page for each line"
+    with scenarios {
+  (pages, filmed) = (two_lines_pages(), two_lines_film())
+  yellow = filmed.frames.flat_map(pixels => concat(["P6 96 64 255\n", in_yellow(pixels)]))
+  broken = filmed.pgm() + film(96, 64, each_for(1, [words(19)])).pgm()[..3000]
+  listed = CommandResult { stdout: listing_of(pages) }
+  (options, input, expected) = each(
+    ("lesson.y4m --out pages", List<u8>(), listed),
+    ("--out pages", yellow, listed),
+    ("--out pages", broken, refused(1, "frame 15: it's cut short", listed.stdout)),
+  )
+
+  with_tool(() => {
+    write_file("lesson.y4m", two_lines_film(rate: 2).y4m(" F2:1 Ip C420jpeg"))
+    expect run_command(options, input: input) == expected
+    expect_files(96, 64, pages)
   })
 }

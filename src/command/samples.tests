@@ -1,6 +1,6 @@
 // The films, writing and figures that several of the command's tests use.
 import ../scenes { Patch, between, digits }
-import ./films { Coat, Film, film }
+import ./films { Coat, Film, Saved, film, inked, saved }
 
 // A film of 32 by 16 pixels. Each frame has a line at one of the `rows`, if that's on the board.
 pub fn line_film(rows: [Int]) -> Film {
@@ -49,3 +49,11 @@ pub const shaken_film: [u8] = embed "shaken.pgm"
 
 // The corners of a board in a frame of 144 by 104 pixels.
 pub const at_a_slant = "20,12,128,26,126,82,22,92"
+
+// The board is blank for 3 seconds before each line of six words, which stays for 4.
+pub fn two_lines_film(rate: Int = 1) -> Film {
+  (blank, written) = (3 * rate, 4 * rate)
+  film(96, 64, [(blank, []), (written, inked(words(3))), (blank, []), (written, inked(words(35)))])
+}
+
+pub fn two_lines_pages() -> List<Saved> { [saved(7, words(3)), saved(14, words(35))] }

@@ -3,8 +3,8 @@ import server/scenarios {
   check_concurrent, read_file_bytes, run_command, set_disk_fault, write_file,
 }
 import ../main { with_tool }
-import ./films { refused }
-import ./samples { line_film, two_boards }
+import ./films { each_for, expect_files, film, refused }
+import ./samples { line_film, two_boards, two_lines_film, two_lines_pages, words }
 
 test "another lesson's pages are left alone" with scenarios {
   with_tool(() => {
@@ -29,5 +29,14 @@ test "two runs at once don't mix their pages" with scenarios {
     write_file("long", line_film(two_boards).pgm())
     write_file("short", line_film([4]).pgm())
     check_concurrent("long -o a", "short -o a", busy: ["busy"])
+  })
+}
+
+test "a second run into a folder leaves the first one's pages alone" with scenarios {
+  with_tool(() => {
+    expect run_command("--out pages", input: two_lines_film().pgm()).exit_code == 0
+    expect run_command("--out pages", input: film(96, 64, each_for(4, [words(19)])).pgm())
+      == refused(3, "the folder already has pages, so choose another")
+    expect_files(96, 64, two_lines_pages())
   })
 }

@@ -2,8 +2,8 @@
 import server/scenarios { CommandResult, read_file_bytes, run_command }
 import ../main { with_tool }
 import ../scenes { Patch, between, dot, shifted }
-import ./films { each_for, film, inked, saved }
-import ./samples { shaken_film, sums, three_lines }
+import ./films { each_for, expect_files, film, inked, listing_of, refused, saved }
+import ./samples { shaken_film, sums, three_lines, words }
 
 test "hatching is on its page, and not on the next" with scenarios {
   hatching = List.filled_by(12, i => between(16 + 8 * i, 16, 19 + 8 * i, 96))
@@ -67,5 +67,25 @@ test "a diagonal shake in grainy film gives one page, with no gray" with scenari
 
     // It has one bit for each pixel.
     expect read_file_bytes("pages/page-001-00.00.23.png") is some(file) and file[24] == 1
+  })
+}
+
+test "a line that lasts for less than the settling time is left off" with scenarios {
+  film(96, 64, [(3, []), (2, inked(words(3))), (3, []), (4, inked(words(35)))])
+    .expect_pages("", [saved(12, words(35))])
+}
+
+test "a wide bar is a stroke if --pen is as wide" with scenarios {
+  bar: List<Patch> = [between(16, 20, 80, 36)]
+  film(96, 64, [(3, []), (4, inked(bar)), (3, []), (4, inked(words(35)))])
+    .expect_pages("--pen 16", [saved(7, bar), saved(14, words(35))])
+}
+
+test "a board with no writing gives a blank page, and a warning" with scenarios {
+  pages = [saved(5, [])]
+  with_tool(() => {
+    expect run_command("--out pages", input: film(96, 64, [(5, [])]).pgm())
+      == refused(0, "no writing was found", listing_of(pages))
+    expect_files(96, 64, pages)
   })
 }

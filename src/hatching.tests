@@ -1,5 +1,5 @@
 // The rules in NOTES.md, tried on whole lessons with a hatched area.
-import ./scenes { Fitting, Patch, Scene, between, bitmap_of, dashes, lasting, pages_of, shifted }
+import ./scenes { Paint, Patch, Scene, between, bitmap_of, dashes, lasting, pages_of, shifted }
 
 type Slope = upright | level | slanted | crossed
 type Thickness = Int where 2 <= it <= 6
@@ -52,8 +52,8 @@ test "stripes that run up to a head or off the board are clothes, and so are clo
   stripes = List.filled_by(8, i => between(88 + 8 * i, 24, 88 + 8 * i + thickness, bottom))
   head = List.filled(Int(has_head), between(104, 2, 132, 24))
   clear = Scene { strokes: dashes(3) + [between(100, 50, 140, 52)] }
-  cloth: List<Fitting> = [Fitting { patch: between(88, 24, 152, bottom), percent: 100 }]
-  in_front = cloth + (stripes + head).map(patch => Fitting { patch, percent: 25 })
+  cloth: List<Paint> = [Paint { patch: between(88, 24, 152, bottom), percent: 100 }]
+  in_front = cloth + (stripes + head).map(patch => Paint { patch, percent: 25 })
   [only] = pages_of(lasting(3, clear) + lasting(6, Scene { ..clear, in_front })) else {
     panic("it isn't one page")
   }

@@ -1,11 +1,11 @@
 // The rules in NOTES.md, tried on whole lessons on a board that a seam cuts in two.
 import ./scenes {
-  Blending, Clothes, Fitting, Patch, Scene, Teacher, between, bitmap_of, head_and_shirt, height,
+  Blending, Clothes, Paint, Patch, Scene, Teacher, between, bitmap_of, head_and_shirt, height,
   lasting, pages_of, width,
 }
 
 // A leaf, the seam that cuts it off, and somewhere to write on the other side.
-data Board { leaf: Patch, seam: List<Patch>, rest: Patch, fittings: List<Fitting> }
+data Board { leaf: Patch, seam: List<Patch>, rest: Patch, background: List<Paint> }
 
 type Cut = left | right | top | bottom | corner
 type Offset = Int where 0 <= it < 8
@@ -52,9 +52,9 @@ fn Plan.board(self) -> Board {
     )
   }
 
-  fittings = [Fitting { patch: leaf, percent: if @is_dim { 90 } else { 100 } }]
-    + seam.map(patch => Fitting { patch, percent: @finish.percent })
-  Board { leaf, seam, rest, fittings }
+  background = [Paint { patch: leaf, percent: if @is_dim { 90 } else { 100 } }]
+    + seam.map(patch => Paint { patch, percent: @finish.percent })
+  Board { leaf, seam, rest, background }
 }
 
 // Lines that stop 12 pixels short of each side. They're at least ten letters' worth.
@@ -67,7 +67,9 @@ fn filling(part: Patch, drop: Int = 0) -> List<Patch> {
   lines
 }
 
-fn Board.with_writing(self, strokes: [Patch]) -> Scene { Scene { fittings: @fittings, strokes } }
+fn Board.with_writing(self, strokes: [Patch]) -> Scene {
+  Scene { background: @background, strokes }
+}
 
 // Takes each page's time and writing. The seam may be drawn too.
 fn Board.expect_pages(self, shown: [Scene], expected: [(Int, List<Patch>)]) {
@@ -247,9 +249,9 @@ test "a teacher doesn't erase the writing beside a seam that her head touches or
   plan = Plan { cut: :left, offset: 6, thickness: each(12, 16), finish: :gray, is_dim: false }
   (board, left) = (plan.board(), each(14, 34, 42, 50, 66))
   clear = board.with_writing(filling(board.leaf) + filling(board.rest))
-  in_front: List<Fitting> = [
-    Fitting { patch: between(left, 26, left + 40, 46), percent: 30 },
-    Fitting { patch: between(left - 8, 46, left + 48, height), percent: 100 },
+  in_front: List<Paint> = [
+    Paint { patch: between(left, 26, left + 40, 46), percent: 30 },
+    Paint { patch: between(left - 8, 46, left + 48, height), percent: 100 },
   ]
 
   shown = lasting(5, clear) + lasting(4, Scene { ..clear, in_front })
@@ -273,7 +275,7 @@ fn expect_seam_only_hidden(plan: Plan, depths: Depths, sleeve: Blending) {
       Patch { ..seam, top: 16, height: 28, width: min(depth, seam.width) }
     }
 
-    shown += lasting(7, Scene { ..clear, in_front: [Fitting { patch, percent: sleeve }] })
+    shown += lasting(7, Scene { ..clear, in_front: [Paint { patch, percent: sleeve }] })
   }
 
   shown += lasting(3, clear)
@@ -296,10 +298,11 @@ test "a sleeve erases nothing if what it leaves of a seam has an edge that comes
 
 test "the board under a leaning seam isn't a gap in it because the teacher stood there at first" {
   seam = List.filled_by(height / 3, i => between(90 - i, 3 * i, 110 - i, 3 * i + 3))
-  fittings = seam.map(patch => Fitting { patch, percent: 15 })
+  background = seam.map(patch => Paint { patch, percent: 15 })
   teacher = Teacher { body: between(72, 48, 112, height), clothes: :black }
   writing: List<Patch> = [between(96, 86, 130, 88)]
-  shown = lasting(3, Scene { fittings, teacher }) + lasting(4, Scene { fittings, strokes: writing })
+  shown =
+    lasting(3, Scene { background, teacher }) + lasting(4, Scene { background, strokes: writing })
   expect bitmap_of(writing).without(pages_of(shown)[0].writing).is_empty()
 }
 
@@ -374,8 +377,8 @@ type CornerSide = Int where 31 <= it <= 45
 fn corner(side: Int, thickness: Int, finish: Finish) -> Board {
   far = side + thickness
   seam: List<Patch> = [between(side, 0, far, far), between(0, side, far, far)]
-  fittings = seam.map(patch => Fitting { patch, percent: finish.percent })
-  Board { leaf: between(0, 0, side, side), seam, rest: between(far, 0, width, height), fittings }
+  background = seam.map(patch => Paint { patch, percent: finish.percent })
+  Board { leaf: between(0, 0, side, side), seam, rest: between(far, 0, width, height), background }
 }
 
 const in_corner: List<Patch> = [between(1, 4, 21, 6), between(1, 14, 21, 16)]
@@ -440,12 +443,12 @@ test "a seam's edge isn't taken for a head because a shirt passed for the board 
 
 test "a leaf that the teacher hid at the start isn't part of the seams on its two sides" {
   seam = [40, 124].map(left => between(left, 0, left + 16, height))
-  fittings = seam.map(patch => Fitting { patch, percent: 50 })
+  background = seam.map(patch => Paint { patch, percent: 50 })
   board = Board {
     leaf: between(56, 0, 124, height),
     seam,
     rest: between(140, 0, width, height),
-    fittings,
+    background,
   }
 
   (blank, first, second) = (board.with_writing([]), filling(board.leaf), filling(board.rest))

@@ -1,7 +1,7 @@
 // The rules in NOTES.md, tried on whole lessons on a board that's partly in deep shade.
 import ./notebook { Page }
 import ./scenes {
-  Blending, Fitting, Patch, Scene, between, bitmap_of, height, lasting, pages_of, shifted, width,
+  Blending, Paint, Patch, Scene, between, bitmap_of, height, lasting, pages_of, shifted, width,
 }
 
 const first: List<Patch> = [20, 32, 44].map(top => between(12, top, 44, top + 2))
@@ -12,8 +12,8 @@ fn page(frame: Size, strokes: [Patch]) -> Page {
 }
 
 test "what's written on the shaded side of a sunlit board gets its pages" {
-  fittings: List<Fitting> = [Fitting { patch: between(0, 0, 72, height), percent: 70 }]
-  shown = [[], first, [], second].flat_map(strokes => lasting(4, Scene { fittings, strokes }))
+  background: List<Paint> = [Paint { patch: between(0, 0, 72, height), percent: 70 }]
+  shown = [[], first, [], second].flat_map(strokes => lasting(4, Scene { background, strokes }))
   expect pages_of(shown) == [page(8, first), page(16, second)]
 }
 
@@ -30,17 +30,17 @@ type Border = sharp | seam | projected
 data Shade { percent: Dimness, edge: Edge, border: Border }
 
 fn Shade.with_writing(self, strokes: [Patch], exposure: Int = 100) -> Scene {
-  dim = Fitting { patch: between(0, 0, @edge, height), percent: @percent }
-  fittings: List<Fitting> = match @border {
+  dim = Paint { patch: between(0, 0, @edge, height), percent: @percent }
+  background: List<Paint> = match @border {
     :sharp => [dim]
-    :seam => [dim, Fitting { patch: between(@edge, 0, @edge + 20, height), percent: 15 }]
+    :seam => [dim, Paint { patch: between(@edge, 0, @edge + 20, height), percent: 15 }]
     :projected => [
-      Fitting { ..dim, patch: between(0, 0, width, height) },
-      Fitting { patch: between(@edge, 0, width, 76), percent: 100 },
+      Paint { ..dim, patch: between(0, 0, width, height) },
+      Paint { patch: between(@edge, 0, width, 76), percent: 100 },
     ]
   }
 
-  Scene { fittings, strokes, exposure }
+  Scene { background, strokes, exposure }
 }
 
 test "each board that's written in any shade is alone on a page, even if the exposure changes" (
@@ -91,7 +91,7 @@ test "once a shade's first writing has gone, it gives the pages of one that bega
 
 test "a shade counts as one that began blank if a pale sleeve has reached in to wipe it" {
   shade = Shade { percent: 70, edge: 88, border: :sharp }
-  sleeve = Fitting { patch: between(16, 16, 88, 40), percent: 100 }
+  sleeve = Paint { patch: between(16, 16, 88, 40), percent: 100 }
   shown = lasting(4, shade.with_writing(second))
     + lasting(6, Scene { ..shade.with_writing(second), in_front: [sleeve] })
     + lasting(10, shade.with_writing([]))
@@ -106,8 +106,8 @@ test "a board or a leaf that's wiped as the light changes is found again when it
   is_on_a_leaf: Bool,
 ) {
   set_time_limit(120s)
-  seam = Fitting { patch: between(64, 0, 84, height), percent: 15 }
-  blank = Scene { fittings: List.filled(Int(is_on_a_leaf), seam) }
+  seam = Paint { patch: between(64, 0, 84, height), percent: 15 }
+  blank = Scene { background: List.filled(Int(is_on_a_leaf), seam) }
   wiped = Scene { ..blank, exposure: light }
   stretches = [blank, Scene { ..blank, strokes: first }, wiped, Scene { ..wiped, strokes: second }]
   pages = pages_of(stretches.flat_map(scene => lasting(4, scene)))
@@ -115,10 +115,10 @@ test "a board or a leaf that's wiped as the light changes is found again when it
 }
 
 // A gray shirt with three lines printed on it.
-fn printed_shirt(left: Int, top: Int = 0) -> List<Fitting> {
+fn printed_shirt(left: Int, top: Int = 0) -> List<Paint> {
   print = [40, 52, 64].map(y => between(left + 24, y, left + 40, y + 2))
-  [Fitting { patch: between(left, top, left + 64, height), percent: 60 }]
-    + print.map(patch => Fitting { patch, percent: 20 })
+  [Paint { patch: between(left, top, left + 64, height), percent: 60 }]
+    + print.map(patch => Paint { patch, percent: 20 })
 }
 
 // How far she has moved by, and for how many frames.
@@ -161,14 +161,14 @@ type Near = Int where 56 <= it <= 72
 type Girth = Int where 40 <= it <= 56
 type Pause = Int where 1 <= it <= 30
 
-fn Neighbor.fittings(self, edge: Near, percent: Dusk) -> List<Fitting> {
-  side = Fitting { patch: between(0, 0, edge, height), percent }
+fn Neighbor.background(self, edge: Near, percent: Dusk) -> List<Paint> {
+  side = Paint { patch: between(0, 0, edge, height), percent }
   match self {
     :hair => []
-    :wall => [side, Fitting { patch: between(0, 0, width, 8), percent }]
+    :wall => [side, Paint { patch: between(0, 0, width, 8), percent }]
     :shade | :shade_in_use => [side]
     :soft_shade => List.filled_by(100 - percent, i => {
-      Fitting { patch: between(0, 0, edge + 99 - percent - i, height), percent: 99 - i }
+      Paint { patch: between(0, 0, edge + 99 - percent - i, height), percent: 99 - i }
     })
   }
 }
@@ -183,19 +183,19 @@ test "where the board was seen brighter, a print waits 20 settling times, whatev
 ) {
   set_time_limit(120s)
   neighbor = each(Neighbor.all)
-  blank = Scene { fittings: neighbor.fittings(edge, percent) }
+  blank = Scene { background: neighbor.background(edge, percent) }
   in_shade = if neighbor is :shade_in_use { first } else { List<Patch>() }
   clear = Scene { ..blank, strokes: shifted(first, 144, 0) + in_shade }
 
   // The board is never seen on a steep slope of light, so she has to reach past that.
   right = edge + girth + if neighbor is :soft_shade { (100 - percent) / 2 } else { 0 }
-  shirt = Fitting {
+  shirt = Paint {
     patch: between(edge, if neighbor is :hair { 0 } else { 32 }, right, height),
     percent,
   }
 
   print =
-    [52, 64, 76].map(y => Fitting { patch: between(right - 32, y, right - 16, y + 2), percent: 15 })
+    [52, 64, 76].map(y => Paint { patch: between(right - 32, y, right - 16, y + 2), percent: 15 })
   shown = lasting(3, blank)
     + lasting(5, clear)
     + lasting(before_turning, Scene { ..clear, in_front: [shirt] })
@@ -210,9 +210,9 @@ test "a wall's marks aren't new once a shirt that's as dim has hidden them" (
   stay: Pause,
 ) {
   set_time_limit(120s)
-  wall = Fitting { patch: between(0, 0, 72, height), percent }
+  wall = Paint { patch: between(0, 0, 72, height), percent }
   clear = Scene {
-    fittings: [wall] + second.map(patch => Fitting { patch, percent: 15 }),
+    background: [wall] + second.map(patch => Paint { patch, percent: 15 }),
     strokes: shifted(first, 120, 0),
   }
 
@@ -225,16 +225,16 @@ test "a wall's marks aren't new once a shirt that's as dim has hidden them" (
 test "the shadow beside the teacher isn't a dim thing, and a wipe there is seen at once" {
   // It's 20% at its deepest, on a side of the board that's dim already.
   side =
-    List.filled_by(20, i => Fitting { patch: between(0, 0, 180 - 4 * i, height), percent: 99 - i })
-  shadow = List.filled_by(16, i => Fitting {
+    List.filled_by(20, i => Paint { patch: between(0, 0, 180 - 4 * i, height), percent: 99 - i })
+  shadow = List.filled_by(16, i => Paint {
     patch: between(0, 8 + 3 * i, 104 - 2 * i, height),
     percent: 79 - i,
   })
 
-  teacher: List<Fitting> = [Fitting { patch: between(0, 0, 24, height), percent: 10 }]
+  teacher: List<Paint> = [Paint { patch: between(0, 0, 24, height), percent: 10 }]
   writing = shifted(second, 36, 10)
-  shown = lasting(3, Scene { fittings: side, strokes: writing })
-    + lasting(3, Scene { fittings: side + shadow, in_front: teacher })
+  shown = lasting(3, Scene { background: side, strokes: writing })
+    + lasting(3, Scene { background: side + shadow, in_front: teacher })
   expect pages_of(shown) == [page(3, writing)]
 }
 
@@ -245,9 +245,9 @@ test "a shade that a pale shirt has reached into isn't a dim thing, so its writi
 ) {
   set_time_limit(120s)
   shade = Shade { percent, edge: 88, border: :sharp }
-  teacher: List<Fitting> = [
-    Fitting { patch: between(36, 8, 68, 32), percent: 10 },
-    Fitting { patch: between(24, 32, 88, height), percent: shirt },
+  teacher: List<Paint> = [
+    Paint { patch: between(36, 8, 68, 32), percent: 10 },
+    Paint { patch: between(24, 32, 88, height), percent: shirt },
   ]
 
   (blank, writing) = (shade.with_writing([]), shifted(second, 24, 0))
@@ -292,9 +292,9 @@ test "a shadow or a patch of sun that comes and stays makes no difference to the
   set_time_limit(120s)
   patch = between(12 + inset.0, 12 + inset.1, 100 + inset.1, height)
   (inside, outside) = (shifted(first, 30, 24), shifted(first, 124, 0))
-  teacher: List<Fitting> = [Fitting { patch: between(34, 36, 84, height), percent: 10 }]
+  teacher: List<Paint> = [Paint { patch: between(34, 36, 84, height), percent: 10 }]
   films = [100, Int(percent)].map(tint => {
-    blank = Scene { fittings: [Fitting { patch, percent: tint }] }
+    blank = Scene { background: [Paint { patch, percent: tint }] }
     early = if start is :before { inside } else { List<Patch>() }
     var shown =
       lasting(2, Scene { strokes: early }) + lasting(22, Scene { ..blank, strokes: early })
@@ -315,7 +315,7 @@ test "a shadow or a patch of sun that comes and stays makes no difference to the
 }
 
 test "writing that comes with a shadow may be a print, but its wipe still gives a page" {
-  blank = Scene { fittings: [Fitting { patch: between(12, 12, 100, height), percent: 90 }] }
+  blank = Scene { background: [Paint { patch: between(12, 12, 100, height), percent: 90 }] }
   (inside, outside) = (shifted(first, 30, 24), shifted(first, 124, 0))
   shown = lasting(3, Scene {})
     + [inside, [], outside].flat_map(strokes => lasting(4, Scene { ..blank, strokes }))
@@ -324,7 +324,7 @@ test "writing that comes with a shadow may be a print, but its wipe still gives 
 
 test "an eraser doesn't hold back the wipe of a shade's first writing" {
   blank = Shade { percent: 70, edge: 104, border: :sharp }.with_writing([])
-  in_front: List<Fitting> = [Fitting { patch: between(16, 10, 56, 26), percent: 15 }]
+  in_front: List<Paint> = [Paint { patch: between(16, 10, 56, 26), percent: 15 }]
   shown = lasting(4, Scene { ..blank, strokes: second })
     + lasting(4, Scene { ..blank, in_front })
     + lasting(4, Scene { ..blank, in_front, strokes: second[1..] })

@@ -1,6 +1,6 @@
 // Rule 1 in NOTES.md, tried on a teacher whose pale shirt has a pattern that passes for writing.
 import ./scenes {
-  Fitting, Patch, Scene, between, bitmap_of, dashes, height, lasting, pages_of, shifted,
+  Paint, Patch, Scene, between, bitmap_of, dashes, height, lasting, pages_of, shifted,
 }
 
 // Her shirt's brightness, as a percentage of the board's. At 100 it has no outline.
@@ -26,13 +26,13 @@ fn Pattern.marks(self, phase: Phase) -> List<Patch> {
 }
 
 // With no head in the frame, it takes an outline to show that she's there.
-fn Outfit.at(self, left: Int, bob: Int) -> List<Fitting> {
+fn Outfit.at(self, left: Int, bob: Int) -> List<Paint> {
   has_head = @shows_head or @cloth == 100
   top = bob + if has_head { 21 } else { -2 }
-  shirt = Fitting { patch: between(left, top, left + 56, height), percent: @cloth }
+  shirt = Paint { patch: between(left, top, left + 56, height), percent: @cloth }
   head = List.filled(Int(has_head), between(left + 8, top - 21, left + 48, top))
   marks = head + shifted(@pattern.marks(@phase), left, top)
-  [shirt] + marks.map(patch => Fitting { patch, percent: 25 })
+  [shirt] + marks.map(patch => Paint { patch, percent: 25 })
 }
 
 type Settling = Int where 1 <= it <= 3
@@ -61,7 +61,7 @@ test "what the teacher only covers is black on every page, whatever pattern she 
     in_front = match move {
       :sway(step, bob) => outfit.at(left + step, bob)
       :stand(_) => outfit.at(left, 0)
-      :leave => List<Fitting>()
+      :leave => List<Paint>()
     }
 
     shown += lasting(wait * settling, Scene { ..clear, in_front })
@@ -108,8 +108,8 @@ test "a shirt with no outline erases nothing if its pattern makes the head as ta
   clear = Scene { strokes: dashes(40).filter(dash => 30 < dash.left < 110 and dash.top > 60) }
   marks = [between(left + 8, 0, left + 48, 24), between(left + 22, 24, left + 34, 34)]
     + shifted(pattern.marks(phase), left, 24)
-  in_front = [Fitting { patch: between(left, 24, left + 56, height), percent: 100 }]
-    + marks.map(patch => Fitting { patch, percent: 25 })
+  in_front = [Paint { patch: between(left, 24, left + 56, height), percent: 100 }]
+    + marks.map(patch => Paint { patch, percent: 25 })
   shown = lasting(3, Scene {}) + lasting(3, clear) + lasting(8, Scene { ..clear, in_front })
   for kept in pages_of(shown) {
     expect bitmap_of(clear.strokes).without(kept.writing).count() == 0

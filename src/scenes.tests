@@ -138,24 +138,25 @@ pub fn teacher_at(left: Int, clothes: Clothes) -> Teacher {
   Teacher { body: Patch { left, top: 0, width: 60, height }, clothes }
 }
 
-// A seam, a leaf or a thing in front, with its brightness as a percentage of the board's.
-pub data Fitting { patch: Patch, percent: Int }
+// A patch of one brightness, which is a percentage of the board's.
+pub data Paint { patch: Patch, percent: Int }
 
 // A shirt with this percentage of the board's brightness has no outline.
 pub type Blending = Int where 98 <= it <= 102
 
 // A dark head over a shirt that's 40 pixels wide.
-pub fn head_and_shirt(left: Int, top: Int, percent: Int) -> List<Fitting> {
+pub fn head_and_shirt(left: Int, top: Int, percent: Int) -> List<Paint> {
   [
-    Fitting { patch: between(left + 8, top, left + 32, top + 20), percent: 30 },
-    Fitting { patch: between(left, top + 20, left + 40, height), percent },
+    Paint { patch: between(left + 8, top, left + 32, top + 20), percent: 30 },
+    Paint { patch: between(left, top + 20, left + 40, height), percent },
   ]
 }
 
 pub data Scene {
-  fittings: List<Fitting> = [],
+  // Seams, shade, and any marks that aren't as dark as the strokes.
+  background: List<Paint> = [],
   strokes: List<Patch> = [],
-  in_front: List<Fitting> = [],
+  in_front: List<Paint> = [],
   teacher: Teacher? = none,
   exposure: Int = 100,       // A percentage.
   has_shadow: Bool = false,  // It dims the right half by 16%, and its edge is 24 pixels wide.
@@ -167,7 +168,7 @@ pub data Scene {
 // over.
 pub fn Scene.pixels(self) -> List<u8> {
   var percents = List.filled(width * height, 100)
-  for fitting in @fittings { paint(edit percents, fitting.patch, _ => fitting.percent) }
+  for behind in @background { paint(edit percents, behind.patch, _ => behind.percent) }
   for stroke in @strokes { paint(edit percents, stroke, _ => 35) }
   for thing in @in_front { paint(edit percents, thing.patch, _ => thing.percent) }
   if @teacher is some(teacher) {

@@ -11,7 +11,7 @@ import ./outlines { outline_of }
 import ./perspective { Perspective }
 import ./rate { Rate }
 import ./scenes {
-  Blending, Clothes, Fitting, Patch, Scene, between, bitmap_of, dashes, digits, head_and_shirt,
+  Blending, Clothes, Paint, Patch, Scene, between, bitmap_of, dashes, digits, head_and_shirt,
   height, teacher_at, width,
 }
 import ./strokes { Separator }
@@ -115,7 +115,7 @@ test "a shirt with no outline erases nothing below its head, at any slant" (
 
 test "a leaf that's wiped gets its page, at any slant" (camera: Camera) {
   set_time_limit(120s)
-  blank = Scene { fittings: [Fitting { patch: between(64, 0, 84, height), percent: 50 }] }
+  blank = Scene { background: [Paint { patch: between(64, 0, 84, height), percent: 50 }] }
   first = [24, 44, 64].map(top => between(8, top, 36, top + 3))
   second = scenes.shifted(first, 120, 4)
   camera.expect_pages(

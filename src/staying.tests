@@ -1,6 +1,6 @@
 // The rules in NOTES.md, tried on whole lessons in which something comes and stays.
 import ./scenes {
-  Blending, Clothes, Fitting, Patch, Ruling, Scene, Teacher, between, bitmap_of, dashes,
+  Blending, Clothes, Paint, Patch, Ruling, Scene, Teacher, between, bitmap_of, dashes,
   head_and_shirt, height, lasting, pages_of, shifted, teacher_at,
 }
 
@@ -99,7 +99,7 @@ test "an outlined shirt erases nothing, even if the exposure makes it as bright 
 ) {
   set_time_limit(120s)
   clear = Scene { strokes: dashes(40) }
-  shirt = Fitting { patch: between(at.0, at.1, at.0 + 60, height), percent: each(65, 88, 114) }
+  shirt = Paint { patch: between(at.0, at.1, at.0 + 60, height), percent: each(65, 88, 114) }
   covered = Scene { ..clear, in_front: [shirt] }
   exposed = Scene { ..covered, exposure: min(10_000 / shirt.percent, 120) }
   expect_nothing_erased(settling, clear, [(1, covered), (long, exposed)], leaves)
@@ -107,7 +107,7 @@ test "an outlined shirt erases nothing, even if the exposure makes it as bright 
 
 test "a gap in a shirt's faint outline doesn't uncover what's below the head" {
   clear = Scene { strokes: dashes(40) }
-  head = Fitting { patch: between(51, 0, 91, 20), percent: 30 }
+  head = Paint { patch: between(51, 0, 91, 20), percent: 30 }
   teacher = Teacher { body: between(41, 20, 101, height), clothes: :white }
   covered = Scene { ..clear, teacher, in_front: [head] }
   expect_nothing_erased(1, clear, [(1, covered), (long, Scene { ..covered, exposure: 92 })], false)
@@ -123,7 +123,7 @@ test "a still teacher whose outline runs beside a ruled line erases nothing" {
 test "a still teacher whose last stripe is as bright as the board erases nothing" {
   set_time_limit(120s)
   clear = Scene { strokes: dashes(1) + [between(52, 30, 54, 60)] }
-  last_stripe = Fitting { patch: between(52, 0, 64, height), percent: 100 }
+  last_stripe = Paint { patch: between(52, 0, 64, height), percent: 100 }
   covered = Scene { ..clear, in_front: [last_stripe], teacher: teacher_at(64, :sailor) }
   expect_nothing_erased(each(1, 3), clear, [(long, covered)], each(false, true))
 }
@@ -132,7 +132,7 @@ test "a still teacher who fills a leaf erases nothing" {
   set_time_limit(120s)
   clear = Scene {
     strokes: lines,
-    fittings: [Fitting { patch: between(70, 0, 90, height), percent: 15 }],
+    background: [Paint { patch: between(70, 0, 90, height), percent: 15 }],
   }
 
   covered = Scene { ..clear, teacher: Teacher { body: between(0, 0, 70, height), clothes: :pale } }
@@ -156,10 +156,10 @@ type Fixture = card | shadow
 
 fn Fixture.with_writing(self, strokes: [Patch]) -> Scene {
   match self {
-    :card => Scene { strokes, in_front: [Fitting { patch: between(36, 0, 60, 20), percent: 30 }] }
+    :card => Scene { strokes, in_front: [Paint { patch: between(36, 0, 60, 20), percent: 30 }] }
     :shadow => Scene {
       strokes,
-      fittings: [Fitting { patch: between(0, 0, 112, height), percent: 90 }],
+      background: [Paint { patch: between(0, 0, 112, height), percent: 90 }],
     }
   }
 }
@@ -232,9 +232,9 @@ type Inset = Int where 0 <= it < 8
 type Lead = Int where 0 <= it <= 4
 
 // A thing above `lines`, which is `spare` pixels more than twice as wide as it's tall.
-fn slab(depth: Depth, spare: Int, inset: (Int, Int), percent: Int) -> List<Fitting> {
+fn slab(depth: Depth, spare: Int, inset: (Int, Int), percent: Int) -> List<Paint> {
   patch = Patch { left: 24 + inset.0, top: 8 + inset.1, width: 2 * depth + spare, height: depth }
-  [Fitting { patch, percent }]
+  [Paint { patch, percent }]
 }
 
 test "an eraser of any size makes no difference to the pages, whenever it's put down" (
@@ -267,7 +267,7 @@ test "a thing that's a little narrower than an eraser may be a head, as may one 
 
 test "an eraser is no head once the hand that put it down has gone" {
   eraser = slab(16, 8, (0, 16), 15)
-  hand: List<Fitting> = [Fitting { patch: between(32, 40, 56, 48), percent: 25 }]
+  hand: List<Paint> = [Paint { patch: between(32, 40, 56, 48), percent: 25 }]
   expect_pages(
     1,
     [

@@ -2,16 +2,16 @@
 import random
 import ./notebook { Page }
 import ./scenes {
-  Clothes, Fitting, Patch, Ruling, Scene, between, bitmap_of, dashes, digits, height, lasting,
+  Clothes, Paint, Patch, Ruling, Scene, between, bitmap_of, dashes, digits, height, lasting,
   pages_of, shifted, teacher_at,
 }
 
 // Each darkness here is a percentage of the board's brightness.
-fn drawn(strokes: [Patch], darkness: Int) -> List<Fitting> {
+fn drawn(strokes: [Patch], darkness: Int) -> List<Paint> {
   if darkness == 0 {
     []
   } else {
-    strokes.map(patch => Fitting { patch, percent: 100 - darkness })
+    strokes.map(patch => Paint { patch, percent: 100 - darkness })
   }
 }
 
@@ -54,21 +54,21 @@ fn acted_out(boards: Boards, blank: Scene, seed: u32, leaves_traces: Bool) -> Li
     // Grain would leave chance gaps in a paler pen.
     darkness = max(board.darkness, 22 * blank.grain)
     trace = if leaves_traces { min(darkness / 3, 12) - board.fainter } else { 0 }
-    earlier = copy wiped.fittings
-    written = Scene { ..wiped, fittings: earlier + drawn(writing, darkness) }
-    wiped = Scene { ..blank, fittings: earlier + drawn(writing, trace), exposure: board.exposure }
+    earlier = copy wiped.background
+    written = Scene { ..wiped, background: earlier + drawn(writing, darkness) }
+    wiped = Scene { ..blank, background: earlier + drawn(writing, trace), exposure: board.exposure }
     shown += lasting(3, written) + [Scene { ..written, exposure: board.exposure }]
     match board.wipe {
       :unseen => continue
       :at_once => {}
       :from_the_left => for left in [40, 80] {
         rest = drawn(writing.filter(mark => mark.left >= left), darkness)
-        shown.push(Scene { ..wiped, fittings: wiped.fittings + rest })
+        shown.push(Scene { ..wiped, background: wiped.background + rest })
       }
       :in_two_passes => {
         shown += lasting(4, Scene {
           ..wiped,
-          fittings: earlier + drawn(writing, min(darkness, 22)),
+          background: earlier + drawn(writing, min(darkness, 22)),
         })
       }
       :behind(clothes) => shown += lasting(4, Scene { ..wiped, teacher: teacher_at(8, clothes) })
@@ -102,8 +102,8 @@ test "a trace is never drawn, even if it shakes, or coarse grain makes it as dar
   set_time_limit(120s)
   var rng = random.new(seed)
   (first, second) = (any_writing(edit rng), any_writing(edit rng))
-  wiped = Scene { fittings: drawn(first, 12), grain: 2 }
-  shaken = Scene { ..wiped, fittings: drawn(shifted(first, across, down), 12) }
+  wiped = Scene { background: drawn(first, 12), grain: 2 }
+  shaken = Scene { ..wiped, background: drawn(shifted(first, across, down), 12) }
   shown = lasting(3, Scene { strokes: first, grain: 2 })
     + List.filled(12, [wiped, shaken]).flat_map(pair => copy pair[..])
     + lasting(12, Scene { ..wiped, strokes: second })
@@ -122,8 +122,8 @@ test "a stroke that keeps half its darkness isn't wiped, whatever was darker in 
   set_time_limit(120s)
   (past, writing) = (each(Past.all), dashes(4))
   earlier = if past is :bold_stroke | :bold_trace { dashes(4, down) } else { List<Patch>() }
-  wiped = Scene { fittings: drawn(earlier, if past is :bold_trace { 12 } else { 0 }), grain }
-  written = Scene { ..wiped, fittings: wiped.fittings + drawn(writing, 2 * half) }
+  wiped = Scene { background: drawn(earlier, if past is :bold_trace { 12 } else { 0 }), grain }
+  written = Scene { ..wiped, background: wiped.background + drawn(writing, 2 * half) }
   passing = match past {
     :pointer => lasting(2, Scene { ..written, strokes: writing })
     :stripes => lasting(5, Scene { ..written, teacher: teacher_at(16, :sailor) })
@@ -132,7 +132,7 @@ test "a stroke that keeps half its darkness isn't wiped, whatever was darker in 
 
   shown = [Scene { strokes: earlier, grain }, wiped, written].flat_map(scene => lasting(3, scene))
     + passing
-    + lasting(5, Scene { ..wiped, fittings: wiped.fittings + drawn(writing, half) })
+    + lasting(5, Scene { ..wiped, background: wiped.background + drawn(writing, half) })
   expect pages_of(shown)
     == List.filled(Int(not earlier.is_empty()), page(3, earlier)) + [page(shown.size, writing)]
 }
@@ -140,8 +140,8 @@ test "a stroke that keeps half its darkness isn't wiped, whatever was darker in 
 test "a pale pen is whole where it crosses a trace, and leaves nothing there" {
   (darkness, grain) = each((17, 0), (21, 1))
   uprights = [22, 39, 56].map(left => between(left, 8, left + 2, 40))
-  wiped = Scene { fittings: drawn(dashes(4), 12), grain }
-  crossed = Scene { ..wiped, fittings: wiped.fittings + drawn(uprights, darkness) }
+  wiped = Scene { background: drawn(dashes(4), 12), grain }
+  crossed = Scene { ..wiped, background: wiped.background + drawn(uprights, darkness) }
   stretches = [
     Scene { strokes: dashes(4), grain },
     wiped,
@@ -155,22 +155,26 @@ test "a pale pen is whole where it crosses a trace, and leaves nothing there" {
 
 test "a pale stroke that has been gone over is measured by its new darkness" {
   shown =
-    [20, 60, 12].flat_map(darkness => lasting(3, Scene { fittings: drawn(dashes(4), darkness) }))
+    [20, 60, 12].flat_map(darkness => lasting(3, Scene { background: drawn(dashes(4), darkness) }))
   expect pages_of(shown) == [page(6, dashes(4))]
 }
 
 test "the traces of a shade's first writing don't hold back the next" {
-  shade: List<Fitting> = [Fitting { patch: between(0, 0, 104, height), percent: 70 }]
+  shade: List<Paint> = [Paint { patch: between(0, 0, 104, height), percent: 70 }]
   (first, second) = (dashes(40).filter(dash => dash.left < 80), dashes(3))
 
   // 62 is 11% darker than 70.
-  wiped = Scene { fittings: shade + first.map(patch => Fitting { patch, percent: 62 }) }
-  stretches = [Scene { fittings: shade, strokes: first }, wiped, Scene { ..wiped, strokes: second }]
+  wiped = Scene { background: shade + first.map(patch => Paint { patch, percent: 62 }) }
+  stretches = [
+    Scene { background: shade, strokes: first },
+    wiped,
+    Scene { ..wiped, strokes: second },
+  ]
   expect pages_of(stretches.flat_map(scene => lasting(4, scene))) == [page(12, second)]
 }
 
 // Each stroke has an edge of one pixel all round, whose darkness is `edge`.
-fn blurred(strokes: [Patch], darkness: Int, edge: Int) -> List<Fitting> {
+fn blurred(strokes: [Patch], darkness: Int, edge: Int) -> List<Paint> {
   wider = strokes.map(mark => {
     between(mark.left - 1, mark.top - 1, mark.left + mark.width + 1, mark.top + mark.height + 1)
   })
@@ -191,13 +195,13 @@ test "a shake doesn't make traces of blurred edges, even on a board that has som
   set_time_limit(120s)
   (first, second) = (dashes(4), dashes(30, drop: 2))
   filmed = [(0, 0), (across, down)].map(((x, y)) => Scene {
-    fittings: drawn(shifted(first, x, y), if has_traces { 10 } else { 0 })
+    background: drawn(shifted(first, x, y), if has_traces { 10 } else { 0 })
       + blurred(shifted(second, x, y), darkness, edge),
     grain: 2,
   })
 
   shown = lasting(3, Scene { strokes: first, grain: 2 })
-    + lasting(3, Scene { fittings: drawn(first, if has_traces { 10 } else { 0 }), grain: 2 })
+    + lasting(3, Scene { background: drawn(first, if has_traces { 10 } else { 0 }), grain: 2 })
     + List.filled_by(20, i => copy filmed[i / 4 % 2])
   pages = pages_of(shown)
   expect pages.map(kept => kept.frame) == [3, 26]
@@ -209,7 +213,7 @@ test "a line that's wiped from right beside another leaves the same page with a 
   slip: List<Patch> = [between(19, 21 + gap, 29, 21 + gap + thickness)]
   films = [0, 12].map(trace => {
     lasting(3, Scene { strokes: dashes(20) + slip })
-      + lasting(6, Scene { strokes: dashes(20), fittings: drawn(slip, trace) })
+      + lasting(6, Scene { strokes: dashes(20), background: drawn(slip, trace) })
   })
 
   expect pages_of(films[1]) == pages_of(films[0])
@@ -229,7 +233,7 @@ test "a trace doesn't stay on the pages where it runs along the ruling" {
       earlier,
       earlier + drawn(dashes(4, drop: 4), 30),
     ]
-    boards.flat_map(fittings => lasting(3, Scene { ..ruled, fittings }))
+    boards.flat_map(background => lasting(3, Scene { ..ruled, background }))
   })
 
   expect pages_of(films[1]) == pages_of(films[0])
@@ -239,7 +243,7 @@ test "a trace doesn't stay on the pages where it runs along the ruling" {
 fn expect_one_timed_page(darkness: Int, edge: Int, across: Int, down: Int, is_ruled: Bool) {
   lines: List<Patch> = [between(8, 12, 184, 13), between(8, 76, 184, 77)]
   filmed = [(0, 0), (across, down)].map(((x, y)) => Scene {
-    fittings: drawn(shifted(lines, x, y), if is_ruled { edge } else { 0 })
+    background: drawn(shifted(lines, x, y), if is_ruled { edge } else { 0 })
       + blurred(shifted(dashes(30), x, y), darkness, edge),
     grain: 2,
   })
@@ -267,7 +271,7 @@ test "one pixel of a pale pen gets a timed page, as does a bold one that's close
   (darkness, top) = each((22, 24), (40, 22))
   speck: List<Patch> = [scenes.dot(22, top)]
   shown = lasting(5, Scene { strokes: dashes(4) })
-    + lasting(3, Scene { strokes: dashes(4), fittings: drawn(speck, darkness) })
+    + lasting(3, Scene { strokes: dashes(4), background: drawn(speck, darkness) })
     + lasting(1, Scene { strokes: dashes(4) })
   expect pages_of(shown, interval: 4s) == [page(4, dashes(4)), page(8, dashes(4) + speck)]
 }
@@ -275,13 +279,13 @@ test "one pixel of a pale pen gets a timed page, as does a bold one that's close
 test "a pale stroke that crosses a timed page's writing is whole on the next" {
   upright: List<Patch> = [between(22, 10, 24, 30)]
   shown = lasting(5, Scene { strokes: dashes(4) })
-    + lasting(3, Scene { strokes: dashes(4), fittings: drawn(upright, 22) })
+    + lasting(3, Scene { strokes: dashes(4), background: drawn(upright, 22) })
   expect pages_of(shown, interval: 4s) == [page(4, dashes(4)), page(8, dashes(4) + upright)]
 }
 
 test "a pale pen that writes the same again after a wipe gets another timed page" {
   shown = [22, each(0, 7), 22].flat_map(darkness => lasting(4, Scene {
-    fittings: drawn(dashes(4), darkness),
+    background: drawn(dashes(4), darkness),
   }))
 
   expect pages_of(shown, interval: 4s) == [page(4, dashes(4)), page(12, dashes(4))]
@@ -303,10 +307,15 @@ test "an unbroken stroke along faint ruling is whole on a timed page, however pa
   length: Length,
 ) {
   set_time_limit(120s)
-  blank = Scene { strokes: dashes(4), fittings: drawn([between(8, 60, 184, 61)], ruled), grain: 2 }
+  blank = Scene {
+    strokes: dashes(4),
+    background: drawn([between(8, 60, 184, 61)], ruled),
+    grain: 2,
+  }
+
   stroke: List<Patch> = [Patch { left: 30, top: 60 + offset, width: length, height: width }]
   shown = lasting(5, blank)
-    + lasting(7, Scene { ..blank, fittings: blank.fittings + drawn(stroke, darkness) })
+    + lasting(7, Scene { ..blank, background: blank.background + drawn(stroke, darkness) })
 
   // Without timed pages, nothing is taken for grain.
   [whole] = pages_of(shown) else panic("it isn't one page")

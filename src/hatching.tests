@@ -1,10 +1,11 @@
 // The rules in NOTES.md, tried on whole lessons with a hatched area.
-import ./scenes { Paint, Patch, Scene, between, bitmap_of, dashes, lasting, pages_of, shifted }
+import ./scenes {
+  Inset, Paint, Patch, Scene, between, bitmap_of, dashes, lasting, pages_of, shifted,
+}
 
 type Slope = upright | level | slanted | crossed
 type Thickness = Int where 2 <= it <= 6
 type Spare = Int where 0 <= it <= 3
-type Inset = Int where 0 <= it < 8
 
 // Its gaps are wider than its strokes by `spare`, and are at least 3 pixels wide.
 data Hatching { slope: Slope, thickness: Thickness, spare: Spare, inset: (Inset, Inset) }

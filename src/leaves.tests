@@ -1,14 +1,13 @@
 // The rules in NOTES.md, tried on whole lessons on a board that a seam cuts in two.
 import ./scenes {
-  Blending, Clothes, Paint, Patch, Scene, Teacher, between, bitmap_of, head_and_shirt, height,
-  lasting, pages_of, width,
+  Blending, Clothes, Inset, Paint, Patch, Scene, Shirt, Teacher, between, bitmap_of, head_and_shirt,
+  height, lasting, pages_of, standing, width,
 }
 
 // A leaf, the seam that cuts it off, and somewhere to write on the other side.
 data Board { leaf: Patch, seam: List<Patch>, rest: Patch, background: List<Paint> }
 
 type Cut = left | right | top | bottom | corner
-type Offset = Int where 0 <= it < 8
 
 // A seam of up to 8 pixels is a stroke. The next few widths are drawn, but still have edges. A
 // bright one of a single pixel is just at the limit of an edge, so grain makes it come and go.
@@ -24,7 +23,7 @@ table Finish | percent: Int {
 
 // A leaf that's at an angle gets less light. The edges of a pale seam that's only just too wide to
 // be filled in come and go too.
-data Plan { cut: Cut, offset: Offset, thickness: Thickness, finish: Finish, is_dim: Bool }
+data Plan { cut: Cut, offset: Inset, thickness: Thickness, finish: Finish, is_dim: Bool }
   where finish is not :pale or thickness is not 10..=12
 
 fn Plan.board(self) -> Board {
@@ -112,13 +111,6 @@ type Left = Int where -16 <= it <= 168
 // too.
 type Places = (Left, Left, Left) where (it.0 - it.1).abs() >= 16
 
-// Stripes on cloth as bright as the board are writing, if they keep still.
-type Shirt = Clothes where it is not :sailor
-
-fn standing(left: Int, top: Int, clothes: Clothes) -> Teacher {
-  Teacher { body: between(left, top, left + 40, height), clothes }
-}
-
 // A side leaf.
 type Upright = Plan where it.cut is :left | :right
 
@@ -134,7 +126,7 @@ test "a leaf's wipe gives its page at once if it's seen over a moving teacher's 
     + lasting(5, board.with_writing(first))
     + [places.0, places.1, places.2].map(left => Scene {
       ..board.with_writing([]),
-      teacher: standing(left, 56, clothes),
+      teacher: standing(left, 56, clothes, girth: 40),
     })
     + lasting(3, board.with_writing(second))
   board.expect_pages(shown, [(8, first), (14, second)])
@@ -332,7 +324,7 @@ test "writing is seen beside a seam after a shirt has passed for the board in it
   (first, second) = (filling(board.leaf).first_items(2), filling(board.rest))
   written = board.with_writing(first)
   shown = lasting(5, written)
-    + [Scene { ..written, teacher: standing(each(94, 102), 56, :pale) }]
+    + [Scene { ..written, teacher: standing(each(94, 102), 56, :pale, girth: 40) }]
     + lasting(2, written)
     + lasting(3, board.with_writing(first + second))
   board.expect_pages(shown, [(11, first + second)])
@@ -416,7 +408,7 @@ fn expect_found_later(plan: Plan, at_start: (Int, Int), clothes: Clothes) {
   if is_pale and plan.finish is :pale { return }
   girth = if is_pale { min(at_start.1, 60) } else { at_start.1 }
   hiding = Teacher { body: Patch { left: at_start.0, top: 0, width: girth, height }, clothes }
-  beside_wipe = standing(board.leaf.left + 6, 56, :gray)
+  beside_wipe = standing(board.leaf.left + 6, 56, :gray, girth: 40)
   shown = lasting(2, Scene { ..blank, teacher: hiding })
     + lasting(3, blank)
     + lasting(6, board.with_writing(first))

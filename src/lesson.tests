@@ -1,15 +1,11 @@
 // The rules in NOTES.md, tried on whole lessons.
 import random
 import ./scenes {
-  Clothes, Patch, Place, Ruling, Scene, Teacher, bitmap_of, dashes, digits, lasting, pages_of,
-  shifted, squares, stroke_at, teacher_at,
+  Clothes, Nudge, Patch, Place, Ruling, Scene, Shirt, Teacher, bitmap_of, dashes, digits, lasting,
+  page_showing, pages_of, shifted, squares, standing, stroke_at, teacher_at,
 }
 
 fn board(places: [Place]) -> Scene { Scene { strokes: places.map(place => stroke_at(place)) } }
-
-fn page_showing(frame: Size, strokes: [Patch]) -> Page {
-  Page { frame, writing: bitmap_of(strokes), corrected: bitmap_of([]) }
-}
 
 fn page(frame: Size, places: [Place]) -> Page { page_showing(frame, board(places).strokes) }
 
@@ -165,10 +161,6 @@ test "any lesson keeps the rules" (script: Script) {
 type Left = Int where -36 <= it <= 168
 type Top = Int where 0 <= it <= 40
 
-fn standing(left: Left, top: Top, clothes: Clothes, width: Int = 60) -> Teacher {
-  Teacher { body: Patch { left, top, width, height: scenes.height - top }, clothes }
-}
-
 test "a board that doesn't change gives one page, ruled or not, wherever the teacher stands" (
   ruling: Ruling,
   left: Left,
@@ -188,8 +180,6 @@ test "a board that doesn't change gives one page, ruled or not, wherever the tea
 // Four dashes are ten letters' worth.
 type Written = Int where 4 <= it <= 12
 
-// Stripes on cloth as bright as the board are writing, if they keep still from the first frame.
-type Shirt = Clothes where it is not :sailor
 type Girth = Int where 60 <= it <= 228
 
 test "no ruling stops a wipe of all the writing from giving its page" (
@@ -340,7 +330,6 @@ fn any_writing(edit rng: random.Rng, spacing: Spacing = 24) -> List<Patch> {
   writing
 }
 
-type Nudge = Int where -1 <= it <= 1
 type Wobble = shake(Nudge, Nudge) | flicker
 
 // Films each board for a few frames, in about half of which it wobbles.

@@ -1,20 +1,17 @@
 // The rules in NOTES.md, tried on whole lessons on a board that's partly in deep shade.
 import ./notebook { Page }
 import ./scenes {
-  Blending, Paint, Patch, Scene, between, bitmap_of, height, lasting, pages_of, shifted, width,
+  Blending, Inset, Paint, Patch, Scene, between, bitmap_of, height, lasting, page_showing, pages_of,
+  shifted, width,
 }
 
 const first: List<Patch> = [20, 32, 44].map(top => between(12, top, 44, top + 2))
 const second: List<Patch> = shifted(first, 0, 30)
 
-fn page(frame: Size, strokes: [Patch]) -> Page {
-  Page { frame, writing: bitmap_of(strokes), corrected: bitmap_of([]) }
-}
-
 test "what's written on the shaded side of a sunlit board gets its pages" {
   background: List<Paint> = [Paint { patch: between(0, 0, 72, height), percent: 70 }]
   shown = [[], first, [], second].flat_map(strokes => lasting(4, Scene { background, strokes }))
-  expect pages_of(shown) == [page(8, first), page(16, second)]
+  expect pages_of(shown) == [page_showing(8, first), page_showing(16, second)]
 }
 
 // These are percentages of the board's brightness. The edge of a shade of 88% comes and goes with
@@ -57,7 +54,8 @@ test "each board that's written in any shade is alone on a page, even if the exp
   shown += lasting(wait, shade.with_writing(first))
   shown += lasting(3, shade.with_writing([])) + lasting(wait, shade.with_writing([], exposure))
   shown += lasting(3, shade.with_writing(second, exposure))
-  expect pages_of(shown).map(kept => Page { ..kept, frame: 0 }) == [page(0, first), page(0, second)]
+  expect pages_of(shown).map(kept => Page { ..kept, frame: 0 })
+    == [page_showing(0, first), page_showing(0, second)]
 }
 
 type Lines = Int where 1 <= it <= 6
@@ -86,7 +84,7 @@ test "once a shade's first writing has gone, it gives the pages of one that bega
 
   // The first writing may have a page too.
   pages = pages_of(boards.map(strokes => shade.with_writing(strokes)) + rest)
-  expect pages == expected or pages == [page(4, lines[..before])] + expected
+  expect pages == expected or pages == [page_showing(4, lines[..before])] + expected
 }
 
 test "a shade counts as one that began blank if a pale sleeve has reached in to wipe it" {
@@ -96,7 +94,7 @@ test "a shade counts as one that began blank if a pale sleeve has reached in to 
     + lasting(6, Scene { ..shade.with_writing(second), in_front: [sleeve] })
     + lasting(10, shade.with_writing([]))
     + lasting(4, shade.with_writing(second))
-  expect pages_of(shown) == [page(24, second)]
+  expect pages_of(shown) == [page_showing(24, second)]
 }
 
 type Light = Int where 30 <= it <= 120
@@ -111,7 +109,8 @@ test "a board or a leaf that's wiped as the light changes is found again when it
   wiped = Scene { ..blank, exposure: light }
   stretches = [blank, Scene { ..blank, strokes: first }, wiped, Scene { ..wiped, strokes: second }]
   pages = pages_of(stretches.flat_map(scene => lasting(4, scene)))
-  expect pages.map(kept => Page { ..kept, frame: 0 }) == [page(0, first), page(0, second)]
+  expect pages.map(kept => Page { ..kept, frame: 0 })
+    == [page_showing(0, first), page_showing(0, second)]
 }
 
 // A gray shirt with three lines printed on it.
@@ -139,7 +138,7 @@ test "the print on a shirt that's as dim as a shade is on no page, however long 
   }
 
   shown += lasting(3, clear)
-  expect pages_of(shown) == [page(shown.size, clear.strokes)]
+  expect pages_of(shown) == [page_showing(shown.size, clear.strokes)]
 }
 
 test "a print that the teacher shows by turning around is on no page" {
@@ -150,7 +149,7 @@ test "a print that the teacher shows by turning around is on no page" {
     + lasting(6, Scene { ..clear, in_front: front[..1] })
     + lasting(66, Scene { ..clear, in_front: front })
     + lasting(3, clear)
-  expect pages_of(shown) == [page(shown.size, clear.strokes)]
+  expect pages_of(shown) == [page_showing(shown.size, clear.strokes)]
 }
 
 // What's as dim as her shirt, and touches it. A soft shade fades into the rest of the board.
@@ -201,7 +200,7 @@ test "where the board was seen brighter, a print waits 20 settling times, whatev
     + lasting(before_turning, Scene { ..clear, in_front: [shirt] })
     + lasting(after_turning, Scene { ..clear, in_front: [shirt] + print, exposure })
     + lasting(3, clear)
-  expect pages_of(shown) == [page(shown.size, clear.strokes)]
+  expect pages_of(shown) == [page_showing(shown.size, clear.strokes)]
 }
 
 test "a wall's marks aren't new once a shirt that's as dim has hidden them" (
@@ -219,7 +218,7 @@ test "a wall's marks aren't new once a shirt that's as dim has hidden them" (
   shown = lasting(before, clear)
     + lasting(stay, Scene { ..clear, in_front: scenes.head_and_shirt(8, 12, percent) })
     + lasting(6, clear)
-  expect pages_of(shown) == [page(shown.size, clear.strokes)]
+  expect pages_of(shown) == [page_showing(shown.size, clear.strokes)]
 }
 
 test "the shadow beside the teacher isn't a dim thing, and a wipe there is seen at once" {
@@ -235,7 +234,7 @@ test "the shadow beside the teacher isn't a dim thing, and a wipe there is seen 
   writing = shifted(second, 36, 10)
   shown = lasting(3, Scene { background: side, strokes: writing })
     + lasting(3, Scene { background: side + shadow, in_front: teacher })
-  expect pages_of(shown) == [page(3, writing)]
+  expect pages_of(shown) == [page_showing(3, writing)]
 }
 
 test "a shade that a pale shirt has reached into isn't a dim thing, so its writing doesn't wait" (
@@ -255,7 +254,7 @@ test "a shade that a pale shirt has reached into isn't a dim thing, so its writi
     + lasting(stay, Scene { ..blank, in_front: teacher })
     + lasting(12, blank)
     + lasting(4, shade.with_writing(writing))
-  expect pages_of(shown) == [page(shown.size, writing)]
+  expect pages_of(shown) == [page_showing(shown.size, writing)]
 }
 
 test "a shade that spreads over blank board takes writing after the same wait as a new one" {
@@ -269,13 +268,12 @@ test "a shade that spreads over blank board takes writing after the same wait as
   shown = lasting(3, narrow.with_writing([]))
     + lasting(4, narrow.with_writing(first))
     + lasting(wait, wide.with_writing(both))
-  expect pages_of(shown) == [page(shown.size, expected)]
+  expect pages_of(shown) == [page_showing(shown.size, expected)]
 }
 
 // A shadow or a patch of sun, with its brightness as a percentage of the board's. A darker one is a
 // deep shade on this side of the board, and grain makes the edges of those in between come and go.
 type Tint = Int where 83 <= it <= 85 or 90 <= it <= 94 or 106 <= it <= 110 or 117 <= it <= 125
-type Inset = Int where 0 <= it < 8
 type Settling = Int where 1 <= it <= 2
 
 // Whether the first board is written before the light changes, and how it goes.
@@ -319,7 +317,7 @@ test "writing that comes with a shadow may be a print, but its wipe still gives 
   (inside, outside) = (shifted(first, 30, 24), shifted(first, 124, 0))
   shown = lasting(3, Scene {})
     + [inside, [], outside].flat_map(strokes => lasting(4, Scene { ..blank, strokes }))
-  expect pages_of(shown) == [page(7, inside), page(15, outside)]
+  expect pages_of(shown) == [page_showing(7, inside), page_showing(15, outside)]
 }
 
 test "an eraser doesn't hold back the wipe of a shade's first writing" {
@@ -328,5 +326,5 @@ test "an eraser doesn't hold back the wipe of a shade's first writing" {
   shown = lasting(4, Scene { ..blank, strokes: second })
     + lasting(4, Scene { ..blank, in_front })
     + lasting(4, Scene { ..blank, in_front, strokes: second[1..] })
-  expect pages_of(shown) == [page(12, second[1..])]
+  expect pages_of(shown) == [page_showing(12, second[1..])]
 }

@@ -78,6 +78,12 @@ pub fn shifted(patches: [Patch], across: Int, down: Int) -> List<Patch> {
   patches.map(patch => Patch { ..patch, left: patch.left + across, top: patch.top + down })
 }
 
+// How far a shake moves the picture, across or down.
+pub type Nudge = Int where -1 <= it <= 1
+
+// How far into a cell something starts.
+pub type Inset = Int where 0 <= it < 8
+
 // Lines across the whole board, and down it.
 pub fn squares(side: Int, first: Int = 0, thickness: Int = 1) -> List<Patch> {
   var lines = List<Patch>()
@@ -131,12 +137,17 @@ pub table Clothes | cloth: Int | stripes: Int {
   sailor          | 100        | 25
 }
 
+// Stripes on cloth as bright as the board are writing, if they keep still.
+pub type Shirt = Clothes where it is not :sailor
+
 pub data Teacher { body: Patch, clothes: Clothes, has_button: Bool = false }
 
-// A teacher who is as tall as the frame, and covers a column of strokes if `left` is 64 times it.
-pub fn teacher_at(left: Int, clothes: Clothes) -> Teacher {
-  Teacher { body: Patch { left, top: 0, width: 60, height }, clothes }
+pub fn standing(left: Int, top: Int, clothes: Clothes, girth: Int = 60) -> Teacher {
+  Teacher { body: between(left, top, left + girth, height), clothes }
 }
+
+// A teacher who is as tall as the frame, and covers a column of strokes if `left` is 64 times it.
+pub fn teacher_at(left: Int, clothes: Clothes) -> Teacher { standing(left, 0, clothes) }
 
 // A patch of one brightness, which is a percentage of the board's.
 pub data Paint { patch: Patch, percent: Int }
@@ -199,6 +210,11 @@ pub fn separate(pixels: [u8], across: Size, down: Size, widest: Pen) -> Layers {
 }
 
 pub fn lasting(frames: Size, scene: Scene) -> List<Scene> { List.filled(frames, scene) }
+
+// A page with no gray.
+pub fn page_showing(frame: Size, strokes: [Patch]) -> Page {
+  Page { frame, writing: bitmap_of(strokes), corrected: bitmap_of([]) }
+}
 
 // Unless another rate or time is given, the settling time is three frames.
 pub fn pages_of(

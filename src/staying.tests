@@ -1,6 +1,6 @@
 // The rules in NOTES.md, tried on whole lessons in which something comes and stays.
 import ./scenes {
-  Blending, Clothes, Paint, Patch, Ruling, Scene, Teacher, between, bitmap_of, dashes,
+  Blending, Clothes, Inset, Paint, Patch, Ruling, Scene, Teacher, between, bitmap_of, dashes,
   head_and_shirt, height, lasting, pages_of, shifted, teacher_at,
 }
 
@@ -228,7 +228,6 @@ test "writing that has only just replaced some other is covered like any" {
 
 // Anything thinner may be a stroke.
 type Depth = Int where 15 <= it <= 22
-type Inset = Int where 0 <= it < 8
 type Lead = Int where 0 <= it <= 4
 
 // A thing above `lines`, which is `spare` pixels more than twice as wide as it's tall.

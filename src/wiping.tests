@@ -1,9 +1,8 @@
 // The rules in NOTES.md, tried on whole lessons on a board that doesn't wipe clean.
 import random
-import ./notebook { Page }
 import ./scenes {
-  Clothes, Paint, Patch, Ruling, Scene, between, bitmap_of, dashes, digits, height, lasting,
-  pages_of, shifted, teacher_at,
+  Clothes, Nudge, Paint, Patch, Ruling, Scene, between, bitmap_of, dashes, digits, height, lasting,
+  page_showing, pages_of, shifted, teacher_at,
 }
 
 // Each darkness here is a percentage of the board's brightness.
@@ -13,10 +12,6 @@ fn drawn(strokes: [Patch], darkness: Int) -> List<Paint> {
   } else {
     strokes.map(patch => Paint { patch, percent: 100 - darkness })
   }
-}
-
-fn page(frame: Size, strokes: [Patch]) -> Page {
-  Page { frame, writing: bitmap_of(strokes), corrected: bitmap_of([]) }
 }
 
 // Thin digits and thick lines, which cross each other's places and any ruling.
@@ -92,8 +87,6 @@ test "wipes that leave only traces give the pages of clean ones" (
     == pages_of(acted_out(boards, blank, seed, leaves_traces: false))
 }
 
-type Nudge = Int where -1 <= it <= 1
-
 test "a trace is never drawn, even if it shakes, or coarse grain makes it as dark as a stroke" (
   across: Nudge,
   down: Nudge,
@@ -107,7 +100,7 @@ test "a trace is never drawn, even if it shakes, or coarse grain makes it as dar
   shown = lasting(3, Scene { strokes: first, grain: 2 })
     + List.filled(12, [wiped, shaken]).flat_map(pair => copy pair[..])
     + lasting(12, Scene { ..wiped, strokes: second })
-  expect pages_of(shown) == [page(3, first), page(39, second)]
+  expect pages_of(shown) == [page_showing(3, first), page_showing(39, second)]
 }
 
 // What was in the stroke's place before it, or passed over it.
@@ -134,7 +127,8 @@ test "a stroke that keeps half its darkness isn't wiped, whatever was darker in 
     + passing
     + lasting(5, Scene { ..wiped, background: wiped.background + drawn(writing, half) })
   expect pages_of(shown)
-    == List.filled(Int(not earlier.is_empty()), page(3, earlier)) + [page(shown.size, writing)]
+    == List.filled(Int(not earlier.is_empty()), page_showing(3, earlier))
+      + [page_showing(shown.size, writing)]
 }
 
 test "a pale pen is whole where it crosses a trace, and leaves nothing there" {
@@ -149,14 +143,17 @@ test "a pale pen is whole where it crosses a trace, and leaves nothing there" {
     wiped,
     Scene { ..wiped, strokes: dashes(4, drop: 40) },
   ]
-  expect pages_of(stretches.flat_map(scene => lasting(3, scene)))
-    == [page(3, dashes(4)), page(9, uprights), page(15, dashes(4, drop: 40))]
+  expect pages_of(stretches.flat_map(scene => lasting(3, scene))) == [
+    page_showing(3, dashes(4)),
+    page_showing(9, uprights),
+    page_showing(15, dashes(4, drop: 40)),
+  ]
 }
 
 test "a pale stroke that has been gone over is measured by its new darkness" {
   shown =
     [20, 60, 12].flat_map(darkness => lasting(3, Scene { background: drawn(dashes(4), darkness) }))
-  expect pages_of(shown) == [page(6, dashes(4))]
+  expect pages_of(shown) == [page_showing(6, dashes(4))]
 }
 
 test "the traces of a shade's first writing don't hold back the next" {
@@ -170,7 +167,7 @@ test "the traces of a shade's first writing don't hold back the next" {
     wiped,
     Scene { ..wiped, strokes: second },
   ]
-  expect pages_of(stretches.flat_map(scene => lasting(4, scene))) == [page(12, second)]
+  expect pages_of(stretches.flat_map(scene => lasting(4, scene))) == [page_showing(12, second)]
 }
 
 // Each stroke has an edge of one pixel all round, whose darkness is `edge`.
@@ -273,14 +270,16 @@ test "one pixel of a pale pen gets a timed page, as does a bold one that's close
   shown = lasting(5, Scene { strokes: dashes(4) })
     + lasting(3, Scene { strokes: dashes(4), background: drawn(speck, darkness) })
     + lasting(1, Scene { strokes: dashes(4) })
-  expect pages_of(shown, interval: 4s) == [page(4, dashes(4)), page(8, dashes(4) + speck)]
+  expect pages_of(shown, interval: 4s)
+    == [page_showing(4, dashes(4)), page_showing(8, dashes(4) + speck)]
 }
 
 test "a pale stroke that crosses a timed page's writing is whole on the next" {
   upright: List<Patch> = [between(22, 10, 24, 30)]
   shown = lasting(5, Scene { strokes: dashes(4) })
     + lasting(3, Scene { strokes: dashes(4), background: drawn(upright, 22) })
-  expect pages_of(shown, interval: 4s) == [page(4, dashes(4)), page(8, dashes(4) + upright)]
+  expect pages_of(shown, interval: 4s)
+    == [page_showing(4, dashes(4)), page_showing(8, dashes(4) + upright)]
 }
 
 test "a pale pen that writes the same again after a wipe gets another timed page" {
@@ -288,7 +287,7 @@ test "a pale pen that writes the same again after a wipe gets another timed page
     background: drawn(dashes(4), darkness),
   }))
 
-  expect pages_of(shown, interval: 4s) == [page(4, dashes(4)), page(12, dashes(4))]
+  expect pages_of(shown, interval: 4s) == [page_showing(4, dashes(4)), page_showing(12, dashes(4))]
 }
 
 type Paleness = Int where 22 <= it <= 30

@@ -5,9 +5,9 @@ import ./scenes {
   page_showing, pages_of, shifted, squares, standing, stroke_at, teacher_at,
 }
 
-fn board(places: [Place]) -> Scene { Scene { strokes: places.map(place => stroke_at(place)) } }
+pub fn board(places: [Place]) -> Scene { Scene { strokes: places.map(place => stroke_at(place)) } }
 
-fn page(frame: Size, places: [Place]) -> Page { page_showing(frame, board(places).strokes) }
+pub fn page(frame: Size, places: [Place]) -> Page { page_showing(frame, board(places).strokes) }
 
 test "an unchanging board gives one page, however short the recording" {
   frames = each(1, 2, 3, 9)
@@ -92,9 +92,9 @@ type Frames = Int where 1 <= it <= 4
 
 // What changes between two stretches of a lesson.
 type Change = flip(Place) | wipe_all | stand(Column, Clothes) | leave | expose(Exposure)
-type Script = List<(Change, Frames)> where it.size <= 10
+pub type Script = List<(Change, Frames)> where it.size <= 10
 
-fn acted_out(script: Script) -> List<Scene> {
+pub fn acted_out(script: Script) -> List<Scene> {
   var shown = lasting(3, board([0, 3, 4])), scene = board([0, 3, 4])
   for (change, frames) in script {
     match change {
@@ -112,11 +112,6 @@ fn acted_out(script: Script) -> List<Scene> {
   }
 
   shown
-}
-
-fn Scene.shows(self, stroke: Patch) -> Bool {
-  @strokes.has(stroke)
-    and not (@teacher is some(teacher) and teacher.body.has(stroke.left, stroke.top))
 }
 
 test "a change of exposure that makes a shirt as bright as the board was erases nothing" {
@@ -158,8 +153,8 @@ test "any lesson keeps the rules" (script: Script) {
 }
 
 // At least 24 pixels of her are in view, since a still sliver of anything looks like a stroke.
-type Left = Int where -36 <= it <= 168
-type Top = Int where 0 <= it <= 40
+pub type Left = Int where -36 <= it <= 168
+pub type Top = Int where 0 <= it <= 40
 
 test "a board that doesn't change gives one page, ruled or not, wherever the teacher stands" (
   ruling: Ruling,
@@ -271,7 +266,7 @@ type Rubbing = at_once | slowly | with_pauses | between_writing
 type Answers = List<(Length, Rubbing)> where it.size <= 7
 
 // Each answer has a row of pixels to itself, so that a page shows which ones it has.
-fn answer(number: Int, length: Int) -> Patch {
+pub fn answer(number: Int, length: Int) -> Patch {
   Patch { left: 18, top: 82 + number, width: length, height: 1 }
 }
 
@@ -319,7 +314,7 @@ fn any_digits(count: Size, edit rng: random.Rng) -> Text {
 type Spacing = Int where 10 <= it <= 24
 
 // Three lines of 20 digits, which cross any ruling.
-fn any_writing(edit rng: random.Rng, spacing: Spacing = 24) -> List<Patch> {
+pub fn any_writing(edit rng: random.Rng, spacing: Spacing = 24) -> List<Patch> {
   top = 20 + rng.below(4)
   var writing = List<Patch>()
   for line in 0..3 {
@@ -330,10 +325,10 @@ fn any_writing(edit rng: random.Rng, spacing: Spacing = 24) -> List<Patch> {
   writing
 }
 
-type Wobble = shake(Nudge, Nudge) | flicker
+pub type Wobble = shake(Nudge, Nudge) | flicker
 
 // Films each board for a few frames, in about half of which it wobbles.
-fn wobbling(boards: [List<Patch>], wobble: Wobble, edit rng: random.Rng) -> List<Scene> {
+pub fn wobbling(boards: [List<Patch>], wobble: Wobble, edit rng: random.Rng) -> List<Scene> {
   var shown = List<Scene>()
   for strokes in boards {
     var seen = copy strokes
@@ -443,98 +438,4 @@ test "answers that are written straight over each other are each whole on a page
     pixels = bitmap_of(answer)
     expect pages.any(kept => pixels.without(kept.writing).without(kept.corrected).is_empty())
   }
-}
-
-type Seconds = Int where 1 <= it <= 12
-
-test "with timed pages, what has settled is on a page by the next time, and pages are in order" (
-  script: Script,
-  seconds: Seconds,
-) {
-  set_time_limit(120s)
-  shown = acted_out(script)
-  pages = pages_of(shown, interval: Duration.from_seconds(seconds))
-  for i in 1..pages.size { expect pages[i - 1].frame < pages[i].frame <= shown.size }
-
-  written = bitmap_of(shown.flat_map(scene => copy scene.strokes))
-  for kept in pages {
-    expect not kept.is_blank() and kept.writing.union(kept.corrected).without(written).is_empty()
-  }
-
-  for end in 3..=shown.size {
-    sent = pages.filter(kept => kept.frame <= end.round_up(seconds))
-    for stroke in shown[end - 1].strokes {
-      if shown[end - 3..end].all(scene => scene.shows(stroke)) {
-        pixels = bitmap_of([stroke])
-        expect sent.any(kept => pixels.without(kept.writing).without(kept.corrected).is_empty())
-      }
-    }
-  }
-}
-
-test "an unchanging board gives one timed page, at the first time after it has settled" (
-  ruling: Ruling,
-  left: Left,
-  top: Top,
-  clothes: Clothes,
-  seconds: Seconds,
-) {
-  set_time_limit(120s)
-  clear = Scene { strokes: ruling.lines() + board([0, 3, 4]).strokes }
-  covered = Scene { ..clear, teacher: standing(left, top, clothes) }
-  shown = lasting(3, clear) + lasting(6, covered) + lasting(4, clear)
-  expect pages_of(shown, interval: Duration.from_seconds(seconds))
-    == [page_showing(3.round_up(seconds), clear.strokes)]
-}
-
-test "a blank board gets no timed page, but a dot does" {
-  expect pages_of(lasting(9, board([])), interval: 4s) == [page(9, [])]
-  dotted = dashes(4) + [scenes.dot(100, 60)]
-  shown = lasting(4, Scene { strokes: dashes(4) }) + lasting(9, Scene { strokes: dotted })
-  expect pages_of(shown, interval: 4s) == [page_showing(4, dashes(4)), page_showing(8, dotted)]
-}
-
-test "a slow wipe gives one page of the whole board, wherever in it a time falls" {
-  set_time_limit(120s)
-  seconds = each(4..12)
-  shown = lasting(4, Scene { strokes: dashes(20) })
-    + List.filled_by(20, i => Scene { strokes: dashes(19 - i) })
-
-  // Its third dash makes it substantial, and that's seen in the ninth frame.
-  expect pages_of(shown, interval: Duration.from_seconds(seconds))
-    == [page_showing(if seconds < 9 { seconds } else { 4 }, dashes(20))]
-}
-
-test "a correction that has just been made is gray on a timed page, and marks its place" {
-  (slip, next) = ([answer(0, 10)], [answer(2, 10)])
-  boards = [dashes(20) + slip, dashes(20), dashes(20) + next, dashes(20)]
-  expect pages_of(boards.flat_map(strokes => lasting(3, Scene { strokes })), interval: 6s) == [
-    Page { ..page_showing(6, dashes(20)), corrected: bitmap_of(slip) },
-    page_showing(9, dashes(20) + next),
-  ]
-}
-
-test "a wipe that began before a timed page gets no other, even if writing settles meanwhile" {
-  shown = lasting(4, board([0])) + [board([0, 4])] + lasting(5, board([4]))
-  expect pages_of(shown, interval: 6s) == [page(6, [0]), page(10, [4])]
-}
-
-test "a flicker or a shake gives no second timed page, even during a wipe" (
-  wobble: Wobble,
-  is_squared: Bool,
-  is_wiped: Bool,
-  seconds: Seconds,
-  seed: u32,
-) {
-  set_time_limit(120s)
-  var rng = random.new(seed)
-  lines = if is_squared { squares(16, first: 3) } else { List<Patch>() }
-  writing = any_writing(edit rng)
-  boards = [0, 0, 30, 60, 90, 90, 90].map(wiped_to => {
-    lines + writing.filter(mark => not is_wiped or mark.left >= wiped_to)
-  })
-
-  shown = lasting(3, Scene { strokes: lines + writing }) + wobbling(boards, wobble, edit rng)
-  [only] = pages_of(shown, interval: Duration.from_seconds(seconds)) else panic("it isn't one page")
-  expect bitmap_of(lines + writing).without(only.writing).without(only.corrected).is_empty()
 }

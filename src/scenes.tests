@@ -152,6 +152,27 @@ pub fn teacher_at(left: Int, clothes: Clothes) -> Teacher { standing(left, 0, cl
 // A patch of one brightness, which is a percentage of the board's.
 pub data Paint { patch: Patch, percent: Int }
 
+// A darkness is a percentage of the board's brightness.
+pub fn drawn(strokes: [Patch], darkness: Int) -> List<Paint> {
+  if darkness == 0 {
+    []
+  } else {
+    strokes.map(patch => Paint { patch, percent: 100 - darkness })
+  }
+}
+
+// Each stroke has an edge of one pixel all round, whose darkness is `edge`.
+pub fn blurred(strokes: [Patch], darkness: Int, edge: Int) -> List<Paint> {
+  wider = strokes.map(mark => {
+    between(mark.left - 1, mark.top - 1, mark.left + mark.width + 1, mark.top + mark.height + 1)
+  })
+
+  drawn(wider, edge) + drawn(strokes, darkness)
+}
+
+pub type Boldness = Int where 35 <= it <= 60
+pub type EdgeDarkness = Int where 12 <= it <= 15
+
 // A shirt with this percentage of the board's brightness has no outline.
 pub type Blending = Int where 98 <= it <= 102
 
@@ -173,6 +194,11 @@ pub data Scene {
   has_shadow: Bool = false,  // It dims the right half by 16%, and its edge is 24 pixels wide.
   grain: Size = 1,
   noise_seed: Int = 0,
+}
+
+pub fn Scene.shows(self, stroke: Patch) -> Bool {
+  @strokes.has(stroke)
+    and not (@teacher is some(teacher) and teacher.body.has(stroke.left, stroke.top))
 }
 
 // The board is lit from the right, and the camera adds noise of up to 3 levels, `grain` times

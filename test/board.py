@@ -2,16 +2,15 @@
 """Films the demo's lesson from one side of a room, and tries --board and --preview on it."""
 import os
 import random
-import struct
 import subprocess
 import sys
-import zlib
 from operator import itemgetter
 from pathlib import Path
 
 sys.dont_write_bytecode = True
 sys.path.insert(0, str(Path(__file__).resolve().parent.parent / "demo"))
 from classroom import Film, lesson
+from pages import around, marks_in, read_png
 
 # The camera is to the left of the board, whose far side is four fifths as tall.
 WIDTH, HEIGHT, CORNERS, PAGE = 1400, 800, "100,40,1300,110,1300,670,100,740", (1203, 700)
@@ -27,26 +26,6 @@ def source(x, y):
         return None
     across = along / (1.25 - 0.25 * along)
     return (TOP + min(int(down * DOWN), DOWN - 1)) * 1280 + LEFT + int(across * ACROSS)
-
-
-def read_png(path):
-    """Returns its rows of pixels."""
-    data, chunks, at = path.read_bytes(), {}, 8
-    while at < len(data):
-        end = at + 8 + int.from_bytes(data[at : at + 4], "big")
-        assert zlib.crc32(data[at + 4 : end]) == int.from_bytes(data[end : end + 4], "big")
-        chunks[data[at + 4 : at + 8]], at = data[at + 8 : end], end + 4
-    width, height, depth, kind = struct.unpack(">IIBB", chunks[b"IHDR"][:10])
-    assert kind == (0 if depth == 8 else 3)
-    packed, size = zlib.decompress(chunks[b"IDAT"]), 1 + (width * depth + 7) // 8
-    assert len(packed) == size * height and not any(packed[::size])
-    unpacked = [bytes(byte >> shift & 2**depth - 1 for shift in range(8 - depth, -1, -depth)) for byte in range(256)]
-    return [b"".join(unpacked[byte] for byte in packed[y * size + 1 : (y + 1) * size])[:width] for y in range(height)]
-
-
-def around(points, radius):
-    steps = range(-radius, radius + 1)
-    return {(x + dx, y + dy) for x, y in points for dx in steps for dy in steps}
 
 
 def start(*options):
@@ -73,10 +52,7 @@ def check_lesson():
         assert 0 <= int(time[3:5]) * 60 + int(time[6:]) - wiped_at <= 8, (line, wiped_at)
         rows = read_png(Path("pages", name))
         assert (len(rows[0]), len(rows)) == (PAGE[0], PAGE[1] + 27)
-        black, gray = (
-            {(x, y) for y, row in enumerate(rows[: PAGE[1]]) if color in row for x, at in enumerate(row) if at == color}
-            for color in (1, 2)
-        )
+        black, gray = marks_in(rows[: PAGE[1]])
         strokes = {(int((x + 0.5 - LEFT) * PAGE[0] / ACROSS), int((y + 0.5 - TOP) * PAGE[1] / DOWN)) for x, y in cores}
         assert strokes <= around(black, 1) and black <= around(strokes, 4), name
         assert bool(gray) == (number == 0), name

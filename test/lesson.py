@@ -1,40 +1,22 @@
 #!/usr/bin/env python3
 """Runs the demo's lesson through the built program, and compares the pages with what was written."""
 import os
-import struct
 import subprocess
 import sys
-import zlib
 from concurrent.futures import ProcessPoolExecutor
 from pathlib import Path
 
 sys.dont_write_bytecode = True
 sys.path.insert(0, str(Path(__file__).resolve().parent.parent / "demo"))
 from classroom import HEIGHT, WIDTH, Film, lesson, pgm
+from pages import around, marks_in, read_png
 
 
 def read_page(path):
     """Returns the black pixels and the gray ones, of the part that shows the board."""
-    data, chunks, at = path.read_bytes(), {}, 8
-    assert data[:8] == b"\x89PNG\r\n\x1a\n" and len(data) < 6000, path
-    while at < len(data):
-        end = at + 8 + int.from_bytes(data[at : at + 4], "big")
-        assert zlib.crc32(data[at + 4 : end]) == int.from_bytes(data[end : end + 4], "big")
-        chunks[data[at + 4 : at + 8]], at = data[at + 8 : end], end + 4
-    width, height, depth = struct.unpack(">IIB", chunks[b"IHDR"][:9])
-    rows, size = zlib.decompress(chunks[b"IDAT"]), 1 + width * depth // 8
-    assert width == WIDTH and len(rows) == size * height
-    colors = [set(), set(), set()]
-    for at, byte in enumerate(rows[: size * HEIGHT]):
-        for bit in range(0, 8 if byte else 0, depth):
-            x = (8 * (at % size - 1) + bit) // depth
-            colors[byte >> (8 - depth - bit) & (2**depth - 1)].add((x, at // size))
-    return colors[1], colors[2]
-
-
-def around(points, radius):
-    steps = range(-radius, radius + 1)
-    return {(x + dx, y + dy) for x, y in points for dx in steps for dy in steps}
+    rows = read_png(path)
+    assert len(rows[0]) == WIDTH and path.stat().st_size < 6000, path
+    return marks_in(rows[:HEIGHT])
 
 
 def check(shirt, leaves_traces=False):

@@ -178,7 +178,7 @@ test "a teacher who covers a leaf hasn't wiped it, whatever the exposure does" (
 ) {
   set_time_limit(120s)
 
-  // A thin line cuts nothing off, but a pale shirt beside one can pass for the board (NOTES.md).
+  // A thin line cuts nothing off, but a pale shirt beside one can pass for the board (LIMITS.md).
   if plan.finish is not :bright and plan.thickness <= 10 and clothes is :pale { return }
   expect_only_covered(plan, overlap, top, clothes, exposure, is_rest_written)
 }

@@ -15,7 +15,7 @@ test "what's written on the shaded side of a sunlit board gets its pages" {
 }
 
 // These are percentages of the board's brightness. The edge of a shade of 88% comes and goes with
-// the grain, like that of a poster that moves (README.md).
+// the grain, like that of a poster that moves (LIMITS.md).
 type Dimness = Int where 50 <= it <= 87
 type Exposure = Int where 85 <= it <= 110
 

@@ -92,7 +92,7 @@ fn marks_within(outline: Outline, is_marked: [Bool]) -> Bitmap {
   )
 }
 
-// README.md gives the limits for stripes, and for grain on the outline of a pale shirt.
+// LIMITS.md gives the limits for stripes, and for grain on the outline of a pale shirt.
 test "a teacher erases nothing and is on no page, at a few slants" {
   set_time_limit(120s)
   (roll, shrinking, is_mirrored) = each((3, 20, false), (100, -10, true), (225, 0, false))

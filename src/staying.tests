@@ -91,7 +91,7 @@ test "a still teacher who has hidden nothing erases nothing by swaying over the 
   expect_nothing_erased(1, clear, covered, false)
 }
 
-// Grain opens gaps in an outline that's any fainter, however short her stay (README.md).
+// Grain opens gaps in an outline that's any fainter, however short her stay (LIMITS.md).
 test "an outlined shirt erases nothing, even if the exposure makes it as bright as the board was" (
   settling: Settling,
   at: (Left, Top),

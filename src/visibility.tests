@@ -112,7 +112,7 @@ test "a teacher who fills half of the first frame isn't the board" {
   expect not sight.bare.has(50, 5)
 }
 
-// The cells at her outline are left out, since that's lost where it runs beside a line (README.md).
+// The cells at her outline are left out, since that's lost where it runs beside a line (LIMITS.md).
 test "a pale shirt isn't bare board in the first frames, wherever she stands" {
   set_time_limit(120s)
   (ruling, clothes, top) = (each(Ruling.all), each(Clothes.pale, Clothes.white), each(0..=40))
